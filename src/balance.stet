@@ -1,0 +1,241 @@
+// Weighs what one pass of the main loop adds to a collection against what it's sure to take out.
+// The collection is taken to be large already, so its size checks have been settled by now.
+
+pub type Amount = Int where it >= 0
+
+pub type Step =
+  | add     // one item
+  | remove  // one item
+  | reset   // The collection is emptied, replaced, or cut down to a limit.
+  | branch(Chance, List<Step>, List<Step>)
+  | repeat(Count, List<Step>)
+
+// How often a branch takes its first arm.
+pub type Chance = unknown | visitor | share(Share)
+pub data Share { part: Amount, whole: Int } where part <= whole and whole >= 1
+
+// How many times a loop goes round.
+pub type Count = exactly(Amount) | at_most(Amount) | per_visitor | unknown
+
+// How many times some steps run before closing, and in how many of those a visitor arrives.
+pub data Runs { total: Amount, visits: Amount } where visits <= total
+
+pub data Growth {
+  items: Amount,
+  is_open_ended: Bool,  // A loop of unknown length adds to it, and was counted as one round.
+}
+
+// A count doesn't fit in an Int.
+pub data TooMany {}
+
+// Returns how many items the collection gains over all of the passes.
+pub fn growth(steps: [Step], passes: Runs) -> Growth {
+  // Only what's taken out on every path through a pass can cancel what's added every time.
+  claim if succeeds and not always_resets(steps) {
+    result.items >= (sure_additions(steps) - sure_removals(steps)) * passes.total
+  }
+
+  // The harm that this prevents: whatever the conditional code does, it hides no steady growth.
+  claim if succeeds and steps.all(step => step is :add or can_be_skipped(step)) {
+    result.items >= steps.count(step => step is :add) * passes.total
+  }
+
+  // There's no alarm for a collection that's always reset, or that nothing adds to.
+  claim if always_resets(steps) { succeeds and result.items == 0 }
+  claim if succeeds and not can_add(steps) { result.items == 0 }
+
+  balance = weigh_unless_reset(steps, passes) else return Growth { items: 0, is_open_ended: false }
+  Growth {
+    items: plus(balance.surplus(passes), balance.unmeasured),
+    is_open_ended: balance.unmeasured > 0,
+  }
+}
+
+pub fn always_resets(steps: [Step]) -> Bool {
+  steps.any(step => match step {
+    :reset => true
+    :branch(_, yes, no) => always_resets(yes) and always_resets(no)
+    :repeat(:exactly(rounds), body) => rounds > 0 and always_resets(body)
+    :add | :remove | :repeat(_, _) => false
+  })
+}
+
+// Whether a loop that repeats these steps for long enough is sure to empty the collection.
+pub fn always_shrinks(steps: [Step]) -> Bool {
+  balance = weigh_unless_reset(steps, Runs { total: 1, visits: 1 }) else return true
+  balance.unmeasured == 0 and balance.removed > balance.added
+}
+
+data Balance {
+  removed: Amount = 0,     // in each run, whichever way it goes
+  added: Amount = 0,       // over all of the runs
+  unmeasured: Amount = 0,  // added by loops of unknown length, which no fixed removal keeps up with
+}
+
+fn Balance.surplus(self, runs: Runs) -> Amount { max(@added - times(@removed, runs.total), 0) }
+
+fn weigh_unless_reset(steps: [Step], runs: Runs) -> Balance? {
+  if always_resets(steps) { none } else { weigh(steps, runs) }
+}
+
+fn weigh(steps: [Step], runs: Runs) -> Balance {
+  claim if succeeds and not always_resets(steps) {
+    result.removed <= sure_removals(steps) and result.added >= sure_additions(steps) * runs.total
+  }
+
+  claim if succeeds and not can_add(steps) { result.added == 0 and result.unmeasured == 0 }
+
+  var total = Balance {}
+  for at, step in steps {
+    invariant if not always_resets(steps) {
+      total.removed <= sure_removals(steps[..at])
+        and total.added >= sure_additions(steps[..at]) * runs.total
+    }
+
+    invariant if not can_add(steps) { total.added == 0 and total.unmeasured == 0 }
+
+    balance = match step {
+      :add => Balance { added: runs.total }
+      :remove => Balance { removed: 1 }
+      :reset => Balance {}
+      :branch(chance, yes, no) => weigh_branch(chance, yes, no, runs)
+      :repeat(count, body) => weigh_loop(count, body, runs)
+    }
+
+    total = Balance {
+      removed: plus(total.removed, balance.removed),
+      added: plus(total.added, balance.added),
+      unmeasured: plus(total.unmeasured, balance.unmeasured),
+    }
+  }
+
+  total
+}
+
+// Only what both arms remove is offered to the steps outside. An arm's other removals can cancel
+// its own additions, and no others.
+fn weigh_branch(chance: Chance, yes: [Step], no: [Step], runs: Runs) -> Balance {
+  claim if succeeds { result.removed <= removals_in_both(yes, no) }
+  claim if succeeds and not can_add(yes) and not can_add(no) {
+    result.added == 0 and result.unmeasured == 0
+  }
+
+  (yes_runs, no_runs) = runs.split(chance)
+  first = weigh_unless_reset(yes, yes_runs) else {
+    return weigh_unless_reset(no, no_runs) else Balance {}
+  }
+
+  second = weigh_unless_reset(no, no_runs) else return first
+
+  removed = min(first.removed, second.removed)
+  yes_added = Balance { ..first, removed: first.removed - removed }.surplus(yes_runs)
+  no_added = Balance { ..second, removed: second.removed - removed }.surplus(no_runs)
+  Balance {
+    removed,
+    added: chance.combine(yes_added, no_added),
+    unmeasured: chance.combine(first.unmeasured, second.unmeasured),
+  }
+}
+
+// If the chance is unknown, either arm might run every time, so the worse one counts.
+fn Chance.combine(self, yes: Amount, no: Amount) -> Amount {
+  if self is :unknown { max(yes, no) } else { plus(yes, no) }
+}
+
+fn Runs.split(self, chance: Chance) -> (Runs, Runs) {
+  yes = match chance {
+    :unknown => return (self, self)
+    :visitor => Runs { total: @visits, visits: @visits }
+    :share(share) => Runs { total: share.of(@total), visits: min(@visits, share.of(@total)) }
+  }
+
+  rest = @total - yes.total
+  (yes, Runs { total: rest, visits: min(@visits, rest) })
+}
+
+fn Share.of(self, amount: Amount) -> Amount {
+  amount.mul_div(@part, @whole, :ceiling) else panic("a share is no more than the whole")
+}
+
+fn weigh_loop(count: Count, body: [Step], runs: Runs) -> Balance {
+  claim if succeeds and not can_add(body) { result.added == 0 and result.unmeasured == 0 }
+  claim if succeeds {
+    if count is :exactly(rounds) {
+      result.removed <= rounds * sure_removals(body)
+        and if not always_resets(body) {
+          result.added >= rounds * sure_additions(body) * runs.total
+        }
+    } else {
+      result.removed == 0
+    }
+  }
+
+  body_runs = match count {
+    :exactly(rounds) | :at_most(rounds) => Runs {
+      total: times(runs.total, rounds),
+      visits: times(runs.visits, rounds),
+    }
+    :per_visitor => Runs { total: runs.visits, visits: runs.visits }
+    :unknown => runs
+  }
+
+  inner = weigh_unless_reset(body, body_runs) else return Balance {}
+  match count {
+    :exactly(rounds) => Balance { ..inner, removed: times(inner.removed, rounds) }
+    :at_most(_) | :per_visitor => Balance { ..inner, removed: 0, added: inner.surplus(body_runs) }
+    :unknown => Balance { unmeasured: plus(inner.surplus(body_runs), inner.unmeasured) }
+  }
+}
+
+pub fn plus(a: Amount, b: Amount) -> Amount { a.checked_add(b) else fail TooMany {} }
+
+fn times(a: Amount, b: Amount) -> Amount { a.checked_mul(b) else fail TooMany {} }
+
+// The additions that are under no condition.
+spec fn sure_additions(steps: [Step]) -> Int {
+  claim result >= 0
+
+  steps.sum(step => match step {
+    :add => 1
+    :repeat(:exactly(rounds), body) => rounds * sure_additions(body)
+    else => 0
+  })
+}
+
+// The fewest removals on any path that has no reset.
+spec fn sure_removals(steps: [Step]) -> Int {
+  claim result >= 0
+
+  steps.sum(step => match step {
+    :remove => 1
+    :branch(_, yes, no) => removals_in_both(yes, no)
+    :repeat(:exactly(rounds), body) => rounds * sure_removals(body)
+    else => 0
+  })
+}
+
+spec fn removals_in_both(yes: [Step], no: [Step]) -> Int {
+  claim result >= 0
+
+  if always_resets(yes) { return sure_removals(no) }
+  if always_resets(no) { return sure_removals(yes) }
+  min(sure_removals(yes), sure_removals(no))
+}
+
+// An `if` with no `else`, or a loop that may not go round at all.
+spec fn can_be_skipped(step: Step) -> Bool {
+  match step {
+    :branch(_, yes, no) => yes.is_empty() or no.is_empty()
+    :repeat(count, _) => count is not :exactly(_)
+    else => false
+  }
+}
+
+spec fn can_add(steps: [Step]) -> Bool {
+  steps.any(step => match step {
+    :add => true
+    :branch(_, yes, no) => can_add(yes) or can_add(no)
+    :repeat(_, body) => can_add(body)
+    else => false
+  })
+}
