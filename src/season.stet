@@ -1,0 +1,34 @@
+// How long the program runs, and how busy it is.
+import time
+import ./balance { Amount, Runs, Share }
+
+// The upper limits are far beyond any real show, and keep a season's totals within an Int.
+pub type Fps = Decimal(3) where 0 < it <= 1_000_000, "has to be above 0, and at most 1,000,000"
+pub type Visitors = Int where 0 <= it <= 1_000_000_000, "has to be from 0 to 1,000,000,000"
+
+pub data Season { opens: time.Date, closes: time.Date, fps: Fps, visitors_per_day: Visitors }
+  where opens <= closes
+
+const seconds_per_day = 24 * 60 * 60
+
+// The opening day and the closing day both count.
+pub fn Season.days(self) -> Amount { time.days_between(@opens, @closes) + 1 }
+
+// The program runs day and night.
+pub fn Season.frames(self) -> Amount {
+  @fps.units.mul_div(@days() * seconds_per_day, 1000, :ceiling) else panic("the rate has a limit")
+}
+
+pub fn Season.visitors(self) -> Amount { @days() * @visitors_per_day }
+
+// Visitors who arrive during the same frame are seen as one.
+pub fn Season.passes(self) -> Runs {
+  Runs { total: @frames(), visits: min(@visitors(), @frames()) }
+}
+
+// The share of the frames in which a timer with this period goes off.
+pub fn Season.share_of_frames(self, period_seconds: F64) -> Share {
+  frames = @frames()
+  rings = F64(@days() * seconds_per_day) / period_seconds
+  Share { part: rings.ceil().to_int_clamped(1, frames), whole: frames }
+}
