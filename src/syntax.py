@@ -1,0 +1,427 @@
+"""Translates Python source into the tree that syntax.stet declares. The source is never run."""
+import ast
+import importlib.util
+import symtable
+import sys
+import warnings
+from contextlib import contextmanager
+from dataclasses import dataclass, field
+
+from stet import (Action, Argument, Exit, Expression, Function, InvalidPython, Kind, Module,
+                  Parameter, Role, Statement)
+
+MODULE_SCOPE = 0
+CUT_DEPTH = 16  # See `deep_blocks` in syntax.stet.
+UNKNOWN = Expression.other([])
+
+OPERATORS = {
+    ast.Add: "+", ast.Sub: "-", ast.Mult: "*", ast.Div: "/", ast.FloorDiv: "//", ast.Mod: "%",
+    ast.Pow: "**", ast.LShift: "<<", ast.RShift: ">>", ast.BitOr: "|", ast.BitXor: "^",
+    ast.BitAnd: "&", ast.MatMult: "@", ast.Eq: "==", ast.NotEq: "!=", ast.Is: "==",
+    ast.IsNot: "!=", ast.Lt: "<", ast.LtE: "<=", ast.Gt: ">", ast.GtE: ">=", ast.In: "in",
+    ast.NotIn: "not in",
+}
+ROLES = {"staticmethod": Role.static_method, "classmethod": Role.class_method,
+         "property": Role.property}
+
+# Any other decorator may keep the function and call it later, as `@window.event` does.
+INERT_DECORATORS = {*ROLES, "abstractmethod", "cache", "cached_property", "contextmanager", "jit",
+                    "lru_cache", "njit", "overload", "override", "wraps"}
+
+# Each level of the source takes several calls to translate.
+sys.setrecursionlimit(10_000)
+
+
+def parse(source):
+    try:
+        text = importlib.util.decode_source(source)
+        with warnings.catch_warnings(action="ignore"):
+            tree, table = ast.parse(text), symtable.symtable(text, "program", "exec")
+        translator = Translator(table)
+        return Module(translator.block(tree.body), translator.functions, text.split("\n"),
+                      translator.deep_blocks, translator.deep_expressions)
+    except SyntaxError as error:
+        raise InvalidPython(error.lineno, error.msg) from None
+    except (ValueError, LookupError) as error:
+        raise InvalidPython(None, str(error)) from None
+    except (RecursionError, MemoryError):
+        raise InvalidPython(None, "it's nested too deeply") from None
+
+
+@dataclass
+class Scope:
+    """Lambdas and comprehensions have no table, since Python's versions disagree about theirs."""
+    site: int
+    table: symtable.SymbolTable | None = None
+    names: dict = field(default_factory=dict)
+
+
+def tables_below(table):
+    for child in table.get_children():
+        yield child
+        yield from tables_below(child)
+
+
+def last_name(node):
+    """Returns "c" for `c`, `a.b.c` and `a.c(1)`."""
+    node = node.func if isinstance(node, ast.Call) else node
+    return getattr(node, "attr", None) or getattr(node, "id", None)
+
+
+def is_generator(node):
+    return any(isinstance(child, (ast.Yield, ast.YieldFrom))
+               or not isinstance(child, (ast.FunctionDef, ast.AsyncFunctionDef, ast.Lambda))
+               and is_generator(child) for child in ast.iter_child_nodes(node))
+
+
+class Translator:
+    """A method named for a statement yields Actions, and one for an expression returns it."""
+
+    def __init__(self, table):
+        self.functions, self.last_site, self.scopes = [], MODULE_SCOPE, []
+        self.depth, self.deep_blocks, self.deep_expressions = 0, [], []
+        self.tables = {(each.get_name(), each.get_lineno()): each for each in tables_below(table)}
+        self.globals = {
+            symbol.get_name() for each in [table, *tables_below(table)]
+            for symbol in each.get_symbols()
+            if (symbol.is_assigned() or symbol.is_imported())
+            and (each is table or symbol.is_declared_global())}
+
+    def site(self):
+        self.last_site += 1
+        return self.last_site
+
+    @contextmanager
+    def inside(self, scope):
+        self.scopes.append(scope)
+        yield scope.site
+        self.scopes.pop()
+
+    def scope_of(self, node):
+        return Scope(self.site(), self.tables[node.name, node.lineno])
+
+    def variable(self, name):
+        for scope in reversed(self.scopes):
+            if name in scope.names:
+                return Expression.variable(scope.site, scope.names[name])
+            if scope.table is None or name not in scope.table.get_identifiers():
+                continue
+            if isinstance(scope.table, symtable.Class) and scope is not self.scopes[-1]:
+                continue
+            symbol = scope.table.lookup(name)
+            if symbol.is_declared_global():
+                break
+            if symbol.is_local():
+                return Expression.variable(scope.site, name)
+        if name in self.globals:
+            return Expression.variable(MODULE_SCOPE, name)
+        return Expression.unbound(name)
+
+    def block(self, nodes):
+        self.depth += 1
+        block = [Statement(node.lineno, action) for node in nodes
+                 for action in getattr(self, type(node).__name__, self.other_statement)(node)]
+        self.depth -= 1
+        return self.cut_block(block, self.depth)
+
+    def cut_block(self, block, depth):
+        if not block or (depth + 1) % CUT_DEPTH:
+            return block
+        self.deep_blocks.append(block)
+        return [Statement(block[0].line, Action.continued(len(self.deep_blocks) - 1))]
+
+    def expression(self, node):
+        if node is None:
+            return Expression.nothing
+        self.depth += 1
+        expression = getattr(self, type(node).__name__, self.other_expression)(node)
+        self.depth -= 1
+        is_target = isinstance(getattr(node, "ctx", None), (ast.Store, ast.Del))
+        if is_target or (self.depth + 1) % CUT_DEPTH:
+            return expression
+        self.deep_expressions.append(expression)
+        return Expression.continued(len(self.deep_expressions) - 1)
+
+    def other_statement(self, node):
+        if isinstance(node, ast.Assert):
+            yield Action.evaluate(self.expression(node.test))
+
+    def other_expression(self, node):
+        return Expression.other([self.expression(child) for child in ast.iter_child_nodes(node)
+                                 if isinstance(child, ast.expr)])
+
+    # Statements
+
+    def Expr(self, node):
+        if isinstance(node.value, ast.Yield):
+            yield Action.collect(None, self.expression(node.value.value))
+        else:
+            yield Action.evaluate(self.expression(node.value))
+
+    def Assign(self, node):
+        yield Action.assign([*map(self.expression, node.targets)], self.expression(node.value))
+
+    def AnnAssign(self, node):
+        if node.value:
+            yield Action.assign([self.expression(node.target)], self.expression(node.value))
+
+    def AugAssign(self, node):
+        yield Action.update(self.site(), self.expression(node.target), OPERATORS[type(node.op)],
+                            self.expression(node.value))
+
+    def Delete(self, node):
+        for target in node.targets:
+            yield Action.delete(self.expression(target))
+
+    def If(self, node):
+        yield Action.choose(self.expression(node.test), self.block(node.body),
+                            self.block(node.orelse))
+
+    def While(self, node):
+        yield Action.loop_while(self.site(), self.expression(node.test), self.block(node.body))
+        yield from self.loop_else(node)
+
+    def For(self, node):
+        yield Action.loop_over(self.site(), self.expression(node.target),
+                               self.expression(node.iter), self.block(node.body))
+        yield from self.loop_else(node)
+
+    def loop_else(self, node):
+        if node.orelse:
+            yield Action.choose(UNKNOWN, self.block(node.orelse), [])
+
+    def With(self, node):
+        for item in node.items:
+            targets = [self.expression(item.optional_vars)] if item.optional_vars else []
+            yield Action.assign(targets, self.expression(item.context_expr))
+        suppresses = any(last_name(item.context_expr) == "suppress" for item in node.items)
+        yield Action.attempt(self.block(node.body), [[]] if suppresses else [], [])
+
+    def Try(self, node):
+        # An interruption is how a person stops the program, and isn't part of its normal running.
+        handlers = [self.block(handler.body) for handler in node.handlers
+                    if last_name(handler.type) not in ("KeyboardInterrupt", "SystemExit")]
+        yield Action.attempt(self.block(node.body + node.orelse), handlers,
+                             self.block(node.finalbody))
+
+    def Match(self, node):
+        rest = []
+        for position, case in reversed([*enumerate(node.cases)]):
+            captures = [self.variable(part.name) for part in ast.walk(case.pattern)
+                        if getattr(part, "name", None)]
+            body = [Statement(case.pattern.lineno, Action.assign(captures, UNKNOWN)),
+                    *self.block(case.body)]
+            if isinstance(case.pattern, ast.MatchAs) and not (case.pattern.pattern or case.guard):
+                rest = body
+                continue
+            test = Expression.both(UNKNOWN, self.expression(case.guard)) if case.guard else UNKNOWN
+            choice = Action.choose(test, body, self.cut_block(rest, position))
+            rest = [Statement(case.pattern.lineno, choice)]
+        yield Action.evaluate(self.expression(node.subject))
+        yield Action.attempt(rest, [], [])
+
+    def Return(self, node):
+        yield Action.leave(Exit.end_call, self.expression(node.value))
+
+    def Raise(self, node):
+        quits = last_name(node.exc) == "SystemExit"
+        yield Action.leave(Exit.quit if quits else Exit.raise_, self.expression(node.exc))
+
+    def Break(self, _):
+        yield Action.leave(Exit.end_loop, Expression.nothing)
+
+    def Continue(self, _):
+        yield Action.leave(Exit.next_round, Expression.nothing)
+
+    def Import(self, node):
+        for alias in node.names:
+            name = alias.name if alias.asname else alias.name.partition(".")[0]
+            yield Action.assign([self.variable(alias.asname or name)], Expression.imported(name))
+
+    def ImportFrom(self, node):
+        for alias in node.names:
+            if alias.name == "*":
+                yield Action.import_all(node.module or "")
+                continue
+            value = (Expression.attribute(Expression.imported(node.module), alias.name)
+                     if node.module else Expression.imported(alias.name))
+            yield Action.assign([self.variable(alias.asname or alias.name)], value)
+
+    def FunctionDef(self, node):
+        decorators = [*map(last_name, node.decorator_list)]
+        if "setter" in decorators or "deleter" in decorators:
+            return
+        with self.inside(self.scope_of(node)) as scope:
+            body = self.block(node.body)
+        if is_generator(node):
+            items = Expression.build(self.site(), Kind.list, body)
+            body = [Statement(node.lineno, Action.leave(Exit.end_call, items))]
+        role = next((ROLES[name] for name in decorators if name in ROLES), Role.plain)
+        target = self.variable(node.name)
+        yield Action.assign([target], self.function(scope, node.name, node.args, role, body))
+        for decorator in node.decorator_list:
+            if last_name(decorator) not in INERT_DECORATORS:
+                yield Action.evaluate(Expression.call(self.site(), self.expression(decorator),
+                                                      [Argument(None, target)]))
+
+    def function(self, scope, name, signature, role, body):
+        positional, named = signature.posonlyargs + signature.args, signature.kwonlyargs
+        rest = filter(None, [signature.vararg, signature.kwarg])
+        parameters = [Parameter(each.arg, each in positional)
+                      for each in [*positional, *named, *rest]]
+        pairs = [*zip(reversed(positional), reversed(signature.defaults)),
+                 *zip(named, signature.kw_defaults)]
+        defaults = [Argument(each.arg, self.expression(value)) for each, value in pairs if value]
+        self.functions.append(Function(scope, name, parameters, role, body))
+        return Expression.function(len(self.functions) - 1, defaults)
+
+    def ClassDef(self, node):
+        bases = [*map(self.expression, node.bases)]
+        with self.inside(self.scope_of(node)) as scope:
+            body = self.block(node.body)
+        yield Action.assign([self.variable(node.name)],
+                            Expression.class_(scope, node.name, bases, body))
+
+    AsyncFor, AsyncWith, TryStar, AsyncFunctionDef = For, With, Try, FunctionDef
+
+    # Expressions
+
+    def Name(self, node):
+        return self.variable(node.id)
+
+    def Constant(self, node):
+        if node.value is None:
+            return Expression.nothing
+        if isinstance(node.value, (int, float)) and abs(node.value) <= sys.float_info.max:
+            return Expression.number(float(node.value))
+        if isinstance(node.value, (str, bytes)):
+            return Expression.text(ascii(node.value).removeprefix("b")[1:-1])
+        return Expression.format([])
+
+    def Attribute(self, node):
+        return Expression.attribute(self.expression(node.value), node.attr)
+
+    def Subscript(self, node):
+        subject, key = self.expression(node.value), node.slice
+        if not isinstance(key, ast.Slice):
+            return Expression.index(self.site(), subject, self.expression(key))
+        has_step = key.step is not None and ast.unparse(key.step) not in ("1", "-1")
+        return Expression.slice(self.site(), subject, self.expression(key.lower),
+                                self.expression(key.upper), has_step)
+
+    def Call(self, node):
+        arguments = [Argument("*" if isinstance(each, ast.Starred) else None, self.expression(each))
+                     for each in node.args]
+        arguments += [Argument(each.arg or "**", self.expression(each.value))
+                      for each in node.keywords]
+        return Expression.call(self.site(), self.expression(node.func), arguments)
+
+    def BinOp(self, node):
+        return Expression.operation(self.site(), OPERATORS[type(node.op)],
+                                    self.expression(node.left), self.expression(node.right))
+
+    def UnaryOp(self, node):
+        operand = self.expression(node.operand)
+        if isinstance(node.op, ast.Not):
+            return Expression.negation(operand)
+        if isinstance(node.op, ast.UAdd):
+            return operand
+        origin = 0.0 if isinstance(node.op, ast.USub) else -1.0
+        return Expression.operation(self.site(), "-", Expression.number(origin), operand)
+
+    def BoolOp(self, node):
+        join = Expression.both if isinstance(node.op, ast.And) else Expression.either
+        return self.joined(join, [*map(self.expression, node.values)])
+
+    def Compare(self, node):
+        operands = [*map(self.expression, [node.left, *node.comparators])]
+        return self.joined(Expression.both, [
+            Expression.comparison(OPERATORS[type(operator)], left, right)
+            for operator, left, right in zip(node.ops, operands, operands[1:])])
+
+    def joined(self, join, parts):
+        half = len(parts) // 2
+        if half == 0:
+            return parts[0]
+        return join(self.joined(join, parts[:half]), self.joined(join, parts[half:]))
+
+    def IfExp(self, node):
+        return Expression.choice(*map(self.expression, [node.test, node.body, node.orelse]))
+
+    def NamedExpr(self, node):
+        return Expression.bind(self.expression(node.target), self.expression(node.value))
+
+    def Await(self, node):
+        return self.expression(node.value)
+
+    def JoinedStr(self, node):
+        return Expression.format([self.expression(part.value) for part in node.values
+                                  if isinstance(part, ast.FormattedValue)])
+
+    def Lambda(self, node):
+        names = {each.arg: each.arg for each in ast.walk(node.args) if isinstance(each, ast.arg)}
+        with self.inside(Scope(self.site(), names=names)) as scope:
+            body = [Statement(node.lineno, Action.leave(Exit.end_call, self.expression(node.body)))]
+        return self.function(scope, "lambda", node.args, Role.plain, body)
+
+    def Tuple(self, node):
+        if any(isinstance(each, ast.Starred) for each in node.elts):
+            return self.List(node)
+        return Expression.tuple(self.site(), [*map(self.expression, node.elts)])
+
+    def List(self, node):
+        if isinstance(getattr(node, "ctx", None), ast.Store):
+            return Expression.tuple(self.site(), [
+                self.expression(each.value if isinstance(each, ast.Starred) else each)
+                for each in node.elts])
+        return Expression.build(self.site(), Kind.set if isinstance(node, ast.Set) else Kind.list, [
+            self.spread(each.value, has_keys=False) if isinstance(each, ast.Starred)
+            else self.collect(None, each) for each in node.elts])
+
+    Set = List
+
+    def Dict(self, node):
+        return Expression.build(self.site(), Kind.dict, [
+            self.collect(key, value) if key else self.spread(value, has_keys=True)
+            for key, value in zip(node.keys, node.values)])
+
+    def collect(self, key, value):
+        key = self.expression(key) if key else None
+        return Statement(value.lineno, Action.collect(key, self.expression(value)))
+
+    def spread(self, node, has_keys):
+        """Writes `*a` or `**a` as a loop."""
+        source, item = self.expression(node), self.hidden_variable("item")
+        target, key = item, None
+        if has_keys:
+            key = self.hidden_variable("key")
+            target = Expression.tuple(self.site(), [key, item])
+            source = Expression.call(self.site(), Expression.attribute(source, "items"), [])
+        body = [Statement(node.lineno, Action.collect(key, item))]
+        return Statement(node.lineno, Action.loop_over(self.site(), target, source, body))
+
+    def current_scope(self):
+        return self.scopes[-1].site if self.scopes else MODULE_SCOPE
+
+    def hidden_variable(self, name):
+        return Expression.variable(self.current_scope(), f"{name}#{self.site()}")
+
+    def ListComp(self, node):
+        """Writes a comprehension as loops, whose variables are renamed to keep them apart."""
+        first_source = self.expression(node.generators[0].iter)
+        names = {part.id: f"{part.id}#{self.site()}" for clause in node.generators
+                 for part in ast.walk(clause.target) if isinstance(part, ast.Name)}
+        is_dict = isinstance(node, ast.DictComp)
+        with self.inside(Scope(self.current_scope(), names=names)):
+            body = self.collect(node.key, node.value) if is_dict else self.collect(None, node.elt)
+            for clause in reversed(node.generators):
+                for test in reversed(clause.ifs):
+                    body = Statement(test.lineno, Action.choose(self.expression(test), [body], []))
+                source = (first_source if clause is node.generators[0]
+                          else self.expression(clause.iter))
+                body = Statement(node.lineno, Action.loop_over(
+                    self.site(), self.expression(clause.target), source, [body]))
+        kind = Kind.dict if is_dict else Kind.set if isinstance(node, ast.SetComp) else Kind.list
+        return Expression.build(self.site(), kind, [body])
+
+    SetComp = DictComp = GeneratorExp = ListComp
