@@ -1,0 +1,172 @@
+// What can be told about a Python value without running the program.
+
+// An object in the heap.
+pub type Id = Int
+
+// A reference is old if it may lead to an object from before this pass of the main loop. What's
+// only reached through new references was created in this pass.
+pub data Ref { id: Id, is_old: Bool }
+
+pub data Value { scalar: Scalar = :unknown, refs: List<Ref> = [] }
+
+pub const unset = Value { scalar: :unset }
+pub const fixed = Value { scalar: :fixed(0) }
+
+pub type Scalar =
+  | unset  // Nothing has been stored yet.
+  | nothing
+  | number(F64)
+  | text(Text)
+  | fixed(depth: Int)  // one of a fixed set, put through this many operations
+  | below(F64)         // any whole number from 0 up to this, as a remainder is
+  | random             // from 0 to 1
+  | clock
+  | elapsed  // the seconds since a time that keeps being updated
+  | size_of(List<Ref>)
+  | key_of(List<Ref>)  // a key that's already in the collection
+  | test(Condition)
+  | drifting  // worked out from its own earlier value, as a counter is
+  | unknown
+
+pub type Condition =
+  | unknown
+  | always
+  | visitor
+  | share(F64)
+  | timer(seconds: F64)
+  | is_large(List<Ref>)  // holds once the collection is past some size
+  | is_full(List<Ref>)   // holds at exactly one size
+  | negated(Condition)
+  | both(Condition, Condition)
+
+// A value that feeds itself gets deeper each time that the program is walked, and no real key takes
+// this many operations to work out.
+const max_fixed_depth = 16
+
+// Returns a value that stands for either of the two.
+pub fn Value.join(self, other: Value) -> Value {
+  Value { scalar: @scalar.join(other.scalar), refs: merged(@refs, other.refs) }
+}
+
+fn merged(first: [Ref], second: [Ref]) -> List<Ref> {
+  if first.is_empty() or first == second { return copy second }
+  var refs = Set.of(first)
+  refs.extend(second)
+  refs.into_list()
+}
+
+fn Scalar.join(self, other: Scalar) -> Scalar {
+  match (self, other) {
+    (:unset, _) => other
+    (_, :unset) => self
+    (:size_of(a), :size_of(b)) => :size_of(merged(a, b))
+    (:key_of(a), :key_of(b)) => :key_of(merged(a, b))
+    (:test(a), :test(b)) => :test(a.join(b))
+    _ if self == other => self
+    (:drifting, _) | (_, :drifting) => :drifting
+    _ if @is_fixed() and other.is_fixed() => :fixed(max(@depth(), other.depth()))
+    else => :unknown
+  }
+}
+
+fn Condition.join(self, other: Condition) -> Condition {
+  match (self, other) {
+    (:is_large(a), :is_large(b)) => :is_large(merged(a, b))
+    (:is_full(a), :is_full(b)) => :is_full(merged(a, b))
+    (:negated(a), :negated(b)) => :negated(a.join(b))
+    (:both(a, b), :both(c, d)) => :both(a.join(c), b.join(d))
+    else => if self == other { self } else { :unknown }
+  }
+}
+
+pub fn Condition.opposite(self) -> Condition {
+  match self {
+    :negated(condition) => condition
+    :unknown => :unknown
+    else => :negated(self)
+  }
+}
+
+// Whether it's always one of a fixed set, however long the program runs.
+pub fn Scalar.is_fixed(self) -> Bool {
+  self is :nothing | :number(_) | :text(_) | :fixed(_) | :below(_) | :test(_)
+}
+
+fn Scalar.depth(self) -> Int {
+  if self is :fixed(depth) { depth } else { 0 }
+}
+
+// Whatever is worked out once, before the main loop, stays as it is.
+pub fn Scalar.frozen(self) -> Scalar {
+  if self is :unset | :nothing | :number(_) | :text(_) { self } else { :fixed(0) }
+}
+
+// The result of any function that depends only on these.
+pub fn computed_from(inputs: [Scalar]) -> Scalar {
+  if inputs.has(:drifting) { return :drifting }
+  if not inputs.all(input => input.is_fixed()) { return :unknown }
+  depth = (inputs.map(input => input.depth()).max() else 0) + 1
+  if depth > max_fixed_depth { :drifting } else { :fixed(depth) }
+}
+
+pub fn operate(operator: Str, left: Scalar, right: Scalar) -> Scalar {
+  match (left, operator, right) {
+    (:text(_), "%", _) => computed_from([left, right])
+    (_, "%", :number(n)) if n >= 1.0 => :below(n)
+    (_, "%", _) if right.is_limit() => :fixed(0)
+    (_, "&", :number(mask)) if mask >= 0.0 => :fixed(0)
+    (:number(a), _, :number(b)) => calculate(operator, a, b)
+    (:size_of(_), "+" | "-" | "/" | "//", _) if right.is_limit() => left
+    (:clock, "-", _) if not right.is_fixed() => :elapsed
+    else => computed_from([left, right])
+  }
+}
+
+fn calculate(operator: Str, a: F64, b: F64) -> Scalar {
+  answer = match operator {
+    "+" => a + b
+    "-" => a - b
+    "*" => a * b
+    "/" => a / b
+    "//" => (a / b).floor()
+    "**" => a.pow(b)
+    else => return :fixed(1)
+  }
+
+  if answer.is_finite() { :number(answer) } else { :fixed(1) }
+}
+
+// Whether a size that's held below this is bounded. A setting from outside counts.
+pub fn Scalar.is_limit(self) -> Bool { self is not :drifting | :size_of(_) | :clock | :elapsed }
+
+pub fn compare(operator: Str, left: Scalar, right: Scalar) -> Condition {
+  match operator {
+    ">" | ">=" => exceeds(left, right)
+    "<" | "<=" => exceeds(right, left)
+    "==" => if left is :size_of(_) | :below(_) { equals(left, right) } else { equals(right, left) }
+    "!=" => compare("==", left, right).opposite()
+    else => :unknown
+  }
+}
+
+fn exceeds(left: Scalar, right: Scalar) -> Condition {
+  match (left, right) {
+    (:size_of(refs), _) if right.is_limit() => :is_large(refs)
+    (_, :size_of(refs)) if left.is_limit() => :negated(:is_large(refs))
+    (:elapsed, :number(seconds)) if seconds > 0.0 => :timer(seconds)
+    (:number(seconds), :elapsed) if seconds > 0.0 => :negated(:timer(seconds))
+    (:number(n), :random) if 0.0 < n < 1.0 => :share(n)
+    (:random, :number(n)) if 0.0 < n < 1.0 => :share(1.0 - n)
+    (:number(n), :below(limit)) if 0.0 < n < limit => :share(n / limit)
+    else => :unknown
+  }
+}
+
+fn equals(left: Scalar, right: Scalar) -> Condition {
+  match (left, right) {
+    (:size_of(refs), :number(n)) if n == 0.0 => :negated(:is_large(refs))
+    (:size_of(refs), _) if right.is_limit() => :is_full(refs)
+    (:below(limit), :number(_)) => :share(1.0 / limit)
+    else => :unknown
+  }
+}
