@@ -1,0 +1,84 @@
+// The objects that a program may create, and all that their variables and fields may hold.
+// Nothing is ever taken out, so walking the program again and again reaches a steady state.
+import ./syntax { Kind, Site }
+import ./values { Id, Value }
+
+// `file` is a position among the files that were given.
+pub data Line { file: Int, number: Int }
+
+// A variable is a field of its frame.
+pub data Place { owner: Id, field: Text }
+
+// The field that stands for all of a collection's items.
+pub const items = "[…]"
+
+pub type Form =
+  | frame(scope: Site, around: Id?)  // the variables of a module or a call
+  | collection(Kind)
+
+pub data Object {
+  form: Form,
+  made_at: Line,
+  fields: Map<Text, Value> = Map(),
+  holders: Set<Place> = Set(),  // where it's been stored, earliest first
+}
+
+// One object stands for all that are created at the same site, by way of the same calls.
+pub data Origin { context: Id?, site: Site, detail: Text = "" }
+
+pub type Heap {
+  pub readonly objects: List<Object> = [],
+  ids: Map<Origin, Id> = Map(),
+  lasting: Set<Place> = Set(),  // the places that carry a value from one pass into the next
+  pub readonly revision: Int = 0,
+}
+
+pub fn Heap.new() -> Heap { Heap {} }
+
+pub fn Heap.intern(edit self, origin: Origin, form: Form, made_at: Line) -> Id {
+  if @ids.get(origin) is some(id) { return id }
+  id = @objects.size
+  @ids[origin] = id
+  @objects.push(Object { form, made_at })
+  @revision += 1
+  id
+}
+
+pub fn Heap.get(self, place: Place) -> Value {
+  @objects[place.owner].fields.get(place.field) else values.unset
+}
+
+pub fn Heap.store(edit self, place: Place, value: Value) {
+  before = @get(place)
+  after = before.join(value)
+  if after == before { return }
+  @objects[place.owner].fields[place.field] = after
+  for ref in value.refs { @objects[ref.id].holders.add(place) }
+  @revision += 1
+}
+
+pub fn Heap.mark_lasting(edit self, place: Place) { @lasting.add(place) }
+
+// How an object is reached from a variable, as in `scene.layers[…].points`.
+pub data Route { places: List<Place>, name: Text }
+
+// Prefers the first place that kept the object from one pass to the next.
+pub fn Heap.route_to(self, id: Id) -> Route? {
+  var visited = Set<Id>()
+  @find_route(id, edit visited)
+}
+
+fn Heap.find_route(self, id: Id, edit visited: Set<Id>) -> Route? {
+  if not visited.add(id) { return none }
+  for place in @objects[id].holders.keys().sorted_by(holder => not @lasting.has(holder)) {
+    if @objects[place.owner].form is :frame(_, _) {
+      return Route { places: [place], name: place.field }
+    }
+
+    outer = @find_route(place.owner, edit visited) else continue
+    separator = if place.field.starts_with("[") { "" } else { "." }
+    return Route { places: outer.places + [place], name: outer.name + separator + place.field }
+  }
+
+  none
+}
