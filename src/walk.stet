@@ -1,0 +1,88 @@
+// Follows a program from its first line, and records what it does before its main loop and in one
+// pass of it. What a variable holds may depend on later code, so the walk is repeated until it
+// learns nothing new, and the last walk's events are kept.
+part walk_collections, walk_expressions, walk_statements
+
+import ./events { Change, Event, Loop }
+import ./heap { Form, Heap, Line, Origin, Place, items }
+import ./syntax { Action, Argument, Exit, Expression, Kind, Module, Site, Statement, module_scope }
+import ./values { Condition, Id, Ref, Scalar, Value, fixed, unset }
+
+pub data Source { path: Text, tree: Module }
+
+pub data Program { heap: Heap, setup: List<Event>, loops: List<Loop> }
+
+type Walker {
+  sources: [Source],
+  heap: Heap,
+  frame: Id,
+  line: Line,
+  events: List<Event> = [],
+  loops: List<Loop> = [],
+  is_in_pass: Bool = false,
+  assigned: Set<Place> = Set(),  // certain to have been assigned earlier in this pass
+  building: List<Id> = [],       // the displays and comprehensions under way
+}
+
+// The first source is the file that's run.
+pub fn follow(sources: [Source]) -> Program {
+  var heap = Heap.new()
+  loop {
+    revision = heap.revision
+    walker = walk_once(sources, heap)
+    if walker.heap.revision == revision {
+      return Program { heap: walker.heap, setup: walker.events, loops: walker.loops }
+    }
+
+    heap = take walker.heap
+  }
+}
+
+fn walk_once(sources: [Source], take heap: Heap) -> Walker {
+  line = Line { file: 0, number: 1 }
+  frame = heap.intern(Origin { context: none, site: 0 }, :frame(module_scope, none), line)
+  var walker = Walker { sources, heap, frame, line }
+  _ = walker.block(sources[0].tree.body)
+  walker
+}
+
+fn Walker.make(edit self, site: Site, form: Form, detail: Str = "") -> Ref {
+  Ref { id: @heap.intern(Origin { context: @frame, site, detail }, form, @line), is_old: false }
+}
+
+// The frame that holds the variables of a scope around the current one.
+fn Walker.frame_of(self, scope: Site) -> Ref {
+  var id = @frame
+  loop {
+    :frame(own_scope, around) = @heap.objects[id].form else panic("a frame is inside a frame")
+    if own_scope == scope { return Ref { id, is_old: true } }
+    id = around else panic("symtable found the scope around this one")
+  }
+}
+
+// Reading a place that this pass may not have assigned gives what an earlier one left there.
+fn Walker.load(edit self, owner: Ref, field: Str) -> Value {
+  place = Place { owner: owner.id, field }
+  var value = @heap.get(place)
+  if @is_in_pass and owner.is_old and not value.refs.is_empty() and not @assigned.has(place) {
+    @heap.mark_lasting(place)
+    value.refs = Set.of(value.refs.map(ref => Ref { ..ref, is_old: true })).into_list()
+  }
+
+  value
+}
+
+fn Walker.store(edit self, owner: Id, field: Str, value: Value) {
+  scalar = if @is_in_pass { value.scalar } else { value.scalar.frozen() }
+  @heap.store(Place { owner, field }, Value { ..value, scalar })
+}
+
+// Stores a value in place of the one that was there.
+fn Walker.rebind(edit self, owner: Ref, field: Str, value: Value) {
+  @store(owner.id, field, value)
+  place = Place { owner: owner.id, field }
+  if @is_in_pass and owner.is_old and not @heap.get(place).refs.is_empty() {
+    @events.push(:rebind(place, value.refs, @line))
+    @assigned.add(place)
+  }
+}
