@@ -82,3 +82,5 @@ fn Heap.find_route(self, id: Id, edit visited: Set<Id>) -> Route? {
 
   none
 }
+
+pub fn Heap.is_lasting(self, id: Id) -> Bool { @objects[id].holders.has_any(@lasting) }

@@ -1,0 +1,69 @@
+// Projects each long-lived collection's size at closing, and ranks those that grow.
+import ./balance { Amount }
+import ./ledger { Entry }
+import ./season { Season }
+import ./subjects { Subject }
+import ./walk { Program }
+
+pub data Finding { subject: Subject, outlook: Outlook, entries: List<Entry> }
+
+pub type Outlook = bounded | grows(Projection) | beyond_counting
+
+pub data Projection { start: Amount, gain: Amount, confidence: Confidence }
+  where start <= Int.max_value() - gain
+
+pub type Confidence =
+  | about
+  | at_most   // A condition with no known rate was taken to hold every time.
+  | at_least  // A loop of unknown length was taken to go round once.
+
+// Returns a finding for each long-lived collection that the main loop changes.
+pub fn examine(program: Program, season: Season) -> List<Finding> {
+  subjects.find(program.heap).filter_map(subject => {
+    account = ledger.account(program, subject)
+    if account.entries.is_empty() { return none }
+    outlook = project(account, season) catch balance.TooMany(_) { Outlook.beyond_counting }
+    some(Finding { subject, outlook, entries: account.entries })
+  })
+}
+
+fn project(account: ledger.Account, season: Season) -> Outlook {
+  growth = balance.growth(account.pass, season.passes())
+  if growth.items == 0 { return :bounded }
+
+  is_guess = account.entries.any(entry => entry.change == :add and entry.frequency == :sometimes)
+  confidence: Confidence = if growth.is_open_ended {
+    :at_least
+  } else if is_guess {
+    :at_most
+  } else {
+    :about
+  }
+
+  :grows(Projection { start: 0, gain: growth.items, confidence })
+}
+
+pub fn Projection.at_closing(self) -> Amount { @start + @gain }
+
+// Returns the findings that aren't bounded, largest first. Ties keep their order.
+pub fn rank(findings: [Finding]) -> List<Finding> {
+  claim is_permutation(result, findings.filter(finding => finding.outlook is not :bounded))
+  claim every at in 1..result.size {
+    match (result[at - 1].outlook, result[at].outlook) {
+      (:grows(earlier), :grows(later)) => earlier.start + earlier.gain >= later.start + later.gain
+      (earlier, _) => earlier is :beyond_counting
+    }
+  }
+
+  var growing = findings.filter(finding => finding.outlook is not :bounded)
+  growing.sort_by(finding => finding.outlook.sort_key())
+  growing
+}
+
+fn Outlook.sort_key(self) -> Int {
+  match self {
+    :beyond_counting => Int.min_value()
+    :grows(projection) => -projection.at_closing()
+    :bounded => 1
+  }
+}

@@ -1,0 +1,41 @@
+// The long-lived collections, as a reader of the program would count them.
+import ./heap { Heap, Line, Place }
+import ./syntax { Kind }
+import ./values { Id, Ref }
+
+// All of the collections that are reached by one name. `trail = []` in the main loop makes a second
+// object, but it's still `trail`.
+pub data Subject {
+  name: Text,
+  kind: Kind,
+  made_at: Line,
+  ids: Set<Id> = Set(),
+  homes: Set<Place> = Set(),  // where that name keeps them
+}
+
+pub fn find(heap: Heap) -> List<Subject> {
+  var by_name = Map<(Place, Text), Subject>()
+  for id, object in heap.objects {
+    :collection(kind) = object.form else continue
+    if not heap.is_lasting(id) { continue }
+    route = heap.route_to(id) else continue
+    edit subject = by_name.get_or_insert((route.places[0], route.name), Subject {
+      name: route.name,
+      kind,
+      made_at: object.made_at,
+    })
+
+    subject.ids.add(id)
+    subject.homes.add(route.places[route.places.size - 1])
+  }
+
+  by_name.values()
+}
+
+// Whether a change through these references is made to the subject.
+pub type Involvement = not_at_all | perhaps | certainly
+
+pub fn Subject.involvement(self, targets: [Ref]) -> Involvement {
+  if not targets.any(target => target.is_old and @ids.has(target.id)) { return :not_at_all }
+  if targets.all(target => @ids.has(target.id)) { :certainly } else { :perhaps }
+}
