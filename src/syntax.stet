@@ -31,6 +31,7 @@ pub data Parameter { name: Text, is_positional: Bool }
 
 pub data Statement { line: Int, action: Action }
 
+// allow(deep-input): syntax.py cuts the tree before it gets deep.
 pub type Action =
   | evaluate(Expression)
   | assign(targets: List<Expression>, value: Expression)

@@ -1,0 +1,74 @@
+// Words the forecast for an installer.
+import printf
+import ./events { Change }
+import ./forecast { Confidence, Finding, Outlook }
+import ./heap { Line }
+import ./ledger { Entry, Frequency }
+import ./season { Season }
+import ./walk { Program, Source }
+
+pub fn write(sources: [Source], program: Program, season: Season, findings: [Finding]) -> Text {
+  var lines: List<Text> = [
+    "Main loop: {Set.of(program.loops.map(each => locate(sources, each.line))).keys().join(", ")}",
+    "From {season.opens} through {season.closes}: {season.days().with_noun("day")}, "
+      + "{season.frames().with_noun("frame")}, {season.visitors().with_noun("visitor")}",
+    "",
+  ]
+
+  ranked = forecast.rank(findings)
+  if ranked.is_empty() {
+    lines += ["No collection appears to grow without bound.", ""]
+  }
+
+  for at, finding in ranked {
+    subject = finding.subject
+    lines.push("{at + 1}. {subject.name} ({subject.kind.name}, {locate(sources, subject.made_at)})")
+    lines.push("   {describe_outlook(finding.outlook, season)}")
+    for entry in finding.entries { lines.push("   {describe_entry(sources, entry)}") }
+    lines.push("")
+  }
+
+  bounded = findings.filter(finding => finding.outlook is :bounded)
+  if not bounded.is_empty() {
+    lines.push("Bounded: {bounded.map(finding => finding.subject.name).join(", ")}")
+  }
+
+  // The artist's files may hold anything, including a terminal's escape codes.
+  lines.map(line => printf.replace_control_chars(line)).join("\n").trim_end() + "\n"
+}
+
+fn locate(sources: [Source], line: Line) -> Text { "{sources[line.file].path}:{line.number}" }
+
+fn describe_outlook(outlook: Outlook, season: Season) -> Text {
+  match outlook {
+    :bounded => "bounded"
+    :beyond_counting => "more items at closing than can be counted"
+    :grows(projection) => {
+      daily = projection.gain.ceil_div(season.days())
+      "{hedge(projection.confidence)} {projection.at_closing().with_noun("item")} at closing, "
+        + "gaining {daily.with_commas()} a day"
+    }
+  }
+}
+
+table hedge(confidence: Confidence) -> Str {
+  :about    => "about"
+  :at_most  => "up to"
+  :at_least => "perhaps more than"
+}
+
+fn describe_entry(sources: [Source], entry: Entry) -> Text {
+  code = sources[entry.line.file].tree.lines[entry.line.number - 1].trim()
+  "{locate(sources, entry.line)} {verb(entry.change)} {adverb(entry.frequency)}: {code}"
+}
+
+table verb(change: Change) -> Str {
+  :add    => "adds"
+  :remove => "removes"
+  :reset  => "resets"
+}
+
+table adverb(frequency: Frequency) -> Str {
+  :every_frame => "every frame"
+  :sometimes   => "only sometimes"
+}
