@@ -66,6 +66,19 @@ pub fn always_shrinks(steps: [Step]) -> Bool {
   balance.unmeasured == 0 and balance.removed > balance.added
 }
 
+// Whether a pass adds no more than one item, even with all of its rare events in it.
+pub fn gains_at_most_one(steps: [Step]) -> Bool { most_added(steps) <= 1 }
+
+// Counts only as far as 2.
+fn most_added(steps: [Step]) -> Int {
+  min(2, steps.sum(step => match step {
+    :add => 1
+    :branch(_, yes, no) => max(most_added(yes), most_added(no))
+    :repeat(_, body) => 2 * most_added(body)
+    :remove | :reset => 0
+  }))
+}
+
 data Balance {
   removed: Amount = 0,     // in each run, whichever way it goes
   added: Amount = 0,       // over all of the runs

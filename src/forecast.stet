@@ -20,7 +20,7 @@ pub type Confidence =
 // Returns a finding for each long-lived collection that the main loop changes.
 pub fn examine(program: Program, season: Season) -> List<Finding> {
   subjects.find(program.heap).filter_map(subject => {
-    account = ledger.account(program, subject)
+    account = ledger.account(program, season, subject)
     if account.entries.is_empty() { return none }
     outlook = project(account, season) catch balance.TooMany(_) { Outlook.beyond_counting }
     some(Finding { subject, outlook, entries: account.entries })

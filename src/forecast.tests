@@ -42,3 +42,53 @@ test "a removal that may be meant for another list doesn't count" {
 
 expect looping("a = []; b = []; c = []", "c.append(1); b.append(1); b.append(1); a.append(1)")
   == "b 1728, a 864, c 864"
+
+test "a size check bounds a list if it takes out enough" {
+  expect trail("trail.append(1)\nif len(trail) > 100: trail.pop(0)") == ""
+  expect trail("trail.append(1)\nif not 100 > len(trail): trail = []") == ""
+  expect trail("trail.append(1)\nsize = len(trail)\nif size >= settings.limit: trail.clear()") == ""
+  expect trail("trail.append(1)\nif trail: trail.pop()") == ""
+  expect trail("if ready() and len(trail) < 100: trail.append(1)") == ""
+  expect trail("trail.append(1)\nif ready() or len(trail) > 100: trail.pop()") == ""
+  expect trail("trail.append(1); trail.append(2)\nif len(trail) > 100: trail.pop(0)") == "trail 864"
+  expect trail("trail.append(1)\nif ready() and len(trail) > 100: trail.pop()") == "trail 864"
+  expect trail("trail.append(1)\nif len(trail) < 100: trail.pop()") == "trail 864"
+}
+
+test "a check of something else, or one that's out of date, bounds nothing" {
+  expect looping("a = []; b = []", "a.append(1)\nif len(b) > 9: a.pop()") == "a 864"
+  expect looping("a = []; size = len(a)", "if size < 9: a.append(1)") == "a <=864"
+  expect looping("a = []; limit = 9", "limit += 1\nif len(a) < limit: a.append(1)") == "a <=864"
+}
+
+test "a check for an exact size works only if items come one at a time" {
+  expect trail("trail.append(1)\nif len(trail) == 101: trail.clear()") == ""
+  expect trail("trail.append(1); trail.append(2)\nif len(trail) == 101: trail.clear()")
+    == "trail 1728"
+}
+
+test "an addition for each visitor goes by the visitor rate" {
+  expect trail("if sensor.new_visitor(): trail.append(1)") == "trail 10"
+  expect trail("person = look()\nif person is not None: trail.append(1)") == "trail 10"
+  expect trail("if len(find_faces()) > 0 or pir.is_high: trail.append(1)") == "trail 10"
+  expect trail("if not sensor.new_visitor(): trail.append(1)") == "trail 854"
+  expect trail("trail.append(1)\nif visitor_left(): trail.pop()") == "trail 864"
+  expect looping("visitors = []", "visitors.append(1)\nif visitors: visitors.pop()") == ""
+  expect looping("a = []; visitors = 0", "visitors += 1\nif visitors: a.append(1)") == "a <=864"
+}
+
+test "an addition at intervals goes by the frame rate or the clock" {
+  setup = "import random, time\ntrail = []; frame = 0; last = time.time()"
+  expect looping(setup, "frame += 1\nif frame % 8 == 0: trail.append(1)") == "trail 108"
+  expect looping(setup, "frame += 1\nif not frame % 8: trail.append(1)") == "trail 108"
+  expect looping(setup, "if random.random() < 0.25: trail.append(1)") == "trail 216"
+  expect looping(setup, "if time.time() - last > 60 * 60: last = time.time(); trail.append(1)")
+    == "trail 24"
+  expect looping(setup, "frame += 1; trail.append(1)\nif frame % 8 == 0: trail.clear()")
+    == "trail 864"
+}
+
+test "code that's switched off adds nothing" {
+  expect looping("DEBUG = False; log = []", "if DEBUG: log.append(1)") == ""
+  expect looping("on = False; log = []", "if on: log.append(1)\non = ready()") == "log <=864"
+}

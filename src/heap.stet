@@ -15,6 +15,7 @@ pub const items = "[…]"
 pub type Form =
   | frame(scope: Site, around: Id?)  // the variables of a module or a call
   | collection(Kind)
+  | outside(name: Text, depth: Int)  // from code that isn't read, as `json.load()` is
 
 pub data Object {
   form: Form,

@@ -1,25 +1,56 @@
-// Picks out what a program's events do to one collection, as steps that can be weighed.
-import ./balance { Step }
+// Picks out what a program's events do to one collection, as steps that can be weighed. Conditions
+// are settled as they would be once that collection is large.
+import ./balance { Chance, Step }
 import ./events { Change, Event }
 import ./heap { Line }
+import ./season { Season }
 import ./subjects { Involvement, Subject }
-import ./values { Ref }
+import ./values { Condition, Ref }
 import ./walk { Program }
 
 // A line that bears on the collection's size.
 pub data Entry { line: Line, change: Change, frequency: Frequency }
 
-pub type Frequency = every_frame | sometimes
+// Under two conditions, the one that's later in this list describes a line.
+pub type Frequency =
+  | every_frame
+  | once_large
+  | most_frames
+  | at_intervals
+  | for_each_visitor
+  | sometimes
+  | only_while_small
+  | switched_off
+
+fn Frequency.under(self, other: Frequency) -> Frequency {
+  if Int(other) > Int(self) { other } else { self }
+}
 
 pub data Account { pass: List<Step>, entries: List<Entry> }
 
-type Ledger { subject: read Subject, wanted: Involvement = :certainly, entries: Set<Entry> = Set() }
-
-pub fn account(program: Program, subject: Subject) -> Account {
-  var ledger = Ledger { subject }, pass = List<Step>()
-  for each in program.loops { pass += ledger.pass(each.pass) }
-  Account { pass, entries: ledger.entries.keys() }
+type Ledger {
+  program: read Program,
+  season: Season,
+  subject: read Subject,
+  wanted: Involvement = :certainly,
+  meets_every_size: Bool = false,
+  entries: Set<Entry> = Set(),
 }
+
+pub fn account(program: Program, season: Season, subject: Subject) -> Account {
+  var ledger = Ledger { program, season, subject }
+  var pass = ledger.all_loops()
+
+  // `len(trail) == 100` is a size check only if the collection can't step over that size.
+  if balance.gains_at_most_one(pass) {
+    ledger = Ledger { program, season, subject, meets_every_size: true }
+    pass = ledger.all_loops()
+  }
+
+  Account { pass, entries: ledger.entries.keys().filter(entry => entry.frequency != :switched_off) }
+}
+
+fn Ledger.all_loops(edit self) -> List<Step> { @program.loops.flat_map(each => @pass(each.pass)) }
 
 // Changes that may be meant for another collection are weighed on their own, as if under an `if`.
 fn Ledger.pass(edit self, pass: [Event]) -> List<Step> {
@@ -39,9 +70,7 @@ fn Ledger.steps(edit self, block: [Event], frequency: Frequency) -> List<Step> {
       :rebind(place, value, line) if @subject.homes.has(place) and @is_replaced_by(value) => {
         steps.push(@enter(Entry { line, change: :reset, frequency }))
       }
-      :branch(_, yes, no) => {
-        steps += branch(:unknown, @steps(yes, :sometimes), @steps(no, :sometimes))
-      }
+      :branch(condition, yes, no) => steps += @branch(@odds(condition), yes, no, frequency)
       :make(_) | :change(_, _, _) | :rebind(_, _, _) => {}
     }
   }
@@ -62,6 +91,59 @@ fn Ledger.enter(edit self, entry: Entry) -> Step {
   }
 }
 
-fn branch(chance: balance.Chance, take yes: List<Step>, take no: List<Step>) -> List<Step> {
+// How likely a condition is to hold, or if it's reversed, not to.
+data Odds { kind: Likelihood, is_reversed: Bool = false }
+type Likelihood = constant | by_size | by(Chance)
+
+const unknown_odds = Odds { kind: :by(:unknown) }
+
+fn Odds.is_certainly(self, answer: Bool) -> Bool { @kind is not :by(_) and @is_reversed != answer }
+
+fn Ledger.odds(self, condition: Condition) -> Odds {
+  match condition {
+    :always => Odds { kind: :constant }
+    :visitor => Odds { kind: :by(:visitor) }
+    :share(share) => Odds { kind: :by(:share(@season.share_of_frames(share))) }
+    :timer(seconds) => Odds { kind: :by(:share(@season.share_for_timer(seconds))) }
+    :is_large(refs) if @is_measured(refs) => Odds { kind: :by_size }
+    :is_full(refs) if @meets_every_size and @is_measured(refs) => Odds { kind: :by_size }
+    :negated(inner) => {
+      odds = @odds(inner)
+      if odds == unknown_odds { odds } else { Odds { ..odds, is_reversed: not odds.is_reversed } }
+    }
+    :both(first, second) => odds_of_both(@odds(first), @odds(second))
+    :unknown | :is_large(_) | :is_full(_) => unknown_odds
+  }
+}
+
+fn Ledger.is_measured(self, refs: [Ref]) -> Bool {
+  involvement = @subject.involvement(refs)
+  involvement == :certainly or involvement == @wanted
+}
+
+// Two conditions hold together no more often than one that's rare.
+fn odds_of_both(a: Odds, b: Odds) -> Odds {
+  if a.is_certainly(false) or b.is_certainly(true) or a == b { return a }
+  if b.is_certainly(false) or a.is_certainly(true) { return b }
+  [a, b].first_where(odds => odds != unknown_odds and not odds.is_reversed) else unknown_odds
+}
+
+fn Ledger.branch(edit self, odds: Odds, yes: [Event], no: [Event], outer: Frequency) -> List<Step> {
+  (taken, other) = if odds.is_reversed { (no, yes) } else { (yes, no) }
+  (if_taken, otherwise) = frequencies(odds.kind)
+  first = @steps(taken, outer.under(if_taken))
+  second = @steps(other, outer.under(otherwise))
+  if odds.kind is :by(chance) { branch(chance, first, second) } else { first }
+}
+
+table frequencies(kind: Likelihood) -> (Frequency, Frequency) {
+  :constant      => (:every_frame, :switched_off)
+  :by_size       => (:once_large, :only_while_small)
+  :by(:visitor)  => (:for_each_visitor, :most_frames)
+  :by(:share(_)) => (:at_intervals, :most_frames)
+  :by(:unknown)  => (:sometimes, :sometimes)
+}
+
+fn branch(chance: Chance, take yes: List<Step>, take no: List<Step>) -> List<Step> {
   if yes.is_empty() and no.is_empty() { [] } else { [:branch(chance, yes, no)] }
 }

@@ -33,7 +33,8 @@ test "what grows is ranked, with the lines that explain it" with scenarios {
        about 1,026,432,000 items at closing, gaining 5,184,000 a day
        piece.py:4 adds every frame: trail.append(1)
        piece.py:5 adds every frame: trail.append(2)
-       piece.py:6 resets only sometimes: if pressed(): trail.clear()  # \u{fffd}[2J
+       piece.py:6 resets for each visitor: if pressed(): trail.clear()  # \u{fffd}[2J
+       What's taken out only sometimes is set only against what's added along with it.
 
     2. log (list, piece.py:1)
        up to 513,216,000 items at closing, gaining 2,592,000 a day

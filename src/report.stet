@@ -25,6 +25,12 @@ pub fn write(sources: [Source], program: Program, season: Season, findings: [Fin
     lines.push("{at + 1}. {subject.name} ({subject.kind.name}, {locate(sources, subject.made_at)})")
     lines.push("   {describe_outlook(finding.outlook, season)}")
     for entry in finding.entries { lines.push("   {describe_entry(sources, entry)}") }
+    if finding.entries.any(entry => entry.change is :remove | :reset and not is_steady(entry)) {
+      lines.push(
+        "   What's taken out only sometimes is set only against what's added along with it."
+      )
+    }
+
     lines.push("")
   }
 
@@ -36,6 +42,8 @@ pub fn write(sources: [Source], program: Program, season: Season, findings: [Fin
   // The artist's files may hold anything, including a terminal's escape codes.
   lines.map(line => printf.replace_control_chars(line)).join("\n").trim_end() + "\n"
 }
+
+fn is_steady(entry: Entry) -> Bool { entry.frequency is :every_frame | :once_large }
 
 fn locate(sources: [Source], line: Line) -> Text { "{sources[line.file].path}:{line.number}" }
 
@@ -69,6 +77,12 @@ table verb(change: Change) -> Str {
 }
 
 table adverb(frequency: Frequency) -> Str {
-  :every_frame => "every frame"
-  :sometimes   => "only sometimes"
+  :every_frame      => "every frame"
+  :once_large       => "once it's large"
+  :most_frames      => "on most frames"
+  :at_intervals     => "at intervals"
+  :for_each_visitor => "for each visitor"
+  :sometimes        => "only sometimes"
+  :only_while_small => "only while it's small"
+  :switched_off     => "never"
 }

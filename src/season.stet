@@ -26,9 +26,13 @@ pub fn Season.passes(self) -> Runs {
   Runs { total: @frames(), visits: min(@visitors(), @frames()) }
 }
 
-// The share of the frames in which a timer with this period goes off.
-pub fn Season.share_of_frames(self, period_seconds: F64) -> Share {
+// The nearest whole number of frames, and at least one.
+pub fn Season.share_of_frames(self, fraction: F64) -> Share {
   frames = @frames()
-  rings = F64(@days() * seconds_per_day) / period_seconds
-  Share { part: rings.ceil().to_int_clamped(1, frames), whole: frames }
+  Share { part: (F64(frames) * fraction).round().to_int_clamped(1, frames), whole: frames }
+}
+
+// The share of the frames in which a timer with this period goes off.
+pub fn Season.share_for_timer(self, period_seconds: F64) -> Share {
+  @share_of_frames(F64(@days() * seconds_per_day) / period_seconds / F64(@frames()))
 }

@@ -87,6 +87,18 @@ pub fn Condition.opposite(self) -> Condition {
   }
 }
 
+pub const never_holds = Condition.negated(:always)
+
+pub fn Condition.and_also(self, other: Condition) -> Condition {
+  if self == :always or other == never_holds { return other }
+  if other == :always or self == never_holds { return self }
+  if self == :unknown and other == :unknown { :unknown } else { :both(self, other) }
+}
+
+pub fn Condition.or_else(self, other: Condition) -> Condition {
+  @opposite().and_also(other.opposite()).opposite()
+}
+
 // Whether it's always one of a fixed set, however long the program runs.
 pub fn Scalar.is_fixed(self) -> Bool {
   self is :nothing | :number(_) | :text(_) | :fixed(_) | :below(_) | :test(_)

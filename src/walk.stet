@@ -1,12 +1,13 @@
 // Follows a program from its first line, and records what it does before its main loop and in one
 // pass of it. What a variable holds may depend on later code, so the walk is repeated until it
 // learns nothing new, and the last walk's events are kept.
-part walk_collections, walk_expressions, walk_statements
+part walk_calls, walk_collections, walk_expressions, walk_library, walk_statements
 
+import ./clues
 import ./events { Change, Event, Loop }
 import ./heap { Form, Heap, Line, Origin, Place, items }
 import ./syntax { Action, Argument, Exit, Expression, Kind, Module, Site, Statement, module_scope }
-import ./values { Condition, Id, Ref, Scalar, Value, fixed, unset }
+import ./values { Condition, Id, Ref, Scalar, Value, computed_from, fixed, never_holds, unset }
 
 pub data Source { path: Text, tree: Module }
 
@@ -49,6 +50,8 @@ fn walk_once(sources: [Source], take heap: Heap) -> Walker {
 fn Walker.make(edit self, site: Site, form: Form, detail: Str = "") -> Ref {
   Ref { id: @heap.intern(Origin { context: @frame, site, detail }, form, @line), is_old: false }
 }
+
+fn Walker.form(self, ref: Ref) -> read Form { @heap.objects[ref.id].form }
 
 // The frame that holds the variables of a scope around the current one.
 fn Walker.frame_of(self, scope: Site) -> Ref {

@@ -31,12 +31,22 @@ fn Walker.add_item(edit self, targets: [Ref], item: Value) {
   @change(:add, targets)
 }
 
-fn Walker.call_list_method(edit self, targets: [Ref], name: Str, arguments: [Value]) -> Value {
-  match (name, arguments) {
+// The collections that a value may be. What outside code returns may be one too.
+fn Walker.containers(self, value: Value) -> List<Ref> {
+  value.refs.filter(ref => match @form(ref) {
+    :collection(_) => true
+    :outside(name, _) => name.contains("()")
+    else => false
+  })
+}
+
+fn Walker.call_method(edit self, receiver: Value, name: Str, call: Call) -> Value {
+  targets = receiver.refs
+  match (name, call.arguments) {
     ("append", [item]) | ("insert", [_, item]) => @add_item(targets, item)
     ("pop" | "remove", _) => @change(:remove, targets)
     ("clear", _) => @change(:reset, targets)
-    else => {}
+    else => return @call_other_method(receiver, name, call)
   }
 
   Value {}

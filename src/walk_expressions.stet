@@ -1,18 +1,140 @@
-// What expressions evaluate to.
+// What expressions evaluate to, and when conditions hold.
 part of walk
 
 fn Walker.evaluate(edit self, expression: Expression) -> Value {
   match expression {
     :variable(scope, name) => @load(@frame_of(scope), name)
+    :unbound(name) | :imported(name) => @library(name)
     :nothing => Value { scalar: :nothing }
     :number(number) => Value { scalar: :number(number) }
     :text(text) => Value { scalar: :text(text) }
-    :call(_, :attribute(receiver, name), arguments) => {
-      targets = @evaluate(receiver).refs
-      @call_list_method(targets, name, arguments.map(argument => @evaluate(argument.value)))
+    :attribute(owner, name) => @attribute(@evaluate(owner), name)
+    :call(site, callee, arguments) => @call(site, callee, arguments)
+    :operation(site, operator, left, right) => {
+      @operate(site, operator, @evaluate(left), @evaluate(right))
     }
+    :comparison(operator, left, right) => Value { scalar: :test(@compare(operator, left, right)) }
+    :negation(inner) => Value { scalar: :test(@condition(inner).opposite()) }
+    :both(left, right) => @short_circuit(left, right, is_and: true)
+    :either(left, right) => @short_circuit(left, right, is_and: false)
+    :choice(condition, yes, no) => @choice(@condition(condition), yes, no)
     :build(site, kind, body) => @build(site, kind, body)
+    :bind(target, inner) => {
+      value = @evaluate(inner)
+      @assign(target, value)
+      value
+    }
+    :format(parts) => Value { scalar: computed_from(parts.map(each => @evaluate(each).scalar)) }
+    :other(parts) => {
+      for each in parts { _ = @evaluate(each) }
+      Value {}
+    }
     :continued(position) => @evaluate(@sources[@line.file].tree.deep_expressions[position])
     else => Value {}
+  }
+}
+
+fn Walker.attribute(edit self, owner: Value, name: Str) -> Value {
+  var value = if owner.refs.is_empty() { Value { scalar: outside_attribute(name) } } else { unset }
+  for ref in owner.refs {
+    value = value.join(match @form(ref) {
+      :outside(_, _) => @outside_field(ref, name, outside_attribute(name))
+      else => @load(ref, name)
+    })
+  }
+
+  value
+}
+
+fn Walker.operate(edit self, _site: Site, operator: Str, left: Value, right: Value) -> Value {
+  Value { scalar: values.operate(operator, left.scalar, right.scalar) }
+}
+
+fn Walker.choice(edit self, condition: Condition, yes: Expression, no: Expression) -> Value {
+  var value = unset
+  first = @arm(walker => value = walker.evaluate(yes))
+  second = @arm(walker => value = value.join(walker.evaluate(no)))
+  @fork(condition, first, second)
+  value
+}
+
+fn Walker.short_circuit(edit self, left: Expression, right: Expression, is_and: Bool) -> Value {
+  first = @evaluate(left)
+  first_holds = @truth(left, first)
+  var second = unset
+  taken = @arm(walker => second = walker.evaluate(right))
+  skipped = @arm(_ => {})
+  @fork(if is_and { first_holds } else { first_holds.opposite() }, taken, skipped)
+
+  // `a or b` gives one of its operands. It's a plain test only if both of them are.
+  if first.scalar is :test(a) and second.scalar is :test(b) {
+    return Value { scalar: :test(if is_and { a.and_also(b) } else { a.or_else(b) }) }
+  }
+
+  first.join(second)
+}
+
+// Evaluates an expression for its truth.
+fn Walker.condition(edit self, expression: Expression) -> Condition {
+  match expression {
+    :both(left, right) => @condition_after(@condition(left), right, is_and: true)
+    :either(left, right) => @condition_after(@condition(left), right, is_and: false)
+    else => @truth(expression, @evaluate(expression))
+  }
+}
+
+fn Walker.condition_after(
+  edit self,
+  first: Condition,
+  right: Expression,
+  is_and: Bool,
+) -> Condition {
+  var second = Condition.unknown
+  taken = @arm(walker => second = walker.condition(right))
+  skipped = @arm(_ => {})
+  @fork(if is_and { first } else { first.opposite() }, taken, skipped)
+  if is_and { first.and_also(second) } else { first.or_else(second) }
+}
+
+fn Walker.truth(self, expression: Expression, value: Value) -> Condition {
+  refs = if value.scalar is :size_of(sized) { sized } else { @containers(value) }
+  if value.scalar is :test(condition) and condition != :unknown { return condition }
+
+  // Code that isn't walked could change an attribute, so only a variable is trusted to be constant.
+  if value.scalar is :number(number) and expression is :number(_) | :variable(_, _) {
+    return if number == 0.0 { never_holds } else { :always }
+  }
+
+  if value.scalar is :below(limit) { return :negated(:share(1.0 / limit)) }
+  is_plain = expression is not :negation(_) | :comparison(_, _, _)
+  if is_plain and @may_be_visitor(expression, value) { return :visitor }
+  if refs.is_empty() { :unknown } else { :is_large(refs) }
+}
+
+// A list or a count of all the visitors so far says nothing about one who's arriving now.
+fn Walker.may_be_visitor(self, expression: Expression, value: Value) -> Bool {
+  refs = if value.scalar is :size_of(sized) { sized } else { value.refs }
+  value.scalar is not :drifting | :elapsed
+    and not refs.any(ref => ref.is_old and @form(ref) is :collection(_))
+    and clues.suggests_visitor(expression)
+}
+
+fn Walker.compare(edit self, operator: Str, left: Expression, right: Expression) -> Condition {
+  a = @evaluate(left)
+  b = @evaluate(right)
+  known = values.compare(operator, a.scalar, b.scalar)
+  is_about_visitor = (known == :unknown or a.scalar is :size_of(_))
+    and (@may_be_visitor(left, a) or operator == "==" and @may_be_visitor(right, b))
+  if is_about_visitor { visitor_comparison(operator, b.scalar) } else { known }
+}
+
+fn visitor_comparison(operator: Str, other: Scalar) -> Condition {
+  is_nobody = other is :nothing or other == :number(0.0)
+  match operator {
+    ">" | ">=" => :visitor
+    "<" | "<=" => :negated(:visitor)
+    "==" => if is_nobody { :negated(:visitor) } else { :visitor }
+    "!=" if is_nobody => :visitor
+    else => :unknown
   }
 }

@@ -18,11 +18,14 @@ fn Walker.act(edit self, action: Action) {
       value = @evaluate(expression)
       for target in targets { @assign(target, value) }
     }
+    :update(site, target, operator, operand) => {
+      @assign(target, @operate(site, operator, @evaluate(target), @evaluate(operand)))
+    }
     :choose(condition, yes, no) => {
-      _ = @evaluate(condition)
+      test = @condition(condition)
       first = @arm(walker => walker.block(yes))
       second = @arm(walker => walker.block(no))
-      @fork(:unknown, first, second)
+      @fork(test, first, second)
     }
     :loop_while(_, _, body) => @main_loop(body)
     :collect(_, value) => @collect(@evaluate(value))

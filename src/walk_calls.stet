@@ -1,0 +1,64 @@
+// Finds what a call may run.
+part of walk
+
+data Call { site: Site, arguments: List<Value> = [], keywords: Map<Text, Value> = Map() }
+
+type Callee = library(name: Text) | method(receiver: Value, name: Text)
+
+fn Walker.call(edit self, site: Site, callee: Expression, arguments: [Argument]) -> Value {
+  callees = if callee is :attribute(owner, name) {
+    @methods_named(@evaluate(owner), name)
+  } else {
+    @callees_in(@evaluate(callee))
+  }
+
+  var call = Call { site }
+  for argument in arguments {
+    value = @evaluate(argument.value)
+    if argument.keyword is some(keyword) {
+      call.keywords[keyword] = value
+    } else {
+      call.arguments.push(value)
+    }
+  }
+
+  @call_one_of(callees, call)
+}
+
+fn Walker.callees_in(self, value: Value) -> List<Callee> {
+  value.refs.filter_map(ref => match @form(ref) {
+    :outside(name, _) => some(Callee.library(name))
+    else => none
+  })
+}
+
+// The collections are called together, so that `a.pop()` is one removal whichever list `a` is.
+fn Walker.methods_named(edit self, owner: Value, name: Str) -> List<Callee> {
+  containers = @containers(owner)
+  others = owner.refs.filter(ref => not containers.has(ref))
+  var callees = @callees_in(@attribute(Value { refs: others }, name))
+  if others.is_empty() or not containers.is_empty() {
+    callees.push(:method(Value { ..owner, refs: containers }, name))
+  }
+
+  callees
+}
+
+fn Walker.call_one_of(edit self, callees: [Callee], call: Call) -> Value {
+  [callee, ..] = callees else return @call_outside("?", call)
+  if callees.size == 1 { return @run(callee, call) }
+
+  var value = unset
+  half = callees.size / 2
+  first = @arm(walker => value = walker.call_one_of(callees[..half], call))
+  second = @arm(walker => value = value.join(walker.call_one_of(callees[half..], call)))
+  @fork(:unknown, first, second)
+  value
+}
+
+fn Walker.run(edit self, callee: Callee, call: Call) -> Value {
+  match callee {
+    :library(name) => @call_library(name, call)
+    :method(receiver, name) => @call_method(receiver, name, call)
+  }
+}

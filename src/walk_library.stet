@@ -1,0 +1,81 @@
+// Code that isn't among the files given: Python's own functions, and other people's packages.
+part of walk
+
+// How many attributes are followed from something outside, as `node = node.next` would never end.
+const max_outside_depth = 4
+
+// Drawing from more numbers than this is a way to make new ids, and not to pick among fixed keys.
+const max_random_choices = 1_000_000.0
+
+fn Walker.library(edit self, name: Str) -> Value {
+  id = @heap.intern(Origin { context: none, site: 0, detail: name }, :outside(name, 0), @line)
+  Value { scalar: outside_attribute(name), refs: [Ref { id, is_old: false }] }
+}
+
+// The fields of an outside object come into being when they're first read.
+fn Walker.outside_field(edit self, owner: Ref, field: Str, scalar: Scalar) -> Value {
+  :outside(name, depth) = @form(owner) else panic("only an outside object has such fields")
+  if depth == max_outside_depth { return Value { scalar } }
+  origin = Origin { context: owner.id, site: 0, detail: field }
+  id = @heap.intern(origin, :outside("{name}.{field}", depth + 1), @heap.objects[owner.id].made_at)
+  @heap.store(Place { owner: owner.id, field }, Value { scalar, refs: [Ref { id, is_old: false }] })
+  @load(owner, field)
+}
+
+// Constants, the parts of a date, and the keys and notes of an input event have few values.
+fn outside_attribute(name: Str) -> Scalar {
+  match name {
+    "month" | "day" | "weekday" | "isoweekday" | "hour" | "minute" | "second" => fixed.scalar
+    "tm_mon" | "tm_mday" | "tm_wday" | "tm_hour" | "tm_min" | "tm_sec" => fixed.scalar
+    "key" | "keysym" | "button" | "note" => fixed.scalar
+    else => if name == name.upper_ascii() { fixed.scalar } else { :unknown }
+  }
+}
+
+fn Walker.call_outside(edit self, name: Str, call: Call) -> Value {
+  Value { refs: [@make(call.site, :outside("{name}()", 0), detail: "outside")] }
+}
+
+fn Walker.call_library(edit self, name: Str, call: Call) -> Value {
+  scalars = call.arguments.map(argument => argument.scalar)
+  scalar: Scalar = match (name, call.arguments) {
+    ("len", [sized]) if not @containers(sized).is_empty() => :size_of(@containers(sized))
+    ("time.time" | "time.monotonic" | "time.perf_counter" | "datetime.datetime.now", _) => :clock
+    ("random.random" | "numpy.random.random" | "numpy.random.rand", []) => :random
+    ("random.randrange" | "numpy.random.randint", [high]) => random_below(:number(0.0), high.scalar)
+    ("random.randrange" | "numpy.random.randint", [low, high, ..]) => {
+      random_below(low.scalar, high.scalar)
+    }
+    ("random.randint", [low, high]) => {
+      random_below(low.scalar, values.operate("+", high.scalar, :number(1.0)))
+    }
+    ("int" | "round", [Value { scalar: :number(number), .. }]) => :number(number.round())
+    ("bool" | "isinstance" | "any" | "all", _) => :test(:unknown)
+    ("int" | "float" | "round" | "abs" | "min" | "max" | "str" | "repr" | "chr" | "ord", _)
+      | ("len" | "sum" | "format" | "math.floor" | "math.ceil", _) => computed_from(scalars)
+    ("print", _) => :nothing
+    else => return @call_outside(name, call)
+  }
+
+  Value { scalar }
+}
+
+fn random_below(low: Scalar, high: Scalar) -> Scalar {
+  match (low, high) {
+    (:number(a), :number(b)) if b - a > max_random_choices => :unknown
+    (:number(a), :number(b)) if 0.0 <= a <= 1.0 <= b => :below(b)
+    else => computed_from([low, high])
+  }
+}
+
+// A method of a number, a text or an outside object.
+fn Walker.call_other_method(edit self, receiver: Value, name: Str, call: Call) -> Value {
+  match name {
+    "lower" | "upper" | "title" | "strip" | "lstrip" | "rstrip" | "zfill" | "format" => {
+      inputs = [receiver] + call.arguments + call.keywords.values()
+      Value { scalar: computed_from(inputs.map(input => input.scalar)) }
+    }
+    "total_seconds" => Value { scalar: receiver.scalar }
+    else => Value { ..@call_outside("?.{name}", call), scalar: outside_attribute(name) }
+  }
+}
