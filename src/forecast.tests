@@ -92,3 +92,18 @@ test "code that's switched off adds nothing" {
   expect looping("DEBUG = False; log = []", "if DEBUG: log.append(1)") == ""
   expect looping("on = False; log = []", "if on: log.append(1)\non = ready()") == "log <=864"
 }
+
+test "what a `continue` can skip happens only sometimes" {
+  expect trail("trail.append(1)\nif paused(): continue\ntrail.pop()") == "trail 864"
+  expect trail("trail.append(1)\nif a():\n  if b(): continue\ntrail.clear()") == "trail 864"
+  expect trail("if paused(): continue\ntrail.append(1)\ntrail.pop()") == ""
+  expect trail("trail.append(1)\nif len(trail) < 100: continue\ntrail.pop()") == ""
+  expect trail("if not visitor(): continue\ntrail.append(1)") == "trail 10"
+  expect looping("", "if ready(): row = []\nelse: continue\nrow.append(1)") == ""
+}
+
+test "a way out of the program skips nothing that matters" {
+  leave = each("break", "exit()", "raise SystemExit", "raise ValueError")
+  expect trail("trail.append(1)\nif done(): {leave}\ntrail.pop()") == ""
+  expect trail("if done(): trail.clear(); {leave}\ntrail.append(1)") == "trail 864"
+}

@@ -20,7 +20,6 @@ pub type Frequency =
   | for_each_visitor
   | sometimes
   | only_while_small
-  | switched_off
 
 fn Frequency.under(self, other: Frequency) -> Frequency {
   if Int(other) > Int(self) { other } else { self }
@@ -47,7 +46,7 @@ pub fn account(program: Program, season: Season, subject: Subject) -> Account {
     pass = ledger.all_loops()
   }
 
-  Account { pass, entries: ledger.entries.keys().filter(entry => entry.frequency != :switched_off) }
+  Account { pass, entries: ledger.entries.keys() }
 }
 
 fn Ledger.all_loops(edit self) -> List<Step> { @program.loops.flat_map(each => @pass(each.pass)) }
@@ -93,7 +92,7 @@ fn Ledger.enter(edit self, entry: Entry) -> Step {
 
 // How likely a condition is to hold, or if it's reversed, not to.
 data Odds { kind: Likelihood, is_reversed: Bool = false }
-type Likelihood = constant | by_size | by(Chance)
+type Likelihood = by_size | by(Chance)
 
 const unknown_odds = Odds { kind: :by(:unknown) }
 
@@ -101,7 +100,6 @@ fn Odds.is_certainly(self, answer: Bool) -> Bool { @kind is not :by(_) and @is_r
 
 fn Ledger.odds(self, condition: Condition) -> Odds {
   match condition {
-    :always => Odds { kind: :constant }
     :visitor => Odds { kind: :by(:visitor) }
     :share(share) => Odds { kind: :by(:share(@season.share_of_frames(share))) }
     :timer(seconds) => Odds { kind: :by(:share(@season.share_for_timer(seconds))) }
@@ -112,7 +110,7 @@ fn Ledger.odds(self, condition: Condition) -> Odds {
       if odds == unknown_odds { odds } else { Odds { ..odds, is_reversed: not odds.is_reversed } }
     }
     :both(first, second) => odds_of_both(@odds(first), @odds(second))
-    :unknown | :is_large(_) | :is_full(_) => unknown_odds
+    :unknown | :always | :is_large(_) | :is_full(_) => unknown_odds
   }
 }
 
@@ -137,7 +135,6 @@ fn Ledger.branch(edit self, odds: Odds, yes: [Event], no: [Event], outer: Freque
 }
 
 table frequencies(kind: Likelihood) -> (Frequency, Frequency) {
-  :constant      => (:every_frame, :switched_off)
   :by_size       => (:once_large, :only_while_small)
   :by(:visitor)  => (:for_each_visitor, :most_frames)
   :by(:share(_)) => (:at_intervals, :most_frames)

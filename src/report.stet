@@ -84,5 +84,4 @@ table adverb(frequency: Frequency) -> Str {
   :for_each_visitor => "for each visitor"
   :sometimes        => "only sometimes"
   :only_while_small => "only while it's small"
-  :switched_off     => "never"
 }

@@ -89,7 +89,7 @@ pub fn Condition.opposite(self) -> Condition {
 
 pub const never_holds = Condition.negated(:always)
 
-pub fn Condition.and_also(self, other: Condition) -> Condition {
+pub fn Condition.and_also(take self, take other: Condition) -> Condition {
   if self == :always or other == never_holds { return other }
   if other == :always or self == never_holds { return self }
   if self == :unknown and other == :unknown { :unknown } else { :both(self, other) }

@@ -1,7 +1,7 @@
 // Follows a program from its first line, and records what it does before its main loop and in one
 // pass of it. What a variable holds may depend on later code, so the walk is repeated until it
 // learns nothing new, and the last walk's events are kept.
-part walk_calls, walk_collections, walk_expressions, walk_library, walk_statements
+part walk_calls, walk_collections, walk_expressions, walk_flow, walk_library, walk_statements
 
 import ./clues
 import ./events { Change, Event, Loop }
@@ -20,6 +20,7 @@ type Walker {
   line: Line,
   events: List<Event> = [],
   loops: List<Loop> = [],
+  flow: Flow = Flow {},
   is_in_pass: Bool = false,
   assigned: Set<Place> = Set(),  // certain to have been assigned earlier in this pass
   building: List<Id> = [],       // the displays and comprehensions under way

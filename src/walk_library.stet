@@ -54,6 +54,10 @@ fn Walker.call_library(edit self, name: Str, call: Call) -> Value {
     ("int" | "float" | "round" | "abs" | "min" | "max" | "str" | "repr" | "chr" | "ord", _)
       | ("len" | "sum" | "format" | "math.floor" | "math.ceil", _) => computed_from(scalars)
     ("print", _) => :nothing
+    ("sys.exit" | "os._exit" | "exit" | "quit", _) => {
+      @leave(:quit)
+      :nothing
+    }
     else => return @call_outside(name, call)
   }
 

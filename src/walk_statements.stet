@@ -1,15 +1,5 @@
-// Statements, and which of them are certain to run.
+// What each kind of statement does.
 part of walk
-
-// The part of the walk's state that one arm of a branch leaves behind.
-data Arm { events: List<Event>, assigned: Set<Place> }
-
-fn Walker.block(edit self, statements: [Statement]) {
-  for statement in statements {
-    @line.number = statement.line
-    @act(statement.action)
-  }
-}
 
 fn Walker.act(edit self, action: Action) {
   match action {
@@ -21,13 +11,12 @@ fn Walker.act(edit self, action: Action) {
     :update(site, target, operator, operand) => {
       @assign(target, @operate(site, operator, @evaluate(target), @evaluate(operand)))
     }
-    :choose(condition, yes, no) => {
-      test = @condition(condition)
-      first = @arm(walker => walker.block(yes))
-      second = @arm(walker => walker.block(no))
-      @fork(test, first, second)
-    }
+    :choose(condition, yes, no) => @choose(@condition(condition), yes, no)
     :loop_while(_, _, body) => @main_loop(body)
+    :leave(exit, expression) => {
+      _ = @evaluate(expression)
+      @leave(exit)
+    }
     :collect(_, value) => @collect(@evaluate(value))
     :continued(position) => @block(@sources[@line.file].tree.deep_blocks[position])
     else => {}
@@ -38,26 +27,12 @@ fn Walker.assign(edit self, target: Expression, value: Value) {
   if target is :variable(scope, name) { @rebind(@frame_of(scope), name, value) }
 }
 
-// Walks code that may not run, and returns its effects in place of applying them.
-fn Walker.arm(edit self, walk: fn(edit Walker)) -> Arm {
-  events = replace(edit @events, [])
-  assigned = @assigned
-  walk(edit self)
-  Arm { events: replace(edit @events, events), assigned: replace(edit @assigned, assigned) }
-}
-
-fn Walker.fork(edit self, condition: Condition, take yes: Arm, take no: Arm) {
-  @assigned = yes.assigned.intersection(no.assigned)
-  @emit_branch(condition, yes.events, no.events)
-}
-
-fn Walker.emit_branch(
-  edit self,
-  condition: Condition,
-  take yes: List<Event>,
-  take no: List<Event>,
-) {
-  if not yes.is_empty() or not no.is_empty() { @events.push(:branch(condition, yes, no)) }
+fn Walker.choose(edit self, condition: Condition, yes: [Statement], no: [Statement]) {
+  if condition == :always { return @block(yes) }
+  if condition == never_holds { return @block(no) }
+  first = @arm(walker => walker.block(yes))
+  second = @arm(walker => walker.block(no))
+  @fork(condition, first, second)
 }
 
 fn Walker.main_loop(edit self, body: [Statement]) {

@@ -1,0 +1,99 @@
+// Which code is certain to run, and which may be skipped.
+part of walk
+
+// How the code so far can finish. An exit that ends the program isn't listed, since what it skips
+// doesn't matter to a program that's still running at closing.
+data Flow { proceeds: Condition = :always, exits: Set<Exit> = Set() }
+
+fn Flow.can_proceed(self) -> Bool { @proceeds != never_holds }
+
+fn Flow.ends_program(self) -> Bool { not @can_proceed() and @exits.is_empty() }
+
+fn Flow.then(take self, take next: Flow) -> Flow {
+  if not @can_proceed() { return self }
+  Flow { proceeds: @proceeds.and_also(next.proceeds), exits: @exits.union(next.exits) }
+}
+
+// What one arm of a branch does.
+data Arm { events: List<Event>, assigned: Set<Place>, flow: Flow }
+
+fn Walker.block(edit self, statements: [Statement]) {
+  earlier = replace(edit @flow, Flow {})
+  for at, statement in statements {
+    @line.number = statement.line
+    @act(statement.action)
+    if not @flow.can_proceed() { break }
+    if not @flow.exits.is_empty() {
+      @unless_skipped(statements[at + 1..])
+      break
+    }
+  }
+
+  @flow = earlier.then(@flow)
+}
+
+// What follows `if paused: continue` happens only sometimes.
+fn Walker.unless_skipped(edit self, statements: [Statement]) {
+  rest = @arm(walker => walker.block(statements))
+  if not (@is_in_pass and rest.flow.ends_program()) {
+    @emit_branch(@flow.proceeds, rest.events, [])
+  }
+
+  @assigned = rest.assigned
+  @flow = @flow.then(rest.flow)
+}
+
+fn Walker.leave(edit self, exit: Exit) {
+  exits = if @ends_program(exit) { Set<Exit>() } else { Set.of([exit]) }
+  @flow = @flow.then(Flow { proceeds: never_holds, exits })
+}
+
+fn Walker.ends_program(self, exit: Exit) -> Bool { exit != :next_round }
+
+// Walks code that may not run, and returns its effects in place of applying them.
+fn Walker.arm(edit self, walk: fn(edit Walker)) -> Arm {
+  events = replace(edit @events, [])
+  assigned = @assigned
+  flow = replace(edit @flow, Flow {})
+  walk(edit self)
+  Arm {
+    events: replace(edit @events, events),
+    assigned: replace(edit @assigned, assigned),
+    flow: replace(edit @flow, flow),
+  }
+}
+
+fn Walker.adopt(edit self, take arm: Arm) {
+  @events += arm.events
+  @assigned = arm.assigned
+  @flow = @flow.then(arm.flow)
+}
+
+fn Walker.fork(edit self, condition: Condition, take yes: Arm, take no: Arm) {
+  if condition == :always or @is_in_pass and no.flow.ends_program() { return @adopt(yes) }
+  if condition == never_holds or @is_in_pass and yes.flow.ends_program() { return @adopt(no) }
+
+  @assigned = match (yes.flow.can_proceed(), no.flow.can_proceed()) {
+    (true, false) => yes.assigned
+    (false, true) => no.assigned
+    else => yes.assigned.intersection(no.assigned)
+  }
+
+  proceeds = proceeds_after(condition, yes.flow.proceeds, no.flow.proceeds)
+  @flow = @flow.then(Flow { proceeds, exits: yes.flow.exits.union(no.flow.exits) })
+  @emit_branch(condition, yes.events, no.events)
+}
+
+fn proceeds_after(condition: Condition, yes: Condition, no: Condition) -> Condition {
+  if yes == no { return yes }
+  if no == never_holds { return condition.and_also(yes) }
+  if yes == never_holds { return condition.opposite().and_also(no) }
+  if no == :always { return condition.opposite().or_else(yes) }
+  if yes == :always { return condition.or_else(no) }
+  :unknown
+}
+
+fn Walker.emit_branch(edit self, condition: Condition, yes: [Event], no: [Event]) {
+  if yes.is_empty() and no.is_empty() { return }
+  @events.push(:branch(condition, copy yes, copy no))
+}
