@@ -62,8 +62,8 @@ pub fn always_resets(steps: [Step]) -> Bool {
 
 // Whether a loop that repeats these steps for long enough is sure to empty the collection.
 pub fn always_shrinks(steps: [Step]) -> Bool {
-  balance = weigh_unless_reset(steps, Runs { total: 1, visits: 1 }) else return true
-  balance.unmeasured == 0 and balance.removed > balance.added
+  balance = weigh_unless_reset(steps, Runs { total: 1, visits: 1 }) catch _ { return false }
+  balance is none or most_added(steps) == 0 and balance?.removed != 0
 }
 
 // Whether a pass adds no more than one item, even with all of its rare events in it.

@@ -16,6 +16,13 @@ pub fn suggests_visitor(expression: Expression) -> Bool {
     and not words.any(word => absence_words.has(word))
 }
 
+// Whether a `for` goes through new visitors, or the input events that they cause.
+pub fn suggests_arrivals(target: Expression, source: Expression) -> Bool {
+  [target, source].any(each => {
+    suggests_visitor(each) or words_in(each).any(word => word is "event" | "events")
+  })
+}
+
 fn words_in(expression: Expression) -> List<Text> {
   match expression {
     :variable(_, name) | :unbound(name) => split_name(name)

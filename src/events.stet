@@ -1,4 +1,5 @@
 // What a program does to its collections, with its calls written out in place.
+import ./balance { Count }
 import ./heap { Line, Place }
 import ./values { Condition, Id, Ref }
 
@@ -7,8 +8,21 @@ pub type Event =
   | change(Change, targets: List<Ref>, Line)  // It's made to one of the targets.
   | rebind(Place, value: List<Ref>, Line)     // The place lets go of what it held.
   | branch(Condition, List<Event>, List<Event>)
+  | repeat(Rounds, List<Event>)
+  | leave_loop
 
 pub type Change = add | remove | reset
+
+pub type Rounds = counted(Count) | each_of(List<Ref>) | while_holds(Condition)
+
+// Whether the body of a loop may cut that loop short.
+pub fn can_leave(body: [Event]) -> Bool {
+  body.any(event => match event {
+    :leave_loop => true
+    :branch(_, yes, no) => can_leave(yes) or can_leave(no)
+    else => false
+  })
+}
 
 // Something that runs again and again until closing.
 pub data Loop { line: Line, pass: List<Event> }

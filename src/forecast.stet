@@ -2,6 +2,7 @@
 import ./balance { Amount }
 import ./ledger { Entry }
 import ./season { Season }
+import ./sizes { Sizes }
 import ./subjects { Subject }
 import ./walk { Program }
 
@@ -9,8 +10,7 @@ pub data Finding { subject: Subject, outlook: Outlook, entries: List<Entry> }
 
 pub type Outlook = bounded | grows(Projection) | beyond_counting
 
-pub data Projection { start: Amount, gain: Amount, confidence: Confidence }
-  where start <= Int.max_value() - gain
+pub data Projection { at_closing: Amount, gain: Amount, confidence: Confidence }
 
 pub type Confidence =
   | about
@@ -19,15 +19,29 @@ pub type Confidence =
 
 // Returns a finding for each long-lived collection that the main loop changes.
 pub fn examine(program: Program, season: Season) -> List<Finding> {
+  measured = sizes.measure(program)
   subjects.find(program.heap).filter_map(subject => {
-    account = ledger.account(program, season, subject)
+    account = ledger.account(program, measured, season, subject)
     if account.entries.is_empty() { return none }
-    outlook = project(account, season) catch balance.TooMany(_) { Outlook.beyond_counting }
+    outlook = project(starting_size(measured, subject), account, season) catch balance.TooMany(_) {
+      Outlook.beyond_counting
+    }
+
     some(Finding { subject, outlook, entries: account.entries })
   })
 }
 
-fn project(account: ledger.Account, season: Season) -> Outlook {
+// What's loaded from outside can't be counted.
+fn starting_size(measured: Sizes, subject: Subject) -> Amount {
+  var total: Amount = 0
+  for id in subject.from_setup {
+    if measured.when_made(id) is :exactly(n) | :at_most(n) { total = balance.plus(total, n) }
+  }
+
+  total
+}
+
+fn project(start: Amount, account: ledger.Account, season: Season) -> Outlook {
   growth = balance.growth(account.pass, season.passes())
   if growth.items == 0 { return :bounded }
 
@@ -40,17 +54,19 @@ fn project(account: ledger.Account, season: Season) -> Outlook {
     :about
   }
 
-  :grows(Projection { start: 0, gain: growth.items, confidence })
+  :grows(Projection {
+    at_closing: balance.plus(start, growth.items),
+    gain: growth.items,
+    confidence,
+  })
 }
-
-pub fn Projection.at_closing(self) -> Amount { @start + @gain }
 
 // Returns the findings that aren't bounded, largest first. Ties keep their order.
 pub fn rank(findings: [Finding]) -> List<Finding> {
   claim is_permutation(result, findings.filter(finding => finding.outlook is not :bounded))
   claim every at in 1..result.size {
     match (result[at - 1].outlook, result[at].outlook) {
-      (:grows(earlier), :grows(later)) => earlier.start + earlier.gain >= later.start + later.gain
+      (:grows(earlier), :grows(later)) => earlier.at_closing >= later.at_closing
       (earlier, _) => earlier is :beyond_counting
     }
   }
@@ -63,7 +79,7 @@ pub fn rank(findings: [Finding]) -> List<Finding> {
 fn Outlook.sort_key(self) -> Int {
   match self {
     :beyond_counting => Int.min_value()
-    :grows(projection) => -projection.at_closing()
+    :grows(projection) => -projection.at_closing
     :bounded => 1
   }
 }

@@ -107,3 +107,42 @@ test "a way out of the program skips nothing that matters" {
   expect trail("trail.append(1)\nif done(): {leave}\ntrail.pop()") == ""
   expect trail("if done(): trail.clear(); {leave}\ntrail.append(1)") == "trail 864"
 }
+
+test "an inner loop multiplies what it adds" {
+  expect trail("for i in range(3):\n  for j in range(10, 0, -2): trail.append(1)") == "trail 12960"
+  expect looping("a = []; b = [1, 2]; b.append(3)", "for x in b: a.append(x)") == "a 2592"
+  expect trail("row = []\nfor i in range(4): row.append(i)\nfor x in row: trail.append(x)")
+    == "trail 3456"
+  expect looping("import random; a = []", "for _ in range(random.randint(1, 3)): a.append(1)")
+    == "a <=2592"
+  expect trail("for event in poll(): trail.append(event)") == "trail 10"
+  expect trail("for _ in range(10**9):\n  for _ in range(10**9): trail.append(1)")
+    == "trail beyond counting"
+}
+
+test "one removal doesn't keep up with a loop of unknown length" {
+  expect trail("for x in read(): trail.append(x)\ntrail.pop()") == "trail >=864"
+  expect trail("for x in read(): trail.append(x); trail.pop()") == ""
+  expect looping("a = []; b = []", "b.append(1)\nfor x in b: a.append(x)") == "a >=864, b 864"
+}
+
+test "a loop may not get as far as its removal" {
+  expect trail("trail.append(1)\nfor x in read(): trail.pop()") == "trail 864"
+  expect trail("trail.append(1)\nfor _ in range(0): trail.clear()") == "trail 864"
+  expect trail("trail.append(1)\nfor _ in range(3):\n  if done(): break\n  trail.pop()")
+    == "trail 864"
+  expect trail("trail.append(1)\nfor x in trail:\n  if x.is_dead: trail.remove(x)") == "trail 864"
+  expect trail("trail.append(1)\nfor _ in range(3): trail.pop()") == ""
+}
+
+test "a loop that drains or tops up a list bounds it" {
+  fill = "for x in read(): trail.append(x)\n"
+  expect trail(fill + "while len(trail) > 100: trail.pop(0)") == ""
+  expect trail(fill + "while True:\n  if not trail: break\n  trail.pop()") == ""
+  expect trail(fill + "for _ in range(len(trail) - 100): trail.pop()") == ""
+  expect trail(fill + "while trail and is_old(): trail.pop()") == "trail >=864"
+  expect trail("while len(trail) < 100: trail.append(1)") == ""
+  expect trail("for _ in range(100 - len(trail)): trail.append(1)") == ""
+}
+
+expect looping("a = [1, 2]\nfor i in range(100): a.append(i)", "a.append(1)") == "a 966"

@@ -1,7 +1,7 @@
 // The objects that a program may create, and all that their variables and fields may hold.
 // Nothing is ever taken out, so walking the program again and again reaches a steady state.
 import ./syntax { Kind, Site }
-import ./values { Id, Value }
+import ./values { Id, Ref, Value }
 
 // `file` is a position among the files that were given.
 pub data Line { file: Int, number: Int }
@@ -20,6 +20,8 @@ pub type Form =
 pub data Object {
   form: Form,
   made_at: Line,
+  is_from_setup: Bool,
+  is_resized_later: Bool = false,  // in a pass other than the one that made it
   fields: Map<Text, Value> = Map(),
   holders: Set<Place> = Set(),  // where it's been stored, earliest first
 }
@@ -36,11 +38,11 @@ pub type Heap {
 
 pub fn Heap.new() -> Heap { Heap {} }
 
-pub fn Heap.intern(edit self, origin: Origin, form: Form, made_at: Line) -> Id {
+pub fn Heap.intern(edit self, origin: Origin, take object: Object) -> Id {
   if @ids.get(origin) is some(id) { return id }
   id = @objects.size
   @ids[origin] = id
-  @objects.push(Object { form, made_at })
+  @objects.push(object)
   @revision += 1
   id
 }
@@ -59,6 +61,19 @@ pub fn Heap.store(edit self, place: Place, value: Value) {
 }
 
 pub fn Heap.mark_lasting(edit self, place: Place) { @lasting.add(place) }
+
+pub fn Heap.mark_resized(edit self, ref: Ref) {
+  edit object = @objects[ref.id]
+  if ref.is_old and not object.is_resized_later {
+    object.is_resized_later = true
+    @revision += 1
+  }
+}
+
+// Whether a collection keeps the size that it had when the main loop began.
+pub fn Heap.is_steady(self, id: Id) -> Bool {
+  @objects[id].is_from_setup and not @objects[id].is_resized_later
+}
 
 // How an object is reached from a variable, as in `scene.layers[…].points`.
 pub data Route { places: List<Place>, name: Text }

@@ -1,7 +1,8 @@
-import ./values { Ref }
-
 fn Heap.make(edit self, site: Site, form: Form = :collection(:list)) -> Id {
-  @intern(Origin { context: none, site }, form, Line { file: 0, number: 1 })
+  @intern(
+    Origin { context: none, site },
+    Object { form, made_at: Line { file: 0, number: 1 }, is_from_setup: true },
+  )
 }
 
 fn Heap.link(edit self, owner: Id, field: Str, id: Id) {

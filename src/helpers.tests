@@ -28,7 +28,7 @@ fn summary(finding: forecast.Finding) -> Text {
     :at_least => ">="
   }
 
-  "{finding.subject.name} {sign}{projection.at_closing()}"
+  "{finding.subject.name} {sign}{projection.at_closing}"
 }
 
 // The same for a main loop with this body, after `setup`.

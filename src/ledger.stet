@@ -1,9 +1,10 @@
 // Picks out what a program's events do to one collection, as steps that can be weighed. Conditions
 // are settled as they would be once that collection is large.
-import ./balance { Chance, Step }
-import ./events { Change, Event }
+import ./balance { Chance, Count, Step }
+import ./events { Change, Event, Rounds }
 import ./heap { Line }
 import ./season { Season }
+import ./sizes { Sizes }
 import ./subjects { Involvement, Subject }
 import ./values { Condition, Ref }
 import ./walk { Program }
@@ -29,20 +30,22 @@ pub data Account { pass: List<Step>, entries: List<Entry> }
 
 type Ledger {
   program: read Program,
+  sizes: read Sizes,
   season: Season,
   subject: read Subject,
   wanted: Involvement = :certainly,
   meets_every_size: Bool = false,
+  can_leave_loop: Bool = false,
   entries: Set<Entry> = Set(),
 }
 
-pub fn account(program: Program, season: Season, subject: Subject) -> Account {
-  var ledger = Ledger { program, season, subject }
+pub fn account(program: Program, sizes: Sizes, season: Season, subject: Subject) -> Account {
+  var ledger = Ledger { program, sizes, season, subject }
   var pass = ledger.all_loops()
 
   // `len(trail) == 100` is a size check only if the collection can't step over that size.
   if balance.gains_at_most_one(pass) {
-    ledger = Ledger { program, season, subject, meets_every_size: true }
+    ledger = Ledger { program, sizes, season, subject, meets_every_size: true }
     pass = ledger.all_loops()
   }
 
@@ -70,11 +73,40 @@ fn Ledger.steps(edit self, block: [Event], frequency: Frequency) -> List<Step> {
         steps.push(@enter(Entry { line, change: :reset, frequency }))
       }
       :branch(condition, yes, no) => steps += @branch(@odds(condition), yes, no, frequency)
+      :repeat(rounds, body) => steps += @repeat(rounds, body, frequency)
+      :leave_loop => if frequency != :only_while_small { @can_leave_loop = true }
       :make(_) | :change(_, _, _) | :rebind(_, _, _) => {}
     }
   }
 
   steps
+}
+
+fn Ledger.repeat(edit self, rounds: Rounds, body: [Event], outer: Frequency) -> List<Step> {
+  odds = match rounds {
+    :while_holds(:always) => when_large
+    :while_holds(condition) => @odds(condition)
+    :each_of(refs) if @is_measured(refs) => when_large
+    :each_of(_) | :counted(_) => unknown_odds
+  }
+
+  count = @sizes.count(rounds)
+  frequency = outer.under(match count {
+    _ if odds.is_certainly(false) => :only_while_small
+    _ if odds.is_certainly(true) => :once_large
+    :exactly(_) => :every_frame
+    :per_visitor => :for_each_visitor
+    :at_most(_) | :unknown => :sometimes
+  })
+
+  could_leave = replace(edit @can_leave_loop, false)
+  steps = @steps(body, frequency)
+  can_leave = replace(edit @can_leave_loop, could_leave)
+  if steps.is_empty() or odds.is_certainly(false) { return [] }
+
+  // A loop that goes on for as long as the collection is large, and shrinks it, cuts it down.
+  if odds.is_certainly(true) and not can_leave and balance.always_shrinks(steps) { return [:reset] }
+  [:repeat(if can_leave and count is :exactly(n) { :at_most(n) } else { count }, steps)]
 }
 
 fn Ledger.is_replaced_by(self, value: [Ref]) -> Bool {
@@ -94,6 +126,7 @@ fn Ledger.enter(edit self, entry: Entry) -> Step {
 data Odds { kind: Likelihood, is_reversed: Bool = false }
 type Likelihood = by_size | by(Chance)
 
+const when_large = Odds { kind: :by_size }
 const unknown_odds = Odds { kind: :by(:unknown) }
 
 fn Odds.is_certainly(self, answer: Bool) -> Bool { @kind is not :by(_) and @is_reversed != answer }
@@ -103,8 +136,8 @@ fn Ledger.odds(self, condition: Condition) -> Odds {
     :visitor => Odds { kind: :by(:visitor) }
     :share(share) => Odds { kind: :by(:share(@season.share_of_frames(share))) }
     :timer(seconds) => Odds { kind: :by(:share(@season.share_for_timer(seconds))) }
-    :is_large(refs) if @is_measured(refs) => Odds { kind: :by_size }
-    :is_full(refs) if @meets_every_size and @is_measured(refs) => Odds { kind: :by_size }
+    :is_large(refs) if @is_measured(refs) => when_large
+    :is_full(refs) if @meets_every_size and @is_measured(refs) => when_large
     :negated(inner) => {
       odds = @odds(inner)
       if odds == unknown_odds { odds } else { Odds { ..odds, is_reversed: not odds.is_reversed } }

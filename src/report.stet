@@ -53,7 +53,7 @@ fn describe_outlook(outlook: Outlook, season: Season) -> Text {
     :beyond_counting => "more items at closing than can be counted"
     :grows(projection) => {
       daily = projection.gain.ceil_div(season.days())
-      "{hedge(projection.confidence)} {projection.at_closing().with_noun("item")} at closing, "
+      "{hedge(projection.confidence)} {projection.at_closing.with_noun("item")} at closing, "
         + "gaining {daily.with_commas()} a day"
     }
   }

@@ -10,6 +10,7 @@ pub data Subject {
   kind: Kind,
   made_at: Line,
   ids: Set<Id> = Set(),
+  from_setup: List<Id> = [],
   homes: Set<Place> = Set(),  // where that name keeps them
 }
 
@@ -26,6 +27,7 @@ pub fn find(heap: Heap) -> List<Subject> {
     })
 
     subject.ids.add(id)
+    if object.is_from_setup { subject.from_setup.push(id) }
     subject.homes.add(route.places[route.places.size - 1])
   }
 

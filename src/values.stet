@@ -23,6 +23,8 @@ pub type Scalar =
   | clock
   | elapsed  // the seconds since a time that keeps being updated
   | size_of(List<Ref>)
+  | room_in(List<Ref>)  // a limit, less the collection's size
+  | range(length: Scalar)
   | key_of(List<Ref>)  // a key that's already in the collection
   | test(Condition)
   | drifting  // worked out from its own earlier value, as a counter is
@@ -60,6 +62,7 @@ fn Scalar.join(self, other: Scalar) -> Scalar {
     (:unset, _) => other
     (_, :unset) => self
     (:size_of(a), :size_of(b)) => :size_of(merged(a, b))
+    (:room_in(a), :room_in(b)) => :room_in(merged(a, b))
     (:key_of(a), :key_of(b)) => :key_of(merged(a, b))
     (:test(a), :test(b)) => :test(a.join(b))
     _ if self == other => self
@@ -110,7 +113,11 @@ fn Scalar.depth(self) -> Int {
 
 // Whatever is worked out once, before the main loop, stays as it is.
 pub fn Scalar.frozen(self) -> Scalar {
-  if self is :unset | :nothing | :number(_) | :text(_) { self } else { :fixed(0) }
+  if self is :unset | :nothing | :number(_) | :text(_) | :range(:number(_)) {
+    self
+  } else {
+    :fixed(0)
+  }
 }
 
 // The result of any function that depends only on these.
@@ -129,6 +136,7 @@ pub fn operate(operator: Str, left: Scalar, right: Scalar) -> Scalar {
     (_, "&", :number(mask)) if mask >= 0.0 => :fixed(0)
     (:number(a), _, :number(b)) => calculate(operator, a, b)
     (:size_of(_), "+" | "-" | "/" | "//", _) if right.is_limit() => left
+    (_, "-", :size_of(refs)) if left.is_limit() => :room_in(refs)
     (:clock, "-", _) if not right.is_fixed() => :elapsed
     else => computed_from([left, right])
   }
@@ -165,6 +173,7 @@ fn exceeds(left: Scalar, right: Scalar) -> Condition {
   match (left, right) {
     (:size_of(refs), _) if right.is_limit() => :is_large(refs)
     (_, :size_of(refs)) if left.is_limit() => :negated(:is_large(refs))
+    (:room_in(refs), :number(_)) => :negated(:is_large(refs))
     (:elapsed, :number(seconds)) if seconds > 0.0 => :timer(seconds)
     (:number(seconds), :elapsed) if seconds > 0.0 => :negated(:timer(seconds))
     (:number(n), :random) if 0.0 < n < 1.0 => :share(n)

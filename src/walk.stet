@@ -1,11 +1,17 @@
 // Follows a program from its first line, and records what it does before its main loop and in one
 // pass of it. What a variable holds may depend on later code, so the walk is repeated until it
 // learns nothing new, and the last walk's events are kept.
-part walk_calls, walk_collections, walk_expressions, walk_flow, walk_library, walk_statements
+part walk_calls
+part walk_collections
+part walk_expressions
+part walk_flow
+part walk_library
+part walk_loops
+part walk_statements
 
 import ./clues
-import ./events { Change, Event, Loop }
-import ./heap { Form, Heap, Line, Origin, Place, items }
+import ./events { Change, Event, Loop, Rounds }
+import ./heap { Form, Heap, Line, Object, Origin, Place, items }
 import ./syntax { Action, Argument, Exit, Expression, Kind, Module, Site, Statement, module_scope }
 import ./values { Condition, Id, Ref, Scalar, Value, computed_from, fixed, never_holds, unset }
 
@@ -22,8 +28,10 @@ type Walker {
   loops: List<Loop> = [],
   flow: Flow = Flow {},
   is_in_pass: Bool = false,
-  assigned: Set<Place> = Set(),  // certain to have been assigned earlier in this pass
-  building: List<Id> = [],       // the displays and comprehensions under way
+  loop_depth: Int = 0,                // not counting the main loop
+  aliases: Map<Place, Text> = Map(),  // the fields that hold the current loops' variables
+  assigned: Set<Place> = Set(),       // certain to have been assigned earlier in this pass
+  building: List<Id> = [],            // the displays and comprehensions under way
 }
 
 // The first source is the file that's run.
@@ -42,14 +50,22 @@ pub fn follow(sources: [Source]) -> Program {
 
 fn walk_once(sources: [Source], take heap: Heap) -> Walker {
   line = Line { file: 0, number: 1 }
-  frame = heap.intern(Origin { context: none, site: 0 }, :frame(module_scope, none), line)
+  frame = heap.intern(
+    Origin { context: none, site: 0 },
+    Object { form: :frame(module_scope, none), made_at: line, is_from_setup: true },
+  )
   var walker = Walker { sources, heap, frame, line }
   _ = walker.block(sources[0].tree.body)
   walker
 }
 
 fn Walker.make(edit self, site: Site, form: Form, detail: Str = "") -> Ref {
-  Ref { id: @heap.intern(Origin { context: @frame, site, detail }, form, @line), is_old: false }
+  @intern(Origin { context: @frame, site, detail }, form)
+}
+
+fn Walker.intern(edit self, origin: Origin, form: Form) -> Ref {
+  id = @heap.intern(origin, Object { form, made_at: @line, is_from_setup: not @is_in_pass })
+  Ref { id, is_old: false }
 }
 
 fn Walker.form(self, ref: Ref) -> read Form { @heap.objects[ref.id].form }
@@ -61,6 +77,19 @@ fn Walker.frame_of(self, scope: Site) -> Ref {
     :frame(own_scope, around) = @heap.objects[id].form else panic("a frame is inside a frame")
     if own_scope == scope { return Ref { id, is_old: true } }
     id = around else panic("symtable found the scope around this one")
+  }
+}
+
+fn Walker.read_variable(edit self, scope: Site, name: Str) -> Value {
+  frame = @frame_of(scope)
+  @load(frame, @aliases.get(Place { owner: frame.id, field: name }) else name)
+}
+
+fn Walker.write_variable(edit self, scope: Site, name: Str, value: Value) {
+  frame = @frame_of(scope)
+  @rebind(frame, name, value)
+  if @aliases.get(Place { owner: frame.id, field: name }) is some(alias) {
+    @rebind(frame, alias, value)
   }
 }
 

@@ -13,6 +13,8 @@ fn outline(pass: [Event]) -> Text {
       "{change.name}:{if targets.any(target => target.is_old) { "old" } else { "new" }}"
     }
     :rebind(place, _, _) => "{place.field}="
+    :repeat(_, body) => "[{outline(body)}]"
+    :leave_loop => "leave"
     :branch(_, yes, no) => "({outline(yes)} | {outline(no)})"
   })
 

@@ -23,6 +23,7 @@ fn Walker.collect(edit self, item: Value) {
 }
 
 fn Walker.change(edit self, change: Change, targets: [Ref]) {
+  for target in targets { @heap.mark_resized(target) }
   if not targets.is_empty() { @events.push(:change(change, copy targets, @line)) }
 }
 
@@ -38,6 +39,25 @@ fn Walker.containers(self, value: Value) -> List<Ref> {
     :outside(name, _) => name.contains("()")
     else => false
   })
+}
+
+fn Walker.is_kept_collection(self, refs: [Ref]) -> Bool {
+  refs.any(ref => ref.is_old and @form(ref) is :collection(_))
+}
+
+// What a `for` gets from a value.
+fn Walker.items_of(edit self, sequence: Value) -> Value {
+  if sequence.scalar is :range(length) { return Value { scalar: computed_from([length]) } }
+  if sequence.refs.is_empty() { return Value { scalar: computed_from([sequence.scalar]) } }
+  var item = unset
+  for ref in sequence.refs {
+    item = item.join(match @form(ref) {
+      :outside(_, _) => @outside_field(ref, items, :unknown)
+      else => @load(ref, items)
+    })
+  }
+
+  item
 }
 
 fn Walker.call_method(edit self, receiver: Value, name: Str, call: Call) -> Value {

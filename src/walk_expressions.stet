@@ -3,7 +3,7 @@ part of walk
 
 fn Walker.evaluate(edit self, expression: Expression) -> Value {
   match expression {
-    :variable(scope, name) => @load(@frame_of(scope), name)
+    :variable(scope, name) => @read_variable(scope, name)
     :unbound(name) | :imported(name) => @library(name)
     :nothing => Value { scalar: :nothing }
     :number(number) => Value { scalar: :number(number) }
@@ -115,7 +115,7 @@ fn Walker.truth(self, expression: Expression, value: Value) -> Condition {
 fn Walker.may_be_visitor(self, expression: Expression, value: Value) -> Bool {
   refs = if value.scalar is :size_of(sized) { sized } else { value.refs }
   value.scalar is not :drifting | :elapsed
-    and not refs.any(ref => ref.is_old and @form(ref) is :collection(_))
+    and not @is_kept_collection(refs)
     and clues.suggests_visitor(expression)
 }
 

@@ -45,10 +45,21 @@ fn Walker.unless_skipped(edit self, statements: [Statement]) {
 
 fn Walker.leave(edit self, exit: Exit) {
   exits = if @ends_program(exit) { Set<Exit>() } else { Set.of([exit]) }
+  if exit is :end_loop | :end_call and @loop_depth > 0 { @events.push(:leave_loop) }
   @flow = @flow.then(Flow { proceeds: never_holds, exits })
 }
 
-fn Walker.ends_program(self, exit: Exit) -> Bool { exit != :next_round }
+fn Walker.may_leave(edit self, exit: Exit) {
+  @fork(:unknown, @arm(walker => walker.leave(exit)), @arm(_ => {}))
+}
+
+fn Walker.ends_program(self, exit: Exit) -> Bool {
+  match exit {
+    :next_round => false
+    :end_loop => @loop_depth == 0
+    :end_call | :raise | :quit => true
+  }
+}
 
 // Walks code that may not run, and returns its effects in place of applying them.
 fn Walker.arm(edit self, walk: fn(edit Walker)) -> Arm {

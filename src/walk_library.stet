@@ -8,16 +8,21 @@ const max_outside_depth = 4
 const max_random_choices = 1_000_000.0
 
 fn Walker.library(edit self, name: Str) -> Value {
-  id = @heap.intern(Origin { context: none, site: 0, detail: name }, :outside(name, 0), @line)
-  Value { scalar: outside_attribute(name), refs: [Ref { id, is_old: false }] }
+  ref = @intern(Origin { context: none, site: 0, detail: name }, :outside(name, 0))
+  Value { scalar: outside_attribute(name), refs: [ref] }
 }
 
 // The fields of an outside object come into being when they're first read.
 fn Walker.outside_field(edit self, owner: Ref, field: Str, scalar: Scalar) -> Value {
   :outside(name, depth) = @form(owner) else panic("only an outside object has such fields")
   if depth == max_outside_depth { return Value { scalar } }
-  origin = Origin { context: owner.id, site: 0, detail: field }
-  id = @heap.intern(origin, :outside("{name}.{field}", depth + 1), @heap.objects[owner.id].made_at)
+  inner = Object {
+    form: :outside("{name}.{field}", depth + 1),
+    made_at: @heap.objects[owner.id].made_at,
+    is_from_setup: @heap.objects[owner.id].is_from_setup,
+  }
+
+  id = @heap.intern(Origin { context: owner.id, site: 0, detail: field }, inner)
   @heap.store(Place { owner: owner.id, field }, Value { scalar, refs: [Ref { id, is_old: false }] })
   @load(owner, field)
 }
@@ -40,6 +45,11 @@ fn Walker.call_library(edit self, name: Str, call: Call) -> Value {
   scalars = call.arguments.map(argument => argument.scalar)
   scalar: Scalar = match (name, call.arguments) {
     ("len", [sized]) if not @containers(sized).is_empty() => :size_of(@containers(sized))
+    ("range", [high]) => :range(high.scalar)
+    ("range", [low, high]) => :range(values.operate("-", high.scalar, low.scalar))
+    ("range", [low, high, step]) => {
+      :range(values.operate("/", values.operate("-", high.scalar, low.scalar), step.scalar))
+    }
     ("time.time" | "time.monotonic" | "time.perf_counter" | "datetime.datetime.now", _) => :clock
     ("random.random" | "numpy.random.random" | "numpy.random.rand", []) => :random
     ("random.randrange" | "numpy.random.randint", [high]) => random_below(:number(0.0), high.scalar)

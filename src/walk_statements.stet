@@ -12,7 +12,8 @@ fn Walker.act(edit self, action: Action) {
       @assign(target, @operate(site, operator, @evaluate(target), @evaluate(operand)))
     }
     :choose(condition, yes, no) => @choose(@condition(condition), yes, no)
-    :loop_while(_, _, body) => @main_loop(body)
+    :loop_while(_, condition, body) => @loop_while(condition, body)
+    :loop_over(site, target, source, body) => @loop_over(site, target, source, body)
     :leave(exit, expression) => {
       _ = @evaluate(expression)
       @leave(exit)
@@ -24,7 +25,7 @@ fn Walker.act(edit self, action: Action) {
 }
 
 fn Walker.assign(edit self, target: Expression, value: Value) {
-  if target is :variable(scope, name) { @rebind(@frame_of(scope), name, value) }
+  if target is :variable(scope, name) { @write_variable(scope, name, value) }
 }
 
 fn Walker.choose(edit self, condition: Condition, yes: [Statement], no: [Statement]) {
@@ -33,12 +34,4 @@ fn Walker.choose(edit self, condition: Condition, yes: [Statement], no: [Stateme
   first = @arm(walker => walker.block(yes))
   second = @arm(walker => walker.block(no))
   @fork(condition, first, second)
-}
-
-fn Walker.main_loop(edit self, body: [Statement]) {
-  line = @line
-  was_in_pass = replace(edit @is_in_pass, true)
-  pass = @arm(walker => walker.block(body))
-  @is_in_pass = was_in_pass
-  @loops.push(Loop { line, pass: pass.events })
 }

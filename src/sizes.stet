@@ -1,0 +1,110 @@
+// How many items each collection is filled with when it's made, which says how long a loop over it
+// is, and what it starts from.
+import ./balance { Count }
+import ./events { Event, Rounds }
+import ./heap { Heap }
+import ./values { Id, Ref }
+import ./walk { Program }
+
+pub type Sizes { heap: read Heap, filled: Map<Id, Count> = Map() }
+
+const zero = Count.exactly(0)
+
+pub fn measure(program: Program) -> Sizes {
+  var sizes = Sizes { heap: program.heap }
+  _ = sizes.tally(program.setup)
+  for each in program.loops { _ = sizes.tally(each.pass) }
+  sizes
+}
+
+pub fn Sizes.when_made(self, id: Id) -> Count { @filled.get(id) else :unknown }
+
+pub fn Sizes.count(self, rounds: Rounds) -> Count {
+  match rounds {
+    :counted(count) => count
+    :while_holds(:visitor) => :per_visitor
+    :while_holds(_) => :unknown
+    :each_of(refs) => {
+      [first, ..] = refs else return :unknown
+      var count = @size_of(first)
+      for ref in refs { count = either(count, @size_of(ref)) }
+      count
+    }
+  }
+}
+
+fn Sizes.size_of(self, ref: Ref) -> Count {
+  if ref.is_old and not @heap.is_steady(ref.id) { :unknown } else { @when_made(ref.id) }
+}
+
+// Records the sizes of the collections that the block makes, and returns what it adds to others.
+fn Sizes.tally(edit self, block: [Event]) -> Map<Id, Count> {
+  var made = Set<Id>(), others = Map<Id, Count>()
+  for event in block {
+    if event is :make(id) {
+      made.add(id)
+      @filled[id] = zero
+    }
+
+    for id, count in @added_by(event) {
+      edit totals = if made.has(id) { @filled } else { others }
+      totals[id] = sum(totals.get(id) else zero, count)
+    }
+  }
+
+  others
+}
+
+fn Sizes.added_by(edit self, event: Event) -> Map<Id, Count> {
+  match event {
+    :change(change, targets, _) => {
+      count: Count = match change {
+        :add => if targets.size == 1 { :exactly(1) } else { :at_most(1) }
+        :remove | :reset => :at_most(0)
+      }
+
+      Map.of(targets, target => (target.id, count))
+    }
+    :branch(_, yes, no) => {
+      first = @tally(yes)
+      second = @tally(no)
+      Map.of(first.keys() + second.keys(), id => {
+        (id, either(first.get(id) else zero, second.get(id) else zero))
+      })
+    }
+    :repeat(rounds, body) => {
+      times = if events.can_leave(body) { either(@count(rounds), zero) } else { @count(rounds) }
+      Map.of_pairs(@tally(body).map((id, count) => (id, product(times, count))))
+    }
+    :make(_) | :rebind(_, _, _) | :leave_loop => Map()
+  }
+}
+
+fn most(count: Count) -> Int? {
+  match count {
+    :exactly(n) | :at_most(n) => n
+    :per_visitor | :unknown => none
+  }
+}
+
+// A size that's too large for an Int is as good as unknown.
+fn combined(a: Count, b: Count, combine: fn(Int, Int) -> Int?) -> Count {
+  (some(first), some(second)) = (most(a), most(b)) else return :unknown
+  total = combine(first, second) else return :unknown
+  if a is :exactly(_) and b is :exactly(_) { :exactly(total) } else { :at_most(total) }
+}
+
+fn sum(a: Count, b: Count) -> Count {
+  if a == zero { b } else { combined(a, b, (x, y) => x.checked_add(y)) }
+}
+
+fn product(times: Count, each: Count) -> Count {
+  if times == :per_visitor and most(each) == 1 { return times }
+  combined(times, each, (x, y) => x.checked_mul(y))
+}
+
+fn either(a: Count, b: Count) -> Count {
+  if a == b { return a }
+  (some(first), some(second)) = (most(a), most(b)) else return :unknown
+  :at_most(max(first, second))
+}
