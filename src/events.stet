@@ -11,7 +11,11 @@ pub type Event =
   | repeat(Rounds, List<Event>)
   | leave_loop
 
-pub type Change = add | remove | reset
+pub type Change =
+  | add
+  | overwrite  // a write to one of a fixed set of keys
+  | remove
+  | reset
 
 pub type Rounds = counted(Count) | each_of(List<Ref>) | while_holds(Condition)
 

@@ -15,6 +15,7 @@ pub const items = "[…]"
 pub type Form =
   | frame(scope: Site, around: Id?)  // the variables of a module or a call
   | collection(Kind)
+  | tuple
   | outside(name: Text, depth: Int)  // from code that isn't read, as `json.load()` is
 
 pub data Object {
@@ -49,6 +50,10 @@ pub fn Heap.intern(edit self, origin: Origin, take object: Object) -> Id {
 
 pub fn Heap.get(self, place: Place) -> Value {
   @objects[place.owner].fields.get(place.field) else values.unset
+}
+
+pub fn Heap.item_fields(self, id: Id) -> List<Text> {
+  @objects[id].fields.keys().filter(field => field.starts_with("["))
 }
 
 pub fn Heap.store(edit self, place: Place, value: Value) {
@@ -88,7 +93,7 @@ fn Heap.find_route(self, id: Id, edit visited: Set<Id>) -> Route? {
   if not visited.add(id) { return none }
   for place in @objects[id].holders.keys().sorted_by(holder => not @lasting.has(holder)) {
     if @objects[place.owner].form is :frame(_, _) {
-      return Route { places: [place], name: place.field }
+      return Route { places: [place], name: place.field.cut('#').0 }
     }
 
     outer = @find_route(place.owner, edit visited) else continue

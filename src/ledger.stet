@@ -67,10 +67,10 @@ fn Ledger.steps(edit self, block: [Event], frequency: Frequency) -> List<Step> {
   for event in block {
     match event {
       :change(change, targets, line) if @subject.involvement(targets) == @wanted => {
-        steps.push(@enter(Entry { line, change, frequency }))
+        steps += @enter(Entry { line, change, frequency })
       }
       :rebind(place, value, line) if @subject.homes.has(place) and @is_replaced_by(value) => {
-        steps.push(@enter(Entry { line, change: :reset, frequency }))
+        steps += @enter(Entry { line, change: :reset, frequency })
       }
       :branch(condition, yes, no) => steps += @branch(@odds(condition), yes, no, frequency)
       :repeat(rounds, body) => steps += @repeat(rounds, body, frequency)
@@ -113,12 +113,13 @@ fn Ledger.is_replaced_by(self, value: [Ref]) -> Bool {
   @wanted == :certainly and @subject.involvement(value) == :not_at_all
 }
 
-fn Ledger.enter(edit self, entry: Entry) -> Step {
+fn Ledger.enter(edit self, entry: Entry) -> List<Step> {
   @entries.add(entry)
   match entry.change {
-    :add => :add
-    :remove => :remove
-    :reset => :reset
+    :add => [:add]
+    :overwrite => []
+    :remove => [:remove]
+    :reset => [:reset]
   }
 }
 

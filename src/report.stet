@@ -22,7 +22,9 @@ pub fn write(sources: [Source], program: Program, season: Season, findings: [Fin
 
   for at, finding in ranked {
     subject = finding.subject
-    lines.push("{at + 1}. {subject.name} ({subject.kind.name}, {locate(sources, subject.made_at)})")
+    lines.push(
+      "{at + 1}. {subject.name} ({subject.kind?.name else "loaded"}, {locate(sources, subject.made_at)})"
+    )
     lines.push("   {describe_outlook(finding.outlook, season)}")
     for entry in finding.entries { lines.push("   {describe_entry(sources, entry)}") }
     if finding.entries.any(entry => entry.change is :remove | :reset and not is_steady(entry)) {
@@ -71,9 +73,10 @@ fn describe_entry(sources: [Source], entry: Entry) -> Text {
 }
 
 table verb(change: Change) -> Str {
-  :add    => "adds"
-  :remove => "removes"
-  :reset  => "resets"
+  :add       => "adds"
+  :overwrite => "writes a fixed key"
+  :remove    => "removes"
+  :reset     => "resets"
 }
 
 table adverb(frequency: Frequency) -> Str {

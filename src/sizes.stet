@@ -59,7 +59,7 @@ fn Sizes.added_by(edit self, event: Event) -> Map<Id, Count> {
   match event {
     :change(change, targets, _) => {
       count: Count = match change {
-        :add => if targets.size == 1 { :exactly(1) } else { :at_most(1) }
+        :add | :overwrite => if targets.size == 1 { :exactly(1) } else { :at_most(1) }
         :remove | :reset => :at_most(0)
       }
 

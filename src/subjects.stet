@@ -7,7 +7,7 @@ import ./values { Id, Ref }
 // object, but it's still `trail`.
 pub data Subject {
   name: Text,
-  kind: Kind,
+  kind: Kind?,  // none if it came from outside code
   made_at: Line,
   ids: Set<Id> = Set(),
   from_setup: List<Id> = [],
@@ -17,7 +17,12 @@ pub data Subject {
 pub fn find(heap: Heap) -> List<Subject> {
   var by_name = Map<(Place, Text), Subject>()
   for id, object in heap.objects {
-    :collection(kind) = object.form else continue
+    kind: Kind? = match object.form {
+      :collection(known) => known
+      :outside(_, _) if object.is_resized_later => none
+      else => continue
+    }
+
     if not heap.is_lasting(id) { continue }
     route = heap.route_to(id) else continue
     edit subject = by_name.get_or_insert((route.places[0], route.name), Subject {

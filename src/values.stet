@@ -64,6 +64,8 @@ fn Scalar.join(self, other: Scalar) -> Scalar {
     (:size_of(a), :size_of(b)) => :size_of(merged(a, b))
     (:room_in(a), :room_in(b)) => :room_in(merged(a, b))
     (:key_of(a), :key_of(b)) => :key_of(merged(a, b))
+    (:key_of(_), _) if other.is_fixed() => self
+    (_, :key_of(_)) if @is_fixed() => other
     (:test(a), :test(b)) => :test(a.join(b))
     _ if self == other => self
     (:drifting, _) | (_, :drifting) => :drifting

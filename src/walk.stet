@@ -29,9 +29,10 @@ type Walker {
   flow: Flow = Flow {},
   is_in_pass: Bool = false,
   loop_depth: Int = 0,                // not counting the main loop
-  aliases: Map<Place, Text> = Map(),  // the fields that hold the current loops' variables
+  aliases: Map<Place, Text> = Map(),  // see `add_alias`
   assigned: Set<Place> = Set(),       // certain to have been assigned earlier in this pass
-  building: List<Id> = [],            // the displays and comprehensions under way
+  checked_for_item: List<Ref> = [],   // the lists in `if a not in b:` around this code
+  building: List<Ref> = [],           // the displays and comprehensions under way
 }
 
 // The first source is the file that's run.
@@ -91,6 +92,13 @@ fn Walker.write_variable(edit self, scope: Site, name: Str, value: Value) {
   if @aliases.get(Place { owner: frame.id, field: name }) is some(alias) {
     @rebind(frame, alias, value)
   }
+}
+
+// Gives a variable a field of its own for a stretch of code, apart from all else that it may hold.
+fn Walker.add_alias(edit self, scope: Site, name: Str, stretch: Str) -> Text {
+  alias = "{name}#{stretch}"
+  @aliases[Place { owner: @frame_of(scope).id, field: name }] = alias
+  alias
 }
 
 // Reading a place that this pass may not have assigned gives what an earlier one left there.

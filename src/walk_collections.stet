@@ -1,8 +1,11 @@
 // What Python's collections do.
 part of walk
 
+// The field that stands for all of a dictionary's keys.
+const keys = "#keys"
+
 fn Walker.make_collection(edit self, site: Site, kind: Kind) -> Ref {
-  made = @make(site, :collection(kind))
+  made = @make(site, :collection(kind), detail: kind.name)
   @events.push(:make(made.id))
   made
 }
@@ -10,26 +13,25 @@ fn Walker.make_collection(edit self, site: Site, kind: Kind) -> Ref {
 fn Walker.build(edit self, site: Site, kind: Kind, body: [Statement]) -> Value {
   made = @make_collection(site, kind)
   line = @line
-  @building.push(made.id)
+  @building.push(made)
   @block(body)
   _ = @building.pop()
   @line = line
   Value { refs: [made] }
 }
 
-fn Walker.collect(edit self, item: Value) {
-  id = @building.last() else panic("only a display or a comprehension collects")
-  @add_item([Ref { id, is_old: false }], item)
+fn Walker.collect(edit self, key: Value?, item: Value) {
+  target = @building.last() else panic("only a display, a comprehension or a generator collects")
+  if key is some(given) { @set_item([target], given, item) } else { @add_item([target], item) }
 }
 
-fn Walker.change(edit self, change: Change, targets: [Ref]) {
-  for target in targets { @heap.mark_resized(target) }
-  if not targets.is_empty() { @events.push(:change(change, copy targets, @line)) }
-}
-
-fn Walker.add_item(edit self, targets: [Ref], item: Value) {
-  for target in targets { @store(target.id, items, item) }
-  @change(:add, targets)
+// A tuple never grows, so it's only an object if its parts have to be told apart.
+fn Walker.tuple(edit self, site: Site, parts: [Value]) -> Value {
+  scalar = computed_from(parts.map(each => each.scalar))
+  if scalar.is_fixed() and parts.all(each => each.refs.is_empty()) { return Value { scalar } }
+  made = @make(site, :tuple)
+  for at, each in parts { @store(made.id, "[{at}]", each) }
+  Value { scalar, refs: [made] }
 }
 
 // The collections that a value may be. What outside code returns may be one too.
@@ -45,29 +47,136 @@ fn Walker.is_kept_collection(self, refs: [Ref]) -> Bool {
   refs.any(ref => ref.is_old and @form(ref) is :collection(_))
 }
 
-// What a `for` gets from a value.
-fn Walker.items_of(edit self, sequence: Value) -> Value {
-  if sequence.scalar is :range(length) { return Value { scalar: computed_from([length]) } }
-  if sequence.refs.is_empty() { return Value { scalar: computed_from([sequence.scalar]) } }
+// Writing to an index of any other outside object, such as a strip of lights, doesn't grow it.
+fn Walker.is_mapping(self, ref: Ref) -> Bool {
+  match @form(ref) {
+    :collection(kind) => kind == :dict
+    :outside(name, _) => is_loaded_data(name)
+    else => false
+  }
+}
+
+fn Walker.is_set(self, ref: Ref) -> Bool { @form(ref) == :collection(:set) }
+
+fn Walker.change(edit self, change: Change, targets: [Ref]) {
+  if targets.is_empty() { return }
+  for target in targets { @heap.mark_resized(target) }
+  @events.push(:change(change, copy targets, @line))
+}
+
+fn Walker.add_item(edit self, targets: [Ref], item: Value) {
+  for target in targets { @store(target.id, items, item) }
+  is_unique = targets.all(target => @is_set(target) or @checked_for_item.has(target))
+  if is_unique { @write_key(targets, item) } else { @change(:add, targets) }
+}
+
+// A key that's one of a fixed set, or that came from the collection itself, isn't a new one.
+fn Walker.write_key(edit self, targets: [Ref], key: Value) {
+  is_known = key.scalar.is_fixed()
+    or key.scalar is :key_of(owners) and targets.all(target => owners.has(target))
+  @change(if is_known { :overwrite } else { :add }, targets)
+}
+
+// Writing a fixed key isn't counted, so neither is taking it out again.
+fn Walker.remove_key(edit self, targets: [Ref], key: Value) {
+  is_keyed = targets.any(target => @is_mapping(target) or @is_set(target))
+  if not (is_keyed and key.scalar.is_fixed()) { @change(:remove, targets) }
+}
+
+// A dictionary's literal keys are told apart, as an object's attributes are.
+fn Walker.field_for(self, owner: Ref, key: Value) -> Text {
+  match (@form(owner), key.scalar) {
+    (:tuple, :number(position)) if position >= 0.0 => "[{position}]"
+    (_, :text(text)) => "[\"{text}\"]"
+    else => items
+  }
+}
+
+fn Walker.set_item(edit self, targets: [Ref], key: Value, item: Value) {
+  for target in targets { @rebind(target, @field_for(target, key), item) }
+  mappings = targets.filter(target => @is_mapping(target))
+  for mapping in mappings { @store(mapping.id, keys, key) }
+  @write_key(mappings, key)
+}
+
+fn Walker.get_item(edit self, owner: Value, key: Value) -> Value {
+  if owner.refs.is_empty() { return Value { scalar: computed_from([owner.scalar]) } }
   var item = unset
-  for ref in sequence.refs {
-    item = item.join(match @form(ref) {
-      :outside(_, _) => @outside_field(ref, items, :unknown)
-      else => @load(ref, items)
-    })
+  for ref in owner.refs {
+    field = @field_for(ref, key)
+    if @form(ref) is :outside(name, _) {
+      is_fixed = is_loaded_data(name) and @heap.is_steady(ref.id)
+      item = item.join(@outside_field(ref, field, if is_fixed { fixed.scalar } else { :unknown }))
+    }
+
+    fields: List<Text> = if field == items { @heap.item_fields(ref.id) } else { [field, items] }
+    for each in fields { item = item.join(@load(ref, each)) }
   }
 
   item
 }
 
+// What a `for` gets from a value.
+fn Walker.items_of(edit self, sequence: Value) -> Value {
+  if sequence.scalar is :range(length) { return Value { scalar: computed_from([@settle(length)]) } }
+  dicts = sequence.refs.filter(ref => @form(ref) == :collection(:dict))
+  if dicts.is_empty() { @get_item(sequence, Value {}) } else { @keys_of(dicts) }
+}
+
+fn Walker.keys_of(edit self, dicts: [Ref]) -> Value {
+  var key = unset
+  for dict in dicts { key = key.join(@load(dict, keys)) }
+  if key.scalar.is_fixed() { key } else { Value { ..key, scalar: :key_of(copy dicts) } }
+}
+
+// The size of a collection that never changes is as good as a constant.
+fn Walker.settle(self, scalar: Scalar) -> Scalar {
+  :size_of(refs) = scalar else return scalar
+  if refs.all(ref => @heap.is_steady(ref.id)) { fixed.scalar } else { scalar }
+}
+
 fn Walker.call_method(edit self, receiver: Value, name: Str, call: Call) -> Value {
+  // An outside object's `add` or `insert` may do anything, but its `append` is taken at its word.
   targets = receiver.refs
+  known = targets.filter(target => @form(target) is :collection(_) or @is_mapping(target))
   match (name, call.arguments) {
-    ("append", [item]) | ("insert", [_, item]) => @add_item(targets, item)
-    ("pop" | "remove", _) => @change(:remove, targets)
-    ("clear", _) => @change(:reset, targets)
+    ("append" | "appendleft", [item]) => @add_item(targets, item)
+    ("add", [item]) | ("insert", [_, item]) if not known.is_empty() => @add_item(known, item)
+    ("clear", []) => @change(:reset, targets)
+    ("remove", [item]) => @remove_key(targets, item)
+    ("discard", [item]) => @sometimes(walker => walker.remove_key(known, item))
+    ("pop", [key, fallback]) => {
+      @sometimes(walker => walker.remove_key(targets, key))
+      return @get_item(receiver, key).join(fallback)
+    }
+    ("pop", [key]) => {
+      @remove_key(targets, key)
+      return @get_item(receiver, key)
+    }
+    ("pop" | "popleft" | "popitem", _) => {
+      @change(:remove, targets)
+      return @get_item(receiver, Value {})
+    }
+    ("get", [key, ..]) if not known.is_empty() => {
+      return @get_item(receiver, key).join(call.arguments.get(1) else unset)
+    }
+    ("setdefault", [key, ..]) if not known.is_empty() => {
+      @insert_if_missing(known, key, call.arguments.get(1) else unset)
+      return @get_item(receiver, key)
+    }
     else => return @call_other_method(receiver, name, call)
   }
 
   Value {}
+}
+
+fn Walker.insert_if_missing(edit self, targets: [Ref], key: Value, item: Value) {
+  @sometimes(walker => {
+    for target in targets {
+      walker.store(target.id, walker.field_for(target, key), item)
+      walker.store(target.id, keys, key)
+    }
+
+    walker.write_key(targets, key)
+  })
 }

@@ -9,6 +9,7 @@ fn Walker.evaluate(edit self, expression: Expression) -> Value {
     :number(number) => Value { scalar: :number(number) }
     :text(text) => Value { scalar: :text(text) }
     :attribute(owner, name) => @attribute(@evaluate(owner), name)
+    :index(_, owner, key) => @get_item(@evaluate(owner), @evaluate(key))
     :call(site, callee, arguments) => @call(site, callee, arguments)
     :operation(site, operator, left, right) => {
       @operate(site, operator, @evaluate(left), @evaluate(right))
@@ -18,6 +19,7 @@ fn Walker.evaluate(edit self, expression: Expression) -> Value {
     :both(left, right) => @short_circuit(left, right, is_and: true)
     :either(left, right) => @short_circuit(left, right, is_and: false)
     :choice(condition, yes, no) => @choice(@condition(condition), yes, no)
+    :tuple(site, parts) => @tuple(site, parts.map(each => @evaluate(each)))
     :build(site, kind, body) => @build(site, kind, body)
     :bind(target, inner) => {
       value = @evaluate(inner)
@@ -47,7 +49,13 @@ fn Walker.attribute(edit self, owner: Value, name: Str) -> Value {
 }
 
 fn Walker.operate(edit self, _site: Site, operator: Str, left: Value, right: Value) -> Value {
-  Value { scalar: values.operate(operator, left.scalar, right.scalar) }
+  Value {
+    scalar: values.operate(
+      operator,
+      left.scalar,
+      if operator == "%" { @settle(right.scalar) } else { right.scalar },
+    ),
+  }
 }
 
 fn Walker.choice(edit self, condition: Condition, yes: Expression, no: Expression) -> Value {
@@ -62,9 +70,8 @@ fn Walker.short_circuit(edit self, left: Expression, right: Expression, is_and: 
   first = @evaluate(left)
   first_holds = @truth(left, first)
   var second = unset
-  taken = @arm(walker => second = walker.evaluate(right))
-  skipped = @arm(_ => {})
-  @fork(if is_and { first_holds } else { first_holds.opposite() }, taken, skipped)
+  goes_on = if is_and { first_holds } else { first_holds.opposite() }
+  @only_if(goes_on, walker => second = walker.evaluate(right))
 
   // `a or b` gives one of its operands. It's a plain test only if both of them are.
   if first.scalar is :test(a) and second.scalar is :test(b) {
@@ -90,9 +97,8 @@ fn Walker.condition_after(
   is_and: Bool,
 ) -> Condition {
   var second = Condition.unknown
-  taken = @arm(walker => second = walker.condition(right))
-  skipped = @arm(_ => {})
-  @fork(if is_and { first } else { first.opposite() }, taken, skipped)
+  goes_on = if is_and { first } else { first.opposite() }
+  @only_if(goes_on, walker => second = walker.condition(right))
   if is_and { first.and_also(second) } else { first.or_else(second) }
 }
 
@@ -122,7 +128,11 @@ fn Walker.may_be_visitor(self, expression: Expression, value: Value) -> Bool {
 fn Walker.compare(edit self, operator: Str, left: Expression, right: Expression) -> Condition {
   a = @evaluate(left)
   b = @evaluate(right)
-  known = values.compare(operator, a.scalar, b.scalar)
+  known = match (a.scalar, b.scalar) {
+    (:size_of(_), :size_of(_)) => values.compare(operator, @settle(a.scalar), @settle(b.scalar))
+    else => values.compare(operator, a.scalar, b.scalar)
+  }
+
   is_about_visitor = (known == :unknown or a.scalar is :size_of(_))
     and (@may_be_visitor(left, a) or operator == "==" and @may_be_visitor(right, b))
   if is_about_visitor { visitor_comparison(operator, b.scalar) } else { known }

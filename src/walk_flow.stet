@@ -49,9 +49,7 @@ fn Walker.leave(edit self, exit: Exit) {
   @flow = @flow.then(Flow { proceeds: never_holds, exits })
 }
 
-fn Walker.may_leave(edit self, exit: Exit) {
-  @fork(:unknown, @arm(walker => walker.leave(exit)), @arm(_ => {}))
-}
+fn Walker.may_leave(edit self, exit: Exit) { @sometimes(walker => walker.leave(exit)) }
 
 fn Walker.ends_program(self, exit: Exit) -> Bool {
   match exit {
@@ -72,6 +70,12 @@ fn Walker.arm(edit self, walk: fn(edit Walker)) -> Arm {
     assigned: replace(edit @assigned, assigned),
     flow: replace(edit @flow, flow),
   }
+}
+
+fn Walker.sometimes(edit self, walk: fn(edit Walker)) { @only_if(:unknown, walk) }
+
+fn Walker.only_if(edit self, condition: Condition, walk: fn(edit Walker)) {
+  @fork(condition, @arm(walk), @arm(_ => {}))
 }
 
 fn Walker.adopt(edit self, take arm: Arm) {

@@ -37,6 +37,10 @@ fn outside_attribute(name: Str) -> Scalar {
   }
 }
 
+fn is_loaded_data(name: Str) -> Bool {
+  name.cut('.').0 is "json" | "pickle" | "shelve" | "toml" | "tomllib" | "yaml"
+}
+
 fn Walker.call_outside(edit self, name: Str, call: Call) -> Value {
   Value { refs: [@make(call.site, :outside("{name}()", 0), detail: "outside")] }
 }
@@ -52,17 +56,24 @@ fn Walker.call_library(edit self, name: Str, call: Call) -> Value {
     }
     ("time.time" | "time.monotonic" | "time.perf_counter" | "datetime.datetime.now", _) => :clock
     ("random.random" | "numpy.random.random" | "numpy.random.rand", []) => :random
-    ("random.randrange" | "numpy.random.randint", [high]) => random_below(:number(0.0), high.scalar)
+    ("random.choice" | "numpy.random.choice" | "next", [choices, ..]) => return @items_of(choices)
+    ("random.randrange" | "numpy.random.randint", [high]) => {
+      random_below(:number(0.0), @settle(high.scalar))
+    }
     ("random.randrange" | "numpy.random.randint", [low, high, ..]) => {
-      random_below(low.scalar, high.scalar)
+      random_below(low.scalar, @settle(high.scalar))
     }
     ("random.randint", [low, high]) => {
-      random_below(low.scalar, values.operate("+", high.scalar, :number(1.0)))
+      random_below(low.scalar, values.operate("+", @settle(high.scalar), :number(1.0)))
     }
     ("int" | "round", [Value { scalar: :number(number), .. }]) => :number(number.round())
     ("bool" | "isinstance" | "any" | "all", _) => :test(:unknown)
     ("int" | "float" | "round" | "abs" | "min" | "max" | "str" | "repr" | "chr" | "ord", _)
       | ("len" | "sum" | "format" | "math.floor" | "math.ceil", _) => computed_from(scalars)
+    ("heapq.heappush" | "bisect.insort", [queue, item, ..]) => {
+      return @call_method(queue, "append", Call { site: call.site, arguments: [item] })
+    }
+    ("heapq.heappop", [queue]) => return @call_method(queue, "pop", Call { site: call.site })
     ("print", _) => :nothing
     ("sys.exit" | "os._exit" | "exit" | "quit", _) => {
       @leave(:quit)

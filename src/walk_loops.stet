@@ -36,9 +36,7 @@ fn Walker.visit_item(
   aliases = @aliases
   parts: List<Expression> = if target is :tuple(_, each) { each } else { [target] }
   for each in parts {
-    if each is :variable(scope, name) {
-      @aliases[Place { owner: @frame_of(scope).id, field: name }] = "{name}#{site}"
-    }
+    if each is :variable(scope, name) { _ = @add_alias(scope, name, "{site}") }
   }
 
   @assign(target, @items_of(sequence))

@@ -9,29 +9,90 @@ fn Walker.act(edit self, action: Action) {
       for target in targets { @assign(target, value) }
     }
     :update(site, target, operator, operand) => {
-      @assign(target, @operate(site, operator, @evaluate(target), @evaluate(operand)))
+      @update(site, target, operator, @evaluate(operand))
     }
-    :choose(condition, yes, no) => @choose(@condition(condition), yes, no)
+    :choose(condition, yes, no) => @choose(condition, yes, no)
     :loop_while(_, condition, body) => @loop_while(condition, body)
     :loop_over(site, target, source, body) => @loop_over(site, target, source, body)
     :leave(exit, expression) => {
       _ = @evaluate(expression)
       @leave(exit)
     }
-    :collect(_, value) => @collect(@evaluate(value))
+    :delete(target) => @delete(target)
+    :collect(key, value) => @collect(key.map(given => @evaluate(given)), @evaluate(value))
     :continued(position) => @block(@sources[@line.file].tree.deep_blocks[position])
     else => {}
   }
 }
 
 fn Walker.assign(edit self, target: Expression, value: Value) {
-  if target is :variable(scope, name) { @write_variable(scope, name, value) }
+  match target {
+    :variable(scope, name) => @write_variable(scope, name, value)
+    :index(_, owner, key) => @set_item(@containers(@evaluate(owner)), @evaluate(key), value)
+    :tuple(_, parts) => for at, each in parts {
+      @assign(each, @get_item(value, Value { scalar: :number(F64(at)) }))
+    }
+    else => {}
+  }
 }
 
-fn Walker.choose(edit self, condition: Condition, yes: [Statement], no: [Statement]) {
+fn Walker.update(edit self, site: Site, target: Expression, operator: Str, operand: Value) {
+  :index(_, owner, position) =
+    target else return @assign(target, @operate(site, operator, @evaluate(target), operand))
+
+  // The key must be there already, so this adds nothing.
+  container = @evaluate(owner)
+  key = @evaluate(position)
+  result = @operate(site, operator, @get_item(container, key), operand)
+  for ref in @containers(container) { @store(ref.id, @field_for(ref, key), result) }
+}
+
+fn Walker.delete(edit self, target: Expression) {
+  match target {
+    :index(_, owner, key) => @remove_key(@containers(@evaluate(owner)), @evaluate(key))
+    :tuple(_, parts) => for each in parts { @delete(each) }
+    else => @assign(target, unset)
+  }
+}
+
+fn Walker.choose(edit self, test: Expression, yes: [Statement], no: [Statement]) {
+  condition = @condition(test)
   if condition == :always { return @block(yes) }
   if condition == never_holds { return @block(no) }
-  first = @arm(walker => walker.block(yes))
+  aliases = @aliases
+  checked_for_item = @checked_for_item
+  first = @arm(walker => {
+    walker.assume(test)
+    walker.block(yes)
+  })
+
+  @aliases = aliases
+  @checked_for_item = checked_for_item
   second = @arm(walker => walker.block(no))
   @fork(condition, first, second)
+}
+
+// Learns from a test of membership that has passed.
+fn Walker.assume(edit self, test: Expression) {
+  match test {
+    :both(left, right) => for each in [left, right] { @assume(each) }
+    :comparison("not in", item, container) => if @peek(item).scalar.is_fixed() {
+      @checked_for_item += @peek(container).refs
+    }
+    :comparison("in", :variable(scope, name), container) => {
+      scalar = @items_of(@peek(container)).scalar
+      if scalar.is_fixed() or scalar is :key_of(_) {
+        value = Value { ..@read_variable(scope, name), scalar }
+        @rebind(@frame_of(scope), @add_alias(scope, name, "line {@line.number}"), value)
+      }
+    }
+    else => {}
+  }
+}
+
+// Evaluates an expression again, without repeating its effects.
+fn Walker.peek(edit self, expression: Expression) -> Value {
+  var value = unset
+  _ = @arm(walker => value = walker.evaluate(expression))
+  value
 }

@@ -1,0 +1,90 @@
+// Dictionaries and sets, which grow only when they're given new keys.
+import ./helpers { looping }
+
+const setup = """
+  import datetime, json, random
+  COLORS = ["red", "green"]; WIDTH = screen.width(); config = json.load(file)
+  seen = \{}; frame = 0
+  """
+
+fn seen(body: Str) -> Text { looping(setup, "frame += 1\n{body}") }
+
+test "writing again and again to a fixed set of keys is bounded" {
+  key = each(
+    `"latest"`,
+    "WIDTH",
+    "frame % 60",
+    "frame % WIDTH",
+    "frame & 255",
+    "(frame % 8, read() % len(COLORS))",
+    `"left" if read() else "right"`,
+    `f"cell {frame % 4}".upper()`,
+    "read() > 3",
+    "COLORS[read()]",
+    "random.choice(COLORS)",
+    "random.randint(0, len(COLORS) - 1)",
+    "random.randrange(-5, 5)",
+    `config["zone"]`,
+    "datetime.datetime.now().hour",
+  )
+
+  expect seen("seen[{key}] = frame") == ""
+  expect seen("key = {key}\nseen.setdefault(key, frame)") == ""
+}
+
+test "so is writing to keys from a fixed collection, or from the dictionary itself" {
+  source =
+    each("COLORS", "range(len(COLORS))", "range(WIDTH)", `("a", "b")`, `config["zones"]`, "seen")
+  expect seen("for key in {source}: seen[key] = frame") == ""
+  expect seen("key = read()\nif key in {source}: seen[key] = frame") == ""
+}
+
+test "new keys are additions" {
+  key = each(
+    "frame",
+    "frame // 60",
+    "read()",
+    "sensor.value",
+    `f"visit {frame}"`,
+    `"visit %d" % frame`,
+    `(frame, "x")`,
+    "len(seen)",
+    "frame % (len(seen) + 1)",
+    "random.random()",
+    "random.randrange(2 ** 64)",
+  )
+
+  expect seen("seen[{key}] = 1") == "seen 864"
+}
+
+test "keys are told apart by the loop that they come from" {
+  expect seen("for key in read(): print(key)\nfor key in COLORS: seen[key] = 1") == ""
+  expect seen("seen[frame] = 0\nfor key in seen: seen[key] = 1") == "seen 864"
+  expect seen("COLORS.append(read())\nseen[random.choice(COLORS)] = 1") == "COLORS 866, seen 864"
+}
+
+test "a deleted key is a removal, if it's sure to be a new one and to be there" {
+  expect seen("seen[frame] = 1\ndel seen[frame - 1]") == ""
+  expect seen("seen[frame] = 1\nif len(seen) > 9: seen.popitem()") == ""
+  expect seen("seen[frame] = 1\nseen.pop(read(), None)") == "seen 864"
+  expect seen("seen[frame] = 1\nseen['a'] = 1\ndel seen['a']") == "seen 864"
+}
+
+test "a set is like a dictionary, and so is a list that's checked first" {
+  expect looping("a = \{0}", "a.add(read())") == "a 865"
+  expect looping("a = \{0}", "a.add(read() % 9)") == ""
+  expect looping("a = []", "x = read() % 9\nif x not in a: a.append(x)") == ""
+  expect looping("a = []", "x = read()\nif x not in a: a.append(x)") == "a <=864"
+}
+
+test "writing to an index doesn't grow a list, or a device" {
+  expect looping("a = [0]; strip = Lights()", "a[read()] = 1; strip[read()] = 1") == ""
+}
+
+test "a list inside a dictionary grows, though the keys are fixed" {
+  state = `state = {"log": [], "keys": []}`
+  expect looping(state, `state["log"].append(1); state["keys"].clear()`) == `state["log"] 864`
+  expect seen("seen.setdefault(frame % 4, []).append(1)") == "seen[…] 864"
+  expect seen(`config["visits"].append(1)`) == `config["visits"] 864`
+  expect looping("", `made = {"a": []}; made["a"].append(1)`) == ""
+}
