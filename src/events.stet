@@ -7,6 +7,7 @@ pub type Event =
   | make(Id)
   | change(Change, targets: List<Ref>, Line)  // It's made to one of the targets.
   | rebind(Place, value: List<Ref>, Line)     // The place lets go of what it held.
+  | refill(targets: List<Ref>, source: List<Ref>, Line)
   | branch(Condition, List<Event>, List<Event>)
   | repeat(Rounds, List<Event>)
   | leave_loop

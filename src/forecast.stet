@@ -17,12 +17,12 @@ pub type Confidence =
   | at_most   // A condition with no known rate was taken to hold every time.
   | at_least  // A loop of unknown length was taken to go round once.
 
-// Returns a finding for each long-lived collection that the main loop changes.
+// Returns a finding for each long-lived collection that the main loop adds to.
 pub fn examine(program: Program, season: Season) -> List<Finding> {
   measured = sizes.measure(program)
   subjects.find(program.heap).filter_map(subject => {
     account = ledger.account(program, measured, season, subject)
-    if account.entries.is_empty() { return none }
+    if not account.entries.any(entry => entry.change is :add | :overwrite) { return none }
     outlook = project(starting_size(measured, subject), account, season) catch balance.TooMany(_) {
       Outlook.beyond_counting
     }

@@ -22,7 +22,9 @@ pub data Object {
   form: Form,
   made_at: Line,
   is_from_setup: Bool,
+  is_resized: Bool = false,        // after it was first filled
   is_resized_later: Bool = false,  // in a pass other than the one that made it
+  sources: Set<Id> = Set(),        // the collections that it was filled from, in the main loop
   fields: Map<Text, Value> = Map(),
   holders: Set<Place> = Set(),  // where it's been stored, earliest first
 }
@@ -69,10 +71,24 @@ pub fn Heap.mark_lasting(edit self, place: Place) { @lasting.add(place) }
 
 pub fn Heap.mark_resized(edit self, ref: Ref) {
   edit object = @objects[ref.id]
-  if ref.is_old and not object.is_resized_later {
-    object.is_resized_later = true
-    @revision += 1
+  if object.is_resized_later or object.is_resized and not ref.is_old { return }
+  object.is_resized = true
+  object.is_resized_later = ref.is_old
+  @revision += 1
+}
+
+pub fn Heap.add_source(edit self, id: Id, source: Id) { @objects[id].sources.add(source) }
+
+// The collections that these were filled from, directly or not.
+pub fn Heap.ancestors(self, ids: [Id]) -> Set<Id> {
+  var found = Set<Id>(), pending = copy ids
+  while pending.pop() is some(id) {
+    for source in @objects[id].sources {
+      if found.add(source) { pending.push(source) }
+    }
   }
+
+  found
 }
 
 // Whether a collection keeps the size that it had when the main loop began.

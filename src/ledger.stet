@@ -35,6 +35,7 @@ type Ledger {
   subject: read Subject,
   wanted: Involvement = :certainly,
   meets_every_size: Bool = false,
+  is_replaced: Bool = false,  // Whenever this code runs, the subject is given a new value.
   can_leave_loop: Bool = false,
   entries: Set<Entry> = Set(),
 }
@@ -63,23 +64,83 @@ fn Ledger.pass(edit self, pass: [Event]) -> List<Step> {
 }
 
 fn Ledger.steps(edit self, block: [Event], frequency: Frequency) -> List<Step> {
+  was_replaced = @is_replaced
+  @is_replaced = was_replaced or block.any(event => @replacement(event) is not none)
   var steps = List<Step>()
   for event in block {
     match event {
-      :change(change, targets, line) if @subject.involvement(targets) == @wanted => {
-        steps += @enter(Entry { line, change, frequency })
-      }
-      :rebind(place, value, line) if @subject.homes.has(place) and @is_replaced_by(value) => {
-        steps += @enter(Entry { line, change: :reset, frequency })
+      :change(change, targets, line) => steps += @change(Entry { line, change, frequency }, targets)
+      :rebind(_, _, line) | :refill(_, _, line) => {
+        value = @replacement(event) else continue
+        if @wanted == :certainly and @subject.involvement(value) == :not_at_all {
+          steps += @enter(Entry { line, change: :reset, frequency })
+        }
       }
       :branch(condition, yes, no) => steps += @branch(@odds(condition), yes, no, frequency)
+      :repeat(:each_of(refs), body) if @is_measured(refs) and @filling_line(body) is some(line) => {
+        steps += @carry_over(body, line, frequency)
+      }
       :repeat(rounds, body) => steps += @repeat(rounds, body, frequency)
       :leave_loop => if frequency != :only_while_small { @can_leave_loop = true }
-      :make(_) | :change(_, _, _) | :rebind(_, _, _) => {}
+      :make(_) => {}
     }
   }
 
+  @is_replaced = was_replaced
   steps
+}
+
+// What an event puts in the subject's place, if anything.
+fn Ledger.replacement(self, event: Event) -> List<Ref>? {
+  match event {
+    :rebind(place, value, _) if @subject.homes.has(place) => value
+    :refill(targets, source, _) if @subject.involvement(targets) == :certainly => source
+    else => none
+  }
+}
+
+fn Ledger.change(edit self, entry: Entry, targets: [Ref]) -> List<Step> {
+  if @subject.involvement(targets) != @wanted { return [] }
+
+  // Trimming a copy does no good unless that copy is sure to take the original's place.
+  if entry.change is :remove | :reset and not @subject.is_among(targets) and not @is_replaced {
+    return branch(:unknown, @enter(Entry { ..entry, frequency: :sometimes }), [])
+  }
+
+  @enter(entry)
+}
+
+// The line that first adds to the subject's next version.
+fn Ledger.filling_line(self, block: [Event]) -> Line? {
+  block
+    .filter_map(event => match event {
+      :change(:add | :overwrite, targets, line) => {
+        is_next = not @subject.is_among(targets) and @subject.involvement(targets) == @wanted
+        if is_next { some(line) } else { none }
+      }
+      :branch(_, yes, no) => @filling_line(yes) else @filling_line(no)
+      :repeat(_, body) => @filling_line(body)
+      else => none
+    })
+    .first()
+}
+
+// A loop that moves the items into the next version leaves each one behind in the old one. So it
+// only grows the collection if it can add more than one for each, and a filter is a removal that
+// happens only sometimes.
+fn Ledger.carry_over(edit self, body: [Event], line: Line, frequency: Frequency) -> List<Step> {
+  entries = @entries
+  could_leave = @can_leave_loop
+  moves = @steps(body, frequency)
+  @can_leave_loop = could_leave
+  if not balance.gains_at_most_one(moves) { return [:repeat(:unknown, moves + [Step.remove])] }
+
+  @entries = entries
+  if moves.any(step => step is :branch(_, _, _)) {
+    @entries.add(Entry { line, change: :remove, frequency: :sometimes })
+  }
+
+  []
 }
 
 fn Ledger.repeat(edit self, rounds: Rounds, body: [Event], outer: Frequency) -> List<Step> {
@@ -107,10 +168,6 @@ fn Ledger.repeat(edit self, rounds: Rounds, body: [Event], outer: Frequency) -> 
   // A loop that goes on for as long as the collection is large, and shrinks it, cuts it down.
   if odds.is_certainly(true) and not can_leave and balance.always_shrinks(steps) { return [:reset] }
   [:repeat(if can_leave and count is :exactly(n) { :at_most(n) } else { count }, steps)]
-}
-
-fn Ledger.is_replaced_by(self, value: [Ref]) -> Bool {
-  @wanted == :certainly and @subject.involvement(value) == :not_at_all
 }
 
 fn Ledger.enter(edit self, entry: Entry) -> List<Step> {

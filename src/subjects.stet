@@ -11,7 +11,8 @@ pub data Subject {
   made_at: Line,
   ids: Set<Id> = Set(),
   from_setup: List<Id> = [],
-  homes: Set<Place> = Set(),  // where that name keeps them
+  next_versions: Set<Id> = Set(),  // built from it to take its place, as in `a = a + [b]`
+  homes: Set<Place> = Set(),       // where that name keeps them
 }
 
 pub fn find(heap: Heap) -> List<Subject> {
@@ -37,12 +38,26 @@ pub fn find(heap: Heap) -> List<Subject> {
   }
 
   by_name.values()
+    .map(subject => Subject { ..subject, next_versions: next_versions(heap, subject.ids) })
+}
+
+fn next_versions(heap: Heap, ids: Set<Id>) -> Set<Id> {
+  ids.union(heap.ancestors(ids.keys())).filter(id => heap.ancestors([id]).has_any(ids))
 }
 
 // Whether a change through these references is made to the subject.
 pub type Involvement = not_at_all | perhaps | certainly
 
 pub fn Subject.involvement(self, targets: [Ref]) -> Involvement {
-  if not targets.any(target => target.is_old and @ids.has(target.id)) { return :not_at_all }
-  if targets.all(target => @ids.has(target.id)) { :certainly } else { :perhaps }
+  if not @is_among(targets) and not targets.any(target => @next_versions.has(target.id)) {
+    return :not_at_all
+  }
+
+  is_only_target = targets.all(target => @ids.has(target.id) or @next_versions.has(target.id))
+  if is_only_target { :certainly } else { :perhaps }
+}
+
+// Whether these may lead to the collection that was kept from an earlier pass.
+pub fn Subject.is_among(self, refs: [Ref]) -> Bool {
+  refs.any(ref => ref.is_old and @ids.has(ref.id))
 }

@@ -24,6 +24,7 @@ pub type Scalar =
   | elapsed  // the seconds since a time that keeps being updated
   | size_of(List<Ref>)
   | room_in(List<Ref>)  // a limit, less the collection's size
+  | copy_of(List<Ref>)
   | range(length: Scalar)
   | key_of(List<Ref>)  // a key that's already in the collection
   | test(Condition)
@@ -63,6 +64,8 @@ fn Scalar.join(self, other: Scalar) -> Scalar {
     (_, :unset) => self
     (:size_of(a), :size_of(b)) => :size_of(merged(a, b))
     (:room_in(a), :room_in(b)) => :room_in(merged(a, b))
+    (:copy_of(a), :copy_of(b)) => :copy_of(merged(a, b))
+    (:range(a), :range(b)) => :range(a.join(b))
     (:key_of(a), :key_of(b)) => :key_of(merged(a, b))
     (:key_of(_), _) if other.is_fixed() => self
     (_, :key_of(_)) if @is_fixed() => other

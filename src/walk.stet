@@ -3,6 +3,7 @@
 // learns nothing new, and the last walk's events are kept.
 part walk_calls
 part walk_collections
+part walk_copies
 part walk_expressions
 part walk_flow
 part walk_library
@@ -32,6 +33,7 @@ type Walker {
   aliases: Map<Place, Text> = Map(),  // see `add_alias`
   assigned: Set<Place> = Set(),       // certain to have been assigned earlier in this pass
   checked_for_item: List<Ref> = [],   // the lists in `if a not in b:` around this code
+  iterating: List<Ref> = [],          // the collections that the loops around this code go through
   building: List<Ref> = [],           // the displays and comprehensions under way
 }
 

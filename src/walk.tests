@@ -14,6 +14,7 @@ fn outline(pass: [Event]) -> Text {
     }
     :rebind(place, _, _) => "{place.field}="
     :repeat(_, body) => "[{outline(body)}]"
+    :refill(_, _, _) => "refill"
     :leave_loop => "leave"
     :branch(_, yes, no) => "({outline(yes)} | {outline(no)})"
   })

@@ -60,7 +60,13 @@ fn Walker.is_set(self, ref: Ref) -> Bool { @form(ref) == :collection(:set) }
 
 fn Walker.change(edit self, change: Change, targets: [Ref]) {
   if targets.is_empty() { return }
-  for target in targets { @heap.mark_resized(target) }
+  for target in targets {
+    if @building.last() != target { @heap.mark_resized(target) }
+    if @is_in_pass and not target.is_old and change is :add | :overwrite {
+      for source in @iterating { @heap.add_source(target.id, source.id) }
+    }
+  }
+
   @events.push(:change(change, copy targets, @line))
 }
 
@@ -94,9 +100,16 @@ fn Walker.field_for(self, owner: Ref, key: Value) -> Text {
 
 fn Walker.set_item(edit self, targets: [Ref], key: Value, item: Value) {
   for target in targets { @rebind(target, @field_for(target, key), item) }
-  mappings = targets.filter(target => @is_mapping(target))
+  @insert_key(targets.filter(target => @is_mapping(target)), key)
+}
+
+fn Walker.insert_key(edit self, mappings: [Ref], key: Value) {
   for mapping in mappings { @store(mapping.id, keys, key) }
   @write_key(mappings, key)
+}
+
+fn Walker.part(edit self, tuple: Value, position: Int) -> Value {
+  @get_item(tuple, Value { scalar: :number(F64(position)) })
 }
 
 fn Walker.get_item(edit self, owner: Value, key: Value) -> Value {
@@ -142,6 +155,15 @@ fn Walker.call_method(edit self, receiver: Value, name: Str, call: Call) -> Valu
   match (name, call.arguments) {
     ("append" | "appendleft", [item]) => @add_item(targets, item)
     ("add", [item]) | ("insert", [_, item]) if not known.is_empty() => @add_item(known, item)
+    ("extend" | "extendleft", [source]) => @extend(targets, source)
+    ("update", _) if not known.is_empty() => @update_mapping(known, call)
+    ("copy", []) if @kind_of(receiver) is some(kind) => return @copy_as(call.site, kind, receiver)
+    ("keys", []) => return @view(call.site, receiver, @items_of(receiver))
+    ("values", []) => return @view(call.site, receiver, @get_item(receiver, Value {}))
+    ("items", []) => {
+      pair = @tuple(call.site, [@items_of(receiver), @get_item(receiver, Value {})])
+      return @view(call.site, receiver, pair)
+    }
     ("clear", []) => @change(:reset, targets)
     ("remove", [item]) => @remove_key(targets, item)
     ("discard", [item]) => @sometimes(walker => walker.remove_key(known, item))
@@ -170,13 +192,20 @@ fn Walker.call_method(edit self, receiver: Value, name: Str, call: Call) -> Valu
   Value {}
 }
 
+fn Walker.update_mapping(edit self, targets: [Ref], call: Call) {
+  for source in call.arguments { @extend(targets, source) }
+  for keyword, value in call.keywords {
+    if keyword == "**" {
+      @extend(targets, value)
+    } else {
+      @set_item(targets, Value { scalar: :text(keyword) }, value)
+    }
+  }
+}
+
 fn Walker.insert_if_missing(edit self, targets: [Ref], key: Value, item: Value) {
   @sometimes(walker => {
-    for target in targets {
-      walker.store(target.id, walker.field_for(target, key), item)
-      walker.store(target.id, keys, key)
-    }
-
-    walker.write_key(targets, key)
+    for target in targets { walker.store(target.id, walker.field_for(target, key), item) }
+    walker.insert_key(targets, key)
   })
 }

@@ -10,6 +10,9 @@ fn Walker.evaluate(edit self, expression: Expression) -> Value {
     :text(text) => Value { scalar: :text(text) }
     :attribute(owner, name) => @attribute(@evaluate(owner), name)
     :index(_, owner, key) => @get_item(@evaluate(owner), @evaluate(key))
+    :slice(site, owner, low, high, has_step) => {
+      @slice(site, @evaluate(owner), @span(low, high, has_step))
+    }
     :call(site, callee, arguments) => @call(site, callee, arguments)
     :operation(site, operator, left, right) => {
       @operate(site, operator, @evaluate(left), @evaluate(right))
@@ -48,14 +51,13 @@ fn Walker.attribute(edit self, owner: Value, name: Str) -> Value {
   value
 }
 
-fn Walker.operate(edit self, _site: Site, operator: Str, left: Value, right: Value) -> Value {
-  Value {
-    scalar: values.operate(
-      operator,
-      left.scalar,
-      if operator == "%" { @settle(right.scalar) } else { right.scalar },
-    ),
+fn Walker.operate(edit self, site: Site, operator: Str, left: Value, right: Value) -> Value {
+  if operator == "%" {
+    return Value { scalar: values.operate(operator, left.scalar, @settle(right.scalar)) }
   }
+
+  @combine(site, operator, left, right)
+    else Value { scalar: values.operate(operator, left.scalar, right.scalar) }
 }
 
 fn Walker.choice(edit self, condition: Condition, yes: Expression, no: Expression) -> Value {

@@ -5,7 +5,7 @@ fn Walker.loop_while(edit self, condition: Expression, body: [Statement]) {
   if not @is_in_pass { return @main_loop(body) }
   test = @condition(condition)
   if test == never_holds { return }
-  @finish_loop(:while_holds(test), @round(walker => walker.block(body)))
+  @finish_loop(:while_holds(test), @round([], walker => walker.block(body)))
 }
 
 fn Walker.loop_over(
@@ -21,7 +21,7 @@ fn Walker.loop_over(
     and sequence.scalar is not :range(_)
     and not @is_kept_collection(sequence.refs)
 
-  round = @round(walker => walker.visit_item(site, target, sequence, body))
+  round = @round(@original_of(sequence), walker => walker.visit_item(site, target, sequence, body))
   @finish_loop(if is_for_visitors { :counted(:per_visitor) } else { rounds }, round)
 }
 
@@ -47,7 +47,7 @@ fn Walker.visit_item(
 fn Walker.rounds_over(self, sequence: Value) -> Rounds {
   match sequence.scalar {
     :range(length) => rounds_up_to(length)
-    else => :each_of(@containers(sequence))
+    else => :each_of(@original_of(sequence))
   }
 }
 
@@ -61,9 +61,11 @@ fn rounds_up_to(length: Scalar) -> Rounds {
   }
 }
 
-fn Walker.round(edit self, walk: fn(edit Walker)) -> Arm {
+fn Walker.round(edit self, sources: [Ref], walk: fn(edit Walker)) -> Arm {
   @loop_depth += 1
+  @iterating.extend(sources)
   round = @arm(walk)
+  @iterating.truncate(@iterating.size - sources.size)
   @loop_depth -= 1
   round
 }

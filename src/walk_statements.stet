@@ -29,27 +29,57 @@ fn Walker.assign(edit self, target: Expression, value: Value) {
   match target {
     :variable(scope, name) => @write_variable(scope, name, value)
     :index(_, owner, key) => @set_item(@containers(@evaluate(owner)), @evaluate(key), value)
-    :tuple(_, parts) => for at, each in parts {
-      @assign(each, @get_item(value, Value { scalar: :number(F64(at)) }))
+    :slice(_, owner, low, high, has_step) => {
+      targets = @evaluate(owner).refs.filter(ref => @form(ref) is :collection(_))
+      @replace_span(targets, @span(low, high, has_step), value)
     }
+    :tuple(_, parts) => for at, each in parts { @assign(each, @part(value, at)) }
     else => {}
   }
 }
 
 fn Walker.update(edit self, site: Site, target: Expression, operator: Str, operand: Value) {
-  :index(_, owner, position) =
-    target else return @assign(target, @operate(site, operator, @evaluate(target), operand))
+  :index(_, owner, position) = target else {
+    result = @operate_in_place(site, operator, @evaluate(target), operand) else return
+    return @assign(target, result)
+  }
 
   // The key must be there already, so this adds nothing.
   container = @evaluate(owner)
   key = @evaluate(position)
-  result = @operate(site, operator, @get_item(container, key), operand)
+  result = @operate_in_place(site, operator, @get_item(container, key), operand) else return
   for ref in @containers(container) { @store(ref.id, @field_for(ref, key), result) }
+}
+
+// Returns none if the target was changed in place, as a list is.
+fn Walker.operate_in_place(
+  edit self,
+  site: Site,
+  operator: Str,
+  target: Value,
+  operand: Value,
+) -> Value? {
+  is_collection = @kind_of(target) is not none or @kind_of(operand) is not none
+  targets = @containers(target)
+  if not is_collection or not @acts_as_collection(target) {
+    return @operate(site, operator, target, operand)
+  }
+
+  if operator is "-" | "&" {
+    @sometimes(walker => walker.change(:remove, targets))
+  } else {
+    @extend(targets, operand)
+  }
+
+  none
 }
 
 fn Walker.delete(edit self, target: Expression) {
   match target {
     :index(_, owner, key) => @remove_key(@containers(@evaluate(owner)), @evaluate(key))
+    :slice(_, owner, low, high, has_step) => {
+      @delete_span(@containers(@evaluate(owner)), @span(low, high, has_step))
+    }
     :tuple(_, parts) => for each in parts { @delete(each) }
     else => @assign(target, unset)
   }

@@ -1,0 +1,66 @@
+// Collections that are rebuilt, sliced or filled from others.
+import ./helpers { looping }
+
+fn trail(body: Str) -> Text { looping("trail = []; LIMIT = 100", body) }
+
+test "building a longer copy in its place is an addition" {
+  expect trail("trail = trail + [1]") == "trail 864"
+  expect trail("trail = [*trail, 1, 2]") == "trail 1728"
+  expect trail("longer = trail.copy()\nlonger.append(1)\ntrail = longer") == "trail 864"
+  expect trail("trail += [1] * 3") == "trail 2592"
+  expect trail("trail[:0] = [1]") == "trail 864"
+  expect looping("a = \{}", "a = \{**a, read(): 1}") == "a 864"
+  expect looping("a = \{}", "a = \{**a, 'last': 1}") == ""
+  expect looping("a = \{}", "a.update(\{read(): 1}, last=2)") == "a 864"
+}
+
+test "a copy that's thrown away changes nothing" {
+  expect trail("longer = trail + [1]\nlonger.append(2)") == ""
+  expect trail("trail.append(1)\nrecent = trail[-9:]\nrecent.clear()") == "trail 864"
+  expect trail("trail.append(1)\nrecent = trail[-9:]\nif ready(): trail = recent") == "trail 864"
+}
+
+test "keeping a slice of limited length is a reset" {
+  trim = each(
+    "trail = trail[-100:]",
+    "trail = trail[:LIMIT]",
+    "trail = (trail + [1])[-LIMIT:]",
+    "trail = trail[len(trail) - 9:]",
+    "trail = trail[-9:] if len(trail) > 9 else trail",
+    "trail[:] = trail[-9:]",
+    "trail[:] = []",
+    "del trail[:-LIMIT]",
+    "del trail[9:]",
+    "if len(trail) > LIMIT: del trail[:len(trail) // 2]",
+    "extra = len(trail) - LIMIT\nif extra > 0: del trail[:extra]",
+    "for x in trail[:]: trail.remove(x)",
+  )
+
+  expect trail("trail.extend(read())\n{trim}") == ""
+}
+
+test "dropping a few items is a removal of that many" {
+  expect trail("trail = trail[1:] + [1]") == ""
+  expect trail("trail = trail[1:] + [1, 2]") == "trail 864"
+  expect trail("trail = trail[:len(trail) - 1] + [1, 2]") == "trail 864"
+  expect trail("trail += [1, 2, 3]\ndel trail[:2]") == "trail 864"
+  expect trail("trail += [1, 2, 3]\ndel trail[-3:]") == ""
+}
+
+test "a filter is a removal that happens only sometimes" {
+  keep = each(
+    "trail = [x for x in trail if x.is_alive]",
+    "trail[:] = [x for x in trail if x.is_alive]",
+    "alive = []\nfor x in trail:\n  if x.is_alive: alive.append(x)\ntrail = alive",
+    "for x in [x for x in trail if x.is_dead]: trail.remove(x)",
+    "trail = [x + 1 for x in trail]",
+  )
+
+  expect trail("trail.append(1)\n{keep}") == "trail 864"
+  expect trail(keep) == ""
+  expect looping("a = \{}", "a[read()] = 1\na = \{k: v for k, v in a.items() if v}") == "a 864"
+}
+
+expect trail("trail = [half for x in trail for half in x.split()]") == "trail >=864"
+
+expect looping("at = numpy.zeros(2)", "at += [1, 0]\nat = at + [0, 1]\nat += at[:2]") == ""

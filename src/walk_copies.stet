@@ -1,0 +1,178 @@
+// The ways to fill one collection from another.
+part of walk
+
+// Makes a collection with one item for each of the source's, as `list(a)` does.
+fn Walker.copy_as(edit self, site: Site, kind: Kind, source: Value) -> Value {
+  made = @make_collection(site, kind)
+  @fill(made, source, walker => walker.add_next([made], source))
+  Value { scalar: @copy_of(source), refs: [made] }
+}
+
+// The same for `enumerate(a)` and its like, whose items are worked out from the source's.
+fn Walker.view(edit self, site: Site, source: Value, item: Value) -> Value {
+  made = @make_collection(site, :list)
+  @fill(made, source, walker => walker.add_item([made], item))
+  Value { scalar: @copy_of(source), refs: [made] }
+}
+
+fn Walker.fill(edit self, made: Ref, source: Value, add: fn(edit Walker)) {
+  @building.push(made)
+  @for_each_in(source, add)
+  _ = @building.pop()
+}
+
+fn Walker.copy_of(self, source: Value) -> Scalar {
+  refs = @original_of(source)
+  if refs.is_empty() { :unknown } else { :copy_of(refs) }
+}
+
+// A loop over an unchanged copy is as long as one over the original.
+fn Walker.original_of(self, value: Value) -> List<Ref> {
+  match value.scalar {
+    :copy_of(refs) if not value.refs.any(ref => @heap.objects[ref.id].is_resized) => refs
+    :range(:size_of(refs)) => refs
+    else => @containers(value)
+  }
+}
+
+fn Walker.for_each_in(edit self, source: Value, walk: fn(edit Walker)) {
+  @finish_loop(@rounds_over(source), @round(@original_of(source), walk))
+}
+
+fn Walker.add_next(edit self, targets: [Ref], source: Value) {
+  item = @items_of(source)
+  if not targets.any(target => @is_mapping(target)) { return @add_item(targets, item) }
+
+  // The source is a mapping, or it has pairs of a key and a value.
+  if source.refs.any(ref => @is_mapping(ref)) {
+    for field in source.refs.flat_map(ref => @heap.item_fields(ref.id)) {
+      value = source.refs.map(ref => @load(ref, field))
+      for target in targets { @store(target.id, field, joined(value)) }
+    }
+
+    @insert_key(targets, item)
+  } else {
+    for target in targets { @store(target.id, items, @part(item, 1)) }
+    @insert_key(targets, @part(item, 0))
+  }
+}
+
+fn joined(all: [Value]) -> Value {
+  var value = unset
+  for each in all { value = value.join(each) }
+  value
+}
+
+fn Walker.extend(edit self, targets: [Ref], source: Value) {
+  @for_each_in(source, walker => walker.add_next(targets, source))
+}
+
+fn Walker.kind_of(self, value: Value) -> Kind? {
+  value.refs
+    .filter_map(ref => if @form(ref) is :collection(kind) { some(kind) } else { none })
+    .first()
+}
+
+// An outside object may be an array, whose `+` and slices don't work as a list's do.
+fn Walker.acts_as_collection(self, value: Value) -> Bool {
+  @containers(value).any(ref => {
+    @form(ref) is :collection(_) or @is_mapping(ref) or @heap.objects[ref.id].is_resized
+  })
+}
+
+// Returns none unless one of the operands is a collection.
+fn Walker.combine(edit self, site: Site, operator: Str, left: Value, right: Value) -> Value? {
+  if not left.refs.is_empty() and not @acts_as_collection(left) { return none }
+  kind = try (@kind_of(left) else @kind_of(right))
+  made = @make_collection(site, kind)
+  match operator {
+    "+" | "|" | "^" => for source in [left, right] { @extend([made], source) }
+    "*" => {
+      source = if @kind_of(left) is none { right } else { left }
+      times = if @kind_of(left) is none { left.scalar } else { right.scalar }
+      @for_each_in(Value { scalar: :range(times) }, walker => walker.extend([made], source))
+    }
+    else => @sometimes(walker => walker.extend([made], left))
+  }
+
+  Value { refs: [made] }
+}
+
+// The part of a list that `a[low:high]` covers.
+type Span =
+  | whole
+  | few(length: Scalar)   // no more than a limit, as in a[:9] and a[-9:]
+  | most(missed: Scalar)  // all but a few, as in a[9:] and a[:-9]
+  | fraction              // as in a[::2] and a[len(a) // 2:]
+  | unknown
+
+fn Walker.span(edit self, low: Expression, high: Expression, has_step: Bool) -> Span {
+  (start, starts_from_end) = @slice_bound(low)
+  (stop, stops_from_end) = @slice_bound(high)
+  is_from_start = start is :nothing or start == :number(0.0)
+  if has_step or start is :size_of(_) or stop is :size_of(_) { return :fraction }
+  if not start.is_limit() or not stop.is_limit() { return :unknown }
+  if stop is :nothing {
+    return if is_from_start { :whole } else if starts_from_end { :few(start) } else { :most(start) }
+  }
+
+  if starts_from_end { return :few(start) }
+  if stops_from_end { return :most(stop) }
+  :few(if is_from_start { stop } else { values.operate("-", stop, start) })
+}
+
+// Returns a bound's distance from the start of the list, or if it's negative, from the end.
+fn Walker.slice_bound(edit self, bound: Expression) -> (Scalar, Bool) {
+  match bound {
+    :operation(_, "-", :number(zero), distance) if zero == 0.0 => (@evaluate(distance).scalar, true)
+
+    // `len(a) - 1` is near the end. What's taken from the length is all that matters.
+    :operation(_, "-", :call(_, :unbound("len"), _), distance) => (@evaluate(distance).scalar, true)
+    else => match @evaluate(bound).scalar {
+      :number(n) if n < 0.0 => (:number(-n), true)
+      scalar => (scalar, false)
+    }
+  }
+}
+
+fn Walker.slice(edit self, site: Site, source: Value, span: Span) -> Value {
+  if not @acts_as_collection(source) { return Value { scalar: computed_from([source.scalar]) } }
+  sliced = @copy_as(site, :list, source)
+  match span {
+    :whole => {}
+    :few(_) | :fraction => @change(:reset, sliced.refs)
+    :most(missed) => @remove_several(sliced.refs, missed)
+    :unknown => @sometimes(walker => walker.change(:remove, sliced.refs))
+  }
+
+  sliced
+}
+
+fn Walker.delete_span(edit self, targets: [Ref], span: Span) {
+  match span {
+    :whole | :most(_) | :fraction => @change(:reset, targets)
+    :few(length) => @remove_several(targets, length)
+    :unknown => @sometimes(walker => walker.change(:remove, targets))
+  }
+}
+
+fn Walker.remove_several(edit self, targets: [Ref], count: Scalar) {
+  @for_each_in(Value { scalar: :range(count) }, walker => walker.change(:remove, targets))
+}
+
+// `a[:] = b` gives `a` the contents of `b`, just as `a = b` would.
+fn Walker.replace_span(edit self, targets: [Ref], span: Span, value: Value) {
+  if span is not :whole {
+    @delete_span(targets, span)
+    return @extend(targets, value)
+  }
+
+  item = @items_of(value)
+  for target in targets {
+    @store(target.id, items, item)
+    @heap.mark_resized(target)
+    for source in value.refs { @heap.add_source(target.id, source.id) }
+  }
+
+  @events.push(:refill(copy targets, value.refs, @line))
+}
