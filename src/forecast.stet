@@ -23,6 +23,10 @@ pub fn examine(program: Program, season: Season) -> List<Finding> {
   subjects.find(program.heap).filter_map(subject => {
     account = ledger.account(program, measured, season, subject)
     if not account.entries.any(entry => entry.change is :add | :overwrite) { return none }
+    if subject.is_capped {
+      return some(Finding { subject, outlook: :bounded, entries: account.entries })
+    }
+
     outlook = project(starting_size(measured, subject), account, season) catch balance.TooMany(_) {
       Outlook.beyond_counting
     }

@@ -22,6 +22,7 @@ pub data Object {
   form: Form,
   made_at: Line,
   is_from_setup: Bool,
+  is_capped: Bool = false,         // It's a deque with a maxlen.
   is_resized: Bool = false,        // after it was first filled
   is_resized_later: Bool = false,  // in a pass other than the one that made it
   sources: Set<Id> = Set(),        // the collections that it was filled from, in the main loop
@@ -76,6 +77,8 @@ pub fn Heap.mark_resized(edit self, ref: Ref) {
   object.is_resized_later = ref.is_old
   @revision += 1
 }
+
+pub fn Heap.mark_capped(edit self, id: Id) { @objects[id].is_capped = true }
 
 pub fn Heap.add_source(edit self, id: Id, source: Id) { @objects[id].sources.add(source) }
 

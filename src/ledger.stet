@@ -80,6 +80,9 @@ fn Ledger.steps(edit self, block: [Event], frequency: Frequency) -> List<Step> {
       :repeat(:each_of(refs), body) if @is_measured(refs) and @filling_line(body) is some(line) => {
         steps += @carry_over(body, line, frequency)
       }
+      :repeat(:each_of(refs), body) if @subject.is_inside(refs) and @resets_each(body) => {
+        steps += @steps(body, frequency) + [Step.reset]
+      }
       :repeat(rounds, body) => steps += @repeat(rounds, body, frequency)
       :leave_loop => if frequency != :only_while_small { @can_leave_loop = true }
       :make(_) => {}
@@ -100,6 +103,10 @@ fn Ledger.replacement(self, event: Event) -> List<Ref>? {
 }
 
 fn Ledger.change(edit self, entry: Entry, targets: [Ref]) -> List<Step> {
+  if entry.change == :reset and @wanted == :certainly and @is_discarded_with(targets) {
+    return @enter(entry)
+  }
+
   if @subject.involvement(targets) != @wanted { return [] }
 
   // Trimming a copy does no good unless that copy is sure to take the original's place.
@@ -108,6 +115,19 @@ fn Ledger.change(edit self, entry: Entry, targets: [Ref]) -> List<Step> {
   }
 
   @enter(entry)
+}
+
+// Clearing a container lets go of the collections that the main loop made to put in it.
+fn Ledger.is_discarded_with(self, containers: [Ref]) -> Bool {
+  @subject.from_setup.is_empty() and @subject.is_inside(containers)
+}
+
+// Whether a loop over the subject's container resets every collection that it comes to.
+fn Ledger.resets_each(self, body: [Event]) -> Bool {
+  not events.can_leave(body) and [Involvement.certainly, :perhaps].any(wanted => {
+    var trial = Ledger { ..self, wanted }
+    balance.always_resets(trial.steps(body, :every_frame))
+  })
 }
 
 // The line that first adds to the subject's next version.

@@ -10,8 +10,10 @@ pub data Subject {
   kind: Kind?,  // none if it came from outside code
   made_at: Line,
   ids: Set<Id> = Set(),
+  is_capped: Bool = true,
   from_setup: List<Id> = [],
   next_versions: Set<Id> = Set(),  // built from it to take its place, as in `a = a + [b]`
+  owners: Set<Id> = Set(),         // the objects that it's inside
   homes: Set<Place> = Set(),       // where that name keeps them
 }
 
@@ -33,7 +35,9 @@ pub fn find(heap: Heap) -> List<Subject> {
     })
 
     subject.ids.add(id)
+    subject.is_capped = subject.is_capped and object.is_capped
     if object.is_from_setup { subject.from_setup.push(id) }
+    subject.owners.extend(route.places.map(place => place.owner))
     subject.homes.add(route.places[route.places.size - 1])
   }
 
@@ -60,4 +64,8 @@ pub fn Subject.involvement(self, targets: [Ref]) -> Involvement {
 // Whether these may lead to the collection that was kept from an earlier pass.
 pub fn Subject.is_among(self, refs: [Ref]) -> Bool {
   refs.any(ref => ref.is_old and @ids.has(ref.id))
+}
+
+pub fn Subject.is_inside(self, refs: [Ref]) -> Bool {
+  not refs.is_empty() and refs.all(ref => ref.is_old and @owners.has(ref.id))
 }

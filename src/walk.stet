@@ -3,6 +3,7 @@
 // learns nothing new, and the last walk's events are kept.
 part walk_calls
 part walk_collections
+part walk_constructors
 part walk_copies
 part walk_expressions
 part walk_flow

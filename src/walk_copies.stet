@@ -53,7 +53,8 @@ fn Walker.add_next(edit self, targets: [Ref], source: Value) {
     @insert_key(targets, item)
   } else {
     for target in targets { @store(target.id, items, @part(item, 1)) }
-    @insert_key(targets, @part(item, 0))
+    is_counter = targets.all(target => @has_field(target, counts_items))
+    @insert_key(targets, if is_counter { item } else { @part(item, 0) })
   }
 }
 

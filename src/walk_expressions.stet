@@ -9,7 +9,7 @@ fn Walker.evaluate(edit self, expression: Expression) -> Value {
     :number(number) => Value { scalar: :number(number) }
     :text(text) => Value { scalar: :text(text) }
     :attribute(owner, name) => @attribute(@evaluate(owner), name)
-    :index(_, owner, key) => @get_item(@evaluate(owner), @evaluate(key))
+    :index(site, owner, key) => @index(site, @evaluate(owner), @evaluate(key))
     :slice(site, owner, low, high, has_step) => {
       @slice(site, @evaluate(owner), @span(low, high, has_step))
     }

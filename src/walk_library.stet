@@ -46,6 +46,7 @@ fn Walker.call_outside(edit self, name: Str, call: Call) -> Value {
 }
 
 fn Walker.call_library(edit self, name: Str, call: Call) -> Value {
+  if @construct(name, call) is some(collection) { return collection }
   scalars = call.arguments.map(argument => argument.scalar)
   scalar: Scalar = match (name, call.arguments) {
     ("len", [sized]) if not @containers(sized).is_empty() => :size_of(@containers(sized))
@@ -100,6 +101,7 @@ fn Walker.call_other_method(edit self, receiver: Value, name: Str, call: Call) -
       inputs = [receiver] + call.arguments + call.keywords.values()
       Value { scalar: computed_from(inputs.map(input => input.scalar)) }
     }
+    "split" | "splitlines" | "readlines" => @list_of_unknown_size(call.site)
     "total_seconds" => Value { scalar: receiver.scalar }
     else => Value { ..@call_outside("?.{name}", call), scalar: outside_attribute(name) }
   }

@@ -44,10 +44,12 @@ fn Walker.update(edit self, site: Site, target: Expression, operator: Str, opera
     return @assign(target, result)
   }
 
-  // The key must be there already, so this adds nothing.
+  // A plain dictionary must have the key already, so this adds nothing to one.
   container = @evaluate(owner)
   key = @evaluate(position)
-  result = @operate_in_place(site, operator, @get_item(container, key), operand) else return
+  counters = container.refs.filter(ref => @has_field(ref, counts_items))
+  @insert_if_missing(counters, key, unset)
+  result = @operate_in_place(site, operator, @index(site, container, key), operand) else return
   for ref in @containers(container) { @store(ref.id, @field_for(ref, key), result) }
 }
 

@@ -1,0 +1,95 @@
+// The standard functions that return a collection.
+part of walk
+
+const nothing_yet = Value { scalar: :range(:number(0.0)) }
+
+// Returns none for any other function.
+fn Walker.construct(edit self, name: Str, call: Call) -> Value? {
+  site = call.site
+  source = call.arguments.first() else nothing_yet
+  match (name.trim_prefix("collections."), call.arguments) {
+    ("list" | "tuple" | "sorted" | "reversed" | "iter", _) => @copy_as(site, :list, source)
+    ("set" | "frozenset", _) => @copy_as(site, :set, source)
+    ("copy.copy" | "copy.deepcopy", _) => @copy_as(site, try @kind_of(source), source)
+    ("deque", _) => @make_deque(call, source)
+    ("dict" | "OrderedDict", _) => @make_dict(call)
+    ("defaultdict", _) => {
+      made =
+        @make_dict(Call { ..call, arguments: copy call.arguments[min(1, call.arguments.size)..] })
+      for ref in made.refs { @store(ref.id, default_factory, source) }
+      made
+    }
+    ("Counter", _) => {
+      made = @make_collection(site, :dict)
+      @store(made.id, counts_items, fixed)
+      @update_mapping([made], call)
+      Value { refs: [made] }
+    }
+    ("enumerate", [_, ..]) => {
+      position = computed_from([@settle(:size_of(@original_of(source)))])
+      @view(site, source, @tuple(site, [Value { scalar: position }, @items_of(source)]))
+    }
+    ("zip", sources) => @view(site, source, @tuple(site, sources.map(each => @items_of(each))))
+    ("filter", [_, candidates]) => {
+      made = @make_collection(site, :list)
+      @fill(
+        made,
+        candidates,
+        walker => walker.sometimes(inner => inner.add_next([made], candidates)),
+      )
+      Value { refs: [made] }
+    }
+    ("map", [function, inputs]) => {
+      made = @make_collection(site, :list)
+      @fill(made, inputs, walker => {
+        each = Call { site, arguments: [walker.items_of(inputs)] }
+        walker.add_item([made], walker.call_one_of(walker.callees_in(function), each))
+      })
+
+      Value { refs: [made] }
+    }
+    ("os.listdir" | "glob.glob", _) => @list_of_unknown_size(site)
+    else => none
+  }
+}
+
+fn Walker.list_of_unknown_size(edit self, site: Site) -> Value { @copy_as(site, :list, Value {}) }
+
+fn Walker.make_dict(edit self, call: Call) -> Value {
+  made = @make_collection(call.site, :dict)
+  @update_mapping([made], call)
+  Value { refs: [made] }
+}
+
+fn Walker.make_deque(edit self, call: Call, source: Value) -> Value {
+  made = @copy_as(call.site, :deque, source)
+  limit = call.arguments.get(1) else call.keywords.get("maxlen") else return made
+  if limit.scalar is not :nothing {
+    for ref in made.refs { @heap.mark_capped(ref.id) }
+    @change(:reset, made.refs)
+  }
+
+  made
+}
+
+// Hidden fields, which say that a dictionary is a defaultdict or a Counter.
+const default_factory = "#default_factory"
+const counts_items = "#counts_items"
+
+fn Walker.has_field(self, ref: Ref, field: Str) -> Bool { @heap.objects[ref.id].fields.has(field) }
+
+// Just looking a key up adds it to a defaultdict.
+fn Walker.index(edit self, site: Site, owner: Value, key: Value) -> Value {
+  filling = owner.refs.filter(ref => @has_field(ref, default_factory))
+  if not filling.is_empty() {
+    var item = unset
+    @sometimes(walker => {
+      factory = joined(filling.map(ref => walker.load(ref, default_factory)))
+      item = walker.call_one_of(walker.callees_in(factory), Call { site })
+    })
+
+    @insert_if_missing(filling, key, item)
+  }
+
+  @get_item(owner, key)
+}
