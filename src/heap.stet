@@ -12,11 +12,16 @@ pub data Place { owner: Id, field: Text }
 // The field that stands for all of a collection's items.
 pub const items = "[…]"
 
+// A position among a file's functions.
+pub data Code { file: Int, index: Int }
+
 pub type Form =
   | frame(scope: Site, around: Id?)  // the variables of a module or a call
   | collection(Kind)
   | tuple
-  | outside(name: Text, depth: Int)  // from code that isn't read, as `json.load()` is
+  | function(Code, around: Id)
+  | method(receiver: Id, name: Text)  // a collection's, as in `add = trail.append`
+  | outside(name: Text, depth: Int)   // from code that isn't read, as `json.load()` is
 
 pub data Object {
   form: Form,
@@ -111,7 +116,7 @@ pub fn Heap.route_to(self, id: Id) -> Route? {
 fn Heap.find_route(self, id: Id, edit visited: Set<Id>) -> Route? {
   if not visited.add(id) { return none }
   for place in @objects[id].holders.keys().sorted_by(holder => not @lasting.has(holder)) {
-    if @objects[place.owner].form is :frame(_, _) {
+    if @objects[place.owner].form is :frame(_, _) | :function(_, _) {
       return Route { places: [place], name: place.field.cut('#').0 }
     }
 
@@ -123,4 +128,6 @@ fn Heap.find_route(self, id: Id, edit visited: Set<Id>) -> Route? {
   none
 }
 
-pub fn Heap.is_lasting(self, id: Id) -> Bool { @objects[id].holders.has_any(@lasting) }
+pub fn Heap.is_lasting(self, id: Id) -> Bool {
+  @objects[id].is_resized_later or @objects[id].holders.has_any(@lasting)
+}

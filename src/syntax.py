@@ -37,6 +37,7 @@ def parse(source):
         text = importlib.util.decode_source(source)
         with warnings.catch_warnings(action="ignore"):
             tree, table = ast.parse(text), symtable.symtable(text, "program", "exec")
+            compile(text, "program", "exec")  # Only this refuses a stray `return` or `yield`.
         translator = Translator(table)
         return Module(translator.block(tree.body), translator.functions, text.split("\n"),
                       translator.deep_blocks, translator.deep_expressions)

@@ -36,6 +36,7 @@ test "a file's own encoding is respected" {
 test "what isn't Python is refused" {
   expect Parser.parse("a = 1\nwhile True print(a)") fails InvalidPython { line: 2, .. }
   expect Parser.parse("def f():\n  nonlocal a") fails InvalidPython { line: 2, .. }
+  expect Parser.parse("return") fails InvalidPython { line: 1, .. }
   expect Parser.parse([0xff, 0xfe, 0]) fails InvalidPython { .. }
   expect Parser.parse("a = 1\0") fails InvalidPython { .. }
   expect Parser.parse("# coding: runes") fails InvalidPython { .. }

@@ -192,6 +192,7 @@ fn equals(left: Scalar, right: Scalar) -> Condition {
   match (left, right) {
     (:size_of(refs), :number(n)) if n == 0.0 => :negated(:is_large(refs))
     (:size_of(refs), _) if right.is_limit() => :is_full(refs)
+    (:nothing, :number(_)) => never_holds
     (:below(limit), :number(_)) => :share(1.0 / limit)
     else => :unknown
   }

@@ -7,14 +7,17 @@ part walk_constructors
 part walk_copies
 part walk_expressions
 part walk_flow
+part walk_functions
 part walk_library
 part walk_loops
 part walk_statements
 
 import ./clues
 import ./events { Change, Event, Loop, Rounds }
-import ./heap { Form, Heap, Line, Object, Origin, Place, items }
-import ./syntax { Action, Argument, Exit, Expression, Kind, Module, Site, Statement, module_scope }
+import ./heap { Code, Form, Heap, Line, Object, Origin, Place, items }
+import ./syntax {
+  Action, Argument, Exit, Expression, Function, Kind, Module, Site, Statement, module_scope,
+}
 import ./values { Condition, Id, Ref, Scalar, Value, computed_from, fixed, never_holds, unset }
 
 pub data Source { path: Text, tree: Module }
@@ -30,6 +33,8 @@ type Walker {
   loops: List<Loop> = [],
   flow: Flow = Flow {},
   is_in_pass: Bool = false,
+  calls: List<Activation> = [],
+  calls_before_pass: Int = 0,
   loop_depth: Int = 0,                // not counting the main loop
   aliases: Map<Place, Text> = Map(),  // see `add_alias`
   assigned: Set<Place> = Set(),       // certain to have been assigned earlier in this pass
@@ -79,7 +84,7 @@ fn Walker.frame_of(self, scope: Site) -> Ref {
   var id = @frame
   loop {
     :frame(own_scope, around) = @heap.objects[id].form else panic("a frame is inside a frame")
-    if own_scope == scope { return Ref { id, is_old: true } }
+    if own_scope == scope { return Ref { id, is_old: @is_old_frame(id) } }
     id = around else panic("symtable found the scope around this one")
   }
 }

@@ -3,7 +3,10 @@ part of walk
 
 data Call { site: Site, arguments: List<Value> = [], keywords: Map<Text, Value> = Map() }
 
-type Callee = library(name: Text) | method(receiver: Value, name: Text)
+type Callee =
+  | library(name: Text)
+  | method(receiver: Value, name: Text)
+  | function(Ref, receiver: Ref?)
 
 fn Walker.call(edit self, site: Site, callee: Expression, arguments: [Argument]) -> Value {
   callees = if callee is :attribute(owner, name) {
@@ -28,6 +31,8 @@ fn Walker.call(edit self, site: Site, callee: Expression, arguments: [Argument])
 fn Walker.callees_in(self, value: Value) -> List<Callee> {
   value.refs.filter_map(ref => match @form(ref) {
     :outside(name, _) => some(Callee.library(name))
+    :function(_, _) => some(Callee.function(ref, none))
+    :method(id, name) => some(Callee.method(Value { refs: [Ref { ..ref, id }] }, name))
     else => none
   })
 }
@@ -59,6 +64,7 @@ fn Walker.call_one_of(edit self, callees: [Callee], call: Call) -> Value {
 fn Walker.run(edit self, callee: Callee, call: Call) -> Value {
   match callee {
     :library(name) => @call_library(name, call)
+    :function(function, receiver) => @call_function(function, receiver, call)
     :method(receiver, name) => @call_method(receiver, name, call)
   }
 }

@@ -24,6 +24,7 @@ fn Walker.evaluate(edit self, expression: Expression) -> Value {
     :choice(condition, yes, no) => @choice(@condition(condition), yes, no)
     :tuple(site, parts) => @tuple(site, parts.map(each => @evaluate(each)))
     :build(site, kind, body) => @build(site, kind, body)
+    :function(index, defaults) => @define(index, defaults)
     :bind(target, inner) => {
       value = @evaluate(inner)
       @assign(target, value)
@@ -44,6 +45,10 @@ fn Walker.attribute(edit self, owner: Value, name: Str) -> Value {
   for ref in owner.refs {
     value = value.join(match @form(ref) {
       :outside(_, _) => @outside_field(ref, name, outside_attribute(name))
+      :collection(_) => {
+        method = @intern(Origin { context: ref.id, site: 0, detail: name }, :method(ref.id, name))
+        Value { refs: [Ref { ..method, is_old: ref.is_old }] }
+      }
       else => @load(ref, name)
     })
   }
@@ -108,8 +113,9 @@ fn Walker.truth(self, expression: Expression, value: Value) -> Condition {
   refs = if value.scalar is :size_of(sized) { sized } else { @containers(value) }
   if value.scalar is :test(condition) and condition != :unknown { return condition }
 
-  // Code that isn't walked could change an attribute, so only a variable is trusted to be constant.
-  if value.scalar is :number(number) and expression is :number(_) | :variable(_, _) {
+  // Code that isn't walked could flip a flag in an attribute, so that's never taken as constant.
+  if value.scalar is :number(number)
+      and (expression is :number(_) | :variable(_, _) or number > 1.0) {
     return if number == 0.0 { never_holds } else { :always }
   }
 

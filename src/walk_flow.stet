@@ -55,7 +55,8 @@ fn Walker.ends_program(self, exit: Exit) -> Bool {
   match exit {
     :next_round => false
     :end_loop => @loop_depth == 0
-    :end_call | :raise | :quit => true
+    :end_call => @is_in_pass and @calls.size == @calls_before_pass
+    :raise | :quit => true
   }
 }
 

@@ -84,8 +84,11 @@ fn Walker.main_loop(edit self, body: [Statement]) {
   line = @line
   was_in_pass = replace(edit @is_in_pass, true)
   loop_depth = replace(edit @loop_depth, 0)
+  calls_before_pass = @calls_before_pass
+  @calls_before_pass = @calls.size
   pass = @arm(walker => walker.block(body))
   @is_in_pass = was_in_pass
   @loop_depth = loop_depth
+  @calls_before_pass = calls_before_pass
   @loops.push(Loop { line, pass: pass.events })
 }

@@ -15,7 +15,8 @@ fn Walker.act(edit self, action: Action) {
     :loop_while(_, condition, body) => @loop_while(condition, body)
     :loop_over(site, target, source, body) => @loop_over(site, target, source, body)
     :leave(exit, expression) => {
-      _ = @evaluate(expression)
+      value = @evaluate(expression)
+      if exit == :end_call { @note_return(value) }
       @leave(exit)
     }
     :delete(target) => @delete(target)

@@ -1,0 +1,103 @@
+// The program's own functions, each of which is walked afresh at every call.
+part of walk
+
+// A call that's under way.
+data Activation {
+  frame: Id,
+  function: Ref,
+  code: Code,
+  receiver: Id?,
+  result: Value = unset,
+  assigned_at_return: Set<Place>? = none,
+  is_recursive: Bool = false,
+}
+
+// A call that was made in the main loop outlives its pass only by way of a closure that's kept.
+fn Walker.is_old_frame(self, frame: Id) -> Bool {
+  if @calls.find_where(call => call.frame == frame) is some(at) { return at < @calls_before_pass }
+  @heap.objects[frame].is_from_setup
+    or @calls.any(
+      call => call.function.is_old and not @heap.objects[call.function.id].is_from_setup
+    )
+}
+
+fn Walker.define(edit self, index: Int, defaults: [Argument]) -> Value {
+  code = Code { file: @line.file, index }
+  function = @make(@definition(code).scope, :function(code, @frame), detail: "function")
+  for default in defaults {
+    name = default.keyword else panic("a default has its parameter's name")
+    @store(function.id, name, @evaluate(default.value))
+  }
+
+  Value { refs: [function] }
+}
+
+fn Walker.definition(self, code: Code) -> read Function {
+  @sources[code.file].tree.functions[code.index]
+}
+
+fn Walker.call_function(edit self, function: Ref, receiver: Ref?, call: Call) -> Value {
+  :function(code, around) = @form(function) else panic("only a function is called this way")
+
+  // A method may be entered again for another object, as a scene's is for its parts.
+  earlier = @calls.find_where(each => each.code == code and each.receiver == receiver?.id)
+  if earlier is not none or @calls.count(each => each.code == code) == 2 {
+    at = earlier else @calls.find_where(each => each.code == code) else panic("it was counted")
+    @calls[at].is_recursive = true
+    return Value {}
+  }
+
+  detail = "call {function.id} {receiver?.id else function.id}"
+  frame = @make(call.site, :frame(@definition(code).scope, around), detail)
+  @pass_arguments(frame, function, receiver, call)
+  @calls.push(Activation { frame: frame.id, function, code, receiver: receiver?.id })
+  caller = replace(edit @frame, frame.id)
+  line = replace(edit @line, Line { file: code.file, number: 1 })
+  loop_depth = replace(edit @loop_depth, 0)
+  body = @arm(walker => {
+    walker.block(walker.sources[code.file].tree.functions[code.index].body)
+    if walker.flow.can_proceed() { walker.note_return(Value { scalar: :nothing }) }
+  })
+
+  @frame = caller
+  @line = line
+  @loop_depth = loop_depth
+  @finish_call(body)
+}
+
+fn Walker.pass_arguments(edit self, frame: Ref, function: Ref, receiver: Ref?, call: Call) {
+  :function(code, _) = @form(function) else panic("only a function has parameters")
+  var positional = copy call.arguments
+  if receiver is some(ref) { positional.insert(0, Value { refs: [ref] }) }
+  is_spread = call.keywords.has("*") or call.keywords.has("**")
+  for at, parameter in @sources[code.file].tree.functions[code.index].parameters {
+    given = if parameter.is_positional { positional.get(at) } else { none }
+    value = given else call.keywords.get(parameter.name) else {
+      default = @load(function, parameter.name)
+      @store(
+        frame.id,
+        parameter.name,
+        if is_spread or default == unset { default.join(Value {}) } else { default },
+      )
+      continue
+    }
+
+    @store(frame.id, parameter.name, value)
+  }
+}
+
+fn Walker.note_return(edit self, value: Value) {
+  edit activation = @calls.last() else panic("Python allows `return` only in a function")
+  activation.result = activation.result.join(value)
+  activation.assigned_at_return =
+    (activation.assigned_at_return else @assigned).intersection(@assigned)
+}
+
+fn Walker.finish_call(edit self, body: Arm) -> Value {
+  activation = @calls.pop() else panic("the call was pushed")
+  @events += body.events
+  if activation.is_recursive { @events.push(:repeat(:counted(:unknown), body.events)) }
+  if body.flow.exits.has(:raise) { @may_leave(:raise) }
+  if activation.assigned_at_return is some(assigned) { @assigned = assigned } else { @leave(:quit) }
+  activation.result
+}
