@@ -26,7 +26,7 @@ pub fn suggests_arrivals(target: Expression, source: Expression) -> Bool {
 fn words_in(expression: Expression) -> List<Text> {
   match expression {
     :variable(_, name) | :unbound(name) => split_name(name)
-    :attribute(owner, name) => words_in(owner) + split_name(name)
+    :attribute(_, owner, name) => words_in(owner) + split_name(name)
     :call(_, callee, arguments) => {
       words_in(callee) + arguments.flat_map(argument => words_in(argument.value))
     }

@@ -5,8 +5,8 @@ import ./values { Condition, Id, Ref }
 
 pub type Event =
   | make(Id)
-  | change(Change, targets: List<Ref>, Line)  // It's made to one of the targets.
-  | rebind(Place, value: List<Ref>, Line)     // The place lets go of what it held.
+  | change(Change, targets: List<Ref>, Line)     // It's made to one of the targets.
+  | rebind(List<Place>, value: List<Ref>, Line)  // One of the places lets go of what it held.
   | refill(targets: List<Ref>, source: List<Ref>, Line)
   | branch(Condition, List<Event>, List<Event>)
   | repeat(Rounds, List<Event>)

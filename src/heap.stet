@@ -17,9 +17,14 @@ pub data Code { file: Int, index: Int }
 
 pub type Form =
   | frame(scope: Site, around: Id?)  // the variables of a module or a call
+  | class(scope: Site, around: Id)
+  | instance(class: Id)
+  | above(class: Id, receiver: Id)  // what `super()` gives
+  | namespace
   | collection(Kind)
   | tuple
   | function(Code, around: Id)
+  | bound(function: Id, receiver: Id)
   | method(receiver: Id, name: Text)  // a collection's, as in `add = trail.append`
   | outside(name: Text, depth: Int)   // from code that isn't read, as `json.load()` is
 
@@ -104,10 +109,25 @@ pub fn Heap.is_steady(self, id: Id) -> Bool {
   @objects[id].is_from_setup and not @objects[id].is_resized_later
 }
 
+// Whether these objects, and all that's inside them, were made in this pass.
+pub fn Heap.holds_nothing_old(self, refs: [Ref]) -> Bool {
+  var seen = Set<Id>(), pending = copy refs
+  while pending.pop() is some(ref) {
+    object = @objects[ref.id]
+    if object.form is not :collection(_) | :instance(_) | :namespace | :tuple { continue }
+    if ref.is_old { return false }
+    if seen.add(ref.id) {
+      pending += object.fields.values().flat_map(value => value.refs)
+    }
+  }
+
+  true
+}
+
 // How an object is reached from a variable, as in `scene.layers[…].points`.
 pub data Route { places: List<Place>, name: Text }
 
-// Prefers the first place that kept the object from one pass to the next.
+// Prefers the first place that kept the object from one pass to the next, and any name to `self`.
 pub fn Heap.route_to(self, id: Id) -> Route? {
   var visited = Set<Id>()
   @find_route(id, edit visited)
@@ -115,7 +135,8 @@ pub fn Heap.route_to(self, id: Id) -> Route? {
 
 fn Heap.find_route(self, id: Id, edit visited: Set<Id>) -> Route? {
   if not visited.add(id) { return none }
-  for place in @objects[id].holders.keys().sorted_by(holder => not @lasting.has(holder)) {
+  for place in @objects[id].holders.keys()
+      .sorted_by(holder => (holder.field == "self", not @lasting.has(holder))) {
     if @objects[place.owner].form is :frame(_, _) | :function(_, _) {
       return Route { places: [place], name: place.field.cut('#').0 }
     }

@@ -2,7 +2,7 @@
 // are settled as they would be once that collection is large.
 import ./balance { Chance, Count, Step }
 import ./events { Change, Event, Rounds }
-import ./heap { Line }
+import ./heap { Line, Place }
 import ./season { Season }
 import ./sizes { Sizes }
 import ./subjects { Involvement, Subject }
@@ -70,9 +70,12 @@ fn Ledger.steps(edit self, block: [Event], frequency: Frequency) -> List<Step> {
   for event in block {
     match event {
       :change(change, targets, line) => steps += @change(Entry { line, change, frequency }, targets)
+      :rebind([place], value, line) if @is_discarded_by(place, value) => {
+        steps += @enter(Entry { line, change: :reset, frequency })
+      }
       :rebind(_, _, line) | :refill(_, _, line) => {
         value = @replacement(event) else continue
-        if @wanted == :certainly and @subject.involvement(value) == :not_at_all {
+        if @subject.involvement(value) == :not_at_all {
           steps += @enter(Entry { line, change: :reset, frequency })
         }
       }
@@ -96,8 +99,8 @@ fn Ledger.steps(edit self, block: [Event], frequency: Frequency) -> List<Step> {
 // What an event puts in the subject's place, if anything.
 fn Ledger.replacement(self, event: Event) -> List<Ref>? {
   match event {
-    :rebind(place, value, _) if @subject.homes.has(place) => value
-    :refill(targets, source, _) if @subject.involvement(targets) == :certainly => source
+    :rebind(places, value, _) if @subject.replacement_in(places) == @wanted => value
+    :refill(targets, source, _) if @subject.involvement(targets) == @wanted => source
     else => none
   }
 }
@@ -120,6 +123,13 @@ fn Ledger.change(edit self, entry: Entry, targets: [Ref]) -> List<Step> {
 // Clearing a container lets go of the collections that the main loop made to put in it.
 fn Ledger.is_discarded_with(self, containers: [Ref]) -> Bool {
   @subject.from_setup.is_empty() and @subject.is_inside(containers)
+}
+
+// Whether an assignment puts a new container in place of the subject's, without the subject in it.
+fn Ledger.is_discarded_by(self, place: Place, value: [Ref]) -> Bool {
+  @wanted == :certainly
+    and @subject.outer_places.has(place)
+    and @program.heap.holds_nothing_old(value)
 }
 
 // Whether a loop over the subject's container resets every collection that it comes to.

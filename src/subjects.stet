@@ -12,9 +12,11 @@ pub data Subject {
   ids: Set<Id> = Set(),
   is_capped: Bool = true,
   from_setup: List<Id> = [],
-  next_versions: Set<Id> = Set(),  // built from it to take its place, as in `a = a + [b]`
-  owners: Set<Id> = Set(),         // the objects that it's inside
-  homes: Set<Place> = Set(),       // where that name keeps them
+  next_versions: Set<Id> = Set(),    // built from it to take its place, as in `a = a + [b]`
+  shared_versions: Set<Id> = Set(),  // those of them that may be another subject's instead
+  owners: Set<Id> = Set(),           // the objects that it's inside
+  outer_places: Set<Place> = Set(),  // where those are kept
+  homes: Set<Place> = Set(),         // where that name keeps them
 }
 
 pub fn find(heap: Heap) -> List<Subject> {
@@ -38,27 +40,44 @@ pub fn find(heap: Heap) -> List<Subject> {
     subject.is_capped = subject.is_capped and object.is_capped
     if object.is_from_setup { subject.from_setup.push(id) }
     subject.owners.extend(route.places.map(place => place.owner))
+    subject.outer_places.extend(route.places[..route.places.size - 1])
     subject.homes.add(route.places[route.places.size - 1])
   }
 
-  by_name.values()
-    .map(subject => Subject { ..subject, next_versions: next_versions(heap, subject.ids) })
+  var found = by_name.values(), claims = Map<Id, Int>()
+  for edit subject in found {
+    subject.find_next_versions(heap)
+    for id in subject.next_versions { claims.increment(id) }
+  }
+
+  for edit subject in found {
+    subject.shared_versions = subject.next_versions.filter(id => claims[id] > 1)
+  }
+
+  found
 }
 
-fn next_versions(heap: Heap, ids: Set<Id>) -> Set<Id> {
-  ids.union(heap.ancestors(ids.keys())).filter(id => heap.ancestors([id]).has_any(ids))
+fn Subject.find_next_versions(edit self, heap: Heap) {
+  held = @homes.keys().flat_map(home => heap.get(home).refs.map(ref => ref.id))
+  successors = held.filter(id => heap.ancestors([id]).has_any(@ids))
+  @next_versions = heap.ancestors(successors).filter(id => heap.ancestors([id]).has_any(@ids))
+  @next_versions.extend(successors)
+  @ids.extend(successors.filter(id => not heap.objects[id].is_from_setup))
 }
 
 // Whether a change through these references is made to the subject.
 pub type Involvement = not_at_all | perhaps | certainly
 
 pub fn Subject.involvement(self, targets: [Ref]) -> Involvement {
-  if not @is_among(targets) and not targets.any(target => @next_versions.has(target.id)) {
-    return :not_at_all
+  own = targets.filter(
+    target => target.is_old and @ids.has(target.id) or @next_versions.has(target.id)
+  )
+  has_others = targets.any(target => not @ids.has(target.id) and not @next_versions.has(target.id))
+  if own.any(target => not @shared_versions.has(target.id)) {
+    return if has_others { :perhaps } else { :certainly }
   }
 
-  is_only_target = targets.all(target => @ids.has(target.id) or @next_versions.has(target.id))
-  if is_only_target { :certainly } else { :perhaps }
+  if own.is_empty() or has_others { :not_at_all } else { :perhaps }
 }
 
 // Whether these may lead to the collection that was kept from an earlier pass.
@@ -68,4 +87,10 @@ pub fn Subject.is_among(self, refs: [Ref]) -> Bool {
 
 pub fn Subject.is_inside(self, refs: [Ref]) -> Bool {
   not refs.is_empty() and refs.all(ref => ref.is_old and @owners.has(ref.id))
+}
+
+// Whether an assignment to one of these places replaces the subject.
+pub fn Subject.replacement_in(self, places: [Place]) -> Involvement {
+  if not places.any(place => @homes.has(place)) { return :not_at_all }
+  if places.all(place => @homes.has(place)) { :certainly } else { :perhaps }
 }

@@ -244,8 +244,9 @@ class Translator:
             if alias.name == "*":
                 yield Action.import_all(node.module or "")
                 continue
-            value = (Expression.attribute(Expression.imported(node.module), alias.name)
-                     if node.module else Expression.imported(alias.name))
+            value = Expression.imported(node.module or alias.name)
+            if node.module:
+                value = Expression.attribute(self.site(), value, alias.name)
             yield Action.assign([self.variable(alias.asname or alias.name)], value)
 
     def FunctionDef(self, node):
@@ -262,8 +263,7 @@ class Translator:
         yield Action.assign([target], self.function(scope, node.name, node.args, role, body))
         for decorator in node.decorator_list:
             if last_name(decorator) not in INERT_DECORATORS:
-                yield Action.evaluate(Expression.call(self.site(), self.expression(decorator),
-                                                      [Argument(None, target)]))
+                yield Action.evaluate(self.call(self.expression(decorator), target))
 
     def function(self, scope, name, signature, role, body):
         positional, named = signature.posonlyargs + signature.args, signature.kwonlyargs
@@ -280,8 +280,38 @@ class Translator:
         bases = [*map(self.expression, node.bases)]
         with self.inside(self.scope_of(node)) as scope:
             body = self.block(node.body)
-        yield Action.assign([self.variable(node.name)],
-                            Expression.class_(scope, node.name, bases, body))
+            if "dataclass" in map(last_name, node.decorator_list):
+                body.insert(0, self.dataclass_init(node))
+        yield Action.assign([self.variable(node.name)], Expression.class_(scope, bases, body))
+
+    def dataclass_init(self, node):
+        """Writes out the `__init__` that a dataclass is given."""
+        scope = self.site()
+        this = Expression.variable(scope, "self")
+        parameters, body = [Parameter("self", True)], []
+        for each in node.body:
+            if not isinstance(each, ast.AnnAssign) or "ClassVar" in ast.unparse(each.annotation):
+                continue
+            name, default = ast.unparse(each.target), each.value
+            if isinstance(default, ast.Call) and last_name(default) == "field":
+                options = {option.arg: option.value for option in default.keywords}
+                factory = options.get("default_factory")
+                default = ast.Call(factory, [], []) if factory else options.get("default")
+            value = Expression.variable(scope, name)
+            if default:
+                value = Expression.choice(UNKNOWN, value, self.expression(default))
+            parameters.append(Parameter(name, True))
+            target = Expression.attribute(self.site(), this, name)
+            body.append(Statement(each.lineno, Action.assign([target], value)))
+        after = self.call(Expression.attribute(self.site(), this, "__post_init__"))
+        body.append(Statement(node.lineno, Action.evaluate(after)))
+        self.functions.append(Function(scope, "__init__", parameters, Role.plain, body))
+        return Statement(node.lineno, Action.assign(
+            [Expression.variable(self.current_scope(), "__init__")],
+            Expression.function(len(self.functions) - 1, [])))
+
+    def call(self, callee, *arguments):
+        return Expression.call(self.site(), callee, [Argument(None, each) for each in arguments])
 
     AsyncFor, AsyncWith, TryStar, AsyncFunctionDef = For, With, Try, FunctionDef
 
@@ -300,7 +330,7 @@ class Translator:
         return Expression.format([])
 
     def Attribute(self, node):
-        return Expression.attribute(self.expression(node.value), node.attr)
+        return Expression.attribute(self.site(), self.expression(node.value), node.attr)
 
     def Subscript(self, node):
         subject, key = self.expression(node.value), node.slice
@@ -397,7 +427,7 @@ class Translator:
         if has_keys:
             key = self.hidden_variable("key")
             target = Expression.tuple(self.site(), [key, item])
-            source = Expression.call(self.site(), Expression.attribute(source, "items"), [])
+            source = self.call(Expression.attribute(self.site(), source, "items"))
         body = [Statement(node.lineno, Action.collect(key, item))]
         return Statement(node.lineno, Action.loop_over(self.site(), target, source, body))
 

@@ -55,7 +55,7 @@ pub type Expression =
   | nothing
   | number(F64)  // True and False are 1 and 0.
   | text(Text)
-  | attribute(Expression, name: Text)
+  | attribute(site: Site, Expression, name: Text)
   | index(site: Site, Expression, key: Expression)
   | slice(site: Site, Expression, low: Expression, high: Expression, has_step: Bool)
   | call(site: Site, callee: Expression, arguments: List<Argument>)
@@ -68,7 +68,7 @@ pub type Expression =
   | tuple(site: Site, List<Expression>)
   | build(site: Site, Kind, List<Statement>)  // a display or a comprehension
   | function(index: Int, defaults: List<Argument>)
-  | class(scope: Site, name: Text, bases: List<Expression>, body: List<Statement>)
+  | class(scope: Site, bases: List<Expression>, body: List<Statement>)
   | bind(target: Expression, value: Expression)  // as in `a := b`
   | format(List<Expression>)                     // an f-string's fields
   | other(List<Expression>)                      // has an unknown value, after these are evaluated

@@ -2,6 +2,7 @@
 // pass of it. What a variable holds may depend on later code, so the walk is repeated until it
 // learns nothing new, and the last walk's events are kept.
 part walk_calls
+part walk_classes
 part walk_collections
 part walk_constructors
 part walk_copies
@@ -83,7 +84,12 @@ fn Walker.form(self, ref: Ref) -> read Form { @heap.objects[ref.id].form }
 fn Walker.frame_of(self, scope: Site) -> Ref {
   var id = @frame
   loop {
-    :frame(own_scope, around) = @heap.objects[id].form else panic("a frame is inside a frame")
+    (own_scope, around) = match @heap.objects[id].form {
+      :frame(own, outer) => (own, outer)
+      :class(own, outer) => (own, some(outer))
+      else => panic("code runs only in a frame or a class")
+    }
+
     if own_scope == scope { return Ref { id, is_old: @is_old_frame(id) } }
     id = around else panic("symtable found the scope around this one")
   }
@@ -128,10 +134,14 @@ fn Walker.store(edit self, owner: Id, field: Str, value: Value) {
 
 // Stores a value in place of the one that was there.
 fn Walker.rebind(edit self, owner: Ref, field: Str, value: Value) {
-  @store(owner.id, field, value)
-  place = Place { owner: owner.id, field }
-  if @is_in_pass and owner.is_old and not @heap.get(place).refs.is_empty() {
-    @events.push(:rebind(place, value.refs, @line))
-    @assigned.add(place)
-  }
+  @rebind_one_of([owner], field, value)
+}
+
+fn Walker.rebind_one_of(edit self, owners: [Ref], field: Str, value: Value) {
+  for owner in owners { @store(owner.id, field, value) }
+  if not @is_in_pass or not owners.any(owner => owner.is_old) { return }
+  places = owners.map(owner => Place { owner: owner.id, field })
+  if places.all(place => @heap.get(place).refs.is_empty()) { return }
+  @events.push(:rebind(places, value.refs, @line))
+  if places is [only] { @assigned.add(only) }
 }

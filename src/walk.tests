@@ -12,7 +12,7 @@ fn outline(pass: [Event]) -> Text {
     :change(change, targets, _) => {
       "{change.name}:{if targets.any(target => target.is_old) { "old" } else { "new" }}"
     }
-    :rebind(place, _, _) => "{place.field}="
+    :rebind(places, _, _) => "{places[0].field}="
     :repeat(_, body) => "[{outline(body)}]"
     :refill(_, _, _) => "refill"
     :leave_loop => "leave"

@@ -6,11 +6,13 @@ data Call { site: Site, arguments: List<Value> = [], keywords: Map<Text, Value> 
 type Callee =
   | library(name: Text)
   | method(receiver: Value, name: Text)
-  | function(Ref, receiver: Ref?)
+  | function(Ref, receivers: List<Ref>)
+  | class(Ref)
+  | instance(Ref)
 
 fn Walker.call(edit self, site: Site, callee: Expression, arguments: [Argument]) -> Value {
-  callees = if callee is :attribute(owner, name) {
-    @methods_named(@evaluate(owner), name)
+  callees = if callee is :attribute(_, owner, name) {
+    @methods_named(site, @evaluate(owner), name)
   } else {
     @callees_in(@evaluate(callee))
   }
@@ -28,20 +30,29 @@ fn Walker.call(edit self, site: Site, callee: Expression, arguments: [Argument])
   @call_one_of(callees, call)
 }
 
+// A method is called once for all of the objects that it may be bound to.
 fn Walker.callees_in(self, value: Value) -> List<Callee> {
-  value.refs.filter_map(ref => match @form(ref) {
-    :outside(name, _) => some(Callee.library(name))
-    :function(_, _) => some(Callee.function(ref, none))
-    :method(id, name) => some(Callee.method(Value { refs: [Ref { ..ref, id }] }, name))
-    else => none
-  })
+  var callees = List<Callee>(), receivers = Map<Id, List<Ref>>()
+  for ref in value.refs {
+    match @form(ref) {
+      :outside(name, _) => callees.push(:library(name))
+      :function(_, _) => callees.push(:function(ref, []))
+      :bound(function, id) => receivers.get_or_insert(function, []).push(Ref { ..ref, id })
+      :method(id, name) => callees.push(:method(Value { refs: [Ref { ..ref, id }] }, name))
+      :class(_, _) => callees.push(:class(ref))
+      :instance(_) => callees.push(:instance(ref))
+      else => {}
+    }
+  }
+
+  callees + receivers.map((id, refs) => Callee.function(Ref { id, is_old: true }, refs))
 }
 
 // The collections are called together, so that `a.pop()` is one removal whichever list `a` is.
-fn Walker.methods_named(edit self, owner: Value, name: Str) -> List<Callee> {
+fn Walker.methods_named(edit self, site: Site, owner: Value, name: Str) -> List<Callee> {
   containers = @containers(owner)
   others = owner.refs.filter(ref => not containers.has(ref))
-  var callees = @callees_in(@attribute(Value { refs: others }, name))
+  var callees = @callees_in(@attribute(site, Value { refs: others }, name))
   if others.is_empty() or not containers.is_empty() {
     callees.push(:method(Value { ..owner, refs: containers }, name))
   }
@@ -64,7 +75,9 @@ fn Walker.call_one_of(edit self, callees: [Callee], call: Call) -> Value {
 fn Walker.run(edit self, callee: Callee, call: Call) -> Value {
   match callee {
     :library(name) => @call_library(name, call)
-    :function(function, receiver) => @call_function(function, receiver, call)
+    :function(function, receivers) => @call_function(function, receivers, call)
+    :class(class) => @instantiate(class, call)
+    :instance(instance) => @call_special(Value { refs: [instance] }, "__call__", call) else Value {}
     :method(receiver, name) => @call_method(receiver, name, call)
   }
 }

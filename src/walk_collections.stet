@@ -99,7 +99,7 @@ fn Walker.field_for(self, owner: Ref, key: Value) -> Text {
 }
 
 fn Walker.set_item(edit self, targets: [Ref], key: Value, item: Value) {
-  for target in targets { @rebind(target, @field_for(target, key), item) }
+  if targets is [first, ..] { @rebind_one_of(targets, @field_for(first, key), item) }
   @insert_key(targets.filter(target => @is_mapping(target)), key)
 }
 

@@ -80,6 +80,10 @@ fn Walker.has_field(self, ref: Ref, field: Str) -> Bool { @heap.objects[ref.id].
 
 // Just looking a key up adds it to a defaultdict.
 fn Walker.index(edit self, site: Site, owner: Value, key: Value) -> Value {
+  if @call_special(owner, "__getitem__", Call { site, arguments: [key] }) is some(item) {
+    return item
+  }
+
   filling = owner.refs.filter(ref => @has_field(ref, default_factory))
   if not filling.is_empty() {
     var item = unset

@@ -8,7 +8,7 @@ fn Walker.evaluate(edit self, expression: Expression) -> Value {
     :nothing => Value { scalar: :nothing }
     :number(number) => Value { scalar: :number(number) }
     :text(text) => Value { scalar: :text(text) }
-    :attribute(owner, name) => @attribute(@evaluate(owner), name)
+    :attribute(site, owner, name) => @attribute(site, @evaluate(owner), name)
     :index(site, owner, key) => @index(site, @evaluate(owner), @evaluate(key))
     :slice(site, owner, low, high, has_step) => {
       @slice(site, @evaluate(owner), @span(low, high, has_step))
@@ -25,6 +25,7 @@ fn Walker.evaluate(edit self, expression: Expression) -> Value {
     :tuple(site, parts) => @tuple(site, parts.map(each => @evaluate(each)))
     :build(site, kind, body) => @build(site, kind, body)
     :function(index, defaults) => @define(index, defaults)
+    :class(scope, bases, body) => @define_class(scope, bases, body)
     :bind(target, inner) => {
       value = @evaluate(inner)
       @assign(target, value)
@@ -36,11 +37,10 @@ fn Walker.evaluate(edit self, expression: Expression) -> Value {
       Value {}
     }
     :continued(position) => @evaluate(@sources[@line.file].tree.deep_expressions[position])
-    else => Value {}
   }
 }
 
-fn Walker.attribute(edit self, owner: Value, name: Str) -> Value {
+fn Walker.attribute(edit self, site: Site, owner: Value, name: Str) -> Value {
   var value = if owner.refs.is_empty() { Value { scalar: outside_attribute(name) } } else { unset }
   for ref in owner.refs {
     value = value.join(match @form(ref) {
@@ -49,6 +49,7 @@ fn Walker.attribute(edit self, owner: Value, name: Str) -> Value {
         method = @intern(Origin { context: ref.id, site: 0, detail: name }, :method(ref.id, name))
         Value { refs: [Ref { ..method, is_old: ref.is_old }] }
       }
+      :instance(_) | :class(_, _) | :above(_, _) => @member(ref, name, site)
       else => @load(ref, name)
     })
   }

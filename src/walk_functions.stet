@@ -6,7 +6,7 @@ data Activation {
   frame: Id,
   function: Ref,
   code: Code,
-  receiver: Id?,
+  receivers: List<Ref>,
   result: Value = unset,
   assigned_at_return: Set<Place>? = none,
   is_recursive: Bool = false,
@@ -36,21 +36,20 @@ fn Walker.definition(self, code: Code) -> read Function {
   @sources[code.file].tree.functions[code.index]
 }
 
-fn Walker.call_function(edit self, function: Ref, receiver: Ref?, call: Call) -> Value {
+fn Walker.call_function(edit self, function: Ref, receivers: [Ref], call: Call) -> Value {
   :function(code, around) = @form(function) else panic("only a function is called this way")
 
   // A method may be entered again for another object, as a scene's is for its parts.
-  earlier = @calls.find_where(each => each.code == code and each.receiver == receiver?.id)
+  earlier = @calls.find_where(each => each.code == code and each.receivers == receivers)
   if earlier is not none or @calls.count(each => each.code == code) == 2 {
     at = earlier else @calls.find_where(each => each.code == code) else panic("it was counted")
     @calls[at].is_recursive = true
     return Value {}
   }
 
-  detail = "call {function.id} {receiver?.id else function.id}"
-  frame = @make(call.site, :frame(@definition(code).scope, around), detail)
-  @pass_arguments(frame, function, receiver, call)
-  @calls.push(Activation { frame: frame.id, function, code, receiver: receiver?.id })
+  frame = @make(call.site, :frame(@definition(code).scope, around), detail: "call {function.id}")
+  @pass_arguments(frame, function, receivers, call)
+  @calls.push(Activation { frame: frame.id, function, code, receivers })
   caller = replace(edit @frame, frame.id)
   line = replace(edit @line, Line { file: code.file, number: 1 })
   loop_depth = replace(edit @loop_depth, 0)
@@ -65,10 +64,10 @@ fn Walker.call_function(edit self, function: Ref, receiver: Ref?, call: Call) ->
   @finish_call(body)
 }
 
-fn Walker.pass_arguments(edit self, frame: Ref, function: Ref, receiver: Ref?, call: Call) {
+fn Walker.pass_arguments(edit self, frame: Ref, function: Ref, receivers: [Ref], call: Call) {
   :function(code, _) = @form(function) else panic("only a function has parameters")
   var positional = copy call.arguments
-  if receiver is some(ref) { positional.insert(0, Value { refs: [ref] }) }
+  if not receivers.is_empty() { positional.insert(0, Value { refs: receivers }) }
   is_spread = call.keywords.has("*") or call.keywords.has("**")
   for at, parameter in @sources[code.file].tree.functions[code.index].parameters {
     given = if parameter.is_positional { positional.get(at) } else { none }

@@ -49,6 +49,10 @@ fn Walker.call_library(edit self, name: Str, call: Call) -> Value {
   if @construct(name, call) is some(collection) { return collection }
   scalars = call.arguments.map(argument => argument.scalar)
   scalar: Scalar = match (name, call.arguments) {
+    ("super", _) => return @call_super(call.site)
+    ("types.SimpleNamespace", _) => return @make_namespace(call)
+    ("len", [sized]) if @call_special(sized, "__len__", Call { site: call.site }) is some(size) =>
+      size.scalar
     ("len", [sized]) if not @containers(sized).is_empty() => :size_of(@containers(sized))
     ("range", [high]) => :range(high.scalar)
     ("range", [low, high]) => :range(values.operate("-", high.scalar, low.scalar))

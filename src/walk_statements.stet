@@ -29,7 +29,13 @@ fn Walker.act(edit self, action: Action) {
 fn Walker.assign(edit self, target: Expression, value: Value) {
   match target {
     :variable(scope, name) => @write_variable(scope, name, value)
-    :index(_, owner, key) => @set_item(@containers(@evaluate(owner)), @evaluate(key), value)
+    :attribute(_, owner, name) => @rebind_one_of(@evaluate(owner).refs, name, value)
+    :index(site, owner, position) => {
+      container = @evaluate(owner)
+      key = @evaluate(position)
+      _ = @call_special(container, "__setitem__", Call { site, arguments: [key, value] })
+      @set_item(@containers(container), key, value)
+    }
     :slice(_, owner, low, high, has_step) => {
       targets = @evaluate(owner).refs.filter(ref => @form(ref) is :collection(_))
       @replace_span(targets, @span(low, high, has_step), value)

@@ -1,0 +1,92 @@
+// The program's own classes, and their instances.
+part of walk
+
+// A hidden field of a class.
+const bases_field = "#bases"
+
+// A class is the frame that its body ran in.
+fn Walker.define_class(edit self, scope: Site, bases: [Expression], body: [Statement]) -> Value {
+  class = @make(scope, :class(scope, @frame))
+  @store(class.id, bases_field, joined(bases.map(base => @evaluate(base))))
+  around = replace(edit @frame, class.id)
+  @block(body)
+  @frame = around
+  Value { refs: [class] }
+}
+
+// The class and then its ancestors, in the order that Python searches them in all but a diamond.
+fn Walker.lineage(self, class: Id) -> List<Id> {
+  var found = Set<Id>(), pending: List<Id> = [class]
+  while pending.pop() is some(id) {
+    if not found.add(id) { continue }
+    bases = @heap.get(Place { owner: id, field: bases_field }).refs
+    pending += bases.reversed().map(base => base.id)
+  }
+
+  found.into_list()
+}
+
+fn Walker.instantiate(edit self, class: Ref, call: Call) -> Value {
+  instance = @make(call.site, :instance(class.id), detail: "instance {class.id}")
+  _ = @call_special(Value { refs: [instance] }, "__init__", call)
+  Value { refs: [instance] }
+}
+
+// Runs a method such as `__len__`. Returns none if the value has no such method.
+fn Walker.call_special(edit self, owner: Value, name: Str, call: Call) -> Value? {
+  instances = owner.refs.filter(ref => @form(ref) is :instance(_))
+  callees = @callees_in(joined(instances.map(instance => @member(instance, name, call.site))))
+  if callees.is_empty() { none } else { @call_one_of(callees, call) }
+}
+
+// An attribute of an instance, a class or `super()`.
+fn Walker.member(edit self, owner: Ref, name: Str, site: Site) -> Value {
+  match @form(owner) {
+    :instance(_) if @has_field(owner, name) => @load(owner, name)
+    :instance(class) => @inherited(@lineage(class), name, owner, site)
+    :above(class, receiver) =>
+      @inherited(@lineage(class)[1..], name, Ref { ..owner, id: receiver }, site)
+    else => @inherited(@lineage(owner.id), name, owner, site)
+  }
+}
+
+fn Walker.inherited(edit self, classes: [Id], name: Str, receiver: Ref, site: Site) -> Value {
+  id = classes.first_where(each => @heap.objects[each].fields.has(name)) else return unset
+  found = @load(Ref { id, is_old: @is_old_frame(id) }, name)
+  if not found.refs.any(ref => @form(ref) is :function(_, _)) { return found }
+  joined(found.refs.map(ref => @bind(ref, receiver, site)))
+}
+
+// What a function in a class becomes when it's looked up.
+fn Walker.bind(edit self, function: Ref, receiver: Ref, site: Site) -> Value {
+  plain = Value { refs: [function] }
+  :function(code, _) = @form(function) else return plain
+  first = match (@definition(code).role, @form(receiver)) {
+    (:class_method, :instance(class)) => Ref { id: class, is_old: @is_old_frame(class) }
+    (:class_method, _) | (:plain, :instance(_)) => receiver
+    (:property, :instance(_)) => return @call_function(function, [receiver], Call { site })
+    else => return plain
+  }
+
+  origin = Origin { context: first.id, site: function.id, detail: "bound" }
+  Value { refs: [Ref { ..@intern(origin, :bound(function.id, first.id)), is_old: first.is_old }] }
+}
+
+fn Walker.call_super(edit self, site: Site) -> Value {
+  activation = copy @calls.last() else return Value {}
+  :function(_, class) = @form(activation.function) else panic("only a function is called")
+  refs = activation.receivers.map(receiver => {
+    Ref {
+      ..@make(site, :above(class, receiver.id), detail: "{receiver.id}"),
+      is_old: receiver.is_old,
+    }
+  })
+
+  Value { refs }
+}
+
+fn Walker.make_namespace(edit self, call: Call) -> Value {
+  namespace = @make(call.site, :namespace)
+  for name, value in call.keywords { @store(namespace.id, name, value) }
+  Value { refs: [namespace] }
+}
