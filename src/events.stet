@@ -11,6 +11,7 @@ pub type Event =
   | branch(Condition, List<Event>, List<Event>)
   | repeat(Rounds, List<Event>)
   | leave_loop
+  | may_fail  // only while a `try` is being walked
 
 pub type Change =
   | add

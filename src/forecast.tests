@@ -146,3 +146,22 @@ test "a loop that drains or tops up a list bounds it" {
 }
 
 expect looping("a = [1, 2]\nfor i in range(100): a.append(i)", "a.append(1)") == "a 966"
+
+fn trying(body: Str, handler: Str = "pass") -> Text {
+  trail("try:\n  {body.replace("\n", "\n  ")}\nexcept Exception:\n  {handler}")
+}
+
+test "a removal that a caught failure can skip happens only sometimes" {
+  expect trying("trail.append(1)\ndraw()\ntrail.pop()") == "trail 864"
+  expect trying("trail.append(1)\nif bad: raise ValueError\ntrail.pop()") == "trail 864"
+  expect trying("trail.append(1)", handler: "trail.clear()") == "trail 864"
+  expect trying("trail.append(read())\ntrail.pop()\ndraw()") == ""
+  expect trying("trail.append(1)\ndraw()\ntrail.pop()", handler: "break") == ""
+  expect trail("trail.append(1)\ntry: draw()\nexcept OSError: continue\nfinally: trail.pop()") == ""
+  expect trail("with lock:\n  trail.append(1); draw(); trail.pop()") == ""
+}
+
+test "a list that's made in a `try` is still made in this pass" {
+  expect looping("", "try: draw(); row = []\nexcept OSError: continue\nrow.append(1)") == ""
+  expect looping("", "try: row = read()\nexcept OSError: row = []\nrow.append(1)") == ""
+}

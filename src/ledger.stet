@@ -88,7 +88,7 @@ fn Ledger.steps(edit self, block: [Event], frequency: Frequency) -> List<Step> {
       }
       :repeat(rounds, body) => steps += @repeat(rounds, body, frequency)
       :leave_loop => if frequency != :only_while_small { @can_leave_loop = true }
-      :make(_) => {}
+      :make(_) | :may_fail => {}
     }
   }
 

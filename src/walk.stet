@@ -6,6 +6,7 @@ part walk_classes
 part walk_collections
 part walk_constructors
 part walk_copies
+part walk_exceptions
 part walk_expressions
 part walk_flow
 part walk_functions
@@ -34,6 +35,7 @@ type Walker {
   loops: List<Loop> = [],
   flow: Flow = Flow {},
   is_in_pass: Bool = false,
+  is_guarded: Bool = false,  // A failure here is caught, and the main loop carries on.
   calls: List<Activation> = [],
   calls_before_pass: Int = 0,
   loop_depth: Int = 0,                // not counting the main loop

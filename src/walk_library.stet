@@ -42,6 +42,7 @@ fn is_loaded_data(name: Str) -> Bool {
 }
 
 fn Walker.call_outside(edit self, name: Str, call: Call) -> Value {
+  @note_outside_call(name)
   Value { refs: [@make(call.site, :outside("{name}()", 0), detail: "outside")] }
 }
 
@@ -106,6 +107,7 @@ fn Walker.call_other_method(edit self, receiver: Value, name: Str, call: Call) -
       Value { scalar: computed_from(inputs.map(input => input.scalar)) }
     }
     "split" | "splitlines" | "readlines" => @list_of_unknown_size(call.site)
+    "sort" | "reverse" | "index" | "count" | "join" => Value {}
     "total_seconds" => Value { scalar: receiver.scalar }
     else => Value { ..@call_outside("?.{name}", call), scalar: outside_attribute(name) }
   }

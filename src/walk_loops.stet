@@ -86,9 +86,11 @@ fn Walker.main_loop(edit self, body: [Statement]) {
   loop_depth = replace(edit @loop_depth, 0)
   calls_before_pass = @calls_before_pass
   @calls_before_pass = @calls.size
+  was_guarded = replace(edit @is_guarded, false)
   pass = @arm(walker => walker.block(body))
   @is_in_pass = was_in_pass
   @loop_depth = loop_depth
   @calls_before_pass = calls_before_pass
+  @is_guarded = was_guarded
   @loops.push(Loop { line, pass: pass.events })
 }

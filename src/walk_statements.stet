@@ -14,6 +14,7 @@ fn Walker.act(edit self, action: Action) {
     :choose(condition, yes, no) => @choose(condition, yes, no)
     :loop_while(_, condition, body) => @loop_while(condition, body)
     :loop_over(site, target, source, body) => @loop_over(site, target, source, body)
+    :attempt(body, handlers, cleanup) => @attempt(body, handlers, cleanup)
     :leave(exit, expression) => {
       value = @evaluate(expression)
       if exit == :end_call { @note_return(value) }
