@@ -23,6 +23,16 @@ pub fn suggests_arrivals(target: Expression, source: Expression) -> Bool {
   })
 }
 
+// Whether a `while` goes on until the program is told to stop.
+pub fn suggests_running(condition: Expression) -> Bool {
+  words_in(condition).any(word => word is "running" | "quit" | "shutdown")
+}
+
+// Whether a `for` goes through `itertools.count()` or `itertools.cycle(…)`.
+pub fn suggests_endless(source: Expression) -> Bool {
+  source is :call(_, :variable(_, name) | :attribute(_, _, name), _) and name is "count" | "cycle"
+}
+
 fn words_in(expression: Expression) -> List<Text> {
   match expression {
     :variable(_, name) | :unbound(name) => split_name(name)

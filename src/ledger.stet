@@ -53,12 +53,22 @@ pub fn account(program: Program, sizes: Sizes, season: Season, subject: Subject)
   Account { pass, entries: ledger.entries.keys() }
 }
 
-fn Ledger.all_loops(edit self) -> List<Step> { @program.loops.flat_map(each => @pass(each.pass)) }
+// If several loops change the collection, there's no telling which of them the program spends its
+// time in.
+fn Ledger.all_loops(edit self) -> List<Step> {
+  changing = @program.loops.filter(each => not @pass(each.pass, :every_frame).is_empty())
+  if changing.size <= 1 {
+    return changing.flat_map(each => @pass(each.pass, :every_frame))
+  }
+
+  @entries.clear()
+  changing.flat_map(each => branch(:unknown, @pass(each.pass, :sometimes), []))
+}
 
 // Changes that may be meant for another collection are weighed on their own, as if under an `if`.
-fn Ledger.pass(edit self, pass: [Event]) -> List<Step> {
+fn Ledger.pass(edit self, pass: [Event], frequency: Frequency) -> List<Step> {
   @wanted = :certainly
-  certain = @steps(pass, :every_frame)
+  certain = @steps(pass, frequency)
   @wanted = :perhaps
   certain + branch(:unknown, @steps(pass, :sometimes), [])
 }

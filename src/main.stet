@@ -6,6 +6,7 @@ import io
 import system
 import time
 import ./forecast
+import ./heap { Line }
 import ./report
 import ./season { Fps, Season, Visitors }
 import ./syntax { Parser }
@@ -19,10 +20,15 @@ data Options {
   visitors: Visitors,  // visitors each day
   opens: time.Date,    // the day that the program is started, as in 2027-05-08
   closes: time.Date,   // the last day that it runs
+  loop_line: Int?,     // the line that the main loop starts on, if the wrong one is found
 } where opens <= closes, "--closes is before --opens"
 
 Options is cli.Cli {
-  file as "FILE", fps as "--fps N", opens as "--opens DATE", closes as "--closes DATE"
+  file as "FILE",
+  fps as "--fps N",
+  opens as "--opens DATE",
+  closes as "--closes DATE",
+  loop_line as "--loop LINE"
 }
 
 type Failure { message: Text }
@@ -40,9 +46,14 @@ fn read_source(file: cli.File) -> Source {
 // Prints the report, and returns whether anything grows.
 fn run(options: Options) -> Bool {
   sources = [read_source(options.file)]
-  program = walk.follow(sources)
+  program = walk.follow(sources, options.loop_line)
+  if options.loop_line is some(number)
+      and not program.loops.any(each => each.line == Line { file: 0, number }) {
+    fail Failure { message: "{sources[0].path}:{number}: the program reaches no loop on this line" }
+  }
+
   if program.loops.is_empty() {
-    fail Failure { message: "{sources[0].path}: no main loop was found" }
+    fail Failure { message: "{sources[0].path}: no main loop was found. Name its line with --loop" }
   }
 
   season = Season {

@@ -57,12 +57,22 @@ test "a program that keeps nothing is all clear" with scenarios {
 
 test "a program that can't be examined is never all clear" with scenarios {
   with_piece("a = []\na.append(1)", () => {
-    expect run_command("piece.py {rates}") == refusal("piece.py: no main loop was found")
+    expect run_command("piece.py {rates}")
+      == refusal("piece.py: no main loop was found. Name its line with --loop")
     expect run_command("gone.py {rates}") == refusal(`"gone.py": no such file or folder`)
 
     write_file("old.py", "\nwhile True print 1")
     expect run_command("old.py {rates}")
       == refusal("old.py:2: can't be read as Python: invalid syntax")
+  })
+}
+
+test "a loop that isn't recognized can be named" with scenarios {
+  with_piece("a = []\nfor message in port: a.append(message)", () => {
+    expect run_command("piece.py {rates}").exit_code == 2
+    expect run_command("piece.py {rates} --loop 2").stdout.contains("about 513,216,000 items")
+    expect run_command("piece.py {rates} --loop 1")
+      == refusal("piece.py:1: the program reaches no loop on this line")
   })
 }
 

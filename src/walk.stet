@@ -12,6 +12,7 @@ part walk_flow
 part walk_functions
 part walk_library
 part walk_loops
+part walk_main_loop
 part walk_statements
 
 import ./clues
@@ -44,30 +45,46 @@ type Walker {
   checked_for_item: List<Ref> = [],   // the lists in `if a not in b:` around this code
   iterating: List<Ref> = [],          // the collections that the loops around this code go through
   building: List<Ref> = [],           // the displays and comprehensions under way
+
+  // The search for main loops.
+  named_loop: Line?,
+  main_loops: Set<LoopSite>,
+  candidates: List<Candidate> = [],
+  chosen_loops: Set<LoopSite> = Set(),
+  pauses: Int = 0,
+  frames_drawn: Int = 0,
 }
 
-// The first source is the file that's run.
-pub fn follow(sources: [Source]) -> Program {
-  var heap = Heap.new()
+// The first source is the file that's run. `loop_line` names its main loop, in place of a search.
+pub fn follow(sources: [Source], loop_line: Int? = none) -> Program {
+  named_loop = loop_line.map(number => Line { file: 0, number })
+  var heap = Heap.new(), main_loops = Set<LoopSite>()
   loop {
     revision = heap.revision
-    walker = walk_once(sources, heap)
-    if walker.heap.revision == revision {
+    walker = walk_once(sources, heap, named_loop, main_loops)
+    if walker.heap.revision != revision {
+      heap = take walker.heap
+    } else if not main_loops.has_all(walker.chosen_loops) {
+      main_loops.add_all(walker.chosen_loops)
+      heap = Heap.new()
+    } else {
       return Program { heap: walker.heap, setup: walker.events, loops: walker.loops }
     }
-
-    heap = take walker.heap
   }
 }
 
-fn walk_once(sources: [Source], take heap: Heap) -> Walker {
+fn walk_once(
+  sources: [Source],
+  take heap: Heap,
+  named_loop: Line?,
+  main_loops: Set<LoopSite>,
+) -> Walker {
   line = Line { file: 0, number: 1 }
-  frame = heap.intern(
-    Origin { context: none, site: 0 },
-    Object { form: :frame(module_scope, none), made_at: line, is_from_setup: true },
-  )
-  var walker = Walker { sources, heap, frame, line }
-  _ = walker.block(sources[0].tree.body)
+  globals = Object { form: :frame(module_scope, none), made_at: line, is_from_setup: true }
+  frame = heap.intern(Origin { context: none, site: 0 }, globals)
+  var walker = Walker { sources, heap, frame, line, named_loop, main_loops }
+  walker.block(sources[0].tree.body)
+  if named_loop is none { walker.choose_main_loops() }
   walker
 }
 

@@ -8,7 +8,8 @@ fn Walker.construct(edit self, name: Str, call: Call) -> Value? {
   site = call.site
   source = call.arguments.first() else nothing_yet
   match (name.trim_prefix("collections."), call.arguments) {
-    ("list" | "tuple" | "sorted" | "reversed" | "iter", _) => @copy_as(site, :list, source)
+    ("list" | "tuple" | "sorted" | "reversed" | "iter" | "itertools.cycle", _) =>
+      @copy_as(site, :list, source)
     ("set" | "frozenset", _) => @copy_as(site, :set, source)
     ("copy.copy" | "copy.deepcopy", _) => @copy_as(site, try @kind_of(source), source)
     ("deque", _) => @make_deque(call, source)

@@ -1,11 +1,21 @@
 // Loops, and how many times they go round.
 part of walk
 
-fn Walker.loop_while(edit self, condition: Expression, body: [Statement]) {
-  if not @is_in_pass { return @main_loop(body) }
+fn Walker.loop_while(edit self, site: Site, condition: Expression, body: [Statement]) {
+  if @is_main_loop(site) {
+    return @main_loop(site, walker => {
+      _ = walker.condition(condition)
+      walker.block(body)
+    })
+  }
+
+  before = @tally()
   test = @condition(condition)
   if test == never_holds { return }
-  @finish_loop(:while_holds(test), @round([], walker => walker.block(body)))
+  round = @round([], walker => walker.block(body))
+  is_endless = test == :always and round.flow.exits.all(exit => exit is :next_round | :raise)
+  @propose(site, @evidence_for_while(condition, is_endless, before), before)
+  @finish_loop(:while_holds(test), round)
 }
 
 fn Walker.loop_over(
@@ -15,14 +25,30 @@ fn Walker.loop_over(
   source: Expression,
   body: [Statement],
 ) {
+  earlier_candidates = @candidates.size
   sequence = @evaluate(source)
-  rounds = @rounds_over(sequence)
-  is_for_visitors = clues.suggests_arrivals(target, source)
-    and sequence.scalar is not :range(_)
-    and not @is_kept_collection(sequence.refs)
+  if @is_main_loop(site) {
+    return @main_loop(site, walker => walker.visit_item(site, target, sequence, body))
+  }
 
+  is_endless_generator =
+    @candidates[earlier_candidates..].any(candidate => candidate.evidence == :certain)
+  is_for_visitors = @is_in_pass
+    and clues.suggests_arrivals(target, source)
+    and sequence.scalar is not :range(_)
+    and not @is_kept_collection(@original_of(sequence))
+  rounds: Rounds = if is_for_visitors { :counted(:per_visitor) } else { @rounds_over(sequence) }
+
+  before = @tally()
   round = @round(@original_of(sequence), walker => walker.visit_item(site, target, sequence, body))
-  @finish_loop(if is_for_visitors { :counted(:per_visitor) } else { rounds }, round)
+  evidence = if is_endless_generator {
+    some(Evidence.certain)
+  } else {
+    @evidence_for_for(source, rounds, before)
+  }
+
+  @propose(site, evidence, before)
+  @finish_loop(rounds, round)
 }
 
 // Programs use the same few names for their loops' variables, so each loop gets a copy of its own.
@@ -78,19 +104,4 @@ fn Walker.finish_loop(edit self, rounds: Rounds, round: Arm) {
   for exit in round.flow.exits {
     if exit is not :next_round | :end_loop { @may_leave(exit) }
   }
-}
-
-fn Walker.main_loop(edit self, body: [Statement]) {
-  line = @line
-  was_in_pass = replace(edit @is_in_pass, true)
-  loop_depth = replace(edit @loop_depth, 0)
-  calls_before_pass = @calls_before_pass
-  @calls_before_pass = @calls.size
-  was_guarded = replace(edit @is_guarded, false)
-  pass = @arm(walker => walker.block(body))
-  @is_in_pass = was_in_pass
-  @loop_depth = loop_depth
-  @calls_before_pass = calls_before_pass
-  @is_guarded = was_guarded
-  @loops.push(Loop { line, pass: pass.events })
 }

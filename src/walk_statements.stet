@@ -12,7 +12,7 @@ fn Walker.act(edit self, action: Action) {
       @update(site, target, operator, @evaluate(operand))
     }
     :choose(condition, yes, no) => @choose(condition, yes, no)
-    :loop_while(_, condition, body) => @loop_while(condition, body)
+    :loop_while(site, condition, body) => @loop_while(site, condition, body)
     :loop_over(site, target, source, body) => @loop_over(site, target, source, body)
     :attempt(body, handlers, cleanup) => @attempt(body, handlers, cleanup)
     :leave(exit, expression) => {

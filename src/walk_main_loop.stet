@@ -1,0 +1,110 @@
+// Which loops are main loops. A loop is first walked as an ordinary one, and if it then looks as
+// though it runs until closing, the whole walk starts again with it as a main loop.
+part of walk
+
+data LoopSite { file: Int, site: Site }
+
+type Evidence =
+  | possible  // It's of unknown length, but may just be loading or tidying up.
+  | likely    // It also waits in each round, and isn't counting toward an end.
+  | certain
+
+data Candidate { at: LoopSite, evidence: Evidence }
+
+// How much had been seen when a loop began.
+data Tally { pauses: Int, frames_drawn: Int, candidates: Int }
+
+fn Walker.tally(self) -> Tally {
+  Tally { pauses: @pauses, frames_drawn: @frames_drawn, candidates: @candidates.size }
+}
+
+fn Walker.note_pacing(edit self, name: Str) {
+  function = name.cut_last('.').1 else name
+  is_frame = function is "tick" | "tick_busy_loop" | "flip" | "waitKey" | "imshow" | "swap_buffers"
+    or name == "pygame.display.update"
+  if is_frame { @frames_drawn += 1 }
+  if is_frame or function is "sleep" | "wait" | "delay" { @pauses += 1 }
+}
+
+fn Walker.is_main_loop(self, site: Site) -> Bool {
+  @main_loops.has(LoopSite { file: @line.file, site }) or @named_loop == @line
+}
+
+fn Walker.evidence_for_while(self, test: Expression, is_endless: Bool, before: Tally) -> Evidence? {
+  is_paced = @pauses > before.pauses
+
+  // A loop with no way out may still be ended by a failure that's caught, or be a generator's.
+  never_ends = is_endless and (is_paced or not @is_guarded)
+  if @is_in_pass {
+    // The main loop may only be there to start the real one again.
+    is_restarted = @calls.size > @calls_before_pass
+      and (is_paced and clues.suggests_running(test)
+        or @is_guarded and @frames_drawn > before.frames_drawn)
+    return if @building.is_empty() and (never_ends or is_restarted) { :certain } else { none }
+  }
+
+  if never_ends or is_paced and (test is :number(_) or clues.suggests_running(test)) {
+    return :certain
+  }
+
+  if is_paced and test is not :comparison(_, _, _) { :likely } else { :possible }
+}
+
+fn Walker.evidence_for_for(self, source: Expression, rounds: Rounds, before: Tally) -> Evidence? {
+  if @is_in_pass { return none }
+  if clues.suggests_endless(source) { return :certain }
+  if @pauses == before.pauses { return none }
+  is_from_outside = rounds is :each_of(refs) and refs.any(ref => @form(ref) is :outside(_, _))
+  if is_from_outside { :likely } else { :possible }
+}
+
+// A loop that's taken as a main loop makes those inside it ordinary, until they're seen again.
+fn Walker.propose(edit self, site: Site, evidence: Evidence?, before: Tally) {
+  found = evidence else return
+  has_better_inside = @candidates[before.candidates..].any(inner => inner.evidence != :possible)
+  if found == :possible and has_better_inside { return }
+  @candidates.truncate(before.candidates)
+  @candidates.push(Candidate { at: LoopSite { file: @line.file, site }, evidence: found })
+}
+
+// If none is certain, the last loop is taken too, since a program ends up in its main loop.
+fn Walker.choose_main_loops(edit self) {
+  candidates = replace(edit @candidates, [])
+  has_certain = candidates.any(candidate => candidate.evidence == :certain)
+  for at, candidate in candidates {
+    if candidate.evidence != :possible or not has_certain and at == candidates.size - 1 {
+      @chosen_loops.add(candidate.at)
+    }
+  }
+}
+
+fn Walker.main_loop(edit self, site: Site, walk: fn(edit Walker)) {
+  line = @line
+  @candidates.push(Candidate { at: LoopSite { file: line.file, site }, evidence: :certain })
+  inner_loops = @loops.size
+  pass = @walk_pass(walk)
+
+  // A loop around another main loop goes round only when that one ends.
+  @loops.push(Loop {
+    line,
+    pass: if @loops.size > inner_loops { [:branch(:unknown, pass, [])] } else { pass },
+  })
+}
+
+fn Walker.walk_pass(edit self, walk: fn(edit Walker)) -> List<Event> {
+  was_in_pass = replace(edit @is_in_pass, true)
+  was_guarded = replace(edit @is_guarded, false)
+  loop_depth = replace(edit @loop_depth, 0)
+  assigned = replace(edit @assigned, Set())
+  iterating = replace(edit @iterating, [])
+  calls_before_pass = @calls_before_pass
+  @calls_before_pass = @calls.size
+  pass = @arm(walk)
+  @is_in_pass = was_in_pass
+  @is_guarded = was_guarded
+  @loop_depth = loop_depth
+  @assigned = assigned
+  @iterating = iterating
+  @calls_before_pass = calls_before_pass
+  pass.events
+}
