@@ -11,6 +11,7 @@ pub type Event =
   | branch(Condition, List<Event>, List<Event>)
   | repeat(Rounds, List<Event>)
   | leave_loop
+  | sleep(seconds: F64)
   | may_fail  // only while a `try` is being walked
 
 pub type Change =
@@ -31,4 +32,10 @@ pub fn can_leave(body: [Event]) -> Bool {
 }
 
 // Something that runs again and again until closing.
-pub data Loop { line: Line, pass: List<Event> }
+pub data Loop { line: Line, pace: Pace, pass: List<Event> }
+
+pub type Pace =
+  | main
+  | frames                     // A framework calls it in each frame.
+  | background(seconds: F64?)  // It runs beside the main loop, and sleeps this long in each round.
+  | callback(Condition)        // It may never be called.

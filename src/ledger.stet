@@ -1,7 +1,7 @@
 // Picks out what a program's events do to one collection, as steps that can be weighed. Conditions
 // are settled as they would be once that collection is large.
 import ./balance { Chance, Count, Step }
-import ./events { Change, Event, Rounds }
+import ./events { Change, Event, Loop, Rounds }
 import ./heap { Line, Place }
 import ./season { Season }
 import ./sizes { Sizes }
@@ -53,16 +53,40 @@ pub fn account(program: Program, sizes: Sizes, season: Season, subject: Subject)
   Account { pass, entries: ledger.entries.keys() }
 }
 
-// If several loops change the collection, there's no telling which of them the program spends its
-// time in.
 fn Ledger.all_loops(edit self) -> List<Step> {
   changing = @program.loops.filter(each => not @pass(each.pass, :every_frame).is_empty())
-  if changing.size <= 1 {
-    return changing.flat_map(each => @pass(each.pass, :every_frame))
-  }
-
   @entries.clear()
-  changing.flat_map(each => branch(:unknown, @pass(each.pass, :sometimes), []))
+  has_rivals = changing.count(each => each.pace == :main) > 1
+  changing.flat_map(each => @share_of_frame(each, has_rivals))
+}
+
+// If several main loops change the collection, there's no telling which the program is in.
+fn Ledger.share_of_frame(edit self, each: Loop, has_rivals: Bool) -> List<Step> {
+  match each.pace {
+    :main if has_rivals => @pass_when(:unknown, each.pass)
+    :main | :frames => @pass(each.pass, :every_frame)
+    :callback(condition) => @pass_when(condition, each.pass)
+    :background(sleep) => {
+      steps = match sleep {
+        some(seconds) if seconds < 1.0 => branch(:unknown, @pass(each.pass, :every_frame), [])
+        some(seconds) => @pass_when(:timer(seconds), each.pass)
+        none => @pass_when(:unknown, each.pass)
+      }
+
+      // However slowly it goes round, a reset in every round keeps up with anything.
+      if steps is [:branch(_, round, _)] and balance.always_resets(round) {
+        [:reset]
+      } else {
+        steps
+      }
+    }
+  }
+}
+
+fn Ledger.pass_when(edit self, condition: Condition, pass: [Event]) -> List<Step> {
+  kind = @odds(condition).kind
+  :by(chance) = kind else panic("a loop's pace doesn't depend on a size")
+  branch(chance, @pass(pass, frequencies(kind).0), [])
 }
 
 // Changes that may be meant for another collection are weighed on their own, as if under an `if`.
@@ -98,7 +122,7 @@ fn Ledger.steps(edit self, block: [Event], frequency: Frequency) -> List<Step> {
       }
       :repeat(rounds, body) => steps += @repeat(rounds, body, frequency)
       :leave_loop => if frequency != :only_while_small { @can_leave_loop = true }
-      :make(_) | :may_fail => {}
+      :make(_) | :sleep(_) | :may_fail => {}
     }
   }
 

@@ -52,7 +52,7 @@ fn run(options: Options) -> Bool {
     fail Failure { message: "{sources[0].path}:{number}: the program reaches no loop on this line" }
   }
 
-  if program.loops.is_empty() {
+  if program.main_loops().is_empty() {
     fail Failure { message: "{sources[0].path}: no main loop was found. Name its line with --loop" }
   }
 

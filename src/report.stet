@@ -9,7 +9,7 @@ import ./walk { Program, Source }
 
 pub fn write(sources: [Source], program: Program, season: Season, findings: [Finding]) -> Text {
   var lines: List<Text> = [
-    "Main loop: {Set.of(program.loops.map(each => locate(sources, each.line))).keys().join(", ")}",
+    "Main loop: {program.main_loops().map(line => locate(sources, line)).join(", ")}",
     "From {season.opens} through {season.closes}: {season.days().with_noun("day")}, "
       + "{season.frames().with_noun("frame")}, {season.visitors().with_noun("visitor")}",
     "",

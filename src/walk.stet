@@ -1,6 +1,7 @@
 // Follows a program from its first line, and records what it does before its main loop and in one
 // pass of it. What a variable holds may depend on later code, so the walk is repeated until it
 // learns nothing new, and the last walk's events are kept.
+part walk_callbacks
 part walk_calls
 part walk_classes
 part walk_collections
@@ -16,7 +17,7 @@ part walk_main_loop
 part walk_statements
 
 import ./clues
-import ./events { Change, Event, Loop, Rounds }
+import ./events { Change, Event, Loop, Pace, Rounds }
 import ./heap { Code, Form, Heap, Line, Object, Origin, Place, items }
 import ./syntax {
   Action, Argument, Exit, Expression, Function, Kind, Module, Site, Statement, module_scope,
@@ -53,6 +54,15 @@ type Walker {
   chosen_loops: Set<LoopSite> = Set(),
   pauses: Int = 0,
   frames_drawn: Int = 0,
+  async_pauses: Int = 0,
+  handovers: List<Handover> = [],
+  is_in_thread: Bool = false,
+  waits_at: Line? = none,  // a call such as `root.mainloop()`
+}
+
+// Callbacks alone aren't enough, since nothing was seen to keep the program running.
+pub fn Program.main_loops(self) -> List<Line> {
+  Set.of(@loops.filter(each => each.pace is not :callback(_)).map(each => each.line)).into_list()
 }
 
 // The first source is the file that's run. `loop_line` names its main loop, in place of a search.
@@ -84,7 +94,13 @@ fn walk_once(
   frame = heap.intern(Origin { context: none, site: 0 }, globals)
   var walker = Walker { sources, heap, frame, line, named_loop, main_loops }
   walker.block(sources[0].tree.body)
-  if named_loop is none { walker.choose_main_loops() }
+  if named_loop is none {
+    walker.add_sketch_callbacks()
+    walker.choose_main_loops()
+  }
+
+  walker.candidates.clear()
+  walker.run_handovers()
   walker
 }
 

@@ -16,6 +16,7 @@ fn outline(pass: [Event]) -> Text {
     :repeat(_, body) => "[{outline(body)}]"
     :refill(_, _, _) => "refill"
     :may_fail => "may_fail"
+    :sleep(_) => "sleep"
     :leave_loop => "leave"
     :branch(_, yes, no) => "({outline(yes)} | {outline(no)})"
   })

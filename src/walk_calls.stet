@@ -53,6 +53,16 @@ fn Walker.methods_named(edit self, site: Site, owner: Value, name: Str) -> List<
   containers = @containers(owner)
   others = owner.refs.filter(ref => not containers.has(ref))
   var callees = @callees_in(@attribute(site, Value { refs: others }, name))
+
+  // A class that extends Thread inherits its `start`.
+  if name == "start" and callees.is_empty() {
+    instances = Value { refs: others.filter(ref => @form(ref) is :instance(_)) }
+    for run in @callees_in(@attribute(site, instances, "run")) {
+      @run_later(run, Call { site }, none)
+    }
+  }
+
+  if callees.is_empty() and not others.is_empty() { callees.push(:library("?.{name}")) }
   if others.is_empty() or not containers.is_empty() {
     callees.push(:method(Value { ..owner, refs: containers }, name))
   }

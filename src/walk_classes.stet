@@ -29,6 +29,7 @@ fn Walker.lineage(self, class: Id) -> List<Id> {
 fn Walker.instantiate(edit self, class: Ref, call: Call) -> Value {
   instance = @make(call.site, :instance(class.id), detail: "instance {class.id}")
   _ = @call_special(Value { refs: [instance] }, "__init__", call)
+  if not @is_in_pass { @add_method_callbacks(instance, class.id, call.site) }
   Value { refs: [instance] }
 }
 

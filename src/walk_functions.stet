@@ -32,6 +32,11 @@ fn Walker.define(edit self, index: Int, defaults: [Argument]) -> Value {
   Value { refs: [function] }
 }
 
+fn Walker.code_of(self, function: Ref) -> Code {
+  :function(code, _) = @form(function) else panic("only a function has code")
+  code
+}
+
 fn Walker.definition(self, code: Code) -> read Function {
   @sources[code.file].tree.functions[code.index]
 }
@@ -65,7 +70,7 @@ fn Walker.call_function(edit self, function: Ref, receivers: [Ref], call: Call) 
 }
 
 fn Walker.pass_arguments(edit self, frame: Ref, function: Ref, receivers: [Ref], call: Call) {
-  :function(code, _) = @form(function) else panic("only a function has parameters")
+  code = @code_of(function)
   var positional = copy call.arguments
   if not receivers.is_empty() { positional.insert(0, Value { refs: receivers }) }
   is_spread = call.keywords.has("*") or call.keywords.has("**")

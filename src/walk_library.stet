@@ -43,7 +43,8 @@ fn is_loaded_data(name: Str) -> Bool {
 
 fn Walker.call_outside(edit self, name: Str, call: Call) -> Value {
   @note_outside_call(name)
-  @note_pacing(name)
+  @note_pacing(name, call)
+  @hand_over(name, call)
   Value { refs: [@make(call.site, :outside("{name}()", 0), detail: "outside")] }
 }
 

@@ -18,12 +18,16 @@ fn Walker.tally(self) -> Tally {
   Tally { pauses: @pauses, frames_drawn: @frames_drawn, candidates: @candidates.size }
 }
 
-fn Walker.note_pacing(edit self, name: Str) {
+fn Walker.note_pacing(edit self, name: Str, call: Call) {
   function = name.cut_last('.').1 else name
   is_frame = function is "tick" | "tick_busy_loop" | "flip" | "waitKey" | "imshow" | "swap_buffers"
     or name == "pygame.display.update"
   if is_frame { @frames_drawn += 1 }
   if is_frame or function is "sleep" | "wait" | "delay" { @pauses += 1 }
+  if name == "asyncio.sleep" { @async_pauses += 1 }
+  if function == "sleep" and call.arguments.first()?.scalar is some(:number(seconds)) {
+    @events.push(:sleep(seconds))
+  }
 }
 
 fn Walker.is_main_loop(self, site: Site) -> Bool {
@@ -71,6 +75,7 @@ fn Walker.propose(edit self, site: Site, evidence: Evidence?, before: Tally) {
 fn Walker.choose_main_loops(edit self) {
   candidates = replace(edit @candidates, [])
   has_certain = candidates.any(candidate => candidate.evidence == :certain)
+    or @handovers.any(handover => handover.pace == :frames)
   for at, candidate in candidates {
     if candidate.evidence != :possible or not has_certain and at == candidates.size - 1 {
       @chosen_loops.add(candidate.at)
@@ -82,13 +87,15 @@ fn Walker.main_loop(edit self, site: Site, walk: fn(edit Walker)) {
   line = @line
   @candidates.push(Candidate { at: LoopSite { file: line.file, site }, evidence: :certain })
   inner_loops = @loops.size
-  pass = @walk_pass(walk)
+  async_pauses = @async_pauses
+  var pass = @walk_pass(walk)
 
   // A loop around another main loop goes round only when that one ends.
-  @loops.push(Loop {
-    line,
-    pass: if @loops.size > inner_loops { [:branch(:unknown, pass, [])] } else { pass },
-  })
+  if @loops.size > inner_loops { pass = [:branch(:unknown, pass, [])] }
+  sleeps = pass.filter_map(event => if event is :sleep(seconds) { some(seconds) } else { none })
+  is_beside_others = @is_in_thread or @async_pauses > async_pauses
+  pace: Pace = if is_beside_others { :background(sleeps.max()) } else { :main }
+  @loops.push(Loop { line, pace, pass })
 }
 
 fn Walker.walk_pass(edit self, walk: fn(edit Walker)) -> List<Event> {

@@ -30,7 +30,13 @@ fn Walker.act(edit self, action: Action) {
 fn Walker.assign(edit self, target: Expression, value: Value) {
   match target {
     :variable(scope, name) => @write_variable(scope, name, value)
-    :attribute(_, owner, name) => @rebind_one_of(@evaluate(owner).refs, name, value)
+    :attribute(site, owner, name) => {
+      owners = @evaluate(owner).refs
+      @rebind_one_of(owners, name, value)
+      if owners.any(ref => @form(ref) is :outside(_, _)) {
+        for callee in @callees_in(value) { @add_callback(callee, site, name) }
+      }
+    }
     :index(site, owner, position) => {
       container = @evaluate(owner)
       key = @evaluate(position)

@@ -1,0 +1,69 @@
+// Programs whose code is run by threads, frameworks and callbacks.
+import ./helpers { growing, looping }
+
+const imports = "import asyncio, threading, time\na = []\n"
+
+test "a thread's loop goes at its own pace" {
+  poller = imports + """
+    def poll(into):
+        while True: into.append(1); time.sleep(3600)
+    threading.Thread(target=poll, args=(a,)).start()
+    """
+  expect looping(poller, "draw()") == "into 24"
+  expect looping(poller, "if a: a.pop()") == ""
+}
+
+test "another thread's removal happens only sometimes, but draining it bounds a list" {
+  worker = imports
+    + "class Worker(threading.Thread):\n  def run(self):\n    while True:\n      WORK\nWorker().start()"
+  expect looping(worker.replace("WORK", "a.pop()"), "a.append(1)") == "a 864"
+  expect looping(worker.replace("WORK", "while a: a.pop()"), "a.append(1)") == ""
+}
+
+test "async tasks run beside each other" {
+  expect growing(
+    imports + """
+      b = []
+      async def fill():
+          while True: a.append(1); b.append(1); await asyncio.sleep(1 / 30)
+      async def empty():
+          while True: a.clear(); await asyncio.sleep(60)
+      async def main(): await asyncio.gather(fill(), empty())
+      asyncio.run(main())
+      """
+  ) == "b 864"
+}
+
+test "a callback runs for each visitor if its names suggest that" {
+  expect looping(imports + "button.when_pressed = lambda: a.append(1)", "pass") == "a 10"
+  expect looping(imports + "osc.map('/x', lambda x: a.append(1))", "pass") == "a <=864"
+  expect looping(imports + "osc.map('/x', lambda x: a.clear())", "a.append(1)") == "a 864"
+  expect growing(imports + "button.when_pressed = lambda: a.append(1)\npause()") == "a 10"
+  expect growing(imports + "button.when_pressed = lambda: a.append(1)") == "no main loop"
+}
+
+test "a counter that a callback changes isn't a fixed key" {
+  counter = "a = \{}; n = 0\ndef bump():\n  global n\n  n += 1\nbutton.on(bump)"
+  expect looping(counter, "a[n] = 1") == "a 864"
+}
+
+test "a framework may own the main loop" {
+  expect growing("a = []; b = []\ndef update(): a.append(1); b.append(1)\ndef draw(): b.pop()")
+    == "a 864"
+  expect growing("a = []\n@window.event\ndef on_draw(): a.append(1)\napp.run()") == "a 864"
+  expect growing("a = []\nclock.schedule_interval(lambda dt: a.append(1), 3600)") == "a 24"
+  expect growing("""
+    class Piece(arcade.Window):
+        def __init__(self): self.a = []
+        def on_update(self, dt): self.a.append(1)
+    piece = Piece()
+    """)
+    == "piece.a 864"
+}
+
+test "a timer is a main loop if it sets itself again" {
+  again = each("tick", "lambda: tick()")
+  expect growing("a = []\ndef tick(): a.append(1); root.after(16, {again})\nroot.after(0, tick)")
+    == "a 865"  // It runs once to start the loop.
+  expect looping("a = []\nroot.after(16, lambda: a.clear())", "a.append(1)") == "a 864"
+}

@@ -1,0 +1,166 @@
+// The program's functions that outside code runs: threads, a framework's frames, and callbacks.
+part of walk
+
+// `pace` is none for a thread, which runs once and may have a main loop of its own.
+data Handover { callee: Callee, call: Call, pace: Pace?, frame: Id, line: Line }
+
+// Deals with any of the program's functions among the arguments of an outside call.
+fn Walker.hand_over(edit self, name: Str, call: Call) {
+  outside = name.cut_last('.').1 else name
+  if outside is "mainloop" | "run" | "run_forever" | "serve_forever" | "loop_forever" | "pause"
+      | "exec" {
+    if not @is_in_pass and not name.starts_with("subprocess.") { @waits_at = @line }
+  }
+
+  for at, argument in call.arguments + call.keywords.values() {
+    for callee in @callees_in(argument).filter(each => each is :function(_, _)) {
+      match outside {
+        "register" if name == "atexit.register" => {}
+        "Thread" | "Process" | "submit" | "to_thread" | "run_in_executor" => {
+          @run_later(callee, @thread_arguments(call, at), none)
+        }
+        "schedule" | "schedule_interval" | "FuncAnimation" => {
+          @run_later(callee, Call { site: call.site }, timer_pace(call, unit: 1.0))
+        }
+        "after" | "ontimer" => @run_after_delay(callee, call, unit: 0.001)
+        "Timer" | "call_later" => @run_after_delay(callee, call, unit: 1.0)
+        else => @add_callback(callee, call.site, outside)
+      }
+    }
+  }
+}
+
+fn Walker.thread_arguments(edit self, call: Call, function_at: Int) -> Call {
+  packed = call.keywords.get("args") else return Call {
+    site: call.site,
+    arguments: copy call.arguments[min(function_at + 1, call.arguments.size)..],
+  }
+
+  count = packed.refs.map(ref => @heap.item_fields(ref.id).size).max() else 0
+  Call { site: call.site, arguments: List.filled_by(count, at => @part(packed, at)) }
+}
+
+// `unit` is the length in seconds of the unit that the call's delay is in.
+fn timer_pace(call: Call, unit: F64) -> Pace {
+  for argument in call.arguments {
+    if argument.scalar is :number(delay) and delay * unit >= 1.0 {
+      return :background(delay * unit)
+    }
+  }
+
+  :frames
+}
+
+// A timer that goes off once makes a loop only if its function sets it again.
+fn Walker.run_after_delay(edit self, callee: Callee, call: Call, unit: F64) {
+  later = Call { site: call.site }
+  calls = copy @calls
+  for edit active in @calls { active.is_recursive = false }
+  once = @arm(walker => _ = walker.run(callee, later))
+  is_set_again = @calls.any(active => active.is_recursive)
+  @calls = calls
+  if is_set_again {
+    @register(callee, later, timer_pace(call, unit))
+  } else {
+    @emit_branch(:unknown, once.events, [])
+  }
+}
+
+// `hook` is the name that it was registered by, such as `when_pressed`.
+fn Walker.add_callback(edit self, callee: Callee, site: Site, hook: Str) {
+  :function(function, _) = callee else return
+  name = @definition(@code_of(function)).name
+  pace: Pace = match name {
+    "draw" | "update" | "on_draw" | "on_update" if hook is "event" | "" => :frames
+    _ if clues.suggests_visitor(:unbound("{hook} {name}")) => :callback(:visitor)
+    else => :callback(:unknown)
+  }
+
+  @run_later(callee, Call { site }, pace)
+}
+
+// What's handed over during a pass is taken to run as part of that pass.
+fn Walker.run_later(edit self, callee: Callee, call: Call, pace: Pace?) {
+  if @is_in_pass {
+    @sometimes(walker => _ = walker.run(callee, call))
+  } else {
+    @register(callee, call, pace)
+  }
+}
+
+fn Walker.register(edit self, callee: Callee, call: Call, pace: Pace?) {
+  is_known = @handovers.any(each => match (each.callee, callee) {
+    (:function(a, a_receivers), :function(b, b_receivers)) => {
+      @code_of(a) == @code_of(b)
+        and a_receivers.map(ref => ref.id) == b_receivers.map(ref => ref.id)
+        and each.pace == pace
+        and (pace is not none or each.call == call)
+    }
+    else => false
+  })
+
+  if not is_known {
+    @handovers.push(Handover { callee, call, pace, frame: @frame, line: @line })
+  }
+}
+
+// A framework such as arcade calls the `on_…` methods of a class that extends its own.
+fn Walker.add_method_callbacks(edit self, instance: Ref, class: Id, site: Site) {
+  ancestors = @lineage(class).map(id => Ref { id, is_old: false })
+  if not ancestors.any(ancestor => @form(ancestor) is :outside(_, _)) { return }
+  names = Set.of(ancestors.flat_map(ancestor => @heap.objects[ancestor.id].fields.keys()))
+  for name in names.filter(each => each.starts_with("on_")) {
+    for callee in @callees_in(@member(instance, name, site)) { @add_callback(callee, site, "") }
+  }
+}
+
+// py5 and Pygame Zero find a sketch's functions by their names, and run the main loop themselves.
+fn Walker.add_sketch_callbacks(edit self) {
+  globals = @heap.objects[@frame].fields
+  has_own_loop = @candidates.any(candidate => candidate.evidence != :possible)
+  if has_own_loop or not @handovers.is_empty() and @waits_at is not none { return }
+  if not globals.has("draw") and not globals.has("update") { return }
+  for name, value in globals {
+    for callee in @callees_in(value).filter(each => each is :function(_, _)) {
+      @line = @heap.objects[value.refs[0].id].made_at
+      if name == "setup" { _ = @run(callee, Call { site: 0 }) }
+      is_hook =
+        name is "draw" | "update" or ["on_", "mouse_", "key_"].any(start => name.starts_with(start))
+      if is_hook { @add_callback(callee, 0, "") }
+    }
+  }
+}
+
+// Each of these may hand over more.
+fn Walker.run_handovers(edit self) {
+  var next = 0
+  while @handovers.get(next) is some(found) {
+    handover = copy found
+    next += 1
+    @frame = handover.frame
+    @line = handover.line
+    @flow = Flow {}
+    if handover.pace is some(pace) {
+      pass = @walk_pass(walker => _ = walker.run(handover.callee.aged(), handover.call))
+      @loops.push(Loop { line: handover.line, pace, pass })
+    } else {
+      @is_in_thread = true
+      _ = @run(handover.callee, handover.call)
+      @is_in_thread = false
+      @choose_main_loops()
+    }
+  }
+
+  // A program that only reacts has its main loop inside whatever it waits in.
+  if @waits_at is some(line)
+      and not @loops.is_empty()
+      and @loops.all(each => each.pace is :callback(_)) {
+    @loops.push(Loop { line, pace: :main, pass: [] })
+  }
+}
+
+// Outside code keeps the function, and whatever it's bound to, from one call to the next.
+fn Callee.aged(self) -> Callee {
+  :function(function, receivers) = self else return self
+  :function(Ref { ..function, is_old: true }, receivers.map(ref => Ref { ..ref, is_old: true }))
+}
