@@ -14,8 +14,11 @@ const one_day = Season {
 }
 
 // The ranking in short, as in "trail 864, log <=864, seen >=10". It's empty if nothing grows.
-pub fn growing(python: Str) -> Text {
-  program = walk.follow([Source { path: "piece.py", tree: Parser.parse(python) }])
+pub fn growing(python: Str) -> Text { growing_in([("piece.py", python)]) }
+
+// The same for several files, each with its path.
+pub fn growing_in(files: [(Str, Str)]) -> Text {
+  program = walk.follow(files.map(((path, python)) => Source { path, tree: Parser.parse(python) }))
   if program.main_loops().is_empty() { return "no main loop" }
   forecast.rank(forecast.examine(program, one_day)).map(finding => summary(finding)).join(", ")
 }

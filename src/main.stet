@@ -1,4 +1,4 @@
-// grows FILE --fps N --visitors N --opens DATE --closes DATE
+// grows FILE... --fps N --visitors N --opens DATE --closes DATE
 //
 // Finds the collections that an always-running Python program keeps adding to.
 import cli
@@ -15,7 +15,7 @@ import ./walk { Source }
 // Finds the lists and dictionaries that a Python program's main loop keeps adding to, and projects
 // their sizes at closing. Exits with 1 if any grows, 0 if none does, and 2 if it can't tell.
 data Options {
-  file: cli.File,      // the program
+  files: Files,        // the file that's run, and then any of the artist's files that it imports
   fps: Fps,            // passes of the main loop each second
   visitors: Visitors,  // visitors each day
   opens: time.Date,    // the day that the program is started, as in 2027-05-08
@@ -24,12 +24,14 @@ data Options {
 } where opens <= closes, "--closes is before --opens"
 
 Options is cli.Cli {
-  file as "FILE",
+  files as "FILE",
   fps as "--fps N",
   opens as "--opens DATE",
   closes as "--closes DATE",
   loop_line as "--loop LINE"
 }
+
+type Files = List<cli.File> where it.size > 0
 
 type Failure { message: Text }
 
@@ -45,7 +47,7 @@ fn read_source(file: cli.File) -> Source {
 
 // Prints the report, and returns whether anything grows.
 fn run(options: Options) -> Bool {
-  sources = [read_source(options.file)]
+  sources = options.files.map(file => read_source(file))
   program = walk.follow(sources, options.loop_line)
   if options.loop_line is some(number)
       and not program.loops.any(each => each.line == Line { file: 0, number }) {

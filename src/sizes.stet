@@ -63,7 +63,7 @@ fn Sizes.added_by(edit self, event: Event) -> Map<Id, Count> {
         :remove | :reset => :at_most(0)
       }
 
-      Map.of(targets, target => (target.id, count))
+      Map.of(targets.filter(target => not target.is_old), target => (target.id, count))
     }
     :branch(_, yes, no) => {
       first = @tally(yes)

@@ -14,6 +14,7 @@ part walk_functions
 part walk_library
 part walk_loops
 part walk_main_loop
+part walk_modules
 part walk_statements
 
 import ./clues
@@ -38,6 +39,7 @@ type Walker {
   flow: Flow = Flow {},
   is_in_pass: Bool = false,
   is_guarded: Bool = false,  // A failure here is caught, and the main loop carries on.
+  imported: Set<Int> = Set.of([0]),
   calls: List<Activation> = [],
   calls_before_pass: Int = 0,
   loop_depth: Int = 0,                // not counting the main loop
@@ -90,8 +92,7 @@ fn walk_once(
   main_loops: Set<LoopSite>,
 ) -> Walker {
   line = Line { file: 0, number: 1 }
-  globals = Object { form: :frame(module_scope, none), made_at: line, is_from_setup: true }
-  frame = heap.intern(Origin { context: none, site: 0 }, globals)
+  frame = make_globals(edit heap, 0)
   var walker = Walker { sources, heap, frame, line, named_loop, main_loops }
   walker.block(sources[0].tree.body)
   if named_loop is none {

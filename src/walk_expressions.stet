@@ -4,7 +4,8 @@ part of walk
 fn Walker.evaluate(edit self, expression: Expression) -> Value {
   match expression {
     :variable(scope, name) => @read_variable(scope, name)
-    :unbound(name) | :imported(name) => @library(name)
+    :unbound(name) => @unbound(name)
+    :imported(name) => @import_module(name) else @library(name)
     :nothing => Value { scalar: :nothing }
     :number(number) => Value { scalar: :number(number) }
     :text(text) => Value { scalar: :text(text) }
@@ -44,7 +45,10 @@ fn Walker.attribute(edit self, site: Site, owner: Value, name: Str) -> Value {
   var value = if owner.refs.is_empty() { Value { scalar: outside_attribute(name) } } else { unset }
   for ref in owner.refs {
     value = value.join(match @form(ref) {
-      :outside(_, _) => @outside_field(ref, name, outside_attribute(name))
+      :frame(_, _) => @module_attribute(ref, name)
+      :outside(package, _) => {
+        @import_module("{package}.{name}") else @outside_field(ref, name, outside_attribute(name))
+      }
       :collection(_) => {
         method = @intern(Origin { context: ref.id, site: 0, detail: name }, :method(ref.id, name))
         Value { refs: [Ref { ..method, is_old: ref.is_old }] }
@@ -135,6 +139,10 @@ fn Walker.may_be_visitor(self, expression: Expression, value: Value) -> Bool {
 }
 
 fn Walker.compare(edit self, operator: Str, left: Expression, right: Expression) -> Condition {
+  if left is :unbound("__name__") and right is :text("__main__") {
+    return if (operator == "==") == (@line.file == 0) { :always } else { never_holds }
+  }
+
   a = @evaluate(left)
   b = @evaluate(right)
   known = match (a.scalar, b.scalar) {

@@ -23,7 +23,7 @@ fn Walker.act(edit self, action: Action) {
     :delete(target) => @delete(target)
     :collect(key, value) => @collect(key.map(given => @evaluate(given)), @evaluate(value))
     :continued(position) => @block(@sources[@line.file].tree.deep_blocks[position])
-    else => {}
+    :import_all(name) => @import_all(name)
   }
 }
 
