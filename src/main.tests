@@ -67,6 +67,22 @@ test "a program that can't be examined is never all clear" with scenarios {
   })
 }
 
+test "the report says what it couldn't look into" with scenarios {
+  with_piece(
+    "import os, pygame, memory\ndef unused(a): a.append(1)\nwhile True: memory.remember()",
+    () => {
+      write_file("memory.py", "seen = []\ndef remember(): seen.append(1)")
+      unused = "Not checked, since nothing was seen to call it: unused (piece.py:2)"
+      alone = run_command("piece.py {rates}").stdout
+      expect alone.ends_with("{unused}\nImported but not read: pygame, memory\n")
+
+      together = run_command("piece.py memory.py {rates}").stdout
+      expect together.contains("1. seen (list, memory.py:1)")
+      expect together.ends_with("{unused}\nImported but not read: pygame\n")
+    },
+  )
+}
+
 test "a loop that isn't recognized can be named" with scenarios {
   with_piece("a = []\nfor message in port: a.append(message)", () => {
     expect run_command("piece.py {rates}").exit_code == 2

@@ -2,7 +2,7 @@
 import printf
 import ./events { Change }
 import ./forecast { Confidence, Finding, Outlook }
-import ./heap { Line }
+import ./heap { Code, Line }
 import ./ledger { Entry, Frequency }
 import ./season { Season }
 import ./walk { Program, Source }
@@ -41,8 +41,30 @@ pub fn write(sources: [Source], program: Program, season: Season, findings: [Fin
     lines.push("Bounded: {bounded.map(finding => finding.subject.name).join(", ")}")
   }
 
+  lines += blind_spots(sources, program)
+
   // The artist's files may hold anything, including a terminal's escape codes.
   lines.map(line => printf.replace_control_chars(line)).join("\n").trim_end() + "\n"
+}
+
+// Where growth could be hiding.
+fn blind_spots(sources: [Source], program: Program) -> List<Text> {
+  var lines = List<Text>(), unread = Set<Text>()
+  for file, source in sources {
+    unread.extend(source.tree.imports.filter(name => walk.find_module(sources, name) is none))
+    for index, function in source.tree.functions {
+      if function.may_add and not program.reached.has(Code { file, index }) {
+        at = locate(sources, Line { file, number: function.line })
+        lines.push("Not checked, since nothing was seen to call it: {function.name} ({at})")
+      }
+    }
+  }
+
+  if not unread.is_empty() {
+    lines.push("Imported but not read: {unread.keys().join(", ")}")
+  }
+
+  lines
 }
 
 fn is_steady(entry: Entry) -> Bool { entry.frequency is :every_frame | :once_large }

@@ -21,6 +21,7 @@ OPERATORS = {
     ast.IsNot: "!=", ast.Lt: "<", ast.LtE: "<=", ast.Gt: ">", ast.GtE: ">=", ast.In: "in",
     ast.NotIn: "not in",
 }
+ADDING_METHODS = {"add", "append", "appendleft", "extend", "insert", "setdefault"}
 ROLES = {"staticmethod": Role.static_method, "classmethod": Role.class_method,
          "property": Role.property}
 
@@ -40,7 +41,7 @@ def parse(source):
             compile(text, "program", "exec")  # Only this refuses a stray `return` or `yield`.
         translator = Translator(table)
         return Module(translator.block(tree.body), translator.functions, text.split("\n"),
-                      translator.deep_blocks, translator.deep_expressions)
+                      outside_imports(tree), translator.deep_blocks, translator.deep_expressions)
     except SyntaxError as error:
         raise InvalidPython(error.lineno, error.msg) from None
     except (ValueError, LookupError) as error:
@@ -73,6 +74,22 @@ def is_generator(node):
     return any(isinstance(child, (ast.Yield, ast.YieldFrom))
                or not isinstance(child, (ast.FunctionDef, ast.AsyncFunctionDef, ast.Lambda))
                and is_generator(child) for child in ast.iter_child_nodes(node))
+
+
+def outside_imports(tree):
+    names = []
+    for node in ast.walk(tree):
+        if isinstance(node, ast.ImportFrom) and node.module:
+            names.append(node.module)
+        elif isinstance(node, (ast.Import, ast.ImportFrom)):
+            names += [alias.name for alias in node.names]
+    return [name for name in names if name.partition(".")[0] not in sys.stdlib_module_names]
+
+
+def may_add(function):
+    return any(isinstance(node, ast.Call) and last_name(node) in ADDING_METHODS
+               or isinstance(node, ast.Subscript) and isinstance(node.ctx, ast.Store)
+               for node in ast.walk(function))
 
 
 class Translator:
@@ -260,12 +277,13 @@ class Translator:
             body = [Statement(node.lineno, Action.leave(Exit.end_call, items))]
         role = next((ROLES[name] for name in decorators if name in ROLES), Role.plain)
         target = self.variable(node.name)
-        yield Action.assign([target], self.function(scope, node.name, node.args, role, body))
+        yield Action.assign([target], self.function(node, scope, role, body))
         for decorator in node.decorator_list:
             if last_name(decorator) not in INERT_DECORATORS:
                 yield Action.evaluate(self.call(self.expression(decorator), target))
 
-    def function(self, scope, name, signature, role, body):
+    def function(self, node, scope, role, body):
+        name, signature = getattr(node, "name", "lambda"), node.args
         positional, named = signature.posonlyargs + signature.args, signature.kwonlyargs
         rest = filter(None, [signature.vararg, signature.kwarg])
         parameters = [Parameter(each.arg, each in positional)
@@ -273,7 +291,8 @@ class Translator:
         pairs = [*zip(reversed(positional), reversed(signature.defaults)),
                  *zip(named, signature.kw_defaults)]
         defaults = [Argument(each.arg, self.expression(value)) for each, value in pairs if value]
-        self.functions.append(Function(scope, name, parameters, role, body))
+        self.functions.append(
+            Function(scope, name, parameters, role, node.lineno, may_add(node), body))
         return Expression.function(len(self.functions) - 1, defaults)
 
     def ClassDef(self, node):
@@ -305,7 +324,8 @@ class Translator:
             body.append(Statement(each.lineno, Action.assign([target], value)))
         after = self.call(Expression.attribute(self.site(), this, "__post_init__"))
         body.append(Statement(node.lineno, Action.evaluate(after)))
-        self.functions.append(Function(scope, "__init__", parameters, Role.plain, body))
+        self.functions.append(
+            Function(scope, "__init__", parameters, Role.plain, node.lineno, False, body))
         return Statement(node.lineno, Action.assign(
             [Expression.variable(self.current_scope(), "__init__")],
             Expression.function(len(self.functions) - 1, [])))
@@ -393,7 +413,7 @@ class Translator:
         names = {each.arg: each.arg for each in ast.walk(node.args) if isinstance(each, ast.arg)}
         with self.inside(Scope(self.site(), names=names)) as scope:
             body = [Statement(node.lineno, Action.leave(Exit.end_call, self.expression(node.body)))]
-        return self.function(scope, "lambda", node.args, Role.plain, body)
+        return self.function(node, scope, Role.plain, body)
 
     def Tuple(self, node):
         if any(isinstance(each, ast.Starred) for each in node.elts):

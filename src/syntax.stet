@@ -11,6 +11,7 @@ pub data Module {
   body: List<Statement>,
   functions: List<Function>,
   lines: List<Text>,
+  imports: List<Text>,  // the modules that it imports from outside the standard library
 
   // A value from Python can nest only about 250 deep, which a long chain of `elif` or `+` exceeds.
   // So the tree is cut at intervals, and a `continued` case gives the position of the rest here.
@@ -23,6 +24,8 @@ pub data Function {
   name: Text,
   parameters: List<Parameter>,
   role: Role,
+  line: Int,
+  may_add: Bool,  // It has something like `a.append(b)` or `a[b] = c`.
   body: List<Statement>,
 }
 

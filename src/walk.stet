@@ -27,7 +27,7 @@ import ./values { Condition, Id, Ref, Scalar, Value, computed_from, fixed, never
 
 pub data Source { path: Text, tree: Module }
 
-pub data Program { heap: Heap, setup: List<Event>, loops: List<Loop> }
+pub data Program { heap: Heap, setup: List<Event>, loops: List<Loop>, reached: Set<Code> }
 
 type Walker {
   sources: [Source],
@@ -40,6 +40,7 @@ type Walker {
   is_in_pass: Bool = false,
   is_guarded: Bool = false,  // A failure here is caught, and the main loop carries on.
   imported: Set<Int> = Set.of([0]),
+  reached: Set<Code> = Set(),
   calls: List<Activation> = [],
   calls_before_pass: Int = 0,
   loop_depth: Int = 0,                // not counting the main loop
@@ -80,7 +81,12 @@ pub fn follow(sources: [Source], loop_line: Int? = none) -> Program {
       main_loops.add_all(walker.chosen_loops)
       heap = Heap.new()
     } else {
-      return Program { heap: walker.heap, setup: walker.events, loops: walker.loops }
+      return Program {
+        heap: walker.heap,
+        setup: walker.events,
+        loops: walker.loops,
+        reached: walker.reached,
+      }
     }
   }
 }

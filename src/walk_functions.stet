@@ -54,6 +54,7 @@ fn Walker.call_function(edit self, function: Ref, receivers: [Ref], call: Call) 
 
   frame = @make(call.site, :frame(@definition(code).scope, around), detail: "call {function.id}")
   @pass_arguments(frame, function, receivers, call)
+  @reached.add(code)
   @calls.push(Activation { frame: frame.id, function, code, receivers })
   caller = replace(edit @frame, frame.id)
   line = replace(edit @line, Line { file: code.file, number: 1 })
