@@ -55,3 +55,10 @@ test "dataclasses and namespaces hold lists too" {
   expect looping("import types\na = types.SimpleNamespace(log=[])", "a.log.append(1)")
     == "a.log 864"
 }
+
+test "very many lists from one line are each kept apart" {
+  names = List.filled_by(100, number => "trail{number}")
+  setup = classes + "\n" + names.map(name => "{name} = Trail()").join("\n")
+  expect looping(setup, "trail0.add(); trail1.trim()") == "trail0.points 864"
+  expect looping(setup, "trail99.add()") == "trail99.points 864"
+}

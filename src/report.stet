@@ -38,7 +38,7 @@ pub fn write(sources: [Source], program: Program, season: Season, findings: [Fin
 
   bounded = findings.filter(finding => finding.outlook is :bounded)
   if not bounded.is_empty() {
-    lines.push("Bounded: {bounded.map(finding => finding.subject.name).join(", ")}")
+    lines.push("Bounded: {Set.of(bounded.map(finding => finding.subject.name)).keys().join(", ")}")
   }
 
   lines += blind_spots(sources, program)

@@ -51,8 +51,20 @@ pub fn Value.join(self, other: Value) -> Value {
   Value { scalar: @scalar.join(other.scalar), refs: merged(@refs, other.refs) }
 }
 
+pub fn joined(all: [Value]) -> Value {
+  if all is [only] { return only }
+  var scalar = Scalar.unset, refs = Set<Ref>()
+  for at, each in all {
+    scalar = scalar.join(each.scalar)
+    if at == 0 or each.refs != all[at - 1].refs { refs.extend(each.refs) }
+  }
+
+  Value { scalar, refs: refs.into_list() }
+}
+
 fn merged(first: [Ref], second: [Ref]) -> List<Ref> {
-  if first.is_empty() or first == second { return copy second }
+  if first.is_empty() { return copy second }
+  if second.is_empty() or first == second { return copy first }
   var refs = Set.of(first)
   refs.extend(second)
   refs.into_list()

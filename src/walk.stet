@@ -23,7 +23,9 @@ import ./heap { Code, Form, Heap, Line, Object, Origin, Place, items }
 import ./syntax {
   Action, Argument, Exit, Expression, Function, Kind, Module, Site, Statement, module_scope,
 }
-import ./values { Condition, Id, Ref, Scalar, Value, computed_from, fixed, never_holds, unset }
+import ./values {
+  Condition, Id, Ref, Scalar, Value, computed_from, fixed, joined, never_holds, unset,
+}
 
 pub data Source { path: Text, tree: Module }
 

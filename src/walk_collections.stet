@@ -89,6 +89,15 @@ fn Walker.remove_key(edit self, targets: [Ref], key: Value) {
   if not (is_keyed and key.scalar.is_fixed()) { @change(:remove, targets) }
 }
 
+// Python would refuse the others, and ruling them out keeps unrelated values from mixing.
+fn Walker.accepts(self, owner: Ref, key: Value) -> Bool {
+  match @form(owner) {
+    :collection(:dict) | :outside(_, _) => true
+    :collection(_) | :tuple => key.scalar is not :text(_)
+    else => false
+  }
+}
+
 // A dictionary's literal keys are told apart, as an object's attributes are.
 fn Walker.field_for(self, owner: Ref, key: Value) -> Text {
   match (@form(owner), key.scalar) {
@@ -99,7 +108,8 @@ fn Walker.field_for(self, owner: Ref, key: Value) -> Text {
 }
 
 fn Walker.set_item(edit self, targets: [Ref], key: Value, item: Value) {
-  if targets is [first, ..] { @rebind_one_of(targets, @field_for(first, key), item) }
+  owners = targets.filter(target => @accepts(target, key))
+  if owners is [first, ..] { @rebind_one_of(owners, @field_for(first, key), item) }
   @insert_key(targets.filter(target => @is_mapping(target)), key)
 }
 
@@ -114,19 +124,21 @@ fn Walker.part(edit self, tuple: Value, position: Int) -> Value {
 
 fn Walker.get_item(edit self, owner: Value, key: Value) -> Value {
   if owner.refs.is_empty() { return Value { scalar: computed_from([owner.scalar]) } }
-  var item = unset
+  var found = List<Value>()
   for ref in owner.refs {
+    if not @accepts(ref, key) { continue }
     field = @field_for(ref, key)
-    if @form(ref) is :outside(name, _) {
-      is_fixed = is_loaded_data(name) and @heap.is_steady(ref.id)
-      item = item.join(@outside_field(ref, field, if is_fixed { fixed.scalar } else { :unknown }))
+    if @form(ref) is :outside(_, _) {
+      is_fixed = @is_mapping(ref) and @heap.is_steady(ref.id)
+      found.push(@outside_field(ref, field, if is_fixed { fixed.scalar } else { :unknown }))
+      if not @is_mapping(ref) { continue }
     }
 
     fields: List<Text> = if field == items { @heap.item_fields(ref.id) } else { [field, items] }
-    for each in fields { item = item.join(@load(ref, each)) }
+    for each in fields { found.push(@load(ref, each)) }
   }
 
-  item
+  joined(found)
 }
 
 // What a `for` gets from a value.
@@ -137,8 +149,7 @@ fn Walker.items_of(edit self, sequence: Value) -> Value {
 }
 
 fn Walker.keys_of(edit self, dicts: [Ref]) -> Value {
-  var key = unset
-  for dict in dicts { key = key.join(@load(dict, keys)) }
+  key = joined(dicts.map(dict => @load(dict, keys)))
   if key.scalar.is_fixed() { key } else { Value { ..key, scalar: :key_of(copy dicts) } }
 }
 

@@ -58,12 +58,6 @@ fn Walker.add_next(edit self, targets: [Ref], source: Value) {
   }
 }
 
-fn joined(all: [Value]) -> Value {
-  var value = unset
-  for each in all { value = value.join(each) }
-  value
-}
-
 fn Walker.extend(edit self, targets: [Ref], source: Value) {
   @for_each_in(source, walker => walker.add_next(targets, source))
 }

@@ -12,9 +12,10 @@ fn Walker.attempt(edit self, body: [Statement], handlers: [List<Statement>], cle
 
 fn Walker.guarded_block(edit self, body: [Statement], recoveries: [Arm]) {
   was_guarded = replace(edit @is_guarded, true)
-  tried = @arm(walker => walker.block(body))
+  var tried = @arm(walker => walker.block(body))
   @is_guarded = was_guarded
-  @events += skippable_after_failures(tried.events).0
+  _ = skip_after_failures(edit tried.events)
+  @events += replace(edit tried.events, [])
 
   exits = tried.flow.exits.filter(exit => exit != :raise)
   proceeds = if exits.is_empty() and tried.flow.can_proceed() {
@@ -31,36 +32,28 @@ fn Walker.guarded_block(edit self, body: [Statement], recoveries: [Arm]) {
   @adopt(outcome)
 }
 
-// Puts what follows each call that may fail under a condition. Also says whether there was one.
-fn skippable_after_failures(block: [Event]) -> (List<Event>, Bool) {
-  var later = List<Event>(), has_failure = false  // `later` is in reverse.
-  for event in reverse block {
-    (kept, may_fail) = split_failure(event)
-    if may_fail and not later.is_empty() and later is not [:branch(:unknown, _, [])] {
-      later = [:branch(:unknown, later.reversed(), [])]
+// Puts what follows each call that may fail under a condition. Returns whether there was one.
+fn skip_after_failures(edit block: List<Event>) -> Bool {
+  var has_failure = false
+  for at in reverse 0..block.size {
+    may_fail = match edit block[at] {
+      :may_fail => true
+      :branch(_, yes, no) => [skip_after_failures(edit yes), skip_after_failures(edit no)].has(true)
+      :repeat(_, body) => skip_after_failures(edit body)
+      else => false
     }
 
-    later += kept
-    has_failure = has_failure or may_fail
+    if not may_fail { continue }
+    has_failure = true
+    if block[at + 1..] is not [] | [:branch(:unknown, _, [])] {
+      rest = block.split_off(at + 1)
+      block.push(:branch(:unknown, rest, []))
+    }
+
+    if block[at] is :may_fail { _ = block.remove(at) }
   }
 
-  (later.reversed(), has_failure)
-}
-
-fn split_failure(event: Event) -> (List<Event>, Bool) {
-  match event {
-    :may_fail => ([], true)
-    :branch(condition, yes, no) => {
-      (first, first_may_fail) = skippable_after_failures(yes)
-      (second, second_may_fail) = skippable_after_failures(no)
-      ([:branch(condition, first, second)], first_may_fail or second_may_fail)
-    }
-    :repeat(rounds, body) => {
-      (round, may_fail) = skippable_after_failures(body)
-      ([:repeat(rounds, round)], may_fail)
-    }
-    else => ([event], false)
-  }
+  has_failure
 }
 
 fn Walker.note_outside_call(edit self, name: Str) {

@@ -42,23 +42,19 @@ fn Walker.evaluate(edit self, expression: Expression) -> Value {
 }
 
 fn Walker.attribute(edit self, site: Site, owner: Value, name: Str) -> Value {
-  var value = if owner.refs.is_empty() { Value { scalar: outside_attribute(name) } } else { unset }
-  for ref in owner.refs {
-    value = value.join(match @form(ref) {
-      :frame(_, _) => @module_attribute(ref, name)
-      :outside(package, _) => {
-        @import_module("{package}.{name}") else @outside_field(ref, name, outside_attribute(name))
-      }
-      :collection(_) => {
-        method = @intern(Origin { context: ref.id, site: 0, detail: name }, :method(ref.id, name))
-        Value { refs: [Ref { ..method, is_old: ref.is_old }] }
-      }
-      :instance(_) | :class(_, _) | :above(_, _) => @member(ref, name, site)
-      else => @load(ref, name)
-    })
-  }
-
-  value
+  if owner.refs.is_empty() { return Value { scalar: outside_attribute(name) } }
+  joined(owner.refs.map(ref => match @form(ref) {
+    :frame(_, _) => @module_attribute(ref, name)
+    :outside(package, _) => {
+      @import_module("{package}.{name}") else @outside_field(ref, name, outside_attribute(name))
+    }
+    :collection(_) => {
+      method = @intern(Origin { context: ref.id, site: 0, detail: name }, :method(ref.id, name))
+      Value { refs: [Ref { ..method, is_old: ref.is_old }] }
+    }
+    :instance(_) | :class(_, _) | :above(_, _) => @member(ref, name, site)
+    else => @load(ref, name)
+  }))
 }
 
 fn Walker.operate(edit self, site: Site, operator: Str, left: Value, right: Value) -> Value {

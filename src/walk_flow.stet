@@ -36,7 +36,7 @@ fn Walker.block(edit self, statements: [Statement]) {
 fn Walker.unless_skipped(edit self, statements: [Statement]) {
   rest = @arm(walker => walker.block(statements))
   if not (@is_in_pass and rest.flow.ends_program()) {
-    @emit_branch(@flow.proceeds, rest.events, [])
+    @emit_branch(@flow.proceeds, take rest.events, [])
   }
 
   @assigned = rest.assigned
@@ -98,7 +98,7 @@ fn Walker.fork(edit self, condition: Condition, take yes: Arm, take no: Arm) {
 
   proceeds = proceeds_after(condition, yes.flow.proceeds, no.flow.proceeds)
   @flow = @flow.then(Flow { proceeds, exits: yes.flow.exits.union(no.flow.exits) })
-  @emit_branch(condition, yes.events, no.events)
+  @emit_branch(condition, take yes.events, take no.events)
 }
 
 fn proceeds_after(condition: Condition, yes: Condition, no: Condition) -> Condition {
@@ -110,7 +110,12 @@ fn proceeds_after(condition: Condition, yes: Condition, no: Condition) -> Condit
   :unknown
 }
 
-fn Walker.emit_branch(edit self, condition: Condition, yes: [Event], no: [Event]) {
+fn Walker.emit_branch(
+  edit self,
+  condition: Condition,
+  take yes: List<Event>,
+  take no: List<Event>,
+) {
   if yes.is_empty() and no.is_empty() { return }
-  @events.push(:branch(condition, copy yes, copy no))
+  @events.push(:branch(condition, yes, no))
 }

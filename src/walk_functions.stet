@@ -98,10 +98,10 @@ fn Walker.note_return(edit self, value: Value) {
     (activation.assigned_at_return else @assigned).intersection(@assigned)
 }
 
-fn Walker.finish_call(edit self, body: Arm) -> Value {
+fn Walker.finish_call(edit self, take body: Arm) -> Value {
   activation = @calls.pop() else panic("the call was pushed")
-  @events += body.events
   if activation.is_recursive { @events.push(:repeat(:counted(:unknown), body.events)) }
+  @events += take body.events
   if body.flow.exits.has(:raise) { @may_leave(:raise) }
   if activation.assigned_at_return is some(assigned) { @assigned = assigned } else { @leave(:quit) }
   activation.result

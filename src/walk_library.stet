@@ -45,7 +45,11 @@ fn Walker.call_outside(edit self, name: Str, call: Call) -> Value {
   @note_outside_call(name)
   @note_pacing(name, call)
   @hand_over(name, call)
-  Value { refs: [@make(call.site, :outside("{name}()", 0), detail: "outside")] }
+
+  // Few of these results are collections, and keeping them apart for each caller is slow.
+  context = if is_loaded_data(name) { @frame } else { @frame_of(module_scope).id }
+  origin = Origin { context, site: call.site, detail: "outside {@is_in_pass}" }
+  Value { refs: [@intern(origin, :outside("{name}()", 0))] }
 }
 
 fn Walker.call_library(edit self, name: Str, call: Call) -> Value {

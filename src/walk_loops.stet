@@ -96,7 +96,7 @@ fn Walker.round(edit self, sources: [Ref], walk: fn(edit Walker)) -> Arm {
   round
 }
 
-fn Walker.finish_loop(edit self, rounds: Rounds, round: Arm) {
+fn Walker.finish_loop(edit self, rounds: Rounds, take round: Arm) {
   if round.events.any(event => event is not :leave_loop) {
     @events.push(:repeat(rounds, round.events))
   }
