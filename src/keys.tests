@@ -49,6 +49,8 @@ test "new keys are additions" {
     `"visit %d" % frame`,
     `(frame, "x")`,
     "len(seen)",
+    "max(seen) + 1",
+    `f"{seen}"`,
     "frame % (len(seen) + 1)",
     "random.random()",
     "random.randrange(2 ** 64)",

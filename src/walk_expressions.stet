@@ -32,7 +32,9 @@ fn Walker.evaluate(edit self, expression: Expression) -> Value {
       @assign(target, value)
       value
     }
-    :format(parts) => Value { scalar: computed_from(parts.map(each => @evaluate(each).scalar)) }
+    :format(parts) => Value {
+      scalar: computed_from(parts.map(each => @contents_of(@evaluate(each)))),
+    }
     :other(parts) => {
       for each in parts { _ = @evaluate(each) }
       Value {}

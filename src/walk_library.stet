@@ -54,7 +54,7 @@ fn Walker.call_outside(edit self, name: Str, call: Call) -> Value {
 
 fn Walker.call_library(edit self, name: Str, call: Call) -> Value {
   if @construct(name, call) is some(collection) { return collection }
-  scalars = call.arguments.map(argument => argument.scalar)
+  scalars = call.arguments.map(argument => @contents_of(argument))
   scalar: Scalar = match (name, call.arguments) {
     ("super", _) => return @call_super(call.site)
     ("types.SimpleNamespace", _) => return @make_namespace(call)
@@ -97,6 +97,16 @@ fn Walker.call_library(edit self, name: Str, call: Call) -> Value {
   Value { scalar }
 }
 
+// The same object may print or add up differently each time.
+fn Walker.contents_of(self, value: Value) -> Scalar {
+  can_change = value.refs.any(ref => match @form(ref) {
+    :collection(_) | :instance(_) | :namespace => true
+    else => @heap.objects[ref.id].is_resized_later
+  })
+
+  if can_change { :unknown } else { value.scalar }
+}
+
 fn random_below(low: Scalar, high: Scalar) -> Scalar {
   match (low, high) {
     (:number(a), :number(b)) if b - a > max_random_choices => :unknown
@@ -110,7 +120,7 @@ fn Walker.call_other_method(edit self, receiver: Value, name: Str, call: Call) -
   match name {
     "lower" | "upper" | "title" | "strip" | "lstrip" | "rstrip" | "zfill" | "format" => {
       inputs = [receiver] + call.arguments + call.keywords.values()
-      Value { scalar: computed_from(inputs.map(input => input.scalar)) }
+      Value { scalar: computed_from(inputs.map(input => @contents_of(input))) }
     }
     "split" | "splitlines" | "readlines" => @list_of_unknown_size(call.site)
     "sort" | "reverse" | "index" | "count" | "join" => Value {}
