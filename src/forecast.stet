@@ -15,24 +15,33 @@ pub data Projection { at_closing: Amount, gain: Amount, confidence: Confidence }
 pub type Confidence =
   | about
   | at_most   // A condition with no known rate was taken to hold every time.
-  | at_least  // A loop of unknown length was taken to go round once.
+  | at_least  // A loop of unknown length was taken to go round once, or its length was estimated.
 
 // Returns a finding for each long-lived collection that the main loop adds to.
 pub fn examine(program: Program, season: Season) -> List<Finding> {
-  measured = sizes.measure(program)
-  subjects.find(program.heap).filter_map(subject => {
-    account = ledger.account(program, measured, season, subject)
-    if not account.entries.any(entry => entry.change is :add | :overwrite) { return none }
-    if subject.is_capped {
-      return some(Finding { subject, outlook: :bounded, entries: account.entries })
-    }
+  found = subjects.find(program.heap)
+  var measured = sizes.measure(program)
+  first_look = found.filter_map(subject => examine_one(program, measured, season, subject))
 
-    outlook = project(starting_size(measured, subject), account, season) catch balance.TooMany(_) {
-      Outlook.beyond_counting
+  // A loop over a growing collection gets longer, so what it adds to grows faster still.
+  for finding in first_look {
+    :grows(projection) = finding.outlook else continue
+    for id in finding.subject.ids {
+      measured.set_average(id, projection.at_closing - projection.gain / 2)
     }
+  }
 
-    some(Finding { subject, outlook, entries: account.entries })
-  })
+  first_look.filter_map(finding => examine_one(program, measured, season, finding.subject))
+}
+
+fn examine_one(program: Program, measured: Sizes, season: Season, subject: Subject) -> Finding? {
+  account = ledger.account(program, measured, season, subject)
+  if not account.entries.any(entry => entry.change is :add | :overwrite) { return none }
+  outlook = project(subject, measured, account, season) catch balance.TooMany(_) {
+    Outlook.beyond_counting
+  }
+
+  Finding { subject, outlook, entries: account.entries }
 }
 
 // What's loaded from outside can't be counted.
@@ -45,7 +54,8 @@ fn starting_size(measured: Sizes, subject: Subject) -> Amount {
   total
 }
 
-fn project(start: Amount, account: ledger.Account, season: Season) -> Outlook {
+fn project(subject: Subject, measured: Sizes, account: ledger.Account, season: Season) -> Outlook {
+  if subject.is_capped { return :bounded }
   growth = balance.growth(account.pass, season.passes())
   if growth.items == 0 { return :bounded }
 
@@ -59,7 +69,7 @@ fn project(start: Amount, account: ledger.Account, season: Season) -> Outlook {
   }
 
   :grows(Projection {
-    at_closing: balance.plus(start, growth.items),
+    at_closing: balance.plus(starting_size(measured, subject), growth.items),
     gain: growth.items,
     confidence,
   })

@@ -123,7 +123,11 @@ test "an inner loop multiplies what it adds" {
 test "one removal doesn't keep up with a loop of unknown length" {
   expect trail("for x in read(): trail.append(x)\ntrail.pop()") == "trail >=864"
   expect trail("for x in read(): trail.append(x); trail.pop()") == ""
-  expect looping("a = []; b = []", "b.append(1)\nfor x in b: a.append(x)") == "a >=864, b 864"
+}
+
+test "a list that takes a copy of a growing one each time outgrows it" {
+  expect looping("a = []; b = []", "a.append(1)\nfor x in a: b.append(x)") == "b >=373248, a 864"
+  expect looping("a = []; b = []", "a.append(1); b.extend(a); b = b[-9:]") == "a 864"
 }
 
 test "a loop may not get as far as its removal" {

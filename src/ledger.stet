@@ -231,6 +231,10 @@ fn Ledger.repeat(edit self, rounds: Rounds, body: [Event], outer: Frequency) -> 
 
   // A loop that goes on for as long as the collection is large, and shrinks it, cuts it down.
   if odds.is_certainly(true) and not can_leave and balance.always_shrinks(steps) { return [:reset] }
+  if not odds.is_certainly(true) and @sizes.average(rounds) is some(length) {
+    return [:repeat(:unknown, [:repeat(:at_most(length), steps)])]
+  }
+
   [:repeat(if can_leave and count is :exactly(n) { :at_most(n) } else { count }, steps)]
 }
 

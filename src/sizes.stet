@@ -1,12 +1,16 @@
 // How many items each collection is filled with when it's made, which says how long a loop over it
 // is, and what it starts from.
-import ./balance { Count }
+import ./balance { Amount, Count }
 import ./events { Event, Rounds }
 import ./heap { Heap }
 import ./values { Id, Ref }
 import ./walk { Program }
 
-pub type Sizes { heap: read Heap, filled: Map<Id, Count> = Map() }
+pub type Sizes {
+  heap: read Heap,
+  filled: Map<Id, Count> = Map(),
+  averages: Map<Id, Amount> = Map(),
+}
 
 const zero = Count.exactly(0)
 
@@ -31,6 +35,15 @@ pub fn Sizes.count(self, rounds: Rounds) -> Count {
       count
     }
   }
+}
+
+// Records a growing collection's average size over the season.
+pub fn Sizes.set_average(edit self, id: Id, size: Amount) { @averages[id] = size }
+
+// The average length of a loop over a growing collection.
+pub fn Sizes.average(self, rounds: Rounds) -> Amount? {
+  :each_of(refs) = rounds else return none
+  refs.filter_map(ref => @averages.get(ref.id)).max()
 }
 
 fn Sizes.size_of(self, ref: Ref) -> Count {
