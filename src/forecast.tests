@@ -27,9 +27,8 @@ test "a list that's created and discarded within one pass isn't reported" {
 
 test "a list is followed under other names" {
   expect trail("same = trail\nsame.append(1)") == "trail 864"
-
-  // A variable stands for all that it's ever given, so this addition is only a possible one.
-  expect trail("same = trail\nsame.append(1)\nsame = []") == "trail <=864"
+  expect trail("same = trail\nsame.append(1)\nsame = []") == "trail 864"
+  expect trail("same = trail\nsame.append(1)\nsame = trail[:]\nsame.clear()") == "trail 864"
   expect trail("same = trail\ntrail.append(1)\nsame.pop()") == ""
 }
 
@@ -37,6 +36,7 @@ test "a removal that may be meant for another list doesn't count" {
   choose = "if ready(): which = a\nelse: which = b\n"
   expect looping("a = []; b = []", choose + "a.append(1); which.pop()") == "a 864"
   expect looping("a = []; b = []", choose + "which.append(1); which.pop()") == ""
+  expect looping("a = []; b = []", "which = a; which.append(1); which = b; which.pop()") == "a 864"
   expect looping("a = []; b = []", choose + "which.append(1); a.clear()") == "b <=864"
 }
 

@@ -31,6 +31,10 @@ pub data Source { path: Text, tree: Module }
 
 pub data Program { heap: Heap, setup: List<Event>, loops: List<Loop>, reached: Set<Code> }
 
+// What a variable was last given, which holds until the end of that block. It doesn't hold inside a
+// deeper loop, whose later rounds may have changed it.
+data Latest { refs: List<Ref>, loops_around: Int }
+
 type Walker {
   sources: [Source],
   heap: Heap,
@@ -43,6 +47,9 @@ type Walker {
   is_guarded: Bool = false,  // A failure here is caught, and the main loop carries on.
   imported: Set<Int> = Set.of([0]),
   reached: Set<Code> = Set(),
+  latest: Map<Place, Latest> = Map(),
+  written: List<Place> = [],  // the variables given a value in the blocks around this code
+  loops_around: Int = 0,
   calls: List<Activation> = [],
   calls_before_pass: Int = 0,
   loop_depth: Int = 0,                // not counting the main loop
@@ -141,15 +148,27 @@ fn Walker.frame_of(self, scope: Site) -> Ref {
 
 fn Walker.read_variable(edit self, scope: Site, name: Str) -> Value {
   frame = @frame_of(scope)
-  @load(frame, @aliases.get(Place { owner: frame.id, field: name }) else name)
+  field = copy (@aliases.get(Place { owner: frame.id, field: name }) else name)
+  var value = @load(frame, field)
+  if @latest.get(Place { owner: frame.id, field }) is some(latest)
+      and latest.loops_around == @loops_around {
+    value.refs = latest.refs
+  }
+
+  value
 }
 
 fn Walker.write_variable(edit self, scope: Site, name: Str, value: Value) {
   frame = @frame_of(scope)
   @rebind(frame, name, value)
-  if @aliases.get(Place { owner: frame.id, field: name }) is some(alias) {
-    @rebind(frame, alias, value)
+  var place = Place { owner: frame.id, field: name }
+  if @aliases.get(place) is some(alias) {
+    place.field = alias
+    @rebind(frame, place.field, value)
   }
+
+  @latest[place] = Latest { refs: value.refs, loops_around: @loops_around }
+  @written.push(place)
 }
 
 // Gives a variable a field of its own for a stretch of code, apart from all else that it may hold.

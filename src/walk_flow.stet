@@ -66,7 +66,9 @@ fn Walker.arm(edit self, walk: fn(edit Walker)) -> Arm {
   events = replace(edit @events, [])
   assigned = @assigned
   flow = replace(edit @flow, Flow {})
+  written = @written.size
   walk(edit self)
+  for place in @written.split_off(written) { _ = @latest.swap_remove(place) }
   Arm {
     events: replace(edit @events, events),
     assigned: replace(edit @assigned, assigned),

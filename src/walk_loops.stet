@@ -89,9 +89,11 @@ fn rounds_up_to(length: Scalar) -> Rounds {
 
 fn Walker.round(edit self, sources: [Ref], walk: fn(edit Walker)) -> Arm {
   @loop_depth += 1
+  @loops_around += 1
   @iterating.extend(sources)
   round = @arm(walk)
   @iterating.truncate(@iterating.size - sources.size)
+  @loops_around -= 1
   @loop_depth -= 1
   round
 }

@@ -106,7 +106,9 @@ fn Walker.walk_pass(edit self, walk: fn(edit Walker)) -> List<Event> {
   iterating = replace(edit @iterating, [])
   calls_before_pass = @calls_before_pass
   @calls_before_pass = @calls.size
+  @loops_around += 1
   pass = @arm(walk)
+  @loops_around -= 1
   @is_in_pass = was_in_pass
   @is_guarded = was_guarded
   @loop_depth = loop_depth
