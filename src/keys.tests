@@ -90,3 +90,5 @@ test "a list inside a dictionary grows, though the keys are fixed" {
   expect seen(`config["visits"].append(1)`) == `config["visits"] 864`
   expect looping("", `made = {"a": []}; made["a"].append(1)`) == ""
 }
+
+expect looping("a = \{}; sensor = connect().bus.devices.first", "a[sensor[0]] = 1") == "a 864"

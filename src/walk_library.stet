@@ -15,7 +15,10 @@ fn Walker.library(edit self, name: Str) -> Value {
 // The fields of an outside object come into being when they're first read.
 fn Walker.outside_field(edit self, owner: Ref, field: Str, scalar: Scalar) -> Value {
   :outside(name, depth) = @form(owner) else panic("only an outside object has such fields")
-  if depth == max_outside_depth { return Value { scalar } }
+
+  // A call's result has no useful name, and a large program has very many of them.
+  limit = if name.contains("()") and not is_loaded_data(name) { 1 } else { max_outside_depth }
+  if depth == limit { return Value { ..@library("?"), scalar } }
   inner = Object {
     form: :outside("{name}.{field}", depth + 1),
     made_at: @heap.objects[owner.id].made_at,
