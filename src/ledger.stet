@@ -50,14 +50,18 @@ pub fn account(program: Program, sizes: Sizes, season: Season, subject: Subject)
     pass = ledger.all_loops()
   }
 
-  Account { pass, entries: ledger.entries.keys() }
+  Account {
+    pass,
+    entries: ledger.entries.keys().sorted_by(entry => (entry.line.file, entry.line.number)),
+  }
 }
 
 fn Ledger.all_loops(edit self) -> List<Step> {
-  changing = @program.loops.filter(each => not @pass(each.pass, :every_frame).is_empty())
+  rivals = @program.loops.count(
+    each => each.pace == :main and not @pass(each.pass, :every_frame).is_empty()
+  )
   @entries.clear()
-  has_rivals = changing.count(each => each.pace == :main) > 1
-  changing.flat_map(each => @share_of_frame(each, has_rivals))
+  @program.loops.flat_map(each => @share_of_frame(each, has_rivals: rivals > 1))
 }
 
 // If several main loops change the collection, there's no telling which the program is in.

@@ -17,13 +17,13 @@ fn refusal(message: Str) -> CommandResult {
 
 test "what grows is ranked, with the lines that explain it" with scenarios {
   python = """
-    log = []; trail = []; queue = []
+    log = []; trail = []; queue = []; state = \{}
     while True:
         if failed(): log.append(1)
         trail.append(1)
         trail.append(2)
         if pressed(): trail.clear()  # \x1b[2J
-        queue.append(1); queue.pop()
+        queue.append(1); queue.pop(); state['x'] = 1
     """
   stdout = """
     Main loop: piece.py:2
@@ -40,7 +40,7 @@ test "what grows is ranked, with the lines that explain it" with scenarios {
        up to 513,216,000 items at closing, gaining 2,592,000 a day
        piece.py:3 adds only sometimes: if failed(): log.append(1)
 
-    Bounded: queue
+    Bounded: queue, state
 
     """
   with_piece(python, () => {
