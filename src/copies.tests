@@ -64,3 +64,4 @@ test "a filter is a removal that happens only sometimes" {
 expect trail("trail = [half for x in trail for half in x.split()]") == "trail >=864"
 
 expect looping("at = numpy.zeros(2)", "at += [1, 0]\nat = at + [0, 1]\nat += at[:2]") == ""
+expect looping("a = []; b = []", "a.append(1); b.extend(a[-10:])") == "b <=8640, a 864"

@@ -5,6 +5,7 @@ import ./values { Condition, Id, Ref }
 
 pub type Event =
   | make(Id)
+  | cut_to(Id, Count)                            // It's a slice, so it's no longer than this.
   | change(Change, targets: List<Ref>, Line)     // It's made to one of the targets.
   | rebind(List<Place>, value: List<Ref>, Line)  // One of the places lets go of what it held.
   | refill(targets: List<Ref>, source: List<Ref>, Line)

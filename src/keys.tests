@@ -68,6 +68,7 @@ test "keys are told apart by the loop that they come from" {
 test "a deleted key is a removal, if it's sure to be a new one and to be there" {
   expect seen("seen[frame] = 1\ndel seen[frame - 1]") == ""
   expect seen("seen[frame] = 1\nif len(seen) > 9: seen.popitem()") == ""
+  expect seen("seen[frame] = 1\nif len(seen) > 9: seen.pop(next(iter(seen)), None)") == ""
   expect seen("seen[frame] = 1\nseen.pop(read(), None)") == "seen 864"
   expect seen("seen[frame] = 1\nseen['a'] = 1\ndel seen['a']") == "seen 864"
 }

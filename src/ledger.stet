@@ -126,7 +126,7 @@ fn Ledger.steps(edit self, block: [Event], frequency: Frequency) -> List<Step> {
       }
       :repeat(rounds, body) => steps += @repeat(rounds, body, frequency)
       :leave_loop => if frequency != :only_while_small { @can_leave_loop = true }
-      :make(_) | :sleep(_) | :may_fail => {}
+      :make(_) | :cut_to(_, _) | :sleep(_) | :may_fail => {}
     }
   }
 

@@ -59,6 +59,7 @@ fn Sizes.tally(edit self, block: [Event]) -> Map<Id, Count> {
       @filled[id] = zero
     }
 
+    if event is :cut_to(id, count) { @filled[id] = either(count, zero) }
     for id, count in @added_by(event) {
       edit totals = if made.has(id) { @filled } else { others }
       totals[id] = sum(totals.get(id) else zero, count)
@@ -90,7 +91,7 @@ fn Sizes.added_by(edit self, event: Event) -> Map<Id, Count> {
       Map.of_pairs(@tally(body).map((id, count) => (id, product(times, count))))
     }
     :refill(targets, _, _) => Map.of(targets, target => (target.id, Count.unknown))
-    :make(_) | :rebind(_, _, _) | :leave_loop | :sleep(_) | :may_fail => Map()
+    :make(_) | :cut_to(_, _) | :rebind(_, _, _) | :leave_loop | :sleep(_) | :may_fail => Map()
   }
 }
 

@@ -62,6 +62,10 @@ pub fn joined(all: [Value]) -> Value {
   Value { scalar, refs: refs.into_list() }
 }
 
+pub fn Value.is_key_of(self, collections: [Ref]) -> Bool {
+  @scalar is :key_of(owners) and collections.all(collection => owners.has(collection))
+}
+
 fn merged(first: [Ref], second: [Ref]) -> List<Ref> {
   if first.is_empty() { return copy second }
   if second.is_empty() or first == second { return copy first }

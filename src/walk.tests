@@ -9,6 +9,7 @@ fn pass_of(python: Str) -> Text {
 fn outline(pass: [Event]) -> Text {
   words = pass.map(event => match event {
     :make(_) => "make"
+    :cut_to(_, _) => "cut"
     :change(change, targets, _) => {
       "{change.name}:{if targets.any(target => target.is_old) { "old" } else { "new" }}"
     }

@@ -78,8 +78,7 @@ fn Walker.add_item(edit self, targets: [Ref], item: Value) {
 
 // A key that's one of a fixed set, or that came from the collection itself, isn't a new one.
 fn Walker.write_key(edit self, targets: [Ref], key: Value) {
-  is_known = key.scalar.is_fixed()
-    or key.scalar is :key_of(owners) and targets.all(target => owners.has(target))
+  is_known = key.scalar.is_fixed() or key.is_key_of(targets)
   @change(if is_known { :overwrite } else { :add }, targets)
 }
 
@@ -87,6 +86,13 @@ fn Walker.write_key(edit self, targets: [Ref], key: Value) {
 fn Walker.remove_key(edit self, targets: [Ref], key: Value) {
   is_keyed = targets.any(target => @is_mapping(target) or @is_set(target))
   if not (is_keyed and key.scalar.is_fixed()) { @change(:remove, targets) }
+}
+
+fn Walker.remove_if_present(edit self, targets: [Ref], key: Value) {
+  @only_if(
+    if key.is_key_of(targets) { :always } else { :unknown },
+    walker => walker.remove_key(targets, key),
+  )
 }
 
 // Python would refuse the others, and ruling them out keeps unrelated values from mixing.
@@ -177,9 +183,9 @@ fn Walker.call_method(edit self, receiver: Value, name: Str, call: Call) -> Valu
     }
     ("clear", []) => @change(:reset, targets)
     ("remove", [item]) => @remove_key(targets, item)
-    ("discard", [item]) => @sometimes(walker => walker.remove_key(known, item))
+    ("discard", [item]) => @remove_if_present(known, item)
     ("pop", [key, fallback]) => {
-      @sometimes(walker => walker.remove_key(targets, key))
+      @remove_if_present(targets, key)
       return @get_item(receiver, key).join(fallback)
     }
     ("pop", [key]) => {

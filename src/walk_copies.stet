@@ -140,6 +140,10 @@ fn Walker.slice(edit self, site: Site, source: Value, span: Span) -> Value {
     :unknown => @sometimes(walker => walker.change(:remove, sliced.refs))
   }
 
+  if span is :few(length) and rounds_up_to(length) is :counted(count) {
+    for ref in sliced.refs { @events.push(:cut_to(ref.id, count)) }
+  }
+
   sliced
 }
 
