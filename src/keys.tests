@@ -4,7 +4,7 @@ import ./helpers { looping }
 const setup = """
   import datetime, json, random
   COLORS = ["red", "green"]; WIDTH = screen.width(); config = json.load(file)
-  seen = \{}; frame = 0
+  seen = \{}; frame = 0; options = ArgumentParser().parse_args()
   """
 
 fn seen(body: Str) -> Text { looping(setup, "frame += 1\n{body}") }
@@ -26,6 +26,8 @@ test "writing again and again to a fixed set of keys is bounded" {
     "random.randrange(-5, 5)",
     `config["zone"]`,
     "datetime.datetime.now().hour",
+    "type(read()).__name__",
+    "random.randrange(options.zones)",
   )
 
   expect seen("seen[{key}] = frame") == ""

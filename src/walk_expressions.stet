@@ -48,7 +48,9 @@ fn Walker.attribute(edit self, site: Site, owner: Value, name: Str) -> Value {
   joined(owner.refs.map(ref => match @form(ref) {
     :frame(_, _) => @module_attribute(ref, name)
     :outside(package, _) => {
-      @import_module("{package}.{name}") else @outside_field(ref, name, outside_attribute(name))
+      is_option = package.ends_with(".parse_args()")
+      scalar = if is_option { fixed.scalar } else { outside_attribute(name) }
+      @import_module("{package}.{name}") else @outside_field(ref, name, scalar)
     }
     :collection(_) => {
       method = @intern(Origin { context: ref.id, site: 0, detail: name }, :method(ref.id, name))

@@ -35,6 +35,7 @@ fn outside_attribute(name: Str) -> Scalar {
   match name {
     "month" | "day" | "weekday" | "isoweekday" | "hour" | "minute" | "second" => fixed.scalar
     "tm_mon" | "tm_mday" | "tm_wday" | "tm_hour" | "tm_min" | "tm_sec" => fixed.scalar
+    "__name__" => fixed.scalar
     "key" | "keysym" | "button" | "note" => fixed.scalar
     else => if name == name.upper_ascii() { fixed.scalar } else { :unknown }
   }
