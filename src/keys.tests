@@ -95,3 +95,4 @@ test "a list inside a dictionary grows, though the keys are fixed" {
 }
 
 expect looping("a = \{}; sensor = connect().bus.devices.first", "a[sensor[0]] = 1") == "a 864"
+expect looping(`a = {"città": []}`, `a["città"].append(1)`) == `a["città"] 864`

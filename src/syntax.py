@@ -35,19 +35,24 @@ sys.setrecursionlimit(10_000)
 
 def parse(source):
     try:
-        text = importlib.util.decode_source(source)
-        with warnings.catch_warnings(action="ignore"):
-            tree, table = ast.parse(text), symtable.symtable(text, "program", "exec")
-            compile(text, "program", "exec")  # Only this refuses a stray `return` or `yield`.
+        text, tree, table = read(source)
         translator = Translator(table)
         return Module(translator.block(tree.body), translator.functions, text.split("\n"),
                       outside_imports(tree), translator.deep_blocks, translator.deep_expressions)
-    except SyntaxError as error:
-        raise InvalidPython(error.lineno, error.msg) from None
-    except (ValueError, LookupError) as error:
-        raise InvalidPython(None, str(error)) from None
     except (RecursionError, MemoryError):
         raise InvalidPython(None, "it's nested too deeply") from None
+
+
+def read(source):
+    try:
+        text = importlib.util.decode_source(source)
+        with warnings.catch_warnings(action="ignore"):
+            compile(text, "program", "exec")  # Only this refuses a stray `return` or `yield`.
+            return text, ast.parse(text), symtable.symtable(text, "program", "exec")
+    except SyntaxError as error:
+        raise InvalidPython(error.lineno, error.msg) from None
+    except (ValueError, LookupError) as error:  # These come from its encoding.
+        raise InvalidPython(None, str(error)) from None
 
 
 @dataclass
@@ -346,7 +351,7 @@ class Translator:
         if isinstance(node.value, (int, float)) and abs(node.value) <= sys.float_info.max:
             return Expression.number(float(node.value))
         if isinstance(node.value, (str, bytes)):
-            return Expression.text(ascii(node.value).removeprefix("b")[1:-1])
+            return Expression.text(repr(node.value).removeprefix("b")[1:-1])
         return Expression.format([])
 
     def Attribute(self, node):
