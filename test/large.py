@@ -1,0 +1,40 @@
+#!/usr/bin/env python3
+"""Gives $PROGRAM a program of 11,000 lines, with long chains of calls and of early returns."""
+import os
+import subprocess
+
+COUNT = 500
+lines = []
+for n in range(COUNT):
+    lines += f"""\
+class Layer{n}:
+    def __init__(self):
+        self.points, self.counts, self.age = [], {{}}, 0
+    def update(self):
+        self.age += 1
+        self.counts[self.age % 8] = read()
+        self.points.append([x * 2 for x in read()])
+        if len(self.points) > 100 and {n != 7}:
+            self.points = self.points[-50:]
+    def draw(self):
+        try:
+            for point in self.points:
+                screen.plot(point)
+        except OSError:
+            print("lost a frame")
+layer{n} = Layer{n}()
+def step{n}():
+    layer{n}.update()
+    layer{n}.draw()
+    {f"step{n + 1}()" if n + 1 < COUNT else "last()"}
+""".splitlines()
+lines += ["log = []", "def last():"]
+lines += [f"    if read() == {n}: return" for n in range(1000)]
+lines += ["    log.append(1); log.append(2)", "while True: step0()"]
+
+with open("piece.py", "w") as file:
+    file.write("\n".join(lines))
+rates = "--fps 1 --visitors 0 --opens 2027-05-08 --closes 2027-05-08".split()
+run = subprocess.run([os.environ["PROGRAM"], "piece.py", *rates], capture_output=True, text=True)
+ranked = [line.split()[1] for line in run.stdout.splitlines() if line[:1].isdigit()]
+assert (run.returncode, ranked) == (1, ["log", "layer7.points"]), (run.stderr, run.stdout[:2000])
