@@ -17,3 +17,42 @@
 4. The largest collection at closing comes first, and none that grows is left out of the ranking.
 5. I'm never told that all is well when my program couldn't be read, or its main loop wasn't found.
 6. The artist's program is only read. It's never run or changed.
+
+## Other rules that a user would notice
+**The season**
+- The program runs day and night, from the start of the opening day to the end of the closing day.
+- At most one visitor arrives in a frame.
+- A projection includes what the collection starts with, unless that's loaded from outside.
+
+**The main loop**
+- It's a loop with no way out, or one of unknown length that sleeps or draws a frame in each round.
+  If none is clearly it, the last `while` that the program reaches is taken.
+- A framework's `draw`, `update` or repeating timer counts as one, and so does a thread's loop.
+- A thread or a timer that waits a second or more in each round goes at that pace, not at `--fps`.
+
+**Rates**
+- A condition, a loop or a callback is for each visitor if its names have a word such as visitor,
+  face, motion, touch or button (src/clues.stet has them all). So is a loop over events.
+- `frame % 60 == 0`, `random.random() < 0.1` and `time.time() - last > 5` have the rates they say.
+- Code under a variable that's always false, such as `DEBUG`, adds nothing.
+
+**Removals**
+- A removal under a condition can cancel an addition under that same `if`, and no other.
+- A `continue`, a `return` or a caught exception makes what it can skip happen only sometimes. In a
+  `try`, any call to another package may raise. A way out of the whole program skips nothing.
+- A removal in a callback or another thread happens only sometimes, but a thread that empties a
+  collection in every round bounds it.
+- `len(a) == 100` is a size check only if items come one at a time.
+
+**Keys**
+- Constants, remainders, the items of a fixed collection, whatever is worked out before the main
+  loop, parts of a date, and an event's `key`, `button` or `note` are fixed sets of keys.
+- A random number from more than a million choices is a new key each time.
+
+**What it can't see**
+- The collections inside one list, or under a dictionary's computed keys, are weighed together, as
+  `rows[…]`. So a removal from one of them can cancel an addition to another. They're also reported
+  when the objects that hold them are dropped one by one.
+- It doesn't follow `queue.Queue`, arrays, strings, caches, subclasses of `list` or `dict`, `*args`,
+  `getattr` or `exec`. The report lists the imports that it didn't read, and the functions that may
+  add to something but that it never saw called.

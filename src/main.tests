@@ -105,3 +105,17 @@ test "rates and dates that make no sense are refused" with scenarios {
     expect result.exit_code == 2 and result.stdout == "" and result.stderr.contains(complaint)
   })
 }
+
+const lagoon: [u8] = embed "../examples/lagoon.py"
+
+test "the example has three leaks" with scenarios {
+  with_piece(lagoon.utf8_lossy(), () => {
+    lines = run_command("piece.py {rates}").stdout.lines().map(line => copy line.trim())
+    expect lines.filter(line => line.contains("at closing")) == [
+      "about 513,216,000 items at closing, gaining 2,592,000 a day",
+      "about 285,120 items at closing, gaining 1,440 a day",
+      "about 99,000 items at closing, gaining 500 a day",
+    ]
+    expect lines.has("Bounded: lagoon.ripples, lagoon.arrivals_by_hour, lagoon.frame_times")
+  })
+}
