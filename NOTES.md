@@ -37,7 +37,7 @@
 - Code under a variable that's always false, such as `DEBUG`, adds nothing.
 
 **Removals**
-- A removal under a condition can cancel an addition under that same `if`, and no other.
+- A removal in one arm of an `if` cancels only additions in that arm, unless the other arm has one.
 - A `continue`, a `return` or a caught exception makes what it can skip happen only sometimes. In a
   `try`, any call to another package may raise. A way out of the whole program skips nothing.
 - A removal in a callback or another thread happens only sometimes, but a thread that empties a

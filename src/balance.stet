@@ -52,6 +52,8 @@ pub fn growth(steps: [Step], passes: Runs) -> Growth {
 }
 
 pub fn always_resets(steps: [Step]) -> Bool {
+  claim result == not can_avoid_reset(steps)
+
   steps.any(step => match step {
     :reset => true
     :branch(_, yes, no) => always_resets(yes) and always_resets(no)
@@ -233,6 +235,17 @@ spec fn removals_in_both(yes: [Step], no: [Step]) -> Int {
   if always_resets(yes) { return sure_removals(no) }
   if always_resets(no) { return sure_removals(yes) }
   min(sure_removals(yes), sure_removals(no))
+}
+
+// Whether some path through the steps has no reset on it.
+spec fn can_avoid_reset(steps: [Step]) -> Bool {
+  steps.all(step => match step {
+    :add | :remove => true
+    :reset => false
+    :branch(_, yes, no) => can_avoid_reset(yes) or can_avoid_reset(no)
+    :repeat(count, body) =>
+      count is not :exactly(_) or count is :exactly(0) or can_avoid_reset(body)
+  })
 }
 
 // An `if` with no `else`, or a loop that may not go round at all.
