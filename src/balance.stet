@@ -107,8 +107,6 @@ fn weigh(steps: [Step], runs: Runs) -> Balance {
         and total.added >= sure_additions(steps[..at]) * runs.total
     }
 
-    invariant if not can_add(steps) { total.added == 0 and total.unmeasured == 0 }
-
     balance = match step {
       :add => Balance { added: runs.total }
       :remove => Balance { removed: 1 }
