@@ -1,14 +1,7 @@
 # Notes
 
 ## Open questions
-1. **Is a reset that happens only sometimes a "removal"?** We take it to be one. So `trail.clear()`
-   on a key press, or on every 600th frame, doesn't cancel an addition on every frame. Nor does
-   dropping just the dead or the old items. Some such collections are really bounded. The report
-   names the line that wasn't counted, so that a person can judge.
-2. **Is a removal behind a size check one that "happens only sometimes"?** We take it not to be,
-   since it happens every time once the collection is large.
-3. **Which code runs for a visitor?** The spec doesn't say, so we go by the names in a condition,
-   and count it once for each visitor. Code that runs for as long as a visitor stays is undercounted.
+None.
 
 ## Rules that must always hold
 1. A collection that's created and discarded within one pass is never reported.
@@ -33,10 +26,16 @@
 **Rates**
 - A condition, a loop or a callback is for each visitor if its names have a word such as visitor,
   face, motion, touch or button (src/clues.stet has them all). So is a loop over events.
+- Such code is counted once for each visitor, even if it runs for as long as a visitor stays.
 - `frame % 60 == 0`, `random.random() < 0.1` and `time.time() - last > 5` have the rates they say.
 - Code under a variable that's always false, such as `DEBUG`, adds nothing.
 
 **Removals**
+- A reset that happens only sometimes is a removal like any other. So `trail.clear()` on a key
+  press, or on every 600th frame, doesn't cancel an addition on every frame. Nor does dropping just
+  the dead or the old items. Some such collections are really bounded, so the report names the line
+  that wasn't counted.
+- A removal behind a size check counts, since it happens every time once the collection is large.
 - A removal in one arm of an `if` cancels only additions in that arm, unless the other arm has one.
 - A `continue`, a `return` or a caught exception makes what it can skip happen only sometimes. In a
   `try`, any call to another package may raise. A way out of the whole program skips nothing.
