@@ -119,3 +119,83 @@ test "the example has three leaks" with scenarios {
     expect lines.has("Bounded: lagoon.ripples, lagoon.arrivals_by_hour, lagoon.frame_times")
   })
 }
+
+test "a removal that follows a caught failure is reported as happening only sometimes"
+    with scenarios {
+  python = """
+    import camera
+    centres = [0, 0, 0]
+    replies = [0, 0]
+    levels = [0]
+    poses = []
+    recent = []
+    while True:
+        reading = camera.read()
+        centres.append(reading)
+        replies.append(reading)
+        levels.append(reading)
+        poses.append(reading)
+        area = camera.area()
+        try:
+            scale = 100 / area
+            centres.pop(0)
+        except ZeroDivisionError:
+            pass
+        try:
+            reply = reading["reply"]
+            replies.pop(0)
+        except KeyError:
+            pass
+        try:
+            level = int(reading)
+            levels.pop(0)
+        except ValueError:
+            pass
+        try:
+            nose = reading.pose.nose
+            poses.pop(0)
+        except AttributeError:
+            pass
+        try:
+            recent.append(100 / area)
+            if len(recent) > 60:
+                recent.pop(0)
+        except ZeroDivisionError:
+            pass
+    """
+  stdout = """
+    Main loop: piece.py:7
+    {heading}
+
+    1. centres (list, piece.py:2)
+       about 513,216,003 items at closing, gaining 2,592,000 a day
+       piece.py:9 adds every frame: centres.append(reading)
+       piece.py:16 removes only sometimes: centres.pop(0)
+       What's taken out only sometimes is set only against what's added along with it.
+
+    2. replies (list, piece.py:3)
+       about 513,216,002 items at closing, gaining 2,592,000 a day
+       piece.py:10 adds every frame: replies.append(reading)
+       piece.py:21 removes only sometimes: replies.pop(0)
+       What's taken out only sometimes is set only against what's added along with it.
+
+    3. levels (list, piece.py:4)
+       about 513,216,001 items at closing, gaining 2,592,000 a day
+       piece.py:11 adds every frame: levels.append(reading)
+       piece.py:26 removes only sometimes: levels.pop(0)
+       What's taken out only sometimes is set only against what's added along with it.
+
+    4. poses (list, piece.py:5)
+       about 513,216,000 items at closing, gaining 2,592,000 a day
+       piece.py:12 adds every frame: poses.append(reading)
+       piece.py:31 removes only sometimes: poses.pop(0)
+       What's taken out only sometimes is set only against what's added along with it.
+
+    Bounded: recent
+    Imported but not read: camera
+
+    """
+  with_piece(python, () => {
+    expect run_command("piece.py {rates}") == CommandResult { exit_code: 1, stdout }
+  })
+}
