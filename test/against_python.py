@@ -1,13 +1,10 @@
 #!/usr/bin/env python3
 """Makes up small programs, really runs each one, and compares that with what $PROGRAM says."""
-import os
 import random
-import re
-import subprocess
 import sys
 
-FRAMES = 864
-RATES = "--fps 0.01 --visitors 0 --opens 2027-05-08 --closes 2027-05-08".split()
+from real_runs import FEW, projections, run
+
 SETUP = """\
 a = []; b = []; d = {}; frame = 0
 def push(items): items.append(0)
@@ -43,37 +40,21 @@ def block(rng, depth):
     return ["    " + line for line in lines]
 
 
-def final_sizes(source, coin):
-    frames = iter(range(FRAMES, -1, -1))
-    variables = {"more": lambda: next(frames), "coin": coin}
-    exec(source, variables)
-    return {name: len(variables[name]) for name in "ab"}
-
-
-def projections(source):
-    with open("piece.py", "w") as file:
-        file.write(source)
-    run = subprocess.run([os.environ["PROGRAM"], "piece.py", *RATES], capture_output=True, text=True)
-    found = re.findall(r"^\d+\. (\S+) .*\n   (\D+) ([\d,]+) item", run.stdout, re.MULTILINE)
-    assert run.returncode == (1 if found else 0), (source, run)
-    return {name: (hedge, int(count.replace(",", ""))) for name, hedge, count in found}
-
-
 def check(source, rng):
     projected = projections(source)
     assert set(projected) <= {"a", "b"}, (source, projected)
-    runs = [final_sizes(source, coin)
+    runs = [run(source, coin=coin)
             for coin in [lambda: False, lambda: True, lambda: rng.random() < 0.5]]
     for name in "ab":
-        largest = max(sizes[name] for sizes in runs)
-        _, count = projected.get(name, ("", 0))
+        largest = max(len(variables[name]) for variables in runs)
+        count = projected.get(name, 0)
 
         # No list ends up larger than projected, beyond the few items that a bounded one holds.
-        assert largest <= count + 40, (source, name, largest, count)
+        assert largest <= count + FEW, (source, name, largest, count)
 
         # With no guessing to do, a projection is right.
         if not any(guess in source for guess in ["coin", "other", "== 7"]):
-            assert count <= largest + 40, (source, name, largest, count)
+            assert count <= largest + FEW, (source, name, largest, count)
 
 
 for seed in range(int(sys.argv[1]) if sys.argv[1:] else 250):
