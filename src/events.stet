@@ -13,7 +13,10 @@ pub type Event =
   | repeat(Rounds, List<Event>)
   | leave_loop
   | sleep(seconds: F64)
-  | may_fail  // only while a `try` is being walked
+  | may_fail(Failure)  // only while a `try` is being walked
+
+// `depth` says how far out it may be caught, where 0 is the pass's outermost `try`.
+pub data Failure { depth: Int }
 
 pub type Change =
   | add

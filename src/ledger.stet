@@ -126,7 +126,7 @@ fn Ledger.steps(edit self, block: [Event], frequency: Frequency) -> List<Step> {
       }
       :repeat(rounds, body) => steps += @repeat(rounds, body, frequency)
       :leave_loop => if frequency != :only_while_small { @can_leave_loop = true }
-      :make(_) | :cut_to(_, _) | :sleep(_) | :may_fail => {}
+      :make(_) | :cut_to(_, _) | :sleep(_) | :may_fail(_) => {}
     }
   }
 
@@ -235,6 +235,10 @@ fn Ledger.repeat(edit self, rounds: Rounds, body: [Event], outer: Frequency) -> 
 
   // A loop that goes on for as long as the collection is large, and shrinks it, cuts it down.
   if odds.is_certainly(true) and not can_leave and balance.always_shrinks(steps) { return [:reset] }
+
+  // One that may be cut short can still be sure of its first round.
+  is_entered = odds.is_certainly(true) or count is :exactly(n) and n > 0
+  if can_leave and is_entered and balance.always_shrinks(steps) { return steps }
   if not odds.is_certainly(true) and @sizes.average(rounds) is some(length) {
     return [:repeat(:unknown, [:repeat(:at_most(length), steps)])]
   }

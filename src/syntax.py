@@ -7,8 +7,8 @@ import warnings
 from contextlib import contextmanager
 from dataclasses import dataclass, field
 
-from stet import (Action, Argument, Exit, Expression, Function, InvalidPython, Kind, Module,
-                  Parameter, Role, Statement)
+from stet import (Action, Argument, Exit, Expression, Function, Handler, InvalidPython, Kind,
+                  Module, Parameter, Role, Statement)
 
 MODULE_SCOPE = 0
 CUT_DEPTH = 16  # See `deep_blocks` in syntax.stet.
@@ -217,15 +217,22 @@ class Translator:
         for item in node.items:
             targets = [self.expression(item.optional_vars)] if item.optional_vars else []
             yield Action.assign(targets, self.expression(item.context_expr))
-        suppresses = any(last_name(item.context_expr) == "suppress" for item in node.items)
-        yield Action.attempt(self.block(node.body), [[]] if suppresses else [], [])
+        handlers = [Handler([*map(self.expression, getattr(item.context_expr, "args", []))], [])
+                    for item in node.items if last_name(item.context_expr) == "suppress"]
+        yield Action.attempt(self.block(node.body), handlers, [])
 
     def Try(self, node):
         # An interruption is how a person stops the program, and isn't part of its normal running.
-        handlers = [self.block(handler.body) for handler in node.handlers
+        handlers = [self.handler(handler) for handler in node.handlers
                     if last_name(handler.type) not in ("KeyboardInterrupt", "SystemExit")]
-        yield Action.attempt(self.block(node.body + node.orelse), handlers,
-                             self.block(node.finalbody))
+        body = self.block(node.body)
+        if node.orelse:
+            body += [Statement(node.lineno, Action.stop_catching), *self.block(node.orelse)]
+        yield Action.attempt(body, handlers, self.block(node.finalbody))
+
+    def handler(self, node):
+        caught = self.expression(node.type) if node.type else Expression.unbound("BaseException")
+        return Handler([caught], self.block(node.body))
 
     def Match(self, node):
         rest = []

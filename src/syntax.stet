@@ -43,11 +43,14 @@ pub type Action =
   | choose(condition: Expression, yes: List<Statement>, no: List<Statement>)
   | loop_while(site: Site, condition: Expression, body: List<Statement>)
   | loop_over(site: Site, target: Expression, source: Expression, body: List<Statement>)
-  | attempt(body: List<Statement>, handlers: List<List<Statement>>, cleanup: List<Statement>)
+  | attempt(body: List<Statement>, handlers: List<Handler>, cleanup: List<Statement>)
+  | stop_catching  // The rest of the body is the `else` of its `try`.
   | leave(Exit, Expression)
   | collect(key: Expression?, value: Expression)  // adds to the collection that's being built
   | import_all(module: Text)
   | continued(Int)
+
+pub data Handler { caught: List<Expression>, body: List<Statement> }
 
 pub type Exit = next_round | end_loop | end_call | raise | quit
 

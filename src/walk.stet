@@ -18,10 +18,11 @@ part walk_modules
 part walk_statements
 
 import ./clues
-import ./events { Change, Event, Loop, Pace, Rounds }
+import ./events { Change, Event, Failure, Loop, Pace, Rounds }
 import ./heap { Code, Form, Heap, Line, Object, Origin, Place, items }
 import ./syntax {
-  Action, Argument, Exit, Expression, Function, Kind, Module, Site, Statement, module_scope,
+  Action, Argument, Exit, Expression, Function, Handler, Kind, Module, Site, Statement,
+  module_scope,
 }
 import ./values {
   Condition, Id, Ref, Scalar, Value, computed_from, fixed, joined, never_holds, unset,
@@ -44,7 +45,7 @@ type Walker {
   loops: List<Loop> = [],
   flow: Flow = Flow {},
   is_in_pass: Bool = false,
-  is_guarded: Bool = false,  // A failure here is caught, and the main loop carries on.
+  guards: List<Guard> = [],  // the `try` statements around this code, outermost first
   imported: Set<Int> = Set.of([0]),
   reached: Set<Code> = Set(),
   latest: Map<Place, Latest> = Map(),

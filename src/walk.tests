@@ -16,7 +16,7 @@ fn outline(pass: [Event]) -> Text {
     :rebind(places, _, _) => "{places[0].field}="
     :repeat(_, body) => "[{outline(body)}]"
     :refill(_, _, _) => "refill"
-    :may_fail => "may_fail"
+    :may_fail(_) => "may_fail"
     :sleep(_) => "sleep"
     :leave_loop => "leave"
     :branch(_, yes, no) => "({outline(yes)} | {outline(no)})"

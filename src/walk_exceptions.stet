@@ -2,21 +2,74 @@
 // body skipped.
 part of walk
 
-fn Walker.attempt(edit self, body: [Statement], handlers: [List<Statement>], cleanup: [Statement]) {
-  recoveries = handlers
-    .map(handler => @arm(walker => walker.block(handler)))
-    .filter(recovery => not recovery.flow.ends_program())
+// A handler recovers unless it ends the program.
+data Catch { names: Set<Text>, recovers: Bool }
+
+data Guard { catches: List<Catch>, is_in_else: Bool = false }
+
+fn Guard.can_recover(self) -> Bool { @catches.any(each => each.recovers) }
+
+// Whether a failure here may be caught, so that the main loop carries on.
+fn Walker.is_guarded(self) -> Bool {
+  @guards.any(guard => guard.can_recover() and not guard.is_in_else)
+}
+
+fn Walker.stop_catching(edit self) {
+  edit guard = @guards.last() else panic("only a `try` has an `else`")
+  guard.is_in_else = true
+}
+
+fn Walker.attempt(edit self, body: [Statement], handlers: [Handler], cleanup: [Statement]) {
+  var catches = List<Catch>(), recoveries = List<Arm>()
+  for handler in handlers {
+    names = Set.of(handler.caught.flat_map(each => @exception_names(@peek(each))))
+    recovery = @arm(walker => walker.block(handler.body))
+    recovers = not recovery.flow.ends_program()
+    catches.push(Catch { names, recovers })
+    if recovers { recoveries.push(recovery) }
+  }
+
+  start = @events.size
+  @guards.push(Guard { catches })
   if recoveries.is_empty() { @block(body) } else { @guarded_block(body, recoveries) }
+  _ = @guards.pop()
+  if cleanup.is_empty() { return }
+
+  // A failure on its way to an outer `try` doesn't skip the cleanup.
+  var events = @events.split_off(start)
+  failures = skip_after_failures(edit events, _ => [])
+  @events += events
   @block(cleanup)
+  @pass_on(failures)
+}
+
+// The names of a class of exceptions, of a tuple of them, or of one that's raised.
+fn Walker.exception_names(edit self, value: Value) -> List<Text> {
+  parts = @get_item(Value { refs: value.refs.filter(ref => @form(ref) is :tuple) }, Value {})
+  (value.refs + parts.refs).filter_map(ref => match @form(ref) {
+    :outside(name, _) => some(copy name.trim_suffix("()"))
+    :class(_, _) => some("class {ref.id}")
+    :instance(class) => some("class {class}")
+    else => none
+  })
 }
 
 fn Walker.guarded_block(edit self, body: [Statement], recoveries: [Arm]) {
-  was_guarded = replace(edit @is_guarded, true)
+  depth = @guards.size - 1
   var tried = @arm(walker => walker.block(body))
-  @is_guarded = was_guarded
-  _ = skip_after_failures(edit tried.events)
-  @events += replace(edit tried.events, [])
 
+  // A handler can make up for a removal that was skipped.
+  amends: List<Event> = if recoveries is [only] and not adds_to_old(only.events) {
+    only.events
+  } else {
+    []
+  }
+
+  failures = skip_after_failures(edit tried.events, found => {
+    if found.all(failure => failure.depth == depth) { amends } else { [] }
+  })
+
+  @events += replace(edit tried.events, [])
   exits = tried.flow.exits.filter(exit => exit != :raise)
   proceeds = if exits.is_empty() and tried.flow.can_proceed() {
     :always
@@ -24,39 +77,112 @@ fn Walker.guarded_block(edit self, body: [Statement], recoveries: [Arm]) {
     tried.flow.proceeds
   }
 
-  var outcome = Arm { events: [], assigned: tried.assigned, flow: Flow { proceeds, exits } }
+  var outcome = Arm { ..tried, flow: Flow { proceeds, exits } }
   for recovery in recoveries {
     outcome = @arm(walker => walker.fork(:unknown, recovery, outcome))
   }
 
   @adopt(outcome)
+  @pass_on(failures.filter(failure => failure.depth < depth))
 }
 
-// Puts what follows each call that may fail under a condition. Returns whether there was one.
-fn skip_after_failures(edit block: List<Event>) -> Bool {
-  var has_failure = false
-  for at in reverse 0..block.size {
-    may_fail = match edit block[at] {
-      :may_fail => true
-      :branch(_, yes, no) => [skip_after_failures(edit yes), skip_after_failures(edit no)].has(true)
-      :repeat(_, body) => skip_after_failures(edit body)
-      else => false
+fn Walker.pass_on(edit self, failures: [Failure]) {
+  for failure in Set.of(failures) { @events.push(:may_fail(failure)) }
+}
+
+fn adds_to_old(block: [Event]) -> Bool {
+  block.any(event => match event {
+    :change(change, targets, _) => change == :add and targets.any(target => target.is_old)
+    :branch(_, yes, no) => adds_to_old(yes) or adds_to_old(no)
+    :repeat(_, body) => adds_to_old(body)
+    else => false
+  })
+}
+
+// Puts what follows each failure under a condition, whose other arm is given by `instead`. Returns
+// those failures.
+fn skip_after_failures(
+  edit block: List<Event>,
+  instead: fn([Failure]) -> List<Event>,
+  is_in_loop: Bool = false,
+) -> List<Failure> {
+  var all = List<Failure>(), end = block.size
+  while end > 0 {
+    at = end - 1
+    failures: List<Failure> = match edit block[at] {
+      :may_fail(failure) => [failure]
+      :branch(_, yes, no) => skip_inside(edit yes, is_in_loop) + skip_inside(edit no, is_in_loop)
+      :repeat(_, body) => skip_inside(edit body, is_in_loop: true)
+      else => []
     }
 
-    if not may_fail { continue }
-    has_failure = true
-    if block[at + 1..] is not [] | [:branch(:unknown, _, [])] {
-      rest = block.split_off(at + 1)
-      block.push(:branch(:unknown, rest, []))
+    end = at
+    if failures.is_empty() { continue }
+    var rest = block.split_off(at + 1)
+    if block[at] is :may_fail(_) {
+      _ = block.pop()
+
+      // What was being built is thrown away, as if it had never been started.
+      while end > 0 and only_builds(block[end - 1]) { end -= 1 }
+      rest = block.split_off(end) + rest
     }
 
-    if block[at] is :may_fail { _ = block.remove(at) }
+    otherwise: List<Event> = if is_in_loop { [:leave_loop] } else { instead(failures) }
+    if rest is [:branch(:unknown, _, other)] and other == otherwise {
+      block += rest
+    } else if not rest.is_empty() or not otherwise.is_empty() {
+      block.push(:branch(:unknown, rest, otherwise))
+    }
+
+    all += failures
   }
 
-  has_failure
+  all
+}
+
+fn skip_inside(edit block: List<Event>, is_in_loop: Bool) -> List<Failure> {
+  skip_after_failures(edit block, _ => [], is_in_loop)
+}
+
+fn only_builds(event: Event) -> Bool {
+  match event {
+    :make(_) | :cut_to(_, _) => true
+    :change(_, targets, _) => not targets.any(target => target.is_old)
+    :repeat(_, body) => body.all(each => only_builds(each))
+    else => false
+  }
+}
+
+// An exception that some code may raise, by each of the names that would catch it.
+data Risk { names: List<Text> }
+
+// The depth of the outermost `try` that may catch it and carry on.
+fn Walker.catcher(self, risk: Risk) -> Int? {
+  var found: Int? = none
+  for depth, guard in reverse @guards {
+    if guard.is_in_else { continue }
+    for each in guard.catches {
+      is_named = risk.names.any(name => each.names.has(name))
+      is_general = each.names.has("Exception") or each.names.has("BaseException")
+      if each.recovers { found = depth }
+      if is_named or is_general { return found }
+    }
+  }
+
+  found
+}
+
+fn Walker.take_risk(edit self, risk: Risk) {
+  if @is_in_pass and @catcher(risk) is some(depth) { @events.push(:may_fail(Failure { depth })) }
+}
+
+// The flow already says what a `raise` skips, as far as the nearest `try`.
+fn Walker.note_raise(edit self, exception: Value) {
+  risk = Risk { names: @exception_names(exception) }
+  if @catcher(risk) != @guards.find_last_where(guard => guard.can_recover()) { @take_risk(risk) }
 }
 
 fn Walker.note_outside_call(edit self, name: Str) {
   is_dependable = name.cut('.').0 is "datetime" | "logging" | "math" | "random" | "time"
-  if @is_guarded and @is_in_pass and not is_dependable { @events.push(:may_fail) }
+  if not is_dependable { @take_risk(Risk { names: [] }) }
 }

@@ -56,7 +56,7 @@ fn Walker.ends_program(self, exit: Exit) -> Bool {
     :next_round => false
     :end_loop => @loop_depth == 0
     :end_call => @is_in_pass and @calls.size == @calls_before_pass
-    :raise => not @is_guarded
+    :raise => not @is_guarded()
     :quit => true
   }
 }

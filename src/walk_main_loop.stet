@@ -38,12 +38,12 @@ fn Walker.evidence_for_while(self, test: Expression, is_endless: Bool, before: T
   is_paced = @pauses > before.pauses
 
   // A loop with no way out may still be ended by a failure that's caught, or be a generator's.
-  never_ends = is_endless and (is_paced or not @is_guarded)
+  never_ends = is_endless and (is_paced or not @is_guarded())
   if @is_in_pass {
     // The main loop may only be there to start the real one again.
     is_restarted = @calls.size > @calls_before_pass
       and (is_paced and clues.suggests_running(test)
-        or @is_guarded and @frames_drawn > before.frames_drawn)
+        or @is_guarded() and @frames_drawn > before.frames_drawn)
     return if @building.is_empty() and (never_ends or is_restarted) { :certain } else { none }
   }
 
@@ -100,7 +100,7 @@ fn Walker.main_loop(edit self, site: Site, walk: fn(edit Walker)) {
 
 fn Walker.walk_pass(edit self, walk: fn(edit Walker)) -> List<Event> {
   was_in_pass = replace(edit @is_in_pass, true)
-  was_guarded = replace(edit @is_guarded, false)
+  guards = replace(edit @guards, [])
   loop_depth = replace(edit @loop_depth, 0)
   assigned = replace(edit @assigned, Set())
   iterating = replace(edit @iterating, [])
@@ -110,7 +110,7 @@ fn Walker.walk_pass(edit self, walk: fn(edit Walker)) -> List<Event> {
   pass = @arm(walk)
   @loops_around -= 1
   @is_in_pass = was_in_pass
-  @is_guarded = was_guarded
+  @guards = guards
   @loop_depth = loop_depth
   @assigned = assigned
   @iterating = iterating

@@ -15,8 +15,10 @@ fn Walker.act(edit self, action: Action) {
     :loop_while(site, condition, body) => @loop_while(site, condition, body)
     :loop_over(site, target, source, body) => @loop_over(site, target, source, body)
     :attempt(body, handlers, cleanup) => @attempt(body, handlers, cleanup)
+    :stop_catching => @stop_catching()
     :leave(exit, expression) => {
       value = @evaluate(expression)
+      if exit == :raise { @note_raise(value) }
       if exit == :end_call { @note_return(value) }
       @leave(exit)
     }
