@@ -1,7 +1,7 @@
 // What a program does to its collections, with its calls written out in place.
 import ./balance { Count }
 import ./heap { Line, Place }
-import ./values { Condition, Id, Ref }
+import ./values { Condition, Id, Ref, Stock }
 
 pub type Event =
   | make(Id)
@@ -16,7 +16,7 @@ pub type Event =
   | may_fail(Failure)  // only while a `try` is being walked
 
 // `depth` says how far out it may be caught, where 0 is the pass's outermost `try`.
-pub data Failure { depth: Int }
+pub data Failure { depth: Int, unless: Stock? }
 
 pub type Change =
   | add

@@ -6,7 +6,7 @@ import ./heap { Line, Place }
 import ./season { Season }
 import ./sizes { Sizes }
 import ./subjects { Involvement, Subject }
-import ./values { Condition, Ref }
+import ./values { Condition, Ref, Stock }
 import ./walk { Program }
 
 // A line that bears on the collection's size.
@@ -116,6 +116,9 @@ fn Ledger.steps(edit self, block: [Event], frequency: Frequency) -> List<Step> {
         if @subject.involvement(value) == :not_at_all {
           steps += @enter(Entry { line, change: :reset, frequency })
         }
+      }
+      :branch(:in_stock(stocks), rest, _) if stocks.all(stock => @is_in_stock(stock)) => {
+        steps += @steps(rest, frequency)
       }
       :branch(condition, yes, no) => steps += @branch(@odds(condition), yes, no, frequency)
       :repeat(:each_of(refs), body) if @is_measured(refs) and @filling_line(body) is some(line) => {
@@ -277,13 +280,20 @@ fn Ledger.odds(self, condition: Condition) -> Odds {
       if odds == unknown_odds { odds } else { Odds { ..odds, is_reversed: not odds.is_reversed } }
     }
     :both(first, second) => odds_of_both(@odds(first), @odds(second))
-    :unknown | :always | :is_large(_) | :is_full(_) => unknown_odds
+    :unknown | :always | :is_large(_) | :is_full(_) | :in_stock(_) => unknown_odds
   }
 }
 
 fn Ledger.is_measured(self, refs: [Ref]) -> Bool {
   involvement = @subject.involvement(refs)
   involvement == :certainly or involvement == @wanted
+}
+
+fn Ledger.is_in_stock(self, stock: Stock) -> Bool {
+  :exactly(size) =
+    @sizes.count(:each_of(stock.refs)) else return not stock.is_exact and @is_measured(stock.refs)
+
+  if stock.is_exact { size == stock.count } else { size >= stock.count }
 }
 
 // Two conditions hold together no more often than one that's rare.

@@ -165,9 +165,8 @@ class Translator:
         self.deep_expressions.append(expression)
         return Expression.continued(len(self.deep_expressions) - 1)
 
-    def other_statement(self, node):
-        if isinstance(node, ast.Assert):
-            yield Action.evaluate(self.expression(node.test))
+    def other_statement(self, _):
+        return []
 
     def other_expression(self, node):
         return Expression.other([self.expression(child) for child in ast.iter_child_nodes(node)
@@ -195,6 +194,9 @@ class Translator:
     def Delete(self, node):
         for target in node.targets:
             yield Action.delete(self.expression(target))
+
+    def Assert(self, node):
+        yield Action.assert_(self.expression(node.test))
 
     def If(self, node):
         yield Action.choose(self.expression(node.test), self.block(node.body),

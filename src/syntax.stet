@@ -40,6 +40,7 @@ pub type Action =
   | assign(targets: List<Expression>, value: Expression)
   | update(site: Site, target: Expression, operator: Text, value: Expression)  // as in `a += b`
   | delete(Expression)
+  | assert(Expression)
   | choose(condition: Expression, yes: List<Statement>, no: List<Statement>)
   | loop_while(site: Site, condition: Expression, body: List<Statement>)
   | loop_over(site: Site, target: Expression, source: Expression, body: List<Statement>)

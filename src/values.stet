@@ -37,10 +37,14 @@ pub type Condition =
   | visitor
   | share(F64)
   | timer(seconds: F64)
-  | is_large(List<Ref>)  // holds once the collection is past some size
-  | is_full(List<Ref>)   // holds at exactly one size
+  | is_large(List<Ref>)    // holds once the collection is past some size
+  | is_full(List<Ref>)     // holds at exactly one size
+  | in_stock(List<Stock>)  // Nothing has failed, which is certain if these items are all there.
   | negated(Condition)
   | both(Condition, Condition)
+
+// The number of items that some code needs a collection to have, at least or exactly.
+pub data Stock { refs: List<Ref>, count: Int = 1, is_exact: Bool = false }
 
 // A value that feeds itself gets deeper each time that the program is walked, and no real key takes
 // this many operations to work out.

@@ -9,6 +9,7 @@ part walk_constructors
 part walk_copies
 part walk_exceptions
 part walk_expressions
+part walk_failures
 part walk_flow
 part walk_functions
 part walk_library
@@ -25,7 +26,7 @@ import ./syntax {
   module_scope,
 }
 import ./values {
-  Condition, Id, Ref, Scalar, Value, computed_from, fixed, joined, never_holds, unset,
+  Condition, Id, Ref, Scalar, Stock, Value, computed_from, fixed, joined, never_holds, unset,
 }
 
 pub data Source { path: Text, tree: Module }
@@ -46,6 +47,7 @@ type Walker {
   flow: Flow = Flow {},
   is_in_pass: Bool = false,
   guards: List<Guard> = [],  // the `try` statements around this code, outermost first
+  facts: List<Fact> = [],    // what the blocks around this code have shown
   imported: Set<Int> = Set.of([0]),
   reached: Set<Code> = Set(),
   latest: Map<Place, Latest> = Map(),

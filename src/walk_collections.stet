@@ -67,6 +67,7 @@ fn Walker.change(edit self, change: Change, targets: [Ref]) {
     }
   }
 
+  if change is :remove | :reset { @forget_stock(targets) } else { @learn_stock(targets, 1) }
   @events.push(:change(change, copy targets, @line))
 }
 

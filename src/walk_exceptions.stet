@@ -128,10 +128,12 @@ fn skip_after_failures(
     }
 
     otherwise: List<Event> = if is_in_loop { [:leave_loop] } else { instead(failures) }
+    stocks = failures.filter_map(failure => failure.unless)
+    goes_on: Condition = if stocks.size == failures.size { :in_stock(stocks) } else { :unknown }
     if rest is [:branch(:unknown, _, other)] and other == otherwise {
       block += rest
     } else if not rest.is_empty() or not otherwise.is_empty() {
-      block.push(:branch(:unknown, rest, otherwise))
+      block.push(:branch(goes_on, rest, otherwise))
     }
 
     all += failures
@@ -151,38 +153,4 @@ fn only_builds(event: Event) -> Bool {
     :repeat(_, body) => body.all(each => only_builds(each))
     else => false
   }
-}
-
-// An exception that some code may raise, by each of the names that would catch it.
-data Risk { names: List<Text> }
-
-// The depth of the outermost `try` that may catch it and carry on.
-fn Walker.catcher(self, risk: Risk) -> Int? {
-  var found: Int? = none
-  for depth, guard in reverse @guards {
-    if guard.is_in_else { continue }
-    for each in guard.catches {
-      is_named = risk.names.any(name => each.names.has(name))
-      is_general = each.names.has("Exception") or each.names.has("BaseException")
-      if each.recovers { found = depth }
-      if is_named or is_general { return found }
-    }
-  }
-
-  found
-}
-
-fn Walker.take_risk(edit self, risk: Risk) {
-  if @is_in_pass and @catcher(risk) is some(depth) { @events.push(:may_fail(Failure { depth })) }
-}
-
-// The flow already says what a `raise` skips, as far as the nearest `try`.
-fn Walker.note_raise(edit self, exception: Value) {
-  risk = Risk { names: @exception_names(exception) }
-  if @catcher(risk) != @guards.find_last_where(guard => guard.can_recover()) { @take_risk(risk) }
-}
-
-fn Walker.note_outside_call(edit self, name: Str) {
-  is_dependable = name.cut('.').0 is "datetime" | "logging" | "math" | "random" | "time"
-  if not is_dependable { @take_risk(Risk { names: [] }) }
 }

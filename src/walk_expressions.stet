@@ -62,6 +62,7 @@ fn Walker.attribute(edit self, site: Site, owner: Value, name: Str) -> Value {
 }
 
 fn Walker.operate(edit self, site: Site, operator: Str, left: Value, right: Value) -> Value {
+  @check_operands(operator, left, right)
   if operator == "%" {
     return Value { scalar: values.operate(operator, left.scalar, @settle(right.scalar)) }
   }
@@ -72,8 +73,8 @@ fn Walker.operate(edit self, site: Site, operator: Str, left: Value, right: Valu
 
 fn Walker.choice(edit self, condition: Condition, yes: Expression, no: Expression) -> Value {
   var value = unset
-  first = @arm(walker => value = walker.evaluate(yes))
-  second = @arm(walker => value = value.join(walker.evaluate(no)))
+  first = @arm_where(condition, walker => value = walker.evaluate(yes))
+  second = @arm_where(condition.opposite(), walker => value = value.join(walker.evaluate(no)))
   @fork(condition, first, second)
   value
 }
@@ -145,6 +146,8 @@ fn Walker.compare(edit self, operator: Str, left: Expression, right: Expression)
 
   a = @evaluate(left)
   b = @evaluate(right)
+  is_size_check = a.scalar is :size_of(_) or b.scalar is :size_of(_)
+  if operator is not "==" | "!=" and not is_size_check { @check_operands(operator, a, b) }
   known = match (a.scalar, b.scalar) {
     (:size_of(_), :size_of(_)) => values.compare(operator, @settle(a.scalar), @settle(b.scalar))
     else => values.compare(operator, a.scalar, b.scalar)

@@ -34,7 +34,7 @@ fn Walker.block(edit self, statements: [Statement]) {
 
 // What follows `if paused: continue` happens only sometimes.
 fn Walker.unless_skipped(edit self, statements: [Statement]) {
-  rest = @arm(walker => walker.block(statements))
+  rest = @arm_where(copy @flow.proceeds, walker => walker.block(statements))
   if not (@is_in_pass and rest.flow.ends_program()) {
     @emit_branch(@flow.proceeds, take rest.events, [])
   }
@@ -67,7 +67,9 @@ fn Walker.arm(edit self, walk: fn(edit Walker)) -> Arm {
   assigned = @assigned
   flow = replace(edit @flow, Flow {})
   written = @written.size
+  facts = @facts.size
   walk(edit self)
+  @facts.truncate(facts)
   for place in @written.split_off(written) { _ = @latest.swap_remove(place) }
   Arm {
     events: replace(edit @events, events),
@@ -76,10 +78,18 @@ fn Walker.arm(edit self, walk: fn(edit Walker)) -> Arm {
   }
 }
 
+// The same for code that runs only if the condition holds.
+fn Walker.arm_where(edit self, condition: Condition, walk: fn(edit Walker)) -> Arm {
+  @arm(walker => {
+    walker.learn_from(condition)
+    walk(edit walker)
+  })
+}
+
 fn Walker.sometimes(edit self, walk: fn(edit Walker)) { @only_if(:unknown, walk) }
 
 fn Walker.only_if(edit self, condition: Condition, walk: fn(edit Walker)) {
-  @fork(condition, @arm(walk), @arm(_ => {}))
+  @fork(condition, @arm_where(condition, walk), @arm(_ => {}))
 }
 
 fn Walker.adopt(edit self, take arm: Arm) {

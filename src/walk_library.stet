@@ -57,6 +57,7 @@ fn Walker.call_outside(edit self, name: Str, call: Call) -> Value {
 }
 
 fn Walker.call_library(edit self, name: Str, call: Call) -> Value {
+  @check_arguments(name, call)
   if @construct(name, call) is some(collection) { return collection }
   scalars = call.arguments.map(argument => @contents_of(argument))
   scalar: Scalar = match (name, call.arguments) {

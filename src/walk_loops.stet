@@ -12,7 +12,11 @@ fn Walker.loop_while(edit self, site: Site, condition: Expression, body: [Statem
   before = @tally()
   test = @condition(condition)
   if test == never_holds { return }
-  round = @round([], walker => walker.block(body))
+  round = @round([], walker => {
+    walker.learn_from(test)
+    walker.block(body)
+  })
+
   is_endless = test == :always and round.flow.exits.all(exit => exit is :next_round | :raise)
   @propose(site, @evidence_for_while(condition, is_endless, before), before)
   @finish_loop(:while_holds(test), round)

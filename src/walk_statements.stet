@@ -4,6 +4,10 @@ part of walk
 fn Walker.act(edit self, action: Action) {
   match action {
     :evaluate(expression) => _ = @evaluate(expression)
+    :assign([:tuple(_, targets)], :tuple(site, parts)) if targets.size == parts.size => {
+      value = @tuple(site, parts.map(each => @evaluate(each)))
+      for at, target in targets { @assign(target, @part(value, at)) }
+    }
     :assign(targets, expression) => {
       value = @evaluate(expression)
       for target in targets { @assign(target, value) }
@@ -22,6 +26,7 @@ fn Walker.act(edit self, action: Action) {
       if exit == :end_call { @note_return(value) }
       @leave(exit)
     }
+    :assert(test) => @check_assertion(@condition(test))
     :delete(target) => @delete(target)
     :collect(key, value) => @collect(key.map(given => @evaluate(given)), @evaluate(value))
     :continued(position) => @block(@sources[@line.file].tree.deep_blocks[position])
@@ -49,7 +54,10 @@ fn Walker.assign(edit self, target: Expression, value: Value) {
       targets = @evaluate(owner).refs.filter(ref => @form(ref) is :collection(_))
       @replace_span(targets, @span(low, high, has_step), value)
     }
-    :tuple(_, parts) => for at, each in parts { @assign(each, @part(value, at)) }
+    :tuple(_, parts) => {
+      @check_unpacking(value, parts.size)
+      for at, each in parts { @assign(each, @part(value, at)) }
+    }
     else => {}
   }
 }
@@ -109,14 +117,14 @@ fn Walker.choose(edit self, test: Expression, yes: [Statement], no: [Statement])
   if condition == never_holds { return @block(no) }
   aliases = @aliases
   checked_for_item = @checked_for_item
-  first = @arm(walker => {
+  first = @arm_where(condition, walker => {
     walker.assume(test)
     walker.block(yes)
   })
 
   @aliases = aliases
   @checked_for_item = checked_for_item
-  second = @arm(walker => walker.block(no))
+  second = @arm_where(condition.opposite(), walker => walker.block(no))
   @fork(condition, first, second)
 }
 
