@@ -7,6 +7,7 @@ None.
 1. A collection that's created and discarded within one pass is never reported.
 2. Writing again and again to a fixed set of keys counts as bounded.
 3. A removal that happens only sometimes never cancels an addition that happens every time.
+   That includes one that a caught failure can skip.
 4. The largest collection at closing comes first, and none that grows is left out of the ranking.
 5. I'm never told that all is well when my program couldn't be read, or its main loop wasn't found.
 6. The artist's program is only read. It's never run or changed.
@@ -37,8 +38,14 @@ None.
   that wasn't counted.
 - A removal behind a size check counts, since it happens every time once the collection is large.
 - A removal in one arm of an `if` cancels only additions in that arm, unless the other arm has one.
-- A `continue`, a `return` or a caught exception makes what it can skip happen only sometimes. In a
-  `try`, any call to another package may raise. A way out of the whole program skips nothing.
+- A `continue`, a `return` or a caught exception makes what it can skip happen only sometimes. A way
+  out of the whole program skips nothing, and nor does an exception that no handler catches.
+- Any call to another package may raise anything. A division, a lookup of a key, a position or an
+  attribute, a conversion to a number, an unpacking and an assertion may raise what Python's do,
+  unless the source shows that they can't. So may `math.sqrt`, `max`, `remove` and their like.
+- A few things that seldom fail count only where a handler names their exception, and not under
+  `except Exception`: arithmetic on the wrong type, a constant that's missing from a package, and
+  looking in a collection from a loop over it.
 - A removal in a callback or another thread happens only sometimes, but a thread that empties a
   collection in every round bounds it.
 - `len(a) == 100` is a size check only if items come one at a time.

@@ -3,7 +3,13 @@ import ./helpers { looping }
 
 const setup = """
   import math, random
+  class Eye:
+      def __init__(self):
+          self.size = 1; self.target = None; self.points = []
+          if has_lens(): self.lens = 1
+      def look(self): self.seen = 1; self.target = Eye()
   a = []; b = []; COLORS = [1, 2, 3]; RED = (255, 0, 0); frame = 0
+  eye = Eye(); options = \{"size": 1}; rows = \{"left": [], "right": []}
   """
 
 // What grows if `code` comes between an addition and its size check.
@@ -21,6 +27,7 @@ test "arithmetic, conversions, unpacking and assertions can fail" {
     ("max(b)", "ValueError"),
     ("left, right = x", "ValueError"),
     ("left, right = COLORS", "ValueError"),
+    ("left, right = RED", "ValueError"),
     ("assert x", "AssertionError"),
   )
 
@@ -38,6 +45,7 @@ test "a size check stays good if nothing before it can fail" {
     "int(frame / 2)",
     "left, right = x, x",
     "red, green, blue = COLORS",
+    "red, green, blue = RED",
     "random.choice(COLORS)",
     "if b: max(b)",
     "b.append(x); max(b); b.clear()",
@@ -47,7 +55,7 @@ test "a size check stays good if nothing before it can fail" {
 }
 
 test "what seldom fails counts only where a handler names it" {
-  (code, exception) = each(("x + 1", "TypeError"), ("red, green, blue = RED", "ValueError"))
+  (code, exception) = each(("x + 1", "TypeError"), ("camera.DEPTH", "AttributeError"))
   expect between(code, caught: exception) == "a 864"
   expect between(code) == ""
 }
@@ -60,3 +68,64 @@ expect looping(
     except ERRORS: pass
     """,
 ) == "a 864"
+
+test "a key, a position or an attribute can be missing" {
+  (code, exception) = each(
+    ("x['pose']", "KeyError"),
+    ("options[x]", "LookupError"),
+    ("options['shape']", "KeyError"),
+    ("options.pop('size')", "KeyError"),
+    ("options[x] += 1", "KeyError"),
+    ("x[0]", "IndexError"),
+    ("b[0]", "IndexError"),
+    ("b.pop()", "IndexError"),
+    ("RED[3]", "IndexError"),
+    ("COLORS[3]", "IndexError"),
+    ("COLORS[x] = 1", "IndexError"),
+    ("b.remove(x)", "ValueError"),
+    ("x.pose", "AttributeError"),
+    ("x.strip()", "AttributeError"),
+    ("camera.pose", "AttributeError"),
+    ("eye.lens", "AttributeError"),
+    ("eye.blink()", "AttributeError"),
+    ("if ready: eye.look()\neye.seen", "AttributeError"),
+    ("if ready: eye.look()\neye.target.size", "AttributeError"),
+    ("eye.size\nif ready: del eye.size", "AttributeError"),
+  )
+
+  expect between(code, caught: each(exception, "Exception")) == "a 864"
+}
+
+test "what's known to be there isn't missing" {
+  code = each(
+    "a[-1] - a[-2]",
+    "sorted(a)[len(a) // 2]",
+    "COLORS[2]",
+    "COLORS[frame % 3]",
+    "COLORS[frame % len(COLORS)]",
+    "options['size']",
+    "if x in options: options[x]",
+    "eye.size; eye.points; math.pi",
+    "b.append(x)\nif len(b) > 3: b.pop(0)",
+  )
+
+  expect between(code, caught: each("Exception", "(LookupError, AttributeError)")) == ""
+}
+
+fn trying(before: Str, body: Str) -> Text {
+  looping(setup, "x = read(); {before}\ntry:\n  {body.replace("\n", "\n  ")}\nexcept: pass")
+}
+
+test "a removal doesn't fail for want of what was just added" {
+  expect trying("a.append(x)", "a.pop(0)") == ""
+  expect trying("a.append(x)", "first = a[0]; del a[0]") == ""
+  expect trying("a.append(x)", "pygame.draw.circle(a.pop(0))") == ""
+  expect trying("a.append(x)", "if len(a) > 9: a.remove(min(a))") == ""
+  expect trying("", "rows[x].append(1)\nif len(rows[x]) > 9: rows[x].pop(0)") == ""
+  expect trying("", "eye.points.append(1)\nif len(eye.points) > eye.size: eye.points.pop()") == ""
+}
+
+test "a removal that fails takes nothing out" {
+  expect trying("options[x] = 1", "del options[other]") == "options 865"
+  expect trying("a.append(x)", "a.remove(other)") == "a 864"
+}

@@ -35,6 +35,7 @@ pub data Object {
   is_capped: Bool = false,         // It's a deque with a maxlen.
   is_resized: Bool = false,        // after it was first filled
   is_resized_later: Bool = false,  // in a pass other than the one that made it
+  loses_fields: Bool = false,      // A key or an attribute may be deleted.
   sources: Set<Id> = Set(),        // the collections that it was filled from, in the main loop
   fields: Map<Text, Value> = Map(),
   holders: Set<Place> = Set(),  // where it's been stored, earliest first
@@ -47,6 +48,7 @@ pub type Heap {
   pub readonly objects: List<Object> = [],
   ids: Map<Origin, Id> = Map(),
   lasting: Set<Place> = Set(),  // the places that carry a value from one pass into the next
+  certain: Set<Place> = Set(),  // the places that are filled whenever their owner is made
   pub readonly revision: Int = 0,
 }
 
@@ -79,6 +81,17 @@ pub fn Heap.store(edit self, place: Place, value: Value) {
 }
 
 pub fn Heap.mark_lasting(edit self, place: Place) { @lasting.add(place) }
+
+pub fn Heap.mark_certain(edit self, place: Place) { @certain.add(place) }
+
+pub fn Heap.mark_losing_fields(edit self, id: Id) {
+  if not replace(edit @objects[id].loses_fields, true) { @revision += 1 }
+}
+
+// Whether a key or an attribute is there whenever its owner is.
+pub fn Heap.always_has(self, place: Place) -> Bool {
+  place.field != items and @certain.has(place) and not @objects[place.owner].loses_fields
+}
 
 pub fn Heap.mark_resized(edit self, ref: Ref) {
   edit object = @objects[ref.id]

@@ -7,9 +7,15 @@ pub type Id = Int
 // only reached through new references was created in this pass.
 pub data Ref { id: Id, is_old: Bool }
 
-pub data Value { scalar: Scalar = :unknown, refs: List<Ref> = [] }
+pub data Value {
+  scalar: Scalar = :unknown,
+  refs: List<Ref> = [],
+  may_be_none: Bool = false,
+  length: Int? = none,  // if it's a tuple
+}
 
 pub const unset = Value { scalar: :unset }
+pub const nothing = Value { scalar: :nothing, may_be_none: true }
 pub const fixed = Value { scalar: :fixed(0) }
 
 pub type Scalar =
@@ -51,19 +57,35 @@ pub data Stock { refs: List<Ref>, count: Int = 1, is_exact: Bool = false }
 const max_fixed_depth = 16
 
 // Returns a value that stands for either of the two.
-pub fn Value.join(self, other: Value) -> Value {
-  Value { scalar: @scalar.join(other.scalar), refs: merged(@refs, other.refs) }
+pub fn Value.join(self, other: Value) -> Value { @join_with_refs(other, merged(@refs, other.refs)) }
+
+fn Value.join_with_refs(self, other: Value, take refs: List<Ref>) -> Value {
+  length = if @scalar is :unset {
+    other.length
+  } else if other.scalar is :unset or other.length == @length {
+    @length
+  } else {
+    none
+  }
+
+  Value {
+    scalar: @scalar.join(other.scalar),
+    refs,
+    may_be_none: @may_be_none or other.may_be_none,
+    length,
+  }
 }
 
 pub fn joined(all: [Value]) -> Value {
   if all is [only] { return only }
-  var scalar = Scalar.unset, refs = Set<Ref>()
+  var value = unset, refs = Set<Ref>()
   for at, each in all {
-    scalar = scalar.join(each.scalar)
+    value = value.join_with_refs(each, [])
     if at == 0 or each.refs != all[at - 1].refs { refs.extend(each.refs) }
   }
 
-  Value { scalar, refs: refs.into_list() }
+  value.refs = refs.into_list()
+  value
 }
 
 pub fn Value.is_key_of(self, collections: [Ref]) -> Bool {

@@ -13,6 +13,7 @@ part walk_failures
 part walk_flow
 part walk_functions
 part walk_library
+part walk_lookups
 part walk_loops
 part walk_main_loop
 part walk_modules
@@ -35,7 +36,7 @@ pub data Program { heap: Heap, setup: List<Event>, loops: List<Loop>, reached: S
 
 // What a variable was last given, which holds until the end of that block. It doesn't hold inside a
 // deeper loop, whose later rounds may have changed it.
-data Latest { refs: List<Ref>, loops_around: Int }
+data Latest { refs: List<Ref>, may_be_none: Bool, loops_around: Int }
 
 type Walker {
   sources: [Source],
@@ -46,8 +47,12 @@ type Walker {
   loops: List<Loop> = [],
   flow: Flow = Flow {},
   is_in_pass: Bool = false,
-  guards: List<Guard> = [],  // the `try` statements around this code, outermost first
-  facts: List<Fact> = [],    // what the blocks around this code have shown
+  guards: List<Guard> = [],          // the `try` statements around this code, outermost first
+  facts: List<Fact> = [],            // what the blocks around this code have shown
+  versions: Map<Text, Int> = Map(),  // how often each name has been assigned in a pass
+  stretch: Int = 0,                  // identifies the block that this code is certain to run with
+  stretches: Int = 0,
+  made_in: Map<Id, Int> = Map(),  // the stretch in which each object was made
   imported: Set<Int> = Set.of([0]),
   reached: Set<Code> = Set(),
   latest: Map<Place, Latest> = Map(),
@@ -124,7 +129,9 @@ fn walk_once(
 }
 
 fn Walker.make(edit self, site: Site, form: Form, detail: Str = "") -> Ref {
-  @intern(Origin { context: @frame, site, detail }, form)
+  made = @intern(Origin { context: @frame, site, detail }, form)
+  if form is :instance(_) | :namespace | :collection(:dict) { @made_in[made.id] = @stretch }
+  made
 }
 
 fn Walker.intern(edit self, origin: Origin, form: Form) -> Ref {
@@ -156,6 +163,7 @@ fn Walker.read_variable(edit self, scope: Site, name: Str) -> Value {
   if @latest.get(Place { owner: frame.id, field }) is some(latest)
       and latest.loops_around == @loops_around {
     value.refs = latest.refs
+    value.may_be_none = latest.may_be_none
   }
 
   value
@@ -170,7 +178,12 @@ fn Walker.write_variable(edit self, scope: Site, name: Str, value: Value) {
     @rebind(frame, place.field, value)
   }
 
-  @latest[place] = Latest { refs: value.refs, loops_around: @loops_around }
+  @latest[place] = Latest {
+    refs: value.refs,
+    may_be_none: value.may_be_none,
+    loops_around: @loops_around,
+  }
+
   @written.push(place)
 }
 
@@ -195,7 +208,10 @@ fn Walker.load(edit self, owner: Ref, field: Str) -> Value {
 
 fn Walker.store(edit self, owner: Id, field: Str, value: Value) {
   scalar = if @is_in_pass { value.scalar } else { value.scalar.frozen() }
-  @heap.store(Place { owner, field }, Value { ..value, scalar })
+  place = Place { owner, field }
+  @heap.store(place, Value { ..value, scalar })
+  if @made_in.get(owner) == @stretch { @heap.mark_certain(place) }
+  if @is_in_pass { @versions.increment(field) }
 }
 
 // Stores a value in place of the one that was there.

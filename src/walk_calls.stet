@@ -12,7 +12,7 @@ type Callee =
 
 fn Walker.call(edit self, site: Site, callee: Expression, arguments: [Argument]) -> Value {
   callees = if callee is :attribute(_, owner, name) {
-    @methods_named(site, @evaluate(owner), name)
+    @methods_named(site, @receiver(owner, name), name)
   } else {
     @callees_in(@evaluate(callee))
   }
@@ -28,6 +28,19 @@ fn Walker.call(edit self, site: Site, callee: Expression, arguments: [Argument])
   }
 
   @call_one_of(callees, call)
+}
+
+// An outside call may fail whatever it's called on, but not until it has its arguments.
+fn Walker.receiver(edit self, owner: Expression, name: Str) -> Value {
+  start = @events.size
+  value = @evaluate(owner)
+  if @is_package(value) {
+    @events += @events.split_off(start).filter(event => event is not :may_fail(_))
+  } else if not value.refs.any(ref => @form(ref) is :outside(_, _) | :collection(_)) {
+    @check_attribute(owner, value, name)
+  }
+
+  value
 }
 
 // A method is called once for all of the objects that it may be bound to.

@@ -28,10 +28,13 @@ fn Walker.collect(edit self, key: Value?, item: Value) {
 // A tuple never grows, so it's only an object if its parts have to be told apart.
 fn Walker.tuple(edit self, site: Site, parts: [Value]) -> Value {
   scalar = computed_from(parts.map(each => each.scalar))
-  if scalar.is_fixed() and parts.all(each => each.refs.is_empty()) { return Value { scalar } }
+  if scalar.is_fixed() and parts.all(each => each.refs.is_empty()) {
+    return Value { scalar, length: parts.size }
+  }
+
   made = @make(site, :tuple)
   for at, each in parts { @store(made.id, "[{at}]", each) }
-  Value { scalar, refs: [made] }
+  Value { scalar, refs: [made], length: parts.size }
 }
 
 // The collections that a value may be. What outside code returns may be one too.
@@ -67,7 +70,13 @@ fn Walker.change(edit self, change: Change, targets: [Ref]) {
     }
   }
 
-  if change is :remove | :reset { @forget_stock(targets) } else { @learn_stock(targets, 1) }
+  if change is :remove | :reset {
+    @forget_stock(targets)
+    @lose_fields(targets.filter(target => @form(target) == :collection(:dict)))
+  } else {
+    @learn_stock(targets, 1)
+  }
+
   @events.push(:change(change, copy targets, @line))
 }
 
@@ -86,7 +95,7 @@ fn Walker.write_key(edit self, targets: [Ref], key: Value) {
 // Writing a fixed key isn't counted, so neither is taking it out again.
 fn Walker.remove_key(edit self, targets: [Ref], key: Value) {
   is_keyed = targets.any(target => @is_mapping(target) or @is_set(target))
-  if not (is_keyed and key.scalar.is_fixed()) { @change(:remove, targets) }
+  if is_keyed and key.scalar.is_fixed() { @lose_fields(targets) } else { @change(:remove, targets) }
 }
 
 fn Walker.remove_if_present(edit self, targets: [Ref], key: Value) {
@@ -170,6 +179,7 @@ fn Walker.call_method(edit self, receiver: Value, name: Str, call: Call) -> Valu
   // An outside object's `add` or `insert` may do anything, but its `append` is taken at its word.
   targets = receiver.refs
   known = targets.filter(target => @form(target) is :collection(_) or @is_mapping(target))
+  @check_method(receiver, name, call)
   match (name, call.arguments) {
     ("append" | "appendleft", [item]) => @add_item(targets, item)
     ("add", [item]) | ("insert", [_, item]) if not known.is_empty() => @add_item(known, item)
@@ -198,7 +208,8 @@ fn Walker.call_method(edit self, receiver: Value, name: Str, call: Call) -> Valu
       return @get_item(receiver, Value {})
     }
     ("get", [key, ..]) if not known.is_empty() => {
-      return @get_item(receiver, key).join(call.arguments.get(1) else unset)
+      fallback = call.arguments.get(1) else Value { ..unset, may_be_none: true }
+      return @get_item(receiver, key).join(fallback)
     }
     ("setdefault", [key, ..]) if not known.is_empty() => {
       @insert_if_missing(known, key, call.arguments.get(1) else unset)

@@ -6,11 +6,20 @@ fn Walker.evaluate(edit self, expression: Expression) -> Value {
     :variable(scope, name) => @read_variable(scope, name)
     :unbound(name) => @unbound(name)
     :imported(name) => @import_module(name) else @library(name)
-    :nothing => Value { scalar: :nothing }
+    :nothing => values.nothing
     :number(number) => Value { scalar: :number(number) }
     :text(text) => Value { scalar: :text(text) }
-    :attribute(site, owner, name) => @attribute(site, @evaluate(owner), name)
-    :index(site, owner, key) => @index(site, @evaluate(owner), @evaluate(key))
+    :attribute(site, owner, name) => {
+      value = @evaluate(owner)
+      @check_attribute(owner, value, name)
+      @attribute(site, value, name)
+    }
+    :index(site, owner, position) => {
+      container = @evaluate(owner)
+      key = @evaluate(position)
+      @check_index(owner, position, container, key)
+      @index(site, container, key)
+    }
     :slice(site, owner, low, high, has_step) => {
       @slice(site, @evaluate(owner), @span(low, high, has_step))
     }

@@ -94,9 +94,7 @@ fn Walker.check_arguments(edit self, name: Str, call: Call) {
       | ("datetime.datetime.strptime" | "datetime.datetime.fromisoformat", _)
       | ("datetime.date.fromisoformat", _) => @may_raise(["ValueError", "OverflowError"])
     ("int" | "float" | "print" | "str" | "repr" | "bool" | "isinstance", _) => {}
-    else => if call.arguments.any(each => @is_of_unknown_type(each)) {
-      @might_raise(["TypeError", "ValueError"])
-    }
+    else => if call.arguments.any(each => @is_of_unknown_type(each)) { @might_raise(["TypeError"]) }
   }
 }
 
@@ -118,13 +116,7 @@ fn Walker.is_of_unknown_type(self, value: Value) -> Bool {
 }
 
 fn Walker.check_not_empty(edit self, source: Value, exception: Str) {
-  is_tuple = if source.refs.is_empty() {
-    source.scalar.is_fixed()
-  } else {
-    source.refs.all(ref => @form(ref) is :tuple)
-  }
-
-  if not is_tuple { @needs_items(@original_of(source), 1, exception) }
+  if source.length is none | some(0) { @needs_items(@original_of(source), 1, exception) }
 }
 
 fn Walker.check_operands(edit self, operator: Str, left: Value, right: Value) {
@@ -145,25 +137,16 @@ fn Walker.check_assertion(edit self, condition: Condition) {
 }
 
 fn Walker.check_unpacking(edit self, value: Value, count: Int) {
-  if not @can_catch() { return }
-  names: List<Text> = ["ValueError", "TypeError"]
-  if value.refs.is_empty() {
-    // A tuple of constants doesn't keep its length.
-    return if value.scalar is :fixed(_) { @might_raise(names) } else { @may_raise(names) }
-  }
-
-  others = value.refs.filter(ref => {
-    @form(ref) is not :tuple or @heap.item_fields(ref.id).size != count
-  })
-
-  if others.is_empty() { return }
-  @take_risk(Risk { names, unless: Stock { refs: others, count, is_exact: true } })
+  if value.length == count { return }
+  stock = Stock { refs: value.refs, count, is_exact: true }
+  @take_risk(Risk { names: ["ValueError", "TypeError"], unless: stock })
 }
 
 // Something that's been shown to hold, which spares later code from a risk.
 type Fact =
   // A later round of a deeper loop may have used the items up.
   | in_stock(Stock, loops_around: Int)
+  | found(label: Text)  // The lookup has worked, or the value isn't None.
   | outdated
 
 fn Walker.learn_stock(edit self, refs: [Ref], count: Int) {

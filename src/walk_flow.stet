@@ -68,7 +68,10 @@ fn Walker.arm(edit self, walk: fn(edit Walker)) -> Arm {
   flow = replace(edit @flow, Flow {})
   written = @written.size
   facts = @facts.size
+  @stretches += 1
+  stretch = replace(edit @stretch, @stretches)
   walk(edit self)
+  @stretch = stretch
   @facts.truncate(facts)
   for place in @written.split_off(written) { _ = @latest.swap_remove(place) }
   Arm {

@@ -59,9 +59,11 @@ fn Walker.call_function(edit self, function: Ref, receivers: [Ref], call: Call) 
   caller = replace(edit @frame, frame.id)
   line = replace(edit @line, Line { file: code.file, number: 1 })
   loop_depth = replace(edit @loop_depth, 0)
+  stretch = @stretch
   body = @arm(walker => {
+    walker.stretch = stretch
     walker.block(walker.sources[code.file].tree.functions[code.index].body)
-    if walker.flow.can_proceed() { walker.note_return(Value { scalar: :nothing }) }
+    if walker.flow.can_proceed() { walker.note_return(values.nothing) }
   })
 
   @frame = caller

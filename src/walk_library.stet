@@ -84,6 +84,9 @@ fn Walker.call_library(edit self, name: Str, call: Call) -> Value {
       random_below(low.scalar, values.operate("+", @settle(high.scalar), :number(1.0)))
     }
     ("int" | "round", [Value { scalar: :number(number), .. }]) => :number(number.round())
+    ("min" | "max", [source]) if @is_kept_collection(@original_of(source)) => {
+      :key_of(@original_of(source))
+    }
     ("bool" | "isinstance" | "any" | "all", _) => :test(:unknown)
     ("int" | "float" | "round" | "abs" | "min" | "max" | "str" | "repr" | "chr" | "ord", _)
       | ("len" | "sum" | "format" | "math.floor" | "math.ceil", _) => computed_from(scalars)

@@ -40,6 +40,7 @@ fn Walker.assign(edit self, target: Expression, value: Value) {
     :attribute(site, owner, name) => {
       owners = @evaluate(owner).refs
       @rebind_one_of(owners, name, value)
+      if value == unset { @lose_fields(owners) }
       if owners.any(ref => @form(ref) is :outside(_, _)) {
         for callee in @callees_in(value) { @add_callback(callee, site, name) }
       }
@@ -47,6 +48,11 @@ fn Walker.assign(edit self, target: Expression, value: Value) {
     :index(site, owner, position) => {
       container = @evaluate(owner)
       key = @evaluate(position)
+      if not container.refs.any(ref => @is_mapping(ref)) {
+        @check_index(owner, position, container, key)
+      }
+
+      @note_found(target)
       _ = @call_special(container, "__setitem__", Call { site, arguments: [key, value] })
       @set_item(@containers(container), key, value)
     }
@@ -71,6 +77,7 @@ fn Walker.update(edit self, site: Site, target: Expression, operator: Str, opera
   // A plain dictionary must have the key already, so this adds nothing to one.
   container = @evaluate(owner)
   key = @evaluate(position)
+  @check_index(owner, position, container, key)
   counters = container.refs.filter(ref => @has_field(ref, counts_items))
   @insert_if_missing(counters, key, unset)
   result = @operate_in_place(site, operator, @index(site, container, key), operand) else return
@@ -102,7 +109,12 @@ fn Walker.operate_in_place(
 
 fn Walker.delete(edit self, target: Expression) {
   match target {
-    :index(_, owner, key) => @remove_key(@containers(@evaluate(owner)), @evaluate(key))
+    :index(_, owner, position) => {
+      container = @evaluate(owner)
+      key = @evaluate(position)
+      @check_index(owner, position, container, key)
+      @remove_key(@containers(container), key)
+    }
     :slice(_, owner, low, high, has_step) => {
       @delete_span(@containers(@evaluate(owner)), @span(low, high, has_step))
     }
@@ -128,8 +140,14 @@ fn Walker.choose(edit self, test: Expression, yes: [Statement], no: [Statement])
   @fork(condition, first, second)
 }
 
-// Learns from a test of membership that has passed.
+// Learns from a test that has passed.
 fn Walker.assume(edit self, test: Expression) {
+  @note_found(match test {
+    :comparison("in", key, owner) => :index(0, owner, key)
+    :comparison("!=", operand, :nothing) => operand
+    else => test
+  })
+
   match test {
     :both(left, right) => for each in [left, right] { @assume(each) }
     :comparison("not in", item, container) => if @peek(item).scalar.is_fixed() {
