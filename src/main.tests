@@ -199,3 +199,57 @@ test "a removal that follows a caught failure is reported as happening only some
     expect run_command("piece.py {rates}") == CommandResult { exit_code: 1, stdout }
   })
 }
+
+test "an enumeration's members, and whole numbers between constants, are fixed keys"
+    with scenarios {
+  python = """
+    from enum import Enum, auto
+    import sensor
+    class Mood(Enum):
+        CALM = auto()
+        STORM = auto()
+    lights = \{}
+    time_in = \{}
+    ring = \{}
+    channels = \{}
+    bins = \{}
+    takes = \{}
+    mood = Mood.CALM
+    slot = 0
+    shot = 0
+    while True:
+        for each in Mood:
+            lights[each] = sensor.read()
+        if sensor.is_loud():
+            mood = Mood.STORM
+        time_in[mood.name] = time_in.get(mood.name, 0) + 1
+        slot += 1
+        if slot >= 10:
+            slot = 0
+        ring[slot] = sensor.read()
+        channel = 0
+        while channel < 8:
+            channels[channel] = sensor.read()
+            channel += 1
+        bins[max(0, min(9, int(sensor.read())))] = 1
+        shot += 1
+        if sensor.is_dark():
+            shot = 0
+        takes[shot] = sensor.read()
+    """
+  stdout = """
+    Main loop: piece.py:15
+    {heading}
+
+    1. takes (dict, piece.py:11)
+       about 513,216,000 items at closing, gaining 2,592,000 a day
+       piece.py:33 adds every frame: takes[shot] = sensor.read()
+
+    Bounded: lights, time_in, ring, channels, bins
+    Imported but not read: sensor
+
+    """
+  with_piece(python, () => {
+    expect run_command("piece.py {rates}") == CommandResult { exit_code: 1, stdout }
+  })
+}
