@@ -19,6 +19,7 @@ pub type Form =
   | frame(scope: Site, around: Id?)  // the variables of a module or a call
   | class(scope: Site, around: Id)
   | instance(class: Id)
+  | member(class: Id)               // of an enumeration
   | above(class: Id, receiver: Id)  // what `super()` gives
   | namespace
   | collection(Kind)

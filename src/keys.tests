@@ -96,3 +96,34 @@ test "a list inside a dictionary grows, though the keys are fixed" {
 
 expect looping("a = \{}; sensor = connect().bus.devices.first", "a[sensor[0]] = 1") == "a 864"
 expect looping(`a = {"città": []}`, `a["città"].append(1)`) == `a["città"] 864`
+
+const moods = """
+  import enum, random
+  class Base(enum.Enum):
+      def slot(self): return (self, self.name)
+  class Mood(Base):
+      CALM = enum.auto(); STORM = pygame.Color(1, 2, 3)
+  class Word(str, enum.Enum):
+      YES = "yes"
+  Tide = enum.Enum("Tide", "IN OUT")
+  seen = \{}; mood = Mood.CALM
+  """
+
+test "an enumeration's members, names and values are fixed keys" {
+  key = each("mood", "mood.name", "mood.value", `f"{mood}"`, "mood.name.lower()")
+  source =
+    each("Mood.STORM", "Mood(read())", "Mood[read()]", "random.choice(list(Mood))", "Tide.IN")
+  expect looping(moods, "if ready(): mood = {source}\nseen[{key}] = 1") == ""
+}
+
+test "so is whatever a loop over an enumeration gives" {
+  expect looping(moods, "for each in Mood: seen[each.slot()] = 1") == ""
+  expect looping(moods, "for name, each in Mood.__members__.items(): seen[name, each] = 1") == ""
+  expect looping(moods, "for each in Word: seen[each.upper()] = 1") == ""
+}
+
+test "other things have a name and a value too" {
+  expect looping(moods, "seen[read().name] = 1") == "seen 864"
+  expect looping(moods, "if ready(): mood = read()\nseen[mood.value] = 1") == "seen 864"
+  expect looping(moods, "seen[mood, read()] = 1") == "seen 864"
+}

@@ -7,6 +7,7 @@ part walk_classes
 part walk_collections
 part walk_constructors
 part walk_copies
+part walk_enums
 part walk_exceptions
 part walk_expressions
 part walk_failures

@@ -64,7 +64,7 @@ fn Walker.callees_in(self, value: Value) -> List<Callee> {
 // The collections are called together, so that `a.pop()` is one removal whichever list `a` is.
 fn Walker.methods_named(edit self, site: Site, owner: Value, name: Str) -> List<Callee> {
   containers = @containers(owner)
-  others = owner.refs.filter(ref => not containers.has(ref))
+  var others = owner.refs.filter(ref => not containers.has(ref))
   var callees = @callees_in(@attribute(site, Value { refs: others }, name))
 
   // A class that extends Thread inherits its `start`.
@@ -75,6 +75,8 @@ fn Walker.methods_named(edit self, site: Site, owner: Value, name: Str) -> List<
     }
   }
 
+  // A member has the methods of its value.
+  if callees.is_empty() and others.all(ref => @is_member(ref)) { others.clear() }
   if callees.is_empty() and not others.is_empty() { callees.push(:library("?.{name}")) }
   if others.is_empty() or not containers.is_empty() {
     callees.push(:method(Value { ..owner, refs: containers }, name))
@@ -99,7 +101,10 @@ fn Walker.run(edit self, callee: Callee, call: Call) -> Value {
   match callee {
     :library(name) => @call_library(name, call)
     :function(function, receivers) => @call_function(function, receivers, call)
-    :class(class) => @instantiate(class, call)
+    :class(class) => {
+      if @has_field(class, members_field) { @may_raise(["ValueError"]) }
+      @instantiate(class, call)
+    }
     :instance(instance) => @call_special(Value { refs: [instance] }, "__call__", call) else Value {}
     :method(receiver, name) => @call_method(receiver, name, call)
   }

@@ -11,6 +11,7 @@ fn Walker.define_class(edit self, scope: Site, bases: [Expression], body: [State
   around = replace(edit @frame, class.id)
   @block(body)
   @frame = around
+  if @is_enum(class.id) { @define_members(class, scope) }
   Value { refs: [class] }
 }
 
@@ -27,6 +28,7 @@ fn Walker.lineage(self, class: Id) -> List<Id> {
 }
 
 fn Walker.instantiate(edit self, class: Ref, call: Call) -> Value {
+  if @any_member(class) is some(member) { return member }
   instance = @make(call.site, :instance(class.id), detail: "instance {class.id}")
   _ = @call_special(Value { refs: [instance] }, "__init__", call)
   if not @is_in_pass { @add_method_callbacks(instance, class.id, call.site) }
@@ -43,11 +45,11 @@ fn Walker.call_special(edit self, owner: Value, name: Str, call: Call) -> Value?
 // An attribute of an instance, a class or `super()`.
 fn Walker.member(edit self, owner: Ref, name: Str, site: Site) -> Value {
   match @form(owner) {
-    :instance(_) if @has_field(owner, name) => @load(owner, name)
-    :instance(class) => @inherited(@lineage(class), name, owner, site)
+    :instance(_) | :member(_) if @has_field(owner, name) => @load(owner, name)
+    :instance(class) | :member(class) => @inherited(@lineage(class), name, owner, site)
     :above(class, receiver) =>
       @inherited(@lineage(class)[1..], name, Ref { ..owner, id: receiver }, site)
-    else => @inherited(@lineage(owner.id), name, owner, site)
+    else => @member_named(owner, name) else @inherited(@lineage(owner.id), name, owner, site)
   }
 }
 
@@ -63,9 +65,13 @@ fn Walker.bind(edit self, function: Ref, receiver: Ref, site: Site) -> Value {
   plain = Value { refs: [function] }
   :function(code, _) = @form(function) else return plain
   first = match (@definition(code).role, @form(receiver)) {
-    (:class_method, :instance(class)) => Ref { id: class, is_old: @is_old_frame(class) }
-    (:class_method, _) | (:plain, :instance(_)) => receiver
-    (:property, :instance(_)) => return @call_function(function, [receiver], Call { site })
+    (:class_method, :instance(class) | :member(class)) => Ref {
+      id: class,
+      is_old: @is_old_frame(class),
+    }
+    (:class_method, _) | (:plain, :instance(_) | :member(_)) => receiver
+    (:property, :instance(_) | :member(_)) =>
+      return @call_function(function, [receiver], Call { site })
     else => return plain
   }
 

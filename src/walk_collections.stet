@@ -142,6 +142,7 @@ fn Walker.get_item(edit self, owner: Value, key: Value) -> Value {
   if owner.refs.is_empty() { return Value { scalar: computed_from([owner.scalar]) } }
   var found = List<Value>()
   for ref in owner.refs {
+    if @any_member(ref) is some(member) { found.push(member) }
     if not @accepts(ref, key) { continue }
     field = @field_for(ref, key)
     if @form(ref) is :outside(_, _) {

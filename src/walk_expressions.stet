@@ -65,7 +65,7 @@ fn Walker.attribute(edit self, site: Site, owner: Value, name: Str) -> Value {
       method = @intern(Origin { context: ref.id, site: 0, detail: name }, :method(ref.id, name))
       Value { refs: [Ref { ..method, is_old: ref.is_old }] }
     }
-    :instance(_) | :class(_, _) | :above(_, _) => @member(ref, name, site)
+    :instance(_) | :member(_) | :class(_, _) | :above(_, _) => @member(ref, name, site)
     else => @load(ref, name)
   }))
 }

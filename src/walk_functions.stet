@@ -75,7 +75,11 @@ fn Walker.call_function(edit self, function: Ref, receivers: [Ref], call: Call) 
 fn Walker.pass_arguments(edit self, frame: Ref, function: Ref, receivers: [Ref], call: Call) {
   code = @code_of(function)
   var positional = copy call.arguments
-  if not receivers.is_empty() { positional.insert(0, Value { refs: receivers }) }
+  if not receivers.is_empty() {
+    receiver = if receivers.all(ref => @is_member(ref)) { fixed } else { Value {} }
+    positional.insert(0, Value { ..receiver, refs: receivers })
+  }
+
   is_spread = call.keywords.has("*") or call.keywords.has("**")
   for at, parameter in @sources[code.file].tree.functions[code.index].parameters {
     given = if parameter.is_positional { positional.get(at) } else { none }

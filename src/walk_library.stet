@@ -62,6 +62,7 @@ fn Walker.call_library(edit self, name: Str, call: Call) -> Value {
   scalars = call.arguments.map(argument => @contents_of(argument))
   scalar: Scalar = match (name, call.arguments) {
     ("super", _) => return @call_super(call.site)
+    (_, [_, _, ..]) if is_enum_base(name) => return @make_enum(call.site)
     ("types.SimpleNamespace", _) => return @make_namespace(call)
     ("len", [sized]) if @call_special(sized, "__len__", Call { site: call.site }) is some(size) =>
       size.scalar

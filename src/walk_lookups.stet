@@ -59,6 +59,7 @@ fn Walker.always_has_attribute(self, owner: Ref, name: Str) -> Bool {
   match @form(owner) {
     :outside(package, _) => is_dependable(package) or package.ends_with(".parse_args()")
     :collection(_) => true
+    :member(class) => @has_field(owner, name) or @has_in_lineage(class, name)
     :instance(class) | :above(class, _) => @has_in_lineage(class, name)
     :class(_, _) => @has_in_lineage(owner.id, name)
     :frame(_, _) => @has_field(owner, name)
