@@ -39,6 +39,7 @@ test "arithmetic, conversions, unpacking and assertions can fail" {
 test "a size check stays good if nothing before it can fail" {
   code = each(
     "x / 2",
+    "100 / max(x, 1)",
     "'%d' % x",
     "sum(a) / len(a)",
     "frame % len(COLORS)",

@@ -48,8 +48,9 @@ pub data Origin { context: Id?, site: Site, detail: Text = "" }
 pub type Heap {
   pub readonly objects: List<Object> = [],
   ids: Map<Origin, Id> = Map(),
-  lasting: Set<Place> = Set(),  // the places that carry a value from one pass into the next
-  certain: Set<Place> = Set(),  // the places that are filled whenever their owner is made
+  lasting: Set<Place> = Set(),       // the places that carry a value from one pass into the next
+  certain: Set<Place> = Set(),       // the places that are filled whenever their owner is made
+  changes: Map<Place, Int> = Map(),  // how often the bounds in each place have changed
   pub readonly revision: Int = 0,
 }
 
@@ -74,7 +75,12 @@ pub fn Heap.item_fields(self, id: Id) -> List<Text> {
 
 pub fn Heap.store(edit self, place: Place, value: Value) {
   before = @get(place)
-  after = before.join(value)
+  var after = before.join(value)
+  if after.bounds != before.bounds {
+    after.bounds = before.bounds.widened(value.bounds, @changes.get(place) else 0)
+    @changes.increment(place)
+  }
+
   if after == before { return }
   @objects[place.owner].fields[place.field] = after
   for ref in value.refs { @objects[ref.id].holders.add(place) }

@@ -127,3 +127,21 @@ test "other things have a name and a value too" {
   expect looping(moods, "if ready(): mood = read()\nseen[mood.value] = 1") == "seen 864"
   expect looping(moods, "seen[mood, read()] = 1") == "seen 864"
 }
+
+test "a whole number that's clamped is a fixed key" {
+  key = each(
+    "max(0, min(9, int(read())))",
+    "int(min(max(read(), 0), WIDTH))",
+    "min(abs(round(read())), len(COLORS) - 1) / 2",
+    "min(frame, 9)",
+    "int(numpy.clip(read(), 0, 9))",
+  )
+
+  expect seen("import numpy\nseen[{key}] = 1") == ""
+  expect seen("import numpy\nkey = {key}\nseen[key, f'zone \{key}'] = 1") == ""
+}
+
+test "one that's open at an end, or may not be whole, is not" {
+  key = each("min(9, int(read()))", "max(0, min(9, read()))", "max(0, min(frame, int(read())))")
+  expect seen("seen[{key}] = 1") == "seen 864"
+}

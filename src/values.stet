@@ -1,4 +1,5 @@
 // What can be told about a Python value without running the program.
+import ./bounds { Bounds }
 
 // An object in the heap.
 pub type Id = Int
@@ -10,12 +11,13 @@ pub data Ref { id: Id, is_old: Bool }
 pub data Value {
   scalar: Scalar = :unknown,
   refs: List<Ref> = [],
+  bounds: Bounds = bounds.anything,  // if it's a number
   may_be_none: Bool = false,
   length: Int? = none,  // if it's a tuple
 }
 
-pub const unset = Value { scalar: :unset }
-pub const nothing = Value { scalar: :nothing, may_be_none: true }
+pub const unset = Value { scalar: :unset, bounds: bounds.no_number }
+pub const nothing = Value { scalar: :nothing, bounds: bounds.no_number, may_be_none: true }
 pub const fixed = Value { scalar: :fixed(0) }
 
 pub type Scalar =
@@ -71,6 +73,7 @@ fn Value.join_with_refs(self, other: Value, take refs: List<Ref>) -> Value {
   Value {
     scalar: @scalar.join(other.scalar),
     refs,
+    bounds: @bounds.join(other.bounds),
     may_be_none: @may_be_none or other.may_be_none,
     length,
   }
@@ -85,6 +88,35 @@ pub fn joined(all: [Value]) -> Value {
   }
 
   value.refs = refs.into_list()
+  value
+}
+
+// Its scalar, allowing for a whole number that's kept between constants.
+pub fn Value.as_key(self) -> Scalar {
+  is_kept = @bounds.is_fixed_set() and @scalar is not :unset and not @scalar.is_fixed()
+  if is_kept { fixed.scalar } else { @scalar }
+}
+
+// Its bounds, allowing for a constant whose value isn't known.
+pub fn Value.extent(self) -> Bounds {
+  match @scalar {
+    :unset | :nothing | :text(_) => bounds.anything
+    :test(_) => bounds.whole(0.0, 1.0)
+    else => if @scalar.is_fixed() and not @bounds.is_finite() {
+      bounds.some_constant
+    } else {
+      @bounds
+    }
+  }
+}
+
+// Whatever is worked out once, before the main loop, stays as it is.
+pub fn Value.frozen(self) -> Value {
+  var value = Value { ..self, scalar: @scalar.frozen() }
+  if value.scalar is not :unset | :nothing {
+    value.bounds = Bounds { ..value.extent(), is_constant: true }
+  }
+
   value
 }
 
@@ -158,7 +190,6 @@ fn Scalar.depth(self) -> Int {
   if self is :fixed(depth) { depth } else { 0 }
 }
 
-// Whatever is worked out once, before the main loop, stays as it is.
 pub fn Scalar.frozen(self) -> Scalar {
   if self is :unset | :nothing | :number(_) | :text(_) | :range(:number(_)) {
     self

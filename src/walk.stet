@@ -18,8 +18,10 @@ part walk_lookups
 part walk_loops
 part walk_main_loop
 part walk_modules
+part walk_numbers
 part walk_statements
 
+import ./bounds { Bounds }
 import ./clues
 import ./events { Change, Event, Failure, Loop, Pace, Rounds }
 import ./heap { Code, Form, Heap, Line, Object, Origin, Place, items }
@@ -208,9 +210,8 @@ fn Walker.load(edit self, owner: Ref, field: Str) -> Value {
 }
 
 fn Walker.store(edit self, owner: Id, field: Str, value: Value) {
-  scalar = if @is_in_pass { value.scalar } else { value.scalar.frozen() }
   place = Place { owner, field }
-  @heap.store(place, Value { ..value, scalar })
+  @heap.store(place, if @is_in_pass { value } else { value.frozen() })
   if @made_in.get(owner) == @stretch { @heap.mark_certain(place) }
   if @is_in_pass { @versions.increment(field) }
 }

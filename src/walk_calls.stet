@@ -99,7 +99,10 @@ fn Walker.call_one_of(edit self, callees: [Callee], call: Call) -> Value {
 
 fn Walker.run(edit self, callee: Callee, call: Call) -> Value {
   match callee {
-    :library(name) => @call_library(name, call)
+    :library(name) => {
+      result = @call_library(name, call)
+      Value { ..result, bounds: @bounds_of_call(name, call, result.scalar) else result.bounds }
+    }
     :function(function, receivers) => @call_function(function, receivers, call)
     :class(class) => {
       if @has_field(class, members_field) { @may_raise(["ValueError"]) }

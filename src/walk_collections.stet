@@ -27,7 +27,7 @@ fn Walker.collect(edit self, key: Value?, item: Value) {
 
 // A tuple never grows, so it's only an object if its parts have to be told apart.
 fn Walker.tuple(edit self, site: Site, parts: [Value]) -> Value {
-  scalar = computed_from(parts.map(each => each.scalar))
+  scalar = computed_from(parts.map(each => each.as_key()))
   if scalar.is_fixed() and parts.all(each => each.refs.is_empty()) {
     return Value { scalar, length: parts.size }
   }
@@ -88,14 +88,18 @@ fn Walker.add_item(edit self, targets: [Ref], item: Value) {
 
 // A key that's one of a fixed set, or that came from the collection itself, isn't a new one.
 fn Walker.write_key(edit self, targets: [Ref], key: Value) {
-  is_known = key.scalar.is_fixed() or key.is_key_of(targets)
+  is_known = key.as_key().is_fixed() or key.is_key_of(targets)
   @change(if is_known { :overwrite } else { :add }, targets)
 }
 
 // Writing a fixed key isn't counted, so neither is taking it out again.
 fn Walker.remove_key(edit self, targets: [Ref], key: Value) {
   is_keyed = targets.any(target => @is_mapping(target) or @is_set(target))
-  if is_keyed and key.scalar.is_fixed() { @lose_fields(targets) } else { @change(:remove, targets) }
+  if is_keyed and key.as_key().is_fixed() {
+    @lose_fields(targets)
+  } else {
+    @change(:remove, targets)
+  }
 }
 
 fn Walker.remove_if_present(edit self, targets: [Ref], key: Value) {
@@ -167,7 +171,7 @@ fn Walker.items_of(edit self, sequence: Value) -> Value {
 
 fn Walker.keys_of(edit self, dicts: [Ref]) -> Value {
   key = joined(dicts.map(dict => @load(dict, keys)))
-  if key.scalar.is_fixed() { key } else { Value { ..key, scalar: :key_of(copy dicts) } }
+  if key.as_key().is_fixed() { key } else { Value { ..key, scalar: :key_of(copy dicts) } }
 }
 
 // The size of a collection that never changes is as good as a constant.

@@ -7,7 +7,7 @@ fn Walker.evaluate(edit self, expression: Expression) -> Value {
     :unbound(name) => @unbound(name)
     :imported(name) => @import_module(name) else @library(name)
     :nothing => values.nothing
-    :number(number) => Value { scalar: :number(number) }
+    :number(number) => Value { scalar: :number(number), bounds: bounds.exactly(number) }
     :text(text) => Value { scalar: :text(text) }
     :attribute(site, owner, name) => {
       value = @evaluate(owner)
@@ -72,12 +72,15 @@ fn Walker.attribute(edit self, site: Site, owner: Value, name: Str) -> Value {
 
 fn Walker.operate(edit self, site: Site, operator: Str, left: Value, right: Value) -> Value {
   @check_operands(operator, left, right)
-  if operator == "%" {
-    return Value { scalar: values.operate(operator, left.scalar, @settle(right.scalar)) }
+  if operator != "%" and @combine(site, operator, left, right) is some(made) { return made }
+  operand = if operator == "%" { @settle(right.scalar) } else { right.scalar }
+  var scalar = values.operate(operator, left.scalar, operand)
+  if scalar is :unknown | :drifting
+      and computed_from([left.as_key(), right.as_key()]) is :fixed(depth) {
+    scalar = :fixed(depth)
   }
 
-  @combine(site, operator, left, right)
-    else Value { scalar: values.operate(operator, left.scalar, right.scalar) }
+  Value { scalar, bounds: bounds.operate(operator, left.extent(), right.extent()) }
 }
 
 fn Walker.choice(edit self, condition: Condition, yes: Expression, no: Expression) -> Value {

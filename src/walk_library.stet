@@ -67,6 +67,7 @@ fn Walker.call_library(edit self, name: Str, call: Call) -> Value {
     ("len", [sized]) if @call_special(sized, "__len__", Call { site: call.site }) is some(size) =>
       size.scalar
     ("len", [sized]) if not @containers(sized).is_empty() => :size_of(@containers(sized))
+    ("range", [high]) if high.scalar is :unknown | :drifting => :range(high.as_key())
     ("range", [high]) => :range(high.scalar)
     ("range", [low, high]) => :range(values.operate("-", high.scalar, low.scalar))
     ("range", [low, high, step]) => {
@@ -113,7 +114,7 @@ fn Walker.contents_of(self, value: Value) -> Scalar {
     else => @heap.objects[ref.id].is_resized_later
   })
 
-  if can_change { :unknown } else { value.scalar }
+  if can_change { :unknown } else { value.as_key() }
 }
 
 fn random_below(low: Scalar, high: Scalar) -> Scalar {

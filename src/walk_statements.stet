@@ -150,11 +150,11 @@ fn Walker.assume(edit self, test: Expression) {
 
   match test {
     :both(left, right) => for each in [left, right] { @assume(each) }
-    :comparison("not in", item, container) => if @peek(item).scalar.is_fixed() {
+    :comparison("not in", item, container) => if @peek(item).as_key().is_fixed() {
       @checked_for_item += @peek(container).refs
     }
     :comparison("in", :variable(scope, name), container) => {
-      scalar = @items_of(@peek(container)).scalar
+      scalar = @items_of(@peek(container)).as_key()
       if scalar.is_fixed() or scalar is :key_of(_) {
         value = Value { ..@read_variable(scope, name), scalar }
         @rebind(@frame_of(scope), @add_alias(scope, name, "line {@line.number}"), value)
