@@ -53,6 +53,10 @@ None.
 **Keys**
 - Constants, remainders, the items of a fixed collection, whatever is worked out before the main
   loop, parts of a date, and an event's `key`, `button` or `note` are fixed sets of keys.
+- So are an enumeration's members, names and values, and a whole number that's kept between
+  constants: by a clamp, by a check that nothing can skip, or by starting afresh in each pass. A
+  counter that goes back only sometimes, or that can step over an `==` check, still grows.
+- A constant that can't be read from the source is taken to be a whole number.
 - A random number from more than a million choices is a new key each time.
 
 **What it can't see**

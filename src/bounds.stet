@@ -40,6 +40,14 @@ pub fn Bounds.is_fixed_set(self) -> Bool { @is_finite() and @step is not none }
 
 pub fn Bounds.may_be_zero(self) -> Bool { @low <= 0.0 <= @high }
 
+// Whether they're within `wider`, and there's no telling from either where a number stops.
+pub fn Bounds.is_much_like(self, wider: Bounds) -> Bool {
+  not @is_finite()
+    and wider.join(self) == wider
+    and (@low.is_finite(), @high.is_finite(), @step is none)
+      == (wider.low.is_finite(), wider.high.is_finite(), wider.step is none)
+}
+
 fn common_step(a: Bounds, b: Bounds) -> Step? { (try a.step).gcd(try b.step) }
 
 pub fn Bounds.join(self, other: Bounds) -> Bounds {
@@ -133,7 +141,7 @@ pub fn Bounds.narrowed(self, operator: Str, limit: Bounds) -> Bounds {
     else => self
   }
 
-  if result.is_empty() { no_number } else { result }
+  if result.is_empty() { no_number } else if @is_constant { self } else { result }
 }
 
 // A whole number that hasn't passed a limit, and isn't at it, is at least a step short of it. It's

@@ -1,5 +1,6 @@
 // The objects that a program may create, and all that their variables and fields may hold.
 // Nothing is ever taken out, so walking the program again and again reaches a steady state.
+import ./bounds { Bounds }
 import ./syntax { Kind, Site }
 import ./values { Id, Ref, Value }
 
@@ -33,6 +34,7 @@ pub data Object {
   form: Form,
   made_at: Line,
   is_from_setup: Bool,
+  is_one_of_many: Bool = false,    // It's made in a loop, so it stands for several objects.
   is_capped: Bool = false,         // It's a deque with a maxlen.
   is_resized: Bool = false,        // after it was first filled
   is_resized_later: Bool = false,  // in a pass other than the one that made it
@@ -45,12 +47,19 @@ pub data Object {
 // One object stands for all that are created at the same site, by way of the same calls.
 pub data Origin { context: Id?, site: Site, detail: Text = "" }
 
+// Where paths through the code meet that the walk doesn't take in order: at the top of a loop, or
+// in a handler. `purpose` tells apart those on one line.
+pub data Junction { frame: Id, line: Line, purpose: Text }
+
+data Arrival { bounds: Bounds = bounds.no_number, changes: Int = 0 }
+
 pub type Heap {
   pub readonly objects: List<Object> = [],
   ids: Map<Origin, Id> = Map(),
   lasting: Set<Place> = Set(),       // the places that carry a value from one pass into the next
   certain: Set<Place> = Set(),       // the places that are filled whenever their owner is made
   changes: Map<Place, Int> = Map(),  // how often the bounds in each place have changed
+  arrivals: Map<Junction, Map<Place, Arrival>> = Map(),
   pub readonly revision: Int = 0,
 }
 
@@ -69,6 +78,17 @@ pub fn Heap.get(self, place: Place) -> Value {
   @objects[place.owner].fields.get(place.field) else values.unset
 }
 
+pub fn Heap.bounds_in(self, place: Place) -> Bounds {
+  @objects[place.owner].fields.get(place.field)?.bounds else bounds.no_number
+}
+
+// A field that's only ever read, as a property is, isn't brought into being.
+pub fn Heap.store_bounds(edit self, place: Place, number: Bounds) {
+  if @objects[place.owner].fields.has(place.field) and number != @bounds_in(place) {
+    @store(place, Value { ..values.unset, bounds: number })
+  }
+}
+
 pub fn Heap.item_fields(self, id: Id) -> List<Text> {
   @objects[id].fields.keys().filter(field => field.starts_with("["))
 }
@@ -85,6 +105,20 @@ pub fn Heap.store(edit self, place: Place, value: Value) {
   @objects[place.owner].fields[place.field] = after
   for ref in value.refs { @objects[ref.id].holders.add(place) }
   @revision += 1
+}
+
+// Records what a place may hold when the program comes to a junction.
+pub fn Heap.arrive(edit self, junction: Junction, place: Place, held: Bounds) {
+  edit arrival = @arrivals.get_or_insert(junction, Map()).get_or_insert(place, Arrival {})
+  after = arrival.bounds.widened(held, arrival.changes)
+  if after == arrival.bounds { return }
+  arrival = Arrival { bounds: after, changes: arrival.changes + 1 }
+  @revision += 1
+}
+
+pub fn Heap.arrivals_at(self, junction: Junction) -> Map<Place, Bounds> {
+  found = @arrivals.get(junction) else return Map()
+  Map.of_pairs(found.map((place, arrival) => (place, arrival.bounds)))
 }
 
 pub fn Heap.mark_lasting(edit self, place: Place) { @lasting.add(place) }

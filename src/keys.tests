@@ -145,3 +145,52 @@ test "one that's open at an end, or may not be whole, is not" {
   key = each("min(9, int(read()))", "max(0, min(9, read()))", "max(0, min(frame, int(read())))")
   expect seen("seen[{key}] = 1") == "seen 864"
 }
+
+const counting = """
+  class Ring:
+      def __init__(self): self.n = 0
+      def step(self):
+          self.n += 1
+          if self.n < LIMIT: return
+          self.n = 0
+  LIMIT = screen.width(); seen = \{}; n = 0; ring = Ring(); rings = [Ring() for _ in range(3)]
+  """
+
+test "a counter that's kept between constants is a fixed key" {
+  body = each(
+    "n += 1\nif n >= 10: n = 0\nseen[n] = 1",
+    "n += 1\nseen[n] = 1\nif n == LIMIT: n = 0",
+    "n = n - 1 if n > 0 else 9\nseen[n] = 1",
+    "n = n + 1 if n + 1 < 9 else 0\nseen[n] = 1",
+    "if new_visitor():\n  n += 5\n  if n == 100: n = 0\nseen[n] = 1",
+    "n = 0\nwhile n < 8: seen[n] = 1; n += 1",
+    "n, m = 0, 0\nfor _ in range(8): n += 1; seen[n] = 1",
+    "n = int(read())\nif n > 9: n = 9\nif n < 0: n = 0\nseen[n] = 1",
+    "ring.step(); seen[ring.n] = 1",
+    "for each in rings: each.step(); seen[each.n] = 1",
+  )
+
+  expect looping(counting, body) == ""
+}
+
+test "a counter that can get away is not" {
+  body = each(
+    "n += 1\nif dark(): n = 0",
+    "n += 1\nif n >= 10 and dark(): n = 0",
+    "n += 2\nif n == 9: n = 0",
+    "n -= 1\nif n >= 10: n = 0",
+    "n += 2\nif n >= 10: n -= 1",
+    "n += 0.37\nif n >= 10: n -= 10",
+    "n += 1\nif n > len(seen): n = 0",
+    "for _ in range(8): n += 1",
+    "n = 0\nfor _ in read(): n += 1",
+    "n += 1\ntry:\n  draw()\n  if n >= 10: n = 0\nexcept: pass",
+    "ring.n += 1\nrings[0].n = 0\nn = ring.n",
+    "one = rings[0]; one.n += 1\nother = rings[1]; other.n = 0\nn = one.n",
+  )
+
+  expect looping(counting, "{body}\nseen[n] = 1") == "seen 864"
+}
+
+expect looping(counting, "n += 1; seen[n] = 1\nif paused(): continue\nif n > 9: n = 0")
+  == "seen 864"

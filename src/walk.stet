@@ -7,6 +7,7 @@ part walk_classes
 part walk_collections
 part walk_constructors
 part walk_copies
+part walk_counters
 part walk_enums
 part walk_exceptions
 part walk_expressions
@@ -24,7 +25,7 @@ part walk_statements
 import ./bounds { Bounds }
 import ./clues
 import ./events { Change, Event, Failure, Loop, Pace, Rounds }
-import ./heap { Code, Form, Heap, Line, Object, Origin, Place, items }
+import ./heap { Code, Form, Heap, Junction, Line, Object, Origin, Place, items }
 import ./syntax {
   Action, Argument, Exit, Expression, Function, Handler, Kind, Module, Site, Statement,
   module_scope,
@@ -69,6 +70,8 @@ type Walker {
   checked_for_item: List<Ref> = [],   // the lists in `if a not in b:` around this code
   iterating: List<Ref> = [],          // the collections that the loops around this code go through
   building: List<Ref> = [],           // the displays and comprehensions under way
+  held: Numbers = Map(),
+  held_at_exits: Map<Exit, Numbers> = Map(),  // for the loop and the call around this code
 
   // The search for main loops.
   named_loop: Line?,
@@ -138,7 +141,13 @@ fn Walker.make(edit self, site: Site, form: Form, detail: Str = "") -> Ref {
 }
 
 fn Walker.intern(edit self, origin: Origin, form: Form) -> Ref {
-  id = @heap.intern(origin, Object { form, made_at: @line, is_from_setup: not @is_in_pass })
+  id = @heap.intern(origin, Object {
+    form,
+    made_at: @line,
+    is_from_setup: not @is_in_pass,
+    is_one_of_many: @loops_around > 0,
+  })
+
   Ref { id, is_old: false }
 }
 
@@ -169,13 +178,21 @@ fn Walker.read_variable(edit self, scope: Site, name: Str) -> Value {
     value.may_be_none = latest.may_be_none
   }
 
+  if field != name and @is_in_pass {
+    value.bounds = @bounds_in(Place { owner: frame.id, field: name })
+  }
+
   value
 }
 
 fn Walker.write_variable(edit self, scope: Site, name: Str, value: Value) {
   frame = @frame_of(scope)
-  @rebind(frame, name, value)
   var place = Place { owner: frame.id, field: name }
+  @write_through(
+    Handle { places: [place] },
+    value,
+    (walker, rest) => walker.rebind(frame, name, rest),
+  )
   if @aliases.get(place) is some(alias) {
     place.field = alias
     @rebind(frame, place.field, value)
@@ -201,6 +218,10 @@ fn Walker.add_alias(edit self, scope: Site, name: Str, stretch: Str) -> Text {
 fn Walker.load(edit self, owner: Ref, field: Str) -> Value {
   place = Place { owner: owner.id, field }
   var value = @heap.get(place)
+  if @held.get(place) is some(held) {
+    value.bounds = if held.via is none { held.bounds } else { value.bounds.join(held.bounds) }
+  }
+
   if @is_in_pass and owner.is_old and not value.refs.is_empty() and not @assigned.has(place) {
     @heap.mark_lasting(place)
     value.refs = Set.of(value.refs.map(ref => Ref { ..ref, is_old: true })).into_list()
@@ -211,6 +232,7 @@ fn Walker.load(edit self, owner: Ref, field: Str) -> Value {
 
 fn Walker.store(edit self, owner: Id, field: Str, value: Value) {
   place = Place { owner, field }
+  if not @held.is_empty() { @release((at, held) => at == place or held.via == place) }
   @heap.store(place, if @is_in_pass { value } else { value.frozen() })
   if @made_in.get(owner) == @stretch { @heap.mark_certain(place) }
   if @is_in_pass { @versions.increment(field) }

@@ -63,6 +63,7 @@ fn Walker.run_after_delay(edit self, callee: Callee, call: Call, unit: F64) {
     @register(callee, later, timer_pace(call, unit))
   } else {
     @emit_branch(:unknown, once.events, [])
+    @held = @either_of(copy @held, once.held)
   }
 }
 

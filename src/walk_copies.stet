@@ -36,7 +36,7 @@ fn Walker.original_of(self, value: Value) -> List<Ref> {
 }
 
 fn Walker.for_each_in(edit self, source: Value, walk: fn(edit Walker)) {
-  @finish_loop(@rounds_over(source), @round(@original_of(source), walk))
+  @finish_loop(@rounds_over(source), @round_of(source, walk))
 }
 
 fn Walker.add_next(edit self, targets: [Ref], source: Value) {

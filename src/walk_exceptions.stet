@@ -5,7 +5,13 @@ part of walk
 // A handler recovers unless it ends the program.
 data Catch { names: Set<Text>, recovers: Bool }
 
-data Guard { catches: List<Catch>, is_in_else: Bool = false }
+data Guard {
+  catches: List<Catch>,
+  has_cleanup: Bool,
+  junction: Junction,  // where its handlers and its cleanup begin
+  start: Numbers,
+  is_in_else: Bool = false,
+}
 
 fn Guard.can_recover(self) -> Bool { @catches.any(each => each.recovers) }
 
@@ -14,23 +20,35 @@ fn Walker.is_guarded(self) -> Bool {
   @guards.any(guard => guard.can_recover() and not guard.is_in_else)
 }
 
+fn Walker.go_to_guards(edit self, is_chosen: fn(Guard) -> Bool) {
+  if not @is_in_pass { return }
+  for guard in @guards.filter(is_chosen) { @go_to(guard.junction, guard.start) }
+}
+
 fn Walker.stop_catching(edit self) {
   edit guard = @guards.last() else panic("only a `try` has an `else`")
   guard.is_in_else = true
 }
 
 fn Walker.attempt(edit self, body: [Statement], handlers: [Handler], cleanup: [Statement]) {
+  junction = @junction("try")
+  arrivals = @heap.arrivals_at(junction)
+  before = copy @held
   var catches = List<Catch>(), recoveries = List<Arm>()
   for handler in handlers {
     names = Set.of(handler.caught.flat_map(each => @exception_names(@peek(each))))
-    recovery = @arm(walker => walker.block(handler.body))
+    recovery = @arm(walker => {
+      walker.allow_for(arrivals)
+      walker.block(handler.body)
+    })
+
     recovers = not recovery.flow.ends_program()
     catches.push(Catch { names, recovers })
     if recovers { recoveries.push(recovery) }
   }
 
   start = @events.size
-  @guards.push(Guard { catches })
+  @guards.push(Guard { catches, has_cleanup: not cleanup.is_empty(), junction, start: before })
   if recoveries.is_empty() { @block(body) } else { @guarded_block(body, recoveries) }
   _ = @guards.pop()
   if cleanup.is_empty() { return }
@@ -39,7 +57,15 @@ fn Walker.attempt(edit self, body: [Statement], handlers: [Handler], cleanup: [S
   var events = @events.split_off(start)
   failures = skip_after_failures(edit events, _ => [])
   @events += events
+  is_left_early = not failures.is_empty() or not @flow.exits.is_empty()
+  if is_left_early {
+    @held = @either_of(copy @held, before)
+    @allow_for(arrivals)
+  }
+
   @block(cleanup)
+  if is_left_early { @go_to_guards(_ => true) }
+  for exit in @flow.exits.filter(exit => exit != :raise) { @note_exit(exit) }
   @pass_on(failures)
 }
 

@@ -12,13 +12,13 @@ fn Walker.evaluate(edit self, expression: Expression) -> Value {
     :attribute(site, owner, name) => {
       value = @evaluate(owner)
       @check_attribute(owner, value, name)
-      @attribute(site, value, name)
+      @read_through(@field_handle(owner, value.refs, name), @attribute(site, value, name))
     }
     :index(site, owner, position) => {
       container = @evaluate(owner)
       key = @evaluate(position)
       @check_index(owner, position, container, key)
-      @index(site, container, key)
+      @read_through(@item_handle(owner, container, key), @index(site, container, key))
     }
     :slice(site, owner, low, high, has_step) => {
       @slice(site, @evaluate(owner), @span(low, high, has_step))
@@ -31,7 +31,7 @@ fn Walker.evaluate(edit self, expression: Expression) -> Value {
     :negation(inner) => Value { scalar: :test(@condition(inner).opposite()) }
     :both(left, right) => @short_circuit(left, right, is_and: true)
     :either(left, right) => @short_circuit(left, right, is_and: false)
-    :choice(condition, yes, no) => @choice(@condition(condition), yes, no)
+    :choice(condition, yes, no) => @choice(condition, yes, no)
     :tuple(site, parts) => @tuple(site, parts.map(each => @evaluate(each)))
     :build(site, kind, body) => @build(site, kind, body)
     :function(index, defaults) => @define(index, defaults)
@@ -83,10 +83,19 @@ fn Walker.operate(edit self, site: Site, operator: Str, left: Value, right: Valu
   Value { scalar, bounds: bounds.operate(operator, left.extent(), right.extent()) }
 }
 
-fn Walker.choice(edit self, condition: Condition, yes: Expression, no: Expression) -> Value {
+fn Walker.choice(edit self, test: Expression, yes: Expression, no: Expression) -> Value {
+  condition = @condition(test)
   var value = unset
-  first = @arm_where(condition, walker => value = walker.evaluate(yes))
-  second = @arm_where(condition.opposite(), walker => value = value.join(walker.evaluate(no)))
+  first = @arm_where(condition, walker => {
+    walker.narrow(test, holds: true)
+    value = walker.evaluate(yes)
+  })
+
+  second = @arm_where(condition.opposite(), walker => {
+    walker.narrow(test, holds: false)
+    value = value.join(walker.evaluate(no))
+  })
+
   @fork(condition, first, second)
   value
 }

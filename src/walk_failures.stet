@@ -48,6 +48,7 @@ fn Walker.can_catch(self) -> Bool { @is_in_pass and @is_guarded() }
 fn Walker.take_risk(edit self, risk: Risk) {
   if not @is_in_pass or risk.unless is some(stock) and @is_known_in_stock(stock) { return }
   if @catcher(risk) is some(depth) {
+    @go_to_guards(_ => true)
     @events.push(:may_fail(Failure { depth, unless: risk.unless }))
   }
 }

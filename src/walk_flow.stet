@@ -15,7 +15,7 @@ fn Flow.then(take self, take next: Flow) -> Flow {
 }
 
 // What one arm of a branch does.
-data Arm { events: List<Event>, assigned: Set<Place>, flow: Flow }
+data Arm { events: List<Event>, assigned: Set<Place>, held: Numbers, flow: Flow }
 
 fn Walker.block(edit self, statements: [Statement]) {
   earlier = replace(edit @flow, Flow {})
@@ -40,11 +40,17 @@ fn Walker.unless_skipped(edit self, statements: [Statement]) {
   }
 
   @assigned = rest.assigned
+  @held = rest.held
   @flow = @flow.then(rest.flow)
 }
 
 fn Walker.leave(edit self, exit: Exit) {
   exits = if @ends_program(exit) { Set<Exit>() } else { Set.of([exit]) }
+  if not exits.is_empty() {
+    if exit != :raise { @note_exit(exit) }
+    @go_to_guards(guard => exit == :raise or guard.has_cleanup)
+  }
+
   if exit is :end_loop | :end_call and @loop_depth > 0 { @events.push(:leave_loop) }
   @flow = @flow.then(Flow { proceeds: never_holds, exits })
 }
@@ -65,6 +71,7 @@ fn Walker.ends_program(self, exit: Exit) -> Bool {
 fn Walker.arm(edit self, walk: fn(edit Walker)) -> Arm {
   events = replace(edit @events, [])
   assigned = @assigned
+  held = @held
   flow = replace(edit @flow, Flow {})
   written = @written.size
   facts = @facts.size
@@ -77,6 +84,7 @@ fn Walker.arm(edit self, walk: fn(edit Walker)) -> Arm {
   Arm {
     events: replace(edit @events, events),
     assigned: replace(edit @assigned, assigned),
+    held: replace(edit @held, held),
     flow: replace(edit @flow, flow),
   }
 }
@@ -98,6 +106,7 @@ fn Walker.only_if(edit self, condition: Condition, walk: fn(edit Walker)) {
 fn Walker.adopt(edit self, take arm: Arm) {
   @events += arm.events
   @assigned = arm.assigned
+  @held = arm.held
   @flow = @flow.then(arm.flow)
 }
 
@@ -105,11 +114,14 @@ fn Walker.fork(edit self, condition: Condition, take yes: Arm, take no: Arm) {
   if condition == :always or @is_in_pass and no.flow.ends_program() { return @adopt(yes) }
   if condition == never_holds or @is_in_pass and yes.flow.ends_program() { return @adopt(no) }
 
-  @assigned = match (yes.flow.can_proceed(), no.flow.can_proceed()) {
-    (true, false) => yes.assigned
-    (false, true) => no.assigned
-    else => yes.assigned.intersection(no.assigned)
+  (assigned, held) = match (yes.flow.can_proceed(), no.flow.can_proceed()) {
+    (true, false) => (take yes.assigned, take yes.held)
+    (false, true) => (take no.assigned, take no.held)
+    else => (yes.assigned.intersection(no.assigned), @either_of(yes.held, no.held))
   }
+
+  @assigned = assigned
+  @held = held
 
   proceeds = proceeds_after(condition, yes.flow.proceeds, no.flow.proceeds)
   @flow = @flow.then(Flow { proceeds, exits: yes.flow.exits.union(no.flow.exits) })

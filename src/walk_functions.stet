@@ -60,12 +60,18 @@ fn Walker.call_function(edit self, function: Ref, receivers: [Ref], call: Call) 
   line = replace(edit @line, Line { file: code.file, number: 1 })
   loop_depth = replace(edit @loop_depth, 0)
   stretch = @stretch
+  outer_returns = @held_at_exits.swap_remove(:end_call)
   body = @arm(walker => {
     walker.stretch = stretch
     walker.block(walker.sources[code.file].tree.functions[code.index].body)
-    if walker.flow.can_proceed() { walker.note_return(values.nothing) }
+    if walker.flow.can_proceed() {
+      walker.note_return(values.nothing)
+      walker.note_exit(:end_call)
+    }
   })
 
+  if @held_at_exits.swap_remove(:end_call) is some(returned) { @return_with(returned, frame.id) }
+  if outer_returns is some(numbers) { @held_at_exits[:end_call] = numbers }
   @frame = caller
   @line = line
   @loop_depth = loop_depth

@@ -12,7 +12,7 @@ fn Walker.loop_while(edit self, site: Site, condition: Expression, body: [Statem
   before = @tally()
   test = @condition(condition)
   if test == never_holds { return }
-  round = @round([], walker => {
+  round = @round([], condition, false, walker => {
     walker.learn_from(test)
     walker.block(body)
   })
@@ -44,7 +44,7 @@ fn Walker.loop_over(
   rounds: Rounds = if is_for_visitors { :counted(:per_visitor) } else { @rounds_over(sequence) }
 
   before = @tally()
-  round = @round(@original_of(sequence), walker => walker.visit_item(site, target, sequence, body))
+  round = @round_of(sequence, walker => walker.visit_item(site, target, sequence, body))
   evidence = if is_endless_generator {
     some(Evidence.certain)
   } else {
@@ -91,11 +91,21 @@ fn rounds_up_to(length: Scalar) -> Rounds {
   }
 }
 
-fn Walker.round(edit self, sources: [Ref], walk: fn(edit Walker)) -> Arm {
+fn Walker.round_of(edit self, sequence: Value, walk: fn(edit Walker)) -> Arm {
+  @round(@original_of(sequence), none, @is_limited(sequence), walk)
+}
+
+fn Walker.round(
+  edit self,
+  sources: [Ref],
+  test: read Expression?,
+  is_limited: Bool,
+  walk: fn(edit Walker),
+) -> Arm {
   @loop_depth += 1
   @loops_around += 1
   @iterating.extend(sources)
-  round = @arm(walk)
+  round = @count_round(test, is_limited, walk)
   @iterating.truncate(@iterating.size - sources.size)
   @loops_around -= 1
   @loop_depth -= 1

@@ -107,7 +107,15 @@ fn Walker.walk_pass(edit self, walk: fn(edit Walker)) -> List<Event> {
   calls_before_pass = @calls_before_pass
   @calls_before_pass = @calls.size
   @loops_around += 1
-  pass = @arm(walk)
+  @release((_, _) => true)
+  held_at_exits = replace(edit @held_at_exits, Map())
+  pass = @arm(walker => {
+    walk(edit walker)
+    if walker.flow.can_proceed() { walker.note_exit(:next_round) }
+  })
+
+  @held = replace(edit @held_at_exits, held_at_exits).swap_remove(:next_round) else Map()
+  @release((_, _) => true)
   @loops_around -= 1
   @is_in_pass = was_in_pass
   @guards = guards

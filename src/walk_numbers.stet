@@ -26,3 +26,75 @@ fn Walker.bounds_of_call(self, name: Str, call: Call, result: Scalar) -> Bounds?
     else => none
   }
 }
+
+// Learns from a test that has passed or failed.
+fn Walker.narrow(edit self, test: Expression, holds: Bool) {
+  if not @is_in_pass { return }
+  match test {
+    :negation(inner) => @narrow(inner, not holds)
+    :both(left, right) if holds => for each in [left, right] { @narrow(each, holds) }
+    :either(left, right) if not holds => for each in [left, right] { @narrow(each, holds) }
+    :comparison(written, left, right) => {
+      (opposite, _) = relatives(written) else return
+      operator = if holds { written[..] } else { opposite }
+      (_, mirrored) = relatives(operator) else panic("a comparison's opposite is one too")
+      @narrow_side(left, operator, right)
+      @narrow_side(right, mirrored, left)
+    }
+    else => @narrow_side(test, if holds { "!=" } else { "==" }, :number(0.0))
+  }
+}
+
+// A comparison's opposite, and what it is with its sides swapped.
+table relatives(operator: Str) -> (Str, Str)? {
+  "<"  => (">=", ">")
+  "<=" => (">", ">=")
+  ">"  => ("<=", "<")
+  ">=" => ("<", "<=")
+  "==" => ("!=", "==")
+  "!=" => ("==", "!=")
+  else => none
+}
+
+fn Walker.narrow_side(edit self, side: Expression, operator: Str, limit: Expression) {
+  if not calls_nothing(side) or not calls_nothing(limit) { return }
+  if side is :operation(_, "+", inner, :number(amount)) {
+    less = bounds.operate("-", @glance(limit).extent(), bounds.exactly(amount))
+    @narrow_name(inner, operator, less)
+  } else {
+    @narrow_name(side, operator, @glance(limit).extent())
+  }
+}
+
+fn Walker.narrow_name(edit self, name: Expression, operator: Str, limit: Bounds) {
+  handle = @handle_of(name) else return
+  before = @glance(name).bounds
+  after = before.narrowed(operator, limit)
+  if after == before { return }
+  @take_over(handle)
+  @hold(handle, after)
+}
+
+fn Walker.handle_of(edit self, name: Expression) -> Handle? {
+  match name {
+    :variable(scope, field) => Handle { places: [Place { owner: @frame_of(scope).id, field }] }
+    :attribute(_, owner, field) => @field_handle(owner, @glance(owner).refs, field)
+    :index(_, owner, key) => @item_handle(owner, @glance(owner), @glance(key))
+    else => none
+  }
+}
+
+// The same as `peek`, but quicker for what can have no effects.
+fn Walker.glance(edit self, expression: Expression) -> Value {
+  if expression is :variable(_, _) | :number(_) { @evaluate(expression) } else { @peek(expression) }
+}
+
+fn calls_nothing(expression: Expression) -> Bool {
+  match expression {
+    :variable(_, _) | :unbound(_) | :number(_) | :text(_) => true
+    :attribute(_, owner, _) => calls_nothing(owner)
+    :index(_, a, b) | :operation(_, _, a, b) => calls_nothing(a) and calls_nothing(b)
+    :call(_, :unbound("len"), [sized]) => calls_nothing(sized.value)
+    else => false
+  }
+}

@@ -5,8 +5,11 @@ fn Walker.act(edit self, action: Action) {
   match action {
     :evaluate(expression) => _ = @evaluate(expression)
     :assign([:tuple(_, targets)], :tuple(site, parts)) if targets.size == parts.size => {
-      value = @tuple(site, parts.map(each => @evaluate(each)))
-      for at, target in targets { @assign(target, @part(value, at)) }
+      given = parts.map(each => @evaluate(each))
+      value = @tuple(site, given)
+      for at, target in targets {
+        @assign(target, Value { ..@part(value, at), bounds: given[at].bounds })
+      }
     }
     :assign(targets, expression) => {
       value = @evaluate(expression)
@@ -39,7 +42,10 @@ fn Walker.assign(edit self, target: Expression, value: Value) {
     :variable(scope, name) => @write_variable(scope, name, value)
     :attribute(site, owner, name) => {
       owners = @evaluate(owner).refs
-      @rebind_one_of(owners, name, value)
+      @write_through(@field_handle(owner, owners, name), value, (walker, rest) => {
+        walker.rebind_one_of(owners, name, rest)
+      })
+
       if value == unset { @lose_fields(owners) }
       if owners.any(ref => @form(ref) is :outside(_, _)) {
         for callee in @callees_in(value) { @add_callback(callee, site, name) }
@@ -54,7 +60,9 @@ fn Walker.assign(edit self, target: Expression, value: Value) {
 
       @note_found(target)
       _ = @call_special(container, "__setitem__", Call { site, arguments: [key, value] })
-      @set_item(@containers(container), key, value)
+      @write_through(@item_handle(owner, container, key), value, (walker, rest) => {
+        walker.set_item(walker.containers(container), key, rest)
+      })
     }
     :slice(_, owner, low, high, has_step) => {
       targets = @evaluate(owner).refs.filter(ref => @form(ref) is :collection(_))
@@ -80,8 +88,14 @@ fn Walker.update(edit self, site: Site, target: Expression, operator: Str, opera
   @check_index(owner, position, container, key)
   counters = container.refs.filter(ref => @has_field(ref, counts_items))
   @insert_if_missing(counters, key, unset)
-  result = @operate_in_place(site, operator, @index(site, container, key), operand) else return
-  for ref in @containers(container) { @store(ref.id, @field_for(ref, key), result) }
+  handle = @item_handle(owner, container, key)
+  item = @read_through(handle, @index(site, container, key))
+  result = @operate_in_place(site, operator, item, operand) else return
+  @write_through(handle, result, (walker, rest) => {
+    for ref in walker.containers(container) {
+      walker.store(ref.id, walker.field_for(ref, key), rest)
+    }
+  })
 }
 
 // Returns none if the target was changed in place, as a list is.
@@ -130,13 +144,18 @@ fn Walker.choose(edit self, test: Expression, yes: [Statement], no: [Statement])
   aliases = @aliases
   checked_for_item = @checked_for_item
   first = @arm_where(condition, walker => {
+    walker.narrow(test, holds: true)
     walker.assume(test)
     walker.block(yes)
   })
 
   @aliases = aliases
   @checked_for_item = checked_for_item
-  second = @arm_where(condition.opposite(), walker => walker.block(no))
+  second = @arm_where(condition.opposite(), walker => {
+    walker.narrow(test, holds: false)
+    walker.block(no)
+  })
+
   @fork(condition, first, second)
 }
 
