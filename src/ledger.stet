@@ -57,11 +57,12 @@ pub fn account(program: Program, sizes: Sizes, season: Season, subject: Subject)
 }
 
 fn Ledger.all_loops(edit self) -> List<Step> {
-  rivals = @program.loops.count(
-    each => each.pace == :main and not @pass(each.pass, :every_frame).is_empty()
-  )
+  has_rivals = @program.loops.count(each => each.pace == :main) > 1
+    and @program.loops.count(
+      each => each.pace == :main and not @pass(each.pass, :every_frame).is_empty()
+    ) > 1
   @entries.clear()
-  @program.loops.flat_map(each => @share_of_frame(each, has_rivals: rivals > 1))
+  @program.loops.flat_map(each => @share_of_frame(each, has_rivals))
 }
 
 // If several main loops change the collection, there's no telling which the program is in.
