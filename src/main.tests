@@ -253,3 +253,79 @@ test "an enumeration's members, and whole numbers between constants, are fixed k
     expect run_command("piece.py {rates}") == CommandResult { exit_code: 1, stdout }
   })
 }
+
+test "a visitor's key from the clock adds no more often than either" with scenarios {
+  python = """
+    import time
+    import door
+    days = \{}
+    arrivals = \{}
+    while True:
+        if door.new_visitor():
+            days[time.strftime("%Y-%m-%d")] = True
+            arrivals[time.strftime("%Y-%m-%d %H:%M:%S")] = door.photograph()
+    """
+  stdout = """
+    Main loop: piece.py:5
+    {heading}
+
+    1. arrivals (dict, piece.py:4)
+       about 99,000 items at closing, gaining 500 a day
+       piece.py:8 adds for each visitor: arrivals[time.strftime("%Y-%m-%d %H:%M:%S")] = door.photograph()
+
+    2. days (dict, piece.py:3)
+       about 198 items at closing, gaining 1 a day
+       piece.py:7 adds at intervals: days[time.strftime("%Y-%m-%d")] = True
+
+    Imported but not read: door
+
+    """
+  with_piece(python, () => {
+    expect run_command("piece.py {rates}") == CommandResult { exit_code: 1, stdout }
+  })
+}
+
+test "a key from the clock grows at the pace of its finest part, if it holds the date"
+    with scenarios {
+  python = """
+    import time
+    from datetime import date, datetime
+    import sensor
+    by_hour = \{}
+    by_weekday = \{}
+    by_day = \{}
+    by_minute = \{}
+    by_second = \{}
+    while True:
+        now = datetime.now()
+        level = sensor.read()
+        by_hour[time.strftime("%H:00")] = level
+        by_weekday[now.strftime("%A")] = level
+        by_day[date.today()] = level
+        by_minute[now.strftime("%Y-%m-%d %H:%M")] = level
+        by_second[f"\{now.month}-\{now.day} \{now.hour}:\{now.minute}:\{now.second}"] = level
+    """
+  stdout = """
+    Main loop: piece.py:9
+    {heading}
+
+    1. by_second (dict, piece.py:8)
+       about 17,107,200 items at closing, gaining 86,400 a day
+       piece.py:16 adds at intervals: by_second[f"\{now.month}-\{now.day} \{now.hour}:\{now.minute}:\{now.second}"] = level
+
+    2. by_minute (dict, piece.py:7)
+       about 285,120 items at closing, gaining 1,440 a day
+       piece.py:15 adds at intervals: by_minute[now.strftime("%Y-%m-%d %H:%M")] = level
+
+    3. by_day (dict, piece.py:6)
+       about 198 items at closing, gaining 1 a day
+       piece.py:14 adds at intervals: by_day[date.today()] = level
+
+    Bounded: by_hour, by_weekday
+    Imported but not read: sensor
+
+    """
+  with_piece(python, () => {
+    expect run_command("piece.py {rates}") == CommandResult { exit_code: 1, stdout }
+  })
+}
