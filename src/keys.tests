@@ -194,3 +194,51 @@ test "a counter that can get away is not" {
 
 expect looping(counting, "n += 1; seen[n] = 1\nif paused(): continue\nif n > 9: n = 0")
   == "seen 864"
+
+fn timed(key: Str) -> Text {
+  looping(
+    "import time\nfrom datetime import date, datetime\nseen = \{}; start = datetime.now(); text = ''",
+    "now = datetime.now(); text += str(now.hour)\nseen[{key}] = 1",
+  )
+}
+
+test "parts of the time without the date are a fixed set" {
+  key = each(
+    `time.strftime("%H:00")`,
+    `now.strftime("%A")`,
+    `f"{now:%H}:{now.minute:02d}"`,
+    "(now.day, now.hour, now.minute, now.second)",
+    "now.year",
+    "time.localtime()[3:5]",
+    "now.isoformat()[11:16]",
+    "(start.month, start.day, now.hour)",
+    `start.strftime("%F")`,
+  )
+
+  expect timed(key) == ""
+}
+
+test "a key with fractions of a second, or a format that can't be read, is new each time" {
+  key = each(
+    "now",
+    "now.isoformat()",
+    `now.strftime("%S.%f")`,
+    "(now.second, now.microsecond)",
+    "now.replace(second=0)",
+    "time.strftime(settings.FORMAT)",
+    `f"{now:{settings.FORMAT}}"`,
+    "(date.today(), read())",
+    "text",
+  )
+
+  expect timed(key) == "seen 864"
+}
+
+test "a part of the time still gives a rate, and so does a timer made of dates" {
+  start = "from datetime import datetime\na = []; last = datetime.now()"
+  expect looping(start, "if datetime.now().second % 4 == 0: a.append(1)") == "a 216"
+  expect looping(
+    start,
+    "now = datetime.now()\nif (now - last).total_seconds() > 3600: last = now; a.append(1)",
+  ) == "a 24"
+}

@@ -420,8 +420,15 @@ class Translator:
         return self.expression(node.value)
 
     def JoinedStr(self, node):
-        return Expression.format([self.expression(part.value) for part in node.values
-                                  if isinstance(part, ast.FormattedValue)])
+        return Expression.format([*map(self.expression, node.values)])
+
+    def FormattedValue(self, node):
+        """Writes `{a:b}` as `format(a, b)`."""
+        value, spec = self.expression(node.value), node.format_spec
+        if not spec or not spec.values:
+            return value
+        spec = spec.values[0] if len(spec.values) == 1 else spec
+        return self.call(Expression.unbound("format"), value, self.expression(spec))
 
     def Lambda(self, node):
         names = {each.arg: each.arg for each in ast.walk(node.args) if isinstance(each, ast.arg)}

@@ -77,7 +77,7 @@ pub type Expression =
   | function(index: Int, defaults: List<Argument>)
   | class(scope: Site, bases: List<Expression>, body: List<Statement>)
   | bind(target: Expression, value: Expression)  // as in `a := b`
-  | format(List<Expression>)                     // an f-string's fields
+  | format(List<Expression>)                     // an f-string's pieces
   | other(List<Expression>)                      // has an unknown value, after these are evaluated
   | continued(Int)
 

@@ -1,5 +1,6 @@
 // What can be told about a Python value without running the program.
 import ./bounds { Bounds }
+import ./stamps { Stamp }
 
 // An object in the heap.
 pub type Id = Int
@@ -29,7 +30,8 @@ pub type Scalar =
   | below(F64)         // any whole number from 0 up to this, as a remainder is
   | random             // from 0 to 1
   | clock
-  | elapsed  // the seconds since a time that keeps being updated
+  | time(Stamp)  // a date, or anything that's made from parts of the date and time
+  | elapsed      // the seconds since a time that keeps being updated
   | size_of(List<Ref>)
   | room_in(List<Ref>)  // a limit, less the collection's size
   | copy_of(List<Ref>)
@@ -93,7 +95,7 @@ pub fn joined(all: [Value]) -> Value {
 
 // Its scalar, allowing for a whole number that's kept between constants.
 pub fn Value.as_key(self) -> Scalar {
-  is_kept = @bounds.is_fixed_set() and @scalar is not :unset and not @scalar.is_fixed()
+  is_kept = @bounds.is_fixed_set() and @scalar is not :unset | :time(_) and not @scalar.is_fixed()
   if is_kept { fixed.scalar } else { @scalar }
 }
 
@@ -101,6 +103,7 @@ pub fn Value.as_key(self) -> Scalar {
 pub fn Value.extent(self) -> Bounds {
   match @scalar {
     :unset | :nothing | :text(_) => bounds.anything
+    :time(_) => @bounds
     :test(_) => bounds.whole(0.0, 1.0)
     else => if @scalar.is_fixed() and not @bounds.is_finite() {
       bounds.some_constant
@@ -144,6 +147,9 @@ fn Scalar.join(self, other: Scalar) -> Scalar {
     (:key_of(_), _) if other.is_fixed() => self
     (_, :key_of(_)) if @is_fixed() => other
     (:test(a), :test(b)) => :test(a.join(b))
+    (:time(a), :time(b)) => :time(a.join(b))
+    (:time(stamp), _) if other.is_fixed() => :time(stamp.or_fixed(other.depth()))
+    (_, :time(stamp)) if @is_fixed() => :time(stamp.or_fixed(@depth()))
     _ if self == other => self
     (:drifting, _) | (_, :drifting) => :drifting
     _ if @is_fixed() and other.is_fixed() => :fixed(max(@depth(), other.depth()))
@@ -183,11 +189,29 @@ pub fn Condition.or_else(self, other: Condition) -> Condition {
 
 // Whether it's always one of a fixed set, however long the program runs.
 pub fn Scalar.is_fixed(self) -> Bool {
+  if self is :time(stamp) { return stamp.is_fixed() }
   self is :nothing | :number(_) | :text(_) | :fixed(_) | :below(_) | :test(_)
 }
 
 fn Scalar.depth(self) -> Int {
-  if self is :fixed(depth) { depth } else { 0 }
+  match self {
+    :fixed(depth) => depth
+    :time(stamp) => stamp.depth
+    else => 0
+  }
+}
+
+// The same, but a remainder of a part of the time is like any other.
+pub fn Scalar.as_number(self) -> Scalar {
+  if self is :time(stamp) and stamp.below is some(limit) { :below(limit) } else { self }
+}
+
+pub fn Scalar.stamp(self) -> Stamp? {
+  match self {
+    :time(stamp) => stamp
+    :clock => stamps.seconds_since_start
+    else => none
+  }
 }
 
 pub fn Scalar.frozen(self) -> Scalar {
@@ -201,14 +225,38 @@ pub fn Scalar.frozen(self) -> Scalar {
 // The result of any function that depends only on these.
 pub fn computed_from(inputs: [Scalar]) -> Scalar {
   if inputs.has(:drifting) { return :drifting }
-  if not inputs.all(input => input.is_fixed()) { return :unknown }
+  if not inputs.all(input => input.is_fixed() or input is :time(_)) { return :unknown }
   depth = (inputs.map(input => input.depth()).max() else 0) + 1
-  if depth > max_fixed_depth { :drifting } else { :fixed(depth) }
+  if depth > max_fixed_depth { return :drifting }
+  times = inputs.filter_map(input => input.stamp())
+  var stamp = copy times.first() else return :fixed(depth)
+  for each in times { stamp = stamp.with_parts_of(each) }
+  spellings = inputs.filter_map(input => input.spelling())
+  if spellings.size == inputs.size { stamp.spelling = "({spellings.join(",")})" }
+  :time(Stamp { ..stamp, depth })
+}
+
+fn Scalar.spelling(self) -> Text? {
+  match self {
+    :number(number) => "{number}"
+    :text(text) => text
+    :time(stamp) => stamp.spelling
+    else => none
+  }
 }
 
 pub fn operate(operator: Str, left: Scalar, right: Scalar) -> Scalar {
+  if right is :number(n)
+      and left.depth() < max_fixed_depth
+      and left.stamp()?.scaled(operator, n) is some(stamp) {
+    if left is not :clock or operator is not "+" | "-" { return :time(stamp) }
+  }
+
   match (left, operator, right) {
-    (:text(_), "%", _) => computed_from([left, right])
+    (:text(_), "%", _) | (:fixed(_), "%", :time(_)) => computed_from([left, right])
+    (:time(part), "%", :number(n)) if n >= 1.0 and part.is_fixed() => {
+      :time(Stamp { ..part, below: n, layout: [] })
+    }
     (_, "%", :number(n)) if n >= 1.0 => :below(n)
     (_, "%", _) if right.is_limit() => :fixed(0)
     (_, "&", :number(mask)) if mask >= 0.0 => :fixed(0)
@@ -216,6 +264,7 @@ pub fn operate(operator: Str, left: Scalar, right: Scalar) -> Scalar {
     (:size_of(_), "+" | "-" | "/" | "//", _) if right.is_limit() => left
     (_, "-", :size_of(refs)) if left.is_limit() => :room_in(refs)
     (:clock, "-", _) if not right.is_fixed() => :elapsed
+    (:time(stamp), "-", _) if stamp.layout == stamps.now.layout and not right.is_fixed() => :elapsed
     else => computed_from([left, right])
   }
 }
@@ -235,7 +284,9 @@ fn calculate(operator: Str, a: F64, b: F64) -> Scalar {
 }
 
 // Whether a size that's held below this is bounded. A setting from outside counts.
-pub fn Scalar.is_limit(self) -> Bool { self is not :drifting | :size_of(_) | :clock | :elapsed }
+pub fn Scalar.is_limit(self) -> Bool {
+  self is not :drifting | :size_of(_) | :elapsed and @stamp()?.period != 0.0
+}
 
 pub fn compare(operator: Str, left: Scalar, right: Scalar) -> Condition {
   match operator {

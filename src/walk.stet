@@ -4,6 +4,7 @@
 part walk_callbacks
 part walk_calls
 part walk_classes
+part walk_clock
 part walk_collections
 part walk_constructors
 part walk_copies
@@ -26,6 +27,7 @@ import ./bounds { Bounds }
 import ./clues
 import ./events { Change, Event, Failure, Loop, Pace, Rounds }
 import ./heap { Code, Form, Heap, Junction, Line, Object, Origin, Place, items }
+import ./stamps { Stamp }
 import ./syntax {
   Action, Argument, Exit, Expression, Function, Handler, Kind, Module, Site, Statement,
   module_scope,

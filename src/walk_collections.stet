@@ -28,7 +28,7 @@ fn Walker.collect(edit self, key: Value?, item: Value) {
 // A tuple never grows, so it's only an object if its parts have to be told apart.
 fn Walker.tuple(edit self, site: Site, parts: [Value]) -> Value {
   scalar = computed_from(parts.map(each => each.as_key()))
-  if scalar.is_fixed() and parts.all(each => each.refs.is_empty()) {
+  if scalar is :fixed(_) and parts.all(each => each.refs.is_empty()) {
     return Value { scalar, length: parts.size }
   }
 
@@ -143,7 +143,10 @@ fn Walker.part(edit self, tuple: Value, position: Int) -> Value {
 }
 
 fn Walker.get_item(edit self, owner: Value, key: Value) -> Value {
-  if owner.refs.is_empty() { return Value { scalar: computed_from([owner.scalar]) } }
+  if owner.refs.is_empty() {
+    return item_of_time(owner, key) else Value { scalar: computed_from([owner.scalar]) }
+  }
+
   var found = List<Value>()
   for ref in owner.refs {
     if @any_member(ref) is some(member) { found.push(member) }

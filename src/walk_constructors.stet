@@ -87,14 +87,20 @@ fn Walker.index(edit self, site: Site, owner: Value, key: Value) -> Value {
 
   filling = owner.refs.filter(ref => @has_field(ref, default_factory))
   if not filling.is_empty() {
-    var item = unset
+    var default = unset
     @sometimes(walker => {
       factory = joined(filling.map(ref => walker.load(ref, default_factory)))
-      item = walker.call_one_of(walker.callees_in(factory), Call { site })
+      default = walker.call_one_of(walker.callees_in(factory), Call { site })
     })
 
-    @insert_if_missing(filling, key, item)
+    @insert_if_missing(filling, key, default)
   }
 
-  @get_item(owner, key)
+  // The name of a month says as much as its number does.
+  var item = @get_item(owner, key)
+  if key.scalar is :time(stamp) and stamp.is_fixed() and item.scalar is :fixed(_) {
+    item.scalar = computed_from([key.scalar])
+  }
+
+  item
 }

@@ -21,7 +21,9 @@ fn Walker.evaluate(edit self, expression: Expression) -> Value {
       @read_through(@item_handle(owner, container, key), @index(site, container, key))
     }
     :slice(site, owner, low, high, has_step) => {
-      @slice(site, @evaluate(owner), @span(low, high, has_step))
+      source = @evaluate(owner)
+      if not has_step and slice_of_time(source, low, high) is some(parts) { return parts }
+      @slice(site, source, @span(low, high, has_step))
     }
     :call(site, callee, arguments) => @call(site, callee, arguments)
     :operation(site, operator, left, right) => {
@@ -53,6 +55,7 @@ fn Walker.evaluate(edit self, expression: Expression) -> Value {
 }
 
 fn Walker.attribute(edit self, site: Site, owner: Value, name: Str) -> Value {
+  if @part_of_time(owner, name) is some(scalar) { return Value { scalar } }
   if owner.refs.is_empty() { return Value { scalar: outside_attribute(name) } }
   joined(owner.refs.map(ref => match @form(ref) {
     :frame(_, _) => @module_attribute(ref, name)
@@ -76,8 +79,9 @@ fn Walker.operate(edit self, site: Site, operator: Str, left: Value, right: Valu
   operand = if operator == "%" { @settle(right.scalar) } else { right.scalar }
   var scalar = values.operate(operator, left.scalar, operand)
   if scalar is :unknown | :drifting
-      and computed_from([left.as_key(), right.as_key()]) is :fixed(depth) {
-    scalar = :fixed(depth)
+      and (left.as_key(), right.as_key()) != (left.scalar, right.scalar) {
+    as_keys = computed_from([left.as_key(), right.as_key()])
+    if as_keys is :fixed(_) | :time(_) { scalar = as_keys }
   }
 
   Value { scalar, bounds: bounds.operate(operator, left.extent(), right.extent()) }
@@ -146,7 +150,7 @@ fn Walker.truth(self, expression: Expression, value: Value) -> Condition {
     return if number == 0.0 { never_holds } else { :always }
   }
 
-  if value.scalar is :below(limit) { return :negated(:share(1.0 / limit)) }
+  if value.scalar.as_number() is :below(limit) { return :negated(:share(1.0 / limit)) }
   is_plain = expression is not :negation(_) | :comparison(_, _, _)
   if is_plain and @may_be_visitor(expression, value) { return :visitor }
   if refs.is_empty() { :unknown } else { :is_large(refs) }
@@ -171,7 +175,7 @@ fn Walker.compare(edit self, operator: Str, left: Expression, right: Expression)
   if operator is not "==" | "!=" and not is_size_check { @check_operands(operator, a, b) }
   known = match (a.scalar, b.scalar) {
     (:size_of(_), :size_of(_)) => values.compare(operator, @settle(a.scalar), @settle(b.scalar))
-    else => values.compare(operator, a.scalar, b.scalar)
+    else => values.compare(operator, a.scalar.as_number(), b.scalar.as_number())
   }
 
   is_about_visitor = (known == :unknown or a.scalar is :size_of(_))

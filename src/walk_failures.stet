@@ -94,7 +94,7 @@ fn Walker.check_arguments(edit self, name: Str, call: Call) {
       | ("math.pow" | "math.exp" | "math.fmod" | "random.sample" | "time.strptime", _)
       | ("datetime.datetime.strptime" | "datetime.datetime.fromisoformat", _)
       | ("datetime.date.fromisoformat", _) => @may_raise(["ValueError", "OverflowError"])
-    ("int" | "float" | "print" | "str" | "repr" | "bool" | "isinstance", _) => {}
+    ("int" | "float" | "print" | "str" | "repr" | "format" | "bool" | "isinstance", _) => {}
     else => if call.arguments.any(each => @is_of_unknown_type(each)) { @might_raise(["TypeError"]) }
   }
 }
@@ -105,6 +105,7 @@ fn is_number(scalar: Scalar) -> Bool {
     | :below(_)
     | :random
     | :clock
+    | :time(_)
     | :elapsed
     | :size_of(_)
     | :room_in(_)

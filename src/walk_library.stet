@@ -30,11 +30,11 @@ fn Walker.outside_field(edit self, owner: Ref, field: Str, scalar: Scalar) -> Va
   @load(owner, field)
 }
 
-// Constants, the parts of a date, and the keys and notes of an input event have few values.
+// Constants, and the keys and notes of an input event, have few values. Anything's `hour` or `day`
+// is taken to come from the clock.
 fn outside_attribute(name: Str) -> Scalar {
+  if stamps.part_named(name) is some(part) { return :time(stamps.now.read([part], part.name)) }
   match name {
-    "month" | "day" | "weekday" | "isoweekday" | "hour" | "minute" | "second" => fixed.scalar
-    "tm_mon" | "tm_mday" | "tm_wday" | "tm_hour" | "tm_min" | "tm_sec" => fixed.scalar
     "__name__" => fixed.scalar
     "key" | "keysym" | "button" | "note" => fixed.scalar
     else => if name == name.upper_ascii() { fixed.scalar } else { :unknown }
@@ -59,6 +59,7 @@ fn Walker.call_outside(edit self, name: Str, call: Call) -> Value {
 fn Walker.call_library(edit self, name: Str, call: Call) -> Value {
   @check_arguments(name, call)
   if @construct(name, call) is some(collection) { return collection }
+  if @call_clock(name, call) is some(time) { return time }
   scalars = call.arguments.map(argument => @contents_of(argument))
   scalar: Scalar = match (name, call.arguments) {
     ("super", _) => return @call_super(call.site)
@@ -73,7 +74,7 @@ fn Walker.call_library(edit self, name: Str, call: Call) -> Value {
     ("range", [low, high, step]) => {
       :range(values.operate("/", values.operate("-", high.scalar, low.scalar), step.scalar))
     }
-    ("time.time" | "time.monotonic" | "time.perf_counter" | "datetime.datetime.now", _) => :clock
+    ("time.time" | "time.monotonic" | "time.perf_counter", _) => :clock
     ("random.random" | "numpy.random.random" | "numpy.random.rand", []) => :random
     ("random.choice" | "numpy.random.choice" | "next", [choices, ..]) => return @items_of(choices)
     ("random.randrange" | "numpy.random.randint", [high]) => {
@@ -127,6 +128,7 @@ fn random_below(low: Scalar, high: Scalar) -> Scalar {
 
 // A method of a number, a text or an outside object.
 fn Walker.call_other_method(edit self, receiver: Value, name: Str, call: Call) -> Value {
+  if @call_time_method(receiver, name, call) is some(time) { return time }
   match name {
     "lower" | "upper" | "title" | "strip" | "lstrip" | "rstrip" | "zfill" | "format" => {
       inputs = [receiver] + call.arguments + call.keywords.values()

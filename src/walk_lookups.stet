@@ -120,7 +120,7 @@ fn Walker.check_item(edit self, owner: Value, key: Value) {
 
 // How long a sequence has to be, to have this position.
 fn items_needed(position: Scalar) -> Int? {
-  match position {
+  match position.as_number() {
     :number(n) => (if n < 0.0 { -n } else { n + 1.0 }).to_int()
     :below(limit) => limit.ceil().to_int()
     else => none

@@ -82,7 +82,7 @@ fn Walker.rounds_over(self, sequence: Value) -> Rounds {
 }
 
 fn rounds_up_to(length: Scalar) -> Rounds {
-  match length {
+  match length.as_number() {
     :number(n) => :counted(:exactly(n.ceil().to_int_clamped(0, Int.max_value())))
     :below(n) => :counted(:at_most((n - 1.0).ceil().to_int_clamped(0, Int.max_value())))
     :size_of(refs) => :each_of(refs)
