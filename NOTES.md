@@ -52,11 +52,18 @@ None.
 
 **Keys**
 - Constants, remainders, the items of a fixed collection, whatever is worked out before the main
-  loop, parts of a date, and an event's `key`, `button` or `note` are fixed sets of keys.
+  loop, and an event's `key`, `button` or `note` are fixed sets of keys.
 - So are an enumeration's members, names and values, and a whole number that's kept between
   constants: by a clamp, by a check that nothing can skip, or by starting afresh in each pass. A
   counter that goes back only sometimes, or that can step over an `==` check, still grows.
 - A constant that can't be read from the source is taken to be a whole number.
+- A key that holds the date (the month and the day, or the day of the year) adds one item for each
+  day, hour, minute or second, whichever is its finest part, and never more often than it's written.
+  Where the clock sets the pace, its line says "adds at intervals". Without the date, those parts,
+  the weekday and the year are a fixed set. Text and numbers are alike, and `int(time.time())` holds
+  the date. Anything's `.hour` or `.day` is taken to come from the clock.
+- If such a key also has a part from a fixed set, as `(today, zone)` does, it's counted once for
+  each round of the loops around it, and not for each value that the part could have.
 - A random number from more than a million choices is a new key each time.
 
 **What it can't see**

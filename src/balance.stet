@@ -11,14 +11,21 @@ pub type Step =
   | repeat(Count, List<Step>)
 
 // How often a branch takes its first arm.
-pub type Chance = unknown | visitor | share(Share)
+pub type Chance =
+  | unknown
+  | visitor
+  | share(Share)
+  | limited(times: Amount)           // whenever it can, up to this many times in the season
+  | limited_for_each(times: Amount)  // the same for each round of the loops around it
+
 pub data Share { part: Amount, whole: Int } where part <= whole and whole >= 1
 
 // How many times a loop goes round.
 pub type Count = exactly(Amount) | at_most(Amount) | per_visitor | unknown
 
 // How many times some steps run before closing, and in how many of those a visitor arrives.
-pub data Runs { total: Amount, visits: Amount } where visits <= total
+// `rounds` is how many times they're repeated within a pass.
+pub data Runs { total: Amount, visits: Amount, rounds: Amount = 1 } where visits <= total
 
 pub data Growth {
   items: Amount,
@@ -156,14 +163,19 @@ fn Chance.combine(self, yes: Amount, no: Amount) -> Amount {
 }
 
 fn Runs.split(self, chance: Chance) -> (Runs, Runs) {
-  yes = match chance {
+  taken: Amount = match chance {
     :unknown => return (self, self)
-    :visitor => Runs { total: @visits, visits: @visits }
-    :share(share) => Runs { total: share.of(@total), visits: min(@visits, share.of(@total)) }
+    :visitor => @visits
+    :share(share) => share.of(@total)
+    :limited(limit) => min(@total, limit)
+    :limited_for_each(limit) => min(@total, limit.checked_mul(@rounds) else @total)
   }
 
-  rest = @total - yes.total
-  (yes, Runs { total: rest, visits: min(@visits, rest) })
+  (@only(taken), @only(@total - taken))
+}
+
+fn Runs.only(self, total: Amount) -> Runs {
+  Runs { total, visits: min(@visits, total), rounds: @rounds }
 }
 
 fn Share.of(self, amount: Amount) -> Amount {
@@ -187,8 +199,9 @@ fn weigh_loop(count: Count, body: [Step], runs: Runs) -> Balance {
     :exactly(rounds) | :at_most(rounds) => Runs {
       total: times(runs.total, rounds),
       visits: times(runs.visits, rounds),
+      rounds: if runs.total == 0 { 0 } else { times(runs.rounds, rounds) },
     }
-    :per_visitor => Runs { total: runs.visits, visits: runs.visits }
+    :per_visitor => runs.only(runs.visits)
     :unknown => runs
   }
 

@@ -242,3 +242,49 @@ test "a part of the time still gives a rate, and so does a timer made of dates" 
     "now = datetime.now()\nif (now - last).total_seconds() > 3600: last = now; a.append(1)",
   ) == "a 24"
 }
+
+fn dated(body: Str) -> Text {
+  looping(
+    "import collections, time\nseen = collections.Counter(); hours = []; frame = 0",
+    "frame += 1; hour = time.strftime('%j %H'); second = time.ctime()\n{body}",
+  )
+}
+
+test "a key that holds the date adds an item each time that the clock moves on" {
+  body = each(
+    "seen[hour] = 1",
+    "seen[hour] += 1",
+    "seen.setdefault(hour, 0)",
+    "if hour not in seen: seen[hour] = 0",
+    "if hour in seen: seen[hour] = seen[hour] + 1\nelse: seen[hour] = 1",
+    "if frame % 2 == 0: seen[hour] = 1",
+    "if new_visitor(): seen[hour] = 1\nelse: seen[hour] = 0",
+    "for _ in range(3): seen[hour] = 1",
+    "seen[int(time.time()) // 3600] = 1",
+    "seen[hour] = 1\nif ready(): seen.clear()",
+  )
+
+  expect dated(body) == "seen 24"
+  expect dated("if hour not in hours: hours.append(hour)") == "hours 24"
+  expect dated("if ready(): seen[hour] = 1") == "seen <=24"
+}
+
+test "it never adds more often than it's written" {
+  expect dated("seen[second] = 1") == "seen 864"
+  expect dated("if new_visitor(): seen[hour] = 0; seen[hour] = 1") == "seen 10"
+  expect dated("if frame % 100 == 0: seen[second] = 1") == "seen 9"
+}
+
+test "different keys from the same clock are all counted" {
+  expect dated("seen[hour + ' low'] = 1; seen[f'\{hour} high'] = 1") == "seen 48"
+  expect dated("for zone in range(3): seen[hour, zone] = 1") == "seen 72"
+  expect dated("seen[hour] = 1; seen[frame] = 1") == "seen 888"
+  expect dated("hours.append(hour)") == "hours 864"
+  expect dated("if hour not in seen: seen[frame] = 1") == "seen <=864"
+}
+
+test "a size check bounds keys from the clock" {
+  trim = "if len(seen) > 7: del seen[min(seen)]"
+  expect dated("seen[hour] = 1\n{trim}") == ""
+  expect dated("if hour not in seen:\n  seen[hour] = 1\n  {trim}") == ""
+}

@@ -1,12 +1,12 @@
 // Picks out what a program's events do to one collection, as steps that can be weighed. Conditions
 // are settled as they would be once that collection is large.
-import ./balance { Chance, Count, Step }
+import ./balance { Amount, Chance, Count, Step }
 import ./events { Change, Event, Loop, Rounds }
 import ./heap { Line, Place }
 import ./season { Season }
 import ./sizes { Sizes }
 import ./subjects { Involvement, Subject }
-import ./values { Condition, Ref, Stock }
+import ./values { Condition, Key, Ref, Stock }
 import ./walk { Program }
 
 // A line that bears on the collection's size.
@@ -26,6 +26,15 @@ fn Frequency.under(self, other: Frequency) -> Frequency {
   if Int(other) > Int(self) { other } else { self }
 }
 
+// The clock sets a line's pace if it ticks less often than the line would run.
+fn Frequency.limited_to(self, ticks: Amount, season: Season) -> Frequency {
+  match self {
+    :every_frame | :once_large | :most_frames if ticks < season.frames() => :at_intervals
+    :for_each_visitor if ticks < season.passes().visits => :at_intervals
+    else => self
+  }
+}
+
 pub data Account { pass: List<Step>, entries: List<Entry> }
 
 type Ledger {
@@ -38,6 +47,11 @@ type Ledger {
   is_replaced: Bool = false,  // Whenever this code runs, the subject is given a new value.
   can_leave_loop: Bool = false,
   entries: Set<Entry> = Set(),
+
+  // Keys from the clock, by their spellings.
+  dates_written: List<Text> = [],          // whenever this code runs
+  date_writes: List<(Text, Amount)> = [],  // anywhere, each with how many keys the season has
+  leaves_out_dates: Bool = false,
 }
 
 pub fn account(program: Program, sizes: Sizes, season: Season, subject: Subject) -> Account {
@@ -51,9 +65,24 @@ pub fn account(program: Program, sizes: Sizes, season: Season, subject: Subject)
   }
 
   Account {
-    pass,
+    pass: ledger.with_dates_once(pass),
     entries: ledger.entries.keys().sorted_by(entry => (entry.line.file, entry.line.number)),
   }
+}
+
+// However many lines write the same key from the clock, it's new no more often than the clock
+// ticks.
+fn Ledger.with_dates_once(self, pass: [Step]) -> List<Step> {
+  dates = Set.of(@date_writes)
+  if dates.size == @date_writes.size { return copy pass }
+  var undated = Ledger { ..self, leaves_out_dates: true }
+  var once = undated.all_loops()
+  for (_, ticks) in dates { once += branch(:limited(ticks), [:add], []) }
+  if @gain(once) < @gain(pass) { once } else { copy pass }
+}
+
+fn Ledger.gain(self, pass: [Step]) -> Amount {
+  balance.growth(pass, @season.passes()).items catch balance.TooMany(_) { Int.max_value() }
 }
 
 fn Ledger.all_loops(edit self) -> List<Step> {
@@ -62,6 +91,7 @@ fn Ledger.all_loops(edit self) -> List<Step> {
       each => each.pace == :main and not @pass(each.pass, :every_frame).is_empty()
     ) > 1
   @entries.clear()
+  @date_writes.clear()
   @program.loops.flat_map(each => @share_of_frame(each, has_rivals))
 }
 
@@ -105,10 +135,13 @@ fn Ledger.pass(edit self, pass: [Event], frequency: Frequency) -> List<Step> {
 fn Ledger.steps(edit self, block: [Event], frequency: Frequency) -> List<Step> {
   was_replaced = @is_replaced
   @is_replaced = was_replaced or block.any(event => @replacement(event) is not none)
+  dates_written = @dates_written.size
   var steps = List<Step>()
   for event in block {
     match event {
-      :change(change, targets, line) => steps += @change(Entry { line, change, frequency }, targets)
+      :change(change, targets, line, key) => {
+        steps += @change(Entry { line, change, frequency }, targets, key)
+      }
       :rebind([place], value, line) if @is_discarded_by(place, value) => {
         steps += @enter(Entry { line, change: :reset, frequency })
       }
@@ -135,6 +168,7 @@ fn Ledger.steps(edit self, block: [Event], frequency: Frequency) -> List<Step> {
   }
 
   @is_replaced = was_replaced
+  @dates_written.truncate(dates_written)
   steps
 }
 
@@ -147,7 +181,7 @@ fn Ledger.replacement(self, event: Event) -> List<Ref>? {
   }
 }
 
-fn Ledger.change(edit self, entry: Entry, targets: [Ref]) -> List<Step> {
+fn Ledger.change(edit self, entry: Entry, targets: [Ref], key: Key) -> List<Step> {
   if entry.change == :reset and @wanted == :certainly and @is_discarded_with(targets) {
     return @enter(entry)
   }
@@ -159,7 +193,28 @@ fn Ledger.change(edit self, entry: Entry, targets: [Ref]) -> List<Step> {
     return branch(:unknown, @enter(Entry { ..entry, frequency: :sometimes }), [])
   }
 
+  if entry.change == :add and key.period is some(period) { return @add_dated(entry, key, period) }
   @enter(entry)
+}
+
+// A key from the clock adds an item when it's written, but only if the clock has moved on.
+fn Ledger.add_dated(edit self, entry: Entry, key: Key, period: F64) -> List<Step> {
+  ticks = @season.ticks(period)
+  added = @enter(Entry { ..entry, frequency: entry.frequency.limited_to(ticks, @season) })
+  if key.spelling is some(spelling) {
+    if @dates_written.has(spelling) { return [] }
+    @dates_written.push(spelling)
+    @date_writes.push((spelling, ticks))
+    if @leaves_out_dates { return [] }
+  }
+
+  branch(@chance_of_new(key, period), added, [])
+}
+
+// If more than the clock goes into a key, each round of a loop may have its own.
+fn Ledger.chance_of_new(self, key: Key, period: F64) -> Chance {
+  ticks = @season.ticks(period)
+  if key.spelling is none { :limited_for_each(ticks) } else { :limited(ticks) }
 }
 
 // Clearing a container lets go of the collections that the main loop made to put in it.
@@ -186,7 +241,7 @@ fn Ledger.resets_each(self, body: [Event]) -> Bool {
 fn Ledger.filling_line(self, block: [Event]) -> Line? {
   block
     .filter_map(event => match event {
-      :change(:add | :overwrite, targets, line) => {
+      :change(:add | :overwrite, targets, line, _) => {
         is_next = not @subject.is_among(targets) and @subject.involvement(targets) == @wanted
         if is_next { some(line) } else { none }
       }
@@ -276,6 +331,14 @@ fn Ledger.odds(self, condition: Condition) -> Odds {
     :timer(seconds) => Odds { kind: :by(:share(@season.share_for_timer(seconds))) }
     :is_large(refs) if @is_measured(refs) => when_large
     :is_full(refs) if @meets_every_size and @is_measured(refs) => when_large
+    :lacks(refs, key) => {
+      period = key.period else return unknown_odds
+      if @is_measured(refs) {
+        Odds { kind: :by(@chance_of_new(key, period)) }
+      } else {
+        unknown_odds
+      }
+    }
     :negated(inner) => {
       odds = @odds(inner)
       if odds == unknown_odds { odds } else { Odds { ..odds, is_reversed: not odds.is_reversed } }
@@ -313,10 +376,11 @@ fn Ledger.branch(edit self, odds: Odds, yes: [Event], no: [Event], outer: Freque
 }
 
 table frequencies(kind: Likelihood) -> (Frequency, Frequency) {
-  :by_size       => (:once_large, :only_while_small)
-  :by(:visitor)  => (:for_each_visitor, :most_frames)
-  :by(:share(_)) => (:at_intervals, :most_frames)
-  :by(:unknown)  => (:sometimes, :sometimes)
+  :by_size                                => (:once_large, :only_while_small)
+  :by(:visitor)                           => (:for_each_visitor, :most_frames)
+  :by(:share(_))                          => (:at_intervals, :most_frames)
+  :by(:limited(_) | :limited_for_each(_)) => (:every_frame, :every_frame)
+  :by(:unknown)                           => (:sometimes, :sometimes)
 }
 
 fn branch(chance: Chance, take yes: List<Step>, take no: List<Step>) -> List<Step> {

@@ -36,3 +36,8 @@ pub fn Season.share_of_frames(self, fraction: F64) -> Share {
 pub fn Season.share_for_timer(self, period_seconds: F64) -> Share {
   @share_of_frames(F64(@days() * seconds_per_day) / period_seconds / F64(@frames()))
 }
+
+// How many times such a timer goes off, if the frames don't hold it back.
+pub fn Season.ticks(self, period_seconds: F64) -> Amount {
+  (F64(@days() * seconds_per_day) / period_seconds).round().to_int_clamped(1, Int.max_value())
+}

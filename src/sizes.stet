@@ -71,7 +71,7 @@ fn Sizes.tally(edit self, block: [Event]) -> Map<Id, Count> {
 
 fn Sizes.added_by(edit self, event: Event) -> Map<Id, Count> {
   match event {
-    :change(change, targets, _) => {
+    :change(change, targets, _, _) => {
       count: Count = match change {
         :add | :overwrite => if targets.size == 1 { :exactly(1) } else { :at_most(1) }
         :remove | :reset => :at_most(0)

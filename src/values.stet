@@ -50,8 +50,13 @@ pub type Condition =
   | is_large(List<Ref>)    // holds once the collection is past some size
   | is_full(List<Ref>)     // holds at exactly one size
   | in_stock(List<Stock>)  // Nothing has failed, which is certain if these items are all there.
+  | lacks(List<Ref>, Key)  // The collection doesn't have this key from the clock, and now gets it.
   | negated(Condition)
   | both(Condition, Condition)
+
+// What's known of a key that's added. If the clock says when there's a new one, `period` is the
+// seconds in between. Keys with the same `spelling` are equal.
+pub data Key { period: F64? = none, spelling: Text? = none }
 
 // The number of items that some code needs a collection to have, at least or exactly.
 pub data Stock { refs: List<Ref>, count: Int = 1, is_exact: Bool = false }
@@ -121,6 +126,12 @@ pub fn Value.frozen(self) -> Value {
   }
 
   value
+}
+
+// Returns none unless it holds the date, and so is new only when the clock has moved on.
+pub fn Value.dated_key(self) -> Key? {
+  :time(stamp) = @scalar else return none
+  Key { period: try stamp.pace(), spelling: stamp.spelling }
 }
 
 pub fn Value.is_key_of(self, collections: [Ref]) -> Bool {

@@ -33,7 +33,7 @@ import ./syntax {
   module_scope,
 }
 import ./values {
-  Condition, Id, Ref, Scalar, Stock, Value, computed_from, fixed, joined, never_holds, unset,
+  Condition, Id, Key, Ref, Scalar, Stock, Value, computed_from, fixed, joined, never_holds, unset,
 }
 
 pub data Source { path: Text, tree: Module }

@@ -10,7 +10,7 @@ fn outline(pass: [Event]) -> Text {
   words = pass.map(event => match event {
     :make(_) => "make"
     :cut_to(_, _) => "cut"
-    :change(change, targets, _) => {
+    :change(change, targets, _, _) => {
       "{change.name}:{if targets.any(target => target.is_old) { "old" } else { "new" }}"
     }
     :rebind(places, _, _) => "{places[0].field}="

@@ -61,7 +61,7 @@ fn Walker.is_mapping(self, ref: Ref) -> Bool {
 
 fn Walker.is_set(self, ref: Ref) -> Bool { @form(ref) == :collection(:set) }
 
-fn Walker.change(edit self, change: Change, targets: [Ref]) {
+fn Walker.change(edit self, change: Change, targets: [Ref], key: Key = Key {}) {
   if targets.is_empty() { return }
   for target in targets {
     if @building.last() != target { @heap.mark_resized(target) }
@@ -77,7 +77,7 @@ fn Walker.change(edit self, change: Change, targets: [Ref]) {
     @learn_stock(targets, 1)
   }
 
-  @events.push(:change(change, copy targets, @line))
+  @events.push(:change(change, copy targets, @line, key))
 }
 
 fn Walker.add_item(edit self, targets: [Ref], item: Value) {
@@ -89,7 +89,7 @@ fn Walker.add_item(edit self, targets: [Ref], item: Value) {
 // A key that's one of a fixed set, or that came from the collection itself, isn't a new one.
 fn Walker.write_key(edit self, targets: [Ref], key: Value) {
   is_known = key.as_key().is_fixed() or key.is_key_of(targets)
-  @change(if is_known { :overwrite } else { :add }, targets)
+  @change(if is_known { :overwrite } else { :add }, targets, key.dated_key() else Key {})
 }
 
 // Writing a fixed key isn't counted, so neither is taking it out again.
@@ -174,7 +174,12 @@ fn Walker.items_of(edit self, sequence: Value) -> Value {
 
 fn Walker.keys_of(edit self, dicts: [Ref]) -> Value {
   key = joined(dicts.map(dict => @load(dict, keys)))
-  if key.as_key().is_fixed() { key } else { Value { ..key, scalar: :key_of(copy dicts) } }
+  is_just_read = key.scalar is :time(_) and not dicts.any(dict => dict.is_old)
+  if key.as_key().is_fixed() or is_just_read {
+    key
+  } else {
+    Value { ..key, scalar: :key_of(copy dicts) }
+  }
 }
 
 // The size of a collection that never changes is as good as a constant.
@@ -241,7 +246,8 @@ fn Walker.update_mapping(edit self, targets: [Ref], call: Call) {
 }
 
 fn Walker.insert_if_missing(edit self, targets: [Ref], key: Value, item: Value) {
-  @sometimes(walker => {
+  // A key from the clock is known to be missing whenever it's new.
+  @only_if(if key.dated_key() is none { :unknown } else { :always }, walker => {
     for target in targets { walker.store(target.id, walker.field_for(target, key), item) }
     walker.insert_key(targets, key)
   })

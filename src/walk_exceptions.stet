@@ -118,7 +118,7 @@ fn Walker.pass_on(edit self, failures: [Failure]) {
 
 fn adds_to_old(block: [Event]) -> Bool {
   block.any(event => match event {
-    :change(change, targets, _) => change == :add and targets.any(target => target.is_old)
+    :change(change, targets, _, _) => change == :add and targets.any(target => target.is_old)
     :branch(_, yes, no) => adds_to_old(yes) or adds_to_old(no)
     :repeat(_, body) => adds_to_old(body)
     else => false
@@ -175,7 +175,7 @@ fn skip_inside(edit block: List<Event>, is_in_loop: Bool) -> List<Failure> {
 fn only_builds(event: Event) -> Bool {
   match event {
     :make(_) | :cut_to(_, _) => true
-    :change(_, targets, _) => not targets.any(target => target.is_old)
+    :change(_, targets, _, _) => not targets.any(target => target.is_old)
     :repeat(_, body) => body.all(each => only_builds(each))
     else => false
   }

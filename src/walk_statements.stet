@@ -156,7 +156,21 @@ fn Walker.choose(edit self, test: Expression, yes: [Statement], no: [Statement])
     walker.block(no)
   })
 
-  @fork(condition, first, second)
+  @fork(@test_for_new_date(test, first, second) else condition, first, second)
+}
+
+// `if today not in days: days[today] = 0` goes at the clock's pace.
+fn Walker.test_for_new_date(edit self, test: Expression, yes: Arm, no: Arm) -> Condition? {
+  :comparison(operator, item, container) = test else return none
+  if operator is not "in" | "not in" { return none }
+  key = try @peek(item).dated_key()
+  refs = @peek(container).refs
+  is_added = (if operator == "in" { no } else { yes }).events.any(event => {
+    event is :change(:add, targets, _, added) and targets == refs and added == key
+  })
+
+  if not is_added { return none }
+  if operator == "in" { :negated(:lacks(refs, key)) } else { :lacks(refs, key) }
 }
 
 // Learns from a test that has passed.
@@ -169,8 +183,11 @@ fn Walker.assume(edit self, test: Expression) {
 
   match test {
     :both(left, right) => for each in [left, right] { @assume(each) }
-    :comparison("not in", item, container) => if @peek(item).as_key().is_fixed() {
-      @checked_for_item += @peek(container).refs
+    :comparison("not in", item, container) => {
+      key = @peek(item)
+      if key.as_key().is_fixed() or key.dated_key() is not none {
+        @checked_for_item += @peek(container).refs
+      }
     }
     :comparison("in", :variable(scope, name), container) => {
       scalar = @items_of(@peek(container)).as_key()
