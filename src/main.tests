@@ -329,3 +329,95 @@ test "a key from the clock grows at the pace of its finest part, if it holds the
     expect run_command("piece.py {rates}") == CommandResult { exit_code: 1, stdout }
   })
 }
+
+test "a short cooldown leaves one addition for each visitor, however it's written" with scenarios {
+  python = """
+    import time
+    import door
+    photos = [0, 0]
+    sounds = [0]
+    prints = []
+    last_photo = 0
+    last_sound = 0
+    last_print = 0
+    while True:
+        if door.new_visitor():
+            if time.time() - last_photo > 5:
+                last_photo = time.time()
+                photos.append(door.photograph())
+        if door.new_visitor() and time.time() - last_sound > 5:
+            last_sound = time.time()
+            sounds.append(door.record())
+        if time.time() - last_print > 5 and door.new_visitor():
+            last_print = time.time()
+            prints.append(door.scan())
+    """
+  stdout = """
+    Main loop: piece.py:9
+    {heading}
+
+    1. photos (list, piece.py:3)
+       about 99,002 items at closing, gaining 500 a day
+       piece.py:13 adds for each visitor: photos.append(door.photograph())
+
+    2. sounds (list, piece.py:4)
+       about 99,001 items at closing, gaining 500 a day
+       piece.py:16 adds for each visitor: sounds.append(door.record())
+
+    3. prints (list, piece.py:5)
+       about 99,000 items at closing, gaining 500 a day
+       piece.py:19 adds for each visitor: prints.append(door.scan())
+
+    Imported but not read: door
+
+    """
+  with_piece(python, () => {
+    expect run_command("piece.py {rates}") == CommandResult { exit_code: 1, stdout }
+  })
+}
+
+test "a long cooldown sets the pace, however it's written" with scenarios {
+  python = """
+    import time
+    import door
+    photos = [0, 0]
+    sounds = [0]
+    prints = []
+    last_photo = 0
+    last_sound = 0
+    last_print = 0
+    while True:
+        if door.new_visitor():
+            if time.time() - last_photo > 600:
+                last_photo = time.time()
+                photos.append(door.photograph())
+        if door.new_visitor() and time.time() - last_sound > 600:
+            last_sound = time.time()
+            sounds.append(door.record())
+        if time.time() - last_print > 600 and door.new_visitor():
+            last_print = time.time()
+            prints.append(door.scan())
+    """
+  stdout = """
+    Main loop: piece.py:9
+    {heading}
+
+    1. photos (list, piece.py:3)
+       about 28,514 items at closing, gaining 144 a day
+       piece.py:13 adds at intervals: photos.append(door.photograph())
+
+    2. sounds (list, piece.py:4)
+       about 28,513 items at closing, gaining 144 a day
+       piece.py:16 adds at intervals: sounds.append(door.record())
+
+    3. prints (list, piece.py:5)
+       about 28,512 items at closing, gaining 144 a day
+       piece.py:19 adds at intervals: prints.append(door.scan())
+
+    Imported but not read: door
+
+    """
+  with_piece(python, () => {
+    expect run_command("piece.py {rates}") == CommandResult { exit_code: 1, stdout }
+  })
+}
