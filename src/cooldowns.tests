@@ -1,0 +1,60 @@
+// Code that's under both a visitor condition and a timer.
+import time
+import ./forecast
+import ./ledger { Frequency }
+import ./season { Season }
+import ./syntax { Parser }
+import ./walk { Source }
+
+// VISITOR and TIMER are conditions, and WAITING is the timer's opposite.
+const spellings: List<Text> = [
+  "if VISITOR:\n  if TIMER: TAKE",
+  "if TIMER:\n  if VISITOR: TAKE",
+  "if VISITOR and TIMER: TAKE",
+  "if TIMER and VISITOR: TAKE",
+  "if VISITOR and (TIMER and VISITOR): TAKE",
+  "if not VISITOR: continue\nif WAITING: continue\nTAKE",
+  "if WAITING or not VISITOR: continue\nTAKE",
+  "if VISITOR:\n  if WAITING: pass\n  else: TAKE",
+  "for event in poll():\n  if TIMER: TAKE",
+  "if TIMER:\n  for event in poll(): TAKE",
+  "def wanted(): return VISITOR and TIMER\nif wanted(): TAKE",
+  "def wanted(): return TIMER and VISITOR\nif wanted(): TAKE",
+]
+
+type Seconds = Int where 1 <= it <= 100_000
+type Visitors = Int where 1 <= it <= 100_000
+
+// The count for one day, and how the line is worded.
+fn photos(spelling: Str, cooldown: Seconds, visitors: Visitors) -> (Int, List<Frequency>) {
+  body = spelling
+    .replace("VISITOR", "door.new_visitor()")
+    .replace("TIMER", "time.time() - last > {cooldown}")
+    .replace("WAITING", "time.time() - last < {cooldown}")
+    .replace("TAKE", "last = time.time(); photos.append(1)")
+  python = "import time\nphotos = []; last = 0\nwhile True:\n  {body.replace("\n", "\n  ")}"
+  program = walk.follow([Source { path: "piece.py", tree: Parser.parse(python) }])
+  day = time.Date { year: 2027, month: 5, day: 8 }
+  season = Season { opens: day, closes: day, fps: 30, visitors_per_day: visitors }
+  [finding] = forecast.examine(program, season) else panic("there's one list")
+  :grows(projection) = finding.outlook else return (0, [])
+  (projection.at_closing, finding.entries.map(entry => entry.frequency))
+}
+
+test "the count is the smaller of the two, and the line is worded for it" (
+  cooldown: Seconds,
+  visitors: Visitors,
+) {
+  set_time_limit(120s)
+  ticks = 86_400.mul_div(1, cooldown, :half_up) else panic("it's small")
+  wording: Frequency = if visitors <= ticks { :for_each_visitor } else { :at_intervals }
+  for spelling in spellings {
+    expect photos(spelling, cooldown, visitors) == (min(visitors, ticks), [wording])
+  }
+}
+
+test "a tie goes to the visitor" {
+  spelling = each(spellings)
+  expect photos(spelling, 600, 144) == (144, [:for_each_visitor])
+  expect photos(spelling, 600, 145) == (144, [:at_intervals])
+}
