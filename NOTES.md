@@ -29,6 +29,9 @@ None.
   face, motion, touch or button (src/clues.stet has them all). So is a loop over events.
 - Such code is counted once for each visitor, even if it runs for as long as a visitor stays.
 - `frame % 60 == 0`, `random.random() < 0.1` and `time.time() - last > 5` have the rates they say.
+- Under both a visitor condition and a timer, nested or joined, in either order, the count is the
+  smaller of the two. The line is worded for that one, and for the visitor on a tie. A timer limits
+  code that's nested in any other rate in the same way.
 - Code under a variable that's always false, such as `DEBUG`, adds nothing.
 
 **Removals**

@@ -1,6 +1,7 @@
 // Code that's under both a visitor condition and a timer.
 import time
 import ./forecast
+import ./helpers { looping }
 import ./ledger { Frequency }
 import ./season { Season }
 import ./syntax { Parser }
@@ -57,4 +58,35 @@ test "a tie goes to the visitor" {
   spelling = each(spellings)
   expect photos(spelling, 600, 144) == (144, [:for_each_visitor])
   expect photos(spelling, 600, 145) == (144, [:at_intervals])
+}
+
+// Here a day has 864 frames and 10 visitors.
+fn timed(body: Str) -> Text {
+  looping("import time\na = []; b = []; last = 0; frame = 0", "frame += 1; last = read()\n{body}")
+}
+
+test "a timer is a limit, whatever else holds the code back" {
+  expect timed("if frame % 2 == 0:\n  if time.time() - last > 3600: a.append(1)") == "a 24"
+  expect timed("for _ in range(3):\n  if time.time() - last > 3600: a.append(1)") == "a 72"
+  expect timed("if (face() or motion()) and time.time() - last > 43200: a.append(1)") == "a 2"
+  expect timed("if (face() or ready()) and time.time() - last > 3600: a.append(1)") == "a 24"
+}
+
+test "the visitors that a cooldown turns away aren't lost" {
+  cooldown = "if new_visitor():\n  if time.time() - last > 3600: a.append(1)\n  else: "
+  expect timed(cooldown + "b.append(1)") == "a 10, b 9"
+  expect timed(cooldown + "a.append(1)") == "a 10"
+}
+
+test "a callback for each visitor can have a cooldown" {
+  callback = """
+    import time
+    a = []; last = 0
+    def shoot():
+        global last
+        if time.time() - last > 43200: last = time.time(); a.append(1)
+    button.when_pressed = shoot
+    """
+  expect looping(callback, "pass") == "a 2"
+  expect looping(callback.replace("43200", "600"), "pass") == "a 10"
 }

@@ -1,6 +1,6 @@
 // Picks out what a program's events do to one collection, as steps that can be weighed. Conditions
 // are settled as they would be once that collection is large.
-import ./balance { Amount, Chance, Count, Step }
+import ./balance { Amount, Chance, Count, Share, Step }
 import ./events { Change, Event, Loop, Rounds }
 import ./heap { Line, Place }
 import ./season { Season }
@@ -46,6 +46,7 @@ type Ledger {
   meets_every_size: Bool = false,
   is_replaced: Bool = false,  // Whenever this code runs, the subject is given a new value.
   can_leave_loop: Bool = false,
+  fewest_ticks: Amount = Int.max_value(),  // of the timers around this code
   entries: Set<Entry> = Set(),
 
   // Keys from the clock, by their spellings.
@@ -121,7 +122,10 @@ fn Ledger.share_of_frame(edit self, each: Loop, has_rivals: Bool) -> List<Step> 
 fn Ledger.pass_when(edit self, condition: Condition, pass: [Event]) -> List<Step> {
   kind = @odds(condition).kind
   :by(chance) = kind else panic("a loop's pace doesn't depend on a size")
-  branch(chance, @pass(pass, frequencies(kind).0), [])
+  outer = @enter_timer(kind)
+  steps = @pass(pass, frequencies(kind).0)
+  @fewest_ticks = outer
+  branch(chance, steps, [])
 }
 
 // Changes that may be meant for another collection are weighed on their own, as if under an `if`.
@@ -306,7 +310,7 @@ fn Ledger.repeat(edit self, rounds: Rounds, body: [Event], outer: Frequency) -> 
 }
 
 fn Ledger.enter(edit self, entry: Entry) -> List<Step> {
-  @entries.add(entry)
+  @entries.add(Entry { ..entry, frequency: entry.frequency.limited_to(@fewest_ticks, @season) })
   match entry.change {
     :add => [:add]
     :overwrite => []
@@ -328,7 +332,7 @@ fn Ledger.odds(self, condition: Condition) -> Odds {
   match condition {
     :visitor => Odds { kind: :by(:visitor) }
     :share(share) => Odds { kind: :by(:share(@season.share_of_frames(share))) }
-    :timer(seconds) => Odds { kind: :by(:share(@season.share_for_timer(seconds))) }
+    :timer(seconds) => Odds { kind: :by(:limited_for_each(@season.ticks(seconds))) }
     :is_large(refs) if @is_measured(refs) => when_large
     :is_full(refs) if @meets_every_size and @is_measured(refs) => when_large
     :lacks(refs, key) => {
@@ -343,9 +347,19 @@ fn Ledger.odds(self, condition: Condition) -> Odds {
       odds = @odds(inner)
       if odds == unknown_odds { odds } else { Odds { ..odds, is_reversed: not odds.is_reversed } }
     }
-    :both(first, second) => odds_of_both(@odds(first), @odds(second))
+    :both(first, second) => {
+      odds = odds_of_both(@odds(first), @odds(second))
+      if odds.kind is :by_size { odds } else { @odds_with_cooldown(condition) else odds }
+    }
     :unknown | :always | :is_large(_) | :is_full(_) | :in_stock(_) => unknown_odds
   }
+}
+
+// Of a visitor condition and a timer that are joined, the rarer one counts.
+fn Ledger.odds_with_cooldown(self, condition: Condition) -> Odds? {
+  period = try condition.cooldown()
+  is_for_visitor = @season.passes().visits <= @season.ticks(period)
+  @odds(if is_for_visitor { :visitor } else { :timer(period) })
 }
 
 fn Ledger.is_measured(self, refs: [Ref]) -> Bool {
@@ -370,16 +384,32 @@ fn odds_of_both(a: Odds, b: Odds) -> Odds {
 fn Ledger.branch(edit self, odds: Odds, yes: [Event], no: [Event], outer: Frequency) -> List<Step> {
   (taken, other) = if odds.is_reversed { (no, yes) } else { (yes, no) }
   (if_taken, otherwise) = frequencies(odds.kind)
+  outer_ticks = @enter_timer(odds.kind)
   first = @steps(taken, outer.under(if_taken))
+  @fewest_ticks = outer_ticks
   second = @steps(other, outer.under(otherwise))
-  if odds.kind is :by(chance) { branch(chance, first, second) } else { first }
+  :by(chance) = odds.kind else return first
+
+  // A cooldown may let every visitor through, but it isn't sure to. So if it's those that it turns
+  // away who are added, it's taken to let as few through as it can.
+  if chance is :limited_for_each(ticks) and not second.is_empty() and @gain(first) == 0 {
+    return branch(:share(Share { part: ticks, whole: @season.frames() }), first, second)
+  }
+
+  branch(chance, first, second)
+}
+
+// Returns the `fewest_ticks` to go back to afterward.
+fn Ledger.enter_timer(edit self, kind: Likelihood) -> Amount {
+  :by(:limited(ticks) | :limited_for_each(ticks)) = kind else return @fewest_ticks
+  replace(edit @fewest_ticks, min(@fewest_ticks, ticks))
 }
 
 table frequencies(kind: Likelihood) -> (Frequency, Frequency) {
   :by_size                                => (:once_large, :only_while_small)
   :by(:visitor)                           => (:for_each_visitor, :most_frames)
   :by(:share(_))                          => (:at_intervals, :most_frames)
-  :by(:limited(_) | :limited_for_each(_)) => (:every_frame, :every_frame)
+  :by(:limited(_) | :limited_for_each(_)) => (:at_intervals, :most_frames)
   :by(:unknown)                           => (:sometimes, :sometimes)
 }
 

@@ -32,12 +32,7 @@ pub fn Season.share_of_frames(self, fraction: F64) -> Share {
   Share { part: (F64(frames) * fraction).round().to_int_clamped(1, frames), whole: frames }
 }
 
-// The share of the frames in which a timer with this period goes off.
-pub fn Season.share_for_timer(self, period_seconds: F64) -> Share {
-  @share_of_frames(F64(@days() * seconds_per_day) / period_seconds / F64(@frames()))
-}
-
-// How many times such a timer goes off, if the frames don't hold it back.
+// How many times a timer with this period goes off, which is at most once in a frame.
 pub fn Season.ticks(self, period_seconds: F64) -> Amount {
-  (F64(@days() * seconds_per_day) / period_seconds).round().to_int_clamped(1, Int.max_value())
+  (F64(@days() * seconds_per_day) / period_seconds).round().to_int_clamped(1, @frames())
 }

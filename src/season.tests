@@ -9,8 +9,8 @@ expect lasting(198, 29.97, 500).passes() == Runs { total: 512_702_784, visits: 9
 expect lasting(1, 0.001, 500).passes() == Runs { total: 87, visits: 87 }
 
 test "a timer goes off no more often than there are frames" {
-  expect lasting(2, 30, 0).share_for_timer(60.0) == Share { part: 2880, whole: 5_184_000 }
-  expect lasting(1, 1, 0).share_for_timer(0.01) == Share { part: 86_400, whole: 86_400 }
+  expect lasting(2, 30, 0).ticks(60.0) == 2880
+  expect lasting(1, 1, 0).ticks(0.01) == 86_400
 }
 
 test "the longest and busiest season can be counted" {

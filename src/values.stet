@@ -198,6 +198,28 @@ pub fn Condition.or_else(self, other: Condition) -> Condition {
   @opposite().and_also(other.opposite()).opposite()
 }
 
+// If it needs both a visitor and a timer, returns the timer's period.
+pub fn Condition.cooldown(self) -> F64? {
+  if @needs_visitor() { @longest_timer() } else { none }
+}
+
+fn Condition.needs_visitor(self) -> Bool {
+  match self {
+    :visitor => true
+    :both(a, b) => a.needs_visitor() or b.needs_visitor()
+    :negated(:both(a, b)) => a.opposite().needs_visitor() and b.opposite().needs_visitor()
+    else => false
+  }
+}
+
+fn Condition.longest_timer(self) -> F64? {
+  match self {
+    :timer(seconds) => seconds
+    :both(a, b) => [a.longest_timer(), b.longest_timer()].filter_map(each => each).max()
+    else => none
+  }
+}
+
 // Whether it's always one of a fixed set, however long the program runs.
 pub fn Scalar.is_fixed(self) -> Bool {
   if self is :time(stamp) { return stamp.is_fixed() }

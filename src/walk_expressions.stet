@@ -116,6 +116,11 @@ fn Walker.short_circuit(edit self, left: Expression, right: Expression, is_and: 
     return Value { scalar: :test(if is_and { a.and_also(b) } else { a.or_else(b) }) }
   }
 
+  both_hold = first_holds.and_also(@truth(right, second))
+  if is_and and both_hold.cooldown() is not none {
+    return Value { ..first.join(second), scalar: :test(both_hold) }
+  }
+
   first.join(second)
 }
 
