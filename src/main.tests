@@ -421,3 +421,82 @@ test "a long cooldown sets the pace, however it's written" with scenarios {
     expect run_command("piece.py {rates}") == CommandResult { exit_code: 1, stdout }
   })
 }
+
+test "lists that are trimmed together are bounded" with scenarios {
+  python = """
+    import camera
+    xs = []
+    ys = []
+    times = []
+    levels = []
+    while True:
+        xs.append(camera.x())
+        ys.append(camera.y())
+        if len(xs) > 300:
+            xs.pop(0)
+            ys.pop(0)
+        times.append(camera.time())
+        levels.append(camera.level())
+        if len(times) > 300:
+            times = times[-300:]
+            levels = levels[-300:]
+    """
+  stdout = """
+    Main loop: piece.py:6
+    {heading}
+
+    No collection appears to grow without bound.
+
+    Bounded: xs, ys, times, levels
+    Imported but not read: camera
+
+    """
+  with_piece(python, () => {
+    expect run_command("piece.py {rates}") == CommandResult { stdout }
+  })
+}
+
+test "lists that are out of step aren't bounded by each other's size" with scenarios {
+  python = """
+    import camera
+    names = []
+    images = []
+    xs = []
+    ys = [0]
+    while True:
+        if camera.new_visitor():
+            names.append(camera.name())
+        images.append(camera.read())
+        if len(names) > 300:
+            names.pop(0)
+            images.pop(0)
+        xs.append(camera.x())
+        ys.append(camera.y())
+        if len(xs) > 300:
+            xs.clear()
+            ys.pop(0)
+    """
+  stdout = """
+    Main loop: piece.py:6
+    {heading}
+
+    1. ys (list, piece.py:5)
+       about 513,216,001 items at closing, gaining 2,592,000 a day
+       piece.py:14 adds every frame: ys.append(camera.y())
+       piece.py:17 removes only sometimes: ys.pop(0)
+       What's taken out only sometimes is set only against what's added along with it.
+
+    2. images (list, piece.py:3)
+       about 513,216,000 items at closing, gaining 2,592,000 a day
+       piece.py:9 adds every frame: images.append(camera.read())
+       piece.py:12 removes only sometimes: images.pop(0)
+       What's taken out only sometimes is set only against what's added along with it.
+
+    Bounded: names, xs
+    Imported but not read: camera
+
+    """
+  with_piece(python, () => {
+    expect run_command("piece.py {rates}") == CommandResult { exit_code: 1, stdout }
+  })
+}
