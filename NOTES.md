@@ -8,9 +8,10 @@ None.
 2. Writing again and again to a fixed set of keys counts as bounded.
 3. A removal that happens only sometimes never cancels an addition that happens every time.
    That includes one that a caught failure can skip.
-4. The largest collection at closing comes first, and none that grows is left out of the ranking.
-5. I'm never told that all is well when my program couldn't be read, or its main loop wasn't found.
-6. The artist's program is only read. It's never run or changed.
+4. A check on another collection's size never hides one that really grows.
+5. The largest collection at closing comes first, and none that grows is left out of the ranking.
+6. I'm never told that all is well when my program couldn't be read, or its main loop wasn't found.
+7. The artist's program is only read. It's never run or changed.
 
 ## Other rules that a user would notice
 **The season**
@@ -51,6 +52,9 @@ None.
   looking in a collection from a loop over it.
 - A removal in a callback or another thread happens only sometimes, but a thread that empties a
   collection in every round bounds it.
+- A check on one collection's size counts for another when the two are in step: they gain the same
+  number of items under the same conditions, and lose them likewise. Otherwise the removal happens
+  only sometimes.
 - `len(a) == 100` is a size check only if items come one at a time.
 
 **Keys**

@@ -1,6 +1,7 @@
 // Projects each long-lived collection's size at closing, and ranks those that grow.
 import ./balance { Amount }
 import ./ledger { Entry }
+import ./lockstep
 import ./season { Season }
 import ./sizes { Sizes }
 import ./subjects { Subject }
@@ -21,21 +22,37 @@ pub type Confidence =
 pub fn examine(program: Program, season: Season) -> List<Finding> {
   found = subjects.find(program.heap)
   var measured = sizes.measure(program)
-  first_look = found.filter_map(subject => examine_one(program, measured, season, subject))
+  leaders = found.map(subject => lockstep.leaders(program, measured, found, subject))
+  first_look =
+    List.filled_by(found.size, at => examine_one(program, measured, season, found[at], leaders[at]))
 
   // A loop over a growing collection gets longer, so what it adds to grows faster still.
-  for finding in first_look {
+  for finding in first_look.filter_map(each => each) {
     :grows(projection) = finding.outlook else continue
     for id in finding.subject.ids {
       measured.set_average(id, projection.at_closing - projection.gain / 2)
     }
   }
 
-  first_look.filter_map(finding => examine_one(program, measured, season, finding.subject))
+  var findings = List<Finding>()
+  for at, subject in found {
+    if first_look[at] is none { continue }
+    if examine_one(program, measured, season, subject, leaders[at]) is some(finding) {
+      findings.push(finding)
+    }
+  }
+
+  findings
 }
 
-fn examine_one(program: Program, measured: Sizes, season: Season, subject: Subject) -> Finding? {
-  account = ledger.account(program, measured, season, subject)
+fn examine_one(
+  program: Program,
+  measured: Sizes,
+  season: Season,
+  subject: Subject,
+  leaders: [Subject],
+) -> Finding? {
+  account = ledger.account(program, measured, season, subject, leaders)
   if not account.entries.any(entry => entry.change is :add | :overwrite) { return none }
   outlook = project(subject, measured, account, season) catch balance.TooMany(_) {
     Outlook.beyond_counting

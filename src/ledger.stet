@@ -42,6 +42,7 @@ type Ledger {
   sizes: read Sizes,
   season: Season,
   subject: read Subject,
+  leaders: [Subject],
   wanted: Involvement = :certainly,
   meets_every_size: Bool = false,
   is_replaced: Bool = false,  // Whenever this code runs, the subject is given a new value.
@@ -55,13 +56,19 @@ type Ledger {
   leaves_out_dates: Bool = false,
 }
 
-pub fn account(program: Program, sizes: Sizes, season: Season, subject: Subject) -> Account {
-  var ledger = Ledger { program, sizes, season, subject }
+pub fn account(
+  program: Program,
+  sizes: Sizes,
+  season: Season,
+  subject: Subject,
+  leaders: [Subject],
+) -> Account {
+  var ledger = Ledger { program, sizes, season, subject, leaders }
   var pass = ledger.all_loops()
 
   // `len(trail) == 100` is a size check only if the collection can't step over that size.
   if balance.gains_at_most_one(pass) {
-    ledger = Ledger { program, sizes, season, subject, meets_every_size: true }
+    ledger = Ledger { program, sizes, season, subject, leaders, meets_every_size: true }
     pass = ledger.all_loops()
   }
 
@@ -278,7 +285,7 @@ fn Ledger.repeat(edit self, rounds: Rounds, body: [Event], outer: Frequency) -> 
   odds = match rounds {
     :while_holds(:always) => when_large
     :while_holds(condition) => @odds(condition)
-    :each_of(refs) if @is_measured(refs) => when_large
+    :each_of(refs) if @is_checked(refs) => when_large
     :each_of(_) | :counted(_) => unknown_odds
   }
 
@@ -333,8 +340,8 @@ fn Ledger.odds(self, condition: Condition) -> Odds {
     :visitor => Odds { kind: :by(:visitor) }
     :share(share) => Odds { kind: :by(:share(@season.share_of_frames(share))) }
     :timer(seconds) => Odds { kind: :by(:limited_for_each(@season.ticks(seconds))) }
-    :is_large(refs) if @is_measured(refs) => when_large
-    :is_full(refs) if @meets_every_size and @is_measured(refs) => when_large
+    :is_large(refs) if @is_checked(refs) => when_large
+    :is_full(refs) if @meets_every_size and @is_checked(refs) => when_large
     :lacks(refs, key) => {
       period = key.period else return unknown_odds
       if @is_measured(refs) {
@@ -367,11 +374,16 @@ fn Ledger.is_measured(self, refs: [Ref]) -> Bool {
   involvement == :certainly or involvement == @wanted
 }
 
-fn Ledger.is_in_stock(self, stock: Stock) -> Bool {
-  :exactly(size) =
-    @sizes.count(:each_of(stock.refs)) else return not stock.is_exact and @is_measured(stock.refs)
+// The same, or they're the size of a collection that's in step with it.
+fn Ledger.is_checked(self, refs: [Ref]) -> Bool {
+  @is_measured(refs) or @leaders.any(leader => {
+    involvement = leader.involvement(refs)
+    involvement == :certainly or involvement == @wanted
+  })
+}
 
-  if stock.is_exact { size == stock.count } else { size >= stock.count }
+fn Ledger.is_in_stock(self, stock: Stock) -> Bool {
+  @sizes.has(stock) else (not stock.is_exact and @is_checked(stock.refs))
 }
 
 // Two conditions hold together no more often than one that's rare.

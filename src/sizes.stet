@@ -3,7 +3,7 @@
 import ./balance { Amount, Count }
 import ./events { Event, Rounds }
 import ./heap { Heap }
-import ./values { Id, Ref }
+import ./values { Id, Ref, Stock }
 import ./walk { Program }
 
 pub type Sizes {
@@ -35,6 +35,12 @@ pub fn Sizes.count(self, rounds: Rounds) -> Count {
       count
     }
   }
+}
+
+// Whether a collection has the items that some code needs. Returns none if its size isn't known.
+pub fn Sizes.has(self, stock: Stock) -> Bool? {
+  :exactly(size) = @count(:each_of(stock.refs)) else return none
+  if stock.is_exact { size == stock.count } else { size >= stock.count }
 }
 
 // Records a growing collection's average size over the season.

@@ -56,7 +56,7 @@ pub type Condition =
 
 // What's known of a key that's added. If the clock says when there's a new one, `period` is the
 // seconds in between. Keys with the same `spelling` are equal.
-pub data Key { period: F64? = none, spelling: Text? = none }
+pub data Key { period: F64? = none, spelling: Text? = none, may_be_old: Bool = false }
 
 // The number of items that some code needs a collection to have, at least or exactly.
 pub data Stock { refs: List<Ref>, count: Int = 1, is_exact: Bool = false }
@@ -131,7 +131,7 @@ pub fn Value.frozen(self) -> Value {
 // Returns none unless it holds the date, and so is new only when the clock has moved on.
 pub fn Value.dated_key(self) -> Key? {
   :time(stamp) = @scalar else return none
-  Key { period: try stamp.pace(), spelling: stamp.spelling }
+  Key { period: try stamp.pace(), spelling: stamp.spelling, may_be_old: true }
 }
 
 pub fn Value.is_key_of(self, collections: [Ref]) -> Bool {

@@ -89,7 +89,8 @@ fn Walker.add_item(edit self, targets: [Ref], item: Value) {
 // A key that's one of a fixed set, or that came from the collection itself, isn't a new one.
 fn Walker.write_key(edit self, targets: [Ref], key: Value) {
   is_known = key.as_key().is_fixed() or key.is_key_of(targets)
-  @change(if is_known { :overwrite } else { :add }, targets, key.dated_key() else Key {})
+  @change(if is_known { :overwrite } else { :add }, targets, key.dated_key()
+    else Key { may_be_old: true })
 }
 
 // Writing a fixed key isn't counted, so neither is taking it out again.

@@ -1,0 +1,74 @@
+import ./helpers { looping }
+
+fn pair(body: Str, setup: Str = "xs = []; ys = []") -> Text { looping(setup, body) }
+
+const gain = "xs.append(1); ys.append(1)\n"
+const trim = "if len(xs) > 9: xs.pop(0); ys.pop(0)"
+
+test "a check on one list counts for another that's in step" {
+  body = each(
+    gain + trim,
+    gain + "if len(xs) > 9: xs = xs[-9:]; ys = ys[-9:]",
+    gain + "if len(xs) > 9: xs = xs[1:]; del ys[0]",
+    gain + "if len(xs) == 9: xs.clear(); ys = []",
+    gain + "if len(xs) > 99: del xs[:50]; del ys[:50]",
+    gain + "while len(xs) > 9: ys.pop(); xs.pop()",
+    gain + "for _ in range(len(xs) - 9): xs.pop(); ys.pop()",
+    gain + "if ready(): xs.clear(); ys.clear()\n" + trim,
+    "if new_visitor():\n  " + gain + trim,
+    "for x in read():\n  " + gain + "  " + trim,
+    "if len(xs) < 9: " + gain,
+  )
+
+  expect pair(body) == ""
+}
+
+test "otherwise the removal happens only sometimes" {
+  expect pair("if ready(): xs.append(1)\nys.append(1)\n" + trim) == "ys 864"
+  expect pair(gain + "ys.append(2)\n" + trim) == "ys 1728"
+  expect pair(gain + "if ready(): xs.clear()\n" + trim) == "ys 864"
+  expect pair(gain + "if len(xs) > 9: xs.clear(); ys.pop()") == "ys 864"
+  expect pair(gain + "if len(xs) > 9: xs.pop()\nif len(xs) > 9: ys.pop()") == "ys 864"
+  expect pair("if face(): xs.append(1)\nif touch(): ys.append(1)\n" + trim) == "ys 10"
+  expect pair("xs.extend(read()); ys.extend(read())\nif len(xs) > 9: xs.clear(); ys.clear()")
+    == "ys >=864"
+}
+
+test "a collection that may never get large leads no other" {
+  both = "ys.append(1)\nif len(xs) > 9: xs.clear(); ys.clear()"
+  expect pair(
+    "xs.append(1)\n" + both,
+    "from collections import deque\nxs = deque(maxlen=5); ys = []",
+  ) == "ys 864"
+  expect pair("xs.add(read())\n" + both, "xs = set(); ys = []") == "ys 864"
+  expect pair("xs = rows[read()]; xs.append(1)\n" + both, "rows = [[] for _ in read()]; ys = []")
+    == "ys 864"
+  expect pair("box.xs.append(1); xs = box.xs\nif ready(): box = Box()\n" + both, """
+    class Box:
+        def __init__(self): self.xs = []
+    box = Box(); ys = []
+    """)
+    == "ys 864"
+}
+
+test "the lists in an object can be in step" {
+  classes = """
+    class Trail:
+        def __init__(self): self.xs = []; self.ys = []
+        def add(self):
+            self.xs.append(1); self.ys.append(1)
+            if len(self.xs) > 9: self.xs.pop(0); self.ys.pop(0)
+    left = Trail(); right = Trail(); many = [Trail() for _ in range(5)]
+    """
+  expect looping(
+    classes,
+    each("left.add()", "for t in many: t.add()", "for t in left, right: t.add()"),
+  ) == ""
+}
+
+test "a caught failure puts them out of step only if it can come between them" {
+  setup = "xs = []; ys = []; zs = []"
+  adding = "xs.append(1); ys.append(1); zs.append(1)\ntry:\n  if len(xs) > 9: "
+  expect pair(adding + "ys.pop(0); zs.pop(0); xs.pop(0)\nexcept: pass", setup) == ""
+  expect pair(adding + "xs.pop(0); ys.pop(0); draw(); zs.pop(0)\nexcept: pass", setup) == "zs 864"
+}
