@@ -350,6 +350,7 @@ fn Ledger.odds(self, condition: Condition) -> Odds {
         unknown_odds
       }
     }
+    :labeled(_, inner) => @odds(inner)
     :negated(inner) => {
       odds = @odds(inner)
       if odds == unknown_odds { odds } else { Odds { ..odds, is_reversed: not odds.is_reversed } }

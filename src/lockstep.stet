@@ -92,6 +92,7 @@ type Tracer {
   group: [Subject],
   block: Block = 0,
   blocks: Int = 0,
+  labeled_arms: Map<(Block, Text), (Block, Block)> = Map(),
   is_replaced: Bool = false,     // Whenever this code runs, the subject is given a new value.
   checks: List<List<Ref>> = [],  // around this code
   history: History = History {},
@@ -143,8 +144,10 @@ fn Tracer.trace_branch(edit self, condition: Condition, yes: [Event], no: [Event
     return @trace(yes, @block)
   }
 
-  @trace(yes, @new_block())
-  @trace(no, @new_block())
+  var arms = (@new_block(), @new_block())
+  if condition is :labeled(label, _) { arms = @labeled_arms.get_or_insert((@block, label), arms) }
+  @trace(yes, arms.0)
+  @trace(no, arms.1)
 }
 
 fn Tracer.trace_loop(edit self, rounds: Rounds, body: [Event]) {
@@ -185,7 +188,7 @@ fn Tracer.note_checks(edit self, condition: Condition) {
   match condition {
     :is_large(refs) | :is_full(refs) => @checks.push(refs)
     :in_stock(stocks) => @checks += stocks.map(stock => stock.refs)
-    :negated(inner) => @note_checks(inner)
+    :negated(inner) | :labeled(_, inner) => @note_checks(inner)
     :both(first, second) => for each in [first, second] { @note_checks(each) }
     else => {}
   }

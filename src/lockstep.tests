@@ -72,3 +72,16 @@ test "a caught failure puts them out of step only if it can come between them" {
   expect pair(adding + "ys.pop(0); zs.pop(0); xs.pop(0)\nexcept: pass", setup) == ""
   expect pair(adding + "xs.pop(0); ys.pop(0); draw(); zs.pop(0)\nexcept: pass", setup) == "zs 864"
 }
+
+test "a condition may be written for each, if nothing can change it in between" {
+  twice = "frame += 1; on = read()\nif TEST: xs.append(1)\nBETWEEN\nif TEST: ys.append(1)\n" + trim
+  setup = "xs = []; ys = []; frame = 0; queue = []"
+  condition = each("on", "frame % 2 == 0", "not on or frame > 9")
+  expect pair(twice.replace("TEST", condition).replace("BETWEEN", "draw()"), setup) == ""
+  expect pair(twice.replace("TEST", condition).replace("BETWEEN", "on = read(); frame += 1"), setup)
+    != ""
+  expect pair(
+    twice.replace("TEST", each("ready()", "on.is_high", "queue")).replace("BETWEEN", "pass"),
+    setup,
+  ) == "ys <=864"
+}

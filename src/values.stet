@@ -47,10 +47,11 @@ pub type Condition =
   | visitor
   | share(F64)
   | timer(seconds: F64)
-  | is_large(List<Ref>)    // holds once the collection is past some size
-  | is_full(List<Ref>)     // holds at exactly one size
+  | is_large(List<Ref>)  // holds once the collection is past some size
+  | is_full(List<Ref>)  // holds at exactly one size
   | in_stock(List<Stock>)  // Nothing has failed, which is certain if these items are all there.
   | lacks(List<Ref>, Key)  // The collection doesn't have this key from the clock, and now gets it.
+  | labeled(Text, Condition)  // Those with the same label hold at the same times.
   | negated(Condition)
   | both(Condition, Condition)
 

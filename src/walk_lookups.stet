@@ -11,6 +11,13 @@ fn Walker.label(self, expression: Expression) -> Text? {
     :variable(scope, name) => "{@frame_of(scope).id}/{@loops_around}:{name}@{@version(name)}"
     :attribute(_, owner, name) => "{try @label(owner)}.{name}@{@version(name)}"
     :index(_, owner, key) => "{try @label(owner)}[{try @label(key)}]@{@version(deletions)}"
+    :operation(_, operator, a, b) | :comparison(operator, a, b) => {
+      "({try @label(a)} {operator} {try @label(b)})"
+    }
+    :both(a, b) => "({try @label(a)} and {try @label(b)})"
+    :either(a, b) => "({try @label(a)} or {try @label(b)})"
+    :negation(inner) => "(not {try @label(inner)})"
+    :nothing => "None"
     :number(number) => "{number}"
     :text(text) => "{text.size}'{text}"
     else => none

@@ -141,6 +141,7 @@ fn Walker.choose(edit self, test: Expression, yes: [Statement], no: [Statement])
   condition = @condition(test)
   if condition == :always { return @block(yes) }
   if condition == never_holds { return @block(no) }
+  label = if @is_in_pass and @is_settled(test) { @label(test) } else { none }
   aliases = @aliases
   checked_for_item = @checked_for_item
   first = @arm_where(condition, walker => {
@@ -156,7 +157,35 @@ fn Walker.choose(edit self, test: Expression, yes: [Statement], no: [Statement])
     walker.block(no)
   })
 
+  is_branch = not first.flow.ends_program() and not second.flow.ends_program()
+  start = @events.size
   @fork(@test_for_new_date(test, first, second) else condition, first, second)
+  if not is_branch or @events.size == start { return }
+  if label is some(text) and edit @events[start] is :branch(inner, _, _) {
+    inner = :labeled(text, inner)
+  }
+}
+
+// Whether a test gives the same answer until something in it is assigned. A device's attribute or a
+// collection's size may change at any time.
+fn Walker.is_settled(edit self, test: Expression) -> Bool {
+  match test {
+    :variable(scope, name) => not @acts_as_collection(@read_variable(scope, name))
+    :attribute(_, :variable(scope, owner), name) => {
+      owners = @read_variable(scope, owner).refs
+      not owners.is_empty() and owners.all(ref => {
+        @form(ref) is :instance(_)
+          and @has_field(ref, name)
+          and not @acts_as_collection(@heap.get(Place { owner: ref.id, field: name }))
+      })
+    }
+    :operation(_, _, a, b) | :comparison(_, a, b) | :both(a, b) | :either(a, b) => {
+      @is_settled(a) and @is_settled(b)
+    }
+    :negation(inner) => @is_settled(inner)
+    :nothing | :number(_) | :text(_) => true
+    else => false
+  }
 }
 
 // `if today not in days: days[today] = 0` goes at the clock's pace.
