@@ -87,6 +87,7 @@ data History {
 }
 
 type Tracer {
+  program: read Program,
   sizes: read Sizes,
   subject: read Subject,
   group: [Subject],
@@ -99,7 +100,7 @@ type Tracer {
 }
 
 fn history(program: Program, sizes: Sizes, subject: Subject, group: [Subject]) -> History {
-  var tracer = Tracer { sizes, subject, group }
+  var tracer = Tracer { program, sizes, subject, group }
   for each in program.loops { tracer.trace(each.pass, tracer.new_block()) }
   take tracer.history
 }
@@ -204,7 +205,7 @@ fn Tracer.note_change(edit self, event: Event, times: Int) {
   if involvement == :not_at_all or change == :overwrite { return }
   if not @is_replaced and not @subject.is_among(targets) { @history.has_loose_copy = true }
   @note(change, involvement, times)
-  if change == :add and key.may_be_old {
+  if change == :add and key.may_be_old and not key.new_after.any(rise => @program.rises.has(rise)) {
     write = Write { block: @block, spelling: key.spelling }
     @history.doubtful_keys.get_or_insert(write, 0) += times
   }

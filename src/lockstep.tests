@@ -85,3 +85,30 @@ test "a condition may be written for each, if nothing can change it in between" 
     setup,
   ) == "ys <=864"
 }
+
+test "a dictionary leads only if its keys are sure to be new, or the other has the same ones" {
+  setup = "import time\nxs = \{}; ys = []; zs = \{}; frame = 0"
+  cut = "\nif len(xs) > 9: xs.popitem(); ys.pop()"
+  fill = each(
+    "frame += 1; xs[frame] = 1; ys.append(1)",
+    "xs[frame] = 1; ys.append(1); frame += 1",
+    "if ready(): frame += 1; xs[frame] = 1; ys.append(1)",
+    "xs[time.time()] = 1; ys.append(1)",
+    "key = read()\nif key not in xs: xs[key] = 1; ys.append(key)",
+  )
+
+  expect pair(fill + cut, setup) == ""
+  expect pair("key = read(); xs[key] = 1; zs[key] = 1" + cut.replace("ys.pop", "zs.popitem"), setup)
+    == ""
+  expect pair("xs[read()] = 1; ys.append(1)\nif len(ys) > 9: xs.popitem(); ys.pop()", setup) == ""
+
+  repeating = each(
+    "xs[read()] = 1",
+    "frame += 1; xs[frame // 60] = 1",
+    "if ready(): frame += 1\nxs[frame] = 1",
+    "frame += 1\nif ready(): frame = 0\nxs[frame] = 1",
+    "xs[time.strftime('%F')] = 1",
+  )
+
+  expect pair(repeating + "\nys.append(1)" + cut, setup) == "ys 864"
+}

@@ -57,7 +57,15 @@ pub type Condition =
 
 // What's known of a key that's added. If the clock says when there's a new one, `period` is the
 // seconds in between. Keys with the same `spelling` are equal.
-pub data Key { period: F64? = none, spelling: Text? = none, may_be_old: Bool = false }
+pub data Key {
+  period: F64? = none,
+  spelling: Text? = none,
+  may_be_old: Bool = false,
+  new_after: List<Rise> = [],  // It's new after all if the program has one of these.
+}
+
+// A counter that only ever goes up does so whenever this stretch of code runs.
+pub data Rise { name: Text, stretch: Int }
 
 // The number of items that some code needs a collection to have, at least or exactly.
 pub data Stock { refs: List<Ref>, count: Int = 1, is_exact: Bool = false }

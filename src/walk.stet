@@ -33,12 +33,19 @@ import ./syntax {
   module_scope,
 }
 import ./values {
-  Condition, Id, Key, Ref, Scalar, Stock, Value, computed_from, fixed, joined, never_holds, unset,
+  Condition, Id, Key, Ref, Rise, Scalar, Stock, Value, computed_from, fixed, joined, never_holds,
+  unset,
 }
 
 pub data Source { path: Text, tree: Module }
 
-pub data Program { heap: Heap, setup: List<Event>, loops: List<Loop>, reached: Set<Code> }
+pub data Program {
+  heap: Heap,
+  setup: List<Event>,
+  loops: List<Loop>,
+  reached: Set<Code>,
+  rises: Set<Rise>,
+}
 
 // What a variable was last given, which holds until the end of that block. It doesn't hold inside a
 // deeper loop, whose later rounds may have changed it.
@@ -58,6 +65,8 @@ type Walker {
   versions: Map<Text, Int> = Map(),  // how often each name has been assigned in a pass
   stretch: Int = 0,                  // identifies the block that this code is certain to run with
   stretches: Int = 0,
+  whole_pass: Int = 0,            // the stretch that this pass began with
+  rises: List<Rise> = [],         // each `+=` of a positive number
   made_in: Map<Id, Int> = Map(),  // the stretch in which each object was made
   imported: Set<Int> = Set.of([0]),
   reached: Set<Code> = Set(),
@@ -111,6 +120,7 @@ pub fn follow(sources: [Source], loop_line: Int? = none) -> Program {
         setup: walker.events,
         loops: walker.loops,
         reached: walker.reached,
+        rises: walker.steady_rises(),
       }
     }
   }

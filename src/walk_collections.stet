@@ -87,9 +87,10 @@ fn Walker.add_item(edit self, targets: [Ref], item: Value) {
 }
 
 // A key that's one of a fixed set, or that came from the collection itself, isn't a new one.
-fn Walker.write_key(edit self, targets: [Ref], key: Value) {
+fn Walker.write_key(edit self, targets: [Ref], key: Value, known: Key? = none) {
   is_known = key.as_key().is_fixed() or key.is_key_of(targets)
   @change(if is_known { :overwrite } else { :add }, targets, key.dated_key()
+    else known
     else Key { may_be_old: true })
 }
 
@@ -128,15 +129,15 @@ fn Walker.field_for(self, owner: Ref, key: Value) -> Text {
   }
 }
 
-fn Walker.set_item(edit self, targets: [Ref], key: Value, item: Value) {
+fn Walker.set_item(edit self, targets: [Ref], key: Value, item: Value, known: Key? = none) {
   owners = targets.filter(target => @accepts(target, key))
   if owners is [first, ..] { @rebind_one_of(owners, @field_for(first, key), item) }
-  @insert_key(targets.filter(target => @is_mapping(target)), key)
+  @insert_key(targets.filter(target => @is_mapping(target)), key, known)
 }
 
-fn Walker.insert_key(edit self, mappings: [Ref], key: Value) {
+fn Walker.insert_key(edit self, mappings: [Ref], key: Value, known: Key? = none) {
   for mapping in mappings { @store(mapping.id, keys, key) }
-  @write_key(mappings, key)
+  @write_key(mappings, key, known)
 }
 
 fn Walker.part(edit self, tuple: Value, position: Int) -> Value {

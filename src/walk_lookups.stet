@@ -171,3 +171,30 @@ fn Walker.check_method(edit self, receiver: Value, name: Str, call: Call) {
     }
   }
 }
+
+// Tells whether the key in `owner[position] = …` is sure to be a new one.
+fn Walker.describe_key(self, owner: Expression, position: Expression, key: Value) -> Key {
+  is_missing =
+    @label(:negation(:index(0, owner, position))) is some(label) and @facts.has(:found(label))
+  is_instant = key.scalar is :clock or key.scalar == :time(stamps.now)
+  var described = Key { spelling: @label(position), may_be_old: not is_missing and not is_instant }
+  if last_name(position) is some(name) {
+    described.new_after.push(Rise { name, stretch: @stretch })
+    if @loops_around == 1 {
+      described.new_after.push(Rise { name, stretch: @whole_pass })
+    }
+  }
+
+  described
+}
+
+fn last_name(expression: Expression) -> Text? {
+  if expression is :variable(_, name) | :attribute(_, _, name) { name } else { none }
+}
+
+// The rises of the counters that are assigned in no other way.
+fn Walker.steady_rises(self) -> Set<Rise> {
+  var counts = Map<Text, Int>()
+  for rise in @rises { counts.increment(rise.name) }
+  Set.of(@rises.filter(rise => counts.get(rise.name) == @version(rise.name)))
+}

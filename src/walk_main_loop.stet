@@ -109,7 +109,9 @@ fn Walker.walk_pass(edit self, walk: fn(edit Walker)) -> List<Event> {
   @loops_around += 1
   @release((_, _) => true)
   held_at_exits = replace(edit @held_at_exits, Map())
+  whole_pass = @whole_pass
   pass = @arm(walker => {
+    walker.whole_pass = walker.stretch
     walk(edit walker)
     if walker.flow.can_proceed() { walker.note_exit(:next_round) }
   })
@@ -119,6 +121,7 @@ fn Walker.walk_pass(edit self, walk: fn(edit Walker)) -> List<Event> {
   @loops_around -= 1
   @is_in_pass = was_in_pass
   @guards = guards
+  @whole_pass = whole_pass
   @loop_depth = loop_depth
   @assigned = assigned
   @iterating = iterating

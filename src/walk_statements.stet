@@ -58,10 +58,11 @@ fn Walker.assign(edit self, target: Expression, value: Value) {
         @check_index(owner, position, container, key)
       }
 
+      known = @describe_key(owner, position, key)
       @note_found(target)
       _ = @call_special(container, "__setitem__", Call { site, arguments: [key, value] })
       @write_through(@item_handle(owner, container, key), value, (walker, rest) => {
-        walker.set_item(walker.containers(container), key, rest)
+        walker.set_item(walker.containers(container), key, rest, known)
       })
     }
     :slice(_, owner, low, high, has_step) => {
@@ -79,6 +80,13 @@ fn Walker.assign(edit self, target: Expression, value: Value) {
 fn Walker.update(edit self, site: Site, target: Expression, operator: Str, operand: Value) {
   :index(_, owner, position) = target else {
     result = @operate_in_place(site, operator, @evaluate(target), operand) else return
+    if @is_in_pass
+        and operator == "+"
+        and operand.bounds.low > 0.0
+        and last_name(target) is some(name) {
+      @rises.push(Rise { name, stretch: @stretch })
+    }
+
     return @assign(target, result)
   }
 
@@ -206,6 +214,7 @@ fn Walker.test_for_new_date(edit self, test: Expression, yes: Arm, no: Arm) -> C
 fn Walker.assume(edit self, test: Expression) {
   @note_found(match test {
     :comparison("in", key, owner) => :index(0, owner, key)
+    :comparison("not in", key, owner) => :negation(:index(0, owner, key))
     :comparison("!=", operand, :nothing) => operand
     else => test
   })
