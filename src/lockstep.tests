@@ -112,3 +112,18 @@ test "a dictionary leads only if its keys are sure to be new, or the other has t
 
   expect pair(repeating + "\nys.append(1)" + cut, setup) == "ys 864"
 }
+
+test "dropping as many as another list has too many of is a check on that list's size" {
+  (by_xs, by_excess) =
+    each(("del ys[:len(xs) - 9]", "del ys[:excess]"), ("ys = ys[len(xs) - 9:]", "ys = ys[excess:]"))
+
+  cut = each("del xs[:-9]", "xs = xs[-9:]")
+  expect pair("{gain}{by_xs}; {cut}") == ""
+  expect pair("{gain}excess = len(xs) - 9\nif excess > 0: {cut}; {by_excess}") == ""
+
+  // By now there are none too many.
+  expect pair("{gain}if len(xs) > 9: {cut}; {by_xs}") == "ys 864"
+  expect pair("{gain}ys.append(1); excess = len(xs) - 9; {cut}; {by_excess}") == "ys 1728"
+}
+
+expect pair(gain + "if len(xs) > 9: xs.pop(0)\nys = ys[-len(xs):]") == ""

@@ -65,6 +65,7 @@ type Walker {
   versions: Map<Text, Int> = Map(),  // how often each name has been assigned in a pass
   stretch: Int = 0,                  // identifies the block that this code is certain to run with
   stretches: Int = 0,
+  trimmed: Set<Id> = Set(),       // the collections that a pass has taken items out of so far
   whole_pass: Int = 0,            // the stretch that this pass began with
   rises: List<Rise> = [],         // each `+=` of a positive number
   made_in: Map<Id, Int> = Map(),  // the stretch in which each object was made

@@ -72,6 +72,7 @@ fn Walker.change(edit self, change: Change, targets: [Ref], key: Key = Key {}) {
 
   if change is :remove | :reset {
     @forget_stock(targets)
+    if @is_in_pass { @trimmed.extend(targets.map(target => target.id)) }
     @lose_fields(targets.filter(target => @form(target) == :collection(:dict)))
   } else {
     @learn_stock(targets, 1)

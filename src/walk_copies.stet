@@ -100,6 +100,40 @@ type Span =
   | most(missed: Scalar)  // all but a few, as in a[9:] and a[:-9]
   | fraction              // as in a[::2] and a[len(a) // 2:]
   | unknown
+  // It drops a number of items that depends on this other collection's size.
+  | measured_by(List<Ref>)
+
+// The same as `span`, for a slice that keeps what's after `low`, or a `del` of what's before
+// `high`.
+fn Walker.span_in(
+  edit self,
+  list: Value,
+  low: Expression,
+  high: Expression,
+  has_step: Bool,
+  is_deleted: Bool,
+) -> Span {
+  span = @span(low, high, has_step)
+  if not @is_in_pass or has_step or (if is_deleted { low } else { high }) is not :nothing {
+    return span
+  }
+
+  if is_deleted { @span_by_size(list, high) else span } else { @span_by_size(list, low) else span }
+}
+
+fn Walker.span_by_size(edit self, list: Value, dropped: Expression) -> Span? {
+  if dropped is :nothing | :number(_) { return none }
+  :size_of(sized) = @settle(@glance(dropped).scalar) else return none
+  if sized.any(ref => list.refs.has(ref) or @original_of(list).has(ref)) { return none }
+
+  // Once the other has been trimmed, its size says nothing of how many are too many.
+  if dropped is not :variable(_, _) and sized.any(ref => @trimmed.has(ref.id)) { return :unknown }
+  if @is_kept_collection(sized) { :measured_by(sized) } else { none }
+}
+
+fn Walker.cut_in_step(edit self, targets: [Ref], leader: [Ref]) {
+  @only_if(:in_stock([Stock { refs: copy leader }]), walker => walker.change(:reset, targets))
+}
 
 fn Walker.span(edit self, low: Expression, high: Expression, has_step: Bool) -> Span {
   (start, starts_from_end) = @slice_bound(low)
@@ -136,6 +170,7 @@ fn Walker.slice(edit self, site: Site, source: Value, span: Span) -> Value {
   match span {
     :whole => {}
     :few(_) | :fraction => @change(:reset, sliced.refs)
+    :measured_by(leader) => @cut_in_step(sliced.refs, leader)
     :most(missed) => @remove_several(sliced.refs, missed)
     :unknown => @sometimes(walker => walker.change(:remove, sliced.refs))
   }
@@ -150,6 +185,7 @@ fn Walker.slice(edit self, site: Site, source: Value, span: Span) -> Value {
 fn Walker.delete_span(edit self, targets: [Ref], span: Span) {
   match span {
     :whole | :most(_) | :fraction => @change(:reset, targets)
+    :measured_by(leader) => @cut_in_step(targets, leader)
     :few(length) => @remove_several(targets, length)
     :unknown => @sometimes(walker => walker.change(:remove, targets))
   }

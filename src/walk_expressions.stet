@@ -23,7 +23,7 @@ fn Walker.evaluate(edit self, expression: Expression) -> Value {
     :slice(site, owner, low, high, has_step) => {
       source = @evaluate(owner)
       if not has_step and slice_of_time(source, low, high) is some(parts) { return parts }
-      @slice(site, source, @span(low, high, has_step))
+      @slice(site, source, @span_in(source, low, high, has_step, is_deleted: false))
     }
     :call(site, callee, arguments) => @call(site, callee, arguments)
     :operation(site, operator, left, right) => {

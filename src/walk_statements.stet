@@ -66,8 +66,9 @@ fn Walker.assign(edit self, target: Expression, value: Value) {
       })
     }
     :slice(_, owner, low, high, has_step) => {
-      targets = @evaluate(owner).refs.filter(ref => @form(ref) is :collection(_))
-      @replace_span(targets, @span(low, high, has_step), value)
+      list = @evaluate(owner)
+      targets = list.refs.filter(ref => @form(ref) is :collection(_))
+      @replace_span(targets, @span_in(list, low, high, has_step, is_deleted: true), value)
     }
     :tuple(_, parts) => {
       @check_unpacking(value, parts.size)
@@ -138,7 +139,8 @@ fn Walker.delete(edit self, target: Expression) {
       @remove_key(@containers(container), key)
     }
     :slice(_, owner, low, high, has_step) => {
-      @delete_span(@containers(@evaluate(owner)), @span(low, high, has_step))
+      list = @evaluate(owner)
+      @delete_span(@containers(list), @span_in(list, low, high, has_step, is_deleted: true))
     }
     :tuple(_, parts) => for each in parts { @delete(each) }
     else => @assign(target, unset)
