@@ -48,6 +48,12 @@ pub fn Bounds.is_much_like(self, wider: Bounds) -> Bool {
       == (wider.low.is_finite(), wider.high.is_finite(), wider.step is none)
 }
 
+// A number that's worked out before the main loop is a constant, though it may not be known which.
+pub fn Bounds.frozen(self) -> Bounds {
+  if @low >= @high { return Bounds { ..self, is_constant: true } }
+  Bounds { ..(if @low >= 1.0 { some_length } else { some_constant }), step: @step.map(_ => 1) }
+}
+
 fn common_step(a: Bounds, b: Bounds) -> Step? { (try a.step).gcd(try b.step) }
 
 pub fn Bounds.join(self, other: Bounds) -> Bounds {

@@ -45,6 +45,7 @@ type Ledger {
   leaders: [Subject],
   wanted: Involvement = :certainly,
   meets_every_size: Bool = false,
+  has_exact_check: Bool = false,
   is_replaced: Bool = false,  // Whenever this code runs, the subject is given a new value.
   can_leave_loop: Bool = false,
   fewest_ticks: Amount = Int.max_value(),  // of the timers around this code
@@ -67,7 +68,7 @@ pub fn account(
   var pass = ledger.all_loops()
 
   // `len(trail) == 100` is a size check only if the collection can't step over that size.
-  if balance.gains_at_most_one(pass) {
+  if ledger.has_exact_check and balance.gains_at_most_one(pass) {
     ledger = Ledger { program, sizes, season, subject, leaders, meets_every_size: true }
     pass = ledger.all_loops()
   }
@@ -335,13 +336,16 @@ const unknown_odds = Odds { kind: :by(:unknown) }
 
 fn Odds.is_certainly(self, answer: Bool) -> Bool { @kind is not :by(_) and @is_reversed != answer }
 
-fn Ledger.odds(self, condition: Condition) -> Odds {
+fn Ledger.odds(edit self, condition: Condition) -> Odds {
   match condition {
     :visitor => Odds { kind: :by(:visitor) }
     :share(share) => Odds { kind: :by(:share(@season.share_of_frames(share))) }
     :timer(seconds) => Odds { kind: :by(:limited_for_each(@season.ticks(seconds))) }
     :is_large(refs) if @is_checked(refs) => when_large
-    :is_full(refs) if @meets_every_size and @is_checked(refs) => when_large
+    :is_full(refs) if @is_checked(refs) => {
+      @has_exact_check = true
+      if @meets_every_size { when_large } else { unknown_odds }
+    }
     :lacks(refs, key) => {
       period = key.period else return unknown_odds
       if @is_measured(refs) {
@@ -364,7 +368,7 @@ fn Ledger.odds(self, condition: Condition) -> Odds {
 }
 
 // Of a visitor condition and a timer that are joined, the rarer one counts.
-fn Ledger.odds_with_cooldown(self, condition: Condition) -> Odds? {
+fn Ledger.odds_with_cooldown(edit self, condition: Condition) -> Odds? {
   period = try condition.cooldown()
   is_for_visitor = @season.passes().visits <= @season.ticks(period)
   @odds(if is_for_visitor { :visitor } else { :timer(period) })

@@ -99,7 +99,7 @@ pub fn Stamp.or_fixed(self, depth: Int) -> Stamp {
 }
 
 // Reads some parts of a date or a time, which may not have them all.
-pub fn Stamp.read(self, parts: [Part], spelling: Str) -> Stamp {
+pub fn Stamp.pick(self, parts: [Part], spelling: Str) -> Stamp {
   of(parts.map(part => if @has(part) { part } else { :filler }), spelling)
 }
 
@@ -114,7 +114,7 @@ fn Stamp.has(self, part: Part) -> Bool {
 
 // What `strftime` gives. Returns none if the format can't be read.
 pub fn Stamp.formatted(self, format: Str) -> Stamp? {
-  var stamp = @read(try layout_of(format), format)
+  var stamp = @pick(try layout_of(format), format)
   if ["%A", "%B", "%-", "%#", "%Z", "%z", "%s"].any(each => format.contains(each)) {
     stamp.layout = []  // These vary in width.
   }

@@ -30,8 +30,8 @@ pub type Scalar =
   | below(F64)         // any whole number from 0 up to this, as a remainder is
   | random             // from 0 to 1
   | clock
-  | time(Stamp)  // a date, or anything that's made from parts of the date and time
-  | elapsed      // the seconds since a time that keeps being updated
+  | time(Frozen<Stamp>)  // a date, or anything that's made from parts of the date and time
+  | elapsed              // the seconds since a time that keeps being updated
   | size_of(List<Ref>)
   | room_in(List<Ref>)  // a limit, less the collection's size
   | copy_of(List<Ref>)
@@ -75,31 +75,29 @@ pub data Stock { refs: List<Ref>, count: Int = 1, is_exact: Bool = false }
 const max_fixed_depth = 16
 
 // Returns a value that stands for either of the two.
-pub fn Value.join(self, other: Value) -> Value { @join_with_refs(other, merged(@refs, other.refs)) }
+pub fn Value.join(self, other: Value) -> Value {
+  var value = Value { ..copy self, refs: merged(@refs, other.refs) }
+  value.join_all_but_refs(other)
+  value
+}
 
-fn Value.join_with_refs(self, other: Value, take refs: List<Ref>) -> Value {
-  length = if @scalar is :unset {
-    other.length
-  } else if other.scalar is :unset or other.length == @length {
-    @length
-  } else {
-    none
+fn Value.join_all_but_refs(edit self, other: Value) {
+  if @scalar is :unset {
+    @length = other.length
+  } else if other.scalar is not :unset and other.length != @length {
+    @length = none
   }
 
-  Value {
-    scalar: @scalar.join(other.scalar),
-    refs,
-    bounds: @bounds.join(other.bounds),
-    may_be_none: @may_be_none or other.may_be_none,
-    length,
-  }
+  @scalar = @scalar.join(other.scalar)
+  @bounds = @bounds.join(other.bounds)
+  @may_be_none = @may_be_none or other.may_be_none
 }
 
 pub fn joined(all: [Value]) -> Value {
   if all is [only] { return only }
   var value = unset, refs = Set<Ref>()
   for at, each in all {
-    value = value.join_with_refs(each, [])
+    value.join_all_but_refs(each)
     if at == 0 or each.refs != all[at - 1].refs { refs.extend(each.refs) }
   }
 
@@ -131,7 +129,7 @@ pub fn Value.extent(self) -> Bounds {
 pub fn Value.frozen(self) -> Value {
   var value = Value { ..self, scalar: @scalar.frozen() }
   if value.scalar is not :unset | :nothing {
-    value.bounds = Bounds { ..value.extent(), is_constant: true }
+    value.bounds = if value.scalar is :text(_) { bounds.anything } else { value.extent().frozen() }
   }
 
   value
@@ -167,9 +165,9 @@ fn Scalar.join(self, other: Scalar) -> Scalar {
     (:key_of(_), _) if other.is_fixed() => self
     (_, :key_of(_)) if @is_fixed() => other
     (:test(a), :test(b)) => :test(a.join(b))
-    (:time(a), :time(b)) => :time(a.join(b))
-    (:time(stamp), _) if other.is_fixed() => :time(stamp.or_fixed(other.depth()))
-    (_, :time(stamp)) if @is_fixed() => :time(stamp.or_fixed(@depth()))
+    (:time(a), :time(b)) => of_time(a.join(b))
+    (:time(stamp), _) if other.is_fixed() => of_time(stamp.or_fixed(other.depth()))
+    (_, :time(stamp)) if @is_fixed() => of_time(stamp.or_fixed(@depth()))
     _ if self == other => self
     (:drifting, _) | (_, :drifting) => :drifting
     _ if @is_fixed() and other.is_fixed() => :fixed(max(@depth(), other.depth()))
@@ -248,9 +246,11 @@ pub fn Scalar.as_number(self) -> Scalar {
   if self is :time(stamp) and stamp.below is some(limit) { :below(limit) } else { self }
 }
 
+pub fn of_time(take stamp: Stamp) -> Scalar { :time(Frozen.of(stamp)) }
+
 pub fn Scalar.stamp(self) -> Stamp? {
   match self {
-    :time(stamp) => stamp
+    :time(stamp) => stamp.value
     :clock => stamps.seconds_since_start
     else => none
   }
@@ -275,7 +275,7 @@ pub fn computed_from(inputs: [Scalar]) -> Scalar {
   for each in times { stamp = stamp.with_parts_of(each) }
   spellings = inputs.filter_map(input => input.spelling())
   if spellings.size == inputs.size { stamp.spelling = "({spellings.join(",")})" }
-  :time(Stamp { ..stamp, depth })
+  of_time(Stamp { ..stamp, depth })
 }
 
 fn Scalar.spelling(self) -> Text? {
@@ -291,13 +291,13 @@ pub fn operate(operator: Str, left: Scalar, right: Scalar) -> Scalar {
   if right is :number(n)
       and left.depth() < max_fixed_depth
       and left.stamp()?.scaled(operator, n) is some(stamp) {
-    if left is not :clock or operator is not "+" | "-" { return :time(stamp) }
+    if left is not :clock or operator is not "+" | "-" { return of_time(stamp) }
   }
 
   match (left, operator, right) {
     (:text(_), "%", _) | (:fixed(_), "%", :time(_)) => computed_from([left, right])
     (:time(part), "%", :number(n)) if n >= 1.0 and part.is_fixed() => {
-      :time(Stamp { ..part, below: n, layout: [] })
+      of_time(Stamp { ..part, below: n, layout: [] })
     }
     (_, "%", :number(n)) if n >= 1.0 => :below(n)
     (_, "%", _) if right.is_limit() => :fixed(0)

@@ -34,7 +34,7 @@ import ./syntax {
 }
 import ./values {
   Condition, Id, Key, Ref, Rise, Scalar, Stock, Value, computed_from, fixed, joined, never_holds,
-  unset,
+  of_time, unset,
 }
 
 pub data Source { path: Text, tree: Module }
@@ -245,7 +245,7 @@ fn Walker.load(edit self, owner: Ref, field: Str) -> Value {
 
 fn Walker.store(edit self, owner: Id, field: Str, value: Value) {
   place = Place { owner, field }
-  if not @held.is_empty() { @release((at, held) => at == place or held.via == place) }
+  @release_place(place)
   @heap.store(place, if @is_in_pass { value } else { value.frozen() })
   if @made_in.get(owner) == @stretch { @heap.mark_certain(place) }
   if @is_in_pass { @versions.increment(field) }

@@ -2,11 +2,11 @@
 part of walk
 
 fn time_value(stamp: Stamp?) -> Value {
-  Value { scalar: stamp.map(known => Scalar.time(known)) else :unknown }
+  Value { scalar: stamp.map(known => of_time(known)) else :unknown }
 }
 
 fn time_tuple_of(time: Stamp) -> Value {
-  Value { scalar: :time(time.read(stamps.time_tuple, "tuple")), length: stamps.time_tuple.size }
+  Value { scalar: of_time(time.pick(stamps.time_tuple, "tuple")), length: stamps.time_tuple.size }
 }
 
 // A format that can't be read from the source may give a new text each time.
@@ -35,7 +35,7 @@ fn Walker.call_clock(self, name: Str, call: Call) -> Value? {
     ("time.ctime" | "time.asctime", _) => time_value(stamps.now.formatted("%c"))
     ("time.strftime", [format, ..]) => formatted(stamps.now, format)
     ("datetime.fromtimestamp" | "datetime.utcfromtimestamp", _) => {
-      time_value((try given).read(stamps.now.layout, "now"))
+      time_value((try given).pick(stamps.now.layout, "now"))
     }
     ("date.fromtimestamp", _) => time_value((try given).formatted(stamps.date_format))
     ("date" | "datetime" | "time" | "timedelta", _) if name.starts_with("datetime.") => {
@@ -56,12 +56,12 @@ fn Walker.call_clock(self, name: Str, call: Call) -> Value? {
 // Returns none unless it's an attribute such as `hour`, of something that's known to be a time.
 fn Walker.part_of_time(self, owner: Value, name: Str) -> Scalar? {
   if name == "days" and owner.scalar is :time(time) {
-    return :time(time.read([:day_of_year], "days since {try time.spelling}"))
+    return of_time(time.pick([:day_of_year], "days since {try time.spelling}"))
   }
 
   part = try stamps.part_named(name)
   if owner.scalar is :time(time) and owner.refs.is_empty() {
-    return :time(time.read([part], part.name))
+    return of_time(time.pick([part], part.name))
   }
 
   if @is_constant_time(owner) { fixed.scalar } else { none }
@@ -97,27 +97,27 @@ fn method_of_time(time: Stamp, name: Str, call: Call) -> Value? {
     ("date", []) => time_value(time.formatted(stamps.date_format))
     ("time", []) => time_value(time.formatted(stamps.time_format))
     ("ctime", []) => time_value(time.formatted("%c"))
-    ("toordinal", []) => time_value(time.read([:day_of_year], name))
-    ("isocalendar", []) => time_value(time.read([:year, :filler, :weekday], name))
+    ("toordinal", []) => time_value(time.pick([:day_of_year], name))
+    ("isocalendar", []) => time_value(time.pick([:year, :filler, :weekday], name))
     ("timetuple" | "utctimetuple", []) => time_tuple_of(time)
     ("timestamp", []) if time.period == 0.0 => Value { scalar: :clock }
-    ("timestamp", []) => Value { scalar: computed_from([:time(time)]) }
+    ("timestamp", []) => Value { scalar: computed_from([of_time(time)]) }
     ("astimezone", _) => time_value(time)
     ("isoformat", _) => {
       finest = call.arguments.get(1) else call.keywords.get("timespec") else return time_value(time)
       :text(word) = finest.scalar else return time_value(time)
       seconds = stamps.part_named(word.trim_suffix("s"))?.seconds else 0.0
-      time_value(time.read(stamps.now.layout.filter(part => part.seconds >= seconds), name))
+      time_value(time.pick(stamps.now.layout.filter(part => part.seconds >= seconds), name))
     }
     ("replace", [])
         if call.keywords.all((field, value) => field == "tzinfo" or value.scalar is :number(_)) => {
       replaced = call.keywords.keys().filter_map(field => stamps.part_named(field))
       parts = stamps.now.layout.map(part => if replaced.has(part) { :filler } else { part })
-      time_value(time.read(parts, name))
+      time_value(time.pick(parts, name))
     }
     ("replace", _) => {
       inputs = (call.arguments + call.keywords.values()).map(input => input.as_key())
-      Value { scalar: computed_from([Scalar.time(time)] + inputs) }
+      Value { scalar: computed_from([of_time(time)] + inputs) }
     }
     else => none
   }

@@ -32,26 +32,53 @@ fn Walker.bounds_in(self, place: Place) -> Bounds {
   @held.get(place)?.bounds else @heap.bounds_in(place)
 }
 
-// Sharpens a value that was read through a handle.
-fn Walker.read_through(self, handle: Handle?, take value: Value) -> Value {
-  found = handle else return value
-  if found.via is none or not found.places.all(place => @held.get(place)?.via == found.via) {
-    return value
+// Sharpens a value that was read from a field of `owners`, if it's held by way of the same
+// variable.
+fn Walker.read_through(
+  self,
+  owner: Expression,
+  owners: [Ref],
+  field: Str,
+  take value: Value,
+) -> Value {
+  [first, ..] = owners else return value
+  held = @held.get(Place { owner: first.id, field }) else return value
+  handle = @field_handle(owner, owners, field) else return value
+  if handle.via is not none
+      and handle.places.all(place => @held.get(place) == held)
+      and held.via == handle.via {
+    value.bounds = held.bounds
   }
 
-  Value { ..value, bounds: @bounds_in(found.places[0]) }
+  value
+}
+
+fn Walker.read_item(
+  edit self,
+  site: Site,
+  owner: Expression,
+  container: Value,
+  key: Value,
+) -> Value {
+  item = @index(site, container, key)
+  [first, ..] = container.refs else return item
+  @read_through(owner, container.refs, @field_for(first, key), item)
 }
 
 // `write` is given what's left to be stored in the heap.
 fn Walker.write_through(edit self, handle: Handle?, value: Value, write: fn(edit Walker, Value)) {
   found = (if @is_in_pass { handle } else { none }) else return write(edit self, value)
   @take_over(found)
+  number = if value.scalar is :nothing { value.bounds } else { value.extent() }
+  is_object = value.refs.any(ref => @form(ref) is not :outside(_, _) | :member(_))
+  if is_object or number == bounds.anything { return write(edit self, value) }
   write(edit self, Value { ..value, bounds: bounds.no_number })
-  @hold(found, if value.scalar is :nothing { value.bounds } else { value.extent() })
+  @hold(found, number)
 }
 
 // Drops what's about to be replaced. What was held by another way may be another object's.
 fn Walker.take_over(edit self, handle: Handle) {
+  if @held.is_empty() { return }
   for place in handle.places {
     held = @held.swap_remove(place) else continue
     if held.via != handle.via { @heap.store_bounds(place, held.bounds) }
@@ -60,7 +87,6 @@ fn Walker.take_over(edit self, handle: Handle) {
 
 fn Walker.hold(edit self, handle: Handle, number: Bounds) {
   for place in handle.places {
-    if number == bounds.anything { @heap.store_bounds(place, number) }
     if not number.is_much_like(@heap.bounds_in(place)) {
       @held[place] = Held { bounds: number, via: handle.via }
     }
@@ -77,22 +103,26 @@ fn Walker.release(edit self, is_chosen: fn(Place, Held) -> Bool) {
   }
 }
 
+// Lets go of what's in a place that's about to be assigned, and of what was reached by way of it.
+fn Walker.release_place(edit self, place: Place) {
+  if @held.swap_remove(place) is some(held) { @heap.store_bounds(place, held.bounds) }
+  if @heap.objects[place.owner].form is :frame(_, _) { @release((_, held) => held.via == place) }
+}
+
 // What holds if the program may have come either way.
-fn Walker.either_of(edit self, first: Numbers, second: Numbers) -> Numbers {
-  if first == second { return first }
-  var merged = Numbers()
-  for place in Set.of(first.keys() + second.keys()) {
-    ways = [first.get(place), second.get(place)]
+fn Walker.either_of(edit self, take first: Numbers, second: Numbers) -> Numbers {
+  for place in changed(first, second) {
+    ways = [first.swap_remove(place), copy second.get(place)]
     number = ways.map(held => held?.bounds else @heap.bounds_in(place))
     vias = Set.of(ways.filter_map(held => held).map(held => held.via)).into_list()
     if vias is [via] {
-      merged[place] = Held { bounds: number[0].join(number[1]), via }
+      first[place] = Held { bounds: number[0].join(number[1]), via }
     } else {
       @heap.store_bounds(place, number[0].join(number[1]))
     }
   }
 
-  merged
+  first
 }
 
 fn Walker.note_exit(edit self, exit: Exit) {
@@ -110,7 +140,18 @@ fn Walker.junction(self, purpose: Str) -> Junction {
 
 // The places whose numbers aren't as they were.
 fn changed(before: Numbers, after: Numbers) -> Set<Place> {
-  Set.of(before.keys() + after.keys()).filter(place => before.get(place) != after.get(place))
+  var places = Set<Place>()
+  for place, held in before {
+    if after.get(place) != held { places.add(place) }
+  }
+
+  if after.size > before.size - places.size {
+    for place, _ in after {
+      if not before.has(place) { places.add(place) }
+    }
+  }
+
+  places
 }
 
 // Tells later walks that the program may go from here to a junction, which was walked with `start`.
@@ -156,9 +197,10 @@ fn Walker.count_round(
 
   if @held_at_exits.swap_remove(:next_round) is some(end) {
     @held = end
-    @release((place, held) => held.via != start.get(place)?.via)
-    @go_to(top, start)
-    for place in changed(start, @held) {
+    moved = changed(start, @held)
+    if not moved.is_empty() { @release((place, held) => held.via != start.get(place)?.via) }
+    for place in moved {
+      @heap.arrive(top, place, @bounds_in(place))
       if not @bounds_in(place).is_finite() { @heap.arrive(escapes, place, @bounds_in(place)) }
     }
   }

@@ -12,13 +12,13 @@ fn Walker.evaluate(edit self, expression: Expression) -> Value {
     :attribute(site, owner, name) => {
       value = @evaluate(owner)
       @check_attribute(owner, value, name)
-      @read_through(@field_handle(owner, value.refs, name), @attribute(site, value, name))
+      @read_through(owner, value.refs, name, @attribute(site, value, name))
     }
     :index(site, owner, position) => {
       container = @evaluate(owner)
       key = @evaluate(position)
       @check_index(owner, position, container, key)
-      @read_through(@item_handle(owner, container, key), @index(site, container, key))
+      @read_item(site, owner, container, key)
     }
     :slice(site, owner, low, high, has_step) => {
       source = @evaluate(owner)

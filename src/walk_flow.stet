@@ -117,7 +117,7 @@ fn Walker.fork(edit self, condition: Condition, take yes: Arm, take no: Arm) {
   (assigned, held) = match (yes.flow.can_proceed(), no.flow.can_proceed()) {
     (true, false) => (take yes.assigned, take yes.held)
     (false, true) => (take no.assigned, take no.held)
-    else => (yes.assigned.intersection(no.assigned), @either_of(yes.held, no.held))
+    else => (yes.assigned.intersection(no.assigned), @either_of(take yes.held, no.held))
   }
 
   @assigned = assigned

@@ -33,7 +33,7 @@ fn Walker.outside_field(edit self, owner: Ref, field: Str, scalar: Scalar) -> Va
 // Constants, and the keys and notes of an input event, have few values. Anything's `hour` or `day`
 // is taken to come from the clock.
 fn outside_attribute(name: Str) -> Scalar {
-  if stamps.part_named(name) is some(part) { return :time(stamps.now.read([part], part.name)) }
+  if stamps.part_named(name) is some(part) { return of_time(stamps.now.pick([part], part.name)) }
   match name {
     "__name__" => fixed.scalar
     "key" | "keysym" | "button" | "note" => fixed.scalar

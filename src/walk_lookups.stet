@@ -176,7 +176,7 @@ fn Walker.check_method(edit self, receiver: Value, name: Str, call: Call) {
 fn Walker.describe_key(self, owner: Expression, position: Expression, key: Value) -> Key {
   is_missing =
     @label(:negation(:index(0, owner, position))) is some(label) and @facts.has(:found(label))
-  is_instant = key.scalar is :clock or key.scalar == :time(stamps.now)
+  is_instant = key.scalar is :clock or key.scalar == of_time(stamps.now)
   var described = Key { spelling: @label(position), may_be_old: not is_missing and not is_instant }
   if last_name(position) is some(name) {
     described.new_after.push(Rise { name, stretch: @stretch })

@@ -57,19 +57,26 @@ table relatives(operator: Str) -> (Str, Str)? {
 }
 
 fn Walker.narrow_side(edit self, side: Expression, operator: Str, limit: Expression) {
-  if not calls_nothing(side) or not calls_nothing(limit) { return }
-  if side is :operation(_, "+", inner, :number(amount)) {
-    less = bounds.operate("-", @glance(limit).extent(), bounds.exactly(amount))
-    @narrow_name(inner, operator, less)
-  } else {
-    @narrow_name(side, operator, @glance(limit).extent())
+  match side {
+    :operation(_, "+", inner, :number(amount)) => @narrow_name(inner, operator, limit, less: amount)
+    else => @narrow_name(side, operator, limit, less: 0.0)
   }
 }
 
-fn Walker.narrow_name(edit self, name: Expression, operator: Str, limit: Bounds) {
+fn Walker.narrow_name(edit self, name: Expression, operator: Str, limit: Expression, less: F64) {
+  if not calls_nothing(name) or not calls_nothing(limit) { return }
   handle = @handle_of(name) else return
-  before = @glance(name).bounds
-  after = before.narrowed(operator, limit)
+  var before = bounds.no_number
+  for place in handle.places {
+    before = before.join(@bounds_in(place))
+    if @held.get(place) is some(held) and held.via != handle.via {
+      before = before.join(@heap.bounds_in(place))
+    }
+  }
+
+  if before == bounds.anything and operator is "==" | "!=" { return }
+  after =
+    before.narrowed(operator, bounds.operate("-", @glance(limit).extent(), bounds.exactly(less)))
   if after == before { return }
   @take_over(handle)
   @hold(handle, after)

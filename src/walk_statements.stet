@@ -98,7 +98,7 @@ fn Walker.update(edit self, site: Site, target: Expression, operator: Str, opera
   counters = container.refs.filter(ref => @has_field(ref, counts_items))
   @insert_if_missing(counters, key, unset)
   handle = @item_handle(owner, container, key)
-  item = @read_through(handle, @index(site, container, key))
+  item = @read_item(site, owner, container, key)
   result = @operate_in_place(site, operator, item, operand) else return
   @write_through(handle, result, (walker, rest) => {
     for ref in walker.containers(container) {
