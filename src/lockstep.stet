@@ -149,6 +149,21 @@ fn Tracer.trace_branch(edit self, condition: Condition, yes: [Event], no: [Event
   if condition is :labeled(label, _) { arms = @labeled_arms.get_or_insert((@block, label), arms) }
   @trace(yes, arms.0)
   @trace(no, arms.1)
+  if not yes.is_empty() and not no.is_empty() { @lift_shared_changes(arms.0, arms.1) }
+}
+
+// What both arms of a branch do is done whichever way it goes.
+fn Tracer.lift_shared_changes(edit self, yes: Block, no: Block) {
+  for (mark, times) in @history.changes.filter_map((mark, times) => if mark.block == yes {
+    some((mark, times))
+  } else {
+    none
+  }) {
+    other = Mark { ..mark, block: no }
+    if @history.changes.get(other) != times { continue }
+    for each in [mark, other] { _ = @history.changes.swap_remove(each) }
+    @note(mark.change, mark.involvement, times)
+  }
 }
 
 fn Tracer.trace_loop(edit self, rounds: Rounds, body: [Event]) {
@@ -211,7 +226,7 @@ fn Tracer.note_change(edit self, event: Event, times: Int) {
   }
 }
 
-fn Tracer.note(edit self, change: Change, involvement: Involvement, times: Int) {
+fn Tracer.note(edit self, change: Change, involvement: Involvement, times: i128) {
   edit count = @history.changes.get_or_insert(Mark { block: @block, change, involvement }, 0)
 
   // One reset does as much as several.

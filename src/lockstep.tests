@@ -15,6 +15,7 @@ test "a check on one list counts for another that's in step" {
     gain + "while len(xs) > 9: ys.pop(); xs.pop()",
     gain + "for _ in range(len(xs) - 9): xs.pop(); ys.pop()",
     gain + "if ready(): xs.clear(); ys.clear()\n" + trim,
+    "if ready(): xs.append(1)\nelse: xs.append(0)\nys.append(1)\n" + trim,
     "if new_visitor():\n  " + gain + trim,
     "for x in read():\n  " + gain + "  " + trim,
     "if len(xs) < 9: " + gain,
