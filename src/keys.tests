@@ -122,6 +122,8 @@ test "so is whatever a loop over an enumeration gives" {
   expect looping(moods, "for each in Word: seen[each.upper()] = 1") == ""
 }
 
+expect looping(moods, "mood ^= Mood.STORM; seen[mood] = 1") == ""
+
 test "other things have a name and a value too" {
   expect looping(moods, "seen[read().name] = 1") == "seen 864"
   expect looping(moods, "if ready(): mood = read()\nseen[mood.value] = 1") == "seen 864"
@@ -166,6 +168,7 @@ test "a counter that's kept between constants is a fixed key" {
     "n = 0\nwhile n < 8: seen[n] = 1; n += 1",
     "n, m = 0, 0\nfor _ in range(8): n += 1; seen[n] = 1",
     "n = int(read())\nif n > 9: n = 9\nif n < 0: n = 0\nseen[n] = 1",
+    "for i, x in enumerate(read()):\n  if i < 8: seen[i] = 1",
     "ring.step(); seen[ring.n] = 1",
     "for each in rings: each.step(); seen[each.n] = 1",
   )

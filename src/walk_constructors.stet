@@ -28,7 +28,10 @@ fn Walker.construct(edit self, name: Str, call: Call) -> Value? {
     }
     ("enumerate", [_, ..]) => {
       position = computed_from([@settle(:size_of(@original_of(source)))])
-      @view(site, source, @tuple(site, [Value { scalar: position }, @items_of(source)]))
+      @view(site, source, @tuple(site, [
+        Value { scalar: position, bounds: bounds.whole(0.0) },
+        @items_of(source),
+      ]))
     }
     ("zip", sources) => @view(site, source, @tuple(site, sources.map(each => @items_of(each))))
     ("filter", [_, candidates]) => {

@@ -75,6 +75,11 @@ fn Walker.attribute(edit self, site: Site, owner: Value, name: Str) -> Value {
 
 fn Walker.operate(edit self, site: Site, operator: Str, left: Value, right: Value) -> Value {
   @check_operands(operator, left, right)
+  is_flag = not left.refs.is_empty() and (left.refs + right.refs).all(ref => @is_member(ref))
+  if is_flag and operator is "|" | "&" | "^" and not right.refs.is_empty() {
+    return Value { ..fixed, refs: left.join(right).refs }
+  }
+
   if operator != "%" and @combine(site, operator, left, right) is some(made) { return made }
   operand = if operator == "%" { @settle(right.scalar) } else { right.scalar }
   var scalar = values.operate(operator, left.scalar, operand)
