@@ -85,6 +85,8 @@ test "a key, a position or an attribute can be missing" {
     ("COLORS[x] = 1", "IndexError"),
     ("b.remove(x)", "ValueError"),
     ("x.pose", "AttributeError"),
+    ("frame.pose", "AttributeError"),
+    ("b.pose", "AttributeError"),
     ("x.strip()", "AttributeError"),
     ("camera.pose", "AttributeError"),
     ("eye.lens", "AttributeError"),

@@ -12,6 +12,7 @@ fn Walker.evaluate(edit self, expression: Expression) -> Value {
     :attribute(site, owner, name) => {
       value = @evaluate(owner)
       @check_attribute(owner, value, name)
+      @check_plain_attribute(value, name)
       @read_through(owner, value.refs, name, @attribute(site, value, name))
     }
     :index(site, owner, position) => {

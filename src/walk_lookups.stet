@@ -61,6 +61,12 @@ fn Walker.check_attribute(edit self, expression: Expression, owner: Value, name:
   if is_constant { @might_raise(names) } else { @may_raise(names) }
 }
 
+// A number, a text or a collection has methods, but few attributes to read.
+fn Walker.check_plain_attribute(edit self, owner: Value, name: Str) {
+  if not @can_catch() or name == "maxlen" or @part_of_time(owner, name) is not none { return }
+  if owner.refs.is_empty() or @kind_of(owner) is not none { @may_raise(["AttributeError"]) }
+}
+
 fn Walker.always_has_attribute(self, owner: Ref, name: Str) -> Bool {
   if @heap.always_has(Place { owner: owner.id, field: name }) { return true }
   match @form(owner) {
