@@ -36,6 +36,14 @@ test "rates scale the additions" {
   expect gain([:branch(:share(Share { part: 1, whole: 4 }), [:add], [])]) == 250
 }
 
+test "a timer or the clock is a limit, and not a share" {
+  expect gain([for_visitor([:branch(:limited(50), [:add], [])])]) == 10
+  expect gain([for_visitor([:branch(:limited(4), [:add], [])])]) == 4
+  expect gain([:repeat(:exactly(3), [:branch(:limited(4), [:add], [])])]) == 4
+  expect gain([:repeat(:exactly(3), [:branch(:limited_for_each(4), [:add], [])])]) == 12
+  expect gain([:add, :branch(:limited(1000), [:remove], [])]) == 1000
+}
+
 test "a removal on every frame keeps up with a burst for each visitor, up to a point" {
   expect gain([for_visitor([:repeat(:exactly(100), [:add])]), :remove]) == 0
   expect gain([for_visitor([:repeat(:exactly(101), [:add])]), :remove]) == 10

@@ -60,15 +60,6 @@ type Walker {
   loops: List<Loop> = [],
   flow: Flow = Flow {},
   is_in_pass: Bool = false,
-  guards: List<Guard> = [],          // the `try` statements around this code, outermost first
-  facts: List<Fact> = [],            // what the blocks around this code have shown
-  versions: Map<Text, Int> = Map(),  // how often each name has been assigned in a pass
-  stretch: Int = 0,                  // identifies the block that this code is certain to run with
-  stretches: Int = 0,
-  trimmed: Set<Id> = Set(),       // the collections that a pass has taken items out of so far
-  whole_pass: Int = 0,            // the stretch that this pass began with
-  rises: List<Rise> = [],         // each `+=` of a positive number
-  made_in: Map<Id, Int> = Map(),  // the stretch in which each object was made
   imported: Set<Int> = Set.of([0]),
   reached: Set<Code> = Set(),
   latest: Map<Place, Latest> = Map(),
@@ -82,8 +73,23 @@ type Walker {
   checked_for_item: List<Ref> = [],   // the lists in `if a not in b:` around this code
   iterating: List<Ref> = [],          // the collections that the loops around this code go through
   building: List<Ref> = [],           // the displays and comprehensions under way
+
+  // A stretch is some code that runs all together or not at all, with the calls that it makes.
+  stretch: Int = 0,
+  stretches: Int = 0,
+  whole_pass: Int = 0,            // the stretch that this pass began with
+  made_in: Map<Id, Int> = Map(),  // the stretch in which each object was made
+
+  // What may fail, and what may have changed.
+  guards: List<Guard> = [],          // the `try` statements around this code, outermost first
+  facts: List<Fact> = [],            // what the blocks around this code have shown
+  versions: Map<Text, Int> = Map(),  // how often each name has been assigned in a pass
+  trimmed: Set<Id> = Set(),          // the collections that a pass has taken items out of so far
+
+  // Counters.
   held: Numbers = Map(),
   held_at_exits: Map<Exit, Numbers> = Map(),  // for the loop and the call around this code
+  rises: List<Rise> = [],                     // each `+=` of a positive number
 
   // The search for main loops.
   named_loop: Line?,
