@@ -1,7 +1,13 @@
 # Notes
 
 ## Open questions
-None.
+1. **How much can fail under `except Exception`?** Almost any line could, with a value of the wrong
+   type, and then no size check in such a block would count. So three things that seldom fail count
+   only where a handler names their exception: arithmetic or a comparison on the wrong type, a
+   constant that's missing from a package, and looking in a collection from a loop over it. If one
+   of them does keep failing under `except Exception`, its leak is missed.
+2. **Does `(today, zone)` add one item a day, or one for each zone?** We count one for each round of
+   the loops around it. So it's one a day if the zone is read once in each pass, which is too few.
 
 ## Rules that must always hold
 1. A collection that's created and discarded within one pass is never reported.
@@ -47,14 +53,13 @@ None.
 - Any call to another package may raise anything. A division, a lookup of a key, a position or an
   attribute, a conversion to a number, an unpacking and an assertion may raise what Python's do,
   unless the source shows that they can't. So may `math.sqrt`, `max`, `remove` and their like.
-- A few things that seldom fail count only where a handler names their exception, and not under
-  `except Exception`: arithmetic on the wrong type, a constant that's missing from a package, and
-  looking in a collection from a loop over it.
+- A removal that fails, as `del a[key]` may, takes nothing out. A size check stays good if nothing
+  that can fail comes between it and the addition.
 - A removal in a callback or another thread happens only sometimes, but a thread that empties a
   collection in every round bounds it.
 - A check on one collection's size counts for another when the two are in step: they gain the same
   number of items under the same conditions, and lose them likewise. Otherwise the removal happens
-  only sometimes.
+  only sometimes. `del ys[:len(xs) - 300]` is such a check too.
 - `len(a) == 100` is a size check only if items come one at a time.
 
 **Keys**
@@ -69,14 +74,14 @@ None.
   Where the clock sets the pace, its line says "adds at intervals". Without the date, those parts,
   the weekday and the year are a fixed set. Text and numbers are alike, and `int(time.time())` holds
   the date. Anything's `.hour` or `.day` is taken to come from the clock.
-- If such a key also has a part from a fixed set, as `(today, zone)` does, it's counted once for
-  each round of the loops around it, and not for each value that the part could have.
 - A random number from more than a million choices is a new key each time.
 
 **What it can't see**
 - The collections inside one list, or under a dictionary's computed keys, are weighed together, as
   `rows[…]`. So a removal from one of them can cancel an addition to another. They're also reported
   when the objects that hold them are dropped one by one.
+- A number that's kept in range by reversing its step, and not by setting it back, seems to grow.
+- A timer isn't recognized if the time that has passed is first put in a variable.
 - It doesn't follow `queue.Queue`, arrays, strings, caches, subclasses of `list` or `dict`, `*args`,
   `getattr` or `exec`. The report lists the imports that it didn't read, and the functions that may
   add to something but that it never saw called.
