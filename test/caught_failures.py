@@ -76,13 +76,15 @@ def raised_by(code):
 def check(code, block, rng):
     error = raised_by(code)
     assert (error is None) == (code in SAFE), code
-    error = error or rng.choice([ZeroDivisionError, KeyError, IndexError, AttributeError, ValueError])
+    error = error or rng.choice(
+        [ZeroDivisionError, KeyError, IndexError, AttributeError, ValueError])
     name = rng.choice(error.__mro__[:-2]).__name__
     lines = []
     for line in block.replace("CODE", "FIRST\n    SECOND").replace("NAME", name).splitlines():
         margin = " " * (len(line) - len(line.lstrip()))
         lines.append(line.replace(": FIRST", f":\n{margin}    FIRST"))
-    source = program("\n".join(lines).replace("FIRST", code).replace("SECOND", rng.choice(REMOVALS)))
+    guarded = "\n".join(lines).replace("FIRST", code).replace("SECOND", rng.choice(REMOVALS))
+    source = program(guarded)
 
     # Code that fails only in some frames leaks if the removal takes out just one item.
     size = len(run(source, **OUTSIDE)["a"])

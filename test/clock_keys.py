@@ -85,7 +85,8 @@ def keys_at(source, moments):
             localtime=lambda: clock.now.timetuple(), gmtime=lambda: clock.now.timetuple(),
             ctime=lambda: clock.now.ctime(),
             strftime=lambda format, *_: time.strftime(format, clock.now.timetuple()))}
-    pretend = {**vars(builtins), "__import__": lambda name, *_: modules.get(name) or sys.modules[name]}
+    pretend = {**vars(builtins),
+               "__import__": lambda name, *_: modules.get(name) or sys.modules[name]}
     return len(run(source, more=more, coin=lambda: False, __builtins__=pretend)["d"])
 
 

@@ -1,9 +1,10 @@
 #!/usr/bin/env python3
 """Makes up counters and clamps, uses each as a key, and sees whether the dictionary really grows."""
 import random
+import re
 import sys
 
-from real_runs import FEW, FRAMES, indented, projections, run
+from real_runs import FEW, indented, projections, run
 
 SETUP = """\
 import enum, itertools, random
@@ -78,19 +79,21 @@ def mixture(rng, depth=0):
 def program(body, key, rng):
     place = rng.choice(["n", "n", "it.n", "state['n']", "each.n"])
     write = f"d[{rng.choice(USES)}] = 1".replace("'", '"').replace("KEY", key)
-    body = body.replace("WRITE", write).replace("N", "\0").replace("TE\0", "TEN").replace("\0", place)
+    body = re.sub(r"\bN\b", place, body.replace("WRITE", write))
     if place == "each.n":
         body = f"for each in many:\n{indented(body)}"
     return SETUP + indented(f"try:\n{indented(body)}except ZeroDivisionError: pass")
 
 
 def really_grows(source, rng):
-    def size(frames, coin):
-        return len(run(source, frames, coin=coin, read=lambda: rng.choice([1, 1e6]) * rng.uniform(-9, 9),
-                       some=lambda: rng.randrange(3))["d"])
+    def read():
+        return rng.choice([1, 1e6]) * rng.uniform(-9, 9)
+
+    def size(coin):
+        return len(run(source, coin=coin, read=read, some=lambda: rng.randrange(3))["d"])
 
     coins = [lambda: False, lambda: True, lambda: rng.random() < 0.5]
-    return any(size(FRAMES, coin) > 2 * FEW for coin in coins)
+    return any(size(coin) > 2 * FEW for coin in coins)
 
 
 rng = random.Random(0)
@@ -102,7 +105,8 @@ bounded += [program(f"for mood in {source}:\n    WRITE", key, rng)
 assert not any(really_grows(source, rng) for source in bounded)
 wrong = [f"fixed keys are said to grow:\n{source}" for source in bounded if projections(source)]
 
-mixtures = [program(mixture(rng), "N", rng) for _ in range(int(sys.argv[1]) if sys.argv[1:] else 200)]
+count = int(sys.argv[1]) if sys.argv[1:] else 200
+mixtures = [program(mixture(rng), "N", rng) for _ in range(count)]
 wrong += [f"new keys are said to be bounded:\n{source}" for source in mixtures
           if really_grows(source, rng) and "d" not in projections(source)]
 assert not wrong, f"{len(wrong)} are wrong. For one, {wrong[0]}"

@@ -80,7 +80,7 @@ for _ in range(int(sys.argv[1]) if sys.argv[1:] else 100):
         wrong.append(f"collections in step are said to grow:\n{program(parts)}")
     others.append(spoiled(parts, rng))
 
-others += [program([("", [gain, "b.append(0)"]), ("if len(a) > 5:", ["a.clear()", "b.clear()"])], first)
-           for first, gain in ODD_LEADERS]
+clearing = ("if len(a) > 5:", ["a.clear()", "b.clear()"])
+others += [program([("", [gain, "b.append(0)"]), clearing], first) for first, gain in ODD_LEADERS]
 wrong += [f"growth is hidden:\n{source}" for source in others if hidden_growth(source, rng)]
 assert not wrong, f"{len(wrong)} are wrong. For one, {wrong[0]}"
