@@ -39,6 +39,8 @@
 - Under both a visitor condition and a timer, nested or joined, in either order, the count is the
   smaller of the two. The line is worded for that one, and for the visitor on a tie. A timer limits
   code that's nested in any other rate in the same way.
+- Under another rate, a visitor condition may never hold, so its `else` is counted in full. Where
+  either arm might run, the one that adds more counts.
 - Code under a variable that's always false, such as `DEBUG`, adds nothing.
 
 **Removals**

@@ -25,7 +25,12 @@ pub type Count = exactly(Amount) | at_most(Amount) | per_visitor | unknown
 
 // How many times some steps run before closing, and in how many of those a visitor arrives.
 // `rounds` is how many times they're repeated within a pass.
-pub data Runs { total: Amount, visits: Amount, rounds: Amount = 1 } where visits <= total
+pub data Runs {
+  total: Amount,
+  visits: Amount,
+  rounds: Amount = 1,
+  may_miss_visitors: Bool = false,  // A rate picked these runs out, so `visits` is only a limit.
+} where visits <= total
 
 pub data Growth {
   items: Amount,
@@ -152,19 +157,26 @@ fn weigh_branch(chance: Chance, yes: [Step], no: [Step], runs: Runs) -> Balance 
   no_added = Balance { ..second, removed: second.removed - removed }.surplus(no_runs)
   Balance {
     removed,
-    added: chance.combine(yes_added, no_added),
-    unmeasured: chance.combine(first.unmeasured, second.unmeasured),
+    added: runs.combine(chance, yes_added, no_added),
+    unmeasured: runs.combine(chance, first.unmeasured, second.unmeasured),
   }
 }
 
-// If the chance is unknown, either arm might run every time, so the worse one counts.
-fn Chance.combine(self, yes: Amount, no: Amount) -> Amount {
-  if self is :unknown { max(yes, no) } else { plus(yes, no) }
+// Adds up what two arms gain. A run that might go to either counts once, for the worse of them.
+fn Runs.combine(self, chance: Chance, yes: Amount, no: Amount) -> Amount {
+  (yes_runs, no_runs) = @split(chance)
+  in_doubt = yes_runs.total - (@total - no_runs.total)
+  if in_doubt == 0 { return plus(yes, no) }
+  if in_doubt == @total { return max(yes, no) }
+  counted_twice = in_doubt * (no / no_runs.total)
+  plus(max(yes - counted_twice, 0), no)
 }
 
+// The most runs that each arm may have.
 fn Runs.split(self, chance: Chance) -> (Runs, Runs) {
   taken: Amount = match chance {
     :unknown => return (self, self)
+    :visitor if @may_miss_visitors => return (@only(@visits), self)
     :visitor => @visits
     :share(share) => share.of(@total)
     :limited(limit) => min(@total, limit)
@@ -175,7 +187,7 @@ fn Runs.split(self, chance: Chance) -> (Runs, Runs) {
 }
 
 fn Runs.only(self, total: Amount) -> Runs {
-  Runs { total, visits: min(@visits, total), rounds: @rounds }
+  Runs { total, visits: min(@visits, total), rounds: @rounds, may_miss_visitors: true }
 }
 
 fn Share.of(self, amount: Amount) -> Amount {
@@ -200,6 +212,7 @@ fn weigh_loop(count: Count, body: [Step], runs: Runs) -> Balance {
       total: times(runs.total, rounds),
       visits: times(runs.visits, rounds),
       rounds: if runs.total == 0 { 0 } else { times(runs.rounds, rounds) },
+      may_miss_visitors: runs.may_miss_visitors,
     }
     :per_visitor => runs.only(runs.visits)
     :unknown => runs

@@ -44,6 +44,25 @@ test "a timer or the clock is a limit, and not a share" {
   expect gain([:add, :branch(:limited(1000), [:remove], [])]) == 1000
 }
 
+test "under another rate, a visitor condition takes no runs away from its `else`" {
+  nobody = Step.branch(:visitor, [], [:add])
+  expect gain([:branch(:limited(4), [nobody], [])]) == 4
+  expect gain([:branch(:limited(50), [nobody], [])]) == 50
+  expect gain([for_visitor([nobody])]) == 10
+  expect gain([:branch(:visitor, [], [nobody])]) == 990
+}
+
+test "a run that might go to either arm counts once, for the worse of them" {
+  ticks = each(4, 50)
+  expect gain([:branch(:limited(ticks), [:branch(:visitor, [:add], [:add])], [])]) == ticks
+  expect gain([:branch(:limited(ticks), [:branch(:visitor, [:add], [:add, :add])], [])])
+    == 2 * ticks
+  expect gain([:branch(:limited(ticks), [:branch(:visitor, [:add, :add], [:add])], [])])
+    == ticks + min(ticks, 10)
+}
+
+expect gain([:branch(:visitor, [:add], [:branch(:visitor, [:add], [for_visitor([:add])])])]) == 30
+
 test "a removal on every frame keeps up with a burst for each visitor, up to a point" {
   expect gain([for_visitor([:repeat(:exactly(100), [:add])]), :remove]) == 0
   expect gain([for_visitor([:repeat(:exactly(101), [:add])]), :remove]) == 10
@@ -96,4 +115,106 @@ test "no real run grows by more than was projected" (sketches: List<Sketch>, cho
   }
 
   expect sizes[2] - sizes[1] <= growth(steps, Runs { total: 1, visits: 0 }).items
+}
+
+type Rate = visitor | third | limit(Few) | limit_for_each(Few) | guess
+type Few = Int where 0 <= it <= 12
+type Frames = Int where 1 <= it <= 16
+
+type RatedSketch =
+  | add
+  | remove
+  | reset
+  | under(Rate, List<RatedSketch>, List<RatedSketch>)
+  | twice(Bool, List<RatedSketch>)
+  | for_each_visitor(List<RatedSketch>)
+
+// What's around some steps. How many visitors a rate lets through is only an estimate, so a real
+// season is held to the projection only if no further rate depends on that.
+type Nesting = no_rate | a_rate | an_estimate
+
+fn rated_steps(sketches: [RatedSketch], around: Nesting = :no_rate) -> List<Step> {
+  for_visitors: Nesting = if around == :no_rate { :a_rate } else { :an_estimate }
+  sketches.map(sketch => match sketch {
+    :add => Step.add
+    :remove => Step.remove
+    :reset => Step.reset
+    :under(rate, yes, no) => {
+      (chance, inside): (Chance, Nesting) = match rate {
+        _ if around == :an_estimate => (:unknown, around)
+        :guess => (:unknown, around)
+        :visitor => (:visitor, for_visitors)
+        :third => (:share(Share { part: 1, whole: 3 }), :a_rate)
+        :limit(times) => (:limited(times), :a_rate)
+        :limit_for_each(times) => (:limited_for_each(times), :a_rate)
+      }
+
+      Step.branch(chance, rated_steps(yes, inside), rated_steps(no, inside))
+    }
+    :twice(is_sure, body) =>
+      Step.repeat(if is_sure { :exactly(2) } else { :at_most(2) }, rated_steps(body, around))
+    :for_each_visitor(body) => Step.repeat(:per_visitor, rated_steps(body, for_visitors))
+  })
+}
+
+const large_already = 1_000_000
+
+// A season that's played out frame by frame. A condition with no rate goes the same way throughout.
+data Show {
+  choices: u64,
+  size: Int = large_already,
+  has_visitor: Bool = false,
+  reached: Map<List<Int>, Int> = Map(),  // how often each step has been come to, by its position
+}
+
+fn Show.play(edit self, steps: [Step], block: List<Int> = [], rounds: Int = 1) {
+  for at, step in steps {
+    position = block + [at]
+    earlier = @reached.get(position) else 0
+    @reached[position] = earlier + 1
+    is_chosen = ((@choices >> ((position.sum() + 7 * position.size) % 64)) & 1) == 1
+    match step {
+      :add => @size += 1
+      :remove => @size = max(@size - 1, 0)
+      :reset => @size = 0
+      :branch(chance, yes, no) => {
+        holds = match chance {
+          :unknown => is_chosen
+          :visitor => @has_visitor
+          :share(share) => earlier % share.whole < share.part
+          :limited(times) => earlier < times
+          :limited_for_each(times) => earlier < times * rounds
+        }
+
+        @play(if holds { yes } else { no }, position + [if holds { 0 } else { 1 }], rounds)
+      }
+      :repeat(count, body) => {
+        times = match count {
+          :exactly(n) => n
+          :at_most(n) => if is_chosen { n } else { 0 }
+          :per_visitor => if @has_visitor { 1 } else { 0 }
+          :unknown => panic("a loop of unknown length has no upper limit")
+        }
+
+        for _ in 0..times { @play(body, position, rounds * times) }
+      }
+    }
+  }
+}
+
+test "no real season, with its visitors, shares and limits, grows by more than was projected" (
+  sketches: List<RatedSketch>,
+  frames: Frames,
+  arrivals: [Bool; 16],
+  choices: u64,
+) {
+  steps = rated_steps(sketches)
+  var show = Show { choices }
+  for has_visitor in arrivals[..frames] {
+    show.has_visitor = has_visitor
+    show.play(steps)
+  }
+
+  passes = Runs { total: frames, visits: arrivals[..frames].count(has_visitor => has_visitor) }
+  expect show.size - large_already <= growth(steps, passes).items
 }

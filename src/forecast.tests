@@ -77,6 +77,18 @@ test "an addition for each visitor goes by the visitor rate" {
   expect looping("a = []; visitors = 0", "visitors += 1\nif visitors: a.append(1)") == "a <=864"
 }
 
+test "one visitor condition doesn't hide what's added under another, or when nobody is there" {
+  events =
+    "for event in poll():\n  if event.type == KEYDOWN: KEY\n  elif event.type == FINGERDOWN: "
+  on_key = each("pass", "trail.clear()", "trail.append(1)")
+  expect trail(events.replace("KEY\n", "{on_key}\n") + "trail.append(1)") == "trail 10"
+  expect trail("if motion():\n  if not pressed(): trail.append(1)") == "trail 10"
+  expect looping(
+    "import time\na = []; last = 0",
+    "if time.time() - last > 43200:\n  last = time.time()\n  if not motion(): a.append(1)",
+  ) == "a 2"
+}
+
 test "an addition at intervals goes by the frame rate or the clock" {
   setup = "import random, time\ntrail = []; frame = 0; last = time.time()"
   expect looping(setup, "frame += 1\nif frame % 8 == 0: trail.append(1)") == "trail 108"
