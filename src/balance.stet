@@ -1,5 +1,6 @@
 // Weighs what one pass of the main loop adds to a collection against what it's sure to take out.
 // The collection is taken to be large already, so its size checks have been settled by now.
+part balance_rates
 
 pub type Amount = Int where it >= 0
 
@@ -51,6 +52,21 @@ pub fn growth(steps: [Step], passes: Runs) -> Growth {
   claim if succeeds and steps.all(step => step is :add or can_be_skipped(step)) {
     result.items >= steps.count(step => step is :add) * passes.total
   }
+
+  // The same holds for what's added for each visitor, or under a share or a limit.
+  claim if succeeds { result.items >= surviving_additions(steps, passes.exact()) }
+  claim if succeeds and steps.all(step => step is :add or can_be_skipped(step)) {
+    result.items >= steps.sum(step => plain_additions(step, passes.exact()))
+  } by {
+    plain_additions_survive(steps, passes.exact())
+  }
+
+  // No count is more than all that's added, unless a loop of unknown length leaves it open.
+  claim if succeeds and not result.is_open_ended {
+    result.items <= all_additions(steps, passes.exact())
+  }
+
+  claim if succeeds and result.is_open_ended { has_open_loop(steps) }
 
   // There's no alarm for a collection that's always reset, or that nothing adds to.
   claim if always_resets(steps) { succeeds and result.items == 0 }
@@ -111,6 +127,12 @@ fn weigh(steps: [Step], runs: Runs) -> Balance {
   }
 
   claim if succeeds and not can_add(steps) { result.added == 0 and result.unmeasured == 0 }
+  claim if succeeds {
+    result.added + result.unmeasured >= rated_additions(steps, runs.exact())
+  }
+
+  claim if succeeds { result.added <= all_additions(steps, runs.exact()) }
+  claim if succeeds and result.unmeasured > 0 { has_open_loop(steps) }
 
   var total = Balance {}
   for at, step in steps {
@@ -118,6 +140,9 @@ fn weigh(steps: [Step], runs: Runs) -> Balance {
       total.removed <= sure_removals(steps[..at])
         and total.added >= sure_additions(steps[..at]) * runs.total
     }
+
+    invariant total.added + total.unmeasured >= rated_additions(steps[..at], runs.exact())
+    invariant total.added <= all_additions(steps[..at], runs.exact())
 
     balance = match step {
       :add => Balance { added: runs.total }
@@ -145,6 +170,13 @@ fn weigh_branch(chance: Chance, yes: [Step], no: [Step], runs: Runs) -> Balance 
     result.added == 0 and result.unmeasured == 0
   }
 
+  claim if succeeds {
+    result.added + result.unmeasured >= rated_in_arms(chance, yes, no, runs.exact())
+      and result.added <= all_in_arms(chance, yes, no, runs.exact())
+  }
+
+  claim if succeeds and result.unmeasured > 0 { has_open_loop(yes) or has_open_loop(no) }
+
   (yes_runs, no_runs) = runs.split(chance)
   first = weigh_unless_reset(yes, yes_runs) else {
     return weigh_unless_reset(no, no_runs) else Balance {}
@@ -164,6 +196,10 @@ fn weigh_branch(chance: Chance, yes: [Step], no: [Step], runs: Runs) -> Balance 
 
 // Adds up what two arms gain. A run that might go to either counts once, for the worse of them.
 fn Runs.combine(self, chance: Chance, yes: Amount, no: Amount) -> Amount {
+  claim if succeeds { max(yes, no) <= result <= yes + no }
+  claim if succeeds and runs_in_doubt(chance, @exact()) == 0 { result == yes + no }
+  claim if succeeds and 0 < runs_in_doubt(chance, @exact()) == @total { result == max(yes, no) }
+
   (yes_runs, no_runs) = @split(chance)
   in_doubt = yes_runs.total - (@total - no_runs.total)
   if in_doubt == 0 { return plus(yes, no) }
@@ -174,6 +210,9 @@ fn Runs.combine(self, chance: Chance, yes: Amount, no: Amount) -> Amount {
 
 // The most runs that each arm may have.
 fn Runs.split(self, chance: Chance) -> (Runs, Runs) {
+  claim result.0.exact() == first_arm(chance, @exact())
+  claim result.1.exact() == second_arm(chance, @exact())
+
   taken: Amount = match chance {
     :unknown => return (self, self)
     :visitor if @may_miss_visitors => return (@only(@visits), self)
@@ -206,6 +245,13 @@ fn weigh_loop(count: Count, body: [Step], runs: Runs) -> Balance {
       result.removed == 0
     }
   }
+
+  claim if succeeds {
+    result.added + result.unmeasured >= rated_in_loop(count, body, runs.exact())
+      and result.added <= all_additions(body, loop_body(count, runs.exact()))
+  }
+
+  claim if succeeds and result.unmeasured > 0 { count is :unknown or has_open_loop(body) }
 
   body_runs = match count {
     :exactly(rounds) | :at_most(rounds) => Runs {
