@@ -319,7 +319,7 @@ spec fn can_avoid_reset(steps: [Step]) -> Bool {
 }
 
 // An `if` with no `else`, or a loop that may not go round at all.
-spec fn can_be_skipped(step: Step) -> Bool {
+pub spec fn can_be_skipped(step: Step) -> Bool {
   match step {
     :branch(_, yes, no) => yes.is_empty() or no.is_empty()
     :repeat(count, _) => count is not :exactly(_)

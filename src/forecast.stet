@@ -1,6 +1,6 @@
 // Projects each long-lived collection's size at closing, and ranks those that grow.
-import ./balance { Amount }
-import ./ledger { Entry }
+import ./balance { Amount, Count }
+import ./ledger { Account, Entry }
 import ./lockstep
 import ./season { Season }
 import ./sizes { Sizes }
@@ -18,65 +18,108 @@ pub type Confidence =
   | at_most   // A condition with no known rate was taken to hold every time.
   | at_least  // A loop of unknown length was taken to go round once, or its length was estimated.
 
+// A long-lived collection, reduced to what a pass does to it and the sizes that it starts with.
+pub data Case { subject: Subject, account: Account, made_with: List<Count> }
+
 // Returns a finding for each long-lived collection that the main loop adds to.
 pub fn examine(program: Program, season: Season) -> List<Finding> {
+  // None that grows is left out, and none is made up.
+  claim every case in cases(program, season) {
+    if case.outlook(season) is not :bounded {
+      any finding in result { is_finding_for(finding, case, season) }
+    }
+  }
+
+  claim every finding in result {
+    any case in cases(program, season) { is_finding_for(finding, case, season) }
+  }
+
+  cases(program, season).filter_map(case => case.finding(season))
+}
+
+pub spec fn is_finding_for(finding: Finding, case: Case, season: Season) -> Bool {
+  identical(finding.subject, case.subject) and finding.outlook == case.outlook(season)
+}
+
+pub fn cases(program: Program, season: Season) -> List<Case> {
+  claim identical(result.map(case => case.subject), subjects.find(program.heap))
+
   found = subjects.find(program.heap)
   var measured = sizes.measure(program)
   leaders = found.map(subject => lockstep.leaders(program, measured, found, subject))
   first_look =
-    List.filled_by(found.size, at => examine_one(program, measured, season, found[at], leaders[at]))
+    List.filled_by(found.size, at => reduce(program, measured, season, found[at], leaders[at]))
 
   // A loop over a growing collection gets longer, so what it adds to grows faster still.
-  for finding in first_look.filter_map(each => each) {
-    :grows(projection) = finding.outlook else continue
-    for id in finding.subject.ids {
+  for case in first_look {
+    :grows(projection) = case.outlook(season) else continue
+    for id in case.subject.ids {
       measured.set_average(id, projection.at_closing - projection.gain / 2)
     }
   }
 
-  var findings = List<Finding>()
-  for at, subject in found {
-    if first_look[at] is none { continue }
-    if examine_one(program, measured, season, subject, leaders[at]) is some(finding) {
-      findings.push(finding)
-    }
-  }
-
-  findings
+  List.filled_by(found.size, at => {
+    if not first_look[at].is_added_to() { return first_look[at] }
+    reduce(program, measured, season, found[at], leaders[at])
+  })
 }
 
-fn examine_one(
+fn reduce(
   program: Program,
   measured: Sizes,
   season: Season,
   subject: Subject,
   leaders: [Subject],
-) -> Finding? {
-  account = ledger.account(program, measured, season, subject, leaders)
-  if not account.entries.any(entry => entry.change is :add | :overwrite) { return none }
-  outlook = project(subject, measured, account, season) catch balance.TooMany(_) {
-    Outlook.beyond_counting
+) -> Case {
+  Case {
+    subject,
+    account: ledger.account(program, measured, season, subject, leaders),
+    made_with: subject.from_setup.map(id => measured.when_made(id)),
   }
-
-  Finding { subject, outlook, entries: account.entries }
 }
 
-// What's loaded from outside can't be counted.
-fn starting_size(measured: Sizes, subject: Subject) -> Amount {
-  var total: Amount = 0
-  for id in subject.from_setup {
-    if measured.when_made(id) is :exactly(n) | :at_most(n) { total = balance.plus(total, n) }
-  }
-
-  total
+fn Case.is_added_to(self) -> Bool {
+  @account.entries.any(entry => entry.change is :add | :overwrite)
 }
 
-fn project(subject: Subject, measured: Sizes, account: ledger.Account, season: Season) -> Outlook {
-  if subject.is_capped { return :bounded }
-  growth = balance.growth(account.pass, season.passes())
+fn Case.finding(self, season: Season) -> Finding? {
+  outlook = @outlook(season)
+  if outlook is :bounded and not @is_added_to() { return none }
+  Finding { subject: @subject, outlook, entries: @account.entries }
+}
+
+pub fn Case.outlook(self, season: Season) -> Outlook {
+  // It's bounded exactly when it has a maxlen, or gains nothing.
+  claim (result is :bounded)
+    == (@subject.is_capped
+      or balance.growth(@account.pass, season.passes()) returns growth and growth.items == 0)
+
+  // The count is what it starts with and all that it gains, and says which way it may be off.
+  claim if result is :grows(projection) {
+    balance.growth(@account.pass, season.passes()) returns growth
+      and projection.gain == growth.items
+      and projection.at_closing == known_items(@made_with) + growth.items
+      and (projection.confidence is :at_least) == growth.is_open_ended
+      and (projection.confidence is :about) == not (growth.is_open_ended or has_guess(@account))
+  }
+
+  claim if result is :beyond_counting
+      and balance.growth(@account.pass, season.passes()) returns growth {
+    known_items(@made_with) + growth.items > Int.max_value()
+  }
+
+  // The harm that this prevents: a plain leak is never called bounded, whatever else may happen.
+  claim if is_plain_leak(self, season) { result is not :bounded }
+
+  @project(season) catch balance.TooMany(_) { Outlook.beyond_counting }
+}
+
+fn Case.project(self, season: Season) -> Outlook {
+  if @subject.is_capped { return :bounded }
+  growth = balance.growth(@account.pass, season.passes())
   if growth.items == 0 { return :bounded }
 
-  is_guess = account.entries.any(entry => entry.change == :add and entry.frequency == :sometimes)
+  is_guess = @account.entries.any(entry => entry.change == :add and entry.frequency == :sometimes)
   confidence: Confidence = if growth.is_open_ended {
     :at_least
   } else if is_guess {
@@ -86,10 +129,44 @@ fn project(subject: Subject, measured: Sizes, account: ledger.Account, season: S
   }
 
   :grows(Projection {
-    at_closing: balance.plus(starting_size(measured, subject), growth.items),
+    at_closing: balance.plus(@starting_size(), growth.items),
     gain: growth.items,
     confidence,
   })
+}
+
+// What's loaded from outside can't be counted.
+fn Case.starting_size(self) -> Amount {
+  claim if succeeds { result == known_items(@made_with) }
+  claim if fails { known_items(@made_with) > Int.max_value() }
+
+  var total: Amount = 0
+  for count in @made_with {
+    if count is :exactly(n) | :at_most(n) { total = balance.plus(total, n) }
+  }
+
+  total
+}
+
+spec fn known_items(counts: [Count]) -> Int {
+  counts.sum(count => if count is :exactly(n) | :at_most(n) { n } else { 0 })
+}
+
+spec fn has_guess(account: Account) -> Bool {
+  any entry in account.entries { entry.change is :add and entry.frequency is :sometimes }
+}
+
+// It gains an item in every frame, for each visitor or on a timer, and every removal can be
+// skipped.
+pub spec fn is_plain_leak(case: Case, season: Season) -> Bool {
+  not case.subject.is_capped
+    and case.account.pass.all(step => step is :add or balance.can_be_skipped(step))
+    and case.account.pass.any(step => match step {
+      :add => true
+      :branch(:visitor, [:add], []) | :repeat(:per_visitor, [:add]) => season.visitors_per_day > 0
+      :branch(:limited(ticks) | :limited_for_each(ticks), [:add], []) => ticks > 0
+      else => false
+    })
 }
 
 // Returns the findings that aren't bounded, largest first. Ties keep their order.

@@ -12,10 +12,16 @@ pub data Season { opens: time.Date, closes: time.Date, fps: Fps, visitors_per_da
 const seconds_per_day = 24 * 60 * 60
 
 // The opening day and the closing day both count.
-pub fn Season.days(self) -> Amount { time.days_between(@opens, @closes) + 1 }
+pub fn Season.days(self) -> Amount {
+  claim result == time.days_between(@opens, @closes) + 1 and result >= 1
+
+  time.days_between(@opens, @closes) + 1
+}
 
 // The program runs day and night.
 pub fn Season.frames(self) -> Amount {
+  claim result == (@fps.units * 86_400 * @days() + 999) / 1000 and result >= 1
+
   @fps.units.mul_div(@days() * seconds_per_day, 1000, :ceiling) else panic("the rate has a limit")
 }
 
@@ -23,16 +29,23 @@ pub fn Season.visitors(self) -> Amount { @days() * @visitors_per_day }
 
 // Visitors who arrive during the same frame are seen as one.
 pub fn Season.passes(self) -> Runs {
+  claim result.total == @frames() and result.visits == min(@days() * @visitors_per_day, @frames())
+  claim result.rounds == 1 and not result.may_miss_visitors
+
   Runs { total: @frames(), visits: min(@visitors(), @frames()) }
 }
 
 // The nearest whole number of frames, and at least one.
 pub fn Season.share_of_frames(self, fraction: F64) -> Share {
+  claim result.part >= 1  // However rare a line is, it isn't rounded away.
+
   frames = @frames()
   Share { part: (F64(frames) * fraction).round().to_int_clamped(1, frames), whole: frames }
 }
 
 // How many times a timer with this period goes off, which is at most once in a frame.
 pub fn Season.ticks(self, period_seconds: F64) -> Amount {
+  claim 1 <= result <= @frames()
+
   (F64(@days() * seconds_per_day) / period_seconds).round().to_int_clamped(1, @frames())
 }
