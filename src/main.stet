@@ -33,6 +33,13 @@ Options is cli.Cli {
 
 type Files = List<cli.File> where it.size > 0
 
+fn Options.season(self) -> Season {
+  claim result.opens == @opens and result.closes == @closes
+  claim result.fps == @fps and result.visitors_per_day == @visitors
+
+  Season { opens: @opens, closes: @closes, fps: @fps, visitors_per_day: @visitors }
+}
+
 type Failure { message: Text }
 
 fn read_source(file: cli.File) -> Source {
@@ -58,13 +65,7 @@ fn run(options: Options) -> Bool {
     fail Failure { message: "{sources[0].path}: no main loop was found. Name its line with --loop" }
   }
 
-  season = Season {
-    opens: options.opens,
-    closes: options.closes,
-    fps: options.fps,
-    visitors_per_day: options.visitors,
-  }
-
+  season = options.season()
   findings = forecast.examine(program, season)
   io.write_stdout(report.write(sources, program, season, findings)) catch e {
     fail Failure { message: "the report is incomplete: {e}" }
@@ -74,6 +75,39 @@ fn run(options: Options) -> Bool {
 }
 
 fn main() -> u8 {
+  // The artist's files are only read.
+  claim never uses files except [files.read]
+  claim never uses programs
+
+  // A command line that's refused, or that asks for help, has no verdict. Any other gets one only
+  // if every file was read as Python, and the whole report was printed.
+  claim result == 2 or io.read never failed
+  claim result == 2 or Parser.parse never failed
+  claim result == 2
+    or cli.read<Options> failed _
+    or any report.write(_, _, _, _) returned text { io.printed() == text.bytes }
+
+  // The verdict is for a main loop that was found, at the rates given, and matches the report.
+  claim result == 2
+    or cli.read<Options> failed _
+    or any cli.read<Options>(_, _, _, _, _) returned options {
+      any report.write(sources, program, season, findings) returned _ {
+        sources.size == options.files.size
+          and identical(program, walk.follow(sources, options.loop_line))
+          and not program.main_loops().is_empty()
+          and season == options.season()
+          and identical(findings, forecast.examine(program, season))
+          and result == if findings.all(finding => finding.outlook is :bounded) { 0 } else { 1 }
+      }
+    }
+
+  // The harm that this prevents: it never exits with 0 when a collection has a plain leak.
+  claim every report.write(_, program, season, _) returned _ {
+    if forecast.cases(program, season).any(case => forecast.is_plain_leak(case, season)) {
+      result != 0
+    }
+  }
+
   options = cli.read<Options>("grows") catch e { return cli.report(e) }
   is_growing = run(options) catch failure {
     return io.report(2, "grows: {system.unquoted_line(failure.message)}")

@@ -7,7 +7,25 @@ import ./ledger { Entry, Frequency }
 import ./season { Season }
 import ./walk { Program, Source }
 
+const all_clear = "No collection appears to grow without bound."
+
 pub fn write(sources: [Source], program: Program, season: Season, findings: [Finding]) -> Text {
+  lines = report_lines(sources, program, season, findings)
+
+  // The artist's files may hold anything, including a terminal's escape codes.
+  lines.map(line => printf.replace_control_chars(line)).join("\n").trim_end() + "\n"
+}
+
+fn report_lines(
+  sources: [Source],
+  program: Program,
+  season: Season,
+  findings: [Finding],
+) -> List<Text> {
+  // No line says that nothing grows unless that's so, whatever the program's names and lines are.
+  claim result.has(all_clear) == findings.all(finding => finding.outlook is :bounded)
+  claim every at, finding in forecast.rank(findings) { result.has(heading(sources, at, finding)) }
+
   var lines: List<Text> = [
     "Main loop: {program.main_loops().map(line => locate(sources, line)).join(", ")}",
     "From {season.opens} through {season.closes}: {season.days().with_noun("day")}, "
@@ -15,40 +33,54 @@ pub fn write(sources: [Source], program: Program, season: Season, findings: [Fin
     "",
   ]
 
-  ranked = forecast.rank(findings)
-  if ranked.is_empty() {
-    lines += ["No collection appears to grow without bound.", ""]
-  }
-
-  for at, finding in ranked {
-    subject = finding.subject
-    lines.push(
-      "{at + 1}. {subject.name} ({subject.kind?.name else "loaded"}, {locate(sources, subject.made_at)})"
-    )
-    lines.push("   {describe_outlook(finding.outlook, season)}")
-    for entry in finding.entries { lines.push("   {describe_entry(sources, entry)}") }
-    if finding.entries.any(entry => entry.change is :remove | :reset and not is_steady(entry)) {
-      lines.push(
-        "   What's taken out only sometimes is set only against what's added along with it."
-      )
-    }
-
-    lines.push("")
-  }
-
+  lines += ranking(sources, season, forecast.rank(findings))
   bounded = findings.filter(finding => finding.outlook is :bounded)
   if not bounded.is_empty() {
     lines.push("Bounded: {Set.of(bounded.map(finding => finding.subject.name)).keys().join(", ")}")
   }
 
-  lines += blind_spots(sources, program)
+  lines + blind_spots(sources, program)
+}
 
-  // The artist's files may hold anything, including a terminal's escape codes.
-  lines.map(line => printf.replace_control_chars(line)).join("\n").trim_end() + "\n"
+fn ranking(sources: [Source], season: Season, ranked: [Finding]) -> List<Text> {
+  claim result.has(all_clear) == ranked.is_empty()
+  claim every at, finding in ranked { result.has(heading(sources, at, finding)) }
+
+  if ranked.is_empty() { return [all_clear, ""] }
+  var lines = List<Text>()
+  for at, finding in ranked {
+    invariant not lines.has(all_clear)
+    invariant every done in 0..at { lines.has(heading(sources, done, ranked[done])) }
+
+    lines.push(heading(sources, at, finding))
+    for detail in details(sources, season, finding) { lines.push("   {detail}") }
+    lines.push("")
+  }
+
+  lines
+}
+
+fn heading(sources: [Source], at: Size, finding: Finding) -> Text {
+  claim result != all_clear
+
+  subject = finding.subject
+  "{at + 1}. {subject.name} ({subject.kind?.name else "loaded"}, {locate(sources, subject.made_at)})"
+}
+
+fn details(sources: [Source], season: Season, finding: Finding) -> List<Text> {
+  var lines: List<Text> = [describe_outlook(finding.outlook, season)]
+  lines += finding.entries.map(entry => describe_entry(sources, entry))
+  if finding.entries.any(entry => entry.change is :remove | :reset and not is_steady(entry)) {
+    lines.push("What's taken out only sometimes is set only against what's added along with it.")
+  }
+
+  lines
 }
 
 // Where growth could be hiding.
 fn blind_spots(sources: [Source], program: Program) -> List<Text> {
+  claim not result.has(all_clear)
+
   var lines = List<Text>(), unread = Set<Text>()
   for file, source in sources {
     unread.extend(source.tree.imports.filter(name => walk.find_module(sources, name) is none))
