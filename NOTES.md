@@ -62,6 +62,7 @@
 - A check on one collection's size counts for another when the two are in step: they gain the same
   number of items under the same conditions, and lose them likewise. Otherwise the removal happens
   only sometimes. `del ys[:len(xs) - 300]` is such a check too.
+- Keeping a slice of limited length is a reset, unless the rest is kept too, as in `a = a + a[-3:]`.
 - `len(a) == 100` is a size check only if items come one at a time.
 
 **Keys**
@@ -82,6 +83,8 @@
 - The collections inside one list, or under a dictionary's computed keys, are weighed together, as
   `rows[…]`. So a removal from one of them can cancel an addition to another. They're also reported
   when the objects that hold them are dropped one by one.
+- A fixed key is taken to stay in its dictionary. If `popitem` or the like keeps taking that key out
+  in place of a new one, the growth is missed.
 - A number that's kept in range by reversing its step, and not by setting it back, seems to grow.
 - A timer isn't recognized if the time that has passed is first put in a variable.
 - It doesn't follow `queue.Queue`, arrays, strings, caches, subclasses of `list` or `dict`, `*args`,

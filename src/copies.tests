@@ -39,6 +39,22 @@ test "keeping a slice of limited length is a reset" {
   expect trail("trail.extend(read())\n{trim}") == ""
 }
 
+test "a slice is no reset if the rest is kept too" {
+  expect trail("trail = trail + trail[-1:]") == "trail <=864"
+  expect trail("trail[:] = trail[:2] + trail") == "trail <=1728"
+  expect trail("trail.append(1)\ntrail = trail[1:] + trail[:1]") == "trail <=864"
+  expect looping(
+    "a = [\{}]",
+    "a[0] = \{**a[0], read(): 1}\nfor key in list(a[0])[:3]: a[0][key] = 2",
+  ) == "a[…] 864"
+  expect trail("trail = trail + [1]\nfor x in trail[-1:]: trail.append(x)") == "trail <=1728"
+  expect trail("extra = trail[-1:] + [1]\ntrail = trail + extra") == "trail <=1728"
+  expect trail("trail = trail[1:] + trail[:1]") == ""
+  expect trail("trail = trail + [1]\ntrail = trail[-9:] + [1] + [2]") == ""
+  expect trail("trail.append(1)\ntrail = trail[:3] + trail[-3:]") == ""
+  expect trail("trail = (trail[-9:] if len(trail) > 9 else trail) + [1]") == ""
+}
+
 test "dropping a few items is a removal of that many" {
   expect trail("trail = trail[1:] + [1]") == ""
   expect trail("trail = trail[1:] + [1, 2]") == "trail 864"
@@ -63,5 +79,6 @@ test "a filter is a removal that happens only sometimes" {
 
 expect trail("trail = [half for x in trail for half in x.split()]") == "trail >=864"
 
+expect looping("at = numpy.zeros(2)", "at += [1, 0]\nat = at + [0, 1]") == ""
 expect looping("at = numpy.zeros(2)", "at += [1, 0]\nat = at + [0, 1]\nat += at[:2]") == ""
 expect looping("a = []; b = []", "a.append(1); b.extend(a[-10:])") == "b <=8640, a 864"

@@ -39,7 +39,9 @@ pub data Object {
   is_resized: Bool = false,        // after it was first filled
   is_resized_later: Bool = false,  // in a pass other than the one that made it
   loses_fields: Bool = false,      // A key or an attribute may be deleted.
+  is_excerpt: Bool = false,        // It's a slice that keeps only a few items, or a fraction.
   sources: Set<Id> = Set(),        // the collections that it was filled from, in the main loop
+  whole_sources: Set<Id> = Set(),  // those of them that it took in without an excerpt being made
   fields: Map<Text, Value> = Map(),
   holders: Set<Place> = Set(),  // where it's been stored, earliest first
 }
@@ -144,14 +146,23 @@ pub fn Heap.mark_resized(edit self, ref: Ref) {
 
 pub fn Heap.mark_capped(edit self, id: Id) { @objects[id].is_capped = true }
 
-pub fn Heap.add_source(edit self, id: Id, source: Id) { @objects[id].sources.add(source) }
+pub fn Heap.mark_excerpt(edit self, id: Id) { @objects[id].is_excerpt = true }
 
-// The collections that these were filled from, directly or not.
-pub fn Heap.ancestors(self, ids: [Id]) -> Set<Id> {
+pub fn Heap.add_sources(edit self, id: Id, sources: [Ref]) {
+  is_whole = not sources.any(source => not source.is_old and @objects[source.id].is_excerpt)
+  for source in sources {
+    @objects[id].sources.add(source.id)
+    if is_whole { @objects[id].whole_sources.add(source.id) }
+  }
+}
+
+// The collections that these were filled from, directly or not, going no further back than `ends`.
+pub fn Heap.ancestors(self, ids: [Id], ends: Set<Id> = Set(), only_whole: Bool = false) -> Set<Id> {
   var found = Set<Id>(), pending = copy ids
   while pending.pop() is some(id) {
-    for source in @objects[id].sources {
-      if found.add(source) { pending.push(source) }
+    sources = if only_whole { @objects[id].whole_sources } else { @objects[id].sources }
+    for source in sources {
+      if found.add(source) and not ends.has(source) { pending.push(source) }
     }
   }
 

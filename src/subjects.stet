@@ -60,9 +60,18 @@ pub fn find(heap: Heap) -> List<Subject> {
 fn Subject.find_next_versions(edit self, heap: Heap) {
   held = @homes.keys().flat_map(home => heap.get(home).refs.map(ref => ref.id))
   successors = held.filter(id => heap.ancestors([id]).has_any(@ids))
-  @next_versions = heap.ancestors(successors).filter(id => heap.ancestors([id]).has_any(@ids))
+  extras = @extra_slices(heap, successors)
+  @next_versions = heap.ancestors(successors)
+    .filter(id => not extras.has(id) and heap.ancestors([id]).has_any(@ids))
   @next_versions.extend(successors)
   @ids.extend(successors.filter(id => not heap.objects[id].is_from_setup))
+}
+
+// In `a = a + a[-3:]`, all of `a` is kept, so the slice adds to it and doesn't cut it down.
+fn Subject.extra_slices(self, heap: Heap, successors: [Id]) -> Set<Id> {
+  ends = @ids.union(Set.of(successors))
+  copies = successors.filter(id => heap.ancestors([id], ends, only_whole: true).has_any(ends))
+  heap.ancestors(copies, ends).difference(heap.ancestors(copies, ends, only_whole: true))
 }
 
 // Whether a change through these references is made to the subject.

@@ -66,7 +66,7 @@ fn Walker.change(edit self, change: Change, targets: [Ref], key: Key = Key {}) {
   for target in targets {
     if @building.last() != target { @heap.mark_resized(target) }
     if @is_in_pass and not target.is_old and change is :add | :overwrite {
-      for source in @iterating { @heap.add_source(target.id, source.id) }
+      @heap.add_sources(target.id, @iterating)
     }
   }
 

@@ -77,7 +77,11 @@ fn Walker.acts_as_collection(self, value: Value) -> Bool {
 
 // Returns none unless one of the operands is a collection.
 fn Walker.combine(edit self, site: Site, operator: Str, left: Value, right: Value) -> Value? {
-  if not left.refs.is_empty() and not @acts_as_collection(left) { return none }
+  // An array and a list make another array.
+  if not left.refs.is_empty() and not @acts_as_collection(left) {
+    return if @kind_of(right) is none { none } else { Value { refs: @library("?").refs } }
+  }
+
   kind = try (@kind_of(left) else @kind_of(right))
   made = @make_collection(site, kind)
   match operator {
@@ -169,7 +173,10 @@ fn Walker.slice(edit self, site: Site, source: Value, span: Span) -> Value {
   sliced = @copy_as(site, :list, source)
   match span {
     :whole => {}
-    :few(_) | :fraction => @change(:reset, sliced.refs)
+    :few(_) | :fraction => {
+      for ref in sliced.refs { @heap.mark_excerpt(ref.id) }
+      @change(:reset, sliced.refs)
+    }
     :measured_by(leader) => @cut_in_step(sliced.refs, leader)
     :most(missed) => @remove_several(sliced.refs, missed)
     :unknown => @sometimes(walker => walker.change(:remove, sliced.refs))
@@ -206,7 +213,7 @@ fn Walker.replace_span(edit self, targets: [Ref], span: Span, value: Value) {
   for target in targets {
     @store(target.id, items, item)
     @heap.mark_resized(target)
-    for source in value.refs { @heap.add_source(target.id, source.id) }
+    @heap.add_sources(target.id, value.refs)
   }
 
   @events.push(:refill(copy targets, value.refs, @line))

@@ -1,23 +1,26 @@
 #!/usr/bin/env python3
 """Makes up small programs, really runs each one, and compares that with what $PROGRAM says."""
+import itertools
 import random
 import sys
 
-from real_runs import FEW, projections, run
+from real_runs import FEW, indented, projections, run
 
 SETUP = """\
-a = []; b = []; d = {}; frame = 0
+class Box:
+    def __init__(self, items=None): self.items = items
+shelf = Box(); table = {}; d = {}; frame = 0
 def push(items): items.append(0)
 def drop(items):
     if not items: return
     items.pop()
 def trimmed(items): return items[-5:] if len(items) > 5 else items
-while more():
-    frame += 1
+def note(items): items[new()] = 0
 """
+PASS = "while more():\n    frame += 1\n"
 
-# X stands for either list. The scratch list and the fixed keys must never be reported.
-STATEMENTS = [
+# X stands for either collection. The scratch list and the fixed keys must never be reported.
+FOR_LISTS = [
     "X.append(0)", "X.append(0)", "push(X)", "X += [0, 0]", "X = X + [0]", "X = [*X, 0]",
     "drop(X)", "if X: X.pop()", "X = X[1:]", "del X[:2]", "if len(X) > 5: X.pop(0)",
     "X.clear()", "X = []", "X = trimmed(X)", "del X[:-5]", "while len(X) > 5: X.pop()",
@@ -26,37 +29,87 @@ STATEMENTS = [
     "scratch = []; push(scratch); scratch += [0]", "d[frame % 4] = 0", "d['last'] = frame",
     "if coin(): continue",
 ]
+FOR_DICTS = [
+    "X[new()] = 0", "X[new()] = 0", "note(X)", "X.setdefault(new(), 0)", "X = {**X, new(): 0}",
+    "X.update({new(): 0, new(): 0})", "X |= {new(): 0}", "key = new(); X[key] = 0; del X[key]",
+    "if X: X.popitem()", "if len(X) > 5: del X[next(iter(X))]", "if X: X.pop(min(X))",
+    "X.clear()", "X = {}", "while len(X) > 5: X.popitem()", "if len(X) < 5: X[new()] = 0",
+    "X.pop(new(), None)", "X = {k: v for k, v in X.items() if not coin()}",
+    "for key in list(X)[:3]: X[key] = 1", "other = X; other[new()] = 0",
+    "other = X.copy(); other.clear()", "scratch = {}; note(scratch)", "d[frame % 4] = 0",
+    "if coin(): continue",
+]
+
+WITH_SLICES = FOR_LISTS + ["X = X + [0] + X[-1:]", "X = X[1:] + X[:1]", "X = X[-3:] + [0]",
+                           "for other in X[-2:]: X.append(other)"]
+
+# Where collection N is kept: how it's put there, how it's reached, and what the report calls it.
+VARIABLE = ("N = EMPTY", "N", "N")
+HOMES = [
+    VARIABLE,
+    ("N = Box(EMPTY)", "N.items", "N.items"),
+    ("N = Box(Box(EMPTY))", "N.items.items", "N.items.items"),
+    ("class N: items = EMPTY", "N.items", "N.items"),
+    ("shelf.N = EMPTY", "shelf.N", "shelf.N"),
+    ("table['N'] = EMPTY", "table['N']", 'table["N"]'),
+    ("N = [EMPTY]", "N[0]", "N[…]"),
+    ("N = [Box(EMPTY)]", "N[0].items", "N[…].items"),
+    ("N = 0, {'items': EMPTY}", "N[1]['items']", 'N[1]["items"]'),
+]
+
+# With one of these in a program, the count may be more than any real run comes to. A slice
+# may be shorter than its limit.
+GUESSES = ["coin", "other", "== 7", "setdefault", "[-1:]", "[:1]", "[:3]"]
 
 
-def block(rng, depth):
-    lines = []
-    for _ in range(rng.randint(1, 5 if depth == 0 else 2)):
-        heads = rng.choice([["if coin():"], ["if coin():", "else:"], ["for _ in range(2):"]])
-        if depth < 2 and rng.random() < 0.3:
-            for head in heads:
-                lines += [head, *block(rng, depth + 1)]
-        else:
-            lines.append(rng.choice(STATEMENTS).replace("X", rng.choice("aab")))
-    return ["    " + line for line in lines]
+class Maker:
+    def __init__(self, rng, homes, statements):
+        self.rng, self.statements = rng, statements
+        empty = "{}" if statements is FOR_DICTS else "[]"
+        made, self.reached, self.names = zip(*(
+            [part.replace("N", name).replace("EMPTY", empty) for part in home]
+            for name, home in zip("ab", homes)))
+        self.setup = SETUP + "".join(f"{line}\n" for line in made)
+
+    def program(self):
+        body = self.block(0)
+        return self.setup + PASS + indented(body)
+
+    def block(self, depth):
+        rng, code = self.rng, ""
+        for _ in range(rng.randint(1, 5 if depth == 0 else 2)):
+            heads = rng.choice([["if coin():"], ["if coin():", "else:"], ["for _ in range(2):"]])
+            if depth < 2 and rng.random() < 0.3:
+                for head in heads:
+                    code += f"{head}\n{indented(self.block(depth + 1))}"
+            else:
+                code += self.statement() + "\n"
+        return code
+
+    def statement(self):
+        first, second = self.reached
+        return self.rng.choice(self.statements).replace("X", self.rng.choice([first, first, second]))
 
 
-def check(source, rng):
+def check(maker):
+    source = maker.program()
     projected = projections(source)
-    assert set(projected) <= {"a", "b"}, (source, projected)
-    runs = [run(source, coin=coin)
-            for coin in [lambda: False, lambda: True, lambda: rng.random() < 0.5]]
-    for name in "ab":
-        largest = max(len(variables[name]) for variables in runs)
+    assert set(projected) <= set(maker.names), (source, projected)
+    runs = [run(source, coin=coin, new=itertools.count().__next__)
+            for coin in [lambda: False, lambda: True, lambda: maker.rng.random() < 0.5]]
+    for name, reached in zip(maker.names, maker.reached):
+        largest = max(len(eval(reached, variables)) for variables in runs)
         count = projected.get(name, 0)
 
-        # No list ends up larger than projected, beyond the few items that a bounded one holds.
+        # None ends up larger than projected, beyond the few items that a bounded one holds.
         assert largest <= count + FEW, (source, name, largest, count)
 
         # With no guessing to do, a projection is right.
-        if not any(guess in source for guess in ["coin", "other", "== 7"]):
+        if not any(guess in source for guess in GUESSES):
             assert count <= largest + FEW, (source, name, largest, count)
 
 
 for seed in range(int(sys.argv[1]) if sys.argv[1:] else 250):
-    rng = random.Random(seed)
-    check(SETUP + "\n".join(block(rng, 0)) + "\n", rng)
+    check(Maker(random.Random(seed), [VARIABLE, VARIABLE], FOR_LISTS))
+    rng = random.Random(f"anywhere {seed}")
+    check(Maker(rng, rng.choices(HOMES, k=2), rng.choice([WITH_SLICES, FOR_DICTS])))
