@@ -49,10 +49,18 @@ test "a slice is no reset if the rest is kept too" {
   ) == "a[…] 864"
   expect trail("trail = trail + [1]\nfor x in trail[-1:]: trail.append(x)") == "trail <=1728"
   expect trail("extra = trail[-1:] + [1]\ntrail = trail + extra") == "trail <=1728"
+  expect looping("a = [[]]", "a[0] = a[0] + [1]\na[0] = a[0] + a[0][-1:]") == "a[…] <=1728"
   expect trail("trail = trail[1:] + trail[:1]") == ""
   expect trail("trail = trail + [1]\ntrail = trail[-9:] + [1] + [2]") == ""
   expect trail("trail.append(1)\ntrail = trail[:3] + trail[-3:]") == ""
   expect trail("trail = (trail[-9:] if len(trail) > 9 else trail) + [1]") == ""
+}
+
+test "a loop over what a slice kept doesn't bring the rest back" {
+  expect trail("trail = trail[-9:] + [1]\nfor x in trail:\n  if x.splits: trail.append(1)") == ""
+  expect trail("trail = trail[-9:] + [1]\ntrail.extend([x for x in trail if x.splits])") == ""
+  latest = "a[read()] = 1\na = \{key: a[key] for key in sorted(a)[-9:]}\n"
+  expect looping("a = \{}", latest + "for key, count in a.items(): a[key] = count + 1") == ""
 }
 
 test "dropping a few items is a removal of that many" {

@@ -41,7 +41,7 @@ pub data Object {
   loses_fields: Bool = false,      // A key or an attribute may be deleted.
   is_excerpt: Bool = false,        // It's a slice that keeps only a few items, or a fraction.
   sources: Set<Id> = Set(),        // the collections that it was filled from, in the main loop
-  whole_sources: Set<Id> = Set(),  // those of them that it took in without an excerpt being made
+  kept_whole: Set<Id> = Set(),     // those from earlier passes that reached it without being cut
   fields: Map<Text, Value> = Map(),
   holders: Set<Place> = Set(),  // where it's been stored, earliest first
 }
@@ -148,20 +148,26 @@ pub fn Heap.mark_capped(edit self, id: Id) { @objects[id].is_capped = true }
 
 pub fn Heap.mark_excerpt(edit self, id: Id) { @objects[id].is_excerpt = true }
 
+// `sources` are all that the loops around an addition may be going through.
 pub fn Heap.add_sources(edit self, id: Id, sources: [Ref]) {
-  is_whole = not sources.any(source => not source.is_old and @objects[source.id].is_excerpt)
+  @objects[id].sources.extend(sources.map(source => source.id))
+  if sources.any(source => @objects[source.id].is_excerpt and not @is_lasting(source.id)) { return }
   for source in sources {
-    @objects[id].sources.add(source.id)
-    if is_whole { @objects[id].whole_sources.add(source.id) }
+    whole = if source.is_old { [source.id] } else { @kept_whole_in(source.id).keys() }
+    @objects[id].kept_whole.extend(whole)
   }
 }
 
+// The collections from earlier passes whose items all went into this one.
+pub fn Heap.kept_whole_in(self, id: Id) -> Set<Id> {
+  if @objects[id].is_excerpt { Set() } else { @objects[id].kept_whole }
+}
+
 // The collections that these were filled from, directly or not, going no further back than `ends`.
-pub fn Heap.ancestors(self, ids: [Id], ends: Set<Id> = Set(), only_whole: Bool = false) -> Set<Id> {
+pub fn Heap.ancestors(self, ids: [Id], ends: Set<Id> = Set()) -> Set<Id> {
   var found = Set<Id>(), pending = copy ids
   while pending.pop() is some(id) {
-    sources = if only_whole { @objects[id].whole_sources } else { @objects[id].sources }
-    for source in sources {
+    for source in @objects[id].sources {
       if found.add(source) and not ends.has(source) { pending.push(source) }
     }
   }

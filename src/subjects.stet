@@ -69,9 +69,9 @@ fn Subject.find_next_versions(edit self, heap: Heap) {
 
 // In `a = a + a[-3:]`, all of `a` is kept, so the slice adds to it and doesn't cut it down.
 fn Subject.extra_slices(self, heap: Heap, successors: [Id]) -> Set<Id> {
-  ends = @ids.union(Set.of(successors))
-  copies = successors.filter(id => heap.ancestors([id], ends, only_whole: true).has_any(ends))
-  heap.ancestors(copies, ends).difference(heap.ancestors(copies, ends, only_whole: true))
+  versions = @ids.union(Set.of(successors))
+  copies = successors.filter(id => heap.kept_whole_in(id).has_any(versions))
+  heap.ancestors(copies, ends: versions).filter(id => not heap.kept_whole_in(id).has_any(versions))
 }
 
 // Whether a change through these references is made to the subject.
