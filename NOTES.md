@@ -41,6 +41,7 @@
   code that's nested in any other rate in the same way.
 - Under another rate, a visitor condition may never hold, so its `else` is counted in full. Where
   either arm might run, the one that adds more counts.
+- Any other callback, and a `functools.partial`, is taken to run up to once in each frame.
 - Code under a variable that's always false, such as `DEBUG`, adds nothing.
 
 **Removals**
@@ -88,5 +89,6 @@
 - A number that's kept in range by reversing its step, and not by setting it back, seems to grow.
 - A timer isn't recognized if the time that has passed is first put in a variable.
 - It doesn't follow `queue.Queue`, arrays, strings, caches, subclasses of `list` or `dict`, `*args`,
-  `getattr` or `exec`. The report lists the imports that it didn't read, and the functions that may
+  `getattr`, `exec`, `__enter__`, `__iter__`, a decorator's wrapper, or the function that's given to
+  `filter` or `sorted`. The report lists the imports that it didn't read, and the functions that may
   add to something but that it never saw called.

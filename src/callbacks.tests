@@ -42,6 +42,28 @@ test "a callback runs for each visitor if its names suggest that" {
   expect growing(imports + "button.when_pressed = lambda: a.append(1)") == "no main loop"
 }
 
+test "a callback gets the collection that's handed over with it" {
+  push = imports + "b = []\ndef push(into): into.append(1)\n"
+  expect looping(push, "root.after(0, push, a)") == "a <=864"
+  expect looping(push, "threading.Timer(5, push, args=(a,)).start()") == "a <=864"
+  expect looping(push, "functools.partial(push, a)()") == "a <=864"
+  expect looping(push + "for each in a, b: osc.map(functools.partial(push, each))", "pass")
+    == "a <=864, b <=864"
+  expect growing("a = []\ndef tick(xs): xs.append(1); root.after(16, tick, xs)\ntick(a)") == "a 865"
+}
+
+test "a collection's own method may be a callback" {
+  expect looping(imports + "door.on_motion(a.append)", "pass") == "a 10"
+  expect looping(imports + "stream.on_data = a.append", "pass") == "a <=864"
+  expect looping(imports, "pool.submit(a.append, 1)") == "a <=864"
+  expect looping(imports + "stream.on_data = a.append", "del a[:-9]") == ""
+}
+
+test "what a timer works out for its next round isn't taken to stay the same" {
+  expect growing("def tick(xs): xs.append(1); root.after(16, tick, [])\ntick([])") == ""
+  expect growing("a = \{}\ndef tick(n): a[n] = 1; root.after(16, tick, n + 1)\ntick(0)") == "a 865"
+}
+
 test "a counter that a callback changes isn't a fixed key" {
   counter = "a = \{}; n = 0\ndef bump():\n  global n\n  n += 1\nbutton.on(bump)"
   expect looping(counter, "a[n] = 1") == "a 864"

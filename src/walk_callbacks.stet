@@ -13,24 +13,31 @@ fn Walker.hand_over(edit self, name: Str, call: Call) {
   }
 
   for at, argument in call.arguments + call.keywords.values() {
-    for callee in @callees_in(argument).filter(each => each is :function(_, _)) {
+    for callee in @callees_in(argument).filter(each => each.may_be_hook()) {
       match outside {
         "register" if name == "atexit.register" => {}
         "Thread" | "Process" | "submit" | "to_thread" | "run_in_executor" => {
-          @run_later(callee, @thread_arguments(call, at), none)
+          @run_later(callee, @arguments_after(call, at), none)
         }
         "schedule" | "schedule_interval" | "FuncAnimation" => {
           @run_later(callee, Call { site: call.site }, timer_pace(call, unit: 1.0))
         }
-        "after" | "ontimer" => @run_after_delay(callee, call, unit: 0.001)
-        "Timer" | "call_later" => @run_after_delay(callee, call, unit: 1.0)
-        else => @add_callback(callee, call.site, outside)
+        "after" | "ontimer" => @run_after_delay(callee, call, at, unit: 0.001)
+        "Timer" | "call_later" => @run_after_delay(callee, call, at, unit: 1.0)
+        "partial" => @add_callback(callee, @arguments_after(call, at), outside)
+        else => @add_callback(callee, Call { site: call.site }, outside)
       }
     }
   }
 }
 
-fn Walker.thread_arguments(edit self, call: Call, function_at: Int) -> Call {
+// One of the program's functions, or a method that adds to one of its collections.
+fn Callee.may_be_hook(self) -> Bool {
+  self is :function(_, _) or self is :method(_, name) and name is "append" | "appendleft" | "add"
+}
+
+// What an outside call is to pass on to the function that it's given.
+fn Walker.arguments_after(edit self, call: Call, function_at: Int) -> Call {
   packed = call.keywords.get("args") else return Call {
     site: call.site,
     arguments: copy call.arguments[min(function_at + 1, call.arguments.size)..],
@@ -52,15 +59,21 @@ fn timer_pace(call: Call, unit: F64) -> Pace {
 }
 
 // A timer that goes off once makes a loop only if its function sets it again.
-fn Walker.run_after_delay(edit self, callee: Callee, call: Call, unit: F64) {
-  later = Call { site: call.site }
+fn Walker.run_after_delay(edit self, callee: Callee, call: Call, callee_at: Int, unit: F64) {
+  later = @arguments_after(call, callee_at)
   calls = copy @calls
   for edit active in @calls { active.is_recursive = false }
   once = @arm(walker => _ = walker.run(callee, later))
-  is_set_again = @calls.any(active => active.is_recursive)
+  setter = @calls.find_where(active => active.is_recursive)
   @calls = calls
-  if is_set_again {
-    @register(callee, later, timer_pace(call, unit))
+  if setter is some(at) {
+    // Each round works its arguments out afresh, so only objects older than the first are the same.
+    first_round = @calls[at].frame
+    arguments = later.arguments.map(each => {
+      Value { refs: each.refs.filter(ref => ref.id < first_round) }
+    })
+
+    @register(callee, Call { ..later, arguments }, timer_pace(call, unit))
   } else {
     @emit_branch(:unknown, once.events, [])
     @held = @either_of(copy @held, once.held)
@@ -68,16 +81,17 @@ fn Walker.run_after_delay(edit self, callee: Callee, call: Call, unit: F64) {
 }
 
 // `hook` is the name that it was registered by, such as `when_pressed`.
-fn Walker.add_callback(edit self, callee: Callee, site: Site, hook: Str) {
-  :function(function, _) = callee else return
-  name = @definition(@code_of(function)).name
+fn Walker.add_callback(edit self, callee: Callee, take call: Call, hook: Str) {
+  if not callee.may_be_hook() { return }
+  name = if callee is :function(function, _) { @definition(@code_of(function)).name } else { "" }
+  if callee is :method(_, _) and call.arguments.is_empty() { call.arguments.push(Value {}) }
   pace: Pace = match name {
     "draw" | "update" | "on_draw" | "on_update" if hook is "event" | "" => :frames
     _ if clues.suggests_visitor(:unbound("{hook} {name}")) => :callback(:visitor)
     else => :callback(:unknown)
   }
 
-  @run_later(callee, Call { site }, pace)
+  @run_later(callee, call, pace)
 }
 
 // What's handed over during a pass is taken to run as part of that pass.
@@ -95,7 +109,11 @@ fn Walker.register(edit self, callee: Callee, call: Call, pace: Pace?) {
       @code_of(a) == @code_of(b)
         and a_receivers.map(ref => ref.id) == b_receivers.map(ref => ref.id)
         and each.pace == pace
-        and (pace is not none or each.call == call)
+        and match pace {
+          none => each.call == call
+          some(:callback(_)) => each.call.arguments == call.arguments
+          else => true
+        }
     }
     else => false
   })
@@ -111,7 +129,9 @@ fn Walker.add_method_callbacks(edit self, instance: Ref, class: Id, site: Site) 
   if not ancestors.any(ancestor => @form(ancestor) is :outside(_, _)) { return }
   names = Set.of(ancestors.flat_map(ancestor => @heap.objects[ancestor.id].fields.keys()))
   for name in names.filter(each => each.starts_with("on_")) {
-    for callee in @callees_in(@member(instance, name, site)) { @add_callback(callee, site, "") }
+    for callee in @callees_in(@member(instance, name, site)) {
+      @add_callback(callee, Call { site }, "")
+    }
   }
 }
 
@@ -127,7 +147,7 @@ fn Walker.add_sketch_callbacks(edit self) {
       if name == "setup" { _ = @run(callee, Call { site: 0 }) }
       is_hook =
         name is "draw" | "update" or ["on_", "mouse_", "key_"].any(start => name.starts_with(start))
-      if is_hook { @add_callback(callee, 0, "") }
+      if is_hook { @add_callback(callee, Call { site: 0 }, "") }
     }
   }
 }
@@ -142,7 +162,7 @@ fn Walker.run_handovers(edit self) {
     @line = handover.line
     @flow = Flow {}
     if handover.pace is some(pace) {
-      pass = @walk_pass(walker => _ = walker.run(handover.callee.aged(), handover.call))
+      pass = @walk_pass(walker => _ = walker.run(handover.callee.aged(), handover.call.aged()))
       @loops.push(Loop { line: handover.line, pace, pass })
     } else {
       @is_in_thread = true
@@ -160,8 +180,18 @@ fn Walker.run_handovers(edit self) {
   }
 }
 
-// Outside code keeps the function, and whatever it's bound to, from one call to the next.
+// Outside code keeps the function, whatever it's bound to and its arguments, from one call to the
+// next.
 fn Callee.aged(self) -> Callee {
-  :function(function, receivers) = self else return self
-  :function(Ref { ..function, is_old: true }, receivers.map(ref => Ref { ..ref, is_old: true }))
+  match self {
+    :function(function, receivers) => :function(Ref { ..function, is_old: true }, aged(receivers))
+    :method(receiver, name) => :method(Value { ..receiver, refs: aged(receiver.refs) }, name)
+    else => self
+  }
 }
+
+fn Call.aged(self) -> Call {
+  Call { ..self, arguments: @arguments.map(each => Value { ..each, refs: aged(each.refs) }) }
+}
+
+fn aged(refs: [Ref]) -> List<Ref> { refs.map(ref => Ref { ..ref, is_old: true }) }

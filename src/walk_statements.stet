@@ -48,7 +48,7 @@ fn Walker.assign(edit self, target: Expression, value: Value) {
 
       if value == unset { @lose_fields(owners) }
       if owners.any(ref => @form(ref) is :outside(_, _)) {
-        for callee in @callees_in(value) { @add_callback(callee, site, name) }
+        for callee in @callees_in(value) { @add_callback(callee, Call { site }, name) }
       }
     }
     :index(site, owner, position) => {

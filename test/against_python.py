@@ -4,9 +4,10 @@ import itertools
 import random
 import sys
 
-from real_runs import FEW, indented, projections, run
+from real_runs import FEW, FRAMES, indented, projections, run
 
 SETUP = """\
+import functools
 class Box:
     def __init__(self, items=None): self.items = items
 shelf = Box(); table = {}; d = {}; frame = 0
@@ -16,6 +17,7 @@ def drop(items):
     items.pop()
 def trimmed(items): return items[-5:] if len(items) > 5 else items
 def note(items): items[new()] = 0
+def call(function): function()
 """
 PASS = "while more():\n    frame += 1\n"
 
@@ -57,14 +59,48 @@ HOMES = [
     ("N = 0, {'items': EMPTY}", "N[1]['items']", 'N[1]["items"]'),
 ]
 
+# Ways to get function F run: what's done before the main loop, and what's done in it.
+CALLBACKS = [
+    ("", "call(F)"), ("", "call(lambda: F())"), ("", "list(map(F, [0, 0]))"),
+    ("F_hooks = [F, F]", "for hook in F_hooks: hook()"), ("shelf.F = F", "shelf.F()"),
+    ("outside.register(F)", "pass"), ("outside.register(functools.partial(F, 0))", "pass"),
+    ("", "outside.submit(F)"), ("", "outside.after(0, F)"),
+]
+HANDED_OVER = ["outside.submit(push, X)", "outside.after(0, push, X)", "outside.after(0, drop, X)",
+               "outside.submit(X.append, 0)", "outside.submit(functools.partial(push, X))"]
+
 # With one of these in a program, the count may be more than any real run comes to. A slice
 # may be shorter than its limit.
-GUESSES = ["coin", "other", "== 7", "setdefault", "[-1:]", "[:1]", "[:3]"]
+GUESSES = ["coin", "other", "== 7", "setdefault", "[-1:]", "[:1]", "[:3]", "outside"]
+
+
+class Outside:
+    """Calls back between passes, if the coin says so."""
+    def __init__(self, coin):
+        self.coin, self.hooks, self.due = coin, [], []
+        self.countdown = iter(range(FRAMES, -1, -1))
+
+    def register(self, hook):
+        self.hooks.append(hook)
+
+    def submit(self, function, *arguments):
+        self.due.append(lambda: function(*arguments))
+
+    def after(self, _, *call):
+        self.submit(*call)
+
+    def more(self):
+        calls, self.due = self.hooks + self.due, []
+        for call in calls:
+            if self.coin():
+                call()
+        return next(self.countdown)
 
 
 class Maker:
-    def __init__(self, rng, homes, statements):
-        self.rng, self.statements = rng, statements
+    def __init__(self, rng, homes, statements, detours=()):
+        self.rng, self.statements, self.detours = rng, statements, detours
+        self.numbers = itertools.count()
         empty = "{}" if statements is FOR_DICTS else "[]"
         made, self.reached, self.names = zip(*(
             [part.replace("N", name).replace("EMPTY", empty) for part in home]
@@ -82,9 +118,20 @@ class Maker:
             if depth < 2 and rng.random() < 0.3:
                 for head in heads:
                     code += f"{head}\n{indented(self.block(depth + 1))}"
+            elif self.detours and depth < 2 and rng.random() < 0.4:
+                code += self.detour() + "\n"
             else:
                 code += self.statement() + "\n"
         return code
+
+    def detour(self):
+        """Puts some statements in a function, and returns what gets them run."""
+        name, detours, self.detours = f"f{next(self.numbers)}", self.detours, ()
+        body = self.block(1).replace("continue", "return")
+        self.detours = detours
+        before, during = (code.replace("F", name) for code in self.rng.choice(detours))
+        self.setup += f"def {name}(*_):\n    global a, b\n{indented(body)}{before}\n"
+        return during
 
     def statement(self):
         first, second = self.reached
@@ -95,8 +142,8 @@ def check(maker):
     source = maker.program()
     projected = projections(source)
     assert set(projected) <= set(maker.names), (source, projected)
-    runs = [run(source, coin=coin, new=itertools.count().__next__)
-            for coin in [lambda: False, lambda: True, lambda: maker.rng.random() < 0.5]]
+    runs = [run(source, coin=each.coin, outside=each, more=each.more, new=itertools.count().__next__)
+            for each in map(Outside, [lambda: False, lambda: True, lambda: maker.rng.random() < 0.5])]
     for name, reached in zip(maker.names, maker.reached):
         largest = max(len(eval(reached, variables)) for variables in runs)
         count = projected.get(name, 0)
@@ -113,3 +160,5 @@ for seed in range(int(sys.argv[1]) if sys.argv[1:] else 250):
     check(Maker(random.Random(seed), [VARIABLE, VARIABLE], FOR_LISTS))
     rng = random.Random(f"anywhere {seed}")
     check(Maker(rng, rng.choices(HOMES, k=2), rng.choice([WITH_SLICES, FOR_DICTS])))
+    statements = rng.choice([FOR_LISTS + HANDED_OVER, FOR_DICTS])
+    check(Maker(rng, rng.choices(HOMES, k=2), statements, CALLBACKS))
