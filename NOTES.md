@@ -58,6 +58,8 @@
   unless the source shows that they can't. So may `math.sqrt`, `max`, `remove` and their like.
 - A removal that fails, as `del a[key]` may, takes nothing out. A size check stays good if nothing
   that can fail comes between it and the addition.
+- A generator may stop at any `yield`, or never start, unless a loop that can't be cut short, or
+  `list` or its like, is sure to read it to its end.
 - A removal in a callback or another thread happens only sometimes, but a thread that empties a
   collection in every round bounds it.
 - A check on one collection's size counts for another when the two are in step: they gain the same
@@ -86,6 +88,7 @@
   when the objects that hold them are dropped one by one.
 - A fixed key is taken to stay in its dictionary. If `popitem` or the like keeps taking that key out
   in place of a new one, the growth is missed.
+- `map` and a generator expression are taken to run at once and in full, even if nothing reads them.
 - A number that's kept in range by reversing its step, and not by setting it back, seems to grow.
 - A timer isn't recognized if the time that has passed is first put in a variable.
 - It doesn't follow `queue.Queue`, arrays, strings, caches, subclasses of `list` or `dict`, `*args`,

@@ -40,11 +40,15 @@ pub data Object {
   is_resized_later: Bool = false,  // in a pass other than the one that made it
   loses_fields: Bool = false,      // A key or an attribute may be deleted.
   is_excerpt: Bool = false,        // It's a slice that keeps only a few items, or a fraction.
+  reading: Reading = :perhaps,     // if it's a generator
   sources: Set<Id> = Set(),        // the collections that it was filled from, in the main loop
   kept_whole: Set<Id> = Set(),     // those from earlier passes that reached it without being cut
   fields: Map<Text, Value> = Map(),
   holders: Set<Place> = Set(),  // where it's been stored, earliest first
 }
+
+// How far a generator is sure to be read.
+pub type Reading = perhaps | started | finished
 
 // One object stands for all that are created at the same site, by way of the same calls.
 pub data Origin { context: Id?, site: Site, detail: Text = "" }
@@ -145,6 +149,12 @@ pub fn Heap.mark_resized(edit self, ref: Ref) {
 }
 
 pub fn Heap.mark_capped(edit self, id: Id) { @objects[id].is_capped = true }
+
+pub fn Heap.note_reading(edit self, id: Id, reading: Reading) {
+  if Int(reading) <= Int(@objects[id].reading) { return }
+  @objects[id].reading = reading
+  @revision += 1
+}
 
 pub fn Heap.mark_excerpt(edit self, id: Id) { @objects[id].is_excerpt = true }
 

@@ -175,8 +175,10 @@ class Translator:
     # Statements
 
     def Expr(self, node):
-        if isinstance(node.value, ast.Yield):
-            yield Action.collect(None, self.expression(node.value.value))
+        if isinstance(node.value, ast.YieldFrom):
+            item = self.hidden_variable("item")
+            body = [Statement(node.lineno, Action.evaluate(Expression.yielded(item)))]
+            yield Action.loop_over(self.site(), item, self.expression(node.value.value), body)
         else:
             yield Action.evaluate(self.expression(node.value))
 
@@ -287,7 +289,10 @@ class Translator:
         with self.inside(self.scope_of(node)) as scope:
             body = self.block(node.body)
         if is_generator(node):
-            items = Expression.build(self.site(), Kind.list, body)
+            # A `with` runs its generator to the end.
+            is_finished = "contextmanager" in decorators or "asynccontextmanager" in decorators
+            items = (Expression.build(self.site(), Kind.list, body) if is_finished
+                     else Expression.generator(self.site(), body))
             body = [Statement(node.lineno, Action.leave(Exit.end_call, items))]
         role = next((ROLES[name] for name in decorators if name in ROLES), Role.plain)
         target = self.variable(node.name)
@@ -415,6 +420,12 @@ class Translator:
 
     def NamedExpr(self, node):
         return Expression.bind(self.expression(node.target), self.expression(node.value))
+
+    def Yield(self, node):
+        return Expression.yielded(self.expression(node.value))
+
+    def YieldFrom(self, node):
+        return Expression.yielded(Expression.other([self.expression(node.value)]))
 
     def Await(self, node):
         return self.expression(node.value)

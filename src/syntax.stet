@@ -74,6 +74,8 @@ pub type Expression =
   | choice(condition: Expression, yes: Expression, no: Expression)
   | tuple(site: Site, List<Expression>)
   | build(site: Site, Kind, List<Statement>)  // a display or a comprehension
+  | generator(site: Site, List<Statement>)    // what a function with a `yield` returns
+  | yielded(Expression)
   | function(index: Int, defaults: List<Argument>)
   | class(scope: Site, bases: List<Expression>, body: List<Statement>)
   | bind(target: Expression, value: Expression)  // as in `a := b`

@@ -15,6 +15,7 @@ part walk_expressions
 part walk_failures
 part walk_flow
 part walk_functions
+part walk_generators
 part walk_library
 part walk_lookups
 part walk_loops
@@ -26,7 +27,7 @@ part walk_statements
 import ./bounds { Bounds }
 import ./clues
 import ./events { Change, Event, Failure, Loop, Pace, Rounds }
-import ./heap { Code, Form, Heap, Junction, Line, Object, Origin, Place, items }
+import ./heap { Code, Form, Heap, Junction, Line, Object, Origin, Place, Reading, items }
 import ./stamps { Stamp }
 import ./syntax {
   Action, Argument, Exit, Expression, Function, Handler, Kind, Module, Site, Statement,
@@ -77,8 +78,9 @@ type Walker {
   // A stretch is some code that runs all together or not at all, with the calls that it makes.
   stretch: Int = 0,
   stretches: Int = 0,
-  whole_pass: Int = 0,            // the stretch that this pass began with
-  made_in: Map<Id, Int> = Map(),  // the stretch in which each object was made
+  whole_pass: Int = 0,               // the stretch that this pass began with
+  made_in: Map<Id, Int> = Map(),     // the stretch in which each object was made
+  generators: Map<Id, Int> = Map(),  // the same for each generator
 
   // What may fail, and what may have changed.
   guards: List<Guard> = [],          // the `try` statements around this code, outermost first

@@ -11,7 +11,10 @@ fn Walker.make_collection(edit self, site: Site, kind: Kind) -> Ref {
 }
 
 fn Walker.build(edit self, site: Site, kind: Kind, body: [Statement]) -> Value {
-  made = @make_collection(site, kind)
+  @build_into(@make_collection(site, kind), body)
+}
+
+fn Walker.build_into(edit self, made: Ref, body: [Statement]) -> Value {
   line = @line
   @building.push(made)
   @block(body)

@@ -7,6 +7,7 @@ const nothing_yet = Value { scalar: :range(:number(0.0)) }
 fn Walker.construct(edit self, name: Str, call: Call) -> Value? {
   site = call.site
   source = call.arguments.first() else nothing_yet
+  if name is "list" | "tuple" | "sorted" | "set" { @note_reading(source, :finished) }
   match (name.trim_prefix("collections."), call.arguments) {
     ("list" | "tuple" | "sorted" | "reversed" | "iter" | "itertools.cycle", _) =>
       @copy_as(site, :list, source)

@@ -59,6 +59,7 @@ fn Walker.add_next(edit self, targets: [Ref], source: Value) {
 }
 
 fn Walker.extend(edit self, targets: [Ref], source: Value) {
+  @note_reading(source, :finished)
   @for_each_in(source, walker => walker.add_next(targets, source))
 }
 

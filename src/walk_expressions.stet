@@ -37,6 +37,8 @@ fn Walker.evaluate(edit self, expression: Expression) -> Value {
     :choice(condition, yes, no) => @choice(condition, yes, no)
     :tuple(site, parts) => @tuple(site, parts.map(each => @evaluate(each)))
     :build(site, kind, body) => @build(site, kind, body)
+    :generator(site, body) => @generate(site, body)
+    :yielded(item) => @yield_item(@evaluate(item))
     :function(index, defaults) => @define(index, defaults)
     :class(scope, bases, body) => @define_class(scope, bases, body)
     :bind(target, inner) => {

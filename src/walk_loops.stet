@@ -45,6 +45,7 @@ fn Walker.loop_over(
 
   before = @tally()
   round = @round_of(sequence, walker => walker.visit_item(site, target, sequence, body))
+  @note_reading(sequence, reading_by(round))
   evidence = if is_endless_generator {
     some(Evidence.certain)
   } else {

@@ -66,6 +66,14 @@ CALLBACKS = [
     ("outside.register(F)", "pass"), ("outside.register(functools.partial(F, 0))", "pass"),
     ("", "outside.submit(F)"), ("", "outside.after(0, F)"),
 ]
+GENERATORS = [
+    ("", "for _ in F(): pass"), ("", "list(F())"), ("", "for _ in enumerate(F()): continue"),
+    ("", "for _ in F():\n    if coin(): break"), ("", "other = F()"), ("", "other = next(F(), 0)"),
+    ("", "other = F()\nif coin(): list(other)"), ("", "other = next(iter(F()), 0)"),
+    ("", "try:\n    for _ in F(): 1 / coin()\nexcept ZeroDivisionError: pass"),
+    ("def F_again(): yield from F()", "list(F_again())"),
+    ("def F_again(): yield from F()", "other = next(F_again(), 0)"),
+]
 HANDED_OVER = ["outside.submit(push, X)", "outside.after(0, push, X)", "outside.after(0, drop, X)",
                "outside.submit(X.append, 0)", "outside.submit(functools.partial(push, X))"]
 
@@ -127,7 +135,10 @@ class Maker:
     def detour(self):
         """Puts some statements in a function, and returns what gets them run."""
         name, detours, self.detours = f"f{next(self.numbers)}", self.detours, ()
-        body = self.block(1).replace("continue", "return")
+        body = self.block(1)
+        if detours is GENERATORS:
+            body += self.rng.choice(["yield\n", "_ = yield\n"]) + self.block(1)
+        body = body.replace("continue", "return")
         self.detours = detours
         before, during = (code.replace("F", name) for code in self.rng.choice(detours))
         self.setup += f"def {name}(*_):\n    global a, b\n{indented(body)}{before}\n"
@@ -162,3 +173,4 @@ for seed in range(int(sys.argv[1]) if sys.argv[1:] else 250):
     check(Maker(rng, rng.choices(HOMES, k=2), rng.choice([WITH_SLICES, FOR_DICTS])))
     statements = rng.choice([FOR_LISTS + HANDED_OVER, FOR_DICTS])
     check(Maker(rng, rng.choices(HOMES, k=2), statements, CALLBACKS))
+    check(Maker(rng, rng.choices(HOMES, k=2), rng.choice([FOR_LISTS, FOR_DICTS]), GENERATORS))
