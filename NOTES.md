@@ -29,6 +29,8 @@
 - It's a loop with no way out, or one of unknown length that sleeps or draws a frame in each round.
   If none is clearly it, the last `while` that the program reaches is taken.
 - A framework's `draw`, `update` or repeating timer counts as one, and so does a thread's loop.
+- A loop in a generator that's made before the main loop goes round when a pass asks it for an item,
+  by `next`, `send` or a `for`. If it's endless and no pass is seen to ask, it goes round in each frame.
 - A thread or a timer that waits a second or more in each round goes at that pace, not at `--fps`.
 
 **Rates**

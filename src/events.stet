@@ -36,7 +36,12 @@ pub fn can_leave(body: [Event]) -> Bool {
 }
 
 // Something that runs again and again until closing.
-pub data Loop { line: Line, pace: Pace, pass: List<Event> }
+pub data Loop {
+  line: Line,
+  pace: Pace,
+  pass: List<Event>,
+  generator: Id? = none,  // the one that it yields for
+}
 
 pub type Pace =
   | main

@@ -1,5 +1,5 @@
 // Collections that are changed from a generator.
-import ./helpers { looping }
+import ./helpers { growing, looping }
 
 const generators = """
   a = []; b = []
@@ -53,4 +53,45 @@ test "a `with` runs its generator to the end" {
 test "a counter that's set back after a `yield` may never be" {
   counting = "a = \{}; n = 0\ndef count():\n  global n\n  n += 1; yield\n  if n > 9: n = 0"
   expect looping(counting, "next(count()); a[n] = 1") == "a 864"
+}
+
+// `later` is made before the main loop, from a function with this body.
+fn resuming(body: Str, pass: Str) -> Text {
+  looping("a = []\ndef steps():\n  {body.replace("\n", "\n  ")}\nlater = steps()", pass)
+}
+
+test "a generator's loop goes round as often as the main loop asks it for an item" {
+  adding = each("while True: a.append(1); yield", "for n in itertools.count(): a.append((yield))")
+  expect resuming(adding, "next(later)") == "a 864"
+  expect resuming(adding, "next(later); later.send(1)") == "a 1728"
+  expect resuming(adding, "if new_visitor(): next(later)") == "a 10"
+  expect resuming(adding, "next(later); a.pop()") == ""
+  expect resuming(adding, "for x in later:\n  if done(): break") == "a >=864"
+}
+
+test "a loop that may end, or that doesn't yield once in each round, gives a less certain count" {
+  expect resuming("while camera.is_open(): a.append(1); yield", "next(later)") == "a <=864"
+  expect resuming("for line in port: a.append(1); yield", "next(later)") == "a <=864"
+  expect resuming("while True:\n  a.append(1)\n  if ready(): yield", "next(later)") == "a >=864"
+  expect resuming("while True: a.pop(); yield; yield", "a.append(1); next(later)") == "a 864"
+  expect resuming("for _ in range(9): a.append(1); yield", "next(later, None)") == ""
+}
+
+test "a generator's own variables last, unless each round makes them afresh" {
+  expect resuming("seen = []\nwhile ready(): seen.append(1); yield", "next(later)") == "seen <=864"
+  expect resuming("while ready(): row = []; yield; row.append(1)", "next(later)") == ""
+  expect resuming("while ready(): a.append(1); del a[:-9]; yield", "next(later)") == ""
+}
+
+test "an endless generator doesn't hide the main loop" {
+  frames = "a = []\ndef frames():\n  while True: yield read()\n"
+  expect growing(frames + "later = frames()\nwhile is_open(): a.append(next(later))") == "a 864"
+  expect growing(frames + "while is_open(): a.append(next(frames()))") == "a 864"
+  expect growing(frames + "later = frames()\nfor frame in later: a.append(frame)") == "a 864"
+}
+
+test "one generator may be fed by another" {
+  inner = "def inner():\n  while True: a.append(1); yield\n"
+  expect resuming(inner + "yield from inner()", "next(later); next(later)") == "a 1728"
+  expect resuming("while True: a.append(1); yield next(later)", "next(later)") == "a 864"
 }

@@ -38,7 +38,8 @@ def parse(source):
         text, tree, table = read(source)
         translator = Translator(table)
         return Module(translator.block(tree.body), translator.functions, text.split("\n"),
-                      outside_imports(tree), translator.deep_blocks, translator.deep_expressions)
+                      outside_imports(tree), translator.loops_with_yield,
+                      translator.deep_blocks, translator.deep_expressions)
     except (RecursionError, MemoryError):
         raise InvalidPython(None, "it's nested too deeply") from None
 
@@ -102,6 +103,7 @@ class Translator:
 
     def __init__(self, table):
         self.functions, self.last_site, self.scopes = [], MODULE_SCOPE, []
+        self.loops_with_yield = []
         self.depth, self.deep_blocks, self.deep_expressions = 0, [], []
         self.tables = {(each.get_name(), each.get_lineno()): each for each in tables_below(table)}
         self.globals = {
@@ -113,6 +115,12 @@ class Translator:
     def site(self):
         self.last_site += 1
         return self.last_site
+
+    def loop_site(self, node):
+        site = self.site()
+        if self.scopes and is_generator(node):
+            self.loops_with_yield.append(site)
+        return site
 
     @contextmanager
     def inside(self, scope):
@@ -178,7 +186,8 @@ class Translator:
         if isinstance(node.value, ast.YieldFrom):
             item = self.hidden_variable("item")
             body = [Statement(node.lineno, Action.evaluate(Expression.yielded(item)))]
-            yield Action.loop_over(self.site(), item, self.expression(node.value.value), body)
+            yield Action.loop_over(self.loop_site(node), item, self.expression(node.value.value),
+                                   body)
         else:
             yield Action.evaluate(self.expression(node.value))
 
@@ -205,11 +214,12 @@ class Translator:
                             self.block(node.orelse))
 
     def While(self, node):
-        yield Action.loop_while(self.site(), self.expression(node.test), self.block(node.body))
+        yield Action.loop_while(self.loop_site(node), self.expression(node.test),
+                                self.block(node.body))
         yield from self.loop_else(node)
 
     def For(self, node):
-        yield Action.loop_over(self.site(), self.expression(node.target),
+        yield Action.loop_over(self.loop_site(node), self.expression(node.target),
                                self.expression(node.iter), self.block(node.body))
         yield from self.loop_else(node)
 

@@ -12,6 +12,7 @@ pub data Module {
   functions: List<Function>,
   lines: List<Text>,
   imports: List<Text>,  // the modules that it imports from outside the standard library
+  loops_with_yield: List<Site>,
 
   // A value from Python can nest only about 250 deep, which a long chain of `elif` or `+` exceeds.
   // So the tree is cut at intervals, and a `continued` case gives the position of the rest here.

@@ -78,9 +78,12 @@ type Walker {
   // A stretch is some code that runs all together or not at all, with the calls that it makes.
   stretch: Int = 0,
   stretches: Int = 0,
-  whole_pass: Int = 0,               // the stretch that this pass began with
-  made_in: Map<Id, Int> = Map(),     // the stretch in which each object was made
-  generators: Map<Id, Int> = Map(),  // the same for each generator
+  whole_pass: Int = 0,            // the stretch that this pass began with
+  made_in: Map<Id, Int> = Map(),  // the stretch in which each object was made
+
+  // Generators.
+  generators: Map<Id, Int> = Map(),  // the stretch in which each was made
+  paused: List<Paused> = [],
 
   // What may fail, and what may have changed.
   guards: List<Guard> = [],          // the `try` statements around this code, outermost first

@@ -173,6 +173,7 @@ fn Walker.get_item(edit self, owner: Value, key: Value) -> Value {
 
 // What a `for` gets from a value.
 fn Walker.items_of(edit self, sequence: Value) -> Value {
+  @resume(sequence)
   if sequence.scalar is :range(length) { return Value { scalar: computed_from([@settle(length)]) } }
   dicts = sequence.refs.filter(ref => @form(ref) == :collection(:dict))
   if dicts.is_empty() { @get_item(sequence, Value {}) } else { @keys_of(dicts) }
@@ -211,6 +212,7 @@ fn Walker.call_method(edit self, receiver: Value, name: Str, call: Call) -> Valu
       pair = @tuple(call.site, [@items_of(receiver), @get_item(receiver, Value {})])
       return @view(call.site, receiver, pair)
     }
+    ("send", [_]) if targets.any(target => @generators.has(target.id)) => return @items_of(receiver)
     ("clear", []) => @change(:reset, targets)
     ("remove", [item]) => @remove_key(targets, item)
     ("discard", [item]) => @remove_if_present(known, item)

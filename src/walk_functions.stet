@@ -10,11 +10,15 @@ data Activation {
   result: Value = unset,
   assigned_at_return: Set<Place>? = none,
   is_recursive: Bool = false,
+  is_resumed: Bool = false,  // It's a generator's, from before the main loop.
 }
 
 // A call that was made in the main loop outlives its pass only by way of a closure that's kept.
 fn Walker.is_old_frame(self, frame: Id) -> Bool {
-  if @calls.find_where(call => call.frame == frame) is some(at) { return at < @calls_before_pass }
+  if @calls.find_where(call => call.frame == frame) is some(at) {
+    return at < @calls_before_pass or @calls[at].is_resumed
+  }
+
   @heap.objects[frame].is_from_setup
     or @calls.any(
       call => call.function.is_old and not @heap.objects[call.function.id].is_from_setup
@@ -55,22 +59,31 @@ fn Walker.call_function(edit self, function: Ref, receivers: [Ref], call: Call) 
   frame = @make(call.site, :frame(@definition(code).scope, around), detail: "call {function.id}")
   @pass_arguments(frame, function, receivers, call)
   @reached.add(code)
-  @calls.push(Activation { frame: frame.id, function, code, receivers })
-  caller = replace(edit @frame, frame.id)
-  line = replace(edit @line, Line { file: code.file, number: 1 })
+  activation = Activation { frame: frame.id, function, code, receivers }
+  @run_as(activation, Line { file: code.file, number: 1 }, walker => {
+    walker.block(walker.sources[code.file].tree.functions[code.index].body)
+  })
+}
+
+// Walks some code as the body of a call.
+fn Walker.run_as(edit self, take call: Activation, start: Line, walk: fn(edit Walker)) -> Value {
+  frame = call.frame
+  @calls.push(call)
+  caller = replace(edit @frame, frame)
+  line = replace(edit @line, start)
   loop_depth = replace(edit @loop_depth, 0)
   stretch = @stretch
   outer_returns = @held_at_exits.swap_remove(:end_call)
   body = @arm(walker => {
     walker.stretch = stretch
-    walker.block(walker.sources[code.file].tree.functions[code.index].body)
+    walk(edit walker)
     if walker.flow.can_proceed() {
       walker.note_return(values.nothing)
       walker.note_exit(:end_call)
     }
   })
 
-  if @held_at_exits.swap_remove(:end_call) is some(returned) { @return_with(returned, frame.id) }
+  if @held_at_exits.swap_remove(:end_call) is some(returned) { @return_with(returned, frame) }
   if outer_returns is some(numbers) { @held_at_exits[:end_call] = numbers }
   @frame = caller
   @line = line

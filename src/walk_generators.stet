@@ -55,3 +55,89 @@ fn may_fail(block: [Event]) -> Bool {
     else => false
   })
 }
+
+// A loop with a `yield`, in a generator that's made before the main loop. It goes round again
+// whenever a pass asks that generator for an item.
+data Paused {
+  generator: Id,
+  call: Activation,
+  line: Line,
+  head: Head,
+  body: List<Statement>,
+  is_endless: Bool,
+}
+
+type Head = test(Expression) | each(site: Site, target: Expression, sequence: Value)
+
+fn Walker.has_yield(self, site: Site) -> Bool {
+  @sources[@line.file].tree.loops_with_yield.has(site)
+}
+
+// Remembers the loop that's about to be walked, if it's one of those.
+fn Walker.note_paused(edit self, site: Site, head: Head, body: [Statement], is_endless: Bool) {
+  generator = @building.last() else return
+  if @is_in_pass or @loop_depth > 0 or not @has_yield(site) { return }
+  call = @calls.last() else panic("Python allows `yield` only in a function")
+  @paused.push(Paused { generator: generator.id, call, line: @line, head, body, is_endless })
+}
+
+fn Walker.paused_in(self, sequence: Value) -> List<Paused> {
+  @paused.filter(each => sequence.refs.any(ref => ref.id == each.generator))
+}
+
+// Runs what it takes to get another item from a value.
+fn Walker.resume(edit self, sequence: Value) {
+  if not @is_in_pass { return }
+  found = @paused_in(sequence)
+  for paused in found {
+    if @calls.any(call => call.frame == paused.call.frame) { continue }
+
+    // If it was taken for a main loop, it would be counted twice.
+    for edit each in @loops {
+      if each.generator == paused.generator { each.pass.clear() }
+    }
+
+    @heap.mark_resized(Ref { id: paused.generator, is_old: true })
+    is_only_one = found.size == 1 and sequence.refs.size == 1
+    activation = Activation { ..paused.call, assigned_at_return: none, is_resumed: true }
+    _ = @run_as(activation, paused.line, walker => walker.go_round(paused, is_only_one))
+  }
+}
+
+fn Walker.go_round(edit self, paused: Paused, is_only_one: Bool) {
+  @building.push(Ref { id: paused.generator, is_old: false })
+  round = @round([], none, false, walker => match paused.head {
+    :test(condition) => {
+      _ = walker.condition(condition)
+      walker.block(paused.body)
+    }
+    :each(site, target, sequence) => {
+      walker.visit_item(site, target, Value { ..sequence, refs: aged(sequence.refs) }, paused.body)
+    }
+  })
+
+  _ = @building.pop()
+
+  // A round that may yield nothing is followed by another, and one that yields twice is spread out.
+  sure_yields = round.events.count(event => event is :change(_, _, _, _) and yields(event, paused))
+  is_steady = is_only_one and paused.is_endless and round.flow.exits.is_empty()
+  rounds: Rounds = :counted(
+    match (sure_yields, round.events.count(event => yields(event, paused))) {
+      (0, _) => :unknown
+      (1, 1) if is_steady => :exactly(1)
+      else => :at_most(1)
+    }
+  )
+
+  @finish_loop(rounds, round)
+}
+
+fn yields(event: Event, paused: Paused) -> Bool {
+  match event {
+    :change(_, targets, _, _) => targets.any(target => target.id == paused.generator)
+    :branch(_, yes, no) =>
+      yes.any(each => yields(each, paused)) or no.any(each => yields(each, paused))
+    :repeat(_, body) => body.any(each => yields(each, paused))
+    else => false
+  }
+}

@@ -9,7 +9,12 @@ type Evidence =
   | likely    // It also waits in each round, and isn't counting toward an end.
   | certain
 
-data Candidate { at: LoopSite, evidence: Evidence }
+data Candidate { at: LoopSite, evidence: Evidence, has_yield: Bool }
+
+// A generator's loop goes round only when something else asks it to, so it rules out no other.
+fn Candidate.rules_out_others(self, least: Evidence) -> Bool {
+  Int(@evidence) >= Int(least) and not @has_yield
+}
 
 // How much had been seen when a loop began.
 data Tally { pauses: Int, frames_drawn: Int, candidates: Int }
@@ -65,16 +70,21 @@ fn Walker.evidence_for_for(self, source: Expression, rounds: Rounds, before: Tal
 // A loop that's taken as a main loop makes those inside it ordinary, until they're seen again.
 fn Walker.propose(edit self, site: Site, evidence: Evidence?, before: Tally) {
   found = evidence else return
-  has_better_inside = @candidates[before.candidates..].any(inner => inner.evidence != :possible)
+  has_better_inside = @candidates[before.candidates..].any(inner => inner.rules_out_others(:likely))
   if found == :possible and has_better_inside { return }
   @candidates.truncate(before.candidates)
-  @candidates.push(Candidate { at: LoopSite { file: @line.file, site }, evidence: found })
+  @add_candidate(site, found)
+}
+
+fn Walker.add_candidate(edit self, site: Site, evidence: Evidence) {
+  at = LoopSite { file: @line.file, site }
+  @candidates.push(Candidate { at, evidence, has_yield: @has_yield(site) })
 }
 
 // If none is certain, the last loop is taken too, since a program ends up in its main loop.
 fn Walker.choose_main_loops(edit self) {
   candidates = replace(edit @candidates, [])
-  has_certain = candidates.any(candidate => candidate.evidence == :certain)
+  has_certain = candidates.any(candidate => candidate.rules_out_others(:certain))
     or @handovers.any(handover => handover.pace == :frames)
   for at, candidate in candidates {
     if candidate.evidence != :possible or not has_certain and at == candidates.size - 1 {
@@ -85,7 +95,8 @@ fn Walker.choose_main_loops(edit self) {
 
 fn Walker.main_loop(edit self, site: Site, walk: fn(edit Walker)) {
   line = @line
-  @candidates.push(Candidate { at: LoopSite { file: line.file, site }, evidence: :certain })
+  generator = if @has_yield(site) { @building.last()?.id } else { none }
+  @add_candidate(site, :certain)
   inner_loops = @loops.size
   async_pauses = @async_pauses
   var pass = @walk_pass(walk)
@@ -95,7 +106,7 @@ fn Walker.main_loop(edit self, site: Site, walk: fn(edit Walker)) {
   sleeps = pass.filter_map(event => if event is :sleep(seconds) { some(seconds) } else { none })
   is_beside_others = @is_in_thread or @async_pauses > async_pauses
   pace: Pace = if is_beside_others { :background(sleeps.max()) } else { :main }
-  @loops.push(Loop { line, pace, pass })
+  @loops.push(Loop { line, pace, pass, generator })
 }
 
 fn Walker.walk_pass(edit self, walk: fn(edit Walker)) -> List<Event> {

@@ -73,6 +73,9 @@ GENERATORS = [
     ("", "try:\n    for _ in F(): 1 / coin()\nexcept ZeroDivisionError: pass"),
     ("def F_again(): yield from F()", "list(F_again())"),
     ("def F_again(): yield from F()", "other = next(F_again(), 0)"),
+    ("def F_again():\n    while True: list(F()); yield\nF_later = F_again()", "next(F_later)"),
+    ("def F_again():\n    while frame >= 0: yield from F(); yield\nF_later = F_again()",
+     "other = next(F_later)"),
 ]
 HANDED_OVER = ["outside.submit(push, X)", "outside.after(0, push, X)", "outside.after(0, drop, X)",
                "outside.submit(X.append, 0)", "outside.submit(functools.partial(push, X))"]
