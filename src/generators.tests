@@ -90,6 +90,19 @@ test "an endless generator doesn't hide the main loop" {
   expect growing(frames + "later = frames()\nfor frame in later: a.append(frame)") == "a 864"
 }
 
+test "a loop over a generator that comes to an end isn't a main loop" {
+  loading = """
+    def lines():
+        while True:
+            line = file.readline()
+            if not line: break
+            yield line
+    words = []
+    for line in lines(): words.append(line)
+    """
+  expect looping(loading, "draw(words)") == ""
+}
+
 test "one generator may be fed by another" {
   inner = "def inner():\n  while True: a.append(1); yield\n"
   expect resuming(inner + "yield from inner()", "next(later); next(later)") == "a 1728"

@@ -61,10 +61,11 @@ fn may_fail(block: [Event]) -> Bool {
 data Paused {
   generator: Id,
   call: Activation,
+  at: LoopSite,
   line: Line,
   head: Head,
   body: List<Statement>,
-  is_endless: Bool,
+  is_endless: Bool = false,  // It's as sure to go on as a main loop is.
 }
 
 type Head = test(Expression) | each(site: Site, target: Expression, sequence: Value)
@@ -74,11 +75,16 @@ fn Walker.has_yield(self, site: Site) -> Bool {
 }
 
 // Remembers the loop that's about to be walked, if it's one of those.
-fn Walker.note_paused(edit self, site: Site, head: Head, body: [Statement], is_endless: Bool) {
+fn Walker.note_paused(edit self, site: Site, head: Head, body: [Statement]) {
   generator = @building.last() else return
   if @is_in_pass or @loop_depth > 0 or not @has_yield(site) { return }
   call = @calls.last() else panic("Python allows `yield` only in a function")
-  @paused.push(Paused { generator: generator.id, call, line: @line, head, body, is_endless })
+  at = LoopSite { file: @line.file, site }
+  @paused.push(Paused { generator: generator.id, call, at, line: @line, head, body })
+}
+
+fn Walker.note_endless(edit self, at: LoopSite) {
+  if edit @paused.last_where(each => each.at == at) is some(paused) { paused.is_endless = true }
 }
 
 fn Walker.paused_in(self, sequence: Value) -> List<Paused> {

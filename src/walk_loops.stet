@@ -2,7 +2,7 @@
 part of walk
 
 fn Walker.loop_while(edit self, site: Site, condition: Expression, body: [Statement]) {
-  @note_paused(site, :test(condition), body, is_endless: condition is :number(n) and n != 0.0)
+  @note_paused(site, :test(condition), body)
   if @is_main_loop(site) {
     return @main_loop(site, walker => {
       _ = walker.condition(condition)
@@ -33,10 +33,8 @@ fn Walker.loop_over(
   earlier_candidates = @candidates.size
   sequence = @evaluate(source)
   feeders = @paused_in(sequence)
-  has_endless_feeder = feeders.any(feeder => feeder.is_endless)
-  is_endless = has_endless_feeder or clues.suggests_endless(source)
-  if is_endless or not feeders.is_empty() or not @is_limited(sequence) {
-    @note_paused(site, :each(site, target, sequence), body, is_endless)
+  if not feeders.is_empty() or clues.suggests_endless(source) or not @is_limited(sequence) {
+    @note_paused(site, :each(site, target, sequence), body)
   }
 
   if @is_main_loop(site) {
@@ -54,7 +52,8 @@ fn Walker.loop_over(
   before = @tally()
   round = @round_of(sequence, walker => walker.visit_item(site, target, sequence, body))
   @note_reading(sequence, reading_by(round))
-  never_ends = has_endless_feeder and not @is_in_pass and reading_by(round) is :finished
+  never_ends =
+    feeders.any(feeder => feeder.is_endless) and not @is_in_pass and reading_by(round) is :finished
   evidence = if is_endless_generator or never_ends {
     some(Evidence.certain)
   } else {

@@ -78,6 +78,7 @@ fn Walker.propose(edit self, site: Site, evidence: Evidence?, before: Tally) {
 
 fn Walker.add_candidate(edit self, site: Site, evidence: Evidence) {
   at = LoopSite { file: @line.file, site }
+  if evidence == :certain { @note_endless(at) }
   @candidates.push(Candidate { at, evidence, has_yield: @has_yield(site) })
 }
 
