@@ -68,6 +68,11 @@ pub fn growth(steps: [Step], passes: Runs) -> Growth {
 
   claim if succeeds and result.is_open_ended { has_open_loop(steps) }
 
+  // No fixed number of removals keeps up with such a loop.
+  claim if succeeds and not always_resets(steps) and steps.any(step => is_open_addition(step)) {
+    result.items >= passes.total and (result.is_open_ended or passes.total == 0)
+  }
+
   // There's no alarm for a collection that's always reset, or that nothing adds to.
   claim if always_resets(steps) { succeeds and result.items == 0 }
   claim if succeeds and not can_add(steps) { result.items == 0 }
@@ -133,6 +138,9 @@ fn weigh(steps: [Step], runs: Runs) -> Balance {
 
   claim if succeeds { result.added <= all_additions(steps, runs.exact()) }
   claim if succeeds and result.unmeasured > 0 { has_open_loop(steps) }
+  claim if succeeds and steps.any(step => is_open_addition(step)) {
+    result.unmeasured >= runs.total
+  }
 
   var total = Balance {}
   for at, step in steps {
@@ -252,6 +260,7 @@ fn weigh_loop(count: Count, body: [Step], runs: Runs) -> Balance {
   }
 
   claim if succeeds and result.unmeasured > 0 { count is :unknown or has_open_loop(body) }
+  claim if succeeds and count is :unknown and body is [:add] { result.unmeasured >= runs.total }
 
   body_runs = match count {
     :exactly(rounds) | :at_most(rounds) => Runs {

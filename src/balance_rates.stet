@@ -165,3 +165,5 @@ spec fn has_open_loop(steps: [Step]) -> Bool {
     else => false
   })
 }
+
+spec fn is_open_addition(step: Step) -> Bool { step is :repeat(:unknown, [:add]) }
