@@ -149,6 +149,7 @@ fn weigh(steps: [Step], runs: Runs) -> Balance {
         and total.added >= sure_additions(steps[..at]) * runs.total
     }
 
+    // What's been added so far lies between its two bounds.
     invariant total.added + total.unmeasured >= rated_additions(steps[..at], runs.exact())
     invariant total.added <= all_additions(steps[..at], runs.exact())
 

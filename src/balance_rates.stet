@@ -143,8 +143,6 @@ proof fn plain_additions_survive(steps: [Step], often: Often) {
     plain_addition_is_rated(step, often)
   }
 
-  prove rated_additions(steps, often) >= steps.sum(step => plain_additions(step, often))
-
   if steps.all(step => step is :add or can_be_skipped(step)) {
     prove not always_resets(steps)
     prove sure_removals(steps) == 0
@@ -153,9 +151,6 @@ proof fn plain_additions_survive(steps: [Step], often: Often) {
 
 proof fn plain_addition_is_rated(step: Step, often: Often) {
   claim rated_additions([step], often) >= plain_additions(step, often)
-
-  prove every each: Often { surviving_additions([:add], each) == each.total }
-  prove every each: Often { surviving_additions([], each) == 0 }
 }
 
 spec fn has_open_loop(steps: [Step]) -> Bool {

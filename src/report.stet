@@ -50,7 +50,6 @@ fn ranking(sources: [Source], season: Season, ranked: [Finding]) -> List<Text> {
   var lines = List<Text>()
   for at, finding in ranked {
     invariant not lines.has(all_clear)
-    invariant every done in 0..at { lines.has(heading(sources, done, ranked[done])) }
 
     lines.push(heading(sources, at, finding))
     for detail in details(sources, season, finding) { lines.push("   {detail}") }
@@ -64,7 +63,8 @@ fn heading(sources: [Source], at: Size, finding: Finding) -> Text {
   claim result != all_clear
 
   subject = finding.subject
-  "{at + 1}. {subject.name} ({subject.kind?.name else "loaded"}, {locate(sources, subject.made_at)})"
+  kind = subject.kind?.name else "loaded"
+  "{at + 1}. {subject.name} ({kind}, {locate(sources, subject.made_at)})"
 }
 
 fn details(sources: [Source], season: Season, finding: Finding) -> List<Text> {
