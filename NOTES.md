@@ -8,6 +8,9 @@
    of them does keep failing under `except Exception`, its leak is missed.
 2. **Does `(today, zone)` add one item a day, or one for each zone?** We count one for each round of
    the loops around it. So it's one a day if the zone is read once in each pass, which is too few.
+3. **Is `time.time() - last > 60` a timer if its own code doesn't set `last`?** We take it for one
+   that goes off once a minute. But as a check for an empty room, it holds on every idle frame. The
+   collection is still reported, with a count that's far too low.
 
 ## Rules that must always hold
 1. A collection that's created and discarded within one pass is never reported.
@@ -30,7 +33,7 @@
   If none is clearly it, the last `while` that the program reaches is taken.
 - A framework's `draw`, `update` or repeating timer counts as one, and so does a thread's loop.
 - A loop in a generator that's made before the main loop goes round when a pass asks it for an item,
-  by `next`, `send` or a `for`. If it's endless and no pass is seen to ask, it goes round in each frame.
+  by `next`, `send` or a `for`. If it's endless and no pass is seen to ask, it is a main loop.
 - A thread or a timer that waits a second or more in each round goes at that pace, not at `--fps`.
 
 **Rates**
@@ -43,6 +46,9 @@
   code that's nested in any other rate in the same way.
 - Under another rate, a visitor condition may never hold, so its `else` is counted in full. Where
   either arm might run, the one that adds more counts.
+- Shares inside each other are multiplied, as if they were unrelated. A rate that's joined to an
+  unknown condition keeps its rate, and its `else` gets only the other frames. Of two arms that might
+  each run, only one's bursts count. In these cases a count can be too low.
 - Any other callback, and a `functools.partial`, is taken to run up to once in each frame.
 - Code under a variable that's always false, such as `DEBUG`, adds nothing.
 
@@ -68,6 +74,7 @@
   number of items under the same conditions, and lose them likewise. Otherwise the removal happens
   only sometimes. `del ys[:len(xs) - 300]` is such a check too.
 - Keeping a slice of limited length is a reset, unless the rest is kept too, as in `a = a + a[-3:]`.
+  It isn't one either if the same new list takes in all of the old one on some other path.
 - `len(a) == 100` is a size check only if items come one at a time.
 
 **Keys**
@@ -95,5 +102,5 @@
 - A timer isn't recognized if the time that has passed is first put in a variable.
 - It doesn't follow `queue.Queue`, arrays, strings, caches, subclasses of `list` or `dict`, `*args`,
   `getattr`, `exec`, `__enter__`, `__iter__`, a decorator's wrapper, or the function that's given to
-  `filter` or `sorted`. The report lists the imports that it didn't read, and the functions that may
-  add to something but that it never saw called.
+  `filter` or `sorted`. The report lists the imports that it didn't read, and the functions that
+  may add to something but that it never saw called.
