@@ -33,7 +33,7 @@
   If none is clearly it, the last `while` that the program reaches is taken.
 - A framework's `draw`, `update` or repeating timer counts as one, and so does a thread's loop.
 - A loop in a generator that's made before the main loop goes round when a pass asks it for an item,
-  by `next`, `send` or a `for`. If it's endless and no pass is seen to ask, it is a main loop.
+  by `next`, `send` or a `for`. If it's endless and no pass is seen to ask, it's a main loop.
 - A thread or a timer that waits a second or more in each round goes at that pace, not at `--fps`.
 
 **Rates**
@@ -47,8 +47,8 @@
 - Under another rate, a visitor condition may never hold, so its `else` is counted in full. Where
   either arm might run, the one that adds more counts.
 - Shares inside each other are multiplied, as if they were unrelated. A rate that's joined to an
-  unknown condition keeps its rate, and its `else` gets only the other frames. Of two arms that might
-  each run, only one's bursts count. In these cases a count can be too low.
+  unknown condition keeps its rate, and its `else` gets only the other frames. Of two arms that
+  might each run, only one's bursts count. In these cases a count can be too low.
 - Any other callback, and a `functools.partial`, is taken to run up to once in each frame.
 - Code under a variable that's always false, such as `DEBUG`, adds nothing.
 
