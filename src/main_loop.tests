@@ -75,3 +75,26 @@ test "one loop's reset doesn't cancel another's additions" {
   expect growing("a = []\nif demo():\n  while True: a.clear()\nelse:\n  while True: a.append(1)")
     == "a <=864"
 }
+
+// `scene` has this main loop, and is started again whenever it ends.
+fn restarted(setup: Str, body: Str) -> Text {
+  growing("""
+    kept = []
+    def scene():
+        {setup}
+        while running():
+            clock.tick(30)
+            {body.replace("\n", "\n        ")}
+    while True:
+        try: scene()
+        except Exception: pass
+    """)
+}
+
+test "a way out of a loop that's started again skips a removal" {
+  leave = each("draw()", "if done(): return", "if done(): break", "if done(): raise OSError")
+  expect restarted("pass", "kept.append(1)\n{leave}\nkept.pop()") == "kept <=864"
+  expect restarted("own = []", "own.append(1)\n{leave}\nown.pop()") == ""
+}
+
+expect restarted("pass", "if done(): kept.append(1); return") == "kept <=864"
