@@ -6,7 +6,7 @@ import itertools
 import random
 import sys
 
-from real_runs import FEW, FRAMES, indented, projections, run
+from real_runs import FEW, FRAMES, indented, projections, put, run
 
 SETUP = """\
 import collections, dataclasses, types
@@ -73,13 +73,6 @@ PLACES = [
 ]
 
 
-def put(template, word, code):
-    """Puts the code in place of each line that's only that word, with that line's margin."""
-    return "".join(
-        "".join(f"{line.removesuffix(word)}{each}\n" for each in code.splitlines())
-        if line.strip() == word else f"{line}\n" for line in template.splitlines())
-
-
 def programs(holder, place, rng):
     """Returns a program that makes the collection in each pass, and one that makes it once."""
     (making, reached), (before, step, skip) = holder, place
@@ -88,8 +81,8 @@ def programs(holder, place, rng):
     using = f"{rng.choice(BETWEEN).replace('SKIP', skip)}\n{filling}"
 
     def program(once, body):
-        return (SETUP.replace("FILL", fill.replace("X", "items")) + once + put(before, "BODY", body)
-                + "while more():\n    kept.append(0)\n" + indented(put(step, "BODY", body))
+        return (SETUP.replace("FILL", fill.replace("X", "items")) + once + put(before, BODY=body)
+                + "while more():\n    kept.append(0)\n" + indented(put(step, BODY=body))
                 ).replace("NEW", new)
 
     shared = "global row, box\n" if before else ""

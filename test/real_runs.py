@@ -1,5 +1,7 @@
 """Shared by the scripts that really run a made-up program, and compare that with $PROGRAM."""
+import itertools
 import os
+import random
 import re
 import subprocess
 
@@ -29,3 +31,30 @@ def projections(source, rates=ONE_DAY):
     found = re.findall(r"^\d+\. (\S+) .*\n   \D+ ([\d,]+) item", result.stdout, re.MULTILINE)
     assert result.returncode == (1 if found else 0), (source, result)
     return {name: int(count.replace(",", "")) for name, count in found}
+
+
+def put(template, **parts):
+    """Puts some code in place of each line that's only its name, with that line's margin."""
+    return "".join(
+        "".join(f"{line.removesuffix(word)}{each}\n" for each in parts[word].splitlines())
+        if (word := line.strip()) in parts else f"{line}\n" for line in template.splitlines())
+
+
+def largest(source):
+    """Returns the most that `a` ends up with, whether `coin()` holds never, always or by luck."""
+    rng = random.Random(0)
+    coins = [lambda: False, lambda: True, lambda: rng.random() < 0.5]
+    return max(len(run(source, coin=coin, new=itertools.count().__next__)["a"]) for coin in coins)
+
+
+def complaint(source, may_be_high=False):
+    """Returns what's wrong with the count for a program in which only `a` may grow, if anything."""
+    real, count = largest(source), sum(projections(source).values())
+    if real > count + FEW or count > real + FEW and not may_be_high:
+        return f"{real} items are counted as {count}:\n{source}"
+
+
+def expect_none(complaints):
+    complaints = list(complaints)
+    wrong = [each for each in complaints if each]
+    assert not wrong, f"{len(wrong)} of {len(complaints)} are wrong. For one, {wrong[0]}"
