@@ -41,6 +41,9 @@ pub data Loop {
   pace: Pace,
   pass: List<Event>,
   generator: Id? = none,  // the one that it yields for
+
+  // If another main loop starts it again: the same pass, where a way out skips the rest.
+  pass_with_exits: List<Event>? = none,
 }
 
 pub type Pace =

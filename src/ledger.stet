@@ -43,6 +43,7 @@ type Ledger {
   season: Season,
   subject: read Subject,
   leaders: [Subject],
+  counts_exits: Bool = false,  // of the main loops that are started again
   wanted: Involvement = :certainly,
   meets_every_size: Bool = false,
   has_exact_check: Bool = false,
@@ -64,12 +65,25 @@ pub fn account(
   subject: Subject,
   leaders: [Subject],
 ) -> Account {
-  var ledger = Ledger { program, sizes, season, subject, leaders }
+  ledger = Ledger { program, sizes, season, subject, leaders }
+  usual = ledger.account()
+
+  // What's made before a loop is first started outlasts each way out of it.
+  if subject.from_setup.is_empty() or program.loops.all(each => each.pass_with_exits is none) {
+    return usual
+  }
+
+  with_exits = Ledger { ..ledger, counts_exits: true }.account()
+  if ledger.gain(with_exits.pass) > ledger.gain(usual.pass) { with_exits } else { usual }
+}
+
+fn Ledger.account(self) -> Account {
+  var ledger = copy self
   var pass = ledger.all_loops()
 
   // `len(trail) == 100` is a size check only if the collection can't step over that size.
   if ledger.has_exact_check and balance.gains_at_most_one(pass) {
-    ledger = Ledger { program, sizes, season, subject, leaders, meets_every_size: true }
+    ledger = Ledger { ..self, meets_every_size: true }
     pass = ledger.all_loops()
   }
 
@@ -106,15 +120,21 @@ fn Ledger.all_loops(edit self) -> List<Step> {
 
 // If several main loops change the collection, there's no telling which the program is in.
 fn Ledger.share_of_frame(edit self, each: Loop, has_rivals: Bool) -> List<Step> {
+  pass = if @counts_exits and each.pass_with_exits is some(other) {
+    other[..]
+  } else {
+    each.pass[..]
+  }
+
   match each.pace {
-    :main if has_rivals => @pass_when(:unknown, each.pass)
-    :main | :frames => @pass(each.pass, :every_frame)
-    :callback(condition) => @pass_when(condition, each.pass)
+    :main if has_rivals => @pass_when(:unknown, pass)
+    :main | :frames => @pass(pass, :every_frame)
+    :callback(condition) => @pass_when(condition, pass)
     :background(sleep) => {
       steps = match sleep {
-        some(seconds) if seconds < 1.0 => branch(:unknown, @pass(each.pass, :every_frame), [])
-        some(seconds) => @pass_when(:timer(seconds), each.pass)
-        none => @pass_when(:unknown, each.pass)
+        some(seconds) if seconds < 1.0 => branch(:unknown, @pass(pass, :every_frame), [])
+        some(seconds) => @pass_when(:timer(seconds), pass)
+        none => @pass_when(:unknown, pass)
       }
 
       // However slowly it goes round, a reset in every round keeps up with anything.

@@ -61,6 +61,7 @@ type Walker {
   loops: List<Loop> = [],
   flow: Flow = Flow {},
   is_in_pass: Bool = false,
+  survives_exits: Bool = false,  // Leaving this main loop doesn't end the program.
   imported: Set<Int> = Set.of([0]),
   reached: Set<Code> = Set(),
   latest: Map<Place, Latest> = Map(),

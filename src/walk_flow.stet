@@ -60,8 +60,8 @@ fn Walker.may_leave(edit self, exit: Exit) { @sometimes(walker => walker.leave(e
 fn Walker.ends_program(self, exit: Exit) -> Bool {
   match exit {
     :next_round => false
-    :end_loop => @loop_depth == 0
-    :end_call => @is_in_pass and @calls.size == @calls_before_pass
+    :end_loop => @loop_depth == 0 and not @survives_exits
+    :end_call => @is_in_pass and @calls.size == @calls_before_pass and not @survives_exits
     :raise => not @is_guarded()
     :quit => true
   }

@@ -103,16 +103,24 @@ fn Walker.main_loop(edit self, site: Site, walk: fn(edit Walker)) {
   var pass = @walk_pass(walk)
 
   // A loop around another main loop goes round only when that one ends.
-  if @loops.size > inner_loops { pass = [:branch(:unknown, pass, [])] }
+  var pass_with_exits: List<Event>? = none
+  if @loops.size > inner_loops {
+    pass = [:branch(:unknown, pass, [])]
+  } else if @is_in_pass and generator is none {
+    pass_with_exits = @walk_pass(walk, survives_exits: true)
+  }
+
   sleeps = pass.filter_map(event => if event is :sleep(seconds) { some(seconds) } else { none })
   is_beside_others = @is_in_thread or @async_pauses > async_pauses
   pace: Pace = if is_beside_others { :background(sleeps.max()) } else { :main }
-  @loops.push(Loop { line, pace, pass, generator })
+  @loops.push(Loop { line, pace, pass, generator, pass_with_exits })
 }
 
-fn Walker.walk_pass(edit self, walk: fn(edit Walker)) -> List<Event> {
+fn Walker.walk_pass(edit self, walk: fn(edit Walker), survives_exits: Bool = false) -> List<Event> {
   was_in_pass = replace(edit @is_in_pass, true)
-  guards = replace(edit @guards, [])
+  survived_exits = replace(edit @survives_exits, survives_exits)
+  guards = @guards
+  if not survives_exits { @guards.clear() }
   loop_depth = replace(edit @loop_depth, 0)
   assigned = replace(edit @assigned, Set())
   iterating = replace(edit @iterating, [])
@@ -122,7 +130,7 @@ fn Walker.walk_pass(edit self, walk: fn(edit Walker)) -> List<Event> {
   @release((_, _) => true)
   held_at_exits = replace(edit @held_at_exits, Map())
   whole_pass = @whole_pass
-  pass = @arm(walker => {
+  var pass = @arm(walker => {
     walker.whole_pass = walker.stretch
     walk(edit walker)
     if walker.flow.can_proceed() { walker.note_exit(:next_round) }
@@ -132,11 +140,13 @@ fn Walker.walk_pass(edit self, walk: fn(edit Walker)) -> List<Event> {
   @release((_, _) => true)
   @loops_around -= 1
   @is_in_pass = was_in_pass
+  @survives_exits = survived_exits
   @guards = guards
   @whole_pass = whole_pass
   @loop_depth = loop_depth
   @assigned = assigned
   @iterating = iterating
   @calls_before_pass = calls_before_pass
+  if survives_exits { _ = skip_after_failures(edit pass.events, _ => []) }
   pass.events
 }
