@@ -90,3 +90,11 @@ expect trail("trail = [half for x in trail for half in x.split()]") == "trail >=
 expect looping("at = numpy.zeros(2)", "at += [1, 0]\nat = at + [0, 1]") == ""
 expect looping("at = numpy.zeros(2)", "at += [1, 0]\nat = at + [0, 1]\nat += at[:2]") == ""
 expect looping("a = []; b = []", "a.append(1); b.extend(a[-10:])") == "b <=8640, a 864"
+
+test "a slice that's measured from the list's own end may be all of it, or none" {
+  expect trail("trail[len(trail):] = [1]") == "trail 864"
+  expect trail("trail.append(1); n = len(trail); trail = trail[:n]") == "trail 864"
+  expect trail("trail += [1, 2]; n = len(trail); del trail[n - 1:]") == "trail 864"
+  expect trail("middle = len(trail) // 2; trail[middle:middle] = [1]") == "trail 864"
+  expect looping("a = []; KEPT = 0", "a.append(1); a = a[-KEPT:]") == "a 864"
+}
