@@ -32,7 +32,7 @@ pub type Scalar =
   | clock
   | time(Frozen<Stamp>)  // a date, or anything that's made from parts of the date and time
   | elapsed              // the seconds since a time that keeps being updated
-  | size_of(List<Ref>)
+  | size_of(List<Ref>, Portion)
   | room_in(List<Ref>)  // a limit, less the collection's size
   | copy_of(List<Ref>)
   | range(length: Scalar)
@@ -40,6 +40,12 @@ pub type Scalar =
   | test(Condition)
   | drifting  // worked out from its own earlier value, as a counter is
   | unknown
+
+// How much of a collection's size a number is.
+pub type Portion =
+  | all
+  | nearly_all  // as in len(a) - 9
+  | fraction    // as in len(a) // 2
 
 pub type Condition =
   | unknown
@@ -157,7 +163,8 @@ fn Scalar.join(self, other: Scalar) -> Scalar {
   match (self, other) {
     (:unset, _) => other
     (_, :unset) => self
-    (:size_of(a), :size_of(b)) => :size_of(merged(a, b))
+    (:size_of(a, first), :size_of(b, second)) =>
+      :size_of(merged(a, b), if first == second { first } else { :nearly_all })
     (:room_in(a), :room_in(b)) => :room_in(merged(a, b))
     (:copy_of(a), :copy_of(b)) => :copy_of(merged(a, b))
     (:range(a), :range(b)) => :range(a.join(b))
@@ -303,8 +310,10 @@ pub fn operate(operator: Str, left: Scalar, right: Scalar) -> Scalar {
     (_, "%", _) if right.is_limit() => :fixed(0)
     (_, "&", :number(mask)) if mask >= 0.0 => :fixed(0)
     (:number(a), _, :number(b)) => calculate(operator, a, b)
-    (:size_of(_), "+" | "-" | "/" | "//", _) if right.is_limit() => left
-    (_, "-", :size_of(refs)) if left.is_limit() => :room_in(refs)
+    (:size_of(refs, _), "/" | "//", _) if right.is_limit() => :size_of(refs, :fraction)
+    (:size_of(refs, :all), "+" | "-", _) if right.is_limit() => :size_of(refs, :nearly_all)
+    (:size_of(_, _), "+" | "-", _) if right.is_limit() => left
+    (_, "-", :size_of(refs, _)) if left.is_limit() => :room_in(refs)
     (:clock, "-", _) if not right.is_fixed() => :elapsed
     (:time(stamp), "-", _) if stamp.layout == stamps.now.layout and not right.is_fixed() => :elapsed
     else => computed_from([left, right])
@@ -327,14 +336,18 @@ fn calculate(operator: Str, a: F64, b: F64) -> Scalar {
 
 // Whether a size that's held below this is bounded. A setting from outside counts.
 pub fn Scalar.is_limit(self) -> Bool {
-  self is not :drifting | :size_of(_) | :elapsed and @stamp()?.period != 0.0
+  self is not :drifting | :size_of(_, _) | :elapsed and @stamp()?.period != 0.0
 }
 
 pub fn compare(operator: Str, left: Scalar, right: Scalar) -> Condition {
   match operator {
     ">" | ">=" => exceeds(left, right)
     "<" | "<=" => exceeds(right, left)
-    "==" => if left is :size_of(_) | :below(_) { equals(left, right) } else { equals(right, left) }
+    "==" => if left is :size_of(_, _) | :below(_) {
+      equals(left, right)
+    } else {
+      equals(right, left)
+    }
     "!=" => compare("==", left, right).opposite()
     else => :unknown
   }
@@ -342,8 +355,8 @@ pub fn compare(operator: Str, left: Scalar, right: Scalar) -> Condition {
 
 fn exceeds(left: Scalar, right: Scalar) -> Condition {
   match (left, right) {
-    (:size_of(refs), _) if right.is_limit() => :is_large(refs)
-    (_, :size_of(refs)) if left.is_limit() => :negated(:is_large(refs))
+    (:size_of(refs, _), _) if right.is_limit() => :is_large(refs)
+    (_, :size_of(refs, _)) if left.is_limit() => :negated(:is_large(refs))
     (:room_in(refs), :number(_)) => :negated(:is_large(refs))
     (:elapsed, :number(seconds)) if seconds > 0.0 => :timer(seconds)
     (:number(seconds), :elapsed) if seconds > 0.0 => :negated(:timer(seconds))
@@ -356,8 +369,8 @@ fn exceeds(left: Scalar, right: Scalar) -> Condition {
 
 fn equals(left: Scalar, right: Scalar) -> Condition {
   match (left, right) {
-    (:size_of(refs), :number(n)) if n == 0.0 => :negated(:is_large(refs))
-    (:size_of(refs), _) if right.is_limit() => :is_full(refs)
+    (:size_of(refs, _), :number(n)) if n == 0.0 => :negated(:is_large(refs))
+    (:size_of(refs, _), _) if right.is_limit() => :is_full(refs)
     (:nothing, :number(_)) => never_holds
     (:below(limit), :number(_)) => :share(1.0 / limit)
     else => :unknown

@@ -191,7 +191,7 @@ fn Walker.keys_of(edit self, dicts: [Ref]) -> Value {
 
 // The size of a collection that never changes is as good as a constant.
 fn Walker.settle(self, scalar: Scalar) -> Scalar {
-  :size_of(refs) = scalar else return scalar
+  :size_of(refs, _) = scalar else return scalar
   if refs.all(ref => @heap.is_steady(ref.id)) { fixed.scalar } else { scalar }
 }
 

@@ -28,7 +28,7 @@ fn Walker.construct(edit self, name: Str, call: Call) -> Value? {
       Value { refs: [made] }
     }
     ("enumerate", [_, ..]) => {
-      position = computed_from([@settle(:size_of(@original_of(source)))])
+      position = computed_from([@settle(:size_of(@original_of(source), :all))])
       @view(site, source, @tuple(site, [
         Value { scalar: position, bounds: bounds.whole(0.0) },
         @items_of(source),

@@ -30,7 +30,7 @@ fn Walker.copy_of(self, source: Value) -> Scalar {
 fn Walker.original_of(self, value: Value) -> List<Ref> {
   match value.scalar {
     :copy_of(refs) if not value.refs.any(ref => @heap.objects[ref.id].is_resized) => refs
-    :range(:size_of(refs)) => refs
+    :range(:size_of(refs, _)) => refs
     else => @containers(value)
   }
 }
@@ -118,7 +118,7 @@ fn Walker.span_in(
   has_step: Bool,
   is_deleted: Bool,
 ) -> Span {
-  span = @span(low, high, has_step)
+  span = @span(list, low, high, has_step)
   if not @is_in_pass or has_step or (if is_deleted { low } else { high }) is not :nothing {
     return span
   }
@@ -128,45 +128,65 @@ fn Walker.span_in(
 
 fn Walker.span_by_size(edit self, list: Value, dropped: Expression) -> Span? {
   if dropped is :nothing | :number(_) { return none }
-  :size_of(sized) = @settle(@glance(dropped).scalar) else return none
-  if sized.any(ref => list.refs.has(ref) or @original_of(list).has(ref)) { return none }
+  :size_of(sized, _) = @settle(@glance(dropped).scalar) else return none
+  if @is_size_of(list, sized) { return none }
 
   // Once the other has been trimmed, its size says nothing of how many are too many.
   if dropped is not :variable(_, _) and sized.any(ref => @trimmed.has(ref.id)) { return :unknown }
   if @is_kept_collection(sized) { :measured_by(sized) } else { none }
 }
 
+fn Walker.is_size_of(self, list: Value, sized: [Ref]) -> Bool {
+  sized.any(ref => list.refs.has(ref) or @original_of(list).has(ref))
+}
+
 fn Walker.cut_in_step(edit self, targets: [Ref], leader: [Ref]) {
   @only_if(:in_stock([Stock { refs: copy leader }]), walker => walker.change(:reset, targets))
 }
 
-fn Walker.span(edit self, low: Expression, high: Expression, has_step: Bool) -> Span {
-  (start, starts_from_end) = @slice_bound(low)
-  (stop, stops_from_end) = @slice_bound(high)
-  is_from_start = start is :nothing or start == :number(0.0)
-  if has_step or start is :size_of(_) or stop is :size_of(_) { return :fraction }
+fn Walker.span(edit self, list: Value, low: Expression, high: Expression, has_step: Bool) -> Span {
+  (start, starts_from_end) = @slice_bound(list, low)
+  (stop, stops_from_end) = @slice_bound(list, high)
+  is_from_start = start is :nothing or start == :number(0.0) and not starts_from_end
+
+  // Once the list is long, such a slice may stop before it starts.
+  starts_late = starts_from_end or start is :size_of(_, _)
+  if starts_late and stop is not :nothing and not stops_from_end { return :few(:unknown) }
+  if has_step or start is :size_of(_, _) or stop is :size_of(_, _) { return :fraction }
   if not start.is_limit() or not stop.is_limit() { return :unknown }
   if stop is :nothing {
     return if is_from_start { :whole } else if starts_from_end { :few(start) } else { :most(start) }
   }
 
-  if starts_from_end { return :few(start) }
+  if starts_from_end { return :few(values.operate("-", start, stop)) }
   if stops_from_end { return :most(stop) }
   :few(if is_from_start { stop } else { values.operate("-", stop, start) })
 }
 
 // Returns a bound's distance from the start of the list, or if it's negative, from the end.
-fn Walker.slice_bound(edit self, bound: Expression) -> (Scalar, Bool) {
+fn Walker.slice_bound(edit self, list: Value, bound: Expression) -> (Scalar, Bool) {
   match bound {
-    :operation(_, "-", :number(zero), distance) if zero == 0.0 => (@evaluate(distance).scalar, true)
+    :operation(_, "-", :number(zero), negated) if zero == 0.0 => {
+      distance = @evaluate(negated).scalar
+      (distance, distance != :number(0.0))
+    }
 
     // `len(a) - 1` is near the end. What's taken from the length is all that matters.
-    :operation(_, "-", :call(_, :unbound("len"), _), distance) => (@evaluate(distance).scalar, true)
+    :operation(_, "-", length, distance) if @is_length(list, length) =>
+      (@evaluate(distance).scalar, true)
     else => match @evaluate(bound).scalar {
       :number(n) if n < 0.0 => (:number(-n), true)
+      :size_of(sized, :all) if @is_size_of(list, sized) => (:number(0.0), true)
+      :size_of(sized, :nearly_all) if @is_size_of(list, sized) => (:unknown, true)
       scalar => (scalar, false)
     }
   }
+}
+
+fn Walker.is_length(self, list: Value, expression: Expression) -> Bool {
+  :variable(scope, field) = expression else return expression is :call(_, :unbound("len"), _)
+  @heap.get(Place { owner: @frame_of(scope).id, field }).scalar is :size_of(sized, :all)
+    and @is_size_of(list, sized)
 }
 
 fn Walker.slice(edit self, site: Site, source: Value, span: Span) -> Value {

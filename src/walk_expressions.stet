@@ -154,7 +154,7 @@ fn Walker.condition_after(
 }
 
 fn Walker.truth(self, expression: Expression, value: Value) -> Condition {
-  refs = if value.scalar is :size_of(sized) { sized } else { @containers(value) }
+  refs = if value.scalar is :size_of(sized, _) { sized } else { @containers(value) }
   if value.scalar is :test(condition) and condition != :unknown { return condition }
 
   // Code that isn't walked could flip a flag in an attribute, so that's never taken as constant.
@@ -171,7 +171,7 @@ fn Walker.truth(self, expression: Expression, value: Value) -> Condition {
 
 // A list or a count of all the visitors so far says nothing about one who's arriving now.
 fn Walker.may_be_visitor(self, expression: Expression, value: Value) -> Bool {
-  refs = if value.scalar is :size_of(sized) { sized } else { value.refs }
+  refs = if value.scalar is :size_of(sized, _) { sized } else { value.refs }
   value.scalar is not :drifting | :elapsed
     and not @is_kept_collection(refs)
     and clues.suggests_visitor(expression)
@@ -184,14 +184,15 @@ fn Walker.compare(edit self, operator: Str, left: Expression, right: Expression)
 
   a = @evaluate(left)
   b = @evaluate(right)
-  is_size_check = a.scalar is :size_of(_) or b.scalar is :size_of(_)
+  is_size_check = a.scalar is :size_of(_, _) or b.scalar is :size_of(_, _)
   if operator is not "==" | "!=" and not is_size_check { @check_operands(operator, a, b) }
   known = match (a.scalar, b.scalar) {
-    (:size_of(_), :size_of(_)) => values.compare(operator, @settle(a.scalar), @settle(b.scalar))
+    (:size_of(_, _), :size_of(_, _)) =>
+      values.compare(operator, @settle(a.scalar), @settle(b.scalar))
     else => values.compare(operator, a.scalar.as_number(), b.scalar.as_number())
   }
 
-  is_about_visitor = (known == :unknown or a.scalar is :size_of(_))
+  is_about_visitor = (known == :unknown or a.scalar is :size_of(_, _))
     and (@may_be_visitor(left, a) or operator == "==" and @may_be_visitor(right, b))
   if is_about_visitor { visitor_comparison(operator, b.scalar) } else { known }
 }

@@ -107,7 +107,7 @@ fn is_number(scalar: Scalar) -> Bool {
     | :clock
     | :time(_)
     | :elapsed
-    | :size_of(_)
+    | :size_of(_, _)
     | :room_in(_)
     | :test(_)
     | :drifting
@@ -126,7 +126,7 @@ fn Walker.check_operands(edit self, operator: Str, left: Value, right: Value) {
   if @is_of_unknown_type(left) or @is_of_unknown_type(right) { @might_raise(["TypeError"]) }
   match (left.scalar, operator, right.scalar) {
     (:text(_), "%", _) | (_, _, :text(_)) => {}
-    (_, "/" | "//" | "%", :size_of(refs)) => @needs_items(refs, 1, "ZeroDivisionError")
+    (_, "/" | "//" | "%", :size_of(refs, _)) => @needs_items(refs, 1, "ZeroDivisionError")
     (_, "/" | "//" | "%", _) if not right.extent().may_be_zero() => {}
     (_, "**", :number(power)) if power >= 0.0 => {}
     (_, "/" | "//" | "%" | "**", _) => @may_raise(["ZeroDivisionError"])

@@ -67,7 +67,7 @@ fn Walker.call_library(edit self, name: Str, call: Call) -> Value {
     ("types.SimpleNamespace", _) => return @make_namespace(call)
     ("len", [sized]) if @call_special(sized, "__len__", Call { site: call.site }) is some(size) =>
       size.scalar
-    ("len", [sized]) if not @containers(sized).is_empty() => :size_of(@containers(sized))
+    ("len", [sized]) if not @containers(sized).is_empty() => :size_of(@containers(sized), :all)
     ("range", [high]) if high.scalar is :unknown | :drifting => :range(high.as_key())
     ("range", [high]) => :range(high.scalar)
     ("range", [low, high]) => :range(values.operate("-", high.scalar, low.scalar))

@@ -141,7 +141,7 @@ fn items_needed(position: Scalar) -> Int? {
 }
 
 fn Walker.check_position(edit self, lists: [Ref], position: Scalar) {
-  is_from_length = position is :size_of(sized) and sized == lists
+  is_from_length = position is :size_of(sized, _) and sized == lists
   needed = (if is_from_length { some(1) } else { items_needed(position) })
     else return @check_unless_looping_over(lists, "IndexError")
 

@@ -94,7 +94,7 @@ fn rounds_up_to(length: Scalar) -> Rounds {
   match length.as_number() {
     :number(n) => :counted(:exactly(n.ceil().to_int_clamped(0, Int.max_value())))
     :below(n) => :counted(:at_most((n - 1.0).ceil().to_int_clamped(0, Int.max_value())))
-    :size_of(refs) => :each_of(refs)
+    :size_of(refs, _) => :each_of(refs)
     :room_in(refs) => :while_holds(:negated(:is_large(refs)))
     else => :counted(:unknown)
   }
