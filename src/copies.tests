@@ -98,3 +98,13 @@ test "a slice that's measured from the list's own end may be all of it, or none"
   expect trail("middle = len(trail) // 2; trail[middle:middle] = [1]") == "trail 864"
   expect looping("a = []; KEPT = 0", "a.append(1); a = a[-KEPT:]") == "a 864"
 }
+
+test "what another package makes from a list may keep all of it" {
+  setup = "import heapq, itertools, random\na = []"
+  kept = each("tidy(a)", "list(itertools.dropwhile(is_old, a))", "random.sample(a, len(a))")
+  expect looping(setup, "a.append(1); a = {kept}") == "a 864"
+  expect looping(setup, "a = {kept}") == ""
+  expect looping(setup, "a = list(itertools.chain(a, [1]))") == "a 864"
+  expect looping(setup, "a.append(1); a = heapq.nlargest(9, a)") == ""
+  expect looping(setup, "a.append(1); send(a); a = read()") == ""
+}
