@@ -35,6 +35,11 @@ fn Walker.construct(edit self, name: Str, call: Call) -> Value? {
       ]))
     }
     ("zip", sources) => @view(site, source, @tuple(site, sources.map(each => @items_of(each))))
+    ("itertools.chain", [_, ..]) => {
+      made = @make_collection(site, :list)
+      for each in call.arguments { @fill(made, each, walker => walker.add_next([made], each)) }
+      Value { refs: [made] }
+    }
     ("filter", [_, candidates]) => {
       made = @make_collection(site, :list)
       @fill(

@@ -53,7 +53,32 @@ fn Walker.call_outside(edit self, name: Str, call: Call) -> Value {
   // Few of these results are collections, and keeping them apart for each caller is slow.
   context = if is_loaded_data(name) { @frame } else { @frame_of(module_scope).id }
   origin = Origin { context, site: call.site, detail: "outside {@is_in_pass}" }
-  Value { refs: [@intern(origin, :outside("{name}()", 0))] }
+  made = @intern(origin, :outside("{name}()", 0))
+  if @is_in_pass and not keeps_few(name, call) { @note_made_from(made, call) }
+  Value { refs: [made] }
+}
+
+// What outside code makes from a collection may have all of its items, as a filter's result may.
+fn Walker.note_made_from(edit self, made: Ref, call: Call) {
+  given = (call.arguments + call.keywords.values()).flat_map(each => @containers(each))
+  whole = given.filter(ref => {
+    ref.is_old and @acts_as_collection(Value { refs: [ref] })
+      or not @heap.kept_whole_in(ref.id).is_empty()
+  })
+
+  if whole.is_empty() { return }
+  @heap.add_sources(made.id, whole)
+  @emit_branch(:unknown, [:change(:remove, [made], @line, Key {})], [])
+}
+
+// Whether it's a standard function that returns no more than a limited number of items.
+fn keeps_few(name: Str, call: Call) -> Bool {
+  match (name, call.arguments + call.keywords.values()) {
+    ("heapq.nlargest" | "heapq.nsmallest", [count, ..])
+      | ("random.sample" | "itertools.islice", [_, count])
+      | ("itertools.islice", [_, _, count, ..]) => count.scalar.is_limit() and not count.may_be_none
+    else => false
+  }
 }
 
 fn Walker.call_library(edit self, name: Str, call: Call) -> Value {
