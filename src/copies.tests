@@ -108,3 +108,20 @@ test "what another package makes from a list may keep all of it" {
   expect looping(setup, "a.append(1); a = heapq.nlargest(9, a)") == ""
   expect looping(setup, "a.append(1); send(a); a = read()") == ""
 }
+
+test "emptying a list is no reset if its items are put back" {
+  keep = each(
+    "alive = [x for x in trail if x.is_alive]; trail.clear(); trail.extend(alive)",
+    "batch = trail[:]; del trail[:]\nfor x in batch:\n  if not send(x): trail.append(x)",
+    "moved = []\nwhile trail: moved.append(trail.pop())\ntrail = moved",
+  )
+
+  expect trail("trail.append(1)\n{keep}") == "trail 864"
+  expect trail(keep) == ""
+  expect trail("trail.append(1); del trail[:-9]\n{keep}") == ""
+  expect trail("trail.append(1)\n{keep}\ndel trail[:-9]") == ""
+}
+
+expect trail(
+  "trail.append(1); alive = []\nwhile trail:\n  if x := trail.pop(): alive.append(x)\ntrail = alive"
+) == "trail <=864"
