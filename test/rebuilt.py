@@ -19,7 +19,15 @@ COPIES = [
     "list(itertools.islice(a, 5))", "list(itertools.islice(a, 0, None))", "list(heapq.merge(a))",
     "json.loads(json.dumps(a))", "operator.concat(a[:], [])", "json.loads('[]')",
 ]
-REPLACEMENTS = ["a = COPY", "a[:] = COPY", "kept = COPY\na = list(kept)"]
+REPLACEMENTS = [
+    "a = COPY", "a[:] = COPY", "kept = COPY\na = list(kept)",
+    "kept = COPY\na.clear()\na.extend(kept)", "kept = COPY\na[:] = []\na += sorted(kept)",
+    "kept = COPY\ndel a[:]\nfor x in kept:\n    if x >= 0: a.append(x)",
+    "kept = COPY\na.clear()\nfor x in kept:\n    if len(a) < 5: a.append(x)",
+    "if len(a) > 5: kept = COPY; a.clear(); a.extend(kept)", "kept = COPY\na.clear()",
+    "a = COPY; kept = []\nwhile a: kept.append(a.pop())\na = kept",
+    "a[:] = COPY; kept = []\nwhile a: kept.append(a.pop())\na[:] = kept",
+]
 
 expect_none(complaint(put(PROGRAM, ADD=add, BODY=body.replace("COPY", copy)))
             for add, body, copy in itertools.product(["a.append(new())", "pass"], REPLACEMENTS, COPIES))
