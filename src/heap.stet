@@ -43,6 +43,7 @@ pub data Object {
   reading: Reading = :perhaps,     // if it's a generator
   sources: Set<Id> = Set(),        // the collections that it was filled from, in the main loop
   kept_whole: Set<Id> = Set(),     // those from earlier passes that reached it without being cut
+  carriers: Set<Id> = Set(),       // the copies that brought it the whole of one of those
   fields: Map<Text, Value> = Map(),
   holders: Set<Place> = Set(),  // where it's been stored, earliest first
 }
@@ -165,6 +166,14 @@ pub fn Heap.add_sources(edit self, id: Id, sources: [Ref]) {
   for source in sources {
     whole = if source.is_old { [source.id] } else { @kept_whole_in(source.id).keys() }
     @objects[id].kept_whole.extend(whole)
+  }
+}
+
+pub fn Heap.add_carriers(edit self, id: Id, sources: [Ref]) {
+  for source in sources {
+    if source.is_old or source.id == id or @kept_whole_in(source.id).is_empty() { continue }
+    carriers = @objects[source.id].carriers.keys() + [source.id]
+    @objects[id].carriers.extend(carriers)
   }
 }
 

@@ -37,6 +37,9 @@ fn Frequency.limited_to(self, ticks: Amount, season: Season) -> Frequency {
 
 pub data Account { pass: List<Step>, entries: List<Entry> }
 
+// How far the code has got with `kept = a[:]; a.clear(); a.extend(kept)`, which is no reset.
+type Stash = unused | filled | only_copy
+
 type Ledger {
   program: read Program,
   sizes: read Sizes,
@@ -48,6 +51,7 @@ type Ledger {
   meets_every_size: Bool = false,
   has_exact_check: Bool = false,
   is_replaced: Bool = false,  // Whenever this code runs, the subject is given a new value.
+  stash: Stash = :unused,
   can_leave_loop: Bool = false,
   fewest_ticks: Amount = Int.max_value(),  // of the timers around this code
   entries: Set<Entry> = Set(),
@@ -159,8 +163,10 @@ fn Ledger.pass_when(edit self, condition: Condition, pass: [Event]) -> List<Step
 // Changes that may be meant for another collection are weighed on their own, as if under an `if`.
 fn Ledger.pass(edit self, pass: [Event], frequency: Frequency) -> List<Step> {
   @wanted = :certainly
+  @stash = :unused
   certain = @steps(pass, frequency)
   @wanted = :perhaps
+  @stash = :unused
   certain + branch(:unknown, @steps(pass, :sometimes), [])
 }
 
@@ -168,6 +174,7 @@ fn Ledger.steps(edit self, block: [Event], frequency: Frequency) -> List<Step> {
   was_replaced = @is_replaced
   @is_replaced = was_replaced or block.any(event => @replacement(event) is not none)
   dates_written = @dates_written.size
+  stash = @stash
   var steps = List<Step>()
   for event in block {
     match event {
@@ -180,15 +187,23 @@ fn Ledger.steps(edit self, block: [Event], frequency: Frequency) -> List<Step> {
       :rebind(_, _, line) | :refill(_, _, line) => {
         value = @replacement(event) else continue
         if @subject.involvement(value) == :not_at_all {
-          steps += @enter(Entry { line, change: :reset, frequency })
+          steps += @reset(Entry { line, change: :reset, frequency })
         }
       }
       :branch(:in_stock(stocks), rest, _) if stocks.all(stock => @is_in_stock(stock)) => {
         steps += @steps(rest, frequency)
       }
       :branch(condition, yes, no) => steps += @branch(@odds(condition), yes, no, frequency)
+      :repeat(:each_of(refs), body) if @puts_back(refs, body) is some(line) => {
+        was_emptied = replace(edit @stash, :unused) == :only_copy
+        steps += if was_emptied {
+          @carry_over(body, line, frequency) else [Step.reset]
+        } else {
+          @repeat(:each_of(refs), body, frequency)
+        }
+      }
       :repeat(:each_of(refs), body) if @is_measured(refs) and @filling_line(body) is some(line) => {
-        steps += @carry_over(body, line, frequency)
+        steps += @carry_over(body, line, frequency) else []
       }
       :repeat(:each_of(refs), body) if @subject.is_inside(refs) and @resets_each(body) => {
         steps += @steps(body, frequency) + [Step.reset]
@@ -201,6 +216,7 @@ fn Ledger.steps(edit self, block: [Event], frequency: Frequency) -> List<Step> {
 
   @is_replaced = was_replaced
   @dates_written.truncate(dates_written)
+  if @stash == :only_copy and stash != :only_copy { @stash = :filled }
   steps
 }
 
@@ -214,6 +230,7 @@ fn Ledger.replacement(self, event: Event) -> List<Ref>? {
 }
 
 fn Ledger.change(edit self, entry: Entry, targets: [Ref], key: Key) -> List<Step> {
+  if @stash == :unused and @subject.is_stashed_in(targets) { @stash = :filled }
   if entry.change == :reset and @wanted == :certainly and @is_discarded_with(targets) {
     return @enter(entry)
   }
@@ -226,7 +243,14 @@ fn Ledger.change(edit self, entry: Entry, targets: [Ref], key: Key) -> List<Step
   }
 
   if entry.change == :add and key.period is some(period) { return @add_dated(entry, key, period) }
-  @enter(entry)
+  if entry.change == :reset and @subject.is_among(targets) { @reset(entry) } else { @enter(entry) }
+}
+
+fn Ledger.reset(edit self, entry: Entry) -> List<Step> {
+  if @stash == :unused { return @enter(entry) }
+  @stash = :only_copy
+  @entries.add(Entry { ..entry, change: :remove, frequency: :sometimes })
+  []
 }
 
 // A key from the clock adds an item when it's written, but only if the clock has moved on.
@@ -269,16 +293,24 @@ fn Ledger.resets_each(self, body: [Event]) -> Bool {
   })
 }
 
-// The line that first adds to the subject's next version.
-fn Ledger.filling_line(self, block: [Event]) -> Line? {
+// If a loop puts a stash's items back in the subject, returns the line that does.
+fn Ledger.puts_back(self, sources: [Ref], body: [Event]) -> Line? {
+  is_stash = @subject.is_stashed_in(sources) or @subject.is_among(sources)
+  if @stash == :unused or not is_stash { return none }
+  @filling_line(body, is_next: false)
+}
+
+// The line that first adds to the subject's next version, or else to the subject itself.
+fn Ledger.filling_line(self, block: [Event], is_next: Bool = true) -> Line? {
   block
     .filter_map(event => match event {
       :change(:add | :overwrite, targets, line, _) => {
-        is_next = not @subject.is_among(targets) and @subject.involvement(targets) == @wanted
-        if is_next { some(line) } else { none }
+        is_meant =
+          @subject.is_among(targets) != is_next and @subject.involvement(targets) == @wanted
+        if is_meant { some(line) } else { none }
       }
-      :branch(_, yes, no) => @filling_line(yes) else @filling_line(no)
-      :repeat(_, body) => @filling_line(body)
+      :branch(_, yes, no) => @filling_line(yes, is_next) else @filling_line(no, is_next)
+      :repeat(_, body) => @filling_line(body, is_next)
       else => none
     })
     .first()
@@ -286,8 +318,8 @@ fn Ledger.filling_line(self, block: [Event]) -> Line? {
 
 // A loop that moves the items into the next version leaves each one behind in the old one. So it
 // only grows the collection if it can add more than one for each, and a filter is a removal that
-// happens only sometimes.
-fn Ledger.carry_over(edit self, body: [Event], line: Line, frequency: Frequency) -> List<Step> {
+// happens only sometimes. Returns none if it moves no items once the collection is large.
+fn Ledger.carry_over(edit self, body: [Event], line: Line, frequency: Frequency) -> List<Step>? {
   entries = @entries
   could_leave = @can_leave_loop
   moves = @steps(body, frequency)
@@ -295,6 +327,7 @@ fn Ledger.carry_over(edit self, body: [Event], line: Line, frequency: Frequency)
   if not balance.gains_at_most_one(moves) { return [:repeat(:unknown, moves + [Step.remove])] }
 
   @entries = entries
+  if moves.is_empty() { return none }
   if moves.any(step => step is :branch(_, _, _)) {
     @entries.add(Entry { line, change: :remove, frequency: :sometimes })
   }

@@ -14,6 +14,7 @@ pub data Subject {
   from_setup: List<Id> = [],
   next_versions: Set<Id> = Set(),    // built from it to take its place, as in `a = a + [b]`
   shared_versions: Set<Id> = Set(),  // those of them that may be another subject's instead
+  stashes: Set<Id> = Set(),          // the copies whose items are put back in it
   owners: Set<Id> = Set(),           // the objects that it's inside
   outer_places: Set<Place> = Set(),  // where those are kept
   homes: Set<Place> = Set(),         // where that name keeps them
@@ -37,6 +38,7 @@ pub fn find(heap: Heap) -> List<Subject> {
     })
 
     subject.ids.add(id)
+    subject.stashes.add_all(object.carriers.filter(each => heap.kept_whole_in(each).has(id)))
     subject.is_capped = subject.is_capped and object.is_capped
     if object.is_from_setup { subject.from_setup.push(id) }
     subject.owners.extend(route.places.map(place => place.owner))
@@ -92,6 +94,10 @@ pub fn Subject.involvement(self, targets: [Ref]) -> Involvement {
 // Whether these may lead to the collection that was kept from an earlier pass.
 pub fn Subject.is_among(self, refs: [Ref]) -> Bool {
   refs.any(ref => ref.is_old and @ids.has(ref.id))
+}
+
+pub fn Subject.is_stashed_in(self, refs: [Ref]) -> Bool {
+  refs.any(ref => not ref.is_old and @stashes.has(ref.id))
 }
 
 pub fn Subject.is_inside(self, refs: [Ref]) -> Bool {

@@ -68,9 +68,9 @@ fn Walker.change(edit self, change: Change, targets: [Ref], key: Key = Key {}) {
   if targets.is_empty() { return }
   for target in targets {
     if @building.last() != target { @heap.mark_resized(target) }
-    if @is_in_pass and not target.is_old and change is :add | :overwrite {
-      @heap.add_sources(target.id, @iterating)
-    }
+    if not @is_in_pass or change is :remove | :reset { continue }
+    @heap.add_carriers(target.id, @unloading)
+    if not target.is_old { @heap.add_sources(target.id, @iterating) }
   }
 
   if change is :remove | :reset {
@@ -201,7 +201,11 @@ fn Walker.call_method(edit self, receiver: Value, name: Str, call: Call) -> Valu
   known = targets.filter(target => @form(target) is :collection(_) or @is_mapping(target))
   @check_method(receiver, name, call)
   match (name, call.arguments) {
-    ("append" | "appendleft", [item]) => @add_item(targets, item)
+    ("append" | "appendleft", [item]) => {
+      @iterating += @draining
+      @add_item(targets, item)
+      @iterating.truncate(@iterating.size - @draining.size)
+    }
     ("add", [item]) | ("insert", [_, item]) if not known.is_empty() => @add_item(known, item)
     ("extend" | "extendleft", [source]) => @extend(targets, source)
     ("update", _) if not known.is_empty() => @update_mapping(known, call)

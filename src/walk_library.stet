@@ -68,6 +68,7 @@ fn Walker.note_made_from(edit self, made: Ref, call: Call) {
 
   if whole.is_empty() { return }
   @heap.add_sources(made.id, whole)
+  @heap.add_carriers(made.id, whole)
   @emit_branch(:unknown, [:change(:remove, [made], @line, Key {})], [])
 }
 

@@ -15,7 +15,10 @@ fn Walker.loop_while(edit self, site: Site, condition: Expression, body: [Statem
   if test == never_holds { return }
   round = @round([], condition, false, walker => {
     walker.learn_from(test)
+    draining = walker.draining
+    if test is :is_large(refs) { walker.draining = refs }
     walker.block(body)
+    walker.draining = draining
   })
 
   is_endless = test == :always and round.flow.exits.all(exit => exit is :next_round | :raise)
@@ -101,7 +104,11 @@ fn rounds_up_to(length: Scalar) -> Rounds {
 }
 
 fn Walker.round_of(edit self, sequence: Value, walk: fn(edit Walker)) -> Arm {
-  @round(@original_of(sequence), none, @is_limited(sequence), walk)
+  outer = @unloading.size
+  @unloading += @containers(sequence)
+  round = @round(@original_of(sequence), none, @is_limited(sequence), walk)
+  @unloading.truncate(outer)
+  round
 }
 
 fn Walker.round(
