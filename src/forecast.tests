@@ -210,3 +210,12 @@ test "a handler can make up for a removal, and a half-built copy does no harm" {
   expect trying("trail.append(1)\ndraw()\ntrail.pop()", handler: "trail.pop()") == ""
   expect trying("trail = trail[1:] + [read()]") == ""
 }
+
+test "a rate that's joined to another condition may never hold" {
+  setup = "import time\na = []; frame = 0; last = time.time()"
+  timer = "if time.time() - last > 1 and ready(): last = time.time(); continue"
+  expect looping(setup, "{timer}\na.append(1)") == "a <=864"
+  expect looping(setup, "frame += 1\nif frame % 2 == 0 and ready(): pass\nelse: a.append(1)")
+    == "a <=864"
+  expect looping(setup, "frame += 1\nif frame % 8 == 0 or frame % 8 == 4: a.append(1)") == "a <=864"
+}
