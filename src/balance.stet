@@ -18,6 +18,7 @@ pub type Chance =
   | share(Share)
   | limited(times: Amount)           // whenever it can, up to this many times in the season
   | limited_for_each(times: Amount)  // the same for each round of the loops around it
+  | at_most(Chance)                  // Something else has to hold too, and may never.
 
 pub data Share { part: Amount, whole: Int } where part <= whole and whole >= 1
 
@@ -224,6 +225,7 @@ fn Runs.split(self, chance: Chance) -> (Runs, Runs) {
 
   taken: Amount = match chance {
     :unknown => return (self, self)
+    :at_most(rate) => return (@split(rate).0, self)
     :visitor if @may_miss_visitors => return (@only(@visits), self)
     :visitor => @visits
     :share(share) => share.of(@total)

@@ -117,7 +117,7 @@ test "no real run grows by more than was projected" (sketches: List<Sketch>, cho
   expect sizes[2] - sizes[1] <= growth(steps, Runs { total: 1, visits: 0 }).items
 }
 
-type Rate = visitor | third | limit(Few) | limit_for_each(Few) | guess
+type Rate = visitor | third | up_to_a_third | limit(Few) | limit_for_each(Few) | guess
 type Few = Int where 0 <= it <= 12
 type Frames = Int where 1 <= it <= 16
 
@@ -145,6 +145,7 @@ fn rated_steps(sketches: [RatedSketch], around: Nesting = :no_rate) -> List<Step
         :guess => (:unknown, around)
         :visitor => (:visitor, for_visitors)
         :third => (:share(Share { part: 1, whole: 3 }), :a_rate)
+        :up_to_a_third => (:at_most(:share(Share { part: 1, whole: 3 })), :an_estimate)
         :limit(times) => (:limited(times), :a_rate)
         :limit_for_each(times) => (:limited_for_each(times), :a_rate)
       }
@@ -167,6 +168,17 @@ data Show {
   reached: Map<List<Int>, Int> = Map(),  // how often each step has been come to, by its position
 }
 
+fn Show.holds(self, chance: Chance, earlier: Int, rounds: Int, is_chosen: Bool) -> Bool {
+  match chance {
+    :unknown => is_chosen
+    :visitor => @has_visitor
+    :share(share) => earlier % share.whole < share.part
+    :limited(times) => earlier < times
+    :limited_for_each(times) => earlier < times * rounds
+    :at_most(rate) => is_chosen and @holds(rate, earlier, rounds, is_chosen)
+  }
+}
+
 fn Show.play(edit self, steps: [Step], block: List<Int> = [], rounds: Int = 1) {
   for at, step in steps {
     position = block + [at]
@@ -178,14 +190,7 @@ fn Show.play(edit self, steps: [Step], block: List<Int> = [], rounds: Int = 1) {
       :remove => @size = max(@size - 1, 0)
       :reset => @size = 0
       :branch(chance, yes, no) => {
-        holds = match chance {
-          :unknown => is_chosen
-          :visitor => @has_visitor
-          :share(share) => earlier % share.whole < share.part
-          :limited(times) => earlier < times
-          :limited_for_each(times) => earlier < times * rounds
-        }
-
+        holds = @holds(chance, earlier, rounds, is_chosen)
         @play(if holds { yes } else { no }, position + [if holds { 0 } else { 1 }], rounds)
       }
       :repeat(count, body) => {

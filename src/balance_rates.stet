@@ -20,6 +20,7 @@ spec fn times_held(chance: Chance, often: Often) -> Int {
     :share(share) => (often.total * share.part + share.whole - 1) / share.whole
     :limited(limit) => min(often.total, limit)
     :limited_for_each(limit) => min(often.total, limit * often.rounds)
+    :at_most(rate) => times_held(rate, often)
   }
 }
 
@@ -29,7 +30,7 @@ spec fn runs_in_doubt(chance: Chance, often: Often) -> Int {
 }
 
 spec fn may_never_hold(chance: Chance, often: Often) -> Bool {
-  chance is :unknown or chance is :visitor and often.may_miss_visitors
+  chance is :unknown | :at_most(_) or chance is :visitor and often.may_miss_visitors
 }
 
 spec fn some_of(often: Often, total: Int) -> Often {
@@ -39,7 +40,13 @@ spec fn some_of(often: Often, total: Int) -> Often {
 }
 
 spec fn first_arm(chance: Chance, often: Often) -> Often {
-  if chance is :unknown { often } else { some_of(often, times_held(chance, often)) }
+  claim result.total == times_held(chance, often)
+
+  match chance {
+    :unknown => often
+    :at_most(rate) => first_arm(rate, often)
+    else => some_of(often, times_held(chance, often))
+  }
 }
 
 spec fn second_arm(chance: Chance, often: Often) -> Often {

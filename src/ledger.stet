@@ -446,9 +446,19 @@ fn Ledger.is_in_stock(self, stock: Stock) -> Bool {
 
 // Two conditions hold together no more often than one that's rare.
 fn odds_of_both(a: Odds, b: Odds) -> Odds {
-  if a.is_certainly(false) or b.is_certainly(true) or a == b { return a }
+  if a.is_certainly(false) or b.is_certainly(true) or a == b and a.kind is :by(:visitor) {
+    return a
+  }
+
   if b.is_certainly(false) or a.is_certainly(true) { return b }
-  [a, b].first_where(odds => odds != unknown_odds and not odds.is_reversed) else unknown_odds
+  rare = [a, b].first_where(odds => odds != unknown_odds and not odds.is_reversed)
+    else return unknown_odds
+  :by(rate) = rare.kind.at_full_rate() else panic("a size check is certain")
+  Odds { kind: :by(:at_most(rate)) }
+}
+
+fn Likelihood.at_full_rate(self) -> Likelihood {
+  if self is :by(:at_most(rate)) { :by(rate) } else { self }
 }
 
 fn Ledger.branch(edit self, odds: Odds, yes: [Event], no: [Event], outer: Frequency) -> List<Step> {
@@ -471,7 +481,7 @@ fn Ledger.branch(edit self, odds: Odds, yes: [Event], no: [Event], outer: Freque
 
 // Returns the `fewest_ticks` to go back to afterward.
 fn Ledger.enter_timer(edit self, kind: Likelihood) -> Amount {
-  :by(:limited(ticks) | :limited_for_each(ticks)) = kind else return @fewest_ticks
+  :by(:limited(ticks) | :limited_for_each(ticks)) = kind.at_full_rate() else return @fewest_ticks
   replace(edit @fewest_ticks, min(@fewest_ticks, ticks))
 }
 
@@ -480,6 +490,7 @@ table frequencies(kind: Likelihood) -> (Frequency, Frequency) {
   :by(:visitor)                           => (:for_each_visitor, :most_frames)
   :by(:share(_))                          => (:at_intervals, :most_frames)
   :by(:limited(_) | :limited_for_each(_)) => (:at_intervals, :most_frames)
+  :by(:at_most(rate))                     => (frequencies(:by(copy rate)).0, :sometimes)
   :by(:unknown)                           => (:sometimes, :sometimes)
 }
 
