@@ -108,3 +108,10 @@ test "one generator may be fed by another" {
   expect resuming(inner + "yield from inner()", "next(later); next(later)") == "a 1728"
   expect resuming("while True: a.append(1); yield next(later)", "next(later)") == "a 864"
 }
+
+test "`map` and a generator expression take nothing out unless they're read to their end" {
+  lazy = each("map(lambda _: a.pop(), range(2))", "(a.pop() for _ in range(2))")
+  expect looping("a = []", "a += [1, 2]; {lazy}") == "a 1728"
+  expect looping("a = []", "a += [1, 2]; any({lazy})") == "a 1728"
+  expect looping("a = []", "a += [1, 2]; {each("list", "sum", "''.join")}({lazy})") == ""
+}
