@@ -1,0 +1,36 @@
+#!/usr/bin/env python3
+"""Changes a list from code that Python runs by a roundabout way."""
+import itertools
+
+from real_runs import complaint, expect_none, put
+
+PROGRAM = """\
+import contextlib, functools, typing
+a = []
+def change(xs): CHANGE
+SETUP
+while more():
+    BEFORE
+    CALL
+"""
+
+# What's done in the main loop, and what's done by the detour.
+CHANGES = [("pass", "xs.append(0)"), ("a.append(0)", "xs.pop()"), ("a.append(0)", "xs.clear()"),
+           ("pass", "xs.append(0); del xs[:-5]"), ("pass", "xs = []; xs.append(0)")]
+
+# Each detour is what comes before the main loop, and what's in it.
+LAZY = [("", reader.format(lazy))
+        for lazy in ["map(change, [a])", "(change(a) for _ in range(1))"]
+        for reader in ["{}", "list({})", "[*{}]", "for _ in {}: pass", "sum(1 for _ in {})",
+                       "later = {}\nif coin(): set(later)", "max(map(str, {}))"]]
+DETOURS = LAZY
+
+
+def check(detour, change):
+    (setup, call), (before, code) = detour, change
+    source = put(PROGRAM, SETUP=setup, BEFORE=before, CALL=call).replace("CHANGE", code)
+    is_unread = call.startswith(("map", "("))
+    return complaint(source, may_be_high=is_unread)
+
+
+expect_none(itertools.starmap(check, itertools.product(DETOURS, CHANGES)))
