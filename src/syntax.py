@@ -514,6 +514,8 @@ class Translator:
                           else self.expression(clause.iter))
                 body = Statement(node.lineno, Action.loop_over(
                     self.site(), self.expression(clause.target), source, [body]))
+        if isinstance(node, ast.GeneratorExp):
+            return Expression.lazy(self.site(), [body])
         kind = Kind.dict if is_dict else Kind.set if isinstance(node, ast.SetComp) else Kind.list
         return Expression.build(self.site(), kind, [body])
 

@@ -76,6 +76,7 @@ pub type Expression =
   | tuple(site: Site, List<Expression>)
   | build(site: Site, Kind, List<Statement>)  // a display or a comprehension
   | generator(site: Site, List<Statement>)    // what a function with a `yield` returns
+  | lazy(site: Site, List<Statement>)         // a generator expression
   | yielded(Expression)
   | function(index: Int, defaults: List<Argument>)
   | class(scope: Site, bases: List<Expression>, body: List<Statement>)

@@ -7,7 +7,11 @@ const nothing_yet = Value { scalar: :range(:number(0.0)) }
 fn Walker.construct(edit self, name: Str, call: Call) -> Value? {
   site = call.site
   source = call.arguments.first() else nothing_yet
-  if name is "list" | "tuple" | "sorted" | "set" { @note_reading(source, :finished) }
+  if name is "list" | "tuple" | "sorted" | "set" | "frozenset" | "sum" | "min" | "max"
+      | "collections.deque" {
+    @note_reading(source, :finished)
+  }
+
   match (name.trim_prefix("collections."), call.arguments) {
     ("list" | "tuple" | "sorted" | "reversed" | "iter" | "itertools.cycle", _) =>
       @copy_as(site, :list, source)
@@ -49,15 +53,13 @@ fn Walker.construct(edit self, name: Str, call: Call) -> Value? {
       )
       Value { refs: [made] }
     }
-    ("map", [function, inputs]) => {
-      made = @make_collection(site, :list)
-      @fill(made, inputs, walker => {
+    ("map", [function, inputs]) => @make_lazily(site, (outer, made) => {
+      outer.note_reading(inputs, outer.heap.objects[made.id].reading)
+      outer.fill(made, inputs, walker => {
         each = Call { site, arguments: [walker.items_of(inputs)] }
         walker.add_item([made], walker.call_one_of(walker.callees_in(function), each))
       })
-
-      Value { refs: [made] }
-    }
+    })
     ("os.listdir" | "glob.glob", _) => @list_of_unknown_size(site)
     else => none
   }

@@ -85,7 +85,7 @@ fn Walker.guarded_block(edit self, body: [Statement], recoveries: [Arm]) {
   var tried = @arm(walker => walker.block(body))
 
   // A handler can make up for a removal that was skipped.
-  amends: List<Event> = if recoveries is [only] and not adds_to_old(only.events) {
+  amends: List<Event> = if recoveries is [only] and not changes_old(only.events, [:add]) {
     only.events
   } else {
     []
@@ -116,11 +116,11 @@ fn Walker.pass_on(edit self, failures: [Failure]) {
   for failure in Set.of(failures) { @events.push(:may_fail(failure)) }
 }
 
-fn adds_to_old(block: [Event]) -> Bool {
+fn changes_old(block: [Event], kinds: [Change]) -> Bool {
   block.any(event => match event {
-    :change(change, targets, _, _) => change == :add and targets.any(target => target.is_old)
-    :branch(_, yes, no) => adds_to_old(yes) or adds_to_old(no)
-    :repeat(_, body) => adds_to_old(body)
+    :change(change, targets, _, _) => kinds.has(change) and targets.any(target => target.is_old)
+    :branch(_, yes, no) => changes_old(yes, kinds) or changes_old(no, kinds)
+    :repeat(_, body) => changes_old(body, kinds)
     else => false
   })
 }

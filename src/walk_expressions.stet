@@ -38,6 +38,7 @@ fn Walker.evaluate(edit self, expression: Expression) -> Value {
     :tuple(site, parts) => @tuple(site, parts.map(each => @evaluate(each)))
     :build(site, kind, body) => @build(site, kind, body)
     :generator(site, body) => @generate(site, body)
+    :lazy(site, body) => @make_lazily(site, (walker, made) => _ = walker.build_into(made, body))
     :yielded(item) => @yield_item(@evaluate(item))
     :function(index, defaults) => @define(index, defaults)
     :class(scope, bases, body) => @define_class(scope, bases, body)

@@ -18,6 +18,19 @@ fn Walker.generate(edit self, site: Site, body: [Statement]) -> Value {
   Value { refs: [made] }
 }
 
+// `map` and a generator expression run only as far as they're read, too.
+fn Walker.make_lazily(edit self, site: Site, fill: fn(edit Walker, Ref)) -> Value {
+  made = @make_collection(site, :list)
+  @generators[made.id] = @stretch
+  start = @events.size
+  fill(edit self, made)
+  if @may_be_abandoned(made) and changes_old(@events[start..], [:remove, :reset]) {
+    @emit_branch(:unknown, @events.split_off(start), [])
+  }
+
+  Value { refs: [made] }
+}
+
 fn Walker.may_be_abandoned(self, ref: Ref) -> Bool {
   object = @heap.objects[ref.id]
   @generators.has(ref.id) and not object.is_from_setup and object.reading is not :finished

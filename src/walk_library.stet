@@ -154,6 +154,7 @@ fn random_below(low: Scalar, high: Scalar) -> Scalar {
 
 // A method of a number, a text or an outside object.
 fn Walker.call_other_method(edit self, receiver: Value, name: Str, call: Call) -> Value {
+  if name == "join" and call.arguments is [pieces] { @note_reading(pieces, :finished) }
   if @call_time_method(receiver, name, call) is some(time) { return time }
   match name {
     "lower" | "upper" | "title" | "strip" | "lstrip" | "rstrip" | "zfill" | "format" => {
