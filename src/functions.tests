@@ -73,3 +73,14 @@ test "recursion adds an unknown number" {
 }
 
 expect looping("a = []\ndef pair():\n  yield 1\n  yield 2", "a.extend(pair())") == "a 1728"
+
+test "a list is followed through packed arguments" {
+  passing = tools + "\ndef call(f, *args, **options): f(*args, **options)"
+  expect looping(passing, "call(push, a); call(push, b, limit=9)") == "a 864"
+  expect looping(passing, "call(call, push, items=a)") == "a 864"
+  expect looping(passing, "push(*[a])") == "a 864"
+
+  worker = "a = []\ndef work(n=0, into=None):\n  while True: into.append(1); time.sleep(3600)\n"
+  packed = each("args=[3, a]", "kwargs=dict(into=a)")
+  expect looping(worker + "Thread(target=work, {packed}).start()", "draw(a)") == "a 24"
+}
