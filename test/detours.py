@@ -23,7 +23,18 @@ LAZY = [("", reader.format(lazy))
         for lazy in ["map(change, [a])", "(change(a) for _ in range(1))"]
         for reader in ["{}", "list({})", "[*{}]", "for _ in {}: pass", "sum(1 for _ in {})",
                        "later = {}\nif coin(): set(later)", "max(map(str, {}))"]]
-DETOURS = LAZY
+PASSING = """\
+def call(f, *args, **options): f(*args, **options)
+def second(*args): change(args[1])
+def named(**options): change(options["xs"])
+def last(*_, xs): change(xs)
+"""
+PACKED = [(PASSING, way.format(function, arguments))
+          for way in ["{}({})", "call({}, {})", "call(call, {}, {})"]
+          for function, arguments in [("change", "a"), ("change", "xs=a"), ("change", "*(a,)"),
+                                      ("change", "**{'xs': a}"), ("second", "[], a"),
+                                      ("named", "ys=[], xs=a"), ("last", "[], xs=a")]]
+DETOURS = LAZY + PACKED
 
 
 def check(detour, change):
