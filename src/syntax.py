@@ -8,7 +8,7 @@ from contextlib import contextmanager
 from dataclasses import dataclass, field
 
 from stet import (Action, Argument, Exit, Expression, Function, Handler, InvalidPython, Kind,
-                  Module, Parameter, Role, Statement)
+                  Module, Parameter, Passing, Role, Statement)
 
 MODULE_SCOPE = 0
 CUT_DEPTH = 16  # See `deep_blocks` in syntax.stet.
@@ -314,9 +314,11 @@ class Translator:
     def function(self, node, scope, role, body):
         name, signature = getattr(node, "name", "lambda"), node.args
         positional, named = signature.posonlyargs + signature.args, signature.kwonlyargs
-        rest = filter(None, [signature.vararg, signature.kwarg])
-        parameters = [Parameter(each.arg, each in positional)
-                      for each in [*positional, *named, *rest]]
+        groups = [(positional, Passing.by_position), (named, Passing.by_name),
+                  ([signature.vararg], Passing.other_positions),
+                  ([signature.kwarg], Passing.other_names)]
+        parameters = [Parameter(each.arg, passing)
+                      for group, passing in groups for each in group if each]
         pairs = [*zip(reversed(positional), reversed(signature.defaults)),
                  *zip(named, signature.kw_defaults)]
         defaults = [Argument(each.arg, self.expression(value)) for each, value in pairs if value]
@@ -336,7 +338,7 @@ class Translator:
         """Writes out the `__init__` that a dataclass is given."""
         scope = self.site()
         this = Expression.variable(scope, "self")
-        parameters, body = [Parameter("self", True)], []
+        parameters, body = [Parameter("self", Passing.by_position)], []
         for each in node.body:
             if not isinstance(each, ast.AnnAssign) or "ClassVar" in ast.unparse(each.annotation):
                 continue
@@ -348,7 +350,7 @@ class Translator:
             value = Expression.variable(scope, name)
             if default:
                 value = Expression.choice(UNKNOWN, value, self.expression(default))
-            parameters.append(Parameter(name, True))
+            parameters.append(Parameter(name, Passing.by_position))
             target = Expression.attribute(self.site(), this, name)
             body.append(Statement(each.lineno, Action.assign([target], value)))
         after = self.call(Expression.attribute(self.site(), this, "__post_init__"))
@@ -390,8 +392,8 @@ class Translator:
                                 self.expression(key.upper), has_step)
 
     def Call(self, node):
-        arguments = [Argument("*" if isinstance(each, ast.Starred) else None, self.expression(each))
-                     for each in node.args]
+        arguments = [Argument("*", self.expression(each.value)) if isinstance(each, ast.Starred)
+                     else Argument(None, self.expression(each)) for each in node.args]
         arguments += [Argument(each.arg or "**", self.expression(each.value))
                       for each in node.keywords]
         return Expression.call(self.site(), self.expression(node.func), arguments)

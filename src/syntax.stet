@@ -31,7 +31,10 @@ pub data Function {
 }
 
 pub type Role = plain | static_method | class_method | property
-pub data Parameter { name: Text, is_positional: Bool }
+pub data Parameter { name: Text, passing: Passing }
+
+// The last two are `*args` and `**options`.
+pub type Passing = by_position | by_name | other_positions | other_names
 
 pub data Statement { line: Int, action: Action }
 

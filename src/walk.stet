@@ -30,7 +30,7 @@ import ./events { Change, Event, Failure, Loop, Pace, Rounds }
 import ./heap { Code, Form, Heap, Junction, Line, Object, Origin, Place, Reading, items }
 import ./stamps { Stamp }
 import ./syntax {
-  Action, Argument, Exit, Expression, Function, Handler, Kind, Module, Site, Statement,
+  Action, Argument, Exit, Expression, Function, Handler, Kind, Module, Parameter, Site, Statement,
   module_scope,
 }
 import ./values {

@@ -38,13 +38,15 @@ fn Callee.may_be_hook(self) -> Bool {
 
 // What an outside call is to pass on to the function that it's given.
 fn Walker.arguments_after(edit self, call: Call, function_at: Int) -> Call {
-  packed = call.keywords.get("args") else return Call {
-    site: call.site,
-    arguments: copy call.arguments[min(function_at + 1, call.arguments.size)..],
+  var later = Call { site: call.site }
+  if call.keywords.get("args") is some(packed) {
+    @spread(edit later, packed)
+  } else {
+    later.arguments = copy call.arguments[min(function_at + 1, call.arguments.size)..]
   }
 
-  count = packed.refs.map(ref => @heap.item_fields(ref.id).size).max() else 0
-  Call { site: call.site, arguments: List.filled_by(count, at => @part(packed, at)) }
+  if call.keywords.get("kwargs") is some(packed) { later.keywords["**"] = packed }
+  later
 }
 
 // `unit` is the length in seconds of the unit that the call's delay is in.
@@ -191,7 +193,10 @@ fn Callee.aged(self) -> Callee {
 }
 
 fn Call.aged(self) -> Call {
-  Call { ..self, arguments: @arguments.map(each => Value { ..each, refs: aged(each.refs) }) }
+  var call = copy self
+  for edit each in call.arguments { each.refs = aged(each.refs) }
+  for _, edit each in call.keywords { each.refs = aged(each.refs) }
+  call
 }
 
 fn aged(refs: [Ref]) -> List<Ref> { refs.map(ref => Ref { ..ref, is_old: true }) }

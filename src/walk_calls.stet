@@ -20,14 +20,23 @@ fn Walker.call(edit self, site: Site, callee: Expression, arguments: [Argument])
   var call = Call { site }
   for argument in arguments {
     value = @evaluate(argument.value)
-    if argument.keyword is some(keyword) {
-      call.keywords[keyword] = value
-    } else {
-      call.arguments.push(value)
+    match argument.keyword {
+      some("*") => @spread(edit call, value)
+      some(keyword) => call.keywords[keyword] = value
+      none => call.arguments.push(value)
     }
   }
 
   @call_one_of(callees, call)
+}
+
+// Passes `*packed`. Only a tuple's items can be told apart.
+fn Walker.spread(edit self, edit call: Call, packed: Value) {
+  if packed.length is some(length) {
+    for at in 0..length { call.arguments.push(@part(packed, at)) }
+  } else {
+    call.keywords["*"] = packed
+  }
 }
 
 // An outside call may fail whatever it's called on, but not until it has its arguments.

@@ -128,10 +128,12 @@ fn Walker.accepts(self, owner: Ref, key: Value) -> Bool {
 fn Walker.field_for(self, owner: Ref, key: Value) -> Text {
   match (@form(owner), key.scalar) {
     (:tuple, :number(position)) if position >= 0.0 => "[{position}]"
-    (_, :text(text)) => "[\"{text}\"]"
+    (_, :text(text)) => key_field(text)
     else => items
   }
 }
+
+fn key_field(text: Str) -> Text { "[\"{text}\"]" }
 
 fn Walker.set_item(edit self, targets: [Ref], key: Value, item: Value, known: Key? = none) {
   owners = targets.filter(target => @accepts(target, key))

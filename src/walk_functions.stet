@@ -7,6 +7,7 @@ data Activation {
   function: Ref,
   code: Code,
   receivers: List<Ref>,
+  hooks: List<Ref>,  // the functions among its arguments
   result: Value = unset,
   assigned_at_return: Set<Place>? = none,
   is_recursive: Bool = false,
@@ -48,8 +49,12 @@ fn Walker.definition(self, code: Code) -> read Function {
 fn Walker.call_function(edit self, function: Ref, receivers: [Ref], call: Call) -> Value {
   :function(code, around) = @form(function) else panic("only a function is called this way")
 
-  // A method may be entered again for another object, as a scene's is for its parts.
-  earlier = @calls.find_where(each => each.code == code and each.receivers == receivers)
+  // A method may be entered again for another object, as a scene's is for its parts, and a helper
+  // to run another function.
+  hooks = call.arguments.flat_map(each => each.refs).filter(ref => @form(ref) is :function(_, _))
+  earlier = @calls.find_where(
+    each => each.code == code and each.receivers == receivers and each.hooks == hooks
+  )
   if earlier is not none or @calls.count(each => each.code == code) == 2 {
     at = earlier else @calls.find_where(each => each.code == code) else panic("it was counted")
     @calls[at].is_recursive = true
@@ -59,7 +64,7 @@ fn Walker.call_function(edit self, function: Ref, receivers: [Ref], call: Call) 
   frame = @make(call.site, :frame(@definition(code).scope, around), detail: "call {function.id}")
   @pass_arguments(frame, function, receivers, call)
   @reached.add(code)
-  activation = Activation { frame: frame.id, function, code, receivers }
+  activation = Activation { frame: frame.id, function, code, receivers, hooks }
   @run_as(activation, Line { file: code.file, number: 1 }, walker => {
     walker.block(walker.sources[code.file].tree.functions[code.index].body)
   })
@@ -99,21 +104,72 @@ fn Walker.pass_arguments(edit self, frame: Ref, function: Ref, receivers: [Ref],
     positional.insert(0, Value { ..receiver, refs: receivers })
   }
 
-  is_spread = call.keywords.has("*") or call.keywords.has("**")
-  for at, parameter in @sources[code.file].tree.functions[code.index].parameters {
-    given = if parameter.is_positional { positional.get(at) } else { none }
-    value = given else call.keywords.get(parameter.name) else {
-      default = @load(function, parameter.name)
-      @store(
-        frame.id,
-        parameter.name,
-        if is_spread or default == unset { default.join(Value {}) } else { default },
-      )
-      continue
+  parameters = copy @definition(code).parameters
+  named = parameters.count(parameter => parameter.passing == :by_position)
+  for at, parameter in parameters {
+    value = match parameter.passing {
+      :by_position if at < positional.size => positional[at]
+      :by_position | :by_name =>
+        call.keywords.get(parameter.name) else @unnamed_argument(function, parameter, call)
+      :other_positions => @pack_positions(frame, positional[min(named, positional.size)..], call)
+      :other_names => @pack_names(frame, parameters, call)
     }
 
     @store(frame.id, parameter.name, value)
   }
+}
+
+// What a parameter gets if the call doesn't give it outright: its default, or something packed.
+fn Walker.unnamed_argument(edit self, function: Ref, parameter: Parameter, call: Call) -> Value {
+  var value = unset
+  if parameter.passing == :by_position and call.keywords.get("*") is some(packed) {
+    value = @get_item(packed, Value {}).join(Value {})
+  }
+
+  if call.keywords.get("**") is some(packed) {
+    key = Value { scalar: :text(parameter.name) }
+    value = value.join(@get_item(packed, key))
+    is_sure =
+      packed.refs.all(ref => @heap.always_has(Place { owner: ref.id, field: @field_for(ref, key) }))
+    if is_sure and not packed.refs.is_empty() { return value }
+  }
+
+  value = value.join(@load(function, parameter.name))
+  if value == unset { Value {} } else { value }
+}
+
+fn Walker.pack_positions(edit self, frame: Ref, parts: [Value], call: Call) -> Value {
+  if parts.is_empty() and not call.keywords.has("*") { return Value { length: 0 } }
+  made = @intern(Origin { context: frame.id, site: 0, detail: "*" }, :tuple)
+  for at, each in parts { @store(made.id, "[{at}]", each) }
+  packed = call.keywords.get("*") else return Value {
+    scalar: computed_from(parts.map(each => each.as_key())),
+    refs: [made],
+    length: parts.size,
+  }
+
+  @store(made.id, items, @get_item(packed, Value {}))
+  Value { refs: [made] }
+}
+
+fn Walker.pack_names(edit self, frame: Ref, parameters: [Parameter], call: Call) -> Value {
+  made = @intern(Origin { context: frame.id, site: 0, detail: "**" }, :collection(:dict))
+  @made_in[made.id] = @stretch
+  @store(made.id, keys, fixed)
+  var given = Map<Text, Value>()
+  for name, value in call.keywords {
+    if name is not "*" | "**" { given[key_field(name)] = value }
+  }
+
+  for ref in call.keywords.get("**")?.refs else [] {
+    for field in @heap.item_fields(ref.id) {
+      given[field] = @load(ref, field).join(given.get(field) else unset)
+    }
+  }
+
+  for parameter in parameters { _ = given.swap_remove(key_field(parameter.name)) }
+  for field, value in given { @store(made.id, field, value) }
+  Value { refs: [made] }
 }
 
 fn Walker.note_return(edit self, value: Value) {
