@@ -84,3 +84,30 @@ test "a list is followed through packed arguments" {
   packed = each("args=[3, a]", "kwargs=dict(into=a)")
   expect looping(worker + "Thread(target=work, {packed}).start()", "draw(a)") == "a 24"
 }
+
+const decorators = """
+  a = []; b = []
+  def timed(f):
+      @functools.wraps(f)
+      def wrapper(*args): a.append(1); return f(*args)
+      return wrapper
+  def safe(f):
+      def wrapper(*args):
+          try: f(*args)
+          except Exception: pass
+      return wrapper
+  """
+
+test "a decorator's wrapper runs in its function's place" {
+  expect looping(decorators + "\n@timed\ndef step(): pass", "step()") == "a 864"
+  expect looping(decorators + "\n@safe\ndef step(xs): xs.append(1); draw(); xs.pop()", "step(a)")
+    == "a 864"
+  expect looping(decorators + "\n@timed\ndef f(): b.append(1)\n@timed\ndef g(): f()", "g()")
+    == "a 1728, b 864"
+}
+
+test "a framework still knows a decorated function by its name" {
+  expect growing(decorators + "\n@safe\ndef draw(): a.append(1)\n@safe\ndef update(): b.append(1)")
+    == "a 864, b 864"
+  expect looping(decorators + "\n@door.on\n@safe\ndef on_visitor(): a.append(1)", "pass") == "a 10"
+}
