@@ -34,7 +34,28 @@ PACKED = [(PASSING, way.format(function, arguments))
           for function, arguments in [("change", "a"), ("change", "xs=a"), ("change", "*(a,)"),
                                       ("change", "**{'xs': a}"), ("second", "[], a"),
                                       ("named", "ys=[], xs=a"), ("last", "[], xs=a")]]
-DETOURS = LAZY + PACKED
+DECORATORS = """\
+def plain(f): return f
+def wrapped(f):
+    @functools.wraps(f)
+    def wrapper(*args, **options): return f(*args, **options)
+    return wrapper
+def throttled(f):
+    def wrapper(*args):
+        if coin(): f(*args)
+    return wrapper
+def repeated(times):
+    def decorate(f): return lambda *args: [f(*args) for _ in range(times)]
+    return decorate
+"""
+DECORATED = [(DECORATORS + code.format(*marks), call)
+             for marks in itertools.combinations_with_replacement(
+                 ["plain", "wrapped", "throttled", "repeated(1)"], 2)
+             for code, call in [
+                 ("@{}\n@{}\ndef f(xs): change(xs)", "f(a)"),
+                 ("@{}\ndef f(xs): change(xs)\n@{}\ndef g(): f(a)", "g()"),
+                 ("class C:\n    @{}\n    @{}\n    def f(self, xs): change(xs)", "C().f(a)")]]
+DETOURS = LAZY + PACKED + DECORATED
 
 
 def check(detour, change):
