@@ -305,11 +305,11 @@ class Translator:
                      else Expression.generator(self.site(), body))
             body = [Statement(node.lineno, Action.leave(Exit.end_call, items))]
         role = next((ROLES[name] for name in decorators if name in ROLES), Role.plain)
-        target = self.variable(node.name)
-        yield Action.assign([target], self.function(node, scope, role, body))
-        for decorator in node.decorator_list:
+        function = self.function(node, scope, role, body)
+        for decorator in reversed(node.decorator_list):
             if last_name(decorator) not in INERT_DECORATORS:
-                yield Action.evaluate(self.call(self.expression(decorator), target))
+                function = Expression.decorated(self.site(), self.expression(decorator), function)
+        yield Action.assign([self.variable(node.name)], function)
 
     def function(self, node, scope, role, body):
         name, signature = getattr(node, "name", "lambda"), node.args

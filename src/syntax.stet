@@ -82,6 +82,7 @@ pub type Expression =
   | lazy(site: Site, List<Statement>)         // a generator expression
   | yielded(Expression)
   | function(index: Int, defaults: List<Argument>)
+  | decorated(site: Site, decorator: Expression, function: Expression)
   | class(scope: Site, bases: List<Expression>, body: List<Statement>)
   | bind(target: Expression, value: Expression)  // as in `a := b`
   | format(List<Expression>)                     // an f-string's pieces

@@ -85,7 +85,12 @@ fn Walker.run_after_delay(edit self, callee: Callee, call: Call, callee_at: Int,
 // `hook` is the name that it was registered by, such as `when_pressed`.
 fn Walker.add_callback(edit self, callee: Callee, take call: Call, hook: Str) {
   if not callee.may_be_hook() { return }
-  name = if callee is :function(function, _) { @definition(@code_of(function)).name } else { "" }
+  name = if callee is :function(function, _) {
+    @definition(@code_of(@unwrapped(function))).name
+  } else {
+    ""
+  }
+
   if callee is :method(_, _) and call.arguments.is_empty() { call.arguments.push(Value {}) }
   pace: Pace = match name {
     "draw" | "update" | "on_draw" | "on_update" if hook is "event" | "" => :frames
@@ -108,7 +113,7 @@ fn Walker.run_later(edit self, callee: Callee, call: Call, pace: Pace?) {
 fn Walker.register(edit self, callee: Callee, call: Call, pace: Pace?) {
   is_known = @handovers.any(each => match (each.callee, callee) {
     (:function(a, a_receivers), :function(b, b_receivers)) => {
-      @code_of(a) == @code_of(b)
+      @code_of(@unwrapped(a)) == @code_of(@unwrapped(b))
         and a_receivers.map(ref => ref.id) == b_receivers.map(ref => ref.id)
         and each.pace == pace
         and match pace {

@@ -63,8 +63,8 @@ fn Walker.inherited(edit self, classes: [Id], name: Str, receiver: Ref, site: Si
 // What a function in a class becomes when it's looked up.
 fn Walker.bind(edit self, function: Ref, receiver: Ref, site: Site) -> Value {
   plain = Value { refs: [function] }
-  :function(code, _) = @form(function) else return plain
-  first = match (@definition(code).role, @form(receiver)) {
+  if @form(function) is not :function(_, _) { return plain }
+  first = match (@definition(@code_of(@unwrapped(function))).role, @form(receiver)) {
     (:class_method, :instance(class) | :member(class)) => Ref {
       id: class,
       is_old: @is_old_frame(class),

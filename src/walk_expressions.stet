@@ -41,6 +41,8 @@ fn Walker.evaluate(edit self, expression: Expression) -> Value {
     :lazy(site, body) => @make_lazily(site, (walker, made) => _ = walker.build_into(made, body))
     :yielded(item) => @yield_item(@evaluate(item))
     :function(index, defaults) => @define(index, defaults)
+    :decorated(site, decorator, function) =>
+      @decorate(site, @evaluate(decorator), @evaluate(function))
     :class(scope, bases, body) => @define_class(scope, bases, body)
     :bind(target, inner) => {
       value = @evaluate(inner)

@@ -14,6 +14,12 @@ data Activation {
   is_resumed: Bool = false,  // It's a generator's, from before the main loop.
 }
 
+// One decorator's wrappers share their code, but are different functions. One that's made during
+// this call counts as the same, or there could be no end of them.
+fn Activation.runs(self, code: Code, function: Ref) -> Bool {
+  @code == code and (function.id == @function.id or function.id > @frame)
+}
+
 // A call that was made in the main loop outlives its pass only by way of a closure that's kept.
 fn Walker.is_old_frame(self, frame: Id) -> Bool {
   if @calls.find_where(call => call.frame == frame) is some(at) {
@@ -37,6 +43,27 @@ fn Walker.define(edit self, index: Int, defaults: [Argument]) -> Value {
   Value { refs: [function] }
 }
 
+// A hidden field of a decorator's wrapper, which holds the function that it stands in for.
+const wrapped_field = "#wrapped"
+
+// A decorator from outside, or one that returns an object, is taken to leave the function as it is.
+fn Walker.decorate(edit self, site: Site, decorator: Value, function: Value) -> Value {
+  result = @call_one_of(@callees_in(decorator), Call { site, arguments: [function] })
+  wrappers = result.refs.filter(ref => @form(ref) is :function(_, _))
+  if wrappers.is_empty() { return function }
+  original = @unwrapped(function.refs[0])
+  for wrapper in wrappers {
+    @store(wrapper.id, wrapped_field, Value { refs: [original] })
+  }
+
+  Value { refs: wrappers }
+}
+
+// A wrapper has this function's name and role.
+fn Walker.unwrapped(self, function: Ref) -> Ref {
+  @heap.get(Place { owner: function.id, field: wrapped_field }).refs.first() else function
+}
+
 fn Walker.code_of(self, function: Ref) -> Code {
   :function(code, _) = @form(function) else panic("only a function has code")
   code
@@ -53,10 +80,12 @@ fn Walker.call_function(edit self, function: Ref, receivers: [Ref], call: Call) 
   // to run another function.
   hooks = call.arguments.flat_map(each => each.refs).filter(ref => @form(ref) is :function(_, _))
   earlier = @calls.find_where(
-    each => each.code == code and each.receivers == receivers and each.hooks == hooks
+    each => each.runs(code, function) and each.receivers == receivers and each.hooks == hooks
   )
-  if earlier is not none or @calls.count(each => each.code == code) == 2 {
-    at = earlier else @calls.find_where(each => each.code == code) else panic("it was counted")
+  if earlier is not none or @calls.count(each => each.runs(code, function)) >= 2 {
+    at = earlier
+      else @calls.find_where(each => each.runs(code, function))
+      else panic("it was counted")
     @calls[at].is_recursive = true
     return Value {}
   }
