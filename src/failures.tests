@@ -132,3 +132,28 @@ test "a removal that fails takes nothing out" {
   expect trying("options[x] = 1", "del options[other]") == "options 865"
   expect trying("a.append(x)", "a.remove(other)") == "a 864"
 }
+
+const managers = """
+  a = []
+  class Guard:
+      def __enter__(self): return a
+      def __exit__(self, *failure): return True
+  class Timer:
+      def __enter__(self): pass
+      def __exit__(self, *failure): a.append(1)
+  @contextmanager
+  def quiet():
+      try: yield a
+      except Exception: pass
+  """
+
+test "the program's own context managers run, and may catch a failure" {
+  expect looping(managers, "with {each("Guard", "quiet")}() as xs: xs.append(1); draw(); xs.pop()")
+    == "a 864"
+  expect looping(managers, "with Timer(): draw()") == "a 864"
+  expect looping(managers, "with Timer(): draw(); a.pop()") == ""
+}
+
+test "so may a `finally` that leaves" {
+  expect looping("a = []", "try: a.append(1); draw(); a.pop()\nfinally: continue") == "a 864"
+}
