@@ -228,17 +228,21 @@ class Translator:
             yield Action.choose(UNKNOWN, self.block(node.orelse), [])
 
     def With(self, node):
-        for item in node.items:
+        managers = [self.hidden_variable("with") for _ in node.items]
+        for manager, item in zip(managers, node.items):
             targets = [self.expression(item.optional_vars)] if item.optional_vars else []
-            yield Action.assign(targets, self.expression(item.context_expr))
+            made = self.expression(item.context_expr)
+            yield Action.enter(self.site(), made, targets, manager)
         handlers = [Handler([*map(self.expression, getattr(item.context_expr, "args", []))], [])
                     for item in node.items if last_name(item.context_expr) == "suppress"]
-        yield Action.attempt(self.block(node.body), handlers, [])
+        yield Action.managed(self.site(), managers, self.block(node.body), handlers)
 
     def Try(self, node):
         # An interruption is how a person stops the program, and isn't part of its normal running.
         handlers = [self.handler(handler) for handler in node.handlers
                     if last_name(handler.type) not in ("KeyboardInterrupt", "SystemExit")]
+        if any(isinstance(each, (ast.Return, ast.Continue)) for each in node.finalbody):
+            handlers.append(Handler([Expression.unbound("BaseException")], []))
         body = self.block(node.body)
         if node.orelse:
             body += [Statement(node.lineno, Action.stop_catching), *self.block(node.orelse)]

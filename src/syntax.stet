@@ -49,6 +49,9 @@ pub type Action =
   | loop_while(site: Site, condition: Expression, body: List<Statement>)
   | loop_over(site: Site, target: Expression, source: Expression, body: List<Statement>)
   | attempt(body: List<Statement>, handlers: List<Handler>, cleanup: List<Statement>)
+  // A `with` is these two. Each of its managers is kept in a hidden variable.
+  | enter(site: Site, manager: Expression, targets: List<Expression>, variable: Expression)
+  | managed(site: Site, managers: List<Expression>, body: List<Statement>, handlers: List<Handler>)
   | stop_catching  // The rest of the body is the `else` of its `try`.
   | leave(Exit, Expression)
   | collect(key: Expression?, value: Expression)  // adds to the collection that's being built

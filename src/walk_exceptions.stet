@@ -69,6 +69,50 @@ fn Walker.attempt(edit self, body: [Statement], handlers: [Handler], cleanup: [S
   @pass_on(failures)
 }
 
+// A hidden field of a generator, which says that it catches a failure at a `yield`.
+const catches_field = "#catches"
+
+// A manager that's a list was made by a generator, and gives what that yields.
+fn Walker.enter(
+  edit self,
+  site: Site,
+  manager: Value,
+  targets: [Expression],
+  variable: Expression,
+) {
+  given = @call_special(manager, "__enter__", Call { site })
+    else if @kind_of(manager) is some(:list) { @items_of(manager) } else { manager }
+  for target in targets { @assign(target, given) }
+  @assign(variable, manager)
+}
+
+// The body of a `with` is like that of a `try`, whose handler and cleanup are its managers'.
+fn Walker.manage(
+  edit self,
+  site: Site,
+  managers: [Expression],
+  body: [Statement],
+  take handlers: List<Handler>,
+) {
+  var cleanup = List<Statement>()
+  for variable in reverse managers {
+    manager = @evaluate(variable)
+    exit = Expression.call(site, :attribute(site, variable, "__exit__"), [])
+    has_exit =
+      manager.refs.any(ref => @form(ref) is :instance(class) and @has_in_lineage(class, "__exit__"))
+    if has_exit {
+      cleanup.push(Statement { line: @line.number, action: :evaluate(exit) })
+    }
+
+    if has_exit and @peek(exit).bounds.high > 0.0
+        or manager.refs.any(ref => @has_field(ref, catches_field)) {
+      handlers.push(Handler { caught: [:unbound("Exception")], body: [] })
+    }
+  }
+
+  @attempt(body, handlers, cleanup)
+}
+
 // The names of a class of exceptions, of a tuple of them, or of one that's raised.
 fn Walker.exception_names(edit self, value: Value) -> List<Text> {
   parts = @get_item(Value { refs: value.refs.filter(ref => @form(ref) is :tuple) }, Value {})

@@ -40,6 +40,10 @@ fn Walker.may_be_abandoned(self, ref: Ref) -> Bool {
 fn Walker.yield_item(edit self, item: Value) -> Value {
   generator = copy @building.last() else return Value {}
   @add_item([generator], item)
+  if @guards.any(guard => guard.junction.frame == @frame and guard.can_recover()) {
+    @store(generator.id, catches_field, fixed)
+  }
+
   if @may_be_abandoned(generator) {
     @release((_, _) => true)
     @events.push(:may_fail(abandonment))

@@ -22,6 +22,8 @@ fn Walker.act(edit self, action: Action) {
     :loop_while(site, condition, body) => @loop_while(site, condition, body)
     :loop_over(site, target, source, body) => @loop_over(site, target, source, body)
     :attempt(body, handlers, cleanup) => @attempt(body, handlers, cleanup)
+    :enter(site, manager, targets, variable) => @enter(site, @evaluate(manager), targets, variable)
+    :managed(site, managers, body, handlers) => @manage(site, managers, body, handlers)
     :stop_catching => @stop_catching()
     :leave(exit, expression) => {
       value = @evaluate(expression)
