@@ -62,3 +62,37 @@ test "very many lists from one line are each kept apart" {
   expect looping(setup, "trail0.add(); trail1.trim()") == "trail0.points 864"
   expect looping(setup, "trail99.add()") == "trail99.points 864"
 }
+
+const special = """
+  class Log:
+      def __init__(self): self.lines = []
+      def __iter__(self): yield self.lines
+      def __iadd__(self, line): self.lines.append(line); return self
+      def __delitem__(self, at): del self.lines[at]
+      def note(self): __lines = self.lines; __lines.append(1)
+      @property
+      def last(self): return self.lines[-1]
+      @last.setter
+      def last(self, line): self.lines.append(line)
+      @cached_property
+      def spare(self): return []
+  log = Log()
+  """
+
+test "a list is followed through the methods that Python calls by itself" {
+  add = each(
+    "log.last = 1",
+    "log += 1",
+    "for lines in log: lines.append(1)",
+    "log.note()",
+    "getattr(log, 'lines').append(1)",
+  )
+  expect looping(special, add) == "log.lines 864"
+  expect looping(special, "{add}\ndel log[0]") == ""
+  expect looping(special, "log.spare.append(1)") == "log.spare 864"
+}
+
+expect looping("class Log(NamedTuple):\n  lines: list\nlog = Log([])", "log.lines.append(1)")
+  == "log.lines 864"
+
+expect looping("a = dict.fromkeys(['x', 'y'], 0)", "a[read()] = 1") == "a 866"
