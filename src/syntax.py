@@ -25,8 +25,11 @@ ADDING_METHODS = {"add", "append", "appendleft", "extend", "insert", "setdefault
 ROLES = {"staticmethod": Role.static_method, "classmethod": Role.class_method,
          "property": Role.property}
 
+# A method with one of these decorators is kept under a name such as `volume#setter`.
+HIDDEN_METHODS = {"cached_property", "setter"}
+
 # Any other decorator may keep the function and call it later, as `@window.event` does.
-INERT_DECORATORS = {*ROLES, "abstractmethod", "cache", "cached_property", "contextmanager", "jit",
+INERT_DECORATORS = {*ROLES, *HIDDEN_METHODS, "abstractmethod", "cache", "contextmanager", "jit",
                     "lru_cache", "njit", "overload", "override", "wraps"}
 
 # Each level of the source takes several calls to translate.
@@ -131,15 +134,24 @@ class Translator:
     def scope_of(self, node):
         return Scope(self.site(), self.tables[node.name, node.lineno])
 
+    def mangled(self, name):
+        """In a class C, symtable lists `__a` as `_C__a`."""
+        if name.startswith("__") and not name.endswith("__"):
+            for scope in reversed(self.scopes):
+                if isinstance(scope.table, symtable.Class):
+                    return f"_{scope.table.get_name().lstrip('_')}{name}"
+        return name
+
     def variable(self, name):
+        listed = self.mangled(name)
         for scope in reversed(self.scopes):
             if name in scope.names:
                 return Expression.variable(scope.site, scope.names[name])
-            if scope.table is None or name not in scope.table.get_identifiers():
+            if scope.table is None or listed not in scope.table.get_identifiers():
                 continue
             if isinstance(scope.table, symtable.Class) and scope is not self.scopes[-1]:
                 continue
-            symbol = scope.table.lookup(name)
+            symbol = scope.table.lookup(listed)
             if symbol.is_declared_global():
                 break
             if symbol.is_local():
@@ -298,7 +310,7 @@ class Translator:
 
     def FunctionDef(self, node):
         decorators = [*map(last_name, node.decorator_list)]
-        if "setter" in decorators or "deleter" in decorators:
+        if "deleter" in decorators:
             return
         with self.inside(self.scope_of(node)) as scope:
             body = self.block(node.body)
@@ -313,7 +325,10 @@ class Translator:
         for decorator in reversed(node.decorator_list):
             if last_name(decorator) not in INERT_DECORATORS:
                 function = Expression.decorated(self.site(), self.expression(decorator), function)
-        yield Action.assign([self.variable(node.name)], function)
+        target = self.variable(node.name)
+        for mark in HIDDEN_METHODS.intersection(decorators):
+            target = Expression.variable(self.current_scope(), f"{node.name}#{mark}")
+        yield Action.assign([target], function)
 
     def function(self, node, scope, role, body):
         name, signature = getattr(node, "name", "lambda"), node.args
@@ -332,9 +347,10 @@ class Translator:
 
     def ClassDef(self, node):
         bases = [*map(self.expression, node.bases)]
+        is_named_tuple = "NamedTuple" in map(last_name, node.bases)
         with self.inside(self.scope_of(node)) as scope:
             body = self.block(node.body)
-            if "dataclass" in map(last_name, node.decorator_list):
+            if "dataclass" in map(last_name, node.decorator_list) or is_named_tuple:
                 body.insert(0, self.dataclass_init(node))
         yield Action.assign([self.variable(node.name)], Expression.class_(scope, bases, body))
 
@@ -458,7 +474,8 @@ class Translator:
         return self.call(Expression.unbound("format"), value, self.expression(spec))
 
     def Lambda(self, node):
-        names = {each.arg: each.arg for each in ast.walk(node.args) if isinstance(each, ast.arg)}
+        names = {each.arg: each.arg for each in ast.iter_child_nodes(node.args)
+                 if isinstance(each, ast.arg)}
         with self.inside(Scope(self.site(), names=names)) as scope:
             body = [Statement(node.lineno, Action.leave(Exit.end_call, self.expression(node.body)))]
         return self.function(node, scope, Role.plain, body)

@@ -31,8 +31,25 @@ fn Walker.instantiate(edit self, class: Ref, call: Call) -> Value {
   if @any_member(class) is some(member) { return member }
   instance = @make(call.site, :instance(class.id), detail: "instance {class.id}")
   _ = @call_special(Value { refs: [instance] }, "__init__", call)
+  @fill_cached_properties(instance, class.id, call.site)
   if not @is_in_pass { @add_method_callbacks(instance, class.id, call.site) }
   Value { refs: [instance] }
+}
+
+// Each runs at most once for an instance, so it's taken to run when that's made.
+fn Walker.fill_cached_properties(edit self, instance: Ref, class: Id, site: Site) {
+  for field in @lineage(class).flat_map(id => @heap.objects[id].fields.keys()) {
+    name = field.strip_suffix("#cached_property") else continue
+    @sometimes(walker => {
+      value = walker.call_special(Value { refs: [instance] }, field, Call { site }) else return
+      walker.store(instance.id, name, value)
+    })
+  }
+}
+
+// What a loop over a value really goes through.
+fn Walker.iterate(edit self, site: Site, take value: Value) -> Value {
+  @call_special(value, "__iter__", Call { site }) else value
 }
 
 // Runs a method such as `__len__`. Returns none if the value has no such method.

@@ -6,7 +6,11 @@ const nothing_yet = Value { scalar: :range(:number(0.0)) }
 // Returns none for any other function.
 fn Walker.construct(edit self, name: Str, call: Call) -> Value? {
   site = call.site
-  source = call.arguments.first() else nothing_yet
+  var source = call.arguments.first() else nothing_yet
+  if name is "list" | "tuple" | "sorted" | "set" | "iter" | "enumerate" {
+    source = @iterate(site, source)
+  }
+
   if name is "list" | "tuple" | "sorted" | "set" | "frozenset" | "sum" | "min" | "max"
       | "collections.deque" {
     @note_reading(source, :finished)
@@ -19,6 +23,12 @@ fn Walker.construct(edit self, name: Str, call: Call) -> Value? {
     ("copy.copy" | "copy.deepcopy", _) => @copy_as(site, try @kind_of(source), source)
     ("deque", _) => @make_deque(call, source)
     ("dict" | "OrderedDict", _) => @make_dict(call)
+    ("dict.fromkeys" | "OrderedDict.fromkeys", [_, ..]) => {
+      made = @make_collection(site, :dict)
+      item = call.arguments.get(1) else values.nothing
+      @fill(made, source, walker => walker.set_item([made], walker.items_of(source), item))
+      Value { refs: [made] }
+    }
     ("defaultdict", _) => {
       made =
         @make_dict(Call { ..call, arguments: copy call.arguments[min(1, call.arguments.size)..] })

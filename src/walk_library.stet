@@ -91,6 +91,16 @@ fn Walker.call_library(edit self, name: Str, call: Call) -> Value {
     ("super", _) => return @call_super(call.site)
     (_, [_, _, ..]) if is_enum_base(name) => return @make_enum(call.site)
     ("types.SimpleNamespace", _) => return @make_namespace(call)
+    ("getattr", [owner, Value { scalar: :text(field), .. }, ..]) => {
+      if call.arguments.size == 2 { @may_raise(["AttributeError"]) }
+      return @attribute(call.site, owner, field).join(call.arguments.get(2) else unset)
+    }
+    ("setattr", [owner, Value { scalar: :text(field), .. }, value]) => {
+      @rebind_one_of(owner.refs, field, value)
+      :nothing
+    }
+    ("next", [source, ..])
+      if @call_special(source, "__next__", Call { site: call.site }) is some(item) => return item
     ("len", [sized]) if @call_special(sized, "__len__", Call { site: call.site }) is some(size) =>
       size.scalar
     ("len", [sized]) if not @containers(sized).is_empty() => :size_of(@containers(sized), :all)

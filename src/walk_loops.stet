@@ -34,7 +34,7 @@ fn Walker.loop_over(
   body: [Statement],
 ) {
   earlier_candidates = @candidates.size
-  sequence = @evaluate(source)
+  sequence = @iterate(site, @evaluate(source))
   feeders = @paused_in(sequence)
   if not feeders.is_empty() or clues.suggests_endless(source) or not @is_limited(sequence) {
     @note_paused(site, :each(site, target, sequence), body)

@@ -43,7 +43,10 @@ fn Walker.assign(edit self, target: Expression, value: Value) {
   match target {
     :variable(scope, name) => @write_variable(scope, name, value)
     :attribute(site, owner, name) => {
-      owners = @evaluate(owner).refs
+      var owners = @evaluate(owner).refs
+      setter = "{name}#setter"
+      _ = @call_special(Value { refs: owners }, setter, Call { site, arguments: [value] })
+      owners.retain(ref => not (@form(ref) is :instance(class) and @has_in_lineage(class, setter)))
       @write_through(@field_handle(owner, owners, name), value, (walker, rest) => {
         walker.rebind_one_of(owners, name, rest)
       })
@@ -117,6 +120,11 @@ fn Walker.operate_in_place(
   target: Value,
   operand: Value,
 ) -> Value? {
+  if operator == "+"
+      and @call_special(target, "__iadd__", Call { site, arguments: [operand] }) is some(result) {
+    return result
+  }
+
   is_collection = @kind_of(target) is not none or @kind_of(operand) is not none
   targets = @containers(target)
   if not is_collection or not @acts_as_collection(target) {
@@ -134,10 +142,11 @@ fn Walker.operate_in_place(
 
 fn Walker.delete(edit self, target: Expression) {
   match target {
-    :index(_, owner, position) => {
+    :index(site, owner, position) => {
       container = @evaluate(owner)
       key = @evaluate(position)
       @check_index(owner, position, container, key)
+      _ = @call_special(container, "__delitem__", Call { site, arguments: [key] })
       @remove_key(@containers(container), key)
     }
     :slice(_, owner, low, high, has_step) => {
