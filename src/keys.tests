@@ -291,3 +291,9 @@ test "a size check bounds keys from the clock" {
   expect dated("seen[hour] = 1\n{trim}") == ""
   expect dated("if hour not in seen:\n  seen[hour] = 1\n  {trim}") == ""
 }
+
+expect seen("for n, _ in enumerate(COLORS, 2 * frame): seen[n] = 1") == "seen 1728"
+
+test "a list is like a set only for the item that was checked" {
+  expect looping("a = []", "x = read() % 9\nif x not in a: a.append((x, read()))") == "a <=864"
+}

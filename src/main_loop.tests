@@ -98,3 +98,13 @@ test "a way out of a loop that's started again skips a removal" {
 }
 
 expect restarted("pass", "if done(): kept.append(1); return") == "kept <=864"
+
+test "what a main loop counts or reads is a new key in each pass" {
+  head = each(
+    "n in range(10 ** 9)",
+    "n, frame in enumerate(camera)",
+    "_, n in enumerate(camera)",
+    "frame, n in zip(camera, itertools.count())",
+  )
+  expect growing("import itertools\na = \{}\nfor {head}:\n  a[n] = 1; clock.tick(30)") == "a 864"
+}
