@@ -69,14 +69,14 @@ type Walker {
   loops_around: Int = 0,
   calls: List<Activation> = [],
   calls_before_pass: Int = 0,
-  loop_depth: Int = 0,                // not counting the main loop
+  loop_depth: Int = 0,  // not counting the main loop
   aliases: Map<Place, Text> = Map(),  // see `add_alias`
-  assigned: Set<Place> = Set(),       // certain to have been assigned earlier in this pass
-  checked_for_item: List<Ref> = [],   // the lists in `if a not in b:` around this code
-  iterating: List<Ref> = [],          // the collections that the loops around this code go through
-  unloading: List<Ref> = [],          // the same, where a copy doesn't stand for its original
-  draining: List<Ref> = [],           // the one in `while a:` around this code
-  building: List<Ref> = [],           // the displays and comprehensions under way
+  assigned: Set<Place> = Set(),  // certain to have been assigned earlier in this pass
+  checked_for_item: List<(Ref, Scalar)> = [],  // from each `if a not in b:` around this code
+  iterating: List<Ref> = [],  // the collections that the loops around this code go through
+  unloading: List<Ref> = [],  // the same, where a copy doesn't stand for its original
+  draining: List<Ref> = [],  // the one in `while a:` around this code
+  building: List<Ref> = [],  // the displays and comprehensions under way
 
   // A stretch is some code that runs all together or not at all, with the calls that it makes.
   stretch: Int = 0,

@@ -86,8 +86,14 @@ fn Walker.change(edit self, change: Change, targets: [Ref], key: Key = Key {}) {
 
 fn Walker.add_item(edit self, targets: [Ref], item: Value) {
   for target in targets { @store(target.id, items, item) }
-  is_unique = targets.all(target => @is_set(target) or @checked_for_item.has(target))
+  is_unique = targets.all(target => @is_set(target) or @is_known_to_lack(target, item))
   if is_unique { @write_key(targets, item) } else { @change(:add, targets) }
+}
+
+fn Walker.is_known_to_lack(self, list: Ref, item: Value) -> Bool {
+  @checked_for_item.any(((checked, sought)) => {
+    checked == list and (sought == item.as_key() or sought is :time(_) and item.scalar is :time(_))
+  })
 }
 
 // A key that's one of a fixed set, or that came from the collection itself, isn't a new one.

@@ -2,6 +2,7 @@
 part of walk
 
 const nothing_yet = Value { scalar: :range(:number(0.0)) }
+const endless_count = Value { scalar: :range(:number(F64.infinity())) }
 
 // Returns none for any other function.
 fn Walker.construct(edit self, name: Str, call: Call) -> Value? {
@@ -42,13 +43,21 @@ fn Walker.construct(edit self, name: Str, call: Call) -> Value? {
       Value { refs: [made] }
     }
     ("enumerate", [_, ..]) => {
-      position = computed_from([@settle(:size_of(@original_of(source), :all))])
-      @view(site, source, @tuple(site, [
-        Value { scalar: position, bounds: bounds.whole(0.0) },
-        @items_of(source),
-      ]))
+      start = call.arguments.get(1) else call.keywords.get("start") else fixed
+      position = Value {
+        scalar: computed_from([@settle(:size_of(@original_of(source), :all)), start.as_key()]),
+        bounds: bounds.whole(0.0),
+      }
+
+      made = @view(site, source, @tuple(site, [position, @items_of(source)]))
+      @note_columns(made, [endless_count, source])
+      made
     }
-    ("zip", sources) => @view(site, source, @tuple(site, sources.map(each => @items_of(each))))
+    ("zip", sources) => {
+      made = @view(site, source, @tuple(site, sources.map(each => @items_of(each))))
+      @note_columns(made, sources)
+      made
+    }
     ("itertools.chain", [_, ..]) => {
       made = @make_collection(site, :list)
       for each in call.arguments { @fill(made, each, walker => walker.add_next([made], each)) }

@@ -135,7 +135,8 @@ fn Walker.go_round(edit self, paused: Paused, is_only_one: Bool) {
       walker.block(paused.body)
     }
     :each(site, target, sequence) => {
-      walker.visit_item(site, target, Value { ..sequence, refs: aged(sequence.refs) }, paused.body)
+      item = walker.next_item(site, Value { ..sequence, refs: aged(sequence.refs) })
+      walker.visit_item(site, target, item, paused.body)
     }
   })
 

@@ -41,7 +41,10 @@ fn Walker.loop_over(
   }
 
   if @is_main_loop(site) {
-    return @main_loop(site, walker => walker.visit_item(site, target, sequence, body))
+    return @main_loop(
+      site,
+      walker => walker.visit_item(site, target, walker.next_item(site, sequence), body),
+    )
   }
 
   is_endless_generator =
@@ -53,7 +56,8 @@ fn Walker.loop_over(
   rounds: Rounds = if is_for_visitors { :counted(:per_visitor) } else { @rounds_over(sequence) }
 
   before = @tally()
-  round = @round_of(sequence, walker => walker.visit_item(site, target, sequence, body))
+  round =
+    @round_of(sequence, walker => walker.visit_item(site, target, walker.items_of(sequence), body))
   @note_reading(sequence, reading_by(round))
   never_ends =
     feeders.any(feeder => feeder.is_endless) and not @is_in_pass and reading_by(round) is :finished
@@ -68,22 +72,44 @@ fn Walker.loop_over(
 }
 
 // Programs use the same few names for their loops' variables, so each loop gets a copy of its own.
-fn Walker.visit_item(
-  edit self,
-  site: Site,
-  target: Expression,
-  sequence: Value,
-  body: [Statement],
-) {
+fn Walker.visit_item(edit self, site: Site, target: Expression, item: Value, body: [Statement]) {
   aliases = @aliases
   parts: List<Expression> = if target is :tuple(_, each) { each } else { [target] }
   for each in parts {
     if each is :variable(scope, name) { _ = @add_alias(scope, name, "{site}") }
   }
 
-  @assign(target, @items_of(sequence))
+  @assign(target, item)
   @block(body)
   @aliases = aliases
+}
+
+// A hidden field of what `zip` or `enumerate` returns, which holds one of its sources.
+fn column(at: Int) -> Text { "#column {at}" }
+
+fn Walker.note_columns(edit self, rows: Value, sources: [Value]) {
+  if @is_in_pass { return }
+  for at, source in sources { @store(rows.refs[0].id, column(at), source) }
+}
+
+// What a pass gets from a sequence that lasts all season. Though that was made before the main
+// loop, its items weren't.
+fn Walker.next_item(edit self, site: Site, sequence: Value, depth: Int = 0) -> Value {
+  if sequence.scalar is :range(_) {
+    return Value { scalar: :drifting, bounds: bounds.whole(0.0) }
+  }
+
+  [rows] = sequence.refs else return @items_of(sequence)
+  if not @has_field(rows, column(0)) or depth == max_outside_depth { return @items_of(sequence) }
+  made = @make(site, :tuple, detail: "row of {rows.id}")
+  var length = 0
+  while @has_field(rows, column(length)) {
+    source = @heap.get(Place { owner: rows.id, field: column(length) })
+    @store(made.id, "[{length}]", @next_item(site, source, depth + 1))
+    length += 1
+  }
+
+  Value { refs: [made], length }
 }
 
 fn Walker.rounds_over(self, sequence: Value) -> Rounds {

@@ -237,7 +237,7 @@ fn Walker.assume(edit self, test: Expression) {
     :comparison("not in", item, container) => {
       key = @peek(item)
       if key.as_key().is_fixed() or key.dated_key() is not none {
-        @checked_for_item += @peek(container).refs
+        @checked_for_item += @peek(container).refs.map(ref => (ref, key.as_key()))
       }
     }
     :comparison("in", :variable(scope, name), container) => {
