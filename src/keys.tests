@@ -297,3 +297,16 @@ expect seen("for n, _ in enumerate(COLORS, 2 * frame): seen[n] = 1") == "seen 17
 test "a list is like a set only for the item that was checked" {
   expect looping("a = []", "x = read() % 9\nif x not in a: a.append((x, read()))") == "a <=864"
 }
+
+test "what's worked out in each pass from constants alone is a fixed set of keys" {
+  body = each(
+    "for name in 'left right'.split(): seen[name] = 1",
+    "for n, level in enumerate([read(), read()]): seen[n] = level",
+    "seen[COLORS[0].replace(' ', '_')] = 1",
+    "seen[os.path.join('pictures', COLORS[0])] = 1",
+    "seen[divmod(frame, 4)[1]] = 1",
+    "_, name = (lambda: (frame, 'left'))(); seen[name] = 1",
+  )
+
+  expect seen("import os\n{body}") == ""
+}
