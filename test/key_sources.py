@@ -20,9 +20,11 @@ MAIN_LOOPS = [(f"for {head}:", "USE") for head in [
     "_, (k, _) in enumerate(zip(cycle(NAMES), camera))", "k, _ in zip(range(10 ** 9), camera)"]]
 INNER_LOOPS = [("while more():", f"for {head}:\n    USE") for head in [
     "k, _ in enumerate(NAMES)", "k, _ in enumerate(NAMES, 1)", "k, _ in enumerate(NAMES, 2 * frame)",
-    "k, _ in enumerate(NAMES, start=2 * frame)"]]
+    "k, _ in enumerate(NAMES, start=2 * frame)", "k, _ in enumerate([new(), new()])",
+    "k in range(len([new(), new()]))", "k in 'x'.split()", "k in str(frame).split()",
+    "k in [divmod(frame, 4)[1]]", "k in [divmod(frame, 1)[0]]"]]
 SOURCES = MAIN_LOOPS + INNER_LOOPS
-KEYS = ["k", "f'at {k}'"]
+KEYS = ["k", "f'at {k}'", "os.path.join('pictures', str(k).replace(' ', '_').capitalize())"]
 USES = [("{}", "a[KEY] = 0"), ("set()", "a.add(KEY)"), ("[]", "if KEY not in a: a.append(KEY)"),
         ("[]", "if KEY not in a: a.append([KEY])")]
 
