@@ -36,6 +36,7 @@ pub data Object {
   is_from_setup: Bool,
   is_one_of_many: Bool = false,    // It's made in a loop, so it stands for several objects.
   is_capped: Bool = false,         // It's a deque with a maxlen.
+  is_written_out: Bool = false,    // It's made with a fixed number of items, as [a, b] is.
   is_resized: Bool = false,        // after it was first filled
   is_resized_later: Bool = false,  // in a pass other than the one that made it
   loses_fields: Bool = false,      // A key or an attribute may be deleted.
@@ -149,6 +150,8 @@ pub fn Heap.mark_resized(edit self, ref: Ref) {
   @revision += 1
 }
 
+pub fn Heap.mark_written_out(edit self, id: Id) { @objects[id].is_written_out = true }
+
 pub fn Heap.mark_capped(edit self, id: Id) { @objects[id].is_capped = true }
 
 pub fn Heap.note_reading(edit self, id: Id, reading: Reading) {
@@ -197,6 +200,11 @@ pub fn Heap.ancestors(self, ids: [Id], ends: Set<Id> = Set()) -> Set<Id> {
 // Whether a collection keeps the size that it had when the main loop began.
 pub fn Heap.is_steady(self, id: Id) -> Bool {
   @objects[id].is_from_setup and not @objects[id].is_resized_later
+}
+
+// Whether it has the same size in every pass.
+pub fn Heap.has_fixed_size(self, id: Id) -> Bool {
+  @is_steady(id) or @objects[id].is_written_out and not @objects[id].is_resized
 }
 
 // Whether these objects, and all that's inside them, were made in this pass.

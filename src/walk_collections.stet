@@ -11,7 +11,9 @@ fn Walker.make_collection(edit self, site: Site, kind: Kind) -> Ref {
 }
 
 fn Walker.build(edit self, site: Site, kind: Kind, body: [Statement]) -> Value {
-  @build_into(@make_collection(site, kind), body)
+  made = @make_collection(site, kind)
+  if body.all(statement => statement.action is :collect(_, _)) { @heap.mark_written_out(made.id) }
+  @build_into(made, body)
 }
 
 fn Walker.build_into(edit self, made: Ref, body: [Statement]) -> Value {
@@ -31,7 +33,7 @@ fn Walker.collect(edit self, key: Value?, item: Value) {
 // A tuple never grows, so it's only an object if its parts have to be told apart.
 fn Walker.tuple(edit self, site: Site, parts: [Value]) -> Value {
   scalar = computed_from(parts.map(each => each.as_key()))
-  if scalar is :fixed(_) and parts.all(each => each.refs.is_empty()) {
+  if scalar == :fixed(1) and parts.all(each => each.refs.is_empty()) {
     return Value { scalar, length: parts.size }
   }
 
@@ -200,7 +202,7 @@ fn Walker.keys_of(edit self, dicts: [Ref]) -> Value {
 // The size of a collection that never changes is as good as a constant.
 fn Walker.settle(self, scalar: Scalar) -> Scalar {
   :size_of(refs, _) = scalar else return scalar
-  if refs.all(ref => @heap.is_steady(ref.id)) { fixed.scalar } else { scalar }
+  if refs.all(ref => @heap.has_fixed_size(ref.id)) { fixed.scalar } else { scalar }
 }
 
 fn Walker.call_method(edit self, receiver: Value, name: Str, call: Call) -> Value {

@@ -129,6 +129,11 @@ fn Walker.call_library(edit self, name: Str, call: Call) -> Value {
     ("bool" | "isinstance" | "any" | "all", _) => :test(:unknown)
     ("int" | "float" | "round" | "abs" | "min" | "max" | "str" | "repr" | "chr" | "ord", _)
       | ("len" | "sum" | "format" | "math.floor" | "math.ceil", _) => computed_from(scalars)
+    ("os.path.join" | "os.path.basename" | "os.path.dirname", _)
+      if scalars.all(each => each.is_fixed()) and call.keywords.is_empty() => computed_from(scalars)
+    ("divmod", [a, b]) => {
+      return @tuple(call.site, ["//", "%"].map(operator => @operate(call.site, operator, a, b)))
+    }
     ("heapq.heappush" | "bisect.insort", [queue, item, ..]) => {
       return @call_method(queue, "append", Call { site: call.site, arguments: [item] })
     }
@@ -167,9 +172,14 @@ fn Walker.call_other_method(edit self, receiver: Value, name: Str, call: Call) -
   if name == "join" and call.arguments is [pieces] { @note_reading(pieces, :finished) }
   if @call_time_method(receiver, name, call) is some(time) { return time }
   match name {
-    "lower" | "upper" | "title" | "strip" | "lstrip" | "rstrip" | "zfill" | "format" => {
+    "lower" | "upper" | "title" | "strip" | "lstrip" | "rstrip" | "zfill" | "format" | "replace"
+        | "capitalize" | "casefold" | "ljust" | "rjust" | "removeprefix" | "removesuffix" => {
       inputs = [receiver] + call.arguments + call.keywords.values()
       Value { scalar: computed_from(inputs.map(input => @contents_of(input))) }
+    }
+    "split" | "splitlines"
+        if receiver.refs.is_empty() and receiver.scalar is :text(_) | :fixed(_) => {
+      @copy_as(call.site, :list, Value { scalar: receiver.scalar })
     }
     "split" | "splitlines" | "readlines" => @list_of_unknown_size(call.site)
     "sort" | "reverse" | "index" | "count" | "join" => Value {}
