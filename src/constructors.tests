@@ -43,3 +43,8 @@ test "the standard functions pass a collection's items along" {
     "for i, w in enumerate(words): a[i, w] = 1",
   ) == ""
 }
+
+test "a maxlen that may be None is no limit" {
+  expect made_by("collections.deque(maxlen=None if archiving() else 9)", "a.append(1)") == "a 864"
+  expect made_by("collections.deque(maxlen=None if False else 9)", "a.append(1)") == ""
+}

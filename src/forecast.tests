@@ -219,3 +219,10 @@ test "a rate that's joined to another condition may never hold" {
     == "a <=864"
   expect looping(setup, "frame += 1\nif frame % 8 == 0 or frame % 8 == 4: a.append(1)") == "a <=864"
 }
+
+test "a check for an exact size is no use to a list that's already past it" {
+  check = "if len(a) == 100: a.pop(0)"
+  expect looping("a = [0] * 100", "a.append(1)\n{check}") == "a 964"
+  expect looping("a = [0] * 100", "{check}\na.append(1)") == ""
+  expect looping("a = [0] * 99", "a.append(1)\n{check}") == ""
+}
