@@ -395,7 +395,7 @@ fn Ledger.odds(edit self, condition: Condition) -> Odds {
     :share(share) => Odds { kind: :by(:share(@season.share_of_frames(share))) }
     :timer(seconds) => Odds { kind: :by(:limited_for_each(@season.ticks(seconds))) }
     :is_large(refs) if @is_checked(refs) => when_large
-    :is_full(refs) if @is_checked(refs) => {
+    :is_full(refs, size) if @is_checked(refs) and not @is_past(refs, size) => {
       @has_exact_check = true
       if @meets_every_size { when_large } else { unknown_odds }
     }
@@ -416,8 +416,24 @@ fn Ledger.odds(edit self, condition: Condition) -> Odds {
       odds = odds_of_both(@odds(first), @odds(second))
       if odds.kind is :by_size { odds } else { @odds_with_cooldown(condition) else odds }
     }
-    :unknown | :always | :is_large(_) | :is_full(_) | :in_stock(_) => unknown_odds
+    :unknown | :always | :is_large(_) | :is_full(_, _) | :in_stock(_) => unknown_odds
   }
+}
+
+// Whether a collection is already larger than this when the first pass gets here.
+fn Ledger.is_past(self, refs: [Ref], size: F64?) -> Bool {
+  limit = size else return false
+  gained = if not @entries.is_empty() and @entries.all(entry => entry.change == :add) {
+    1.0
+  } else {
+    0.0
+  }
+
+  refs.any(ref => {
+    @program.heap.objects[ref.id].is_from_setup
+      and @sizes.when_made(ref.id) is :exactly(start)
+      and F64(start) + gained > limit
+  })
 }
 
 // Of a visitor condition and a timer that are joined, the rarer one counts.

@@ -202,7 +202,7 @@ fn Tracer.is_in_stock(self, stock: Stock) -> Bool {
 
 fn Tracer.note_checks(edit self, condition: Condition) {
   match condition {
-    :is_large(refs) | :is_full(refs) => @checks.push(refs)
+    :is_large(refs) | :is_full(refs, _) => @checks.push(refs)
     :in_stock(stocks) => @checks += stocks.map(stock => stock.refs)
     :negated(inner) | :labeled(_, inner) => @note_checks(inner)
     :both(first, second) => for each in [first, second] { @note_checks(each) }

@@ -43,9 +43,11 @@ pub type Scalar =
 
 // How much of a collection's size a number is.
 pub type Portion =
-  | all
-  | nearly_all  // as in len(a) - 9
+  | less(F64)   // as in len(a) - 9
+  | nearly_all  // the same, where the difference isn't known
   | fraction    // as in len(a) // 2
+
+pub const whole_size = Portion.less(0.0)
 
 pub type Condition =
   | unknown
@@ -54,7 +56,7 @@ pub type Condition =
   | share(F64)
   | timer(seconds: F64)
   | is_large(List<Ref>)  // holds once the collection is past some size
-  | is_full(List<Ref>)  // holds at exactly one size
+  | is_full(List<Ref>, size: F64?)  // holds at exactly one size
   | in_stock(List<Stock>)  // Nothing has failed, which is certain if these items are all there.
   | lacks(List<Ref>, Key)  // The collection doesn't have this key from the clock, and now gets it.
   | labeled(Text, Condition)  // Those with the same label hold at the same times.
@@ -185,7 +187,8 @@ fn Scalar.join(self, other: Scalar) -> Scalar {
 fn Condition.join(self, other: Condition) -> Condition {
   match (self, other) {
     (:is_large(a), :is_large(b)) => :is_large(merged(a, b))
-    (:is_full(a), :is_full(b)) => :is_full(merged(a, b))
+    (:is_full(a, size), :is_full(b, same)) =>
+      :is_full(merged(a, b), if size == same { size } else { none })
     (:negated(a), :negated(b)) => :negated(a.join(b))
     (:both(a, b), :both(c, d)) => :both(a.join(c), b.join(d))
     else => if self == other { self } else { :unknown }
@@ -311,7 +314,9 @@ pub fn operate(operator: Str, left: Scalar, right: Scalar) -> Scalar {
     (_, "&", :number(mask)) if mask >= 0.0 => :fixed(0)
     (:number(a), _, :number(b)) => calculate(operator, a, b)
     (:size_of(refs, _), "/" | "//", _) if right.is_limit() => :size_of(refs, :fraction)
-    (:size_of(refs, :all), "+" | "-", _) if right.is_limit() => :size_of(refs, :nearly_all)
+    (:size_of(refs, :less(less)), "+", :number(n)) => :size_of(refs, :less(less - n))
+    (:size_of(refs, :less(less)), "-", :number(n)) => :size_of(refs, :less(less + n))
+    (:size_of(refs, :less(_)), "+" | "-", _) if right.is_limit() => :size_of(refs, :nearly_all)
     (:size_of(_, _), "+" | "-", _) if right.is_limit() => left
     (_, "-", :size_of(refs, _)) if left.is_limit() => :room_in(refs)
     (:clock, "-", _) if not right.is_fixed() => :elapsed
@@ -370,7 +375,8 @@ fn exceeds(left: Scalar, right: Scalar) -> Condition {
 fn equals(left: Scalar, right: Scalar) -> Condition {
   match (left, right) {
     (:size_of(refs, _), :number(n)) if n == 0.0 => :negated(:is_large(refs))
-    (:size_of(refs, _), _) if right.is_limit() => :is_full(refs)
+    (:size_of(refs, :less(less)), :number(n)) => :is_full(refs, n + less)
+    (:size_of(refs, _), _) if right.is_limit() => :is_full(refs, none)
     (:nothing, :number(_)) => never_holds
     (:below(limit), :number(_)) => :share(1.0 / limit)
     else => :unknown

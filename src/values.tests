@@ -19,16 +19,16 @@ expect operate("*", :number(60.0), :number(30.0)) == :number(1800.0)
 expect operate("/", :number(0.0), :number(0.0)).is_fixed()
 
 test "a size check is recognized either way round" {
-  expect compare(">", :size_of(trail, :all), :number(9.0)) == :is_large(trail)
-  expect compare("<=", :unknown, :size_of(trail, :all)) == :is_large(trail)
-  expect compare("<", :size_of(trail, :all), :number(9.0)) == :negated(:is_large(trail))
-  expect compare("!=", :size_of(trail, :all), :number(0.0)) == :is_large(trail)
-  expect compare("==", :number(9.0), :size_of(trail, :all)) == :is_full(trail)
+  expect compare(">", :size_of(trail, whole_size), :number(9.0)) == :is_large(trail)
+  expect compare("<=", :unknown, :size_of(trail, whole_size)) == :is_large(trail)
+  expect compare("<", :size_of(trail, whole_size), :number(9.0)) == :negated(:is_large(trail))
+  expect compare("!=", :size_of(trail, whole_size), :number(0.0)) == :is_large(trail)
+  expect compare("==", :number(9.0), :size_of(trail, whole_size)) == :is_full(trail, 9.0)
 }
 
 test "a limit that keeps rising is no size check" {
-  expect compare(">", :size_of(trail, :all), :drifting) == :unknown
-  expect compare(">", :size_of(trail, :all), :size_of(trail, :all)) == :unknown
+  expect compare(">", :size_of(trail, whole_size), :drifting) == :unknown
+  expect compare(">", :size_of(trail, whole_size), :size_of(trail, whole_size)) == :unknown
 }
 
 test "remainders, dice and timers have rates" {

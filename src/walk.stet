@@ -35,7 +35,7 @@ import ./syntax {
 }
 import ./values {
   Condition, Id, Key, Ref, Rise, Scalar, Stock, Value, computed_from, fixed, joined, never_holds,
-  of_time, unset,
+  of_time, unset, whole_size,
 }
 
 pub data Source { path: Text, tree: Module }

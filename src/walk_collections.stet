@@ -243,7 +243,9 @@ fn Walker.call_method(edit self, receiver: Value, name: Str, call: Call) -> Valu
       return @get_item(receiver, Value {})
     }
     ("get", [key, ..]) if not known.is_empty() => {
-      fallback = call.arguments.get(1) else Value { ..unset, may_be_none: true }
+      is_there =
+        targets.all(ref => @heap.always_has(Place { owner: ref.id, field: @field_for(ref, key) }))
+      fallback = call.arguments.get(1) else Value { ..unset, may_be_none: not is_there }
       return @get_item(receiver, key).join(fallback)
     }
     ("setdefault", [key, ..]) if not known.is_empty() => {

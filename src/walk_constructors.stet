@@ -45,7 +45,10 @@ fn Walker.construct(edit self, name: Str, call: Call) -> Value? {
     ("enumerate", [_, ..]) => {
       start = call.arguments.get(1) else call.keywords.get("start") else fixed
       position = Value {
-        scalar: computed_from([@settle(:size_of(@original_of(source), :all)), start.as_key()]),
+        scalar: computed_from([
+          @settle(:size_of(@original_of(source), whole_size)),
+          start.as_key(),
+        ]),
         bounds: bounds.whole(0.0),
       }
 
@@ -95,7 +98,7 @@ fn Walker.make_dict(edit self, call: Call) -> Value {
 fn Walker.make_deque(edit self, call: Call, source: Value) -> Value {
   made = @copy_as(call.site, :deque, source)
   limit = call.arguments.get(1) else call.keywords.get("maxlen") else return made
-  if limit.scalar is not :nothing {
+  if not limit.may_be_none {
     for ref in made.refs { @heap.mark_capped(ref.id) }
     @change(:reset, made.refs)
   }

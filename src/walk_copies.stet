@@ -172,21 +172,14 @@ fn Walker.slice_bound(edit self, list: Value, bound: Expression) -> (Scalar, Boo
     }
 
     // `len(a) - 1` is near the end. What's taken from the length is all that matters.
-    :operation(_, "-", length, distance) if @is_length(list, length) =>
-      (@evaluate(distance).scalar, true)
+    :operation(_, "-", :call(_, :unbound("len"), _), distance) => (@evaluate(distance).scalar, true)
     else => match @evaluate(bound).scalar {
       :number(n) if n < 0.0 => (:number(-n), true)
-      :size_of(sized, :all) if @is_size_of(list, sized) => (:number(0.0), true)
+      :size_of(sized, :less(n)) if @is_size_of(list, sized) => (:number(max(n, 0.0)), true)
       :size_of(sized, :nearly_all) if @is_size_of(list, sized) => (:unknown, true)
       scalar => (scalar, false)
     }
   }
-}
-
-fn Walker.is_length(self, list: Value, expression: Expression) -> Bool {
-  :variable(scope, field) = expression else return expression is :call(_, :unbound("len"), _)
-  @heap.get(Place { owner: @frame_of(scope).id, field }).scalar is :size_of(sized, :all)
-    and @is_size_of(list, sized)
 }
 
 fn Walker.slice(edit self, site: Site, source: Value, span: Span) -> Value {

@@ -100,6 +100,8 @@ fn Walker.operate(edit self, site: Site, operator: Str, left: Value, right: Valu
 
 fn Walker.choice(edit self, test: Expression, yes: Expression, no: Expression) -> Value {
   condition = @condition(test)
+  if condition == :always { return @evaluate(yes) }
+  if condition == never_holds { return @evaluate(no) }
   var value = unset
   first = @arm_where(condition, walker => {
     walker.narrow(test, holds: true)
@@ -132,7 +134,7 @@ fn Walker.short_circuit(edit self, left: Expression, right: Expression, is_and: 
     return Value { ..first.join(second), scalar: :test(both_hold) }
   }
 
-  first.join(second)
+  Value { ..first, may_be_none: is_and and first.may_be_none }.join(second)
 }
 
 // Evaluates an expression for its truth.

@@ -160,7 +160,7 @@ fn Walker.learn_stock(edit self, refs: [Ref], count: Int) {
 // A size check on a collection that's kept is taken to ask for as many items as the code needs.
 fn Walker.learn_from(edit self, condition: Condition) {
   match condition {
-    :is_large(refs) | :is_full(refs) => {
+    :is_large(refs) | :is_full(refs, _) => {
       @learn_stock(refs, if @is_kept_collection(refs) { Int.max_value() } else { 1 })
     }
     :both(first, second) => for each in [first, second] { @learn_from(each) }

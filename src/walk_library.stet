@@ -103,7 +103,8 @@ fn Walker.call_library(edit self, name: Str, call: Call) -> Value {
       if @call_special(source, "__next__", Call { site: call.site }) is some(item) => return item
     ("len", [sized]) if @call_special(sized, "__len__", Call { site: call.site }) is some(size) =>
       size.scalar
-    ("len", [sized]) if not @containers(sized).is_empty() => :size_of(@containers(sized), :all)
+    ("len", [sized]) if not @containers(sized).is_empty() =>
+      :size_of(@containers(sized), whole_size)
     ("range", [high]) if high.scalar is :unknown | :drifting => :range(high.as_key())
     ("range", [high]) => :range(high.scalar)
     ("range", [low, high]) => :range(values.operate("-", high.scalar, low.scalar))
