@@ -226,3 +226,10 @@ test "a check for an exact size is no use to a list that's already past it" {
   expect looping("a = [0] * 100", "{check}\na.append(1)") == ""
   expect looping("a = [0] * 99", "a.append(1)\n{check}") == ""
 }
+
+test "a share counts the numbers at both ends of its range" {
+  setup = "import random\na = []; frame = 0"
+  half = each("frame % 4 <= 1", "random.randint(1, 2) == 1", "random.randint(1, 4) < 3")
+  expect looping(setup, "frame += 1\nif {half}: a.append(1)") == "a 432"
+  expect looping(setup, "frame += 1\nif frame % 2 == 2: continue\na.append(1)") == "a <=864"
+}
