@@ -348,14 +348,25 @@ pub fn compare(operator: Str, left: Scalar, right: Scalar) -> Condition {
   match operator {
     ">" | ">=" => exceeds(left, right)
     "<" | "<=" => exceeds(right, left)
-    "==" => if left is :size_of(_, _) | :below(_) {
-      equals(left, right)
-    } else {
-      equals(right, left)
-    }
+    "==" => if left is :size_of(_, _) { equals(left, right) } else { equals(right, left) }
     "!=" => compare("==", left, right).opposite()
     else => :unknown
   }
+}
+
+// How often `x operator n` holds, where x is a remainder or a throw of the dice below `limit`.
+pub fn share_of_range(x: Bounds, limit: F64, operator: Str, n: F64) -> Condition {
+  low = if x.low == 1.0 { 1.0 } else { 0.0 }
+  hits = match operator {
+    "<" | "<=" if x.step is none => n - low
+    "<" => n.ceil() - low
+    "<=" => n.floor() + 1.0 - low
+    "==" if low <= n < limit and n == n.floor() => 1.0
+    "!=" => return share_of_range(x, limit, "==", n).opposite()
+    else => return :unknown
+  }
+
+  if 0.0 < hits <= limit - low { :share(hits / (limit - low)) } else { :unknown }
 }
 
 fn exceeds(left: Scalar, right: Scalar) -> Condition {
@@ -367,7 +378,6 @@ fn exceeds(left: Scalar, right: Scalar) -> Condition {
     (:number(seconds), :elapsed) if seconds > 0.0 => :negated(:timer(seconds))
     (:number(n), :random) if 0.0 < n < 1.0 => :share(n)
     (:random, :number(n)) if 0.0 < n < 1.0 => :share(1.0 - n)
-    (:number(n), :below(limit)) if 0.0 < n < limit => :share(n / limit)
     else => :unknown
   }
 }
@@ -378,7 +388,6 @@ fn equals(left: Scalar, right: Scalar) -> Condition {
     (:size_of(refs, :less(less)), :number(n)) => :is_full(refs, n + less)
     (:size_of(refs, _), _) if right.is_limit() => :is_full(refs, none)
     (:nothing, :number(_)) => never_holds
-    (:below(limit), :number(_)) => :share(1.0 / limit)
     else => :unknown
   }
 }

@@ -32,7 +32,8 @@ test "a limit that keeps rising is no size check" {
 }
 
 test "remainders, dice and timers have rates" {
-  expect compare("==", operate("%", :drifting, :number(4.0)), :number(0.0)) == :share(0.25)
+  expect operate("%", :drifting, :number(4.0)) == :below(4.0)
+  expect share_of_range(bounds.anything, 4.0, "==", 0.0) == :share(0.25)
   expect compare("<", :random, :number(0.25)) == :share(0.25)
   expect compare(">", :random, :number(0.75)) == :share(0.25)
   expect compare(">", operate("-", :clock, :unknown), :number(5.0)) == :timer(5.0)
