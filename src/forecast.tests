@@ -233,3 +233,9 @@ test "a share counts the numbers at both ends of its range" {
   expect looping(setup, "frame += 1\nif {half}: a.append(1)") == "a 432"
   expect looping(setup, "frame += 1\nif frame % 2 == 2: continue\na.append(1)") == "a <=864"
 }
+
+test "a tuple's length is known, as a list's is" {
+  expect trail("for x in 1, 2, 3: trail.append(x)") == "trail 2592"
+  expect trail("trail.extend((x(), y())); del trail[:2]") == ""
+  expect looping("a = []; buttons = 17, 22, 27", "for button in buttons: a.append(1)") == "a 2592"
+}
