@@ -152,7 +152,7 @@ fn Walker.pass_arguments(edit self, frame: Ref, function: Ref, receivers: [Ref],
 fn Walker.unnamed_argument(edit self, function: Ref, parameter: Parameter, call: Call) -> Value {
   var value = unset
   if parameter.passing == :by_position and call.keywords.get("*") is some(packed) {
-    value = @get_item(packed, Value {}).join(Value {})
+    value = @get_item(packed, Value {})
   }
 
   if call.keywords.get("**") is some(packed) {
@@ -168,8 +168,10 @@ fn Walker.unnamed_argument(edit self, function: Ref, parameter: Parameter, call:
 }
 
 fn Walker.pack_positions(edit self, frame: Ref, parts: [Value], call: Call) -> Value {
-  if parts.is_empty() and not call.keywords.has("*") { return Value { length: 0 } }
   made = @intern(Origin { context: frame.id, site: 0, detail: "*" }, :tuple)
+
+  // Outside code may give a callback any number of arguments.
+  if parts.is_empty() and not call.keywords.has("*") { return Value { refs: [made] } }
   for at, each in parts { @store(made.id, "[{at}]", each) }
   packed = call.keywords.get("*") else return Value {
     scalar: computed_from(parts.map(each => each.as_key())),

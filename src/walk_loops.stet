@@ -52,6 +52,7 @@ fn Walker.loop_over(
   is_for_visitors = @is_in_pass
     and clues.suggests_arrivals(target, source)
     and sequence.scalar is not :range(_)
+    and sequence.length is none
     and not @is_kept_collection(@original_of(sequence))
   rounds: Rounds = if is_for_visitors { :counted(:per_visitor) } else { @rounds_over(sequence) }
 
@@ -115,6 +116,7 @@ fn Walker.next_item(edit self, site: Site, sequence: Value, depth: Int = 0) -> V
 fn Walker.rounds_over(self, sequence: Value) -> Rounds {
   match sequence.scalar {
     :range(length) => rounds_up_to(length)
+    _ if sequence.length is some(length) => :counted(:exactly(length))
     else => :each_of(@original_of(sequence))
   }
 }
