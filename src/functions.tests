@@ -111,3 +111,8 @@ test "a framework still knows a decorated function by its name" {
     == "a 864, b 864"
   expect looping(decorators + "\n@door.on\n@safe\ndef on_visitor(): a.append(1)", "pass") == "a 10"
 }
+
+test "a flag isn't constant if a function that wasn't followed can set it" {
+  flag = "a = []; is_recording = False\ndef start():\n  global is_recording\n  is_recording = True"
+  expect looping(flag + "\nHotKeys(\{'r': start})", "if is_recording: a.append(1)") == "a <=864"
+}
