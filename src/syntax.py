@@ -41,7 +41,7 @@ def parse(source):
         text, tree, table = read(source)
         translator = Translator(table)
         return Module(translator.block(tree.body), translator.functions, text.split("\n"),
-                      outside_imports(tree), translator.loops_with_yield,
+                      outside_imports(tree), translator.loops_with_yield, set_by_functions(table),
                       translator.deep_blocks, translator.deep_expressions)
     except (RecursionError, MemoryError):
         raise InvalidPython(None, "it's nested too deeply") from None
@@ -71,6 +71,11 @@ def tables_below(table):
     for child in table.get_children():
         yield child
         yield from tables_below(child)
+
+
+def set_by_functions(table):
+    return [symbol.get_name() for each in tables_below(table) for symbol in each.get_symbols()
+            if symbol.is_declared_global() and symbol.is_assigned()]
 
 
 def last_name(node):

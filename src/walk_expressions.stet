@@ -162,9 +162,7 @@ fn Walker.truth(self, expression: Expression, value: Value) -> Condition {
   refs = if value.scalar is :size_of(sized, _) { sized } else { @containers(value) }
   if value.scalar is :test(condition) and condition != :unknown { return condition }
 
-  // Code that isn't walked could flip a flag in an attribute, so that's never taken as constant.
-  if value.scalar is :number(number)
-      and (expression is :number(_) | :variable(_, _) or number > 1.0) {
+  if value.scalar is :number(number) and (not @may_be_flipped(expression) or number > 1.0) {
     return if number == 0.0 { never_holds } else { :always }
   }
 
@@ -175,6 +173,12 @@ fn Walker.truth(self, expression: Expression, value: Value) -> Condition {
   is_plain = expression is not :negation(_) | :comparison(_, _, _)
   if is_plain and @may_be_visitor(expression, value) { return :visitor }
   if refs.is_empty() { :unknown } else { :is_large(refs) }
+}
+
+// Whether code that isn't walked could change a flag.
+fn Walker.may_be_flipped(self, flag: Expression) -> Bool {
+  :variable(scope, name) = flag else return flag is not :number(_)
+  @is_in_pass and scope == module_scope and @sources[@line.file].tree.set_by_functions.has(name)
 }
 
 // A list or a count of all the visitors so far says nothing about one who's arriving now.
