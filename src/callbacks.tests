@@ -89,3 +89,8 @@ test "a timer is a main loop if it sets itself again" {
     == "a 865"  // It runs once to start the loop.
   expect looping("a = []\nroot.after(16, lambda: a.clear())", "a.append(1)") == "a 864"
 }
+
+test "outside code may pass a callback any arguments" {
+  passing = "def note(on=False):\n  if on: a.append(1)\nosc.map(lambda *args: note(*args))"
+  expect looping(imports + passing, "pass") == "a <=864"
+}

@@ -157,3 +157,10 @@ test "the program's own context managers run, and may catch a failure" {
 test "so may a `finally` that leaves" {
   expect looping("a = []", "try: a.append(1); draw(); a.pop()\nfinally: continue") == "a 864"
 }
+
+test "a file's `replace` may fail, unlike a text's" {
+  expect looping(
+    "a = []; draft = temporary()",
+    "try: a.append(1); draft.replace(path); a.pop()\nexcept OSError: pass",
+  ) == "a 864"
+}
