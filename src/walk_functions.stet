@@ -152,7 +152,7 @@ fn Walker.pass_arguments(edit self, frame: Ref, function: Ref, receivers: [Ref],
 fn Walker.unnamed_argument(edit self, function: Ref, parameter: Parameter, call: Call) -> Value {
   var value = unset
   if parameter.passing == :by_position and call.keywords.get("*") is some(packed) {
-    value = @get_item(packed, Value {})
+    value = @get_item(packed, Value {}).join(Value {})
   }
 
   if call.keywords.get("**") is some(packed) {

@@ -173,6 +173,7 @@ fn Walker.call_other_method(edit self, receiver: Value, name: Str, call: Call) -
   if name == "join" and call.arguments is [pieces] { @note_reading(pieces, :finished) }
   if @call_time_method(receiver, name, call) is some(time) { return time }
   match name {
+    "replace" if call.arguments.size < 2 => @call_outside("?.replace", call)  // It isn't a text's.
     "lower" | "upper" | "title" | "strip" | "lstrip" | "rstrip" | "zfill" | "format" | "replace"
         | "capitalize" | "casefold" | "ljust" | "rjust" | "removeprefix" | "removesuffix" => {
       inputs = [receiver] + call.arguments + call.keywords.values()
