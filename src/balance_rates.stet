@@ -129,8 +129,9 @@ spec fn all_in_arms(chance: Chance, yes: [Step], no: [Step], often: Often) -> In
 // What a step comes to if it's one addition, by itself or under one rate, as a user would count it.
 spec fn plain_additions(step: Step, often: Often) -> Int {
   match step {
-    :add => often.total
-    :branch(:visitor, [:add], []) | :repeat(:per_visitor, [:add]) => often.visits
+    :add | :branch(:at_most(_), [], [:add]) => often.total
+    :branch(:visitor | :at_most(:visitor), [:add], []) | :repeat(:per_visitor, [:add]) =>
+      often.visits
     :branch(:visitor, [], [:add]) => often.total - often.visits
     :branch(:share(share), [:add], []) => often.total * share.part / share.whole
     :branch(:limited(limit), [:add], []) => min(often.total, limit)

@@ -162,8 +162,9 @@ pub spec fn is_plain_leak(case: Case, season: Season) -> Bool {
   not case.subject.is_capped
     and case.account.pass.all(step => step is :add or balance.can_be_skipped(step))
     and case.account.pass.any(step => match step {
-      :add => true
-      :branch(:visitor, [:add], []) | :repeat(:per_visitor, [:add]) => season.visitors_per_day > 0
+      :add | :branch(:at_most(_), [], [:add]) => true
+      :branch(:visitor | :at_most(:visitor), [:add], []) | :repeat(:per_visitor, [:add]) =>
+        season.visitors_per_day > 0
       :branch(:limited(ticks) | :limited_for_each(ticks), [:add], []) => ticks > 0
       else => false
     })
