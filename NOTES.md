@@ -11,6 +11,16 @@
 3. **Is `time.time() - last > 60` a timer if its own code doesn't set `last`?** We take it for one
    that goes off once a minute. But as a check for an empty room, it holds on every idle frame. The
    collection is still reported, with a count that's far too low.
+4. **Should `rows[0].clear()` cancel `rows[1].append(x)`?** It does, against rule 3. The collections
+   inside one list, or under a dictionary's computed keys, are weighed together as `rows[…]`. The
+   alternative is to count a removal only if it's reached just as the addition is. That would report
+   bounded rows that are filled through one name and trimmed through another.
+5. **Should `queue.Queue`, tuples, arrays and subclasses of `list` or `dict` be weighed?** They aren't,
+   and the report doesn't say so. A program that leaks only through one of them is called all clear.
+6. **Does `a = downsample(a)` bound `a`, if that function can't be read?** We take it for a filter,
+   even behind a size check, so `a` is reported. Trusting it would hide `a = drop_dead(a)`.
+7. **Should `frame % 8 == 0` inside `frame % 4 == 0` count as 1 frame in 32?** We multiply shares as
+   if they were unrelated, which is 4 times too low here. Taking the rarer would often be too high.
 
 ## Rules that must always hold
 1. A collection that's created and discarded within one pass is never reported.
@@ -34,6 +44,8 @@
 - A framework's `draw`, `update` or repeating timer counts as one, and so does a thread's loop.
 - A loop in a generator that's made before the main loop goes round when a pass asks it for an item,
   by `next`, `send` or a `for`. If it's endless and no pass is seen to ask, it's a main loop.
+- If another loop starts it again, a way out of it is like a `continue` to a collection that was made
+  before both of them.
 - A thread or a timer that waits a second or more in each round goes at that pace, not at `--fps`.
 
 **Rates**
@@ -46,11 +58,13 @@
   code that's nested in any other rate in the same way.
 - Under another rate, a visitor condition may never hold, so its `else` is counted in full. Where
   either arm might run, the one that adds more counts.
-- Shares inside each other are multiplied, as if they were unrelated. A rate that's joined to an
-  unknown condition keeps its rate, and its `else` gets only the other frames. Of two arms that
-  might each run, only one's bursts count. In these cases a count can be too low.
+- Any other rate that's joined to a condition by `and` keeps its rate, and its `else` is counted in
+  full. Shares or timers that are joined by `or` have no known rate.
+- Of two arms that might each run, only one's bursts count. `n % 100 == 0` is 1 frame in 100, even if
+  `n` seldom changes. In these cases a count can be too low.
 - Any other callback, and a `functools.partial`, is taken to run up to once in each frame.
-- Code under a variable that's always false, such as `DEBUG`, adds nothing.
+- Code under a variable that's always false, such as `DEBUG`, adds nothing. A global that any
+  function assigns isn't one.
 
 **Removals**
 - A reset that happens only sometimes is a removal like any other. So `trail.clear()` on a key
@@ -67,7 +81,9 @@
 - A removal that fails, as `del a[key]` may, takes nothing out. A size check stays good if nothing
   that can fail comes between it and the addition.
 - A generator may stop at any `yield`, or never start, unless a loop that can't be cut short, or
-  `list` or its like, is sure to read it to its end.
+  `list` or its like, is sure to read it to its end. So may `map` and a generator expression.
+- A `with` catches failures if the program's own `__exit__` may return true, or its generator has a
+  handler around the `yield`.
 - A removal in a callback or another thread happens only sometimes, but a thread that empties a
   collection in every round bounds it.
 - A check on one collection's size counts for another when the two are in step: they gain the same
@@ -75,7 +91,10 @@
   only sometimes. `del ys[:len(xs) - 300]` is such a check too.
 - Keeping a slice of limited length is a reset, unless the rest is kept too, as in `a = a + a[-3:]`.
   It isn't one either if the same new list takes in all of the old one on some other path.
-- `len(a) == 100` is a size check only if items come one at a time.
+- Emptying a collection isn't a reset if a whole or filtered copy of it is then put back, even one
+  that was trimmed in place meanwhile.
+- `len(a) == 100` is a size check only if items come one at a time, and it isn't known to start past
+  that size. A `maxlen` that may be None is no limit. A limit from outside is taken to stay the same.
 
 **Keys**
 - Constants, remainders, the items of a fixed collection, whatever is worked out before the main
@@ -92,15 +111,19 @@
 - A random number from more than a million choices is a new key each time.
 
 **What it can't see**
-- The collections inside one list, or under a dictionary's computed keys, are weighed together, as
-  `rows[…]`. So a removal from one of them can cancel an addition to another. They're also reported
-  when the objects that hold them are dropped one by one.
-- A fixed key is taken to stay in its dictionary. If `popitem` or the like keeps taking that key out
-  in place of a new one, the growth is missed.
-- `map` and a generator expression are taken to run at once and in full, even if nothing reads them.
+- The collections inside a list or a dictionary are reported when the objects that hold them are
+  dropped one by one. So are lists that are trimmed by `for each in (a, b)`.
+- A fixed key is taken to stay in its dictionary, and so is a key that came from it. Growth is missed
+  if `popitem` keeps taking the fixed key, or `pop(key, None)` is given one that has already gone.
+- A remainder of a float, a wide bit mask and a pair of random numbers all pass for fixed keys.
+- Giving a collection a value that can't be traced to it is a reset, as `a = sum([a, [x]], [])` is.
+- A removal in another process is taken for a thread's, and a coroutine runs even if it isn't awaited.
 - A number that's kept in range by reversing its step, and not by setting it back, seems to grow.
-- A timer isn't recognized if the time that has passed is first put in a variable.
-- It doesn't follow `queue.Queue`, arrays, strings, caches, subclasses of `list` or `dict`, `*args`,
-  `getattr`, `exec`, `__enter__`, `__iter__`, a decorator's wrapper, or the function that's given to
+- A timer isn't recognized if the time that has passed is first put in a variable, so its count is
+  "up to" every frame.
+- It doesn't see what code that isn't read does to a collection, or a collection that's kept in such
+  a module or deep inside one of its objects, such as a pygame sprite group.
+- It doesn't follow strings, `lru_cache`, `exec`, `getattr` with a computed name, a name that `case`
+  captures, a decorator that returns an object, `__next__` in a `for`, or the function that's given to
   `filter` or `sorted`. The report lists the imports that it didn't read, and the functions that
   may add to something but that it never saw called.

@@ -1,5 +1,5 @@
 #!/usr/bin/env python3
-"""Flips a global flag from a function that's called in each way, including ones that aren't seen."""
+"""Flips a global flag from a function that's called in each way, seen or not."""
 import itertools
 
 from real_runs import complaint, expect_none, put

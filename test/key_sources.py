@@ -19,7 +19,8 @@ MAIN_LOOPS = [(f"for {head}:", "USE") for head in [
     "k, _ in zip(count(), camera)", "k, _ in zip(cycle(NAMES), camera)",
     "_, (k, _) in enumerate(zip(cycle(NAMES), camera))", "k, _ in zip(range(10 ** 9), camera)"]]
 INNER_LOOPS = [("while more():", f"for {head}:\n    USE") for head in [
-    "k, _ in enumerate(NAMES)", "k, _ in enumerate(NAMES, 1)", "k, _ in enumerate(NAMES, 2 * frame)",
+    "k, _ in enumerate(NAMES)", "k, _ in enumerate(NAMES, 1)",
+    "k, _ in enumerate(NAMES, 2 * frame)",
     "k, _ in enumerate(NAMES, start=2 * frame)", "k, _ in enumerate([new(), new()])",
     "k in range(len([new(), new()]))", "k in 'x'.split()", "k in str(frame).split()",
     "k in [divmod(frame, 4)[1]]", "k in [divmod(frame, 1)[0]]"]]

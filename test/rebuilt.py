@@ -11,6 +11,7 @@ while more():
     ADD
     BODY
 """
+ADDS = ["a.append(new())", "pass"]
 COPIES = [
     "[x for x in a if coin()]", "sorted(a)", "a[-5:]", "list(dict.fromkeys(a))",
     "list(itertools.dropwhile(lambda x: coin(), a))", "list(itertools.chain(a, []))",
@@ -30,4 +31,4 @@ REPLACEMENTS = [
 ]
 
 expect_none(complaint(put(PROGRAM, ADD=add, BODY=body.replace("COPY", copy)))
-            for add, body, copy in itertools.product(["a.append(new())", "pass"], REPLACEMENTS, COPIES))
+            for add, body, copy in itertools.product(ADDS, REPLACEMENTS, COPIES))
