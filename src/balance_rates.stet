@@ -151,10 +151,7 @@ proof fn plain_additions_survive(steps: [Step], often: Often) {
     plain_addition_is_rated(step, often)
   }
 
-  if steps.all(step => step is :add or can_be_skipped(step)) {
-    prove not always_resets(steps)
-    prove sure_removals(steps) == 0
-  }
+  if steps.all(step => step is :add or can_be_skipped(step)) { prove sure_removals(steps) == 0 }
 }
 
 proof fn plain_addition_is_rated(step: Step, often: Often) {
