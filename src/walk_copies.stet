@@ -45,9 +45,9 @@ fn Walker.add_next(edit self, targets: [Ref], source: Value) {
 
   // The source is a mapping, or it has pairs of a key and a value.
   if source.refs.any(ref => @is_mapping(ref)) {
-    for field in source.refs.flat_map(ref => @heap.item_fields(ref.id)) {
-      value = source.refs.map(ref => @load(ref, field))
-      for target in targets { @store(target.id, field, joined(value)) }
+    for field in Set.of(source.refs.flat_map(ref => @heap.item_fields(ref.id))) {
+      value = joined(source.refs.map(ref => @load(ref, field)))
+      for target in targets { @store(target.id, field, value) }
     }
 
     @insert_key(targets, item)
