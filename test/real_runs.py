@@ -44,6 +44,8 @@ def largest(source):
     """Returns the most that `a` ends up with, whether `coin()` holds never, always or by luck."""
     rng = random.Random(0)
     coins = [lambda: False, lambda: True, lambda: rng.random() < 0.5]
+    if "coin" not in source:
+        del coins[1:]
     return max(len(run(source, coin=coin, new=itertools.count().__next__)["a"]) for coin in coins)
 
 
