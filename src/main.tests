@@ -500,3 +500,52 @@ test "lists that are out of step aren't bounded by each other's size" with scena
     expect run_command("piece.py {rates}") == CommandResult { exit_code: 1, stdout }
   })
 }
+
+test "emptying one row hides no other's leak" with scenarios {
+  python = """
+    import sensor
+    class Voice:
+        def __init__(self):
+            self.heard = []
+    rows = [[], []]
+    lanes = [[] for _ in range(4)]
+    voices = [Voice() for _ in range(3)]
+    while True:
+        rows[1].append(sensor.read())
+        rows[0].clear()
+        for lane in lanes:
+            lane.append(sensor.read())
+        lanes[sensor.shown()].clear()
+        for voice in voices:
+            voice.heard.append(sensor.read())
+        voices[0].heard.clear()
+    """
+  stdout = """
+    Main loop: piece.py:8
+    {heading}
+
+    1. lanes[…] (list, piece.py:6)
+       about 2,052,864,000 items at closing, gaining 10,368,000 a day
+       piece.py:12 adds every frame: lane.append(sensor.read())
+       piece.py:13 resets only sometimes: lanes[sensor.shown()].clear()
+       What's taken out only sometimes is set only against what's added along with it.
+
+    2. voices[…].heard (list, piece.py:4)
+       about 1,539,648,000 items at closing, gaining 7,776,000 a day
+       piece.py:15 adds every frame: voice.heard.append(sensor.read())
+       piece.py:16 resets only sometimes: voices[0].heard.clear()
+       What's taken out only sometimes is set only against what's added along with it.
+
+    3. rows[…] (list, piece.py:5)
+       about 513,216,000 items at closing, gaining 2,592,000 a day
+       piece.py:9 adds every frame: rows[1].append(sensor.read())
+       piece.py:10 resets only sometimes: rows[0].clear()
+       What's taken out only sometimes is set only against what's added along with it.
+
+    Imported but not read: sensor
+
+    """
+  with_piece(python, () => {
+    expect run_command("piece.py {rates}") == CommandResult { exit_code: 1, stdout }
+  })
+}
