@@ -1,16 +1,17 @@
 // What a program does to its collections, with its calls written out in place.
 import ./balance { Count }
 import ./heap { Line, Place }
+import ./paths { Path }
 import ./values { Condition, Id, Key, Ref, Stock }
 
 pub type Event =
   | make(Id)
-  | cut_to(Id, Count)                              // It's a slice, so it's no longer than this.
-  | change(Change, targets: List<Ref>, Line, Key)  // It's made to one of the targets.
-  | rebind(List<Place>, value: List<Ref>, Line)    // One of the places lets go of what it held.
+  | cut_to(Id, Count)                                  // It's a slice, so it's no longer than this.
+  | change(Change, targets: List<Ref>, Line, Key)      // It's made to one of the targets.
+  | rebind(List<Place>, Path, value: List<Ref>, Line)  // One of the places lets go of what it held.
   | refill(targets: List<Ref>, source: List<Ref>, Line)
   | branch(Condition, List<Event>, List<Event>)
-  | repeat(Rounds, List<Event>)
+  | repeat(Rounds, List<Event>, round: Path)
   | leave_loop
   | sleep(seconds: F64)
   | may_fail(Failure)  // only while a `try` is being walked

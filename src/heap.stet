@@ -68,6 +68,7 @@ pub type Heap {
   certain: Set<Place> = Set(),       // the places that are filled whenever their owner is made
   changes: Map<Place, Int> = Map(),  // how often the bounds in each place have changed
   arrivals: Map<Junction, Map<Place, Arrival>> = Map(),
+  moved: Map<Junction, Set<Place>> = Map(),  // the places that each loop assigns
   pub readonly revision: Int = 0,
 }
 
@@ -127,6 +128,18 @@ pub fn Heap.arrive(edit self, junction: Junction, place: Place, held: Bounds) {
 pub fn Heap.arrivals_at(self, junction: Junction) -> Map<Place, Bounds> {
   found = @arrivals.get(junction) else return Map()
   Map.of_pairs(found.map((place, arrival) => (place, arrival.bounds)))
+}
+
+pub fn Heap.note_moved(edit self, junction: Junction, places: Set<Place>) {
+  if places.is_empty() { return }
+  edit known = @moved.get_or_insert(junction, Set())
+  if known.has_all(places) { return }
+  known.add_all(places)
+  @revision += 1
+}
+
+pub fn Heap.moved_at(self, junction: Junction) -> List<Place> {
+  @moved.get(junction)?.keys() else []
 }
 
 pub fn Heap.mark_lasting(edit self, place: Place) { @lasting.add(place) }

@@ -181,10 +181,10 @@ fn Ledger.steps(edit self, block: [Event], frequency: Frequency) -> List<Step> {
       :change(change, targets, line, key) => {
         steps += @change(Entry { line, change, frequency }, targets, key)
       }
-      :rebind([place], value, line) if @is_discarded_by(place, value) => {
+      :rebind([place], _, value, line) if @is_discarded_by(place, value) => {
         steps += @enter(Entry { line, change: :reset, frequency })
       }
-      :rebind(_, _, line) | :refill(_, _, line) => {
+      :rebind(_, _, _, line) | :refill(_, _, line) => {
         value = @replacement(event) else continue
         if @subject.involvement(value) == :not_at_all {
           steps += @reset(Entry { line, change: :reset, frequency })
@@ -194,7 +194,7 @@ fn Ledger.steps(edit self, block: [Event], frequency: Frequency) -> List<Step> {
         steps += @steps(rest, frequency)
       }
       :branch(condition, yes, no) => steps += @branch(@odds(condition), yes, no, frequency)
-      :repeat(:each_of(refs), body) if @puts_back(refs, body) is some(line) => {
+      :repeat(:each_of(refs), body, _) if @puts_back(refs, body) is some(line) => {
         was_emptied = replace(edit @stash, :unused) == :only_copy
         steps += if was_emptied {
           @carry_over(body, line, frequency) else [Step.reset]
@@ -202,13 +202,14 @@ fn Ledger.steps(edit self, block: [Event], frequency: Frequency) -> List<Step> {
           @repeat(:each_of(refs), body, frequency)
         }
       }
-      :repeat(:each_of(refs), body) if @is_measured(refs) and @filling_line(body) is some(line) => {
+      :repeat(:each_of(refs), body, _)
+          if @is_measured(refs) and @filling_line(body) is some(line) => {
         steps += @carry_over(body, line, frequency) else []
       }
-      :repeat(:each_of(refs), body) if @subject.is_inside(refs) and @resets_each(body) => {
+      :repeat(:each_of(refs), body, _) if @subject.is_inside(refs) and @resets_each(body) => {
         steps += @steps(body, frequency) + [Step.reset]
       }
-      :repeat(rounds, body) => steps += @repeat(rounds, body, frequency)
+      :repeat(rounds, body, _) => steps += @repeat(rounds, body, frequency)
       :leave_loop => if frequency != :only_while_small { @can_leave_loop = true }
       :make(_) | :cut_to(_, _) | :sleep(_) | :may_fail(_) => {}
     }
@@ -223,7 +224,7 @@ fn Ledger.steps(edit self, block: [Event], frequency: Frequency) -> List<Step> {
 // What an event puts in the subject's place, if anything.
 fn Ledger.replacement(self, event: Event) -> List<Ref>? {
   match event {
-    :rebind(places, value, _) if @subject.replacement_in(places) == @wanted => value
+    :rebind(places, _, value, _) if @subject.replacement_in(places) == @wanted => value
     :refill(targets, source, _) if @subject.involvement(targets) == @wanted => source
     else => none
   }
@@ -310,7 +311,7 @@ fn Ledger.filling_line(self, block: [Event], is_next: Bool = true) -> Line? {
         if is_meant { some(line) } else { none }
       }
       :branch(_, yes, no) => @filling_line(yes, is_next) else @filling_line(no, is_next)
-      :repeat(_, body) => @filling_line(body, is_next)
+      :repeat(_, body, _) => @filling_line(body, is_next)
       else => none
     })
     .first()

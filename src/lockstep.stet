@@ -118,17 +118,17 @@ fn Tracer.trace(edit self, body: [Event], block: Block) {
     checks = @checks.size
     match event {
       :change(_, _, _, _) => @note_change(event, 1)
-      :rebind(places, _, _) if places.any(place => @subject.outer_places.has(place)) => {
+      :rebind(places, _, _, _) if places.any(place => @subject.outer_places.has(place)) => {
         @note(:reset, :certainly, 1)
       }
-      :rebind(_, value, _) | :refill(_, value, _) => {
+      :rebind(_, _, value, _) | :refill(_, value, _) => {
         involvement = @replacement(event)
         if involvement != :not_at_all and @subject.involvement(value) == :not_at_all {
           @note(:reset, involvement, 1)
         }
       }
       :branch(condition, yes, no) => @trace_branch(condition, yes, no)
-      :repeat(rounds, round) => @trace_loop(rounds, round)
+      :repeat(rounds, round, _) => @trace_loop(rounds, round)
       :make(_) | :cut_to(_, _) | :leave_loop | :sleep(_) | :may_fail(_) => {}
     }
 
@@ -189,7 +189,7 @@ fn Tracer.trace_loop(edit self, rounds: Rounds, body: [Event]) {
 // Whether the event gives the subject a new value.
 fn Tracer.replacement(self, event: Event) -> Involvement {
   match event {
-    :rebind(places, _, _) => @subject.replacement_in(places)
+    :rebind(places, _, _, _) => @subject.replacement_in(places)
     :refill(targets, _, _) => @subject.involvement(targets)
     else => :not_at_all
   }

@@ -92,12 +92,12 @@ fn Sizes.added_by(edit self, event: Event) -> Map<Id, Count> {
         (id, either(first.get(id) else zero, second.get(id) else zero))
       })
     }
-    :repeat(rounds, body) => {
+    :repeat(rounds, body, _) => {
       times = if events.can_leave(body) { either(@count(rounds), zero) } else { @count(rounds) }
       Map.of_pairs(@tally(body).map((id, count) => (id, product(times, count))))
     }
     :refill(targets, _, _) => Map.of(targets, target => (target.id, Count.unknown))
-    :make(_) | :cut_to(_, _) | :rebind(_, _, _) | :leave_loop | :sleep(_) | :may_fail(_) => Map()
+    :make(_) | :cut_to(_, _) | :rebind(_, _, _, _) | :leave_loop | :sleep(_) | :may_fail(_) => Map()
   }
 }
 

@@ -1,5 +1,6 @@
 // What can be told about a Python value without running the program.
 import ./bounds { Bounds }
+import ./paths { Path }
 import ./stamps { Stamp }
 
 // An object in the heap.
@@ -7,7 +8,23 @@ pub type Id = Int
 
 // A reference is old if it may lead to an object from before this pass of the main loop. What's
 // only reached through new references was created in this pass.
-pub data Ref { id: Id, is_old: Bool }
+// One that code acts through has the path of the value that it came from.
+pub data Ref { id: Id, is_old: Bool, path: Path = paths.unknown }
+
+pub fn without_paths(refs: [Ref]) -> List<Ref> {
+  refs.map(ref => Ref { id: ref.id, is_old: ref.is_old })
+}
+
+// The path that they share, if they do.
+pub fn path_to(refs: [Ref]) -> Path {
+  [first, ..] = refs else return paths.unknown
+  if refs.all(ref => ref.path == first.path) { first.path } else { paths.unknown }
+}
+
+// Whether one is among them, whichever way it was reached.
+pub fn Ref.is_among(self, refs: [Ref]) -> Bool {
+  refs.any(ref => ref.id == @id and ref.is_old == @is_old)
+}
 
 pub data Value {
   scalar: Scalar = :unknown,
@@ -15,6 +32,7 @@ pub data Value {
   bounds: Bounds = bounds.anything,  // if it's a number
   may_be_none: Bool = false,
   length: Int? = none,  // if it's a tuple
+  path: Path = paths.unknown,
 }
 
 pub const unset = Value { scalar: :unset, bounds: bounds.no_number }
@@ -86,14 +104,55 @@ const max_fixed_depth = 16
 pub fn Value.join(self, other: Value) -> Value {
   var value = Value { ..copy self, refs: merged(@refs, other.refs) }
   value.join_all_but_refs(other)
+  if @gives_way_to(other) { value.path = other.path }
+  if other.gives_way_to(self) { value.path = @path }
   value
+}
+
+// What's missing or new can't be mistaken for an old object.
+fn Value.gives_way_to(self, other: Value) -> Bool {
+  @scalar is :unset | :nothing
+    or not @refs.is_empty()
+      and not @refs.any(ref => ref.is_old)
+      and other.refs.any(ref => ref.is_old)
+}
+
+// Its references, for code to act through.
+pub fn Value.reached(self) -> List<Ref> { @refs.map(ref => Ref { ..ref, path: @path }) }
+
+pub fn Value.without_paths(self) -> Value {
+  Value { ..self, scalar: @scalar.without_paths(), refs: without_paths(@refs), path: paths.unknown }
+}
+
+pub fn Scalar.without_paths(self) -> Scalar {
+  match self {
+    :size_of(refs, portion) => :size_of(without_paths(refs), portion)
+    :room_in(refs) => :room_in(without_paths(refs))
+    :copy_of(refs) => :copy_of(without_paths(refs))
+    :key_of(refs) => :key_of(without_paths(refs))
+    :range(length) => :range(length.without_paths())
+    :test(condition) => :test(condition.without_paths())
+    else => self
+  }
+}
+
+fn Condition.without_paths(self) -> Condition {
+  match self {
+    :is_large(refs) => :is_large(without_paths(refs))
+    :is_full(refs, size) => :is_full(without_paths(refs), size)
+    :negated(inner) => :negated(inner.without_paths())
+    :both(a, b) => :both(a.without_paths(), b.without_paths())
+    else => self
+  }
 }
 
 fn Value.join_all_but_refs(edit self, other: Value) {
   if @scalar is :unset {
     @length = other.length
-  } else if other.scalar is not :unset and other.length != @length {
-    @length = none
+    @path = other.path
+  } else if other.scalar is not :unset {
+    if other.length != @length { @length = none }
+    if other.path != @path { @path = paths.unknown }
   }
 
   @scalar = @scalar.join(other.scalar)
@@ -150,7 +209,7 @@ pub fn Value.dated_key(self) -> Key? {
 }
 
 pub fn Value.is_key_of(self, collections: [Ref]) -> Bool {
-  @scalar is :key_of(owners) and collections.all(collection => owners.has(collection))
+  @scalar is :key_of(owners) and collections.all(collection => collection.is_among(owners))
 }
 
 fn merged(first: [Ref], second: [Ref]) -> List<Ref> {

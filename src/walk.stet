@@ -22,12 +22,14 @@ part walk_loops
 part walk_main_loop
 part walk_modules
 part walk_numbers
+part walk_paths
 part walk_statements
 
 import ./bounds { Bounds }
 import ./clues
 import ./events { Change, Event, Failure, Loop, Pace, Rounds }
 import ./heap { Code, Form, Heap, Junction, Line, Object, Origin, Place, Reading, items }
+import ./paths { Path, Paths, Sequence, Way }
 import ./stamps { Stamp }
 import ./syntax {
   Action, Argument, Exit, Expression, Function, Handler, Kind, Module, Parameter, Site, Statement,
@@ -46,11 +48,15 @@ pub data Program {
   loops: List<Loop>,
   reached: Set<Code>,
   rises: Set<Rise>,
+  paths: Paths,
 }
 
 // What a variable was last given, which holds until the end of that block. It doesn't hold inside a
 // deeper loop, whose later rounds may have changed it.
 data Latest { refs: List<Ref>, may_be_none: Bool, loops_around: Int }
+
+// A place that's been assigned. If it stands for several, the paths say which.
+data Assignment { place: Place, owner: Path = paths.unknown, key: Path = paths.unknown }
 
 type Walker {
   sources: [Source],
@@ -71,7 +77,7 @@ type Walker {
   calls_before_pass: Int = 0,
   loop_depth: Int = 0,  // not counting the main loop
   aliases: Map<Place, Text> = Map(),  // see `add_alias`
-  assigned: Set<Place> = Set(),  // certain to have been assigned earlier in this pass
+  assigned: Set<Assignment> = Set(),  // certain to have been made earlier in this pass
   checked_for_item: List<(Ref, Scalar)> = [],  // from each `if a not in b:` around this code
   iterating: List<Ref> = [],  // the collections that the loops around this code go through
   unloading: List<Ref> = [],  // the same, where a copy doesn't stand for its original
@@ -83,6 +89,15 @@ type Walker {
   stretches: Int = 0,
   whole_pass: Int = 0,            // the stretch that this pass began with
   made_in: Map<Id, Int> = Map(),  // the stretch in which each object was made
+
+  // Paths.
+  paths: Paths = Paths.new(),
+  contents: Map<Place, Content> = Map(),
+  moment: Int = 0,
+  pass_began: Int = 0,
+  moved: List<Place> = [],                      // in the loops around this code
+  first_reads: Map<Path, List<Place>> = Map(),  // the slots that still held what the last pass left
+  open_stretches: List<Int> = [0],              // those around this code
 
   // Generators.
   generators: Map<Id, Int> = Map(),  // the stretch in which each was made
@@ -136,6 +151,7 @@ pub fn follow(sources: [Source], loop_line: Int? = none) -> Program {
         loops: walker.loops,
         reached: walker.reached,
         rises: walker.steady_rises(),
+        paths: walker.paths,
       }
     }
   }
@@ -195,8 +211,13 @@ fn Walker.frame_of(self, scope: Site) -> Ref {
   }
 }
 
-fn Walker.read_variable(edit self, scope: Site, name: Str) -> Value {
+fn Walker.variables_of(edit self, scope: Site) -> Ref {
   frame = @frame_of(scope)
+  Ref { ..frame, path: @path_of_frame(frame.id) }
+}
+
+fn Walker.read_variable(edit self, scope: Site, name: Str) -> Value {
+  frame = @variables_of(scope)
   field = copy (@aliases.get(Place { owner: frame.id, field: name }) else name)
   var value = @load(frame, field)
   if @latest.get(Place { owner: frame.id, field }) is some(latest)
@@ -209,11 +230,11 @@ fn Walker.read_variable(edit self, scope: Site, name: Str) -> Value {
     value.bounds = @bounds_in(Place { owner: frame.id, field: name })
   }
 
-  value
+  @read_slot(@slot([frame], field), value)
 }
 
 fn Walker.write_variable(edit self, scope: Site, name: Str, value: Value) {
-  frame = @frame_of(scope)
+  frame = @variables_of(scope)
   var place = Place { owner: frame.id, field: name }
   @write_through(
     Handle { places: [place] },
@@ -242,14 +263,17 @@ fn Walker.add_alias(edit self, scope: Site, name: Str, stretch: Str) -> Text {
 }
 
 // Reading a place that this pass may not have assigned gives what an earlier one left there.
-fn Walker.load(edit self, owner: Ref, field: Str) -> Value {
+fn Walker.load(edit self, owner: Ref, field: Str, key: Path? = none) -> Value {
   place = Place { owner: owner.id, field }
   var value = @heap.get(place)
   if @held.get(place) is some(held) {
     value.bounds = if held.via is none { held.bounds } else { value.bounds.join(held.bounds) }
   }
 
-  if @is_in_pass and owner.is_old and not value.refs.is_empty() and not @assigned.has(place) {
+  if @is_in_pass
+      and owner.is_old
+      and not value.refs.is_empty()
+      and not @is_assigned(owner, field, key) {
     @heap.mark_lasting(place)
     value.refs = Set.of(value.refs.map(ref => Ref { ..ref, is_old: true })).into_list()
   }
@@ -257,10 +281,33 @@ fn Walker.load(edit self, owner: Ref, field: Str) -> Value {
   value
 }
 
+fn Walker.is_assigned(self, owner: Ref, field: Str, key: Path?) -> Bool {
+  @assignment(owner, field, key) is some(assignment) and @assigned.has(assignment)
+}
+
+// Returns none if there's no telling which of several it is.
+fn Walker.assignment(self, owner: Ref, field: Str, key: Path?) -> Assignment? {
+  var assignment = Assignment { place: Place { owner: owner.id, field } }
+  if @heap.objects[owner.id].is_one_of_many and @form(owner) is not :frame(_, _) {
+    if owner.path == paths.unknown { return none }
+    assignment.owner = owner.path
+  }
+
+  if field == items {
+    assignment.key = try key
+    if assignment.key == paths.unknown { return none }
+  }
+
+  assignment
+}
+
 fn Walker.store(edit self, owner: Id, field: Str, value: Value) {
   place = Place { owner, field }
   @release_place(place)
-  @heap.store(place, if @is_in_pass { value } else { value.frozen() })
+  @heap.store(
+    place,
+    if @is_in_pass { value.without_paths() } else { value.without_paths().frozen() },
+  )
   if @made_in.get(owner) == @stretch { @heap.mark_certain(place) }
   if @is_in_pass { @versions.increment(field) }
 }
@@ -270,11 +317,14 @@ fn Walker.rebind(edit self, owner: Ref, field: Str, value: Value) {
   @rebind_one_of([owner], field, value)
 }
 
-fn Walker.rebind_one_of(edit self, owners: [Ref], field: Str, value: Value) {
+fn Walker.rebind_one_of(edit self, owners: [Ref], field: Str, value: Value, key: Path? = none) {
   for owner in owners { @store(owner.id, field, value) }
+  slot = @slot(owners, field, key)
+  @write_slot(slot, value)
   if not @is_in_pass or not owners.any(owner => owner.is_old) { return }
-  places = owners.map(owner => Place { owner: owner.id, field })
-  if places.all(place => @heap.get(place).refs.is_empty()) { return }
-  @events.push(:rebind(places, value.refs, @line))
-  if places is [only] { @assigned.add(only) }
+  if slot.places.all(place => @heap.get(place).refs.is_empty()) { return }
+  @events.push(:rebind(slot.places, slot.path, value.refs, @line))
+  if owners is [only] and @assignment(only, field, key) is some(assignment) {
+    @assigned.add(assignment)
+  }
 }

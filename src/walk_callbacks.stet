@@ -117,8 +117,9 @@ fn Walker.register(edit self, callee: Callee, call: Call, pace: Pace?) {
         and a_receivers.map(ref => ref.id) == b_receivers.map(ref => ref.id)
         and each.pace == pace
         and match pace {
-          none => each.call == call
-          some(:callback(_)) => each.call.arguments == call.arguments
+          none => each.call.without_paths() == call.without_paths()
+          some(:callback(_)) =>
+            each.call.without_paths().arguments == call.without_paths().arguments
           else => true
         }
     }
@@ -201,6 +202,13 @@ fn Call.aged(self) -> Call {
   var call = copy self
   for edit each in call.arguments { each.refs = aged(each.refs) }
   for _, edit each in call.keywords { each.refs = aged(each.refs) }
+  call
+}
+
+fn Call.without_paths(self) -> Call {
+  var call = copy self
+  for edit each in call.arguments { each = each.without_paths() }
+  for _, edit each in call.keywords { each = each.without_paths() }
   call
 }
 

@@ -55,12 +55,13 @@ fn Walker.receiver(edit self, owner: Expression, name: Str) -> Value {
 // A method is called once for all of the objects that it may be bound to.
 fn Walker.callees_in(self, value: Value) -> List<Callee> {
   var callees = List<Callee>(), receivers = Map<Id, List<Ref>>()
-  for ref in value.refs {
+  for ref in value.reached() {
     match @form(ref) {
       :outside(name, _) => callees.push(:library(name))
       :function(_, _) => callees.push(:function(ref, []))
       :bound(function, id) => receivers.get_or_insert(function, []).push(Ref { ..ref, id })
-      :method(id, name) => callees.push(:method(Value { refs: [Ref { ..ref, id }] }, name))
+      :method(id, name) =>
+        callees.push(:method(Value { refs: [Ref { ..ref, id }], path: ref.path }, name))
       :class(_, _) => callees.push(:class(ref))
       :instance(_) => callees.push(:instance(ref))
       else => {}
@@ -73,8 +74,8 @@ fn Walker.callees_in(self, value: Value) -> List<Callee> {
 // The collections are called together, so that `a.pop()` is one removal whichever list `a` is.
 fn Walker.methods_named(edit self, site: Site, owner: Value, name: Str) -> List<Callee> {
   containers = @containers(owner)
-  var others = owner.refs.filter(ref => not containers.has(ref))
-  var callees = @callees_in(@attribute(site, Value { refs: others }, name))
+  var others = owner.refs.filter(ref => not ref.is_among(containers))
+  var callees = @callees_in(@attribute(site, Value { refs: others, path: owner.path }, name))
 
   // A class that extends Thread inherits its `start`.
   if name == "start" and callees.is_empty() {
@@ -110,14 +111,22 @@ fn Walker.run(edit self, callee: Callee, call: Call) -> Value {
   match callee {
     :library(name) => {
       result = @call_library(name, call)
-      Value { ..result, bounds: @bounds_of_call(name, call, result.scalar) else result.bounds }
+      Value {
+        ..result,
+        bounds: @bounds_of_call(name, call, result.scalar) else result.bounds,
+        path: if result.path == paths.unknown { @path_of_call(name, call) } else { result.path },
+      }
     }
     :function(function, receivers) => @call_function(function, receivers, call)
     :class(class) => {
       if @has_field(class, members_field) { @may_raise(["ValueError"]) }
       @instantiate(class, call)
     }
-    :instance(instance) => @call_special(Value { refs: [instance] }, "__call__", call) else Value {}
+    :instance(instance) => @call_special(
+      Value { refs: [instance], path: instance.path },
+      "__call__",
+      call,
+    ) else Value {}
     :method(receiver, name) => @call_method(receiver, name, call)
   }
 }

@@ -30,10 +30,11 @@ fn Walker.lineage(self, class: Id) -> List<Id> {
 fn Walker.instantiate(edit self, class: Ref, call: Call) -> Value {
   if @any_member(class) is some(member) { return member }
   instance = @make(call.site, :instance(class.id), detail: "instance {class.id}")
-  _ = @call_special(Value { refs: [instance] }, "__init__", call)
+  made = Value { refs: [instance], path: @paths.or_fresh(@path_of(Value { refs: [instance] })) }
+  _ = @call_special(made, "__init__", call)
   @fill_cached_properties(instance, class.id, call.site)
   if not @is_in_pass { @add_method_callbacks(instance, class.id, call.site) }
-  Value { refs: [instance] }
+  made
 }
 
 // Each runs at most once for an instance, so it's taken to run when that's made.
@@ -54,8 +55,9 @@ fn Walker.iterate(edit self, site: Site, take value: Value) -> Value {
 
 // Runs a method such as `__len__`. Returns none if the value has no such method.
 fn Walker.call_special(edit self, owner: Value, name: Str, call: Call) -> Value? {
-  instances = owner.refs.filter(ref => @form(ref) is :instance(_))
-  callees = @callees_in(joined(instances.map(instance => @member(instance, name, call.site))))
+  instances = owner.reached().filter(ref => @form(ref) is :instance(_))
+  methods = joined(instances.map(instance => @member(instance, name, call.site)))
+  callees = @callees_in(Value { ..methods, path: owner.path })
   if callees.is_empty() { none } else { @call_one_of(callees, call) }
 }
 
@@ -106,7 +108,7 @@ fn Walker.call_super(edit self, site: Site) -> Value {
     }
   })
 
-  Value { refs }
+  Value { refs, path: values.path_to(activation.receivers) }
 }
 
 fn Walker.make_namespace(edit self, call: Call) -> Value {

@@ -13,7 +13,14 @@ fn Walker.make_collection(edit self, site: Site, kind: Kind) -> Ref {
 fn Walker.build(edit self, site: Site, kind: Kind, body: [Statement]) -> Value {
   made = @make_collection(site, kind)
   if body.all(statement => statement.action is :collect(_, _)) { @heap.mark_written_out(made.id) }
-  @build_into(made, body)
+  built = @build_into(made, body)
+  if body is [
+    Statement { action: :loop_over(_, _, _, [Statement { action: :collect(_, _), .. }]), .. },
+  ] and @events.last() is some(:repeat(_, _, round)) {
+    @paths.made_in[made.id] = round
+  }
+
+  built
 }
 
 fn Walker.build_into(edit self, made: Ref, body: [Statement]) -> Value {
@@ -33,18 +40,19 @@ fn Walker.collect(edit self, key: Value?, item: Value) {
 // A tuple never grows, so it's only an object if its parts have to be told apart.
 fn Walker.tuple(edit self, site: Site, parts: [Value]) -> Value {
   scalar = computed_from(parts.map(each => each.as_key()))
+  path = @paths.of(:tuple(parts.map(each => @paths.or_fresh(@path_of(each)))))
   if scalar == :fixed(1) and parts.all(each => each.refs.is_empty()) {
-    return Value { scalar, length: parts.size }
+    return Value { scalar, length: parts.size, path }
   }
 
   made = @make(site, :tuple)
   for at, each in parts { @store(made.id, "[{at}]", each) }
-  Value { scalar, refs: [made], length: parts.size }
+  Value { scalar, refs: [made], length: parts.size, path }
 }
 
 // The collections that a value may be. What outside code returns may be one too.
 fn Walker.containers(self, value: Value) -> List<Ref> {
-  value.refs.filter(ref => match @form(ref) {
+  value.reached().filter(ref => match @form(ref) {
     :collection(_) => true
     :outside(name, _) => name.contains("()")
     else => false
@@ -75,6 +83,7 @@ fn Walker.change(edit self, change: Change, targets: [Ref], key: Key = Key {}) {
     if not target.is_old { @heap.add_sources(target.id, @iterating) }
   }
 
+  @move_items(targets)
   if change is :remove | :reset {
     @forget_stock(targets)
     if @is_in_pass { @trimmed.extend(targets.map(target => target.id)) }
@@ -94,7 +103,8 @@ fn Walker.add_item(edit self, targets: [Ref], item: Value) {
 
 fn Walker.is_known_to_lack(self, list: Ref, item: Value) -> Bool {
   @checked_for_item.any(((checked, sought)) => {
-    checked == list and (sought == item.as_key() or sought is :time(_) and item.scalar is :time(_))
+    list.is_among([checked])
+      and (sought == item.as_key() or sought is :time(_) and item.scalar is :time(_))
   })
 }
 
@@ -145,7 +155,10 @@ fn key_field(text: Str) -> Text { "[\"{text}\"]" }
 
 fn Walker.set_item(edit self, targets: [Ref], key: Value, item: Value, known: Key? = none) {
   owners = targets.filter(target => @accepts(target, key))
-  if owners is [first, ..] { @rebind_one_of(owners, @field_for(first, key), item) }
+  if owners is [first, ..] {
+    @rebind_one_of(owners, @field_for(first, key), item, @path_of(key))
+  }
+
   @insert_key(targets.filter(target => @is_mapping(target)), key, known)
 }
 
@@ -159,12 +172,25 @@ fn Walker.part(edit self, tuple: Value, position: Int) -> Value {
 }
 
 fn Walker.get_item(edit self, owner: Value, key: Value) -> Value {
+  position = @path_of(key)
+  var item = @stored_item(owner, key, position)
+  if @paths.part(owner.path, position) is some(path) { return Value { ..item, path } }
+  owners = owner.reached()
+  [first, ..] = owners else return item
+  if item == unset {
+    item
+  } else {
+    @read_slot(@slot(owners, @field_for(first, key), position), item)
+  }
+}
+
+fn Walker.stored_item(edit self, owner: Value, key: Value, position: Path) -> Value {
   if owner.refs.is_empty() {
     return item_of_time(owner, key) else Value { scalar: computed_from([owner.scalar]) }
   }
 
   var found = List<Value>()
-  for ref in owner.refs {
+  for ref in owner.reached() {
     if @any_member(ref) is some(member) { found.push(member) }
     if not @accepts(ref, key) { continue }
     field = @field_for(ref, key)
@@ -175,7 +201,7 @@ fn Walker.get_item(edit self, owner: Value, key: Value) -> Value {
     }
 
     fields: List<Text> = if field == items { @heap.item_fields(ref.id) } else { [field, items] }
-    for each in fields { found.push(@load(ref, each)) }
+    for each in fields { found.push(@load(ref, each, position)) }
   }
 
   joined(found)
@@ -207,7 +233,7 @@ fn Walker.settle(self, scalar: Scalar) -> Scalar {
 
 fn Walker.call_method(edit self, receiver: Value, name: Str, call: Call) -> Value {
   // An outside object's `add` or `insert` may do anything, but its `append` is taken at its word.
-  targets = receiver.refs
+  targets = receiver.reached()
   known = targets.filter(target => @form(target) is :collection(_) or @is_mapping(target))
   @check_method(receiver, name, call)
   match (name, call.arguments) {
@@ -220,23 +246,24 @@ fn Walker.call_method(edit self, receiver: Value, name: Str, call: Call) -> Valu
     ("extend" | "extendleft", [source]) => @extend(targets, source)
     ("update", _) if not known.is_empty() => @update_mapping(known, call)
     ("copy", []) if @kind_of(receiver) is some(kind) => return @copy_as(call.site, kind, receiver)
-    ("keys", []) => return @view(call.site, receiver, @items_of(receiver))
-    ("values", []) => return @view(call.site, receiver, @get_item(receiver, Value {}))
-    ("items", []) => {
-      pair = @tuple(call.site, [@items_of(receiver), @get_item(receiver, Value {})])
-      return @view(call.site, receiver, pair)
+    ("keys" | "values" | "items", []) => return @view_of_mapping(call.site, receiver, name)
+    ("sort" | "reverse" | "rotate", _) => {
+      @move_items(targets)
+      return @call_other_method(receiver, name, call)
     }
     ("send", [_]) if targets.any(target => @generators.has(target.id)) => return @items_of(receiver)
     ("clear", []) => @change(:reset, targets)
     ("remove", [item]) => @remove_key(targets, item)
     ("discard", [item]) => @remove_if_present(known, item)
     ("pop", [key, fallback]) => {
+      item = @get_item(receiver, key)
       @remove_if_present(targets, key)
-      return @get_item(receiver, key).join(fallback)
+      return item.join(fallback)
     }
     ("pop", [key]) => {
+      item = @get_item(receiver, key)
       @remove_key(targets, key)
-      return @get_item(receiver, key)
+      return item
     }
     ("pop" | "popleft" | "popitem", _) => {
       @change(:remove, targets)
@@ -246,7 +273,11 @@ fn Walker.call_method(edit self, receiver: Value, name: Str, call: Call) -> Valu
       is_there =
         targets.all(ref => @heap.always_has(Place { owner: ref.id, field: @field_for(ref, key) }))
       fallback = call.arguments.get(1) else Value { ..unset, may_be_none: not is_there }
-      return @get_item(receiver, key).join(fallback)
+      item = @get_item(receiver, key)
+      return Value {
+        ..item.join(fallback),
+        path: if fallback.refs.any(ref => ref.is_old) { paths.unknown } else { item.path },
+      }
     }
     ("setdefault", [key, ..]) if not known.is_empty() => {
       @insert_if_missing(known, key, call.arguments.get(1) else unset)

@@ -52,12 +52,19 @@ fn Walker.construct(edit self, name: Str, call: Call) -> Value? {
         bounds: bounds.whole(0.0),
       }
 
-      made = @view(site, source, @tuple(site, [position, @items_of(source)]))
+      sequence = @sequence_path(source)
+      positions = @paths.of(:keys(sequence))
+      way = Way.zipped([
+        if start == fixed { positions } else { @paths.of(:copied(@paths.fresh())) },
+        sequence,
+      ])
+      made = @view(site, source, @tuple(site, [position, @items_of(source)]), way)
       @note_columns(made, [endless_count, source])
       made
     }
     ("zip", sources) => {
-      made = @view(site, source, @tuple(site, sources.map(each => @items_of(each))))
+      way = Way.zipped(sources.map(each => @sequence_path(each)))
+      made = @view(site, source, @tuple(site, sources.map(each => @items_of(each))), way)
       @note_columns(made, sources)
       made
     }
@@ -118,7 +125,7 @@ fn Walker.index(edit self, site: Site, owner: Value, key: Value) -> Value {
     return item
   }
 
-  filling = owner.refs.filter(ref => @has_field(ref, default_factory))
+  filling = owner.reached().filter(ref => @has_field(ref, default_factory))
   if not filling.is_empty() {
     var default = unset
     @sometimes(walker => {

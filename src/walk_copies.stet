@@ -5,14 +5,34 @@ part of walk
 fn Walker.copy_as(edit self, site: Site, kind: Kind, source: Value) -> Value {
   made = @make_collection(site, kind)
   @fill(made, source, walker => walker.add_next([made], source))
-  Value { scalar: @copy_of(source), refs: [made] }
+  path = if kind == :dict {
+    paths.unknown
+  } else {
+    @path_of_copy(made, :copied(@sequence_path(source)))
+  }
+
+  Value { scalar: @copy_of(source), refs: [made], path }
 }
 
 // The same for `enumerate(a)` and its like, whose items are worked out from the source's.
-fn Walker.view(edit self, site: Site, source: Value, item: Value) -> Value {
+fn Walker.view(edit self, site: Site, source: Value, item: Value, take way: Way) -> Value {
   made = @make_collection(site, :list)
   @fill(made, source, walker => walker.add_item([made], item))
-  Value { scalar: @copy_of(source), refs: [made] }
+  Value { scalar: @copy_of(source), refs: [made], path: @path_of_copy(made, way) }
+}
+
+// `name` is "keys", "values" or "items".
+fn Walker.view_of_mapping(edit self, site: Site, mapping: Value, name: Str) -> Value {
+  sequence = @sequence_path(mapping)
+  whole = if @paths.way(sequence) is :keys(owner) { owner } else { sequence }
+  match name {
+    "keys" => @view(site, mapping, @items_of(mapping), :keys(whole))
+    "values" => @view(site, mapping, @get_item(mapping, Value {}), :copied(whole))
+    else => {
+      pair = @tuple(site, [@items_of(mapping), @get_item(mapping, Value {})])
+      @view(site, mapping, pair, :zipped([@paths.of(:keys(whole)), whole]))
+    }
+  }
 }
 
 fn Walker.fill(edit self, made: Ref, source: Value, add: fn(edit Walker)) {
@@ -137,7 +157,7 @@ fn Walker.span_by_size(edit self, list: Value, dropped: Expression) -> Span? {
 }
 
 fn Walker.is_size_of(self, list: Value, sized: [Ref]) -> Bool {
-  sized.any(ref => list.refs.has(ref) or @original_of(list).has(ref))
+  sized.any(ref => ref.is_among(list.refs) or ref.is_among(@original_of(list)))
 }
 
 fn Walker.cut_in_step(edit self, targets: [Ref], leader: [Ref]) {

@@ -172,7 +172,6 @@ fn Walker.count_round(
   is_limited: Bool,
   walk: fn(edit Walker),
 ) -> Arm {
-  if not @is_in_pass { return @arm(walk) }
   top = @junction("loop")
   escapes = @junction("escapes")
   var arrivals = @heap.arrivals_at(top)

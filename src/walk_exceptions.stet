@@ -164,7 +164,7 @@ fn changes_old(block: [Event], kinds: [Change]) -> Bool {
   block.any(event => match event {
     :change(change, targets, _, _) => kinds.has(change) and targets.any(target => target.is_old)
     :branch(_, yes, no) => changes_old(yes, kinds) or changes_old(no, kinds)
-    :repeat(_, body) => changes_old(body, kinds)
+    :repeat(_, body, _) => changes_old(body, kinds)
     else => false
   })
 }
@@ -182,7 +182,7 @@ fn skip_after_failures(
     failures: List<Failure> = match edit block[at] {
       :may_fail(failure) => [failure]
       :branch(_, yes, no) => skip_inside(edit yes, is_in_loop) + skip_inside(edit no, is_in_loop)
-      :repeat(_, body) => skip_inside(edit body, is_in_loop: true)
+      :repeat(_, body, _) => skip_inside(edit body, is_in_loop: true)
       else => []
     }
 
@@ -220,7 +220,7 @@ fn only_builds(event: Event) -> Bool {
   match event {
     :make(_) | :cut_to(_, _) => true
     :change(_, targets, _, _) => not targets.any(target => target.is_old)
-    :repeat(_, body) => body.all(each => only_builds(each))
+    :repeat(_, body, _) => body.all(each => only_builds(each))
     else => false
   }
 }

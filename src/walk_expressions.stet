@@ -49,8 +49,10 @@ fn Walker.evaluate(edit self, expression: Expression) -> Value {
       @assign(target, value)
       value
     }
-    :format(parts) => Value {
-      scalar: computed_from(parts.map(each => @contents_of(@evaluate(each)))),
+    :format(parts) => {
+      pieces = parts.map(each => @evaluate(each))
+      scalar = computed_from(pieces.map(each => @contents_of(each)))
+      Value { scalar, path: @worked_out("format", pieces) }
     }
     :other(parts) => {
       for each in parts { _ = @evaluate(each) }
@@ -61,9 +63,13 @@ fn Walker.evaluate(edit self, expression: Expression) -> Value {
 }
 
 fn Walker.attribute(edit self, site: Site, owner: Value, name: Str) -> Value {
+  @read_field(owner, name, @stored_attribute(site, owner, name))
+}
+
+fn Walker.stored_attribute(edit self, site: Site, owner: Value, name: Str) -> Value {
   if @part_of_time(owner, name) is some(scalar) { return Value { scalar } }
   if owner.refs.is_empty() { return Value { scalar: outside_attribute(name) } }
-  joined(owner.refs.map(ref => match @form(ref) {
+  joined(owner.reached().map(ref => match @form(ref) {
     :frame(_, _) => @module_attribute(ref, name)
     :outside(package, _) => {
       is_option = package.ends_with(".parse_args()")
@@ -95,7 +101,11 @@ fn Walker.operate(edit self, site: Site, operator: Str, left: Value, right: Valu
     if as_keys is :fixed(_) | :time(_) { scalar = as_keys }
   }
 
-  Value { scalar, bounds: bounds.operate(operator, left.extent(), right.extent()) }
+  Value {
+    scalar,
+    bounds: bounds.operate(operator, left.extent(), right.extent()),
+    path: @worked_out(operator, [left, right]),
+  }
 }
 
 fn Walker.choice(edit self, test: Expression, yes: Expression, no: Expression) -> Value {

@@ -170,7 +170,9 @@ fn Walker.learn_from(edit self, condition: Condition) {
 
 fn Walker.forget_stock(edit self, targets: [Ref]) {
   for edit fact in @facts {
-    if fact is :in_stock(stock, _) and stock.refs.any(ref => targets.has(ref)) { fact = :outdated }
+    if fact is :in_stock(stock, _) and stock.refs.any(ref => ref.is_among(targets)) {
+      fact = :outdated
+    }
   }
 }
 
@@ -178,7 +180,7 @@ fn Walker.is_known_in_stock(self, needed: Stock) -> Bool {
   not needed.is_exact and @facts.any(fact => {
     fact is :in_stock(stock, loops_around)
       and loops_around == @loops_around
-      and stock.refs == needed.refs
+      and values.without_paths(stock.refs) == values.without_paths(needed.refs)
       and stock.count >= needed.count
   })
 }

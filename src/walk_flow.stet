@@ -15,7 +15,7 @@ fn Flow.then(take self, take next: Flow) -> Flow {
 }
 
 // What one arm of a branch does.
-data Arm { events: List<Event>, assigned: Set<Place>, held: Numbers, flow: Flow }
+data Arm { events: List<Event>, assigned: Set<Assignment>, held: Numbers, flow: Flow }
 
 fn Walker.block(edit self, statements: [Statement]) {
   earlier = replace(edit @flow, Flow {})
@@ -77,7 +77,9 @@ fn Walker.arm(edit self, walk: fn(edit Walker)) -> Arm {
   facts = @facts.size
   @stretches += 1
   stretch = replace(edit @stretch, @stretches)
+  @open_stretches.push(@stretch)
   walk(edit self)
+  _ = @open_stretches.pop()
   @stretch = stretch
   @facts.truncate(facts)
   for place in @written.split_off(written) { _ = @latest.swap_remove(place) }

@@ -9,7 +9,7 @@ data Activation {
   receivers: List<Ref>,
   hooks: List<Ref>,  // the functions among its arguments
   result: Value = unset,
-  assigned_at_return: Set<Place>? = none,
+  assigned_at_return: Set<Assignment>? = none,
   is_recursive: Bool = false,
   is_resumed: Bool = false,  // It's a generator's, from before the main loop.
 }
@@ -80,7 +80,9 @@ fn Walker.call_function(edit self, function: Ref, receivers: [Ref], call: Call) 
   // to run another function.
   hooks = call.arguments.flat_map(each => each.refs).filter(ref => @form(ref) is :function(_, _))
   earlier = @calls.find_where(
-    each => each.runs(code, function) and each.receivers == receivers and each.hooks == hooks
+    each => each.runs(code, function)
+      and values.without_paths(each.receivers) == values.without_paths(receivers)
+      and each.hooks == hooks
   )
   if earlier is not none or @calls.count(each => each.runs(code, function)) >= 2 {
     at = earlier
@@ -130,7 +132,7 @@ fn Walker.pass_arguments(edit self, frame: Ref, function: Ref, receivers: [Ref],
   var positional = copy call.arguments
   if not receivers.is_empty() {
     receiver = if receivers.all(ref => @is_member(ref)) { fixed } else { Value {} }
-    positional.insert(0, Value { ..receiver, refs: receivers })
+    positional.insert(0, Value { ..receiver, refs: receivers, path: values.path_to(receivers) })
   }
 
   parameters = copy @definition(code).parameters
@@ -144,7 +146,7 @@ fn Walker.pass_arguments(edit self, frame: Ref, function: Ref, receivers: [Ref],
       :other_names => @pack_names(frame, parameters, call)
     }
 
-    @store(frame.id, parameter.name, value)
+    @rebind(Ref { ..frame, path: @paths.of(:object(frame.id)) }, parameter.name, value)
   }
 }
 
@@ -212,9 +214,12 @@ fn Walker.note_return(edit self, value: Value) {
 
 fn Walker.finish_call(edit self, take body: Arm) -> Value {
   activation = @calls.pop() else panic("the call was pushed")
-  if activation.is_recursive { @events.push(:repeat(:counted(:unknown), body.events)) }
+  if activation.is_recursive {
+    @events.push(:repeat(:counted(:unknown), body.events, paths.unknown))
+  }
+
   @events += take body.events
   if body.flow.exits.has(:raise) { @may_leave(:raise) }
   if activation.assigned_at_return is some(assigned) { @assigned = assigned } else { @leave(:quit) }
-  activation.result
+  Value { ..activation.result, path: @paths.or_fresh(activation.result.path) }
 }

@@ -68,7 +68,7 @@ fn may_fail(block: [Event]) -> Bool {
   block.any(event => match event {
     :may_fail(_) => true
     :branch(_, yes, no) => may_fail(yes) or may_fail(no)
-    :repeat(_, body) => may_fail(body)
+    :repeat(_, body, _) => may_fail(body)
     else => false
   })
 }
@@ -161,7 +161,7 @@ fn yields(event: Event, paused: Paused) -> Bool {
     :change(_, targets, _, _) => targets.any(target => target.id == paused.generator)
     :branch(_, yes, no) =>
       yes.any(each => yields(each, paused)) or no.any(each => yields(each, paused))
-    :repeat(_, body) => body.any(each => yields(each, paused))
+    :repeat(_, body, _) => body.any(each => yields(each, paused))
     else => false
   }
 }

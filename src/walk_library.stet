@@ -96,7 +96,7 @@ fn Walker.call_library(edit self, name: Str, call: Call) -> Value {
       return @attribute(call.site, owner, field).join(call.arguments.get(2) else unset)
     }
     ("setattr", [owner, Value { scalar: :text(field), .. }, value]) => {
-      @rebind_one_of(owner.refs, field, value)
+      @rebind_one_of(owner.reached(), field, value)
       :nothing
     }
     ("next", [source, ..])
@@ -177,7 +177,8 @@ fn Walker.call_other_method(edit self, receiver: Value, name: Str, call: Call) -
     "lower" | "upper" | "title" | "strip" | "lstrip" | "rstrip" | "zfill" | "format" | "replace"
         | "capitalize" | "casefold" | "ljust" | "rjust" | "removeprefix" | "removesuffix" => {
       inputs = [receiver] + call.arguments + call.keywords.values()
-      Value { scalar: computed_from(inputs.map(input => @contents_of(input))) }
+      scalar = computed_from(inputs.map(input => @contents_of(input)))
+      Value { scalar, path: @worked_out(name, inputs) }
     }
     "split" | "splitlines"
         if receiver.refs.is_empty() and receiver.scalar is :text(_) | :fixed(_) => {

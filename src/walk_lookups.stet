@@ -141,7 +141,8 @@ fn items_needed(position: Scalar) -> Int? {
 }
 
 fn Walker.check_position(edit self, lists: [Ref], position: Scalar) {
-  is_from_length = position is :size_of(sized, _) and sized == lists
+  is_from_length =
+    position is :size_of(sized, _) and values.without_paths(sized) == values.without_paths(lists)
   needed = (if is_from_length { some(1) } else { items_needed(position) })
     else return @check_unless_looping_over(lists, "IndexError")
 
@@ -150,14 +151,14 @@ fn Walker.check_position(edit self, lists: [Ref], position: Scalar) {
 
 // What a loop over a collection looks for in it has most likely come from it.
 fn Walker.check_unless_looping_over(edit self, refs: [Ref], exception: Str) {
-  is_from_loop = not refs.is_empty() and refs.all(ref => @iterating.has(ref))
+  is_from_loop = not refs.is_empty() and refs.all(ref => ref.is_among(@iterating))
   if is_from_loop { @might_raise([exception]) } else { @may_raise([exception]) }
 }
 
 // The methods that aren't taken for outside calls, which may always fail.
 fn Walker.check_method(edit self, receiver: Value, name: Str, call: Call) {
   if not @can_catch() { return }
-  targets = receiver.refs
+  targets = receiver.reached()
   match (name, call.arguments) {
     ("pop" | "popleft" | "popitem", []) => {
       is_keyed = name == "popitem" or targets.any(target => @is_set(target))

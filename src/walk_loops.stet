@@ -57,8 +57,17 @@ fn Walker.loop_over(
   rounds: Rounds = if is_for_visitors { :counted(:per_visitor) } else { @rounds_over(sequence) }
 
   before = @tally()
-  round =
-    @round_of(sequence, walker => walker.visit_item(site, target, walker.items_of(sequence), body))
+  sequence_path = @sequence_path(sequence)
+  position = @paths.new_round(sequence_path)
+  round = @round_of(sequence, walker => {
+    item = Value {
+      ..walker.items_of(sequence),
+      path: walker.paths.item_in(sequence_path, position),
+    }
+
+    walker.visit_item(site, target, item, body)
+  })
+
   @note_reading(sequence, reading_by(round))
   never_ends =
     feeders.any(feeder => feeder.is_endless) and not @is_in_pass and reading_by(round) is :finished
@@ -69,7 +78,7 @@ fn Walker.loop_over(
   }
 
   @propose(site, evidence, before)
-  @finish_loop(rounds, round)
+  @finish_loop(rounds, round, position)
 }
 
 // Programs use the same few names for their loops' variables, so each loop gets a copy of its own.
@@ -149,16 +158,21 @@ fn Walker.round(
   @loop_depth += 1
   @loops_around += 1
   @iterating.extend(sources)
-  round = @count_round(test, is_limited, walk)
+  round = if @is_in_pass {
+    @moving(@junction("loop"), walker => walker.count_round(test, is_limited, walk))
+  } else {
+    @arm(walk)
+  }
+
   @iterating.truncate(@iterating.size - sources.size)
   @loops_around -= 1
   @loop_depth -= 1
   round
 }
 
-fn Walker.finish_loop(edit self, rounds: Rounds, take round: Arm) {
+fn Walker.finish_loop(edit self, rounds: Rounds, take round: Arm, position: Path = paths.unknown) {
   if round.events.any(event => event is not :leave_loop) {
-    @events.push(:repeat(rounds, round.events))
+    @events.push(:repeat(rounds, round.events, position))
   }
 
   for exit in round.flow.exits {

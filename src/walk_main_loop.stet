@@ -130,11 +130,16 @@ fn Walker.walk_pass(edit self, walk: fn(edit Walker), survives_exits: Bool = fal
   @release((_, _) => true)
   held_at_exits = replace(edit @held_at_exits, Map())
   whole_pass = @whole_pass
-  var pass = @arm(walker => {
+  var pass = @moving(between_passes, outer => outer.arm(walker => {
     walker.whole_pass = walker.stretch
+    walker.pass_began = walker.moment
+    walker.first_reads.clear()
     walk(edit walker)
-    if walker.flow.can_proceed() { walker.note_exit(:next_round) }
-  })
+    if walker.flow.can_proceed() {
+      walker.note_exit(:next_round)
+      walker.carry_paths()
+    }
+  }))
 
   @held = replace(edit @held_at_exits, held_at_exits).swap_remove(:next_round) else Map()
   @release((_, _) => true)

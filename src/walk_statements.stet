@@ -43,9 +43,10 @@ fn Walker.assign(edit self, target: Expression, value: Value) {
   match target {
     :variable(scope, name) => @write_variable(scope, name, value)
     :attribute(site, owner, name) => {
-      var owners = @evaluate(owner).refs
+      holder = @evaluate(owner)
+      var owners = holder.reached()
       setter = "{name}#setter"
-      _ = @call_special(Value { refs: owners }, setter, Call { site, arguments: [value] })
+      _ = @call_special(holder, setter, Call { site, arguments: [value] })
       owners.retain(ref => not (@form(ref) is :instance(class) and @has_in_lineage(class, setter)))
       @write_through(@field_handle(owner, owners, name), value, (walker, rest) => {
         walker.rebind_one_of(owners, name, rest)
@@ -72,7 +73,7 @@ fn Walker.assign(edit self, target: Expression, value: Value) {
     }
     :slice(_, owner, low, high, has_step) => {
       list = @evaluate(owner)
-      targets = list.refs.filter(ref => @form(ref) is :collection(_))
+      targets = list.reached().filter(ref => @form(ref) is :collection(_))
       @replace_span(targets, @span_in(list, low, high, has_step, is_deleted: true), value)
     }
     :tuple(_, parts) => {
@@ -100,14 +101,16 @@ fn Walker.update(edit self, site: Site, target: Expression, operator: Str, opera
   container = @evaluate(owner)
   key = @evaluate(position)
   @check_index(owner, position, container, key)
-  counters = container.refs.filter(ref => @has_field(ref, counts_items))
+  counters = container.reached().filter(ref => @has_field(ref, counts_items))
   @insert_if_missing(counters, key, unset)
   handle = @item_handle(owner, container, key)
   item = @read_item(site, owner, container, key)
   result = @operate_in_place(site, operator, item, operand) else return
   @write_through(handle, result, (walker, rest) => {
     for ref in walker.containers(container) {
-      walker.store(ref.id, walker.field_for(ref, key), rest)
+      field = walker.field_for(ref, key)
+      walker.store(ref.id, field, rest)
+      walker.write_slot(walker.slot([ref], field, walker.path_of(key)), rest)
     }
   })
 }
@@ -214,9 +217,11 @@ fn Walker.test_for_new_date(edit self, test: Expression, yes: Arm, no: Arm) -> C
   :comparison(operator, item, container) = test else return none
   if operator is not "in" | "not in" { return none }
   key = try @peek(item).dated_key()
-  refs = @peek(container).refs
+  refs = @peek(container).reached()
   is_added = (if operator == "in" { no } else { yes }).events.any(event => {
-    event is :change(:add, targets, _, added) and targets == refs and added == key
+    event is :change(:add, targets, _, added)
+      and values.without_paths(targets) == values.without_paths(refs)
+      and added == key
   })
 
   if not is_added { return none }
@@ -244,7 +249,7 @@ fn Walker.assume(edit self, test: Expression) {
       scalar = @items_of(@peek(container)).as_key()
       if scalar.is_fixed() or scalar is :key_of(_) {
         value = Value { ..@read_variable(scope, name), scalar }
-        @rebind(@frame_of(scope), @add_alias(scope, name, "line {@line.number}"), value)
+        @rebind(@variables_of(scope), @add_alias(scope, name, "line {@line.number}"), value)
       }
     }
     else => {}

@@ -1,0 +1,193 @@
+// Gives each value its path, and follows what's put in each variable, field and item.
+part of walk
+
+// A field or an item. It has a place in each object that its owner may be.
+data Slot { places: List<Place>, path: Path }
+
+// When a place last came to hold another value, and what that was.
+data Content { since: Int, given: Given? = none }
+
+// It's known only until the stretch that assigned it ends.
+data Given { slot: Path, value: Value, stretch: Int }
+
+// A pass may begin with what any other left.
+const between_passes = Junction { frame: 0, line: Line { file: 0, number: 0 }, purpose: "passes" }
+
+fn Walker.path_of(edit self, value: Value) -> Path {
+  match (value.scalar, value.refs) {
+    (:number(number), _) => @paths.of(:number(number.bits()))
+    (:text(text), _) => @paths.of(:text(text))
+    (_, [only]) if @is_unique(only) => @paths.of(:object(only.id))
+    else => value.path
+  }
+}
+
+fn Walker.is_unique(self, ref: Ref) -> Bool {
+  object = @heap.objects[ref.id]
+  object.is_from_setup
+    and not object.is_one_of_many
+    and object.form is :frame(_, _) | :class(_, _) | :instance(_) | :namespace | :collection(_)
+}
+
+// The path of what depends only on these.
+fn Walker.worked_out(edit self, operator: Str, inputs: [Value]) -> Path {
+  parts = inputs.map(input => @path_of(input))
+  if parts.has(paths.unknown) { paths.unknown } else { @paths.of(:worked_out(operator, parts)) }
+}
+
+fn Walker.path_of_call(edit self, name: Str, call: Call) -> Path {
+  is_pure = name is "len" | "range"
+    or name is "int" | "round" | "abs" | "min" | "max" | "str" | "math.floor" | "math.ceil"
+      and not call.arguments.any(each => @acts_as_collection(each))
+  if is_pure and call.keywords.is_empty() {
+    @worked_out(name, call.arguments)
+  } else {
+    paths.unknown
+  }
+}
+
+// A closure's variables go with the closure, if there are several like it.
+fn Walker.path_of_frame(edit self, frame: Id) -> Path {
+  is_shared = @heap.objects[frame].is_one_of_many and not @calls.any(call => call.frame == frame)
+  if is_shared and @calls.last() is some(call) { return call.function.path }
+  @paths.of(:object(frame))
+}
+
+// `key` is none for a field.
+fn Walker.slot(edit self, owners: [Ref], field: Str, key: Path? = none) -> Slot {
+  places = owners.map(owner => Place { owner: owner.id, field })
+  owner = @paths.or_fresh(values.path_to(owners))
+  position = key
+    else return Slot { places, path: @paths.of(:field(owner, field, @last_move(places))) }
+
+  if not @paths.sequences.has(owner) {
+    @paths.sequences[owner] = Sequence { refs: copy owners, length: none }
+  }
+
+  Slot { places, path: @paths.item(owner, @paths.or_fresh(position), @last_move(places)) }
+}
+
+fn Walker.last_move(self, places: [Place]) -> Int {
+  places.filter_map(place => @contents.get(place)?.since).max() else 0
+}
+
+// Gives a value that was read from a slot its path, and the paths that the heap left out of it.
+fn Walker.read_slot(edit self, slot: Slot, take value: Value) -> Value {
+  value.path = slot.path
+  if @is_in_pass and @last_move(slot.places) == @pass_began {
+    @first_reads[slot.path] = slot.places
+  }
+
+  if @given_to(slot) is some(given) {
+    if given.path != paths.unknown { value.path = given.path }
+    is_size = value.scalar is :size_of(_, _) and given.scalar is :size_of(_, _)
+    if is_size or value.scalar == given.scalar.without_paths() { value.scalar = given.scalar }
+  }
+
+  value.path = @path_of(value)
+  value
+}
+
+fn Walker.given_to(self, slot: Slot) -> Value? {
+  given = try (try @contents.get(try slot.places.first())).given
+  if given.slot == slot.path and @open_stretches.has(given.stretch) { given.value } else { none }
+}
+
+// A new collection or object that's put in an old one's field or item carries on in its place, as
+// in `rows[0] = rows[0][-9:]`.
+fn Walker.write_slot(edit self, slot: Slot, value: Value) {
+  [first, ..] = slot.places else return
+  carries_on = @heap.objects[first.owner].form is not :frame(_, _)
+    and not value.refs.is_empty()
+    and (value.path == slot.path
+      or value.refs.all(ref => not ref.is_old and @form(ref) is :collection(_) | :instance(_)))
+  if carries_on {
+    if edit @contents.get(first) is some(content) { content.given = none }
+    return
+  }
+
+  @move(slot.places)
+  given = Given {
+    slot: @paths.since(slot.path, @moment),
+    value: Value { scalar: value.scalar, path: @path_of(value) },
+    stretch: @stretch,
+  }
+
+  @contents[first].given = given
+}
+
+// From now on, these places may hold other values.
+fn Walker.move(edit self, places: [Place]) {
+  @moment += 1
+  for place in places { @contents[place] = Content { since: @moment } }
+  if @is_in_pass { @moved.extend(places) }
+}
+
+// The items of a list change their positions.
+fn Walker.move_items(edit self, targets: [Ref]) {
+  lists = targets.filter(target => target.is_old and not @is_mapping(target))
+  @move(lists.map(list => Place { owner: list.id, field: items }))
+}
+
+// Walks a round of a loop. What it assigns may differ before the loop, in each round and after it.
+fn Walker.moving(edit self, junction: Junction, walk: fn(edit Walker) -> Arm) -> Arm {
+  start = @moved.size
+  @move(@heap.moved_at(junction))
+  round = walk(edit self)
+  moved = Set.of(@moved.split_off(start)).filter(place => not @has_returned(place.owner))
+  @heap.note_moved(junction, moved)
+  @move(moved.into_list())
+  round
+}
+
+fn Walker.has_returned(self, id: Id) -> Bool {
+  @heap.objects[id].form is :frame(_, _)
+    and not @heap.objects[id].is_from_setup
+    and not @calls.any(call => call.frame == id)
+}
+
+// Notes what the pass leaves in each slot that it began by reading.
+fn Walker.carry_paths(edit self) {
+  for first, places in copy @first_reads {
+    last = @read_slot(Slot { places, path: @paths.since(first, @last_move(places)) }, Value {}).path
+    if last != first { @paths.carried[last] = first }
+  }
+}
+
+fn Walker.read_field(edit self, owner: Value, name: Str, take value: Value) -> Value {
+  // A property has its own path, and a method goes by that of the object that it's bound to.
+  if value.path != paths.unknown { return value }
+  if not value.refs.is_empty() and value.refs.all(ref => @is_method_of(owner, ref)) {
+    return Value { ..value, path: owner.path }
+  }
+
+  // A device's reading may change at any time.
+  is_device = @is_package(owner) or owner.refs.any(ref => {
+    @heap.objects[ref.id].is_from_setup
+      and @form(ref) is :outside(made, _)
+      and not made.contains(items)
+  })
+
+  if is_device and not value.scalar.is_fixed() and not @acts_as_collection(value) { return value }
+  @read_slot(@slot(owner.reached(), name), value)
+}
+
+fn Walker.is_method_of(self, owner: Value, method: Ref) -> Bool {
+  :bound(_, receiver) | :method(receiver, _) = @form(method) else return false
+  owner.refs.any(ref => ref.id == receiver or @form(ref) is :above(_, _))
+}
+
+// The path of what a `for` would go through.
+fn Walker.sequence_path(edit self, sequence: Value) -> Path {
+  path = @paths.or_fresh(sequence.path)
+  length = if @rounds_over(sequence) is :counted(:exactly(n)) { some(n) } else { none }
+  @paths.sequences[path] = Sequence { refs: sequence.refs, length }
+  if sequence.scalar is :range(_) { return @paths.range(path) }
+  is_dict = sequence.refs.any(ref => @form(ref) == :collection(:dict))
+  if is_dict { @paths.of(:keys(path)) } else { path }
+}
+
+// A copy stands for its source only if it keeps all of the items.
+fn Walker.path_of_copy(edit self, made: Ref, take way: Way) -> Path {
+  if @heap.objects[made.id].is_resized { paths.unknown } else { @paths.of(way) }
+}
