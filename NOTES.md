@@ -11,10 +11,6 @@
 3. **Is `time.time() - last > 60` a timer if its own code doesn't set `last`?** We take it for one
    that goes off once a minute. But as a check for an empty room, it holds on every idle frame. The
    collection is still reported, with a count that's far too low.
-4. **Should `rows[0].clear()` cancel `rows[1].append(x)`?** It does, against rule 3. The collections
-   inside one list, or under a dictionary's computed keys, are weighed together as `rows[…]`. The
-   alternative is to count a removal only if it's reached just as the addition is. That would report
-   bounded rows that are filled through one name and trimmed through another.
 5. **Should `queue.Queue`, tuples, arrays and subclasses of `list` or `dict` be weighed?** They aren't,
    and the report doesn't say so. A program that leaks only through one of them is called all clear.
 6. **Does `a = downsample(a)` bound `a`, if that function can't be read?** We take it for a filter,
@@ -31,6 +27,7 @@
 5. The largest collection at closing comes first, and none that grows is left out of the ranking.
 6. I'm never told that all is well when my program couldn't be read, or its main loop wasn't found.
 7. The artist's program is only read. It's never run or changed.
+8. Taking from one collection never cancels what's added to another, even when they share a name.
 
 ## Other rules that a user would notice
 **The season**
@@ -95,6 +92,19 @@
   that was trimmed in place meanwhile.
 - `len(a) == 100` is a size check only if items come one at a time, and it isn't known to start past
   that size. A `maxlen` that may be None is no limit. A limit from outside is taken to stay the same.
+
+**Collections that share a name**
+- Those inside one list, or under a dictionary's computed keys, are counted together, as `rows[…]`.
+  A removal, reset or size check counts only if the source shows that it reaches the one that was
+  added to, or every one of them. Otherwise it happens only sometimes. The same goes for two changes
+  that may each be to either of two collections.
+- It's the same one if it's picked out by the same constant, or by values that haven't changed in
+  between, or if it's the one that the next pass adds to. Two calls may give different keys, and so
+  may two readings of a device's attribute.
+- A `for` reaches every one if it can't be cut short, and goes through their container, its keys or
+  positions, a whole copy, or what they were made from. It takes from each just once. A `while`, or
+  a line for each of them, isn't seen to reach them all.
+- Two that share a name are never in step.
 
 **Keys**
 - Constants, remainders, the items of a fixed collection, whatever is worked out before the main

@@ -210,6 +210,11 @@ pub fn Heap.ancestors(self, ids: [Id], ends: Set<Id> = Set()) -> Set<Id> {
   found
 }
 
+// Whether it stands for just one object.
+pub fn Heap.is_alone(self, id: Id) -> Bool {
+  @objects[id].is_from_setup and not @objects[id].is_one_of_many
+}
+
 // Whether a collection keeps the size that it had when the main loop began.
 pub fn Heap.is_steady(self, id: Id) -> Bool {
   @objects[id].is_from_setup and not @objects[id].is_resized_later

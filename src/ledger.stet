@@ -1,8 +1,12 @@
 // Picks out what a program's events do to one collection, as steps that can be weighed. Conditions
 // are settled as they would be once that collection is large.
+part ledger_members
+
 import ./balance { Amount, Chance, Count, Share, Step }
 import ./events { Change, Event, Loop, Rounds }
 import ./heap { Line, Place }
+import ./members { Members, Mention, Reach }
+import ./paths { Path }
 import ./season { Season }
 import ./sizes { Sizes }
 import ./subjects { Involvement, Subject }
@@ -46,6 +50,8 @@ type Ledger {
   season: Season,
   subject: read Subject,
   leaders: [Subject],
+  members: read Members,
+  focus: Focus? = none,
   counts_exits: Bool = false,  // of the main loops that are started again
   wanted: Involvement = :certainly,
   meets_every_size: Bool = false,
@@ -69,7 +75,8 @@ pub fn account(
   subject: Subject,
   leaders: [Subject],
 ) -> Account {
-  ledger = Ledger { program, sizes, season, subject, leaders }
+  found = members.find(program, sizes, subject, leaders)
+  ledger = Ledger { program, sizes, season, subject, leaders, members: found }
   usual = ledger.account()
 
   // What's made before a loop is first started outlasts each way out of it.
@@ -81,7 +88,7 @@ pub fn account(
   if ledger.gain(with_exits.pass) > ledger.gain(usual.pass) { with_exits } else { usual }
 }
 
-fn Ledger.account(self) -> Account {
+fn Ledger.plain_account(self) -> Account {
   var ledger = copy self
   var pass = ledger.all_loops()
 
@@ -91,10 +98,11 @@ fn Ledger.account(self) -> Account {
     pass = ledger.all_loops()
   }
 
-  Account {
-    pass: ledger.with_dates_once(pass),
-    entries: ledger.entries.keys().sorted_by(entry => (entry.line.file, entry.line.number)),
-  }
+  Account { pass: ledger.with_dates_once(pass), entries: in_source_order(ledger.entries) }
+}
+
+fn in_source_order(entries: Set<Entry>) -> List<Entry> {
+  entries.keys().sorted_by(entry => (entry.line.file, entry.line.number))
 }
 
 // However many lines write the same key from the clock, it's new no more often than the clock
@@ -181,7 +189,8 @@ fn Ledger.steps(edit self, block: [Event], frequency: Frequency) -> List<Step> {
       :change(change, targets, line, key) => {
         steps += @change(Entry { line, change, frequency }, targets, key)
       }
-      :rebind([place], _, value, line) if @is_discarded_by(place, value) => {
+      :rebind([place], path, value, line)
+          if @is_discarded_by(place, value) and @is_reached_by_slot([place], path) => {
         steps += @enter(Entry { line, change: :reset, frequency })
       }
       :rebind(_, _, _, line) | :refill(_, _, line) => {
@@ -203,12 +212,16 @@ fn Ledger.steps(edit self, block: [Event], frequency: Frequency) -> List<Step> {
         }
       }
       :repeat(:each_of(refs), body, _)
-          if @is_measured(refs) and @filling_line(body) is some(line) => {
+          if @is_involved(refs)
+            and not @members.pours(refs, body)
+            and @filling_line(body) is some(line) => {
         steps += @carry_over(body, line, frequency) else []
       }
       :repeat(:each_of(refs), body, _) if @subject.is_inside(refs) and @resets_each(body) => {
         steps += @steps(body, frequency) + [Step.reset]
       }
+      :repeat(rounds, body, round) if @comes_once(round) =>
+        steps += @sweep(rounds, body, round, frequency)
       :repeat(rounds, body, _) => steps += @repeat(rounds, body, frequency)
       :leave_loop => if frequency != :only_while_small { @can_leave_loop = true }
       :make(_) | :cut_to(_, _) | :sleep(_) | :may_fail(_) => {}
@@ -224,8 +237,10 @@ fn Ledger.steps(edit self, block: [Event], frequency: Frequency) -> List<Step> {
 // What an event puts in the subject's place, if anything.
 fn Ledger.replacement(self, event: Event) -> List<Ref>? {
   match event {
-    :rebind(places, _, value, _) if @subject.replacement_in(places) == @wanted => value
-    :refill(targets, source, _) if @subject.involvement(targets) == @wanted => source
+    :rebind(places, path, value, _)
+      if @subject.replacement_in(places) == @wanted and @is_reached_by_slot(places, path) => value
+    :refill(targets, source, _)
+      if @subject.involvement(targets) == @wanted and @is_reached_by(targets) => source
     else => none
   }
 }
@@ -237,6 +252,13 @@ fn Ledger.change(edit self, entry: Entry, targets: [Ref], key: Key) -> List<Step
   }
 
   if @subject.involvement(targets) != @wanted { return [] }
+  if not (if entry.change is :add | :overwrite {
+    @is_in_focus(targets)
+  } else {
+    @is_reached_by(targets)
+  }) {
+    return []
+  }
 
   // Trimming a copy does no good unless that copy is sure to take the original's place.
   if entry.change is :remove | :reset and not @subject.is_among(targets) and not @is_replaced {
@@ -276,7 +298,7 @@ fn Ledger.chance_of_new(self, key: Key, period: F64) -> Chance {
 
 // Clearing a container lets go of the collections that the main loop made to put in it.
 fn Ledger.is_discarded_with(self, containers: [Ref]) -> Bool {
-  @subject.from_setup.is_empty() and @subject.is_inside(containers)
+  @subject.from_setup.is_empty() and @subject.is_inside(containers) and @is_reached_by(containers)
 }
 
 // Whether an assignment puts a new container in place of the subject's, without the subject in it.
@@ -402,7 +424,7 @@ fn Ledger.odds(edit self, condition: Condition) -> Odds {
     }
     :lacks(refs, key) => {
       period = key.period else return unknown_odds
-      if @is_measured(refs) {
+      if @is_involved(refs) and @is_reached_by(refs) {
         Odds { kind: :by(@chance_of_new(key, period)) }
       } else {
         unknown_odds
@@ -444,17 +466,19 @@ fn Ledger.odds_with_cooldown(edit self, condition: Condition) -> Odds? {
   @odds(if is_for_visitor { :visitor } else { :timer(period) })
 }
 
-fn Ledger.is_measured(self, refs: [Ref]) -> Bool {
+fn Ledger.is_involved(self, refs: [Ref]) -> Bool {
   involvement = @subject.involvement(refs)
   involvement == :certainly or involvement == @wanted
 }
 
-// The same, or they're the size of a collection that's in step with it.
+// Whether a check on their size counts, since they're the subject or are in step with it.
 fn Ledger.is_checked(self, refs: [Ref]) -> Bool {
-  @is_measured(refs) or @leaders.any(leader => {
+  is_measured = @is_involved(refs) or @leaders.any(leader => {
     involvement = leader.involvement(refs)
     involvement == :certainly or involvement == @wanted
   })
+
+  is_measured and @is_reached_by(refs)
 }
 
 fn Ledger.is_in_stock(self, stock: Stock) -> Bool {

@@ -3,6 +3,8 @@
 // both.
 import ./events { Change, Event, Rounds }
 import ./heap { items }
+import ./members { Members }
+import ./paths { Path }
 import ./sizes { Sizes }
 import ./subjects { Involvement, Subject }
 import ./values { Condition, Ref, Stock }
@@ -73,7 +75,8 @@ fn can_lead(
 // A block of code, numbered in the order that it's come to. All that's in one runs equally often.
 type Block = Int
 
-data Mark { block: Block, change: Change, involvement: Involvement }
+// `owner` says which object's collection it is, if a name stands for several.
+data Mark { block: Block, change: Change, involvement: Involvement, owner: Path }
 
 // A write of a key that may be there already, and so may add nothing.
 data Write { block: Block, spelling: Text? }
@@ -91,6 +94,7 @@ type Tracer {
   sizes: read Sizes,
   subject: read Subject,
   group: [Subject],
+  members: Members,
   block: Block = 0,
   blocks: Int = 0,
   labeled_arms: Map<(Block, Text), (Block, Block)> = Map(),
@@ -100,7 +104,14 @@ type Tracer {
 }
 
 fn history(program: Program, sizes: Sizes, subject: Subject, group: [Subject]) -> History {
-  var tracer = Tracer { program, sizes, subject, group }
+  var tracer = Tracer {
+    program,
+    sizes,
+    subject,
+    group,
+    members: members.find(program, sizes, subject, []),
+  }
+
   for each in program.loops { tracer.trace(each.pass, tracer.new_block()) }
   take tracer.history
 }
@@ -119,12 +130,12 @@ fn Tracer.trace(edit self, body: [Event], block: Block) {
     match event {
       :change(_, _, _, _) => @note_change(event, 1)
       :rebind(places, _, _, _) if places.any(place => @subject.outer_places.has(place)) => {
-        @note(:reset, :certainly, 1)
+        @note(:reset, :certainly, paths.unknown, 1)
       }
       :rebind(_, _, value, _) | :refill(_, value, _) => {
         involvement = @replacement(event)
         if involvement != :not_at_all and @subject.involvement(value) == :not_at_all {
-          @note(:reset, involvement, 1)
+          @note(:reset, involvement, @owner_in(event), 1)
         }
       }
       :branch(condition, yes, no) => @trace_branch(condition, yes, no)
@@ -140,7 +151,7 @@ fn Tracer.trace(edit self, body: [Event], block: Block) {
 }
 
 fn Tracer.trace_branch(edit self, condition: Condition, yes: [Event], no: [Event]) {
-  @note_checks(condition)
+  @checks += condition.checks()
   if condition is :in_stock(stocks) and stocks.all(stock => @is_in_stock(stock)) {
     return @trace(yes, @block)
   }
@@ -162,13 +173,13 @@ fn Tracer.lift_shared_changes(edit self, yes: Block, no: Block) {
     other = Mark { ..mark, block: no }
     if @history.changes.get(other) != times { continue }
     for each in [mark, other] { _ = @history.changes.swap_remove(each) }
-    @note(mark.change, mark.involvement, times)
+    @note(mark.change, mark.involvement, mark.owner, times)
   }
 }
 
 fn Tracer.trace_loop(edit self, rounds: Rounds, body: [Event]) {
   block = @new_block()
-  if rounds is :while_holds(condition) { @note_checks(condition) }
+  if rounds is :while_holds(condition) { @checks += condition.checks() }
   if rounds is :each_of(sources) {
     @checks.push(sources)
 
@@ -200,34 +211,35 @@ fn Tracer.is_in_stock(self, stock: Stock) -> Bool {
     else (not stock.is_exact and @group.any(each => each.involvement(stock.refs) != :not_at_all))
 }
 
-fn Tracer.note_checks(edit self, condition: Condition) {
-  match condition {
-    :is_large(refs) | :is_full(refs, _) => @checks.push(refs)
-    :in_stock(stocks) => @checks += stocks.map(stock => stock.refs)
-    :negated(inner) | :labeled(_, inner) => @note_checks(inner)
-    :both(first, second) => for each in [first, second] { @note_checks(each) }
-    else => {}
-  }
-}
-
 fn Tracer.note_change(edit self, event: Event, times: Int) {
   :change(change, targets, _, key) = event else panic("only a change is passed")
   if change is :remove | :reset and @subject.is_inside(targets) {
-    return @note(change, :certainly, times)
+    return @note(change, :certainly, paths.unknown, times)
   }
 
   involvement = @subject.involvement(targets)
   if involvement == :not_at_all or change == :overwrite { return }
   if not @is_replaced and not @subject.is_among(targets) { @history.has_loose_copy = true }
-  @note(change, involvement, times)
+  @note(change, involvement, @owner_in(event), times)
   if change == :add and key.may_be_old and not key.new_after.any(rise => @program.rises.has(rise)) {
     write = Write { block: @block, spelling: key.spelling }
     @history.doubtful_keys.get_or_insert(write, 0) += times
   }
 }
 
-fn Tracer.note(edit self, change: Change, involvement: Involvement, times: i128) {
-  edit count = @history.changes.get_or_insert(Mark { block: @block, change, involvement }, 0)
+fn Tracer.owner_in(self, event: Event) -> Path {
+  path = match event {
+    _ if not @subject.name.contains(items) => paths.unknown
+    :change(_, targets, _, _) | :refill(targets, _, _) => @members.path_to(targets)
+    :rebind(_, slot, _, _) => slot
+    else => panic("no other event changes a collection")
+  }
+
+  @program.paths.owner(path) else paths.unknown
+}
+
+fn Tracer.note(edit self, change: Change, involvement: Involvement, owner: Path, times: i128) {
+  edit count = @history.changes.get_or_insert(Mark { block: @block, change, involvement, owner }, 0)
 
   // One reset does as much as several.
   count = if change == :reset { 1 } else { count + times }

@@ -84,11 +84,15 @@ pub fn Paths.part(self, tuple: Path, position: Path) -> Path? {
 
 // What a loop over a range goes through. `range(len(a))` has the positions in `a`.
 pub fn Paths.range(edit self, path: Path) -> Path {
-  if @way(path) is :worked_out("range", [end]) and @way(end) is :worked_out("len", [sized]) {
-    return @of(:keys(sized))
+  zero = @of(:number(0))
+  end = match @way(path) {
+    :worked_out("range", [only]) => only
+    :worked_out("range", [start, stop]) if start == zero => stop
+    else => unknown
   }
 
-  @of(:keys(path))
+  source = if @way(end) is :worked_out("len", [sized]) { sized } else { path }
+  @of(:keys(source))
 }
 
 // Starts a loop over a sequence.

@@ -1,5 +1,5 @@
 // The long-lived collections, as a reader of the program would count them.
-import ./heap { Heap, Line, Place }
+import ./heap { Heap, Line, Place, items }
 import ./syntax { Kind }
 import ./values { Id, Ref }
 
@@ -15,7 +15,7 @@ pub data Subject {
   next_versions: Set<Id> = Set(),    // built from it to take its place, as in `a = a + [b]`
   shared_versions: Set<Id> = Set(),  // those of them that may be another subject's instead
   stashes: Set<Id> = Set(),          // the copies whose items are put back in it
-  owners: Set<Id> = Set(),           // the objects that it's inside
+  owners: Map<Id, Int> = Map(),      // the objects that it's inside, each with the `[…]` above it
   outer_places: Set<Place> = Set(),  // where those are kept
   homes: Set<Place> = Set(),         // where that name keeps them
 }
@@ -41,7 +41,10 @@ pub fn find(heap: Heap) -> List<Subject> {
     subject.stashes.add_all(object.carriers.filter(each => heap.kept_whole_in(each).has(id)))
     subject.is_capped = subject.is_capped and object.is_capped
     if object.is_from_setup { subject.from_setup.push(id) }
-    subject.owners.extend(route.places.map(place => place.owner))
+    for at, place in route.places {
+      subject.owners[place.owner] = route.places[..at].count(outer => outer.field == items)
+    }
+
     subject.outer_places.extend(route.places[..route.places.size - 1])
     subject.homes.add(route.places[route.places.size - 1])
   }

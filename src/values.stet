@@ -262,6 +262,17 @@ pub fn Condition.opposite(self) -> Condition {
   }
 }
 
+// The collections whose sizes or contents it depends on.
+pub fn Condition.checks(self) -> List<List<Ref>> {
+  match self {
+    :is_large(refs) | :is_full(refs, _) | :lacks(refs, _) => [refs]
+    :in_stock(stocks) => stocks.map(stock => stock.refs)
+    :negated(inner) | :labeled(_, inner) => inner.checks()
+    :both(first, second) => first.checks() + second.checks()
+    else => []
+  }
+}
+
 pub const never_holds = Condition.negated(:always)
 
 pub fn Condition.and_also(take self, take other: Condition) -> Condition {

@@ -149,7 +149,8 @@ fn Walker.span_in(
 fn Walker.span_by_size(edit self, list: Value, dropped: Expression) -> Span? {
   if dropped is :nothing | :number(_) { return none }
   :size_of(sized, _) = @settle(@glance(dropped).scalar) else return none
-  if @is_size_of(list, sized) { return none }
+  is_another_of_many = sized.any(ref => ref.is_among(list.refs) and ref.path != list.path)
+  if @is_size_of(list, sized) and not is_another_of_many { return none }
 
   // Once the other has been trimmed, its size says nothing of how many are too many.
   if dropped is not :variable(_, _) and sized.any(ref => @trimmed.has(ref.id)) { return :unknown }

@@ -57,17 +57,8 @@ fn Walker.loop_over(
   rounds: Rounds = if is_for_visitors { :counted(:per_visitor) } else { @rounds_over(sequence) }
 
   before = @tally()
-  sequence_path = @sequence_path(sequence)
-  position = @paths.new_round(sequence_path)
-  round = @round_of(sequence, walker => {
-    item = Value {
-      ..walker.items_of(sequence),
-      path: walker.paths.item_in(sequence_path, position),
-    }
-
-    walker.visit_item(site, target, item, body)
-  })
-
+  (round, position) =
+    @round_with_item(sequence, (walker, item) => walker.visit_item(site, target, item, body))
   @note_reading(sequence, reading_by(round))
   never_ends =
     feeders.any(feeder => feeder.is_endless) and not @is_in_pass and reading_by(round) is :finished
@@ -148,6 +139,17 @@ fn Walker.round_of(edit self, sequence: Value, walk: fn(edit Walker)) -> Arm {
   round
 }
 
+// The same for a round that's given its item. Returns the round's path too.
+fn Walker.round_with_item(edit self, sequence: Value, walk: fn(edit Walker, Value)) -> (Arm, Path) {
+  source = @sequence_path(sequence)
+  position = @paths.new_round(source)
+  path = @paths.item_in(source, position)
+  (
+    @round_of(sequence, walker => walk(edit walker, Value { ..walker.items_of(sequence), path })),
+    position,
+  )
+}
+
 fn Walker.round(
   edit self,
   sources: [Ref],
@@ -159,7 +161,10 @@ fn Walker.round(
   @loops_around += 1
   @iterating.extend(sources)
   round = if @is_in_pass {
-    @moving(@junction("loop"), walker => walker.count_round(test, is_limited, walk))
+    @moving(
+      @junction("depth {@loops_around}"),
+      walker => walker.count_round(test, is_limited, walk),
+    )
   } else {
     @arm(walk)
   }

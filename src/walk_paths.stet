@@ -17,16 +17,14 @@ fn Walker.path_of(edit self, value: Value) -> Path {
   match (value.scalar, value.refs) {
     (:number(number), _) => @paths.of(:number(number.bits()))
     (:text(text), _) => @paths.of(:text(text))
-    (_, [only]) if @is_unique(only) => @paths.of(:object(only.id))
+    (_, [only]) if value.path == paths.unknown and @is_unique(only) => @paths.of(:object(only.id))
     else => value.path
   }
 }
 
 fn Walker.is_unique(self, ref: Ref) -> Bool {
-  object = @heap.objects[ref.id]
-  object.is_from_setup
-    and not object.is_one_of_many
-    and object.form is :frame(_, _) | :class(_, _) | :instance(_) | :namespace | :collection(_)
+  @heap.is_alone(ref.id)
+    and @form(ref) is :frame(_, _) | :class(_, _) | :instance(_) | :namespace | :collection(_)
 }
 
 // The path of what depends only on these.
@@ -73,7 +71,12 @@ fn Walker.last_move(self, places: [Place]) -> Int {
 
 // Gives a value that was read from a slot its path, and the paths that the heap left out of it.
 fn Walker.read_slot(edit self, slot: Slot, take value: Value) -> Value {
-  value.path = slot.path
+  is_in_one_object = @paths.owner(slot.path) is some(owner) and @paths.way(owner) is :object(_)
+  value.path = match value.refs {
+    [only] if is_in_one_object and @is_unique(only) => @paths.of(:object(only.id))
+    else => slot.path
+  }
+
   if @is_in_pass and @last_move(slot.places) == @pass_began {
     @first_reads[slot.path] = slot.places
   }
@@ -84,7 +87,6 @@ fn Walker.read_slot(edit self, slot: Slot, take value: Value) -> Value {
     if is_size or value.scalar == given.scalar.without_paths() { value.scalar = given.scalar }
   }
 
-  value.path = @path_of(value)
   value
 }
 
@@ -187,7 +189,7 @@ fn Walker.sequence_path(edit self, sequence: Value) -> Path {
   if is_dict { @paths.of(:keys(path)) } else { path }
 }
 
-// A copy stands for its source only if it keeps all of the items.
+// A copy stands for its source only if it's just been made, and keeps all of the items.
 fn Walker.path_of_copy(edit self, made: Ref, take way: Way) -> Path {
-  if @heap.objects[made.id].is_resized { paths.unknown } else { @paths.of(way) }
+  if not @is_in_pass or @heap.objects[made.id].is_resized { paths.unknown } else { @paths.of(way) }
 }

@@ -22,15 +22,20 @@ def run(source, frames=FRAMES, **variables):
     return variables
 
 
-def projections(source, rates=ONE_DAY):
-    """Returns the count at closing of each collection that's said to grow."""
+def forecasts(source, rates=ONE_DAY):
+    """Returns the hedge, such as "up to", and the count of each collection that's said to grow."""
     with open("piece.py", "w") as file:
         file.write(source)
     result = subprocess.run([os.environ["PROGRAM"], "piece.py", *rates],
                             capture_output=True, text=True)
-    found = re.findall(r"^\d+\. (\S+) .*\n   \D+ ([\d,]+) item", result.stdout, re.MULTILINE)
+    found = re.findall(r"^\d+\. (\S+) .*\n   (\D+) ([\d,]+) item", result.stdout, re.MULTILINE)
     assert result.returncode == (1 if found else 0), (source, result)
-    return {name: int(count.replace(",", "")) for name, count in found}
+    return {name: (hedge, int(count.replace(",", ""))) for name, hedge, count in found}
+
+
+def projections(source, rates=ONE_DAY):
+    """Returns just the counts."""
+    return {name: count for name, (_, count) in forecasts(source, rates).items()}
 
 
 def put(template, **parts):

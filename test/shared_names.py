@@ -3,7 +3,7 @@
 import itertools
 import random
 
-from real_runs import complaint, expect_none, put
+from real_runs import complaint, expect_none, forecasts, put
 
 PROGRAM = """\
 class Voice:
@@ -72,6 +72,13 @@ def trimming(how):
     return step(how, TRIMS, ASSIGNED_TRIMS)
 
 
+def hidden_leak(source):
+    """A loop over a dictionary that's assigned to has no known length, so its count is open."""
+    wrong = complaint(source, may_be_high=True)
+    if wrong and all(hedge != "perhaps more than" for hedge, _ in forecasts(source).values()):
+        return wrong
+
+
 rng = random.Random(0)
 
 # What's taken from the same list, or from all, is counted. Nothing else hides a leak.
@@ -83,4 +90,4 @@ mixed = [program(rng.choice(HOMES), *rng.sample([adding(add), trimming(trim)], 2
 mixed += [program(rng.choice(HOMES), *(make(rng.choice(SOME + EVERY))
                                        for make in rng.sample([adding, trimming] * 2, 4)))
           for _ in range(80)]
-expect_none([*map(complaint, exact), *(complaint(source, may_be_high=True) for source in mixed)])
+expect_none([*map(complaint, exact), *map(hidden_leak, mixed)])
