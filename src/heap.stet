@@ -34,6 +34,7 @@ pub data Object {
   form: Form,
   made_at: Line,
   is_from_setup: Bool,
+  class: Id? = none,               // if it's a collection of one of the program's own classes
   is_one_of_many: Bool = false,    // It's made in a loop, so it stands for several objects.
   is_capped: Bool = false,         // It's a deque with a maxlen.
   is_written_out: Bool = false,    // It's made with a fixed number of items, as [a, b] is.
@@ -164,6 +165,8 @@ pub fn Heap.mark_resized(edit self, ref: Ref) {
 }
 
 pub fn Heap.mark_written_out(edit self, id: Id) { @objects[id].is_written_out = true }
+
+pub fn Heap.set_class(edit self, id: Id, class: Id) { @objects[id].class = class }
 
 pub fn Heap.mark_capped(edit self, id: Id) { @objects[id].is_capped = true }
 

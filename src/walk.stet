@@ -24,6 +24,7 @@ part walk_modules
 part walk_numbers
 part walk_paths
 part walk_statements
+part walk_subclasses
 
 import ./bounds { Bounds }
 import ./clues

@@ -45,7 +45,10 @@ fn Walker.receiver(edit self, owner: Expression, name: Str) -> Value {
   value = @evaluate(owner)
   if @is_package(value) {
     @events += @events.split_off(start).filter(event => event is not :may_fail(_))
-  } else if not value.refs.any(ref => @form(ref) is :outside(_, _) | :collection(_)) {
+  } else if not value.refs.any(
+    ref => @form(ref) is :outside(_, _) | :collection(_)
+      or @standard_receiver(ref, name) is not none
+  ) {
     @check_attribute(owner, value, name)
   }
 
@@ -73,8 +76,9 @@ fn Walker.callees_in(self, value: Value) -> List<Callee> {
 
 // The collections are called together, so that `a.pop()` is one removal whichever list `a` is.
 fn Walker.methods_named(edit self, site: Site, owner: Value, name: Str) -> List<Callee> {
-  containers = @containers(owner)
-  var others = owner.refs.filter(ref => not ref.is_among(containers))
+  containers = @containers_with(owner, name)
+  var others =
+    owner.refs.filter(ref => not ref.is_among(containers) and @standard_receiver(ref, name) is none)
   var callees = @callees_in(@attribute(site, Value { refs: others, path: owner.path }, name))
 
   // A class that extends Thread inherits its `start`.

@@ -16,12 +16,13 @@ fn Walker.define_class(edit self, scope: Site, bases: [Expression], body: [State
 }
 
 // The class and then its ancestors, in the order that Python searches them in all but a diamond.
+// A standard collection is left out, since its methods are known.
 fn Walker.lineage(self, class: Id) -> List<Id> {
   var found = Set<Id>(), pending: List<Id> = [class]
   while pending.pop() is some(id) {
     if not found.add(id) { continue }
     bases = @heap.get(Place { owner: id, field: bases_field }).refs
-    pending += bases.reversed().map(base => base.id)
+    pending += bases.reversed().filter(base => @standard_name(base) is none).map(base => base.id)
   }
 
   found.into_list()
@@ -29,11 +30,23 @@ fn Walker.lineage(self, class: Id) -> List<Id> {
 
 fn Walker.instantiate(edit self, class: Ref, call: Call) -> Value {
   if @any_member(class) is some(member) { return member }
-  instance = @make(call.site, :instance(class.id), detail: "instance {class.id}")
+  base = @standard_base(class.id)
+  instance = @make_instance(class.id, base, call.site)
   made = Value { refs: [instance], path: @paths.or_fresh(@path_of(Value { refs: [instance] })) }
-  _ = @call_special(made, "__init__", call)
+  if @call_special(made, "__init__", call) is none and base is some(name) {
+    @initialize(instance, name, call)
+  }
+
   @fill_cached_properties(instance, class.id, call.site)
   if not @is_in_pass { @add_method_callbacks(instance, class.id, call.site) }
+  made
+}
+
+fn Walker.make_instance(edit self, class: Id, base: Text?, site: Site) -> Ref {
+  name = base else return @make(site, :instance(class), detail: "instance {class}")
+  made = @make_collection(site, kind_of_class(name) else panic("it's a standard class"), " {class}")
+  @heap.set_class(made.id, class)
+  @made_in[made.id] = @stretch
   made
 }
 
@@ -55,7 +68,7 @@ fn Walker.iterate(edit self, site: Site, take value: Value) -> Value {
 
 // Runs a method such as `__len__`. Returns none if the value has no such method.
 fn Walker.call_special(edit self, owner: Value, name: Str, call: Call) -> Value? {
-  instances = owner.reached().filter(ref => @form(ref) is :instance(_))
+  instances = owner.reached().filter(ref => @class_of(ref) is not none)
   methods = joined(instances.map(instance => @member(instance, name, call.site)))
   callees = @callees_in(Value { ..methods, path: owner.path })
   if callees.is_empty() { none } else { @call_one_of(callees, call) }
@@ -63,7 +76,7 @@ fn Walker.call_special(edit self, owner: Value, name: Str, call: Call) -> Value?
 
 // An attribute of an instance, a class or `super()`.
 fn Walker.member(edit self, owner: Ref, name: Str, site: Site) -> Value {
-  match @form(owner) {
+  match @form_as_instance(owner) {
     :instance(_) | :member(_) if @has_field(owner, name) => @load(owner, name)
     :instance(class) | :member(class) => @inherited(@lineage(class), name, owner, site)
     :above(class, receiver) =>
@@ -83,7 +96,7 @@ fn Walker.inherited(edit self, classes: [Id], name: Str, receiver: Ref, site: Si
 fn Walker.bind(edit self, function: Ref, receiver: Ref, site: Site) -> Value {
   plain = Value { refs: [function] }
   if @form(function) is not :function(_, _) { return plain }
-  first = match (@definition(@code_of(@unwrapped(function))).role, @form(receiver)) {
+  first = match (@definition(@code_of(@unwrapped(function))).role, @form_as_instance(receiver)) {
     (:class_method, :instance(class) | :member(class)) => Ref {
       id: class,
       is_old: @is_old_frame(class),

@@ -4,8 +4,8 @@ part of walk
 // The field that stands for all of a dictionary's keys.
 const keys = "#keys"
 
-fn Walker.make_collection(edit self, site: Site, kind: Kind) -> Ref {
-  made = @make(site, :collection(kind), detail: kind.name)
+fn Walker.make_collection(edit self, site: Site, kind: Kind, detail: Str = "") -> Ref {
+  made = @make(site, :collection(kind), detail: kind.name + detail)
   @events.push(:make(made.id))
   made
 }
@@ -235,6 +235,11 @@ fn Walker.call_method(edit self, receiver: Value, name: Str, call: Call) -> Valu
   // An outside object's `add` or `insert` may do anything, but its `append` is taken at its word.
   targets = receiver.reached()
   known = targets.filter(target => @form(target) is :collection(_) or @is_mapping(target))
+  if @kind_of(receiver) is not none
+      and @call_standard_special(receiver, name, call) is some(result) {
+    return result
+  }
+
   @check_method(receiver, name, call)
   match (name, call.arguments) {
     ("append" | "appendleft", [item]) => {

@@ -22,24 +22,20 @@ fn Walker.construct(edit self, name: Str, call: Call) -> Value? {
       @copy_as(site, :list, source)
     ("set" | "frozenset", _) => @copy_as(site, :set, source)
     ("copy.copy" | "copy.deepcopy", _) => @copy_as(site, try @kind_of(source), source)
-    ("deque", _) => @make_deque(call, source)
-    ("dict" | "OrderedDict", _) => @make_dict(call)
+    ("deque", _) => {
+      made = @copy_as(site, :deque, source)
+      @limit_deque(made.refs, call)
+      made
+    }
+    ("dict" | "OrderedDict" | "defaultdict" | "Counter", _) => {
+      made = @make_collection(site, :dict)
+      @initialize(made, name, call)
+      Value { refs: [made] }
+    }
     ("dict.fromkeys" | "OrderedDict.fromkeys", [_, ..]) => {
       made = @make_collection(site, :dict)
       item = call.arguments.get(1) else values.nothing
       @fill(made, source, walker => walker.set_item([made], walker.items_of(source), item))
-      Value { refs: [made] }
-    }
-    ("defaultdict", _) => {
-      made =
-        @make_dict(Call { ..call, arguments: copy call.arguments[min(1, call.arguments.size)..] })
-      for ref in made.refs { @store(ref.id, default_factory, source) }
-      made
-    }
-    ("Counter", _) => {
-      made = @make_collection(site, :dict)
-      @store(made.id, counts_items, fixed)
-      @update_mapping([made], call)
       Value { refs: [made] }
     }
     ("enumerate", [_, ..]) => {
@@ -100,21 +96,35 @@ fn Walker.construct(edit self, name: Str, call: Call) -> Value? {
 
 fn Walker.list_of_unknown_size(edit self, site: Site) -> Value { @copy_as(site, :list, Value {}) }
 
-fn Walker.make_dict(edit self, call: Call) -> Value {
-  made = @make_collection(call.site, :dict)
-  @update_mapping([made], call)
-  Value { refs: [made] }
+// Does what a standard class's `__init__` does.
+fn Walker.initialize(edit self, made: Ref, class: Str, call: Call) {
+  source = call.arguments.first() else nothing_yet
+  match (class.trim_prefix("collections."), @form(made)) {
+    ("defaultdict", _) => {
+      @update_mapping([made], Call {
+        ..call,
+        arguments: copy call.arguments[min(1, call.arguments.size)..],
+      })
+
+      @store(made.id, default_factory, source)
+    }
+    ("Counter", _) => {
+      @store(made.id, counts_items, fixed)
+      @update_mapping([made], call)
+    }
+    (_, :collection(:dict)) => @update_mapping([made], call)
+    else => {
+      @extend([made], source)
+      @limit_deque([made], call)
+    }
+  }
 }
 
-fn Walker.make_deque(edit self, call: Call, source: Value) -> Value {
-  made = @copy_as(call.site, :deque, source)
-  limit = call.arguments.get(1) else call.keywords.get("maxlen") else return made
-  if not limit.may_be_none {
-    for ref in made.refs { @heap.mark_capped(ref.id) }
-    @change(:reset, made.refs)
-  }
-
-  made
+fn Walker.limit_deque(edit self, made: [Ref], call: Call) {
+  limit = call.arguments.get(1) else call.keywords.get("maxlen") else return
+  if limit.may_be_none { return }
+  for ref in made { @heap.mark_capped(ref.id) }
+  @change(:reset, made)
 }
 
 // Hidden fields, which say that a dictionary is a defaultdict or a Counter.
@@ -123,10 +133,16 @@ const counts_items = "#counts_items"
 
 fn Walker.has_field(self, ref: Ref, field: Str) -> Bool { @heap.objects[ref.id].fields.has(field) }
 
-// Just looking a key up adds it to a defaultdict.
 fn Walker.index(edit self, site: Site, owner: Value, key: Value) -> Value {
-  if @call_special(owner, "__getitem__", Call { site, arguments: [key] }) is some(item) {
-    return item
+  @call_special(owner, "__getitem__", Call { site, arguments: [key] })
+    else @look_up(site, owner, key)
+}
+
+// Just looking a key up adds it to a defaultdict.
+fn Walker.look_up(edit self, site: Site, owner: Value, key: Value) -> Value {
+  if owner.refs.any(ref => @overrides(ref, "__missing__")) {
+    @sometimes(walker => _ =
+      walker.call_special(owner, "__missing__", Call { site, arguments: [key] }))
   }
 
   filling = owner.reached().filter(ref => @has_field(ref, default_factory))

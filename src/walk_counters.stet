@@ -14,7 +14,8 @@ data Handle { places: List<Place>, via: Place? = none }
 fn Walker.field_handle(self, owner: Expression, owners: [Ref], field: Str) -> Handle? {
   can_follow = owners.all(ref => {
     @form(ref) is :frame(_, _) | :class(_, _) | :instance(_) | :namespace | :collection(:dict)
-      and not @has_field(ref, items)
+        and not @has_field(ref, items)
+      or @class_of(ref) is not none and not field.starts_with("[")
   })
 
   if owners.is_empty() or not can_follow or field == items { return none }

@@ -76,6 +76,9 @@ fn Walker.stored_attribute(edit self, site: Site, owner: Value, name: Str) -> Va
       scalar = if is_option { fixed.scalar } else { outside_attribute(name) }
       @import_module("{package}.{name}") else @outside_field(ref, name, scalar)
     }
+    :collection(_)
+      if @class_of(ref) is not none and (@overrides(ref, name) or not is_standard_method(name)) =>
+        @member(ref, name, site)
     :collection(_) => {
       method = @intern(Origin { context: ref.id, site: 0, detail: name }, :method(ref.id, name))
       Value { refs: [Ref { ..method, is_old: ref.is_old }] }

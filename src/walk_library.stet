@@ -85,6 +85,7 @@ fn keeps_few(name: Str, call: Call) -> Bool {
 fn Walker.call_library(edit self, name: Str, call: Call) -> Value {
   @check_arguments(name, call)
   if @construct(name, call) is some(collection) { return collection }
+  if @call_through_class(name, call) is some(result) { return result }
   if @call_clock(name, call) is some(time) { return time }
   scalars = call.arguments.map(argument => @contents_of(argument))
   scalar: Scalar = match (name, call.arguments) {

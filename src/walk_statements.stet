@@ -47,7 +47,7 @@ fn Walker.assign(edit self, target: Expression, value: Value) {
       var owners = holder.reached()
       setter = "{name}#setter"
       _ = @call_special(holder, setter, Call { site, arguments: [value] })
-      owners.retain(ref => not (@form(ref) is :instance(class) and @has_in_lineage(class, setter)))
+      owners.retain(ref => not @overrides(ref, setter))
       @write_through(@field_handle(owner, owners, name), value, (walker, rest) => {
         walker.rebind_one_of(owners, name, rest)
       })
@@ -68,7 +68,7 @@ fn Walker.assign(edit self, target: Expression, value: Value) {
       @note_found(target)
       _ = @call_special(container, "__setitem__", Call { site, arguments: [key, value] })
       @write_through(@item_handle(owner, container, key), value, (walker, rest) => {
-        walker.set_item(walker.containers(container), key, rest, known)
+        walker.set_item(walker.containers_with(container, "__setitem__"), key, rest, known)
       })
     }
     :slice(_, owner, low, high, has_step) => {
@@ -150,7 +150,7 @@ fn Walker.delete(edit self, target: Expression) {
       key = @evaluate(position)
       @check_index(owner, position, container, key)
       _ = @call_special(container, "__delitem__", Call { site, arguments: [key] })
-      @remove_key(@containers(container), key)
+      @remove_key(@containers_with(container, "__delitem__"), key)
     }
     :slice(_, owner, low, high, has_step) => {
       list = @evaluate(owner)
@@ -198,7 +198,7 @@ fn Walker.is_settled(edit self, test: Expression) -> Bool {
     :attribute(_, :variable(scope, owner), name) => {
       owners = @read_variable(scope, owner).refs
       not owners.is_empty() and owners.all(ref => {
-        @form(ref) is :instance(_)
+        @class_of(ref) is not none
           and @has_field(ref, name)
           and not @acts_as_collection(@heap.get(Place { owner: ref.id, field: name }))
       })
