@@ -40,6 +40,9 @@ pub fn Bounds.is_fixed_set(self) -> Bool { @is_finite() and @step is not none }
 
 pub fn Bounds.may_be_zero(self) -> Bool { @low <= 0.0 <= @high }
 
+// Whether the source shows that it may be this low, and doesn't just leave that open.
+pub fn Bounds.is_known_to_reach(self, number: F64) -> Bool { -far < @low <= number }
+
 // Whether they're within `wider`, and there's no telling from either where a number stops.
 pub fn Bounds.is_much_like(self, wider: Bounds) -> Bool {
   not @is_finite()
@@ -51,7 +54,8 @@ pub fn Bounds.is_much_like(self, wider: Bounds) -> Bool {
 // A number that's worked out before the main loop is a constant, though it may not be known which.
 pub fn Bounds.frozen(self) -> Bounds {
   if @low >= @high { return Bounds { ..self, is_constant: true } }
-  Bounds { ..(if @low >= 1.0 { some_length } else { some_constant }), step: @step.map(_ => 1) }
+  low = if @low >= 1.0 { 1.0 } else { max(@low.floor(), -far) }
+  Bounds { ..some_constant, low, step: @step.map(_ => 1) }
 }
 
 fn common_step(a: Bounds, b: Bounds) -> Step? { (try a.step).gcd(try b.step) }

@@ -43,3 +43,38 @@ test "its own methods run in place of the base's" {
   expect made_as("Cache()", "draw(a[read()])") == "a <=864"
   expect made_as("Cache()", "draw(a[read() % 9])") == ""
 }
+
+fn queued(made: Str, body: Str) -> Text { looping("import asyncio, queue\na = {made}", body) }
+
+test "only a positive maxsize bounds a queue" {
+  bounded = each("queue.Queue(4)", "asyncio.Queue(maxsize=4)", "queue.Queue(settings.depth)")
+  expect queued(bounded, "a.put(1)") == ""
+  size = each("", "0", "-1", "maxsize=0 if archiving() else 4")
+  expect queued("queue.PriorityQueue({size})", "a.put(1)") == "a 864"
+}
+
+test "so does taking from it until it's empty" {
+  drain = each(
+    "while not a.empty(): play(a.get())",
+    "while True:\n  try: play(a.get(block=False))\n  except queue.Empty: break",
+    "try:\n  while True: play(a.get_nowait())\nexcept queue.Empty: pass",
+    "with a.mutex: a.queue.clear()",
+  )
+
+  expect queued("queue.Queue()", "a.put(1); a.put(2)\n{drain}") == ""
+}
+
+test "but not if something else can stop that" {
+  drain = each(
+    "while not a.empty():\n  if play(a.get()): break",
+    "while True:\n  try: play(a.get_nowait())\n  except Exception: break",
+    "try:\n  while True: play(a.get_nowait())\nexcept (queue.Empty, OSError): pass",
+  )
+
+  expect queued("queue.Queue()", "a.put(1); a.put(2)\n{drain}") == "a 864"
+}
+
+expect queued("queue.Queue(); door.on_motion(a.put)", "pass") == "a 10"
+
+expect queued("[]", "a.append(1)\ntry: other.get_nowait(); a.pop()\nexcept queue.Empty: pass")
+  == "a 864"

@@ -21,7 +21,8 @@ OPERATORS = {
     ast.IsNot: "!=", ast.Lt: "<", ast.LtE: "<=", ast.Gt: ">", ast.GtE: ">=", ast.In: "in",
     ast.NotIn: "not in",
 }
-ADDING_METHODS = {"add", "append", "appendleft", "extend", "insert", "setdefault"}
+ADDING_METHODS = {"add", "append", "appendleft", "extend", "insert", "put", "put_nowait",
+                  "setdefault"}
 ROLES = {"staticmethod": Role.static_method, "classmethod": Role.class_method,
          "property": Role.property}
 

@@ -95,7 +95,7 @@ pub type Expression =
 
 pub data Argument { keyword: Text?, value: Expression }
 
-pub type Kind = list | dict | set | deque
+pub type Kind = list | dict | set | deque | queue
 
 pub data InvalidPython { line: Int?, message: Text }
 

@@ -23,6 +23,7 @@ part walk_main_loop
 part walk_modules
 part walk_numbers
 part walk_paths
+part walk_queues
 part walk_statements
 part walk_subclasses
 

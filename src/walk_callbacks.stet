@@ -33,7 +33,8 @@ fn Walker.hand_over(edit self, name: Str, call: Call) {
 
 // One of the program's functions, or a method that adds to one of its collections.
 fn Callee.may_be_hook(self) -> Bool {
-  self is :function(_, _) or self is :method(_, name) and name is "append" | "appendleft" | "add"
+  self is :function(_, _)
+    or self is :method(_, name) and name is "append" | "appendleft" | "add" | "put" | "put_nowait"
 }
 
 // What an outside call is to pass on to the function that it's given.

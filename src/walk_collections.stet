@@ -240,6 +240,7 @@ fn Walker.call_method(edit self, receiver: Value, name: Str, call: Call) -> Valu
     return result
   }
 
+  if @call_queue_method(receiver, name, call) is some(result) { return result }
   @check_method(receiver, name, call)
   match (name, call.arguments) {
     ("append" | "appendleft", [item]) => {

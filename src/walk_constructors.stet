@@ -27,8 +27,8 @@ fn Walker.construct(edit self, name: Str, call: Call) -> Value? {
       @limit_deque(made.refs, call)
       made
     }
-    ("dict" | "OrderedDict" | "defaultdict" | "Counter", _) => {
-      made = @make_collection(site, :dict)
+    _ if kind_of_class(name) is some(kind) => {
+      made = @make_collection(site, kind)
       @initialize(made, name, call)
       Value { refs: [made] }
     }
@@ -112,6 +112,7 @@ fn Walker.initialize(edit self, made: Ref, class: Str, call: Call) {
       @store(made.id, counts_items, fixed)
       @update_mapping([made], call)
     }
+    (_, :collection(:queue)) => @limit_queue(made, call)
     (_, :collection(:dict)) => @update_mapping([made], call)
     else => {
       @extend([made], source)

@@ -11,6 +11,8 @@ data Guard {
   junction: Junction,  // where its handlers and its cleanup begin
   start: Numbers,
   is_in_else: Bool = false,
+  // It has taken from a queue, which is what `queue.Empty` is caught for.
+  is_for_queue: Bool = false,
 }
 
 fn Guard.can_recover(self) -> Bool { @catches.any(each => each.recovers) }
@@ -117,6 +119,8 @@ fn Walker.manage(
 fn Walker.exception_names(edit self, value: Value) -> List<Text> {
   parts = @get_item(Value { refs: value.refs.filter(ref => @form(ref) is :tuple) }, Value {})
   (value.refs + parts.refs).filter_map(ref => match @form(ref) {
+    :outside("asyncio.QueueEmpty", _) => some(copy queue_empty)
+    :outside("asyncio.QueueFull", _) => some(copy queue_full)
     :outside(name, _) => some(copy name.trim_suffix("()"))
     :class(_, _) => some("class {ref.id}")
     :instance(class) => some("class {class}")
@@ -141,6 +145,14 @@ fn Walker.guarded_block(edit self, body: [Statement], recoveries: [Arm]) {
 
   @events += replace(edit tried.events, [])
   exits = tried.flow.exits.filter(exit => exit != :raise)
+
+  // A handler may end a loop only once there's nothing left to take.
+  stocks = failures.filter_map(failure => failure.unless)
+  is_drain = recoveries is [only]
+    and only.flow.exits.any(exit => exit is :end_loop | :end_call)
+    and @loop_depth > 0
+    and exits == tried.flow.exits
+    and 0 < stocks.size == failures.size
   proceeds = if exits.is_empty() and tried.flow.can_proceed() {
     :always
   } else {
@@ -149,7 +161,11 @@ fn Walker.guarded_block(edit self, body: [Statement], recoveries: [Arm]) {
 
   var outcome = Arm { ..tried, flow: Flow { proceeds, exits } }
   for recovery in recoveries {
-    outcome = @arm(walker => walker.fork(:unknown, recovery, outcome))
+    outcome = @arm(walker => if is_drain {
+      walker.fork(:in_stock(stocks), outcome, recovery)
+    } else {
+      walker.fork(:unknown, recovery, outcome)
+    })
   }
 
   @adopt(outcome)

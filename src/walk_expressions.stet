@@ -79,6 +79,7 @@ fn Walker.stored_attribute(edit self, site: Site, owner: Value, name: Str) -> Va
     :collection(_)
       if @class_of(ref) is not none and (@overrides(ref, name) or not is_standard_method(name)) =>
         @member(ref, name, site)
+    :collection(:queue) if name == "queue" => Value { refs: [ref], path: owner.path }
     :collection(_) => {
       method = @intern(Origin { context: ref.id, site: 0, detail: name }, :method(ref.id, name))
       Value { refs: [Ref { ..method, is_old: ref.is_old }] }

@@ -32,7 +32,7 @@ fn Walker.catcher(self, risk: Risk) -> Int? {
       counts = match risk.likelihood {
         :unlikely => is_expected
         :likely => is_expected or is_general
-        :anything => true
+        :anything => is_expected or not (guard.is_for_queue and each.names.keys() == [queue_empty])
       }
 
       if counts and each.recovers { found = depth }

@@ -64,7 +64,8 @@ fn Walker.check_attribute(edit self, expression: Expression, owner: Value, name:
 // A number, a text or a collection has methods, but few attributes to read.
 fn Walker.check_plain_attribute(edit self, owner: Value, name: Str) {
   if not @can_catch() or name == "maxlen" or @part_of_time(owner, name) is not none { return }
-  is_plain = @kind_of(owner) is not none and not owner.refs.all(ref => @overrides(ref, name))
+  is_plain = @kind_of(owner) is not none
+    and not owner.refs.all(ref => @is_queue(ref) or @overrides(ref, name))
   if owner.refs.is_empty() or is_plain { @may_raise(["AttributeError"]) }
 }
 

@@ -9,6 +9,10 @@ table kind_of_class(name: Str) -> Kind? {
   "collections.deque" or "typing.Deque" => :deque
   "dict" or "typing.Dict" or "collections.OrderedDict" or "typing.OrderedDict" => :dict
   "collections.defaultdict" or "collections.Counter" => :dict
+  "queue.Queue" or "queue.LifoQueue" or "queue.PriorityQueue" or "queue.SimpleQueue" => :queue
+  "asyncio.Queue" or "asyncio.LifoQueue" or "asyncio.PriorityQueue" => :queue
+  "multiprocessing.Queue" or "multiprocessing.JoinableQueue" => :queue
+  "multiprocessing.SimpleQueue"         => :queue
   else                                  => none
 }
 
@@ -87,5 +91,5 @@ fn Walker.call_standard_special(edit self, receiver: Value, name: Str, call: Cal
 // An attribute by any other name may just not have been assigned yet.
 fn is_standard_method(name: Str) -> Bool {
   name is "add" | "append" | "appendleft" | "clear" | "discard" | "extend" | "get" | "insert"
-    | "pop" | "popitem" | "popleft" | "remove" | "setdefault" | "update"
+    | "pop" | "popitem" | "popleft" | "put" | "put_nowait" | "remove" | "setdefault" | "update"
 }
