@@ -47,6 +47,44 @@ pub data Loop {
   pass_with_exits: List<Event>? = none,
 }
 
+// The same loop, with just the chosen events and the branches and loops that they're in.
+pub fn Loop.narrowed(self, is_chosen: fn(Event) -> Bool) -> Loop {
+  Loop {
+    line: @line,
+    pace: @pace,
+    pass: narrowed(@pass, is_chosen).0,
+    pass_with_exits: @pass_with_exits.map(other => narrowed(other, is_chosen).0),
+  }
+}
+
+// Also returns whether any was chosen.
+fn narrowed(block: [Event], is_chosen: fn(Event) -> Bool) -> (List<Event>, Bool) {
+  var kept = List<Event>(), has_any = false
+  for event in block {
+    match event {
+      :branch(condition, yes, no) => {
+        (first, in_first) = narrowed(yes, is_chosen)
+        (second, in_second) = narrowed(no, is_chosen)
+        has_any = has_any or in_first or in_second
+        if not first.is_empty() or not second.is_empty() {
+          kept.push(:branch(condition, first, second))
+        }
+      }
+      :repeat(rounds, body, round) => if narrowed(body, is_chosen) is (inner, true) {
+        has_any = true
+        kept.push(:repeat(rounds, inner, round))
+      }
+      :leave_loop => kept.push(event)
+      else => if is_chosen(event) {
+        has_any = true
+        kept.push(event)
+      }
+    }
+  }
+
+  (kept, has_any)
+}
+
 pub type Pace =
   | main
   | frames                     // A framework calls it in each frame.

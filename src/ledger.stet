@@ -51,6 +51,7 @@ type Ledger {
   subject: read Subject,
   leaders: [Subject],
   members: read Members,
+  loops: [Loop],
   focus: Focus? = none,
   counts_exits: Bool = false,  // of the main loops that are started again
   wanted: Involvement = :certainly,
@@ -76,7 +77,7 @@ pub fn account(
   leaders: [Subject],
 ) -> Account {
   found = members.find(program, sizes, subject, leaders)
-  ledger = Ledger { program, sizes, season, subject, leaders, members: found }
+  ledger = Ledger { program, sizes, season, subject, leaders, members: found, loops: found.loops }
   usual = ledger.account()
 
   // What's made before a loop is first started outlasts each way out of it.
@@ -121,13 +122,13 @@ fn Ledger.gain(self, pass: [Step]) -> Amount {
 }
 
 fn Ledger.all_loops(edit self) -> List<Step> {
-  has_rivals = @program.loops.count(each => each.pace == :main) > 1
-    and @program.loops.count(
-      each => each.pace == :main and not @pass(each.pass, :every_frame).is_empty()
-    ) > 1
+  loops = @loops
+  has_rivals = loops.count(each => each.pace == :main) > 1
+    and loops.count(each => each.pace == :main and not @pass(each.pass, :every_frame).is_empty())
+      > 1
   @entries.clear()
   @date_writes.clear()
-  @program.loops.flat_map(each => @share_of_frame(each, has_rivals))
+  loops.flat_map(each => @share_of_frame(each, has_rivals))
 }
 
 // If several main loops change the collection, there's no telling which the program is in.

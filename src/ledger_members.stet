@@ -27,12 +27,16 @@ fn Ledger.account(self) -> Account {
   }
 
   // At worst, one member gets all the additions that might be to it.
+  var verdicts = Map<(List<Path>, List<Mention>), Bool>()
   for path in open {
     reach = @members.reach(path)
     rivals = open.filter(other => @members.may_be_same(path, other))
     if not reach.mentions.is_empty()
-        and @settle(@on_one_member(rivals, reach)) is not none
-        and @settle(@on_one_member([path], reach)) is some(found) {
+        and @settle(@on_one_member([path], reach)) is some(found)
+        and verdicts.get_or_insert_by(
+          (copy rivals, reach.mentions.keys()),
+          () => @settle(@on_one_member(rivals, reach)) is not none,
+        ) {
       entries.extend(found)
     } else {
       growing.push(path)
@@ -54,7 +58,17 @@ fn own_mentions(reach: Reach, added: [Path]) -> Set<Mention> {
 }
 
 fn Ledger.account_for(self, take focus: Focus) -> Account {
-  Ledger { ..self, focus }.plain_account()
+  // A subject may have very many members, so only what names these is looked at.
+  named = Set.of(focus.added + focus.mentions.keys().map(mention => mention.path))
+  loops = @loops.map(each => each.narrowed(event => match event {
+    :change(_, targets, _, _) | :refill(targets, _, _) => {
+      named.has(@members.path_to(targets)) or @subject.is_stashed_in(targets)
+    }
+    :rebind(_, path, _, _) => named.has(path)
+    else => false
+  }))
+
+  Ledger { ..self, focus, loops }.plain_account()
 }
 
 // Returns the lines that bear on it, unless it grows.

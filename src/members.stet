@@ -1,7 +1,7 @@
 // Tells apart the collections that are weighed under one name, as those in `rows[…]` are, and finds
 // which additions each removal, reset and size check is sure to reach. The same goes for a change
 // that may be meant for either of two collections.
-import ./events { Event }
+import ./events { Event, Loop }
 import ./heap { Place, items }
 import ./paths { Path }
 import ./sizes { Sizes }
@@ -29,6 +29,7 @@ pub type Members {
   sizes: read Sizes,
   subject: read Subject,
   leaders: [Subject],
+  pub readonly loops: List<Loop> = [],  // with only what bears on the subject
   pub readonly added: Set<Path> = Set(),
   mentions: Set<Mention> = Set(),
   rounds: List<Path> = [],       // of the loops around the event that's being looked at
@@ -42,15 +43,14 @@ pub type Members {
 
 pub fn find(program: Program, sizes: Sizes, subject: Subject, leaders: [Subject]) -> Members {
   var members = Members { program, sizes, subject, leaders }
-  if not subject.next_versions.is_empty() {
-    for each in program.loops { members.find_destinations(each.pass) }
-  }
-
-  for each in program.loops {
+  loops = program.loops.map(each => each.narrowed(event => subject.is_touched_by(event)))
+  for each in loops { members.find_destinations(each.pass) }
+  for each in loops {
     members.survey(each.pass)
     if each.pass_with_exits is some(other) { members.survey(other) }
   }
 
+  members.loops = loops
   members
 }
 
@@ -84,13 +84,8 @@ fn Members.note_destination(edit self, value: [Ref], path: Path) {
 
 // A copy that takes a member's place is that member.
 pub fn Members.path_to(self, refs: [Ref]) -> Path {
-  destinations =
-    refs.filter_map(ref => if ref.is_old { none } else { copy @destinations.get(ref.id) })
-  if destinations.size == refs.size and destinations is [first, ..] {
-    first
-  } else {
-    values.path_to(refs)
-  }
+  is_copy = refs.all(ref => not ref.is_old and @destinations.has(ref.id))
+  if is_copy and refs is [first, ..] { @destinations[first.id] } else { values.path_to(refs) }
 }
 
 fn Members.survey(edit self, block: [Event]) {

@@ -1,4 +1,5 @@
 // The long-lived collections, as a reader of the program would count them.
+import ./events { Event }
 import ./heap { Heap, Line, Place, items }
 import ./syntax { Kind }
 import ./values { Id, Ref }
@@ -100,7 +101,7 @@ pub fn Subject.is_among(self, refs: [Ref]) -> Bool {
 }
 
 pub fn Subject.is_stashed_in(self, refs: [Ref]) -> Bool {
-  refs.any(ref => not ref.is_old and @stashes.has(ref.id))
+  not @stashes.is_empty() and refs.any(ref => not ref.is_old and @stashes.has(ref.id))
 }
 
 pub fn Subject.is_inside(self, refs: [Ref]) -> Bool {
@@ -111,4 +112,18 @@ pub fn Subject.is_inside(self, refs: [Ref]) -> Bool {
 pub fn Subject.replacement_in(self, places: [Place]) -> Involvement {
   if not places.any(place => @homes.has(place)) { return :not_at_all }
   if places.all(place => @homes.has(place)) { :certainly } else { :perhaps }
+}
+
+pub fn Subject.is_touched_by(self, event: Event) -> Bool {
+  match event {
+    :make(id) => @next_versions.has(id)
+    :change(_, targets, _, _) | :refill(targets, _, _) => targets.any(target => {
+      @ids.has(target.id)
+        or @next_versions.has(target.id)
+        or @stashes.has(target.id)
+        or @owners.has(target.id)
+    })
+    :rebind(places, _, _, _) => places.any(place => @homes.has(place) or @outer_places.has(place))
+    else => false
+  }
 }
