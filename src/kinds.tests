@@ -78,3 +78,27 @@ expect queued("queue.Queue(); door.on_motion(a.put)", "pass") == "a 10"
 
 expect queued("[]", "a.append(1)\ntry: other.get_nowait(); a.pop()\nexcept queue.Empty: pass")
   == "a 864"
+
+const tuples = """
+  import collections
+  EMPTY = (); a = b = EMPTY; rows = [(), ()]; lists = collections.defaultdict(tuple); seen = \{}
+  def push(items, item): return items + (item,)
+  """
+
+test "a tuple that's rebuilt from itself is weighed as a list is" {
+  add = each("a += (1,)", "a = (*a, 1)", "a = push(a, 1)", "old = a; a = (read(),) + old")
+  expect looping(tuples, add) == "a 864"
+  trim = each("a = a[-9:]", "if len(a) > 9: a = a[1:]", "a = ()", "if len(a) > 9: a = EMPTY")
+  expect looping(tuples, "{add}\n{trim}") == ""
+}
+
+test "each place that it's kept in has its own" {
+  expect looping(tuples, "a += (1,); b += (1, 2)") == "b 1728, a 864"
+  expect looping(tuples, "rows[1] += (1,); rows[0] = ()") == "rows[…] 864"
+  expect looping(tuples, "lists[read() % 3] += (1,)") == "lists[…] 864"
+}
+
+test "any other tuple is left as it was" {
+  expect looping(tuples, "seen[EMPTY + (read() % 3,)] = 1") == ""
+  expect looping(tuples, "row = ()\nfor n in range(3): row += (n,)") == ""
+}

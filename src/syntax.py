@@ -23,6 +23,7 @@ OPERATORS = {
 }
 ADDING_METHODS = {"add", "append", "appendleft", "extend", "insert", "put", "put_nowait",
                   "setdefault"}
+DISPLAYS = {ast.List: Kind.list, ast.Set: Kind.set, ast.Tuple: Kind.tuple}
 ROLES = {"staticmethod": Role.static_method, "classmethod": Role.class_method,
          "property": Role.property}
 
@@ -496,7 +497,7 @@ class Translator:
             return Expression.tuple(self.site(), [
                 self.expression(each.value if isinstance(each, ast.Starred) else each)
                 for each in node.elts])
-        return Expression.build(self.site(), Kind.set if isinstance(node, ast.Set) else Kind.list, [
+        return Expression.build(self.site(), DISPLAYS[type(node)], [
             self.spread(each.value, has_keys=False) if isinstance(each, ast.Starred)
             else self.collect(None, each) for each in node.elts])
 

@@ -5,6 +5,9 @@
 // function or class that opens it.
 pub type Site = Int
 
+// `file` is a position among the files that were given.
+pub data FileSite { file: Int, site: Site }
+
 pub const module_scope: Site = 0
 
 pub data Module {
@@ -95,7 +98,7 @@ pub type Expression =
 
 pub data Argument { keyword: Text?, value: Expression }
 
-pub type Kind = list | dict | set | deque | queue
+pub type Kind = list | dict | set | deque | queue | tuple
 
 pub data InvalidPython { line: Int?, message: Text }
 

@@ -2,6 +2,7 @@
 import ./bounds { Bounds }
 import ./paths { Path }
 import ./stamps { Stamp }
+import ./syntax { FileSite }
 
 // An object in the heap.
 pub type Id = Int
@@ -31,7 +32,8 @@ pub data Value {
   refs: List<Ref> = [],
   bounds: Bounds = bounds.anything,  // if it's a number
   may_be_none: Bool = false,
-  length: Int? = none,  // if it's a tuple
+  length: Int? = none,          // if it's a tuple
+  makers: List<FileSite> = [],  // and the code that made it, or the tuples that went into it
   path: Path = paths.unknown,
 }
 
@@ -120,7 +122,7 @@ fn Value.gives_way_to(self, other: Value) -> Bool {
 // Its references, for code to act through.
 pub fn Value.reached(self) -> List<Ref> { @refs.map(ref => Ref { ..ref, path: @path }) }
 
-pub fn Value.without_paths(self) -> Value {
+pub fn Value.without_paths(take self) -> Value {
   Value { ..self, scalar: @scalar.without_paths(), refs: without_paths(@refs), path: paths.unknown }
 }
 
@@ -158,6 +160,7 @@ fn Value.join_all_but_refs(edit self, other: Value) {
   @scalar = @scalar.join(other.scalar)
   @bounds = @bounds.join(other.bounds)
   @may_be_none = @may_be_none or other.may_be_none
+  if not other.makers.is_empty() { @makers = Set.of(@makers + other.makers).into_list() }
 }
 
 pub fn joined(all: [Value]) -> Value {

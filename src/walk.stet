@@ -26,6 +26,7 @@ part walk_paths
 part walk_queues
 part walk_statements
 part walk_subclasses
+part walk_tuples
 
 import ./bounds { Bounds }
 import ./clues
@@ -34,8 +35,8 @@ import ./heap { Code, Form, Heap, Junction, Line, Object, Origin, Place, Reading
 import ./paths { Path, Paths, Sequence, Way }
 import ./stamps { Stamp }
 import ./syntax {
-  Action, Argument, Exit, Expression, Function, Handler, Kind, Module, Parameter, Site, Statement,
-  module_scope,
+  Action, Argument, Exit, Expression, FileSite, Function, Handler, Kind, Module, Parameter, Site,
+  Statement, module_scope,
 }
 import ./values {
   Condition, Id, Key, Ref, Rise, Scalar, Stock, Value, computed_from, fixed, joined, never_holds,
@@ -116,11 +117,15 @@ type Walker {
   held_at_exits: Map<Exit, Numbers> = Map(),  // for the loop and the call around this code
   rises: List<Rise> = [],                     // each `+=` of a positive number
 
+  // The search for tuples that are rebuilt from themselves.
+  rebuilt_tuples: Set<FileSite>,
+  chosen_tuples: Set<FileSite> = Set(),
+
   // The search for main loops.
   named_loop: Line?,
-  main_loops: Set<LoopSite>,
+  main_loops: Set<FileSite>,
   candidates: List<Candidate> = [],
-  chosen_loops: Set<LoopSite> = Set(),
+  chosen_loops: Set<FileSite> = Set(),
   pauses: Int = 0,
   frames_drawn: Int = 0,
   async_pauses: Int = 0,
@@ -137,14 +142,17 @@ pub fn Program.main_loops(self) -> List<Line> {
 // The first source is the file that's run. `loop_line` names its main loop, in place of a search.
 pub fn follow(sources: [Source], loop_line: Int? = none) -> Program {
   named_loop = loop_line.map(number => Line { file: 0, number })
-  var heap = Heap.new(), main_loops = Set<LoopSite>()
+  var heap = Heap.new(), main_loops = Set<FileSite>(), rebuilt_tuples = Set<FileSite>()
   loop {
     revision = heap.revision
-    walker = walk_once(sources, heap, named_loop, main_loops)
+    walker = walk_once(sources, heap, named_loop, main_loops, rebuilt_tuples)
     if walker.heap.revision != revision {
       heap = take walker.heap
     } else if not main_loops.has_all(walker.chosen_loops) {
       main_loops.add_all(walker.chosen_loops)
+      heap = Heap.new()
+    } else if not rebuilt_tuples.has_all(walker.chosen_tuples) {
+      rebuilt_tuples.add_all(walker.chosen_tuples)
       heap = Heap.new()
     } else {
       return Program {
@@ -163,11 +171,12 @@ fn walk_once(
   sources: [Source],
   take heap: Heap,
   named_loop: Line?,
-  main_loops: Set<LoopSite>,
+  main_loops: Set<FileSite>,
+  rebuilt_tuples: Set<FileSite>,
 ) -> Walker {
   line = Line { file: 0, number: 1 }
   frame = make_globals(edit heap, 0)
-  var walker = Walker { sources, heap, frame, line, named_loop, main_loops }
+  var walker = Walker { sources, heap, frame, line, named_loop, main_loops, rebuilt_tuples }
   walker.block(sources[0].tree.body)
   if named_loop is none {
     walker.add_sketch_callbacks()
@@ -311,7 +320,9 @@ fn Walker.store(edit self, owner: Id, field: Str, value: Value) {
     if @is_in_pass { value.without_paths() } else { value.without_paths().frozen() },
   )
   if @made_in.get(owner) == @stretch { @heap.mark_certain(place) }
-  if @is_in_pass { @versions.increment(field) }
+  if not @is_in_pass { return }
+  @versions.increment(field)
+  @note_rebuilt_tuple(place, value)
 }
 
 // Stores a value in place of the one that was there.

@@ -37,7 +37,7 @@ fn Walker.collect(edit self, key: Value?, item: Value) {
   if key is some(given) { @set_item([target], given, item) } else { @add_item([target], item) }
 }
 
-// A tuple never grows, so it's only an object if its parts have to be told apart.
+// A tuple that doesn't grow is only an object if its parts have to be told apart.
 fn Walker.tuple(edit self, site: Site, parts: [Value]) -> Value {
   scalar = computed_from(parts.map(each => each.as_key()))
   path = @paths.of(:tuple(parts.map(each => @paths.or_fresh(@path_of(each)))))

@@ -18,8 +18,9 @@ fn Walker.construct(edit self, name: Str, call: Call) -> Value? {
   }
 
   match (name.trim_prefix("collections."), call.arguments) {
-    ("list" | "tuple" | "sorted" | "reversed" | "iter" | "itertools.cycle", _) =>
+    ("list" | "sorted" | "reversed" | "iter" | "itertools.cycle", _) =>
       @copy_as(site, :list, source)
+    ("tuple", _) => @copy_as(site, :tuple, source)
     ("set" | "frozenset", _) => @copy_as(site, :set, source)
     ("copy.copy" | "copy.deepcopy", _) => @copy_as(site, try @kind_of(source), source)
     ("deque", _) => {

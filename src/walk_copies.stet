@@ -99,12 +99,12 @@ fn Walker.acts_as_collection(self, value: Value) -> Bool {
 // Returns none unless one of the operands is a collection.
 fn Walker.combine(edit self, site: Site, operator: Str, left: Value, right: Value) -> Value? {
   // An array and a list make another array.
-  if not left.refs.is_empty() and not @acts_as_collection(left) {
+  if not left.refs.is_empty() and left.makers.is_empty() and not @acts_as_collection(left) {
     return if @kind_of(right) is none { none } else { Value { refs: @library("?").refs } }
   }
 
   kind = try (@kind_of(left) else @kind_of(right))
-  made = @make_collection(site, kind)
+  made = @make_collection(site, kind, operator)
   match operator {
     "+" | "|" | "^" => for source in [left, right] { @extend([made], source) }
     "*" => {
@@ -204,8 +204,11 @@ fn Walker.slice_bound(edit self, list: Value, bound: Expression) -> (Scalar, Boo
 }
 
 fn Walker.slice(edit self, site: Site, source: Value, span: Span) -> Value {
-  if not @acts_as_collection(source) { return Value { scalar: computed_from([source.scalar]) } }
-  sliced = @copy_as(site, :list, source)
+  if not @acts_as_collection(source) {
+    return Value { scalar: computed_from([source.scalar]), makers: source.makers }
+  }
+
+  sliced = @copy_as(site, if @kind_of(source) == :tuple { :tuple } else { :list }, source)
   match span {
     :whole => {}
     :few(_) | :fraction => {

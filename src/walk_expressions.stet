@@ -35,7 +35,7 @@ fn Walker.evaluate(edit self, expression: Expression) -> Value {
     :both(left, right) => @short_circuit(left, right, is_and: true)
     :either(left, right) => @short_circuit(left, right, is_and: false)
     :choice(condition, yes, no) => @choice(condition, yes, no)
-    :tuple(site, parts) => @tuple(site, parts.map(each => @evaluate(each)))
+    :tuple(site, parts) => @tuple_display(site, parts.map(each => @evaluate(each)))
     :build(site, kind, body) => @build(site, kind, body)
     :generator(site, body) => @generate(site, body)
     :lazy(site, body) => @make_lazily(site, (walker, made) => _ = walker.build_into(made, body))
@@ -108,6 +108,7 @@ fn Walker.operate(edit self, site: Site, operator: Str, left: Value, right: Valu
   Value {
     scalar,
     bounds: bounds.operate(operator, left.extent(), right.extent()),
+    makers: if operator is "+" | "*" { @makers_of_sum(site, left, right) } else { [] },
     path: @worked_out(operator, [left, right]),
   }
 }

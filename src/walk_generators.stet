@@ -78,7 +78,7 @@ fn may_fail(block: [Event]) -> Bool {
 data Paused {
   generator: Id,
   call: Activation,
-  at: LoopSite,
+  at: FileSite,
   line: Line,
   head: Head,
   body: List<Statement>,
@@ -96,11 +96,11 @@ fn Walker.note_paused(edit self, site: Site, head: Head, body: [Statement]) {
   generator = @building.last() else return
   if @is_in_pass or @loop_depth > 0 or not @has_yield(site) { return }
   call = @calls.last() else panic("Python allows `yield` only in a function")
-  at = LoopSite { file: @line.file, site }
+  at = FileSite { file: @line.file, site }
   @paused.push(Paused { generator: generator.id, call, at, line: @line, head, body })
 }
 
-fn Walker.note_endless(edit self, at: LoopSite) {
+fn Walker.note_endless(edit self, at: FileSite) {
   if edit @paused.last_where(each => each.at == at) is some(paused) { paused.is_endless = true }
 }
 

@@ -2,14 +2,12 @@
 // though it runs until closing, the whole walk starts again with it as a main loop.
 part of walk
 
-data LoopSite { file: Int, site: Site }
-
 type Evidence =
   | possible  // It's of unknown length, but may just be loading or tidying up.
   | likely    // It also waits in each round, and isn't counting toward an end.
   | certain
 
-data Candidate { at: LoopSite, evidence: Evidence, has_yield: Bool }
+data Candidate { at: FileSite, evidence: Evidence, has_yield: Bool }
 
 // A generator's loop goes round only when something else asks it to, so it rules out no other.
 fn Candidate.rules_out_others(self, least: Evidence) -> Bool {
@@ -36,7 +34,7 @@ fn Walker.note_pacing(edit self, name: Str, call: Call) {
 }
 
 fn Walker.is_main_loop(self, site: Site) -> Bool {
-  @main_loops.has(LoopSite { file: @line.file, site }) or @named_loop == @line
+  @main_loops.has(FileSite { file: @line.file, site }) or @named_loop == @line
 }
 
 fn Walker.evidence_for_while(self, test: Expression, is_endless: Bool, before: Tally) -> Evidence? {
@@ -77,7 +75,7 @@ fn Walker.propose(edit self, site: Site, evidence: Evidence?, before: Tally) {
 }
 
 fn Walker.add_candidate(edit self, site: Site, evidence: Evidence) {
-  at = LoopSite { file: @line.file, site }
+  at = FileSite { file: @line.file, site }
   if evidence == :certain { @note_endless(at) }
   @candidates.push(Candidate { at, evidence, has_yield: @has_yield(site) })
 }

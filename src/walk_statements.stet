@@ -13,7 +13,7 @@ fn Walker.act(edit self, action: Action) {
     }
     :assign(targets, expression) => {
       value = @evaluate(expression)
-      for target in targets { @assign(target, value) }
+      for at, target in targets { @assign(target, @own_tuple(value, at)) }
     }
     :update(site, target, operator, operand) => {
       @update(site, target, operator, @evaluate(operand))
@@ -99,13 +99,18 @@ fn Walker.update(edit self, site: Site, target: Expression, operator: Str, opera
 
   // A plain dictionary must have the key already, so this adds nothing to one.
   container = @evaluate(owner)
-  key = @evaluate(position)
+  var key = @evaluate(position)
+  key.path = @paths.or_fresh(key.path)
   @check_index(owner, position, container, key)
   counters = container.reached().filter(ref => @has_field(ref, counts_items))
   @insert_if_missing(counters, key, unset)
   handle = @item_handle(owner, container, key)
   item = @read_item(site, owner, container, key)
   result = @operate_in_place(site, operator, item, operand) else return
+  if @kind_of(result) == :tuple and @containers(container) is [first, ..] {
+    return @rebind_one_of(@containers(container), @field_for(first, key), result, @path_of(key))
+  }
+
   @write_through(handle, result, (walker, rest) => {
     for ref in walker.containers(container) {
       field = walker.field_for(ref, key)
@@ -130,7 +135,7 @@ fn Walker.operate_in_place(
 
   is_collection = @kind_of(target) is not none or @kind_of(operand) is not none
   targets = @containers(target)
-  if not is_collection or not @acts_as_collection(target) {
+  if not is_collection or not @acts_as_collection(target) or @kind_of(target) == :tuple {
     return @operate(site, operator, target, operand)
   }
 
