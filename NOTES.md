@@ -11,8 +11,6 @@
 3. **Is `time.time() - last > 60` a timer if its own code doesn't set `last`?** We take it for one
    that goes off once a minute. But as a check for an empty room, it holds on every idle frame. The
    collection is still reported, with a count that's far too low.
-5. **Should `queue.Queue`, tuples, arrays and subclasses of `list` or `dict` be weighed?** They aren't,
-   and the report doesn't say so. A program that leaks only through one of them is called all clear.
 6. **Does `a = downsample(a)` bound `a`, if that function can't be read?** We take it for a filter,
    even behind a size check, so `a` is reported. Trusting it would hide `a = drop_dead(a)`.
 7. **Should `frame % 8 == 0` inside `frame % 4 == 0` count as 1 frame in 32?** We multiply shares as
@@ -28,6 +26,8 @@
 6. I'm never told that all is well when my program couldn't be read, or its main loop wasn't found.
 7. The artist's program is only read. It's never run or changed.
 8. Taking from one collection never cancels what's added to another, even when they share a name.
+9. A subclass, a queue or a tuple gets the count that a plain list or dictionary would get if used in
+   the same way.
 
 ## Other rules that a user would notice
 **The season**
@@ -106,6 +106,17 @@
   a line for each of them, isn't seen to reach them all.
 - Two that share a name are never in step.
 
+**Other kinds of collection**
+- A subclass of a list, a dictionary, a set, a deque or a queue is weighed and labeled as its base,
+  and its own methods run in place of the base's.
+- The standard queues are those of `queue`, `asyncio` and `multiprocessing`. A `maxsize` from outside
+  is taken to be positive. One that the source shows may be 0 or less is no limit.
+- A loop that takes items until a handler ends it empties the collection, if nothing else can end it.
+  Once a `try` has taken from a queue, only a queue is taken to raise its `queue.Empty`.
+- A tuple that starts as another name's, as in `path = EMPTY`, is said to be made on that line.
+- "Not weighed" gives the first line that adds to it in a pass, even if it's trimmed too. A sprite is
+  added to the groups that it's made with, or that its own `add` is given.
+
 **Keys**
 - Constants, remainders, the items of a fixed collection, whatever is worked out before the main
   loop, and an event's `key`, `button` or `note` are fixed sets of keys.
@@ -132,7 +143,7 @@
 - A timer isn't recognized if the time that has passed is first put in a variable, so its count is
   "up to" every frame.
 - It doesn't see what code that isn't read does to a collection, or a collection that's kept in such
-  a module or deep inside one of its objects, such as a pygame sprite group.
+  a module or deep inside one of its objects. Nor does it see a `UserList` or a `UserDict`.
 - It doesn't follow strings, `lru_cache`, `exec`, `getattr` with a computed name, a name that `case`
   captures, a decorator that returns an object, `__next__` in a `for`, or the function that's given to
   `filter` or `sorted`. The report lists the imports that it didn't read, and the functions that

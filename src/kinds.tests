@@ -1,5 +1,7 @@
 // Collections of other kinds than the plain list, dictionary, set and deque.
 import ./helpers { looping }
+import ./syntax { Parser }
+import ./walk { Source }
 
 const subclasses = """
   import collections, typing
@@ -101,4 +103,60 @@ test "each place that it's kept in has its own" {
 test "any other tuple is left as it was" {
   expect looping(tuples, "seen[EMPTY + (read() % 3,)] = 1") == ""
   expect looping(tuples, "row = ()\nfor n in range(3): row += (n,)") == ""
+}
+
+const outside = """
+  import numpy as np, pygame
+  class Spark(pygame.sprite.Sprite): pass
+  class Swarm(pygame.sprite.Group): pass
+  class Star(pygame.sprite.Sprite):
+      def __init__(self, *groups): super().__init__(*groups)
+  class Scope:
+      def __init__(self): self.wave = np.zeros(3); self.dots = pygame.sprite.Group()
+      def step(self): self.wave = np.hstack((self.wave, read())); self.dots.add(Spark())
+  a = np.array([]); b = None; left = Scope(); right = Scope()
+  sparks = pygame.sprite.Group(Spark()); swarm = Swarm(); sparks.add(Spark())
+  """
+
+// Each name with its line. The body begins on line 12.
+fn unweighed(body: Str) -> Text {
+  python = "{outside}\nwhile True:\n  {body.replace("\n", "\n  ")}"
+  program = walk.follow([Source { path: "piece.py", tree: Parser.parse(python) }])
+  program.unweighed.map(each => "{each.name} {each.first_addition.number}").join(", ")
+}
+
+test "an array that's rebuilt from itself is named, with the first line that adds to it" {
+  expect unweighed(
+    each(
+      "a = np.append(a, 1)\na = np.append(a, 2)",
+      "a = np.concatenate((a, [1]))[-9:]",
+      "a = np.vstack([a[alive()], read()])",
+      "a = np.append(arr=a[1:], values=[1, 2]).reshape(-1, 2)",
+      "longer = np.append(a, 1)\na = np.unique(longer); b = smooth(b, a)",
+    )
+  ) == "a 12"
+}
+
+test "so is a sprite group that a pass adds to" {
+  expect unweighed(each("sparks.add(Spark())", "Spark(sparks)", "Spark().add([sparks])"))
+    == "sparks 12"
+  expect unweighed("Star(sparks)") == "sparks 5"
+  expect unweighed("swarm.add(sparks)") == "swarm 12"
+}
+
+test "they come in source order, under the names of the objects that they're in" {
+  expect unweighed("sparks.add(1)\nb = np.append(b, 1)\nleft.step(); right.step()")
+    == "left.dots 8, right.dots 8, left.wave 8, right.wave 8, sparks 12, b 13"
+}
+
+test "one that's made in each pass, or isn't added to, isn't named" {
+  expect unweighed(
+    each(
+      "row = np.array([])\nfor n in range(3): row = np.append(row, n)",
+      "b = np.append(a, 1)",
+      "draw(b); b = np.hstack([read(), read()])",
+      "hits = pygame.sprite.Group(); hits.add(sparks)",
+      "sparks.update(); sparks.draw(screen)",
+    )
+  ) == ""
 }

@@ -82,6 +82,10 @@ fn blind_spots(sources: [Source], program: Program) -> List<Text> {
   claim not result.has(all_clear)
 
   var lines = List<Text>(), unread = Set<Text>()
+  for each in program.unweighed {
+    lines.push("Not weighed: {each.name} ({locate(sources, each.first_addition)})")
+  }
+
   for file, source in sources {
     unread.extend(source.tree.imports.filter(name => walk.find_module(sources, name) is none))
     for index, function in source.tree.functions {

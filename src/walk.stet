@@ -27,6 +27,7 @@ part walk_queues
 part walk_statements
 part walk_subclasses
 part walk_tuples
+part walk_unweighed
 
 import ./bounds { Bounds }
 import ./clues
@@ -52,6 +53,7 @@ pub data Program {
   reached: Set<Code>,
   rises: Set<Rise>,
   paths: Paths,
+  unweighed: List<Unweighed>,
 }
 
 // What a variable was last given, which holds until the end of that block. It doesn't hold inside a
@@ -86,6 +88,7 @@ type Walker {
   unloading: List<Ref> = [],  // the same, where a copy doesn't stand for its original
   draining: List<Ref> = [],  // the one in `while a:` around this code
   building: List<Ref> = [],  // the displays and comprehensions under way
+  group_additions: Set<(Id, Line)> = Set(),  // the lines that add to each sprite group
 
   // A stretch is some code that runs all together or not at all, with the calls that it makes.
   stretch: Int = 0,
@@ -162,6 +165,7 @@ pub fn follow(sources: [Source], loop_line: Int? = none) -> Program {
         reached: walker.reached,
         rises: walker.steady_rises(),
         paths: walker.paths,
+        unweighed: walker.unweighed(),
       }
     }
   }

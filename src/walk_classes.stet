@@ -33,8 +33,11 @@ fn Walker.instantiate(edit self, class: Ref, call: Call) -> Value {
   base = @standard_base(class.id)
   instance = @make_instance(class.id, base, call.site)
   made = Value { refs: [instance], path: @paths.or_fresh(@path_of(Value { refs: [instance] })) }
-  if @call_special(made, "__init__", call) is none and base is some(name) {
-    @initialize(instance, name, call)
+  if @call_special(made, "__init__", call) is none {
+    if base is some(name) { @initialize(instance, name, call) }
+    if @extends_outside(class.id, name => is_sprite_class(name)) {
+      @add_to_groups(@spread_out(call))
+    }
   }
 
   @fill_cached_properties(instance, class.id, call.site)

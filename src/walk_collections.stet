@@ -194,6 +194,11 @@ fn Walker.stored_item(edit self, owner: Value, key: Value, position: Path) -> Va
     if @any_member(ref) is some(member) { found.push(member) }
     if not @accepts(ref, key) { continue }
     field = @field_for(ref, key)
+    if @is_longer_array(ref) {
+      found.push(Value { refs: [ref] })
+      continue
+    }
+
     if @form(ref) is :outside(_, _) {
       is_fixed = @is_mapping(ref) and @heap.is_steady(ref.id)
       found.push(@outside_field(ref, field, if is_fixed { fixed.scalar } else { :unknown }))

@@ -205,7 +205,11 @@ fn Walker.slice_bound(edit self, list: Value, bound: Expression) -> (Scalar, Boo
 
 fn Walker.slice(edit self, site: Site, source: Value, span: Span) -> Value {
   if not @acts_as_collection(source) {
-    return Value { scalar: computed_from([source.scalar]), makers: source.makers }
+    return Value {
+      scalar: computed_from([source.scalar]),
+      refs: @arrays_in(source),
+      makers: source.makers,
+    }
   }
 
   sliced = @copy_as(site, if @kind_of(source) == :tuple { :tuple } else { :list }, source)

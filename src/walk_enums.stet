@@ -8,9 +8,7 @@ fn is_enum_base(name: Str) -> Bool {
   name is "enum.Enum" | "enum.IntEnum" | "enum.StrEnum" | "enum.Flag" | "enum.IntFlag"
 }
 
-fn Walker.is_enum(self, class: Id) -> Bool {
-  @lineage(class).any(id => @heap.objects[id].form is :outside(name, _) and is_enum_base(name))
-}
+fn Walker.is_enum(self, class: Id) -> Bool { @extends_outside(class, name => is_enum_base(name)) }
 
 fn Walker.is_member(self, ref: Ref) -> Bool { @form(ref) is :member(_) }
 

@@ -49,11 +49,14 @@ fn Walker.call_outside(edit self, name: Str, call: Call) -> Value {
   @note_outside_call(name)
   @note_pacing(name, call)
   @hand_over(name, call)
+  @note_sprite_call(name, call)
 
   // Few of these results are collections, and keeping them apart for each caller is slow.
-  context = if is_loaded_data(name) { @frame } else { @frame_of(module_scope).id }
+  is_collection = is_loaded_data(name) or makes_longer_array(name) or is_group_class(name)
+  context = if is_collection { @frame } else { @frame_of(module_scope).id }
   origin = Origin { context, site: call.site, detail: "outside {@is_in_pass}" }
   made = @intern(origin, :outside("{name}()", 0))
+  if @is_in_pass and makes_longer_array(name) { @note_array_sources(made, call) }
   if @is_in_pass and not keeps_few(name, call) { @note_made_from(made, call) }
   Value { refs: [made] }
 }
@@ -186,6 +189,14 @@ fn Walker.call_other_method(edit self, receiver: Value, name: Str, call: Call) -
       @copy_as(call.site, :list, Value { scalar: receiver.scalar })
     }
     "split" | "splitlines" | "readlines" => @list_of_unknown_size(call.site)
+    "add" if receiver.refs.any(ref => @is_group(ref)) => {
+      @add_to_groups(receiver.refs)
+      @call_outside("group.add", call)
+    }
+    "astype" | "copy" | "flatten" | "ravel" | "reshape" if not @arrays_in(receiver).is_empty() => {
+      @note_outside_call("?.{name}")
+      Value { refs: @arrays_in(receiver) }
+    }
     "sort" | "reverse" | "index" | "count" | "join" => Value {}
     "total_seconds" => Value { scalar: receiver.scalar }
     else => Value { ..@call_outside("?.{name}", call), scalar: outside_attribute(name) }

@@ -45,7 +45,9 @@ fn Walker.overrides(self, ref: Ref, name: Str) -> Bool {
 // The collections that a value may be, and that leave this method as it is.
 fn Walker.containers_with(self, value: Value, method: Str) -> List<Ref> {
   inherited = value.reached().filter_map(ref => @standard_receiver(ref, method))
-  @containers(value).filter(ref => not @overrides(ref, method)) + inherited
+  groups =
+    value.reached().filter(ref => method == "add" and @form(ref) is :instance(_) and @is_group(ref))
+  (@containers(value) + groups).filter(ref => not @overrides(ref, method)) + inherited
 }
 
 // The collection that `super().append` acts on, unless that's a method of the program's.
@@ -53,7 +55,8 @@ fn Walker.standard_receiver(self, ref: Ref, method: Str) -> Ref? {
   :above(class, id) = @form(ref) else return none
   receiver = Ref { ..ref, id }
   is_own = @lineage(class)[1..].any(base => @heap.objects[base].fields.has(method))
-  if @form(receiver) is :collection(_) and not is_own { receiver } else { none }
+  is_standard = @form(receiver) is :collection(_) or method == "add" and @is_group(receiver)
+  if is_standard and not is_own { receiver } else { none }
 }
 
 // Returns none unless it's a call such as `list.append(self, item)`.
