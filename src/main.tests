@@ -642,3 +642,44 @@ test "an array and a sprite group are listed as not weighed" with scenarios {
     expect run_command("piece.py {rates}") == CommandResult { stdout }
   })
 }
+
+test "a fraction's remainder is a new key each time" with scenarios {
+  python = """
+    import time
+    import screen
+    turned = \{0.0: None}
+    phases = \{}
+    halves = \{}
+    degrees = \{}
+    seconds = \{}
+    angle = 0.0
+    half = 0.0
+    while True:
+        angle = (angle + 0.0137) % 6.283
+        turned[angle] = screen.rotate(angle)
+        phases[time.time() % 60] = screen.level()
+        half = (half + 0.5) % 360
+        halves[half] = screen.rotate(half)
+        degrees[round(angle, 2)] = screen.rotate(angle)
+        seconds[int(time.time() % 60)] = screen.level()
+    """
+  stdout = """
+    Main loop: piece.py:10
+    {heading}
+
+    1. turned (dict, piece.py:3)
+       about 513,216,001 items at closing, gaining 2,592,000 a day
+       piece.py:12 adds every frame: turned[angle] = screen.rotate(angle)
+
+    2. phases (dict, piece.py:4)
+       about 513,216,000 items at closing, gaining 2,592,000 a day
+       piece.py:13 adds every frame: phases[time.time() % 60] = screen.level()
+
+    Bounded: halves, degrees, seconds
+    Imported but not read: screen
+
+    """
+  with_piece(python, () => {
+    expect run_command("piece.py {rates}") == CommandResult { exit_code: 1, stdout }
+  })
+}
