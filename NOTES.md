@@ -118,12 +118,14 @@
   added to the groups that it's made with, or that its own `add` is given.
 
 **Keys**
-- Constants, remainders, the items of a fixed collection, whatever is worked out before the main
-  loop, and an event's `key`, `button` or `note` are fixed sets of keys.
+- Constants, remainders of whole numbers, the items of a fixed collection, whatever is worked out
+  before the main loop, and an event's `key`, `button` or `note` are fixed sets of keys.
 - So are an enumeration's members, names and values, and a whole number that's kept between
   constants: by a clamp, by a check that nothing can skip, or by starting afresh in each pass. A
   counter that goes back only sometimes, or that can step over an `==` check, still grows.
 - A constant that can't be read from the source is taken to be a whole number.
+- A fraction is shown by a constant, `/`, the clock, `random` or `math`. One that's only a starting
+  value isn't a step. A format such as `.2f` rounds it, as `round` does.
 - A key that holds the date (the month and the day, or the day of the year) adds one item for each
   day, hour, minute or second, whichever is its finest part, and never more often than it's written.
   Where the clock sets the pace, its line says "adds at intervals". Without the date, those parts,
@@ -136,7 +138,7 @@
   dropped one by one. So are lists that are trimmed by `for each in (a, b)`.
 - A fixed key is taken to stay in its dictionary, and so is a key that came from it. Growth is missed
   if `popitem` keeps taking the fixed key, or `pop(key, None)` is given one that has already gone.
-- A remainder of a float, a wide bit mask and a pair of random numbers all pass for fixed keys.
+- A wide bit mask and a pair of random numbers pass for fixed keys.
 - Giving a collection a value that can't be traced to it is a reset, as `a = sum([a, [x]], [])` is.
 - A removal in another process is taken for a thread's, and a coroutine runs even if it isn't awaited.
 - A number that's kept in range by reversing its step, and not by setting it back, seems to grow.

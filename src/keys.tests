@@ -310,3 +310,39 @@ test "what's worked out in each pass from constants alone is a fixed set of keys
 
   expect seen("import os\n{body}") == ""
 }
+
+fn turning(body: Str) -> Text {
+  looping(
+    "import math, time\nfrom datetime import datetime\nseen = \{}; a = []; angle = 0.3; frame = 0; start = datetime.now()",
+    "frame += 1\n{body}",
+  )
+}
+
+test "a fraction's remainder is a new key each time" {
+  step = each(
+    "angle = (angle + 0.0625) % 360",
+    "angle = (angle + 1) % (2 * math.pi)",
+    "angle = frame / 30 % 2",
+    "angle = (datetime.now() - start).total_seconds() % 60",
+    "angle = math.radians(frame) % math.tau",
+  )
+
+  expect turning("{step}\nseen[angle] = 1") == "seen 864"
+  expect turning("{step}\nseen[int(math.degrees(angle)), round(angle, ndigits=2)] = 1") == ""
+}
+
+test "unless it goes in eighths, or the fraction is one of a fixed set" {
+  step = each(
+    "angle = (angle + 0.375) % 359.5",
+    "angle += 0.5; angle %= 360",
+    "angle = (frame + 0.3) % 10",
+    "angle = round((angle + 0.0137) % 6.283, 3)",
+    "angle = math.radians(frame % 360) % math.tau",
+    "angle = read() % 9",
+  )
+
+  expect turning("{step}\nseen[angle] = 1") == ""
+}
+
+expect turning("seen[round(angle, 2)] = 1; angle += 0.0137; angle %= 6.283") == ""
+expect turning("if time.time() % 60 < 15: a.append(1)") == "a 216"

@@ -1,5 +1,6 @@
 // What can be told about a Python value without running the program.
 import ./bounds { Bounds }
+import ./grain { Grain, Operand }
 import ./paths { Path }
 import ./stamps { Stamp }
 import ./syntax { FileSite }
@@ -31,6 +32,7 @@ pub data Value {
   scalar: Scalar = :unknown,
   refs: List<Ref> = [],
   bounds: Bounds = bounds.anything,  // if it's a number
+  grain: Grain = grain.whole,
   may_be_none: Bool = false,
   length: Int? = none,          // if it's a tuple
   makers: List<FileSite> = [],  // and the code that made it, or the tuples that went into it
@@ -159,6 +161,7 @@ fn Value.join_all_but_refs(edit self, other: Value) {
 
   @scalar = @scalar.join(other.scalar)
   @bounds = @bounds.join(other.bounds)
+  @grain = @grain.join(other.grain)
   @may_be_none = @may_be_none or other.may_be_none
   if not other.makers.is_empty() { @makers = Set.of(@makers + other.makers).into_list() }
 }
@@ -175,10 +178,23 @@ pub fn joined(all: [Value]) -> Value {
   value
 }
 
-// Its scalar, allowing for a whole number that's kept between constants.
+// Its scalar, allowing for a whole number that's kept between constants, and a fraction's
+// remainder.
 pub fn Value.as_key(self) -> Scalar {
+  if @grain is :wrapped and @scalar is not :key_of(_) { return :unknown }
   is_kept = @bounds.is_fixed_set() and @scalar is not :unset | :time(_) and not @scalar.is_fixed()
   if is_kept { fixed.scalar } else { @scalar }
+}
+
+// The same, with only so many digits of its fraction.
+pub fn Value.rounded(self) -> Value {
+  is_kept = @grain is :wrapped and @bounds.is_finite() and not @scalar.is_fixed()
+  Value { ..self, scalar: if is_kept { fixed.scalar } else { @scalar }, grain: @grain.settled() }
+}
+
+pub fn Value.operand(self) -> Operand {
+  number = if @scalar is :number(n) { some(n) } else { none }
+  Operand { grain: @grain, is_fixed: @as_key().is_fixed(), number }
 }
 
 // Its bounds, allowing for a constant whose value isn't known.
@@ -197,7 +213,7 @@ pub fn Value.extent(self) -> Bounds {
 
 // Whatever is worked out once, before the main loop, stays as it is.
 pub fn Value.frozen(self) -> Value {
-  var value = Value { ..self, scalar: @scalar.frozen() }
+  var value = Value { ..self, scalar: @scalar.frozen(), grain: @grain.settled() }
   if value.scalar is not :unset | :nothing {
     value.bounds = if value.scalar is :text(_) { bounds.anything } else { value.extent().frozen() }
   }

@@ -14,6 +14,7 @@ part walk_exceptions
 part walk_expressions
 part walk_failures
 part walk_flow
+part walk_fractions
 part walk_functions
 part walk_generators
 part walk_library
@@ -29,9 +30,11 @@ part walk_subclasses
 part walk_tuples
 part walk_unweighed
 
+import math
 import ./bounds { Bounds }
 import ./clues
 import ./events { Change, Event, Failure, Loop, Pace, Rounds }
+import ./grain { Grain }
 import ./heap { Code, Form, Heap, Junction, Line, Object, Origin, Place, Reading, items }
 import ./paths { Path, Paths, Sequence, Way }
 import ./stamps { Stamp }

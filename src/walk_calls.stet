@@ -118,6 +118,7 @@ fn Walker.run(edit self, callee: Callee, call: Call) -> Value {
       Value {
         ..result,
         bounds: @bounds_of_call(name, call, result.scalar) else result.bounds,
+        grain: grain_of_call(name, call) else result.grain,
         path: if result.path == paths.unknown { @path_of_call(name, call) } else { result.path },
       }
     }

@@ -100,7 +100,7 @@ fn method_of_time(time: Stamp, name: Str, call: Call) -> Value? {
     ("toordinal", []) => time_value(time.pick([:day_of_year], name))
     ("isocalendar", []) => time_value(time.pick([:year, :filler, :weekday], name))
     ("timetuple" | "utctimetuple", []) => time_tuple_of(time)
-    ("timestamp", []) if time.period == 0.0 => Value { scalar: :clock }
+    ("timestamp", []) if time.period == 0.0 => Value { scalar: :clock, grain: :fine }
     ("timestamp", []) => Value { scalar: computed_from([of_time(time)]) }
     ("astimezone", _) => time_value(time)
     ("isoformat", _) => {

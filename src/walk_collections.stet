@@ -41,7 +41,7 @@ fn Walker.collect(edit self, key: Value?, item: Value) {
 fn Walker.tuple(edit self, site: Site, parts: [Value]) -> Value {
   scalar = computed_from(parts.map(each => each.as_key()))
   path = @paths.of(:tuple(parts.map(each => @paths.or_fresh(@path_of(each)))))
-  if scalar == :fixed(1) and parts.all(each => each.refs.is_empty()) {
+  if scalar == :fixed(1) and parts.all(each => each.refs.is_empty() and each.grain == grain.whole) {
     return Value { scalar, length: parts.size, path }
   }
 

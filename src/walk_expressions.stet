@@ -7,7 +7,7 @@ fn Walker.evaluate(edit self, expression: Expression) -> Value {
     :unbound(name) => @unbound(name)
     :imported(name) => @import_module(name) else @library(name)
     :nothing => values.nothing
-    :number(number) => Value { scalar: :number(number), bounds: bounds.exactly(number) }
+    :number(number) => number_value(number)
     :text(text) => Value { scalar: :text(text) }
     :attribute(site, owner, name) => {
       value = @evaluate(owner)
@@ -71,6 +71,8 @@ fn Walker.stored_attribute(edit self, site: Site, owner: Value, name: Str) -> Va
   if owner.refs.is_empty() { return Value { scalar: outside_attribute(name) } }
   joined(owner.reached().map(ref => match @form(ref) {
     :frame(_, _) => @module_attribute(ref, name)
+    :outside(package, _) if math_constant("{package}.{name}") is some(number) =>
+      number_value(number)
     :outside(package, _) => {
       is_option = package.ends_with(".parse_args()")
       scalar = if is_option { fixed.scalar } else { outside_attribute(name) }
@@ -97,6 +99,7 @@ fn Walker.operate(edit self, site: Site, operator: Str, left: Value, right: Valu
   }
 
   if operator != "%" and @combine(site, operator, left, right) is some(made) { return made }
+  if operator == "%" and @fill_template(left, right) is some(text) { return text }
   operand = if operator == "%" { @settle(right.scalar) } else { right.scalar }
   var scalar = values.operate(operator, left.scalar, operand)
   if scalar is :unknown | :drifting
@@ -108,6 +111,7 @@ fn Walker.operate(edit self, site: Site, operator: Str, left: Value, right: Valu
   Value {
     scalar,
     bounds: bounds.operate(operator, left.extent(), right.extent()),
+    grain: grain_of_operation(operator, left, right, scalar),
     makers: if operator is "+" | "*" { @makers_of_sum(site, left, right) } else { [] },
     path: @worked_out(operator, [left, right]),
   }

@@ -90,7 +90,7 @@ fn Walker.call_library(edit self, name: Str, call: Call) -> Value {
   if @construct(name, call) is some(collection) { return collection }
   if @call_through_class(name, call) is some(result) { return result }
   if @call_clock(name, call) is some(time) { return time }
-  scalars = call.arguments.map(argument => @contents_of(argument))
+  scalars = call.arguments.map(argument => @contents_of(argument.rounded()))
   scalar: Scalar = match (name, call.arguments) {
     ("super", _) => return @call_super(call.site)
     (_, [_, _, ..]) if is_enum_base(name) => return @make_enum(call.site)
@@ -136,6 +136,7 @@ fn Walker.call_library(edit self, name: Str, call: Call) -> Value {
       | ("len" | "sum" | "format" | "math.floor" | "math.ceil", _) => computed_from(scalars)
     ("os.path.join" | "os.path.basename" | "os.path.dirname", _)
       if scalars.all(each => each.is_fixed()) and call.keywords.is_empty() => computed_from(scalars)
+    _ if is_curve(name) and scalars.all(each => each.is_fixed()) => computed_from(scalars)
     ("divmod", [a, b]) => {
       return @tuple(call.site, ["//", "%"].map(operator => @operate(call.site, operator, a, b)))
     }
@@ -180,7 +181,7 @@ fn Walker.call_other_method(edit self, receiver: Value, name: Str, call: Call) -
     "replace" if call.arguments.size < 2 => @call_outside("?.replace", call)  // It isn't a text's.
     "lower" | "upper" | "title" | "strip" | "lstrip" | "rstrip" | "zfill" | "format" | "replace"
         | "capitalize" | "casefold" | "ljust" | "rjust" | "removeprefix" | "removesuffix" => {
-      inputs = [receiver] + call.arguments + call.keywords.values()
+      inputs = [receiver] + as_shown(receiver.scalar, call.arguments + call.keywords.values())
       scalar = computed_from(inputs.map(input => @contents_of(input)))
       Value { scalar, path: @worked_out(name, inputs) }
     }
@@ -198,7 +199,7 @@ fn Walker.call_other_method(edit self, receiver: Value, name: Str, call: Call) -
       Value { refs: @arrays_in(receiver) }
     }
     "sort" | "reverse" | "index" | "count" | "join" => Value {}
-    "total_seconds" => Value { scalar: receiver.scalar }
+    "total_seconds" => Value { scalar: receiver.scalar, grain: :fine }
     else => Value { ..@call_outside("?.{name}", call), scalar: outside_attribute(name) }
   }
 }

@@ -83,6 +83,11 @@ fn Walker.read_slot(edit self, slot: Slot, take value: Value) -> Value {
 
   if @given_to(slot) is some(given) {
     if given.path != paths.unknown { value.path = given.path }
+    value.grain = given.grain
+
+    // After `a += 1; a %= 9`, the heap has seen `a` drift.
+    is_remainder = @paths.way(given.path) is :worked_out("%", _) and given.scalar.is_fixed()
+    if is_remainder and value.scalar is :drifting { value.scalar = fixed.scalar }
     is_size = value.scalar is :size_of(_, _) and given.scalar is :size_of(_, _)
     if is_size or value.scalar == given.scalar.without_paths() { value.scalar = given.scalar }
   }
@@ -111,7 +116,11 @@ fn Walker.write_slot(edit self, slot: Slot, value: Value) {
   @move(slot.places)
   given = Given {
     slot: @paths.since(slot.path, @moment),
-    value: Value { scalar: value.scalar, path: @path_of(value) },
+    value: Value {
+      scalar: value.scalar,
+      grain: if @is_in_pass { value.grain } else { value.grain.settled() },
+      path: @path_of(value),
+    },
     stretch: @stretch,
   }
 

@@ -253,7 +253,7 @@ fn Walker.assume(edit self, test: Expression) {
     :comparison("in", :variable(scope, name), container) => {
       scalar = @items_of(@peek(container)).as_key()
       if scalar.is_fixed() or scalar is :key_of(_) {
-        value = Value { ..@read_variable(scope, name), scalar }
+        value = Value { ..@read_variable(scope, name).rounded(), scalar }
         @rebind(@variables_of(scope), @add_alias(scope, name, "line {@line.number}"), value)
       }
     }
