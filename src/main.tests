@@ -683,3 +683,40 @@ test "a fraction's remainder is a new key each time" with scenarios {
     expect run_command("piece.py {rates}") == CommandResult { exit_code: 1, stdout }
   })
 }
+
+test "an idle check has no known rate" with scenarios {
+  python = """
+    import time
+    import door
+    dreams = []
+    snaps = []
+    last_seen = time.time()
+    last_snap = time.time()
+    while True:
+        if door.new_visitor():
+            last_seen = time.time()
+        if time.time() - last_seen > 60:
+            dreams.append(door.picture())
+        if time.time() - last_snap > 60:
+            last_snap = time.time()
+            snaps.append(door.picture())
+    """
+  stdout = """
+    Main loop: piece.py:7
+    {heading}
+
+    1. dreams (list, piece.py:3)
+       up to 513,216,000 items at closing, gaining 2,592,000 a day
+       piece.py:11 adds only sometimes: dreams.append(door.picture())
+
+    2. snaps (list, piece.py:4)
+       about 285,120 items at closing, gaining 1,440 a day
+       piece.py:14 adds at intervals: snaps.append(door.picture())
+
+    Imported but not read: door
+
+    """
+  with_piece(python, () => {
+    expect run_command("piece.py {rates}") == CommandResult { exit_code: 1, stdout }
+  })
+}
