@@ -8,9 +8,6 @@
    of them does keep failing under `except Exception`, its leak is missed.
 2. **Does `(today, zone)` add one item a day, or one for each zone?** We count one for each round of
    the loops around it. So it's one a day if the zone is read once in each pass, which is too few.
-3. **Is `time.time() - last > 60` a timer if its own code doesn't set `last`?** We take it for one
-   that goes off once a minute. But as a check for an empty room, it holds on every idle frame. The
-   collection is still reported, with a count that's far too low.
 6. **Does `a = downsample(a)` bound `a`, if that function can't be read?** We take it for a filter,
    even behind a size check, so `a` is reported. Trusting it would hide `a = drop_dead(a)`.
 7. **Should `frame % 8 == 0` inside `frame % 4 == 0` count as 1 frame in 32?** We multiply shares as
@@ -50,6 +47,8 @@
   face, motion, touch or button (src/clues.stet has them all). So is a loop over events.
 - Such code is counted once for each visitor, even if it runs for as long as a visitor stays.
 - `frame % 60 == 0`, `random.random() < 0.1` and `time.time() - last > 5` have the rates they say.
+- But a check on elapsed time is a timer only for code that's sure to set that time again whenever it
+  runs. For other code, such as an idle mode, it has no known rate.
 - Under both a visitor condition and a timer, nested or joined, in either order, the count is the
   smaller of the two. The line is worded for that one, and for the visitor on a tie. A timer limits
   code that's nested in any other rate in the same way.

@@ -62,18 +62,21 @@ test "a tie goes to the visitor" {
 
 // Here a day has 864 frames and 10 visitors.
 fn timed(body: Str) -> Text {
-  looping("import time\na = []; b = []; last = 0; frame = 0", "frame += 1; last = read()\n{body}")
+  looping(
+    "import time\na = []; b = []; last = 0; frame = 0",
+    "frame += 1\n{body.replace("TAKE", "last = time.time(); a.append(1)")}",
+  )
 }
 
 test "a timer is a limit, whatever else holds the code back" {
-  expect timed("if frame % 2 == 0:\n  if time.time() - last > 3600: a.append(1)") == "a 24"
-  expect timed("for _ in range(3):\n  if time.time() - last > 3600: a.append(1)") == "a 72"
-  expect timed("if (face() or motion()) and time.time() - last > 43200: a.append(1)") == "a 2"
-  expect timed("if (face() or ready()) and time.time() - last > 3600: a.append(1)") == "a 24"
+  expect timed("if frame % 2 == 0:\n  if time.time() - last > 3600: TAKE") == "a 24"
+  expect timed("for _ in range(3):\n  if time.time() - last > 3600: TAKE") == "a 72"
+  expect timed("if (face() or motion()) and time.time() - last > 43200: TAKE") == "a 2"
+  expect timed("if (face() or ready()) and time.time() - last > 3600: TAKE") == "a 24"
 }
 
 test "the visitors that a cooldown turns away aren't lost" {
-  cooldown = "if new_visitor():\n  if time.time() - last > 3600: a.append(1)\n  else: "
+  cooldown = "if new_visitor():\n  if time.time() - last > 3600: TAKE\n  else: "
   expect timed(cooldown + "b.append(1)") == "a 10, b 9"
   expect timed(cooldown + "a.append(1)") == "a 10"
 }
@@ -89,4 +92,32 @@ test "a callback for each visitor can have a cooldown" {
     """
   expect looping(callback, "pass") == "a 2"
   expect looping(callback.replace("43200", "600"), "pass") == "a 10"
+}
+
+test "a check on the time is no timer for code that doesn't set that time again" {
+  idle = "if new_visitor(): last = time.time()\nif time.time() - last > 3600: "
+  expect timed(idle + "a.append(1)") == "a <=864"
+  expect timed(idle + "a.append(1); frame = time.time()") == "a <=864"
+  expect timed(idle + "a.append(1)\nlast = time.time() if ready() else last") == "a <=864"
+  expect timed(idle + "pass\nelse: a.append(1)") == "a <=864"
+  expect timed(idle + "\n  b.append(1)\n  if new_visitor(): TAKE") == "b <=864, a 10"
+  expect timed(idle + "\n  a.append(1)\n  if ready(): TAKE") == "a <=888"
+  expect timed(idle + "\n  if frame % 8 == 0: a.append(1)") == "a <=108"
+}
+
+test "it's one however the time is kept" {
+  setup = "import time\na = []; last = None; seen = 0; times = \{}"
+  expect looping(setup, "if time.time() - (last or 0) > 3600: last = time.time(); a.append(1)")
+    == "a 24"
+  expect looping(
+    setup,
+    "if time.time() - times.get('a', 0) > 3600: times.update(a=time.time()); a.append(1)",
+  ) == "a 24"
+  expect looping(setup, "if time.time() - seen > 3600: seen = time.time() + jitter(); a.append(1)")
+    == "a 24"
+  expect looping(setup, "if time.time() - a[-1] > 3600: a.append(time.time())") == "a 24"
+  expect looping(
+    setup,
+    "if new_visitor():\n  if time.time() - seen > 43200: a.append(1)\n  seen = time.time()",
+  ) == "a 2"
 }

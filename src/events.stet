@@ -13,6 +13,7 @@ pub type Event =
   | branch(Condition, List<Event>, List<Event>)
   | repeat(Rounds, List<Event>, round: Path)
   | leave_loop
+  | restart(Path)  // A moment that the time is measured from is set again.
   | sleep(seconds: F64)
   | may_fail(Failure)  // only while a `try` is being walked
 
@@ -74,7 +75,7 @@ fn narrowed(block: [Event], is_chosen: fn(Event) -> Bool) -> (List<Event>, Bool)
         has_any = true
         kept.push(:repeat(rounds, inner, round))
       }
-      :leave_loop => kept.push(event)
+      :leave_loop | :restart(_) => kept.push(event)
       else => if is_chosen(event) {
         has_any = true
         kept.push(event)

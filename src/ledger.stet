@@ -1,6 +1,7 @@
 // Picks out what a program's events do to one collection, as steps that can be weighed. Conditions
 // are settled as they would be once that collection is large.
 part ledger_members
+part ledger_timers
 
 import ./balance { Amount, Chance, Count, Share, Step }
 import ./events { Change, Event, Loop, Rounds }
@@ -61,6 +62,7 @@ type Ledger {
   stash: Stash = :unused,
   can_leave_loop: Bool = false,
   fewest_ticks: Amount = Int.max_value(),  // of the timers around this code
+  restarts: List<Restart> = [],            // in the blocks around this code
   entries: Set<Entry> = Set(),
 
   // Keys from the clock, by their spellings.
@@ -146,7 +148,7 @@ fn Ledger.share_of_frame(edit self, each: Loop, has_rivals: Bool) -> List<Step> 
     :background(sleep) => {
       steps = match sleep {
         some(seconds) if seconds < 1.0 => branch(:unknown, @pass(pass, :every_frame), [])
-        some(seconds) => @pass_when(:timer(seconds), pass)
+        some(seconds) => @pass_when(:timer(seconds, []), pass)
         none => @pass_when(:unknown, pass)
       }
 
@@ -184,6 +186,8 @@ fn Ledger.steps(edit self, block: [Event], frequency: Frequency) -> List<Step> {
   @is_replaced = was_replaced or block.any(event => @replacement(event) is not none)
   dates_written = @dates_written.size
   stash = @stash
+  restarts = @restarts.size
+  @restarts += restarts_in(block)
   var steps = List<Step>()
   for event in block {
     match event {
@@ -203,6 +207,8 @@ fn Ledger.steps(edit self, block: [Event], frequency: Frequency) -> List<Step> {
       :branch(:in_stock(stocks), rest, _) if stocks.all(stock => @is_in_stock(stock)) => {
         steps += @steps(rest, frequency)
       }
+      :branch(condition, yes, no) if condition.has_timer() =>
+        steps += @timed_branch(condition, yes, no, frequency)
       :branch(condition, yes, no) => steps += @branch(@odds(condition), yes, no, frequency)
       :repeat(:each_of(refs), body, _) if @puts_back(refs, body) is some(line) => {
         was_emptied = replace(edit @stash, :unused) == :only_copy
@@ -225,11 +231,12 @@ fn Ledger.steps(edit self, block: [Event], frequency: Frequency) -> List<Step> {
         steps += @sweep(rounds, body, round, frequency)
       :repeat(rounds, body, _) => steps += @repeat(rounds, body, frequency)
       :leave_loop => if frequency != :only_while_small { @can_leave_loop = true }
-      :make(_) | :cut_to(_, _) | :sleep(_) | :may_fail(_) => {}
+      :make(_) | :cut_to(_, _) | :restart(_) | :sleep(_) | :may_fail(_) => {}
     }
   }
 
   @is_replaced = was_replaced
+  @restarts.truncate(restarts)
   @dates_written.truncate(dates_written)
   if @stash == :only_copy and stash != :only_copy { @stash = :filled }
   steps
@@ -417,7 +424,7 @@ fn Ledger.odds(edit self, condition: Condition) -> Odds {
   match condition {
     :visitor => Odds { kind: :by(:visitor) }
     :share(share) => Odds { kind: :by(:share(@season.share_of_frames(share))) }
-    :timer(seconds) => Odds { kind: :by(:limited_for_each(@season.ticks(seconds))) }
+    :timer(seconds, _) => Odds { kind: :by(:limited_for_each(@season.ticks(seconds))) }
     :is_large(refs) if @is_checked(refs) => when_large
     :is_full(refs, size) if @is_checked(refs) and not @is_past(refs, size) => {
       @has_exact_check = true
@@ -464,7 +471,7 @@ fn Ledger.is_past(self, refs: [Ref], size: F64?) -> Bool {
 fn Ledger.odds_with_cooldown(edit self, condition: Condition) -> Odds? {
   period = try condition.cooldown()
   is_for_visitor = @season.passes().visits <= @season.ticks(period)
-  @odds(if is_for_visitor { :visitor } else { :timer(period) })
+  @odds(if is_for_visitor { :visitor } else { :timer(period, []) })
 }
 
 fn Ledger.is_involved(self, refs: [Ref]) -> Bool {

@@ -17,6 +17,7 @@ pub type Way =
   | field(owner: Path, name: Text, since: Int)
   | item(owner: Path, key: Path, since: Int)
   | worked_out(operator: Text, List<Path>)
+  | either(List<Path>)  // The first is a fresh one, for the choice that was made.
   | tuple(List<Path>)
   | round(Int, over: List<Path>)  // the position or the key that a `for` has come to
 
@@ -68,6 +69,15 @@ pub fn Paths.since(edit self, path: Path, moment: Int) -> Path {
     :field(owner, name, _) => @of(:field(owner, name, moment))
     :item(owner, key, _) => @item(owner, key, moment)
     else => path
+  }
+}
+
+// The fields and items that it depends on, whatever they've held, and the objects that they're in.
+pub fn Paths.inputs(edit self, path: Path) -> List<Path> {
+  match copy @way(path) {
+    :field(owner, _, _) | :item(owner, _, _) => [@since(path, 0)] + @inputs(owner)
+    :worked_out(_, parts) | :either(parts) => parts.flat_map(each => @inputs(each))
+    else => [path]
   }
 }
 

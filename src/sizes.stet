@@ -97,7 +97,13 @@ fn Sizes.added_by(edit self, event: Event) -> Map<Id, Count> {
       Map.of_pairs(@tally(body).map((id, count) => (id, product(times, count))))
     }
     :refill(targets, _, _) => Map.of(targets, target => (target.id, Count.unknown))
-    :make(_) | :cut_to(_, _) | :rebind(_, _, _, _) | :leave_loop | :sleep(_) | :may_fail(_) => Map()
+    :make(_)
+      | :cut_to(_, _)
+      | :rebind(_, _, _, _)
+      | :leave_loop
+      | :restart(_)
+      | :sleep(_)
+      | :may_fail(_) => Map()
   }
 }
 

@@ -52,8 +52,8 @@ pub type Scalar =
   | below(F64)         // any whole number from 0 up to this, as a remainder is
   | random             // from 0 to 1
   | clock
-  | time(Frozen<Stamp>)  // a date, or anything that's made from parts of the date and time
-  | elapsed              // the seconds since a time that keeps being updated
+  | time(Frozen<Stamp>)         // a date, or anything that's made from parts of the date and time
+  | elapsed(since: List<Path>)  // the seconds since a time that keeps being updated
   | size_of(List<Ref>, Portion)
   | room_in(List<Ref>)  // a limit, less the collection's size
   | copy_of(List<Ref>)
@@ -76,7 +76,7 @@ pub type Condition =
   | always
   | visitor
   | share(F64)
-  | timer(seconds: F64)
+  | timer(seconds: F64, since: List<Path>)  // Assigning to one of these starts it again.
   | is_large(List<Ref>)  // holds once the collection is past some size
   | is_full(List<Ref>, size: F64?)  // holds at exactly one size
   | in_stock(List<Stock>)  // Nothing has failed, which is certain if these items are all there.
@@ -134,6 +134,7 @@ pub fn Scalar.without_paths(self) -> Scalar {
     :room_in(refs) => :room_in(without_paths(refs))
     :copy_of(refs) => :copy_of(without_paths(refs))
     :key_of(refs) => :key_of(without_paths(refs))
+    :elapsed(_) => :elapsed([])
     :range(length) => :range(length.without_paths())
     :test(condition) => :test(condition.without_paths())
     else => self
@@ -144,6 +145,7 @@ fn Condition.without_paths(self) -> Condition {
   match self {
     :is_large(refs) => :is_large(without_paths(refs))
     :is_full(refs, size) => :is_full(without_paths(refs), size)
+    :timer(seconds, _) => :timer(seconds, [])
     :negated(inner) => :negated(inner.without_paths())
     :both(a, b) => :both(a.without_paths(), b.without_paths())
     else => self
@@ -256,6 +258,7 @@ fn Scalar.join(self, other: Scalar) -> Scalar {
     (:time(stamp), _) if other.is_fixed() => of_time(stamp.or_fixed(other.depth()))
     (_, :time(stamp)) if @is_fixed() => of_time(stamp.or_fixed(@depth()))
     _ if self == other => self
+    (:elapsed(_), :elapsed(_)) => :elapsed([])
     (:drifting, _) | (_, :drifting) => :drifting
     _ if @is_fixed() and other.is_fixed() => :fixed(max(@depth(), other.depth()))
     else => :unknown
@@ -304,6 +307,15 @@ pub fn Condition.or_else(self, other: Condition) -> Condition {
   @opposite().and_also(other.opposite()).opposite()
 }
 
+pub fn Condition.has_timer(self) -> Bool {
+  match self {
+    :timer(_, _) => true
+    :negated(inner) | :labeled(_, inner) => inner.has_timer()
+    :both(first, second) => first.has_timer() or second.has_timer()
+    else => false
+  }
+}
+
 // If it needs both a visitor and a timer, returns the timer's period.
 pub fn Condition.cooldown(self) -> F64? {
   if @needs_visitor() { @longest_timer() } else { none }
@@ -320,7 +332,7 @@ fn Condition.needs_visitor(self) -> Bool {
 
 fn Condition.longest_timer(self) -> F64? {
   match self {
-    :timer(seconds) => seconds
+    :timer(seconds, _) => seconds
     :both(a, b) => [a.longest_timer(), b.longest_timer()].filter_map(each => each).max()
     else => none
   }
@@ -408,8 +420,9 @@ pub fn operate(operator: Str, left: Scalar, right: Scalar) -> Scalar {
     (:size_of(refs, :less(_)), "+" | "-", _) if right.is_limit() => :size_of(refs, :nearly_all)
     (:size_of(_, _), "+" | "-", _) if right.is_limit() => left
     (_, "-", :size_of(refs, _)) if left.is_limit() => :room_in(refs)
-    (:clock, "-", _) if not right.is_fixed() => :elapsed
-    (:time(stamp), "-", _) if stamp.layout == stamps.now.layout and not right.is_fixed() => :elapsed
+    (:clock, "-", _) if not right.is_fixed() => :elapsed([])
+    (:time(stamp), "-", _) if stamp.layout == stamps.now.layout and not right.is_fixed() =>
+      :elapsed([])
     else => computed_from([left, right])
   }
 }
@@ -430,7 +443,7 @@ fn calculate(operator: Str, a: F64, b: F64) -> Scalar {
 
 // Whether a size that's held below this is bounded. A setting from outside counts.
 pub fn Scalar.is_limit(self) -> Bool {
-  self is not :drifting | :size_of(_, _) | :elapsed and @stamp()?.period != 0.0
+  self is not :drifting | :size_of(_, _) | :elapsed(_) and @stamp()?.period != 0.0
 }
 
 pub fn compare(operator: Str, left: Scalar, right: Scalar) -> Condition {
@@ -463,8 +476,8 @@ fn exceeds(left: Scalar, right: Scalar) -> Condition {
     (:size_of(refs, _), _) if right.is_limit() => :is_large(refs)
     (_, :size_of(refs, _)) if left.is_limit() => :negated(:is_large(refs))
     (:room_in(refs), :number(_)) => :negated(:is_large(refs))
-    (:elapsed, :number(seconds)) if seconds > 0.0 => :timer(seconds)
-    (:number(seconds), :elapsed) if seconds > 0.0 => :negated(:timer(seconds))
+    (:elapsed(since), :number(seconds)) if seconds > 0.0 => :timer(seconds, since)
+    (:number(seconds), :elapsed(since)) if seconds > 0.0 => :negated(:timer(seconds, since))
     (:number(n), :random) if 0.0 < n < 1.0 => :share(n)
     (:random, :number(n)) if 0.0 < n < 1.0 => :share(1.0 - n)
     else => :unknown

@@ -36,7 +36,7 @@ test "remainders, dice and timers have rates" {
   expect share_of_range(bounds.anything, 4.0, "==", 0.0) == :share(0.25)
   expect compare("<", :random, :number(0.25)) == :share(0.25)
   expect compare(">", :random, :number(0.75)) == :share(0.25)
-  expect compare(">", operate("-", :clock, :unknown), :number(5.0)) == :timer(5.0)
+  expect compare(">", operate("-", :clock, :unknown), :number(5.0)) == :timer(5.0, [])
 
   // The time since the program started passes 5 seconds for good.
   expect compare(">", operate("-", :clock, Scalar.clock.frozen()), :number(5.0)) == :unknown

@@ -106,6 +106,7 @@ type Walker {
   pass_began: Int = 0,
   moved: List<Place> = [],                      // in the loops around this code
   first_reads: Map<Path, List<Place>> = Map(),  // the slots that still held what the last pass left
+  timed: Set<Path> = Set(),                     // the moments that the time has been measured from
   open_stretches: List<Int> = [0],              // those around this code
 
   // Generators.

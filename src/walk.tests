@@ -18,6 +18,7 @@ fn outline(pass: [Event]) -> Text {
     :refill(_, _, _) => "refill"
     :may_fail(_) => "may_fail"
     :sleep(_) => "sleep"
+    :restart(_) => "restart"
     :leave_loop => "leave"
     :branch(_, yes, no) => "({outline(yes)} | {outline(no)})"
   })

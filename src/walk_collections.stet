@@ -97,6 +97,7 @@ fn Walker.change(edit self, change: Change, targets: [Ref], key: Key = Key {}) {
 
 fn Walker.add_item(edit self, targets: [Ref], item: Value) {
   for target in targets { @store(target.id, items, item) }
+  @note_restart(values.path_to(targets), item)
   is_unique = targets.all(target => @is_set(target) or @is_known_to_lack(target, item))
   if is_unique { @write_key(targets, item) } else { @change(:add, targets) }
 }

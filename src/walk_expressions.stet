@@ -102,6 +102,7 @@ fn Walker.operate(edit self, site: Site, operator: Str, left: Value, right: Valu
   if operator == "%" and @fill_template(left, right) is some(text) { return text }
   operand = if operator == "%" { @settle(right.scalar) } else { right.scalar }
   var scalar = values.operate(operator, left.scalar, operand)
+  if scalar is :elapsed(_) { scalar = @elapsed_since(right) }
   if scalar is :unknown | :drifting
       and (left.as_key(), right.as_key()) != (left.scalar, right.scalar) {
     as_keys = computed_from([left.as_key(), right.as_key()])
@@ -121,7 +122,7 @@ fn Walker.choice(edit self, test: Expression, yes: Expression, no: Expression) -
   condition = @condition(test)
   if condition == :always { return @evaluate(yes) }
   if condition == never_holds { return @evaluate(no) }
-  var value = unset
+  var value = unset, other = unset
   first = @arm_where(condition, walker => {
     walker.narrow(test, holds: true)
     value = walker.evaluate(yes)
@@ -129,11 +130,16 @@ fn Walker.choice(edit self, test: Expression, yes: Expression, no: Expression) -
 
   second = @arm_where(condition.opposite(), walker => {
     walker.narrow(test, holds: false)
-    value = value.join(walker.evaluate(no))
+    other = walker.evaluate(no)
   })
 
   @fork(condition, first, second)
-  value
+  var chosen = value.join(other)
+  if chosen.path == paths.unknown {
+    chosen.path = @paths.of(:either([@paths.fresh(), value.path, other.path]))
+  }
+
+  chosen
 }
 
 fn Walker.short_circuit(edit self, left: Expression, right: Expression, is_and: Bool) -> Value {
@@ -153,7 +159,12 @@ fn Walker.short_circuit(edit self, left: Expression, right: Expression, is_and: 
     return Value { ..first.join(second), scalar: :test(both_hold) }
   }
 
-  Value { ..first, may_be_none: is_and and first.may_be_none }.join(second)
+  either = Value { ..first, may_be_none: is_and and first.may_be_none }.join(second)
+  if either.refs.is_empty() {
+    Value { ..either, path: @worked_out(if is_and { "and" } else { "or" }, [first, second]) }
+  } else {
+    either
+  }
 }
 
 // Evaluates an expression for its truth.
@@ -203,7 +214,7 @@ fn Walker.may_be_flipped(self, flag: Expression) -> Bool {
 // A list or a count of all the visitors so far says nothing about one who's arriving now.
 fn Walker.may_be_visitor(self, expression: Expression, value: Value) -> Bool {
   refs = if value.scalar is :size_of(sized, _) { sized } else { value.refs }
-  value.scalar is not :drifting | :elapsed
+  value.scalar is not :drifting | :elapsed(_)
     and not @is_kept_collection(refs)
     and clues.suggests_visitor(expression)
 }

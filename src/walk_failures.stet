@@ -106,7 +106,7 @@ fn is_number(scalar: Scalar) -> Bool {
     | :random
     | :clock
     | :time(_)
-    | :elapsed
+    | :elapsed(_)
     | :size_of(_, _)
     | :room_in(_)
     | :test(_)
