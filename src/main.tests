@@ -720,3 +720,52 @@ test "an idle check has no known rate" with scenarios {
     expect run_command("piece.py {rates}") == CommandResult { exit_code: 1, stdout }
   })
 }
+
+test "two shares count the frames on which both hold" with scenarios {
+  python = """
+    import random
+    import sensor
+    nested = [0]
+    joined = []
+    beats = []
+    sparks = []
+    frame = 0
+    while True:
+        frame += 1
+        if frame % 30 == 0:
+            if frame % 1800 == 0:
+                nested.append(sensor.read())
+        if frame % 30 == 0 and frame % 1800 == 0:
+            joined.append(sensor.read())
+        if frame % 6 == 0 and frame % 4 == 0:
+            beats.append(sensor.read())
+        if frame % 10 == 0 and random.random() < 0.1:
+            sparks.append(sensor.read())
+    """
+  stdout = """
+    Main loop: piece.py:8
+    {heading}
+
+    1. beats (list, piece.py:5)
+       about 42,768,000 items at closing, gaining 216,000 a day
+       piece.py:16 adds at intervals: beats.append(sensor.read())
+
+    2. sparks (list, piece.py:6)
+       about 5,132,160 items at closing, gaining 25,920 a day
+       piece.py:18 adds at intervals: sparks.append(sensor.read())
+
+    3. nested (list, piece.py:3)
+       about 285,121 items at closing, gaining 1,440 a day
+       piece.py:12 adds at intervals: nested.append(sensor.read())
+
+    4. joined (list, piece.py:4)
+       about 285,120 items at closing, gaining 1,440 a day
+       piece.py:14 adds at intervals: joined.append(sensor.read())
+
+    Imported but not read: sensor
+
+    """
+  with_piece(python, () => {
+    expect run_command("piece.py {rates}") == CommandResult { exit_code: 1, stdout }
+  })
+}
