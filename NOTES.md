@@ -10,8 +10,6 @@
    the loops around it. So it's one a day if the zone is read once in each pass, which is too few.
 6. **Does `a = downsample(a)` bound `a`, if that function can't be read?** We take it for a filter,
    even behind a size check, so `a` is reported. Trusting it would hide `a = drop_dead(a)`.
-7. **Should `frame % 8 == 0` inside `frame % 4 == 0` count as 1 frame in 32?** We multiply shares as
-   if they were unrelated, which is 4 times too low here. Taking the rarer would often be too high.
 
 ## Rules that must always hold
 1. A collection that's created and discarded within one pass is never reported.
@@ -25,6 +23,7 @@
 8. Taking from one collection never cancels what's added to another, even when they share a name.
 9. A subclass, a queue or a tuple gets the count that a plain list or dictionary would get if used in
    the same way.
+10. The same shares give the same count, whether they're nested or joined.
 
 ## Other rules that a user would notice
 **The season**
@@ -54,8 +53,13 @@
   code that's nested in any other rate in the same way.
 - Under another rate, a visitor condition may never hold, so its `else` is counted in full. Where
   either arm might run, the one that adds more counts.
+- Under several remainders of the same counter, the count is the frames on which all of them hold.
+  `frame + 1` is the same counter as `frame`. Other shares multiply. Nested or joined, in any order,
+  the count and wording are the same. If the remainders take millions of frames to come round again,
+  the count may be a little off.
 - Any other rate that's joined to a condition by `and` keeps its rate, and its `else` is counted in
-  full. Shares or timers that are joined by `or` have no known rate.
+  full. A visitor or a timer isn't a share. Shares or timers that are joined by `or` have no known
+  rate.
 - Of two arms that might each run, only one's bursts count. `n % 100 == 0` is 1 frame in 100, even if
   `n` seldom changes. In these cases a count can be too low.
 - Any other callback, and a `functools.partial`, is taken to run up to once in each frame.

@@ -1,6 +1,7 @@
 // Picks out what a program's events do to one collection, as steps that can be weighed. Conditions
 // are settled as they would be once that collection is large.
 part ledger_members
+part ledger_shares
 part ledger_timers
 
 import ./balance { Amount, Chance, Count, Share, Step }
@@ -9,6 +10,7 @@ import ./heap { Line, Place }
 import ./members { Members, Mention, Reach }
 import ./paths { Path }
 import ./season { Season }
+import ./shares
 import ./sizes { Sizes }
 import ./subjects { Involvement, Subject }
 import ./values { Condition, Key, Ref, Stock }
@@ -62,7 +64,8 @@ type Ledger {
   stash: Stash = :unused,
   can_leave_loop: Bool = false,
   fewest_ticks: Amount = Int.max_value(),  // of the timers around this code
-  restarts: List<Restart> = [],            // in the blocks around this code
+  shares: Within? = none,
+  restarts: List<Restart> = [],  // in the blocks around this code
   entries: Set<Entry> = Set(),
 
   // Keys from the clock, by their spellings.
@@ -412,7 +415,14 @@ fn Ledger.enter(edit self, entry: Entry) -> List<Step> {
 }
 
 // How likely a condition is to hold, or if it's reversed, not to.
-data Odds { kind: Likelihood, is_reversed: Bool = false }
+data Odds {
+  kind: Likelihood,
+  is_reversed: Bool = false,
+  shares: Condition? = none,  // if its rate comes from these
+  within: Within? = none,     // the same, with those around them
+  is_usual: Bool = false,     // Each of them is the opposite of a share.
+}
+
 type Likelihood = by_size | by(Chance)
 
 const when_large = Odds { kind: :by_size }
@@ -423,7 +433,7 @@ fn Odds.is_certainly(self, answer: Bool) -> Bool { @kind is not :by(_) and @is_r
 fn Ledger.odds(edit self, condition: Condition) -> Odds {
   match condition {
     :visitor => Odds { kind: :by(:visitor) }
-    :share(share) => Odds { kind: :by(:share(@season.share_of_frames(share))) }
+    :share(_) | :remainder(_) => @odds_of_shares([condition])
     :timer(seconds, _) => Odds { kind: :by(:limited_for_each(@season.ticks(seconds))) }
     :is_large(refs) if @is_checked(refs) => when_large
     :is_full(refs, size) if @is_checked(refs) and not @is_past(refs, size) => {
@@ -443,8 +453,8 @@ fn Ledger.odds(edit self, condition: Condition) -> Odds {
       odds = @odds(inner)
       if odds == unknown_odds { odds } else { Odds { ..odds, is_reversed: not odds.is_reversed } }
     }
-    :both(first, second) => {
-      odds = odds_of_both(@odds(first), @odds(second))
+    :both(_, _) => {
+      odds = @odds_of_all(condition)
       if odds.kind is :by_size { odds } else { @odds_with_cooldown(condition) else odds }
     }
     :unknown | :always | :is_large(_) | :is_full(_, _) | :in_stock(_) => unknown_odds
@@ -500,10 +510,11 @@ fn odds_of_both(a: Odds, b: Odds) -> Odds {
   }
 
   if b.is_certainly(false) or a.is_certainly(true) { return b }
-  rare = [a, b].first_where(odds => odds != unknown_odds and not odds.is_reversed)
-    else return unknown_odds
+  rare = [a, b].first_where(
+    odds => odds != unknown_odds and not odds.is_reversed and not odds.is_usual
+  ) else return unknown_odds
   :by(rate) = rare.kind.at_full_rate() else panic("a size check is certain")
-  Odds { kind: :by(:at_most(rate)) }
+  Odds { ..rare, kind: :by(:at_most(rate)) }
 }
 
 fn Likelihood.at_full_rate(self) -> Likelihood {
@@ -514,10 +525,16 @@ fn Ledger.branch(edit self, odds: Odds, yes: [Event], no: [Event], outer: Freque
   (taken, other) = if odds.is_reversed { (no, yes) } else { (yes, no) }
   (if_taken, otherwise) = frequencies(odds.kind)
   outer_ticks = @enter_timer(odds.kind)
-  first = @steps(taken, outer.under(if_taken))
+  otherwise_within = if other.is_empty() { none } else { @within_other_arm(odds) }
+  outer_shares = copy @shares
+  if odds.within is not none { @shares = odds.within }
+  first = @steps(taken, outer.under(if odds.is_usual { :most_frames } else { if_taken }))
   @fewest_ticks = outer_ticks
+  @shares = otherwise_within
   second = @steps(other, outer.under(otherwise))
+  @shares = outer_shares
   :by(chance) = odds.kind else return first
+  if chance is :share(share) { return @share_branch(share, first, second, otherwise_within) }
 
   // A cooldown may let every visitor through, but it isn't sure to. So if it's those that it turns
   // away who are added, it's taken to let as few through as it can.

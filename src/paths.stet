@@ -58,6 +58,22 @@ pub fn Paths.number_at(self, path: Path) -> F64? {
   if @way(path) is :number(bits) { F64.from_bits(bits) } else { none }
 }
 
+// The counter that a number goes by, and how far ahead of it that is, as far as a remainder by
+// `divisor` can tell.
+pub fn Paths.counter_in(self, path: Path, divisor: F64) -> (Path, F64) {
+  :worked_out(operator, [left, right]) = @way(path) else return (path, 0.0)
+  (inner, lead) = match (@number_at(left), operator, @number_at(right)) {
+    (_, "+", some(n)) => (left, n)
+    (some(n), "+", _) => (right, n)
+    (_, "-", some(n)) => (left, -n)
+    (_, "%", some(n)) if n.floor_mod(divisor) == 0.0 => (left, 0.0)
+    else => return (path, 0.0)
+  }
+
+  (counter, more) = @counter_in(inner, divisor)
+  (counter, lead + more)
+}
+
 // The object that it's a field or an item of.
 pub fn Paths.owner(self, path: Path) -> Path? {
   if @way(path) is :field(owner, _, _) | :item(owner, _, _) { owner } else { none }

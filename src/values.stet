@@ -2,6 +2,7 @@
 import ./bounds { Bounds }
 import ./grain { Grain, Operand }
 import ./paths { Path }
+import ./shares { Remainder }
 import ./stamps { Stamp }
 import ./syntax { FileSite }
 
@@ -76,6 +77,7 @@ pub type Condition =
   | always
   | visitor
   | share(F64)
+  | remainder(Remainder)  // a share that goes by a counter
   | timer(seconds: F64, since: List<Path>)  // Assigning to one of these starts it again.
   | is_large(List<Ref>)  // holds once the collection is past some size
   | is_full(List<Ref>, size: F64?)  // holds at exactly one size
@@ -146,6 +148,7 @@ fn Condition.without_paths(self) -> Condition {
     :is_large(refs) => :is_large(without_paths(refs))
     :is_full(refs, size) => :is_full(without_paths(refs), size)
     :timer(seconds, _) => :timer(seconds, [])
+    :remainder(test) => :share(test.share())
     :negated(inner) => :negated(inner.without_paths())
     :both(a, b) => :both(a.without_paths(), b.without_paths())
     else => self
@@ -272,7 +275,8 @@ fn Condition.join(self, other: Condition) -> Condition {
       :is_full(merged(a, b), if size == same { size } else { none })
     (:negated(a), :negated(b)) => :negated(a.join(b))
     (:both(a, b), :both(c, d)) => :both(a.join(c), b.join(d))
-    else => if self == other { self } else { :unknown }
+    _ if self == other => self
+    else => if @without_paths() == other.without_paths() { @without_paths() } else { :unknown }
   }
 }
 

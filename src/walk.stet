@@ -37,6 +37,7 @@ import ./events { Change, Event, Failure, Loop, Pace, Rounds }
 import ./grain { Grain }
 import ./heap { Code, Form, Heap, Junction, Line, Object, Origin, Place, Reading, items }
 import ./paths { Path, Paths, Sequence, Way }
+import ./shares
 import ./stamps { Stamp }
 import ./syntax {
   Action, Argument, Exit, Expression, FileSite, Function, Handler, Kind, Module, Parameter, Site,

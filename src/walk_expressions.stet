@@ -196,9 +196,7 @@ fn Walker.truth(self, expression: Expression, value: Value) -> Condition {
     return if number == 0.0 { never_holds } else { :always }
   }
 
-  if value.scalar.as_number() is :below(limit) {
-    return values.share_of_range(value.bounds, limit, "!=", 0.0)
-  }
+  if value.scalar.as_number() is :below(limit) { return @share_where(value, limit, "!=", 0.0) }
 
   is_plain = expression is not :negation(_) | :comparison(_, _, _)
   if is_plain and @may_be_visitor(expression, value) { return :visitor }
@@ -229,9 +227,9 @@ fn Walker.compare(edit self, operator: Str, left: Expression, right: Expression)
   is_size_check = a.scalar is :size_of(_, _) or b.scalar is :size_of(_, _)
   if operator is not "==" | "!=" and not is_size_check { @check_operands(operator, a, b) }
   known = match (a.scalar.as_number(), b.scalar.as_number()) {
-    (:below(limit), :number(n)) => values.share_of_range(a.bounds, limit, operator, n)
+    (:below(limit), :number(n)) => @share_where(a, limit, operator, n)
     (:number(n), :below(limit)) if relatives(operator) is some((_, mirrored)) => {
-      values.share_of_range(b.bounds, limit, mirrored, n)
+      @share_where(b, limit, mirrored, n)
     }
     (:size_of(_, _), :size_of(_, _)) =>
       values.compare(operator, @settle(a.scalar), @settle(b.scalar))

@@ -105,3 +105,17 @@ fn calls_nothing(expression: Expression) -> Bool {
     else => false
   }
 }
+
+// How often `x operator n` holds, where x is a remainder or a throw of the dice below `limit`.
+fn Walker.share_where(self, x: Value, limit: F64, operator: Str, n: F64) -> Condition {
+  if operator == "!=" { return @share_where(x, limit, "==", n).opposite() }
+  :worked_out("%", [dividend, _]) =
+    @paths.way(x.path) else return values.share_of_range(x.bounds, limit, operator, n)
+
+  // What a test further out has shown of it is allowed for when the two are put together.
+  plain = values.share_of_range(Bounds { ..x.bounds, low: 0.0 }, limit, operator, n)
+  :share(share) = plain else return plain
+  (counter, lead) = @paths.counter_in(dividend, limit)
+  start = if operator == "==" { n } else { 0.0 }
+  :remainder(shares.remainder(counter, limit, start - lead, share * limit) else return plain)
+}
