@@ -769,3 +769,44 @@ test "two shares count the frames on which both hold" with scenarios {
     expect run_command("piece.py {rates}") == CommandResult { exit_code: 1, stdout }
   })
 }
+
+test "a copy that's trimmed in place bounds the list that it refills" with scenarios {
+  python = """
+    import sensor
+    lanes = [[] for _ in range(4)]
+    rows = [[] for _ in range(4)]
+    pads = [[] for _ in range(4)]
+    recent = []
+    while True:
+        for lane in lanes:
+            lane.append(sensor.read())
+        for each in lanes:
+            if len(each) > 60:
+                each.pop(0)
+        channel = sensor.channel()
+        rows[channel].append(sensor.read())
+        if len(rows[channel]) > 60:
+            rows[channel].pop(0)
+        pad = pads[channel]
+        pad.append(sensor.read())
+        del pads[channel][:-60]
+        recent.append(sensor.read())
+        kept = recent.copy()
+        del kept[:-100]
+        recent.clear()
+        recent.extend(kept)
+    """
+  stdout = """
+    Main loop: piece.py:6
+    {heading}
+
+    No collection appears to grow without bound.
+
+    Bounded: lanes[…], rows[…], pads[…], recent
+    Imported but not read: sensor
+
+    """
+  with_piece(python, () => {
+    expect run_command("piece.py {rates}") == CommandResult { stdout }
+  })
+}
