@@ -91,8 +91,9 @@
   only sometimes. `del ys[:len(xs) - 300]` is such a check too.
 - Keeping a slice of limited length is a reset, unless the rest is kept too, as in `a = a + a[-3:]`.
   It isn't one either if the same new list takes in all of the old one on some other path.
-- Emptying a collection isn't a reset if a whole or filtered copy of it is then put back, even one
-  that was trimmed in place meanwhile.
+- Emptying a collection isn't a reset if a whole or filtered copy of it is then put back. What's done
+  to that copy between its last filling and its return counts as done to the collection, so a copy
+  that's cut to a limited length bounds it. If several copies may be put back, each must be cut.
 - `len(a) == 100` is a size check only if items come one at a time, and it isn't known to start past
   that size. A `maxlen` that may be None is no limit. A limit from outside is taken to stay the same.
 
@@ -143,6 +144,8 @@
   if `popitem` keeps taking the fixed key, or `pop(key, None)` is given one that has already gone.
 - A wide bit mask and a pair of random numbers pass for fixed keys.
 - Giving a collection a value that can't be traced to it is a reset, as `a = sum([a, [x]], [])` is.
+- Putting a copy back is missed if the collection was emptied an item at a time, or if the copy goes
+  back by `while kept:` or by an assignment that follows `clear()`.
 - A removal in another process is taken for a thread's, and a coroutine runs even if it isn't awaited.
 - A number that's kept in range by reversing its step, and not by setting it back, seems to grow.
 - A timer isn't recognized if the time that has passed is first put in a variable, so its count is

@@ -125,3 +125,36 @@ test "emptying a list is no reset if its items are put back" {
 expect trail(
   "trail.append(1); alive = []\nwhile trail:\n  if x := trail.pop(): alive.append(x)\ntrail = alive"
 ) == "trail <=864"
+
+test "what's done to a copy counts for the list that's emptied and refilled from it" {
+  cycle = "trail.append(1); kept = trail[:]\nCHANGE\ntrail.clear(); trail.extend(kept)"
+  cut = each("del kept[:-9]", "if len(kept) > 9: kept.pop(0)", "if len(kept) > 9: kept = kept[-9:]")
+  expect trail(cycle.replace("CHANGE", cut)) == ""
+  expect trail(cycle.replace("CHANGE", "kept.append(2)")) == "trail 1728"
+  expect trail(cycle.replace("CHANGE", "trail.append(2); kept.pop()")) == "trail 864"
+}
+
+test "cutting a copy does no good if the list may get all of its items back" {
+  keep = each(
+    "if ready(): del kept[:-9]\ntrail.clear(); trail.extend(kept)",
+    "if ready(): kept = kept[-9:]\ntrail.clear(); trail.extend(kept)",
+    "trail.clear(); trail.extend(kept); del kept[:-9]",
+    "trail.clear()\nif len(trail) > 9: del kept[:-9]\ntrail.extend(kept)",
+    "whole = sorted(kept); del kept[:-9]; trail.clear(); trail.extend(whole)",
+    "kept[:] = kept[-9:]\nif ready(): trail = kept",
+  )
+
+  expect trail("trail.append(1); kept = trail[:]\n{keep}") == "trail 864"
+}
+
+test "a row that's refilled from a copy of itself is bounded only if that copy was cut" {
+  setup = "rows = [[], []]"
+  cycle = "rows[1].append(1)\nfor row in rows: kept = row[:]; CHANGE; row.clear(); row.extend(kept)"
+  expect looping(setup, cycle.replace("CHANGE", "del kept[:-9]")) == ""
+  expect looping(setup, cycle.replace("CHANGE", "pass")) == "rows[…] 864"
+  expect looping(
+    setup,
+    "rows[1].append(1); copies = [row[:] for row in rows]; del copies[0][:-9]\n"
+      + "for row, kept in zip(rows, copies): row.clear(); row.extend(kept)",
+  ) == "rows[…] 864"
+}

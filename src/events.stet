@@ -26,7 +26,10 @@ pub type Change =
   | remove
   | reset
 
-pub type Rounds = counted(Count) | each_of(List<Ref>) | while_holds(Condition)
+pub type Rounds =
+  | counted(Count)
+  | each_of(List<Ref>, through: List<Ref>)  // It may go through an unchanged copy of them.
+  | while_holds(Condition)
 
 // Whether the body of a loop may cut that loop short.
 pub fn can_leave(body: [Event]) -> Bool {
@@ -58,8 +61,10 @@ pub fn Loop.narrowed(self, is_chosen: fn(Event) -> Bool) -> Loop {
   }
 }
 
+pub fn has(block: [Event], is_chosen: fn(Event) -> Bool) -> Bool { narrowed(block, is_chosen).1 }
+
 // Also returns whether any was chosen.
-fn narrowed(block: [Event], is_chosen: fn(Event) -> Bool) -> (List<Event>, Bool) {
+pub fn narrowed(block: [Event], is_chosen: fn(Event) -> Bool) -> (List<Event>, Bool) {
   var kept = List<Event>(), has_any = false
   for event in block {
     match event {

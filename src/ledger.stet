@@ -1,5 +1,6 @@
 // Picks out what a program's events do to one collection, as steps that can be weighed. Conditions
 // are settled as they would be once that collection is large.
+part ledger_copies
 part ledger_members
 part ledger_shares
 part ledger_timers
@@ -13,7 +14,7 @@ import ./season { Season }
 import ./shares
 import ./sizes { Sizes }
 import ./subjects { Involvement, Subject }
-import ./values { Condition, Key, Ref, Stock }
+import ./values { Condition, Id, Key, Ref, Stock }
 import ./walk { Program }
 
 // A line that bears on the collection's size.
@@ -62,6 +63,8 @@ type Ledger {
   has_exact_check: Bool = false,
   is_replaced: Bool = false,  // Whenever this code runs, the subject is given a new value.
   stash: Stash = :unused,
+  copies: Set<Id> = Set(),        // those that have been filled, and not yet put back
+  put_backs: List<PutBack> = [],  // anywhere in the pass
   can_leave_loop: Bool = false,
   fewest_ticks: Amount = Int.max_value(),  // of the timers around this code
   shares: Within? = none,
@@ -176,24 +179,36 @@ fn Ledger.pass_when(edit self, condition: Condition, pass: [Event]) -> List<Step
 
 // Changes that may be meant for another collection are weighed on their own, as if under an `if`.
 fn Ledger.pass(edit self, pass: [Event], frequency: Frequency) -> List<Step> {
-  @wanted = :certainly
+  certain = @pass_of(:certainly, pass, frequency)
+  certain + branch(:unknown, @pass_of(:perhaps, pass, :sometimes), [])
+}
+
+fn Ledger.pass_of(
+  edit self,
+  wanted: Involvement,
+  pass: [Event],
+  frequency: Frequency,
+) -> List<Step> {
+  @wanted = wanted
   @stash = :unused
-  certain = @steps(pass, frequency)
-  @wanted = :perhaps
-  @stash = :unused
-  certain + branch(:unknown, @steps(pass, :sometimes), [])
+  @copies.clear()
+  @put_backs = if @subject.stashes.is_empty() { [] } else { @put_backs_in([], pass) }
+  @steps(pass, frequency)
 }
 
 fn Ledger.steps(edit self, block: [Event], frequency: Frequency) -> List<Step> {
   was_replaced = @is_replaced
-  @is_replaced = was_replaced or block.any(event => @replacement(event) is not none)
+  @is_replaced =
+    was_replaced or block.any(event => @replacement(event) is not none and not @refills_copy(event))
   dates_written = @dates_written.size
   stash = @stash
   restarts = @restarts.size
   @restarts += restarts_in(block)
   var steps = List<Step>()
-  for event in block {
+  for at, event in block {
     match event {
+      :change(:reset, targets, _, _)
+        if @is_filled_again(targets, block[..at], block[at + 1..]) => {}
       :change(change, targets, line, key) => {
         steps += @change(Entry { line, change, frequency }, targets, key)
       }
@@ -203,8 +218,12 @@ fn Ledger.steps(edit self, block: [Event], frequency: Frequency) -> List<Step> {
       }
       :rebind(_, _, _, line) | :refill(_, _, line) => {
         value = @replacement(event) else continue
-        if @subject.involvement(value) == :not_at_all {
-          steps += @reset(Entry { line, change: :reset, frequency })
+        if @subject.involvement(value) != :not_at_all { continue }
+        entry = Entry { line, change: :reset, frequency }
+        steps += if event is :refill(targets, _, _) {
+          @change(entry, targets, Key {})
+        } else {
+          @reset(entry)
         }
       }
       :branch(:in_stock(stocks), rest, _) if stocks.all(stock => @is_in_stock(stock)) => {
@@ -213,21 +232,22 @@ fn Ledger.steps(edit self, block: [Event], frequency: Frequency) -> List<Step> {
       :branch(condition, yes, no) if condition.has_timer() =>
         steps += @timed_branch(condition, yes, no, frequency)
       :branch(condition, yes, no) => steps += @branch(@odds(condition), yes, no, frequency)
-      :repeat(:each_of(refs), body, _) if @puts_back(refs, body) is some(line) => {
+      :repeat(:each_of(refs, through), body, _) if @puts_back(refs, body) is some(line) => {
         was_emptied = replace(edit @stash, :unused) == :only_copy
+        for id in @with_carriers(through) { _ = @copies.swap_remove(id) }
         steps += if was_emptied {
-          @carry_over(body, line, frequency) else [Step.reset]
+          @put_back(body, line, frequency)
         } else {
-          @repeat(:each_of(refs), body, frequency)
+          @repeat(:each_of(refs, through), body, frequency)
         }
       }
-      :repeat(:each_of(refs), body, _)
+      :repeat(:each_of(refs, _), body, _)
           if @is_involved(refs)
             and not @members.pours(refs, body)
             and @filling_line(body) is some(line) => {
         steps += @carry_over(body, line, frequency) else []
       }
-      :repeat(:each_of(refs), body, _) if @subject.is_inside(refs) and @resets_each(body) => {
+      :repeat(:each_of(refs, _), body, _) if @subject.is_inside(refs) and @resets_each(body) => {
         steps += @steps(body, frequency) + [Step.reset]
       }
       :repeat(rounds, body, round) if @comes_once(round) =>
@@ -256,8 +276,16 @@ fn Ledger.replacement(self, event: Event) -> List<Ref>? {
   }
 }
 
+fn Ledger.refills_copy(self, event: Event) -> Bool {
+  event is :refill(targets, _, _) and not @subject.is_among(targets)
+}
+
 fn Ledger.change(edit self, entry: Entry, targets: [Ref], key: Key) -> List<Step> {
-  if @stash == :unused and @subject.is_stashed_in(targets) { @stash = :filled }
+  if @subject.is_stashed_in(targets) {
+    if @stash == :unused { @stash = :filled }
+    @copies.extend(targets.map(target => target.id))
+  }
+
   if entry.change == :reset and @wanted == :certainly and @is_discarded_with(targets) {
     return @enter(entry)
   }
@@ -283,8 +311,7 @@ fn Ledger.change(edit self, entry: Entry, targets: [Ref], key: Key) -> List<Step
 fn Ledger.reset(edit self, entry: Entry) -> List<Step> {
   if @stash == :unused { return @enter(entry) }
   @stash = :only_copy
-  @entries.add(Entry { ..entry, change: :remove, frequency: :sometimes })
-  []
+  @empty_with_copies(entry)
 }
 
 // A key from the clock adds an item when it's written, but only if the clock has moved on.
@@ -373,8 +400,8 @@ fn Ledger.repeat(edit self, rounds: Rounds, body: [Event], outer: Frequency) -> 
   odds = match rounds {
     :while_holds(:always) => when_large
     :while_holds(condition) => @odds(condition)
-    :each_of(refs) if @is_checked(refs) => when_large
-    :each_of(_) | :counted(_) => unknown_odds
+    :each_of(refs, _) if @is_checked(refs) => when_large
+    :each_of(_, _) | :counted(_) => unknown_odds
   }
 
   count = @sizes.count(rounds)

@@ -180,7 +180,7 @@ fn Tracer.lift_shared_changes(edit self, yes: Block, no: Block) {
 fn Tracer.trace_loop(edit self, rounds: Rounds, body: [Event]) {
   block = @new_block()
   if rounds is :while_holds(condition) { @checks += condition.checks() }
-  if rounds is :each_of(sources) {
+  if rounds is :each_of(sources, _) {
     @checks.push(sources)
 
     // Copying each item only carries it over into the subject's next version.

@@ -107,7 +107,7 @@ fn Members.survey(edit self, block: [Event]) {
       }
       :repeat(rounds, body, round) => {
         if rounds is :while_holds(condition) { @note_checks(condition) }
-        if rounds is :each_of(refs) and not @subject.is_inside(refs) {
+        if rounds is :each_of(refs, _) and not @subject.is_inside(refs) {
           @note(refs)
           if @destination_of(refs, body) is some(path) and path == @path_to(refs) {
             @keepers.add(path)
@@ -307,7 +307,7 @@ fn Members.is_as_long(self, sequence: Path, other: Path) -> Bool {
 
 fn Members.length(self, path: Path) -> Int? {
   sequence = try @program.paths.sequences.get(path)
-  if @sizes.count(:each_of(sequence.refs)) is :exactly(n) { n } else { sequence.length }
+  if @sizes.count_of(sequence.refs) is :exactly(n) { n } else { sequence.length }
 }
 
 // The round that a key is, or that picked it from a sequence of keys.

@@ -28,18 +28,20 @@ pub fn Sizes.count(self, rounds: Rounds) -> Count {
     :counted(count) => count
     :while_holds(:visitor) => :per_visitor
     :while_holds(_) => :unknown
-    :each_of(refs) => {
-      [first, ..] = refs else return :unknown
-      var count = @size_of(first)
-      for ref in refs { count = either(count, @size_of(ref)) }
-      count
-    }
+    :each_of(refs, _) => @count_of(refs)
   }
+}
+
+pub fn Sizes.count_of(self, refs: [Ref]) -> Count {
+  [first, ..] = refs else return :unknown
+  var count = @size_of(first)
+  for ref in refs { count = either(count, @size_of(ref)) }
+  count
 }
 
 // Whether a collection has the items that some code needs. Returns none if its size isn't known.
 pub fn Sizes.has(self, stock: Stock) -> Bool? {
-  :exactly(size) = @count(:each_of(stock.refs)) else return none
+  :exactly(size) = @count_of(stock.refs) else return none
   if stock.is_exact { size == stock.count } else { size >= stock.count }
 }
 
@@ -48,7 +50,7 @@ pub fn Sizes.set_average(edit self, id: Id, size: Amount) { @averages[id] = size
 
 // The average length of a loop over a growing collection.
 pub fn Sizes.average(self, rounds: Rounds) -> Amount? {
-  :each_of(refs) = rounds else return none
+  :each_of(refs, _) = rounds else return none
   refs.filter_map(ref => @averages.get(ref.id)).max()
 }
 

@@ -16,6 +16,7 @@ pub data Subject {
   next_versions: Set<Id> = Set(),    // built from it to take its place, as in `a = a + [b]`
   shared_versions: Set<Id> = Set(),  // those of them that may be another subject's instead
   stashes: Set<Id> = Set(),          // the copies whose items are put back in it
+  stash_slices: Set<Id> = Set(),     // what's cut from those, and may be put back instead
   owners: Map<Id, Int> = Map(),      // the objects that it's inside, each with the `[…]` above it
   outer_places: Set<Place> = Set(),  // where those are kept
   homes: Set<Place> = Set(),         // where that name keeps them
@@ -53,6 +54,7 @@ pub fn find(heap: Heap) -> List<Subject> {
   var found = by_name.values(), claims = Map<Id, Int>()
   for edit subject in found {
     subject.find_next_versions(heap)
+    subject.find_stash_slices(heap)
     for id in subject.next_versions { claims.increment(id) }
   }
 
@@ -71,6 +73,14 @@ fn Subject.find_next_versions(edit self, heap: Heap) {
     .filter(id => not extras.has(id) and heap.ancestors([id]).has_any(@ids))
   @next_versions.extend(successors)
   @ids.extend(successors.filter(id => not heap.objects[id].is_from_setup))
+}
+
+fn Subject.find_stash_slices(edit self, heap: Heap) {
+  if @stashes.is_empty() { return }
+  whole = @stashes.union(@ids)
+  for id, object in heap.objects {
+    if object.is_excerpt and object.sources.has_any(whole) { @stash_slices.add(id) }
+  }
 }
 
 // In `a = a + a[-3:]`, all of `a` is kept, so the slice adds to it and doesn't cut it down.
@@ -121,6 +131,7 @@ pub fn Subject.is_touched_by(self, event: Event) -> Bool {
       @ids.has(target.id)
         or @next_versions.has(target.id)
         or @stashes.has(target.id)
+        or @stash_slices.has(target.id)
         or @owners.has(target.id)
     })
     :rebind(places, _, _, _) => places.any(place => @homes.has(place) or @outer_places.has(place))

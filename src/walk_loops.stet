@@ -117,7 +117,7 @@ fn Walker.rounds_over(self, sequence: Value) -> Rounds {
   match sequence.scalar {
     :range(length) => rounds_up_to(length)
     _ if sequence.length is some(length) => :counted(:exactly(length))
-    else => :each_of(@original_of(sequence))
+    else => :each_of(@original_of(sequence), @containers(sequence))
   }
 }
 
@@ -125,7 +125,7 @@ fn rounds_up_to(length: Scalar) -> Rounds {
   match length.as_number() {
     :number(n) => :counted(:exactly(n.ceil().to_int_clamped(0, Int.max_value())))
     :below(n) => :counted(:at_most((n - 1.0).ceil().to_int_clamped(0, Int.max_value())))
-    :size_of(refs, _) => :each_of(refs)
+    :size_of(refs, _) => :each_of(refs, refs)
     :room_in(refs) => :while_holds(:negated(:is_large(refs)))
     else => :counted(:unknown)
   }

@@ -61,7 +61,7 @@ fn Walker.evidence_for_for(self, source: Expression, rounds: Rounds, before: Tal
   if @is_in_pass { return none }
   if clues.suggests_endless(source) { return :certain }
   if @pauses == before.pauses { return none }
-  is_from_outside = rounds is :each_of(refs) and refs.any(ref => @form(ref) is :outside(_, _))
+  is_from_outside = rounds is :each_of(refs, _) and refs.any(ref => @form(ref) is :outside(_, _))
   if is_from_outside { :likely } else { :possible }
 }
 
