@@ -424,7 +424,10 @@ fn Ledger.repeat(edit self, rounds: Rounds, body: [Event], outer: Frequency) -> 
   // One that may be cut short can still be sure of its first round.
   is_entered = odds.is_certainly(true) or count is :exactly(n) and n > 0
   if can_leave and is_entered and balance.always_shrinks(steps) { return steps }
-  if not odds.is_certainly(true) and @sizes.average(rounds) is some(length) {
+
+  // The subject's own growth says nothing of the length of any one of its members.
+  is_over_own = odds.is_certainly(true) or rounds is :each_of(refs, _) and @is_involved(refs)
+  if not is_over_own and @sizes.average(rounds) is some(length) {
     return [:repeat(:unknown, [:repeat(:at_most(length), steps)])]
   }
 

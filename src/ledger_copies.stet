@@ -37,9 +37,13 @@ fn Ledger.with_carriers(self, refs: [Ref]) -> Set<Id> {
 // What it comes to when the subject is emptied while there are copies of it.
 fn Ledger.empty_with_copies(edit self, entry: Entry) -> List<Step> {
   coming = @put_backs.filter(each => each.copies.has_any(@copies)).map(each => each.changes)
-  if not coming.is_empty() and coming.all(changes => balance.always_resets(changes.pass)) {
-    return @enter(entry)
+  is_reset = if coming.is_empty() {
+    @focus is not none  // They go to other members, and are counted there.
+  } else {
+    coming.all(changes => balance.always_resets(changes.pass))
   }
+
+  if is_reset { return @enter(entry) }
 
   @entries.add(Entry { ..entry, change: :remove, frequency: :sometimes })
   [changes] = coming else return []

@@ -115,3 +115,11 @@ test "two changes that may each be to either list aren't sure to be to the same 
   expect looping("a = []; b = []", "b.append(1); a, b = b, a; b.clear()") == ""
   expect looping("a = []; b = []", "for e in a, b: e.append(1)\nfor e in a, b: e.pop()") == ""
 }
+
+test "a row that's poured into another and emptied is counted as a list of its own would be" {
+  pour = each("B.extend(A); A.clear()", "kept = A[:]; A.clear(); B.extend(kept)")
+  body = "A.append(1); {pour}"
+  expect looping("a = []; b = []", body.replace("A", "a").replace("B", "b")) == "b >=864"
+  expect looping("rows = [[], []]", body.replace("A", "rows[0]").replace("B", "rows[1]"))
+    == "rows[…] >=864"
+}
