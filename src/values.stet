@@ -168,7 +168,9 @@ fn Value.join_all_but_refs(edit self, other: Value) {
   @bounds = @bounds.join(other.bounds)
   @grain = @grain.join(other.grain)
   @may_be_none = @may_be_none or other.may_be_none
-  if not other.makers.is_empty() { @makers = Set.of(@makers + other.makers).into_list() }
+  if not other.makers.is_empty() and other.makers != @makers {
+    @makers = Set.of(@makers + other.makers).into_list()
+  }
 }
 
 pub fn joined(all: [Value]) -> Value {

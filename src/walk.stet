@@ -154,13 +154,13 @@ pub fn follow(sources: [Source], loop_line: Int? = none) -> Program {
   loop {
     revision = heap.revision
     walker = walk_once(sources, heap, named_loop, main_loops, rebuilt_tuples)
-    if walker.heap.revision != revision {
+    if not rebuilt_tuples.has_all(walker.chosen_tuples) {
+      rebuilt_tuples.add_all(walker.chosen_tuples)
+      heap = Heap.new()
+    } else if walker.heap.revision != revision {
       heap = take walker.heap
     } else if not main_loops.has_all(walker.chosen_loops) {
       main_loops.add_all(walker.chosen_loops)
-      heap = Heap.new()
-    } else if not rebuilt_tuples.has_all(walker.chosen_tuples) {
-      rebuilt_tuples.add_all(walker.chosen_tuples)
       heap = Heap.new()
     } else {
       return Program {
