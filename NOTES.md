@@ -1,21 +1,14 @@
 # Notes
 
 ## Open questions
-1. **How much can fail under `except Exception`?** Almost any line could, with a value of the wrong
-   type, and then no size check in such a block would count. So three things that seldom fail count
-   only where a handler names their exception: arithmetic or a comparison on the wrong type, a
-   constant that's missing from a package, and looking in a collection from a loop over it. If one
-   of them does keep failing under `except Exception`, its leak is missed.
-2. **Does `(today, zone)` add one item a day, or one for each zone?** We count one for each round of
-   the loops around it. So it's one a day if the zone is read once in each pass, which is too few.
-6. **Does `a = downsample(a)` bound `a`, if that function can't be read?** We take it for a filter,
-   even behind a size check, so `a` is reported. Trusting it would hide `a = drop_dead(a)`.
+None.
 
 ## Rules that must always hold
 1. A collection that's created and discarded within one pass is never reported.
 2. Writing again and again to a fixed set of keys counts as bounded.
 3. A removal that happens only sometimes never cancels an addition that happens every time.
-   That includes one that a caught failure can skip.
+   That includes one that a caught failure can skip, with one exception: the three failures that
+   seldom happen (see Removals) count only where a handler names their exception.
 4. A check on another collection's size never hides one that really grows.
 5. The largest collection at closing comes first, and none that grows is left out of the ranking.
 6. I'm never told that all is well when my program couldn't be read, or its main loop wasn't found.
@@ -78,6 +71,11 @@
 - Any call to another package may raise anything. A division, a lookup of a key, a position or an
   attribute, a conversion to a number, an unpacking and an assertion may raise what Python's do,
   unless the source shows that they can't. So may `math.sqrt`, `max`, `remove` and their like.
+- Almost any line could fail under `except Exception`, and then no size check in such a block would
+  count. So three things that seldom fail count only where a handler names their exception:
+  arithmetic or a comparison on the wrong type, a constant that's missing from a package, and looking
+  in a collection from a loop over it. If one keeps failing under `except Exception`, its leak is
+  missed.
 - A removal that fails, as `del a[key]` may, takes nothing out. A size check stays good if nothing
   that can fail comes between it and the addition.
 - A generator may stop at any `yield`, or never start, unless a loop that can't be cut short, or
@@ -94,6 +92,8 @@
 - Emptying a collection isn't a reset if a whole or filtered copy of it is then put back. What's done
   to that copy between its last filling and its return counts as done to the collection, so a copy
   that's cut to a limited length bounds it. If several copies may be put back, each must be cut.
+- `a = downsample(a)` is taken for a filter if that function can't be read, even behind a size check,
+  so `a` is reported. Trusting it would hide `a = drop_dead(a)`.
 - `len(a) == 100` is a size check only if items come one at a time, and it isn't known to start past
   that size. A `maxlen` that may be None is no limit. A limit from outside is taken to stay the same.
 
@@ -135,6 +135,8 @@
   Where the clock sets the pace, its line says "adds at intervals". Without the date, those parts,
   the weekday and the year are a fixed set. Text and numbers are alike, and `int(time.time())` holds
   the date. Anything's `.hour` or `.day` is taken to come from the clock.
+- A key such as `(today, zone)` adds one item a day for each round of the loops around it. So it's
+  one a day if the zone is read once in each pass, which is too few.
 - A random number from more than a million choices is a new key each time.
 
 **What it can't see**
