@@ -38,7 +38,8 @@ TIMERS = [
 IDLE = [
     "if coin(): SET\nif DUE: ADD", "if coin(): SET\nelif DUE: ADD", "if DUE: ADD\nif coin(): SET",
     "if coin(): SET\nif WAITING: continue\nADD", "if DUE:\n    ADD\n    if coin(): SET",
-    "if DUE:\n    if coin(): SET\n    else: ADD", "if DUE:\n    ADD\n    if coin(): continue\n    SET",
+    "if DUE:\n    if coin(): SET\n    else: ADD",
+    "if DUE:\n    ADD\n    if coin(): continue\n    SET",
     "if coin(): SET\nif DUE: ADD; OTHER", "if coin(): SET\nif DUE and not coin(): ADD",
     "if coin(): SET\nif WAITING: ADD",
     "try:\n    if DUE: ADD; 1 / coin(); SET\nexcept ZeroDivisionError: pass",

@@ -20,7 +20,9 @@ REMAINDERS = [
     "not frame % 9", "frame % 10 != 0", "frame % 8 < 3", "60 > frame % 100", "(frame + 1) % 6 == 0",
     "phase == 6", "every(frame, 20)", "not every(frame, 3)",
 ]
-OTHERS = {"random.random() < 0.3": 0.3, "not random.random() < 1 / 7": 6 / 7, "other % 14 == 0": 1 / 14}
+OTHERS = {
+    "random.random() < 0.3": 0.3, "not random.random() < 1 / 7": 6 / 7, "other % 14 == 0": 1 / 14,
+}
 
 
 def spellings(tests):

@@ -15,7 +15,9 @@ while more():
     FIND
     a[KEY] = 0
 """
-STEPS = ["1", "0.5", "0.125", "0.0137", "SLOW", "SPEEDS[0]", "PART", "math.pi / 100", "random.random()"]
+STEPS = [
+    "1", "0.5", "0.125", "0.0137", "SLOW", "SPEEDS[0]", "PART", "math.pi / 100", "random.random()",
+]
 NUMBERS = [
     "frame", "frame / 4", "frame * 0.25 + 0.5", "frame * SLOW", "frame / 997", "frame // 0.7",
     "frame % 4 * 0.31", "time.time()", "time.time() - start", "int(time.time())",
