@@ -1,14 +1,18 @@
 # Notes
 
 ## Open questions
-None.
+1. The ticket's formula and its rule that a ceiling is never passed disagree in a few cases, and the
+   rule wins. They're listed under "Where a ceiling is higher than its formula". Is that wanted?
+2. "If anything else can keep them or their items" is taken to mean a trail or the particle that it
+   belongs to. Keeping just the points of a trail doesn't rank the trail.
 
 ## Rules that must always hold
 1. A collection that's created and discarded within one pass is never reported.
 2. Writing again and again to a fixed set of keys counts as bounded.
 3. A removal that happens only sometimes never cancels an addition that happens every time.
    That includes one that a caught failure can skip, with one exception: the three failures that
-   seldom happen (see Removals) count only where a handler names their exception.
+   seldom happen (see Removals) count only where a handler names their exception. A removal by a
+   schedule, a window or a lifetime is sure to come, so it isn't one of these.
 4. A check on another collection's size never hides one that really grows.
 5. The largest collection at closing comes first, and none that grows is left out of the ranking.
 6. I'm never told that all is well when my program couldn't be read, or its main loop wasn't found.
@@ -17,6 +21,10 @@ None.
 9. A subclass, a queue or a tuple gets the count that a plain list or dictionary would get if used in
    the same way.
 10. The same shares give the same count, whether they're nested or joined.
+11. A collection that can keep growing is never said to level off.
+12. At the rates that I give, a collection never holds more between passes than its "up to" ceiling.
+13. Every long-lived collection that's weighed is ranked, levels off or is bounded: exactly one of
+    the three.
 
 ## Other rules that a user would notice
 **The season**
@@ -61,8 +69,8 @@ None.
 
 **Removals**
 - A reset that happens only sometimes is a removal like any other. So `trail.clear()` on a key
-  press, or on every 600th frame, doesn't cancel an addition on every frame. Nor does dropping just
-  the dead or the old items. Some such collections are really bounded, so the report names the line
+  press doesn't cancel an addition on every frame. Nor does dropping just some of the items, unless
+  the collection levels off. Some such collections are really bounded, so the report names the line
   that wasn't counted.
 - A removal behind a size check counts, since it happens every time once the collection is large.
 - A removal in one arm of an `if` cancels only additions in that arm, unless the other arm has one.
@@ -96,6 +104,25 @@ None.
   so `a` is reported. Trusting it would hide `a = drop_dead(a)`.
 - `len(a) == 100` is a size check only if items come one at a time, and it isn't known to start past
   that size. A `maxlen` that may be None is no limit. A limit from outside is taken to stay the same.
+
+**Levelling off**
+- A collection that would be ranked levels off if every item has a longest stay, by a schedule, a
+  window or a lifetime. The shortest stay counts. A stay in seconds is its frames, rounded up, plus one.
+- It's still ranked if the counting, the step or the removal can be skipped, if anything else can
+  later set the counter, timer, stamp or lifetime, if it's added to from a loop over itself or over
+  something that grows, or if the stay lasts the whole season.
+- Its ceiling is its starting size plus the most that can be added in one stay. Remainders and timers
+  add at their usual rates, rounded up. Dice and unknown conditions hold every time. A visitor may
+  arrive in every frame, up to a day's visitors for each day or part of one.
+- A loop over it goes round as often as its ceiling, and what that adds to gets the ceiling's wording.
+- The collections that belong to its items level off with it, unless anything else can keep them.
+
+**Where a ceiling is higher than its formula**
+- A lifetime's stay is a frame longer if a pass checks, then steps, then adds.
+- A remainder that holds for several frames in a row, as `frame % 100 < 50` does, counts the most that
+  can fall in one stay. A remainder of anything but a steady counter holds every time.
+- If a reset leaves more items than the collection started with, as `a = a[-10:]` does, those count
+  in place of its starting size.
 
 **Collections that share a name**
 - Those inside one list, or under a dictionary's computed keys, are counted together, as `rows[…]`.
@@ -141,7 +168,7 @@ None.
 
 **What it can't see**
 - The collections inside a list or a dictionary are reported when the objects that hold them are
-  dropped one by one. So are lists that are trimmed by `for each in (a, b)`.
+  dropped one by one, unless that list or dictionary levels off. So are lists that are trimmed by `for each in (a, b)`.
 - A fixed key is taken to stay in its dictionary, and so is a key that came from it. Growth is missed
   if `popitem` keeps taking the fixed key, or `pop(key, None)` is given one that has already gone.
 - A wide bit mask and a pair of random numbers pass for fixed keys.
