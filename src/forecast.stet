@@ -1,5 +1,6 @@
 // Projects each long-lived collection's size at closing, and ranks those that grow.
 import ./balance { Amount, Count }
+import ./ceilings { Level }
 import ./ledger { Account, Entry }
 import ./lockstep
 import ./season { Season }
@@ -9,7 +10,13 @@ import ./walk { Program }
 
 pub data Finding { subject: Subject, outlook: Outlook, entries: List<Entry> }
 
-pub type Outlook = bounded | grows(Projection) | beyond_counting
+pub type Outlook = bounded | levels_off(Level) | grows(Projection) | beyond_counting
+
+pub fn Outlook.is_growth(self) -> Bool {
+  claim result == (self is not :bounded and self is not :levels_off(_))
+
+  self is :grows(_) | :beyond_counting
+}
 
 pub data Projection { at_closing: Amount, gain: Amount, confidence: Confidence }
 
@@ -19,7 +26,7 @@ pub type Confidence =
   | at_least  // A loop of unknown length was taken to go round once, or its length was estimated.
 
 // A long-lived collection, reduced to what a pass does to it and the sizes that it starts with.
-pub data Case { subject: Subject, account: Account, made_with: List<Count> }
+pub data Case { subject: Subject, account: Account, made_with: List<Count>, level: Level? = none }
 
 // Returns a finding for each long-lived collection that the main loop adds to.
 pub fn examine(program: Program, season: Season) -> List<Finding> {
@@ -89,10 +96,18 @@ fn Case.finding(self, season: Season) -> Finding? {
 }
 
 pub fn Case.outlook(self, season: Season) -> Outlook {
-  // It's bounded exactly when it has a maxlen, or gains nothing.
+  // It levels off exactly when it was found to have a ceiling.
+  claim if @level is some(level) {
+    result == :levels_off(level)
+  } else {
+    result is not :levels_off(_)
+  }
+
+  // Any other is bounded exactly when it has a maxlen, or gains nothing.
   claim (result is :bounded)
-    == (@subject.is_capped
-      or balance.growth(@account.pass, season.passes()) returns growth and growth.items == 0)
+    == (@level is none
+      and (@subject.is_capped
+        or balance.growth(@account.pass, season.passes()) returns growth and growth.items == 0))
 
   // The count is what it starts with and all that it gains, and says which way it may be off.
   claim if result is :grows(projection) {
@@ -108,9 +123,10 @@ pub fn Case.outlook(self, season: Season) -> Outlook {
     known_items(@made_with) + growth.items > Int.max_value()
   }
 
-  // The harm that this prevents: a plain leak is never called bounded, whatever else may happen.
-  claim if is_plain_leak(self, season) { result is not :bounded }
+  // The harm that this prevents: a plain leak is always growth, whatever else may happen.
+  claim if is_plain_leak(self, season) { result.is_growth() }
 
+  if @level is some(level) { return :levels_off(level) }
   @project(season) catch balance.TooMany(_) { Outlook.beyond_counting }
 }
 
@@ -157,9 +173,10 @@ spec fn has_guess(account: Account) -> Bool {
 }
 
 // It gains an item in every frame, for each visitor or on a timer, and every removal can be
-// skipped.
+// skipped. None of them was found to be sure to come.
 pub spec fn is_plain_leak(case: Case, season: Season) -> Bool {
   not case.subject.is_capped
+    and case.level is none
     and case.account.pass.all(step => step is :add or balance.can_be_skipped(step))
     and case.account.pass.any(step => match step {
       :add | :branch(:at_most(_), [], [:add]) => true
@@ -170,9 +187,9 @@ pub spec fn is_plain_leak(case: Case, season: Season) -> Bool {
     })
 }
 
-// Returns the findings that aren't bounded, largest first. Ties keep their order.
+// Returns the findings that grow, largest first. Ties keep their order.
 pub fn rank(findings: [Finding]) -> List<Finding> {
-  claim is_permutation(result, findings.filter(finding => finding.outlook is not :bounded))
+  claim is_permutation(result, findings.filter(finding => finding.outlook.is_growth()))
   claim every at in 1..result.size {
     match (result[at - 1].outlook, result[at].outlook) {
       (:grows(earlier), :grows(later)) => earlier.at_closing >= later.at_closing
@@ -180,15 +197,31 @@ pub fn rank(findings: [Finding]) -> List<Finding> {
     }
   }
 
-  var growing = findings.filter(finding => finding.outlook is not :bounded)
+  var growing = findings.filter(finding => finding.outlook.is_growth())
   growing.sort_by(finding => finding.outlook.sort_key())
   growing
+}
+
+// Returns the findings that level off, highest first, and then in the order that they're made.
+pub fn level(findings: [Finding]) -> List<Finding> {
+  claim is_permutation(result, findings.filter(finding => finding.outlook is :levels_off(_)))
+  claim every at in 1..result.size {
+    (result[at - 1].outlook, result[at].outlook) is (:levels_off(earlier), :levels_off(later))
+      and earlier.ceiling >= later.ceiling
+  }
+
+  var found = findings.filter(finding => finding.outlook is :levels_off(_))
+  found.sort_by(
+    each => (each.outlook.sort_key(), each.subject.made_at.file, each.subject.made_at.number)
+  )
+  found
 }
 
 fn Outlook.sort_key(self) -> Int {
   match self {
     :beyond_counting => Int.min_value()
     :grows(projection) => -projection.at_closing
+    :levels_off(level) => -level.ceiling
     :bounded => 1
   }
 }

@@ -71,7 +71,7 @@ fn run(options: Options) -> Bool {
     fail Failure { message: "the report is incomplete: {e}" }
   }
 
-  findings.any(finding => finding.outlook is not :bounded)
+  findings.any(finding => finding.outlook.is_growth())
 }
 
 fn main() -> u8 {
@@ -97,7 +97,7 @@ fn main() -> u8 {
           and not program.main_loops().is_empty()
           and season == options.season()
           and identical(findings, forecast.examine(program, season))
-          and result == if findings.all(finding => finding.outlook is :bounded) { 0 } else { 1 }
+          and result == if findings.any(finding => finding.outlook.is_growth()) { 1 } else { 0 }
       }
     }
 

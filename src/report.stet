@@ -1,5 +1,6 @@
 // Words the forecast for an installer.
 import printf
+import ./ceilings { Level }
 import ./events { Change }
 import ./forecast { Confidence, Finding, Outlook }
 import ./heap { Code, Line }
@@ -23,8 +24,9 @@ fn report_lines(
   findings: [Finding],
 ) -> List<Text> {
   // No line says that nothing grows unless that's so, whatever the program's names and lines are.
-  claim result.has(all_clear) == findings.all(finding => finding.outlook is :bounded)
+  claim result.has(all_clear) == not findings.any(finding => finding.outlook.is_growth())
   claim every at, finding in forecast.rank(findings) { result.has(heading(sources, at, finding)) }
+  claim every finding in forecast.level(findings) { result.has(level_line(sources, finding)) }
 
   var lines: List<Text> = [
     "Main loop: {program.main_loops().map(line => locate(sources, line)).join(", ")}",
@@ -34,6 +36,7 @@ fn report_lines(
   ]
 
   lines += ranking(sources, season, forecast.rank(findings))
+  lines += forecast.level(findings).map(finding => level_line(sources, finding))
   bounded = findings.filter(finding => finding.outlook is :bounded)
   if not bounded.is_empty() {
     lines.push("Bounded: {Set.of(bounded.map(finding => finding.subject.name)).keys().join(", ")}")
@@ -62,9 +65,21 @@ fn ranking(sources: [Source], season: Season, ranked: [Finding]) -> List<Text> {
 fn heading(sources: [Source], at: Size, finding: Finding) -> Text {
   claim result != all_clear
 
+  "{at + 1}. {introduce(sources, finding)}"
+}
+
+fn level_line(sources: [Source], finding: Finding) -> Text {
+  claim result != all_clear
+
+  :levels_off(level) = finding.outlook else panic("only those that level off are given")
+  "Levels off: {introduce(sources, finding)} at {describe_level(level)}, "
+    + "by {locate(sources, level.removed_at)}"
+}
+
+fn introduce(sources: [Source], finding: Finding) -> Text {
   subject = finding.subject
   kind = subject.kind?.name else "loaded"
-  "{at + 1}. {subject.name} ({kind}, {locate(sources, subject.made_at)})"
+  "{subject.name} ({kind}, {locate(sources, subject.made_at)})"
 }
 
 fn details(sources: [Source], season: Season, finding: Finding) -> List<Text> {
@@ -110,6 +125,7 @@ fn locate(sources: [Source], line: Line) -> Text { "{sources[line.file].path}:{l
 fn describe_outlook(outlook: Outlook, season: Season) -> Text {
   match outlook {
     :bounded => "bounded"
+    :levels_off(level) => describe_level(level)
     :beyond_counting => "more items at closing than can be counted"
     :grows(projection) => {
       daily = projection.gain.ceil_div(season.days())
@@ -117,6 +133,10 @@ fn describe_outlook(outlook: Outlook, season: Season) -> Text {
         + "gaining {daily.with_commas()} a day"
     }
   }
+}
+
+fn describe_level(level: Level) -> Text {
+  "{hedge(if level.is_open_ended { :at_least } else { :at_most })} {level.ceiling.with_noun("item")}"
 }
 
 table hedge(confidence: Confidence) -> Str {
