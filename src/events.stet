@@ -1,6 +1,7 @@
 // What a program does to its collections, with its calls written out in place.
 import ./balance { Count }
 import ./heap { Line, Place }
+import ./notes { Note }
 import ./paths { Path }
 import ./values { Condition, Id, Key, Ref, Stock }
 
@@ -16,6 +17,7 @@ pub type Event =
   | restart(Path)  // A moment that the time is measured from is set again.
   | sleep(seconds: F64)
   | may_fail(Failure)  // only while a `try` is being walked
+  | note(Note)  // only in a close walk
 
 // `depth` says how far out it may be caught, where 0 is the pass's outermost `try`.
 pub data Failure { depth: Int, unless: Stock? }

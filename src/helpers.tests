@@ -35,6 +35,14 @@ fn summary(finding: forecast.Finding) -> Text {
 }
 
 // The same for a main loop with this body, after `setup`.
-pub fn looping(setup: Str, body: Str) -> Text {
-  growing("{setup}\nwhile True:\n  {body.replace("\n", "\n  ")}")
+pub fn looping(setup: Str, body: Str) -> Text { growing(with_loop(setup, body)) }
+
+fn with_loop(setup: Str, body: Str) -> Text {
+  "{setup}\nwhile True:\n  {body.replace("\n", "\n  ")}"
+}
+
+// A close walk of such a program.
+pub fn closely(setup: Str, body: Str) -> walk.Program {
+  sources = [Source { path: "piece.py", tree: Parser.parse(with_loop(setup, body)) }]
+  walk.follow_closely(sources, walk.follow(sources))
 }

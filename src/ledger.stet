@@ -254,7 +254,7 @@ fn Ledger.steps(edit self, block: [Event], frequency: Frequency) -> List<Step> {
         steps += @sweep(rounds, body, round, frequency)
       :repeat(rounds, body, _) => steps += @repeat(rounds, body, frequency)
       :leave_loop => if frequency != :only_while_small { @can_leave_loop = true }
-      :make(_) | :cut_to(_, _) | :restart(_) | :sleep(_) | :may_fail(_) => {}
+      :make(_) | :cut_to(_, _) | :restart(_) | :sleep(_) | :may_fail(_) | :note(_) => {}
     }
   }
 
@@ -478,7 +478,7 @@ fn Ledger.odds(edit self, condition: Condition) -> Odds {
         unknown_odds
       }
     }
-    :labeled(_, inner) => @odds(inner)
+    :labeled(_, inner) | :compared(_, inner) => @odds(inner)
     :negated(inner) => {
       odds = @odds(inner)
       if odds == unknown_odds { odds } else { Odds { ..odds, is_reversed: not odds.is_reversed } }

@@ -1,6 +1,7 @@
 // How the program comes by each value. One object in the heap may stand for many, as the lists in
 // `rows` do, but two values with the same path are one and the same.
-import ./values { Id, Ref }
+import ./bounds { Bounds }
+import ./values { Condition, Id, Ref }
 
 // A position among the ways. It means nothing to the next walk, so the heap holds none.
 pub type Path = Int
@@ -20,6 +21,7 @@ pub type Way =
   | either(List<Path>)  // The first is a fresh one, for the choice that was made.
   | tuple(List<Path>)
   | round(Int, over: List<Path>)  // the position or the key that a `for` has come to
+  | clock(name: Text, is_in_pass: Bool, reading: Path)  // only in a close walk
 
   // Sequences that are made from others.
   | keys(Path)  // or its positions
@@ -36,6 +38,10 @@ pub type Paths {
 
   // What a pass ends with in some place, and the path that it has there in the next pass.
   pub carried: Map<Path, Path> = Map(),
+
+  // Only a close walk fills these.
+  pub tests: Map<Path, Condition> = Map(),  // when each is true
+  pub bounds: Map<Path, Bounds> = Map(),
 }
 
 pub fn Paths.new() -> Paths { Paths {} }

@@ -26,8 +26,7 @@ pub fn Sizes.when_made(self, id: Id) -> Count { @filled.get(id) else :unknown }
 pub fn Sizes.count(self, rounds: Rounds) -> Count {
   match rounds {
     :counted(count) => count
-    :while_holds(:visitor) => :per_visitor
-    :while_holds(_) => :unknown
+    :while_holds(condition) => if condition.plain() == :visitor { :per_visitor } else { :unknown }
     :each_of(refs, _) => @count_of(refs)
   }
 }
@@ -105,7 +104,8 @@ fn Sizes.added_by(edit self, event: Event) -> Map<Id, Count> {
       | :leave_loop
       | :restart(_)
       | :sleep(_)
-      | :may_fail(_) => Map()
+      | :may_fail(_)
+      | :note(_) => Map()
   }
 }
 

@@ -84,8 +84,32 @@ pub type Condition =
   | in_stock(List<Stock>)  // Nothing has failed, which is certain if these items are all there.
   | lacks(List<Ref>, Key)  // The collection doesn't have this key from the clock, and now gets it.
   | labeled(Text, Condition)  // Those with the same label hold at the same times.
+  | compared(Comparison, Condition)  // only in a close walk
   | negated(Condition)
   | both(Condition, Condition)
+
+// A value's own truth is `value != 0`.
+pub data Comparison { operator: Text, left: Path, right: Path }
+
+// The same, without what it compares.
+pub fn Condition.plain(self) -> Condition {
+  match self {
+    :compared(_, inner) => inner
+    :labeled(label, inner) => :labeled(label, inner.plain())
+    :negated(inner) => inner.plain().opposite()
+    :both(first, second) => first.plain().and_also(second.plain())
+    else => self
+  }
+}
+
+pub fn Condition.comparisons(self) -> List<Comparison> {
+  match self {
+    :compared(comparison, _) => [comparison]
+    :negated(inner) | :labeled(_, inner) => inner.comparisons()
+    :both(first, second) => first.comparisons() + second.comparisons()
+    else => []
+  }
+}
 
 // What's known of a key that's added. If the clock says when there's a new one, `period` is the
 // seconds in between. Keys with the same `spelling` are equal.

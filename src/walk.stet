@@ -22,6 +22,7 @@ part walk_lookups
 part walk_loops
 part walk_main_loop
 part walk_modules
+part walk_notes
 part walk_numbers
 part walk_paths
 part walk_queues
@@ -36,6 +37,7 @@ import ./clues
 import ./events { Change, Event, Failure, Loop, Pace, Rounds }
 import ./grain { Grain }
 import ./heap { Code, Form, Heap, Junction, Line, Object, Origin, Place, Reading, items }
+import ./notes { Act, Item, Note, Spot }
 import ./paths { Path, Paths, Sequence, Way }
 import ./shares
 import ./stamps { Stamp }
@@ -43,8 +45,9 @@ import ./syntax {
   Action, Argument, Exit, Expression, FileSite, Function, Handler, Kind, Module, Parameter, Site,
   Statement, module_scope,
 }
+import ./terms
 import ./values {
-  Condition, Id, Key, Ref, Rise, Scalar, Stock, Value, computed_from, fixed, joined, never_holds,
+  Comparison, Condition, Id, Key, Ref, Rise, Scalar, Stock, Value, computed_from, fixed, joined, never_holds,
   of_time, unset, whole_size,
 }
 
@@ -58,6 +61,14 @@ pub data Program {
   rises: Set<Rise>,
   paths: Paths,
   unweighed: List<Unweighed>,
+  choices: Choices,
+}
+
+// What earlier walks have settled.
+pub data Choices {
+  named_loop: Line?,
+  main_loops: Set<FileSite> = Set(),
+  rebuilt_tuples: Set<FileSite> = Set(),
 }
 
 // What a variable was last given, which holds until the end of that block. It doesn't hold inside a
@@ -72,6 +83,8 @@ type Walker {
   heap: Heap,
   frame: Id,
   line: Line,
+  choices: Choices,
+  is_close: Bool,
   events: List<Event> = [],
   loops: List<Loop> = [],
   flow: Flow = Flow {},
@@ -126,12 +139,9 @@ type Walker {
   rises: List<Rise> = [],                     // each `+=` of a positive number
 
   // The search for tuples that are rebuilt from themselves.
-  rebuilt_tuples: Set<FileSite>,
   chosen_tuples: Set<FileSite> = Set(),
 
   // The search for main loops.
-  named_loop: Line?,
-  main_loops: Set<FileSite>,
   candidates: List<Candidate> = [],
   chosen_loops: Set<FileSite> = Set(),
   pauses: Int = 0,
@@ -149,45 +159,46 @@ pub fn Program.main_loops(self) -> List<Line> {
 
 // The first source is the file that's run. `loop_line` names its main loop, in place of a search.
 pub fn follow(sources: [Source], loop_line: Int? = none) -> Program {
-  named_loop = loop_line.map(number => Line { file: 0, number })
-  var heap = Heap.new(), main_loops = Set<FileSite>(), rebuilt_tuples = Set<FileSite>()
+  var choices = Choices { named_loop: loop_line.map(number => Line { file: 0, number }) }
+  var heap = Heap.new()
   loop {
     revision = heap.revision
-    walker = walk_once(sources, heap, named_loop, main_loops, rebuilt_tuples)
-    if not rebuilt_tuples.has_all(walker.chosen_tuples) {
-      rebuilt_tuples.add_all(walker.chosen_tuples)
+    walker = walk_once(sources, heap, choices, is_close: false)
+    if not choices.rebuilt_tuples.has_all(walker.chosen_tuples) {
+      choices.rebuilt_tuples.add_all(walker.chosen_tuples)
       heap = Heap.new()
     } else if walker.heap.revision != revision {
       heap = take walker.heap
-    } else if not main_loops.has_all(walker.chosen_loops) {
-      main_loops.add_all(walker.chosen_loops)
+    } else if not choices.main_loops.has_all(walker.chosen_loops) {
+      choices.main_loops.add_all(walker.chosen_loops)
       heap = Heap.new()
     } else {
-      return Program {
-        heap: walker.heap,
-        setup: walker.events,
-        loops: walker.loops,
-        reached: walker.reached,
-        rises: walker.steady_rises(),
-        paths: walker.paths,
-        unweighed: walker.unweighed(),
-      }
+      return walker.into_program()
     }
   }
 }
 
-fn walk_once(
-  sources: [Source],
-  take heap: Heap,
-  named_loop: Line?,
-  main_loops: Set<FileSite>,
-  rebuilt_tuples: Set<FileSite>,
-) -> Walker {
+fn Walker.into_program(take self) -> Program {
+  rises = @steady_rises()
+  unweighed = @unweighed()
+  Program {
+    heap: @heap,
+    setup: @events,
+    loops: @loops,
+    reached: @reached,
+    rises,
+    paths: @paths,
+    unweighed,
+    choices: @choices,
+  }
+}
+
+fn walk_once(sources: [Source], take heap: Heap, choices: Choices, is_close: Bool) -> Walker {
   line = Line { file: 0, number: 1 }
   frame = make_globals(edit heap, 0)
-  var walker = Walker { sources, heap, frame, line, named_loop, main_loops, rebuilt_tuples }
+  var walker = Walker { sources, heap, frame, line, choices, is_close }
   walker.block(sources[0].tree.body)
-  if named_loop is none {
+  if choices.named_loop is none {
     walker.add_sketch_callbacks()
     walker.choose_main_loops()
   }
@@ -340,6 +351,7 @@ fn Walker.rebind(edit self, owner: Ref, field: Str, value: Value) {
 }
 
 fn Walker.rebind_one_of(edit self, owners: [Ref], field: Str, value: Value, key: Path? = none) {
+  @note_put(owners, if key is some(path) { :key(path) } else { :field(field) }, value)
   for owner in owners { @store(owner.id, field, value) }
   slot = @slot(owners, field, key)
   @write_slot(slot, value)

@@ -16,7 +16,7 @@ fn outline(pass: [Event]) -> Text {
     :rebind(places, _, _, _) => "{places[0].field}="
     :repeat(_, body, _) => "[{outline(body)}]"
     :refill(_, _, _) => "refill"
-    :may_fail(_) => "may_fail"
+    :may_fail(_) | :note(_) => "may_fail"
     :sleep(_) => "sleep"
     :restart(_) => "restart"
     :leave_loop => "leave"

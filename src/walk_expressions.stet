@@ -2,6 +2,10 @@
 part of walk
 
 fn Walker.evaluate(edit self, expression: Expression) -> Value {
+  if @is_close { @annotate(@value_of(expression)) } else { @value_of(expression) }
+}
+
+fn Walker.value_of(edit self, expression: Expression) -> Value {
   match expression {
     :variable(scope, name) => @read_variable(scope, name)
     :unbound(name) => @unbound(name)
@@ -30,8 +34,8 @@ fn Walker.evaluate(edit self, expression: Expression) -> Value {
     :operation(site, operator, left, right) => {
       @operate(site, operator, @evaluate(left), @evaluate(right))
     }
-    :comparison(operator, left, right) => Value { scalar: :test(@compare(operator, left, right)) }
-    :negation(inner) => Value { scalar: :test(@condition(inner).opposite()) }
+    :comparison(operator, left, right) => @test_value(@compare(operator, left, right))
+    :negation(inner) => @test_value(@condition(inner).opposite())
     :both(left, right) => @short_circuit(left, right, is_and: true)
     :either(left, right) => @short_circuit(left, right, is_and: false)
     :choice(condition, yes, no) => @choice(condition, yes, no)
@@ -135,7 +139,11 @@ fn Walker.choice(edit self, test: Expression, yes: Expression, no: Expression) -
 
   @fork(condition, first, second)
   var chosen = value.join(other)
-  if chosen.path == paths.unknown {
+  if @is_close and chosen.refs.is_empty() {
+    chosen.path = @paths.of(:either([@paths.fresh(), @sure_path(value), @sure_path(other)]))
+    if_taken = condition.and_also(@truth(yes, value))
+    @paths.tests[chosen.path] = if_taken.or_else(condition.opposite().and_also(@truth(no, other)))
+  } else if chosen.path == paths.unknown {
     chosen.path = @paths.of(:either([@paths.fresh(), value.path, other.path]))
   }
 
@@ -148,13 +156,22 @@ fn Walker.short_circuit(edit self, left: Expression, right: Expression, is_and: 
   var second = unset
   goes_on = if is_and { first_holds } else { first_holds.opposite() }
   @only_if(goes_on, walker => second = walker.evaluate(right))
+  second_holds = @truth(right, second)
+  both_hold = first_holds.and_also(second_holds)
+  var value = @one_of(first, second, is_and, if @is_close { both_hold.plain() } else { both_hold })
+  if @is_close and (value.refs.is_empty() or value.path == paths.unknown) {
+    value.path = @path_of_test(if is_and { both_hold } else { first_holds.or_else(second_holds) })
+  }
 
-  // `a or b` gives one of its operands. It's a plain test only if both of them are.
+  value
+}
+
+// `a or b` gives one of its operands. It's a plain test only if both of them are.
+fn Walker.one_of(edit self, first: Value, second: Value, is_and: Bool, both_hold: Condition) -> Value {
   if first.scalar is :test(a) and second.scalar is :test(b) {
     return Value { scalar: :test(if is_and { a.and_also(b) } else { a.or_else(b) }) }
   }
 
-  both_hold = first_holds.and_also(@truth(right, second))
   if is_and and both_hold.cooldown() is not none {
     return Value { ..first.join(second), scalar: :test(both_hold) }
   }
@@ -188,7 +205,7 @@ fn Walker.condition_after(
   if is_and { first.and_also(second) } else { first.or_else(second) }
 }
 
-fn Walker.truth(self, expression: Expression, value: Value) -> Condition {
+fn Walker.plain_truth(self, expression: Expression, value: Value) -> Condition {
   refs = if value.scalar is :size_of(sized, _) { sized } else { @containers(value) }
   if value.scalar is :test(condition) and condition != :unknown { return condition }
 
@@ -238,7 +255,8 @@ fn Walker.compare(edit self, operator: Str, left: Expression, right: Expression)
 
   is_about_visitor = (known == :unknown or a.scalar is :size_of(_, _))
     and (@may_be_visitor(left, a) or operator == "==" and @may_be_visitor(right, b))
-  if is_about_visitor { visitor_comparison(operator, b.scalar) } else { known }
+  plain = if is_about_visitor { visitor_comparison(operator, b.scalar) } else { known }
+  @compared(plain, operator, a, b)
 }
 
 fn visitor_comparison(operator: Str, other: Scalar) -> Condition {

@@ -164,6 +164,8 @@ fn Walker.learn_from(edit self, condition: Condition) {
       @learn_stock(refs, if @is_kept_collection(refs) { Int.max_value() } else { 1 })
     }
     :both(first, second) => for each in [first, second] { @learn_from(each) }
+    :compared(_, plain) => @learn_from(plain)
+    :negated(:compared(_, plain)) => @learn_from(plain.opposite())
     else => {}
   }
 }

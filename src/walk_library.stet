@@ -127,6 +127,8 @@ fn Walker.call_library(edit self, name: Str, call: Call) -> Value {
     ("random.randint", [low, high]) => {
       random_below(low.scalar, values.operate("+", @settle(high.scalar), :number(1.0)))
     }
+    // A ceiling needs the exact step, where a projection can do with the nearest.
+    ("int", [Value { scalar: :number(number), .. }]) if @is_close => :number(number.trunc())
     ("int" | "round", [Value { scalar: :number(number), .. }]) => :number(number.round())
     ("min" | "max", [source]) if @is_kept_collection(@original_of(source)) => {
       :key_of(@original_of(source))
@@ -199,7 +201,11 @@ fn Walker.call_other_method(edit self, receiver: Value, name: Str, call: Call) -
       Value { refs: @arrays_in(receiver) }
     }
     "sort" | "reverse" | "index" | "count" | "join" => Value {}
-    "total_seconds" => Value { scalar: receiver.scalar, grain: :fine }
+    "total_seconds" => Value {
+      scalar: receiver.scalar,
+      grain: :fine,
+      path: if @is_close { receiver.path } else { paths.unknown },
+    }
     else => Value { ..@call_outside("?.{name}", call), scalar: outside_attribute(name) }
   }
 }

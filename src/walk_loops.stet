@@ -16,7 +16,7 @@ fn Walker.loop_while(edit self, site: Site, condition: Expression, body: [Statem
   round = @round([], condition, false, walker => {
     walker.learn_from(test)
     draining = walker.draining
-    if test is :is_large(refs) { walker.draining = refs }
+    if test.plain() is :is_large(refs) { walker.draining = refs }
     walker.block(body)
     walker.draining = draining
   })
@@ -165,6 +165,8 @@ fn Walker.round(
       @junction("depth {@loops_around}"),
       walker => walker.count_round(test, is_limited, walk),
     )
+  } else if @is_close {
+    @moving(@junction("depth {@loops_around}"), walker => walker.arm(walk))
   } else {
     @arm(walk)
   }

@@ -34,7 +34,7 @@ fn Walker.note_pacing(edit self, name: Str, call: Call) {
 }
 
 fn Walker.is_main_loop(self, site: Site) -> Bool {
-  @main_loops.has(FileSite { file: @line.file, site }) or @named_loop == @line
+  @choices.main_loops.has(FileSite { file: @line.file, site }) or @choices.named_loop == @line
 }
 
 fn Walker.evidence_for_while(self, test: Expression, is_endless: Bool, before: Tally) -> Evidence? {

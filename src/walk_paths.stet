@@ -34,6 +34,7 @@ fn Walker.worked_out(edit self, operator: Str, inputs: [Value]) -> Path {
 }
 
 fn Walker.path_of_call(edit self, name: Str, call: Call) -> Path {
+  if @is_close and @close_path_of_call(name, call) is some(path) { return path }
   is_pure = name is "len" | "range"
     or name is "int" | "round" | "abs" | "min" | "max" | "str" | "math.floor" | "math.ceil"
       and not call.arguments.any(each => @acts_as_collection(each))
@@ -132,7 +133,7 @@ fn Walker.write_slot(edit self, slot: Slot, value: Value) {
 fn Walker.move(edit self, places: [Place]) {
   @moment += 1
   for place in places { @contents[place] = Content { since: @moment } }
-  if @is_in_pass { @moved.extend(places) }
+  if @is_in_pass or @is_close { @moved.extend(places) }
 }
 
 // The items of a list change their positions.

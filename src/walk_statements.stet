@@ -111,6 +111,7 @@ fn Walker.update(edit self, site: Site, target: Expression, operator: Str, opera
     return @rebind_one_of(@containers(container), @field_for(first, key), result, @path_of(key))
   }
 
+  @note_put(container.reached(), :key(@path_of(key)), result)
   @write_through(handle, result, (walker, rest) => {
     for ref in walker.containers(container) {
       field = walker.field_for(ref, key)

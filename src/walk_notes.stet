@@ -1,0 +1,109 @@
+// A close walk goes through a program again once its heap has settled. It notes which value goes
+// where, and keeps what each condition compares. An ordinary walk does none of this.
+part of walk
+
+pub fn follow_closely(sources: [Source], program: Program) -> Program {
+  var heap = copy program.heap
+  loop {
+    revision = heap.revision
+    walker = walk_once(sources, heap, program.choices, is_close: true)
+    if walker.heap.revision == revision { return walker.into_program() }
+    heap = take walker.heap
+  }
+}
+
+fn Walker.note(edit self, take act: Act, targets: [Ref]) {
+  @moment += 1
+  @events.push(:note(Note { act, targets: copy targets, line: @line, at: @moment }))
+}
+
+fn Walker.note_put(edit self, targets: [Ref], take spot: Spot, value: Value) {
+  if @is_close { @note(:put(spot, @as_item(value)), targets) }
+}
+
+fn Walker.as_item(edit self, value: Value) -> Item {
+  Item { path: @sure_path(value), refs: value.refs, is_whole: value.grain == grain.whole }
+}
+
+fn Walker.sure_path(edit self, value: Value) -> Path { @paths.or_fresh(@path_of(value)) }
+
+fn Walker.number_path(edit self, number: F64) -> Path { @paths.of(:number(number.bits())) }
+
+// Keeps what's known of a number that its path may not show.
+fn Walker.annotate(edit self, take value: Value) -> Value {
+  if not value.refs.is_empty() or value.scalar is :number(_) | :test(_) { return value }
+  if value.bounds.is_finite() and not value.bounds.is_empty() {
+    value.path = @paths.or_fresh(value.path)
+    @paths.bounds[value.path] = value.bounds.join(@paths.bounds.get(value.path) else value.bounds)
+  }
+
+  value
+}
+
+// The paths of the standard functions that read the clock or draw a number.
+fn Walker.close_path_of_call(edit self, name: Str, call: Call) -> Path? {
+  if terms.ticks_per_second(name) is not none {
+    return @paths.of(:clock(name, @is_in_pass, @paths.fresh()))
+  }
+
+  if name == "datetime.timedelta" { return @path_of_span(call) }
+  given = call.arguments.map(each => @sure_path(each))
+  zero = @number_path(0.0)
+  ends: List<Path> = match (name, given) {
+    ("float", [only]) => return only
+    ("random.random" | "numpy.random.random" | "numpy.random.rand", []) => [zero, @number_path(1.0)]
+    ("random.randint" | "random.uniform" | "numpy.random.uniform", [low, high]) => [low, high]
+    ("random.randrange" | "numpy.random.randint", [end]) => [zero, @one_less(end)]
+    ("random.randrange" | "numpy.random.randint", [low, end]) => [low, @one_less(end)]
+    ("random.choice", [choices]) if @paths.way(choices) is :tuple(parts) => copy parts
+    else => return none
+  }
+
+  @paths.of(:either([@paths.fresh()] + ends))
+}
+
+fn Walker.one_less(edit self, path: Path) -> Path {
+  @paths.of(:worked_out("-", [path, @number_path(1.0)]))
+}
+
+// A `timedelta` stands for its seconds.
+fn Walker.path_of_span(edit self, call: Call) -> Path? {
+  if not call.arguments.is_empty() { return none }
+  var seconds = 0.0
+  for unit, amount in call.keywords {
+    :number(count) = amount.scalar else return none
+    seconds += count * match unit {
+      "milliseconds" => 0.001
+      "seconds" => 1.0
+      "minutes" => 60.0
+      "hours" => 3600.0
+      "days" => 86400.0
+      else => return none
+    }
+  }
+
+  @number_path(seconds)
+}
+
+// A value that's true when the condition holds.
+fn Walker.test_value(edit self, take condition: Condition) -> Value {
+  if not @is_close { return Value { scalar: :test(condition) } }
+  Value { scalar: :test(condition.plain()), path: @path_of_test(condition) }
+}
+
+fn Walker.path_of_test(edit self, take condition: Condition) -> Path {
+  path = @paths.fresh()
+  @paths.tests[path] = condition
+  path
+}
+
+fn Walker.compared(edit self, take plain: Condition, operator: Str, a: Value, b: Value) -> Condition {
+  if not @is_close or plain == :always or plain == never_holds { return plain }
+  :compared(Comparison { operator, left: @sure_path(a), right: @sure_path(b) }, plain)
+}
+
+fn Walker.truth(edit self, expression: Expression, value: Value) -> Condition {
+  plain = @plain_truth(expression, value)
+  if not @is_close or plain == :always or plain == never_holds { return plain }
+  copy @paths.tests.get(value.path) else @compared(plain, "!=", value, number_value(0.0))
+}
