@@ -17,7 +17,7 @@ pub type Event =
   | restart(Path)  // A moment that the time is measured from is set again.
   | sleep(seconds: F64)
   | may_fail(Failure)  // only while a `try` is being walked
-  | note(Note)  // only in a close walk
+  | note(Note)         // only in a close walk
 
 // `depth` says how far out it may be caught, where 0 is the pass's outermost `try`.
 pub data Failure { depth: Int, unless: Stock? }

@@ -13,6 +13,9 @@ pub data Place { owner: Id, field: Text }
 // The field that stands for all of a collection's items.
 pub const items = "[…]"
 
+// A hidden field of a class.
+pub const bases_field = "#bases"
+
 // A position among a file's functions.
 pub data Code { file: Int, index: Int }
 
@@ -211,6 +214,17 @@ pub fn Heap.ancestors(self, ids: [Id], ends: Set<Id> = Set()) -> Set<Id> {
   }
 
   found
+}
+
+// The class and then its ancestors, in the order that Python searches them in all but a diamond.
+pub fn Heap.lineage(self, class: Id) -> List<Id> {
+  var found = Set<Id>(), pending: List<Id> = [class]
+  while pending.pop() is some(id) {
+    if not found.add(id) { continue }
+    pending += @get(Place { owner: id, field: bases_field }).refs.reversed().map(base => base.id)
+  }
+
+  found.into_list()
 }
 
 // Whether it stands for just one object.

@@ -42,7 +42,9 @@ fn with_loop(setup: Str, body: Str) -> Text {
 }
 
 // A close walk of such a program.
-pub fn closely(setup: Str, body: Str) -> walk.Program {
-  sources = [Source { path: "piece.py", tree: Parser.parse(with_loop(setup, body)) }]
+pub fn closely(setup: Str, body: Str) -> walk.Program { walked_closely(with_loop(setup, body)) }
+
+pub fn walked_closely(python: Str) -> walk.Program {
+  sources = [Source { path: "piece.py", tree: Parser.parse(python) }]
   walk.follow_closely(sources, walk.follow(sources))
 }

@@ -21,7 +21,10 @@ pub type Way =
   | either(List<Path>)  // The first is a fresh one, for the choice that was made.
   | tuple(List<Path>)
   | round(Int, over: List<Path>)  // the position or the key that a `for` has come to
-  | clock(name: Text, is_in_pass: Bool, reading: Path)  // only in a close walk
+
+  // Only a close walk gives these.
+  | clock(name: Text, is_in_pass: Bool, reading: Path)
+  | pass_number
 
   // Sequences that are made from others.
   | keys(Path)  // or its positions

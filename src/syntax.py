@@ -8,7 +8,7 @@ from contextlib import contextmanager
 from dataclasses import dataclass, field
 
 from stet import (Action, Argument, Exit, Expression, Function, Handler, InvalidPython, Kind,
-                  Module, Parameter, Passing, Role, Statement)
+                  Module, Parameter, Passing, Role, Setting, Statement)
 
 MODULE_SCOPE = 0
 CUT_DEPTH = 16  # See `deep_blocks` in syntax.stet.
@@ -106,6 +106,21 @@ def may_add(function):
     return any(isinstance(node, ast.Call) and last_name(node) in ADDING_METHODS
                or isinstance(node, ast.Subscript) and isinstance(node.ctx, ast.Store)
                for node in ast.walk(function))
+
+
+def settings(function, first_parameter):
+    nodes = [*ast.walk(function)]
+    outer = {name for node in nodes if isinstance(node, (ast.Global, ast.Nonlocal))
+             for name in node.names}
+    for node in nodes:
+        if not isinstance(getattr(node, "ctx", None), ast.Store):
+            continue
+        if isinstance(node, ast.Name) and node.id in outer:
+            yield Setting(node.id, False)
+        elif isinstance(node, ast.Attribute):
+            yield Setting(node.attr, getattr(node.value, "id", "") == first_parameter)
+        elif isinstance(node, ast.Subscript) and isinstance(node.slice, ast.Constant):
+            yield Setting(ascii(node.slice.value).strip("'"), False)
 
 
 class Translator:
@@ -348,8 +363,9 @@ class Translator:
         pairs = [*zip(reversed(positional), reversed(signature.defaults)),
                  *zip(named, signature.kw_defaults)]
         defaults = [Argument(each.arg, self.expression(value)) for each, value in pairs if value]
+        sets = [*settings(node, positional[0].arg if positional else None)]
         self.functions.append(
-            Function(scope, name, parameters, role, node.lineno, may_add(node), body))
+            Function(scope, name, parameters, role, node.lineno, may_add(node), sets, body))
         return Expression.function(len(self.functions) - 1, defaults)
 
     def ClassDef(self, node):
@@ -383,7 +399,7 @@ class Translator:
         after = self.call(Expression.attribute(self.site(), this, "__post_init__"))
         body.append(Statement(node.lineno, Action.evaluate(after)))
         self.functions.append(
-            Function(scope, "__init__", parameters, Role.plain, node.lineno, False, body))
+            Function(scope, "__init__", parameters, Role.plain, node.lineno, False, [], body))
         return Statement(node.lineno, Action.assign(
             [Expression.variable(self.current_scope(), "__init__")],
             Expression.function(len(self.functions) - 1, [])))

@@ -31,8 +31,13 @@ pub data Function {
   role: Role,
   line: Int,
   may_add: Bool,  // It has something like `a.append(b)` or `a[b] = c`.
+  sets: List<Setting>,
   body: List<Statement>,
 }
+
+// An outer variable, an attribute or a literal key that a function assigns. It's the function's own
+// if it's an attribute of the first parameter.
+pub data Setting { name: Text, is_own: Bool }
 
 pub type Role = plain | static_method | class_method | property
 pub data Parameter { name: Text, passing: Passing }

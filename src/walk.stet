@@ -36,7 +36,9 @@ import ./bounds { Bounds }
 import ./clues
 import ./events { Change, Event, Failure, Loop, Pace, Rounds }
 import ./grain { Grain }
-import ./heap { Code, Form, Heap, Junction, Line, Object, Origin, Place, Reading, items }
+import ./heap {
+  Code, Form, Heap, Junction, Line, Object, Origin, Place, Reading, bases_field, items,
+}
 import ./notes { Act, Item, Note, Spot }
 import ./paths { Path, Paths, Sequence, Way }
 import ./shares
@@ -47,8 +49,8 @@ import ./syntax {
 }
 import ./terms
 import ./values {
-  Comparison, Condition, Id, Key, Ref, Rise, Scalar, Stock, Value, computed_from, fixed, joined, never_holds,
-  of_time, unset, whole_size,
+  Comparison, Condition, Id, Key, Ref, Rise, Scalar, Stock, Value, computed_from, fixed, joined,
+  never_holds, of_time, unset, whole_size,
 }
 
 pub data Source { path: Text, tree: Module }
@@ -62,6 +64,7 @@ pub data Program {
   paths: Paths,
   unweighed: List<Unweighed>,
   choices: Choices,
+  unseen: List<Unseen>,  // after a close walk
 }
 
 // What earlier walks have settled.
@@ -181,6 +184,7 @@ pub fn follow(sources: [Source], loop_line: Int? = none) -> Program {
 fn Walker.into_program(take self) -> Program {
   rises = @steady_rises()
   unweighed = @unweighed()
+  unseen = if @is_close { @unseen() } else { [] }
   Program {
     heap: @heap,
     setup: @events,
@@ -190,6 +194,7 @@ fn Walker.into_program(take self) -> Program {
     paths: @paths,
     unweighed,
     choices: @choices,
+    unseen,
   }
 }
 

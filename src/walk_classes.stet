@@ -1,9 +1,6 @@
 // The program's own classes, and their instances.
 part of walk
 
-// A hidden field of a class.
-const bases_field = "#bases"
-
 // A class is the frame that its body ran in.
 fn Walker.define_class(edit self, scope: Site, bases: [Expression], body: [Statement]) -> Value {
   class = @make(scope, :class(scope, @frame))
@@ -15,17 +12,10 @@ fn Walker.define_class(edit self, scope: Site, bases: [Expression], body: [State
   Value { refs: [class] }
 }
 
-// The class and then its ancestors, in the order that Python searches them in all but a diamond.
 // A standard collection is left out, since its methods are known.
 fn Walker.lineage(self, class: Id) -> List<Id> {
-  var found = Set<Id>(), pending: List<Id> = [class]
-  while pending.pop() is some(id) {
-    if not found.add(id) { continue }
-    bases = @heap.get(Place { owner: id, field: bases_field }).refs
-    pending += bases.reversed().filter(base => @standard_name(base) is none).map(base => base.id)
-  }
-
-  found.into_list()
+  @heap.lineage(class)
+    .filter(id => id == class or @standard_name(Ref { id, is_old: false }) is none)
 }
 
 fn Walker.instantiate(edit self, class: Ref, call: Call) -> Value {

@@ -167,7 +167,13 @@ fn Walker.short_circuit(edit self, left: Expression, right: Expression, is_and: 
 }
 
 // `a or b` gives one of its operands. It's a plain test only if both of them are.
-fn Walker.one_of(edit self, first: Value, second: Value, is_and: Bool, both_hold: Condition) -> Value {
+fn Walker.one_of(
+  edit self,
+  first: Value,
+  second: Value,
+  is_and: Bool,
+  both_hold: Condition,
+) -> Value {
   if first.scalar is :test(a) and second.scalar is :test(b) {
     return Value { scalar: :test(if is_and { a.and_also(b) } else { a.or_else(b) }) }
   }

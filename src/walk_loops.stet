@@ -41,10 +41,10 @@ fn Walker.loop_over(
   }
 
   if @is_main_loop(site) {
-    return @main_loop(
-      site,
-      walker => walker.visit_item(site, target, walker.next_item(site, sequence), body),
-    )
+    return @main_loop(site, walker => {
+      item = walker.numbered(source, sequence, walker.next_item(site, sequence))
+      walker.visit_item(site, target, item, body)
+    })
   }
 
   is_endless_generator =

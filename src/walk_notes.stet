@@ -51,6 +51,7 @@ fn Walker.close_path_of_call(edit self, name: Str, call: Call) -> Path? {
   zero = @number_path(0.0)
   ends: List<Path> = match (name, given) {
     ("float", [only]) => return only
+    ("itertools.count", _) if call.keywords.is_empty() => return @paths.of(:worked_out(name, given))
     ("random.random" | "numpy.random.random" | "numpy.random.rand", []) => [zero, @number_path(1.0)]
     ("random.randint" | "random.uniform" | "numpy.random.uniform", [low, high]) => [low, high]
     ("random.randrange" | "numpy.random.randint", [end]) => [zero, @one_less(end)]
@@ -97,7 +98,13 @@ fn Walker.path_of_test(edit self, take condition: Condition) -> Path {
   path
 }
 
-fn Walker.compared(edit self, take plain: Condition, operator: Str, a: Value, b: Value) -> Condition {
+fn Walker.compared(
+  edit self,
+  take plain: Condition,
+  operator: Str,
+  a: Value,
+  b: Value,
+) -> Condition {
   if not @is_close or plain == :always or plain == never_holds { return plain }
   :compared(Comparison { operator, left: @sure_path(a), right: @sure_path(b) }, plain)
 }
@@ -106,4 +113,41 @@ fn Walker.truth(edit self, expression: Expression, value: Value) -> Condition {
   plain = @plain_truth(expression, value)
   if not @is_close or plain == :always or plain == never_holds { return plain }
   copy @paths.tests.get(value.path) else @compared(plain, "!=", value, number_value(0.0))
+}
+
+// What's set by a function that nothing was seen to call. With a class, it's only an attribute of
+// that class's instances.
+pub data Unseen { name: Text, class: Id? }
+
+fn Walker.unseen(self) -> List<Unseen> {
+  var found = Set<Unseen>()
+  for object in @heap.objects {
+    :function(code, around) = object.form else continue
+    function = @definition(code)
+    if @reached.has(code) or function.name == "__init__" { continue }
+    is_method = @heap.objects[around].form is :class(_, _) and function.role is :plain | :property
+    for each in function.sets {
+      found.add(Unseen {
+        name: each.name,
+        class: if is_method and each.is_own { around } else { none },
+      })
+    }
+  }
+
+  found.into_list()
+}
+
+// A main loop over `range`, `itertools.count` or `enumerate` counts its own passes.
+fn Walker.numbered(edit self, source: Expression, sequence: Value, take item: Value) -> Value {
+  if not @is_close or @survives_exits { return item }
+  number = @paths.of(:pass_number)
+  match @paths.way(sequence.path) {
+    :worked_out("range", [_] | [_, _]) | :worked_out("itertools.count", [] | [_]) =>
+      item.path = number
+    else => if source is :call(_, :unbound("enumerate"), _) {
+      item.path = @paths.of(:tuple([number, @paths.fresh()]))
+    }
+  }
+
+  item
 }

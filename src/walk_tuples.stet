@@ -4,7 +4,10 @@ part of walk
 
 fn Walker.tuple_display(edit self, site: Site, parts: [Value]) -> Value {
   here = FileSite { file: @line.file, site }
-  if not @choices.rebuilt_tuples.has(here) { return Value { ..@tuple(site, parts), makers: [here] } }
+  if not @choices.rebuilt_tuples.has(here) {
+    return Value { ..@tuple(site, parts), makers: [here] }
+  }
+
   made = @make_collection(site, :tuple)
   @heap.mark_written_out(made.id)
   @building.push(made)

@@ -1,0 +1,81 @@
+// All that may be put in each part of each object, before the main loop and after.
+import ./events { Event, Loop }
+import ./heap { Place }
+import ./notes { Item, Note, Spot }
+import ./values { Id }
+import ./walk { Program }
+
+// `loop_at` is a position among the loops, and is none before them.
+pub data Write { note: Note, spot: Spot, item: Item, loop_at: Int? }
+
+// Whether it's made to an object from an earlier pass.
+pub fn Write.is_later(self) -> Bool {
+  @loop_at is not none and @note.targets.any(target => target.is_old)
+}
+
+pub type Writes {
+  pub readonly program: read Program,
+  pub readonly loops: List<Loop>,
+  pub readonly counts_exits: Bool,  // of the main loops that are started again
+  by_owner: Map<Id, List<Write>> = Map(),
+}
+
+// `program` is from a close walk.
+pub fn find(program: Program, counts_exits: Bool) -> Writes {
+  loops = program.loops.map(each => Loop {
+    line: each.line,
+    pace: each.pace,
+    pass: if counts_exits and each.pass_with_exits is some(other) { other } else { each.pass },
+  })
+
+  var writes = Writes { program, loops, counts_exits }
+  writes.index(program.setup, none)
+  for at, each in loops { writes.index(each.pass, at) }
+  writes
+}
+
+fn Writes.index(edit self, block: [Event], loop_at: Int?) {
+  for event in block {
+    match event {
+      :note(note) => if note.act is :put(spot, item) {
+        write = Write { note, spot, item, loop_at }
+        for id in Set.of(note.targets.map(target => target.id)) {
+          @by_owner.get_or_insert(id, []).push(write)
+        }
+      }
+      :branch(_, yes, no) => for arm in [yes[..], no[..]] { @index(arm, loop_at) }
+      :repeat(_, body, _) => @index(body, loop_at)
+      else => {}
+    }
+  }
+}
+
+pub fn Writes.to(self, id: Id, spot: Spot) -> List<Write> {
+  found = @by_owner.get(id) else return []
+  found.filter(write => write.spot.may_be(spot, @program.paths))
+}
+
+// What an instance's attribute is until it has its own.
+pub fn Writes.defaults(self, id: Id, spot: Spot) -> List<Write> {
+  :field(field) = spot else return []
+  if @program.heap.always_has(Place { owner: id, field }) { return [] }
+  @classes_of(id).flat_map(class => @to(class, spot))
+}
+
+fn Writes.classes_of(self, id: Id) -> List<Id> {
+  if @program.heap.objects[id].form is :instance(class) { @program.heap.lineage(class) } else { [] }
+}
+
+// Whether a function that nothing was seen to call may set it.
+pub fn Writes.may_be_set_unseen(self, id: Id, spot: Spot) -> Bool {
+  name = match spot {
+    :field(field) => field
+    :key(key) if @program.paths.way(key) is :text(text) => text
+    else => return false
+  }
+
+  @program.unseen.any(each => {
+    each.name == name
+      and (each.class is none or each.class is some(class) and @classes_of(id).has(class))
+  })
+}
