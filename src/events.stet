@@ -82,7 +82,8 @@ pub fn narrowed(block: [Event], is_chosen: fn(Event) -> Bool) -> (List<Event>, B
         has_any = true
         kept.push(:repeat(rounds, inner, round))
       }
-      :leave_loop | :restart(_) => kept.push(event)
+      :leave_loop | :restart(_) | :note(Note { act: :leave(_) | :come_back(_), .. }) =>
+        kept.push(event)
       else => if is_chosen(event) {
         has_any = true
         kept.push(event)

@@ -216,6 +216,19 @@ pub fn Heap.ancestors(self, ids: [Id], ends: Set<Id> = Set()) -> Set<Id> {
   found
 }
 
+// These collections, and those that were filled from them, directly or not.
+pub fn Heap.descendants(self, ids: Set<Id>) -> Set<Id> {
+  var found = copy ids, size = 0
+  while size != found.size {
+    size = found.size
+    for id, object in @objects {
+      if object.sources.has_any(found) { found.add(id) }
+    }
+  }
+
+  found
+}
+
 // The class and then its ancestors, in the order that Python searches them in all but a diamond.
 pub fn Heap.lineage(self, class: Id) -> List<Id> {
   var found = Set<Id>(), pending: List<Id> = [class]

@@ -7,18 +7,41 @@ import ./values { Condition, Ref }
 // `at` is its moment, which a path's `since` can be compared with.
 pub data Note { act: Act, targets: List<Ref>, line: Line, at: Int }
 
-pub type Act = put(Spot, Item)
+pub type Act =
+  | put(Spot, Item)
+  | take(Spot)
+  | cut(kept: Int)     // All but this many are taken out.
+  | refill(Item)       // as in `a[:] = b`
+  | leave(depth: Int)  // The rest of a round or a call is skipped, this many calls deep.
+  | come_back(depth: Int)
+
+// The label of the branch that holds what such a `leave` skips.
+pub fn rest_label(depth: Int) -> Text { "#rest {depth}" }
 
 // A part of an object or a collection.
-pub type Spot = field(Text) | key(Path) | anywhere
+pub type Spot = field(Text) | key(Path) | equal_to(Path) | first | last | anywhere
 
-pub data Item { path: Path, refs: List<Ref> = [], is_whole: Bool = true }
+pub data Item { path: Path, refs: List<Ref> = [], is_whole: Bool = true, copied: Copied? = none }
+
+// An item that's copied across by the loop around it.
+pub data Copied { from: List<Ref>, part: Part }
+
+// What a value is to an item. A position in a list is its key.
+pub type Part = item | key | other
+
+// How a `for` goes through a collection.
+pub type Order =
+  | live       // as it changes
+  | positions  // as in `range(len(a))`
+  | copied
+  | backward
+  | other
 
 // Only two constants are sure to be different keys.
 pub fn Spot.may_be(self, other: Spot, known: Paths) -> Bool {
   match (self, other) {
     (:key(a), :key(b)) => a == b or not is_plain_key(a, known) or not is_plain_key(b, known)
-    (:anywhere, _) | (_, :anywhere) => true
+    (:anywhere, :key(_)) => true
     else => self == other
   }
 }

@@ -1,6 +1,7 @@
 // How the program comes by each value. One object in the heap may stand for many, as the lists in
 // `rows` do, but two values with the same path are one and the same.
 import ./bounds { Bounds }
+import ./notes { Order }
 import ./values { Condition, Id, Ref }
 
 // A position among the ways. It means nothing to the next walk, so the heap holds none.
@@ -44,6 +45,7 @@ pub type Paths {
 
   // Only a close walk fills these.
   pub tests: Map<Path, Condition> = Map(),  // when each is true
+  pub orders: Map<Path, Order> = Map(),     // of the rounds
   pub bounds: Map<Path, Bounds> = Map(),
 }
 

@@ -115,7 +115,7 @@ fn history_of(writes: Writes, loop_at: Int, cell: Cell) -> History? {
   moments = all.filter(write => write.loop_at == loop_at).map(write => write.note.at)
   var changes = List<Setting>()
   for each in notes.find(writes.loops[loop_at].pass, note => moments.has(note.at)) {
-    :put(spot, item) = each.note.act
+    :put(spot, item) = each.note.act else panic("a write is a put")
     if each.is_in_loop or spot != cell.spot or each.note.targets.size > 1 { return none }
     changes.push(Setting { value: item.path, at: each.note.at, conditions: each.conditions })
   }

@@ -49,3 +49,10 @@ pub fn Season.ticks(self, period_seconds: F64) -> Amount {
 
   (F64(@days() * seconds_per_day) / period_seconds).round().to_int_clamped(1, @frames())
 }
+
+pub fn Season.frames_in(self, seconds: F64) -> F64 { seconds * F64(@fps.units) / 1000.0 }
+
+// Rounds up, but not for the error in a float, as in 0.1 * 30.
+pub fn whole_frames(frames: F64) -> Amount {
+  (frames * (1.0 - 1e-12)).ceil().to_int_clamped(0, Int.max_value())
+}

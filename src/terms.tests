@@ -5,7 +5,7 @@ import ./notes
 fn range(value: Str) -> Text {
   program = closely("import random, sensor\nFPS = 30", "x = {value}")
   found = notes.find(program.loops[0].pass, note => note.act is :put(:field("x"), _))
-  :put(_, item) = found[0].note.act
+  :put(_, item) = found[0].note.act else panic("it's a put")
   known = range_of([item.path], program.paths) else return "unknown"
   "{known.low}..{known.high}"
 }
@@ -29,7 +29,7 @@ fn seconds(stamp: Str, test: Str) -> F64? {
     "import time, pygame, sensor\nfrom datetime import datetime, timedelta\nstart = time.time()"
   program = closely(setup, "if {test}: x = {stamp}")
   found = notes.find(program.loops[0].pass, note => note.act is :put(:field("x"), _))[0]
-  :put(_, item) = found.note.act
+  :put(_, item) = found.note.act else panic("it's a put")
   [:compared(comparison, _)] = found.conditions else return none
   threshold = (try test_of(comparison, program.paths, _ => none)).threshold
   threshold.seconds_after(item.path, program.paths, is_in_setup: false)

@@ -39,7 +39,7 @@ import ./grain { Grain }
 import ./heap {
   Code, Form, Heap, Junction, Line, Object, Origin, Place, Reading, bases_field, items,
 }
-import ./notes { Act, Item, Note, Spot }
+import ./notes { Act, Copied, Item, Note, Order, Part, Spot }
 import ./paths { Path, Paths, Sequence, Way }
 import ./shares
 import ./stamps { Stamp }
@@ -140,6 +140,9 @@ type Walker {
   held: Numbers = Map(),
   held_at_exits: Map<Exit, Numbers> = Map(),  // for the loop and the call around this code
   rises: List<Rise> = [],                     // each `+=` of a positive number
+
+  // Only in a close walk.
+  orders: Map<Id, Order> = Map(),  // of the copies and views
 
   // The search for tuples that are rebuilt from themselves.
   chosen_tuples: Set<FileSite> = Set(),

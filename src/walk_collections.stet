@@ -95,7 +95,14 @@ fn Walker.change(edit self, change: Change, targets: [Ref], key: Key = Key {}) {
   @events.push(:change(change, copy targets, @line, key))
 }
 
-fn Walker.add_item(edit self, targets: [Ref], item: Value) {
+fn Walker.add_item(
+  edit self,
+  targets: [Ref],
+  item: Value,
+  spot: Spot = :last,
+  copied: Copied? = none,
+) {
+  @note_put(targets, spot, item, copied)
   for target in targets { @store(target.id, items, item) }
   @note_restart(values.path_to(targets), item)
   is_unique = targets.all(target => @is_set(target) or @is_known_to_lack(target, item))
@@ -118,7 +125,8 @@ fn Walker.write_key(edit self, targets: [Ref], key: Value, known: Key? = none) {
 }
 
 // Writing a fixed key isn't counted, so neither is taking it out again.
-fn Walker.remove_key(edit self, targets: [Ref], key: Value) {
+fn Walker.remove_key(edit self, targets: [Ref], key: Value, is_item: Bool = false) {
+  @note_take(targets, key, is_item)
   is_keyed = targets.any(target => @is_mapping(target) or @is_set(target))
   if is_keyed and key.as_key().is_fixed() {
     @lose_fields(targets)
@@ -127,10 +135,11 @@ fn Walker.remove_key(edit self, targets: [Ref], key: Value) {
   }
 }
 
-fn Walker.remove_if_present(edit self, targets: [Ref], key: Value) {
+fn Walker.remove_if_present(edit self, targets: [Ref], key: Value, is_item: Bool = false) {
+  @note_take(targets, key, is_item)
   @only_if(
     if key.is_key_of(targets) { :always } else { :unknown },
-    walker => walker.remove_key(targets, key),
+    walker => walker.remove_key(targets, key, is_item),
   )
 }
 
@@ -152,7 +161,7 @@ fn Walker.field_for(self, owner: Ref, key: Value) -> Text {
   }
 }
 
-fn key_field(text: Str) -> Text { "[\"{text}\"]" }
+pub fn key_field(text: Str) -> Text { "[\"{text}\"]" }
 
 fn Walker.set_item(edit self, targets: [Ref], key: Value, item: Value, known: Key? = none) {
   owners = targets.filter(target => @accepts(target, key))
@@ -251,10 +260,13 @@ fn Walker.call_method(edit self, receiver: Value, name: Str, call: Call) -> Valu
   match (name, call.arguments) {
     ("append" | "appendleft", [item]) => {
       @iterating += @draining
-      @add_item(targets, item)
+      @add_item(targets, item, if name == "append" { :last } else { :first })
       @iterating.truncate(@iterating.size - @draining.size)
     }
-    ("add", [item]) | ("insert", [_, item]) if not known.is_empty() => @add_item(known, item)
+    ("insert", [at, item]) if at.scalar == :number(0.0) and not known.is_empty() =>
+      @add_item(known, item, :first)
+    ("add", [item]) | ("insert", [_, item]) if not known.is_empty() =>
+      @add_item(known, item, :anywhere)
     ("extend" | "extendleft", [source]) => @extend(targets, source)
     ("update", _) if not known.is_empty() => @update_mapping(known, call)
     ("copy", []) if @kind_of(receiver) is some(kind) => return @copy_as(call.site, kind, receiver)
@@ -264,9 +276,12 @@ fn Walker.call_method(edit self, receiver: Value, name: Str, call: Call) -> Valu
       return @call_other_method(receiver, name, call)
     }
     ("send", [_]) if targets.any(target => @generators.has(target.id)) => return @items_of(receiver)
-    ("clear", []) => @change(:reset, targets)
-    ("remove", [item]) => @remove_key(targets, item)
-    ("discard", [item]) => @remove_if_present(known, item)
+    ("clear", []) => {
+      @note(:cut(0), targets)
+      @change(:reset, targets)
+    }
+    ("remove", [item]) => @remove_key(targets, item, is_item: true)
+    ("discard", [item]) => @remove_if_present(known, item, is_item: true)
     ("pop", [key, fallback]) => {
       item = @get_item(receiver, key)
       @remove_if_present(targets, key)
@@ -315,6 +330,7 @@ fn Walker.update_mapping(edit self, targets: [Ref], call: Call) {
 fn Walker.insert_if_missing(edit self, targets: [Ref], key: Value, item: Value) {
   // A key from the clock is known to be missing whenever it's new.
   @only_if(if key.dated_key() is none { :unknown } else { :always }, walker => {
+    walker.note_put(targets, :key(key.path), item)
     for target in targets { walker.store(target.id, walker.field_for(target, key), item) }
     walker.insert_key(targets, key)
   })

@@ -18,8 +18,11 @@ fn Walker.construct(edit self, name: Str, call: Call) -> Value? {
   }
 
   match (name.trim_prefix("collections."), call.arguments) {
-    ("list" | "sorted" | "reversed" | "iter" | "itertools.cycle", _) =>
-      @copy_as(site, :list, source)
+    ("list" | "sorted" | "reversed" | "iter" | "itertools.cycle", _) => {
+      made = @copy_as(site, :list, source)
+      @note_order(made.refs[0], @order_after(name, source))
+      made
+    }
     ("tuple", _) => @copy_as(site, :tuple, source)
     ("set" | "frozenset", _) => @copy_as(site, :set, source)
     ("copy.copy" | "copy.deepcopy", _) => @copy_as(site, try @kind_of(source), source)

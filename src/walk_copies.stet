@@ -4,6 +4,7 @@ part of walk
 // Makes a collection with one item for each of the source's, as `list(a)` does.
 fn Walker.copy_as(edit self, site: Site, kind: Kind, source: Value) -> Value {
   made = @make_collection(site, kind)
+  @note_order(made, @order_of_copy(source))
   @fill(made, source, walker => walker.add_next([made], source))
   path = if kind == :dict {
     paths.unknown
@@ -17,7 +18,13 @@ fn Walker.copy_as(edit self, site: Site, kind: Kind, source: Value) -> Value {
 // The same for `enumerate(a)` and its like, whose items are worked out from the source's.
 fn Walker.view(edit self, site: Site, source: Value, item: Value, take way: Way) -> Value {
   made = @make_collection(site, :list)
-  @fill(made, source, walker => walker.add_item([made], item))
+  part: Part = if way is :keys(_) { :key } else if way is :copied(_) { :item } else { :other }
+  @note_order(made, @order_of_view(source))
+  @fill(made, source, walker => walker.add_item([made], item, copied: Copied {
+    from: source.refs,
+    part,
+  }))
+
   Value { scalar: @copy_of(source), refs: [made], path: @path_of_copy(made, way) }
 }
 
@@ -61,10 +68,19 @@ fn Walker.for_each_in(edit self, source: Value, walk: fn(edit Walker)) {
 
 fn Walker.add_next(edit self, targets: [Ref], source: Value) {
   item = @items_of(source)
-  if not targets.any(target => @is_mapping(target)) { return @add_item(targets, item) }
+  if not targets.any(target => @is_mapping(target)) {
+    return @add_item(targets, item, :anywhere, @copied_from(source))
+  }
 
   // The source is a mapping, or it has pairs of a key and a value.
-  if source.refs.any(ref => @is_mapping(ref)) {
+  is_mapping = source.refs.any(ref => @is_mapping(ref))
+  @note_put(
+    targets,
+    :anywhere,
+    Value {},
+    Copied { from: source.refs, part: if is_mapping { :item } else { :other } },
+  )
+  if is_mapping {
     for field in Set.of(source.refs.flat_map(ref => @heap.item_fields(ref.id))) {
       value = joined(source.refs.map(ref => @load(ref, field)))
       for target in targets { @store(target.id, field, value) }
@@ -252,6 +268,11 @@ fn Walker.replace_span(edit self, targets: [Ref], span: Span, value: Value) {
   }
 
   item = @items_of(value)
+  if @is_close {
+    @note_reading(value, :finished)
+    @note(:refill(@as_item(value)), targets)
+  }
+
   for target in targets {
     @store(target.id, items, item)
     @heap.mark_resized(target)

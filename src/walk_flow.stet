@@ -36,7 +36,7 @@ fn Walker.block(edit self, statements: [Statement]) {
 fn Walker.unless_skipped(edit self, statements: [Statement]) {
   rest = @arm_where(copy @flow.proceeds, walker => walker.block(statements))
   if not (@is_in_pass and rest.flow.ends_program()) {
-    @emit_branch(@flow.proceeds, take rest.events, [])
+    @emit_branch(@unless_left(), take rest.events, [])
   }
 
   @assigned = rest.assigned
@@ -47,7 +47,11 @@ fn Walker.unless_skipped(edit self, statements: [Statement]) {
 fn Walker.leave(edit self, exit: Exit) {
   exits = if @ends_program(exit) { Set<Exit>() } else { Set.of([exit]) }
   if not exits.is_empty() {
-    if exit != :raise { @note_exit(exit) }
+    if exit != :raise {
+      @note(:leave(@calls.size), [])
+      @note_exit(exit)
+    }
+
     @go_to_guards(guard => exit == :raise or guard.has_cleanup)
   }
 

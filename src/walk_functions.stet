@@ -219,6 +219,7 @@ fn Walker.finish_call(edit self, take body: Arm) -> Value {
   }
 
   @events += take body.events
+  if not body.flow.exits.is_empty() { @note(:come_back(@calls.size + 1), []) }
   if body.flow.exits.has(:raise) { @may_leave(:raise) }
   if activation.assigned_at_return is some(assigned) { @assigned = assigned } else { @leave(:quit) }
   Value { ..activation.result, path: @paths.or_fresh(activation.result.path) }

@@ -24,7 +24,7 @@ fn Walker.make_lazily(edit self, site: Site, fill: fn(edit Walker, Ref)) -> Valu
   @generators[made.id] = @stretch
   start = @events.size
   fill(edit self, made)
-  if @may_be_abandoned(made) and changes_old(@events[start..], [:remove, :reset]) {
+  if @may_be_abandoned(made) and (@is_close or changes_old(@events[start..], [:remove, :reset])) {
     @emit_branch(:unknown, @events.split_off(start), [])
   }
 

@@ -113,6 +113,7 @@ fn Walker.call_library(edit self, name: Str, call: Call) -> Value {
     ("range", [high]) => :range(high.scalar)
     ("range", [low, high]) => :range(values.operate("-", high.scalar, low.scalar))
     ("range", [low, high, step]) => {
+      if @is_close and @countdown(low, high, step) is some(positions) { return positions }
       :range(values.operate("/", values.operate("-", high.scalar, low.scalar), step.scalar))
     }
     ("time.time" | "time.monotonic" | "time.perf_counter", _) => :clock

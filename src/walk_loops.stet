@@ -13,7 +13,10 @@ fn Walker.loop_while(edit self, site: Site, condition: Expression, body: [Statem
   before = @tally()
   test = @condition(condition)
   if test == never_holds { return }
+  var each_test = copy test
   round = @round([], condition, false, walker => {
+    // What it compares in the first round may have changed by the next.
+    if walker.is_close { each_test = walker.condition(condition) }
     walker.learn_from(test)
     draining = walker.draining
     if test.plain() is :is_large(refs) { walker.draining = refs }
@@ -23,7 +26,7 @@ fn Walker.loop_while(edit self, site: Site, condition: Expression, body: [Statem
 
   is_endless = test == :always and round.flow.exits.all(exit => exit is :next_round | :raise)
   @propose(site, @evidence_for_while(condition, is_endless, before), before)
-  @finish_loop(:while_holds(test), round)
+  @finish_loop(:while_holds(each_test), round)
 }
 
 fn Walker.loop_over(
@@ -144,6 +147,7 @@ fn Walker.round_with_item(edit self, sequence: Value, walk: fn(edit Walker, Valu
   source = @sequence_path(sequence)
   position = @paths.new_round(source)
   path = @paths.item_in(source, position)
+  if @is_close { @paths.orders[position] = @order_of(sequence) }
   (
     @round_of(sequence, walker => walk(edit walker, Value { ..walker.items_of(sequence), path })),
     position,
@@ -178,6 +182,10 @@ fn Walker.round(
 }
 
 fn Walker.finish_loop(edit self, rounds: Rounds, take round: Arm, position: Path = paths.unknown) {
+  if @is_close and round.flow.exits.has(:raise) {
+    round.events.insert(0, :branch(:unknown, [:leave_loop], []))
+  }
+
   if round.events.any(event => event is not :leave_loop) {
     @events.push(:repeat(rounds, round.events, position))
   }

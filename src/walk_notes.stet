@@ -13,12 +13,83 @@ pub fn follow_closely(sources: [Source], program: Program) -> Program {
 }
 
 fn Walker.note(edit self, take act: Act, targets: [Ref]) {
+  if not @is_close { return }
   @moment += 1
   @events.push(:note(Note { act, targets: copy targets, line: @line, at: @moment }))
 }
 
-fn Walker.note_put(edit self, targets: [Ref], take spot: Spot, value: Value) {
-  if @is_close { @note(:put(spot, @as_item(value)), targets) }
+fn Walker.note_put(edit self, targets: [Ref], spot: Spot, value: Value, copied: Copied? = none) {
+  if @is_close {
+    @note(:put(spot, Item { ..@as_item(value), copied }), targets)
+  }
+}
+
+fn Walker.note_take(edit self, targets: [Ref], which: Value, is_item: Bool) {
+  if not @is_close { return }
+  path = @sure_path(which)
+  @note(:take(if is_item { :equal_to(path) } else { :key(path) }), targets)
+}
+
+// For a `del` of a slice that has just one end.
+fn Walker.note_cut(edit self, targets: [Ref], span: Span) {
+  if span is :whole { @note(:cut(0), targets) }
+  if span is :most(:number(missed)) and missed.to_int(0, Int.max_value()) is some(kept) {
+    @note(:cut(kept), targets)
+  }
+}
+
+fn Walker.copied_from(self, source: Value) -> Copied? {
+  if not @is_close { return none }
+  is_dict = source.refs.any(ref => @is_mapping(ref))
+  part: Part = if source.scalar is :range(_) { :other } else if is_dict { :key } else { :item }
+  Copied { from: source.refs, part }
+}
+
+// When the code after a way out is reached.
+fn Walker.unless_left(self) -> Condition {
+  if not @is_close or @flow.exits.has(:raise) { return @flow.proceeds }
+  :labeled(notes.rest_label(@calls.size), @flow.proceeds)
+}
+
+fn Walker.note_order(edit self, made: Ref, order: Order) {
+  if @is_close { @orders[made.id] = order }
+}
+
+fn Walker.order_of(self, sequence: Value) -> Order {
+  if sequence.scalar is :range(_) {
+    return if @paths.way(sequence.path) is :copied(_) { :backward } else { :positions }
+  }
+
+  if sequence.refs.any(ref => @generators.has(ref.id) or @heap.is_lasting(ref.id)) { return :live }
+  [only] = sequence.refs else return :other
+  @orders.get(only.id) else :copied
+}
+
+fn Walker.order_of_copy(self, source: Value) -> Order {
+  if not @is_close { return :other }
+  order = @order_of(source)
+  if order is :live | :positions { :copied } else { order }
+}
+
+fn Walker.order_of_view(self, source: Value) -> Order {
+  if @is_close and @order_of(source) is :live | :copied { @order_of(source) } else { :other }
+}
+
+fn Walker.order_after(self, function: Str, source: Value) -> Order {
+  match function {
+    "list" => @order_of_copy(source)
+    "reversed" if @order_of_copy(source) is :copied => :backward
+    "iter" => @order_of_view(source)
+    else => :other
+  }
+}
+
+// Returns none unless it's `range(len(a) - 1, -1, -1)`.
+fn Walker.countdown(edit self, low: Value, high: Value, step: Value) -> Value? {
+  :size_of(refs, :less(less)) = low.scalar else return none
+  if less != 1.0 or high.scalar != :number(-1.0) or step.scalar != :number(-1.0) { return none }
+  positions = @paths.of(:keys(@paths.or_fresh(values.path_to(refs))))
+  Value { scalar: :range(:size_of(refs, whole_size)), path: @paths.of(:copied(positions)) }
 }
 
 fn Walker.as_item(edit self, value: Value) -> Item {

@@ -160,7 +160,9 @@ fn Walker.delete(edit self, target: Expression) {
     }
     :slice(_, owner, low, high, has_step) => {
       list = @evaluate(owner)
-      @delete_span(@containers(list), @span_in(list, low, high, has_step, is_deleted: true))
+      span = @span_in(list, low, high, has_step, is_deleted: true)
+      if low is :nothing or high is :nothing { @note_cut(@containers(list), span) }
+      @delete_span(@containers(list), span)
     }
     :tuple(_, parts) => for each in parts { @delete(each) }
     else => @assign(target, unset)

@@ -1,0 +1,385 @@
+// Follows one of a collection's items through a pass, by every way that the pass may go, to see
+// whether it's sure to be dropped.
+part fates_loops
+
+import ./balance { Amount }
+import ./events { Event, Rounds }
+import ./heap { Line, Place, items }
+import ./notes { Item, Note, Order, Part, Spot }
+import ./paths { Path, Paths }
+import ./schedules { Due }
+import ./subjects { Subject }
+import ./terms
+import ./values { Comparison, Condition, Id, Ref }
+import ./walk
+import ./writes { Writes }
+
+// The pass may do something with the item that can't be followed, such as add it twice.
+pub data Doubt {}
+
+// All that bears on one collection.
+pub type Scene {
+  pub readonly writes: read Writes,
+  pub readonly subject: read Subject,
+  pub readonly own: Set<Id>,  // the collection, and the copies that carry its items back to it
+  pub readonly passes: List<List<Event>> = [],  // of each loop
+  is_rebound: Bool = false,
+}
+
+pub fn Scene.new(writes: Writes, subject: Subject) -> Scene {
+  own = subject.ids.union(subject.next_versions).union(subject.stashes)
+  var scene = Scene { writes, subject, own }
+  tracked = writes.program.heap.descendants(own)
+  scene.passes = writes.loops.map(
+    each => events.narrowed(each.pass, event => match event {
+      :note(note) => note.targets.any(target => tracked.has(target.id)) or scene.rebinds(note)
+      :change(_, targets, _, _) => targets.any(target => tracked.has(target.id))
+      :make(id) | :cut_to(id, _) => tracked.has(id)
+      else => false
+    }).0
+  )
+
+  scene.is_rebound = scene.passes.any(
+    pass => events.has(pass, event => event is :note(note) and scene.rebinds(note))
+  )
+  scene
+}
+
+pub fn Scene.known(self) -> read Paths { @writes.program.paths }
+
+// Whether it may give the collection's name another value.
+pub fn Scene.rebinds(self, note: Note) -> Bool {
+  note.act is :put(spot, _) and note.targets.any(target => @is_home(target.id, spot))
+}
+
+fn Scene.is_home(self, owner: Id, spot: Spot) -> Bool {
+  @subject.homes.has(Place { owner, field: @field_at(spot) })
+}
+
+fn Scene.field_at(self, spot: Spot) -> Text {
+  match spot {
+    :field(name) => name
+    :key(key) if @known().way(key) is :text(text) => walk.key_field(text)
+    else => items
+  }
+}
+
+// What's taken to be so in the pass.
+pub type Premise = nothing | due(Due)
+
+// Where and when the item is dropped. `pass` counts from 0.
+pub data Drop { pass: Int, at: Int, line: Line }
+
+// `former` is what the collection's name held before it was given another value.
+type Holder = subject | former | copy(Id)
+
+data Holding { part: Part = :item }
+
+// One way that the pass may have gone so far.
+data State {
+  holders: Map<Holder, Holding> = Map.of_pairs([(Holder.subject, Holding {})]),
+  installed: Set<Id> = Set(),  // the new collections that have been given the name
+  is_replaced: Bool = false,
+  left: Set<Int> = Set(),  // how deep the calls are whose rounds or bodies have been cut short
+  has_left_loop: Bool = false,
+  left_out_at: Line? = none,  // the line that would have copied it across
+  drop: Drop? = none,
+}
+
+fn State.has_item(self) -> Bool { @holders.has(:subject) }
+
+fn State.lose(edit self, drop: Drop) {
+  if @holders.swap_remove(:subject) is not none { @drop = drop }
+}
+
+// No real pass that drops its items can go this many ways with one of them.
+const max_states = 200
+
+pub type Follower {
+  scene: read Scene,
+  premise: Premise,
+  states: List<State> = [State {}],
+  pass: Int = 0,
+  visits: List<Visit> = [],  // the rounds around this code in which a loop has come to the item
+  pub readonly skips: Bool = false,  // The loop that drops it may skip it.
+  pub readonly kept: Amount = 0,  // the most that a cut leaves
+}
+
+pub fn Follower.new(scene: Scene, take premise: Premise) -> Follower { Follower { scene, premise } }
+
+// Takes the item through another pass of one of the loops.
+pub fn Follower.follow(edit self, loop_at: Int) {
+  ends = @block(@scene.passes[loop_at], copy @states)
+  @states = distinct(ends.map(state => {
+    if state.has_item() { State {} } else { State { holders: Map(), drop: state.drop } }
+  }))
+
+  @pass += 1
+}
+
+// The latest that it's dropped. Returns none if it may still be there.
+pub fn Follower.last_drop(self) -> Drop? {
+  if @states.any(state => state.has_item()) { return none }
+  copy @states.filter_map(state => state.drop).max_by(drop => (drop.pass, drop.at))
+}
+
+fn distinct(take states: List<State>) -> List<State> {
+  var found = List<State>()
+  for state in take states { found.push_unique(state) }
+  if found.size > max_states { fail Doubt {} }
+  found
+}
+
+fn Follower.block(edit self, block: [Event], take states: List<State>) -> List<State> fails Doubt {
+  for event in block {
+    if states.is_empty() { break }
+    var next = List<State>()
+    match event {
+      :branch(condition, yes, no) => {
+        next += @block(yes, states.filter(state => @decide(condition, state) != false))
+        next += @block(no, states.filter(state => @decide(condition, state) != true))
+      }
+      :repeat(rounds, body, round) => for state in states {
+        next += @repeat(rounds, body, round, state)
+      }
+      else => for state in take states { next += @apply(event, state) }
+    }
+
+    states = distinct(next)
+  }
+
+  states
+}
+
+fn Follower.decide(self, condition: Condition, state: State) -> Bool? {
+  terms.decide(condition, part => match part {
+    :labeled(label, _) if label.starts_with("#") => {
+      not state.left.any(depth => notes.rest_label(depth) == label)
+    }
+    :in_stock(stocks)
+      if stocks.all(
+        each => each.count == 1 and not each.is_exact and @has_item_in(each.refs, state)
+      ) => true
+    :compared(comparison, plain) =>
+      @is_empty_check(comparison, plain, state) else @answer(comparison)
+    else => none
+  })
+}
+
+fn Follower.answer(self, comparison: Comparison) -> Bool? {
+  match @premise {
+    :nothing => none
+    :due(due) => due.decide(comparison, @scene.known())
+  }
+}
+
+// A collection isn't empty while the item is in it.
+fn Follower.is_empty_check(self, comparison: Comparison, plain: Condition, state: State) -> Bool? {
+  :is_large(refs) | :negated(:is_large(refs)) = plain else return none
+  if not @has_item_in(refs, state) { return none }
+  known = @scene.known()
+  if known.way(comparison.left) is :worked_out(operator, _) and operator != "len" { return none }
+  limit = try known.number_at(comparison.right)
+  is_about_none = if comparison.operator is ">=" | "<" { limit == 1.0 } else { limit == 0.0 }
+  if is_about_none { plain is :is_large(_) } else { none }
+}
+
+fn Follower.has_item_in(self, refs: [Ref], state: State) -> Bool {
+  @holders_of(refs, state).all(holder => holder is some(found) and state.holders.has(found))
+}
+
+// What these may lead to. It's none for any other collection.
+fn Follower.holders_of(self, refs: [Ref], state: State) -> List<Holder?> {
+  subject = @scene.subject
+  objects = @scene.writes.program.heap.objects
+  is_current = refs.any(ref => {
+    subject.ids.has(ref.id)
+      and (ref.is_old or objects[ref.id].is_from_setup or state.installed.has(ref.id))
+  })
+
+  if refs.is_empty() { return [none] }
+  var found = List<Holder?>()
+  for ref in refs {
+    if is_current and subject.ids.has(ref.id) {
+      found.push_unique(Holder.subject)
+      if ref.is_old and state.is_replaced { found.push_unique(Holder.former) }
+      if ref.is_old and @may_be_stale(ref) { found.push_unique(none) }
+    } else {
+      found.push_unique(if ref.is_old { none } else { Holder.copy(ref.id) })
+    }
+  }
+
+  found
+}
+
+// Once the name is given another collection, any other name still has the old one.
+fn Follower.may_be_stale(self, ref: Ref) -> Bool {
+  if not @scene.is_rebound { return false }
+  (holder, spot, _) = notes.reading(ref.path, @scene.known()) else return true
+  not (@scene.known().way(holder) is :object(owner) and @scene.is_home(owner, spot))
+}
+
+fn Follower.apply(edit self, event: Event, take state: State) -> List<State> fails Doubt {
+  match event {
+    :make(id) => {
+      _ = state.holders.swap_remove(:copy(id))
+      _ = state.installed.swap_remove(id)
+    }
+    :leave_loop => state.has_left_loop = true
+    :cut_to(id, :exactly(kept) | :at_most(kept)) if @premise is :due(_) => {
+      // Those that are kept are counted apart.
+      if @scene.own.has(id) { @kept = max(@kept, kept) }
+      if @scene.own.has(id) { _ = state.holders.swap_remove(:copy(id)) }
+    }
+    :change(:remove | :reset, targets, _, _) => {
+      // It may be the one that's taken out of a copy.
+      var without = copy state
+      for holder in @holders_of(targets, state) {
+        if holder is some(:copy(id)) { _ = without.holders.swap_remove(:copy(id)) }
+      }
+
+      return [state, without]
+    }
+    :note(note) => return @note(note, state)
+    else => {}
+  }
+
+  [state]
+}
+
+fn Follower.note(edit self, note: Note, take state: State) -> List<State> fails Doubt {
+  match note.act {
+    :leave(depth) => state.left.add(depth)
+    :come_back(depth) => _ = state.left.swap_remove(depth)
+    :put(spot, item) if @scene.rebinds(note) => {
+      is_sure = note.targets.all(target => target.is_old and @scene.is_home(target.id, spot))
+      return @replace_with(item, note, state, is_sure)
+    }
+    else => {
+      is_stale = note.act is :put(_, _) | :refill(_)
+        and note.targets.any(
+          ref => ref.is_old and @scene.subject.ids.has(ref.id) and @may_be_stale(ref)
+        )
+      if is_stale { fail Doubt {} }
+      var next = List<State>()
+      for holder in @holders_of(note.targets, state) {
+        next += if holder is some(found) { @change(found, note, state) } else { [copy state] }
+      }
+
+      return next
+    }
+  }
+
+  [state]
+}
+
+fn Follower.change(edit self, holder: Holder, note: Note, take state: State) -> List<State>
+    fails Doubt {
+  is_gone = match note.act {
+    :put(spot, item) => return [@put(holder, spot, item, state)]
+    :refill(item) => return @refill(holder, item, note, state)
+    :take(spot) => @picks_item(spot, holder)
+    :cut(kept) if kept == 0 or holder is :subject and @premise is :due(_) => {
+      if holder is :subject { @kept = max(@kept, kept) }
+      true
+    }
+    else => false
+  }
+
+  if is_gone and holder is :subject {
+    state.lose(Drop { pass: @pass, at: note.at, line: note.line })
+  }
+
+  if is_gone { _ = state.holders.swap_remove(holder) }
+  [state]
+}
+
+// What's added in the item's round is the item, or takes its place.
+fn Follower.put(edit self, holder: Holder, spot: Spot, item: Item, take state: State) -> State
+    fails Doubt {
+  visit = @visits.last() else return state
+  is_own = holder is not :copy(_) or holder is :copy(id) and @scene.own.has(id)
+  part = if item.copied is some(copied) {
+    visit.part_copied(copied.part)
+  } else {
+    @part_at(item.path) else Part.other
+  }
+
+  is_in_place = spot is :key(key) and @part_at(key) == :key and state.holders.has(holder)
+  if is_own and not is_in_place {
+    if state.holders.has(holder) or holder is not :copy(_) and part != :item { fail Doubt {} }
+  }
+
+  state.holders[holder] = Holding {
+    part: if is_own and holder is not :copy(_) { :item } else { part },
+  }
+
+  if holder is :subject { state.drop = none }
+  state
+}
+
+fn Follower.refill(edit self, holder: Holder, item: Item, note: Note, state: State) -> List<State>
+    fails Doubt {
+  var next = List<State>()
+  for source in @holders_of(item.refs, state) {
+    var after = copy state
+    if holder is :subject {
+      @check_source(item)
+      after.lose(@drop_by(note, source, state))
+    }
+
+    _ = after.holders.swap_remove(holder)
+    if source is some(found) and state.holders.get(found) is some(holding) {
+      after.holders[holder] = holding
+    }
+
+    next.push(after)
+  }
+
+  next
+}
+
+fn Follower.replace_with(
+  edit self,
+  item: Item,
+  note: Note,
+  state: State,
+  is_sure: Bool,
+) -> List<State> fails Doubt {
+  @check_source(item)
+  var next = List<State>()
+  for source in @holders_of(item.refs, state) {
+    holding = source.map(found => copy state.holders.get(found)) else none
+    var after = copy state
+    if not is_sure and holding is not none { fail Doubt {} }
+    if is_sure and source != :subject {
+      if state.holders.get(:subject) is some(former) { after.holders[:former] = former }
+      after.lose(@drop_by(note, source, state))
+      after.is_replaced = true
+      if source is some(:copy(id)) { after.installed.add(id) }
+      if holding is some(found) { after.holders[:subject] = found }
+    }
+
+    next.push(after)
+  }
+
+  next
+}
+
+// There's no telling what's in a value from outside, or in another long-lived collection.
+fn Follower.check_source(self, item: Item) {
+  objects = @scene.writes.program.heap.objects
+  is_known = item.refs.all(ref => {
+    objects[ref.id].form is :collection(_)
+      and (@scene.subject.ids.has(ref.id) or not ref.is_old and not objects[ref.id].is_from_setup)
+  })
+
+  if item.refs.is_empty() or not is_known { fail Doubt {} }
+}
+
+// A filter drops an item on the line that doesn't copy it, as the ranking would say.
+fn Follower.drop_by(self, note: Note, source: Holder?, state: State) -> Drop {
+  is_filtered = source is some(:copy(id)) and @scene.own.has(id)
+  line = if is_filtered { state.left_out_at else note.line } else { note.line }
+  Drop { pass: @pass, at: note.at, line }
+}
