@@ -286,7 +286,7 @@ fn weigh_loop(count: Count, body: [Step], runs: Runs) -> Balance {
 
 pub fn plus(a: Amount, b: Amount) -> Amount { a.checked_add(b) else fail TooMany {} }
 
-fn times(a: Amount, b: Amount) -> Amount { a.checked_mul(b) else fail TooMany {} }
+pub fn times(a: Amount, b: Amount) -> Amount { a.checked_mul(b) else fail TooMany {} }
 
 // The additions that are under no condition.
 spec fn sure_additions(steps: [Step]) -> Int {

@@ -1,9 +1,272 @@
 // How high a collection gets, if each of its items has a longest stay.
-import ./balance { Amount }
+part ceilings_rates
+
+import ./balance { Amount, Count, TooMany, plus, times }
+import ./events { Event, Loop, Rounds }
+import ./fates { Scene }
 import ./heap { Line }
+import ./ledger { Restart }
+import ./notes
+import ./paths { Path, Paths }
+import ./schedules { Cycle }
+import ./season { Season, whole_frames }
+import ./sizes { Sizes }
+import ./stays { Stay }
+import ./subjects { Subject }
+import ./values { Comparison, Condition, Id, Key, Ref }
+import ./walk { Program }
+import ./writes
 
 pub data Level {
   ceiling: Amount,
   is_open_ended: Bool,  // A loop of unknown length adds to it, or the loop that drops skips items.
   removed_at: Line,
+}
+
+// Returns the level of each of the ranked collections that has one. `program` is from a close walk.
+pub fn find(program: Program, season: Season, ranked: [Subject]) -> List<Level?> {
+  // What's made before a loop is first started outlasts each way out of it.
+  outlasting = writes.find(program, counts_exits: true)
+  local = writes.find(program, counts_exits: false)
+  scenes =
+    ranked.map(each => Scene(if each.from_setup.is_empty() { local } else { outlasting }, each))
+  found = scenes.map(scene => stays.find(scene, season))
+
+  var levels: List<Level?> = ranked.map(_ => none)
+  measured = sizes.measure(program)
+  swelling = swelling(program, measured, Set.of(ranked.flat_map(each => each.ids.keys())))
+  for at, scene in scenes {
+    stay = found[at] else continue
+    var tally = Tally { scene, season, sizes: measured, swelling, frames: stay.frames }
+    levels[at] = some(tally.level(stay)) catch _ { none }
+  }
+
+  levels
+}
+
+// It's added to by a loop that may get longer and longer.
+data Endless {}
+
+// The collections that may get longer and longer: those that grow, and what's filled from them.
+fn swelling(program: Program, sizes: Sizes, take growing: Set<Id>) -> Set<Id> {
+  var found = growing.union(program.unweighed_ids), size = -1
+  while size != found.size {
+    size = found.size
+    for each in program.loops { note_swelling(each.pass, false, program, sizes, edit found) }
+    for id, object in program.heap.objects {
+      if object.form is :outside(_, _) and object.sources.has_any(found) { found.add(id) }
+    }
+  }
+
+  found
+}
+
+fn note_swelling(
+  block: [Event],
+  is_endless: Bool,
+  program: Program,
+  sizes: Sizes,
+  edit found: Set<Id>,
+) {
+  for event in block {
+    match event {
+      :change(:add, targets, _, _) if is_endless => for target in targets {
+        object = program.heap.objects[target.id]
+        is_cut = object.is_excerpt and sizes.when_made(target.id) is not :unknown
+        if not object.is_capped and not is_cut { found.add(target.id) }
+      }
+      :refill(targets, source, _) if source.any(ref => found.has(ref.id)) => {
+        found.extend(targets.map(target => target.id))
+      }
+      :branch(_, yes, no) => for arm in [yes[..], no[..]] {
+        note_swelling(arm, is_endless, program, sizes, edit found)
+      }
+      :repeat(rounds, body, round) => {
+        lengthens =
+          sizes.count(rounds) is :unknown and may_lengthen(rounds, round, program.paths, found)
+        note_swelling(body, is_endless or lengthens, program, sizes, edit found)
+      }
+      else => {}
+    }
+  }
+}
+
+fn may_lengthen(rounds: Rounds, round: Path, known: Paths, swelling: Set<Id>) -> Bool {
+  refs = match rounds {
+    :each_of(sources, through) => sources + through
+    :while_holds(condition) => condition.plain().checks().flat_map(each => each)
+    :counted(_) => []
+  }
+
+  var seen = Set<Path>(), pending = copy known.lengths.get(round) else []
+  while pending.pop() is some(path) {
+    if not seen.add(path) { continue }
+    if known.rising.has(path) or known.way(path) is :clock(_, false, _) { return true }
+    if known.sized.get(path)?.any(ref => swelling.has(ref.id)) == true { return true }
+    if known.way(path) is :worked_out(_, parts) | :either(parts) { pending.extend(parts) }
+  }
+
+  refs.any(ref => swelling.has(ref.id))
+}
+
+// Counts the most that can be added to a collection in some number of frames.
+type Tally {
+  scene: read Scene,
+  season: Season,
+  sizes: read Sizes,
+  swelling: read Set<Id>,
+  frames: Amount,
+  is_open_ended: Bool = false,
+  fixed_keys: Set<Path> = Set(),  // the constant ones, each of which counts once
+}
+
+// `most` is in all of those frames, and `at_once` is in any one.
+data Added { most: Amount = 0, at_once: Amount = 0 }
+
+fn Tally.level(edit self, stay: Stay) -> Level {
+  ceiling = plus(max(@starting_size(), stay.kept), @added())
+  Level { ceiling, is_open_ended: @is_open_ended or stay.skips, removed_at: stay.line }
+}
+
+// The most that it starts with, at first or when it's replaced.
+fn Tally.starting_size(edit self) -> Amount {
+  subject = @scene.subject
+  var total: Amount = 0
+  for id in subject.from_setup { total = plus(total, @size_when_made(id)) }
+  for id in @replacements() {
+    if @swelling.has(id) and @sizes.when_made(id) is :unknown { fail Endless {} }
+    total = max(total, @size_when_made(id))
+  }
+
+  total
+}
+
+// The new collections that take its place, and carry none of its items.
+fn Tally.replacements(self) -> List<Id> {
+  var ids = @scene.subject.ids.keys()
+  for pass in @scene.passes {
+    for each in notes.find(pass, note => note.targets.any(ref => @scene.subject.ids.has(ref.id))) {
+      if each.note.act is :refill(item) { ids += item.refs.map(ref => ref.id) }
+    }
+  }
+
+  ids.filter(id => not @is_counted(Ref { id, is_old: false }))
+}
+
+fn Tally.size_when_made(edit self, id: Id) -> Amount {
+  if @sizes.when_made(id) is :exactly(size) | :at_most(size) { return size }
+  @is_open_ended = true
+  0
+}
+
+// Whether what's added here counts as added to the collection.
+fn Tally.is_counted(self, ref: Ref) -> Bool {
+  subject = @scene.subject
+  subject.next_versions.has(ref.id)
+    or subject.stashes.has(ref.id)
+    or subject.ids.has(ref.id) and (ref.is_old or subject.from_setup.has(ref.id))
+}
+
+fn Tally.added(edit self) -> Amount {
+  var total: Amount = 0
+  for loop_at, pass in copy @scene.passes {
+    total = plus(total, @in_block(pass, @start_of(loop_at)).most)
+  }
+
+  plus(total, @fixed_keys.size)
+}
+
+fn Tally.in_block(edit self, block: [Event], take place: Within) -> Added fails Endless | TooMany {
+  place.restarts += ledger.restarts_in(block)
+  var total = Added {}, key: Path? = none
+  for event in block {
+    if event is :note(note) and note.act is :put(spot, _) {
+      key = if spot is :key(path) { path } else { none }
+    }
+
+    added = match event {
+      :change(:add, targets, _, dated) if targets.any(ref => @is_counted(ref)) =>
+        @addition(place, dated)
+      :change(:overwrite, targets, _, _) if targets.any(ref => @is_counted(ref)) =>
+        @overwrite(place, key)
+      :branch(condition, yes, no) => @in_branch(condition, yes, no, place)
+      :repeat(rounds, body, round) => @in_loop(rounds, body, round, place)
+      else => continue
+    }
+
+    total = Added {
+      most: plus(total.most, added.most),
+      at_once: plus(total.at_once, added.at_once),
+    }
+  }
+
+  total
+}
+
+fn Tally.addition(self, place: Within, key: Key) -> Added {
+  var most = times(@passes_in(place), place.rounds)
+  if key.period is some(period) {
+    // The stay may begin just before the clock moves on.
+    ticks = plus(whole_frames(F64(@frames - 1) / @season.frames_in(period)), 1)
+    most = min(most, times(ticks, if key.spelling is none { place.rounds } else { 1 }))
+  }
+
+  Added { most, at_once: place.rounds }
+}
+
+// A fixed key is new again after it's been dropped.
+fn Tally.overwrite(edit self, place: Within, key: Path?) -> Added {
+  if key is some(path) and @scene.known().way(path) is :text(_) | :number(_) {
+    @fixed_keys.add(path)
+    return Added {}
+  }
+
+  @addition(place, Key {})
+}
+
+// The arm that adds more at once is taken as often as it can be, and the other for the rest.
+fn Tally.in_branch(
+  edit self,
+  condition: Condition,
+  yes: [Event],
+  no: [Event],
+  place: Within,
+) -> Added fails Endless | TooMany {
+  var if_yes = place.where_it(condition, true), if_no = place.where_it(condition, false)
+  first = @in_block(yes, if_yes)
+  second = @in_block(no, if_no)
+  both = plus(first.most, second.most)
+  (more, less) = (max(first.at_once, second.at_once), min(first.at_once, second.at_once))
+  if less == 0 { return Added { most: both, at_once: more } }
+
+  if_yes.restarts += ledger.restarts_in(yes)
+  if_no.restarts += ledger.restarts_in(no)
+  busy = @passes_in(if first.at_once == more { if_yes } else { if_no })
+  most = plus(times(@passes_in(place), less), times(busy, more - less))
+  Added { most: min(both, most), at_once: more }
+}
+
+fn Tally.in_loop(edit self, rounds: Rounds, body: [Event], round: Path, place: Within) -> Added
+    fails Endless | TooMany {
+  adds = events.has(body, event => {
+    event is :change(:add | :overwrite, targets, _, _) and targets.any(ref => @is_counted(ref))
+  })
+
+  // A loop over its own items was seen only to carry each one across.
+  is_carrying = rounds is :each_of(sources, _)
+    and not sources.is_empty()
+    and sources.all(ref => @is_counted(ref) or @scene.subject.ids.has(ref.id))
+  if not adds or is_carrying { return Added {} }
+
+  var inner = copy place
+  match @sizes.count(rounds) {
+    :exactly(count) | :at_most(count) => inner.rounds = times(place.rounds, count)
+    :per_visitor => inner = place.where_it(:visitor, true)
+    :unknown => {
+      if may_lengthen(rounds, round, @scene.known(), @swelling) { fail Endless {} }
+      @is_open_ended = true
+    }
+  }
+
+  @in_block(body, inner)
 }

@@ -34,10 +34,10 @@ fn photos(spelling: Str, cooldown: Seconds, visitors: Visitors) -> (Int, List<Fr
     .replace("WAITING", "time.time() - last < {cooldown}")
     .replace("TAKE", "last = time.time(); photos.append(1)")
   python = "import time\nphotos = []; last = 0\nwhile True:\n  {body.replace("\n", "\n  ")}"
-  program = walk.follow([Source { path: "piece.py", tree: Parser.parse(python) }])
+  sources = [Source { path: "piece.py", tree: Parser.parse(python) }]
   day = time.Date { year: 2027, month: 5, day: 8 }
   season = Season { opens: day, closes: day, fps: 30, visitors_per_day: visitors }
-  [finding] = forecast.examine(program, season) else panic("there's one list")
+  [finding] = forecast.examine(sources, walk.follow(sources), season) else panic("there's one list")
   :grows(projection) = finding.outlook else return (0, [])
   (projection.at_closing, finding.entries.map(entry => entry.frequency))
 }

@@ -6,7 +6,7 @@ import ./lockstep
 import ./season { Season }
 import ./sizes { Sizes }
 import ./subjects { Subject }
-import ./walk { Program }
+import ./walk { Program, Source }
 
 pub data Finding { subject: Subject, outlook: Outlook, entries: List<Entry> }
 
@@ -29,26 +29,26 @@ pub type Confidence =
 pub data Case { subject: Subject, account: Account, made_with: List<Count>, level: Level? = none }
 
 // Returns a finding for each long-lived collection that the main loop adds to.
-pub fn examine(program: Program, season: Season) -> List<Finding> {
+pub fn examine(sources: [Source], program: Program, season: Season) -> List<Finding> {
   // None that grows is left out, and none is made up.
-  claim every case in cases(program, season) {
+  claim every case in cases(sources, program, season) {
     if case.outlook(season) is not :bounded {
       any finding in result { is_finding_for(finding, case, season) }
     }
   }
 
   claim every finding in result {
-    any case in cases(program, season) { is_finding_for(finding, case, season) }
+    any case in cases(sources, program, season) { is_finding_for(finding, case, season) }
   }
 
-  cases(program, season).filter_map(case => case.finding(season))
+  cases(sources, program, season).filter_map(case => case.finding(season))
 }
 
 pub spec fn is_finding_for(finding: Finding, case: Case, season: Season) -> Bool {
   identical(finding.subject, case.subject) and finding.outlook == case.outlook(season)
 }
 
-pub fn cases(program: Program, season: Season) -> List<Case> {
+pub fn cases(sources: [Source], program: Program, season: Season) -> List<Case> {
   claim identical(result.map(case => case.subject), subjects.find(program.heap))
 
   found = subjects.find(program.heap)
@@ -65,10 +65,26 @@ pub fn cases(program: Program, season: Season) -> List<Case> {
     }
   }
 
-  List.filled_by(found.size, at => {
+  weighed = List.filled_by(found.size, at => {
     if not first_look[at].is_added_to() { return first_look[at] }
     reduce(program, measured, season, found[at], leaders[at])
   })
+
+  levels = levels_of(weighed, sources, program, season)
+  List.filled_by(found.size, at => Case { ..copy weighed[at], level: copy levels.get(at) })
+}
+
+// The levels of those that would be ranked, by their positions.
+fn levels_of(all: [Case], sources: [Source], program: Program, season: Season) -> Map<Int, Level> {
+  ranked = List.filled_by(all.size, at => at).filter(at => all[at].outlook(season).is_growth())
+  if ranked.is_empty() { return Map() }
+  close = walk.follow_closely(sources, program)
+  var levels = Map<Int, Level>()
+  for at, level in ceilings.find(close, season, ranked.map(at => all[at].subject)) {
+    if level is some(found) { levels[ranked[at]] = found }
+  }
+
+  levels
 }
 
 fn reduce(

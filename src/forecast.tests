@@ -97,7 +97,7 @@ test "an addition at intervals goes by the frame rate or the clock" {
   expect looping(setup, "if time.time() - last > 60 * 60: last = time.time(); trail.append(1)")
     == "trail 24"
   expect looping(setup, "frame += 1; trail.append(1)\nif frame % 8 == 0: trail.clear()")
-    == "trail 864"
+    == "trail to 8"
 }
 
 test "code that's switched off adds nothing" {

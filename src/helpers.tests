@@ -13,17 +13,34 @@ const one_day = Season {
   visitors_per_day: 10,
 }
 
-// The ranking in short, as in "trail 864, log <=864, seen >=10". It's empty if nothing grows.
+// The ranking and then what levels off, in short, as in "trail 864, log <=864, seen >=10, a to 60,
+// b past 90". It's empty if all is bounded.
 pub fn growing(python: Str) -> Text { growing_in([("piece.py", python)]) }
 
 // The same for several files, each with its path.
 pub fn growing_in(files: [(Str, Str)]) -> Text {
-  program = walk.follow(files.map(((path, python)) => Source { path, tree: Parser.parse(python) }))
+  sources = files.map(((path, python)) => Source { path, tree: Parser.parse(python) })
+  program = walk.follow(sources)
   if program.main_loops().is_empty() { return "no main loop" }
-  forecast.rank(forecast.examine(program, one_day)).map(finding => summary(finding)).join(", ")
+  summaries(forecast.examine(sources, program, one_day))
+}
+
+// The same as `looping`, at 10 frames a second.
+pub fn levelling(setup: Str, body: Str) -> Text {
+  python = with_loop("import random, time, sensor\n{setup}", body)
+  sources = [Source { path: "piece.py", tree: Parser.parse(python) }]
+  summaries(forecast.examine(sources, walk.follow(sources), Season { ..one_day, fps: 10 }))
+}
+
+fn summaries(findings: [forecast.Finding]) -> Text {
+  (forecast.rank(findings) + forecast.level(findings)).map(finding => summary(finding)).join(", ")
 }
 
 fn summary(finding: forecast.Finding) -> Text {
+  if finding.outlook is :levels_off(level) {
+    return "{finding.subject.name} {if level.is_open_ended { "past" } else { "to" }} {level.ceiling}"
+  }
+
   :grows(projection) = finding.outlook else return "{finding.subject.name} beyond counting"
   sign = match projection.confidence {
     :about => ""

@@ -3,9 +3,9 @@
 part of ledger
 
 // A moment that some code is sure to set, or that it sets whenever a timer of this period is due.
-data Restart { moment: Path, period: F64? = none }
+pub data Restart { moment: Path, period: F64? = none }
 
-fn restarts_in(block: [Event]) -> List<Restart> {
+pub fn restarts_in(block: [Event]) -> List<Restart> {
   block.flat_map(event => match event {
     :restart(moment) => [Restart { moment }]
     :branch(condition, yes, no) => {
@@ -29,7 +29,7 @@ fn on_time(restarts: [Restart], period: F64, since: [Path]) -> List<Restart> {
     .map(each => Restart { ..each, period })
 }
 
-fn is_restarted(restarts: [Restart], period: F64, since: [Path]) -> Bool {
+pub fn is_restarted(restarts: [Restart], period: F64, since: [Path]) -> Bool {
   restarts.any(each => since.has(each.moment) and (each.period else period) == period)
 }
 

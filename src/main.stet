@@ -66,7 +66,7 @@ fn run(options: Options) -> Bool {
   }
 
   season = options.season()
-  findings = forecast.examine(program, season)
+  findings = forecast.examine(sources, program, season)
   io.write_stdout(report.write(sources, program, season, findings)) catch e {
     fail Failure { message: "the report is incomplete: {e}" }
   }
@@ -96,14 +96,14 @@ fn main() -> u8 {
           and identical(program, walk.follow(sources, options.loop_line))
           and not program.main_loops().is_empty()
           and season == options.season()
-          and identical(findings, forecast.examine(program, season))
+          and identical(findings, forecast.examine(sources, program, season))
           and result == if findings.any(finding => finding.outlook.is_growth()) { 1 } else { 0 }
       }
     }
 
   // The harm that this prevents: it never exits with 0 when a collection has a plain leak.
-  claim every report.write(_, program, season, _) returned _ {
-    if forecast.cases(program, season).any(case => forecast.is_plain_leak(case, season)) {
+  claim every report.write(sources, program, season, _) returned _ {
+    if forecast.cases(sources, program, season).any(case => forecast.is_plain_leak(case, season)) {
       result != 0
     }
   }

@@ -810,3 +810,166 @@ test "a copy that's trimmed in place bounds the list that it refills" with scena
     expect run_command("piece.py {rates}") == CommandResult { stdout }
   })
 }
+
+test "what's reset on a schedule levels off" with scenarios {
+  python = """
+    import time
+    import sensor
+    batch = []
+    minute = []
+    takes = []
+    log = []
+    frame = 0
+    count = 0
+    last = time.time()
+    while True:
+        frame += 1
+        batch.append(sensor.read())
+        if frame % 3600 == 0:
+            log.append(sum(batch))
+            batch.clear()
+        minute.append(sensor.read())
+        minute.append(sensor.read())
+        if time.time() - last > 60:
+            last = time.time()
+            minute = []
+        takes.append(sensor.read())
+        count += 1
+        if count >= 900:
+            count = 0
+            takes.clear()
+    """
+  stdout = """
+    Main loop: piece.py:10
+    {heading}
+
+    1. log (list, piece.py:6)
+       about 142,560 items at closing, gaining 720 a day
+       piece.py:14 adds at intervals: log.append(sum(batch))
+
+    Levels off: minute (list, piece.py:4) at up to 3,602 items, by piece.py:20
+    Levels off: batch (list, piece.py:3) at up to 3,600 items, by piece.py:15
+    Levels off: takes (list, piece.py:5) at up to 900 items, by piece.py:25
+    Imported but not read: sensor
+
+    """
+  with_piece(python, () => {
+    expect run_command("piece.py {rates}") == CommandResult { exit_code: 1, stdout }
+  })
+}
+
+test "a ceiling goes by the rates, unless the stay lasts all season" with scenarios {
+  python = """
+    import time
+    import sensor
+    hourly = [0, 0]
+    guests = []
+    blobs = []
+    yearly = []
+    frame = 0
+    shot = time.time()
+    hour = time.time()
+    year = time.time()
+    while True:
+        frame += 1
+        if time.time() - shot > 7:
+            shot = time.time()
+            hourly.append(sensor.read())
+        if sensor.new_visitor():
+            guests.append(sensor.read())
+        if time.time() - hour > 3600:
+            hour = time.time()
+            hourly.clear()
+            guests.clear()
+        for blob in sensor.blobs():
+            blobs.append(blob)
+        if frame % 90 == 0:
+            blobs.clear()
+        yearly.append(sensor.read())
+        if time.time() - year > 31536000:
+            year = time.time()
+            yearly.clear()
+    """
+  stdout = """
+    Main loop: piece.py:11
+    {heading}
+
+    1. yearly (list, piece.py:6)
+       about 513,216,000 items at closing, gaining 2,592,000 a day
+       piece.py:26 adds every frame: yearly.append(sensor.read())
+       piece.py:29 resets at intervals: yearly.clear()
+       What's taken out only sometimes is set only against what's added along with it.
+
+    Levels off: hourly (list, piece.py:3) at up to 517 items, by piece.py:20
+    Levels off: guests (list, piece.py:4) at up to 500 items, by piece.py:21
+    Levels off: blobs (list, piece.py:5) at perhaps more than 90 items, by piece.py:25
+    Imported but not read: sensor
+
+    """
+  with_piece(python, () => {
+    expect run_command("piece.py {rates}") == CommandResult { exit_code: 1, stdout }
+  })
+}
+
+test "a schedule that can be skipped or put off is ranked" with scenarios {
+  python = """
+    import time
+    import sensor
+    outbox = []
+    quiet = []
+    score = []
+    frame = 0
+    hits = 0
+    last = time.time()
+    while True:
+        frame += 1
+        for _ in range(3):
+            outbox.append(sensor.read())
+        if frame % 600 == 0:
+            try:
+                sensor.upload(outbox)
+                outbox.clear()
+            except OSError:
+                pass
+        for _ in range(2):
+            quiet.append(sensor.read())
+        if sensor.new_visitor():
+            last = time.time()
+        if time.time() - last > 60:
+            last = time.time()
+            quiet.clear()
+        score.append(sensor.read())
+        if sensor.ready():
+            hits += 1
+        if hits % 100 == 0:
+            score.clear()
+    """
+  stdout = """
+    Main loop: piece.py:9
+    {heading}
+
+    1. outbox (list, piece.py:3)
+       about 1,539,648,000 items at closing, gaining 7,776,000 a day
+       piece.py:12 adds every frame: outbox.append(sensor.read())
+       piece.py:16 resets only sometimes: outbox.clear()
+       What's taken out only sometimes is set only against what's added along with it.
+
+    2. quiet (list, piece.py:4)
+       about 1,026,432,000 items at closing, gaining 5,184,000 a day
+       piece.py:20 adds every frame: quiet.append(sensor.read())
+       piece.py:25 resets at intervals: quiet.clear()
+       What's taken out only sometimes is set only against what's added along with it.
+
+    3. score (list, piece.py:5)
+       about 513,216,000 items at closing, gaining 2,592,000 a day
+       piece.py:26 adds every frame: score.append(sensor.read())
+       piece.py:30 resets at intervals: score.clear()
+       What's taken out only sometimes is set only against what's added along with it.
+
+    Imported but not read: sensor
+
+    """
+  with_piece(python, () => {
+    expect run_command("piece.py {rates}") == CommandResult { exit_code: 1, stdout }
+  })
+}

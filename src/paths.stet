@@ -44,8 +44,11 @@ pub type Paths {
   pub carried: Map<Path, Path> = Map(),
 
   // Only a close walk fills these.
-  pub tests: Map<Path, Condition> = Map(),  // when each is true
-  pub orders: Map<Path, Order> = Map(),     // of the rounds
+  pub tests: Map<Path, Condition> = Map(),     // when each is true
+  pub orders: Map<Path, Order> = Map(),        // of the rounds
+  pub lengths: Map<Path, List<Path>> = Map(),  // the numbers that say how many rounds a loop has
+  pub sized: Map<Path, List<Ref>> = Map(),     // the collections that each is the size of
+  pub rising: Set<Path> = Set(),               // the counters that have no limit
   pub bounds: Map<Path, Bounds> = Map(),
 }
 

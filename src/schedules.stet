@@ -41,6 +41,20 @@ pub fn Cycle.holds(self, count: Int) -> Bool {
   }
 }
 
+// In how many passes of its period it holds.
+pub fn Cycle.stretch(self) -> Amount {
+  below = @constant.ceil().to_int_clamped(0, @period)
+  up_to = (@constant.floor() + 1.0).to_int_clamped(0, @period)
+  match @operator {
+    "==" => up_to - below
+    "!=" => @period - (up_to - below)
+    "<" => below
+    "<=" => up_to
+    ">" => @period - up_to
+    else => @period - below
+  }
+}
+
 pub fn Due.decide(self, comparison: Comparison, known: Paths) -> Bool? {
   match self {
     :answer(asked, holds) => if comparison == asked { holds } else { none }
@@ -283,4 +297,35 @@ fn Counter.cycle_in(self, comparison: Comparison, known: Paths) -> Cycle? {
     operator,
     constant,
   }
+}
+
+// Whether a timer has this long to go each time that it's set.
+pub fn is_never_set_back(writes: Writes, comparison: Comparison, period: F64) -> Bool {
+  known = writes.program.paths
+  test = terms.test_of(comparison, known, _ => none) else return false
+  threshold = if test.threshold.scale.rate > 0.0 {
+    test.threshold
+  } else {
+    test.threshold.opposite()
+  }
+
+  (_, spot, _) = notes.reading(test.number, known) else return false
+  all = if cell_of(test.number, known) is some(cell) {
+    writes.to(cell.owner, spot)
+  } else {
+    writes.to_any(spot)
+  }
+
+  // One that's moved on by its period has to start from the clock, or it would be catching up.
+  starts_on_time =
+    all.all(write => write.loop_at is not none or known.way(write.item.path) is :clock(_, _, _))
+  all.filter(write => write.loop_at is not none).all(write => {
+    rise = terms.sum_of(write.item.path, known, _ => none).shifted()
+    if rise is some((own, amount)) and notes.reading(own, known)?.1 == spot {
+      return starts_on_time and amount / threshold.scale.rate >= period
+    }
+
+    threshold.seconds_after(write.item.path, known, is_in_setup: false) is some(wait)
+      and wait >= period
+  })
 }

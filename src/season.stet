@@ -56,3 +56,12 @@ pub fn Season.frames_in(self, seconds: F64) -> F64 { seconds * F64(@fps.units) /
 pub fn whole_frames(frames: F64) -> Amount {
   (frames * (1.0 - 1e-12)).ceil().to_int_clamped(0, Int.max_value())
 }
+
+// A visitor may arrive in every frame, up to a day's visitors for each day or part of one.
+pub fn Season.visits_in(self, frames: Amount) -> Amount {
+  claim result <= frames
+  claim result >= min(frames, @visitors_per_day)
+
+  days = frames.mul_div(1000, @fps.units * seconds_per_day, :ceiling) else return frames
+  min(frames, days.checked_mul(@visitors_per_day) else frames)
+}

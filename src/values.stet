@@ -351,7 +351,7 @@ pub fn Condition.cooldown(self) -> F64? {
   if @needs_visitor() { @longest_timer() } else { none }
 }
 
-fn Condition.needs_visitor(self) -> Bool {
+pub fn Condition.needs_visitor(self) -> Bool {
   match self {
     :visitor => true
     :both(a, b) => a.needs_visitor() or b.needs_visitor()

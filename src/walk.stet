@@ -63,6 +63,7 @@ pub data Program {
   rises: Set<Rise>,
   paths: Paths,
   unweighed: List<Unweighed>,
+  unweighed_ids: Set<Id>,
   choices: Choices,
   unseen: List<Unseen>,  // after a close walk
 }
@@ -186,7 +187,8 @@ pub fn follow(sources: [Source], loop_line: Int? = none) -> Program {
 
 fn Walker.into_program(take self) -> Program {
   rises = @steady_rises()
-  unweighed = @unweighed()
+  additions = @unweighed_additions()
+  unweighed = @unweighed(additions)
   unseen = if @is_close { @unseen() } else { [] }
   Program {
     heap: @heap,
@@ -196,6 +198,7 @@ fn Walker.into_program(take self) -> Program {
     rises,
     paths: @paths,
     unweighed,
+    unweighed_ids: Set.of(additions.map(((id, _)) => id)),
     choices: @choices,
     unseen,
   }

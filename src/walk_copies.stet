@@ -63,7 +63,11 @@ fn Walker.original_of(self, value: Value) -> List<Ref> {
 }
 
 fn Walker.for_each_in(edit self, source: Value, walk: fn(edit Walker)) {
-  @finish_loop(@rounds_over(source), @round_of(source, walk))
+  @finish_loop(
+    @rounds_over(source),
+    @round_of(source, walk),
+    @measure(paths.unknown, length_of(source)),
+  )
 }
 
 fn Walker.add_next(edit self, targets: [Ref], source: Value) {
@@ -125,8 +129,11 @@ fn Walker.combine(edit self, site: Site, operator: Str, left: Value, right: Valu
     "+" | "|" | "^" => for source in [left, right] { @extend([made], source) }
     "*" => {
       source = if @kind_of(left) is none { right } else { left }
-      times = if @kind_of(left) is none { left.scalar } else { right.scalar }
-      @for_each_in(Value { scalar: :range(times) }, walker => walker.extend([made], source))
+      times = if @kind_of(left) is none { left } else { right }
+      @for_each_in(
+        Value { scalar: :range(times.scalar), path: times.path },
+        walker => walker.extend([made], source),
+      )
     }
     else => @sometimes(walker => walker.extend([made], left))
   }

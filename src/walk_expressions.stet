@@ -154,10 +154,10 @@ fn Walker.short_circuit(edit self, left: Expression, right: Expression, is_and: 
   first = @evaluate(left)
   first_holds = @truth(left, first)
   var second = unset
-  goes_on = if is_and { first_holds } else { first_holds.opposite() }
+  goes_on = if is_and { copy first_holds } else { first_holds.opposite() }
   @only_if(goes_on, walker => second = walker.evaluate(right))
   second_holds = @truth(right, second)
-  both_hold = (copy first_holds).and_also(second_holds)
+  both_hold = first_holds.and_also(second_holds)
   var value = @one_of(first, second, is_and, if @is_close { both_hold.plain() } else { both_hold })
   if @is_close and (value.refs.is_empty() or value.path == paths.unknown) {
     value.path = @path_of_test(if is_and { both_hold } else { first_holds.or_else(second_holds) })

@@ -26,7 +26,8 @@ fn Walker.loop_while(edit self, site: Site, condition: Expression, body: [Statem
 
   is_endless = test == :always and round.flow.exits.all(exit => exit is :next_round | :raise)
   @propose(site, @evidence_for_while(condition, is_endless, before), before)
-  @finish_loop(:while_holds(each_test), round)
+  compared = test.comparisons().flat_map(each => [each.left, each.right])
+  @finish_loop(:while_holds(each_test), round, @measure(paths.unknown, compared))
 }
 
 fn Walker.loop_over(
@@ -72,7 +73,7 @@ fn Walker.loop_over(
   }
 
   @propose(site, evidence, before)
-  @finish_loop(rounds, round, position)
+  @finish_loop(rounds, round, @measure(position, length_of(sequence)))
 }
 
 // Programs use the same few names for their loops' variables, so each loop gets a copy of its own.

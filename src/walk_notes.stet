@@ -51,6 +51,18 @@ fn Walker.unless_left(self) -> Condition {
   :labeled(notes.rest_label(@calls.size), @flow.proceeds)
 }
 
+// Notes the numbers that say how long a loop is, and returns its round.
+fn Walker.measure(edit self, round: Path, take numbers: List<Path>) -> Path {
+  if not @is_close or numbers.is_empty() { return round }
+  path = @paths.or_fresh(round)
+  @paths.lengths[path] = numbers
+  path
+}
+
+fn length_of(sequence: Value) -> List<Path> {
+  if sequence.scalar is :range(_) { [sequence.path] } else { [] }
+}
+
 fn Walker.note_order(edit self, made: Ref, order: Order) {
   if @is_close { @orders[made.id] = order }
 }
@@ -103,6 +115,16 @@ fn Walker.number_path(edit self, number: F64) -> Path { @paths.of(:number(number
 // Keeps what's known of a number that its path may not show.
 fn Walker.annotate(edit self, take value: Value) -> Value {
   if not value.refs.is_empty() or value.scalar is :number(_) | :test(_) { return value }
+  if value.scalar is :size_of(refs, _) {
+    value.path = @paths.or_fresh(value.path)
+    @paths.sized[value.path] = refs
+  }
+
+  is_kept = notes.reading(value.path, @paths) is not none
+  if value.scalar is :drifting and is_kept and not value.bounds.is_finite() {
+    @paths.rising.add(value.path)
+  }
+
   if value.bounds.is_finite() and not value.bounds.is_empty() {
     value.path = @paths.or_fresh(value.path)
     @paths.bounds[value.path] = value.bounds.join(@paths.bounds.get(value.path) else value.bounds)

@@ -64,8 +64,7 @@ fn is_sprite_class(name: Str) -> Bool {
   name is "pygame.sprite.Sprite" | "pygame.sprite.DirtySprite"
 }
 
-// In source order.
-fn Walker.unweighed(self) -> List<Unweighed> {
+fn Walker.unweighed_additions(self) -> List<(Id, Line)> {
   var additions = @group_additions.keys()
   for id, array in @heap.objects {
     if not @is_longer_array(Ref { id, is_old: false }) { continue }
@@ -76,6 +75,11 @@ fn Walker.unweighed(self) -> List<Unweighed> {
     }
   }
 
+  additions
+}
+
+// In source order.
+fn Walker.unweighed(self, additions: [(Id, Line)]) -> List<Unweighed> {
   var found = Map<(Place, Text), Unweighed>()
   for (id, line) in additions.sorted_by(((_, line)) => (line.file, line.number)) {
     route = @heap.route_to(id) else continue

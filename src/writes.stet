@@ -55,6 +55,11 @@ pub fn Writes.to(self, id: Id, spot: Spot) -> List<Write> {
   found.filter(write => write.spot.may_be(spot, @program.paths))
 }
 
+// The same in whichever object.
+pub fn Writes.to_any(self, spot: Spot) -> List<Write> {
+  @by_owner.keys().flat_map(id => @to(id, spot).filter(write => write.spot == spot))
+}
+
 // What an instance's attribute is until it has its own.
 pub fn Writes.defaults(self, id: Id, spot: Spot) -> List<Write> {
   :field(field) = spot else return []

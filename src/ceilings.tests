@@ -1,0 +1,80 @@
+import ./helpers { levelling }
+
+// `a` is cleared on every 60th frame, which is every 6 seconds.
+fn batch(adding: Str, setup: Str = "") -> Text {
+  levelling(
+    "a = []; n = 0; last = time.time()\n{setup}",
+    "n += 1\n{adding}\nif n % 60 == 0: a.clear()",
+  )
+}
+
+test "a ceiling is the starting size, and the most that one stay can add" {
+  expect batch("a.append(1)") == "a to 60"
+  expect batch("a.append(1); a += [2, 3]", "a.extend([0] * 5)") == "a to 185"
+  expect batch("for _ in range(random.randint(1, 3)): a.append(1)") == "a to 180"
+  expect batch("a = a + [1]") == "a to 60"
+  expect batch("a.append(1); a.append(2); a.pop()") == "a to 120"
+}
+
+test "dice and unknown conditions hold every time" {
+  expect batch("if {each("random.random() < 0.1", "sensor.ready()")}: a.append(1)") == "a to 60"
+  expect batch("if sensor.ready(): a.append(1)\nelse: a += [1, 2]") == "a to 120"
+}
+
+test "remainders and timers add at their rates, rounded up" {
+  expect batch("if n % 7 == 0: a.append(1)") == "a to 9"
+  expect batch("if n % 7 != 0: a.append(1)") == "a to 52"
+  expect batch("if n % 2 == 0 and n % 7 == 0: a.append(1)") == "a to 5"
+  expect batch("if n % 2 == 0: a += [1, 2]\nelse: a.append(1)") == "a to 90"
+  expect batch("if time.time() - last > 0.7: last = time.time(); a.append(1)") == "a to 9"
+}
+
+test "a rate that can bunch up counts the most that can fall in one stay" {
+  expect batch("if n % 1000 < 500: a.append(1)") == "a to 60"
+  expect batch("if sensor.ready(): m += 1\nif m % 7 == 0: a.append(1)", "m = 0") == "a to 60"
+  expect batch("if time.time() - last > 1: a.append(1)") == "a to 60"
+  timer = "if time.time() - last > 1: last = time.time(); a.append(1)"
+  expect batch("{timer}\nif sensor.ready(): last = 0") == "a to 60"
+  expect batch("if time.time() - old > 1: old += 1; a.append(1)", "old = 0") == "a to 60"
+}
+
+test "a visitor may arrive in every frame, up to a day's visitors" {
+  expect batch("if sensor.visitor(): a.append(1)") == "a to 10"
+  expect batch("for event in sensor.poll(): a += [1, 2]") == "a to 20"
+  expect batch("a.append(1)", "def press(): a.append(1)\nsensor.when_pressed = press") == "a to 70"
+  expect batch("if sensor.visitor(): a += [1, 2, 3]\nelse: a.append(1)") == "a to 80"
+  expect batch("if sensor.visitor() and n % 30 == 0: a.append(1)") == "a to 2"
+}
+
+test "what a reset leaves counts in place of the starting size" {
+  expect batch("a.append(1)\nif n % 30 == 0: a = a[-9:]") == "a to 39"
+  expect batch("a.append(1)\nif n % 30 == 0: {each("a", "a[:]")} = [0, 0]") == "a to 32"
+}
+
+test "a constant key counts once" {
+  body = "n += 1; d[sensor.read()] = 1; d['total'] = n\nif n % 60 == 0: d.clear()"
+  expect levelling("d = \{}; n = 0", body) == "d to 61"
+}
+
+test "a loop of unknown length leaves a ceiling open" {
+  expect batch("for x in sensor.read(): a.append(x)") == "a past 60"
+  expect batch("i = 0\nwhile i < sensor.read(): i += 1; a.append(i)") == "a past 60"
+  expect batch("a.append(1)", "a.extend(sensor.read())") == "a past 60"
+}
+
+test "there's no ceiling if a loop over something that grows adds to it" {
+  adding = each(
+    "a.extend(log)",
+    "a += [x for x in log if x]",
+    "for _ in range(2 * len(log)): a.append(1)",
+    "for x in sensor.sift(log): a.append(x)",
+    "same.clear(); same.extend(log); a.extend(same)",
+    "for _ in range(n // 100): a.append(1)",
+    "a += [0] * n",
+    "i = 0\nwhile i < n: i += 1; a.append(i)",
+    "for _ in range(int(time.time() - last)): a.append(1)",
+  )
+
+  expect batch("log.append(1)\n{adding}", "log = []; same = []").contains("a >=")
+  expect batch("log.append(1); a.extend(log[-3:])", "log = []") == "log 864000, a to 180"
+}
