@@ -33,15 +33,33 @@ pub fn find(program: Program, season: Season, ranked: [Subject]) -> List<Level?>
   found = scenes.map(scene => stays.find(scene, season))
 
   var levels: List<Level?> = ranked.map(_ => none)
-  measured = sizes.measure(program)
-  swelling = swelling(program, measured, Set.of(ranked.flat_map(each => each.ids.keys())))
-  for at, scene in scenes {
-    stay = found[at] else continue
-    var tally = Tally { scene, season, sizes: measured, swelling, frames: stay.frames }
-    levels[at] = some(tally.level(stay)) catch _ { none }
-  }
+  var measured = sizes.measure(program)
 
-  levels
+  // A loop over one of them may add to another, which has to wait for that one's ceiling.
+  loop {
+    waiting = List.filled_by(ranked.size, at => at).filter(at => levels[at] is none)
+    swelling = swelling(program, measured, Set.of(waiting.flat_map(at => ranked[at].ids.keys())))
+    for at in waiting {
+      stay = found[at] else continue
+      var tally = Tally {
+        scene: scenes[at],
+        season,
+        sizes: measured,
+        swelling,
+        frames: stay.frames,
+      }
+
+      levels[at] = some(tally.level(stay)) catch _ { none }
+    }
+
+    if waiting.all(at => levels[at] is none) { return levels }
+    for at in waiting {
+      level = levels[at] else continue
+      measured.set_ceiling(ranked[at].ids, level.ceiling, level.is_open_ended)
+    }
+
+    measured.measure_again(program.loops)
+  }
 }
 
 // It's added to by a loop that may get longer and longer.
@@ -73,10 +91,12 @@ fn note_swelling(
       :change(:add, targets, _, _) if is_endless => for target in targets {
         object = program.heap.objects[target.id]
         is_cut = object.is_excerpt and sizes.when_made(target.id) is not :unknown
-        if not object.is_capped and not is_cut { found.add(target.id) }
+        if not object.is_capped and not is_cut and not sizes.has_ceiling(target.id) {
+          found.add(target.id)
+        }
       }
       :refill(targets, source, _) if source.any(ref => found.has(ref.id)) => {
-        found.extend(targets.map(target => target.id))
+        found.extend(targets.map(target => target.id).filter(id => not sizes.has_ceiling(id)))
       }
       :branch(_, yes, no) => for arm in [yes[..], no[..]] {
         note_swelling(arm, is_endless, program, sizes, edit found)
@@ -265,6 +285,7 @@ fn Tally.in_loop(edit self, rounds: Rounds, body: [Event], round: Path, place: W
     :unknown => {
       if may_lengthen(rounds, round, @scene.known(), @swelling) { fail Endless {} }
       @is_open_ended = true
+      inner.rounds = times(place.rounds, @sizes.average(rounds) else 1)
     }
   }
 

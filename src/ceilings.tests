@@ -78,3 +78,22 @@ test "there's no ceiling if a loop over something that grows adds to it" {
   expect batch("log.append(1)\n{adding}", "log = []; same = []").contains("a >=")
   expect batch("log.append(1); a.extend(log[-3:])", "log = []") == "log 864000, a to 180"
 }
+
+test "a loop over a collection that levels off goes round as often as its ceiling" {
+  over = each("a", "a[:]", "enumerate(a)", "range(len(a))", "[x for x in a if x]")
+  expect batch("a.append(1)\nfor x in {over}: log.append(x)", "log = []")
+    == "log <=51840000, a to 60"
+  expect batch("a.append(1)\nfor x in {over}: b.append(x)\nif n % 5 == 0: b = []", "b = []")
+    == "b to 300, a to 60"
+}
+
+test "what such a loop adds to gets the ceiling's wording" {
+  adding = "a.extend(sensor.read())\nfor x in a: b.append(x)"
+  expect batch(adding, "b = []") == "b >=51840000, a past 60"
+  expect batch("{adding}\nif n % 5 == 0: b.clear()", "b = []") == "b past 300, a past 60"
+}
+
+test "two collections that are filled from each other have no ceiling" {
+  expect not batch("a.append(1); b += a; a += b\nif n % 60 == 30: b.clear()", "b = []")
+    .contains(" to ")
+}

@@ -52,8 +52,46 @@ pub fn cases(sources: [Source], program: Program, season: Season) -> List<Case> 
   claim identical(result.map(case => case.subject), subjects.find(program.heap))
 
   found = subjects.find(program.heap)
-  var measured = sizes.measure(program)
+  measured = sizes.measure(program)
   leaders = found.map(subject => lockstep.leaders(program, measured, found, subject))
+  weighed = weigh(program, measured, season, found, leaders)
+  levels = levels_of(weighed, sources, program, season)
+  if levels.is_empty() { return weighed }
+
+  // A loop over a collection that levels off goes round as often as its ceiling, so those that are
+  // still ranked are weighed again.
+  var levelled = copy measured
+  for at, level in levels {
+    levelled.set_ceiling(found[at].ids, level.ceiling, level.is_open_ended)
+  }
+
+  levelled.measure_again(program.loops)
+  ranked = growing(weighed, season).filter(at => not levels.has(at))
+  again = weigh(
+    program,
+    levelled,
+    season,
+    ranked.map(at => copy found[at]),
+    ranked.map(at => copy leaders[at]),
+  )
+  List.filled_by(found.size, at => {
+    account = if ranked.find(at) is some(place) {
+      again[place].account
+    } else {
+      weighed[at].account
+    }
+
+    Case { ..copy weighed[at], account, level: copy levels.get(at) }
+  })
+}
+
+fn weigh(
+  program: Program,
+  take measured: Sizes,
+  season: Season,
+  found: [Subject],
+  leaders: [List<Subject>],
+) -> List<Case> {
   first_look =
     List.filled_by(found.size, at => reduce(program, measured, season, found[at], leaders[at]))
 
@@ -65,19 +103,24 @@ pub fn cases(sources: [Source], program: Program, season: Season) -> List<Case> 
     }
   }
 
-  weighed = List.filled_by(found.size, at => {
+  List.filled_by(found.size, at => {
     if not first_look[at].is_added_to() { return first_look[at] }
     reduce(program, measured, season, found[at], leaders[at])
   })
+}
 
-  levels = levels_of(weighed, sources, program, season)
-  List.filled_by(found.size, at => Case { ..copy weighed[at], level: copy levels.get(at) })
+// The positions of those that grow.
+fn growing(all: [Case], season: Season) -> List<Int> {
+  List.filled_by(all.size, at => at).filter(at => all[at].outlook(season).is_growth())
 }
 
 // The levels of those that would be ranked, by their positions.
 fn levels_of(all: [Case], sources: [Source], program: Program, season: Season) -> Map<Int, Level> {
-  ranked = List.filled_by(all.size, at => at).filter(at => all[at].outlook(season).is_growth())
-  if ranked.is_empty() { return Map() }
+  ranked = growing(all, season)
+  if not ranked.any(at => all[at].account.entries.any(entry => entry.change is :remove | :reset)) {
+    return Map()
+  }
+
   close = walk.follow_closely(sources, program)
   var levels = Map<Int, Level>()
   for at, level in ceilings.find(close, season, ranked.map(at => all[at].subject)) {

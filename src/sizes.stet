@@ -1,7 +1,7 @@
 // How many items each collection is filled with when it's made, which says how long a loop over it
 // is, and what it starts from.
 import ./balance { Amount, Count }
-import ./events { Event, Rounds }
+import ./events { Event, Loop, Rounds }
 import ./heap { Heap }
 import ./values { Id, Ref, Stock }
 import ./walk { Program }
@@ -10,6 +10,7 @@ pub type Sizes {
   heap: read Heap,
   filled: Map<Id, Count> = Map(),
   averages: Map<Id, Amount> = Map(),
+  ceilings: Map<Id, Count> = Map(),  // of the collections that level off
 }
 
 const zero = Count.exactly(0)
@@ -17,7 +18,7 @@ const zero = Count.exactly(0)
 pub fn measure(program: Program) -> Sizes {
   var sizes = Sizes { heap: program.heap }
   _ = sizes.tally(program.setup)
-  for each in program.loops { _ = sizes.tally(each.pass) }
+  sizes.measure_again(program.loops)
   sizes
 }
 
@@ -47,6 +48,21 @@ pub fn Sizes.has(self, stock: Stock) -> Bool? {
 // Records a growing collection's average size over the season.
 pub fn Sizes.set_average(edit self, id: Id, size: Amount) { @averages[id] = size }
 
+// Records how high a collection levels off. A ceiling that's left open is only an estimate.
+pub fn Sizes.set_ceiling(edit self, ids: Set<Id>, ceiling: Amount, is_open_ended: Bool) {
+  for id in ids {
+    @ceilings[id] = if is_open_ended { :unknown } else { :at_most(ceiling) }
+    if is_open_ended { @averages[id] = ceiling }
+  }
+}
+
+pub fn Sizes.has_ceiling(self, id: Id) -> Bool { @ceilings.has(id) }
+
+// Goes through the passes again, since what they make may be filled from those.
+pub fn Sizes.measure_again(edit self, loops: [Loop]) {
+  for each in loops { _ = @tally(each.pass) }
+}
+
 // The average length of a loop over a growing collection.
 pub fn Sizes.average(self, rounds: Rounds) -> Amount? {
   :each_of(refs, _) = rounds else return none
@@ -54,6 +70,7 @@ pub fn Sizes.average(self, rounds: Rounds) -> Amount? {
 }
 
 fn Sizes.size_of(self, ref: Ref) -> Count {
+  if @ceilings.get(ref.id) is some(ceiling) { return ceiling }
   if ref.is_old and not @heap.is_steady(ref.id) { :unknown } else { @when_made(ref.id) }
 }
 
