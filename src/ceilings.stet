@@ -11,7 +11,7 @@ import ./paths { Path, Paths }
 import ./schedules { Cycle }
 import ./season { Season, whole_frames }
 import ./sizes { Sizes }
-import ./stays { Stay }
+import ./stays { Fuller, Stay }
 import ./subjects { Subject }
 import ./values { Comparison, Condition, Id, Key, Ref }
 import ./walk { Program }
@@ -21,7 +21,11 @@ pub data Level {
   ceiling: Amount,
   is_open_ended: Bool,  // A loop of unknown length adds to it, or the loop that drops skips items.
   removed_at: Line,
+  peak: Amount = 0,  // the most that it holds partway through a pass
 }
+
+// When a collection may be at its peak, and the most that it holds at any other time.
+data Peak { fuller: Fuller, otherwise: Amount }
 
 // Returns the level of each of the ranked collections that has one. `program` is from a close walk.
 pub fn find(program: Program, season: Season, ranked: [Subject]) -> List<Level?> {
@@ -33,7 +37,7 @@ pub fn find(program: Program, season: Season, ranked: [Subject]) -> List<Level?>
   found = scenes.map(scene => stays.find(scene, season))
 
   var levels: List<Level?> = ranked.map(_ => none)
-  var measured = sizes.measure(program)
+  var measured = sizes.measure(program), peaks = Map<Id, Peak>()
 
   // A loop over one of them may add to another, which has to wait for that one's ceiling.
   loop {
@@ -46,6 +50,7 @@ pub fn find(program: Program, season: Season, ranked: [Subject]) -> List<Level?>
         season,
         sizes: measured,
         swelling,
+        peaks,
         frames: stay.frames,
       }
 
@@ -55,7 +60,10 @@ pub fn find(program: Program, season: Season, ranked: [Subject]) -> List<Level?>
     if waiting.all(at => levels[at] is none) { return levels }
     for at in waiting {
       level = levels[at] else continue
-      measured.set_ceiling(ranked[at].ids, level.ceiling, level.is_open_ended)
+      measured.set_ceiling(ranked[at].ids, level.peak, level.is_open_ended)
+      if found[at]?.fuller is some(fuller) {
+        for id in ranked[at].ids { peaks[id] = Peak { fuller, otherwise: level.ceiling } }
+      }
     }
 
     measured.measure_again(program.loops)
@@ -135,6 +143,7 @@ type Tally {
   season: Season,
   sizes: read Sizes,
   swelling: read Set<Id>,
+  peaks: read Map<Id, Peak>,
   frames: Amount,
   is_open_ended: Bool = false,
   fixed_keys: Set<Path> = Set(),  // the constant ones, each of which counts once
@@ -144,8 +153,11 @@ type Tally {
 data Added { most: Amount = 0, at_once: Amount = 0 }
 
 fn Tally.level(edit self, stay: Stay) -> Level {
-  ceiling = plus(max(@starting_size(), stay.kept), @added())
-  Level { ceiling, is_open_ended: @is_open_ended or stay.skips, removed_at: stay.line }
+  start = max(@starting_size(), stay.kept)
+  ceiling = plus(start, @added())
+  @frames += 1
+  peak = if stay.fuller is none { ceiling } else { plus(start, @added()) }
+  Level { ceiling, is_open_ended: @is_open_ended or stay.skips, removed_at: stay.line, peak }
 }
 
 // The most that it starts with, at first or when it's replaced.
@@ -280,14 +292,24 @@ fn Tally.in_loop(edit self, rounds: Rounds, body: [Event], round: Path, place: W
 
   var inner = copy place
   match @sizes.count(rounds) {
-    :exactly(count) | :at_most(count) => inner.rounds = times(place.rounds, count)
+    :exactly(count) | :at_most(count) =>
+      inner.rounds = times(place.rounds, @off_peak(rounds, body) else count)
     :per_visitor => inner = place.where_it(:visitor, true)
     :unknown => {
       if may_lengthen(rounds, round, @scene.known(), @swelling) { fail Endless {} }
       @is_open_ended = true
-      inner.rounds = times(place.rounds, @sizes.average(rounds) else 1)
+      inner.rounds = times(place.rounds, @off_peak(rounds, body) else @sizes.average(rounds) else 1)
     }
   }
 
   @in_block(body, inner)
+}
+
+// The length of a loop over a collection that levels off, if that isn't at its peak there.
+fn Tally.off_peak(self, rounds: Rounds, body: [Event]) -> Amount? {
+  :each_of(refs, _) = rounds else return none
+  peak = try @peaks.get((try refs.first()).id)
+  at = (try notes.find(body, _ => true).first()).note.at
+  is_same = refs.all(ref => @peaks.get(ref.id) == peak)
+  if is_same and not (peak.fuller.from < at < peak.fuller.to) { peak.otherwise } else { none }
 }

@@ -97,3 +97,13 @@ test "two collections that are filled from each other have no ceiling" {
   expect not batch("a.append(1); b += a; a += b\nif n % 60 == 30: b.clear()", "b = []")
     .contains(" to ")
 }
+
+test "a loop that comes between the adding and the dropping meets another pass's items" {
+  adding = "now = time.time(); a.append(now)"
+  dropping = "a = [t for t in a if now - t <= 1]"
+  copying = "for t in a: b.append(t)"
+  setup = "a = []; b = []; n = 0"
+  clearing = "n += 1\nif n % 10 == 0: b.clear()"
+  expect levelling(setup, "{adding}\n{dropping}\n{copying}\n{clearing}") == "b to 110, a to 11"
+  expect levelling(setup, "{adding}\n{copying}\n{dropping}\n{clearing}") == "b to 120, a to 11"
+}

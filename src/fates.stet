@@ -1,5 +1,6 @@
 // Follows one of a collection's items through a pass, by every way that the pass may go, to see
 // whether it's sure to be dropped.
+part fates_ages
 part fates_loops
 
 import ./balance { Amount }
@@ -9,10 +10,10 @@ import ./notes { Item, Note, Order, Part, Spot }
 import ./paths { Path, Paths }
 import ./schedules { Due }
 import ./subjects { Subject }
-import ./terms
+import ./terms { Threshold }
 import ./values { Comparison, Condition, Id, Ref }
 import ./walk
-import ./writes { Writes }
+import ./writes { Write, Writes }
 
 // The pass may do something with the item that can't be followed, such as add it twice.
 pub data Doubt {}
@@ -22,14 +23,19 @@ pub type Scene {
   pub readonly writes: read Writes,
   pub readonly subject: read Subject,
   pub readonly own: Set<Id>,  // the collection, and the copies that carry its items back to it
+  pub readonly held: Set<Id>,  // the objects that it may hold
   pub readonly passes: List<List<Event>> = [],  // of each loop
   is_rebound: Bool = false,
 }
 
 pub fn Scene.new(writes: Writes, subject: Subject) -> Scene {
   own = subject.ids.union(subject.next_versions).union(subject.stashes)
-  var scene = Scene { writes, subject, own }
-  tracked = writes.program.heap.descendants(own)
+  heap = writes.program.heap
+  held = own.keys().flat_map(
+    id => heap.item_fields(id).flat_map(field => heap.get(Place { owner: id, field }).refs)
+  )
+  var scene = Scene { writes, subject, own, held: Set.of(held.map(ref => ref.id)) }
+  tracked = heap.descendants(own)
   scene.passes = writes.loops.map(
     each => events.narrowed(each.pass, event => match event {
       :note(note) => note.targets.any(target => tracked.has(target.id)) or scene.rebinds(note)
@@ -65,7 +71,7 @@ fn Scene.field_at(self, spot: Spot) -> Text {
 }
 
 // What's taken to be so in the pass.
-pub type Premise = nothing | due(Due)
+pub type Premise = nothing | due(Due) | aged(Limit, Age)
 
 // Where and when the item is dropped. `pass` counts from 0.
 pub data Drop { pass: Int, at: Int, line: Line }
@@ -101,6 +107,7 @@ pub type Follower {
   states: List<State> = [State {}],
   pass: Int = 0,
   visits: List<Visit> = [],  // the rounds around this code in which a loop has come to the item
+  pub readonly carries: Set<Int> = Set(),  // the moments of the puts that carry it across
   pub readonly skips: Bool = false,  // The loop that drops it may skip it.
   pub readonly kept: Amount = 0,  // the most that a cut leaves
 }
@@ -110,6 +117,13 @@ pub fn Follower.new(scene: Scene, take premise: Premise) -> Follower { Follower 
 // Takes the item through another pass of one of the loops.
 pub fn Follower.follow(edit self, loop_at: Int) {
   ends = @block(@scene.passes[loop_at], copy @states)
+
+  // What has taken its place may be of any age.
+  if @premise is :aged(_, _)
+      and ends.any(state => state.holders.get(:subject)?.part is some(:key | :other)) {
+    fail Doubt {}
+  }
+
   @states = distinct(ends.map(state => {
     if state.has_item() { State {} } else { State { holders: Map(), drop: state.drop } }
   }))
@@ -161,15 +175,16 @@ fn Follower.decide(self, condition: Condition, state: State) -> Bool? {
         each => each.count == 1 and not each.is_exact and @has_item_in(each.refs, state)
       ) => true
     :compared(comparison, plain) =>
-      @is_empty_check(comparison, plain, state) else @answer(comparison)
+      @is_empty_check(comparison, plain, state) else @answer(comparison, state)
     else => none
   })
 }
 
-fn Follower.answer(self, comparison: Comparison) -> Bool? {
+fn Follower.answer(self, comparison: Comparison, state: State) -> Bool? {
   match @premise {
     :nothing => none
     :due(due) => due.decide(comparison, @scene.known())
+    :aged(limit, age) => @answer_by_age(comparison, limit, age, state)
   }
 }
 
@@ -276,7 +291,7 @@ fn Follower.note(edit self, note: Note, take state: State) -> List<State> fails 
 fn Follower.change(edit self, holder: Holder, note: Note, take state: State) -> List<State>
     fails Doubt {
   is_gone = match note.act {
-    :put(spot, item) => return [@put(holder, spot, item, state)]
+    :put(spot, item) => return [@put(holder, spot, item, note.at, state)]
     :refill(item) => return @refill(holder, item, note, state)
     :take(spot) => @picks_item(spot, holder)
     :cut(kept) if kept == 0 or holder is :subject and @premise is :due(_) => {
@@ -295,8 +310,14 @@ fn Follower.change(edit self, holder: Holder, note: Note, take state: State) -> 
 }
 
 // What's added in the item's round is the item, or takes its place.
-fn Follower.put(edit self, holder: Holder, spot: Spot, item: Item, take state: State) -> State
-    fails Doubt {
+fn Follower.put(
+  edit self,
+  holder: Holder,
+  spot: Spot,
+  item: Item,
+  at: Int,
+  take state: State,
+) -> State fails Doubt {
   visit = @visits.last() else return state
   is_own = holder is not :copy(_) or holder is :copy(id) and @scene.own.has(id)
   part = if item.copied is some(copied) {
@@ -305,13 +326,19 @@ fn Follower.put(edit self, holder: Holder, spot: Spot, item: Item, take state: S
     @part_at(item.path) else Part.other
   }
 
+  if is_own { @carries.add(at) }
   is_in_place = spot is :key(key) and @part_at(key) == :key and state.holders.has(holder)
   if is_own and not is_in_place {
     if state.holders.has(holder) or holder is not :copy(_) and part != :item { fail Doubt {} }
   }
 
+  is_item = match @premise {
+    :aged(limit, _) if is_own => @carries_gauge(spot, item, part, limit.gauge)
+    else => part is :item or is_in_place
+  }
+
   state.holders[holder] = Holding {
-    part: if is_own and holder is not :copy(_) { :item } else { part },
+    part: if is_item { :item } else if part is :key { :key } else { :other },
   }
 
   if holder is :subject { state.drop = none }

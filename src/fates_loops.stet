@@ -21,6 +21,7 @@ fn Follower.repeat(
   var ends = List<State>()
   match rounds {
     :while_holds(condition) => ends = @repeat_while(condition, body, start)
+    :counted(:exactly(0)) => ends = [start]
     :counted(:exactly(1)) => ends = @once(body, [start])
     :counted(:exactly(count)) if count > 0 => ends = @any_number(body, @once(body, [start]))
     :counted(_) => ends = @any_number(body, [start])

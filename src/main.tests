@@ -973,3 +973,43 @@ test "a schedule that can be skipped or put off is ranked" with scenarios {
     expect run_command("piece.py {rates}") == CommandResult { exit_code: 1, stdout }
   })
 }
+
+test "a window of time levels off" with scenarios {
+  python = """
+    import time
+    from collections import deque
+    import sensor
+    stamps = deque()
+    levels = []
+    seen = \{}
+    recent = deque(maxlen=60)
+    while True:
+        now = time.time()
+        stamps.append(now)
+        while stamps and now - stamps[0] > 1:
+            stamps.popleft()
+        levels.append((now, sensor.read()))
+        levels = [(t, v) for t, v in levels if now - t < 300]
+        seen[sensor.tag()] = now
+        for tag in list(seen):
+            if now - seen[tag] > 10:
+                del seen[tag]
+        recent.append(now)
+    """
+  stdout = """
+    Main loop: piece.py:8
+    {heading}
+
+    No collection appears to grow without bound.
+
+    Levels off: levels (list, piece.py:5) at up to 9,001 items, by piece.py:14
+    Levels off: seen (dict, piece.py:6) at up to 301 items, by piece.py:18
+    Levels off: stamps (deque, piece.py:4) at up to 31 items, by piece.py:12
+    Bounded: recent
+    Imported but not read: sensor
+
+    """
+  with_piece(python, () => {
+    expect run_command("piece.py {rates}") == CommandResult { stdout }
+  })
+}

@@ -11,6 +11,7 @@ pub type Act =
   | put(Spot, Item)
   | take(Spot)
   | cut(kept: Int)     // All but this many are taken out.
+  | shuffle            // The items may change places.
   | refill(Item)       // as in `a[:] = b`
   | leave(depth: Int)  // The rest of a round or a call is skipped, this many calls deep.
   | come_back(depth: Int)
@@ -21,7 +22,13 @@ pub fn rest_label(depth: Int) -> Text { "#rest {depth}" }
 // A part of an object or a collection.
 pub type Spot = field(Text) | key(Path) | equal_to(Path) | first | last | anywhere
 
-pub data Item { path: Path, refs: List<Ref> = [], is_whole: Bool = true, copied: Copied? = none }
+pub data Item {
+  path: Path,
+  refs: List<Ref> = [],
+  is_whole: Bool = true,
+  copied: Copied? = none,
+  has_old_key: Bool = false,  // It's put under a key that came from the same dictionary.
+}
 
 // An item that's copied across by the loop around it.
 pub data Copied { from: List<Ref>, part: Part }

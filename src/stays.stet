@@ -1,34 +1,44 @@
 // The longest that an item can stay in a collection.
+part stays_ages
+
 import ./balance { Amount }
 import ./events { Event }
-import ./fates { Doubt, Follower, Scene }
+import ./fates { Doubt, Drop, Follower, Gauge, Limit, Scene }
 import ./heap { Line }
+import ./notes { Item, Spot }
+import ./paths { Path }
 import ./schedules { Span }
 import ./season { Season, whole_frames }
-import ./values { Comparison }
+import ./terms
+import ./values { Comparison, Id }
+import ./writes { Write }
 
 pub data Stay {
   frames: Amount,
   line: Line,           // the one that removes
   skips: Bool = false,  // The loop that drops may skip an item.
   kept: Amount = 0,     // This many may be left behind by a reset.
+  fuller: Fuller? = none,
 }
+
+// Between these moments of a pass, it may hold another pass's items.
+pub data Fuller { from: Int, to: Int }
 
 // Returns the shortest, or none if an item may stay all season.
 pub fn find(scene: Scene, season: Season) -> Stay? {
   if scene.subject.homes.size > 1 or scene.subject.name.contains(heap.items) { return none }
-  var found = List<Stay>()
+  var found = List<Stay>(), carries = Set<Int>()
   for loop_at in 0..scene.passes.size {
     var follower = Follower(scene, :nothing)
     follower.follow(loop_at) catch Doubt(_) { return none }
-    search = Search {
-      scene,
-      season,
-      loop_at,
-      pace: frames_in_pass(scene, season, loop_at) else continue,
-    }
+    carries.add_all(follower.carries)
+  }
 
+  for loop_at in 0..scene.passes.size {
+    pace = frames_in_pass(scene, season, loop_at) else continue
+    search = Search { scene, season, loop_at, pace, carries }
     found += search.on_schedule()
+    if search.by_age() is some(stay) { found.push(stay) }
   }
 
   shortest(found.filter(stay => stay.frames < season.frames()))
@@ -56,7 +66,7 @@ fn frames_in_pass(scene: Scene, season: Season, loop_at: Int) -> F64? {
 }
 
 // A search for what one of the loops is sure to drop. `pace` is the frames in one of its passes.
-type Search { scene: read Scene, season: Season, loop_at: Int, pace: F64 }
+type Search { scene: read Scene, season: Season, loop_at: Int, pace: F64, carries: read Set<Int> }
 
 fn Search.frames(self, span: Span) -> Amount {
   match span {

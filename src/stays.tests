@@ -84,3 +84,85 @@ test "giving the name a new list does nothing for another name that has the old 
   expect scheduled("same.append(1)\nif n % 60 == 0: a = []", "same = a") == "none"
   expect scheduled("same.append(1)\nif n % 60 == 0: a.clear()", "same = a") == "60 by 3"
 }
+
+fn window(setup: Str, adding: Str, dropping: Str) -> Text {
+  stay("import collections\n{setup}", "now = time.time(); {adding}\n{dropping}")
+}
+
+test "a window gives a stay of its span" {
+  expect window("a = []", "a.append(now)", "a = [t for t in a if now - t < 5]") == "51 by 2"
+  expect window("a = []", "a += [(now, 1)]", "a[:] = [(t, v) for t, v in a if t > now - 5]")
+    == "51 by 2"
+  expect window("a = []", "a.append([1, now])", "a = list(x for x in a if now - x[1] <= 0.25)")
+    == "4 by 2"
+  expect window("a = []", "a.append(\{'end': now + 5})", "a = [x for x in a if x['end'] > now]")
+    == "51 by 2"
+  expect window("a = \{}", "a[now] = 1", "a = \{t: v for t, v in a.items() if now - t < 5}")
+    == "51 by 2"
+
+  class = "class Mark:\n  def __init__(self): self.t = time.time()\n  def age(self): return time.time() - self.t"
+  expect window(
+    "{class}\na = [Mark()]",
+    "a.append(Mark())",
+    "a = [x for x in a if not x.age() > 5]",
+  ) == "51 by 2"
+}
+
+test "a loop may drop the old items" {
+  expect window("a = []", "a.append(now)", "for t in a[:]:\n  if now - t > 5: a.remove(t)")
+    == "51 by 3"
+  expect window("a = []", "a.append(now)", "for t in a:\n  if now - t > 5: a.remove(t)")
+    == "51 by 3, skipping"
+  positions = each("range(len(a) - 1, -1, -1)", "reversed(range(len(a)))")
+  expect window("a = []", "a.append(now)", "for i in {positions}:\n  if now - a[i] > 5: del a[i]")
+    == "51 by 3"
+
+  dropping = each(
+    "for k in list(a):\n  if now - a[k] > 5: del a[k]",
+    "for k, t in a.copy().items():\n  if now - t > 5: a.pop(k, None)",
+    "old = [k for k, t in a.items() if now - t > 5]\nfor k in old: del a[k]",
+  )
+
+  expect window("a = \{}", "a[sensor.read()] = now", dropping) == "51 by 3"
+}
+
+test "a window may be taken from its oldest end" {
+  deque = "a = collections.deque()"
+  expect window(deque, "a.append(now)", "while a and now - a[0] > 5: a.popleft()") == "51 by 2"
+  expect window(deque, "a.appendleft((now, 1))", "while a[-1][0] < now - 5: a.pop()") == "51 by 2"
+  expect window(
+    "a = []",
+    "a.append(now)",
+    "while len(a) > 0:\n  if now - a[0] < 5: break\n  del a[0]",
+  ) == "51 by 4"
+
+  dropping = each(
+    "if a and now - a[0] > 5: a.popleft()",
+    "while a and now - a[-1] > 5: a.pop()",
+    "a.rotate(1)\nwhile a and now - a[0] > 5: a.popleft()",
+    "a[0] = now\nwhile a and now - a[0] > 5: a.popleft()",
+    "while a and now - a[0] > 5 and sensor.ready(): a.popleft()",
+  )
+
+  expect window(deque, "a.append(now)", dropping) == "none"
+}
+
+test "there's no window unless every item is stamped once, and all that are old are dropped" {
+  filter = "a = [x for x in a if now - x['t'] < 5]"
+  adding = "a.append(\{'t': now})"
+  expect window("a = []", "{adding}; a.append(\{'t': sensor.read()})", filter) == "none"
+  expect window("a = []", "a.append(\{'t': time.monotonic()})", filter) == "none"
+  dropping = each(
+    "if sensor.ready(): {filter}",
+    "a[0]['t'] = now\n{filter}",
+    "a[0].update(sensor.read())\n{filter}",
+    "a = [x for x in a if now - x['t'] < 5 or sensor.ready()]",
+    "a = [x for x in a if now - x['t'] > 5]",
+    "a = [\{'t': now} for x in a if now - x['t'] < 5]",
+    "for x in a[1:]:\n  if now - x['t'] > 5: a.remove(x)",
+    "for x in a[:]:\n  if now - x['t'] > 5: a.remove(x); break",
+    "for i, x in enumerate(a[:]):\n  if now - x['t'] > 5: del a[i]",
+  )
+
+  expect window("a = []", adding, dropping) == "none"
+}

@@ -143,7 +143,8 @@ type Walker {
   rises: List<Rise> = [],                     // each `+=` of a positive number
 
   // Only in a close walk.
-  orders: Map<Id, Order> = Map(),  // of the copies and views
+  displayed: Map<Id, Int> = Map(),  // how many items each display has so far
+  orders: Map<Id, Order> = Map(),   // of the copies and views
 
   // The search for tuples that are rebuilt from themselves.
   chosen_tuples: Set<FileSite> = Set(),

@@ -119,6 +119,10 @@ fn Walker.call_super(edit self, site: Site) -> Value {
 
 fn Walker.make_namespace(edit self, call: Call) -> Value {
   namespace = @make(call.site, :namespace)
-  for name, value in call.keywords { @store(namespace.id, name, value) }
+  for name, value in call.keywords {
+    @note_put([namespace], :field(name), value)
+    @store(namespace.id, name, value)
+  }
+
   Value { refs: [namespace] }
 }

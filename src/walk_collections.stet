@@ -13,6 +13,7 @@ fn Walker.make_collection(edit self, site: Site, kind: Kind, detail: Str = "") -
 fn Walker.build(edit self, site: Site, kind: Kind, body: [Statement]) -> Value {
   made = @make_collection(site, kind)
   if body.all(statement => statement.action is :collect(_, _)) { @heap.mark_written_out(made.id) }
+  if @is_close { @displayed[made.id] = 0 }
   built = @build_into(made, body)
   if body is [
     Statement { action: :loop_over(_, _, _, [Statement { action: :collect(_, _), .. }]), .. },
@@ -34,7 +35,11 @@ fn Walker.build_into(edit self, made: Ref, body: [Statement]) -> Value {
 
 fn Walker.collect(edit self, key: Value?, item: Value) {
   target = @building.last() else panic("only a display, a comprehension or a generator collects")
-  if key is some(given) { @set_item([target], given, item) } else { @add_item([target], item) }
+  if key is some(given) {
+    @set_item([target], given, item)
+  } else {
+    @add_item([target], item, @next_spot(target))
+  }
 }
 
 // A tuple that doesn't grow is only an object if its parts have to be told apart.
@@ -46,7 +51,11 @@ fn Walker.tuple(edit self, site: Site, parts: [Value]) -> Value {
   }
 
   made = @make(site, :tuple)
-  for at, each in parts { @store(made.id, "[{at}]", each) }
+  for at, each in parts {
+    if @is_close { @note_put([made], :key(@number_path(F64(at))), each) }
+    @store(made.id, "[{at}]", each)
+  }
+
   Value { scalar, refs: [made], length: parts.size, path }
 }
 
@@ -167,6 +176,7 @@ fn Walker.set_item(edit self, targets: [Ref], key: Value, item: Value, known: Ke
   owners = targets.filter(target => @accepts(target, key))
   if owners is [first, ..] {
     @rebind_one_of(owners, @field_for(first, key), item, @path_of(key))
+    if key.is_key_of(owners) { @note_old_key() }
   }
 
   @insert_key(targets.filter(target => @is_mapping(target)), key, known)
@@ -267,11 +277,15 @@ fn Walker.call_method(edit self, receiver: Value, name: Str, call: Call) -> Valu
       @add_item(known, item, :first)
     ("add", [item]) | ("insert", [_, item]) if not known.is_empty() =>
       @add_item(known, item, :anywhere)
-    ("extend" | "extendleft", [source]) => @extend(targets, source)
+    ("extend" | "extendleft", [source]) => {
+      if name == "extendleft" { @note(:shuffle, targets) }
+      @extend(targets, source)
+    }
     ("update", _) if not known.is_empty() => @update_mapping(known, call)
     ("copy", []) if @kind_of(receiver) is some(kind) => return @copy_as(call.site, kind, receiver)
     ("keys" | "values" | "items", []) => return @view_of_mapping(call.site, receiver, name)
     ("sort" | "reverse" | "rotate", _) => {
+      @note(:shuffle, targets)
       @move_items(targets)
       return @call_other_method(receiver, name, call)
     }

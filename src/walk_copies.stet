@@ -73,7 +73,7 @@ fn Walker.for_each_in(edit self, source: Value, walk: fn(edit Walker)) {
 fn Walker.add_next(edit self, targets: [Ref], source: Value) {
   item = @items_of(source)
   if not targets.any(target => @is_mapping(target)) {
-    return @add_item(targets, item, :anywhere, @copied_from(source))
+    return @add_item(targets, item, :last, @copied_from(source))
   }
 
   // The source is a mapping, or it has pairs of a key and a value.
@@ -270,6 +270,7 @@ fn Walker.remove_several(edit self, targets: [Ref], count: Scalar) {
 // `a[:] = b` gives `a` the contents of `b`, just as `a = b` would.
 fn Walker.replace_span(edit self, targets: [Ref], span: Span, value: Value) {
   if span is not :whole {
+    @note(:shuffle, targets)
     @delete_span(targets, span)
     return @extend(targets, value)
   }

@@ -47,6 +47,10 @@ fn is_loaded_data(name: Str) -> Bool {
 
 fn Walker.call_outside(edit self, name: Str, call: Call) -> Value {
   @note_outside_call(name)
+  if name is "random.shuffle" | "heapq.heapify" and call.arguments is [list] {
+    @note(:shuffle, list.refs)
+  }
+
   @note_pacing(name, call)
   @hand_over(name, call)
   @note_sprite_call(name, call)
@@ -144,6 +148,7 @@ fn Walker.call_library(edit self, name: Str, call: Call) -> Value {
       return @tuple(call.site, ["//", "%"].map(operator => @operate(call.site, operator, a, b)))
     }
     ("heapq.heappush" | "bisect.insort", [queue, item, ..]) => {
+      @note(:shuffle, queue.refs)
       return @call_method(queue, "append", Call { site: call.site, arguments: [item] })
     }
     ("heapq.heappop", [queue]) => return @call_method(queue, "pop", Call { site: call.site })

@@ -24,6 +24,21 @@ fn Walker.note_put(edit self, targets: [Ref], spot: Spot, value: Value, copied: 
   }
 }
 
+// Says more of the last put.
+fn Walker.note_old_key(edit self) {
+  if not @is_close { return }
+  edit last = @events.last_where(event => event is :note(_)) else panic("a put was noted")
+  if edit last is :note(Note { act: :put(_, item), .. }) { item.has_old_key = true }
+}
+
+// Where a display's next item goes.
+fn Walker.next_spot(edit self, target: Ref) -> Spot {
+  if not @is_close or not @heap.objects[target.id].is_written_out { return :last }
+  position = @displayed[target.id]
+  @displayed[target.id] += 1
+  :key(@number_path(F64(position)))
+}
+
 fn Walker.note_take(edit self, targets: [Ref], which: Value, is_item: Bool) {
   if not @is_close { return }
   path = @sure_path(which)

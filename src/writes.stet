@@ -1,7 +1,7 @@
 // All that may be put in each part of each object, before the main loop and after.
 import ./events { Event, Loop }
 import ./heap { Place }
-import ./notes { Item, Note, Spot }
+import ./notes { Copied, Item, Note, Spot }
 import ./values { Id }
 import ./walk { Program }
 
@@ -17,6 +17,7 @@ pub type Writes {
   pub readonly program: read Program,
   pub readonly loops: List<Loop>,
   pub readonly counts_exits: Bool,  // of the main loops that are started again
+  pub readonly shuffled: Set<Id> = Set(),
   by_owner: Map<Id, List<Write>> = Map(),
 }
 
@@ -37,17 +38,33 @@ pub fn find(program: Program, counts_exits: Bool) -> Writes {
 fn Writes.index(edit self, block: [Event], loop_at: Int?) {
   for event in block {
     match event {
-      :note(note) => if note.act is :put(spot, item) {
-        write = Write { note, spot, item, loop_at }
-        for id in Set.of(note.targets.map(target => target.id)) {
-          @by_owner.get_or_insert(id, []).push(write)
+      :note(note) => match note.act {
+        :put(spot, item) => @add(Write { note, spot, item, loop_at })
+        :refill(source) => {
+          item = Item { path: source.path, copied: Copied { from: source.refs, part: :item } }
+          @add(Write { note, spot: :anywhere, item, loop_at })
         }
+        :shuffle => @shuffled.extend(note.targets.map(target => target.id))
+        else => {}
       }
+      :repeat(:counted(:exactly(0)), _, _) => {}
       :branch(_, yes, no) => for arm in [yes[..], no[..]] { @index(arm, loop_at) }
       :repeat(_, body, _) => @index(body, loop_at)
       else => {}
     }
   }
+}
+
+fn Writes.add(edit self, write: Write) {
+  for id in Set.of(write.note.targets.map(target => target.id)) {
+    @by_owner.get_or_insert(id, []).push(write)
+  }
+}
+
+// All that a collection is given to hold.
+pub fn Writes.of_items(self, id: Id) -> List<Write> {
+  found = @by_owner.get(id) else return []
+  found.filter(write => write.spot is not :field(_))
 }
 
 pub fn Writes.to(self, id: Id, spot: Spot) -> List<Write> {
@@ -71,8 +88,15 @@ fn Writes.classes_of(self, id: Id) -> List<Id> {
   if @program.heap.objects[id].form is :instance(class) { @program.heap.lineage(class) } else { [] }
 }
 
-// Whether a function that nothing was seen to call may set it.
+// Whether it may change with no write to show for it, as by a function that nothing was seen to
+// call.
 pub fn Writes.may_be_set_unseen(self, id: Id, spot: Spot) -> Bool {
+  // A list's positions mean nothing once its items have moved.
+  object = @program.heap.objects[id]
+  if object.form is :collection(kind) and kind != :dict and spot is :key(_) {
+    return object.is_resized or @shuffled.has(id)
+  }
+
   name = match spot {
     :field(field) => field
     :key(key) if @program.paths.way(key) is :text(text) => text
