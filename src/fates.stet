@@ -31,14 +31,15 @@ pub type Scene {
 pub fn Scene.new(writes: Writes, subject: Subject) -> Scene {
   own = subject.ids.union(subject.next_versions).union(subject.stashes)
   heap = writes.program.heap
-  held = own.keys().flat_map(
+  held = subject.ids.keys().flat_map(
     id => heap.item_fields(id).flat_map(field => heap.get(Place { owner: id, field }).refs)
   )
   var scene = Scene { writes, subject, own, held: Set.of(held.map(ref => ref.id)) }
   tracked = heap.descendants(own)
   scene.passes = writes.loops.map(
     each => events.narrowed(each.pass, event => match event {
-      :note(note) => note.targets.any(target => tracked.has(target.id)) or scene.rebinds(note)
+      :note(note) => note.targets.any(target => tracked.has(target.id) or scene.held.has(target.id))
+        or scene.rebinds(note)
       :change(_, targets, _, _) => targets.any(target => tracked.has(target.id))
       :make(id) | :cut_to(id, _) => tracked.has(id)
       else => false
@@ -79,7 +80,9 @@ pub data Drop { pass: Int, at: Int, line: Line }
 // `former` is what the collection's name held before it was given another value.
 type Holder = subject | former | copy(Id)
 
-data Holding { part: Part = :item }
+// A copy may hold a new item that has had its step, in place of the old one. It lacks any that were
+// added after the moment `since`.
+data Holding { part: Part = :item, is_stepped: Bool = false, since: Int = Int.max_value() }
 
 // One way that the pass may have gone so far.
 data State {
@@ -89,6 +92,7 @@ data State {
   left: Set<Int> = Set(),  // how deep the calls are whose rounds or bodies have been cut short
   has_left_loop: Bool = false,
   left_out_at: Line? = none,  // the line that would have copied it across
+  stepped_at: Int? = none,    // in the item itself
   drop: Drop? = none,
 }
 
@@ -104,15 +108,23 @@ const max_states = 200
 pub type Follower {
   scene: read Scene,
   premise: Premise,
+  kind: Id?,  // the object that stands for the item, if that's known
   states: List<State> = [State {}],
   pass: Int = 0,
   visits: List<Visit> = [],  // the rounds around this code in which a loop has come to the item
   pub readonly carries: Set<Int> = Set(),  // the moments of the puts that carry it across
+  pub readonly step: Step? = none,
+  pub readonly steps: Set<Int> = Set(),  // the moments of the writes that make it
+  // The check is made after the step, on the value before it.
+  pub readonly looks_back: Bool = false,
+  uses: Int = 0,                     // how often the premise has told
   pub readonly skips: Bool = false,  // The loop that drops it may skip it.
-  pub readonly kept: Amount = 0,  // the most that a cut leaves
+  pub readonly kept: Amount = 0,     // the most that a cut leaves
 }
 
-pub fn Follower.new(scene: Scene, take premise: Premise) -> Follower { Follower { scene, premise } }
+pub fn Follower.new(scene: Scene, take premise: Premise, kind: Id? = none) -> Follower {
+  Follower { scene, premise, kind }
+}
 
 // Takes the item through another pass of one of the loops.
 pub fn Follower.follow(edit self, loop_at: Int) {
@@ -122,6 +134,11 @@ pub fn Follower.follow(edit self, loop_at: Int) {
   if @premise is :aged(_, _)
       and ends.any(state => state.holders.get(:subject)?.part is some(:key | :other)) {
     fail Doubt {}
+  }
+
+  if @premise is :aged(limit, age) and age is :young | :last_step {
+    if ends.any(state => state.has_item() and not state.is_stepped()) { fail Doubt {} }
+    if age is :last_step { @premise = :aged(copy limit, :old) }
   }
 
   @states = distinct(ends.map(state => {
@@ -150,8 +167,14 @@ fn Follower.block(edit self, block: [Event], take states: List<State>) -> List<S
     var next = List<State>()
     match event {
       :branch(condition, yes, no) => {
-        next += @block(yes, states.filter(state => @decide(condition, state) != false))
-        next += @block(no, states.filter(state => @decide(condition, state) != true))
+        var if_yes = List<State>(), if_no = List<State>()
+        for state in states {
+          holds = @decide(condition, state)
+          if holds != false { if_yes.push(state) }
+          if holds != true { if_no.push(state) }
+        }
+
+        next = @block(yes, if_yes) + @block(no, if_no)
       }
       :repeat(rounds, body, round) => for state in states {
         next += @repeat(rounds, body, round, state)
@@ -165,7 +188,7 @@ fn Follower.block(edit self, block: [Event], take states: List<State>) -> List<S
   states
 }
 
-fn Follower.decide(self, condition: Condition, state: State) -> Bool? {
+fn Follower.decide(edit self, condition: Condition, state: State) -> Bool? {
   terms.decide(condition, part => match part {
     :labeled(label, _) if label.starts_with("#") => {
       not state.left.any(depth => notes.rest_label(depth) == label)
@@ -180,12 +203,15 @@ fn Follower.decide(self, condition: Condition, state: State) -> Bool? {
   })
 }
 
-fn Follower.answer(self, comparison: Comparison, state: State) -> Bool? {
-  match @premise {
+fn Follower.answer(edit self, comparison: Comparison, state: State) -> Bool? {
+  holds = match copy @premise {
     :nothing => none
     :due(due) => due.decide(comparison, @scene.known())
     :aged(limit, age) => @answer_by_age(comparison, limit, age, state)
   }
+
+  if holds is not none { @uses += 1 }
+  holds
 }
 
 // A collection isn't empty while the item is in it.
@@ -271,6 +297,7 @@ fn Follower.note(edit self, note: Note, take state: State) -> List<State> fails 
       return @replace_with(item, note, state, is_sure)
     }
     else => {
+      if note.act is :put(spot, item) { @write_in_item(note, spot, item.path, edit state) }
       is_stale = note.act is :put(_, _) | :refill(_)
         and note.targets.any(
           ref => ref.is_old and @scene.subject.ids.has(ref.id) and @may_be_stale(ref)
@@ -291,6 +318,7 @@ fn Follower.note(edit self, note: Note, take state: State) -> List<State> fails 
 fn Follower.change(edit self, holder: Holder, note: Note, take state: State) -> List<State>
     fails Doubt {
   is_gone = match note.act {
+    :put(:field(_), _) => false
     :put(spot, item) => return [@put(holder, spot, item, note.at, state)]
     :refill(item) => return @refill(holder, item, note, state)
     :take(spot) => @picks_item(spot, holder)
@@ -318,7 +346,7 @@ fn Follower.put(
   at: Int,
   take state: State,
 ) -> State fails Doubt {
-  visit = @visits.last() else return state
+  visit = copy @visits.last() else return state
   is_own = holder is not :copy(_) or holder is :copy(id) and @scene.own.has(id)
   part = if item.copied is some(copied) {
     visit.part_copied(copied.part)
@@ -332,13 +360,15 @@ fn Follower.put(
     if state.holders.has(holder) or holder is not :copy(_) and part != :item { fail Doubt {} }
   }
 
-  is_item = match @premise {
-    :aged(limit, _) if is_own => @carries_gauge(spot, item, part, limit.gauge)
-    else => part is :item or is_in_place
+  is_stepped: Bool? = match copy @premise {
+    :aged(limit, _) if is_own => @carry_gauge(spot, item, part, limit, state)
+    else => if part is :item or is_in_place { visit.holding.is_stepped } else { none }
   }
 
   state.holders[holder] = Holding {
-    part: if is_item { :item } else if part is :key { :key } else { :other },
+    part: if is_stepped is not none { :item } else if part is :key { :key } else { :other },
+    is_stepped: is_stepped == true,
+    since: visit.at,
   }
 
   if holder is :subject { state.drop = none }

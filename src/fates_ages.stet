@@ -7,7 +7,12 @@ pub type Gauge = item | key | within(Spot)
 // An item is old once its gauge passes this. If `oldest` is a position, the oldest item is there.
 pub data Limit { gauge: Gauge, threshold: Threshold, oldest: F64? = none }
 
-pub type Age = any | old
+// On its last step, it's young before the step and old after it.
+pub type Age = any | young | last_step | old
+
+// What each pass adds to a lifetime, and the earliest moment from which an item is sure to get
+// that.
+pub data Step { amount: F64, from: Int }
 
 // What a value reads, if it's the item's gauge.
 fn Follower.visit_for(self, path: Path, gauge: Gauge) -> Visit? {
@@ -41,29 +46,104 @@ fn Follower.is_of_oldest(self, path: Path, limit: Limit, state: State) -> Bool {
 }
 
 fn Follower.answer_by_age(
-  self,
+  edit self,
   comparison: Comparison,
   limit: Limit,
   age: Age,
   state: State,
 ) -> Bool? {
-  test = try terms.test_of(comparison, @scene.known(), _ => none)
-  is_about_item = @visit_for(test.number, limit.gauge) is not none
-  if age is :any or not is_about_item and not @is_of_oldest(test.number, limit, state) {
+  test = try terms.test_of(comparison, @scene.known(), path => @constant_at(path))
+  is_stepped = if @visit_for(test.number, limit.gauge) is some(visit) {
+    @is_stepped(test.number, visit, state)
+  } else if @is_of_oldest(test.number, limit, state) {
+    false
+  } else {
     return none
   }
 
-  if limit.threshold.implies(test.threshold) { return true }
-  if limit.threshold.implies(test.threshold.opposite()) { false } else { none }
+  is_limit = limit.threshold == test.threshold or limit.threshold == test.threshold.opposite()
+  if is_limit and not is_stepped and state.is_stepped() { @looks_back = true }
+  sure = match (age, is_stepped) {
+    (:old, _) | (:last_step, true) => limit.threshold
+    (:young | :last_step, false) => limit.threshold.opposite()
+    else => return none
+  }
+
+  if sure.implies(test.threshold) { return true }
+  if sure.implies(test.threshold.opposite()) { false } else { none }
 }
 
-// Whether what's put in the item's round has the item's own gauge, as `(t, v)` has in
-// `[(t, v) for t, v in a]`.
-fn Follower.carries_gauge(self, spot: Spot, item: Item, part: Part, gauge: Gauge) -> Bool {
-  if item.copied is not none { return part is :item }
-  if part is :item and gauge is not :key { return true }
-  [given] = gauges_in(@scene.writes, spot, item, gauge) else return false
-  @visit_for(given.path, gauge) is not none
+// Whether the gauge was read after this pass's step.
+fn Follower.is_stepped(self, path: Path, visit: Visit, state: State) -> Bool {
+  visit.holding.is_stepped
+    or state.stepped_at is some(at)
+      and notes.reading(path, @scene.known()) is some((_, _, since))
+      and since > at
+}
+
+fn State.is_stepped(self) -> Bool {
+  @stepped_at is not none or @holders.get(:subject)?.is_stepped == true
+}
+
+// What's in a part of the item that never changes, if its kind is known.
+fn Follower.constant_at(self, path: Path) -> F64? {
+  kind = try @kind
+  (owner, spot, _) = try notes.reading(path, @scene.known())
+  if @part_at(owner) == :item { @scene.writes.constant(kind, spot) } else { none }
+}
+
+// Returns none unless a value is the item's own gauge plus a constant. The Bool says whether that
+// had been stepped already.
+fn Follower.rise_in(self, value: Path, gauge: Gauge, state: State) -> (F64, Visit, Bool)? {
+  (own, rise) = try terms.sum_of(value, @scene.known(), path => @constant_at(path)).shifted()
+  visit = try @visit_for(own, gauge)
+  (rise, visit, @is_stepped(own, visit, state))
+}
+
+// A lifetime has just one step in a pass, which is always the same and toward its limit.
+fn Follower.take_step(edit self, amount: F64, visit: Visit, limit: Limit) {
+  scale = limit.threshold.scale
+  if scale.clock is not none
+      or amount * scale.sign <= 0.0
+      or (@step?.amount else amount) != amount {
+    fail Doubt {}
+  }
+
+  @step = Step { amount, from: min(visit.at, @step?.from else visit.at) }
+}
+
+// Deals with a write to a part of the item.
+fn Follower.write_in_item(edit self, note: Note, spot: Spot, value: Path, edit state: State) {
+  :aged(limit, _) = @premise else return
+  if limit.gauge != :within(spot) or @part_at(values.path_to(note.targets)) != :item { return }
+  (amount, visit, _) = @rise_in(value, limit.gauge, state) else fail Doubt {}
+  if state.is_stepped() or visit.holding.is_stepped { fail Doubt {} }
+  @take_step(amount, visit, limit)
+  @steps.add(note.at)
+  state.stepped_at = note.at
+}
+
+// Returns none unless what's put in the item's round has the item's own gauge, as `(t, v)` has in
+// `[(t, v) for t, v in a]`. Otherwise it says whether that has been stepped.
+fn Follower.carry_gauge(
+  edit self,
+  spot: Spot,
+  item: Item,
+  part: Part,
+  limit: Limit,
+  state: State,
+) -> Bool? {
+  if part is :item and (item.copied is not none or limit.gauge is not :key) {
+    return @visits.last()?.holding.is_stepped
+  }
+
+  if item.copied is not none or part is :key and spot is not :key(_) { return none }
+  [given] = gauges_in(@scene.writes, spot, item, limit.gauge) else return none
+  (amount, visit, was_stepped) = try @rise_in(given.path, limit.gauge, state)
+  if amount == 0.0 { return was_stepped }
+  if was_stepped { fail Doubt {} }
+  @take_step(amount, visit, limit)
+  true
 }
 
 // A value that a gauge is given, and the write that gives it, unless it comes with the item.

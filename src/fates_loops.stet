@@ -1,8 +1,9 @@
 // How a loop comes to the item, and which values then stand for it.
 part of fates
 
+// The loop comes to all that were added before the moment `at`.
 // `origin` is the sequence whose items the round's paths are in terms of, if there's just one.
-data Visit { holding: Holding, round: Path, origin: Origin?, order: Order }
+data Visit { holding: Holding, round: Path, origin: Origin?, order: Order, at: Int }
 
 data Origin { path: Path, part: Part, has_keys: Bool }
 
@@ -27,7 +28,7 @@ fn Follower.repeat(
     :counted(_) => ends = @any_number(body, [start])
     :each_of(_, through) => for holder in @holders_of(through, state) {
       ends += if holder is some(found) and state.holders.get(found) is some(holding) {
-        @sweep(@visit(holding, round, state), body, start)
+        @sweep(@visit(found, holding, round, body, state), body, start)
       } else {
         @any_number(body, [start])
       }
@@ -103,10 +104,19 @@ fn Follower.removal_in(self, block: [Event], state: State) -> Line? {
     .first()
 }
 
-fn Follower.visit(self, holding: Holding, round: Path, state: State) -> Visit {
+fn Follower.visit(
+  self,
+  holder: Holder,
+  holding: Holding,
+  round: Path,
+  body: [Event],
+  state: State,
+) -> Visit {
   known = @scene.known()
   order = known.orders.get(round) else Order.copied
-  var visit = Visit { holding, round, origin: none, order }
+  began = notes.find(body, _ => true).first()?.note.at else 0
+  at = if holder is :subject { began } else { min(began, holding.since) }
+  var visit = Visit { holding, round, origin: none, order, at }
   :round(_, [path]) = known.way(round) else return visit
   refs = known.sequences.get(path)?.refs else []
   holders = @holders_of(refs, state)
@@ -127,13 +137,19 @@ fn Follower.sweep(edit self, take visit: Visit, body: [Event], start: State) -> 
   order = visit.order
   before = @any_number(body, [copy start])
   @visits.push(visit)
+  (uses, step) = (@uses, @step)
   var visited = @once(body, before)
   _ = @visits.pop()
+  is_relied_on = @uses > uses
+    or @step != step
+    or visited.any(state => state.stepped_at != start.stepped_at)
+    or not visited.any(state => state.has_item())
 
   // Taking from what a loop is going through skips the next item, or else fails.
   if order is :live | :positions
       and @removal_in(body, start) is not none
-      and not visited.any(state => state.has_item()) {
+      and is_relied_on
+      and @premise is not :nothing {
     if order is not :live or @scene.subject.kind != :list { fail Doubt {} }
     @skips = true
   }

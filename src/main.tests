@@ -1013,3 +1013,116 @@ test "a window of time levels off" with scenarios {
     expect run_command("piece.py {rates}") == CommandResult { stdout }
   })
 }
+
+test "what has a lifetime levels off" with scenarios {
+  python = """
+    import random
+    import sensor
+    ripples = []
+    sparks = []
+    drops = []
+    while True:
+        if sensor.new_visitor():
+            for _ in range(12):
+                ripples.append(\{"radius": 0})
+        for ripple in ripples[:]:
+            ripple["radius"] += 3
+            if ripple["radius"] >= 300:
+                ripples.remove(ripple)
+        if random.random() < 0.1:
+            sparks.append([sensor.read(), random.randint(30, 90)])
+        for spark in sparks:
+            spark[1] -= 1
+        sparks = [spark for spark in sparks if spark[1] > 0]
+        drops.append(\{"age": 0})
+        for drop in drops:
+            drop["age"] += 1
+            if drop["age"] >= 50:
+                drops.remove(drop)
+    """
+  stdout = """
+    Main loop: piece.py:6
+    {heading}
+
+    No collection appears to grow without bound.
+
+    Levels off: ripples (list, piece.py:3) at up to 1,200 items, by piece.py:13
+    Levels off: sparks (list, piece.py:4) at up to 90 items, by piece.py:18
+    Levels off: drops (list, piece.py:5) at perhaps more than 50 items, by piece.py:23
+    Imported but not read: sensor
+
+    """
+  with_piece(python, () => {
+    expect run_command("piece.py {rates}") == CommandResult { stdout }
+  })
+}
+
+test "a lifetime that can be put off is ranked" with scenarios {
+  python = """
+    import sensor
+    class Mote:
+        def __init__(self):
+            self.life = 60
+    fed = []
+    paused = []
+    exact = []
+    cells = [Mote()]
+    while True:
+        for _ in range(3):
+            fed.append(Mote())
+        for mote in fed:
+            mote.life -= 1
+            if sensor.near(mote.life):
+                mote.life = 60
+        fed = [mote for mote in fed if mote.life > 0]
+        for _ in range(2):
+            paused.append(Mote())
+        if sensor.ready():
+            for mote in paused:
+                mote.life -= 1
+        paused = [mote for mote in paused if mote.life > 0]
+        exact.append(Mote())
+        for mote in exact:
+            mote.life -= 7
+        exact = [mote for mote in exact if mote.life != 0]
+        for cell in cells[:]:
+            cell.life -= 1
+            if sensor.ready():
+                cells.append(Mote())
+        cells = [cell for cell in cells if cell.life > 0]
+    """
+  stdout = """
+    Main loop: piece.py:9
+    {heading}
+
+    1. fed (list, piece.py:5)
+       about 1,539,648,000 items at closing, gaining 7,776,000 a day
+       piece.py:11 adds every frame: fed.append(Mote())
+       piece.py:16 removes only sometimes: fed = [mote for mote in fed if mote.life > 0]
+       What's taken out only sometimes is set only against what's added along with it.
+
+    2. paused (list, piece.py:6)
+       about 1,026,432,000 items at closing, gaining 5,184,000 a day
+       piece.py:18 adds every frame: paused.append(Mote())
+       piece.py:22 removes only sometimes: paused = [mote for mote in paused if mote.life > 0]
+       What's taken out only sometimes is set only against what's added along with it.
+
+    3. cells (list, piece.py:8)
+       perhaps more than 513,216,001 items at closing, gaining 2,592,000 a day
+       piece.py:30 adds only sometimes: cells.append(Mote())
+       piece.py:31 removes only sometimes: cells = [cell for cell in cells if cell.life > 0]
+       What's taken out only sometimes is set only against what's added along with it.
+
+    4. exact (list, piece.py:7)
+       about 513,216,000 items at closing, gaining 2,592,000 a day
+       piece.py:23 adds every frame: exact.append(Mote())
+       piece.py:26 removes only sometimes: exact = [mote for mote in exact if mote.life != 0]
+       What's taken out only sometimes is set only against what's added along with it.
+
+    Imported but not read: sensor
+
+    """
+  with_piece(python, () => {
+    expect run_command("piece.py {rates}") == CommandResult { exit_code: 1, stdout }
+  })
+}

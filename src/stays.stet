@@ -6,11 +6,11 @@ import ./events { Event }
 import ./fates { Doubt, Drop, Follower, Gauge, Limit, Scene }
 import ./heap { Line }
 import ./notes { Item, Spot }
-import ./paths { Path }
+import ./paths { Path, Paths }
 import ./schedules { Span }
 import ./season { Season, whole_frames }
-import ./terms
-import ./values { Comparison, Id }
+import ./terms { Threshold }
+import ./values { Comparison, Id, Ref }
 import ./writes { Write }
 
 pub data Stay {

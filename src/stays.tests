@@ -166,3 +166,96 @@ test "there's no window unless every item is stamped once, and all that are old 
 
   expect window("a = []", adding, dropping) == "none"
 }
+
+const mote = """
+  class Mote:
+    def __init__(self, life=60): self.life = life; self.x = 0
+    def update(self): self.x += 1; self.life -= 2
+    def is_alive(self): return self.life > 0
+  a = []
+  """
+
+const aging = "for m in a: m.update()"
+const sifting = "a = [m for m in a if m.is_alive()]"
+
+test "a lifetime gives a stay of the most steps that it can take" {
+  expect stay(mote, "a.append(Mote())\n{aging}\n{sifting}") == "30 by 3"
+  expect stay(mote, "a.append(Mote(61))\n{aging}\n{sifting}") == "31 by 3"
+  expect stay(mote, "a.append(Mote(random.randint(9, 99)))\n{aging}\n{sifting}") == "50 by 3"
+  expect stay(mote, "a += [Mote(), Mote(80)]\n{aging}\n{sifting}") == "40 by 3"
+  expect stay(mote, "a.append(Mote())\n{aging}\na = [m for m in a if m.life >= 0]") == "31 by 3"
+  expect stay(mote, "a.append(Mote())\n{aging}\na = [m for m in a if m.life > 0 and m.x < 9]")
+    == "9 by 3"
+  expect stay("{mote}\na.append(Mote(200))", "a.append(Mote())\n{aging}\n{sifting}") == "100 by 3"
+}
+
+test "a step is rounded as Python rounds it" {
+  fading = "for m in a: m['alpha'] -= 0.1\na = [m for m in a if m['alpha'] > 0]"
+  expect stay("a = []", "a.append(\{'alpha': 1.0})\n{fading}") == "11 by 3"
+}
+
+test "an item stays a frame longer if a pass checks, then steps, then adds" {
+  adding = "a.append(Mote())"
+  expect stay(mote, "{sifting}\n{aging}\n{adding}") == "31 by 1"
+  expect stay(mote, "{sifting}\n{adding}\n{aging}") == "30 by 1"
+  expect stay(mote, "{aging}\n{adding}\n{sifting}") == "30 by 3"
+  expect stay(mote, "{aging}\n{sifting}\n{adding}") == "30 by 2"
+  expect stay(mote, "{adding}\n{sifting}\n{aging}") == "30 by 2"
+}
+
+test "the step and the check may share a loop" {
+  body = each(
+    "for m in a[:]:\n  m.update()\n  if m.life <= 0: a.remove(m)",
+    "for m in list(a):\n  if m.life > 0: m.life -= 2\n  else: a.remove(m)",
+    "for m in reversed(a):\n  m.update()\n  if sensor.hit(m.x) or not m.is_alive(): a.remove(m)",
+    "kept = []\nfor m in a:\n  m.life -= 2; m.life > 0 and kept.append(m)\na = kept",
+  )
+
+  expect stay(mote, "a.append(Mote())\n{body}") == "30 by 4"
+  early = "for m in a[:]:\n  if sensor.hit(m.x): a.remove(m); continue\n  m.update()\n  if m.life <= 0: a.remove(m)"
+  expect stay(mote, "a.append(Mote())\n{early}") == "30 by 5"
+}
+
+test "an item may be made anew with each step" {
+  expect stay("a = []", "a.append((1, 60))\na = [(x, n - 2) for x, n in a if n - 2 > 0]")
+    == "30 by 2"
+  expect stay("a = []", "a.append(60)\na = [n - 2 for n in a]\na = [n for n in a if n > 0]")
+    == "30 by 3"
+  expect stay(
+    "a = \{}",
+    "a[sensor.read()] = 60\nfor k in list(a):\n  a[k] -= 2\n  if a[k] <= 0: del a[k]",
+  ) == "30 by 4"
+  expect stay("a = []", "a.append(60)\nb = [n - 2 for n in a]\na = [n for n in a if n > 0]")
+    == "none"
+}
+
+test "there's no lifetime unless every pass takes one step toward the limit" {
+  step = each(
+    "pass",
+    "for m in a: m.life += 2",
+    "for m in a: m.life -= sensor.read()",
+    "for m in a: m.life *= 0.9",
+    "for m in a[1:]: m.update()",
+    "for m in a:\n  if sensor.ready(): continue\n  m.update()",
+    "for m in a:\n  m.update()\n  if sensor.ready(): break",
+    "for m, _ in zip(a, sensor.read()): m.update()",
+    "any(m.update() for m in a)",
+    "try:\n  for m in a: m.update(); sensor.draw(m.x)\nexcept OSError: pass",
+    "try:\n  for m in a:\n    m.update()\n    if m.x == sensor.x: raise ValueError\nexcept ValueError: pass",
+    "{aging}\na[0].life = 60",
+    "{aging}\nfor m in a:\n  if m.life < 9: m.life = 60",
+    "{aging}\nfor m in a:\n  for other in a: other.life += 1",
+    "{aging}\nfor m in a[:]:\n  if m.life <= 0: a.append(Mote())",
+  )
+
+  expect stay(mote, "a.append(Mote())\n{step}\n{sifting}") == "none"
+  expect stay(mote, "a.append(Mote(sensor.read()))\n{aging}\n{sifting}") == "none"
+}
+
+test "a method that's never seen to run may still set a lifetime, if anything names it" {
+  class = mote.replace("a = []", "  def feed(self): self.life = 60\na = []")
+  body = "a.append(Mote())\n{aging}\n{sifting}"
+  expect stay(class, body) == "30 by 3"
+  expect stay(class, "{body}\nsensor.choose([Mote.feed], a)") == "none"
+  expect stay(class, "{body}\ngetattr(a[0], sensor.read())()") == "none"
+}

@@ -44,7 +44,7 @@ def parse(source):
         translator = Translator(table)
         return Module(translator.block(tree.body), translator.functions, text.split("\n"),
                       outside_imports(tree), translator.loops_with_yield, set_by_functions(table),
-                      translator.deep_blocks, translator.deep_expressions)
+                      mentioned(tree), translator.deep_blocks, translator.deep_expressions)
     except (RecursionError, MemoryError):
         raise InvalidPython(None, "it's nested too deeply") from None
 
@@ -78,6 +78,11 @@ def tables_below(table):
 def set_by_functions(table):
     return [symbol.get_name() for each in tables_below(table) for symbol in each.get_symbols()
             if symbol.is_declared_global() and symbol.is_assigned()]
+
+
+def mentioned(tree):
+    return sorted({last_name(node) for node in ast.walk(tree)
+                   if isinstance(node, (ast.Name, ast.Attribute)) and isinstance(node.ctx, ast.Load)})
 
 
 def last_name(node):

@@ -17,6 +17,7 @@ pub data Module {
   imports: List<Text>,  // the modules that it imports from outside the standard library
   loops_with_yield: List<Site>,
   set_by_functions: List<Text>,  // the globals that a function assigns
+  mentioned: List<Text>,         // the names and attributes that it reads
 
   // A value from Python can nest only about 250 deep, which a long chain of `elif` or `+` exceeds.
   // So the tree is cut at intervals, and a `continued` case gives the position of the rest here.

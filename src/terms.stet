@@ -1,4 +1,5 @@
 // Reads a path as arithmetic, and a comparison as a limit on one number.
+import ./balance { Amount }
 import ./paths { Path, Paths }
 import ./values { Comparison, Condition }
 
@@ -104,6 +105,35 @@ pub fn Threshold.opposite(self) -> Threshold {
 pub fn Threshold.implies(self, other: Threshold) -> Bool {
   @scale == other.scale
     and (@limit > other.limit or @limit == other.limit and (@is_strict or not other.is_strict))
+}
+
+// More steps than this aren't taken one by one.
+const max_steps_taken = 1_000_000.0
+
+// How many steps a number takes to meet it, as Python would round them. Returns none if it never
+// does, or if that takes more than can be counted.
+pub fn Threshold.steps_from(self, start: F64, step: F64) -> Amount? {
+  pace = step * @scale.sign
+  var age = start * @scale.sign
+  estimate = (@limit - age) / pace
+  if not (pace > 0.0) or not (max(age.abs(), @limit.abs()) / pace < 1e15) { return none }
+  if estimate > max_steps_taken {
+    if age != age.floor() or pace != pace.floor() {
+      // Each step may be rounded down, by a part in 2^53 of the number that it gives.
+      return (estimate / (1.0 - max(age.abs(), @limit.abs()) / pace * F64.epsilon()) + 1.0).ceil()
+        .to_int(0, 1 << 60)
+    }
+
+    return (if @is_strict { estimate.floor() + 1.0 } else { estimate.ceil() }).to_int(0, 1 << 60)
+  }
+
+  var steps = 0
+  while age < @limit or age == @limit and @is_strict {
+    age += pace
+    steps += 1
+  }
+
+  steps
 }
 
 // `lead` is what the comparison adds to the number first, as in `life - 2 > 0`.

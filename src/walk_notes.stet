@@ -234,6 +234,7 @@ fn Walker.unseen(self) -> List<Unseen> {
     function = @definition(code)
     if @reached.has(code) or function.name == "__init__" { continue }
     is_method = @heap.objects[around].form is :class(_, _) and function.role is :plain | :property
+    if is_method and not @may_be_called(function, around) { continue }
     for each in function.sets {
       found.add(Unseen {
         name: each.name,
@@ -258,4 +259,13 @@ fn Walker.numbered(edit self, source: Expression, sequence: Value, take item: Va
   }
 
   item
+}
+
+// A method that the program never names can only be called by Python or by a framework.
+fn Walker.may_be_called(self, method: Function, class: Id) -> Bool {
+  method.name.starts_with("__")
+    or @extends_outside(class, name => name != "object")
+    or @sources.any(
+      source => source.tree.mentioned.any(name => name == method.name or name == "getattr")
+    )
 }

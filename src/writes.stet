@@ -77,6 +77,14 @@ pub fn Writes.to_any(self, spot: Spot) -> List<Write> {
   @by_owner.keys().flat_map(id => @to(id, spot).filter(write => write.spot == spot))
 }
 
+// The number that a part of an object always holds, if there is one.
+pub fn Writes.constant(self, id: Id, spot: Spot) -> F64? {
+  all = @to(id, spot) + @defaults(id, spot)
+  path = (try all.first()).item.path
+  if all.any(write => write.item.path != path) or @may_be_set_unseen(id, spot) { return none }
+  @program.paths.number_at(path)
+}
+
 // What an instance's attribute is until it has its own.
 pub fn Writes.defaults(self, id: Id, spot: Spot) -> List<Write> {
   :field(field) = spot else return []
