@@ -1,6 +1,7 @@
 // Follows one of a collection's items through a pass, by every way that the pass may go, to see
 // whether it's sure to be dropped.
 part fates_ages
+part fates_flags
 part fates_loops
 
 import ./balance { Amount }
@@ -26,6 +27,7 @@ pub type Scene {
   pub readonly held: Set<Id>,  // the objects that it may hold
   pub readonly passes: List<List<Event>> = [],  // of each loop
   is_rebound: Bool = false,
+  flags: Set<Flag> = Set(),
 }
 
 pub fn Scene.new(writes: Writes, subject: Subject) -> Scene {
@@ -36,20 +38,39 @@ pub fn Scene.new(writes: Writes, subject: Subject) -> Scene {
   )
   var scene = Scene { writes, subject, own, held: Set.of(held.map(ref => ref.id)) }
   tracked = heap.descendants(own)
-  scene.passes = writes.loops.map(
-    each => events.narrowed(each.pass, event => match event {
-      :note(note) => note.targets.any(target => tracked.has(target.id) or scene.held.has(target.id))
-        or scene.rebinds(note)
-      :change(_, targets, _, _) => targets.any(target => tracked.has(target.id))
-      :make(id) | :cut_to(id, _) => tracked.has(id)
-      else => false
-    }).0
-  )
+
+  // What sets a flag bears on it too, and may depend on other flags.
+  loop {
+    scene.passes = writes.loops.map(
+      each => events.narrowed(each.pass, event => scene.bears_on(event, tracked)).0
+    )
+    comparisons = scene.passes.flat_map(pass => scene.comparisons_in(pass).0)
+    flags = Set.of(comparisons.filter_map(each => flag_in(each, scene.known())?.0))
+    if scene.flags.has_all(flags) { break }
+    scene.flags.add_all(flags)
+  }
 
   scene.is_rebound = scene.passes.any(
     pass => events.has(pass, event => event is :note(note) and scene.rebinds(note))
   )
   scene
+}
+
+fn Scene.bears_on(self, event: Event, tracked: Set<Id>) -> Bool {
+  match event {
+    :note(note) => {
+      note.targets.any(target => tracked.has(target.id) or @held.has(target.id))
+        or @rebinds(note)
+        or @sets_flag(note)
+    }
+    :change(_, targets, _, _) => targets.any(target => tracked.has(target.id))
+    :make(id) | :cut_to(id, _) => tracked.has(id)
+    else => false
+  }
+}
+
+pub fn Scene.comparisons(self, loop_at: Int) -> List<Comparison> {
+  Set.of(@comparisons_in(@passes[loop_at]).0).into_list()
 }
 
 pub fn Scene.known(self) -> read Paths { @writes.program.paths }
@@ -93,6 +114,7 @@ data State {
   has_left_loop: Bool = false,
   left_out_at: Line? = none,  // the line that would have copied it across
   stepped_at: Int? = none,    // in the item itself
+  flags: Map<Flag, Raised> = Map(),
   drop: Drop? = none,
 }
 
@@ -142,7 +164,11 @@ pub fn Follower.follow(edit self, loop_at: Int) {
   }
 
   @states = distinct(ends.map(state => {
-    if state.has_item() { State {} } else { State { holders: Map(), drop: state.drop } }
+    if state.has_item() {
+      State { flags: state.lasting_flags() }
+    } else {
+      State { holders: Map(), drop: state.drop }
+    }
   }))
 
   @pass += 1
@@ -168,7 +194,7 @@ fn Follower.block(edit self, block: [Event], take states: List<State>) -> List<S
     match event {
       :branch(condition, yes, no) => {
         var if_yes = List<State>(), if_no = List<State>()
-        for state in states {
+        for state in @with_flags_of(condition, states) {
           holds = @decide(condition, state)
           if holds != false { if_yes.push(state) }
           if holds != true { if_no.push(state) }
@@ -204,6 +230,10 @@ fn Follower.decide(edit self, condition: Condition, state: State) -> Bool? {
 }
 
 fn Follower.answer(edit self, comparison: Comparison, state: State) -> Bool? {
+  if (@answer_by_kind(comparison) else @answer_by_flag(comparison, state)) is some(holds) {
+    return holds
+  }
+
   holds = match copy @premise {
     :nothing => none
     :due(due) => due.decide(comparison, @scene.known())
@@ -289,6 +319,7 @@ fn Follower.apply(edit self, event: Event, take state: State) -> List<State> fai
 }
 
 fn Follower.note(edit self, note: Note, take state: State) -> List<State> fails Doubt {
+  @set_flag(note, edit state)
   match note.act {
     :leave(depth) => state.left.add(depth)
     :come_back(depth) => _ = state.left.swap_remove(depth)

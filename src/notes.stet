@@ -15,6 +15,7 @@ pub type Act =
   | refill(Item)       // as in `a[:] = b`
   | leave(depth: Int)  // The rest of a round or a call is skipped, this many calls deep.
   | come_back(depth: Int)
+  | answer(Path, truth: Condition)  // A call returns, and its result may go by this path.
 
 // The label of the branch that holds what such a `leave` skips.
 pub fn rest_label(depth: Int) -> Text { "#rest {depth}" }
@@ -26,6 +27,7 @@ pub data Item {
   path: Path,
   refs: List<Ref> = [],
   is_whole: Bool = true,
+  truth: Condition = :unknown,  // if it's True or False
   copied: Copied? = none,
   has_old_key: Bool = false,  // It's put under a key that came from the same dictionary.
 }

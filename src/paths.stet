@@ -26,6 +26,7 @@ pub type Way =
   // Only a close walk gives these.
   | clock(name: Text, is_in_pass: Bool, reading: Path)
   | pass_number
+  | missing  // an argument that a dataclass isn't given
 
   // Sequences that are made from others.
   | keys(Path)  // or its positions

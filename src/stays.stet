@@ -77,36 +77,7 @@ fn Search.frames(self, span: Span) -> Amount {
   }
 }
 
-// What's compared on the way to anything that bears on the collection.
-fn Search.comparisons(self) -> List<Comparison> {
-  Set.of(comparisons_in(@scene.passes[@loop_at]).0).into_list()
-}
-
-// Also returns whether anything in the block does bear on it.
-fn comparisons_in(block: [Event]) -> (List<Comparison>, Bool) {
-  var found = List<Comparison>(), bears = false
-  for event in block {
-    match event {
-      :branch(condition, yes, no) => {
-        (first, second) = (comparisons_in(yes), comparisons_in(no))
-        if first.1 or second.1 {
-          found += condition.comparisons() + first.0 + second.0
-          bears = true
-        }
-      }
-      :repeat(rounds, body, _) => {
-        if rounds is :while_holds(condition) { found += condition.comparisons() }
-        found += comparisons_in(body).0
-        bears = true
-      }
-      :note(note) => bears = bears or note.act is not :leave(_) | :come_back(_)
-      :change(_, _, _, _) => bears = true
-      else => {}
-    }
-  }
-
-  (found, bears)
-}
+fn Search.comparisons(self) -> List<Comparison> { @scene.comparisons(@loop_at) }
 
 fn Search.on_schedule(self) -> List<Stay> {
   @comparisons()

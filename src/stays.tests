@@ -259,3 +259,83 @@ test "a method that's never seen to run may still set a lifetime, if anything na
   expect stay(class, "{body}\nsensor.choose([Mote.feed], a)") == "none"
   expect stay(class, "{body}\ngetattr(a[0], sensor.read())()") == "none"
 }
+
+// The stay of a Mote with these methods, which counts down from 60 by 2.
+fn with_methods(methods: Str, body: Str) -> Text {
+  start = "def __init__(self): self.life = 60; self.alive = True"
+  stay(
+    "class Mote:\n  {start}\n  {methods.replace("\n", "\n  ")}\na = []",
+    "a.append(Mote())\n{body}",
+  )
+}
+
+test "what a check finds may be returned" {
+  ending = each(
+    "return self.life > 0",
+    "if self.life <= 0: return False\n  return True",
+    "if self.life > 0: return True",
+    "return True if self.life > 0 else False",
+    "ok = True\n  if self.life <= 0: ok = False\n  return ok",
+  )
+
+  body = each("a = [m for m in a if m.update()]", "a = list(filter(lambda m: m.update(), a))")
+  expect with_methods("def update(self):\n  self.life -= 2\n  {ending}", body) == "30 by 2"
+  doubtful =
+    "def update(self):\n  self.life -= 2\n  if sensor.ready(): return True\n  return self.life > 0"
+  expect with_methods(doubtful, body) == "none"
+}
+
+test "what a check finds may be kept in the item" {
+  update = each(
+    "self.life -= 2; self.alive = self.life > 0",
+    "self.life -= 2\n  if self.life <= 0 or sensor.hit(): self.alive = False",
+    "if not self.alive: return\n  self.life -= 2\n  if self.life <= 0: self.alive = False",
+  )
+
+  method = "def update(self):\n  {update}"
+  filter = "a = [m for m in a if m.alive]"
+  expect with_methods(method, "{aging}\n{filter}") == "30 by 3"
+  expect with_methods(method, "{filter}\n{aging}") == "30 by 2"
+  expect with_methods(method, "{aging}\nrandom.choice(a).alive = True\n{filter}") == "none"
+}
+
+test "a timer may be kept in an object that says when it's due" {
+  class = """
+    class Every:
+      def __init__(self, period): self.period = period; self.last = time.time()
+      def is_due(self):
+        if time.time() - self.last < self.period: return False
+        self.last = time.time()
+        return True
+    minute = Every(60)
+    """
+  expect scheduled("if minute.is_due(): a.clear()", class) == "601 by 2"
+}
+
+test "each class of item has its own lifetime" {
+  classes = """
+    class Spark:
+      def __init__(self, fade): self.life = 60; self.fade = fade
+      def update(self): self.life -= self.fade
+      @property
+      def alive(self): return self.life > 0
+    class Smoke:
+      age = 0
+      def update(self): self.age += 1
+      @property
+      def alive(self): return self.age < LIMIT
+    a = []
+    """
+  body = "a += [Spark(2), Spark(3), Smoke()]\n{aging}\na = [m for m in a if m.alive]"
+  expect stay(classes.replace("LIMIT", "20"), body) == "30 by 3"
+  expect stay(classes.replace("LIMIT", "40"), body) == "40 by 3"
+  expect stay(classes.replace("LIMIT", "sensor.read()"), body) == "none"
+}
+
+test "a dataclass's lifetime is what it's given, or else its default" {
+  class =
+    "import dataclasses\n@dataclasses.dataclass\nclass Mote:\n  x: int\n  life: int = 60\na = []"
+  rest = "for m in a: m.life -= 2\na = [m for m in a if m.life > 0]"
+  expect stay(class, "a.append(Mote(1))\n{rest}") == "30 by 3"
+  expect stay(class, "a.append(Mote(1, life=20))\n{rest}") == "10 by 3"
+}

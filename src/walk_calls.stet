@@ -103,12 +103,13 @@ fn Walker.call_one_of(edit self, callees: [Callee], call: Call) -> Value {
   [callee, ..] = callees else return @call_outside("?", call)
   if callees.size == 1 { return @run(callee, call) }
 
-  var value = unset
+  var value = unset, other = unset
   half = callees.size / 2
   first = @arm(walker => value = walker.call_one_of(callees[..half], call))
-  second = @arm(walker => value = value.join(walker.call_one_of(callees[half..], call)))
-  @fork(:unknown, first, second)
-  value
+  second = @arm(walker => other = walker.call_one_of(callees[half..], call))
+  condition = @goes_to(callees[..half], callees[half..])
+  @fork(condition, first, second)
+  @either_value(condition, value, other)
 }
 
 fn Walker.run(edit self, callee: Callee, call: Call) -> Value {

@@ -73,6 +73,11 @@ fn Walker.construct(edit self, name: Str, call: Call) -> Value? {
       for each in call.arguments { @fill(made, each, walker => walker.add_next([made], each)) }
       Value { refs: [made] }
     }
+    ("filter", [function, candidates]) if @is_close => {
+      made = @make_collection(site, :list)
+      @filter_closely(made, site, function, candidates)
+      Value { refs: [made] }
+    }
     ("filter", [_, candidates]) => {
       made = @make_collection(site, :list)
       @fill(

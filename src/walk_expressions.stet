@@ -73,7 +73,8 @@ fn Walker.attribute(edit self, site: Site, owner: Value, name: Str) -> Value {
 fn Walker.stored_attribute(edit self, site: Site, owner: Value, name: Str) -> Value {
   if @part_of_time(owner, name) is some(scalar) { return Value { scalar } }
   if owner.refs.is_empty() { return Value { scalar: outside_attribute(name) } }
-  joined(owner.reached().map(ref => match @form(ref) {
+  owners = owner.reached()
+  @for_each_owner(owners, owners.map(ref => match @form(ref) {
     :frame(_, _) => @module_attribute(ref, name)
     :outside(package, _) if math_constant("{package}.{name}") is some(number) =>
       number_value(number)
@@ -123,6 +124,7 @@ fn Walker.operate(edit self, site: Site, operator: Str, left: Value, right: Valu
 }
 
 fn Walker.choice(edit self, test: Expression, yes: Expression, no: Expression) -> Value {
+  if @is_close and test is :other([]) { return @argument_or_default(yes, no) }
   condition = @condition(test)
   if condition == :always { return @evaluate(yes) }
   if condition == never_holds { return @evaluate(no) }
@@ -138,12 +140,8 @@ fn Walker.choice(edit self, test: Expression, yes: Expression, no: Expression) -
   })
 
   @fork(condition, first, second)
-  var chosen = value.join(other)
-  if @is_close and chosen.refs.is_empty() {
-    chosen.path = @paths.of(:either([@paths.fresh(), @sure_path(value), @sure_path(other)]))
-    if_taken = condition.and_also(@truth(yes, value))
-    @paths.tests[chosen.path] = if_taken.or_else(condition.opposite().and_also(@truth(no, other)))
-  } else if chosen.path == paths.unknown {
+  var chosen = @either_value(condition, value, other)
+  if chosen.path == paths.unknown {
     chosen.path = @paths.of(:either([@paths.fresh(), value.path, other.path]))
   }
 

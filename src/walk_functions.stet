@@ -11,7 +11,8 @@ data Activation {
   result: Value = unset,
   assigned_at_return: Set<Assignment>? = none,
   is_recursive: Bool = false,
-  is_resumed: Bool = false,  // It's a generator's, from before the main loop.
+  answer: Path = paths.unknown,  // In a close walk, it stands for whichever value is returned.
+  is_resumed: Bool = false,      // It's a generator's, from before the main loop.
 }
 
 // One decorator's wrappers share their code, but are different functions. One that's made during
@@ -104,6 +105,7 @@ fn Walker.call_function(edit self, function: Ref, receivers: [Ref], call: Call) 
 // Walks some code as the body of a call.
 fn Walker.run_as(edit self, take call: Activation, start: Line, walk: fn(edit Walker)) -> Value {
   frame = call.frame
+  if @is_close { call.answer = @paths.fresh() }
   @calls.push(call)
   caller = replace(edit @frame, frame)
   line = replace(edit @line, start)
@@ -166,7 +168,9 @@ fn Walker.unnamed_argument(edit self, function: Ref, parameter: Parameter, call:
   }
 
   value = value.join(@load(function, parameter.name))
-  if value == unset { Value {} } else { value }
+  if value != unset { return value }
+  is_field = @is_close and @definition(@code_of(function)).name == "__init__"
+  Value { path: if is_field { @paths.of(:missing) } else { paths.unknown } }
 }
 
 fn Walker.pack_positions(edit self, frame: Ref, parts: [Value], call: Call) -> Value {
@@ -206,6 +210,10 @@ fn Walker.pack_names(edit self, frame: Ref, parameters: [Parameter], call: Call)
 }
 
 fn Walker.note_return(edit self, value: Value) {
+  if @is_close and @calls.last()?.answer is some(answer) {
+    @note(:answer(answer, @truth_of(value)), [])
+  }
+
   edit activation = @calls.last() else panic("Python allows `return` only in a function")
   activation.result = activation.result.join(value)
   activation.assigned_at_return =
@@ -222,5 +230,14 @@ fn Walker.finish_call(edit self, take body: Arm) -> Value {
   if not body.flow.exits.is_empty() { @note(:come_back(@calls.size + 1), []) }
   if body.flow.exits.has(:raise) { @may_leave(:raise) }
   if activation.assigned_at_return is some(assigned) { @assigned = assigned } else { @leave(:quit) }
-  Value { ..activation.result, path: @paths.or_fresh(activation.result.path) }
+  result = activation.result
+  is_one_of_several = result.path == paths.unknown or result.may_be_none and result.refs.is_empty()
+  Value {
+    ..result,
+    path: if @is_close and is_one_of_several {
+      activation.answer
+    } else {
+      @paths.or_fresh(result.path)
+    },
+  }
 }

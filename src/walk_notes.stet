@@ -120,7 +120,95 @@ fn Walker.countdown(edit self, low: Value, high: Value, step: Value) -> Value? {
 }
 
 fn Walker.as_item(edit self, value: Value) -> Item {
-  Item { path: @sure_path(value), refs: value.refs, is_whole: value.grain == grain.whole }
+  truth = @truth_of(value)
+  Item { path: @sure_path(value), refs: value.refs, is_whole: value.grain == grain.whole, truth }
+}
+
+// When a value that's kept as a flag is true.
+fn Walker.truth_of(edit self, value: Value) -> Condition {
+  match value.scalar {
+    :nothing => never_holds
+    :number(number) if number == 0.0 => never_holds
+    :number(number) if number == 1.0 => :always
+    _ if @paths.tests.get(value.path) is some(test) => test
+    _ if value.path != paths.unknown and value.refs.is_empty() =>
+      @compared(:unknown, "!=", value, number_value(0.0))
+    else => :unknown
+  }
+}
+
+// What's `first` if the condition holds, and otherwise `second`.
+fn Walker.either_value(edit self, condition: Condition, first: Value, second: Value) -> Value {
+  var value = first.join(second)
+  if @is_close and value.refs.is_empty() { value.path = @path_of_choice(condition, first, second) }
+  value
+}
+
+fn Walker.path_of_choice(edit self, condition: Condition, first: Value, second: Value) -> Path {
+  if first.path == second.path and first.path != paths.unknown { return first.path }
+  path = @paths.of(:either([@paths.fresh(), @sure_path(first), @sure_path(second)]))
+  (a, b) = (@truth_of(first), @truth_of(second))
+  @paths.tests[path] = if a == b {
+    a
+  } else {
+    condition.and_also(a).or_else(condition.opposite().and_also(b))
+  }
+
+  path
+}
+
+// Holds if a value is one of these objects.
+fn Walker.is_one_of(edit self, refs: [Ref]) -> Condition {
+  kinds = @paths.of(:worked_out("kinds", refs.map(ref => @paths.of(:object(ref.id)))))
+  :compared(Comparison { operator: "in", left: values.path_to(refs), right: kinds }, :unknown)
+}
+
+// When a call goes to one of the first callees, and not to one of the others.
+fn Walker.goes_to(edit self, first: [Callee], others: [Callee]) -> Condition {
+  if not @is_close { return :unknown }
+  (own, rest) = (receivers_of(first), receivers_of(others))
+  is_by_class = (first + others).all(callee => callee is :function(_, [_, ..]))
+  if is_by_class and not own.any(ref => rest.any(other => other.id == ref.id)) {
+    @is_one_of(own)
+  } else {
+    :unknown
+  }
+}
+
+fn receivers_of(callees: [Callee]) -> List<Ref> {
+  callees.flat_map(callee => if callee is :function(_, receivers) { receivers } else { [] })
+}
+
+// Joins what an attribute is in each of the objects that its owner may be. Each property is walked
+// for itself.
+fn Walker.for_each_owner(edit self, owners: [Ref], found: [Value]) -> Value {
+  var value = joined(found)
+  if not @is_close or not found.all(each => @paths.tests.has(each.path)) { return value }
+  var rest = copy found[0]
+  for at in 1..found.size {
+    rest.path = @path_of_choice(@is_one_of(owners[at..at + 1]), found[at], rest)
+  }
+
+  Value { ..value, path: rest.path }
+}
+
+// A dataclass's field is its argument if there is one, and otherwise its default.
+fn Walker.argument_or_default(edit self, argument: Expression, default: Expression) -> Value {
+  value = @evaluate(argument)
+  if @paths.way(value.path) is :missing { @evaluate(default) } else { value }
+}
+
+// `filter` keeps the items for which its function is true.
+fn Walker.filter_closely(edit self, made: Ref, site: Site, function: Value, candidates: Value) {
+  @note_order(made, :live)
+  @building.push(made)
+  (round, position) = @round_with_item(candidates, (walker, item) => {
+    answer = walker.call_one_of(walker.callees_in(function), Call { site, arguments: [item] })
+    walker.only_if(walker.truth_of(answer), inner => inner.add_item([made], item))
+  })
+
+  @finish_loop(@rounds_over(candidates), round, position)
+  _ = @building.pop()
 }
 
 fn Walker.sure_path(edit self, value: Value) -> Path { @paths.or_fresh(@path_of(value)) }
