@@ -349,7 +349,7 @@ fn Follower.note(edit self, note: Note, take state: State) -> List<State> fails 
 fn Follower.change(edit self, holder: Holder, note: Note, take state: State) -> List<State>
     fails Doubt {
   is_gone = match note.act {
-    :put(:field(_), _) => false
+    :put(:field(_) | :any_field, _) => false
     :put(spot, item) => return [@put(holder, spot, item, note.at, state)]
     :refill(item) => return @refill(holder, item, note, state)
     :take(spot) => @picks_item(spot, holder)

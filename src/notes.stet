@@ -21,7 +21,7 @@ pub type Act =
 pub fn rest_label(depth: Int) -> Text { "#rest {depth}" }
 
 // A part of an object or a collection.
-pub type Spot = field(Text) | key(Path) | equal_to(Path) | first | last | anywhere
+pub type Spot = field(Text) | any_field | key(Path) | equal_to(Path) | first | last | anywhere
 
 pub data Item {
   path: Path,
@@ -50,7 +50,7 @@ pub type Order =
 pub fn Spot.may_be(self, other: Spot, known: Paths) -> Bool {
   match (self, other) {
     (:key(a), :key(b)) => a == b or not is_plain_key(a, known) or not is_plain_key(b, known)
-    (:anywhere, :key(_)) => true
+    (:anywhere, :key(_)) | (:any_field, :field(_)) => true
     else => self == other
   }
 }

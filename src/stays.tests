@@ -339,3 +339,17 @@ test "a dataclass's lifetime is what it's given, or else its default" {
   expect stay(class, "a.append(Mote(1))\n{rest}") == "30 by 3"
   expect stay(class, "a.append(Mote(1, life=20))\n{rest}") == "10 by 3"
 }
+
+test "an item that comes back from a library may have its lifetime set" {
+  setting = each(
+    "min(a, key=sensor.distance).life = 60",
+    "for m in random.sample(a, 1): m.life = 60",
+    "sensor.nearest(a).life = 60",
+    "setattr(a[0], sensor.read(), 60)",
+  )
+
+  body = "a.append(Mote())\n{aging}\n{sifting}"
+  expect stay(mote, "{body}\n{setting}") == "none"
+  expect stay(mote, "{body}\nsensor.nearest(a).color = 1") == "30 by 3"
+  expect stay(mote, "{body}\nsensor.lamp().life = 60") == "30 by 3"
+}

@@ -66,6 +66,7 @@ pub data Program {
   unweighed_ids: Set<Id>,
   choices: Choices,
   unseen: List<Unseen>,  // after a close walk
+  loans: Map<Id, Loan>,  // likewise
 }
 
 // What earlier walks have settled.
@@ -143,6 +144,7 @@ type Walker {
   rises: List<Rise> = [],                     // each `+=` of a positive number
 
   // Only in a close walk.
+  loans: Map<Id, Loan> = Map(),
   displayed: Map<Id, Int> = Map(),  // how many items each display has so far
   orders: Map<Id, Order> = Map(),   // of the copies and views
 
@@ -202,6 +204,7 @@ fn Walker.into_program(take self) -> Program {
     unweighed_ids: Set.of(additions.map(((id, _)) => id)),
     choices: @choices,
     unseen,
+    loans: @loans,
   }
 }
 

@@ -115,7 +115,8 @@ fn Walker.call_one_of(edit self, callees: [Callee], call: Call) -> Value {
 fn Walker.run(edit self, callee: Callee, call: Call) -> Value {
   match callee {
     :library(name) => {
-      result = @call_library(name, call)
+      var result = @call_library(name, call)
+      if @is_close and name is "min" | "max" { result.refs = @objects_among(call) }
       Value {
         ..result,
         bounds: @bounds_of_call(name, call, result.scalar) else result.bounds,

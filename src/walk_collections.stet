@@ -177,6 +177,8 @@ fn Walker.set_item(edit self, targets: [Ref], key: Value, item: Value, known: Ke
   if owners is [first, ..] {
     @rebind_one_of(owners, @field_for(first, key), item, @path_of(key))
     if key.is_key_of(owners) { @note_old_key() }
+  } else if @is_close and targets.is_empty() {
+    @note_put([], :key(@path_of(key)), item)
   }
 
   @insert_key(targets.filter(target => @is_mapping(target)), key, known)

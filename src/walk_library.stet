@@ -60,6 +60,7 @@ fn Walker.call_outside(edit self, name: Str, call: Call) -> Value {
   context = if is_collection { @frame } else { @frame_of(module_scope).id }
   origin = Origin { context, site: call.site, detail: "outside {@is_in_pass}" }
   made = @intern(origin, :outside("{name}()", 0))
+  if @is_close { @lend(name, call, made) }
   if @is_in_pass and makes_longer_array(name) { @note_array_sources(made, call) }
   if @is_in_pass and not keeps_few(name, call) { @note_made_from(made, call) }
   Value { refs: [made] }
@@ -106,6 +107,10 @@ fn Walker.call_library(edit self, name: Str, call: Call) -> Value {
     ("setattr", [owner, Value { scalar: :text(field), .. }, value]) => {
       @rebind_one_of(owner.reached(), field, value)
       :nothing
+    }
+    ("setattr", [owner, _, value]) if @is_close => {
+      @note_put(owner.reached(), :any_field, value)
+      return @call_outside(name, call)
     }
     ("next", [source, ..])
       if @call_special(source, "__next__", Call { site: call.site }) is some(item) => return item

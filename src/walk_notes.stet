@@ -357,3 +357,28 @@ fn Walker.may_be_called(self, method: Function, class: Id) -> Bool {
       source => source.tree.mentioned.any(name => name == method.name or name == "getattr")
     )
 }
+
+// An object that's given to code that isn't read. `results` may be it, or have it inside.
+pub data Loan { results: Set<Id> = Set(), is_kept: Bool = false }
+
+fn Walker.lend(edit self, name: Str, call: Call, result: Ref) {
+  passes_on = name.cut('.').0 is "copy" | "functools" | "heapq" | "itertools" | "random"
+  keeps = (name.cut_last('.').1 else name) is "add" | "insert" | "put" | "put_nowait" | "register"
+  for ref in (call.arguments + call.keywords.values()).flat_map(each => each.refs) {
+    is_callback = @form(ref) is :bound(_, _) | :method(_, _) | :function(_, _)
+    edit loan = @loans.get_or_insert(ref.id, Loan {})
+    if passes_on { loan.results.add(result.id) }
+    loan.is_kept = loan.is_kept or keeps or is_callback
+  }
+}
+
+// The program's own objects among those that `min` or `max` chooses from.
+fn Walker.objects_among(edit self, call: Call) -> List<Ref> {
+  choices = if call.arguments is [only] {
+    @stored_item(only, Value {}, paths.unknown)
+  } else {
+    joined(call.arguments)
+  }
+
+  choices.refs.filter(ref => @form(ref) is :instance(_) | :namespace | :collection(_) | :tuple)
+}

@@ -18,6 +18,8 @@ pub type Writes {
   pub readonly loops: List<Loop>,
   pub readonly counts_exits: Bool,  // of the main loops that are started again
   pub readonly shuffled: Set<Id> = Set(),
+  lent: Set<Id>,                // the objects that code which isn't read may hand back
+  untraced: Set<Spot> = Set(),  // what a pass sets in objects that may be those
   by_owner: Map<Id, List<Write>> = Map(),
 }
 
@@ -29,10 +31,22 @@ pub fn find(program: Program, counts_exits: Bool) -> Writes {
     pass: if counts_exits and each.pass_with_exits is some(other) { other } else { each.pass },
   })
 
-  var writes = Writes { program, loops, counts_exits }
+  var writes = Writes { program, loops, counts_exits, lent: lent(program) }
   writes.index(program.setup, none)
   for at, each in loops { writes.index(each.pass, at) }
   writes
+}
+
+fn lent(program: Program) -> Set<Id> {
+  var found = Set<Id>(), pending = program.loans.keys()
+  while pending.pop() is some(id) {
+    object = program.heap.objects[id]
+    if object.form is :instance(_) | :namespace | :collection(_) | :tuple and found.add(id) {
+      pending += object.fields.values().flat_map(value => value.refs.map(ref => ref.id))
+    }
+  }
+
+  found
 }
 
 fn Writes.index(edit self, block: [Event], loop_at: Int?) {
@@ -56,6 +70,13 @@ fn Writes.index(edit self, block: [Event], loop_at: Int?) {
 }
 
 fn Writes.add(edit self, write: Write) {
+  objects = @program.heap.objects
+  is_untraced = write.note.targets.is_empty() or write.note.targets.any(target => {
+    objects[target.id].form is :outside(name, _)
+      and (name == "?" or not objects[target.id].is_from_setup)
+  })
+
+  if is_untraced and write.loop_at is not none { @untraced.add(write.spot) }
   for id in Set.of(write.note.targets.map(target => target.id)) {
     @by_owner.get_or_insert(id, []).push(write)
   }
@@ -64,7 +85,7 @@ fn Writes.add(edit self, write: Write) {
 // All that a collection is given to hold.
 pub fn Writes.of_items(self, id: Id) -> List<Write> {
   found = @by_owner.get(id) else return []
-  found.filter(write => write.spot is not :field(_))
+  found.filter(write => write.spot is not :field(_) | :any_field)
 }
 
 pub fn Writes.to(self, id: Id, spot: Spot) -> List<Write> {
@@ -99,6 +120,8 @@ fn Writes.classes_of(self, id: Id) -> List<Id> {
 // Whether it may change with no write to show for it, as by a function that nothing was seen to
 // call.
 pub fn Writes.may_be_set_unseen(self, id: Id, spot: Spot) -> Bool {
+  if @lent.has(id) and @untraced.any(each => each.may_be(spot, @program.paths)) { return true }
+
   // A list's positions mean nothing once its items have moved.
   object = @program.heap.objects[id]
   if object.form is :collection(kind) and kind != :dict and spot is :key(_) {
