@@ -11,7 +11,7 @@ import ./paths { Path, Paths }
 import ./schedules { Cycle }
 import ./season { Season, whole_frames }
 import ./sizes { Sizes }
-import ./stays { Fuller, Stay }
+import ./stays { Fuller, Outer, Stay }
 import ./subjects { Subject }
 import ./values { Comparison, Condition, Id, Key, Ref }
 import ./walk { Program }
@@ -28,13 +28,34 @@ pub data Level {
 data Peak { fuller: Fuller, otherwise: Amount }
 
 // Returns the level of each of the ranked collections that has one. `program` is from a close walk.
-pub fn find(program: Program, season: Season, ranked: [Subject]) -> List<Level?> {
+pub fn find(
+  program: Program,
+  season: Season,
+  ranked: [Subject],
+  bounded: [Subject],
+) -> List<Level?> {
   // What's made before a loop is first started outlasts each way out of it.
   outlasting = writes.find(program, counts_exits: true)
   local = writes.find(program, counts_exits: false)
-  scenes =
-    ranked.map(each => Scene(if each.from_setup.is_empty() { local } else { outlasting }, each))
-  found = scenes.map(scene => stays.find(scene, season))
+  holding = bounded.filter(outer => ranked.any(inner => inner.belongs_to(outer)))
+  scenes = (ranked + holding).map(each => {
+    is_local = not each.owners.any((id, _) => program.heap.objects[id].is_from_setup)
+    Scene(if is_local { local } else { outlasting }, each)
+  })
+
+  // Those that are inside others come after them.
+  var found: List<Stay?> = scenes.map(_ => none)
+  for at in List.filled_by(ranked.size, at => at).sorted_by(at => ranked[at].depth()) {
+    outers = List.filled_by(scenes.size, other => other).filter(other => {
+      ranked[at].belongs_to(scenes[other].subject)
+        and (other >= ranked.size or found[other] is not none)
+    })
+
+    found[at] = stays.find(scenes[at], season, outers.map(other => Outer {
+      scene: scenes[other],
+      stay: found[other],
+    }))
+  }
 
   var levels: List<Level?> = ranked.map(_ => none)
   var measured = sizes.measure(program), peaks = Map<Id, Peak>()
@@ -163,11 +184,35 @@ fn Tally.level(edit self, stay: Stay) -> Level {
 // The most that it starts with, at first or when it's replaced.
 fn Tally.starting_size(edit self) -> Amount {
   subject = @scene.subject
+  if subject.depth() > 0 { return @in_setup(@scene.writes.program.setup) }
   var total: Amount = 0
   for id in subject.from_setup { total = plus(total, @size_when_made(id)) }
   for id in @replacements() {
     if @swelling.has(id) and @sizes.when_made(id) is :unknown { fail Endless {} }
     total = max(total, @size_when_made(id))
+  }
+
+  total
+}
+
+// One object may stand for many that share a name, so each addition is counted where it's made.
+fn Tally.in_setup(edit self, block: [Event]) -> Amount fails TooMany {
+  var total: Amount = 0
+  for event in block {
+    total = plus(total, match event {
+      :change(:add | :overwrite, targets, _, _) if targets.any(ref => @is_counted(ref)) => 1
+      :branch(_, yes, no) => max(@in_setup(yes), @in_setup(no))
+      :repeat(rounds, body, _) if @sizes.count(rounds) != :exactly(0) => {
+        each = @in_setup(body)
+        if @sizes.count(rounds) is :exactly(count) | :at_most(count) {
+          times(count, each)
+        } else {
+          @is_open_ended = @is_open_ended or each > 0
+          each
+        }
+      }
+      else => 0
+    })
   }
 
   total
@@ -196,7 +241,8 @@ fn Tally.is_counted(self, ref: Ref) -> Bool {
   subject = @scene.subject
   subject.next_versions.has(ref.id)
     or subject.stashes.has(ref.id)
-    or subject.ids.has(ref.id) and (ref.is_old or subject.from_setup.has(ref.id))
+    or subject.ids.has(ref.id)
+      and (ref.is_old or subject.from_setup.has(ref.id) or subject.depth() > 0)
 }
 
 fn Tally.added(edit self) -> Amount {

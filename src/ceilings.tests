@@ -107,3 +107,86 @@ test "a loop that comes between the adding and the dropping meets another pass's
   expect levelling(setup, "{adding}\n{dropping}\n{copying}\n{clearing}") == "b to 110, a to 11"
   expect levelling(setup, "{adding}\n{copying}\n{dropping}\n{clearing}") == "b to 120, a to 11"
 }
+
+// There are 10 embers at most, and each adds to its trail in every frame.
+fn trails(more: Str, setup: Str = "", trail: Str = "[]") -> Text {
+  class = "class Ember:\n  def __init__(self): self.life = 10; self.trail = {trail}\n  def poke(self): pass"
+  levelling(
+    "{class}\nembers = []\n{setup}",
+    "new = Ember(); embers.append(new)\nfor e in embers: e.life -= 1; e.trail.append(1)\n{more}\n"
+      + "embers = [e for e in embers if e.life > 0]",
+  )
+}
+
+test "the collections that belong to the items leave with them" {
+  harmless = each(
+    "pass",
+    "for e in embers: sensor.draw(e.trail); sensor.draw(e)",
+    "near = [e for e in embers if sensor.near(e)]",
+    "for e in embers: e.trail = [x + 1 for x in e.trail]",
+  )
+
+  expect trails(harmless) == "embers[…].trail to 100, embers to 10"
+  expect trails("pass", trail: "[0, 0]") == "embers[…].trail to 120, embers to 10"
+  expect trails("pass", "for _ in range(3): embers.append(Ember())", trail: "[0]")
+    == "embers[…].trail to 143, embers to 13"
+}
+
+test "they're ranked if anything else can keep them, or the items that they belong to" {
+  keeping = each(
+    "album.append(new.trail)",
+    "album.append((1, new))",
+    "album.append(embers)",
+    "album.append(new.poke)",
+    "album.append(lambda e=new: e)",
+    "album.append(max(embers, key=sensor.size))",
+    "album.extend(random.sample(embers, 1))",
+    "sensor.world.add(new)",
+    "new.parent = embers[0]",
+    "new.trail = embers[0].trail",
+    "new.trail = embers[0].trail[:]",
+    "if best is None: best = new\nbest.trail.append(1)",
+  )
+
+  found = trails(keeping, "album = []; best = None")
+  expect found.contains("embers to 10")
+    and not found.contains("trail to")
+    and not found.contains("trail past")
+}
+
+test "they're ranked if an item can be put back after its reset" {
+  body =
+    "n += 1; a.append([]); a[0].append(1)\nif n % 60 == 0: first = a[0]; a.clear(); a.append(first)"
+  expect levelling("a = []; n = 0", body) == "a[…] 864000, a to 61"
+}
+
+test "collections that share a name level off together if a loop reaches each of them" {
+  setup = "rows = [[] for _ in range(4)]; n = 0"
+  adding = "n += 1; rows[sensor.read()].append(1)"
+  reset = each("for row in rows: row.clear()", "for i in range(len(rows)): rows[i] = []")
+  expect levelling(setup, "{adding}\nif n % 60 == 0:\n  {reset}") == "rows[…] to 60"
+  partial = each(
+    "rows[0].clear()",
+    "for row in rows[1:]: row.clear()",
+    "for row in rows: row.clear(); break",
+  )
+  expect levelling(setup, "{adding}\nif n % 60 == 0:\n  {partial}") == "rows[…] 864000"
+
+  grouping = "n += 1; rows.setdefault(n % 4, []).append(1)\nif n % 60 == 0: rows.clear()"
+  expect levelling("rows = \{}; n = 0", grouping) == "rows[…] to 60"
+}
+
+test "each of several objects may keep its own particles" {
+  class = """
+    class Fountain:
+      def __init__(self): self.drops = []
+      def update(self):
+        self.drops.append([10])
+        for drop in self.drops: drop[0] -= 1
+        self.drops = [drop for drop in self.drops if drop[0] > 0]
+    """
+  expect levelling("{class}\nall = [Fountain() for _ in range(3)]", "for f in all: f.update()")
+    == "all[…].drops to 30"
+  expect levelling("{class}\nf = Fountain()", "f.update()\nif sensor.ready(): f = Fountain()")
+    == "f.drops to 10"
+}

@@ -3,6 +3,7 @@
 part fates_ages
 part fates_flags
 part fates_loops
+part fates_members
 
 import ./balance { Amount }
 import ./events { Event, Rounds }
@@ -26,7 +27,7 @@ pub type Scene {
   pub readonly own: Set<Id>,  // the collection, and the copies that carry its items back to it
   pub readonly held: Set<Id>,  // the objects that it may hold
   pub readonly passes: List<List<Event>> = [],  // of each loop
-  is_rebound: Bool = false,
+  pub readonly is_rebound: Bool = false,
   flags: Set<Flag> = Set(),
 }
 
@@ -139,6 +140,7 @@ pub type Follower {
   pub readonly steps: Set<Int> = Set(),  // the moments of the writes that make it
   // The check is made after the step, on the value before it.
   pub readonly looks_back: Bool = false,
+  calls: List<Call> = [],
   uses: Int = 0,                     // how often the premise has told
   pub readonly skips: Bool = false,  // The loop that drops it may skip it.
   pub readonly kept: Amount = 0,     // the most that a cut leaves
@@ -272,9 +274,12 @@ fn Follower.holders_of(self, refs: [Ref], state: State) -> List<Holder?> {
   var found = List<Holder?>()
   for ref in refs {
     if is_current and subject.ids.has(ref.id) {
+      is_own = @is_own_member(ref.path)
+      if is_own != true { found.push_unique(none) }
+      if is_own == false { continue }
       found.push_unique(Holder.subject)
       if ref.is_old and state.is_replaced { found.push_unique(Holder.former) }
-      if ref.is_old and @may_be_stale(ref) { found.push_unique(none) }
+      if @scene.may_be_stale(ref) { found.push_unique(none) }
     } else {
       found.push_unique(if ref.is_old { none } else { Holder.copy(ref.id) })
     }
@@ -284,10 +289,11 @@ fn Follower.holders_of(self, refs: [Ref], state: State) -> List<Holder?> {
 }
 
 // Once the name is given another collection, any other name still has the old one.
-fn Follower.may_be_stale(self, ref: Ref) -> Bool {
-  if not @scene.is_rebound { return false }
-  (holder, spot, _) = notes.reading(ref.path, @scene.known()) else return true
-  not (@scene.known().way(holder) is :object(owner) and @scene.is_home(owner, spot))
+fn Scene.may_be_stale(self, ref: Ref) -> Bool {
+  if not @is_rebound or not ref.is_old or not @subject.ids.has(ref.id) { return false }
+  (holder, spot, _) = notes.reading(ref.path, @known()) else return true
+  if @known().way(holder) is :object(owner) { return not @is_home(owner, spot) }
+  not @subject.homes.any(home => home.field == @field_at(spot))
 }
 
 fn Follower.apply(edit self, event: Event, take state: State) -> List<State> fails Doubt {
@@ -324,15 +330,13 @@ fn Follower.note(edit self, note: Note, take state: State) -> List<State> fails 
     :leave(depth) => state.left.add(depth)
     :come_back(depth) => _ = state.left.swap_remove(depth)
     :put(spot, item) if @scene.rebinds(note) => {
-      is_sure = note.targets.all(target => target.is_old and @scene.is_home(target.id, spot))
-      return @replace_with(item, note, state, is_sure)
+      is_own = @is_own_home(note.targets, spot)
+      return @replace_with(item, note, state, is_sure: is_own == true)
     }
     else => {
       if note.act is :put(spot, item) { @write_in_item(note, spot, item.path, edit state) }
-      is_stale = note.act is :put(_, _) | :refill(_)
-        and note.targets.any(
-          ref => ref.is_old and @scene.subject.ids.has(ref.id) and @may_be_stale(ref)
-        )
+      is_stale =
+        note.act is :put(_, _) | :refill(_) and note.targets.any(ref => @scene.may_be_stale(ref))
       if is_stale { fail Doubt {} }
       var next = List<State>()
       for holder in @holders_of(note.targets, state) {

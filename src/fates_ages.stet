@@ -41,7 +41,7 @@ fn Follower.is_of_oldest(self, path: Path, limit: Limit, state: State) -> Bool {
   limit.oldest is not none
     and known.number_at(position) == limit.oldest
     and known.sequences.get(owner) is some(sequence)
-    and @holders_of(sequence.refs, state) is [some(:subject)]
+    and @holders_of(sequence.refs.map(ref => Ref { ..ref, path: owner }), state) is [some(:subject)]
     and state.has_item()
 }
 

@@ -21,6 +21,7 @@ fn Follower.repeat(
   start = State { ..copy state, has_left_loop: false }
   var ends = List<State>()
   match rounds {
+    _ if @call_on_each(round, body, start) is some(found) => ends = found
     :while_holds(condition) => ends = @repeat_while(condition, body, start)
     :counted(:exactly(0)) => ends = [start]
     :counted(:exactly(1)) => ends = @once(body, [start])
@@ -118,7 +119,7 @@ fn Follower.visit(
   at = if holder is :subject { began } else { min(began, holding.since) }
   var visit = Visit { holding, round, origin: none, order, at }
   :round(_, [path]) = known.way(round) else return visit
-  refs = known.sequences.get(path)?.refs else []
+  refs = (known.sequences.get(path)?.refs else []).map(ref => Ref { ..ref, path })
   holders = @holders_of(refs, state)
   if holders.has(Holder.subject) {
     visit.origin = Origin { path, part: :item, has_keys: true }
@@ -182,7 +183,11 @@ fn Follower.visit_at(self, path: Path) -> (Visit, Part)? {
   :item(owner, key, _) = known.way(path) else return none
   (visit, :key) = try @visit_at(key) else return none
   refs = (try known.sequences.get(owner)).refs
-  if refs.all(ref => @scene.subject.ids.has(ref.id)) { (visit, :item) } else { none }
+  if refs.all(ref => @scene.subject.ids.has(ref.id)) and @is_own_member(owner) == true {
+    (visit, :item)
+  } else {
+    none
+  }
 }
 
 // Whether a removal is sure to be of the item. Taking by position shifts all that come after.

@@ -122,8 +122,9 @@ fn levels_of(all: [Case], sources: [Source], program: Program, season: Season) -
   }
 
   close = walk.follow_closely(sources, program)
+  bounded = all.filter(case => not case.outlook(season).is_growth()).map(case => case.subject)
   var levels = Map<Int, Level>()
-  for at, level in ceilings.find(close, season, ranked.map(at => all[at].subject)) {
+  for at, level in ceilings.find(close, season, ranked.map(at => all[at].subject), bounded) {
     if level is some(found) { levels[ranked[at]] = found }
   }
 

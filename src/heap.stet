@@ -148,6 +148,8 @@ pub fn Heap.moved_at(self, junction: Junction) -> List<Place> {
 
 pub fn Heap.mark_lasting(edit self, place: Place) { @lasting.add(place) }
 
+pub fn Heap.carries_over(self, place: Place) -> Bool { @lasting.has(place) }
+
 pub fn Heap.mark_certain(edit self, place: Place) { @certain.add(place) }
 
 pub fn Heap.mark_losing_fields(edit self, id: Id) {

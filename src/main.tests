@@ -1126,3 +1126,80 @@ test "a lifetime that can be put off is ranked" with scenarios {
     expect run_command("piece.py {rates}") == CommandResult { exit_code: 1, stdout }
   })
 }
+
+test "a loop over what levels off is as long as its ceiling" with scenarios {
+  python = """
+    import sensor
+    class Ember:
+        def __init__(self):
+            self.life = 255
+            self.trail = []
+        def update(self):
+            self.life -= 2
+            self.trail.append(sensor.read())
+    embers = []
+    marks = []
+    while True:
+        for _ in range(5):
+            embers.append(Ember())
+        for ember in embers:
+            ember.update()
+            marks.append(ember.life)
+        embers = [ember for ember in embers if ember.life > 0]
+    """
+  stdout = """
+    Main loop: piece.py:11
+    {heading}
+
+    1. marks (list, piece.py:10)
+       up to 328,458,240,000 items at closing, gaining 1,658,880,000 a day
+       piece.py:16 adds only sometimes: marks.append(ember.life)
+
+    Levels off: embers[…].trail (list, piece.py:5) at up to 81,920 items, by piece.py:17
+    Levels off: embers (list, piece.py:9) at up to 640 items, by piece.py:17
+    Imported but not read: sensor
+
+    """
+  with_piece(python, () => {
+    expect run_command("piece.py {rates}") == CommandResult { exit_code: 1, stdout }
+  })
+}
+
+test "a trail is ranked if something else keeps its ember" with scenarios {
+  python = """
+    import sensor
+    class Ember:
+        def __init__(self):
+            self.life = 10
+            self.trail = []
+    embers = []
+    album = []
+    while True:
+        new = Ember()
+        embers.append(new)
+        album.append(new)
+        for ember in embers:
+            ember.life -= 1
+            ember.trail.append(sensor.read())
+        embers = [ember for ember in embers if ember.life > 0]
+    """
+  stdout = """
+    Main loop: piece.py:8
+    {heading}
+
+    1. embers[…].trail (list, piece.py:5)
+       up to 5,132,160,000 items at closing, gaining 25,920,000 a day
+       piece.py:14 adds only sometimes: ember.trail.append(sensor.read())
+
+    2. album (list, piece.py:7)
+       about 513,216,000 items at closing, gaining 2,592,000 a day
+       piece.py:11 adds every frame: album.append(new)
+
+    Levels off: embers (list, piece.py:6) at up to 10 items, by piece.py:15
+    Imported but not read: sensor
+
+    """
+  with_piece(python, () => {
+    expect run_command("piece.py {rates}") == CommandResult { exit_code: 1, stdout }
+  })
+}

@@ -145,7 +145,7 @@ pub fn Members.pours(self, sources: [Ref], body: [Event]) -> Bool {
 
 // Returns none if these have nothing to do with the subject.
 pub fn Members.mention(self, refs: [Ref]) -> Mention? {
-  depth = @subject.name.count(items)
+  depth = @subject.depth()
   own = @subject.involvement(refs)
   if own != :not_at_all {
     return Mention { path: @path_to(refs), depth, is_certain: own == :certainly }

@@ -5,6 +5,7 @@ import ./balance { Amount }
 import ./events { Event }
 import ./fates { Doubt, Drop, Follower, Gauge, Limit, Scene }
 import ./heap { Line }
+import ./keepers
 import ./notes { Item, Spot }
 import ./paths { Path, Paths }
 import ./schedules { Span }
@@ -24,24 +25,61 @@ pub data Stay {
 // Between these moments of a pass, it may hold another pass's items.
 pub data Fuller { from: Int, to: Int }
 
-// Returns the shortest, or none if an item may stay all season.
-pub fn find(scene: Scene, season: Season) -> Stay? {
-  if scene.subject.homes.size > 1 or scene.subject.name.contains(heap.items) { return none }
-  var found = List<Stay>(), carries = Set<Int>()
+// Returns the shortest, or none if an item may stay all season. `outers` are the collections that
+// it's inside.
+pub fn find(scene: Scene, season: Season, outers: [Outer] = []) -> Stay? {
+  carries = try carries_in(scene)
+  var found = outers.filter_map(outer => by_belonging(scene, outer, season))
+
+  // What's done to each by way of its name has to reach them all.
+  subject = scene.subject
+  is_one = subject.depth() == 0 and subject.homes.size == 1
+  if is_one or not keepers.has_any(scene) {
+    found += of_own(scene, season, carries, by_age: true).filter(stay => is_one or stay.kept == 0)
+  }
+
+  shortest(found.filter(stay => stay.frames < season.frames()))
+}
+
+// The moments of the puts that carry an item across. Returns none if one may be added twice.
+fn carries_in(scene: Scene) -> Set<Int>? {
+  var carries = Set<Int>()
   for loop_at in 0..scene.passes.size {
     var follower = Follower(scene, :nothing)
     follower.follow(loop_at) catch Doubt(_) { return none }
     carries.add_all(follower.carries)
   }
 
+  carries
+}
+
+fn of_own(scene: Scene, season: Season, carries: Set<Int>, by_age: Bool) -> List<Stay> {
+  var found = List<Stay>()
   for loop_at in 0..scene.passes.size {
     pace = frames_in_pass(scene, season, loop_at) else continue
     search = Search { scene, season, loop_at, pace, carries }
     found += search.on_schedule()
-    if search.by_age() is some(stay) { found.push(stay) }
+    if by_age and search.by_age() is some(stay) { found.push(stay) }
   }
 
-  shortest(found.filter(stay => stay.frames < season.frames()))
+  found
+}
+
+// A collection that another is inside. `stay` is none if it's bounded.
+pub data Outer { scene: read Scene, stay: Stay? }
+
+// What belongs to an item leaves with it, unless something else can keep it or put that item back.
+fn by_belonging(scene: Scene, outer: Outer, season: Season) -> Stay? {
+  carries = try carries_in(outer.scene)
+  stay = copy outer.stay else try shortest(of_own(outer.scene, season, carries, by_age: false))
+  takes_old = outer.scene.own.any(id => outer.scene.writes.of_items(id).any(write => {
+    write.loop_at is not none
+      and not carries.has(write.note.at)
+      and write.item.refs.any(ref => ref.is_old)
+  }))
+
+  if takes_old or stay.kept > 0 { return none }
+  if keepers.has_any(scene, outer.scene) { none } else { stay }
 }
 
 pub fn shortest(all: [Stay]) -> Stay? {

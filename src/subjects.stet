@@ -90,6 +90,14 @@ fn Subject.extra_slices(self, heap: Heap, successors: [Id]) -> Set<Id> {
   heap.ancestors(copies, ends: versions).filter(id => not heap.kept_whole_in(id).has_any(versions))
 }
 
+// The number of `[…]` in its name.
+pub fn Subject.depth(self) -> Int { @name.count(items) }
+
+// Whether it's one of the other's items, or is inside one.
+pub fn Subject.belongs_to(self, other: Subject) -> Bool {
+  @depth() > other.depth() and other.ids.any(id => @owners.has(id))
+}
+
 // Whether a change through these references is made to the subject.
 pub type Involvement = not_at_all | perhaps | certainly
 
