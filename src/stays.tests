@@ -353,3 +353,8 @@ test "an item that comes back from a library may have its lifetime set" {
   expect stay(mote, "{body}\nsensor.nearest(a).color = 1") == "30 by 3"
   expect stay(mote, "{body}\nsensor.lamp().life = 60") == "30 by 3"
 }
+
+test "a step isn't taken for a write to something that a library handed back" {
+  body = "a.append(\{'life': 9})\nfor m in a: m['life'] -= 1; sensor.draw(m)"
+  expect stay("a = []", "{body}\na = [m for m in a if m['life'] > 0]") == "9 by 3"
+}

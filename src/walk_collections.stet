@@ -346,7 +346,7 @@ fn Walker.update_mapping(edit self, targets: [Ref], call: Call) {
 fn Walker.insert_if_missing(edit self, targets: [Ref], key: Value, item: Value) {
   // A key from the clock is known to be missing whenever it's new.
   @only_if(if key.dated_key() is none { :unknown } else { :always }, walker => {
-    walker.note_put(targets, :key(key.path), item)
+    if not targets.is_empty() { walker.note_put(targets, :key(key.path), item) }
     for target in targets { walker.store(target.id, walker.field_for(target, key), item) }
     walker.insert_key(targets, key)
   })
