@@ -94,9 +94,16 @@ fn Follower.constant_at(self, path: Path) -> F64? {
 
 // Returns none unless a value is the item's own gauge plus a constant. The Bool says whether that
 // had been stepped already.
-fn Follower.rise_in(self, value: Path, gauge: Gauge, state: State) -> (F64, Visit, Bool)? {
-  (own, rise) = try terms.sum_of(value, @scene.known(), path => @constant_at(path)).shifted()
-  visit = try @visit_for(own, gauge)
+fn Follower.rise_in(self, value: Path, limit: Limit, state: State) -> (F64, Visit, Bool)? {
+  clamp = terms.clamp_in(value, @scene.known())
+  unclamped = if clamp is some((number, end)) and end.implies(limit.threshold) {
+    number
+  } else {
+    value
+  }
+
+  (own, rise) = try terms.sum_of(unclamped, @scene.known(), path => @constant_at(path)).shifted()
+  visit = try @visit_for(own, limit.gauge)
   (rise, visit, @is_stepped(own, visit, state))
 }
 
@@ -116,7 +123,7 @@ fn Follower.take_step(edit self, amount: F64, visit: Visit, limit: Limit) {
 fn Follower.write_in_item(edit self, note: Note, spot: Spot, value: Path, edit state: State) {
   :aged(limit, _) = @premise else return
   if limit.gauge != :within(spot) or @part_at(values.path_to(note.targets)) != :item { return }
-  (amount, visit, _) = @rise_in(value, limit.gauge, state) else fail Doubt {}
+  (amount, visit, _) = @rise_in(value, limit, state) else fail Doubt {}
   if state.is_stepped() or visit.holding.is_stepped { fail Doubt {} }
   @take_step(amount, visit, limit)
   @steps.add(note.at)
@@ -139,7 +146,7 @@ fn Follower.carry_gauge(
 
   if item.copied is not none or part is :key and spot is not :key(_) { return none }
   [given] = gauges_in(@scene.writes, spot, item, limit.gauge) else return none
-  (amount, visit, was_stepped) = try @rise_in(given.path, limit.gauge, state)
+  (amount, visit, was_stepped) = try @rise_in(given.path, limit, state)
   if amount == 0.0 { return was_stepped }
   if was_stepped { fail Doubt {} }
   @take_step(amount, visit, limit)

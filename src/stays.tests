@@ -358,3 +358,12 @@ test "a step isn't taken for a write to something that a library handed back" {
   body = "a.append(\{'life': 9})\nfor m in a: m['life'] -= 1; sensor.draw(m)"
   expect stay("a = []", "{body}\na = [m for m in a if m['life'] > 0]") == "9 by 3"
 }
+
+test "a step may stop at the limit, but not short of it" {
+  adding = "a.append(Mote())"
+  expect stay(mote, "{adding}\nfor m in a: m.life = max(0, m.life - 2)\n{sifting}") == "30 by 3"
+  expect stay(mote, "{adding}\nfor m in a: m.life = max(1, m.life - 2)\n{sifting}") == "none"
+  in_one = "{adding}\nfor m in a[:]:\n  m.life = max(m.life - 2, 0)\n  if m.life"
+  expect stay(mote, "{in_one} <= 0: a.remove(m)") == "30 by 4"
+  expect stay(mote, "{in_one} < 0: a.remove(m)") == "none"
+}

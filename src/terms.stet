@@ -139,8 +139,31 @@ pub fn Threshold.steps_from(self, start: F64, step: F64) -> Amount? {
 // `lead` is what the comparison adds to the number first, as in `life - 2 > 0`.
 pub data Test { number: Path, threshold: Threshold, lead: F64 }
 
+// Returns none unless it's a number that's kept to a constant, as in `max(life - 1, 0)`. Otherwise
+// it gives that number, and the threshold that's met once it would be held back.
+pub fn clamp_in(path: Path, known: Paths) -> (Path, Threshold)? {
+  :worked_out(function, [a, b]) = known.way(path) else return none
+  if function is not "min" | "max" { return none }
+  (number, end) = if known.number_at(a) is some(end) {
+    (b, end)
+  } else {
+    (a, try known.number_at(b))
+  }
+
+  sign = if function == "min" { 1.0 } else { -1.0 }
+  (number, Threshold { scale: Scale { sign }, limit: end * sign, is_strict: false })
+}
+
 // Returns none unless it's an inequality in one number, and perhaps the time.
 pub fn test_of(comparison: Comparison, known: Paths, value_of: fn(Path) -> F64?) -> Test? {
+  // A clamp makes no difference to a limit that comes no later than it does.
+  if clamp_in(comparison.left, known) is some((number, end)) {
+    test = try test_of(Comparison { ..copy comparison, left: number }, known, value_of)
+    on_own = try test_of(Comparison { ..copy comparison, left: paths.unknown }, known, value_of)
+    is_met = end.implies(on_own.threshold) or end.implies(on_own.threshold.opposite())
+    return if is_met { test } else { none }
+  }
+
   left = sum_of(comparison.left, known, value_of)
   right = sum_of(comparison.right, known, value_of)
   excess = match comparison.operator {
