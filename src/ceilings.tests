@@ -190,3 +190,9 @@ test "each of several objects may keep its own particles" {
   expect levelling("{class}\nf = Fountain()", "f.update()\nif sensor.ready(): f = Fountain()")
     == "f.drops to 10"
 }
+
+test "a remainder of a counter that starts again keeps its rate if the lap fits it" {
+  body = "n += 1\nif n % EVERY == 0: a.append(1)\nif n >= 90: n = 0; a.clear()"
+  expect levelling("a = []; n = 0", body.replace("EVERY", "10")) == "a to 9"
+  expect levelling("a = []; n = 0", body.replace("EVERY", "7")) == "a to 90"
+}

@@ -23,6 +23,7 @@ pub data Counter {
   step_at: Int = 0,
   wraps_at: Int? = none,
   wraps_at_once: Bool = false,
+  is_set_back: Bool = false,  // It wraps by starting again at a limit.
 }
 
 // A test of a remainder: `(count + lead) % period operator constant`, where `count` is what the
@@ -67,7 +68,7 @@ pub fn Due.decide(self, comparison: Comparison, known: Paths) -> Bool? {
 
 // The schedules that a comparison in one of the loops may keep.
 pub fn find(writes: Writes, loop_at: Int, comparison: Comparison) -> List<Schedule> {
-  if cycle_of(writes, loop_at, comparison) is some(cycle) {
+  if cycle_of(writes, loop_at, comparison) is some(cycle) and not cycle.counter.is_set_back {
     near = cycle.constant.floor().to_int_clamped(0, cycle.period)
     counts = [near, 0, near + 1, cycle.period - 1].map(remainder => remainder - cycle.lead)
     return [true, false].filter_map(holds => {
@@ -76,22 +77,33 @@ pub fn find(writes: Writes, loop_at: Int, comparison: Comparison) -> List<Schedu
     })
   }
 
-  (test, is_exact) = test_in(comparison, writes.program.paths) else return []
-  cell = cell_of(test.number, writes.program.paths) else return []
-  is_rising = test.threshold.scale.rate > 0.0
-    or test.threshold.scale.rate == 0.0 and test.threshold.scale.sign > 0.0
-  threshold = if is_rising { test.threshold } else { test.threshold.opposite() }
-  due = Due.answer(comparison, is_rising != (comparison.operator == "!="))
-  history = history_of(writes, loop_at, cell) else return []
-  period = if threshold.scale.clock is none {
-    history.count_to(Test { ..test, threshold }, is_exact, due, writes.program.paths)
-  } else if is_exact {
+  known = writes.program.paths
+  alarm = alarm_in(comparison, known) else return []
+  history = history_of(writes, loop_at, alarm.cell) else return []
+  period: Span? = if alarm.test.threshold.scale.clock is none {
+    history.count_to(alarm, known).map(lap => Span.passes(max(lap.passes, lap.before_first)))
+  } else if alarm.is_exact {
     none
   } else {
-    history.time_to(threshold, due, writes.program.paths)
+    history.time_to(alarm.test.threshold, alarm.due, known)
   }
 
-  if period is some(span) { [Schedule { due, period: span }] } else { [] }
+  if period is some(span) { [Schedule { due: alarm.due, period: span }] } else { [] }
+}
+
+// A check that a count or the time has risen far enough.
+data Alarm { cell: Cell, test: Test, is_exact: Bool, due: Due }
+
+fn alarm_in(comparison: Comparison, known: Paths) -> Alarm? {
+  (test, is_exact) = try test_in(comparison, known)
+  scale = test.threshold.scale
+  is_rising = scale.rate > 0.0 or scale.rate == 0.0 and scale.sign > 0.0
+  Alarm {
+    cell: try cell_of(test.number, known),
+    test: if is_rising { test } else { Test { ..test, threshold: test.threshold.opposite() } },
+    is_exact,
+    due: :answer(comparison, is_rising != (comparison.operator == "!=")),
+  }
 }
 
 // `count == 900` is read as `count >= 900`, and is said to be exact.
@@ -169,8 +181,13 @@ fn whole(number: F64) -> Int? {
 // Past this, a float can't count by ones.
 const max_count = 1 << 53
 
-// The passes that a counter takes to reach a limit, if it then starts again.
-fn History.count_to(self, test: Test, is_exact: Bool, due: Due, known: Paths) -> Span? {
+// How a counter reaches its limit. If it starts lower than it starts again, more passes go by
+// before it's first due. It's `is_even` if it begins within its lap, and is stepped in every pass.
+data Lap { passes: Amount, before_first: Amount, step_at: Int, is_even: Bool }
+
+// Returns none unless it starts again each time.
+fn History.count_to(self, alarm: Alarm, known: Paths) -> Lap? {
+  Alarm { test, is_exact, due, .. } = alarm
   [step] = @changes.filter(each => @rise_in(each.value, known) == 1.0) else return none
   [restart] = @changes.filter(each => each != step) else return none
   restarts_when_due = restart.is_made_when(due, true, known) == true
@@ -187,8 +204,12 @@ fn History.count_to(self, test: Test, is_exact: Bool, due: Due, known: Paths) ->
   can_miss = F64(last) != limit or again > last or start.high > limit or not @starts_whole()
   if is_exact and can_miss { return none }
 
-  // If it starts lower than it starts again, more passes go by before it's first due.
-  :passes(max(max(last - again, 0) + 1, last - (try whole(start.low.floor()))))
+  Lap {
+    passes: max(last - again, 0) + 1,
+    before_first: max(last - (try whole(start.low.floor())), 0),
+    step_at: step.at,
+    is_even: start.high <= F64(last) and @starts_whole() and step.is_made(_ => none) == true,
+  }
 }
 
 fn History.starts_whole(self) -> Bool { @starts.all(write => write.item.is_whole) }
@@ -231,7 +252,8 @@ pub fn cycle_of(writes: Writes, loop_at: Int, comparison: Comparison) -> Cycle? 
   counter = if known.way(number) is :pass_number {
     Counter { cell: none }
   } else {
-    try (try history_of(writes, loop_at, try cell_of(number, known))).counter(known)
+    history = try history_of(writes, loop_at, try cell_of(number, known))
+    history.counter(known) else try history.counter_with_laps(known)
   }
 
   counter.cycle_in(comparison, known)
@@ -270,6 +292,21 @@ fn History.counter(self, known: Paths) -> Counter? {
   is_wrapped = wraps_at_once or @changes.size == 2 and stepped == step.value
   if not is_wrapped or @rise_in(stepped, known) != 1.0 { return none }
   Counter { ..counter, wraps_at: period, wraps_at_once }
+}
+
+fn History.counter_with_laps(self, known: Paths) -> Counter? {
+  conditions = @changes.flat_map(each => each.conditions)
+  laps = conditions.flat_map(each => each.comparisons()).filter_map(comparison => {
+    alarm = try alarm_in(comparison, known)
+    if alarm.cell == @cell and alarm.test.threshold.scale.clock is none {
+      @count_to(alarm, known)
+    } else {
+      none
+    }
+  })
+
+  lap = try laps.first_where(each => each.is_even)
+  Counter { cell: @cell, step_at: lap.step_at, wraps_at: lap.passes, is_set_back: true }
 }
 
 fn Counter.cycle_in(self, comparison: Comparison, known: Paths) -> Cycle? {
