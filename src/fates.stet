@@ -154,12 +154,6 @@ pub fn Follower.new(scene: Scene, take premise: Premise, kind: Id? = none) -> Fo
 pub fn Follower.follow(edit self, loop_at: Int) {
   ends = @block(@scene.passes[loop_at], copy @states)
 
-  // What has taken its place may be of any age.
-  if @premise is :aged(_, _)
-      and ends.any(state => state.holders.get(:subject)?.part is some(:key | :other)) {
-    fail Doubt {}
-  }
-
   if @premise is :aged(limit, age) and age is :young | :last_step {
     if ends.any(state => state.has_item() and not state.is_stepped()) { fail Doubt {} }
     if age is :last_step { @premise = :aged(copy limit, :old) }
@@ -208,6 +202,12 @@ fn Follower.block(edit self, block: [Event], take states: List<State>) -> List<S
         next += @repeat(rounds, body, round, state)
       }
       else => for state in take states { next += @apply(event, state) }
+    }
+
+    // What has taken its place may be of any age.
+    if @premise is :aged(_, _)
+        and next.any(state => state.holders.get(:subject)?.part is some(:key | :other)) {
+      fail Doubt {}
     }
 
     states = distinct(next)

@@ -156,6 +156,7 @@ test "there's no window unless every item is stamped once, and all that are old 
     "if sensor.ready(): {filter}",
     "a[0]['t'] = now\n{filter}",
     "a[0].update(sensor.read())\n{filter}",
+    "a[:] = [\{'t': now} for x in a]\n{filter}",
     "a = [x for x in a if now - x['t'] < 5 or sensor.ready()]",
     "a = [x for x in a if now - x['t'] > 5]",
     "a = [\{'t': now} for x in a if now - x['t'] < 5]",
@@ -240,6 +241,7 @@ test "there's no lifetime unless every pass takes one step toward the limit" {
     "for m in a:\n  m.update()\n  if sensor.ready(): break",
     "for m, _ in zip(a, sensor.read()): m.update()",
     "any(m.update() for m in a)",
+    "import copy\nfor m in copy.deepcopy(a): m.update()",
     "try:\n  for m in a: m.update(); sensor.draw(m.x)\nexcept OSError: pass",
     "try:\n  for m in a:\n    m.update()\n    if m.x == sensor.x: raise ValueError\nexcept ValueError: pass",
     "{aging}\na[0].life = 60",

@@ -25,7 +25,16 @@ fn Walker.construct(edit self, name: Str, call: Call) -> Value? {
     }
     ("tuple", _) => @copy_as(site, :tuple, source)
     ("set" | "frozenset", _) => @copy_as(site, :set, source)
-    ("copy.copy" | "copy.deepcopy", _) => @copy_as(site, try @kind_of(source), source)
+    ("copy.copy" | "copy.deepcopy", _) => {
+      made = @copy_as(site, try @kind_of(source), source)
+
+      // A loop over a deep copy doesn't come to the items themselves.
+      if @is_close and name == "copy.deepcopy" {
+        @events.push(:change(:remove, made.refs, @line, Key {}))
+      }
+
+      made
+    }
     ("deque", _) => {
       made = @copy_as(site, :deque, source)
       @limit_deque(made.refs, call)
