@@ -100,7 +100,11 @@ test "two collections that are filled from each other have no ceiling" {
 
 test "a loop that comes between the adding and the dropping meets another pass's items" {
   adding = "now = time.time(); a.append(now)"
-  dropping = "a = [t for t in a if now - t <= 1]"
+  dropping = each(
+    "a = [t for t in a if now - t <= 1]",
+    "while now - a[0] > 1: a.pop(0)",
+    "while a and now - a[0] > 1: a.pop()",
+  )
   copying = "for t in a: b.append(t)"
   setup = "a = []; b = []; n = 0"
   clearing = "n += 1\nif n % 10 == 0: b.clear()"

@@ -101,6 +101,7 @@ fn Walker.change(edit self, change: Change, targets: [Ref], key: Key = Key {}) {
     @learn_stock(targets, 1)
   }
 
+  if change is :remove { @note(:take(:anywhere), targets) }
   @events.push(:change(change, copy targets, @line, key))
 }
 
