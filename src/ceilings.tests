@@ -200,3 +200,37 @@ test "a remainder of a counter that starts again keeps its rate if the lap fits 
   expect levelling("a = []; n = 0", body.replace("EVERY", "10")) == "a to 9"
   expect levelling("a = []; n = 0", body.replace("EVERY", "7")) == "a to 90"
 }
+
+type Period = Int where 1 <= it <= 12
+type Passes = Int where 0 <= it <= 300
+data Tested { period: Period, constant: Period, lead: Period, is_below: Bool, holds: Bool }
+
+test "remainders count the most passes in a row that a search finds" (
+  first: Tested,
+  second: Tested?,
+  passes: Passes,
+) {
+  cycles = [some(first), second].filter_map(each => each).map(each => {
+    counter = schedules.Counter { cell: none }
+    operator = if each.is_below { "<" } else { "==" }
+    (
+      Cycle {
+        counter,
+        period: each.period,
+        lead: each.lead,
+        operator,
+        constant: F64(each.constant - 1),
+      },
+      each.holds,
+    )
+  })
+
+  var most = 0
+  for start in 0..12 * 11 {
+    counts = List.filled_by(passes, at => start + at)
+    most =
+      max(most, counts.count(count => cycles.all(((cycle, holds)) => cycle.holds(count) == holds)))
+  }
+
+  expect most_in_step(cycles, passes) == most
+}

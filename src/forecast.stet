@@ -277,6 +277,17 @@ pub fn level(findings: [Finding]) -> List<Finding> {
   found
 }
 
+// Each finding is ranked, levels off or is bounded, and is just one of those.
+pub proof fn has_one_place(findings: [Finding]) {
+  claim every finding in findings {
+    [
+      rank(findings).any(each => identical(each, finding)),
+      level(findings).any(each => identical(each, finding)),
+      finding.outlook is :bounded,
+    ].count(is_there => is_there) == 1
+  }
+}
+
 fn Outlook.sort_key(self) -> Int {
   match self {
     :beyond_counting => Int.min_value()

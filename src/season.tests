@@ -23,3 +23,12 @@ test "the longest and busiest season can be counted" {
 
   expect season.passes() == Runs { total: 315_569_520_000_000_000, visits: 3_652_425_000_000_000 }
 }
+
+test "a stay has a day's visitors for each day or part of one, and no more than its frames" {
+  season = lasting(9, 30, 500)
+  expect [60, 500, 2_592_000, 2_592_001].map(frames => season.visits_in(frames))
+    == [60, 500, 500, 1000]
+}
+
+expect whole_frames(lasting(1, 30, 0).frames_in(0.1)) == 3
+expect whole_frames(lasting(1, 29.97, 0).frames_in(1.0)) == 30
