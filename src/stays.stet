@@ -28,8 +28,9 @@ pub data Fuller { from: Int, to: Int }
 // Returns the shortest, or none if an item may stay all season. `outers` are the collections that
 // it's inside.
 pub fn find(scene: Scene, season: Season, outers: [Outer] = []) -> Stay? {
-  carries = try carries_in(scene)
   var found = outers.filter_map(outer => by_belonging(scene, outer, season))
+  if found.is_empty() and not has_clue(scene, season) { return none }
+  carries = try carries_in(scene)
 
   // What's done to each by way of its name has to reach them all.
   subject = scene.subject
@@ -39,6 +40,21 @@ pub fn find(scene: Scene, season: Season, outers: [Outer] = []) -> Stay? {
   }
 
   shortest(found.filter(stay => stay.frames < season.frames()))
+}
+
+// Whether any comparison may be a schedule's or a limit on age. It's slow to follow an item through
+// a long pass, so this is asked first.
+fn has_clue(scene: Scene, season: Season) -> Bool {
+  kinds: List<Id?> = [none] + scene.held.keys().map(id => some(id))
+  for loop_at in 0..scene.passes.size {
+    search = Search { scene, season, loop_at, pace: 1.0, carries: Set() }
+    for each in search.comparisons() {
+      if not schedules.find(scene.writes, loop_at, each).is_empty() { return true }
+      if kinds.any(kind => not search.candidates_in(each, kind).is_empty()) { return true }
+    }
+  }
+
+  false
 }
 
 // The moments of the puts that carry an item across. Returns none if one may be added twice.
@@ -70,6 +86,7 @@ pub data Outer { scene: read Scene, stay: Stay? }
 
 // What belongs to an item leaves with it, unless something else can keep it or put that item back.
 fn by_belonging(scene: Scene, outer: Outer, season: Season) -> Stay? {
+  if outer.stay is none and not has_clue(outer.scene, season) { return none }
   carries = try carries_in(outer.scene)
   stay = copy outer.stay else try shortest(of_own(outer.scene, season, carries, by_age: false))
   takes_old = outer.scene.own.any(id => outer.scene.writes.of_items(id).any(write => {

@@ -20,7 +20,8 @@ pub type Writes {
   pub readonly shuffled: Set<Id> = Set(),
   lent: Set<Id>,                // the objects that code which isn't read may hand back
   untraced: Set<Spot> = Set(),  // what a pass sets in objects that may be those
-  by_owner: Map<Id, List<Write>> = Map(),
+  all: List<Write> = [],
+  by_owner: Map<Id, List<Int>> = Map(),  // positions in `all`, since one write may have many owners
 }
 
 // `program` is from a close walk.
@@ -69,7 +70,7 @@ fn Writes.index(edit self, block: [Event], loop_at: Int?) {
   }
 }
 
-fn Writes.add(edit self, write: Write) {
+fn Writes.add(edit self, take write: Write) {
   objects = @program.heap.objects
   is_untraced = write.note.targets.is_empty() or write.note.targets.any(target => {
     objects[target.id].form is :outside(name, _)
@@ -78,39 +79,48 @@ fn Writes.add(edit self, write: Write) {
 
   if is_untraced and write.loop_at is not none { @untraced.add(write.spot) }
   for id in Set.of(write.note.targets.map(target => target.id)) {
-    @by_owner.get_or_insert(id, []).push(write)
+    @by_owner.get_or_insert(id, []).push(@all.size)
   }
+
+  @all.push(write)
 }
 
 // All that a collection is given to hold.
 pub fn Writes.of_items(self, id: Id) -> List<Write> {
   found = @by_owner.get(id) else return []
-  found.filter(write => write.spot is not :field(_) | :any_field)
+  found.filter(at => @all[at].spot is not :field(_) | :any_field).map(at => copy @all[at])
 }
 
 pub fn Writes.to(self, id: Id, spot: Spot) -> List<Write> {
+  @positions(id, spot).map(at => copy @all[at])
+}
+
+fn Writes.positions(self, id: Id, spot: Spot) -> List<Int> {
   found = @by_owner.get(id) else return []
-  found.filter(write => write.spot.may_be(spot, @program.paths))
+  found.filter(at => @all[at].spot.may_be(spot, @program.paths))
 }
 
 // The same in whichever object.
 pub fn Writes.to_any(self, spot: Spot) -> List<Write> {
-  @by_owner.keys().flat_map(id => @to(id, spot).filter(write => write.spot == spot))
+  @all.filter(write => write.spot == spot and not write.note.targets.is_empty())
 }
 
 // The number that a part of an object always holds, if there is one.
 pub fn Writes.constant(self, id: Id, spot: Spot) -> F64? {
-  all = @to(id, spot) + @defaults(id, spot)
-  path = (try all.first()).item.path
-  if all.any(write => write.item.path != path) or @may_be_set_unseen(id, spot) { return none }
+  found = ([id] + @fallbacks(id, spot)).flat_map(owner => @positions(owner, spot))
+  path = @all[try found.first()].item.path
+  if found.any(at => @all[at].item.path != path) or @may_be_set_unseen(id, spot) { return none }
   @program.paths.number_at(path)
 }
 
 // What an instance's attribute is until it has its own.
 pub fn Writes.defaults(self, id: Id, spot: Spot) -> List<Write> {
+  @fallbacks(id, spot).flat_map(class => @to(class, spot))
+}
+
+fn Writes.fallbacks(self, id: Id, spot: Spot) -> List<Id> {
   :field(field) = spot else return []
-  if @program.heap.always_has(Place { owner: id, field }) { return [] }
-  @classes_of(id).flat_map(class => @to(class, spot))
+  if @program.heap.always_has(Place { owner: id, field }) { [] } else { @classes_of(id) }
 }
 
 fn Writes.classes_of(self, id: Id) -> List<Id> {
