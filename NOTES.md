@@ -114,6 +114,11 @@
 - Its ceiling is its starting size plus the most that can be added in one stay. Remainders and timers
   add at their usual rates, rounded up. Dice and unknown conditions hold every time. A visitor may
   arrive in every frame, up to a day's visitors for each day or part of one.
+- The line that a filter removes by is the one that copies the survivors, as in the ranking.
+- A starting size that isn't known makes the ceiling "perhaps more than".
+- Where items of several kinds have different lifetimes, the longest counts. A fixed key counts once.
+- A function that may be called from outside, and that sets the counter, timer, stamp or lifetime,
+  keeps the collection ranked. A method that the program never names is taken not to be called.
 - A loop over it goes round as often as its ceiling, and what that adds to gets the ceiling's wording.
 - The collections that belong to its items level off with it, unless anything else can keep them.
 
@@ -123,6 +128,9 @@
   can fall in one stay. A remainder of anything but a steady counter holds every time.
 - If a reset leaves more items than the collection started with, as `a = a[-10:]` does, those count
   in place of its starting size.
+- A counter that first starts lower than it starts again has a longer first period, which is the stay.
+- A loop that runs between the adding and the dropping may meet one more pass's items. That counts
+  toward the ceiling of what the loop adds to.
 
 **Collections that share a name**
 - Those inside one list, or under a dictionary's computed keys, are counted together, as `rows[…]`.
@@ -168,7 +176,11 @@
 
 **What it can't see**
 - The collections inside a list or a dictionary are reported when the objects that hold them are
-  dropped one by one, unless that list or dictionary levels off. So are lists that are trimmed by `for each in (a, b)`.
+  dropped one by one, unless that list or dictionary levels off. So are lists that are trimmed by
+  `for each in (a, b)`.
+- Code that isn't read is taken not to change an item's stamp or lifetime. It's taken to keep an item
+  only if it's called `add`, `insert`, `put` or `register`, or is given one of the item's methods.
+- A constant that's changed only by a function that nothing was seen to call is taken to stay the same.
 - A fixed key is taken to stay in its dictionary, and so is a key that came from it. Growth is missed
   if `popitem` keeps taking the fixed key, or `pop(key, None)` is given one that has already gone.
 - A wide bit mask and a pair of random numbers pass for fixed keys.
@@ -177,8 +189,8 @@
   back by `while kept:` or by an assignment that follows `clear()`.
 - A removal in another process is taken for a thread's, and a coroutine runs even if it isn't awaited.
 - A number that's kept in range by reversing its step, and not by setting it back, seems to grow.
-- A timer isn't recognized if the time that has passed is first put in a variable, so its count is
-  "up to" every frame.
+- A timer's rate isn't recognized if the time that has passed is first put in a variable, so its
+  count is "up to" every frame. It still counts as a schedule.
 - It doesn't see what code that isn't read does to a collection, or a collection that's kept in such
   a module or deep inside one of its objects. Nor does it see a `UserList` or a `UserDict`.
 - It doesn't follow strings, `lru_cache`, `exec`, `getattr` with a computed name, a name that `case`
