@@ -250,6 +250,7 @@ pub spec fn is_plain_leak(case: Case, season: Season) -> Bool {
 // Returns the findings that grow, largest first. Ties keep their order.
 pub fn rank(findings: [Finding]) -> List<Finding> {
   claim is_permutation(result, findings.filter(finding => finding.outlook.is_growth()))
+  claim result.is_empty() == not findings.any(finding => finding.outlook.is_growth())
   claim every at in 1..result.size {
     match (result[at - 1].outlook, result[at].outlook) {
       (:grows(earlier), :grows(later)) => earlier.at_closing >= later.at_closing
