@@ -1,10 +1,12 @@
 # Notes
 
 ## Open questions
-1. The ticket's formula and its rule that a ceiling is never passed disagree in a few cases, and the
-   rule wins. They're listed under "Where a ceiling is higher than its formula". Is that wanted?
-2. "If anything else can keep them or their items" is taken to mean a trail or the particle that it
-   belongs to. Keeping just the points of a trail doesn't rank the trail.
+1. A restart doesn't empty a collection that the program saves and loads again. The ticket would have
+   it level off, but rule 11 wins, so it's ranked. Is that wanted?
+2. What's added to from a loop over a collection that's still ranked is ranked too, as with any other
+   stay, though the ticket names only a loop over itself. Is that wanted?
+3. At a rate such as 23.976, a day's frames, rounded up, reach into a second day. So a daily restart
+   allows for two days' visitors, as any other stay of that length does. Should it be one day's?
 
 ## Rules that must always hold
 1. A collection that's created and discarded within one pass is never reported.
@@ -25,6 +27,8 @@
 12. At the rates that I give, a collection never holds more between passes than its "up to" ceiling.
 13. Every long-lived collection that's weighed is ranked, levels off or is bounded: exactly one of
     the three.
+14. Without `--restart`, restarts have no part in any answer.
+15. A restart never raises a ceiling, and what's bounded stays bounded.
 
 ## Other rules that a user would notice
 **The season**
@@ -120,7 +124,16 @@
 - A function that may be called from outside, and that sets the counter, timer, stamp or lifetime,
   keeps the collection ranked. A method that the program never names is taken not to be called.
 - A loop over it goes round as often as its ceiling, and what that adds to gets the ceiling's wording.
-- The collections that belong to its items level off with it, unless anything else can keep them.
+- The collections that belong to its items level off with it, unless anything else can keep them
+  or those items. Keeping just the points of a trail doesn't rank the trail.
+
+**Restarts**
+- `--restart DAYS` is one more stay: DAYS days' frames, rounded up, with no frame added. It needs no
+  line that removes. If it ties with a stay of the program's own, "by" gives the program's line.
+- DAYS is a whole number, 1 or more. If it's the season's length or more, no restart comes, and the
+  report is as it is without the option.
+- A collection is still ranked, with its count for the whole season, if it's added to from a loop over
+  itself or over another that's ranked, or if its ceiling is too large to count.
 
 **Where a ceiling is higher than its formula**
 - A lifetime's stay is a frame longer if a pass checks, then steps, then adds.
