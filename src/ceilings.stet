@@ -20,8 +20,8 @@ import ./writes
 pub data Level {
   ceiling: Amount,
   is_open_ended: Bool,  // A loop of unknown length adds to it, or the loop that drops skips items.
-  removed_at: Line,
-  peak: Amount = 0,  // the most that it holds partway through a pass
+  removed_at: Line?,    // none if it levels off by the restart
+  peak: Amount = 0,     // the most that it holds partway through a pass
 }
 
 // When a collection may be at its peak, and the most that it holds at any other time.
@@ -56,6 +56,8 @@ pub fn find(
       stay: found[other],
     }))
   }
+
+  for at in 0..ranked.size { found[at] = stays.or_restart(found[at], scenes[at], season) }
 
   var levels: List<Level?> = ranked.map(_ => none)
   var measured = sizes.measure(program), peaks = Map<Id, Peak>()

@@ -117,9 +117,7 @@ fn growing(all: [Case], season: Season) -> List<Int> {
 // The levels of those that would be ranked, by their positions.
 fn levels_of(all: [Case], sources: [Source], program: Program, season: Season) -> Map<Int, Level> {
   ranked = growing(all, season)
-  if not ranked.any(at => all[at].account.entries.any(entry => entry.change is :remove | :reset)) {
-    return Map()
-  }
+  if not ranked.any(at => season.restart is not none or all[at].is_taken_from()) { return Map() }
 
   close = walk.follow_closely(sources, program)
   bounded = all.filter(case => not case.outlook(season).is_growth()).map(case => case.subject)
@@ -147,6 +145,10 @@ fn reduce(
 
 fn Case.is_added_to(self) -> Bool {
   @account.entries.any(entry => entry.change is :add | :overwrite)
+}
+
+fn Case.is_taken_from(self) -> Bool {
+  @account.entries.any(entry => entry.change is :remove | :reset)
 }
 
 fn Case.finding(self, season: Season) -> Finding? {

@@ -1,4 +1,4 @@
-// grows FILE... --fps N --visitors N --opens DATE --closes DATE
+// grows FILE... --fps N --visitors N --opens DATE --closes DATE [--restart DAYS]
 //
 // Finds the collections that an always-running Python program keeps adding to.
 import cli
@@ -8,7 +8,7 @@ import time
 import ./forecast
 import ./heap { Line }
 import ./report
-import ./season { Fps, Season, Visitors }
+import ./season { Days, Fps, Season, Visitors }
 import ./syntax { Parser }
 import ./walk { Source }
 
@@ -20,6 +20,7 @@ data Options {
   visitors: Visitors,  // visitors each day
   opens: time.Date,    // the day that the program is started, as in 2027-05-08
   closes: time.Date,   // the last day that it runs
+  restart: Interval?,  // stop the program and start it again after every DAYS days
   loop_line: Int?,     // the line that the main loop starts on, if the wrong one is found
 } where opens <= closes, "--closes is before --opens"
 
@@ -28,16 +29,42 @@ Options is cli.Cli {
   fps as "--fps N",
   opens as "--opens DATE",
   closes as "--closes DATE",
+  restart as "--restart DAYS",
   loop_line as "--loop LINE"
 }
 
 type Files = List<cli.File> where it.size > 0
 
+data Interval { days: Days }
+
+Interval is Shown {
+  fn text(self) -> Text { "{@days}" }
+}
+
+Interval is FromText {
+  misfit = "has to be a whole number, 1 or more"
+
+  // A number that's too large for an Int outlasts every season, just as the largest Int does.
+  fn read(text: Str) -> Interval? {
+    if text.is_empty() or not text.bytes.all(byte => byte.is_digit()) { return none }
+    Interval { days: try Days.of(text.to_int() else Int.max_value()) }
+  }
+}
+
 fn Options.season(self) -> Season {
   claim result.opens == @opens and result.closes == @closes
   claim result.fps == @fps and result.visitors_per_day == @visitors
 
-  Season { opens: @opens, closes: @closes, fps: @fps, visitors_per_day: @visitors }
+  // A restart that would come at closing or later is the same as none.
+  claim if @restart is some(interval) and interval.days < result.days() {
+    result.restart == interval.days
+  } else {
+    result.restart is none
+  }
+
+  var season = Season { opens: @opens, closes: @closes, fps: @fps, visitors_per_day: @visitors }
+  if @restart is some(interval) and interval.days < season.days() { season.restart = interval.days }
+  season
 }
 
 type Failure { message: Text }

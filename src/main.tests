@@ -1203,3 +1203,228 @@ test "a trail is ranked if something else keeps its ember" with scenarios {
     expect run_command("piece.py {rates}") == CommandResult { exit_code: 1, stdout }
   })
 }
+
+test "a restart levels off what no line removes from" with scenarios {
+  python = """
+    import time
+    import sensor
+    trail = []
+    portraits = \{}
+    snapshots = []
+    recent = []
+    last = time.time()
+    while True:
+        trail.append(sensor.read())
+        if sensor.new_visitor():
+            portraits[time.time()] = sensor.read()
+        if time.time() - last > 60:
+            last = time.time()
+            snapshots.append(sensor.read())
+        recent.append(sensor.read())
+        if len(recent) > 100:
+            recent.pop(0)
+    """
+  stdout = """
+    Main loop: piece.py:8
+    {heading}, restarted every day
+
+    No collection appears to grow without bound.
+
+    Levels off: trail (list, piece.py:3) at up to 2,592,000 items, by the restart
+    Levels off: snapshots (list, piece.py:5) at up to 1,440 items, by the restart
+    Levels off: portraits (dict, piece.py:4) at up to 500 items, by the restart
+    Bounded: recent
+    Imported but not read: sensor
+
+    """
+  with_piece(python, () => {
+    expect run_command("piece.py {rates} --restart 1") == CommandResult { stdout }
+  })
+}
+
+test "a restart's ceiling is worked out and worded as any other is" with scenarios {
+  python = """
+    import random
+    import sensor
+    stars = [0, 0, 0]
+    marks = []
+    names = []
+    while True:
+        if random.random() < 0.01:
+            stars.append(sensor.read())
+        for blob in sensor.blobs():
+            marks.append(blob)
+        if sensor.new_visitor():
+            names.append(sensor.read())
+            stars.clear()
+    """
+  stdout = """
+    Main loop: piece.py:6
+    {heading}, restarted every 7 days
+
+    No collection appears to grow without bound.
+
+    Levels off: stars (list, piece.py:3) at up to 18,144,003 items, by the restart
+    Levels off: marks (list, piece.py:4) at perhaps more than 18,144,000 items, by the restart
+    Levels off: names (list, piece.py:5) at up to 3,500 items, by the restart
+    Imported but not read: sensor
+
+    """
+  with_piece(python, () => {
+    expect run_command("piece.py {rates} --restart 7") == CommandResult { stdout }
+  })
+}
+
+test "the shortest stay counts, and the program's line wins a tie with the restart" with scenarios {
+  python = """
+    import time
+    import sensor
+    batch = []
+    daily = []
+    week = []
+    timed = []
+    frame = 0
+    last = time.time()
+    while True:
+        frame += 1
+        batch.append(sensor.read())
+        if frame % 3600 == 0:
+            batch.clear()
+        daily.append(sensor.read())
+        if frame % 2592000 == 0:
+            daily.clear()
+        week.append(time.time())
+        week = [t for t in week if time.time() - t < 604800]
+        timed.append(sensor.read())
+        if time.time() - last > 86400:
+            last = time.time()
+            timed.clear()
+    """
+  stdout = """
+    Main loop: piece.py:9
+    {heading}, restarted every day
+
+    No collection appears to grow without bound.
+
+    Levels off: daily (list, piece.py:4) at up to 2,592,000 items, by piece.py:16
+    Levels off: week (list, piece.py:5) at up to 2,592,000 items, by the restart
+    Levels off: timed (list, piece.py:6) at up to 2,592,000 items, by the restart
+    Levels off: batch (list, piece.py:3) at up to 3,600 items, by piece.py:13
+    Imported but not read: sensor
+
+    """
+  with_piece(python, () => {
+    expect run_command("piece.py {rates} --restart 1") == CommandResult { stdout }
+  })
+}
+
+test "a loop over what the restart levels off is as long as its ceiling" with scenarios {
+  python = """
+    import sensor
+    names = []
+    echoes = []
+    while True:
+        for name in names:
+            echoes.append(name)
+        if sensor.new_visitor():
+            names.append(sensor.read())
+    """
+  stdout = """
+    Main loop: piece.py:4
+    {heading}, restarted every day
+
+    No collection appears to grow without bound.
+
+    Levels off: echoes (list, piece.py:3) at up to 1,296,000,000 items, by the restart
+    Levels off: names (list, piece.py:2) at up to 500 items, by the restart
+    Imported but not read: sensor
+
+    """
+  with_piece(python, () => {
+    expect run_command("piece.py {rates} --restart 1") == CommandResult { stdout }
+  })
+}
+
+test "what's added to from a loop over itself is ranked in spite of a restart" with scenarios {
+  python = """
+    import sensor
+    branches = [0]
+    trail = []
+    while True:
+        for branch in branches[:]:
+            branches.append(branch + 1)
+        trail.append(sensor.read())
+    """
+  stdout = """
+    Main loop: piece.py:4
+    {heading}, restarted every day
+
+    1. branches (list, piece.py:2)
+       perhaps more than 513,216,001 items at closing, gaining 2,592,000 a day
+       piece.py:6 adds once it's large: branches.append(branch + 1)
+
+    Levels off: trail (list, piece.py:3) at up to 2,592,000 items, by the restart
+    Imported but not read: sensor
+
+    """
+  with_piece(python, () => {
+    expect run_command("piece.py {rates} --restart 1") == CommandResult { exit_code: 1, stdout }
+  })
+}
+
+test "a restart's frames are rounded up" with scenarios {
+  python = """
+    import sensor
+    trail = []
+    while True:
+        trail.append(sensor.read())
+    """
+  stdout = """
+    Main loop: piece.py:3
+    From 2027-05-08 through 2027-11-21: 198 days, 410,162,228 frames, 99,000 visitors, restarted every 197 days
+
+    No collection appears to grow without bound.
+
+    Levels off: trail (list, piece.py:2) at up to 408,090,701 items, by the restart
+    Imported but not read: sensor
+
+    """
+  with_piece(python, () => {
+    expect run_command("piece.py {rates} --fps 23.976 --restart 197") == CommandResult { stdout }
+  })
+}
+
+const plain_leak = "import sensor\ntrail = []\nwhile True:\n    trail.append(sensor.read())"
+
+test "a restart that never comes changes nothing" with scenarios {
+  days = each("198", "199", "99999999999999999999")
+  stdout = """
+    Main loop: piece.py:3
+    {heading}
+
+    1. trail (list, piece.py:2)
+       about 513,216,000 items at closing, gaining 2,592,000 a day
+       piece.py:4 adds every frame: trail.append(sensor.read())
+
+    Imported but not read: sensor
+
+    """
+  with_piece(plain_leak, () => {
+    expect run_command("piece.py {rates} --restart {days}")
+      == CommandResult { exit_code: 1, stdout }
+  })
+}
+
+test "the days between restarts are a whole number, 1 or more" with scenarios {
+  days = each("0", "-1", "-99999999999999999999", "1.5", "7d", "weekly", "")
+  with_piece(plain_leak, () => {
+    result = run_command("piece.py {rates} --restart {days}")
+    expect result.exit_code == 2 and result.stdout == "" and result.stderr.contains("--restart")
+  })
+}
+
+test "the help gives the restart" with scenarios {
+  with_piece(plain_leak, () => {
+    expect run_command("--help").stdout.contains("--restart DAYS")
+  })
+}

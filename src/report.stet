@@ -31,7 +31,8 @@ fn report_lines(
   var lines: List<Text> = [
     "Main loop: {program.main_loops().map(line => locate(sources, line)).join(", ")}",
     "From {season.opens} through {season.closes}: {season.days().with_noun("day")}, "
-      + "{season.frames().with_noun("frame")}, {season.visitors().with_noun("visitor")}",
+      + "{season.frames().with_noun("frame")}, {season.visitors().with_noun("visitor")}"
+      + describe_restart(season),
     "",
   ]
 
@@ -72,8 +73,8 @@ fn level_line(sources: [Source], finding: Finding) -> Text {
   claim result != all_clear
 
   :levels_off(level) = finding.outlook else panic("only those that level off are given")
-  "Levels off: {introduce(sources, finding)} at {describe_level(level)}, "
-    + "by {locate(sources, level.removed_at)}"
+  cause = if level.removed_at is some(line) { locate(sources, line) } else { "the restart" }
+  "Levels off: {introduce(sources, finding)} at {describe_level(level)}, by {cause}"
 }
 
 fn introduce(sources: [Source], finding: Finding) -> Text {
@@ -121,6 +122,11 @@ fn blind_spots(sources: [Source], program: Program) -> List<Text> {
 fn is_steady(entry: Entry) -> Bool { entry.frequency is :every_frame | :once_large }
 
 fn locate(sources: [Source], line: Line) -> Text { "{sources[line.file].path}:{line.number}" }
+
+fn describe_restart(season: Season) -> Text {
+  days = season.restart else return ""
+  if days == 1 { ", restarted every day" } else { ", restarted every {days.with_noun("day")}" }
+}
 
 fn describe_outlook(outlook: Outlook, season: Season) -> Text {
   match outlook {

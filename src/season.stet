@@ -5,9 +5,15 @@ import ./balance { Amount, Runs, Share }
 // The upper limits are far beyond any real show, and keep a season's totals within an Int.
 pub type Fps = Decimal(3) where 0 < it <= 1_000_000, "has to be above 0, and at most 1,000,000"
 pub type Visitors = Int where 0 <= it <= 1_000_000_000, "has to be from 0 to 1,000,000,000"
+pub type Days = Int where it >= 1
 
-pub data Season { opens: time.Date, closes: time.Date, fps: Fps, visitors_per_day: Visitors }
-  where opens <= closes
+pub data Season {
+  opens: time.Date,
+  closes: time.Date,
+  fps: Fps,
+  visitors_per_day: Visitors,
+  restart: Days? = none,  // how long the program runs between restarts, if any comes
+} where opens <= closes
 
 const seconds_per_day = 24 * 60 * 60
 
@@ -22,7 +28,21 @@ pub fn Season.days(self) -> Amount {
 pub fn Season.frames(self) -> Amount {
   claim result == (@fps.units * 86_400 * @days() + 999) / 1000 and result >= 1
 
-  @fps.units.mul_div(@days() * seconds_per_day, 1000, :ceiling) else panic("the rate has a limit")
+  @frames_in_days(@days())
+}
+
+pub fn Season.frames_between_restarts(self) -> Amount? {
+  claim if @restart is some(days) {
+    result == (@fps.units * 86_400 * days + 999) / 1000
+  } else {
+    result is none
+  }
+
+  @frames_in_days(try @restart)
+}
+
+fn Season.frames_in_days(self, days: Amount) -> Amount {
+  @fps.units.mul_div(days * seconds_per_day, 1000, :ceiling) else panic("the rate has a limit")
 }
 
 pub fn Season.visitors(self) -> Amount { @days() * @visitors_per_day }

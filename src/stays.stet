@@ -16,7 +16,7 @@ import ./writes { Write }
 
 pub data Stay {
   frames: Amount,
-  line: Line,           // the one that removes
+  line: Line?,          // the one that removes, or none if it's the restart that does
   skips: Bool = false,  // The loop that drops may skip an item.
   kept: Amount = 0,     // This many may be left behind by a reset.
   fuller: Fuller? = none,
@@ -40,6 +40,14 @@ pub fn find(scene: Scene, season: Season, outers: [Outer] = []) -> Stay? {
   }
 
   shortest(found.filter(stay => stay.frames < season.frames()))
+}
+
+// Returns the shorter of the program's own stay and the restart, if one comes.
+pub fn or_restart(own: Stay?, scene: Scene, season: Season) -> Stay? {
+  frames = season.frames_between_restarts() else return own
+  restart = Stay { frames, line: none }
+  if own is some(stay) { return shortest([stay, restart]) }
+  if carries_in(scene) is none { none } else { restart }
 }
 
 // Whether any comparison may be a schedule's or a limit on age. It's slow to follow an item through
@@ -99,8 +107,12 @@ fn by_belonging(scene: Scene, outer: Outer, season: Season) -> Stay? {
   if keepers.has_any(scene, outer.scene) { none } else { stay }
 }
 
+// On a tie the first line counts, and any line comes before the restart.
 pub fn shortest(all: [Stay]) -> Stay? {
-  copy all.min_by(stay => (stay.frames, stay.line.file, stay.line.number))
+  copy all.min_by(stay => match stay.line {
+    some(line) => (stay.frames, line.file, line.number)
+    none => (stay.frames, Int.max_value(), 0)
+  })
 }
 
 // Returns none unless the loop is sure to keep going round for as long as items are added.

@@ -15,7 +15,8 @@ fn stay(setup: Str, body: Str) -> Text {
   found = find(Scene(all, subject), season) else return "none"
   skips = if found.skips { ", skipping" } else { "" }
   kept = if found.kept > 0 { ", keeping {found.kept}" } else { "" }
-  "{found.frames} by {found.line.number - program.loops[0].line.number}{skips}{kept}"
+  line = found.line else panic("there's no restart")
+  "{found.frames} by {line.number - program.loops[0].line.number}{skips}{kept}"
 }
 
 fn scheduled(reset: Str, setup: Str = "") -> Text {
