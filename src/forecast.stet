@@ -51,6 +51,25 @@ pub spec fn is_finding_for(finding: Finding, case: Case, season: Season) -> Bool
 pub fn cases(sources: [Source], program: Program, season: Season) -> List<Case> {
   claim identical(result.map(case => case.subject), subjects.find(program.heap))
 
+  usual = cases_in(sources, program, Season { ..season, restart: none })
+  if season.restart is none or usual.all(case => case.outlook(season) is :bounded) { return usual }
+  restarted = cases_in(sources, program, season)
+  List.filled_by(usual.size, at => lower(usual[at], restarted[at], season))
+}
+
+// What holds without a restart still holds with one, and may be the better limit.
+fn lower(usual: Case, restarted: Case, season: Season) -> Case {
+  is_usual_lower = match (usual.outlook(season), restarted.level) {
+    (:levels_off(own), some(other)) => own.ceiling < other.ceiling
+    (outlook, _) => not outlook.is_growth()
+  }
+
+  if is_usual_lower { usual } else { restarted }
+}
+
+fn cases_in(sources: [Source], program: Program, season: Season) -> List<Case> {
+  claim identical(result.map(case => case.subject), subjects.find(program.heap))
+
   found = subjects.find(program.heap)
   measured = sizes.measure(program)
   leaders = found.map(subject => lockstep.leaders(program, measured, found, subject))

@@ -1,4 +1,4 @@
-import ./helpers { looping }
+import ./helpers { looping, restarting }
 
 fn trail(body: Str) -> Text { looping("trail = []", body) }
 
@@ -238,4 +238,25 @@ test "a tuple's length is known, as a list's is" {
   expect trail("for x in 1, 2, 3: trail.append(x)") == "trail 2592"
   expect trail("trail.extend((x(), y())); del trail[:2]") == ""
   expect looping("a = []; buttons = 17, 22, 27", "for button in buttons: a.append(1)") == "a 2592"
+}
+
+test "what's bounded because another levels off stays bounded with a restart" {
+  setup = "a = []; b = []; n = 0"
+  body = "n += 1; a.append(1)\nfor x in a: b.append(x)\ndel b[:5]\nif n % 3 == 0: a.clear()"
+  expect looping(setup, body) == "a to 3"
+  expect restarting(setup, body) == "a to 3"
+}
+
+test "a restart doesn't raise a ceiling by giving a loop a length" {
+  setup = "from collections import deque\na = []; b = []; n = 0"
+  body = "n += 1; a.append(1); few = deque(maxlen=3); few.extend(a); b.extend(few)\n"
+    + "if n % 60 == 0: b.clear()"
+  expect looping(setup, body) == "a 864, b past 60"
+  expect restarting(setup, body) == "a to 864, b past 60"
+}
+
+test "a collection is ranked if its ceiling is too large to count" {
+  body = "for _ in range(10**9):\n  for _ in range(10**COUNT): a.append(1)"
+  expect restarting("a = []", body.replace("COUNT", "9")) == "a beyond counting"
+  expect restarting("a = []", body.replace("COUNT", "7")) == "a to 8640000000000000000"
 }

@@ -27,9 +27,19 @@ pub fn growing_in(files: [(Str, Str)]) -> Text {
 
 // The same as `looping`, at 10 frames a second.
 pub fn levelling(setup: Str, body: Str) -> Text {
+  during(Season { ..one_day, fps: 10 }, setup, body)
+}
+
+// The same as `looping`, for ten days with a restart after each.
+pub fn restarting(setup: Str, body: Str) -> Text {
+  closes = time.Date { year: 2027, month: 5, day: 17 }
+  during(Season { ..one_day, closes, restart: 1 }, setup, body)
+}
+
+fn during(season: Season, setup: Str, body: Str) -> Text {
   python = with_loop("import random, time, sensor\n{setup}", body)
   sources = [Source { path: "piece.py", tree: Parser.parse(python) }]
-  summaries(forecast.examine(sources, walk.follow(sources), Season { ..one_day, fps: 10 }))
+  summaries(forecast.examine(sources, walk.follow(sources), season))
 }
 
 fn summaries(findings: [forecast.Finding]) -> Text {
