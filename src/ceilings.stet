@@ -188,13 +188,22 @@ fn Tally.starting_size(edit self) -> Amount {
   subject = @scene.subject
   if subject.depth() > 0 { return @in_setup(@scene.writes.program.setup) }
   var total: Amount = 0
-  for id in subject.from_setup { total = plus(total, @size_when_made(id)) }
-  for id in @replacements() {
-    if @swelling.has(id) and @sizes.when_made(id) is :unknown { fail Endless {} }
-    total = max(total, @size_when_made(id))
+  for id in subject.from_setup { total = plus(total, @known_size(@sizes.when_made(id))) }
+  for ref in @replacements() {
+    is_another = ref.is_old and not subject.ids.has(ref.id)
+    count = if is_another { @sizes.count_of([ref]) } else { @sizes.when_made(ref.id) }
+    if count is :unknown and @may_swell(ref.id) { fail Endless {} }
+    total = max(total, @known_size(count))
   }
 
   total
+}
+
+// All of its own objects are among those that swell. With a restart, one of them gets longer only
+// if it's filled from another collection that does.
+fn Tally.may_swell(self, id: Id) -> Bool {
+  if @season.restart is none or not @scene.subject.ids.has(id) { return @swelling.has(id) }
+  @scene.writes.program.heap.ancestors([id]).has_any(@swelling)
 }
 
 // One object may stand for many that share a name, so each addition is counted where it's made.
@@ -220,20 +229,20 @@ fn Tally.in_setup(edit self, block: [Event]) -> Amount fails TooMany {
   total
 }
 
-// The new collections that take its place, and carry none of its items.
-fn Tally.replacements(self) -> List<Id> {
-  var ids = @scene.subject.ids.keys()
+// The collections that take its place or refill it, and carry none of its items.
+fn Tally.replacements(self) -> List<Ref> {
+  var refs = @scene.subject.ids.keys().map(id => Ref { id, is_old: false })
   for pass in @scene.passes {
     for each in notes.find(pass, note => note.targets.any(ref => @scene.subject.ids.has(ref.id))) {
-      if each.note.act is :refill(item) { ids += item.refs.map(ref => ref.id) }
+      if each.note.act is :refill(item) { refs += item.refs }
     }
   }
 
-  ids.filter(id => not @is_counted(Ref { id, is_old: false }))
+  refs.filter(ref => not @is_counted(Ref { id: ref.id, is_old: false }))
 }
 
-fn Tally.size_when_made(edit self, id: Id) -> Amount {
-  if @sizes.when_made(id) is :exactly(size) | :at_most(size) { return size }
+fn Tally.known_size(edit self, count: Count) -> Amount {
+  if count is :exactly(size) | :at_most(size) { return size }
   @is_open_ended = true
   0
 }

@@ -1,4 +1,4 @@
-import ./helpers { levelling }
+import ./helpers { levelling, restarting }
 
 // `a` is cleared on every 60th frame, which is every 6 seconds.
 fn batch(adding: Str, setup: Str = "") -> Text {
@@ -233,4 +233,65 @@ test "remainders count the most passes in a row that a search finds" (
   }
 
   expect most_in_step(cycles, passes) == most
+}
+
+// `a` gains an item in each of the 864 frames between restarts.
+fn restarted(more: Str, setup: Str = "", days: Int? = 1) -> Text {
+  restarting("import sensor, time\na = []\n{setup}", "a.append(1)\n{more}", days)
+}
+
+test "a restart drops the items, even if they can't be followed" {
+  more = each(
+    "a = sensor.sift(a)",
+    "a[:] = sensor.sift(a)",
+    "if sensor.ready(): a = None\nif a is None: a = []",
+    "for i in range(len(a) - 1): a[i] = a[i + 1]",
+    "for x in a: a[0] = x",
+    "a = sensor.sift([x for x in a if x])",
+    "sensor.draw([x for x in a if x > sensor.read()])\n".repeat(12),
+    "b = []; c = []\nfor x in a:\n  if x > 1: b.append(x)\n  else: c.append(x)\na = b + c",
+  )
+
+  expect restarted(more) == "a to 864"
+}
+
+test "a restart gives no ceiling to what's added to from a loop over itself" {
+  more = each(
+    "a += a",
+    "a = a + a",
+    "a = [y for x in a for y in (x, x)]",
+    "for i in range(len(a)): a.append(i)",
+    "for x in a[:]:\n  if x: a.remove(x); a.append(0)",
+    "a.extend(sensor.sift(a))",
+    "a = a + sensor.sift(a)",
+    "a = sensor.sift(a)\nfor x in a[:]: a.append(x)",
+    "i = 0\nwhile i < len(a): i += 2; a.append(1)",
+  )
+
+  expect restarted(more) == restarted(more, days: none)
+  expect restarted(more) is "a 8640" | "a <=8640" | "a >=17280"
+}
+
+test "a restart gives no ceiling to what's filled from one that's still ranked" {
+  more = each("a += a; b += a", "b += a; a += b")
+  expect restarted(more, "b = []") == restarted(more, "b = []", days: none)
+}
+
+test "one that's refilled from another may hold all of that one's items" {
+  expect restarted("b += [1, 2]\nif sensor.ready(): a[:] = b", "b = []") == "a to 2592, b to 1728"
+  expect restarted("if sensor.ready(): a = {each("sensor.read()", "[0] * sensor.size()")}")
+    == "a past 864"
+  expect restarted("if sensor.ready(): a, b = b, a", "b = []") == "a to 864, b to 864"
+}
+
+test "collections that share a name level off by a restart, unless one is copied to another" {
+  setup = "rows = [[], []]"
+  rebuilt = each(
+    "rows[k] = rows[k] + [1]",
+    "rows[k].append(1); rows[k] = [x for x in rows[k] if x]",
+    "row = rows[k]; row.append(1); rows[k] = row",
+  )
+
+  expect restarting(setup, "k = read(); {rebuilt}") == "rows[…] to 864"
+  expect restarting(setup, "rows.append(rows[-1] + [1])") == "rows[…] 8640, rows to 866"
 }

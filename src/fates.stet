@@ -4,6 +4,7 @@ part fates_ages
 part fates_flags
 part fates_loops
 part fates_members
+part fates_restarts
 
 import ./balance { Amount }
 import ./events { Event, Rounds }
@@ -94,7 +95,7 @@ fn Scene.field_at(self, spot: Spot) -> Text {
 }
 
 // What's taken to be so in the pass.
-pub type Premise = nothing | due(Due) | aged(Limit, Age)
+pub type Premise = nothing | due(Due) | aged(Limit, Age) | restart_comes
 
 // Where and when the item is dropped. `pass` counts from 0.
 pub data Drop { pass: Int, at: Int, line: Line }
@@ -104,7 +105,12 @@ type Holder = subject | former | copy(Id)
 
 // A copy may hold a new item that has had its step, in place of the old one. It lacks any that were
 // added after the moment `since`.
-data Holding { part: Part = :item, is_stepped: Bool = false, since: Int = Int.max_value() }
+data Holding {
+  part: Part = :item,
+  is_stepped: Bool = false,
+  since: Int = Int.max_value(),
+  member: Path = paths.unknown,  // the one that it was copied from, if a restart comes
+}
 
 // One way that the pass may have gone so far.
 data State {
@@ -210,7 +216,7 @@ fn Follower.block(edit self, block: [Event], take states: List<State>) -> List<S
       fail Doubt {}
     }
 
-    states = distinct(next)
+    states = if @premise is :restart_comes { merged(next) } else { distinct(next) }
   }
 
   states
@@ -237,7 +243,7 @@ fn Follower.answer(edit self, comparison: Comparison, state: State) -> Bool? {
   }
 
   holds = match copy @premise {
-    :nothing => none
+    :nothing | :restart_comes => none
     :due(due) => due.decide(comparison, @scene.known())
     :aged(limit, age) => @answer_by_age(comparison, limit, age, state)
   }
@@ -337,7 +343,7 @@ fn Follower.note(edit self, note: Note, take state: State) -> List<State> fails 
       if note.act is :put(spot, item) { @write_in_item(note, spot, item.path, edit state) }
       is_stale =
         note.act is :put(_, _) | :refill(_) and note.targets.any(ref => @scene.may_be_stale(ref))
-      if is_stale { fail Doubt {} }
+      if is_stale and @premise is not :restart_comes { fail Doubt {} }
       var next = List<State>()
       for holder in @holders_of(note.targets, state) {
         next += if holder is some(found) { @change(found, note, state) } else { [copy state] }
@@ -354,6 +360,7 @@ fn Follower.change(edit self, holder: Holder, note: Note, take state: State) -> 
     fails Doubt {
   is_gone = match note.act {
     :put(:field(_) | :any_field, _) => false
+    :put(spot, item) if @only_overwrites(note.targets, spot, item) => false
     :put(spot, item) => return [@put(holder, spot, item, note.at, state)]
     :refill(item) => return @refill(holder, item, note, state)
     :take(spot) => @picks_item(spot, holder)
@@ -404,6 +411,7 @@ fn Follower.put(
     part: if is_stepped is not none { :item } else if part is :key { :key } else { :other },
     is_stepped: is_stepped == true,
     since: visit.at,
+    member: visit.holding.member,
   }
 
   if holder is :subject { state.drop = none }
@@ -443,7 +451,10 @@ fn Follower.replace_with(
   for source in @holders_of(item.refs, state) {
     holding = source.map(found => copy state.holders.get(found)) else none
     var after = copy state
-    if not is_sure and holding is not none { fail Doubt {} }
+    if not is_sure and holding is some(held) and not @only_puts_back(note, source, held) {
+      fail Doubt {}
+    }
+
     if is_sure and source != :subject {
       if state.holders.get(:subject) is some(former) { after.holders[:former] = former }
       after.lose(@drop_by(note, source, state))
@@ -460,6 +471,7 @@ fn Follower.replace_with(
 
 // There's no telling what's in a value from outside, or in another long-lived collection.
 fn Follower.check_source(self, item: Item) {
+  if @premise is :restart_comes { return }
   objects = @scene.writes.program.heap.objects
   is_known = item.refs.all(ref => {
     objects[ref.id].form is :collection(_)

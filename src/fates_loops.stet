@@ -29,7 +29,7 @@ fn Follower.repeat(
     :counted(_) => ends = @any_number(body, [start])
     :each_of(_, through) => for holder in @holders_of(through, state) {
       ends += if holder is some(found) and state.holders.get(found) is some(holding) {
-        @sweep(@visit(found, holding, round, body, state), body, start)
+        @sweep(@visit(found, holding, values.path_to(through), round, body, state), body, start)
       } else {
         @any_number(body, [start])
       }
@@ -109,6 +109,7 @@ fn Follower.visit(
   self,
   holder: Holder,
   holding: Holding,
+  member: Path,
   round: Path,
   body: [Event],
   state: State,
@@ -118,6 +119,7 @@ fn Follower.visit(
   began = notes.find(body, _ => true).first()?.note.at else 0
   at = if holder is :subject { began } else { min(began, holding.since) }
   var visit = Visit { holding, round, origin: none, order, at }
+  if @premise is :restart_comes and holder is :subject { visit.holding.member = member }
   :round(_, [path]) = known.way(round) else return visit
   refs = (known.sequences.get(path)?.refs else []).map(ref => Ref { ..ref, path })
   holders = @holders_of(refs, state)
@@ -150,7 +152,7 @@ fn Follower.sweep(edit self, take visit: Visit, body: [Event], start: State) -> 
   if order is :live | :positions
       and @removal_in(body, start) is not none
       and is_relied_on
-      and @premise is not :nothing {
+      and @premise is not :nothing | :restart_comes {
     if order is not :live or @scene.subject.kind != :list { fail Doubt {} }
     @skips = true
   }

@@ -1,7 +1,7 @@
 // Runs Python source through the whole analysis, for tests.
 import time
 import ./forecast
-import ./season { Season }
+import ./season { Days, Season }
 import ./syntax { Parser }
 import ./walk { Source }
 
@@ -30,10 +30,10 @@ pub fn levelling(setup: Str, body: Str) -> Text {
   during(Season { ..one_day, fps: 10 }, setup, body)
 }
 
-// The same as `looping`, for ten days with a restart after each.
-pub fn restarting(setup: Str, body: Str) -> Text {
+// The same as `looping`, for ten days with a restart after so many.
+pub fn restarting(setup: Str, body: Str, restart: Days? = 1) -> Text {
   closes = time.Date { year: 2027, month: 5, day: 17 }
-  during(Season { ..one_day, closes, restart: 1 }, setup, body)
+  during(Season { ..one_day, closes, restart }, setup, body)
 }
 
 fn during(season: Season, setup: Str, body: Str) -> Text {

@@ -47,7 +47,7 @@ pub fn or_restart(own: Stay?, scene: Scene, season: Season) -> Stay? {
   frames = season.frames_between_restarts() else return own
   restart = Stay { frames, line: none }
   if own is some(stay) { return shortest([stay, restart]) }
-  if carries_in(scene) is none { none } else { restart }
+  if fates.may_multiply(scene) { none } else { restart }
 }
 
 // Whether any comparison may be a schedule's or a limit on age. It's slow to follow an item through

@@ -1,0 +1,66 @@
+// A restart drops an item wherever it has got to, so all that matters is whether it can multiply.
+part of fates
+
+// Whether a loop over the collection, or over what's made from it, may add to it.
+pub fn may_multiply(scene: Scene) -> Bool {
+  // What outside code makes from the collection may have the item too.
+  var start = State {}
+  for id in scene.own {
+    if scene.writes.program.heap.objects[id].form is :outside(_, _) {
+      start.holders[:copy(id)] = Holding {}
+    }
+  }
+
+  // The second search tells apart the ways that the first one joins.
+  has_doubt(scene, :restart_comes, start) and has_doubt(scene, :nothing, start)
+}
+
+fn has_doubt(scene: Scene, premise: Premise, start: State) -> Bool {
+  for loop_at in 0..scene.passes.size {
+    var follower = Follower { scene, premise, kind: none, states: [start] }
+    follower.follow(loop_at) catch Doubt(_) { return true }
+  }
+
+  false
+}
+
+// Joins the ways that go on from the same point, so that a busy pass doesn't have too many. The
+// item is then wherever any of them left it.
+fn merged(take states: List<State>) -> List<State> {
+  var found = List<State>()
+  for state in take states {
+    edit same = found.first_where(other => {
+      other.left == state.left
+        and other.has_left_loop == state.has_left_loop
+        and other.has_item() == state.has_item()
+    }) else {
+      found.push(State { ..state, flags: Map() })
+      continue
+    }
+
+    for holder, holding in state.holders { same.holders[holder] = holding }
+    same.installed.add_all(state.installed)
+    same.is_replaced = same.is_replaced or state.is_replaced
+  }
+
+  found
+}
+
+// As in `a[i - 1] = a[i]`.
+fn Follower.only_overwrites(self, targets: [Ref], spot: Spot, item: Item) -> Bool {
+  objects = @scene.writes.program.heap.objects
+  is_by_position = spot is :key(_) and targets.all(ref => {
+    @scene.subject.ids.has(ref.id) and objects[ref.id].form is :collection(:list | :deque)
+  })
+
+  @premise is :restart_comes and (item.has_old_key or is_by_position)
+}
+
+// Whether a member is given a name without being copied, or its copy takes its own place, as in
+// `rows[k] = rows[k] + [x]`.
+fn Follower.only_puts_back(self, note: Note, source: Holder?, holding: Holding) -> Bool {
+  if @premise is not :restart_comes { return false }
+  if source is not some(:copy(_)) { return true }
+  (owner, spot, _) = notes.reading(holding.member, @scene.known()) else return false
+  owner == values.path_to(note.targets) and note.act is :put(written, _) and written == spot
+}
