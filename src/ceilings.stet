@@ -65,7 +65,8 @@ pub fn find(
   // A loop over one of them may add to another, which has to wait for that one's ceiling.
   loop {
     waiting = List.filled_by(ranked.size, at => at).filter(at => levels[at] is none)
-    swelling = swelling(program, measured, Set.of(waiting.flat_map(at => ranked[at].ids.keys())))
+    growing = Set.of(waiting.flat_map(at => ranked[at].ids.keys()))
+    swelling = swelling(program, season, measured, growing)
     for at in waiting {
       stay = found[at] else continue
       var tally = Tally {
@@ -97,11 +98,15 @@ pub fn find(
 data Endless {}
 
 // The collections that may get longer and longer: those that grow, and what's filled from them.
-fn swelling(program: Program, sizes: Sizes, take growing: Set<Id>) -> Set<Id> {
-  var found = growing.union(program.unweighed_ids), size = -1
+fn swelling(program: Program, season: Season, sizes: Sizes, take growing: Set<Id>) -> Set<Id> {
+  var found = growing, size = -1
+  if season.restart is none { found.add_all(program.unweighed_ids) }
   while size != found.size {
     size = found.size
-    for each in program.loops { note_swelling(each.pass, false, program, sizes, edit found) }
+    for each in program.loops {
+      note_swelling(each.pass, false, program, season, sizes, edit found)
+    }
+
     for id, object in program.heap.objects {
       if object.form is :outside(_, _) and object.sources.has_any(found) { found.add(id) }
     }
@@ -114,6 +119,7 @@ fn note_swelling(
   block: [Event],
   is_endless: Bool,
   program: Program,
+  season: Season,
   sizes: Sizes,
   edit found: Set<Id>,
 ) {
@@ -130,34 +136,55 @@ fn note_swelling(
         found.extend(targets.map(target => target.id).filter(id => not sizes.has_ceiling(id)))
       }
       :branch(_, yes, no) => for arm in [yes[..], no[..]] {
-        note_swelling(arm, is_endless, program, sizes, edit found)
+        note_swelling(arm, is_endless, program, season, sizes, edit found)
       }
       :repeat(rounds, body, round) => {
-        lengthens =
-          sizes.count(rounds) is :unknown and may_lengthen(rounds, round, program.paths, found)
-        note_swelling(body, is_endless or lengthens, program, sizes, edit found)
+        lengthens = sizes.count(rounds) is :unknown
+          and may_lengthen(rounds, round, program.paths, season, found)
+        note_swelling(body, is_endless or lengthens, program, season, sizes, edit found)
       }
       else => {}
     }
   }
 }
 
-fn may_lengthen(rounds: Rounds, round: Path, known: Paths, swelling: Set<Id>) -> Bool {
+fn may_lengthen(
+  rounds: Rounds,
+  round: Path,
+  known: Paths,
+  season: Season,
+  swelling: Set<Id>,
+) -> Bool {
+  // With a restart, a loop that tops a collection up goes only by the size that it stops at.
+  if season.restart is not none and rounds is :while_holds(condition) {
+    if condition.plain() is :negated(:is_large(_)) { return false }
+    if condition is :compared(Comparison { operator: "<" | "<=", right, .. }, _) {
+      return may_rise([right], known, season, swelling)
+    }
+  }
+
   refs = match rounds {
     :each_of(sources, through) => sources + through
     :while_holds(condition) => condition.plain().checks().flat_map(each => each)
     :counted(_) => []
   }
 
-  var seen = Set<Path>(), pending = copy known.lengths.get(round) else []
+  may_rise(copy known.lengths.get(round) else [], known, season, swelling)
+    or refs.any(ref => swelling.has(ref.id))
+}
+
+// A counter starts again at a restart, and so does the time since the program began.
+fn may_rise(take pending: List<Path>, known: Paths, season: Season, swelling: Set<Id>) -> Bool {
+  var seen = Set<Path>()
   while pending.pop() is some(path) {
     if not seen.add(path) { continue }
-    if known.rising.has(path) or known.way(path) is :clock(_, false, _) { return true }
+    counts_up = known.rising.has(path) or known.way(path) is :clock(_, false, _)
+    if counts_up and season.restart is none { return true }
     if known.sized.get(path)?.any(ref => swelling.has(ref.id)) == true { return true }
     if known.way(path) is :worked_out(_, parts) | :either(parts) { pending.extend(parts) }
   }
 
-  refs.any(ref => swelling.has(ref.id))
+  false
 }
 
 // Counts the most that can be added to a collection in some number of frames.
@@ -353,7 +380,7 @@ fn Tally.in_loop(edit self, rounds: Rounds, body: [Event], round: Path, place: W
       inner.rounds = times(place.rounds, @off_peak(rounds, body) else count)
     :per_visitor => inner = place.where_it(:visitor, true)
     :unknown => {
-      if may_lengthen(rounds, round, @scene.known(), @swelling) { fail Endless {} }
+      if may_lengthen(rounds, round, @scene.known(), @season, @swelling) { fail Endless {} }
       @is_open_ended = true
       inner.rounds = times(place.rounds, @off_peak(rounds, body) else @sizes.average(rounds) else 1)
     }

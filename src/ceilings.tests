@@ -295,3 +295,23 @@ test "collections that share a name level off by a restart, unless one is copied
   expect restarting(setup, "k = read(); {rebuilt}") == "rows[…] to 864"
   expect restarting(setup, "rows.append(rows[-1] + [1])") == "rows[…] 8640, rows to 866"
 }
+
+test "a loop that gets longer only until the restart leaves a ceiling open" {
+  head = each(
+    "for _ in range(n // 100)",
+    "for _ in range(int(time.time() - began))",
+    "for sprite in group",
+    "while len(a) < 100",
+    "while len(a) < n",
+    "for _ in range(100 - len(a))",
+  )
+
+  setup = "import pygame\nn = 0; began = time.time(); group = pygame.sprite.Group()"
+  expect restarted("n += 1; group.add(sensor.read())\n{head}: a.append(1)", setup) == "a past 1728"
+}
+
+test "a list that's topped up to another's size levels off if that one does" {
+  topping = "while len(b) < len(a): b.append(1)"
+  expect restarted(topping, "b = []") == "a to 864, b past 864"
+  expect restarted("a += a\n{topping}", "b = []") == "a >=17280, b >=8640"
+}
