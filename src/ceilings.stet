@@ -8,6 +8,7 @@ import ./heap { Line }
 import ./ledger { Restart }
 import ./notes
 import ./paths { Path, Paths }
+import ./saves
 import ./schedules { Cycle }
 import ./season { Season, whole_frames }
 import ./sizes { Sizes }
@@ -57,10 +58,16 @@ pub fn find(
     }))
   }
 
-  for at in 0..ranked.size { found[at] = stays.or_restart(found[at], scenes[at], season) }
+  var measured = sizes.measure(program)
+  saved = saves.find(outlasting)
+  for at, subject in ranked {
+    is_reloaded = subject.ids.has_any(saved)
+      and subject.from_setup.any(id => measured.when_made(id) is :unknown)
+    if not is_reloaded { found[at] = stays.or_restart(found[at], scenes[at], season) }
+  }
 
   var levels: List<Level?> = ranked.map(_ => none)
-  var measured = sizes.measure(program), peaks = Map<Id, Peak>()
+  var peaks = Map<Id, Peak>()
 
   // A loop over one of them may add to another, which has to wait for that one's ceiling.
   loop {
@@ -213,7 +220,16 @@ fn Tally.level(edit self, stay: Stay) -> Level {
 // The most that it starts with, at first or when it's replaced.
 fn Tally.starting_size(edit self) -> Amount {
   subject = @scene.subject
-  if subject.depth() > 0 { return @in_setup(@scene.writes.program.setup) }
+  program = @scene.writes.program
+  if subject.depth() > 0 {
+    // Each restart gets the members that come from outside again, with whatever they hold.
+    @is_open_ended = @season.restart is not none
+      and subject.ids.any(
+        id => program.heap.objects[id].form is :outside(_, _) and not subject.next_versions.has(id)
+      )
+    return @in_setup(program.setup)
+  }
+
   var total: Amount = 0
   for id in subject.from_setup { total = plus(total, @known_size(@sizes.when_made(id))) }
   for ref in @replacements() {

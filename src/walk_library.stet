@@ -41,7 +41,7 @@ fn outside_attribute(name: Str) -> Scalar {
   }
 }
 
-fn is_loaded_data(name: Str) -> Bool {
+pub fn is_loaded_data(name: Str) -> Bool {
   name.cut('.').0 is "json" | "pickle" | "shelve" | "toml" | "tomllib" | "yaml"
 }
 
