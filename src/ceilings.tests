@@ -315,3 +315,10 @@ test "a list that's topped up to another's size levels off if that one does" {
   expect restarted(topping, "b = []") == "a to 864, b past 864"
   expect restarted("a += a\n{topping}", "b = []") == "a >=17280, b >=8640"
 }
+
+test "a restart levels off what a generator rebuilds" {
+  setup = "a = []\ndef steps():\n  global a\n  while True: a = a + MORE; yield\nlater = steps()"
+  expect restarting(setup.replace("MORE", "[1]"), "next(later)") == "a to 864"
+  doubling = setup.replace("MORE", "a + [1]")
+  expect restarting(doubling, "next(later)") == restarting(doubling, "next(later)", none)
+}

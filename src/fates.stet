@@ -270,10 +270,9 @@ fn Follower.has_item_in(self, refs: [Ref], state: State) -> Bool {
 // What these may lead to. It's none for any other collection.
 fn Follower.holders_of(self, refs: [Ref], state: State) -> List<Holder?> {
   subject = @scene.subject
-  objects = @scene.writes.program.heap.objects
   is_current = refs.any(ref => {
     subject.ids.has(ref.id)
-      and (ref.is_old or objects[ref.id].is_from_setup or state.installed.has(ref.id))
+      and (ref.is_old or @is_from_setup(ref.id) or state.installed.has(ref.id))
   })
 
   if refs.is_empty() { return [none] }

@@ -64,3 +64,9 @@ fn Follower.only_puts_back(self, note: Note, source: Holder?, holding: Holding) 
   (owner, spot, _) = notes.reading(holding.member, @scene.known()) else return false
   owner == values.path_to(note.targets) and note.act is :put(written, _) and written == spot
 }
+
+// A generator's loop is first walked before the main loop, but makes a new version in each pass.
+fn Follower.is_from_setup(self, id: Id) -> Bool {
+  is_made_again = @premise is :restart_comes and @scene.subject.next_versions.has(id)
+  @scene.writes.program.heap.objects[id].is_from_setup and not is_made_again
+}

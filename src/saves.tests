@@ -1,7 +1,7 @@
 import ./helpers { restarting }
 
 fn loaded(loading: Str, more: Str = "pass") -> Text {
-  restarting("import atexit, json, pickle\n{loading}", "a.append(1)\n{more}")
+  restarting("import json, pickle\n{loading}", "a.append(1)\n{more}")
 }
 
 test "a restart doesn't empty what's saved and loaded again" {
