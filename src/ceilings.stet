@@ -387,7 +387,7 @@ fn Tally.in_loop(edit self, rounds: Rounds, body: [Event], round: Path, place: W
   // A loop over its own items was seen only to carry each one across.
   is_carrying = rounds is :each_of(sources, _)
     and not sources.is_empty()
-    and sources.all(ref => @is_counted(ref) or @scene.subject.ids.has(ref.id))
+    and sources.all(ref => @has_only_own_items(ref))
   if not adds or is_carrying { return Added {} }
 
   var inner = copy place
@@ -403,6 +403,13 @@ fn Tally.in_loop(edit self, rounds: Rounds, body: [Event], round: Path, place: W
   }
 
   @in_block(body, inner)
+}
+
+// A restart also allows for the empty list in `rows[k] = rows.get(k, []) + [x]`.
+fn Tally.has_only_own_items(self, ref: Ref) -> Bool {
+  @is_counted(ref)
+    or @scene.subject.ids.has(ref.id)
+    or @season.restart is not none and @sizes.count_of([ref]) == :exactly(0)
 }
 
 // The length of a loop over a collection that levels off, if that isn't at its peak there.

@@ -293,6 +293,8 @@ test "collections that share a name level off by a restart, unless one is copied
   )
 
   expect restarting(setup, "k = read(); {rebuilt}") == "rows[…] to 864"
+  expect restarting("rows = \{}", "k = read() % 4; rows[k] = rows.get(k, []) + [1]")
+    == "rows[…] to 864"
   expect restarting(setup, "rows.append(rows[-1] + [1])") == "rows[…] 8640, rows to 866"
 }
 
