@@ -51,6 +51,12 @@ pub spec fn is_finding_for(finding: Finding, case: Case, season: Season) -> Bool
 pub fn cases(sources: [Source], program: Program, season: Season) -> List<Case> {
   claim identical(result.map(case => case.subject), subjects.find(program.heap))
 
+  // A restart never raises a ceiling, and what's bounded stays bounded.
+  spec unbroken = cases_in(sources, program, Season { ..season, restart: none })
+  claim if season.restart is none { identical(result, unbroken) }
+  claim result.size == unbroken.size
+    and every at in 0..result.size { is_no_worse(result[at], unbroken[at], season) }
+
   usual = cases_in(sources, program, Season { ..season, restart: none })
   if season.restart is none or usual.all(case => case.outlook(season) is :bounded) { return usual }
   restarted = cases_in(sources, program, season)
@@ -59,12 +65,29 @@ pub fn cases(sources: [Source], program: Program, season: Season) -> List<Case> 
 
 // What holds without a restart still holds with one, and may be the better limit.
 fn lower(usual: Case, restarted: Case, season: Season) -> Case {
+  claim is_no_worse(result, usual, season)
+  claim identical(result, restarted)
+    or identical(result, usual) and not usual.outlook(season).is_growth()
+
   is_usual_lower = match (usual.outlook(season), restarted.level) {
     (:levels_off(own), some(other)) => own.ceiling < other.ceiling
     (outlook, _) => not outlook.is_growth()
   }
 
   if is_usual_lower { usual } else { restarted }
+}
+
+spec fn is_no_worse(case: Case, usual: Case, season: Season) -> Bool {
+  match usual.outlook(season) {
+    :bounded => case.outlook(season) is :bounded
+    :levels_off(own) => case.outlook(season) is :levels_off(level) and level.ceiling <= own.ceiling
+    :grows(_) | :beyond_counting => true
+  }
+}
+
+// A restart bears on an outlook only by way of the ceiling that's found.
+pub proof fn outlook_ignores_restart(case: Case, season: Season) {
+  claim case.outlook(season) == case.outlook(Season { ..season, restart: none })
 }
 
 fn cases_in(sources: [Source], program: Program, season: Season) -> List<Case> {
