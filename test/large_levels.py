@@ -48,3 +48,10 @@ assert levels == {
     ("batch", "50"): COUNT - 1,
     ("sparks", "40"): COUNT,
 }, levels
+
+# A nightly restart levels off the last one too, and leaves the others as they are.
+again = subprocess.run([os.environ["PROGRAM"], "piece.py", *rates[:-1], "2027-05-09", "--restart", "1"],
+                       capture_output=True, text=True)
+before, (first, *after) = (re.findall(r"Levels off: .*", each.stdout) for each in (run, again))
+assert again.returncode == 0 and after == before, (again.stderr, again.stdout[:2000])
+assert re.fullmatch(r"Levels off: layer7.batch .* up to 2,592,000 items, by the restart", first), first
