@@ -112,9 +112,9 @@
 **Levelling off**
 - A collection that would be ranked levels off if every item has a longest stay, by a schedule, a
   window or a lifetime. The shortest stay counts. A stay in seconds is its frames, rounded up, plus one.
-- It's still ranked if the counting, the step or the removal can be skipped, if anything else can
-  later set the counter, timer, stamp or lifetime, if it's added to from a loop over itself or over
-  something that grows, or if the stay lasts the whole season.
+- Without a restart, it's still ranked if the counting, the step or the removal can be skipped, if
+  anything else can later set the counter, timer, stamp or lifetime, if it's added to from a loop over
+  itself or over something that grows, or if the stay lasts the whole season.
 - Its ceiling is its starting size plus the most that can be added in one stay. Remainders and timers
   add at their usual rates, rounded up. Dice and unknown conditions hold every time. A visitor may
   arrive in every frame, up to a day's visitors for each day or part of one.
@@ -133,7 +133,14 @@
 - DAYS is a whole number, 1 or more. If it's the season's length or more, no restart comes, and the
   report is as it is without the option.
 - A collection is still ranked, with its count for the whole season, if it's added to from a loop over
-  itself or over another that's ranked, or if its ceiling is too large to count.
+  itself or over another that's ranked, or if its ceiling is too large to count. A loop over a
+  slice of it, or over what outside code makes from it, is a loop over itself, unless it only carries
+  each item across once. So is copying one collection into another of the same name.
+- A loop whose length goes by a counter, the time since the program began, or an array or a sprite
+  group that isn't weighed, starts short again after a restart. So it counts as a loop of unknown
+  length, as does one that tops a collection up.
+- A restart isn't a stay for a collection that starts with an unknown number of items and is saved
+  whole, in a program that loads data as it starts.
 
 **Where a ceiling is higher than its formula**
 - A lifetime's stay is a frame longer if a pass checks, then steps, then adds.
