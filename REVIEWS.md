@@ -142,3 +142,227 @@ Counts that are too low, though worded "about" or "up to":
 - `if sensor.face_present(): a.append(1)`, with an hourly reset, is "up to 500 items". One visitor who
   stays for a minute adds 1,800.
 - `if n % 100 == 0` is "about" 1 frame in 100, even if `n` stays at 0 and it holds in every frame.
+
+## 2027-01-08, at 932a569
+I looked where the review above didn't, with about 370 small programs: loops that start the real one
+again, threads, timers and callbacks, packages with several files, state that's rebuilt in each pass,
+class features, star imports, kinds of key, rates, and long tables of constants. Nothing panicked.
+
+The options are as above, and the bugs are numbered on from there. The real sizes come from running
+the input in Python with stand-ins for its imports.
+
+### Bugs, worst first
+Bugs 7 to 16 all print "No collection appears to grow without bound." and exit with 0.
+
+**7. A loop that starts the real one again after a failure hides the real one's lists.**
+
+    import port, time
+    def run():
+        lines = []
+        while True:
+            lines.append(port.readline())
+    while True:
+        try: run()
+        except Exception: time.sleep(5)
+
+- Right: `lines` ranked at 513,216,000 items, exit 1 (rules 5 and 6), as it is with `--loop 4` or with
+  a plain `run()`. Line 6 goes round only if the port fails, and `lines` really has 1,000 after 1,000 reads.
+- It said: `Main loop: piece.py:6`, with no line for `lines`.
+- Likewise with `for frame in camera.frames():` in `run`, even if it sleeps in each round; with
+  `while True: run()` around a loop that draws and has `if not ok: break`; and with `while running:`
+  or `while cap.isOpened():` written directly inside the outer loop, even if it draws in each round.
+- The wrong loop is also taken when `while datetime.date.today() <= datetime.date(2027, 11, 21):`,
+  which sleeps in each round, is followed by a fade-out such as `while level > 0: level -= 5`.
+  NOTES.md says that a loop of unknown length that sleeps is a main loop.
+
+**8. A list that a framework passes to its callback isn't in the report at all.**
+
+    import matplotlib.pyplot as plt, sensor
+    from matplotlib.animation import FuncAnimation
+    ys = []
+    def animate(i, ys):
+        ys.append(sensor.read())
+    anim = FuncAnimation(plt.figure(), animate, fargs=(ys,), interval=33)
+    plt.show()
+
+- Right: `ys` ranked at 513,216,000 items, exit 1 (rule 5), as it is when `animate` uses the global.
+  It really has 1,000 after 1,000 frames. The addition is in code that's read.
+- It said: `Main loop: piece.py:6`, with no line for `ys` and no "Not checked".
+- Likewise with `pyglet.clock.schedule_interval(update, 1/30, a)`, `schedule.every(1).seconds.do(job, a)`
+  and `cv2.setMouseCallback("w", mouse, a)`.
+
+**9. A list in a dictionary or an object that's rebuilt in each pass is taken to be reset.**
+
+    import sensor
+    state = {"trail": []}
+    while True:
+        state = {"trail": state["trail"] + [sensor.read()]}
+
+- Right: ranked at 513,216,000 items, exit 1 (rule 5), as it is with `{**state, "trail": …}`. It really
+  has 1,000 after 1,000 passes.
+- It said: `Bounded: state["trail"]`.
+- Likewise with `state = State(state.trail + [x])`, for a plain class or a dataclass. With
+  `s = dataclasses.replace(s, trail=s.trail + [x])` there's no line for it.
+
+**10. A slow removal cancels a faster addition in another timer or thread.**
+
+    import pyglet
+    jobs = []
+    def update(dt): jobs.append(dt)
+    def work(dt):
+        if jobs: jobs.pop(0)
+    pyglet.clock.schedule_interval(update, 1 / 30)
+    pyglet.clock.schedule_interval(work, 0.5)
+    pyglet.app.run()
+
+- Right: ranked, exit 1 (rule 3), as it is with 1 in place of 0.5. It gains 30 a second and loses 2,
+  and really has 932 after 1,000 frames.
+- It said: `Bounded: jobs`. Likewise with tkinter's `after(33, …)` and `after(500, …)`.
+- Likewise when a thread does `q.put(x)` and `time.sleep(0.01)`, and the main loop takes one in each
+  frame: the queue really had 682 after 10 s. So too with four threads that are started by one `for`,
+  each adding 30 a second, against one `pop` in each frame.
+- Such threads, and tasks from `asyncio.gather(*[…])`, are counted as one. Four that each add one a
+  second are "about 17,107,200 items", where 68,428,800 is right.
+- Ceilings are too low as well (rule 12). With `--restart 1`, a thread that adds 100 a second is "up to
+  2,592,000 items", where a day has 8,640,000.
+
+**11. A thread that stops, or never starts, still bounds the list that it would have emptied.**
+
+    import threading, time, sensor
+    readings = []
+    def upload():
+        while True:
+            time.sleep(60)
+            try: sensor.upload(readings)
+            except OSError: break
+            readings.clear()
+    threading.Thread(target=upload).start()
+    while True: readings.append(sensor.read())
+
+- Right: ranked, exit 1 (rule 3), as it is with `continue` for `break`. One failure ends the thread and
+  not the program, and then the list really has 1,000 after 1,000 passes.
+- It said: `Bounded: readings`.
+- Likewise with no handler at all, with `while sensor.online():` as the thread's loop, with a thread
+  that's started only `if "--upload" in sys.argv`, and with one that's never started. So too with a
+  timer that sets itself again only sometimes, as in `if sensor.online(): root.after(5000, clean)`.
+
+**12. Two files of the same name, in different folders, are taken for one.**
+
+    # piece.py
+    import audio.engine, video.engine
+    while True:
+        video.engine.step()
+        audio.engine.step()
+    # audio/engine.py
+    from .state import log
+    def step(): log.clear()
+    # video/engine.py
+    from .state import log
+    def step(): log.append(1)
+    # audio/state.py and video/state.py
+    log = []
+
+- Right, with all five files given: video's `log` ranked at 513,216,000 items, exit 1 (rules 5 and 8).
+  It really has 1,000 after 1,000 passes.
+- It said: `Bounded: log`, whichever folder is named first. Likewise with `from . import state`.
+- `import utils` reads lib/utils.py if that's named before utils.py, so the order of the files changes
+  the exit code. And giving art/queue.py hides a leak in a standard `queue.Queue()`.
+
+**13. An attribute in capitals is a fixed set of keys, even on something that's just been read.**
+
+    import tracker
+    seen = {}
+    while True:
+        for t in tracker.tracks(): seen[t.ID] = t
+
+- Right: ranked, exit 1 (rule 5), as it is with `t.id`. It really gains an item for each new track.
+- It said: `Bounded: seen`. Likewise with `tag.UID`, `(p.X, p.Y)`, and a name with no Latin letters.
+
+**14. A list or a dictionary that's reached by some everyday features of classes isn't in the report.**
+
+    class Particle:
+        everyone = []
+        def __init__(self): self.__class__.everyone.append(self)
+    while True: Particle()
+
+- Right: ranked at 513,216,000 items, exit 1 (rule 5), as it is with `Particle.everyone`. This and each
+  form below really has 1,000 after 1,000 passes.
+- It said: nothing of `everyone`, and no "Not checked".
+- Likewise with `type(self).everyone`; with a dictionary that a dataclass inherits, as
+  `seen: dict = field(default_factory=dict)` in its base; with a dictionary in a `namedtuple`; and with
+  the list of a singleton that's made in `__new__`. A base's `self.__h` is "Bounded" if a subclass
+  resets its own `self.__h`, which is another list.
+
+**15. Standard collections and additions are missed after a star import.**
+
+    from collections import *
+    import time
+    counts = defaultdict(int)
+    while True: counts[time.time()] += 1
+
+- Right: ranked at 513,216,000 items, exit 1 (rule 5), as a `deque` from the same import is.
+- It said: nothing of `counts`. Likewise with `Queue` from `queue` and `heappush` from `heapq`.
+- With plain imports, `bisect.insort_left(a, x)` and `insort_right` are missed too.
+
+**16. `int` rounds to the nearest, so a removal counts for more than it takes.**
+
+    import sensor
+    FPS = 30
+    RATE = 80
+    a = []
+    while True:
+        for i in range(3): a.append(sensor.read())
+        del a[:int(RATE / FPS)]
+
+- Right: ranked at 513,216,000 items, exit 1 (rule 5). Each pass adds 3 and takes out 2.
+- It said: `Bounded: a`. Likewise with one addition and `del a[:int(20 / 30)]`, which takes out nothing.
+- Other removals are overcounted too. `del a[0:4:2]` bounds ten additions in each pass, and a `pop`
+  under `zip(range(3), range(2))` bounds three.
+
+**17. Some counts that are worded "about" are far too low.** These all exit with 1.
+- `FuncAnimation(fig, step, 200, interval=33)`, where 200 is the number of frames and `step` appends,
+  is "about 85,536 items". It should be 513,216,000, as it is with `frames=200`. Likewise with
+  `schedule_interval(update, 1/30, 200)`, where 200 is an argument for `update`.
+- With `n += 2` in each pass, an addition under `n % 60 == 0` is "about 8,553,600", which is half.
+- With `r = random.random()`, one under both `r < 0.01` and `r < 0.02` is "about 102,643", not 5,132,160.
+
+**18. Some fixed sets of keys are ranked,** against SPEC.md and rule 2.
+
+    import itertools
+    d = {}
+    while True:
+        for x, y in itertools.product(range(8), range(8)): d[x, y] = 1
+
+- Right: bounded, exit 0, as it is with two nested loops. It really has 64 items.
+- It said: "perhaps more than 513,216,000 items", exit 1. Likewise with keys from `random.sample(K, 2)`
+  or `random.choices(K, weights=…)[0]`, where `K` is a constant list of three.
+
+**19. A long table of constants takes minutes.**
+- Input: `PATH = [(0, 0), (1, 0), …]`, with 50,000 pairs `(i % 640, i // 640)` written out (735 KB), and
+  a main loop of `for x, y in PATH: plotter.move(x, y)`.
+- Right: an answer in seconds. Python compiles it in one.
+- It took 397 s. With 5,000, 10,000 and 20,000 pairs it took 4, 13 and 48 s. The four runs began together.
+
+**20. A list is ranked twice,** as both 1 and 2, if it's made in a `@click.command()` function that has
+the main loop and is then called as `main()`. There's one list, so it should have one place (rule 13).
+
+### Known gaps, for the owner to decide
+README.md or NOTES.md names most of these, and the review above doesn't. I tried each.
+
+Exit 0, and "Bounded" or no line at all, for something that grows:
+- A loop whose names have a visitor word is one item for each visitor. So
+  `for point in camera.face_landmarks(): points.append(point)`, with `if len(points) > 1000: points.pop(0)`,
+  is "Bounded". With 468 points in each frame it really has 467,470 after 1,000 passes.
+- A thread that empties a list in every round bounds it, even if a round waits for `input()` or sleeps
+  for a year.
+- An audio callback is taken to run once in a frame, so one `q.get()` in each frame bounds its queue.
+- `seen = seen.union([x])` is a value that can't be traced, though `seen = seen | {x}` is ranked.
+- Anything's `.key` is a fixed set, as in `seen[message.key]`. So is `n % 2**32`.
+- A dictionary from another package, such as `ujson.load(f)`, `SortedDict()` or `Manager().dict()`,
+  and a `bytearray` that's added to by `+=`.
+- A list that's added to in a sprite's `update`, by way of `group.update()`, or in Qt's `paintEvent`.
+  These get "Not checked", unless they add by `+=`.
+
+Counts that are too low, though worded "about":
+- A setting with a visitor word, such as `if args.motion_trails:`, makes what's added in every frame
+  "about 99,000 items".
