@@ -1428,3 +1428,79 @@ test "the help gives the restart" with scenarios {
     expect run_command("--help").stdout.contains("--restart DAYS")
   })
 }
+
+test "a restart doesn't empty what's kept in a text file or a folder" with scenarios {
+  python = """
+    import os, time
+    import sensor
+    wishes = open("wishes.txt").read().splitlines()
+    faces = [sensor.load(name) for name in os.listdir("faces")]
+    arrivals = []
+    while True:
+        if sensor.new_visitor():
+            wish = sensor.listen()
+            wishes.append(wish)
+            with open("wishes.txt", "a") as file:
+                file.write(wish + "\\n")
+            for side in ("left", "right"):
+                face = sensor.photograph(side)
+                faces.append(face)
+                face.save(f"faces/\{time.time()}\{side}.png")
+            arrivals.append(time.time())
+    """
+  stdout = """
+    Main loop: piece.py:6
+    {heading}, restarted every day
+
+    1. faces (list, piece.py:4)
+       about 198,000 items at closing, gaining 1,000 a day
+       piece.py:14 adds for each visitor: faces.append(face)
+
+    2. wishes (list, piece.py:3)
+       about 99,000 items at closing, gaining 500 a day
+       piece.py:9 adds for each visitor: wishes.append(wish)
+
+    Levels off: arrivals (list, piece.py:5) at up to 500 items, by the restart
+    Imported but not read: sensor
+
+    """
+  with_piece(python, () => {
+    expect run_command("piece.py {rates} --restart 1") == CommandResult { exit_code: 1, stdout }
+  })
+}
+
+test "a restart doesn't empty the lists of an object that's filled from loaded data"
+    with scenarios {
+  python = """
+    import json, os
+    import sensor
+    class State:
+        def __init__(self):
+            self.names = []
+    state = State()
+    if os.path.exists("state.json"):
+        state.__dict__.update(json.load(open("state.json")))
+    trail = []
+    while True:
+        trail.append(sensor.read())
+        if sensor.new_visitor():
+            state.names.append(sensor.read())
+            with open("state.json", "w") as file:
+                json.dump(state.__dict__, file)
+    """
+  stdout = """
+    Main loop: piece.py:10
+    {heading}, restarted every day
+
+    1. state.names (list, piece.py:5)
+       about 99,000 items at closing, gaining 500 a day
+       piece.py:13 adds for each visitor: state.names.append(sensor.read())
+
+    Levels off: trail (list, piece.py:9) at up to 2,592,000 items, by the restart
+    Imported but not read: sensor
+
+    """
+  with_piece(python, () => {
+    expect run_command("piece.py {rates} --restart 1") == CommandResult { exit_code: 1, stdout }
+  })
+}
