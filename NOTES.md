@@ -1,12 +1,7 @@
 # Notes
 
 ## Open questions
-1. A restart doesn't empty a collection that the program saves and loads again. The ticket would have
-   it level off, but rule 11 wins, so it's ranked. Is that wanted?
-2. What's added to from a loop over a collection that's still ranked is ranked too, as with any other
-   stay, though the ticket names only a loop over itself. Is that wanted?
-3. At a rate such as 23.976, a day's frames, rounded up, reach into a second day. So a daily restart
-   allows for two days' visitors, as any other stay of that length does. Should it be one day's?
+None.
 
 ## Rules that must always hold
 1. A collection that's created and discarded within one pass is never reported.
@@ -29,6 +24,7 @@
     the three.
 14. Without `--restart`, restarts have no part in any answer.
 15. A restart never raises a ceiling, and what's bounded stays bounded.
+16. A restart never levels off what the program may load again.
 
 ## Other rules that a user would notice
 **The season**
@@ -130,6 +126,8 @@
 **Restarts**
 - `--restart DAYS` is one more stay: DAYS days' frames, rounded up, with no frame added. It needs no
   line that removes. If it ties with a stay of the program's own, "by" gives the program's line.
+- At a rate such as 23.976, a day's frames reach into a second day. So a daily restart allows for two
+  days' visitors, as any other stay of that length does.
 - DAYS is a whole number, 1 or more. If it's the season's length or more, no restart comes, and the
   report is as it is without the option.
 - A collection is still ranked, with its count for the whole season, if it's added to from a loop over
@@ -139,8 +137,14 @@
 - A loop whose length goes by a counter, the time since the program began, or an array or a sprite
   group that isn't weighed, starts short again after a restart. So it counts as a loop of unknown
   length, as does one that tops a collection up.
-- A restart isn't a stay for a collection that starts with an unknown number of items and is saved
-  whole, in a program that loads data as it starts.
+- A restart is no stay for a collection that starts with an unknown number of items, saved or not.
+  It's reported as it is without `--restart`, even if its own stay is longer than the restart's.
+- Such a collection is one that's made or replaced, at any time, with an unknown number of items
+  that don't come from the program's own collections. So is one that gets an unknown number before
+  the main loop, from a file or a folder that a pass reads, or under a check that holds only at
+  first, such as `if not loaded`, `if frame == 0` or `if not a`.
+- So are those of an object that's given loaded data by `__dict__`, `vars`, `globals`, `**` or a
+  `setattr` with a computed name. Setting one named attribute from loaded data leaves the others alone.
 
 **Where a ceiling is higher than its formula**
 - A lifetime's stay is a frame longer if a pass checks, then steps, then adds.

@@ -8,7 +8,6 @@ import ./heap { Line }
 import ./ledger { Restart }
 import ./notes
 import ./paths { Path, Paths }
-import ./saves
 import ./schedules { Cycle }
 import ./season { Season, whole_frames }
 import ./sizes { Sizes }
@@ -29,11 +28,13 @@ pub data Level {
 data Peak { fuller: Fuller, otherwise: Amount }
 
 // Returns the level of each of the ranked collections that has one. `program` is from a close walk.
+// A restart is no stay for those that `may_be_loaded`.
 pub fn find(
   program: Program,
   season: Season,
   ranked: [Subject],
   bounded: [Subject],
+  may_be_loaded: [Bool],
 ) -> List<Level?> {
   // What's made before a loop is first started outlasts each way out of it.
   outlasting = writes.find(program, counts_exits: true)
@@ -58,14 +59,11 @@ pub fn find(
     }))
   }
 
-  var measured = sizes.measure(program)
-  saved = saves.find(outlasting)
-  for at, subject in ranked {
-    is_reloaded = subject.ids.has_any(saved)
-      and subject.from_setup.any(id => measured.when_made(id) is :unknown)
-    if not is_reloaded { found[at] = stays.or_restart(found[at], scenes[at], season) }
+  for at, is_loaded in may_be_loaded {
+    if not is_loaded { found[at] = stays.or_restart(found[at], scenes[at], season) }
   }
 
+  var measured = sizes.measure(program)
   var levels: List<Level?> = ranked.map(_ => none)
   var peaks = Map<Id, Peak>()
 
@@ -221,14 +219,7 @@ fn Tally.level(edit self, stay: Stay) -> Level {
 fn Tally.starting_size(edit self) -> Amount {
   subject = @scene.subject
   program = @scene.writes.program
-  if subject.depth() > 0 {
-    // Each restart gets the members that come from outside again, with whatever they hold.
-    @is_open_ended = @season.restart is not none
-      and subject.ids.any(
-        id => program.heap.objects[id].form is :outside(_, _) and not subject.next_versions.has(id)
-      )
-    return @in_setup(program.setup)
-  }
+  if subject.depth() > 0 { return @in_setup(program.setup) }
 
   var total: Amount = 0
   for id in subject.from_setup { total = plus(total, @known_size(@sizes.when_made(id))) }

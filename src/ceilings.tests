@@ -279,8 +279,6 @@ test "a restart gives no ceiling to what's filled from one that's still ranked" 
 
 test "one that's refilled from another may hold all of that one's items" {
   expect restarted("b += [1, 2]\nif sensor.ready(): a[:] = b", "b = []") == "a to 2592, b to 1728"
-  expect restarted("if sensor.ready(): a = {each("sensor.read()", "[0] * sensor.size()")}")
-    == "a past 864"
   expect restarted("if sensor.ready(): a, b = b, a", "b = []") == "a to 864, b to 864"
 }
 

@@ -11,13 +11,13 @@ data Within {
 }
 
 // `plain` holds, and so the comparison that it came from gives this answer.
-data Clause { plain: Condition, asked: (Comparison, Bool)? = none }
+pub data Clause { plain: Condition, asked: (Comparison, Bool)? = none }
 
 fn Within.where_it(self, condition: Condition, holds: Bool) -> Within {
   Within { ..copy self, clauses: @clauses + clauses_of(condition, holds) }
 }
 
-fn clauses_of(condition: Condition, holds: Bool) -> List<Clause> {
+pub fn clauses_of(condition: Condition, holds: Bool) -> List<Clause> {
   plain = if holds { condition.plain() } else { condition.plain().opposite() }
   match condition {
     :labeled(_, inner) => clauses_of(inner, holds)

@@ -5,6 +5,7 @@ import ./ledger { Account, Entry }
 import ./lockstep
 import ./season { Season }
 import ./sizes { Sizes }
+import ./starts
 import ./subjects { Subject }
 import ./walk { Program, Source }
 
@@ -26,7 +27,13 @@ pub type Confidence =
   | at_least  // A loop of unknown length was taken to go round once, or its length was estimated.
 
 // A long-lived collection, reduced to what a pass does to it and the sizes that it starts with.
-pub data Case { subject: Subject, account: Account, made_with: List<Count>, level: Level? = none }
+pub data Case {
+  subject: Subject,
+  account: Account,
+  made_with: List<Count>,
+  level: Level? = none,
+  may_be_loaded: Bool = false,  // after a restart, since it starts with an unknown number of items
+}
 
 // Returns a finding for each long-lived collection that the main loop adds to.
 pub fn examine(sources: [Source], program: Program, season: Season) -> List<Finding> {
@@ -57,6 +64,13 @@ pub fn cases(sources: [Source], program: Program, season: Season) -> List<Case> 
   claim result.size == unbroken.size
     and every at in 0..result.size { is_no_worse(result[at], unbroken[at], season) }
 
+  // What may be loaded again is reported as it is with no restart.
+  claim if season.restart is not none {
+    every at, case in cases_in(sources, program, season) {
+      if case.may_be_loaded { identical(result[at], unbroken[at]) }
+    }
+  }
+
   usual = cases_in(sources, program, Season { ..season, restart: none })
   if season.restart is none or usual.all(case => case.outlook(season) is :bounded) { return usual }
   restarted = cases_in(sources, program, season)
@@ -67,14 +81,16 @@ pub fn cases(sources: [Source], program: Program, season: Season) -> List<Case> 
 fn lower(usual: Case, restarted: Case, season: Season) -> Case {
   claim is_no_worse(result, usual, season)
   claim identical(result, restarted)
-    or identical(result, usual) and not usual.outlook(season).is_growth()
+    or identical(result, usual)
+      and (restarted.may_be_loaded or not usual.outlook(season).is_growth())
+  claim if restarted.may_be_loaded { identical(result, usual) }
 
   is_usual_lower = match (usual.outlook(season), restarted.level) {
     (:levels_off(own), some(other)) => own.ceiling < other.ceiling
     (outlook, _) => not outlook.is_growth()
   }
 
-  if is_usual_lower { usual } else { restarted }
+  if is_usual_lower or restarted.may_be_loaded { usual } else { restarted }
 }
 
 spec fn is_no_worse(case: Case, usual: Case, season: Season) -> Bool {
@@ -97,8 +113,8 @@ fn cases_in(sources: [Source], program: Program, season: Season) -> List<Case> {
   measured = sizes.measure(program)
   leaders = found.map(subject => lockstep.leaders(program, measured, found, subject))
   weighed = weigh(program, measured, season, found, leaders)
-  levels = levels_of(weighed, sources, program, season)
-  if levels.is_empty() { return weighed }
+  (levels, loaded) = levels_of(weighed, sources, program, season)
+  if levels.is_empty() and loaded.is_empty() { return weighed }
 
   // A loop over a collection that levels off goes round as often as its ceiling, so those that are
   // still ranked are weighed again.
@@ -123,7 +139,7 @@ fn cases_in(sources: [Source], program: Program, season: Season) -> List<Case> {
       weighed[at].account
     }
 
-    Case { ..copy weighed[at], account, level: copy levels.get(at) }
+    Case { ..copy weighed[at], account, level: copy levels.get(at), may_be_loaded: loaded.has(at) }
   })
 }
 
@@ -156,19 +172,35 @@ fn growing(all: [Case], season: Season) -> List<Int> {
   List.filled_by(all.size, at => at).filter(at => all[at].outlook(season).is_growth())
 }
 
-// The levels of those that would be ranked, by their positions.
-fn levels_of(all: [Case], sources: [Source], program: Program, season: Season) -> Map<Int, Level> {
+// The levels of those that would be ranked, by their positions, and the positions of those that may
+// be loaded again after a restart.
+fn levels_of(
+  all: [Case],
+  sources: [Source],
+  program: Program,
+  season: Season,
+) -> (Map<Int, Level>, Set<Int>) {
   ranked = growing(all, season)
-  if not ranked.any(at => season.restart is not none or all[at].is_taken_from()) { return Map() }
+  if not ranked.any(at => season.restart is not none or all[at].is_taken_from()) {
+    return (Map(), Set())
+  }
 
   close = walk.follow_closely(sources, program)
   bounded = all.filter(case => not case.outlook(season).is_growth()).map(case => case.subject)
-  var levels = Map<Int, Level>()
-  for at, level in ceilings.find(close, season, ranked.map(at => all[at].subject), bounded) {
-    if level is some(found) { levels[ranked[at]] = found }
+  chosen = ranked.map(at => all[at].subject)
+  may_be_loaded = if season.restart is none {
+    chosen.map(_ => false)
+  } else {
+    starts.are_unknown(close, chosen)
   }
 
-  levels
+  var levels = Map<Int, Level>(), loaded = Set<Int>()
+  for at, level in ceilings.find(close, season, chosen, bounded, may_be_loaded) {
+    if level is some(found) { levels[ranked[at]] = found }
+    if may_be_loaded[at] { loaded.add(ranked[at]) }
+  }
+
+  (levels, loaded)
 }
 
 fn reduce(

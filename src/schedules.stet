@@ -118,7 +118,7 @@ fn test_in(comparison: Comparison, known: Paths) -> (Test, Bool)? {
   (Test { ..test, threshold: Threshold { scale, limit, is_strict: false } }, true)
 }
 
-fn cell_of(path: Path, known: Paths) -> Cell? {
+pub fn cell_of(path: Path, known: Paths) -> Cell? {
   (holder, spot, _) = try notes.reading(path, known)
   :object(owner) = known.way(holder) else return none
   if spot is :key(key) and not notes.is_plain_key(key, known) { none } else { Cell { owner, spot } }

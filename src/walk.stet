@@ -18,6 +18,7 @@ part walk_fractions
 part walk_functions
 part walk_generators
 part walk_library
+part walk_loads
 part walk_lookups
 part walk_loops
 part walk_main_loop
@@ -64,9 +65,12 @@ pub data Program {
   paths: Paths,
   unweighed: List<Unweighed>,
   unweighed_ids: Set<Id>,
+  resumed: Set<Id>,  // the generators that are made before the main loop, and read by a pass
   choices: Choices,
   unseen: List<Unseen>,  // after a close walk
   loans: Map<Id, Loan>,  // likewise
+  fills: List<Fill>,     // likewise
+  from_files: Set<Id>,   // likewise
 }
 
 // What earlier walks have settled.
@@ -145,6 +149,8 @@ type Walker {
 
   // Only in a close walk.
   loans: Map<Id, Loan> = Map(),
+  fills: List<Fill> = [],
+  from_files: Set<Id> = Set(),
   displayed: Map<Id, Int> = Map(),  // how many items each display has so far
   orders: Map<Id, Order> = Map(),   // of the copies and views
 
@@ -192,6 +198,7 @@ fn Walker.into_program(take self) -> Program {
   rises = @steady_rises()
   additions = @unweighed_additions()
   unweighed = @unweighed(additions)
+  resumed = @paused.map(each => each.generator).filter(id => @heap.objects[id].is_resized_later)
   unseen = if @is_close { @unseen() } else { [] }
   Program {
     heap: @heap,
@@ -202,9 +209,12 @@ fn Walker.into_program(take self) -> Program {
     paths: @paths,
     unweighed,
     unweighed_ids: Set.of(additions.map(((id, _)) => id)),
+    resumed: Set.of(resumed),
     choices: @choices,
     unseen,
     loans: @loans,
+    fills: @fills,
+    from_files: @from_files,
   }
 }
 

@@ -27,6 +27,7 @@ fn Walker.call(edit self, site: Site, callee: Expression, arguments: [Argument])
     }
   }
 
+  if callee is :attribute(_, mapping, "update") { @note_update(mapping, call) }
   @call_one_of(callees, call)
 }
 
@@ -101,7 +102,11 @@ fn Walker.methods_named(edit self, site: Site, owner: Value, name: Str) -> List<
 
 fn Walker.call_one_of(edit self, callees: [Callee], call: Call) -> Value {
   [callee, ..] = callees else return @call_outside("?", call)
-  if callees.size == 1 { return @run(callee, call) }
+  if callees.size == 1 {
+    result = @run(callee, call)
+    @note_from_file(callee, call, result)
+    return result
+  }
 
   var value = unset, other = unset
   half = callees.size / 2

@@ -119,6 +119,7 @@ fn Walker.call_super(edit self, site: Site) -> Value {
 
 fn Walker.make_namespace(edit self, call: Call) -> Value {
   namespace = @make(call.site, :namespace)
+  if call.keywords.get("**") is some(packed) { @note_fills([namespace], packed) }
   for name, value in call.keywords {
     @note_put([namespace], :field(name), value)
     @store(namespace.id, name, value)

@@ -27,6 +27,7 @@ fn Walker.outside_field(edit self, owner: Ref, field: Str, scalar: Scalar) -> Va
 
   id = @heap.intern(Origin { context: owner.id, site: 0, detail: field }, inner)
   @heap.store(Place { owner: owner.id, field }, Value { scalar, refs: [Ref { id, is_old: false }] })
+  if @from_files.has(owner.id) { @from_files.add(id) }
   @load(owner, field)
 }
 
@@ -41,7 +42,7 @@ fn outside_attribute(name: Str) -> Scalar {
   }
 }
 
-pub fn is_loaded_data(name: Str) -> Bool {
+fn is_loaded_data(name: Str) -> Bool {
   name.cut('.').0 is "json" | "pickle" | "shelve" | "toml" | "tomllib" | "yaml"
 }
 
@@ -110,6 +111,7 @@ fn Walker.call_library(edit self, name: Str, call: Call) -> Value {
     }
     ("setattr", [owner, _, value]) if @is_close => {
       @note_put(owner.reached(), :any_field, value)
+      @note_fill(owner.refs, value)
       return @call_outside(name, call)
     }
     ("next", [source, ..])

@@ -359,18 +359,16 @@ fn Walker.may_be_called(self, method: Function, class: Id) -> Bool {
 }
 
 // An object that's given to code that isn't read. `results` may be it, or have it inside.
-pub data Loan { results: Set<Id> = Set(), is_kept: Bool = false, is_saved: Bool = false }
+pub data Loan { results: Set<Id> = Set(), is_kept: Bool = false }
 
 fn Walker.lend(edit self, name: Str, call: Call, result: Ref) {
   passes_on = name.cut('.').0 is "copy" | "functools" | "heapq" | "itertools" | "random"
   keeps = (name.cut_last('.').1 else name) is "add" | "insert" | "put" | "put_nowait" | "register"
-  saves = is_loaded_data(name) and name.contains("dump")
   for ref in (call.arguments + call.keywords.values()).flat_map(each => each.refs) {
     is_callback = @form(ref) is :bound(_, _) | :method(_, _) | :function(_, _)
     edit loan = @loans.get_or_insert(ref.id, Loan {})
     if passes_on { loan.results.add(result.id) }
     loan.is_kept = loan.is_kept or keeps or is_callback
-    loan.is_saved = loan.is_saved or saves
   }
 }
 

@@ -53,6 +53,7 @@ fn Walker.assign(edit self, target: Expression, value: Value) {
       })
 
       if value == unset { @lose_fields(owners) }
+      if name == "__dict__" { @note_fills(owners, value) }
       if owners.any(ref => @form(ref) is :outside(_, _)) {
         for callee in @callees_in(value) { @add_callback(callee, Call { site }, name) }
       }
@@ -66,6 +67,7 @@ fn Walker.assign(edit self, target: Expression, value: Value) {
 
       known = @describe_key(owner, position, key)
       @note_found(target)
+      @note_fill(@objects_behind(owner), value, if key.scalar is :text(name) { name } else { none })
       _ = @call_special(container, "__setitem__", Call { site, arguments: [key, value] })
       @write_through(@item_handle(owner, container, key), value, (walker, rest) => {
         walker.set_item(walker.containers_with(container, "__setitem__"), key, rest, known)

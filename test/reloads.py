@@ -3,6 +3,7 @@
 What ends each run larger is reported as it is without a restart, and what doesn't levels off."""
 import itertools
 import os
+import re
 import subprocess
 import tempfile
 
@@ -54,11 +55,10 @@ class Archive:
 
 
 def report(*options):
-    """Returns what's ranked, and the lines after that."""
+    """Returns what's ranked, and the whole report."""
     result = subprocess.run([os.environ["PROGRAM"], "piece.py", *TEN_DAYS, *options],
                             capture_output=True, text=True)
-    _, *ranked, rest = result.stdout.split("\n\n")
-    return [each.partition(" ")[2] for each in ranked if each[0].isdigit()], rest
+    return re.findall(r"^\d+\. (.*(?:\n   .*)+)", result.stdout, re.MULTILINE), result.stdout
 
 
 def complaint(home, save, before="pass", during="pass"):
@@ -72,9 +72,9 @@ def complaint(home, save, before="pass", during="pass"):
     first, _, last = (len(eval(home, run(source, 20, archive=archive, ready=object)))
                       for _ in range(3))
     usual, _ = report()
-    ranked, rest = report("--restart", "1")
+    ranked, whole = report("--restart", "1")
     expected = [each for each in usual if last > first and not each.startswith("b ")]
-    if ranked != expected or last > first and not ranked or "Levels off: b " not in rest:
+    if ranked != expected or last > first and not ranked or "Levels off: b " not in whole:
         return f"runs end with {first} and then {last} items, and {ranked} is ranked:\n{source}"
 
 
