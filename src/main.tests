@@ -1504,3 +1504,39 @@ test "a restart doesn't empty the lists of an object that's filled from loaded d
     expect run_command("piece.py {rates} --restart 1") == CommandResult { exit_code: 1, stdout }
   })
 }
+
+test "trimming one name doesn't hide a list that grows under another" with scenarios {
+  python = """
+    import sensor
+    class Recorder:
+        def __init__(self, log):
+            self.log = log
+    trail = []
+    recorder = Recorder(trail)
+    levels = []
+    shown = levels
+    recent = []
+    while True:
+        recorder.log.append(sensor.read())
+        trail = trail[-100:]
+        levels.append(sensor.read())
+        shown[:] = shown[-100:]
+        recent.append(sensor.read())
+        recent = recent[-100:]
+    """
+  stdout = """
+    Main loop: piece.py:10
+    {heading}
+
+    1. recorder.log (list, piece.py:5)
+       about 513,216,000 items at closing, gaining 2,592,000 a day
+       piece.py:11 adds every frame: recorder.log.append(sensor.read())
+
+    Bounded: levels, recent
+    Imported but not read: sensor
+
+    """
+  with_piece(python, () => {
+    expect run_command("piece.py {rates}") == CommandResult { exit_code: 1, stdout }
+  })
+}
