@@ -25,6 +25,7 @@ None.
 14. Without `--restart`, restarts have no part in any answer.
 15. A restart never raises a ceiling, and what's bounded stays bounded.
 16. A restart never levels off what the program may load again.
+17. Giving one name a new list never trims the list that another still holds.
 
 ## Other rules that a user would notice
 **The season**
@@ -169,6 +170,16 @@ None.
   a line for each of them, isn't seen to reach them all.
 - Two that share a name are never in step.
 
+**One collection with two names**
+- If one name may be given another list, and the other isn't sure to be given it too, each name has a
+  list of its own. What's added or removed by way of a name counts for that name alone. Only a ceiling
+  counts what's added by both, since they may still be one list.
+- The second name keeps up if it's given the first one's list in every pass, or after each time that
+  the first is given a new one. So does a new object that's made to hold it.
+- The old list goes by the name that holds it, as `recorder.log`. If only a saved method or a callback
+  holds it, it goes by its first name, which may then be in the report twice.
+- Once a name has been given a copy of its list, trimming the old list takes nothing from the copy.
+
 **Other kinds of collection**
 - A subclass of a list, a dictionary, a set, a deque or a queue is weighed and labeled as its base,
   and its own methods run in place of the base's.
@@ -211,6 +222,8 @@ None.
 - Giving a collection a value that can't be traced to it is a reset, as `a = sum([a, [x]], [])` is.
 - Putting a copy back is missed if the collection was emptied an item at a time, or if the copy goes
   back by `while kept:` or by an assignment that follows `clear()`.
+- An object or a dictionary that's replaced in each pass is taken to be gone with its lists, even if
+  another name still holds that whole object.
 - A removal in another process is taken for a thread's, and a coroutine runs even if it isn't awaited.
 - A number that's kept in range by reversing its step, and not by setting it back, seems to grow.
 - A timer's rate isn't recognized if the time that has passed is first put in a variable, so its

@@ -245,7 +245,7 @@ fn Tally.in_setup(edit self, block: [Event]) -> Amount fails TooMany {
   var total: Amount = 0
   for event in block {
     total = plus(total, match event {
-      :change(:add | :overwrite, targets, _, _) if targets.any(ref => @is_counted(ref)) => 1
+      :change(:add | :overwrite, targets, _, _) if @are_added_to(targets) => 1
       :branch(_, yes, no) => max(@in_setup(yes), @in_setup(no))
       :repeat(rounds, body, _) if @sizes.count(rounds) != :exactly(0) => {
         each = @in_setup(body)
@@ -290,6 +290,18 @@ fn Tally.is_counted(self, ref: Ref) -> Bool {
       and (ref.is_old or subject.from_setup.has(ref.id) or subject.depth() > 0)
 }
 
+// Until its name moves on, a collection and its twin are one list.
+fn Tally.are_added_to(self, targets: [Ref]) -> Bool {
+  heap = @scene.writes.program.heap
+  targets.any(
+    ref => @is_counted(ref) or @scene.subject.ids.any(id => {
+      id != ref.id
+        and heap.original_of(id) == heap.original_of(ref.id)
+        and @is_counted(Ref { ..ref, id })
+    })
+  )
+}
+
 fn Tally.added(edit self) -> Amount {
   var total: Amount = 0
   for loop_at, pass in copy @scene.passes {
@@ -308,10 +320,8 @@ fn Tally.in_block(edit self, block: [Event], take place: Within) -> Added fails 
     }
 
     added = match event {
-      :change(:add, targets, _, dated) if targets.any(ref => @is_counted(ref)) =>
-        @addition(place, dated)
-      :change(:overwrite, targets, _, _) if targets.any(ref => @is_counted(ref)) =>
-        @overwrite(place, key)
+      :change(:add, targets, _, dated) if @are_added_to(targets) => @addition(place, dated)
+      :change(:overwrite, targets, _, _) if @are_added_to(targets) => @overwrite(place, key)
       :branch(condition, yes, no) => @in_branch(condition, yes, no, place)
       :repeat(rounds, body, round) => @in_loop(rounds, body, round, place)
       else => continue
@@ -372,7 +382,7 @@ fn Tally.in_branch(
 fn Tally.in_loop(edit self, rounds: Rounds, body: [Event], round: Path, place: Within) -> Added
     fails Endless | TooMany {
   adds = events.has(body, event => {
-    event is :change(:add | :overwrite, targets, _, _) and targets.any(ref => @is_counted(ref))
+    event is :change(:add | :overwrite, targets, _, _) and @are_added_to(targets)
   })
 
   // A loop over its own items was seen only to carry each one across.

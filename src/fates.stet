@@ -39,7 +39,11 @@ pub fn Scene.new(writes: Writes, subject: Subject) -> Scene {
     id => heap.item_fields(id).flat_map(field => heap.get(Place { owner: id, field }).refs)
   )
   var scene = Scene { writes, subject, own, held: Set.of(held.map(ref => ref.id)) }
-  tracked = heap.descendants(own)
+  var tracked = heap.descendants(own)
+  originals = Set.of(subject.ids.keys().map(id => heap.original_of(id)))
+  for id, object in heap.objects {
+    if originals.has(object.original else id) { tracked.add(id) }
+  }
 
   // What sets a flag bears on it too, and may depend on other flags.
   loop {

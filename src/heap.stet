@@ -1,6 +1,7 @@
 // The objects that a program may create, and all that their variables and fields may hold.
 // Nothing is ever taken out, so walking the program again and again reaches a steady state.
 import ./bounds { Bounds }
+import ./names { Stray, Strays }
 import ./syntax { Kind, Site }
 import ./values { Id, Ref, Value }
 
@@ -15,6 +16,9 @@ pub const items = "[…]"
 
 // A hidden field of a class.
 pub const bases_field = "#bases"
+
+// Stands for wherever outside code keeps a callback and its arguments.
+pub const handed_over = Place { owner: 0, field: "#handed over" }
 
 // A position among a file's functions.
 pub data Code { file: Int, index: Int }
@@ -38,6 +42,7 @@ pub data Object {
   made_at: Line,
   is_from_setup: Bool,
   class: Id? = none,               // if it's a collection of one of the program's own classes
+  original: Id? = none,            // if it's a twin
   is_one_of_many: Bool = false,    // It's made in a loop, so it stands for several objects.
   is_capped: Bool = false,         // It's a deque with a maxlen.
   is_written_out: Bool = false,    // It's made with a fixed number of items, as [a, b] is.
@@ -73,10 +78,72 @@ pub type Heap {
   changes: Map<Place, Int> = Map(),  // how often the bounds in each place have changed
   arrivals: Map<Junction, Map<Place, Arrival>> = Map(),
   moved: Map<Junction, Set<Place>> = Map(),  // the places that each loop assigns
+  pub readonly strays: Strays = Map(),
   pub readonly revision: Int = 0,
 }
 
 pub fn Heap.new() -> Heap { Heap {} }
+
+// The same objects, with nothing known of them, for a walk that keeps these strays apart.
+pub fn Heap.with_strays(self, take strays: Strays) -> Heap {
+  Heap { objects: List.filled_by(@objects.size, id => @bare(id)), ids: @ids, strays }
+}
+
+// What a later pass finds in a place. A stray's list is a twin, which has the same start and the
+// same kinds of item, but a size of its own.
+pub fn Heap.as_held_in(edit self, place: Place, id: Id) -> Id {
+  if @strays.is_empty() { return id }
+  var form = copy @objects[id].form
+  if edit form is :method(receiver, _) | :bound(_, receiver) {
+    twin = @twin_for(place, receiver) else return id
+    receiver = twin
+    return @intern(
+      Origin { context: twin, site: id, detail: "method" },
+      Object { ..@bare(id), form },
+    )
+  }
+
+  twin = @twin_for(place, id) else return id
+  if place != handed_over and @objects[twin].holders.add(place) { @revision += 1 }
+  twin
+}
+
+fn Heap.twin_for(edit self, place: Place, id: Id) -> Id? {
+  original = @original_of(id)
+  origin = twin_origin(original, try @strays.get((place, original)))
+  twin = @intern(origin, Object { ..@bare(original), original })
+  for (from, to) in [(original, twin), (twin, original)] {
+    source = copy @objects[from]
+    for field, value in source.fields { @store(Place { owner: to, field }, value) }
+    if source.is_resized {
+      @mark_resized(Ref { id: to, is_old: source.is_resized_later })
+    }
+
+    if source.is_capped { @mark_capped(to) }
+    if source.class is some(class) { @set_class(to, class) }
+  }
+
+  twin
+}
+
+pub fn Heap.twin_of(self, id: Id, stray: Stray) -> Id? { copy @ids.get(twin_origin(id, stray)) }
+
+fn twin_origin(id: Id, stray: Stray) -> Origin {
+  Origin { context: id, site: 0, detail: "twin {stray.twin}" }
+}
+
+fn Heap.bare(self, id: Id) -> Object {
+  object = @objects[id]
+  Object {
+    form: object.form,
+    made_at: object.made_at,
+    is_from_setup: object.is_from_setup,
+    is_one_of_many: object.is_one_of_many,
+    original: object.original,
+  }
+}
+
+pub fn Heap.original_of(self, id: Id) -> Id { @objects[id].original else id }
 
 pub fn Heap.intern(edit self, origin: Origin, take object: Object) -> Id {
   if @ids.get(origin) is some(id) { return id }
@@ -277,6 +344,11 @@ pub data Route { places: List<Place>, name: Text }
 
 // Prefers the first place that kept the object from one pass to the next, and any name to `self`.
 pub fn Heap.route_to(self, id: Id) -> Route? {
+  // A twin that only a method or a callback keeps goes by its original's name.
+  if @objects[id].original is some(original) and not @objects[id].holders.has_any(@lasting) {
+    return Route { places: [handed_over], name: (try @route_to(original)).name }
+  }
+
   var visited = Set<Id>()
   @find_route(id, edit visited)
 }
@@ -285,6 +357,7 @@ fn Heap.find_route(self, id: Id, edit visited: Set<Id>) -> Route? {
   if not visited.add(id) { return none }
   for place in @objects[id].holders.keys()
       .sorted_by(holder => (holder.field == "self", not @lasting.has(holder))) {
+    if @strays.has((place, id)) { continue }
     if @objects[place.owner].form is :frame(_, _) | :function(_, _) {
       return Route { places: [place], name: place.field.cut('#').0 }
     }

@@ -22,7 +22,7 @@ pub fn measure(program: Program) -> Sizes {
   sizes
 }
 
-pub fn Sizes.when_made(self, id: Id) -> Count { @filled.get(id) else :unknown }
+pub fn Sizes.when_made(self, id: Id) -> Count { @filled.get(@heap.original_of(id)) else :unknown }
 
 pub fn Sizes.count(self, rounds: Rounds) -> Count {
   match rounds {

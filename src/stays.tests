@@ -1,5 +1,5 @@
 import time
-import ./helpers { closely }
+import ./helpers { closely, levelling }
 import ./subjects
 import ./writes
 
@@ -82,7 +82,8 @@ test "there's no stay if a loop over the collection adds to it" {
 }
 
 test "giving the name a new list does nothing for another name that has the old one" {
-  expect scheduled("same.append(1)\nif n % 60 == 0: a = []", "same = a") == "none"
+  body = "n += 1; a.append(1); same.append(1)\nif n % 60 == 0: a = []"
+  expect levelling("a = []; same = a; n = 0", body) == "same 864000, a to 120"
   expect scheduled("same.append(1)\nif n % 60 == 0: a.clear()", "same = a") == "60 by 3"
 }
 

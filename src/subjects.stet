@@ -52,8 +52,11 @@ pub fn find(heap: Heap) -> List<Subject> {
   }
 
   var found = by_name.values(), claims = Map<Id, Int>()
+  for edit subject in found { subject.find_next_versions(heap) }
+
+  from_setup = found.filter(subject => not subject.from_setup.is_empty())
+  found.retain(subject => not from_setup.any(other => subject.is_second_name_of(other, heap)))
   for edit subject in found {
-    subject.find_next_versions(heap)
     subject.find_stash_slices(heap)
     for id in subject.next_versions { claims.increment(id) }
   }
@@ -73,6 +76,13 @@ fn Subject.find_next_versions(edit self, heap: Heap) {
     .filter(id => not extras.has(id) and heap.ancestors([id]).has_any(@ids))
   @next_versions.extend(successors)
   @ids.extend(successors.filter(id => not heap.objects[id].is_from_setup))
+}
+
+// After `b = a`, the list that `b = a = a[-9:]` makes is still `a`, though `b` is given it first.
+fn Subject.is_second_name_of(self, other: Subject, heap: Heap) -> Bool {
+  @from_setup.is_empty()
+    and other.ids.has_all(@ids)
+    and @homes.all(home => heap.get(home).refs.any(ref => other.from_setup.has(ref.id)))
 }
 
 fn Subject.find_stash_slices(edit self, heap: Heap) {

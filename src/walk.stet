@@ -38,8 +38,9 @@ import ./clues
 import ./events { Change, Event, Failure, Loop, Pace, Rounds }
 import ./grain { Grain }
 import ./heap {
-  Code, Form, Heap, Junction, Line, Object, Origin, Place, Reading, bases_field, items,
+  Code, Form, Heap, Junction, Line, Object, Origin, Place, Reading, bases_field, handed_over, items,
 }
+import ./names
 import ./notes { Act, Copied, Item, Note, Order, Part, Spot }
 import ./paths { Path, Paths, Sequence, Way }
 import ./shares
@@ -109,6 +110,7 @@ type Walker {
   loop_depth: Int = 0,  // not counting the main loop
   aliases: Map<Place, Text> = Map(),  // see `add_alias`
   assigned: Set<Assignment> = Set(),  // certain to have been made earlier in this pass
+  recopied: Map<Place, Set<Id>> = Map(),  // the lists that each was last given a copy of
   checked_for_item: List<(Ref, Scalar)> = [],  // from each `if a not in b:` around this code
   iterating: List<Ref> = [],  // the collections that the loops around this code go through
   unloading: List<Ref> = [],  // the same, where a copy doesn't stand for its original
@@ -176,20 +178,30 @@ pub fn Program.main_loops(self) -> List<Line> {
 // The first source is the file that's run. `loop_line` names its main loop, in place of a search.
 pub fn follow(sources: [Source], loop_line: Int? = none) -> Program {
   var choices = Choices { named_loop: loop_line.map(number => Line { file: 0, number }) }
-  var heap = Heap.new()
+  var heap = Heap.new(), has_looked = false
   loop {
     revision = heap.revision
     walker = walk_once(sources, heap, choices, is_close: false)
     if not choices.rebuilt_tuples.has_all(walker.chosen_tuples) {
       choices.rebuilt_tuples.add_all(walker.chosen_tuples)
       heap = Heap.new()
+      has_looked = false
     } else if walker.heap.revision != revision {
       heap = take walker.heap
     } else if not choices.main_loops.has_all(walker.chosen_loops) {
       choices.main_loops.add_all(walker.chosen_loops)
       heap = Heap.new()
+      has_looked = false
     } else {
-      return walker.into_program()
+      // Strays are looked for once, and then those that make no difference are dropped.
+      strays = if replace(edit has_looked, true) {
+        names.needed_strays(walker.heap, walker.loops)
+      } else {
+        names.find_strays(walker.heap, walker.loops, walker.handed())
+      }
+
+      if strays.size == walker.heap.strays.size { return walker.into_program() }
+      heap = walker.heap.with_strays(strays)
     }
   }
 }
@@ -326,15 +338,28 @@ fn Walker.load(edit self, owner: Ref, field: Str, key: Path? = none) -> Value {
     value.bounds = if held.via is none { held.bounds } else { value.bounds.join(held.bounds) }
   }
 
+  // What a pass makes isn't there before the first main loop.
+  if not @is_in_pass and not @is_in_thread and @loops.is_empty() {
+    value.refs.retain(
+      ref => @heap.objects[ref.id].is_from_setup or @form(ref) is not :collection(_)
+    )
+  }
+
   if @is_in_pass
       and owner.is_old
       and not value.refs.is_empty()
       and not @is_assigned(owner, field, key) {
     @heap.mark_lasting(place)
-    value.refs = Set.of(value.refs.map(ref => Ref { ..ref, is_old: true })).into_list()
+    value.refs = @kept_in(place, value.refs)
   }
 
   value
+}
+
+// What these are to a pass that finds them in a place.
+fn Walker.kept_in(edit self, place: Place, refs: [Ref]) -> List<Ref> {
+  Set.of(refs.map(ref => Ref { ..ref, id: @heap.as_held_in(place, ref.id), is_old: true }))
+    .into_list()
 }
 
 fn Walker.is_assigned(self, owner: Ref, field: Str, key: Path?) -> Bool {
@@ -382,8 +407,26 @@ fn Walker.rebind_one_of(edit self, owners: [Ref], field: Str, value: Value, key:
   @write_slot(slot, value)
   if not @is_in_pass or not owners.any(owner => owner.is_old) { return }
   if slot.places.all(place => @heap.get(place).refs.is_empty()) { return }
-  @events.push(:rebind(slot.places, slot.path, value.refs, @line))
+  @events.push(:rebind(slot.places, slot.path, value.reached(), @line))
   if owners is [only] and @assignment(only, field, key) is some(assignment) {
     @assigned.add(assignment)
+    is_new = not value.refs.any(ref => ref.is_old)
+    @recopied[assignment.place] = if is_new {
+      @heap.ancestors(value.refs.map(ref => ref.id))
+    } else {
+      Set()
+    }
   }
+}
+
+// Whether these are a list whose own name has been given a copy of it, earlier in this pass.
+// Trimming it does nothing for that copy.
+fn Walker.is_superseded(self, refs: [Ref]) -> Bool {
+  refs.all(ref => ref.is_old or @heap.objects[ref.id].is_from_setup) and refs.any(ref => {
+    @recopied.any(
+      (place, sources) => sources.has(ref.id)
+        and @assigned.has(Assignment { place })
+        and @heap.route_to(ref.id)?.places.last() == place
+    )
+  })
 }

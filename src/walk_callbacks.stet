@@ -171,7 +171,8 @@ fn Walker.run_handovers(edit self) {
     @line = handover.line
     @flow = Flow {}
     if handover.pace is some(pace) {
-      pass = @walk_pass(walker => _ = walker.run(handover.callee.aged(), handover.call.aged()))
+      (callee, call) = (@kept_callee(handover.callee), @kept_call(handover.call))
+      pass = @walk_pass(walker => _ = walker.run(callee, call))
       @loops.push(Loop { line: handover.line, pace, pass })
     } else {
       @is_in_thread = true
@@ -191,19 +192,30 @@ fn Walker.run_handovers(edit self) {
 
 // Outside code keeps the function, whatever it's bound to and its arguments, from one call to the
 // next.
-fn Callee.aged(self) -> Callee {
-  match self {
-    :function(function, receivers) => :function(Ref { ..function, is_old: true }, aged(receivers))
-    :method(receiver, name) => :method(Value { ..receiver, refs: aged(receiver.refs) }, name)
-    else => self
+fn Walker.kept_callee(edit self, callee: Callee) -> Callee {
+  match callee {
+    :function(function, receivers) =>
+      :function(Ref { ..function, is_old: true }, @kept_in(handed_over, receivers))
+    :method(receiver, name) =>
+      :method(Value { ..receiver, refs: @kept_in(handed_over, receiver.refs) }, name)
+    else => callee
   }
 }
 
-fn Call.aged(self) -> Call {
-  var call = copy self
-  for edit each in call.arguments { each.refs = aged(each.refs) }
-  for _, edit each in call.keywords { each.refs = aged(each.refs) }
+fn Walker.kept_call(edit self, take call: Call) -> Call {
+  for edit each in call.arguments { each.refs = @kept_in(handed_over, each.refs) }
+  for _, edit each in call.keywords { each.refs = @kept_in(handed_over, each.refs) }
   call
+}
+
+// All that it keeps in that way.
+fn Walker.handed(self) -> List<Ref> {
+  @handovers.filter(each => each.pace is not none).flat_map(each => {
+    given = each.call.arguments + each.call.keywords.values()
+    receivers_of([each.callee])
+      + given.flat_map(value => value.refs)
+      + if each.callee is :method(receiver, _) { receiver.refs } else { [] }
+  })
 }
 
 fn Call.without_paths(self) -> Call {

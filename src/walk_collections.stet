@@ -102,6 +102,7 @@ fn Walker.change(edit self, change: Change, targets: [Ref], key: Key = Key {}) {
   }
 
   if change is :remove { @note(:take(:anywhere), targets) }
+  if change is :remove | :reset and @is_superseded(targets) { return }
   @events.push(:change(change, copy targets, @line, key))
 }
 

@@ -284,8 +284,9 @@ fn Walker.replace_span(edit self, targets: [Ref], span: Span, value: Value) {
   for target in targets {
     @store(target.id, items, item)
     @heap.mark_resized(target)
-    @heap.add_sources(target.id, value.refs)
   }
 
+  if @is_superseded(targets) { return }
+  for target in targets { @heap.add_sources(target.id, value.refs) }
   @events.push(:refill(copy targets, value.refs, @line))
 }

@@ -3,8 +3,8 @@
 things that may put the reset off. No ceiling is passed, and a plain schedule has a close one."""
 import itertools
 
-from level_runs import complaint
-from real_runs import expect_none, put
+from level_runs import RATES, complaint
+from real_runs import expect_none, projections, put
 
 PROGRAM = """\
 import random, time
@@ -42,7 +42,10 @@ SPOILERS = [
 
 def check(schedule, reset, lines, slack=None, measure=lambda variables: len(variables["a"])):
     body = "\n".join(line or schedule.replace("RESET", reset) for line in lines)
-    return complaint(put(PROGRAM, BODY=body), slack=slack, measure=measure)
+    source = put(PROGRAM, BODY=body)
+    if "same.append" in body and "same" in projections(source, RATES):
+        return complaint(source)  # The old list is ranked under the name that holds it.
+    return complaint(source, slack=slack, measure=measure)
 
 
 def largest(variables):
