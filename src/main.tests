@@ -1540,3 +1540,36 @@ test "trimming one name doesn't hide a list that grows under another" with scena
     expect run_command("piece.py {rates}") == CommandResult { exit_code: 1, stdout }
   })
 }
+
+test "a list that an animation hands to its callback is weighed" with scenarios {
+  python = """
+    import matplotlib.pyplot as plt
+    from matplotlib.animation import FuncAnimation
+    import sensor
+    xs = []
+    ys = []
+    def animate(i, xs, ys):
+        xs.append(i)
+        ys.append(sensor.read())
+        del xs[:-20]
+        ys = ys[-20:]
+        plt.plot(xs, ys)
+    anim = FuncAnimation(plt.figure(), animate, fargs=(xs, ys), interval=33)
+    plt.show()
+    """
+  stdout = """
+    Main loop: piece.py:12
+    {heading}
+
+    1. ys (list, piece.py:5)
+       about 513,216,000 items at closing, gaining 2,592,000 a day
+       piece.py:8 adds every frame: ys.append(sensor.read())
+
+    Bounded: xs
+    Imported but not read: matplotlib.pyplot, matplotlib.animation, sensor
+
+    """
+  with_piece(python, () => {
+    expect run_command("piece.py {rates}") == CommandResult { exit_code: 1, stdout }
+  })
+}
