@@ -65,6 +65,9 @@ None.
 - Of two arms that might each run, only one's bursts count. `n % 100 == 0` is 1 frame in 100, even if
   `n` seldom changes. In these cases a count can be too low.
 - Any other callback, and a `functools.partial`, is taken to run up to once in each frame.
+- What's passed along with a callback is weighed as if the callback used it directly. Where the
+  function that's given it isn't a known one, the lists and objects that follow the callback are taken
+  for its last arguments.
 - Code under a variable that's always false, such as `DEBUG`, adds nothing. A global that any
   function assigns isn't one.
 

@@ -94,3 +94,24 @@ test "outside code may pass a callback any arguments" {
   passing = "def note(on=False):\n  if on: a.append(1)\nosc.map(lambda *args: note(*args))"
   expect looping(imports + passing, "pass") == "a <=864"
 }
+
+test "one function may be handed over twice, with different lists" {
+  animate = "a = []; b = []\ndef step(i, xs): xs.append(i)\n"
+  expect growing(
+    animate + "FuncAnimation(fig, step, fargs=(a,)); FuncAnimation(fig, step, fargs=(b,))"
+  ) == "a 864, b 864"
+}
+
+test "a number that's passed along isn't a timer's delay" {
+  timer = each("clock.schedule_interval(step, 1 / 30, 200)", "FuncAnimation(fig, step, 200)")
+  expect growing("a = []\ndef step(*_): a.append(1)\n{timer}") == "a 864"
+}
+
+test "a number that follows a callback may not be meant for it" {
+  expect looping("a = \{}\ndef note(key): a[key] = 1\nreader.on_tag(note, 5)", "pass") == "a <=864"
+}
+
+test "a timer that passes on a list that it rebuilds is still one loop" {
+  tick = "a = []\ndef tick(xs):\n  global a\n  a = a + [1]; root.after(16, tick, a)\ntick(a)"
+  expect growing(tick) == "a 865"
+}

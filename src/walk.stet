@@ -1,6 +1,7 @@
 // Follows a program from its first line, and records what it does before its main loop and in one
 // pass of it. What a variable holds may depend on later code, so the walk is repeated until it
 // learns nothing new, and the last walk's events are kept.
+part walk_arguments
 part walk_callbacks
 part walk_calls
 part walk_classes
@@ -314,6 +315,10 @@ fn Walker.write_variable(edit self, scope: Site, name: Str, value: Value) {
     @rebind(frame, place.field, value)
   }
 
+  @note_latest(place, value)
+}
+
+fn Walker.note_latest(edit self, place: Place, value: Value) {
   @latest[place] = Latest {
     refs: value.refs,
     may_be_none: value.may_be_none,

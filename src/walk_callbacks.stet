@@ -14,18 +14,17 @@ fn Walker.hand_over(edit self, name: Str, call: Call) {
 
   for at, argument in call.arguments + call.keywords.values() {
     for callee in @callees_in(argument).filter(each => each.may_be_hook()) {
+      later = @passed_along(outside, call, at, callee)
       match outside {
         "register" if name == "atexit.register" => {}
-        "Thread" | "Process" | "submit" | "to_thread" | "run_in_executor" => {
-          @run_later(callee, @arguments_after(call, at), none)
-        }
-        "schedule" | "schedule_interval" | "FuncAnimation" => {
-          @run_later(callee, Call { site: call.site }, timer_pace(call, unit: 1.0))
-        }
-        "after" | "ontimer" => @run_after_delay(callee, call, at, unit: 0.001)
-        "Timer" | "call_later" => @run_after_delay(callee, call, at, unit: 1.0)
-        "partial" => @add_callback(callee, @arguments_after(call, at), outside)
-        else => @add_callback(callee, Call { site: call.site }, outside)
+        "Thread" | "Process" | "submit" | "to_thread" | "run_in_executor" =>
+          @run_later(callee, later, none)
+        "schedule" | "schedule_interval" =>
+          @run_later(callee, later, timer_pace(delay_in(outside, call)))
+        "FuncAnimation" => @run_later(callee, later, :frames)
+        "after" | "ontimer" | "Timer" | "call_later" =>
+          @run_after_delay(callee, later, timer_pace(delay_in(outside, call)))
+        else => @add_callback(callee, later, outside)
       }
     }
   }
@@ -37,33 +36,19 @@ fn Callee.may_be_hook(self) -> Bool {
     or self is :method(_, name) and name is "append" | "appendleft" | "add" | "put" | "put_nowait"
 }
 
-// What an outside call is to pass on to the function that it's given.
-fn Walker.arguments_after(edit self, call: Call, function_at: Int) -> Call {
-  var later = Call { site: call.site }
-  if call.keywords.get("args") is some(packed) {
-    @spread(edit later, packed)
-  } else {
-    later.arguments = copy call.arguments[min(function_at + 1, call.arguments.size)..]
-  }
-
-  if call.keywords.get("kwargs") is some(packed) { later.keywords["**"] = packed }
-  later
+// The seconds that a timer is set for.
+fn delay_in(timer: Str, call: Call) -> F64? {
+  at = if timer is "after" | "Timer" | "call_later" { 0 } else { 1 }
+  :number(delay) = (try call.arguments.get(at)).scalar else return none
+  if timer is "after" | "ontimer" { delay / 1000.0 } else { delay }
 }
 
-// `unit` is the length in seconds of the unit that the call's delay is in.
-fn timer_pace(call: Call, unit: F64) -> Pace {
-  for argument in call.arguments {
-    if argument.scalar is :number(delay) and delay * unit >= 1.0 {
-      return :background(delay * unit)
-    }
-  }
-
-  :frames
+fn timer_pace(delay: F64?) -> Pace {
+  if delay is some(seconds) and seconds >= 1.0 { :background(seconds) } else { :frames }
 }
 
 // A timer that goes off once makes a loop only if its function sets it again.
-fn Walker.run_after_delay(edit self, callee: Callee, call: Call, callee_at: Int, unit: F64) {
-  later = @arguments_after(call, callee_at)
+fn Walker.run_after_delay(edit self, callee: Callee, later: Call, take pace: Pace) {
   calls = copy @calls
   for edit active in @calls { active.is_recursive = false }
   once = @arm(walker => _ = walker.run(callee, later))
@@ -72,15 +57,18 @@ fn Walker.run_after_delay(edit self, callee: Callee, call: Call, callee_at: Int,
   if setter is some(at) {
     // Each round works its arguments out afresh, so only objects older than the first are the same.
     first_round = @calls[at].frame
-    arguments = later.arguments.map(each => {
-      Value { refs: each.refs.filter(ref => ref.id < first_round) }
-    })
-
-    @register(callee, Call { ..later, arguments }, timer_pace(call, unit))
+    var call = copy later
+    for edit each in call.arguments { each = older_than(first_round, each) }
+    for _, edit each in call.keywords { each = older_than(first_round, each) }
+    @register(callee, call, pace)
   } else {
     @emit_branch(:unknown, once.events, [])
     @held = @either_of(copy @held, once.held)
   }
+}
+
+fn older_than(first: Id, value: Value) -> Value {
+  Value { refs: value.refs.filter(ref => ref.id < first) }
 }
 
 // `hook` is the name that it was registered by, such as `when_pressed`.
@@ -120,8 +108,8 @@ fn Walker.register(edit self, callee: Callee, call: Call, pace: Pace?) {
         and match pace {
           none => each.call.without_paths() == call.without_paths()
           some(:callback(_)) =>
-            each.call.without_paths().arguments == call.without_paths().arguments
-          else => true
+            Call { ..each.call.without_paths(), site: call.site } == call.without_paths()
+          else => @made_in_setup(each.call) == @made_in_setup(call)
         }
     }
     else => false
@@ -130,6 +118,13 @@ fn Walker.register(edit self, callee: Callee, call: Call, pace: Pace?) {
   if not is_known {
     @handovers.push(Handover { callee, call, pace, frame: @frame, line: @line })
   }
+}
+
+// The program's own objects that a timer is given, apart from those that its rounds make.
+fn Walker.made_in_setup(self, call: Call) -> List<Id> {
+  refs = (call.arguments + call.keywords.values()).flat_map(each => @data_in(each))
+  ids = refs.map(ref => @heap.original_of(ref.id)).filter(id => @heap.objects[id].is_from_setup)
+  Set.of(ids).into_list()
 }
 
 // A framework such as arcade calls the `on_…` methods of a class that extends its own.
@@ -205,7 +200,7 @@ fn Walker.kept_callee(edit self, callee: Callee) -> Callee {
 fn Walker.kept_call(edit self, take call: Call) -> Call {
   for edit each in call.arguments { each.refs = @kept_in(handed_over, each.refs) }
   for _, edit each in call.keywords { each.refs = @kept_in(handed_over, each.refs) }
-  call
+  Call { ..call, is_callback: true }
 }
 
 // All that it keeps in that way.

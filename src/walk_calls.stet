@@ -1,7 +1,12 @@
 // Finds what a call may run.
 part of walk
 
-data Call { site: Site, arguments: List<Value> = [], keywords: Map<Text, Value> = Map() }
+data Call {
+  site: Site,
+  arguments: List<Value> = [],
+  keywords: Map<Text, Value> = Map(),
+  is_callback: Bool = false,  // Outside code makes it.
+}
 
 type Callee =
   | library(name: Text)
@@ -19,7 +24,7 @@ fn Walker.call(edit self, site: Site, callee: Expression, arguments: [Argument])
 
   var call = Call { site }
   for argument in arguments {
-    value = @evaluate(argument.value)
+    value = @evaluate_argument(callees, argument)
     match argument.keyword {
       some("*") => @spread(edit call, value)
       some(keyword) => call.keywords[keyword] = value

@@ -174,6 +174,8 @@ fn Walker.field_for(self, owner: Ref, key: Value) -> Text {
 
 pub fn key_field(text: Str) -> Text { "[\"{text}\"]" }
 
+fn key_in(field: Str) -> Text? { copy field.strip_prefix("[\"")?.strip_suffix("\"]") }
+
 fn Walker.set_item(edit self, targets: [Ref], key: Value, item: Value, known: Key? = none) {
   owners = targets.filter(target => @accepts(target, key))
   if owners is [first, ..] {

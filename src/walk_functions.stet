@@ -149,6 +149,11 @@ fn Walker.pass_arguments(edit self, frame: Ref, function: Ref, receivers: [Ref],
     }
 
     @rebind(Ref { ..frame, path: @paths.of(:object(frame.id)) }, parameter.name, value)
+
+    // It's what was handed over, whatever the function goes on to assign to it.
+    if call.is_callback {
+      @note_latest(Place { owner: frame.id, field: parameter.name }, value)
+    }
   }
 }
 

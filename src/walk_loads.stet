@@ -22,8 +22,7 @@ fn Walker.note_fills(edit self, owners: [Ref], mapping: Value) {
   for ref in mapping.refs {
     if @form(ref) is :outside(_, _) { @note_fill(owners, Value { refs: [ref] }) }
     for field in @heap.item_fields(ref.id) {
-      name = copy field.strip_prefix("[\"")?.strip_suffix("\"]")
-      @note_fill(owners, @heap.get(Place { owner: ref.id, field }), name)
+      @note_fill(owners, @heap.get(Place { owner: ref.id, field }), key_in(field))
     }
   }
 }

@@ -53,7 +53,8 @@ def report(source):
         file.write(source)
     result = subprocess.run([os.environ["PROGRAM"], "piece.py", *ONE_DAY, "--visitors", "9"],
                             capture_output=True, text=True)
-    return result.returncode, re.sub(r"(piece.py:\d+ [a-z' ]+): .*", r"\1", result.stdout)
+    text = result.stdout.replace("data[0]", "a").replace("data[1]", "b")  # by the tuple that has them
+    return result.returncode, re.sub(r"(piece.py:\d+ [a-z' ]+): .*", r"\1", text)
 
 
 def named(code, x, y):
