@@ -1573,3 +1573,61 @@ test "a list that an animation hands to its callback is weighed" with scenarios 
     expect run_command("piece.py {rates}") == CommandResult { exit_code: 1, stdout }
   })
 }
+
+const retrying = """
+  import time
+  import port
+  def run():
+      lines = []
+      while True:
+          lines.append(port.readline())
+  while True:
+      try:
+          run()
+      except Exception:
+          time.sleep(5)
+  """
+
+test "a loop that retries doesn't hide the real one" with scenarios {
+  message = "piece.py:5: this loop keeps adding to lines, and may be the real main loop. "
+    + "Name the right one with --loop"
+  with_piece(retrying, () => {
+    expect run_command("piece.py {rates}") == refusal(message)
+    expect run_command("piece.py {rates} --restart 1") == refusal(message)
+    expect run_command("piece.py {rates} --loop 5").stdout.contains("1. lines (list, piece.py:4)")
+    expect run_command("piece.py {rates} --loop 7").exit_code == 0
+  })
+}
+
+test "a loop that empties a queue, or lasts while a visitor stays, isn't refused" with scenarios {
+  python = """
+    import queue, time
+    import sensor
+    inbox = queue.Queue()
+    sensor.connect(inbox)
+    while True:
+        batch = []
+        try:
+            while True:
+                batch.append(inbox.get_nowait())
+        except queue.Empty:
+            sensor.draw(batch)
+        clip = []
+        while sensor.visitor_present():
+            clip.append(sensor.read())
+            time.sleep(1 / 30)
+        sensor.play(clip)
+    """
+  stdout = """
+    Main loop: piece.py:5
+    {heading}
+
+    No collection appears to grow without bound.
+
+    Imported but not read: sensor
+
+    """
+  with_piece(python, () => {
+    expect run_command("piece.py {rates}") == CommandResult { stdout }
+  })
+}
