@@ -41,6 +41,15 @@ None.
   by `next`, `send` or a `for`. If it's endless and no pass is seen to ask, it's a main loop.
 - If another loop starts it again, a way out of it is like a `continue` to a collection that was made
   before both of them.
+- An all-clear is refused if a loop inside the main loop may be the real one (see README.md). If
+  anything is ranked, the report is printed as usual. `--restart` doesn't lift a refusal.
+- Such a loop keeps growing a collection if that would be ranked with it as the main loop. A `break` in
+  a handler is a way out by a failure. Any `while` is of unknown length, even one that counts or
+  watches the clock.
+- It's for each visitor if its head says so, or it breaks once the visitor has gone. So is one under a
+  visitor condition, if it has a way out.
+- It only empties a queue if it takes from one in each round, puts nothing back, and ends when that's
+  empty. A `get()` that waits for the next item doesn't end it.
 - A thread or a timer that waits a second or more in each round goes at that pace, not at `--fps`.
 
 **Rates**

@@ -28,6 +28,11 @@ pub fn suggests_running(condition: Expression) -> Bool {
   words_in(condition).any(word => word is "running" | "quit" | "shutdown")
 }
 
+// Whether a `while` goes on for as long as a queue has anything in it.
+pub fn suggests_draining(condition: Expression) -> Bool {
+  condition is :negation(inner) and words_in(inner).has("empty") or words_in(condition).has("qsize")
+}
+
 // Whether a `for` goes through `itertools.count()` or `itertools.cycle(…)`.
 pub fn suggests_endless(source: Expression) -> Bool {
   source is :call(_, :variable(_, name) | :attribute(_, _, name), _) and name is "count" | "cycle"

@@ -6,7 +6,7 @@ import ./syntax { Parser }
 import ./walk { Source }
 
 // 864 frames and 10 visitors.
-const one_day = Season {
+pub const one_day = Season {
   opens: time.Date { year: 2027, month: 5, day: 8 },
   closes: time.Date { year: 2027, month: 5, day: 8 },
   fps: 0.01,

@@ -7,6 +7,7 @@ import system
 import time
 import ./forecast
 import ./heap { Line }
+import ./hidden_loops
 import ./report
 import ./season { Days, Fps, Season, Visitors }
 import ./syntax { Parser }
@@ -94,11 +95,21 @@ fn run(options: Options) -> Bool {
 
   season = options.season()
   findings = forecast.examine(sources, program, season)
+  is_growing = findings.any(finding => finding.outlook.is_growth())
+  if not is_growing
+      and program.choices.named_loop is none
+      and hidden_loops.find(sources, program, season) is some(hidden) {
+    fail Failure {
+      message: "{sources[hidden.line.file].path}:{hidden.line.number}: this loop keeps adding to {hidden.collection}, "
+        + "and may be the real main loop. Name the right one with --loop",
+    }
+  }
+
   io.write_stdout(report.write(sources, program, season, findings)) catch e {
     fail Failure { message: "the report is incomplete: {e}" }
   }
 
-  findings.any(finding => finding.outlook.is_growth())
+  is_growing
 }
 
 fn main() -> u8 {
@@ -131,6 +142,14 @@ fn main() -> u8 {
   // The harm that this prevents: it never exits with 0 when a collection has a plain leak.
   claim every report.write(sources, program, season, _) returned _ {
     if forecast.cases(sources, program, season).any(case => forecast.is_plain_leak(case, season)) {
+      result != 0
+    }
+  }
+
+  // Nor does it if an inner loop was found that may be the real one, unless the loop was named.
+  claim every report.write(sources, program, season, _) returned _ {
+    if program.choices.named_loop is none
+        and hidden_loops.find(sources, program, season) is not none {
       result != 0
     }
   }

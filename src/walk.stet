@@ -18,6 +18,7 @@ part walk_flow
 part walk_fractions
 part walk_functions
 part walk_generators
+part walk_inner_loops
 part walk_library
 part walk_loads
 part walk_lookups
@@ -62,6 +63,7 @@ pub data Program {
   heap: Heap,
   setup: List<Event>,
   loops: List<Loop>,
+  inner_loops: List<InnerLoop>,
   reached: Set<Code>,
   rises: Set<Rise>,
   paths: Paths,
@@ -79,6 +81,7 @@ pub data Program {
 pub data Choices {
   named_loop: Line?,
   main_loops: Set<FileSite> = Set(),
+  has_all_loops: Bool = false,  // No more are looked for.
   rebuilt_tuples: Set<FileSite> = Set(),
 }
 
@@ -169,6 +172,12 @@ type Walker {
   handovers: List<Handover> = [],
   is_in_thread: Bool = false,
   waits_at: Line? = none,  // a call such as `root.mainloop()`
+
+  // The search for inner loops that may be the real ones.
+  inner_loops: List<InnerLoop> = [],
+  habits: Habits = Habits {},
+  guards_before_loop: Int = 0,
+  is_for_visitor: Bool = false,
 }
 
 // Callbacks alone aren't enough, since nothing was seen to keep the program running.
@@ -178,7 +187,10 @@ pub fn Program.main_loops(self) -> List<Line> {
 
 // The first source is the file that's run. `loop_line` names its main loop, in place of a search.
 pub fn follow(sources: [Source], loop_line: Int? = none) -> Program {
-  var choices = Choices { named_loop: loop_line.map(number => Line { file: 0, number }) }
+  follow_with(sources, Choices { named_loop: loop_line.map(number => Line { file: 0, number }) })
+}
+
+pub fn follow_with(sources: [Source], take choices: Choices) -> Program {
   var heap = Heap.new(), has_looked = false
   loop {
     revision = heap.revision
@@ -189,7 +201,7 @@ pub fn follow(sources: [Source], loop_line: Int? = none) -> Program {
       has_looked = false
     } else if walker.heap.revision != revision {
       heap = take walker.heap
-    } else if not choices.main_loops.has_all(walker.chosen_loops) {
+    } else if not choices.has_all_loops and not choices.main_loops.has_all(walker.chosen_loops) {
       choices.main_loops.add_all(walker.chosen_loops)
       heap = Heap.new()
       has_looked = false
@@ -217,6 +229,7 @@ fn Walker.into_program(take self) -> Program {
     heap: @heap,
     setup: @events,
     loops: @loops,
+    inner_loops: @inner_loops.filter(each => each.generator is none and each.is_in_main_loop()),
     reached: @reached,
     rises,
     paths: @paths,

@@ -167,7 +167,12 @@ fn Walker.run_handovers(edit self) {
     @flow = Flow {}
     if handover.pace is some(pace) {
       (callee, call) = (@kept_callee(handover.callee), @kept_call(handover.call))
+      inner_loops = @inner_loops.size
       pass = @walk_pass(walker => _ = walker.run(callee, call))
+      if pace is not :callback(_) {
+        for edit inner in @inner_loops[inner_loops..] { inner.handed_over_at = handover.line }
+      }
+
       @loops.push(Loop { line: handover.line, pace, pass })
     } else {
       @is_in_thread = true

@@ -33,6 +33,7 @@ fn Walker.call(edit self, site: Site, callee: Expression, arguments: [Argument])
   }
 
   if callee is :attribute(_, mapping, "update") { @note_update(mapping, call) }
+  if callee is :attribute(_, _, method) { @note_taking(method, callees, call) }
   @call_one_of(callees, call)
 }
 

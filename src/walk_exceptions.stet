@@ -3,7 +3,7 @@
 part of walk
 
 // A handler recovers unless it ends the program.
-data Catch { names: Set<Text>, recovers: Bool }
+data Catch { names: Set<Text>, recovers: Bool, stays_in_loop: Bool }
 
 data Guard {
   catches: List<Catch>,
@@ -37,6 +37,7 @@ fn Walker.attempt(edit self, body: [Statement], handlers: [Handler], cleanup: [S
   arrivals = @heap.arrivals_at(junction)
   before = copy @held
   var catches = List<Catch>(), recoveries = List<Arm>()
+  habits = @habits
   for handler in handlers {
     names = Set.of(handler.caught.flat_map(each => @exception_names(@peek(each))))
     recovery = @arm(walker => {
@@ -45,10 +46,12 @@ fn Walker.attempt(edit self, body: [Statement], handlers: [Handler], cleanup: [S
     })
 
     recovers = not recovery.flow.ends_program()
-    catches.push(Catch { names, recovers })
+    stays_in_loop = recovery.flow.can_proceed() or recovery.flow.exits.has(:next_round)
+    catches.push(Catch { names, recovers, stays_in_loop })
     if recovers { recoveries.push(recovery) }
   }
 
+  @habits = habits
   start = @events.size
   @guards.push(Guard { catches, has_cleanup: not cleanup.is_empty(), junction, start: before })
   if recoveries.is_empty() { @block(body) } else { @guarded_block(body, recoveries) }

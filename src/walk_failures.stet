@@ -21,6 +21,8 @@ fn Catch.expects(self, risk: Risk) -> Bool {
     .any(name => name != "Exception" and @names.has(name))
 }
 
+fn Catch.is_general(self) -> Bool { @names.has("Exception") or @names.has("BaseException") }
+
 // The depth of the outermost `try` that may catch it and carry on.
 fn Walker.catcher(self, risk: Risk) -> Int? {
   var found: Int? = none
@@ -28,7 +30,7 @@ fn Walker.catcher(self, risk: Risk) -> Int? {
     if guard.is_in_else { continue }
     for each in guard.catches {
       is_expected = each.expects(risk)
-      is_general = each.names.has("Exception") or each.names.has("BaseException")
+      is_general = each.is_general()
       counts = match risk.likelihood {
         :unlikely => is_expected
         :likely => is_expected or is_general

@@ -97,10 +97,15 @@ fn Walker.arm(edit self, walk: fn(edit Walker)) -> Arm {
 
 // The same for code that runs only if the condition holds.
 fn Walker.arm_where(edit self, condition: Condition, walk: fn(edit Walker)) -> Arm {
-  @arm(walker => {
+  was_for_visitor = @is_for_visitor
+  @is_for_visitor = was_for_visitor or condition.needs_visitor()
+  arm = @arm(walker => {
     walker.learn_from(condition)
     walk(edit walker)
   })
+
+  @is_for_visitor = was_for_visitor
+  arm
 }
 
 fn Walker.sometimes(edit self, walk: fn(edit Walker)) { @only_if(:unknown, walk) }

@@ -14,7 +14,16 @@ fn Walker.loop_while(edit self, site: Site, condition: Expression, body: [Statem
   test = @condition(condition)
   if test == never_holds { return }
   var each_test = copy test
-  round = @round([], condition, false, walker => {
+  inner = InnerLoop {
+    at: FileSite { file: @line.file, site },
+    line: @line,
+    rounds: :while_holds(test),
+    is_endless: test == :always,
+  }
+
+  round = @inner_round(inner, body, [], outer => outer.round([], condition, false, walker => {
+    if clues.suggests_draining(condition) { walker.habits.takes.push([]) }
+
     // What it compares in the first round may have changed by the next.
     if walker.is_close { each_test = walker.condition(condition) }
     walker.learn_from(test)
@@ -22,7 +31,7 @@ fn Walker.loop_while(edit self, site: Site, condition: Expression, body: [Statem
     if test.plain() is :is_large(refs) { walker.draining = refs }
     walker.block(body)
     walker.draining = draining
-  })
+  }))
 
   is_endless = test == :always and round.flow.exits.all(exit => exit is :next_round | :raise)
   @propose(site, @evidence_for_while(condition, is_endless, before), before)
@@ -38,6 +47,7 @@ fn Walker.loop_over(
   body: [Statement],
 ) {
   earlier_candidates = @candidates.size
+  line = @line
   sequence = @iterate(site, @evaluate(source))
   feeders = @paused_in(sequence)
   if not feeders.is_empty() or clues.suggests_endless(source) or not @is_limited(sequence) {
@@ -61,8 +71,24 @@ fn Walker.loop_over(
   rounds: Rounds = if is_for_visitors { :counted(:per_visitor) } else { @rounds_over(sequence) }
 
   before = @tally()
-  (round, position) =
-    @round_with_item(sequence, (walker, item) => walker.visit_item(site, target, item, body))
+  generators = @inner_loops.filter(each => sequence.refs.any(ref => ref.id == each.generator))
+  inner = InnerLoop {
+    at: FileSite { file: line.file, site },
+    line,
+    rounds,
+    is_endless: clues.suggests_endless(source)
+      or feeders.any(each => each.is_endless)
+      or generators.any(each => each.is_endless),
+  }
+
+  var position = paths.unknown
+  round = @inner_round(inner, body, generators, outer => {
+    walked =
+      outer.round_with_item(sequence, (walker, item) => walker.visit_item(site, target, item, body))
+    position = walked.1
+    walked.0
+  })
+
   @note_reading(sequence, reading_by(round))
   never_ends =
     feeders.any(feeder => feeder.is_endless) and not @is_in_pass and reading_by(round) is :finished

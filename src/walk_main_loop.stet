@@ -26,7 +26,11 @@ fn Walker.note_pacing(edit self, name: Str, call: Call) {
   is_frame = function is "tick" | "tick_busy_loop" | "flip" | "waitKey" | "imshow" | "swap_buffers"
     or name == "pygame.display.update"
   if is_frame { @frames_drawn += 1 }
-  if is_frame or function is "sleep" | "wait" | "delay" { @pauses += 1 }
+  if is_frame or function is "sleep" | "wait" | "delay" {
+    @pauses += 1
+    @habits.pauses += 1
+  }
+
   if name == "asyncio.sleep" { @async_pauses += 1 }
   if function == "sleep" and call.arguments.first()?.scalar is some(:number(seconds)) {
     @events.push(:sleep(seconds))
@@ -96,16 +100,21 @@ fn Walker.main_loop(edit self, site: Site, walk: fn(edit Walker)) {
   line = @line
   generator = if @has_yield(site) { @building.last()?.id } else { none }
   @add_candidate(site, :certain)
-  inner_loops = @loops.size
+  loops_before = @loops.size
   async_pauses = @async_pauses
+  inner_loops = @inner_loops.size
   var pass = @walk_pass(walk)
 
   // A loop around another main loop goes round only when that one ends.
   var pass_with_exits: List<Event>? = none
-  if @loops.size > inner_loops {
+  if @loops.size > loops_before {
     pass = [:branch(:unknown, pass, [])]
   } else if @is_in_pass and generator is none {
     pass_with_exits = @walk_pass(walk, survives_exits: true)
+  }
+
+  for edit inner in @inner_loops[inner_loops..] {
+    inner.outers.push(FileSite { file: line.file, site })
   }
 
   sleeps = pass.filter_map(event => if event is :sleep(seconds) { some(seconds) } else { none })
@@ -120,6 +129,7 @@ fn Walker.walk_pass(edit self, walk: fn(edit Walker), survives_exits: Bool = fal
   guards = @guards
   if not survives_exits { @guards.clear() }
   loop_depth = replace(edit @loop_depth, 0)
+  was_for_visitor = replace(edit @is_for_visitor, false)
   assigned = replace(edit @assigned, Set())
   iterating = replace(edit @iterating, [])
   calls_before_pass = @calls_before_pass
@@ -147,6 +157,7 @@ fn Walker.walk_pass(edit self, walk: fn(edit Walker), survives_exits: Bool = fal
   @guards = guards
   @whole_pass = whole_pass
   @loop_depth = loop_depth
+  @is_for_visitor = was_for_visitor
   @assigned = assigned
   @iterating = iterating
   @calls_before_pass = calls_before_pass

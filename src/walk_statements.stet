@@ -178,6 +178,7 @@ fn Walker.choose(edit self, test: Expression, yes: [Statement], no: [Statement])
   label = if @is_in_pass and @is_settled(test) { @label(test) } else { none }
   aliases = @aliases
   checked_for_item = @checked_for_item
+  habits = @habits
   first = @arm_where(condition, walker => {
     walker.narrow(test, holds: true)
     walker.assume(test)
@@ -186,11 +187,13 @@ fn Walker.choose(edit self, test: Expression, yes: [Statement], no: [Statement])
 
   @aliases = aliases
   @checked_for_item = checked_for_item
+  if_yes = replace(edit @habits, habits)
   second = @arm_where(condition.opposite(), walker => {
     walker.narrow(test, holds: false)
     walker.block(no)
   })
 
+  @habits = after_either(first, if_yes, second, @habits)
   is_branch = not first.flow.ends_program() and not second.flow.ends_program()
   start = @events.size
   @fork(@test_for_new_date(test, first, second) else condition, first, second)

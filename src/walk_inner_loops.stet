@@ -1,0 +1,121 @@
+// The loops inside a pass that may go on until closing, for all that the source shows.
+part of walk
+
+pub data InnerLoop {
+  at: FileSite,
+  line: Line,
+  rounds: Rounds,
+  is_endless: Bool,              // It has no way out but a failure.
+  generator: Id? = none,         // It goes round only as that one is read.
+  outers: List<FileSite> = [],   // the main loops around it
+  handed_over_at: Line? = none,  // the timer or the framework's frame that it's in
+}
+
+fn InnerLoop.is_in_main_loop(self) -> Bool { not @outers.is_empty() or @handed_over_at is not none }
+
+// What the code so far is sure to have done, if it gets this far.
+data Habits {
+  pauses: Int = 0,
+  takes: List<List<Ref>> = [],  // an item from each of these, where finding none would end the loop
+}
+
+// What's sure after an `if`, given what's sure after each arm.
+fn after_either(yes: Arm, if_yes: Habits, no: Arm, if_no: Habits) -> Habits {
+  if not yes.flow.can_proceed() { return if_no }
+  if not no.flow.can_proceed() { return if_yes }
+  Habits {
+    pauses: min(if_yes.pauses, if_no.pauses),
+    takes: if_yes.takes.filter(each => if_no.takes.has(each)),
+  }
+}
+
+fn Walker.note_taking(edit self, method: Str, callees: [Callee], call: Call) {
+  if not @is_in_pass
+      or @loops_around < 2
+      or not call.arguments.all(each => each.scalar is :number(_)) {
+    return
+  }
+
+  refs = callees.flat_map(each => if each is :method(owner, _) { owner.refs } else { [] })
+  kind = @kind_of(Value { refs })
+  takes = match method {
+    "get_nowait" | "popleft" => true
+    "pop" | "popitem" => kind is not none
+    "get" => kind != :dict and call.arguments.size + call.keywords.size > 0
+    else => false
+  }
+
+  dry = Risk { names: [queue_empty, "Empty", "IndexError", "KeyError"] }
+  carries_on = @guards[min(@guards_before_loop, @guards.size)..].any(guard => {
+    guard.catches.any(each => each.stays_in_loop and (each.expects(dry) or each.is_general()))
+  })
+
+  if takes and not carries_on { @habits.takes.push(refs) }
+}
+
+// Walks a round, and notes the loop if it's one of these. `inner` says what its head shows.
+fn Walker.inner_round(
+  edit self,
+  take inner: InnerLoop,
+  body: [Statement],
+  feeders: [InnerLoop],
+  walk: fn(edit Walker) -> Arm,
+) -> Arm {
+  pauses = @habits.pauses
+  outer_takes = replace(edit @habits.takes, [])
+  guards_before_loop = replace(edit @guards_before_loop, @guards.size)
+  is_for_visitors = inner.rounds is :counted(:per_visitor)
+    or inner.rounds is :while_holds(test) and test.needs_visitor()
+  was_for_visitor = @is_for_visitor
+  @is_for_visitor = was_for_visitor or is_for_visitors
+  round = walk(edit self)
+  @is_for_visitor = was_for_visitor
+  @guards_before_loop = guards_before_loop
+  takes = replace(edit @habits.takes, outer_takes)
+  only_drains = (takes + taken_until_empty(inner.rounds, round)).any(refs => empties(round, refs))
+  if not @is_in_pass or is_for_visitors or only_drains { return round }
+
+  inner.is_endless = inner.is_endless and not @has_way_out(body)
+  ends_with_visit =
+    was_for_visitor or round.flow.proceeds.needs_visitor() and not round.flow.exits.has(:next_round)
+  is_paced = @habits.pauses > pauses or not feeders.is_empty()
+  if not inner.is_endless and (ends_with_visit or not is_paced) { return round }
+
+  if @has_yield(inner.at.site) { inner.generator = @building.last()?.id }
+  for feeder in feeders {
+    @inner_loops.push(InnerLoop { ..feeder, generator: inner.generator })
+  }
+
+  @inner_loops.push(inner)
+  round
+}
+
+// As in `while not q.empty(): q.get()`.
+fn taken_until_empty(rounds: Rounds, round: Arm) -> List<List<Ref>> {
+  :while_holds(test) = rounds else return []
+  test.checks().filter(refs => events.has(round.events, event => {
+    event is :change(:remove, targets, _, _) and targets.any(ref => ref.is_among(refs))
+  }))
+}
+
+// Whether a round leaves less in a collection that it takes from.
+fn empties(round: Arm, refs: [Ref]) -> Bool {
+  not events.has(round.events, event => match event {
+    :make(id) => refs.any(ref => ref.id == id)
+    :change(:add, targets, _, _) => targets.any(ref => ref.is_among(refs))
+    else => false
+  })
+}
+
+// Whether a loop's body has a `break` or a `return` that isn't in a handler.
+fn Walker.has_way_out(self, block: [Statement], is_nested: Bool = false) -> Bool {
+  block.any(statement => match statement.action {
+    :leave(exit, _) => exit == :end_call or exit == :end_loop and not is_nested
+    :choose(_, first, second) | :attempt(first, _, second) =>
+      @has_way_out(first, is_nested) or @has_way_out(second, is_nested)
+    :managed(_, _, body, _) => @has_way_out(body, is_nested)
+    :loop_while(_, _, body) | :loop_over(_, _, _, body) => @has_way_out(body, is_nested: true)
+    :continued(position) => @has_way_out(@sources[@line.file].tree.deep_blocks[position], is_nested)
+    else => false
+  })
+}
