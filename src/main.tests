@@ -1631,3 +1631,72 @@ test "a loop that empties a queue, or lasts while a visitor stays, isn't refused
     expect run_command("piece.py {rates}") == CommandResult { stdout }
   })
 }
+
+test "a slow timer's removal doesn't cancel a faster one's addition" with scenarios {
+  python = """
+    import pyglet
+    import sensor
+    jobs = []
+    greetings = []
+    def update(dt):
+        jobs.append(dt)
+        if sensor.new_visitor():
+            greetings.append(sensor.read())
+    def work(dt):
+        if jobs:
+            jobs.pop(0)
+        if greetings:
+            greetings.pop(0)
+    pyglet.clock.schedule_interval(update, 1 / 30)
+    pyglet.clock.schedule_interval(work, 0.5)
+    pyglet.app.run()
+    """
+  stdout = """
+    Main loop: piece.py:14, piece.py:15
+    {heading}
+
+    1. jobs (list, piece.py:3)
+       about 513,216,000 items at closing, gaining 2,592,000 a day
+       piece.py:6 adds every frame: jobs.append(dt)
+       piece.py:11 removes at intervals: jobs.pop(0)
+       What's taken out only sometimes is set only against what's added along with it.
+
+    Bounded: greetings
+    Imported but not read: pyglet, sensor
+
+    """
+  with_piece(python, () => {
+    expect run_command("piece.py {rates}") == CommandResult { exit_code: 1, stdout }
+  })
+}
+
+test "a thread that adds faster than the main loop removes is ranked" with scenarios {
+  python = """
+    import queue, threading, time
+    import sensor
+    samples = queue.Queue()
+    def listen():
+        while True:
+            samples.put(sensor.read())
+            time.sleep(0.01)
+    threading.Thread(target=listen).start()
+    while True:
+        sensor.draw(samples.get())
+        time.sleep(1 / 30)
+    """
+  stdout = """
+    Main loop: piece.py:9, piece.py:5
+    {heading}
+
+    1. samples (queue, piece.py:3)
+       about 1,197,504,000 items at closing, gaining 6,048,000 a day
+       piece.py:6 adds at intervals: samples.put(sensor.read())
+       piece.py:10 removes every frame: sensor.draw(samples.get())
+
+    Imported but not read: sensor
+
+    """
+  with_piece(python, () => {
+    expect run_command("piece.py {rates}") == CommandResult { exit_code: 1, stdout }
+  })
+}
