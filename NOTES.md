@@ -26,6 +26,7 @@ None.
 15. A restart never raises a ceiling, and what's bounded stays bounded.
 16. A restart never levels off what the program may load again.
 17. Giving one name a new list never trims the list that another still holds.
+18. A removal that can't keep up never bounds a collection.
 
 ## Other rules that a user would notice
 **The season**
@@ -50,7 +51,25 @@ None.
   visitor condition, if it has a way out.
 - It only empties a queue if it takes from one in each round, puts nothing back, and ends when that's
   empty. A `get()` that waits for the next item doesn't end it.
-- A thread or a timer that waits a second or more in each round goes at that pace, not at `--fps`.
+
+**Timers and threads**
+- The main thread's own loop goes at `--fps`. So does a framework's `draw` or `update`, and a
+  `schedule` with no delay. With none of those, the fastest timer or thread stands in for it, and so
+  does any that ties. That one goes at `--fps` too, unless it waits a second or more.
+- Every other goes at the pace of its wait, or at `--fps` if it shows none. Where that's not `--fps`,
+  its lines say "at intervals". A thread that shows no wait "adds only sometimes", so its count is
+  "up to".
+- A round's sleeps are added up. What it adds goes by those that nothing skips, and what it removes
+  goes by the longest that a round can wait once the collection is large. A timeout, as in
+  `stop.wait(5)`, may end early, so it slows only the removals.
+- A removal that's sure to come in each round bounds a collection if it keeps up with all that's
+  added. Several loops may keep up between them. One that can't keep up happens only sometimes, and
+  takes nothing off the count. But the main loop's own removals are always taken off.
+- A thread isn't sure to keep up if it has a `break` or a `return`, is started under an `if`, or
+  sleeps for a time that isn't known.
+- A removal has to keep up with the waits as they're written too, and with all the threads that a
+  loop of known length starts. If it doesn't, it happens only sometimes, even in the main loop.
+- `len(a) == 100` isn't a size check in a loop that's slower than the one that adds.
 
 **Rates**
 - A condition, a loop or a callback is for each visitor if its names have a word such as visitor,
@@ -103,8 +122,8 @@ None.
   `list` or its like, is sure to read it to its end. So may `map` and a generator expression.
 - A `with` catches failures if the program's own `__exit__` may return true, or its generator has a
   handler around the `yield`.
-- A removal in a callback or another thread happens only sometimes, but a thread that empties a
-  collection in every round bounds it.
+- A removal in a callback happens only sometimes. A timer or a thread that empties a collection in
+  every round bounds it, however slow it is.
 - A check on one collection's size counts for another when the two are in step: they gain the same
   number of items under the same conditions, and lose them likewise. Otherwise the removal happens
   only sometimes. `del ys[:len(xs) - 300]` is such a check too.
@@ -165,6 +184,7 @@ None.
   can fall in one stay. A remainder of anything but a steady counter holds every time.
 - If a reset leaves more items than the collection started with, as `a = a[-10:]` does, those count
   in place of its starting size.
+- In a loop that's faster than `--fps`, a stay is still rounded up to whole frames.
 - A counter that first starts lower than it starts again has a longer first period, which is the stay.
 - A loop that runs between the adding and the dropping may meet one more pass's items. That counts
   toward the ceiling of what the loop adds to.

@@ -23,7 +23,12 @@ pub type Chance =
 pub data Share { part: Amount, whole: Int } where part <= whole and whole >= 1
 
 // How many times a loop goes round.
-pub type Count = exactly(Amount) | at_most(Amount) | per_visitor | unknown
+pub type Count =
+  | exactly(Amount)
+  | at_most(Amount)
+  | per_visitor
+  | in_season(Amount)  // by a clock of its own, however many passes there are
+  | unknown
 
 // How many times some steps run before closing, and in how many of those a visitor arrives.
 // `rounds` is how many times they're repeated within a pass.
@@ -83,6 +88,39 @@ pub fn growth(steps: [Step], passes: Runs) -> Growth {
     items: plus(balance.surplus(passes), balance.unmeasured),
     is_open_ended: balance.unmeasured > 0,
   }
+}
+
+// A loop that runs beside the others, and the fewest rounds that it makes in the season.
+pub data Pull { round: List<Step>, rounds: Amount }
+
+// Whether what these loops are sure to take out, less what they add, covers all that the passes
+// gain.
+pub fn keeps_up(others: [Pull], steps: [Step], passes: Runs) -> Bool {
+  // The harm that this prevents: a removal that's slower than the additions never bounds anything.
+  claim if result {
+    surviving_additions(steps, passes.exact())
+      <= others.sum(each => sure_removals(each.round) * each.rounds)
+  }
+
+  gain = growth(steps, passes) catch TooMany(_) { return false }
+  var spare: i128 = 0
+  for at, each in others {
+    invariant 0 <= spare <= others[..at].sum(other => sure_removals(other.round) * other.rounds)
+
+    spare += each.spare(passes)
+  }
+
+  not gain.is_open_ended and 0 < gain.items <= spare
+}
+
+// A count that's too large is no help.
+fn Pull.spare(self, passes: Runs) -> Amount {
+  claim result <= sure_removals(@round) * @rounds
+
+  runs = Runs { total: @rounds, visits: min(passes.visits, @rounds) }
+  balance = (weigh_unless_reset(@round, runs) catch TooMany(_) { none }) else return 0
+  removed = times(balance.removed, @rounds) catch TooMany(_) { 0 }
+  max(removed - balance.added, 0)
 }
 
 pub fn always_resets(steps: [Step]) -> Bool {
@@ -273,13 +311,18 @@ fn weigh_loop(count: Count, body: [Step], runs: Runs) -> Balance {
       may_miss_visitors: runs.may_miss_visitors,
     }
     :per_visitor => runs.only(runs.visits)
+    :in_season(total) => Runs { ..runs, total, visits: min(runs.visits, total) }
     :unknown => runs
   }
 
   inner = weigh_unless_reset(body, body_runs) else return Balance {}
   match count {
     :exactly(rounds) => Balance { ..inner, removed: times(inner.removed, rounds) }
-    :at_most(_) | :per_visitor => Balance { ..inner, removed: 0, added: inner.surplus(body_runs) }
+    :at_most(_) | :per_visitor | :in_season(_) => Balance {
+      ..inner,
+      removed: 0,
+      added: inner.surplus(body_runs),
+    }
     :unknown => Balance { unmeasured: plus(inner.surplus(body_runs), inner.unmeasured) }
   }
 }

@@ -128,6 +128,7 @@ type RatedSketch =
   | under(Rate, List<RatedSketch>, List<RatedSketch>)
   | twice(Bool, List<RatedSketch>)
   | for_each_visitor(List<RatedSketch>)
+  | by_its_own_clock(Few, List<RatedSketch>)
 
 // What's around some steps. How many visitors a rate lets through is only an estimate, so a real
 // season is held to the projection only if no further rate depends on that.
@@ -155,6 +156,8 @@ fn rated_steps(sketches: [RatedSketch], around: Nesting = :no_rate) -> List<Step
     :twice(is_sure, body) =>
       Step.repeat(if is_sure { :exactly(2) } else { :at_most(2) }, rated_steps(body, around))
     :for_each_visitor(body) => Step.repeat(:per_visitor, rated_steps(body, for_visitors))
+    :by_its_own_clock(rounds, body) =>
+      Step.repeat(:in_season(rounds), rated_steps(body, :an_estimate))
   })
 }
 
@@ -198,6 +201,7 @@ fn Show.play(edit self, steps: [Step], block: List<Int> = [], rounds: Int = 1) {
           :exactly(n) => n
           :at_most(n) => if is_chosen { n } else { 0 }
           :per_visitor => if @has_visitor { 1 } else { 0 }
+          :in_season(n) => if earlier == 0 { n } else { 0 }
           :unknown => panic("a loop of unknown length has no upper limit")
         }
 

@@ -64,6 +64,7 @@ spec fn loop_body(count: Count, often: Often) -> Often {
       may_miss_visitors: often.may_miss_visitors,
     }
     :per_visitor => some_of(often, often.visits)
+    :in_season(total) => Often { ..often, total, visits: min(often.visits, total) }
     :unknown => often
   }
 }

@@ -13,10 +13,12 @@ test "a thread's loop goes at its own pace" {
   expect looping(poller, "if a: a.pop()") == ""
 }
 
-test "another thread's removal happens only sometimes, but draining it bounds a list" {
+test "a thread that keeps up with a list bounds it, and so does a slow one that drains it" {
   worker = imports
     + "class Worker(threading.Thread):\n  def run(self):\n    while True:\n      WORK\nWorker().start()"
-  expect looping(worker.replace("WORK", "a.pop()"), "a.append(1)") == "a 864"
+  expect looping(worker.replace("WORK", "a.pop()"), "a.append(1)") == ""
+  expect looping(worker.replace("WORK", "a.pop()"), "a.append(1); a.append(2)") == "a 1728"
+  expect looping(worker.replace("WORK", "if ready(): a.pop()"), "a.append(1)") == "a 864"
   expect looping(worker.replace("WORK", "while a: a.pop()"), "a.append(1)") == ""
 }
 

@@ -7,6 +7,7 @@ import ./fates { Scene }
 import ./heap { Line }
 import ./ledger { Restart }
 import ./notes
+import ./paces
 import ./paths { Path, Paths }
 import ./schedules { Cycle }
 import ./season { Season, whole_frames }
@@ -396,7 +397,7 @@ fn Tally.in_loop(edit self, rounds: Rounds, body: [Event], round: Path, place: W
     :exactly(count) | :at_most(count) =>
       inner.rounds = times(place.rounds, @off_peak(rounds, body) else count)
     :per_visitor => inner = place.where_it(:visitor, true)
-    :unknown => {
+    :in_season(_) | :unknown => {
       if may_lengthen(rounds, round, @scene.known(), @season, @swelling) { fail Endless {} }
       @is_open_ended = true
       inner.rounds = times(place.rounds, @off_peak(rounds, body) else @sizes.average(rounds) else 1)

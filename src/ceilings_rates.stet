@@ -32,13 +32,17 @@ fn Tally.start_of(self, loop_at: Int) -> Within {
   place = Within { loop_at, passes: @frames }
   match @scene.writes.loops[loop_at].pace {
     :callback(condition) => place.where_it(condition, true)
-    :background(some(sleep)) if sleep >= 1.0 => Within { ..place, passes: @ticks(sleep) }
+    :background(beat) => {
+      is_lead = paces.is_lead(beat, @scene.writes.loops, @season)
+      passes = @ticks(paces.adding_wait(beat, is_lead, @season) else return place)
+      Within { ..place, passes: if is_lead { min(passes, @frames) } else { passes } }
+    }
     else => place
   }
 }
 
 fn Tally.ticks(self, period: F64) -> Amount {
-  min(whole_frames(F64(@frames) / @season.frames_in(period)), @frames)
+  whole_frames(F64(@frames) / @season.frames_in(period))
 }
 
 fn Tally.passes_in(self, place: Within) -> Amount {

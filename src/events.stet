@@ -96,6 +96,23 @@ pub fn narrowed(block: [Event], is_chosen: fn(Event) -> Bool) -> (List<Event>, B
 
 pub type Pace =
   | main
-  | frames                     // A framework calls it in each frame.
-  | background(seconds: F64?)  // It runs beside the main loop, and sleeps this long in each round.
-  | callback(Condition)        // It may never be called.
+  | frames               // A framework calls it in each frame.
+  | background(Beat)     // It's a timer, or it runs beside the main loop.
+  | callback(Condition)  // It may never be called.
+
+// What the source shows of how often a timer or a thread goes round, in seconds.
+pub data Beat {
+  is_timer: Bool,
+  // a timer's delay if it's given by position, or the longest sleep that nothing skips
+  stated: F64?,
+  shortest: F64?,
+  always_waits: Bool = true,
+  longest_delay: F64 = 0.0,       // that a timer is set for
+  may_stop: Bool = false,         // It's a thread that has a way out, or that may not be started.
+  started_by: List<Rounds> = [],  // the loops around the line that starts it
+}
+
+// One that stands in for the main loop goes at `--fps`, unless it states a second or more.
+pub fn Beat.long_wait(self) -> F64? {
+  if @stated is some(seconds) and seconds >= 1.0 { seconds } else { none }
+}

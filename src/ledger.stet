@@ -2,13 +2,15 @@
 // are settled as they would be once that collection is large.
 part ledger_copies
 part ledger_members
+part ledger_paces
 part ledger_shares
 part ledger_timers
 
-import ./balance { Amount, Chance, Count, Share, Step }
-import ./events { Change, Event, Loop, Rounds }
+import ./balance { Amount, Chance, Count, Pull, Share, Step }
+import ./events { Beat, Change, Event, Loop, Rounds }
 import ./heap { Line, Place }
 import ./members { Members, Mention, Reach }
+import ./paces
 import ./paths { Path }
 import ./season { Season }
 import ./shares
@@ -58,6 +60,7 @@ type Ledger {
   loops: [Loop],
   focus: Focus? = none,
   counts_exits: Bool = false,  // of the main loops that are started again
+  pacing: Pacing = :usual,
   wanted: Involvement = :certainly,
   meets_every_size: Bool = false,
   has_exact_check: Bool = false,
@@ -97,17 +100,18 @@ pub fn account(
   if ledger.gain(with_exits.pass) > ledger.gain(usual.pass) { with_exits } else { usual }
 }
 
-fn Ledger.plain_account(self) -> Account {
+fn Ledger.plain_account(self) -> (Account, List<Part>) {
   var ledger = copy self
-  var pass = ledger.all_loops()
+  var parts = ledger.parts()
 
   // `len(trail) == 100` is a size check only if the collection can't step over that size.
-  if ledger.has_exact_check and balance.gains_at_most_one(pass) {
+  if parts.any(part => part.has_exact_check) and @cannot_step_over(parts) {
     ledger = Ledger { ..self, meets_every_size: true }
-    pass = ledger.all_loops()
+    parts = ledger.parts()
   }
 
-  Account { pass: ledger.with_dates_once(pass), entries: in_source_order(ledger.entries) }
+  pass = ledger.with_dates_once(@together(parts))
+  (Account { pass, entries: in_source_order(ledger.entries) }, parts)
 }
 
 fn in_source_order(entries: Set<Entry>) -> List<Entry> {
@@ -120,52 +124,13 @@ fn Ledger.with_dates_once(self, pass: [Step]) -> List<Step> {
   dates = Set.of(@date_writes)
   if dates.size == @date_writes.size { return copy pass }
   var undated = Ledger { ..self, leaves_out_dates: true }
-  var once = undated.all_loops()
+  var once = @together(undated.parts())
   for (_, ticks) in dates { once += branch(:limited(ticks), [:add], []) }
   if @gain(once) < @gain(pass) { once } else { copy pass }
 }
 
 fn Ledger.gain(self, pass: [Step]) -> Amount {
   balance.growth(pass, @season.passes()).items catch balance.TooMany(_) { Int.max_value() }
-}
-
-fn Ledger.all_loops(edit self) -> List<Step> {
-  loops = @loops
-  has_rivals = loops.count(each => each.pace == :main) > 1
-    and loops.count(each => each.pace == :main and not @pass(each.pass, :every_frame).is_empty())
-      > 1
-  @entries.clear()
-  @date_writes.clear()
-  loops.flat_map(each => @share_of_frame(each, has_rivals))
-}
-
-// If several main loops change the collection, there's no telling which the program is in.
-fn Ledger.share_of_frame(edit self, each: Loop, has_rivals: Bool) -> List<Step> {
-  pass = if @counts_exits and each.pass_with_exits is some(other) {
-    other[..]
-  } else {
-    each.pass[..]
-  }
-
-  match each.pace {
-    :main if has_rivals => @pass_when(:unknown, pass)
-    :main | :frames => @pass(pass, :every_frame)
-    :callback(condition) => @pass_when(condition, pass)
-    :background(sleep) => {
-      steps = match sleep {
-        some(seconds) if seconds < 1.0 => branch(:unknown, @pass(pass, :every_frame), [])
-        some(seconds) => @pass_when(:timer(seconds, []), pass)
-        none => @pass_when(:unknown, pass)
-      }
-
-      // However slowly it goes round, a reset in every round keeps up with anything.
-      if steps is [:branch(_, round, _)] and balance.always_resets(round) {
-        [:reset]
-      } else {
-        steps
-      }
-    }
-  }
 }
 
 fn Ledger.pass_when(edit self, condition: Condition, pass: [Event]) -> List<Step> {
@@ -410,7 +375,7 @@ fn Ledger.repeat(edit self, rounds: Rounds, body: [Event], outer: Frequency) -> 
     _ if odds.is_certainly(true) => :once_large
     :exactly(_) => :every_frame
     :per_visitor => :for_each_visitor
-    :at_most(_) | :unknown => :sometimes
+    :at_most(_) | :in_season(_) | :unknown => :sometimes
   })
 
   could_leave = replace(edit @can_leave_loop, false)

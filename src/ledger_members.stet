@@ -13,7 +13,7 @@ data Focus {
 data Group { added: List<Path>, reach: Reach }
 
 fn Ledger.account(self) -> Account {
-  together = @plain_account()
+  together = @paced_account()
   if @members.are_as_one() { return together }
 
   var entries = Set<Entry>(), open = List<Path>(), growing = List<Path>()
@@ -68,7 +68,7 @@ fn Ledger.account_for(self, take focus: Focus) -> Account {
     else => false
   }))
 
-  Ledger { ..self, focus, loops }.plain_account()
+  Ledger { ..self, focus, loops }.paced_account()
 }
 
 // Returns the lines that bear on it, unless it grows.

@@ -70,6 +70,18 @@ pub fn Season.ticks(self, period_seconds: F64) -> Amount {
   (F64(@days() * seconds_per_day) / period_seconds).round().to_int_clamped(1, @frames())
 }
 
+// The same for a loop with this wait, however short.
+pub fn Season.rounds(self, wait: F64) -> Amount {
+  (F64(@days() * seconds_per_day) / wait).round().to_int_clamped(1, Int.max_value())
+}
+
+// The same, counting one that closing cuts short.
+pub fn Season.rounds_begun(self, wait: F64) -> Amount {
+  whole_frames(F64(@days() * seconds_per_day) / wait)
+}
+
+pub fn Season.frame_seconds(self) -> F64 { 1000.0 / F64(@fps.units) }
+
 pub fn Season.frames_in(self, seconds: F64) -> F64 { seconds * F64(@fps.units) / 1000.0 }
 
 // Rounds up, but not for the error in a float, as in 0.1 * 30.

@@ -129,7 +129,7 @@ fn Sizes.added_by(edit self, event: Event) -> Map<Id, Count> {
 fn most(count: Count) -> Int? {
   match count {
     :exactly(n) | :at_most(n) => n
-    :per_visitor | :unknown => none
+    :per_visitor | :in_season(_) | :unknown => none
   }
 }
 

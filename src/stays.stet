@@ -7,6 +7,7 @@ import ./fates { Doubt, Drop, Follower, Gauge, Limit, Scene }
 import ./heap { Line }
 import ./keepers
 import ./notes { Item, Spot }
+import ./paces
 import ./paths { Path, Paths }
 import ./schedules { Span }
 import ./season { Season, whole_frames }
@@ -126,9 +127,19 @@ fn frames_in_pass(scene: Scene, season: Season, loop_at: Int) -> F64? {
   match loops[loop_at].pace {
     :main if do_others_add and loops.count(each => each.pace == :main) > 1 => none
     :main | :frames => 1.0
-    :background(some(sleep)) if sleep >= 1.0 or do_others_add => max(season.frames_in(sleep), 1.0)
-    :background(_) if not do_others_add => 1.0
-    :background(_) | :callback(_) => none
+    :background(beat) => {
+      if do_others_add and beat.may_stop and beat.stated is none { return none }
+      is_lead = paces.is_lead(beat, loops, season)
+      wait = if do_others_add {
+        paces.removing_wait(beat, loops[loop_at].pass, is_lead)
+      } else {
+        paces.adding_wait(beat, is_lead, season)
+      }
+
+      frames = season.frames_in(wait else return 1.0)
+      if not frames.is_finite() { none } else if is_lead { max(frames, 1.0) } else { frames }
+    }
+    :callback(_) => none
   }
 }
 

@@ -37,13 +37,14 @@ part walk_unweighed
 import math
 import ./bounds { Bounds }
 import ./clues
-import ./events { Change, Event, Failure, Loop, Pace, Rounds }
+import ./events { Beat, Change, Event, Failure, Loop, Pace, Rounds }
 import ./grain { Grain }
 import ./heap {
   Code, Form, Heap, Junction, Line, Object, Origin, Place, Reading, bases_field, handed_over, items,
 }
 import ./names
 import ./notes { Act, Copied, Item, Note, Order, Part, Spot }
+import ./paces
 import ./paths { Path, Paths, Sequence, Way }
 import ./shares
 import ./stamps { Stamp }
@@ -171,6 +172,8 @@ type Walker {
   async_pauses: Int = 0,
   handovers: List<Handover> = [],
   is_in_thread: Bool = false,
+  start: Start = Start {},
+  ways_out: Int = 0,       // of the main loops, short of ending the program
   waits_at: Line? = none,  // a call such as `root.mainloop()`
 
   // The search for inner loops that may be the real ones.

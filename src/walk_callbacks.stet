@@ -2,7 +2,22 @@
 part of walk
 
 // `pace` is none for a thread, which runs once and may have a main loop of its own.
-data Handover { callee: Callee, call: Call, pace: Pace?, frame: Id, line: Line }
+data Handover { callee: Callee, call: Call, pace: Pace?, frame: Id, line: Line, start: Start }
+
+// What's around the code that starts a thread or a timer.
+data Start { loops: List<Rounds> = [], is_in_doubt: Bool = false }
+
+fn Handover.goes_by_frames(self) -> Bool {
+  @pace == :frames or @pace is some(:background(beat)) and beat.long_wait() is none
+}
+
+// The threads that an `if` has started, after so many, may never run.
+fn Walker.doubt_threads(edit self, handovers: Int, loops: Int) {
+  for edit each in @handovers[handovers..] { each.start.is_in_doubt = true }
+  for edit each in @loops[loops..] {
+    if edit each.pace is :background(beat) { beat.may_stop = true }
+  }
+}
 
 // Deals with any of the program's functions among the arguments of an outside call.
 fn Walker.hand_over(edit self, name: Str, call: Call) {
@@ -13,20 +28,26 @@ fn Walker.hand_over(edit self, name: Str, call: Call) {
   }
 
   for at, argument in call.arguments + call.keywords.values() {
-    for callee in @callees_in(argument).filter(each => each.may_be_hook()) {
+    callees = @callees_in(argument).filter(each => each.may_be_hook())
+
+    // A loop over several functions starts each of them once.
+    start = copy @start
+    if callees.size > 1 { @start.loops.clear() }
+    for callee in callees {
       later = @passed_along(outside, call, at, callee)
       match outside {
         "register" if name == "atexit.register" => {}
         "Thread" | "Process" | "submit" | "to_thread" | "run_in_executor" =>
           @run_later(callee, later, none)
-        "schedule" | "schedule_interval" =>
-          @run_later(callee, later, timer_pace(delay_in(outside, call)))
-        "FuncAnimation" => @run_later(callee, later, :frames)
+        "schedule" | "schedule_interval" | "FuncAnimation" =>
+          @run_later(callee, later, timer_pace(outside, call))
         "after" | "ontimer" | "Timer" | "call_later" =>
-          @run_after_delay(callee, later, timer_pace(delay_in(outside, call)))
+          @run_after_delay(callee, later, timer_pace(outside, call))
         else => @add_callback(callee, later, outside)
       }
     }
+
+    @start = start
   }
 }
 
@@ -36,15 +57,22 @@ fn Callee.may_be_hook(self) -> Bool {
     or self is :method(_, name) and name is "append" | "appendleft" | "add" | "put" | "put_nowait"
 }
 
-// The seconds that a timer is set for.
-fn delay_in(timer: Str, call: Call) -> F64? {
+// With no delay, `schedule` calls its function in each frame.
+fn timer_pace(timer: Str, call: Call) -> Pace {
   at = if timer is "after" | "Timer" | "call_later" { 0 } else { 1 }
-  :number(delay) = (try call.arguments.get(at)).scalar else return none
-  if timer is "after" | "ontimer" { delay / 1000.0 } else { delay }
+  unit = if timer is "after" | "ontimer" | "FuncAnimation" { 1000.0 } else { 1.0 }
+  stated = seconds_in(call.arguments.get(at), unit)
+  named = ["interval", "timeout", "delay", "ms", "t"].filter_map(
+    name => seconds_in(call.keywords.get(name), unit)
+  )
+  delay = stated else named.first()
+  if delay is none and timer == "schedule" { return :frames }
+  :background(Beat { is_timer: true, stated, shortest: delay, longest_delay: delay else 0.0 })
 }
 
-fn timer_pace(delay: F64?) -> Pace {
-  if delay is some(seconds) and seconds >= 1.0 { :background(seconds) } else { :frames }
+fn seconds_in(delay: read Value?, per_second: F64) -> F64? {
+  :number(number) = (try delay).scalar else return none
+  if number > 0.0 { number / per_second } else { none }
 }
 
 // A timer that goes off once makes a loop only if its function sets it again.
@@ -60,7 +88,7 @@ fn Walker.run_after_delay(edit self, callee: Callee, later: Call, take pace: Pac
     var call = copy later
     for edit each in call.arguments { each = older_than(first_round, each) }
     for _, edit each in call.keywords { each = older_than(first_round, each) }
-    @register(callee, call, pace)
+    @register(callee, call, pace, sets_itself: true)
   } else {
     @emit_branch(:unknown, once.events, [])
     @held = @either_of(copy @held, once.held)
@@ -99,12 +127,13 @@ fn Walker.run_later(edit self, callee: Callee, call: Call, pace: Pace?) {
   }
 }
 
-fn Walker.register(edit self, callee: Callee, call: Call, pace: Pace?) {
-  is_known = @handovers.any(each => match (each.callee, callee) {
+// A timer that `sets_itself` is one loop, whichever of its lines sets it.
+fn Walker.register(edit self, callee: Callee, call: Call, pace: Pace?, sets_itself: Bool = false) {
+  known = @handovers.find_where(each => match (each.callee, callee) {
     (:function(a, a_receivers), :function(b, b_receivers)) => {
       @code_of(@unwrapped(a)) == @code_of(@unwrapped(b))
         and a_receivers.map(ref => ref.id) == b_receivers.map(ref => ref.id)
-        and each.pace == pace
+        and (each.pace == pace or sets_itself and are_alike(each.pace, pace))
         and match pace {
           none => each.call.without_paths() == call.without_paths()
           some(:callback(_)) =>
@@ -115,9 +144,24 @@ fn Walker.register(edit self, callee: Callee, call: Call, pace: Pace?) {
     else => false
   })
 
-  if not is_known {
-    @handovers.push(Handover { callee, call, pace, frame: @frame, line: @line })
+  at = known else return @handovers.push(Handover {
+    callee,
+    call,
+    pace,
+    frame: @frame,
+    line: @line,
+    start: @start,
+  })
+
+  if edit @handovers[at].pace is some(:background(beat)) and pace is some(:background(other)) {
+    beat.shortest = [beat.shortest, other.shortest].filter_map(each => each).min()
+    beat.longest_delay = max(beat.longest_delay, other.longest_delay)
   }
+}
+
+fn are_alike(a: Pace?, b: Pace?) -> Bool {
+  (a, b) is (some(:background(first)), some(:background(second)))
+    and first.long_wait() == second.long_wait()
 }
 
 // The program's own objects that a timer is given, apart from those that its rounds make.
@@ -165,6 +209,7 @@ fn Walker.run_handovers(edit self) {
     @frame = handover.frame
     @line = handover.line
     @flow = Flow {}
+    @start = handover.start
     if handover.pace is some(pace) {
       (callee, call) = (@kept_callee(handover.callee), @kept_call(handover.call))
       inner_loops = @inner_loops.size
@@ -173,7 +218,9 @@ fn Walker.run_handovers(edit self) {
         for edit inner in @inner_loops[inner_loops..] { inner.handed_over_at = handover.line }
       }
 
-      @loops.push(Loop { line: handover.line, pace, pass })
+      var each = Loop { line: handover.line, pace, pass }
+      if edit each.pace is :background(beat) { beat.started_by = handover.start.loops }
+      @loops.push(each)
     } else {
       @is_in_thread = true
       _ = @run(handover.callee, handover.call)

@@ -55,6 +55,7 @@ fn Walker.leave(edit self, exit: Exit) {
     @go_to_guards(guard => exit == :raise or guard.has_cleanup)
   }
 
+  if exit is :end_loop | :end_call and @is_in_pass and exits.is_empty() { @ways_out += 1 }
   if exit is :end_loop | :end_call and @loop_depth > 0 { @events.push(:leave_loop) }
   @flow = @flow.then(Flow { proceeds: never_holds, exits })
 }

@@ -82,6 +82,7 @@ fn Walker.loop_over(
   }
 
   var position = paths.unknown
+  @start.loops.push(rounds)
   round = @inner_round(inner, body, generators, outer => {
     walked =
       outer.round_with_item(sequence, (walker, item) => walker.visit_item(site, target, item, body))
@@ -89,6 +90,7 @@ fn Walker.loop_over(
     walked.0
   })
 
+  _ = @start.loops.pop()
   @note_reading(sequence, reading_by(round))
   never_ends =
     feeders.any(feeder => feeder.is_endless) and not @is_in_pass and reading_by(round) is :finished

@@ -34,6 +34,27 @@ fn Walker.note_pacing(edit self, name: Str, call: Call) {
   if name == "asyncio.sleep" { @async_pauses += 1 }
   if function == "sleep" and call.arguments.first()?.scalar is some(:number(seconds)) {
     @events.push(:sleep(seconds))
+  } else if (@is_in_thread or name == "asyncio.sleep")
+      and longest_wait(name, function, call) is some(seconds) {
+    @emit_branch(:unknown, [:sleep(seconds)], [])
+  }
+}
+
+// Of a wait that may end sooner, or whose length isn't known. It may be infinite.
+fn longest_wait(name: Str, function: Str, call: Call) -> F64? {
+  given = if call.arguments.is_empty() {
+    try call.keywords.get("timeout")
+  } else {
+    call.arguments[0]
+  }
+
+  limit = given.bounds.high
+  if limit <= 0.0 { return none }
+  match function {
+    "wait" | "delay" if name.starts_with("pygame.") => limit / 1000.0
+    "wait" | "sleep" => limit
+    "tick" | "tick_busy_loop" if given.scalar is :number(rate) => 1.0 / rate
+    else => none
   }
 }
 
@@ -88,7 +109,7 @@ fn Walker.add_candidate(edit self, site: Site, evidence: Evidence) {
 fn Walker.choose_main_loops(edit self) {
   candidates = replace(edit @candidates, [])
   has_certain = candidates.any(candidate => candidate.rules_out_others(:certain))
-    or @handovers.any(handover => handover.pace == :frames)
+    or @handovers.any(handover => handover.goes_by_frames())
   for at, candidate in candidates {
     if candidate.evidence != :possible or not has_certain and at == candidates.size - 1 {
       @chosen_loops.add(candidate.at)
@@ -102,6 +123,7 @@ fn Walker.main_loop(edit self, site: Site, walk: fn(edit Walker)) {
   @add_candidate(site, :certain)
   loops_before = @loops.size
   async_pauses = @async_pauses
+  ways_out = @ways_out
   inner_loops = @inner_loops.size
   var pass = @walk_pass(walk)
 
@@ -117,9 +139,14 @@ fn Walker.main_loop(edit self, site: Site, walk: fn(edit Walker)) {
     inner.outers.push(FileSite { file: line.file, site })
   }
 
-  sleeps = pass.filter_map(event => if event is :sleep(seconds) { some(seconds) } else { none })
   is_beside_others = @is_in_thread or @async_pauses > async_pauses
-  pace: Pace = if is_beside_others { :background(sleeps.max()) } else { :main }
+  pace: Pace = if is_beside_others {
+    may_stop = @start.is_in_doubt or @ways_out > ways_out
+    :background(Beat { ..paces.of_thread(pass), may_stop, started_by: @start.loops })
+  } else {
+    :main
+  }
+
   @loops.push(Loop { line, pace, pass, generator, pass_with_exits })
 }
 

@@ -179,6 +179,7 @@ fn Walker.choose(edit self, test: Expression, yes: [Statement], no: [Statement])
   aliases = @aliases
   checked_for_item = @checked_for_item
   habits = @habits
+  (handovers, loops) = (@handovers.size, @loops.size)
   first = @arm_where(condition, walker => {
     walker.narrow(test, holds: true)
     walker.assume(test)
@@ -195,6 +196,7 @@ fn Walker.choose(edit self, test: Expression, yes: [Statement], no: [Statement])
 
   @habits = after_either(first, if_yes, second, @habits)
   is_branch = not first.flow.ends_program() and not second.flow.ends_program()
+  if is_branch { @doubt_threads(handovers, loops) }
   start = @events.size
   @fork(@test_for_new_date(test, first, second) else condition, first, second)
   if not is_branch or @events.size == start { return }
