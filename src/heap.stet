@@ -79,6 +79,7 @@ pub type Heap {
   arrivals: Map<Junction, Map<Place, Arrival>> = Map(),
   moved: Map<Junction, Set<Place>> = Map(),  // the places that each loop assigns
   pub readonly strays: Strays = Map(),
+  twins: Set<Id> = Set(),
   pub readonly revision: Int = 0,
 }
 
@@ -112,18 +113,26 @@ fn Heap.twin_for(edit self, place: Place, id: Id) -> Id? {
   original = @original_of(id)
   origin = twin_origin(original, try @strays.get((place, original)))
   twin = @intern(origin, Object { ..@bare(original), original })
-  for (from, to) in [(original, twin), (twin, original)] {
-    source = copy @objects[from]
-    for field, value in source.fields { @store(Place { owner: to, field }, value) }
-    if source.is_resized {
-      @mark_resized(Ref { id: to, is_old: source.is_resized_later })
-    }
+  if @twins.add(twin) { @share(original, twin) }
+  twin
+}
 
-    if source.is_capped { @mark_capped(to) }
-    if source.class is some(class) { @set_class(to, class) }
+// Brings each twin and its original up to date with what a walk has found of the other.
+pub fn Heap.share_with_twins(edit self) {
+  pairs = @twins.keys().map(twin => (@original_of(twin), twin))
+  for (original, twin) in pairs { @share(twin, original) }
+  for (original, twin) in pairs { @share(original, twin) }
+}
+
+fn Heap.share(edit self, from: Id, to: Id) {
+  source = copy @objects[from]
+  for field, value in source.fields { @store(Place { owner: to, field }, value) }
+  if source.is_resized {
+    @mark_resized(Ref { id: to, is_old: source.is_resized_later })
   }
 
-  twin
+  if source.is_capped { @mark_capped(to) }
+  if source.class is some(class) { @set_class(to, class) }
 }
 
 pub fn Heap.twin_of(self, id: Id, stray: Stray) -> Id? { copy @ids.get(twin_origin(id, stray)) }

@@ -259,6 +259,7 @@ fn walk_once(sources: [Source], take heap: Heap, choices: Choices, is_close: Boo
 
   walker.candidates.clear()
   walker.run_handovers()
+  walker.heap.share_with_twins()
   walker
 }
 
