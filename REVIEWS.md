@@ -1,4 +1,7 @@
 # Reviews
+Bugs 1, 4, 7, 8 and 10 have since been mended, and so has the first point of 17. These parts remain:
+- of 7, an inner `for` that neither sleeps nor draws, and a fade-out that follows the real loop;
+- of 10, the counts and ceilings of threads that are started by one line.
 
 ## 2027-01-08, at 3a424a4
 I ran the built command on about 200 small programs: aliases and imports, lists rebuilt from
