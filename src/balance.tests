@@ -205,7 +205,14 @@ fn Show.play(edit self, steps: [Step], block: List<Int> = [], rounds: Int = 1) {
           :unknown => panic("a loop of unknown length has no upper limit")
         }
 
-        for _ in 0..times { @play(body, position, rounds * times) }
+        // A visitor arrives in just one round of a loop that has its own clock.
+        has_visitor = @has_visitor
+        for _ in 0..times {
+          @play(body, position, rounds * times)
+          if count is :in_season(_) { @has_visitor = false }
+        }
+
+        @has_visitor = has_visitor
       }
     }
   }

@@ -14,6 +14,10 @@ test "a thread beside the main loop adds at the pace of its wait, or in each fra
   expect levelling(thread("a.append(sensor.read())"), "pass") == "a <=864000"
 }
 
+test "a fast thread meets each visitor once" {
+  expect levelling(thread("if sensor.visitor(): a.append(1)\ntime.sleep(0.01)"), "pass") == "a 10"
+}
+
 test "the main loop's removal doesn't bound what a faster thread adds" {
   expect levelling(thread("a.append(1); time.sleep(0.01)"), "if a: a.pop()") == "a 7776000"
   expect levelling(thread("a.append(1); time.sleep(0.1)"), "if a: a.pop()") == ""
