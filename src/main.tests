@@ -1,5 +1,5 @@
 // The command line, and the report as a whole. cases/ has whole reports for each feature.
-import server/scenarios { CommandResult, run_command, write_file }
+import server/scenarios { run_command, write_file }
 import ./cases/command { all_clear, grows, heading, leaks, rates, refusal, with_piece }
 
 test "what grows is ranked, with the lines that explain it" with scenarios {
@@ -33,11 +33,37 @@ test "what grows is ranked, with the lines that explain it" with scenarios {
   expect grows(python) == leaks(stdout)
 }
 
+test "a count that's too large to give is ranked first" with scenarios {
+  python = """
+    import time
+    stars = []
+    dust = []
+    while True:
+        dust.append(0)
+        for x in range(1000000):
+            for y in range(1000000):
+                stars.append((x, y))
+        time.sleep(1 / 30)
+    """
+  stdout = """
+    Main loop: piece.py:4
+    {heading}
+
+    1. stars (list, piece.py:2)
+       more items at closing than can be counted
+       piece.py:8 adds every frame: stars.append((x, y))
+
+    2. dust (list, piece.py:3)
+       about 513,216,000 items at closing, gaining 2,592,000 a day
+       piece.py:5 adds every frame: dust.append(0)
+
+    """
+  expect grows(python) == leaks(stdout)
+}
+
 test "a program that keeps nothing is all clear" with scenarios {
   stdout = "Main loop: piece.py:1\n{heading}\n\nNo collection appears to grow without bound.\n"
-  with_piece("while True: row = []; row.append(1)", () => {
-    expect run_command("piece.py {rates}") == CommandResult { stdout }
-  })
+  expect grows("while True: row = []; row.append(1)") == all_clear(stdout)
 }
 
 test "a program that can't be examined is never all clear" with scenarios {
@@ -68,6 +94,56 @@ test "the report says what it couldn't look into" with scenarios {
   )
 }
 
+test "a list in another file is reported with that file's lines" with scenarios {
+  python = """
+    import time
+    import sensor
+    import garden
+    while True:
+        if sensor.new_visitor():
+            garden.plant(sensor.read())
+        time.sleep(1 / 30)
+    """
+  garden = """
+    seeds = ["fig", "olive"]
+    weeds = []
+    def plant(seed):
+        seeds.append(seed)
+    def neglect(weed):
+        weeds.append(weed)
+    """
+  stdout = """
+    Main loop: piece.py:4
+    {heading}
+
+    1. seeds (list, garden.py:1)
+       about 99,002 items at closing, gaining 500 a day
+       garden.py:4 adds for each visitor: seeds.append(seed)
+
+    Not checked, since nothing was seen to call it: neglect (garden.py:5)
+    Imported but not read: sensor
+
+    """
+  with_piece(python, () => {
+    write_file("garden.py", garden)
+    expect run_command("piece.py garden.py {rates}") == leaks(stdout)
+  })
+}
+
+test "a syntax error in another file is refused with that file's line" with scenarios {
+  with_piece("import garden\nwhile True:\n    garden.plant(1)\n", () => {
+    write_file("garden.py", "seeds = []\ndef plant(seed)\n    seeds.append(seed)\n")
+    expect run_command("piece.py garden.py {rates}")
+      == refusal("garden.py:2: can't be read as Python: expected ':'")
+  })
+}
+
+test "a loop of fixed length isn't taken for the main loop" with scenarios {
+  expect grows(
+    "import sensor\nframes = []\nfor i in range(10):\n    frames.append(sensor.read())\n"
+  ) == refusal("piece.py: no main loop was found. Name its line with --loop")
+}
+
 test "a loop that isn't recognized can be named" with scenarios {
   with_piece("a = []\nfor message in port: a.append(message)", () => {
     expect run_command("piece.py {rates}").exit_code == 2
@@ -85,10 +161,8 @@ test "rates and dates that make no sense are refused" with scenarios {
     ("--closes 2027-05-07", "--closes is before --opens"),
   )
 
-  with_piece("while True: pass", () => {
-    result = run_command("piece.py {rates} {wrong}")
-    expect result.exit_code == 2 and result.stdout == "" and result.stderr.contains(complaint)
-  })
+  result = grows("while True: pass", wrong)
+  expect result.exit_code == 2 and result.stdout == "" and result.stderr.contains(complaint)
 }
 
 const lagoon: [u8] = embed "../examples/lagoon.py"
@@ -125,10 +199,8 @@ test "a restart that never comes changes nothing" with scenarios {
 
 test "the days between restarts are a whole number, 1 or more" with scenarios {
   days = each("0", "-1", "-99999999999999999999", "1.5", "7d", "weekly", "")
-  with_piece(plain_leak, () => {
-    result = run_command("piece.py {rates} --restart {days}")
-    expect result.exit_code == 2 and result.stdout == "" and result.stderr.contains("--restart")
-  })
+  result = grows(plain_leak, "--restart {days}")
+  expect result.exit_code == 2 and result.stdout == "" and result.stderr.contains("--restart")
 }
 
 test "the help gives the restart" with scenarios {

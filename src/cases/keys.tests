@@ -164,3 +164,35 @@ test "a fraction's remainder is a new key each time" with scenarios {
     """
   expect grows(python) == leaks(stdout)
 }
+
+test "each line that writes a key is worded for its own rate" with scenarios {
+  python = """
+    import time
+    import sensor
+    tones = \{}
+    frame = 0
+    while True:
+        frame += 1
+        if len(tones) < 5:
+            tones[sensor.name()] = 0
+        if frame % 10 == 0:
+            tones["beat"] = frame
+        else:
+            tones[frame] = sensor.read()
+        time.sleep(1 / 30)
+    """
+  stdout = """
+    Main loop: piece.py:5
+    {heading}
+
+    1. tones (dict, piece.py:3)
+       about 461,894,400 items at closing, gaining 2,332,800 a day
+       piece.py:8 adds only while it's small: tones[sensor.name()] = 0
+       piece.py:10 writes a fixed key at intervals: tones["beat"] = frame
+       piece.py:12 adds on most frames: tones[frame] = sensor.read()
+
+    Imported but not read: sensor
+
+    """
+  expect grows(python) == leaks(stdout)
+}

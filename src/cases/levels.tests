@@ -378,3 +378,35 @@ test "a trail is ranked if something else keeps its ember" with scenarios {
     """
   expect grows(python) == leaks(stdout)
 }
+
+test "a window may go by any of the clocks, each in its own units" with scenarios {
+  python = """
+    import time
+    import pygame
+    from datetime import datetime, timedelta
+    sparks = []
+    echoes = []
+    faces = []
+    while True:
+        sparks.append(pygame.time.get_ticks())
+        sparks = [t for t in sparks if pygame.time.get_ticks() - t < 2000]
+        echoes.append(time.monotonic_ns())
+        echoes = [t for t in echoes if time.monotonic_ns() - t < 5_000_000_000]
+        faces.append(datetime.now())
+        faces = [t for t in faces if datetime.now() - t < timedelta(minutes=1)]
+        pygame.display.flip()
+    """
+  stdout = """
+    Main loop: piece.py:7
+    {heading}
+
+    No collection appears to grow without bound.
+
+    Levels off: faces (list, piece.py:6) at up to 1,801 items, by piece.py:13
+    Levels off: echoes (list, piece.py:5) at up to 151 items, by piece.py:11
+    Levels off: sparks (list, piece.py:4) at up to 61 items, by piece.py:9
+    Imported but not read: pygame
+
+    """
+  expect grows(python) == all_clear(stdout)
+}

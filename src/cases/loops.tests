@@ -153,3 +153,47 @@ test "a thread that adds faster than the main loop removes is ranked" with scena
     """
   expect grows(python) == leaks(stdout)
 }
+
+test "timers that set themselves again each go at their own pace" with scenarios {
+  python = """
+    import threading, tkinter
+    import sensor
+    root = tkinter.Tk()
+    def draw(trail):
+        trail.append(sensor.read())
+        root.after(33, draw, trail)
+    def photograph(album):
+        album.append(sensor.photograph())
+        threading.Timer(60, photograph, [album]).start()
+    def listen():
+        levels.append(sensor.level())
+        root.after(250, listen)
+    trail = []
+    album = []
+    levels = []
+    draw(trail)
+    photograph(album)
+    listen()
+    root.mainloop()
+    """
+  stdout = """
+    Main loop: piece.py:6, piece.py:9, piece.py:12
+    {heading}
+
+    1. trail (list, piece.py:13)
+       about 513,216,001 items at closing, gaining 2,592,000 a day
+       piece.py:5 adds every frame: trail.append(sensor.read())
+
+    2. levels (list, piece.py:15)
+       about 68,428,801 items at closing, gaining 345,600 a day
+       piece.py:11 adds at intervals: levels.append(sensor.level())
+
+    3. album (list, piece.py:14)
+       about 285,121 items at closing, gaining 1,440 a day
+       piece.py:8 adds at intervals: album.append(sensor.photograph())
+
+    Imported but not read: sensor
+
+    """
+  expect grows(python) == leaks(stdout)
+}

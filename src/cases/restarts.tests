@@ -251,3 +251,34 @@ test "a restart doesn't empty the lists of an object that's filled from loaded d
     """
   expect grows(python, "--restart 1") == leaks(stdout)
 }
+
+test "a loop as long as a counter starts short again after a restart, but what's loaded doesn't"
+    with scenarios {
+  python = """
+    import json, time
+    import sensor
+    names = json.load(open("names.json"))
+    petals = []
+    count = 0
+    while True:
+        if sensor.new_visitor():
+            count += 1
+            names.append(sensor.name())
+            for i in range(count):
+                petals.append(i)
+        time.sleep(1 / 30)
+    """
+  stdout = """
+    Main loop: piece.py:6
+    {heading}, restarted every 7 days
+
+    1. names (loaded, piece.py:3)
+       about 99,000 items at closing, gaining 500 a day
+       piece.py:9 adds for each visitor: names.append(sensor.name())
+
+    Levels off: petals (list, piece.py:4) at perhaps more than 3,500 items, by the restart
+    Imported but not read: sensor
+
+    """
+  expect grows(python, "--restart 7") == leaks(stdout)
+}
