@@ -1,11 +1,7 @@
 // Code that's under both a visitor condition and a timer.
-import time
-import ./forecast
-import ./helpers { looping }
+import ./helpers { looping, one_day, walked, with_loop }
 import ./ledger { Frequency }
 import ./season { Season }
-import ./syntax { Parser }
-import ./walk { Source }
 
 // VISITOR and TIMER are conditions, and WAITING is the timer's opposite.
 const spellings: List<Text> = [
@@ -33,11 +29,9 @@ fn photos(spelling: Str, cooldown: Seconds, visitors: Visitors) -> (Int, List<Fr
     .replace("TIMER", "time.time() - last > {cooldown}")
     .replace("WAITING", "time.time() - last < {cooldown}")
     .replace("TAKE", "last = time.time(); photos.append(1)")
-  python = "import time\nphotos = []; last = 0\nwhile True:\n  {body.replace("\n", "\n  ")}"
-  sources = [Source { path: "piece.py", tree: Parser.parse(python) }]
-  day = time.Date { year: 2027, month: 5, day: 8 }
-  season = Season { opens: day, closes: day, fps: 30, visitors_per_day: visitors }
-  [finding] = forecast.examine(sources, walk.follow(sources), season) else panic("there's one list")
+  piece = walked(with_loop("import time\nphotos = []; last = 0", body))
+  season = Season { ..one_day, fps: 30, visitors_per_day: visitors }
+  [finding] = piece.findings(season) else panic("there's one list")
   :grows(projection) = finding.outlook else return (0, [])
   (projection.at_closing, finding.entries.map(entry => entry.frequency))
 }

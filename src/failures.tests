@@ -1,5 +1,56 @@
 // What can fail, and so skip a removal.
-import ./helpers { looping }
+import ./helpers { indented, looping }
+
+fn trail(body: Str) -> Text { looping("trail = []", body) }
+
+// What grows if the whole pass is one `try`.
+fn trying(body: Str, handler: Str = "pass") -> Text {
+  trail("try:\n{indented(body)}\nexcept Exception:\n{indented(handler)}")
+}
+
+test "a removal that a caught failure can skip happens only sometimes" {
+  expect trying("trail.append(1)\ndraw()\ntrail.pop()") == "trail 864"
+  expect trying("trail.append(1)\nif bad: raise ValueError\ntrail.pop()") == "trail 864"
+  expect trying("trail.append(1)", handler: "trail.clear()") == "trail 864"
+  expect trying("trail.append(read())\ntrail.pop()\ndraw()") == ""
+  expect trying("trail.append(1)\ndraw()\ntrail.pop()", handler: "break") == ""
+  expect trail("trail.append(1)\ntry: draw()\nexcept OSError: continue\nfinally: trail.pop()") == ""
+  expect trail("with lock:\n  trail.append(1); draw(); trail.pop()") == ""
+}
+
+test "a list that's made in a `try` is still made in this pass" {
+  expect looping("", "try: draw(); row = []\nexcept OSError: continue\nrow.append(1)") == ""
+  expect looping("", "try: row = read()\nexcept OSError: row = []\nrow.append(1)") == ""
+}
+
+test "a failure skips all that lies between it and the `try` that catches it" {
+  nested = "trail.append(1)\ntry: draw()\n"
+  expect trying(nested + "except OSError: pass\ntrail.pop()") == "trail 864"
+  expect trying(nested + "except Exception: pass\ntrail.pop()") == ""
+  expect trying(nested + "finally: pass\ntrail.pop()") == "trail 864"
+  expect trying(nested + "finally: trail.pop()") == ""
+  expect trying(nested + "except: pass\nelse: draw()\ntrail.pop()") == "trail 864"
+
+  raising = "trail.append(1)\ntry:\n  if bad: raise\n"
+  expect trying(raising + "except OSError: pass\ntrail.pop()") == "trail 864"
+  expect trying(raising.replace("raise", "raise OSError") + "except OSError: pass\ntrail.pop()")
+    == ""
+}
+
+test "a `try` doesn't catch what fails in its `else`" {
+  expect trail("try: x = read()\nexcept: pass\nelse: trail.append(x); draw(); trail.pop()") == ""
+}
+
+test "a failure cuts a loop short" {
+  expect trying("trail += [1, 2]\nwhile len(trail) > 9: draw(trail.pop())") == "trail 864"
+  expect trying("trail += [1]\nwhile len(trail) > 9: draw(trail.pop())") == ""
+  expect trying("trail += [1, 2]\nfor _ in range(2): draw(trail.pop())") == "trail 864"
+}
+
+test "a handler can make up for a removal, and a half-built copy does no harm" {
+  expect trying("trail.append(1)\ndraw()\ntrail.pop()", handler: "trail.pop()") == ""
+  expect trying("trail = trail[1:] + [read()]") == ""
+}
 
 const setup = """
   import math, random
@@ -14,8 +65,8 @@ const setup = """
 
 // What grows if `code` comes between an addition and its size check.
 fn between(code: Str, caught: Str = "Exception") -> Text {
-  body = "a.append(x)\n{code}\nif len(a) > 9: a.pop(0)".replace("\n", "\n  ")
-  looping(setup, "frame += 1; x = read()\ntry:\n  {body}\nexcept {caught}: pass")
+  body = indented("a.append(x)\n{code}\nif len(a) > 9: a.pop(0)")
+  looping(setup, "frame += 1; x = read()\ntry:\n{body}\nexcept {caught}: pass")
 }
 
 test "arithmetic, conversions, unpacking and assertions can fail" {
@@ -115,22 +166,23 @@ test "what's known to be there isn't missing" {
   expect between(code, caught: each("Exception", "(LookupError, AttributeError)")) == ""
 }
 
-fn trying(before: Str, body: Str) -> Text {
-  looping(setup, "x = read(); {before}\ntry:\n  {body.replace("\n", "\n  ")}\nexcept: pass")
+// What grows if `body` is in a `try` that catches everything, and `before` comes just above it.
+fn after(before: Str, body: Str) -> Text {
+  looping(setup, "x = read(); {before}\ntry:\n{indented(body)}\nexcept: pass")
 }
 
 test "a removal doesn't fail for want of what was just added" {
-  expect trying("a.append(x)", "a.pop(0)") == ""
-  expect trying("a.append(x)", "first = a[0]; del a[0]") == ""
-  expect trying("a.append(x)", "pygame.draw.circle(a.pop(0))") == ""
-  expect trying("a.append(x)", "if len(a) > 9: a.remove(min(a))") == ""
-  expect trying("", "rows[x].append(1)\nif len(rows[x]) > 9: rows[x].pop(0)") == ""
-  expect trying("", "eye.points.append(1)\nif len(eye.points) > eye.size: eye.points.pop()") == ""
+  expect after("a.append(x)", "a.pop(0)") == ""
+  expect after("a.append(x)", "first = a[0]; del a[0]") == ""
+  expect after("a.append(x)", "pygame.draw.circle(a.pop(0))") == ""
+  expect after("a.append(x)", "if len(a) > 9: a.remove(min(a))") == ""
+  expect after("", "rows[x].append(1)\nif len(rows[x]) > 9: rows[x].pop(0)") == ""
+  expect after("", "eye.points.append(1)\nif len(eye.points) > eye.size: eye.points.pop()") == ""
 }
 
 test "a removal that fails takes nothing out" {
-  expect trying("options[x] = 1", "del options[other]") == "options 865"
-  expect trying("a.append(x)", "a.remove(other)") == "a 864"
+  expect after("options[x] = 1", "del options[other]") == "options 865"
+  expect after("a.append(x)", "a.remove(other)") == "a 864"
 }
 
 const managers = """

@@ -163,54 +163,6 @@ test "a loop that drains or tops up a list bounds it" {
 
 expect looping("a = [1, 2]\nfor i in range(100): a.append(i)", "a.append(1)") == "a 966"
 
-fn trying(body: Str, handler: Str = "pass") -> Text {
-  trail("try:\n  {body.replace("\n", "\n  ")}\nexcept Exception:\n  {handler}")
-}
-
-test "a removal that a caught failure can skip happens only sometimes" {
-  expect trying("trail.append(1)\ndraw()\ntrail.pop()") == "trail 864"
-  expect trying("trail.append(1)\nif bad: raise ValueError\ntrail.pop()") == "trail 864"
-  expect trying("trail.append(1)", handler: "trail.clear()") == "trail 864"
-  expect trying("trail.append(read())\ntrail.pop()\ndraw()") == ""
-  expect trying("trail.append(1)\ndraw()\ntrail.pop()", handler: "break") == ""
-  expect trail("trail.append(1)\ntry: draw()\nexcept OSError: continue\nfinally: trail.pop()") == ""
-  expect trail("with lock:\n  trail.append(1); draw(); trail.pop()") == ""
-}
-
-test "a list that's made in a `try` is still made in this pass" {
-  expect looping("", "try: draw(); row = []\nexcept OSError: continue\nrow.append(1)") == ""
-  expect looping("", "try: row = read()\nexcept OSError: row = []\nrow.append(1)") == ""
-}
-
-test "a failure skips all that lies between it and the `try` that catches it" {
-  nested = "trail.append(1)\ntry: draw()\n"
-  expect trying(nested + "except OSError: pass\ntrail.pop()") == "trail 864"
-  expect trying(nested + "except Exception: pass\ntrail.pop()") == ""
-  expect trying(nested + "finally: pass\ntrail.pop()") == "trail 864"
-  expect trying(nested + "finally: trail.pop()") == ""
-  expect trying(nested + "except: pass\nelse: draw()\ntrail.pop()") == "trail 864"
-
-  raising = "trail.append(1)\ntry:\n  if bad: raise\n"
-  expect trying(raising + "except OSError: pass\ntrail.pop()") == "trail 864"
-  expect trying(raising.replace("raise", "raise OSError") + "except OSError: pass\ntrail.pop()")
-    == ""
-}
-
-test "a `try` doesn't catch what fails in its `else`" {
-  expect trail("try: x = read()\nexcept: pass\nelse: trail.append(x); draw(); trail.pop()") == ""
-}
-
-test "a failure cuts a loop short" {
-  expect trying("trail += [1, 2]\nwhile len(trail) > 9: draw(trail.pop())") == "trail 864"
-  expect trying("trail += [1]\nwhile len(trail) > 9: draw(trail.pop())") == ""
-  expect trying("trail += [1, 2]\nfor _ in range(2): draw(trail.pop())") == "trail 864"
-}
-
-test "a handler can make up for a removal, and a half-built copy does no harm" {
-  expect trying("trail.append(1)\ndraw()\ntrail.pop()", handler: "trail.pop()") == ""
-  expect trying("trail = trail[1:] + [read()]") == ""
-}
-
 test "a rate that's joined to another condition may never hold" {
   setup = "import time\na = []; frame = 0; last = time.time()"
   timer = "if time.time() - last > 1 and ready(): last = time.time(); continue"

@@ -1,18 +1,15 @@
-import ./helpers { one_day }
-import ./syntax { Parser }
+import ./helpers { one_day, walked, with_loop }
 
 // What's found, as in "a by 3", where that's the line of the inner loop.
 fn hidden(python: Str) -> Text {
-  sources = [Source { path: "piece.py", tree: Parser.parse(python) }]
-  found = find(sources, walk.follow(sources), one_day) else return ""
+  piece = walked(python)
+  found = find(piece.sources, piece.program, one_day) else return ""
   "{found.collection} by {found.line.number}"
 }
 
 // The same for a main loop that makes `a`, and then has this on its line 4.
 fn inside(code: Str) -> Text {
-  hidden(
-    "import queue, time; q = queue.Queue()\nwhile True:\n  a = []\n  {code.replace("\n", "\n  ")}"
-  )
+  hidden(with_loop("import queue, time; q = queue.Queue()", "a = []\n{code}"))
 }
 
 test "a loop of unknown length hides a list only if it sleeps or draws in each round" {

@@ -1,7 +1,5 @@
 // Collections of other kinds than the plain list, dictionary, set and deque.
-import ./helpers { looping }
-import ./syntax { Parser }
-import ./walk { Source }
+import ./helpers { looping, walked, with_loop }
 
 const subclasses = """
   import collections, typing
@@ -120,8 +118,7 @@ const outside = """
 
 // Each name with its line. The body begins on line 12.
 fn unweighed(body: Str) -> Text {
-  python = "{outside}\nwhile True:\n  {body.replace("\n", "\n  ")}"
-  program = walk.follow([Source { path: "piece.py", tree: Parser.parse(python) }])
+  program = walked(with_loop(outside, body)).program
   program.unweighed.map(each => "{each.name} {each.first_addition.number}").join(", ")
 }
 

@@ -1,14 +1,12 @@
-import time
-import ./helpers { closely, levelling }
+import ./helpers { levelling, one_day, walked_closely, with_imports }
 import ./subjects
 import ./writes
 
 // The stay of the items in `a` at 10 frames a second, and the line in the loop's body that removes
 // them, as in "60 by 3".
 fn stay(setup: Str, body: Str) -> Text {
-  day = time.Date { year: 2027, month: 5, day: 8 }
-  season = Season { opens: day, closes: day, fps: 10, visitors_per_day: 10 }
-  program = closely("import random, time, sensor\n{setup}", body)
+  season = Season { ..one_day, fps: 10 }
+  program = walked_closely(with_imports(setup, body))
   subject =
     copy subjects.find(program.heap).first_where(each => each.name == "a") else panic("no a")
   all = writes.find(program, counts_exits: true)

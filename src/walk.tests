@@ -1,10 +1,7 @@
-import ./syntax { Parser }
+import ./helpers { walked, with_loop }
 
 // A word for each event in the main loop's pass.
-fn pass_of(python: Str) -> Text {
-  program = follow([Source { path: "piece.py", tree: Parser.parse(python) }])
-  outline(program.loops[0].pass)
-}
+fn pass_of(python: Str) -> Text { outline(walked(python).program.loops[0].pass) }
 
 fn outline(pass: [Event]) -> Text {
   words = pass.map(event => match event {
@@ -60,13 +57,8 @@ fn changed_paths(block: [Event]) -> List<Path> {
 
 // Whether the two rows that a pass changes are known to be one.
 fn is_one_row(body: Str) -> Bool {
-  python = """
-    rows = [[] for _ in range(4)]; i = 0
-    def wipe(row): row.clear()
-    while True:
-      {body.replace("\n", "\n  ")}
-    """
-  program = follow([Source { path: "piece.py", tree: Parser.parse(python) }])
+  setup = "rows = [[] for _ in range(4)]; i = 0\ndef wipe(row): row.clear()"
+  program = walked(with_loop(setup, body)).program
   [first, second] = changed_paths(program.loops[0].pass) else panic("two rows are changed")
   first == second and first != paths.unknown
 }
