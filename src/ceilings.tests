@@ -87,7 +87,7 @@ test "a loop over a collection that levels off goes round as often as its ceilin
     == "b to 300, a to 60"
 }
 
-test "what such a loop adds to gets the ceiling's wording" {
+test "what's added to by a loop over a collection that levels off gets its ceiling's wording" {
   adding = "a.extend(sensor.read())\nfor x in a: b.append(x)"
   expect batch(adding, "b = []") == "b >=51840000, a past 60"
   expect batch("{adding}\nif n % 5 == 0: b.clear()", "b = []") == "b past 300, a past 60"
@@ -136,7 +136,7 @@ test "the collections that belong to the items leave with them" {
     == "embers[…].trail to 143, embers to 13"
 }
 
-test "they're ranked if anything else can keep them, or the items that they belong to" {
+test "an item's collections are ranked if anything else can keep them, or that item" {
   keeping = each(
     "album.append(new.trail)",
     "album.append((1, new))",
@@ -158,7 +158,7 @@ test "they're ranked if anything else can keep them, or the items that they belo
     and not found.contains("trail past")
 }
 
-test "they're ranked if an item can be put back after its reset" {
+test "an item's collections are ranked if it can be put back after a reset" {
   body =
     "n += 1; a.append([]); a[0].append(1)\nif n % 60 == 0: first = a[0]; a.clear(); a.append(first)"
   expect levelling("a = []; n = 0", body) == "a[…] 864000, a to 61"
@@ -277,7 +277,7 @@ test "a restart gives no ceiling to what's filled from one that's still ranked" 
   expect restarted(more, "b = []") == restarted(more, "b = []", days: none)
 }
 
-test "one that's refilled from another may hold all of that one's items" {
+test "a collection that's refilled from another may hold all of that one's items" {
   expect restarted("b += [1, 2]\nif sensor.ready(): a[:] = b", "b = []") == "a to 2592, b to 1728"
   expect restarted("if sensor.ready(): a, b = b, a", "b = []") == "a to 864, b to 864"
 }

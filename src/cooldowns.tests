@@ -36,7 +36,7 @@ fn photos(spelling: Str, cooldown: Seconds, visitors: Visitors) -> (Int, List<Fr
   (projection.at_closing, finding.entries.map(entry => entry.frequency))
 }
 
-test "the count is the smaller of the two, and the line is worded for it" (
+test "under a visitor condition and a timer, the smaller count holds and words the line" (
   cooldown: Seconds,
   visitors: Visitors,
 ) {
@@ -48,7 +48,7 @@ test "the count is the smaller of the two, and the line is worded for it" (
   }
 }
 
-test "a tie goes to the visitor" {
+test "a tie between a visitor condition and a timer goes to the visitor" {
   spelling = each(spellings)
   expect photos(spelling, 600, 144) == (144, [:for_each_visitor])
   expect photos(spelling, 600, 145) == (144, [:at_intervals])
@@ -99,7 +99,7 @@ test "a check on the time is no timer for code that doesn't set that time again"
   expect timed(idle + "\n  if frame % 8 == 0: a.append(1)") == "a <=108"
 }
 
-test "it's one however the time is kept" {
+test "a check on the time is a timer however that time is kept" {
   setup = "import time\na = []; last = None; seen = 0; times = \{}"
   expect looping(setup, "if time.time() - (last or 0) > 3600: last = time.time(); a.append(1)")
     == "a 24"

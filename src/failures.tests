@@ -206,7 +206,7 @@ test "the program's own context managers run, and may catch a failure" {
   expect looping(managers, "with Timer(): draw(); a.pop()") == ""
 }
 
-test "so may a `finally` that leaves" {
+test "a `finally` that leaves catches a failure" {
   expect looping("a = []", "try: a.append(1); draw(); a.pop()\nfinally: continue") == "a 864"
 }
 

@@ -22,7 +22,7 @@ test "what a generator takes out counts if it's read to its end" {
   expect looping(generators, "a += [1, 2]\nfor x in drain(): draw(x)") == ""
 }
 
-test "it happens only sometimes if the generator may be left unfinished" {
+test "what a generator takes out happens only sometimes if it may be left unfinished" {
   reader = each(
     "tidy()",
     "next(tidy())",

@@ -9,7 +9,7 @@ fn Heap.link(edit self, owner: Id, field: Str, id: Id) {
   @store(Place { owner, field }, Value { refs: [Ref { id, is_old: false }] })
 }
 
-test "doing the same again changes nothing" {
+test "doing the same to a heap again changes nothing" {
   var heap = Heap.new(), revisions = List<Int>()
   for _ in 0..2 {
     frame = heap.make(0, :frame(0, none))

@@ -34,7 +34,7 @@ test "a loop that's for each visitor is left alone" {
   expect inside("while ok():\n  if new_visitor(): a.append(1)\n  time.sleep(1)") == "a by 4"
 }
 
-test "so is a loop that only empties a queue" {
+test "a loop that only empties a queue is left alone" {
   emptying = each(
     "while not q.empty(): a.append(q.get()); time.sleep(1)",
     "while not port.inbox.empty(): a.append(port.inbox.get()); time.sleep(1)",

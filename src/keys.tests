@@ -34,7 +34,7 @@ test "writing again and again to a fixed set of keys is bounded" {
   expect seen("key = {key}\nseen.setdefault(key, frame)") == ""
 }
 
-test "so is writing to keys from a fixed collection, or from the dictionary itself" {
+test "writing to keys from a fixed collection, or from the dictionary itself, is bounded" {
   source =
     each("COLORS", "range(len(COLORS))", "range(WIDTH)", `("a", "b")`, `config["zones"]`, "seen")
   expect seen("for key in {source}: seen[key] = frame") == ""
@@ -116,7 +116,7 @@ test "an enumeration's members, names and values are fixed keys" {
   expect looping(moods, "if ready(): mood = {source}\nseen[{key}] = 1") == ""
 }
 
-test "so is whatever a loop over an enumeration gives" {
+test "whatever a loop over an enumeration gives is a fixed key" {
   expect looping(moods, "for each in Mood: seen[each.slot()] = 1") == ""
   expect looping(moods, "for name, each in Mood.__members__.items(): seen[name, each] = 1") == ""
   expect looping(moods, "for each in Word: seen[each.upper()] = 1") == ""
@@ -124,7 +124,7 @@ test "so is whatever a loop over an enumeration gives" {
 
 expect looping(moods, "mood ^= Mood.STORM; seen[mood] = 1") == ""
 
-test "other things have a name and a value too" {
+test "the name or value of anything but an enumeration's member isn't a fixed key" {
   expect looping(moods, "seen[read().name] = 1") == "seen 864"
   expect looping(moods, "if ready(): mood = read()\nseen[mood.value] = 1") == "seen 864"
   expect looping(moods, "seen[mood, read()] = 1") == "seen 864"
@@ -143,7 +143,7 @@ test "a whole number that's clamped is a fixed key" {
   expect seen("import numpy\nkey = {key}\nseen[key, f'zone \{key}'] = 1") == ""
 }
 
-test "one that's open at an end, or may not be whole, is not" {
+test "a number that's open at an end, or may not be whole, isn't a fixed key" {
   key = each("min(9, int(read()))", "max(0, min(9, read()))", "max(0, min(frame, int(read())))")
   expect seen("seen[{key}] = 1") == "seen 864"
 }
@@ -176,7 +176,7 @@ test "a counter that's kept between constants is a fixed key" {
   expect looping(counting, body) == ""
 }
 
-test "a counter that can get away is not" {
+test "a counter that can get away isn't a fixed key" {
   body = each(
     "n += 1\nif dark(): n = 0",
     "n += 1\nif n >= 10 and dark(): n = 0",
@@ -272,7 +272,7 @@ test "a key that holds the date adds an item each time that the clock moves on" 
   expect dated("if ready(): seen[hour] = 1") == "seen <=24"
 }
 
-test "it never adds more often than it's written" {
+test "a key that holds the date never adds more often than it's written" {
   expect dated("seen[second] = 1") == "seen 864"
   expect dated("if new_visitor(): seen[hour] = 0; seen[hour] = 1") == "seen 10"
   expect dated("if frame % 100 == 0: seen[second] = 1") == "seen 9"
@@ -331,7 +331,7 @@ test "a fraction's remainder is a new key each time" {
   expect turning("{step}\nseen[int(math.degrees(angle)), round(angle, ndigits=2)] = 1") == ""
 }
 
-test "unless it goes in eighths, or the fraction is one of a fixed set" {
+test "a remainder is a fixed key if it goes in eighths, or its fraction is one of a fixed set" {
   step = each(
     "angle = (angle + 0.375) % 359.5",
     "angle += 0.5; angle %= 360",

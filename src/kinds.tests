@@ -33,7 +33,7 @@ test "a subclass is weighed as its base, with what it starts with" {
   expect made_as("Tally()", "a[read()] += 1") == "a <=864"
 }
 
-test "its own methods run in place of the base's" {
+test "a subclass's own methods run in place of the base's" {
   expect made_as("Short()", "a.append(1)") == ""
   expect made_as("Short()", "try: a.append(1)\nexcept Exception: pass") == ""
   expect made_as("Short()", "a.extend([1])") == "a 864"
@@ -53,7 +53,7 @@ test "only a positive maxsize bounds a queue" {
   expect queued("queue.PriorityQueue({size})", "a.put(1)") == "a 864"
 }
 
-test "so does taking from it until it's empty" {
+test "taking from a queue until it's empty bounds it" {
   drain = each(
     "while not a.empty(): play(a.get())",
     "while True:\n  try: play(a.get(block=False))\n  except queue.Empty: break",
@@ -64,7 +64,7 @@ test "so does taking from it until it's empty" {
   expect queued("queue.Queue()", "a.put(1); a.put(2)\n{drain}") == ""
 }
 
-test "but not if something else can stop that" {
+test "taking from a queue doesn't bound it if something else can stop the taking" {
   drain = each(
     "while not a.empty():\n  if play(a.get()): break",
     "while True:\n  try: play(a.get_nowait())\n  except Exception: break",
@@ -92,13 +92,13 @@ test "a tuple that's rebuilt from itself is weighed as a list is" {
   expect looping(tuples, "{add}\n{trim}") == ""
 }
 
-test "each place that it's kept in has its own" {
+test "each place that a rebuilt tuple is kept in has its own count" {
   expect looping(tuples, "a += (1,); b += (1, 2)") == "b 1728, a 864"
   expect looping(tuples, "rows[1] += (1,); rows[0] = ()") == "rows[…] 864"
   expect looping(tuples, "lists[read() % 3] += (1,)") == "lists[…] 864"
 }
 
-test "any other tuple is left as it was" {
+test "a tuple that isn't rebuilt from one pass to the next isn't reported" {
   expect looping(tuples, "seen[EMPTY + (read() % 3,)] = 1") == ""
   expect looping(tuples, "row = ()\nfor n in range(3): row += (n,)") == ""
 }
@@ -134,19 +134,19 @@ test "an array that's rebuilt from itself is named, with the first line that add
   ) == "a 12"
 }
 
-test "so is a sprite group that a pass adds to" {
+test "a sprite group that a pass adds to is named" {
   expect unweighed(each("sparks.add(Spark())", "Spark(sparks)", "Spark().add([sparks])"))
     == "sparks 12"
   expect unweighed("Star(sparks)") == "sparks 5"
   expect unweighed("swarm.add(sparks)") == "swarm 12"
 }
 
-test "they come in source order, under the names of the objects that they're in" {
+test "arrays and groups come in source order, under the names of the objects that they're in" {
   expect unweighed("sparks.add(1)\nb = np.append(b, 1)\nleft.step(); right.step()")
     == "left.dots 8, right.dots 8, left.wave 8, right.wave 8, sparks 12, b 13"
 }
 
-test "one that's made in each pass, or isn't added to, isn't named" {
+test "an array or a group that's made in each pass, or isn't added to, isn't named" {
   expect unweighed(
     each(
       "row = np.array([])\nfor n in range(3): row = np.append(row, n)",

@@ -24,7 +24,7 @@ test "a check on one list counts for another that's in step" {
   expect pair(body) == ""
 }
 
-test "otherwise the removal happens only sometimes" {
+test "behind a check on a list that's out of step, a removal happens only sometimes" {
   expect pair("if ready(): xs.append(1)\nys.append(1)\n" + trim) == "ys 864"
   expect pair(gain + "ys.append(2)\n" + trim) == "ys 1728"
   expect pair(gain + "if ready(): xs.clear()\n" + trim) == "ys 864"

@@ -39,7 +39,7 @@ test "what's done to the same row counts" {
   ) == ""
 }
 
-test "so does what's done to every row" {
+test "what's done to every row counts" {
   add = each("rows[1].append(1)", "random.choice(rows).append(1)", "for r in rows: r.append(1)")
   trim = each(
     trim_each,
@@ -95,7 +95,7 @@ const voices = """
   voices = [Voice() for _ in range(3)]
   """
 
-test "so does the object that a list is in" {
+test "a removal counts only if it's in the same object as the addition" {
   (same, other) =
     each(("voices[1].trim()", "voices[0].trim()"), ("voices[1] = Voice()", "voices[0] = Voice()"))
 

@@ -18,7 +18,7 @@ test "a thread, a method or a callback may hold the old list" {
   expect looping("a = []; door.on_motion(a.append)", "a = a[-9:]") == "a 10"
 }
 
-test "so may another file" {
+test "another file may hold the old list" {
   state = ("state.py", "a = []\ndef trim():\n  global a\n  a = a[-9:]")
   copied = "from state import a, trim\nwhile True: a.append(1); trim()"
   expect growing_in([("piece.py", copied), state]) == "a 864"
@@ -28,14 +28,14 @@ test "so may another file" {
   ]) == ""
 }
 
-test "each of many objects may hold it, or be given the new one" {
+test "each of many objects may hold the old list, or be given the new one" {
   setup = recorder + "all = [Recorder(a) for _ in range(3)]"
   body = "for r in all: r.log.append(1)\na = a[-9:]"
   expect looping(setup, body) == "all[…].log 2593"
   expect looping(setup, body + "\nfor r in all: r.log = a") == ""
 }
 
-test "the name may be inside a list or an object that's replaced" {
+test "a list's first name may be inside a list or an object that's replaced" {
   rows = "rows = [[], []]; first = rows[0]"
   expect looping(rows, "first.append(1)\nfor i in range(2): rows[i] = rows[i][-9:]") == "first 864"
   expect looping(recorder + "r = Recorder([]); b = r.log", "b.append(1); r = Recorder([])")

@@ -29,7 +29,7 @@ test "a remainder comes round if its counter goes up by one in every pass" {
   expect period("class A: n = 0\na = A()", "a.n += 1\nif a.n % 9 == 0: x = 1") == "9"
 }
 
-test "a remainder of any other counter may never come round" {
+test "a remainder of a counter that doesn't go up by one in every pass may never come round" {
   step = each(
     "n += 2",
     "pass",

@@ -46,7 +46,7 @@ test "other conditions may come between two shares" {
     == "a 324"
 }
 
-test "it's the same counter only while it has the same value, or is a known amount ahead" {
+test "a counter is the same only while it has the same value, or is a known amount ahead" {
   expect counted("if frame % 4 == 0:\n  frame = read()\n  if frame % 4 == 0: a.append(1)") == "a 54"
   expect counted("if frame % 2 == 0 and (frame + 1) % 4 == 0: a.append(1)") == ""
   expect counted("if frame % 2 == 0 and frame % 10 ** 9 != 0: a.append(1)") == "a 432"

@@ -19,7 +19,7 @@ test "a restart doesn't empty what's saved and loaded again" {
   expect loaded(loading, saving) == "a 8640"
 }
 
-test "it may be saved on the way out, or by a shelf" {
+test "a restart doesn't empty what's saved on the way out, or by a shelf" {
   expect loaded("a = json.load(file)", "if done(): json.dump(list(a), file); break") == "a 8640"
   expect restarting("import shelve\nd = shelve.open('d')", "d[read()] = 1") == "d 8640"
 }
@@ -35,12 +35,12 @@ test "what's only saved, or is cut short as it's loaded, levels off" {
   expect loaded("a = json.load(file)[-9:]", "json.dump(a, file)") == "a to 873"
 }
 
-test "its own stay still counts, even if a restart would come sooner" {
+test "a loaded list's own stay still counts, even if a restart would come sooner" {
   clearing = "n += 1\nif n % 1000 == 0: a.clear()"
   expect loaded("a = json.load(file); n = 0", clearing) == "a past 1000"
 }
 
-test "it may be loaded in the first pass" {
+test "a restart doesn't empty what's loaded in the first pass" {
   expect loaded("a = []", "if sensor.ready(): a = {each("sensor.read()", "[0] * sensor.size()")}")
     == "a 8640"
   expect loaded("a = []; n = 0", "n += 1\nif n == 1: a += read()") == "a >=17280"

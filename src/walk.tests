@@ -76,7 +76,7 @@ test "a row keeps its path through variables, calls and loops" {
   )
 }
 
-test "it has another once what picked it out may have changed" {
+test "a row has another path once what picked it out may have changed" {
   expect not is_one_row(
     each(
       "rows[1].append(1); rows[0].clear()",
