@@ -2,11 +2,10 @@
 """Starts one loop from another, and really runs the inner one for a whole season without a failure.
 If its list keeps growing there's no all-clear, and otherwise there is."""
 import itertools
-import os
-import subprocess
 import sys
 import types
 
+import grows
 from real_runs import FEW, FRAMES, ONE_DAY, expect_none, put
 
 PROGRAM = """\
@@ -70,17 +69,14 @@ def complaint(outer, inner, make, body):
         make = "global a; a.clear()"
     inner = put(inner, BODY=f"{body}\ndevice.count(a)")
     source = put(PROGRAM, OUTER=put(outer, MAKE=make, INNER=inner))
-    with open("piece.py", "w") as file:
-        file.write(source)
-    result = subprocess.run([os.environ["PROGRAM"], "piece.py", *ONE_DAY],
-                            capture_output=True, text=True)
+    said = grows.attempt(source, *ONE_DAY)
     line = source[:source.index("# inner")].count("\n") + 1
-    is_refused = (result.returncode == 2 and not result.stdout
-                  and f"piece.py:{line}:" in result.stderr and "--loop" in result.stderr)
-    is_ranked = result.returncode == 1 and "1. a (" in result.stdout
+    is_refused = (said.exit_code == 2 and not said.stdout
+                  and f"piece.py:{line}:" in said.stderr and "--loop" in said.stderr)
+    is_ranked = said.exit_code == 1 and grows.names(said.ranked[:1]) == ["a"]
     size = real_size(source)
-    if not (is_refused or is_ranked if size > FEW else result.returncode == 0):
-        return f"it exits with {result.returncode} for {size} items:\n{source}"
+    if not (is_refused or is_ranked if size > FEW else said.exit_code == 0):
+        return f"it exits with {said.exit_code} for {size} items:\n{source}"
 
 
 growing, bounded = itertools.cycle(GROWING), itertools.cycle(BOUNDED)

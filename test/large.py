@@ -1,7 +1,6 @@
 #!/usr/bin/env python3
 """Gives $PROGRAM a program of 11,000 lines, with long chains of calls and of early returns."""
-import os
-import subprocess
+import grows
 
 COUNT = 500
 lines = []
@@ -32,9 +31,7 @@ lines += ["log = []", "def last():"]
 lines += [f"    if read() == {n}: return" for n in range(1000)]
 lines += ["    log.append(1); log.append(2)", "while True: step0()"]
 
-with open("piece.py", "w") as file:
-    file.write("\n".join(lines))
 rates = "--fps 1 --visitors 0 --opens 2027-05-08 --closes 2027-05-08".split()
-run = subprocess.run([os.environ["PROGRAM"], "piece.py", *rates], capture_output=True, text=True)
-ranked = [line.split()[1] for line in run.stdout.splitlines() if line[:1].isdigit()]
-assert (run.returncode, ranked) == (1, ["log", "layer7.points"]), (run.stderr, run.stdout[:2000])
+said = grows.attempt("\n".join(lines), *rates)
+ranked = grows.names(said.ranked)
+assert (said.exit_code, ranked) == (1, ["log", "layer7.points"]), (said.stderr, said.stdout[:2000])

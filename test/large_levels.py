@@ -1,9 +1,8 @@
 #!/usr/bin/env python3
 """Gives $PROGRAM a program of 4,800 lines, with 800 collections, of which all but one level off."""
 import collections
-import os
-import re
-import subprocess
+
+import grows
 
 COUNT = 200
 lines = ["import random, time"]
@@ -35,23 +34,23 @@ layer{n} = Layer{n}()
 """.splitlines()
 lines += ["while True:"] + [f"    layer{n}.update()" for n in range(COUNT)]
 
-with open("piece.py", "w") as file:
-    file.write("\n".join(lines))
-rates = "--fps 30 --visitors 0 --opens 2027-05-08 --closes 2027-05-08".split()
-run = subprocess.run([os.environ["PROGRAM"], "piece.py", *rates], capture_output=True, text=True)
-ranked = [line.split()[1] for line in run.stdout.splitlines() if line[:1].isdigit()]
-assert (run.returncode, ranked) == (1, ["layer7.batch"]), (run.stderr, run.stdout[:2000])
-levels = collections.Counter(re.findall(r"Levels off: layer\d+\.(\S+) .* at up to (\S+)", run.stdout))
+source = "\n".join(lines)
+rates = "--fps 30 --visitors 0 --opens 2027-05-08".split()
+said = grows.attempt(source, *rates, "--closes", "2027-05-08")
+ranked = grows.names(said.ranked)
+assert (said.exit_code, ranked) == (1, ["layer7.batch"]), (said.stderr, said.stdout[:2000])
+levels = collections.Counter(
+    (each.name.partition(".")[2], each.hedge, each.count) for each in said.levels)
 assert levels == {
-    ("sparks[…].trail", "1,600"): COUNT,
-    ("recent", "61"): COUNT,
-    ("batch", "50"): COUNT - 1,
-    ("sparks", "40"): COUNT,
+    ("sparks[…].trail", "up to", 1600): COUNT,
+    ("recent", "up to", 61): COUNT,
+    ("batch", "up to", 50): COUNT - 1,
+    ("sparks", "up to", 40): COUNT,
 }, levels
 
 # A nightly restart levels off the last one too, and leaves the others as they are.
-again = subprocess.run([os.environ["PROGRAM"], "piece.py", *rates[:-1], "2027-05-09", "--restart", "1"],
-                       capture_output=True, text=True)
-before, (first, *after) = (re.findall(r"Levels off: .*", each.stdout) for each in (run, again))
-assert again.returncode == 0 and after == before, (again.stderr, again.stdout[:2000])
-assert re.fullmatch(r"Levels off: layer7.batch .* up to 2,592,000 items, by the restart", first), first
+again = grows.attempt(source, *rates, "--closes", "2027-05-09", "--restart", "1")
+assert again.exit_code == 0 and again.levels[1:] == said.levels, (again.stderr, again.stdout[:2000])
+highest = again.levels[0]
+assert (highest.name, highest.hedge, highest.count) == ("layer7.batch", "up to", 2_592_000), highest
+assert highest.text.endswith(" items, by the restart"), highest

@@ -1,12 +1,11 @@
 """Shared by the scripts that really run a made-up program with a pretend clock, and compare the most
 that its collections hold between passes with the ceilings that $PROGRAM gives."""
 import itertools
-import os
 import random
-import re
-import subprocess
 import sys
 import types
+
+import grows
 
 FPS = 8  # A frame is then an exact fraction of a second.
 FRAMES = 600
@@ -15,17 +14,10 @@ RATES = f"--fps {FPS} --visitors 1000 --opens 2027-05-08 --closes 2027-05-08".sp
 
 def ceilings(source):
     """Returns the hedge and the ceiling of each collection that's said to level off."""
-    with open("piece.py", "w") as file:
-        file.write(source)
-    result = subprocess.run([os.environ["PROGRAM"], "piece.py", *RATES],
-                            capture_output=True, text=True)
-    levels = re.findall(r"^Levels off: (\S+) .* at (\D+) ([\d,]+) item", result.stdout, re.MULTILINE)
-    ranked = re.findall(r"^\d+\. (\S+)", result.stdout, re.MULTILINE)
-    bounded = re.findall(r"^Bounded: (.*)", result.stdout, re.MULTILINE)
-    names = ranked + [name for name, _, _ in levels] + ", ".join(bounded).split(", ")
-    assert result.returncode == (1 if ranked else 0), (source, result)
-    assert names.count("a") == 1 and len(set(names)) == len(names), (source, result)
-    return {name: (hedge, int(count.replace(",", ""))) for name, hedge, count in levels}
+    said = grows.report(source, *RATES)
+    names = grows.names(said.ranked + said.levels) + said.bounded
+    assert names.count("a") == 1 and len(set(names)) == len(names), (source, said)
+    return grows.counts(said.levels)
 
 
 def sizes(source, measure, coin):

@@ -4,12 +4,10 @@ pretend clock. What keeps growing is ranked, and beside a main loop the counts a
 import builtins
 import heapq
 import itertools
-import os
-import re
-import subprocess
 import threading
 from types import SimpleNamespace
 
+import grows
 from real_runs import expect_none, projections, put
 
 FRAME, SECONDS, DAY = 0.125, 32, 86400
@@ -81,10 +79,10 @@ def program(*loops):
     return "import clock, root, threading, time\na = []\n" + "".join(parts)
 
 
-def daily_ceiling():
-    result = subprocess.run([os.environ["PROGRAM"], "piece.py", *RATES, "--restart", "1"],
-                            capture_output=True, text=True)
-    return int(re.search(r"at up to ([\d,]+)", result.stdout)[1].replace(",", ""))
+def daily_ceiling(source):
+    [level] = grows.report(source, *RATES, "--restart", "1").levels
+    assert level.hedge == "up to", (source, level)
+    return level.count
 
 
 def complaint(source, is_exact=False, may_be_high=False, has_ceiling=False):
@@ -94,8 +92,8 @@ def complaint(source, is_exact=False, may_be_high=False, has_ceiling=False):
         is_right = is_right and abs(count - real) <= real / 20
     if not is_right:
         return f"it gains {real} a day, and is said to gain {count}:\n{source}"
-    if has_ceiling and abs(daily_ceiling() - real) > real / 20:
-        return f"it gains {real} a day, and is said to level off at {daily_ceiling()}:\n{source}"
+    if has_ceiling and abs((ceiling := daily_ceiling(source)) - real) > real / 20:
+        return f"it gains {real} a day, and is said to level off at {ceiling}:\n{source}"
 
 
 def complaints():

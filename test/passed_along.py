@@ -2,10 +2,9 @@
 """Hands two lists to a callback, in each way that frameworks offer. The report has to be the one for
 the same callback using those lists directly."""
 import itertools
-import os
 import re
-import subprocess
 
+import grows
 from real_runs import ONE_DAY, expect_none, put
 
 PROGRAM = """\
@@ -49,12 +48,9 @@ BODIES = [
 
 
 def report(source):
-    with open("piece.py", "w") as file:
-        file.write(source)
-    result = subprocess.run([os.environ["PROGRAM"], "piece.py", *ONE_DAY, "--visitors", "9"],
-                            capture_output=True, text=True)
-    text = result.stdout.replace("data[0]", "a").replace("data[1]", "b")  # by the tuple that has them
-    return result.returncode, re.sub(r"(piece.py:\d+ [a-z' ]+): .*", r"\1", text)
+    said = grows.report(source, *ONE_DAY, "--visitors", "9")
+    text = said.stdout.replace("data[0]", "a").replace("data[1]", "b")  # by the tuple that has them
+    return said.exit_code, re.sub(r"(piece.py:\d+ [a-z' ]+): .*", r"\1", text)
 
 
 def named(code, x, y):

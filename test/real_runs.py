@@ -1,12 +1,12 @@
 """Shared by the scripts that really run a made-up program, and compare that with $PROGRAM."""
 import itertools
-import os
 import random
-import re
-import subprocess
+
+import grows
 
 FRAMES = 864
 ONE_DAY = "--fps 0.01 --visitors 0 --opens 2027-05-08 --closes 2027-05-08".split()
+TEN_DAYS = "--fps 0.01 --visitors 0 --opens 2027-05-08 --closes 2027-05-17".split()
 FEW = 40  # No bounded collection in these programs holds more.
 
 
@@ -24,13 +24,7 @@ def run(source, frames=FRAMES, **variables):
 
 def forecasts(source, rates=ONE_DAY):
     """Returns the hedge, such as "up to", and the count of each collection that's said to grow."""
-    with open("piece.py", "w") as file:
-        file.write(source)
-    result = subprocess.run([os.environ["PROGRAM"], "piece.py", *rates],
-                            capture_output=True, text=True)
-    found = re.findall(r"^\d+\. (\S+) .*\n   (\D+) ([\d,]+) item", result.stdout, re.MULTILINE)
-    assert result.returncode == (1 if found else 0), (source, result)
-    return {name: (hedge, int(count.replace(",", ""))) for name, hedge, count in found}
+    return grows.counts(grows.report(source, *rates).ranked)
 
 
 def projections(source, rates=ONE_DAY):

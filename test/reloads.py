@@ -3,13 +3,11 @@
 What ends each run larger is reported as it is without a restart, and what doesn't levels off."""
 import itertools
 import os
-import re
-import subprocess
 import tempfile
 
-from real_runs import expect_none, put, run
+import grows
+from real_runs import TEN_DAYS, expect_none, put, run
 
-TEN_DAYS = "--fps 0.01 --visitors 0 --opens 2027-05-08 --closes 2027-05-17".split()
 PROGRAM = """\
 import glob, json, os, pathlib, pickle
 class State:
@@ -54,27 +52,21 @@ class Archive:
     def everything(self): return {"items": self.fetch()}
 
 
-def report(*options):
-    """Returns what's ranked, and the whole report."""
-    result = subprocess.run([os.environ["PROGRAM"], "piece.py", *TEN_DAYS, *options],
-                            capture_output=True, text=True)
-    return re.findall(r"^\d+\. (.*(?:\n   .*)+)", result.stdout, re.MULTILINE), result.stdout
-
-
 def complaint(home, save, before="pass", during="pass"):
     source = put(PROGRAM, BEFORE=before, DURING=during, SAVE=save).replace("HOME", home)
     os.chdir(tempfile.mkdtemp(dir=START))
     os.mkdir("folder")
-    for name, text in [("piece.py", source), ("lines", ""), ("json", '{"all": []}')]:
+    for name, text in [("lines", ""), ("json", '{"all": []}')]:
         with open(name, "w") as file:
             file.write(text)
     archive = Archive()
     first, _, last = (len(eval(home, run(source, 20, archive=archive, ready=object)))
                       for _ in range(3))
-    usual, _ = report()
-    ranked, whole = report("--restart", "1")
-    expected = [each for each in usual if last > first and not each.startswith("b ")]
-    if ranked != expected or last > first and not ranked or "Levels off: b " not in whole:
+    usual = grows.report(source, *TEN_DAYS).ranked
+    restarted = grows.report(source, *TEN_DAYS, "--restart", "1")
+    ranked = restarted.ranked
+    expected = [each for each in usual if last > first and each.name != "b"]
+    if ranked != expected or last > first and not ranked or "b" not in grows.names(restarted.levels):
         return f"runs end with {first} and then {last} items, and {ranked} is ranked:\n{source}"
 
 
