@@ -48,7 +48,7 @@ REMOVALS = ["a.pop(0)", "del a[0]", "a = a[-9:]", "a.clear()", "if len(a) > 9: a
             "while len(a) > 9: a.pop(0)"]
 
 # CODE is the code and the removal, and NAME is what the code raises.
-BLOCKS = [
+SKIPPING = [
     "try:\n    CODE\nexcept NAME: pass",
     "try:\n    CODE\nexcept (OSError, NAME): continue",
     "try:\n    CODE\nexcept Exception: pass",
@@ -57,9 +57,14 @@ BLOCKS = [
     "try:\n    try: FIRST\n    finally: frame += 0\n    SECOND\nexcept NAME: pass",
     "try:\n    try: FIRST\n    except OSError: pass\n    SECOND\nexcept NAME: pass",
     "try: FIRST\nexcept NAME: pass\nelse:\n    SECOND",
+]
+
+# In these, the removal comes whether the code fails or not.
+NEVER_SKIPPING = [
     "try: FIRST\nexcept NAME: pass\nSECOND",
     "try:\n    try: FIRST\n    finally:\n        SECOND\nexcept NAME: pass",
 ]
+BLOCKS = SKIPPING + NEVER_SKIPPING
 
 
 def program(code):
@@ -91,7 +96,7 @@ def check(code, block, rng):
     count = projections(source).get("a", 0)
     if size > count + FEW:
         return f"a leak is missed after `{code}`:\n{source}"
-    if count > 0 and (code in SAFE or block in BLOCKS[-2:]):
+    if count > 0 and (code in SAFE or block in NEVER_SKIPPING):
         return f"a list that can't leak is reported after `{code}`:\n{source}"
 
 

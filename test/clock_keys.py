@@ -34,8 +34,9 @@ WHOLE_KEYS = [
     "time.time()", "now.isoformat()", "now.strftime('%S.%f')", "(now.second, now.microsecond)",
     "datetime.fromtimestamp(time.time()).date()", "datetime.today().strftime('%%d %m')",
 ]
+ONE_WRITE = "d[KEY] = 1"
 WRITES = [
-    "d[KEY] = 1", "key = KEY\nd[key] = 0\nd[key] = 1", "d.setdefault(KEY, 0)", "d.update({KEY: 1})",
+    ONE_WRITE, "key = KEY\nd[key] = 0\nd[key] = 1", "d.setdefault(KEY, 0)", "d.update({KEY: 1})",
     "key = KEY\nif key not in d: d[key] = 0", "for _ in range(2): d[KEY] = 1",
     "key = KEY\nif coin(): d[key] = 0\nd[key] = 1",
 ]
@@ -109,7 +110,7 @@ for key in WHOLE_KEYS + [made_up_key(rng) for _ in range(int(sys.argv[1]) if sys
     daily = keys_each_day(SETUP + indented(f"d[{key}] = 1"))
 
     # A key that's new each time is counted for each line that writes it.
-    write = WRITES[0] if daily > SECONDS["day"] else rng.choice(WRITES)
+    write = ONE_WRITE if daily > SECONDS["day"] else rng.choice(WRITES)
     count = projections(SETUP + indented(write.replace("KEY", key)), rates).get("d", 0)
     if count != 10 * daily:
         wrong.append(f"{key} makes {10 * daily} keys, not {count}, in:\n{write}")

@@ -43,8 +43,11 @@ IDLE = [
     "if coin(): SET\nif DUE: ADD; OTHER", "if coin(): SET\nif DUE and not coin(): ADD",
     "if coin(): SET\nif WAITING: ADD",
     "try:\n    if DUE: ADD; 1 / coin(); SET\nexcept ZeroDivisionError: pass",
-    "if DUE:\n    ADD\n    if coin(): SET; ADD",
 ]
+
+# Its second addition is counted on top of the first one's every frame, though setting the time
+# holds both back. So its count may be too high.
+PARTLY_TIMED = "if DUE:\n    ADD\n    if coin(): SET; ADD"
 
 
 def check(body, age, restart, other):
@@ -52,7 +55,7 @@ def check(body, age, restart, other):
     for word, code in [("DUE", f"{age} > 1000"), ("WAITING", f"{age} < 1000"), ("SET", restart),
                        ("OTHER", other), ("ADD", "a.append(0)")]:
         source = source.replace(word, code)
-    return complaint(source, may_be_high=body == IDLE[-1])
+    return complaint(source, may_be_high=body == PARTLY_TIMED)
 
 
 def sleep(_):
@@ -63,4 +66,5 @@ def sleep(_):
 
 now = 1e6
 time.time, time.sleep = lambda: now, sleep
-expect_none(check(body, *words) for body, words in itertools.product(TIMERS + IDLE, TIMES))
+expect_none(check(body, *words)
+            for body, words in itertools.product([*TIMERS, *IDLE, PARTLY_TIMED], TIMES))

@@ -37,8 +37,9 @@ SET = dict(DICT, ADD="X.add(new())", TAKE="X.pop()")
 QUEUE = dict(ADD="X.put(0)", TAKE="X.get_nowait()", SIZE="X.qsize()", NOTHING="queue.Empty")
 ASYNC = dict(QUEUE, ADD="X.put_nowait(0)", NOTHING="asyncio.QueueEmpty")
 REBUILT = dict(LIST, ADD="X = X + [0]", TAKE="X = X[1:]")
-TUPLES = [dict(REBUILT, ADD=add) for add in [
-    "X += (0,)", "X = (frame,) + X", "X = (*X, 0)", "X = tuple(list(X) + [0])"]]
+TUPLE = dict(REBUILT, ADD="X += (0,)")
+TUPLES = [TUPLE, *(dict(REBUILT, ADD=add) for add in [
+    "X = (frame,) + X", "X = (*X, 0)", "X = tuple(list(X) + [0])"])]
 
 # Each plain collection, and those that have to match it.
 KINDS = [
@@ -48,7 +49,7 @@ KINDS = [
                     ("asyncio.Queue()", ASYNC)]),
     (("{}", DICT), [("Diary()", DICT), ("Ordered()", DICT), ("Bag()", SET)]),
     (("[0, 0]", REBUILT), [("(0, 0)", words) for words in TUPLES]),
-    (("[]", REBUILT), [("()", TUPLES[0]), ("tuple()", TUPLES[0])]),
+    (("[]", REBUILT), [("()", TUPLE), ("tuple()", TUPLE)]),
 ]
 USES = [
     "ADD", "ADD\nTAKE", "ADD\nADD\nTAKE", "if coin(): ADD", "if frame % 4 == 0: ADD",

@@ -22,8 +22,10 @@ while more():
 """
 
 # How an item is added, stepped and dropped.
+ADDING, STEPPING = "a.append(Mote(1.0))", "for m in a: m.fade()"
+DROPPING = "a = [m for m in a if m.life > 0]"
 LIFETIMES = [
-    ("a.append(Mote(1.0))", "for m in a: m.fade()", "a = [m for m in a if m.life > 0]"),
+    (ADDING, STEPPING, DROPPING),
     ("a += [Mote(1.0)]", "for m in a: m.fade()", "a[:] = [m for m in a if not m.is_dead]"),
     ("a = a + [Mote(0)]", "for i in range(len(a)): a[i].age += 3",
      "for m in list(a):\n    if m.age > 30: a.remove(m)"),
@@ -43,7 +45,6 @@ TOGETHER = [
 ]
 SKIPPING = "for m in a:\n    m.fade()\n    if m.life <= 0: a.remove(m)"
 
-ADDING, STEPPING, DROPPING = LIFETIMES[0]
 SPOILERS = [
     "if coin(): continue", "for m in a:\n    if coin(): m.life = 1.0",
     "for m in random.sample(a, min(len(a), 9)): m.life += 1", "max(a, key=id).life = 99",
@@ -87,7 +88,7 @@ expect_none(itertools.chain(
     (complaint(program(*[ADDING] * count, SKIPPING), slack=0) for count in (1, 3)),
     (complaint(program(ADDING, STEPPING, spoiler, DROPPING)) for spoiler in SPOILERS),
     (complaint(program(*lines), "a[…].trail", trails, slack=90)
-     for lines in itertools.permutations(LIFETIMES[0])),
+     for lines in itertools.permutations([ADDING, STEPPING, DROPPING])),
     (complaint(program(ADDING, keeper, STEPPING, DROPPING), "a[…].trail", trails)
      for keeper in KEEPERS),
 ))

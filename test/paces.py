@@ -17,13 +17,13 @@ WAITS = [FRAME / 4, FRAME, FRAME * 2, FRAME * 3, 2]
 THREAD = "def NAME():\n    while True:\n        BODY\n        time.sleep(WAIT)\n"
 START = "threading.Thread(target=NAME).start()"
 MAIN = "while True:\n    BODY\n    time.sleep(WAIT)"
-BESIDE = [
-    THREAD + START,
-    "def NAME(dt):\n    BODY\nclock.schedule_interval(NAME, WAIT)",
-    "def NAME():\n    BODY\n    root.after(WAIT * 1000, NAME)\nroot.after(0, NAME)",
-]
-ADDS = ["a.append(0)", "a.extend([0, 0])"]
-REMOVES = ["if a: a.pop()", "for _ in range(3):\n    if a: a.pop()", "if len(a) > 3: a.pop(0)"]
+ON_A_THREAD = THREAD + START
+AT_INTERVALS = "def NAME(dt):\n    BODY\nclock.schedule_interval(NAME, WAIT)"
+SETTING_ITSELF = "def NAME():\n    BODY\n    root.after(WAIT * 1000, NAME)\nroot.after(0, NAME)"
+BESIDE = [ON_A_THREAD, AT_INTERVALS, SETTING_ITSELF]
+ADD_ONE, TAKE_ONE = "a.append(0)", "if a: a.pop()"
+ADDS = [ADD_ONE, "a.extend([0, 0])"]
+REMOVES = [TAKE_ONE, "for _ in range(3):\n    if a: a.pop()", "if len(a) > 3: a.pop(0)"]
 
 
 class World:
@@ -115,11 +115,11 @@ def complaints():
     # Several threads may share the adding, and a wait may be in parts or be only sometimes.
     several = THREAD + f"for _ in range(4): {START}"
     for wait in WAITS:
-        yield complaint(program((several, ADDS[0], wait), (MAIN, REMOVES[0], FRAME)))
+        yield complaint(program((several, ADD_ONE, wait), (MAIN, TAKE_ONE, FRAME)))
     for more in ["time.sleep(WAIT)", "if time: time.sleep(WAIT)", "for _ in range(2): time.sleep(WAIT)",
                  "if not a: time.sleep(1)"]:
-        yield complaint(program((BESIDE[0], f"{REMOVES[0]}\n{more}", FRAME), (MAIN, ADDS[0], FRAME)))
-    yield complaint(program((BESIDE[1], "if len(a) == 7: a.clear()", 0.25), (MAIN, ADDS[0], FRAME)))
+        yield complaint(program((ON_A_THREAD, f"{TAKE_ONE}\n{more}", FRAME), (MAIN, ADD_ONE, FRAME)))
+    yield complaint(program((AT_INTERVALS, "if len(a) == 7: a.clear()", 0.25), (MAIN, ADD_ONE, FRAME)))
 
 
 expect_none(complaints())

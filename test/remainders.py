@@ -29,7 +29,7 @@ FINDS = [
     "x += SLOW; x %= math.e", "x = wrap(x + SLOW, 3)", "_, x = divmod(frame * SLOW, 3)",
     "x = frame * SLOW % 3; x = int(x)",
 ]
-KEYS = ["x", "(x, 'left')", "f'at {x}'", "'%s' % x", "str(x)", "abs(x * 2 - 1)", "min(x, 9)"]
+DERIVED = ["(x, 'left')", "f'at {x}'", "'%s' % x", "str(x)", "abs(x * 2 - 1)", "min(x, 9)"]
 ROUNDED = ["int(x)", "round(x, 1)", "math.floor(x * 4) / 4", "x // 0.5", "f'{x:.1f}'", "'%d' % x",
            "'%s %.1f' % ('at', x)", "'{:.1f}'.format(x)", "(round(x), x > 1)"]
 
@@ -37,4 +37,4 @@ moments = itertools.count()
 time.time = lambda: 1_800_000_000 + next(moments) * 100_000 / FRAMES / 3.1
 rng = random.Random(0)
 expect_none(complaint(put(PROGRAM, FIND=find).replace("KEY", key)) for find in FINDS
-            for key in ["x", *rng.sample(KEYS[1:], 2), *rng.sample(ROUNDED, 3)])
+            for key in ["x", *rng.sample(DERIVED, 2), *rng.sample(ROUNDED, 3)])

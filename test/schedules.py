@@ -20,7 +20,8 @@ SCHEDULES = [
     "n += 1\nif time.time() - last > 3: last = time.time(); RESET",
     "n += 1\nif time.time() >= last: last = time.time() + 2.9; RESET",
 ]
-RESETS = ["a.clear()", "a = [0]", "a = a[-5:]", "del a[:-1]"]
+FULL_RESETS = ["a.clear()", "a = [0]"]  # These keep none of the items.
+RESETS = FULL_RESETS + ["a = a[-5:]", "del a[:-1]"]
 
 # Each with the most that it adds in a frame. A stay in seconds may be two frames more than the truth.
 ADDITIONS = [
@@ -58,5 +59,5 @@ expect_none(itertools.chain(
      for adding, most in ADDITIONS for lines in [(adding, None), (None, adding)]),
     (check(schedule, next(resets), (adding, None)) for schedule in SCHEDULES for adding in BUNCHED),
     (check(schedule, reset, ("a.append(1)", spoiler, None), measure=largest)
-     for schedule in SCHEDULES for spoiler in SPOILERS for reset in RESETS[:2]),
+     for schedule in SCHEDULES for spoiler in SPOILERS for reset in FULL_RESETS),
 ))

@@ -27,16 +27,24 @@ HOMES = [
 
 # Ways to DO something to a list, with @ for the way from its holder.
 ONE = ["rows[0]@", "rows[1]@", "rows[i]@", "rows[frame % 2]@"]
-SOME = [
+SINGLE = [
     *(f"DO {way}" for way in ONE), "i = pick()\nDO rows[i]@", "i = 0\nDO rows[i]@",
     "one = rows[pick()]\nDO one@", "if coin(): i = 2\nDO rows[i]@",
-    "one = rows[0] if coin() else rows[2]\nDO one@", "for one in list(ALL)[1:]:\n    DO one@",
+    "one = rows[0] if coin() else rows[2]\nDO one@",
+]
+
+# These loops may miss a list, or come to one twice. A removal from every list isn't sure to keep up
+# with what they add, so they're left out of the exact counts.
+PARTIAL_LOOPS = [
+    "for one in list(ALL)[1:]:\n    DO one@",
     "for i in range(2):\n    DO rows[i]@", "for one in ALL:\n    DO one@\n    if coin(): break",
     "for one in ALL:\n    DO rows[0]@", "for one, _ in zip(ALL, [0]):\n    DO one@",
     "i = 0\nfor _ in range(2):\n    DO rows[i]@\n    i = 1",
 ]
+SOME = SINGLE + PARTIAL_LOOPS
+PLAIN_LOOP = "for one in ALL:\n    DO one@"
 EVERY = [
-    "for one in ALL:\n    DO one@", "for i in KEYS:\n    DO rows[i]@",
+    PLAIN_LOOP, "for i in KEYS:\n    DO rows[i]@",
     "for i in range(3):\n    DO rows[i]@", "for i, one in enumerate(list(ALL)):\n    DO one@",
 ]
 ADDS = ["X.append(0)", "X += [0]", "call(X.append, 0)"]
@@ -84,9 +92,9 @@ rng = random.Random(0)
 # What's taken from the same list, or from all, is counted. Nothing else hides a leak.
 same = [(f"DO {way}", f"DO {way}") for way in ONE * 8]
 exact = [program(rng.choice(HOMES), adding(add), trimming(trim))
-         for add, trim in [*same, *itertools.product(SOME[:9] + EVERY, EVERY)]]
+         for add, trim in [*same, *itertools.product(SINGLE + EVERY, EVERY)]]
 mixed = [program(rng.choice(HOMES), *rng.sample([adding(add), trimming(trim)], 2))
-         for add, trim in itertools.product(SOME + EVERY[:1], SOME)]
+         for add, trim in itertools.product(SOME + [PLAIN_LOOP], SOME)]
 mixed += [program(rng.choice(HOMES), *(make(rng.choice(SOME + EVERY))
                                        for make in rng.sample([adding, trimming] * 2, 4)))
           for _ in range(80)]

@@ -10,8 +10,9 @@ while more():
     a.append(new())
     BODY
 """
+PLAIN_COPY = "kept = a.copy()"
 COPIES = [
-    "kept = a.copy()", "kept = sorted(a)", "kept = [x for x in a if x >= 0]",
+    PLAIN_COPY, "kept = sorted(a)", "kept = [x for x in a if x >= 0]",
     "kept = []\nfor x in a: kept.append(x)", "kept = a[:] if coin() else list(a)",
 ]
 TRIMS = [
@@ -25,8 +26,9 @@ TRIMS = [
     "other = a[:]\neither = kept if coin() else other\ndel either[:-5]",
 ]
 CUTS = ["del kept[:-5]", "while len(kept) > 5: kept.pop(0)", "kept[:] = kept[-5:]"]
+PLAIN_REFILL = "TRIM\na.clear()\na.extend(kept)"
 REFILLS = [
-    "TRIM\na.clear()\na.extend(kept)", "del a[:]\nTRIM\na += kept",
+    PLAIN_REFILL, "del a[:]\nTRIM\na += kept",
     "TRIM\na[:] = []\na.extend(sorted(kept))", "TRIM\na.clear()\nfor x in kept: a.append(x)",
     "TRIM\na.clear()\nif kept: a.extend(kept)", "TRIM\na = []\na.extend(kept)",
     "if len(a) > 9:\n    TRIM\n    a.clear()\n    a.extend(kept)",
@@ -48,7 +50,7 @@ def program(copy, trim, refill):
 pairs = enumerate(itertools.product(TRIMS, REFILLS))
 expect_none([
     *(complaint(program(COPIES[at % len(COPIES)], trim, refill)) for at, (trim, refill) in pairs),
-    *(complaint(program(copy, cut, REFILLS[0])) for copy in COPIES for cut in CUTS),
-    *(complaint(program(COPIES[0], cut, leak), may_be_high=True)
+    *(complaint(program(copy, cut, PLAIN_REFILL)) for copy in COPIES for cut in CUTS),
+    *(complaint(program(PLAIN_COPY, cut, leak), may_be_high=True)
       for cut in CUTS for leak in LEAKS),
 ])

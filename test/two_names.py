@@ -27,8 +27,9 @@ SECONDS = [("other = FIRST", "other"), ("box = Box(FIRST)", "box.items"),
 KEPT = [("get = keeper(FIRST)", "get()"), ("def get(items=FIRST): return items", "get()"),
         ("pair = 0, FIRST", "pair[1]")]
 
-REPLACED = ["X = X[-5:]", "if len(X) > 5: X = X[-5:]", "X = trimmed(X)", "X = []", "X = X[1:]",
-            "print(end=''.join(X[:0])); X = []"]
+# These give the name a list of limited length, and do nothing else.
+CUT = ["X = X[-5:]", "if len(X) > 5: X = X[-5:]", "X = trimmed(X)", "X = []"]
+REPLACED = CUT + ["X = X[1:]", "print(end=''.join(X[:0])); X = []"]
 IN_PLACE = ["del X[:-5]", "X[:] = X[-5:]", "if len(X) > 5: X.pop(0)", "X.clear()"]
 ADDS = ["X.append(0)", "push(X)", "X.extend([0])"]
 GIVE = "SECOND = FIRST"
@@ -43,7 +44,7 @@ def bodies():
     for adder, trimmer in itertools.product(["FIRST", "SECOND"], repeat=2):
         for trim in REPLACED + IN_PLACE:
             yield [by(adder, rng.choice(ADDS)), by(trimmer, trim)], trimmer == "SECOND"
-    for trim in REPLACED[:4]:
+    for trim in CUT:
         add, trim = by("SECOND", rng.choice(ADDS)), by("FIRST", trim)
         for order in itertools.permutations([add, trim, GIVE]):
             yield order, True

@@ -26,12 +26,13 @@ WINDOWS = [
     ("{}", "a[new()] = now", "for k, t in list(a.items()):\n    if now - t OLD: del a[k]",
      "for k in a: a[k] = now"),
 ]
-SPANS = ["> 2", ">= 2", "> 1.3"]
+USUAL_SPAN = "> 2"
+SPANS = [USUAL_SPAN, ">= 2", "> 1.3"]
 COPYING = "for x in a: b.append(1)"
 CLEARING = "if n % 5 == 0: b.clear()"
 
 
-def program(start, lines, span=SPANS[0]):
+def program(start, lines, span=USUAL_SPAN):
     return put(PROGRAM, BODY="\n".join(lines)).replace("START", start).replace("OLD", span)
 
 
