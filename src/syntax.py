@@ -195,6 +195,7 @@ class Translator:
         return self.cut_block(block, self.depth)
 
     def cut_block(self, block, depth):
+        """Sets a block aside if it's nested at one of the depths where the tree is cut."""
         if not block or (depth + 1) % CUT_DEPTH:
             return block
         self.deep_blocks.append(block)
@@ -292,8 +293,12 @@ class Translator:
         return Handler([caught], self.block(node.body))
 
     def Match(self, node):
+        """Becomes a chain of `if` and `else`, which is built from the last case back."""
         rest = []
-        for position, case in reversed([*enumerate(node.cases)]):
+
+        # Each case goes in the `else` of the one before, so its position is its depth in the chain.
+        # `block` doesn't see that nesting, so a long chain is cut here.
+        for depth, case in reversed([*enumerate(node.cases)]):
             captures = [self.variable(part.name) for part in ast.walk(case.pattern)
                         if getattr(part, "name", None)]
             body = [Statement(case.pattern.lineno, Action.assign(captures, UNKNOWN)),
@@ -302,9 +307,12 @@ class Translator:
                 rest = body
                 continue
             test = Expression.both(UNKNOWN, self.expression(case.guard)) if case.guard else UNKNOWN
-            choice = Action.choose(test, body, self.cut_block(rest, position))
+            choice = Action.choose(test, body, self.cut_block(rest, depth))
             rest = [Statement(case.pattern.lineno, choice)]
         yield Action.evaluate(self.expression(node.subject))
+
+        # Only actions can be yielded, but the chain is a block whose statements have their own lines.
+        # A `try` with no handlers and no cleanup is the action that just runs a block.
         yield Action.attempt(rest, [], [])
 
     def Return(self, node):
