@@ -5,7 +5,7 @@ import ./balance { Amount, Count, TooMany, plus, times }
 import ./events { Event, Loop, Rounds }
 import ./fates { Scene }
 import ./heap { Line }
-import ./ledger { Restart }
+import ./ledger { Renewal }
 import ./notes
 import ./paces
 import ./paths { Path, Paths }
@@ -313,7 +313,7 @@ fn Tally.added(edit self) -> Amount {
 }
 
 fn Tally.in_block(edit self, block: [Event], take place: Within) -> Added fails Endless | TooMany {
-  place.restarts += ledger.restarts_in(block)
+  place.renewals += ledger.renewals_in(block)
   var total = Added {}, key: Path? = none
   for event in block {
     if event is :note(note) and note.act is :put(spot, _) {
@@ -373,8 +373,8 @@ fn Tally.in_branch(
   (more, less) = (max(first.at_once, second.at_once), min(first.at_once, second.at_once))
   if less == 0 { return Added { most: both, at_once: more } }
 
-  if_yes.restarts += ledger.restarts_in(yes)
-  if_no.restarts += ledger.restarts_in(no)
+  if_yes.renewals += ledger.renewals_in(yes)
+  if_no.renewals += ledger.renewals_in(no)
   busy = @passes_in(if first.at_once == more { if_yes } else { if_no })
   most = plus(times(@passes_in(place), less), times(busy, more - less))
   Added { most: min(both, most), at_once: more }

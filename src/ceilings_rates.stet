@@ -7,7 +7,7 @@ data Within {
   passes: Amount,
   rounds: Amount = 1,  // in each of them
   clauses: List<Clause> = [],
-  restarts: List<Restart> = [],
+  renewals: List<Renewal> = [],
 }
 
 // `plain` holds, and so the comparison that it came from gives this answer.
@@ -56,7 +56,7 @@ fn Tally.passes_in(self, place: Within) -> Amount {
     }
 
     if clause.plain is :timer(period, since)
-        and ledger.is_restarted(place.restarts, period, since)
+        and ledger.is_renewed(place.renewals, period, since)
         and schedules.is_never_set_back(writes, comparison, period) {
       most = min(most, @ticks(period))
     }

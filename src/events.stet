@@ -14,7 +14,7 @@ pub type Event =
   | branch(Condition, List<Event>, List<Event>)
   | repeat(Rounds, List<Event>, round: Path)
   | leave_loop
-  | restart(Path)  // A moment that the time is measured from is set again.
+  | renew(Path)  // A moment that the time is measured from is set again.
   | sleep(seconds: F64)
   | may_fail(Failure)  // only while a `try` is being walked
   | note(Note)         // only in a close walk
@@ -82,7 +82,7 @@ pub fn narrowed(block: [Event], is_chosen: fn(Event) -> Bool) -> (List<Event>, B
         has_any = true
         kept.push(:repeat(rounds, inner, round))
       }
-      :leave_loop | :restart(_) | :note(Note { act: :leave(_) | :come_back(_), .. }) =>
+      :leave_loop | :renew(_) | :note(Note { act: :leave(_) | :come_back(_), .. }) =>
         kept.push(event)
       else => if is_chosen(event) {
         has_any = true

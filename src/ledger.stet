@@ -71,7 +71,7 @@ type Ledger {
   can_leave_loop: Bool = false,
   fewest_ticks: Amount = Int.max_value(),  // of the timers around this code
   shares: Within? = none,
-  restarts: List<Restart> = [],  // in the blocks around this code
+  renewals: List<Renewal> = [],  // in the blocks around this code
   entries: Set<Entry> = Set(),
 
   // Keys from the clock, by their spellings.
@@ -167,8 +167,8 @@ fn Ledger.steps(edit self, block: [Event], frequency: Frequency) -> List<Step> {
     was_replaced or block.any(event => @replacement(event) is not none and not @refills_copy(event))
   dates_written = @dates_written.size
   stash = @stash
-  restarts = @restarts.size
-  @restarts += restarts_in(block)
+  renewals = @renewals.size
+  @renewals += renewals_in(block)
   var steps = List<Step>()
   for at, event in block {
     match event {
@@ -219,12 +219,12 @@ fn Ledger.steps(edit self, block: [Event], frequency: Frequency) -> List<Step> {
         steps += @sweep(rounds, body, round, frequency)
       :repeat(rounds, body, _) => steps += @repeat(rounds, body, frequency)
       :leave_loop => if frequency != :only_while_small { @can_leave_loop = true }
-      :make(_) | :cut_to(_, _) | :restart(_) | :sleep(_) | :may_fail(_) | :note(_) => {}
+      :make(_) | :cut_to(_, _) | :renew(_) | :sleep(_) | :may_fail(_) | :note(_) => {}
     }
   }
 
   @is_replaced = was_replaced
-  @restarts.truncate(restarts)
+  @renewals.truncate(renewals)
   @dates_written.truncate(dates_written)
   if @stash == :only_copy and stash != :only_copy { @stash = :filled }
   steps

@@ -3,42 +3,42 @@
 part of ledger
 
 // A moment that some code is sure to set, or that it sets whenever a timer of this period is due.
-pub data Restart { moment: Path, period: F64? = none }
+pub data Renewal { moment: Path, period: F64? = none }
 
-pub fn restarts_in(block: [Event]) -> List<Restart> {
+pub fn renewals_in(block: [Event]) -> List<Renewal> {
   block.flat_map(event => match event {
-    :restart(moment) => [Restart { moment }]
+    :renew(moment) => [Renewal { moment }]
     :branch(condition, yes, no) => {
-      first = restarts_in(yes)
-      second = restarts_in(no)
+      first = renewals_in(yes)
+      second = renewals_in(no)
       when_due = match condition {
         :timer(period, since) => on_time(first, period, since)
         :negated(:timer(period, since)) => on_time(second, period, since)
         else => []
       }
 
-      first.filter(restart => second.has(restart)) + when_due
+      first.filter(each => second.has(each)) + when_due
     }
     else => []
   })
 }
 
-fn on_time(restarts: [Restart], period: F64, since: [Path]) -> List<Restart> {
-  restarts
+fn on_time(renewals: [Renewal], period: F64, since: [Path]) -> List<Renewal> {
+  renewals
     .filter(each => each.period is none and since.has(each.moment))
-    .map(each => Restart { ..each, period })
+    .map(each => Renewal { ..each, period })
 }
 
-pub fn is_restarted(restarts: [Restart], period: F64, since: [Path]) -> Bool {
-  restarts.any(each => since.has(each.moment) and (each.period else period) == period)
+pub fn is_renewed(renewals: [Renewal], period: F64, since: [Path]) -> Bool {
+  renewals.any(each => since.has(each.moment) and (each.period else period) == period)
 }
 
 // Whether some code can change the subject without setting the moment.
-fn can_skip_restart(block: [Event], period: F64, since: [Path]) -> Bool {
-  not is_restarted(restarts_in(block), period, since) and block.any(event => match event {
+fn can_skip_renewal(block: [Event], period: F64, since: [Path]) -> Bool {
+  not is_renewed(renewals_in(block), period, since) and block.any(event => match event {
     :branch(_, yes, no) =>
-      can_skip_restart(yes, period, since) or can_skip_restart(no, period, since)
-    :repeat(_, body, _) => can_skip_restart(body, period, since)
+      can_skip_renewal(yes, period, since) or can_skip_renewal(no, period, since)
+    :repeat(_, body, _) => can_skip_renewal(body, period, since)
     :change(_, _, _, _) | :rebind(_, _, _, _) | :refill(_, _, _) => true
     else => false
   })
@@ -63,12 +63,12 @@ fn Ledger.timed_branch(
 fn Ledger.check_timers(self, condition: Condition, edit yes: Arm, edit no: Arm) -> Condition {
   match condition {
     :timer(period, since) => {
-      if is_restarted(@restarts, period, since)
-          or is_restarted(restarts_in(yes.events), period, since) {
+      if is_renewed(@renewals, period, since)
+          or is_renewed(renewals_in(yes.events), period, since) {
         return condition
       }
 
-      if not can_skip_restart(yes.events, period, since) { return :both(condition, :unknown) }
+      if not can_skip_renewal(yes.events, period, since) { return :both(condition, :unknown) }
       if yes.is_sole { move_timer_in(edit yes.events, period, since) }
       :unknown
     }
@@ -84,7 +84,7 @@ fn Ledger.check_timers(self, condition: Condition, edit yes: Arm, edit no: Arm) 
 
 // It's still a timer for the parts that do set the moment.
 fn move_timer_in(edit block: List<Event>, period: F64, since: [Path]) {
-  if is_restarted(restarts_in(block), period, since) {
+  if is_renewed(renewals_in(block), period, since) {
     block = [:branch(:timer(period, copy since), block, [])]
     return
   }

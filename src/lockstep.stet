@@ -140,13 +140,7 @@ fn Tracer.trace(edit self, body: [Event], block: Block) {
       }
       :branch(condition, yes, no) => @trace_branch(condition, yes, no)
       :repeat(rounds, round, _) => @trace_loop(rounds, round)
-      :make(_)
-        | :cut_to(_, _)
-        | :leave_loop
-        | :restart(_)
-        | :sleep(_)
-        | :may_fail(_)
-        | :note(_) => {}
+      :make(_) | :cut_to(_, _) | :leave_loop | :renew(_) | :sleep(_) | :may_fail(_) | :note(_) => {}
     }
 
     @checks.truncate(checks)

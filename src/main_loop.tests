@@ -42,7 +42,7 @@ test "a loop that waits to connect doesn't hide the main loop" {
     == "a 864"
 }
 
-test "a loop that only restarts the real one doesn't hide it" {
+test "a loop that only reruns the real one doesn't hide it" {
   expect growing("""
     def main():
         trail = []
@@ -77,7 +77,7 @@ test "one loop's reset doesn't cancel another's additions" {
 }
 
 // `scene` has this main loop, and is started again whenever it ends.
-fn restarted(setup: Str, body: Str) -> Text {
+fn rerun(setup: Str, body: Str) -> Text {
   growing("""
     kept = []
     def scene():
@@ -93,11 +93,11 @@ fn restarted(setup: Str, body: Str) -> Text {
 
 test "a way out of a loop that's started again skips a removal" {
   leave = each("draw()", "if done(): return", "if done(): break", "if done(): raise OSError")
-  expect restarted("pass", "kept.append(1)\n{leave}\nkept.pop()") == "kept <=864"
-  expect restarted("own = []", "own.append(1)\n{leave}\nown.pop()") == ""
+  expect rerun("pass", "kept.append(1)\n{leave}\nkept.pop()") == "kept <=864"
+  expect rerun("own = []", "own.append(1)\n{leave}\nown.pop()") == ""
 }
 
-expect restarted("pass", "if done(): kept.append(1); return") == "kept <=864"
+expect rerun("pass", "if done(): kept.append(1); return") == "kept <=864"
 
 test "what a main loop counts or reads is a new key in each pass" {
   head = each(

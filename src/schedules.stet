@@ -189,14 +189,14 @@ data Lap { passes: Amount, before_first: Amount, step_at: Int, is_even: Bool }
 fn History.count_to(self, alarm: Alarm, known: Paths) -> Lap? {
   Alarm { test, is_exact, due, .. } = alarm
   [step] = @changes.filter(each => @rise_in(each.value, known) == 1.0) else return none
-  [restart] = @changes.filter(each => each != step) else return none
-  restarts_when_due = restart.is_made_when(due, true, known) == true
-    and restart.is_made_when(due, false, known) == false
-  if not restarts_when_due or step.is_made_when(due, false, known) != true { return none }
+  [rollover] = @changes.filter(each => each != step) else return none
+  rolls_over_when_due = rollover.is_made_when(due, true, known) == true
+    and rollover.is_made_when(due, false, known) == false
+  if not rolls_over_when_due or step.is_made_when(due, false, known) != true { return none }
 
   // These are all in terms of what a pass begins with.
-  steps_after = step.at > restart.at and (try step.is_made_when(due, true, known))
-  again = try whole((try known.number_at(restart.value)) + (if steps_after { 1.0 } else { 0.0 }))
+  steps_after = step.at > rollover.at and (try step.is_made_when(due, true, known))
+  again = try whole((try known.number_at(rollover.value)) + (if steps_after { 1.0 } else { 0.0 }))
   (_, _, since) = try notes.reading(test.number, known)
   limit = test.threshold.limit - (if since > step.at { 1.0 } else { 0.0 })
   last = try whole(if test.threshold.is_strict { limit.floor() + 1.0 } else { limit.ceil() })

@@ -119,7 +119,7 @@ fn Sizes.added_by(edit self, event: Event) -> Map<Id, Count> {
       | :cut_to(_, _)
       | :rebind(_, _, _, _)
       | :leave_loop
-      | :restart(_)
+      | :renew(_)
       | :sleep(_)
       | :may_fail(_)
       | :note(_) => Map()

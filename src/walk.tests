@@ -15,7 +15,7 @@ fn outline(pass: [Event]) -> Text {
     :refill(_, _, _) => "refill"
     :may_fail(_) | :note(_) => "may_fail"
     :sleep(_) => "sleep"
-    :restart(_) => "restart"
+    :renew(_) => "renew"
     :leave_loop => "leave"
     :branch(_, yes, no) => "({outline(yes)} | {outline(no)})"
   })

@@ -115,7 +115,7 @@ fn Walker.add_item(
 ) {
   @note_put(targets, spot, item, copied)
   for target in targets { @store(target.id, items, item) }
-  @note_restart(values.path_to(targets), item)
+  @note_renewal(values.path_to(targets), item)
   is_unique = targets.all(target => @is_set(target) or @is_known_to_lack(target, item))
   if is_unique { @write_key(targets, item) } else { @change(:add, targets) }
 }

@@ -69,10 +69,10 @@ fn Walker.evidence_for_while(self, test: Expression, is_endless: Bool, before: T
   never_ends = is_endless and (is_paced or not @is_guarded())
   if @is_in_pass {
     // The main loop may only be there to start the real one again.
-    is_restarted = @calls.size > @calls_before_pass
+    is_rerun = @calls.size > @calls_before_pass
       and (is_paced and clues.suggests_running(test)
         or @is_guarded() and @frames_drawn > before.frames_drawn)
-    return if @building.is_empty() and (never_ends or is_restarted) { :certain } else { none }
+    return if @building.is_empty() and (never_ends or is_rerun) { :certain } else { none }
   }
 
   if never_ends or is_paced and (test is :number(_) or clues.suggests_running(test)) {

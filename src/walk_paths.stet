@@ -105,7 +105,7 @@ fn Walker.given_to(self, slot: Slot) -> Value? {
 // in `rows[0] = rows[0][-9:]`.
 fn Walker.write_slot(edit self, slot: Slot, value: Value) {
   [first, ..] = slot.places else return
-  @note_restart(slot.path, value)
+  @note_renewal(slot.path, value)
   carries_on = @heap.objects[first.owner].form is not :frame(_, _)
     and not value.refs.is_empty()
     and (value.path == slot.path

@@ -50,9 +50,9 @@ IDLE = [
 PARTLY_TIMED = "if DUE:\n    ADD\n    if coin(): SET; ADD"
 
 
-def check(body, age, restart, other):
+def check(body, age, renew, other):
     source = put(PROGRAM, BODY=body)
-    for word, code in [("DUE", f"{age} > 1000"), ("WAITING", f"{age} < 1000"), ("SET", restart),
+    for word, code in [("DUE", f"{age} > 1000"), ("WAITING", f"{age} < 1000"), ("SET", renew),
                        ("OTHER", other), ("ADD", "a.append(0)")]:
         source = source.replace(word, code)
     return complaint(source, may_be_high=body == PARTLY_TIMED)
