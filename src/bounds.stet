@@ -3,11 +3,11 @@
 pub data Bounds {
   low: F64,
   high: F64,
-  step: Step? = none,         // If it's known to be whole, it's a multiple of this.
+  step: Stride? = none,       // If it's known to be whole, it's a multiple of this.
   is_constant: Bool = false,  // It stays the same all season, though it may not be known.
 }
 
-pub type Step = Int where it >= 0
+pub type Stride = Int where it >= 0
 
 const infinity = F64.infinity()
 
@@ -21,7 +21,7 @@ pub const some_constant = Bounds { low: -far, high: far, step: 1, is_constant: t
 pub const some_length = Bounds { ..some_constant, low: 1.0 }
 
 pub fn exactly(number: F64) -> Bounds {
-  step: Step? = if number == number.floor() {
+  step: Stride? = if number == number.floor() {
     number.abs().to_int(0, Int.max_value())
   } else {
     none
@@ -58,7 +58,7 @@ pub fn Bounds.frozen(self) -> Bounds {
   Bounds { ..some_constant, low, step: @step.map(_ => 1) }
 }
 
-fn common_step(a: Bounds, b: Bounds) -> Step? { (try a.step).gcd(try b.step) }
+fn common_step(a: Bounds, b: Bounds) -> Stride? { (try a.step).gcd(try b.step) }
 
 pub fn Bounds.join(self, other: Bounds) -> Bounds {
   if @is_empty() { return other }
@@ -113,7 +113,7 @@ fn Bounds.times(self, other: Bounds) -> Bounds {
   })
 
   sorted = corners.sorted_by(corner => corner)
-  step: Step? = if common_step(self, other) is none { none } else { 1 }
+  step: Stride? = if common_step(self, other) is none { none } else { 1 }
   Bounds { low: sorted[0], high: sorted[3], step }
 }
 

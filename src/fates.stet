@@ -146,7 +146,7 @@ pub type Follower {
   pass: Int = 0,
   visits: List<Visit> = [],  // the rounds around this code in which a loop has come to the item
   pub readonly carries: Set<Int> = Set(),  // the moments of the puts that carry it across
-  pub readonly step: Step? = none,
+  pub readonly step: LifetimeStep? = none,
   pub readonly steps: Set<Int> = Set(),  // the moments of the writes that make it
   // The check is made after the step, on the value before it.
   pub readonly looks_back: Bool = false,

@@ -12,7 +12,7 @@ pub type Age = any | young | last_step | old
 
 // What each pass adds to a lifetime, and the earliest moment from which an item is sure to get
 // that.
-pub data Step { amount: F64, from: Int }
+pub data LifetimeStep { amount: F64, from: Int }
 
 // What a value reads, if it's the item's gauge.
 fn Follower.visit_for(self, path: Path, gauge: Gauge) -> Visit? {
@@ -116,7 +116,7 @@ fn Follower.take_step(edit self, amount: F64, visit: Visit, limit: Limit) {
     fail Doubt {}
   }
 
-  @step = Step { amount, from: min(visit.at, @step?.from else visit.at) }
+  @step = LifetimeStep { amount, from: min(visit.at, @step?.from else visit.at) }
 }
 
 // Deals with a write to a part of the item.

@@ -100,7 +100,7 @@ pub fn account(
   if ledger.gain(with_exits.pass) > ledger.gain(usual.pass) { with_exits } else { usual }
 }
 
-fn Ledger.plain_account(self) -> (Account, List<Part>) {
+fn Ledger.plain_account(self) -> (Account, List<Contribution>) {
   var ledger = copy self
   var parts = ledger.parts()
 

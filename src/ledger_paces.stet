@@ -7,7 +7,7 @@ type Pacing =
   | apart       // No loop's removals count against another's additions.
 
 // What one loop does to the subject.
-data Part {
+data Contribution {
   steps: List<Step>,  // as a share of the frames
   round: List<Step>,
   rounds: Amount,             // the fewest that it makes in the season
@@ -40,19 +40,19 @@ fn Ledger.paced_account(self) -> Account {
 }
 
 // Leaves out the loops that do nothing to the subject.
-fn Ledger.parts(edit self) -> List<Part> {
+fn Ledger.parts(edit self) -> List<Contribution> {
   loops = @loops
   has_rivals = loops.count(each => each.pace == :main) > 1
     and loops.count(each => each.pace == :main and not @pass(each.pass, :every_frame).is_empty())
       > 1
   @entries.clear()
   @date_writes.clear()
-  var parts = List<Part>()
+  var parts = List<Contribution>()
   for at in 0..loops.size {
     @has_exact_check = false
     part = @part_of(at, has_rivals)
     if not part.steps.is_empty() {
-      parts.push(Part { ..part, has_exact_check: @has_exact_check })
+      parts.push(Contribution { ..part, has_exact_check: @has_exact_check })
     }
   }
 
@@ -60,7 +60,7 @@ fn Ledger.parts(edit self) -> List<Part> {
 }
 
 // What they come to in a frame.
-fn Ledger.together(self, parts: [Part]) -> List<Step> {
+fn Ledger.together(self, parts: [Contribution]) -> List<Step> {
   steps = parts.flat_map(part => part.steps)
   others = parts
     .filter(part => part.may_keep_up)
@@ -72,7 +72,7 @@ fn Ledger.together(self, parts: [Part]) -> List<Step> {
 }
 
 // Whether each check for an exact size is made before another item can come.
-fn Ledger.cannot_step_over(self, parts: [Part]) -> Bool {
+fn Ledger.cannot_step_over(self, parts: [Contribution]) -> Bool {
   balance.gains_at_most_one(parts.flat_map(part => part.round)) and parts.all(part => {
     not part.has_exact_check
       or parts.all(other => other == part or @gain(other.steps) <= part.rounds)
@@ -80,7 +80,7 @@ fn Ledger.cannot_step_over(self, parts: [Part]) -> Bool {
 }
 
 // If several main loops change the collection, there's no telling which the program is in.
-fn Ledger.part_of(edit self, at: Int, has_rivals: Bool) -> Part {
+fn Ledger.part_of(edit self, at: Int, has_rivals: Bool) -> Contribution {
   loops = @loops
   each = loops[at]
   pass = if @counts_exits and each.pass_with_exits is some(other) {
@@ -96,7 +96,7 @@ fn Ledger.part_of(edit self, at: Int, has_rivals: Bool) -> Part {
     :background(beat) => return @beside(beat, pass, @program.loops[at].pass)
   }
 
-  Part {
+  Contribution {
     steps,
     round: steps,
     rounds: @season.frames(),
@@ -109,7 +109,7 @@ fn Ledger.in_every_frame(self, take round: List<Step>) -> List<Step> {
 }
 
 // A timer or a thread. `whole_pass` has its waits.
-fn Ledger.beside(edit self, beat: Beat, pass: [Event], whole_pass: [Event]) -> Part {
+fn Ledger.beside(edit self, beat: Beat, pass: [Event], whole_pass: [Event]) -> Contribution {
   is_lead = @pacing != :as_written and paces.is_lead(beat, @loops, @season)
   frames = @season.frames()
   wait = paces.adding_wait(beat, is_lead, @season)
@@ -128,7 +128,7 @@ fn Ledger.beside(edit self, beat: Beat, pass: [Event], whole_pass: [Event]) -> P
     else frames
   rounds = (if is_lead { min(fewest, frames) } else { fewest }).saturating_mul(copies)
   if is_lead and beat.is_timer and wait is none {
-    return Part {
+    return Contribution {
       steps: @in_every_frame(round),
       round,
       rounds,
@@ -137,7 +137,7 @@ fn Ledger.beside(edit self, beat: Beat, pass: [Event], whole_pass: [Event]) -> P
   }
 
   // However slowly it goes round, a reset in every round keeps up with anything.
-  if balance.always_resets(round) { return Part { steps: [:reset], round, rounds } }
+  if balance.always_resets(round) { return Contribution { steps: [:reset], round, rounds } }
   total = (if is_lead { min(most, frames) } else { most }).saturating_mul(copies)
   steps: List<Step> = if total > frames and not round.is_empty() {
     [:repeat(:in_season(total), round)]
@@ -145,7 +145,7 @@ fn Ledger.beside(edit self, beat: Beat, pass: [Event], whole_pass: [Event]) -> P
     branch(if frequency == :at_intervals { :limited_for_each(total) } else { :unknown }, round, [])
   }
 
-  Part {
+  Contribution {
     steps,
     round,
     rounds,

@@ -7,9 +7,9 @@ import ./values { Comparison, Condition, Id }
 import ./writes { Write, Writes }
 
 // It's due at least once in every `period`.
-pub data Schedule { due: Due, period: Span }
+pub data Schedule { due: Due, period: Period }
 
-pub type Span = passes(Amount) | seconds(F64)
+pub type Period = passes(Amount) | seconds(F64)
 
 // What's known of a pass in which it's due.
 pub type Due = phase(Cycle, count: Int) | answer(Comparison, Bool)
@@ -80,8 +80,8 @@ pub fn find(writes: Writes, loop_at: Int, comparison: Comparison) -> List<Schedu
   known = writes.program.paths
   alarm = alarm_in(comparison, known) else return []
   history = history_of(writes, loop_at, alarm.cell) else return []
-  period: Span? = if alarm.test.threshold.scale.clock is none {
-    history.count_to(alarm, known).map(lap => Span.passes(max(lap.passes, lap.before_first)))
+  period: Period? = if alarm.test.threshold.scale.clock is none {
+    history.count_to(alarm, known).map(lap => Period.passes(max(lap.passes, lap.before_first)))
   } else if alarm.is_exact {
     none
   } else {
@@ -215,7 +215,7 @@ fn History.count_to(self, alarm: Alarm, known: Paths) -> Lap? {
 fn History.starts_whole(self) -> Bool { @starts.all(write => write.item.is_whole) }
 
 // The seconds that a timer takes to go off, if it's then set again.
-fn History.time_to(self, threshold: Threshold, due: Due, known: Paths) -> Span? {
+fn History.time_to(self, threshold: Threshold, due: Due, known: Paths) -> Period? {
   var longest = 0.0
   for write in @starts {
     longest = max(longest, try threshold.seconds_after(write.item.path, known, is_in_setup: true))

@@ -4,9 +4,9 @@ import ./paths { Path }
 import ./values { Condition }
 
 // It holds for `length` in every `period`, from `start`. All three are in thousandths.
-pub data Remainder { counter: Path, period: Span, start: Int, length: Span }
+pub data Remainder { counter: Path, period: Thousandths, start: Int, length: Thousandths }
 
-type Span = Int where 1 <= it <= max_span
+type Thousandths = Int where 1 <= it <= max_span
 
 const unit = 1000
 const max_span = 1_000_000_000_000_000
@@ -19,9 +19,9 @@ const max_work = 6_000_000
 pub fn remainder(counter: Path, period: F64, start: F64, length: F64) -> Remainder? {
   Remainder {
     counter,
-    period: try Span.of(try thousandths(period)),
+    period: try Thousandths.of(try thousandths(period)),
     start: try thousandths(start),
-    length: try Span.of(try thousandths(length)),
+    length: try Thousandths.of(try thousandths(length)),
   }
 }
 

@@ -1,28 +1,28 @@
 // Which parts of the date and time a value holds, whether it's a text, a number or a tuple.
 
-pub table Part | seconds: F64 {
-  filler       | 1e9  // It doesn't come from the clock.
-  year         | 1e9
-  month        | 1e9
-  day          | 86400.0
-  day_of_year  | 86400.0
-  weekday      | 86400.0
-  half_day     | 43200.0
-  hour         | 3600.0
-  minute       | 60.0
-  second       | 1.0
-  fraction     | 0.0
+pub table TimePart | seconds: F64 {
+  filler           | 1e9  // It doesn't come from the clock.
+  year             | 1e9
+  month            | 1e9
+  day              | 86400.0
+  day_of_year      | 86400.0
+  weekday          | 86400.0
+  half_day         | 43200.0
+  hour             | 3600.0
+  minute           | 60.0
+  second           | 1.0
+  fraction         | 0.0
 }
 
 pub data Stamp {
   has_month: Bool,
   has_day: Bool,
-  period: F64,              // in seconds, of its finest part
-  spelling: Text?,          // how it's worked out, or none if more than the clock goes into it
-  layout: List<Part> = [],  // what's at each position, if that's known
-  unit: F64? = none,        // If it counts the time since some start, this many seconds make 1.
-  below: F64? = none,       // if it's a remainder
-  depth: Int = 0,           // as for a fixed value
+  period: F64,                  // in seconds, of its finest part
+  spelling: Text?,              // how it's worked out, or none if more than the clock goes into it
+  layout: List<TimePart> = [],  // what's at each position, if that's known
+  unit: F64? = none,            // If it counts the time since some start, this many seconds make 1.
+  below: F64? = none,           // if it's a remainder
+  depth: Int = 0,               // as for a fixed value
 }
 
 pub const seconds_since_start = Stamp {
@@ -38,7 +38,7 @@ pub const time_format = "%H:%M:%S.%f"
 pub const now = of(layout_of("{date_format} {time_format}") else [], "now")
 
 // The parts of what `time.localtime()` gives.
-pub const time_tuple: List<Part> = [
+pub const time_tuple: List<TimePart> = [
   :year,
   :month,
   :day,
@@ -50,8 +50,8 @@ pub const time_tuple: List<Part> = [
   :filler,
 ]
 
-fn of(parts: [Part], spelling: Str) -> Stamp {
-  period = parts.min_by(part => part.seconds)?.seconds else Part.filler.seconds
+fn of(parts: [TimePart], spelling: Str) -> Stamp {
+  period = parts.min_by(part => part.seconds)?.seconds else TimePart.filler.seconds
   Stamp {
     has_month: parts.has(:month) or parts.has(:day_of_year),
     has_day: parts.has(:day) or parts.has(:day_of_year),
@@ -99,11 +99,11 @@ pub fn Stamp.or_fixed(self, depth: Int) -> Stamp {
 }
 
 // Reads some parts of a date or a time, which may not have them all.
-pub fn Stamp.pick(self, parts: [Part], spelling: Str) -> Stamp {
+pub fn Stamp.pick(self, parts: [TimePart], spelling: Str) -> Stamp {
   of(parts.map(part => if @has(part) { part } else { :filler }), spelling)
 }
 
-fn Stamp.has(self, part: Part) -> Bool {
+fn Stamp.has(self, part: TimePart) -> Bool {
   match part {
     :month => @has_month
     :day => @has_day
@@ -123,8 +123,8 @@ pub fn Stamp.formatted(self, format: Str) -> Stamp? {
 }
 
 // The part that each character comes from.
-fn layout_of(format: Str) -> List<Part>? {
-  var parts = List<Part>(), is_in_directive = false
+fn layout_of(format: Str) -> List<TimePart>? {
+  var parts = List<TimePart>(), is_in_directive = false
   for char in format.chars {
     if not is_in_directive {
       is_in_directive = char == '%'
@@ -143,7 +143,7 @@ fn layout_of(format: Str) -> List<Part>? {
   parts
 }
 
-table directive(letter: Char) -> (Part, Int)? {
+table directive(letter: Char) -> (TimePart, Int)? {
   'Y' or 'G'                      => (:year, 4)
   'y' or 'C' or 'g'               => (:year, 2)
   'm'                             => (:month, 2)
@@ -174,7 +174,7 @@ table shorthand(letter: Char) -> Str? {
 }
 
 // The part that an attribute or a method gives.
-pub table part_named(name: Str) -> Part? {
+pub table part_named(name: Str) -> TimePart? {
   "year" or "tm_year"                    => :year
   "month" or "tm_mon"                    => :month
   "day" or "tm_mday"                     => :day

@@ -9,7 +9,7 @@ import ./keepers
 import ./notes { Item, Spot }
 import ./paces
 import ./paths { Path, Paths }
-import ./schedules { Span }
+import ./schedules { Period }
 import ./season { Season, whole_frames }
 import ./terms { Threshold }
 import ./values { Comparison, Id, Ref }
@@ -146,7 +146,7 @@ fn frames_in_pass(scene: Scene, season: Season, loop_at: Int) -> F64? {
 // A search for what one of the loops is sure to drop. `pace` is the frames in one of its passes.
 type Search { scene: read Scene, season: Season, loop_at: Int, pace: F64, carries: read Set<Int> }
 
-fn Search.frames(self, span: Span) -> Amount {
+fn Search.frames(self, span: Period) -> Amount {
   match span {
     :passes(count) => whole_frames(F64(count) * @pace)
     :seconds(seconds) => {
