@@ -9,6 +9,7 @@ import ./ledger { Renewal }
 import ./notes
 import ./paces
 import ./paths { Path, Paths }
+import ./restarts
 import ./schedules { Cycle }
 import ./season { Season, whole_frames }
 import ./sizes { Sizes }
@@ -61,7 +62,9 @@ pub fn find(
   }
 
   for at, is_loaded in may_be_loaded {
-    if not is_loaded { found[at] = stays.or_restart(found[at], scenes[at], season) }
+    if not is_loaded {
+      found[at] = restarts.shorter_stay(found[at], scenes[at], season)
+    }
   }
 
   var measured = sizes.measure(program)
@@ -106,7 +109,7 @@ data Endless {}
 // The collections that may get longer and longer: those that grow, and what's filled from them.
 fn swelling(program: Program, season: Season, sizes: Sizes, take growing: Set<Id>) -> Set<Id> {
   var found = growing, size = -1
-  if season.restart is none { found.add_all(program.unweighed_ids) }
+  found.add_all(restarts.unweighed_that_swell(program, season))
   while size != found.size {
     size = found.size
     for each in program.loops {
@@ -161,12 +164,8 @@ fn may_lengthen(
   season: Season,
   swelling: Set<Id>,
 ) -> Bool {
-  // With a restart, a loop that tops a collection up goes only by the size that it stops at.
-  if season.restart is not none and rounds is :while_holds(condition) {
-    if condition.plain() is :negated(:is_large(_)) { return false }
-    if condition is :compared(Comparison { operator: "<" | "<=", right, .. }, _) {
-      return may_rise([right], known, season, swelling)
-    }
+  if restarts.top_up_limits(rounds, season) is some(limits) {
+    return may_rise(limits, known, season, swelling)
   }
 
   refs = match rounds {
@@ -179,13 +178,11 @@ fn may_lengthen(
     or refs.any(ref => swelling.has(ref.id))
 }
 
-// A counter starts again at a restart, and so does the time since the program began.
 fn may_rise(take pending: List<Path>, known: Paths, season: Season, swelling: Set<Id>) -> Bool {
   var seen = Set<Path>()
   while pending.pop() is some(path) {
     if not seen.add(path) { continue }
-    counts_up = known.rising.has(path) or known.way(path) is :clock(_, false, _)
-    if counts_up and season.restart is none { return true }
+    if restarts.rises_all_season(path, known, season) { return true }
     if known.sized.get(path)?.any(ref => swelling.has(ref.id)) == true { return true }
     if known.way(path) is :worked_out(_, parts) | :either(parts) { pending.extend(parts) }
   }
@@ -227,18 +224,14 @@ fn Tally.starting_size(edit self) -> Amount {
   for ref in @replacements() {
     is_another = ref.is_old and not subject.ids.has(ref.id)
     count = if is_another { @sizes.count_of([ref]) } else { @sizes.when_made(ref.id) }
-    if count is :unknown and @may_swell(ref.id) { fail Endless {} }
+    if count is :unknown and restarts.may_swell(ref.id, @scene, @swelling, @season) {
+      fail Endless {}
+    }
+
     total = max(total, @known_size(count))
   }
 
   total
-}
-
-// All of its own objects are among those that swell. With a restart, one of them gets longer only
-// if it's filled from another collection that does.
-fn Tally.may_swell(self, id: Id) -> Bool {
-  if @season.restart is none or not @scene.subject.ids.has(id) { return @swelling.has(id) }
-  @scene.writes.program.heap.ancestors([id]).has_any(@swelling)
 }
 
 // One object may stand for many that share a name, so each addition is counted where it's made.
@@ -407,11 +400,10 @@ fn Tally.in_loop(edit self, rounds: Rounds, body: [Event], round: Path, place: W
   @in_block(body, inner)
 }
 
-// A restart also allows for the empty list in `rows[k] = rows.get(k, []) + [x]`.
 fn Tally.has_only_own_items(self, ref: Ref) -> Bool {
   @is_counted(ref)
     or @scene.subject.ids.has(ref.id)
-    or @season.restart is not none and @sizes.count_of([ref]) == :exactly(0)
+    or restarts.is_empty_default(ref, @sizes, @season)
 }
 
 // The length of a loop over a collection that levels off, if that isn't at its peak there.

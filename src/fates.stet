@@ -4,13 +4,14 @@ part fates_ages
 part fates_flags
 part fates_loops
 part fates_members
-part fates_restarts
+part fates_multiplying
 
 import ./balance { Amount }
 import ./events { Event, Rounds }
 import ./heap { Line, Place, items }
 import ./notes { Item, Note, Order, Part, Spot }
 import ./paths { Path, Paths }
+import ./restarts { Leeway }
 import ./schedules { Due }
 import ./subjects { Subject }
 import ./terms { Threshold }
@@ -99,7 +100,7 @@ fn Scene.field_at(self, spot: Spot) -> Text {
 }
 
 // What's taken to be so in the pass.
-pub type Premise = nothing | due(Due) | aged(Limit, Age) | restart_comes
+pub type Premise = nothing | due(Due) | aged(Limit, Age)
 
 // Where and when the item is dropped. `pass` counts from 0.
 pub data Drop { pass: Int, at: Int, line: Line }
@@ -113,7 +114,7 @@ data Holding {
   part: Part = :item,
   is_stepped: Bool = false,
   since: Int = Int.max_value(),
-  member: Path = paths.unknown,  // the one that it was copied from, if a restart comes
+  member: Path = paths.unknown,  // the one that it was copied from, if it may be put back
 }
 
 // One way that the pass may have gone so far.
@@ -141,6 +142,7 @@ const max_states = 200
 pub type Follower {
   scene: read Scene,
   premise: Premise,
+  leeway: Leeway = Leeway {},
   kind: Id?,  // the object that stands for the item, if that's known
   states: List<State> = [State {}],
   pass: Int = 0,
@@ -220,7 +222,7 @@ fn Follower.block(edit self, block: [Event], take states: List<State>) -> List<S
       fail Doubt {}
     }
 
-    states = if @premise is :restart_comes { merged(next) } else { distinct(next) }
+    states = if @leeway.joins_ways { merged(next) } else { distinct(next) }
   }
 
   states
@@ -247,7 +249,7 @@ fn Follower.answer(edit self, comparison: Comparison, state: State) -> Bool? {
   }
 
   holds = match copy @premise {
-    :nothing | :restart_comes => none
+    :nothing => none
     :due(due) => due.decide(comparison, @scene.known())
     :aged(limit, age) => @answer_by_age(comparison, limit, age, state)
   }
@@ -346,7 +348,7 @@ fn Follower.note(edit self, note: Note, take state: State) -> List<State> fails 
       if note.act is :put(spot, item) { @write_in_item(note, spot, item.path, edit state) }
       is_stale =
         note.act is :put(_, _) | :refill(_) and note.targets.any(ref => @scene.may_be_stale(ref))
-      if is_stale and @premise is not :restart_comes { fail Doubt {} }
+      if is_stale and not @leeway.allows_stale_names { fail Doubt {} }
       var next = List<State>()
       for holder in @holders_of(note.targets, state) {
         next += if holder is some(found) { @change(found, note, state) } else { [copy state] }
@@ -474,7 +476,7 @@ fn Follower.replace_with(
 
 // There's no telling what's in a value from outside, or in another long-lived collection.
 fn Follower.check_source(self, item: Item) {
-  if @premise is :restart_comes { return }
+  if @leeway.allows_unknown_sources { return }
   objects = @scene.writes.program.heap.objects
   is_known = item.refs.all(ref => {
     objects[ref.id].form is :collection(_)

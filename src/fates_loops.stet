@@ -119,7 +119,7 @@ fn Follower.visit(
   began = notes.find(body, _ => true).first()?.note.at else 0
   at = if holder is :subject { began } else { min(began, holding.since) }
   var visit = Visit { holding, round, origin: none, order, at }
-  if @premise is :restart_comes and holder is :subject { visit.holding.member = member }
+  if @leeway.allows_putting_back and holder is :subject { visit.holding.member = member }
   :round(_, [path]) = known.way(round) else return visit
   refs = (known.sequences.get(path)?.refs else []).map(ref => Ref { ..ref, path })
   holders = @holders_of(refs, state)
@@ -152,7 +152,7 @@ fn Follower.sweep(edit self, take visit: Visit, body: [Event], start: State) -> 
   if order is :live | :positions
       and @removal_in(body, start) is not none
       and is_relied_on
-      and @premise is not :nothing | :restart_comes {
+      and @premise is not :nothing {
     if order is not :live or @scene.subject.kind != :list { fail Doubt {} }
     @skips = true
   }

@@ -3,9 +3,9 @@ import ./balance { Amount, Count }
 import ./ceilings { Level }
 import ./ledger { Account, Entry }
 import ./lockstep
+import ./restarts
 import ./season { Season }
 import ./sizes { Sizes }
-import ./starts
 import ./subjects { Subject }
 import ./walk { Program, Source }
 
@@ -188,12 +188,7 @@ fn levels_of(
   close = walk.follow_closely(sources, program)
   bounded = all.filter(case => not case.outlook(season).is_growth()).map(case => case.subject)
   chosen = ranked.map(at => all[at].subject)
-  may_be_loaded = if season.restart is none {
-    chosen.map(_ => false)
-  } else {
-    starts.are_unknown(close, chosen)
-  }
-
+  may_be_loaded = restarts.may_be_loaded(close, chosen, season)
   var levels = Map<Int, Level>(), loaded = Set<Int>()
   for at, level in ceilings.find(close, season, chosen, bounded, may_be_loaded) {
     if level is some(found) { levels[ranked[at]] = found }

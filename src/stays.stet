@@ -43,14 +43,6 @@ pub fn find(scene: Scene, season: Season, outers: [Outer] = []) -> Stay? {
   shortest(found.filter(stay => stay.frames < season.frames()))
 }
 
-// Returns the shorter of the program's own stay and the restart, if one comes.
-pub fn or_restart(own: Stay?, scene: Scene, season: Season) -> Stay? {
-  frames = season.frames_between_restarts() else return own
-  restart = Stay { frames, line: none }
-  if own is some(stay) { return shortest([stay, restart]) }
-  if fates.may_multiply(scene) { none } else { restart }
-}
-
 // Whether any comparison may be a schedule's or a limit on age. It's slow to follow an item through
 // a long pass, so this is asked first.
 fn has_clue(scene: Scene, season: Season) -> Bool {
