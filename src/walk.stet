@@ -46,6 +46,7 @@ import ./names
 import ./notes { Act, Copied, Item, Note, Order, Part, Spot }
 import ./paces
 import ./paths { Path, Paths, Sequence, Way }
+import ./schedulers { Delay, Scheduler }
 import ./shares
 import ./stamps { Stamp }
 import ./syntax {

@@ -4,17 +4,20 @@ part of walk
 // The keywords that give a sequence of such arguments.
 const packing_keywords: List<Text> = ["args", "fargs", "argument"]
 
-// `at` is the function's place among the arguments of the call to `outside`.
-fn Walker.passed_along(edit self, outside: Str, call: Call, at: Int, callee: Callee) -> Call {
+// `at` is the function's place among the arguments of the call to the scheduler.
+fn Walker.passed_along(
+  edit self,
+  scheduler: Scheduler,
+  call: Call,
+  at: Int,
+  callee: Callee,
+) -> Call {
   rest = call.arguments[min(at + 1, call.arguments.size)..]
   var later = Call { site: call.site }
-
-  // A keyword such as `daemon=True` is meant for the outside function itself.
-  forwards = outside is "submit" | "to_thread" | "partial" | "do" or outside.starts_with("schedule")
   for name in @parameters_of(callee).map(each => each.name) {
     value = call.keywords.get(name) else continue
     is_packing = name == "kwargs" or packing_keywords.has(name)
-    if forwards or not is_packing and not @data_in(value).is_empty() {
+    if scheduler.forwards_keywords or not is_packing and not @data_in(value).is_empty() {
       later.keywords[name] = value
     }
   }
@@ -25,29 +28,22 @@ fn Walker.passed_along(edit self, outside: Str, call: Call, at: Int, callee: Cal
 
   packed =
     copy call.keywords.get(packing_keywords.first_where(name => call.keywords.has(name)) else "")
-  match outside {
-    "FuncAnimation" => {
+  match scheduler.passes {
+    :frame_and_packed => {
       animation = copy call.keywords.get("func") else copy call.arguments.get(1) else unset
       if not @callees_in(animation).has(callee) { return Call { site: call.site } }
       later.arguments.push(Value {})
       if (packed else copy call.arguments.get(4)) is some(given) { @spread(edit later, given) }
     }
-    "setMouseCallback" => {
+    :mouse_and_data => {
       data = copy rest.first() else copy call.keywords.get("param") else return later
       later.arguments = List.filled(4, Value {}) + [data]
     }
     _ if packed is some(given) => @spread(edit later, given)
-    "Timer" | "enter" | "enterabs" | "start_new_thread" => if rest is [given, ..] {
-      @spread(edit later, given)
-    }
-    "add_job" => if rest is [_, given, ..] { @spread(edit later, given) }
-    "schedule" => later.arguments = [Value {}] + rest
-    "schedule_interval" | "schedule_interval_soft" | "schedule_once" => {
-      later.arguments = [Value {}] + rest[min(1, rest.size)..]
-    }
-    "submit" | "to_thread" | "run_in_executor" | "after" | "call_later" | "partial" | "do" =>
-      later.arguments = copy rest
-    else => later.arguments = @after_own_arguments(callee, later, rest)
+    :packed(position) => if rest.get(position) is some(given) { @spread(edit later, given) }
+    :time_and_rest(skipped) => later.arguments = [Value {}] + rest[min(skipped, rest.size)..]
+    :the_rest => later.arguments = copy rest
+    :guess => later.arguments = @after_own_arguments(callee, later, rest)
   }
 
   later
@@ -96,14 +92,15 @@ fn Walker.data_in(self, value: Value) -> List<Ref> {
 // Only a tuple's items can be told apart, so a list of arguments that's written out is taken for
 // one.
 fn Walker.evaluate_argument(edit self, callees: [Callee], argument: Argument) -> Value {
+  :build(site, :list, body) = argument.value else return @evaluate(argument.value)
   is_named = packing_keywords.any(name => argument.keyword == name)
   is_packed = not callees.is_empty() and callees.all(callee => match callee {
-    :library(name) => is_named or name == "threading.Timer"
+    :library(name) => is_named or schedulers.named(name).takes_list
     :method(_, _) => is_named
     else => false
   })
 
-  if is_packed and argument.value is :build(site, :list, body) {
+  if is_packed {
     parts =
       body.filter_map(each => if each.action is :collect(_, part) { some(part) } else { none })
     if parts.size == body.size { return @tuple(site, parts.map(each => @evaluate(each))) }

@@ -34,16 +34,14 @@ fn Walker.hand_over(edit self, name: Str, call: Call) {
     start = copy @start
     if callees.size > 1 { @start.loops.clear() }
     for callee in callees {
-      later = @passed_along(outside, call, at, callee)
-      match outside {
-        "register" if name == "atexit.register" => {}
-        "Thread" | "Process" | "submit" | "to_thread" | "run_in_executor" =>
-          @run_later(callee, later, none)
-        "schedule" | "schedule_interval" | "FuncAnimation" =>
-          @run_later(callee, later, timer_pace(outside, call))
-        "after" | "ontimer" | "Timer" | "call_later" =>
-          @run_after_delay(callee, later, timer_pace(outside, call))
-        else => @add_callback(callee, later, outside)
+      scheduler = schedulers.named(name)
+      later = @passed_along(scheduler, call, at, callee)
+      match scheduler.runs {
+        :not_at_all => {}
+        :thread => @run_later(callee, later, none)
+        :repeatedly(delay) => @run_later(callee, later, timer_pace(delay, call))
+        :once(delay) => @run_after_delay(callee, later, timer_pace(delay, call))
+        :callback => @add_callback(callee, later, outside)
       }
     }
 
@@ -57,17 +55,14 @@ fn Callee.may_be_hook(self) -> Bool {
     or self is :method(_, name) and name is "append" | "appendleft" | "add" | "put" | "put_nowait"
 }
 
-// With no delay, `schedule` calls its function in each frame.
-fn timer_pace(timer: Str, call: Call) -> Pace {
-  at = if timer is "after" | "Timer" | "call_later" { 0 } else { 1 }
-  unit = if timer is "after" | "ontimer" | "FuncAnimation" { 1000.0 } else { 1.0 }
-  stated = seconds_in(call.arguments.get(at), unit)
+fn timer_pace(delay: Delay, call: Call) -> Pace {
+  stated = seconds_in(call.arguments.get(delay.at), delay.per_second)
   named = ["interval", "timeout", "delay", "ms", "t"].filter_map(
-    name => seconds_in(call.keywords.get(name), unit)
+    name => seconds_in(call.keywords.get(name), delay.per_second)
   )
-  delay = stated else named.first()
-  if delay is none and timer == "schedule" { return :frames }
-  :background(Beat { is_timer: true, stated, shortest: delay, longest_delay: delay else 0.0 })
+  wait = stated else named.first()
+  if wait is none and delay.is_optional { return :frames }
+  :background(Beat { is_timer: true, stated, shortest: wait, longest_delay: wait else 0.0 })
 }
 
 fn seconds_in(delay: read Value?, per_second: F64) -> F64? {
