@@ -1,4 +1,5 @@
 // Reads a path as arithmetic, and a comparison as a limit on one number.
+import ./clocks
 import ./balance { Amount }
 import ./paths { Path, Paths }
 import ./values { Comparison, Condition }
@@ -189,21 +190,13 @@ fn Sum.without_clock(self, known: Paths, is_in_setup: Bool) -> (Text?, F64, Sum)
     if known.way(path) is :clock(name, is_in_pass, _) and (is_in_pass or is_in_setup) {
       if clock is some(other) and other != name { return none }
       clock = name
-      rate += factor * (ticks_per_second(name) else panic("it's a clock"))
+      rate += factor * (clocks.named(name)?.ticks_per_second else panic("it's a clock"))
     } else {
       rest.terms[path] = factor
     }
   }
 
   (clock, rate, rest)
-}
-
-pub table ticks_per_second(clock: Str) -> F64? {
-  "time.time" or "time.monotonic" or "time.perf_counter" => 1.0
-  "datetime.datetime.now" or "datetime.datetime.utcnow" => 1.0
-  "pygame.time.get_ticks" => 1e3
-  "time.time_ns" or "time.monotonic_ns" or "time.perf_counter_ns" => 1e9
-  else                    => none
 }
 
 // The most seconds until it holds of this stamp. Returns none unless the stamp is from its clock.

@@ -36,7 +36,9 @@ part walk_unweighed
 
 import math
 import ./bounds { Bounds }
+import ./clocks
 import ./clues
+import ./dice
 import ./events { Beat, Change, Event, Failure, Loop, Pace, Rounds }
 import ./grain { Grain }
 import ./heap {
@@ -53,7 +55,6 @@ import ./syntax {
   Action, Argument, Exit, Expression, FileSite, Function, Handler, Kind, Module, Parameter, Site,
   Statement, module_scope,
 }
-import ./terms
 import ./values {
   Comparison, Condition, Id, Key, Ref, Rise, Scalar, Stock, Value, computed_from, fixed, joined,
   never_holds, of_time, unset, whole_size,

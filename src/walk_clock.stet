@@ -22,10 +22,15 @@ fn Walker.is_constant_time(self, value: Value) -> Bool {
 
 // Returns none for any function that doesn't read the clock, or pass on what was read.
 fn Walker.call_clock(self, name: Str, call: Call) -> Value? {
+  match clocks.named(name)?.shows {
+    some(:seconds) => return Value { scalar: :clock }
+    some(:date_and_time) => return time_value(stamps.now)
+    some(:anything) | none => {}
+  }
+
   given = call.arguments.first()?.scalar.stamp()
   inputs = (call.arguments + call.keywords.values()).map(input => input.as_key())
   match (name.trim_prefix("datetime."), call.arguments) {
-    ("datetime.now" | "datetime.utcnow" | "datetime.today", _) => time_value(stamps.now)
     ("date.today", _) => time_value(stamps.now.formatted(stamps.date_format))
     ("time.localtime" | "time.gmtime" | "time.ctime" | "time.asctime", [at])
           | ("time.strftime", [_, at]) if @is_constant_time(at) => {

@@ -89,7 +89,7 @@ fn Walker.check_arguments(edit self, name: Str, call: Call) {
     ("min" | "max", [source]) if not call.keywords.has("default") => {
       @check_not_empty(source, "ValueError")
     }
-    ("random.choice", [source]) => @check_not_empty(source, "IndexError")
+    (_, [source]) if dice.known_in_full(name) == :choice => @check_not_empty(source, "IndexError")
     ("next", [source]) if @is_kept_collection(source.refs) => @might_raise(["StopIteration"])
     ("next", [source]) => @check_not_empty(source, "StopIteration")
     ("math.sqrt" | "math.log" | "math.log2" | "math.log10" | "math.asin" | "math.acos", _)

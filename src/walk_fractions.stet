@@ -19,10 +19,7 @@ fn is_curve(name: Str) -> Bool {
 }
 
 fn is_fine_source(name: Str) -> Bool {
-  name is "time.time" | "time.monotonic" | "time.perf_counter" | "time.process_time"
-    or name.trim_prefix("numpy.").strip_prefix("random.") is some(function)
-      and function is "random" | "rand" | "uniform" | "gauss" | "normal" | "normalvariate"
-        | "triangular" | "expovariate"
+  clocks.named(name)?.has_fraction == true or dice.named(name)?.has_fraction() == true
 }
 
 // Returns none unless it's a standard function that says something of its result's fraction.

@@ -96,6 +96,7 @@ fn Walker.call_library(edit self, name: Str, call: Call) -> Value {
   if @construct(name, call) is some(collection) { return collection }
   if @call_through_class(name, call) is some(result) { return result }
   if @call_clock(name, call) is some(time) { return time }
+  if @call_die(name, call) is some(drawn) { return drawn }
   scalars = call.arguments.map(argument => @contents_of(argument.rounded()))
   scalar: Scalar = match (name, call.arguments) {
     ("super", _) => return @call_super(call.site)
@@ -127,18 +128,7 @@ fn Walker.call_library(edit self, name: Str, call: Call) -> Value {
       if @is_close and @countdown(low, high, step) is some(positions) { return positions }
       :range(values.operate("/", values.operate("-", high.scalar, low.scalar), step.scalar))
     }
-    ("time.time" | "time.monotonic" | "time.perf_counter", _) => :clock
-    ("random.random" | "numpy.random.random" | "numpy.random.rand", []) => :random
-    ("random.choice" | "numpy.random.choice" | "next", [choices, ..]) => return @items_of(choices)
-    ("random.randrange" | "numpy.random.randint", [high]) => {
-      random_below(:number(0.0), @settle(high.scalar))
-    }
-    ("random.randrange" | "numpy.random.randint", [low, high, ..]) => {
-      random_below(low.scalar, @settle(high.scalar))
-    }
-    ("random.randint", [low, high]) => {
-      random_below(low.scalar, values.operate("+", @settle(high.scalar), :number(1.0)))
-    }
+    ("next", [choices, ..]) => return @items_of(choices)
     // A ceiling needs the exact step, where a projection can do with the nearest.
     ("int", [Value { scalar: :number(number), .. }]) if @is_close => :number(number.trunc())
     ("int" | "round", [Value { scalar: :number(number), .. }]) => :number(number.round())
@@ -178,6 +168,21 @@ fn Walker.contents_of(self, value: Value) -> Scalar {
   })
 
   if can_change { :unknown } else { value.as_key() }
+}
+
+// Returns none for any function that doesn't draw at random, or whose result may be anything.
+fn Walker.call_die(edit self, name: Str, call: Call) -> Value? {
+  scalar: Scalar = match ((try dice.named(name)).draws, call.arguments) {
+    (:unit_fraction, []) => :random
+    (:choice, [choices, ..]) => return @items_of(choices)
+    (:whole_below, [high]) => random_below(:number(0.0), @settle(high.scalar))
+    (:whole_below, [low, high, ..]) => random_below(low.scalar, @settle(high.scalar))
+    (:whole_through, [low, high]) =>
+      random_below(low.scalar, values.operate("+", @settle(high.scalar), :number(1.0)))
+    else => return none
+  }
+
+  Value { scalar }
 }
 
 fn random_below(low: Scalar, high: Scalar) -> Scalar {

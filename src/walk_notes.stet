@@ -238,21 +238,26 @@ fn Walker.annotate(edit self, take value: Value) -> Value {
 
 // The paths of the standard functions that read the clock or draw a number.
 fn Walker.close_path_of_call(edit self, name: Str, call: Call) -> Path? {
-  if terms.ticks_per_second(name) is not none {
+  if clocks.named(name)?.ticks_per_second is not none {
     return @paths.of(:clock(name, @is_in_pass, @paths.fresh()))
   }
 
   if name == "datetime.timedelta" { return @path_of_span(call) }
   given = call.arguments.map(each => @sure_path(each))
   zero = @number_path(0.0)
-  ends: List<Path> = match (name, given) {
-    ("float", [only]) => return only
-    ("itertools.count", _) if call.keywords.is_empty() => return @paths.of(:worked_out(name, given))
-    ("random.random" | "numpy.random.random" | "numpy.random.rand", []) => [zero, @number_path(1.0)]
-    ("random.randint" | "random.uniform" | "numpy.random.uniform", [low, high]) => [low, high]
-    ("random.randrange" | "numpy.random.randint", [end]) => [zero, @one_less(end)]
-    ("random.randrange" | "numpy.random.randint", [low, end]) => [low, @one_less(end)]
-    ("random.choice", [choices]) if @paths.way(choices) is :tuple(parts) => copy parts
+  if name == "float" and given is [only] { return only }
+  if name == "itertools.count" and call.keywords.is_empty() {
+    return @paths.of(:worked_out(name, given))
+  }
+
+  die = try dice.named(name)
+  ends: List<Path> = match (die.draws, given) {
+    (:unit_fraction, []) => [zero, @number_path(1.0)]
+    (:whole_through | :fraction_between, [low, high]) => [low, high]
+    (:whole_below, [end]) => [zero, @one_less(end)]
+    (:whole_below, [low, end]) => [low, @one_less(end)]
+    (:choice, [choices]) if die.is_known_in_full and @paths.way(choices) is :tuple(parts) =>
+      copy parts
     else => return none
   }
 

@@ -19,10 +19,15 @@ fn Walker.bounds_of_call(self, name: Str, call: Call, result: Scalar) -> Bounds?
     }
     ("numpy.clip", [x, low, high]) => x.extent().larger(low.extent()).smaller(high.extent())
     ("len", _) => if @settle(result).is_fixed() { bounds.some_length } else { bounds.whole(0.0) }
-    ("random.randrange", [high]) if result.is_fixed() => bounds.whole(0.0, high.extent().high)
-    ("random.randint" | "random.randrange", [low, high]) if result.is_fixed() => {
+    else => if result.is_fixed() { bounds_of_draw(name, call) } else { none }
+  }
+}
+
+fn bounds_of_draw(name: Str, call: Call) -> Bounds? {
+  match (try dice.known_in_full(name), call.arguments) {
+    (:whole_below, [high]) => bounds.whole(0.0, high.extent().high)
+    (:whole_through | :whole_below, [low, high]) =>
       bounds.whole(low.extent().low, high.extent().high)
-    }
     else => none
   }
 }
