@@ -63,7 +63,18 @@ pub fn Loop.narrowed(self, is_chosen: fn(Event) -> Bool) -> Loop {
   }
 }
 
-pub fn has(block: [Event], is_chosen: fn(Event) -> Bool) -> Bool { narrowed(block, is_chosen).1 }
+// Whether any is chosen, in any branch or loop.
+pub fn has(block: [Event], is_chosen: fn(Event) -> Bool) -> Bool {
+  block.any(event => event.is_or_has(is_chosen))
+}
+
+pub fn Event.is_or_has(self, is_chosen: fn(Event) -> Bool) -> Bool {
+  match self {
+    :branch(_, yes, no) => has(yes, is_chosen) or has(no, is_chosen)
+    :repeat(_, body, _) => has(body, is_chosen)
+    else => is_chosen(self)
+  }
+}
 
 // Also returns whether any was chosen.
 pub fn narrowed(block: [Event], is_chosen: fn(Event) -> Bool) -> (List<Event>, Bool) {

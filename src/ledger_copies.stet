@@ -155,7 +155,7 @@ fn Ledger.is_filled_again(self, refs: [Ref], before: [Event], after: [Event]) ->
 }
 
 fn Ledger.cuts_subject(self, event: Event) -> Bool {
-  events.has([event], inner => match inner {
+  event.is_or_has(inner => match inner {
     :change(:remove | :reset, targets, _, _) | :refill(targets, _, _) => @subject.is_among(targets)
     :rebind(_, _, _, _) => true
     else => false

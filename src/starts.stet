@@ -30,7 +30,7 @@ fn Search.is_unknown(self) -> Bool {
 
 // Leaves out the statements that have nothing to do with it.
 fn Search.narrowed(self, block: [Event]) -> List<Event> {
-  block.filter(outer => events.has([outer], event => @subject.is_touched_by(event)))
+  block.filter(outer => outer.is_or_has(event => @subject.is_touched_by(event)))
 }
 
 // What its name may be given, apart from the versions that carry its own items. What's loaded in

@@ -180,11 +180,8 @@ fn Walker.pass_on(edit self, failures: [Failure]) {
 }
 
 fn changes_old(block: [Event], kinds: [Change]) -> Bool {
-  block.any(event => match event {
-    :change(change, targets, _, _) => kinds.has(change) and targets.any(target => target.is_old)
-    :branch(_, yes, no) => changes_old(yes, kinds) or changes_old(no, kinds)
-    :repeat(_, body, _) => changes_old(body, kinds)
-    else => false
+  events.has(block, event => {
+    event is :change(change, targets, _, _) and kinds.has(change) and targets.any(ref => ref.is_old)
   })
 }
 

@@ -60,17 +60,9 @@ fn Walker.note_reading(edit self, sequence: Value, reading: Reading) {
 }
 
 fn reading_by(round: Arm) -> Reading {
-  is_cut_short = round.flow.exits.any(exit => exit != :next_round) or may_fail(round.events)
+  is_cut_short = round.flow.exits.any(exit => exit != :next_round)
+    or events.has(round.events, event => event is :may_fail(_))
   if is_cut_short { :started } else { :finished }
-}
-
-fn may_fail(block: [Event]) -> Bool {
-  block.any(event => match event {
-    :may_fail(_) => true
-    :branch(_, yes, no) => may_fail(yes) or may_fail(no)
-    :repeat(_, body, _) => may_fail(body)
-    else => false
-  })
 }
 
 // A loop with a `yield`, in a generator that's made before the main loop. It goes round again
@@ -143,25 +135,18 @@ fn Walker.go_round(edit self, paused: Paused, is_only_one: Bool) {
   _ = @building.pop()
 
   // A round that may yield nothing is followed by another, and one that yields twice is spread out.
-  sure_yields = round.events.count(event => event is :change(_, _, _, _) and yields(event, paused))
+  sure_yields = round.events.count(event => yields(event, paused))
+  all_yields = round.events.count(event => event.is_or_has(inner => yields(inner, paused)))
   is_steady = is_only_one and paused.is_endless and round.flow.exits.is_empty()
-  rounds: Rounds = :counted(
-    match (sure_yields, round.events.count(event => yields(event, paused))) {
-      (0, _) => :unknown
-      (1, 1) if is_steady => :exactly(1)
-      else => :at_most(1)
-    }
-  )
+  rounds: Rounds = :counted(match (sure_yields, all_yields) {
+    (0, _) => :unknown
+    (1, 1) if is_steady => :exactly(1)
+    else => :at_most(1)
+  })
 
   @finish_loop(rounds, round)
 }
 
 fn yields(event: Event, paused: Paused) -> Bool {
-  match event {
-    :change(_, targets, _, _) => targets.any(target => target.id == paused.generator)
-    :branch(_, yes, no) =>
-      yes.any(each => yields(each, paused)) or no.any(each => yields(each, paused))
-    :repeat(_, body, _) => body.any(each => yields(each, paused))
-    else => false
-  }
+  event is :change(_, targets, _, _) and targets.any(target => target.id == paused.generator)
 }
