@@ -195,34 +195,54 @@ pub fn follow(sources: [Source], loop_line: Int? = none) -> Program {
   follow_with(sources, Choices { named_loop: loop_line.map(number => Line { file: 0, number }) })
 }
 
+// What's been learned of the heap goes by the choices, so each new choice starts it all again.
 pub fn follow_with(sources: [Source], take choices: Choices) -> Program {
-  var heap = Heap.new(), has_looked = false
+  loop {
+    if follow_as_chosen(sources, edit choices) is some(program) { return program }
+  }
+}
+
+// Strays are looked for once, and then those that make no difference are dropped. Returns none if a
+// walk adds to the choices.
+fn follow_as_chosen(sources: [Source], edit choices: Choices) -> Program? {
+  var walker = try walk_until_settled(sources, Heap.new(), edit choices)
+  var strays = names.find_strays(walker.heap, walker.loops, walker.handed())
+  while strays.size != walker.heap.strays.size {
+    heap = walker.into_heap().with_strays(strays)
+    walker = try walk_until_settled(sources, heap, edit choices)
+    strays = names.needed_strays(walker.heap, walker.loops)
+  }
+
+  walker.into_program()
+}
+
+// Returns the first walk that leaves the heap as it was, or none if one adds to the choices. Any
+// walk can show that a tuple is rebuilt, but only a settled one can tell a main loop.
+fn walk_until_settled(sources: [Source], take heap: Heap, edit choices: Choices) -> Walker? {
+  from sources
+
   loop {
     revision = heap.revision
     walker = walk_once(sources, heap, choices, is_close: false)
-    if not choices.rebuilt_tuples.has_all(walker.chosen_tuples) {
-      choices.rebuilt_tuples.add_all(walker.chosen_tuples)
-      heap = Heap.new()
-      has_looked = false
-    } else if walker.heap.revision != revision {
-      heap = take walker.heap
-    } else if not choices.has_all_loops and not choices.main_loops.has_all(walker.chosen_loops) {
-      choices.main_loops.add_all(walker.chosen_loops)
-      heap = Heap.new()
-      has_looked = false
-    } else {
-      // Strays are looked for once, and then those that make no difference are dropped.
-      strays = if replace(edit has_looked, true) {
-        names.needed_strays(walker.heap, walker.loops)
-      } else {
-        names.find_strays(walker.heap, walker.loops, walker.handed())
-      }
-
-      if strays.size == walker.heap.strays.size { return walker.into_program() }
-      heap = walker.heap.with_strays(strays)
+    if add_new(edit choices.rebuilt_tuples, walker.chosen_tuples) { return none }
+    if walker.heap.revision == revision {
+      has_new_loops =
+        not choices.has_all_loops and add_new(edit choices.main_loops, walker.chosen_loops)
+      return if has_new_loops { none } else { walker }
     }
+
+    heap = walker.into_heap()
   }
 }
+
+// Returns whether any of them was new.
+fn add_new(edit chosen: Set<FileSite>, found: Set<FileSite>) -> Bool {
+  size = chosen.size
+  chosen.add_all(found)
+  chosen.size > size
+}
+
+fn Walker.into_heap(take self) -> Heap { @heap }
 
 fn Walker.into_program(take self) -> Program {
   rises = @steady_rises()
@@ -250,6 +270,8 @@ fn Walker.into_program(take self) -> Program {
 }
 
 fn walk_once(sources: [Source], take heap: Heap, choices: Choices, is_close: Bool) -> Walker {
+  from sources
+
   line = Line { file: 0, number: 1 }
   frame = make_globals(edit heap, 0)
   var walker = Walker { sources, heap, frame, line, choices, is_close }

@@ -8,7 +8,7 @@ pub fn follow_closely(sources: [Source], program: Program) -> Program {
     revision = heap.revision
     walker = walk_once(sources, heap, program.choices, is_close: true)
     if walker.heap.revision == revision { return walker.into_program() }
-    heap = take walker.heap
+    heap = walker.into_heap()
   }
 }
 
