@@ -44,6 +44,7 @@ import ./grain { Grain }
 import ./heap {
   Code, Form, Heap, Junction, Line, Object, Origin, Place, Reading, bases_field, handed_over, items,
 }
+import ./loop_search { Candidate, Evidence, LoopSearch, Mark, Signs }
 import ./names
 import ./notes { Act, Copied, Item, Note, Order, Part, Spot }
 import ./paces
@@ -167,21 +168,15 @@ type Walker {
   chosen_tuples: Set<FileSite> = Set(),
 
   // The search for main loops.
-  candidates: List<Candidate> = [],
-  chosen_loops: Set<FileSite> = Set(),
-  pauses: Int = 0,
-  frames_drawn: Int = 0,
-  async_pauses: Int = 0,
+  loop_search: LoopSearch = LoopSearch.new(),
   handovers: List<Handover> = [],
   is_in_thread: Bool = false,
   start: Start = Start {},
-  ways_out: Int = 0,       // of the main loops, short of ending the program
   waits_at: Line? = none,  // a call such as `root.mainloop()`
 
   // The search for inner loops that may be the real ones.
   inner_loops: List<InnerLoop> = [],
   habits: Habits = Habits {},
-  guards_before_loop: Int = 0,
   is_for_visitor: Bool = false,
 }
 
@@ -227,7 +222,7 @@ fn walk_until_settled(sources: [Source], take heap: Heap, edit choices: Choices)
     if add_new(edit choices.rebuilt_tuples, walker.chosen_tuples) { return none }
     if walker.heap.revision == revision {
       has_new_loops =
-        not choices.has_all_loops and add_new(edit choices.main_loops, walker.chosen_loops)
+        not choices.has_all_loops and add_new(edit choices.main_loops, walker.loop_search.chosen)
       return if has_new_loops { none } else { walker }
     }
 
@@ -281,7 +276,7 @@ fn walk_once(sources: [Source], take heap: Heap, choices: Choices, is_close: Boo
     walker.choose_main_loops()
   }
 
-  walker.candidates.clear()
+  walker.loop_search.drop_candidates()
   walker.run_handovers()
   walker.heap.share_with_twins()
   walker

@@ -181,7 +181,7 @@ fn Walker.add_method_callbacks(edit self, instance: Ref, class: Id, site: Site) 
 // py5 and Pygame Zero find a sketch's functions by their names, and run the main loop themselves.
 fn Walker.add_sketch_callbacks(edit self) {
   globals = @heap.objects[@frame].fields
-  has_own_loop = @candidates.any(candidate => candidate.evidence != :possible)
+  has_own_loop = @loop_search.has_likely()
   if has_own_loop or not @handovers.is_empty() and @waits_at is not none { return }
   if not globals.has("draw") and not globals.has("update") { return }
   for name, value in globals {

@@ -55,7 +55,10 @@ fn Walker.leave(edit self, exit: Exit) {
     @go_to_guards(guard => exit == :raise or guard.has_cleanup)
   }
 
-  if exit is :end_loop | :end_call and @is_in_pass and exits.is_empty() { @ways_out += 1 }
+  if exit is :end_loop | :end_call and @is_in_pass and exits.is_empty() {
+    @loop_search.note_way_out()
+  }
+
   if exit is :end_loop | :end_call and @loop_depth > 0 { @events.push(:leave_loop) }
   @flow = @flow.then(Flow { proceeds: never_holds, exits })
 }
@@ -98,13 +101,16 @@ fn Walker.arm(edit self, walk: fn(edit Walker)) -> Arm {
 
 // The same for code that runs only if the condition holds.
 fn Walker.arm_where(edit self, condition: Condition, walk: fn(edit Walker)) -> Arm {
-  was_for_visitor = @is_for_visitor
-  @is_for_visitor = was_for_visitor or condition.needs_visitor()
-  arm = @arm(walker => {
+  @for_visitor_if(condition.needs_visitor(), outer => outer.arm(walker => {
     walker.learn_from(condition)
     walk(edit walker)
-  })
+  }))
+}
 
+fn Walker.for_visitor_if(edit self, needs_visitor: Bool, walk: fn(edit Walker) -> Arm) -> Arm {
+  was_for_visitor = @is_for_visitor
+  @is_for_visitor = was_for_visitor or needs_visitor
+  arm = walk(edit self)
   @is_for_visitor = was_for_visitor
   arm
 }

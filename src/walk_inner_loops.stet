@@ -13,20 +13,31 @@ pub data InnerLoop {
 
 fn InnerLoop.is_in_main_loop(self) -> Bool { not @outers.is_empty() or @handed_over_at is not none }
 
-// What the code so far is sure to have done, if it gets this far.
+// What this round of the innermost loop is sure to have done, if it gets this far.
 data Habits {
-  pauses: Int = 0,
+  is_sure_to_wait: Bool = false,
   takes: List<List<Ref>> = [],  // an item from each of these, where finding none would end the loop
+  guards_outside: Int = 0,      // how many `try` statements are around that loop
 }
 
-// What's sure after an `if`, given what's sure after each arm.
-fn after_either(yes: Arm, if_yes: Habits, no: Arm, if_no: Habits) -> Habits {
-  if not yes.flow.can_proceed() { return if_no }
-  if not no.flow.can_proceed() { return if_yes }
-  Habits {
-    pauses: min(if_yes.pauses, if_no.pauses),
-    takes: if_yes.takes.filter(each => if_no.takes.has(each)),
+// Walks both arms of an `if`. A habit is sure after it only if it's sure after each that goes on.
+fn Walker.both_arms(
+  edit self,
+  walk_yes: fn(edit Walker) -> Arm,
+  walk_no: fn(edit Walker) -> Arm,
+) -> (Arm, Arm) {
+  before = @habits
+  yes = walk_yes(edit self)
+  if_yes = replace(edit @habits, before)
+  no = walk_no(edit self)
+  if yes.flow.can_proceed() and no.flow.can_proceed() {
+    @habits.is_sure_to_wait = @habits.is_sure_to_wait and if_yes.is_sure_to_wait
+    @habits.takes = if_yes.takes.filter(each => @habits.takes.has(each))
+  } else if yes.flow.can_proceed() {
+    @habits = if_yes
   }
+
+  (yes, no)
 }
 
 fn Walker.note_taking(edit self, method: Str, callees: [Callee], call: Call) {
@@ -46,7 +57,7 @@ fn Walker.note_taking(edit self, method: Str, callees: [Callee], call: Call) {
   }
 
   dry = Risk { names: [queue_empty, "Empty", "IndexError", "KeyError"] }
-  carries_on = @guards[min(@guards_before_loop, @guards.size)..].any(guard => {
+  carries_on = @guards[min(@habits.guards_outside, @guards.size)..].any(guard => {
     guard.catches.any(each => each.stays_in_loop and (each.expects(dry) or each.is_general()))
   })
 
@@ -61,24 +72,19 @@ fn Walker.inner_round(
   feeders: [InnerLoop],
   walk: fn(edit Walker) -> Arm,
 ) -> Arm {
-  pauses = @habits.pauses
-  outer_takes = replace(edit @habits.takes, [])
-  guards_before_loop = replace(edit @guards_before_loop, @guards.size)
   is_for_visitors = inner.rounds is :counted(:per_visitor)
     or inner.rounds is :while_holds(test) and test.needs_visitor()
-  was_for_visitor = @is_for_visitor
-  @is_for_visitor = was_for_visitor or is_for_visitors
-  round = walk(edit self)
-  @is_for_visitor = was_for_visitor
-  @guards_before_loop = guards_before_loop
-  takes = replace(edit @habits.takes, outer_takes)
+  outer = replace(edit @habits, Habits { guards_outside: @guards.size })
+  round = @for_visitor_if(is_for_visitors, walk)
+  Habits { is_sure_to_wait, takes, .. } = replace(edit @habits, outer)
+  if is_sure_to_wait { @habits.is_sure_to_wait = true }
   only_drains = (takes + taken_until_empty(inner.rounds, round)).any(refs => empties(round, refs))
   if not @is_in_pass or is_for_visitors or only_drains { return round }
 
   inner.is_endless = inner.is_endless and not @has_way_out(body)
   ends_with_visit =
-    was_for_visitor or round.flow.proceeds.needs_visitor() and not round.flow.exits.has(:next_round)
-  is_paced = @habits.pauses > pauses or not feeders.is_empty()
+    @is_for_visitor or round.flow.proceeds.needs_visitor() and not round.flow.exits.has(:next_round)
+  is_paced = is_sure_to_wait or not feeders.is_empty()
   if not inner.is_endless and (ends_with_visit or not is_paced) { return round }
 
   if @has_yield(inner.at.site) { inner.generator = @building.last()?.id }

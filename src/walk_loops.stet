@@ -10,7 +10,7 @@ fn Walker.loop_while(edit self, site: Site, condition: Expression, body: [Statem
     })
   }
 
-  before = @tally()
+  before = @loop_search.mark()
   test = @condition(condition)
   if test == never_holds { return }
   var each_test = copy test
@@ -34,7 +34,8 @@ fn Walker.loop_while(edit self, site: Site, condition: Expression, body: [Statem
   }))
 
   is_endless = test == :always and round.flow.exits.all(exit => exit is :next_round | :raise)
-  @propose(site, @evidence_for_while(condition, is_endless, before), before)
+  evidence = @evidence_for_while(condition, is_endless, @loop_search.signs_since(before))
+  @propose(site, evidence, before)
   compared = test.comparisons().flat_map(each => [each.left, each.right])
   @finish_loop(:while_holds(each_test), round, @measure(paths.unknown, compared))
 }
@@ -46,7 +47,7 @@ fn Walker.loop_over(
   source: Expression,
   body: [Statement],
 ) {
-  earlier_candidates = @candidates.size
+  before_source = @loop_search.mark()
   line = @line
   sequence = @iterate(site, @evaluate(source))
   feeders = @paused_in(sequence)
@@ -61,8 +62,7 @@ fn Walker.loop_over(
     })
   }
 
-  is_endless_generator =
-    @candidates[earlier_candidates..].any(candidate => candidate.evidence == :certain)
+  is_endless_generator = @loop_search.has_certain_since(before_source)
   is_for_visitors = @is_in_pass
     and clues.suggests_arrivals(target, source)
     and sequence.scalar is not :range(_)
@@ -70,7 +70,7 @@ fn Walker.loop_over(
     and not @is_kept_collection(@original_of(sequence))
   rounds: Rounds = if is_for_visitors { :counted(:per_visitor) } else { @rounds_over(sequence) }
 
-  before = @tally()
+  before = @loop_search.mark()
   generators = @inner_loops.filter(each => sequence.refs.any(ref => ref.id == each.generator))
   inner = InnerLoop {
     at: FileSite { file: line.file, site },
@@ -97,7 +97,7 @@ fn Walker.loop_over(
   evidence = if is_endless_generator or never_ends {
     some(Evidence.certain)
   } else {
-    @evidence_for_for(source, rounds, before)
+    @evidence_for_for(source, rounds, @loop_search.signs_since(before))
   }
 
   @propose(site, evidence, before)

@@ -2,36 +2,17 @@
 // though it runs until closing, the whole walk starts again with it as a main loop.
 part of walk
 
-type Evidence =
-  | possible  // It's of unknown length, but may just be loading or tidying up.
-  | likely    // It also waits in each round, and isn't counting toward an end.
-  | certain
-
-data Candidate { at: FileSite, evidence: Evidence, has_yield: Bool }
-
-// A generator's loop goes round only when something else asks it to, so it rules out no other.
-fn Candidate.rules_out_others(self, least: Evidence) -> Bool {
-  Int(@evidence) >= Int(least) and not @has_yield
-}
-
-// How much had been seen when a loop began.
-data Tally { pauses: Int, frames_drawn: Int, candidates: Int }
-
-fn Walker.tally(self) -> Tally {
-  Tally { pauses: @pauses, frames_drawn: @frames_drawn, candidates: @candidates.size }
-}
-
 fn Walker.note_pacing(edit self, name: Str, call: Call) {
   function = name.cut_last('.').1 else name
   is_frame = function is "tick" | "tick_busy_loop" | "flip" | "waitKey" | "imshow" | "swap_buffers"
     or name == "pygame.display.update"
-  if is_frame { @frames_drawn += 1 }
+  if is_frame { @loop_search.note_frame() }
   if is_frame or function is "sleep" | "wait" | "delay" {
-    @pauses += 1
-    @habits.pauses += 1
+    @loop_search.note_wait()
+    @habits.is_sure_to_wait = true
   }
 
-  if name == "asyncio.sleep" { @async_pauses += 1 }
+  if name == "asyncio.sleep" { @loop_search.note_async_wait() }
   if function == "sleep" and call.arguments.first()?.scalar is some(:number(seconds)) {
     @events.push(:sleep(seconds))
   } else if (@is_in_thread or name == "asyncio.sleep")
@@ -62,59 +43,44 @@ fn Walker.is_main_loop(self, site: Site) -> Bool {
   @choices.main_loops.has(FileSite { file: @line.file, site }) or @choices.named_loop == @line
 }
 
-fn Walker.evidence_for_while(self, test: Expression, is_endless: Bool, before: Tally) -> Evidence? {
-  is_paced = @pauses > before.pauses
-
+fn Walker.evidence_for_while(self, test: Expression, is_endless: Bool, round: Signs) -> Evidence? {
   // A loop with no way out may still be ended by a failure that's caught, or be a generator's.
-  never_ends = is_endless and (is_paced or not @is_guarded())
+  never_ends = is_endless and (round.waits or not @is_guarded())
   if @is_in_pass {
     // The main loop may only be there to start the real one again.
     is_rerun = @calls.size > @calls_before_pass
-      and (is_paced and clues.suggests_running(test)
-        or @is_guarded() and @frames_drawn > before.frames_drawn)
+      and (round.waits and clues.suggests_running(test) or @is_guarded() and round.draws)
     return if @building.is_empty() and (never_ends or is_rerun) { :certain } else { none }
   }
 
-  if never_ends or is_paced and (test is :number(_) or clues.suggests_running(test)) {
+  if never_ends or round.waits and (test is :number(_) or clues.suggests_running(test)) {
     return :certain
   }
 
-  if is_paced and test is not :comparison(_, _, _) { :likely } else { :possible }
+  if round.waits and test is not :comparison(_, _, _) { :likely } else { :possible }
 }
 
-fn Walker.evidence_for_for(self, source: Expression, rounds: Rounds, before: Tally) -> Evidence? {
+fn Walker.evidence_for_for(self, source: Expression, rounds: Rounds, round: Signs) -> Evidence? {
   if @is_in_pass { return none }
   if clues.suggests_endless(source) { return :certain }
-  if @pauses == before.pauses { return none }
+  if not round.waits { return none }
   is_from_outside = rounds is :each_of(refs, _) and refs.any(ref => @form(ref) is :outside(_, _))
   if is_from_outside { :likely } else { :possible }
 }
 
-// A loop that's taken as a main loop makes those inside it ordinary, until they're seen again.
-fn Walker.propose(edit self, site: Site, evidence: Evidence?, before: Tally) {
+fn Walker.propose(edit self, site: Site, evidence: Evidence?, before: Mark) {
   found = evidence else return
-  has_better_inside = @candidates[before.candidates..].any(inner => inner.rules_out_others(:likely))
-  if found == :possible and has_better_inside { return }
-  @candidates.truncate(before.candidates)
-  @add_candidate(site, found)
+  if @loop_search.make_way_for(found, before) { @add_candidate(site, found) }
 }
 
 fn Walker.add_candidate(edit self, site: Site, evidence: Evidence) {
   at = FileSite { file: @line.file, site }
   if evidence == :certain { @note_endless(at) }
-  @candidates.push(Candidate { at, evidence, has_yield: @has_yield(site) })
+  @loop_search.add(Candidate { at, evidence, has_yield: @has_yield(site) })
 }
 
-// If none is certain, the last loop is taken too, since a program ends up in its main loop.
 fn Walker.choose_main_loops(edit self) {
-  candidates = replace(edit @candidates, [])
-  has_certain = candidates.any(candidate => candidate.rules_out_others(:certain))
-    or @handovers.any(handover => handover.goes_by_frames())
-  for at, candidate in candidates {
-    if candidate.evidence != :possible or not has_certain and at == candidates.size - 1 {
-      @chosen_loops.add(candidate.at)
-    }
-  }
+  @loop_search.choose(has_frames: @handovers.any(handover => handover.goes_by_frames()))
 }
 
 fn Walker.main_loop(edit self, site: Site, walk: fn(edit Walker)) {
@@ -122,8 +88,7 @@ fn Walker.main_loop(edit self, site: Site, walk: fn(edit Walker)) {
   generator = if @has_yield(site) { @building.last()?.id } else { none }
   @add_candidate(site, :certain)
   loops_before = @loops.size
-  async_pauses = @async_pauses
-  ways_out = @ways_out
+  before = @loop_search.mark()
   inner_loops = @inner_loops.size
   var pass = @walk_pass(walk)
 
@@ -139,9 +104,10 @@ fn Walker.main_loop(edit self, site: Site, walk: fn(edit Walker)) {
     inner.outers.push(FileSite { file: line.file, site })
   }
 
-  is_beside_others = @is_in_thread or @async_pauses > async_pauses
+  signs = @loop_search.signs_since(before)
+  is_beside_others = @is_in_thread or signs.waits_for_tasks
   pace: Pace = if is_beside_others {
-    may_stop = @start.is_in_doubt or @ways_out > ways_out
+    may_stop = @start.is_in_doubt or signs.has_way_out
     :background(Beat { ..paces.of_thread(pass), may_stop, started_by: @start.loops })
   } else {
     :main

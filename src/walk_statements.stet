@@ -176,25 +176,12 @@ fn Walker.choose(edit self, test: Expression, yes: [Statement], no: [Statement])
   if condition == :always { return @block(yes) }
   if condition == never_holds { return @block(no) }
   label = if @is_in_pass and @is_settled(test) { @label(test) } else { none }
-  aliases = @aliases
-  checked_for_item = @checked_for_item
-  habits = @habits
   (handovers, loops) = (@handovers.size, @loops.size)
-  first = @arm_where(condition, walker => {
-    walker.narrow(test, holds: true)
-    walker.assume(test)
-    walker.block(yes)
-  })
+  (first, second) = @both_arms(
+    outer => outer.arm_where(condition, walker => walker.block_if(test, yes)),
+    outer => outer.arm_where(condition.opposite(), walker => walker.block_unless(test, no)),
+  )
 
-  @aliases = aliases
-  @checked_for_item = checked_for_item
-  if_yes = replace(edit @habits, habits)
-  second = @arm_where(condition.opposite(), walker => {
-    walker.narrow(test, holds: false)
-    walker.block(no)
-  })
-
-  @habits = after_either(first, if_yes, second, @habits)
   is_branch = not first.flow.ends_program() and not second.flow.ends_program()
   if is_branch { @doubt_threads(handovers, loops) }
   start = @events.size
@@ -203,6 +190,21 @@ fn Walker.choose(edit self, test: Expression, yes: [Statement], no: [Statement])
   if label is some(text) and edit @events[start] is :branch(inner, _, _) {
     inner = :labeled(text, inner)
   }
+}
+
+fn Walker.block_if(edit self, test: Expression, body: [Statement]) {
+  @narrow(test, holds: true)
+  aliases = @aliases
+  checked_for_item = @checked_for_item
+  @assume(test)
+  @block(body)
+  @aliases = aliases
+  @checked_for_item = checked_for_item
+}
+
+fn Walker.block_unless(edit self, test: Expression, body: [Statement]) {
+  @narrow(test, holds: false)
+  @block(body)
 }
 
 // Whether a test gives the same answer until something in it is assigned. A device's attribute or a
