@@ -96,6 +96,22 @@ data Latest { refs: List<Ref>, may_be_none: Bool, loops_around: Int }
 // A place that's been assigned. If it stands for several, the paths say which.
 data Assignment { place: Place, owner: Path = paths.unknown, key: Path = paths.unknown }
 
+// What a pass starts afresh, and `walk_pass` puts back as a whole. Before the main loop, it's that
+// of the code that leads up to it.
+data Pass {
+  is_under_way: Bool = false,    // It's false in a module's own code, wherever that's imported.
+  survives_exits: Bool = false,  // Leaving this main loop doesn't end the program.
+  calls_before: Int = 0,         // how many were under way when it began
+  stretch: Int = 0,              // the one that it began with
+
+  // What's around this code, inside the pass.
+  guards: List<Guard> = [],   // the `try` statements, outermost first
+  loop_depth: Int = 0,        // the loops in this call, not counting the main loop
+  iterating: List<Ref> = [],  // the collections that the loops go through
+  is_for_visitor: Bool = false,
+  held_at_exits: Map<Exit, Numbers> = Map(),  // for the innermost loop and call
+}
+
 type Walker {
   sources: [Source],
   heap: Heap,
@@ -103,24 +119,18 @@ type Walker {
   line: Line,
   choices: Choices,
   is_close: Bool,
-  events: List<Event> = [],
+  pass: Pass = Pass {},
+  so_far: Arm = Arm {},
   loops: List<Loop> = [],
-  flow: Flow = Flow {},
-  is_in_pass: Bool = false,
-  survives_exits: Bool = false,  // Leaving this main loop doesn't end the program.
   imported: Set<Int> = Set.of([0]),
   reached: Set<Code> = Set(),
   latest: Map<Place, Latest> = Map(),
   written: List<Place> = [],  // the variables given a value in the blocks around this code
   loops_around: Int = 0,
   calls: List<Activation> = [],
-  calls_before_pass: Int = 0,
-  loop_depth: Int = 0,  // not counting the main loop
   aliases: Map<Place, Text> = Map(),  // see `add_alias`
-  assigned: Set<Assignment> = Set(),  // certain to have been made earlier in this pass
   recopied: Map<Place, Set<Id>> = Map(),  // the lists that each was last given a copy of
   checked_for_item: List<(Ref, Scalar)> = [],  // from each `if a not in b:` around this code
-  iterating: List<Ref> = [],  // the collections that the loops around this code go through
   unloading: List<Ref> = [],  // the same, where a copy doesn't stand for its original
   draining: List<Ref> = [],  // the one in `while a:` around this code
   building: List<Ref> = [],  // the displays and comprehensions under way
@@ -129,7 +139,6 @@ type Walker {
   // A stretch is some code that runs all together or not at all, with the calls that it makes.
   stretch: Int = 0,
   stretches: Int = 0,
-  whole_pass: Int = 0,            // the stretch that this pass began with
   made_in: Map<Id, Int> = Map(),  // the stretch in which each object was made
 
   // Paths.
@@ -147,15 +156,12 @@ type Walker {
   paused: List<Paused> = [],
 
   // What may fail, and what may have changed.
-  guards: List<Guard> = [],          // the `try` statements around this code, outermost first
   facts: List<Fact> = [],            // what the blocks around this code have shown
   versions: Map<Text, Int> = Map(),  // how often each name has been assigned in a pass
   trimmed: Set<Id> = Set(),          // the collections that a pass has taken items out of so far
 
   // Counters.
-  held: Numbers = Map(),
-  held_at_exits: Map<Exit, Numbers> = Map(),  // for the loop and the call around this code
-  rises: List<Rise> = [],                     // each `+=` of a positive number
+  rises: List<Rise> = [],  // each `+=` of a positive number
 
   // Only in a close walk.
   loans: Map<Id, Loan> = Map(),
@@ -177,7 +183,6 @@ type Walker {
   // The search for inner loops that may be the real ones.
   inner_loops: List<InnerLoop> = [],
   habits: Habits = Habits {},
-  is_for_visitor: Bool = false,
 }
 
 // Callbacks alone aren't enough, since nothing was seen to keep the program running.
@@ -247,7 +252,7 @@ fn Walker.into_program(take self) -> Program {
   unseen = if @is_close { @unseen() } else { [] }
   Program {
     heap: @heap,
-    setup: @events,
+    setup: @so_far.events,
     loops: @loops,
     inner_loops: @inner_loops.filter(each => each.generator is none and each.is_in_main_loop()),
     reached: @reached,
@@ -282,6 +287,8 @@ fn walk_once(sources: [Source], take heap: Heap, choices: Choices, is_close: Boo
   walker
 }
 
+fn Walker.is_in_pass(self) -> Bool { @pass.is_under_way }
+
 fn Walker.make(edit self, site: Site, form: Form, detail: Str = "") -> Ref {
   made = @intern(Origin { context: @frame, site, detail }, form)
   if form is :instance(_) | :namespace | :collection(:dict) { @made_in[made.id] = @stretch }
@@ -292,7 +299,7 @@ fn Walker.intern(edit self, origin: Origin, form: Form) -> Ref {
   id = @heap.intern(origin, Object {
     form,
     made_at: @line,
-    is_from_setup: not @is_in_pass,
+    is_from_setup: not @is_in_pass(),
     is_one_of_many: @loops_around > 0,
   })
 
@@ -331,7 +338,7 @@ fn Walker.read_variable(edit self, scope: Site, name: Str) -> Value {
     value.may_be_none = latest.may_be_none
   }
 
-  if field != name and @is_in_pass {
+  if field != name and @is_in_pass() {
     value.bounds = @bounds_in(Place { owner: frame.id, field: name })
   }
 
@@ -375,18 +382,18 @@ fn Walker.add_alias(edit self, scope: Site, name: Str, stretch: Str) -> Text {
 fn Walker.load(edit self, owner: Ref, field: Str, key: Path? = none) -> Value {
   place = Place { owner: owner.id, field }
   var value = @heap.get(place)
-  if @held.get(place) is some(held) {
+  if @so_far.held.get(place) is some(held) {
     value.bounds = if held.via is none { held.bounds } else { value.bounds.join(held.bounds) }
   }
 
   // What a pass makes isn't there before the first main loop.
-  if not @is_in_pass and not @is_in_thread and @loops.is_empty() {
+  if not @is_in_pass() and not @is_in_thread and @loops.is_empty() {
     value.refs.retain(
       ref => @heap.objects[ref.id].is_from_setup or @form(ref) is not :collection(_)
     )
   }
 
-  if @is_in_pass
+  if @is_in_pass()
       and owner.is_old
       and not value.refs.is_empty()
       and not @is_assigned(owner, field, key) {
@@ -404,7 +411,7 @@ fn Walker.kept_in(edit self, place: Place, refs: [Ref]) -> List<Ref> {
 }
 
 fn Walker.is_assigned(self, owner: Ref, field: Str, key: Path?) -> Bool {
-  @assignment(owner, field, key) is some(assignment) and @assigned.has(assignment)
+  @assignment(owner, field, key) is some(assignment) and @so_far.assigned.has(assignment)
 }
 
 // Returns none if there's no telling which of several it is.
@@ -428,10 +435,10 @@ fn Walker.store(edit self, owner: Id, field: Str, value: Value) {
   @release_place(place)
   @heap.store(
     place,
-    if @is_in_pass { value.without_paths() } else { value.without_paths().frozen() },
+    if @is_in_pass() { value.without_paths() } else { value.without_paths().frozen() },
   )
   if @made_in.get(owner) == @stretch { @heap.mark_certain(place) }
-  if not @is_in_pass { return }
+  if not @is_in_pass() { return }
   @versions.increment(field)
   @note_rebuilt_tuple(place, value)
 }
@@ -446,11 +453,11 @@ fn Walker.rebind_one_of(edit self, owners: [Ref], field: Str, value: Value, key:
   for owner in owners { @store(owner.id, field, value) }
   slot = @slot(owners, field, key)
   @write_slot(slot, value)
-  if not @is_in_pass or not owners.any(owner => owner.is_old) { return }
+  if not @is_in_pass() or not owners.any(owner => owner.is_old) { return }
   if slot.places.all(place => @heap.get(place).refs.is_empty()) { return }
-  @events.push(:rebind(slot.places, slot.path, value.reached(), @line))
+  @so_far.events.push(:rebind(slot.places, slot.path, value.reached(), @line))
   if owners is [only] and @assignment(only, field, key) is some(assignment) {
-    @assigned.add(assignment)
+    @so_far.assigned.add(assignment)
     is_new = not value.refs.any(ref => ref.is_old)
     @recopied[assignment.place] = if is_new {
       @heap.ancestors(value.refs.map(ref => ref.id))
@@ -466,7 +473,7 @@ fn Walker.is_superseded(self, refs: [Ref]) -> Bool {
   refs.all(ref => ref.is_old or @heap.objects[ref.id].is_from_setup) and refs.any(ref => {
     @recopied.any(
       (place, sources) => sources.has(ref.id)
-        and @assigned.has(Assignment { place })
+        and @so_far.assigned.has(Assignment { place })
         and @heap.route_to(ref.id)?.places.last() == place
     )
   })

@@ -24,7 +24,7 @@ fn Walker.hand_over(edit self, name: Str, call: Call) {
   outside = name.cut_last('.').1 else name
   if outside is "mainloop" | "run" | "run_forever" | "serve_forever" | "loop_forever" | "pause"
       | "exec" {
-    if not @is_in_pass and not name.starts_with("subprocess.") { @waits_at = @line }
+    if not @is_in_pass() and not name.starts_with("subprocess.") { @waits_at = @line }
   }
 
   for at, argument in call.arguments + call.keywords.values() {
@@ -86,7 +86,7 @@ fn Walker.run_after_delay(edit self, callee: Callee, later: Call, take pace: Pac
     @register(callee, call, pace, sets_itself: true)
   } else {
     @emit_branch(:unknown, once.events, [])
-    @held = @either_of(copy @held, once.held)
+    @so_far.held = @either_of(copy @so_far.held, once.held)
   }
 }
 
@@ -115,7 +115,7 @@ fn Walker.add_callback(edit self, callee: Callee, take call: Call, hook: Str) {
 
 // What's handed over during a pass is taken to run as part of that pass.
 fn Walker.run_later(edit self, callee: Callee, call: Call, pace: Pace?) {
-  if @is_in_pass {
+  if @is_in_pass() {
     @sometimes(walker => _ = walker.run(callee, call))
   } else {
     @register(callee, call, pace)
@@ -203,7 +203,7 @@ fn Walker.run_handovers(edit self) {
     next += 1
     @frame = handover.frame
     @line = handover.line
-    @flow = Flow {}
+    @so_far.flow = Flow {}
     @start = handover.start
     if handover.pace is some(pace) {
       (callee, call) = (@kept_callee(handover.callee), @kept_call(handover.call))

@@ -48,10 +48,10 @@ fn Walker.spread(edit self, edit call: Call, packed: Value) {
 
 // An outside call may fail whatever it's called on, but not until it has its arguments.
 fn Walker.receiver(edit self, owner: Expression, name: Str) -> Value {
-  start = @events.size
+  start = @so_far.events.size
   value = @evaluate(owner)
   if @is_package(value) {
-    @events += @events.split_off(start).filter(event => event is not :may_fail(_))
+    @so_far.events += @so_far.events.split_off(start).filter(event => event is not :may_fail(_))
   } else if not value.refs.any(
     ref => @form(ref) is :outside(_, _) | :collection(_)
       or @standard_receiver(ref, name) is not none

@@ -31,7 +31,7 @@ fn Walker.instantiate(edit self, class: Ref, call: Call) -> Value {
   }
 
   @fill_cached_properties(instance, class.id, call.site)
-  if not @is_in_pass { @add_method_callbacks(instance, class.id, call.site) }
+  if not @is_in_pass() { @add_method_callbacks(instance, class.id, call.site) }
   made
 }
 

@@ -168,11 +168,11 @@ fn Walker.elapsed_since(edit self, moment: Value) -> Scalar {
 // Notes that a value is put in a slot, in case the time is measured from it. A constant is no new
 // moment, and nor is `now if is_busy else last`. A new object may hold one.
 fn Walker.note_renewal(edit self, slot: Path, value: Value) {
-  if not @is_in_pass or @timed.is_empty() { return }
+  if not @is_in_pass() or @timed.is_empty() { return }
   moment = @paths.since(slot, 0)
   is_old = value.scalar is :unset
     or value.scalar.is_fixed()
     or value.refs.any(ref => ref.is_old and @form(ref) is not :outside(_, _))
     or @paths.way(value.path) is :either(choices) and choices.has(slot)
-  if @timed.has(moment) and not is_old { @events.push(:renew(moment)) }
+  if @timed.has(moment) and not is_old { @so_far.events.push(:renew(moment)) }
 }

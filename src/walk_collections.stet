@@ -6,7 +6,7 @@ const keys = "#keys"
 
 fn Walker.make_collection(edit self, site: Site, kind: Kind, detail: Str = "") -> Ref {
   made = @make(site, :collection(kind), detail: kind.name + detail)
-  @events.push(:make(made.id))
+  @so_far.events.push(:make(made.id))
   made
 }
 
@@ -17,7 +17,7 @@ fn Walker.build(edit self, site: Site, kind: Kind, body: [Statement]) -> Value {
   built = @build_into(made, body)
   if body is [
     Statement { action: :loop_over(_, _, _, [Statement { action: :collect(_, _), .. }]), .. },
-  ] and @events.last() is some(:repeat(_, _, round)) {
+  ] and @so_far.events.last() is some(:repeat(_, _, round)) {
     @paths.made_in[made.id] = round
   }
 
@@ -87,15 +87,15 @@ fn Walker.change(edit self, change: Change, targets: [Ref], key: Key = Key {}) {
   if targets.is_empty() { return }
   for target in targets {
     if @building.last() != target { @heap.mark_resized(target) }
-    if not @is_in_pass or change is :remove | :reset { continue }
+    if not @is_in_pass() or change is :remove | :reset { continue }
     @heap.add_carriers(target.id, @unloading)
-    if not target.is_old { @heap.add_sources(target.id, @iterating) }
+    if not target.is_old { @heap.add_sources(target.id, @pass.iterating) }
   }
 
   @move_items(targets)
   if change is :remove | :reset {
     @forget_stock(targets)
-    if @is_in_pass { @trimmed.extend(targets.map(target => target.id)) }
+    if @is_in_pass() { @trimmed.extend(targets.map(target => target.id)) }
     @lose_fields(targets.filter(target => @form(target) == :collection(:dict)))
   } else {
     @learn_stock(targets, 1)
@@ -103,7 +103,7 @@ fn Walker.change(edit self, change: Change, targets: [Ref], key: Key = Key {}) {
 
   if change is :remove { @note(:take(:anywhere), targets) }
   if change is :remove | :reset and @is_superseded(targets) { return }
-  @events.push(:change(change, copy targets, @line, key))
+  @so_far.events.push(:change(change, copy targets, @line, key))
 }
 
 fn Walker.add_item(
@@ -275,9 +275,9 @@ fn Walker.call_method(edit self, receiver: Value, name: Str, call: Call) -> Valu
   @check_method(receiver, name, call)
   match (name, call.arguments) {
     ("append" | "appendleft", [item]) => {
-      @iterating += @draining
+      @pass.iterating += @draining
       @add_item(targets, item, if name == "append" { :last } else { :first })
-      @iterating.truncate(@iterating.size - @draining.size)
+      @pass.iterating.truncate(@pass.iterating.size - @draining.size)
     }
     ("insert", [at, item]) if at.scalar == :number(0.0) and not known.is_empty() =>
       @add_item(known, item, :first)

@@ -30,7 +30,7 @@ fn Walker.construct(edit self, name: Str, call: Call) -> Value? {
 
       // A loop over a deep copy doesn't come to the items themselves.
       if @is_close and name == "copy.deepcopy" {
-        @events.push(:change(:remove, made.refs, @line, Key {}))
+        @so_far.events.push(:change(:remove, made.refs, @line, Key {}))
       }
 
       made

@@ -162,7 +162,7 @@ fn Walker.span_in(
   is_deleted: Bool,
 ) -> Span {
   span = @span(list, low, high, has_step)
-  if not @is_in_pass or has_step or (if is_deleted { low } else { high }) is not :nothing {
+  if not @is_in_pass() or has_step or (if is_deleted { low } else { high }) is not :nothing {
     return span
   }
 
@@ -248,7 +248,7 @@ fn Walker.slice(edit self, site: Site, source: Value, span: Span) -> Value {
   }
 
   if span is :few(length) and rounds_up_to(length) is :counted(count) {
-    for ref in sliced.refs { @events.push(:cut_to(ref.id, count)) }
+    for ref in sliced.refs { @so_far.events.push(:cut_to(ref.id, count)) }
   }
 
   sliced
@@ -288,5 +288,5 @@ fn Walker.replace_span(edit self, targets: [Ref], span: Span, value: Value) {
 
   if @is_superseded(targets) { return }
   for target in targets { @heap.add_sources(target.id, value.refs) }
-  @events.push(:refill(copy targets, value.refs, @line))
+  @so_far.events.push(:refill(copy targets, value.refs, @line))
 }

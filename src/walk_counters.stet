@@ -30,7 +30,7 @@ fn Walker.item_handle(self, owner: Expression, container: Value, key: Value) -> 
 }
 
 fn Walker.bounds_in(self, place: Place) -> Bounds {
-  @held.get(place)?.bounds else @heap.bounds_in(place)
+  @so_far.held.get(place)?.bounds else @heap.bounds_in(place)
 }
 
 // Sharpens a value that was read from a field of `owners`, if it's held by way of the same
@@ -43,10 +43,10 @@ fn Walker.read_through(
   take value: Value,
 ) -> Value {
   [first, ..] = owners else return value
-  held = @held.get(Place { owner: first.id, field }) else return value
+  held = @so_far.held.get(Place { owner: first.id, field }) else return value
   handle = @field_handle(owner, owners, field) else return value
   if handle.via is not none
-      and handle.places.all(place => @held.get(place) == held)
+      and handle.places.all(place => @so_far.held.get(place) == held)
       and held.via == handle.via {
     value.bounds = held.bounds
   }
@@ -68,7 +68,7 @@ fn Walker.read_item(
 
 // `write` is given what's left to be stored in the heap.
 fn Walker.write_through(edit self, handle: Handle?, value: Value, write: fn(edit Walker, Value)) {
-  found = (if @is_in_pass { handle } else { none }) else return write(edit self, value)
+  found = (if @is_in_pass() { handle } else { none }) else return write(edit self, value)
   @take_over(found)
   number = if value.scalar is :nothing { value.bounds } else { value.extent() }
   is_object = value.refs.any(ref => @form(ref) is not :outside(_, _) | :member(_))
@@ -79,9 +79,9 @@ fn Walker.write_through(edit self, handle: Handle?, value: Value, write: fn(edit
 
 // Drops what's about to be replaced. What was held by another way may be another object's.
 fn Walker.take_over(edit self, handle: Handle) {
-  if @held.is_empty() { return }
+  if @so_far.held.is_empty() { return }
   for place in handle.places {
-    held = @held.swap_remove(place) else continue
+    held = @so_far.held.swap_remove(place) else continue
     if held.via != handle.via { @heap.store_bounds(place, held.bounds) }
   }
 }
@@ -89,24 +89,24 @@ fn Walker.take_over(edit self, handle: Handle) {
 fn Walker.hold(edit self, handle: Handle, number: Bounds) {
   for place in handle.places {
     if not number.is_much_like(@heap.bounds_in(place)) {
-      @held[place] = Held { bounds: number, via: handle.via }
+      @so_far.held[place] = Held { bounds: number, via: handle.via }
     }
   }
 }
 
 fn Walker.release(edit self, is_chosen: fn(Place, Held) -> Bool) {
-  for place in @held.filter_map((place, held) => if is_chosen(place, held) {
+  for place in @so_far.held.filter_map((place, held) => if is_chosen(place, held) {
     some(place)
   } else {
     none
   }) {
-    if @held.swap_remove(place) is some(held) { @heap.store_bounds(place, held.bounds) }
+    if @so_far.held.swap_remove(place) is some(held) { @heap.store_bounds(place, held.bounds) }
   }
 }
 
 // Lets go of what's in a place that's about to be assigned, and of what was reached by way of it.
 fn Walker.release_place(edit self, place: Place) {
-  if @held.swap_remove(place) is some(held) { @heap.store_bounds(place, held.bounds) }
+  if @so_far.held.swap_remove(place) is some(held) { @heap.store_bounds(place, held.bounds) }
   if @heap.objects[place.owner].form is :frame(_, _) { @release((_, held) => held.via == place) }
 }
 
@@ -127,8 +127,8 @@ fn Walker.either_of(edit self, take first: Numbers, second: Numbers) -> Numbers 
 }
 
 fn Walker.note_exit(edit self, exit: Exit) {
-  now = copy @held
-  @held_at_exits[exit] = if @held_at_exits.swap_remove(exit) is some(earlier) {
+  now = copy @so_far.held
+  @pass.held_at_exits[exit] = if @pass.held_at_exits.swap_remove(exit) is some(earlier) {
     @either_of(earlier, now)
   } else {
     now
@@ -157,12 +157,15 @@ fn changed(before: Numbers, after: Numbers) -> Set<Place> {
 
 // Tells later walks that the program may go from here to a junction, which was walked with `start`.
 fn Walker.go_to(edit self, junction: Junction, start: Numbers) {
-  for place in changed(start, @held) { @heap.arrive(junction, place, @bounds_in(place)) }
+  for place in changed(start, @so_far.held) { @heap.arrive(junction, place, @bounds_in(place)) }
 }
 
 fn Walker.allow_for(edit self, arrivals: Map<Place, Bounds>) {
   for place, number in arrivals {
-    @held[place] = Held { bounds: @bounds_in(place).join(number), via: @held.get(place)?.via }
+    @so_far.held[place] = Held {
+      bounds: @bounds_in(place).join(number),
+      via: @so_far.held.get(place)?.via,
+    }
   }
 }
 
@@ -187,17 +190,17 @@ fn Walker.count_round(
   }
 
   @allow_for(arrivals)
-  start = copy @held
-  outer = [Exit.next_round, :end_loop].map(exit => (exit, @held_at_exits.swap_remove(exit)))
+  start = copy @so_far.held
+  outer = [Exit.next_round, :end_loop].map(exit => (exit, @pass.held_at_exits.swap_remove(exit)))
   round = @arm(walker => {
     if test is some(condition) { walker.narrow(condition, holds: true) }
     walk(edit walker)
-    if walker.flow.can_proceed() { walker.note_exit(:next_round) }
+    if walker.so_far.flow.can_proceed() { walker.note_exit(:next_round) }
   })
 
-  if @held_at_exits.swap_remove(:next_round) is some(end) {
-    @held = end
-    moved = changed(start, @held)
+  if @pass.held_at_exits.swap_remove(:next_round) is some(end) {
+    @so_far.held = end
+    moved = changed(start, @so_far.held)
     if not moved.is_empty() { @release((place, held) => held.via != start.get(place)?.via) }
     for place in moved {
       @heap.arrive(top, place, @bounds_in(place))
@@ -205,11 +208,14 @@ fn Walker.count_round(
     }
   }
 
-  @held = start
+  @so_far.held = start
   if test is some(condition) { @narrow(condition, holds: false) }
-  if @held_at_exits.swap_remove(:end_loop) is some(left) { @held = @either_of(copy @held, left) }
+  if @pass.held_at_exits.swap_remove(:end_loop) is some(left) {
+    @so_far.held = @either_of(copy @so_far.held, left)
+  }
+
   for (exit, numbers) in outer {
-    if numbers is some(earlier) { @held_at_exits[exit] = earlier }
+    if numbers is some(earlier) { @pass.held_at_exits[exit] = earlier }
   }
 
   round
@@ -227,11 +233,11 @@ fn Walker.is_limited(self, sequence: Value) -> Bool {
 }
 
 fn Walker.return_with(edit self, take numbers: Numbers, frame: Id) {
-  before = replace(edit @held, numbers)
+  before = replace(edit @so_far.held, numbers)
   @release((place, held) => place.owner == frame or held.via?.owner == frame)
 
   // There's no telling how often a function that calls itself has moved a number.
   if @calls.last()?.is_recursive == true {
-    @allow_for(Map.of(changed(before, @held).into_list(), place => (place, bounds.anything)))
+    @allow_for(Map.of(changed(before, @so_far.held).into_list(), place => (place, bounds.anything)))
   }
 }

@@ -19,23 +19,23 @@ fn Guard.can_recover(self) -> Bool { @catches.any(each => each.recovers) }
 
 // Whether a failure here may be caught, so that the main loop carries on.
 fn Walker.is_guarded(self) -> Bool {
-  @guards.any(guard => guard.can_recover() and not guard.is_in_else)
+  @pass.guards.any(guard => guard.can_recover() and not guard.is_in_else)
 }
 
 fn Walker.go_to_guards(edit self, is_chosen: fn(Guard) -> Bool) {
-  if not @is_in_pass { return }
-  for guard in @guards.filter(is_chosen) { @go_to(guard.junction, guard.start) }
+  if not @is_in_pass() { return }
+  for guard in @pass.guards.filter(is_chosen) { @go_to(guard.junction, guard.start) }
 }
 
 fn Walker.stop_catching(edit self) {
-  edit guard = @guards.last() else panic("only a `try` has an `else`")
+  edit guard = @pass.guards.last() else panic("only a `try` has an `else`")
   guard.is_in_else = true
 }
 
 fn Walker.attempt(edit self, body: [Statement], handlers: [Handler], cleanup: [Statement]) {
   junction = @junction("try")
   arrivals = @heap.arrivals_at(junction)
-  before = copy @held
+  before = copy @so_far.held
   var catches = List<Catch>(), recoveries = List<Arm>()
   habits = @habits
   for handler in handlers {
@@ -52,25 +52,25 @@ fn Walker.attempt(edit self, body: [Statement], handlers: [Handler], cleanup: [S
   }
 
   @habits = habits
-  start = @events.size
-  @guards.push(Guard { catches, has_cleanup: not cleanup.is_empty(), junction, start: before })
+  start = @so_far.events.size
+  @pass.guards.push(Guard { catches, has_cleanup: not cleanup.is_empty(), junction, start: before })
   if recoveries.is_empty() { @block(body) } else { @guarded_block(body, recoveries) }
-  _ = @guards.pop()
+  _ = @pass.guards.pop()
   if cleanup.is_empty() { return }
 
   // A failure on its way to an outer `try` doesn't skip the cleanup.
-  var events = @events.split_off(start)
+  var events = @so_far.events.split_off(start)
   failures = skip_after_failures(edit events, _ => [])
-  @events += events
-  is_left_early = not failures.is_empty() or not @flow.exits.is_empty()
+  @so_far.events += events
+  is_left_early = not failures.is_empty() or not @so_far.flow.exits.is_empty()
   if is_left_early {
-    @held = @either_of(copy @held, before)
+    @so_far.held = @either_of(copy @so_far.held, before)
     @allow_for(arrivals)
   }
 
   @block(cleanup)
   if is_left_early { @go_to_guards(_ => true) }
-  for exit in @flow.exits.filter(exit => exit != :raise) { @note_exit(exit) }
+  for exit in @so_far.flow.exits.filter(exit => exit != :raise) { @note_exit(exit) }
   @pass_on(failures)
 }
 
@@ -132,7 +132,7 @@ fn Walker.exception_names(edit self, value: Value) -> List<Text> {
 }
 
 fn Walker.guarded_block(edit self, body: [Statement], recoveries: [Arm]) {
-  depth = @guards.size - 1
+  depth = @pass.guards.size - 1
   var tried = @arm(walker => walker.block(body))
 
   // A handler can make up for a removal that was skipped.
@@ -146,14 +146,14 @@ fn Walker.guarded_block(edit self, body: [Statement], recoveries: [Arm]) {
     if found.all(failure => failure.depth == depth) { amends } else { [] }
   })
 
-  @events += replace(edit tried.events, [])
+  @so_far.events += replace(edit tried.events, [])
   exits = tried.flow.exits.filter(exit => exit != :raise)
 
   // A handler may end a loop only once there's nothing left to take.
   stocks = failures.filter_map(failure => failure.unless)
   is_drain = recoveries is [only]
     and only.flow.exits.any(exit => exit is :end_loop | :end_call)
-    and @loop_depth > 0
+    and @pass.loop_depth > 0
     and exits == tried.flow.exits
     and 0 < stocks.size == failures.size
   proceeds = if exits.is_empty() and tried.flow.can_proceed() {
@@ -176,7 +176,7 @@ fn Walker.guarded_block(edit self, body: [Statement], recoveries: [Arm]) {
 }
 
 fn Walker.pass_on(edit self, failures: [Failure]) {
-  for failure in Set.of(failures) { @events.push(:may_fail(failure)) }
+  for failure in Set.of(failures) { @so_far.events.push(:may_fail(failure)) }
 }
 
 fn changes_old(block: [Event], kinds: [Change]) -> Bool {

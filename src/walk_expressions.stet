@@ -227,7 +227,7 @@ fn Walker.plain_truth(self, expression: Expression, value: Value) -> Condition {
 // Whether code that isn't walked could change a flag.
 fn Walker.may_be_flipped(self, flag: Expression) -> Bool {
   :variable(scope, name) = flag else return flag is not :number(_)
-  @is_in_pass and scope == module_scope and @sources[@line.file].tree.set_by_functions.has(name)
+  @is_in_pass() and scope == module_scope and @sources[@line.file].tree.set_by_functions.has(name)
 }
 
 // A list or a count of all the visitors so far says nothing about one who's arriving now.

@@ -26,7 +26,7 @@ fn Catch.is_general(self) -> Bool { @names.has("Exception") or @names.has("BaseE
 // The depth of the outermost `try` that may catch it and carry on.
 fn Walker.catcher(self, risk: Risk) -> Int? {
   var found: Int? = none
-  for depth, guard in reverse @guards {
+  for depth, guard in reverse @pass.guards {
     if guard.is_in_else { continue }
     for each in guard.catches {
       is_expected = each.expects(risk)
@@ -45,13 +45,13 @@ fn Walker.catcher(self, risk: Risk) -> Int? {
   found
 }
 
-fn Walker.can_catch(self) -> Bool { @is_in_pass and @is_guarded() }
+fn Walker.can_catch(self) -> Bool { @is_in_pass() and @is_guarded() }
 
 fn Walker.take_risk(edit self, risk: Risk) {
-  if not @is_in_pass or risk.unless is some(stock) and @is_known_in_stock(stock) { return }
+  if not @is_in_pass() or risk.unless is some(stock) and @is_known_in_stock(stock) { return }
   if @catcher(risk) is some(depth) {
     @go_to_guards(_ => true)
-    @events.push(:may_fail(Failure { depth, unless: risk.unless }))
+    @so_far.events.push(:may_fail(Failure { depth, unless: risk.unless }))
   }
 }
 
@@ -68,7 +68,9 @@ fn Walker.needs_items(edit self, refs: [Ref], count: Int, exception: Str) {
 // The flow already says what a `raise` skips, as far as the nearest `try`.
 fn Walker.note_raise(edit self, exception: Value) {
   risk = Risk { names: @exception_names(exception), likelihood: :anything }
-  if @catcher(risk) != @guards.find_last_where(guard => guard.can_recover()) { @take_risk(risk) }
+  if @catcher(risk) != @pass.guards.find_last_where(guard => guard.can_recover()) {
+    @take_risk(risk)
+  }
 }
 
 fn is_dependable(name: Str) -> Bool {
@@ -154,7 +156,7 @@ type Fact =
   | outdated
 
 fn Walker.learn_stock(edit self, refs: [Ref], count: Int) {
-  if @is_in_pass {
+  if @is_in_pass() {
     @facts.push(:in_stock(Stock { refs: copy refs, count }, @loops_around))
   }
 }

@@ -14,34 +14,39 @@ fn Flow.then(take self, take next: Flow) -> Flow {
   Flow { proceeds: @proceeds.and_also(next.proceeds), exits: @exits.union(next.exits) }
 }
 
-// What one arm of a branch does.
-data Arm { events: List<Event>, assigned: Set<Assignment>, held: Numbers, flow: Flow }
+// What one arm of a branch does, or any other code that may not run.
+data Arm {
+  events: List<Event> = [],
+  assigned: Set<Assignment> = Set(),  // certain to have been made in this pass, by the arm's end
+  held: Numbers = Map(),
+  flow: Flow = Flow {},
+}
 
 fn Walker.block(edit self, statements: [Statement]) {
-  earlier = replace(edit @flow, Flow {})
+  earlier = replace(edit @so_far.flow, Flow {})
   for at, statement in statements {
     @line.number = statement.line
     @act(statement.action)
-    if not @flow.can_proceed() { break }
-    if not @flow.exits.is_empty() {
+    if not @so_far.flow.can_proceed() { break }
+    if not @so_far.flow.exits.is_empty() {
       @unless_skipped(statements[at + 1..])
       break
     }
   }
 
-  @flow = earlier.then(@flow)
+  @so_far.flow = earlier.then(@so_far.flow)
 }
 
 // What follows `if paused: continue` happens only sometimes.
 fn Walker.unless_skipped(edit self, statements: [Statement]) {
-  rest = @arm_where(copy @flow.proceeds, walker => walker.block(statements))
-  if not (@is_in_pass and rest.flow.ends_program()) {
+  rest = @arm_where(copy @so_far.flow.proceeds, walker => walker.block(statements))
+  if not (@is_in_pass() and rest.flow.ends_program()) {
     @emit_branch(@unless_left(), take rest.events, [])
   }
 
-  @assigned = rest.assigned
-  @held = rest.held
-  @flow = @flow.then(rest.flow)
+  @so_far.assigned = rest.assigned
+  @so_far.held = rest.held
+  @so_far.flow = @so_far.flow.then(rest.flow)
 }
 
 fn Walker.leave(edit self, exit: Exit) {
@@ -55,12 +60,12 @@ fn Walker.leave(edit self, exit: Exit) {
     @go_to_guards(guard => exit == :raise or guard.has_cleanup)
   }
 
-  if exit is :end_loop | :end_call and @is_in_pass and exits.is_empty() {
+  if exit is :end_loop | :end_call and @is_in_pass() and exits.is_empty() {
     @loop_search.note_way_out()
   }
 
-  if exit is :end_loop | :end_call and @loop_depth > 0 { @events.push(:leave_loop) }
-  @flow = @flow.then(Flow { proceeds: never_holds, exits })
+  if exit is :end_loop | :end_call and @pass.loop_depth > 0 { @so_far.events.push(:leave_loop) }
+  @so_far.flow = @so_far.flow.then(Flow { proceeds: never_holds, exits })
 }
 
 fn Walker.may_leave(edit self, exit: Exit) { @sometimes(walker => walker.leave(exit)) }
@@ -68,8 +73,8 @@ fn Walker.may_leave(edit self, exit: Exit) { @sometimes(walker => walker.leave(e
 fn Walker.ends_program(self, exit: Exit) -> Bool {
   match exit {
     :next_round => false
-    :end_loop => @loop_depth == 0 and not @survives_exits
-    :end_call => @is_in_pass and @calls.size == @calls_before_pass and not @survives_exits
+    :end_loop => @pass.loop_depth == 0 and not @pass.survives_exits
+    :end_call => @is_in_pass() and @calls.size == @pass.calls_before and not @pass.survives_exits
     :raise => not @is_guarded()
     :quit => true
   }
@@ -77,10 +82,7 @@ fn Walker.ends_program(self, exit: Exit) -> Bool {
 
 // Walks code that may not run, and returns its effects in place of applying them.
 fn Walker.arm(edit self, walk: fn(edit Walker)) -> Arm {
-  events = replace(edit @events, [])
-  assigned = @assigned
-  held = @held
-  flow = replace(edit @flow, Flow {})
+  outer = replace(edit @so_far, Arm { assigned: @so_far.assigned, held: @so_far.held })
   written = @written.size
   facts = @facts.size
   @stretches += 1
@@ -91,12 +93,7 @@ fn Walker.arm(edit self, walk: fn(edit Walker)) -> Arm {
   @stretch = stretch
   @facts.truncate(facts)
   for place in @written.split_off(written) { _ = @latest.swap_remove(place) }
-  Arm {
-    events: replace(edit @events, events),
-    assigned: replace(edit @assigned, assigned),
-    held: replace(edit @held, held),
-    flow: replace(edit @flow, flow),
-  }
+  replace(edit @so_far, outer)
 }
 
 // The same for code that runs only if the condition holds.
@@ -108,10 +105,10 @@ fn Walker.arm_where(edit self, condition: Condition, walk: fn(edit Walker)) -> A
 }
 
 fn Walker.for_visitor_if(edit self, needs_visitor: Bool, walk: fn(edit Walker) -> Arm) -> Arm {
-  was_for_visitor = @is_for_visitor
-  @is_for_visitor = was_for_visitor or needs_visitor
+  was_for_visitor = @pass.is_for_visitor
+  @pass.is_for_visitor = was_for_visitor or needs_visitor
   arm = walk(edit self)
-  @is_for_visitor = was_for_visitor
+  @pass.is_for_visitor = was_for_visitor
   arm
 }
 
@@ -122,15 +119,15 @@ fn Walker.only_if(edit self, condition: Condition, walk: fn(edit Walker)) {
 }
 
 fn Walker.adopt(edit self, take arm: Arm) {
-  @events += arm.events
-  @assigned = arm.assigned
-  @held = arm.held
-  @flow = @flow.then(arm.flow)
+  @so_far.events += arm.events
+  @so_far.assigned = arm.assigned
+  @so_far.held = arm.held
+  @so_far.flow = @so_far.flow.then(arm.flow)
 }
 
 fn Walker.fork(edit self, condition: Condition, take yes: Arm, take no: Arm) {
-  if condition == :always or @is_in_pass and no.flow.ends_program() { return @adopt(yes) }
-  if condition == never_holds or @is_in_pass and yes.flow.ends_program() { return @adopt(no) }
+  if condition == :always or @is_in_pass() and no.flow.ends_program() { return @adopt(yes) }
+  if condition == never_holds or @is_in_pass() and yes.flow.ends_program() { return @adopt(no) }
 
   (assigned, held) = match (yes.flow.can_proceed(), no.flow.can_proceed()) {
     (true, false) => (take yes.assigned, take yes.held)
@@ -138,11 +135,11 @@ fn Walker.fork(edit self, condition: Condition, take yes: Arm, take no: Arm) {
     else => (yes.assigned.intersection(no.assigned), @either_of(take yes.held, no.held))
   }
 
-  @assigned = assigned
-  @held = held
+  @so_far.assigned = assigned
+  @so_far.held = held
 
   proceeds = proceeds_after(condition, yes.flow.proceeds, no.flow.proceeds)
-  @flow = @flow.then(Flow { proceeds, exits: yes.flow.exits.union(no.flow.exits) })
+  @so_far.flow = @so_far.flow.then(Flow { proceeds, exits: yes.flow.exits.union(no.flow.exits) })
   @emit_branch(condition, take yes.events, take no.events)
 }
 
@@ -162,5 +159,5 @@ fn Walker.emit_branch(
   take no: List<Event>,
 ) {
   if yes.is_empty() and no.is_empty() { return }
-  @events.push(:branch(condition, yes, no))
+  @so_far.events.push(:branch(condition, yes, no))
 }

@@ -24,7 +24,7 @@ fn Activation.runs(self, code: Code, function: Ref) -> Bool {
 // A call that was made in the main loop outlives its pass only by way of a closure that's kept.
 fn Walker.is_old_frame(self, frame: Id) -> Bool {
   if @calls.find_where(call => call.frame == frame) is some(at) {
-    return at < @calls_before_pass or @calls[at].is_resumed
+    return at < @pass.calls_before or @calls[at].is_resumed
   }
 
   @heap.objects[frame].is_from_setup
@@ -109,23 +109,23 @@ fn Walker.run_as(edit self, take call: Activation, start: Line, walk: fn(edit Wa
   @calls.push(call)
   caller = replace(edit @frame, frame)
   line = replace(edit @line, start)
-  loop_depth = replace(edit @loop_depth, 0)
+  loop_depth = replace(edit @pass.loop_depth, 0)
   stretch = @stretch
-  outer_returns = @held_at_exits.swap_remove(:end_call)
+  outer_returns = @pass.held_at_exits.swap_remove(:end_call)
   body = @arm(walker => {
     walker.stretch = stretch
     walk(edit walker)
-    if walker.flow.can_proceed() {
+    if walker.so_far.flow.can_proceed() {
       walker.note_return(values.nothing)
       walker.note_exit(:end_call)
     }
   })
 
-  if @held_at_exits.swap_remove(:end_call) is some(returned) { @return_with(returned, frame) }
-  if outer_returns is some(numbers) { @held_at_exits[:end_call] = numbers }
+  if @pass.held_at_exits.swap_remove(:end_call) is some(returned) { @return_with(returned, frame) }
+  if outer_returns is some(numbers) { @pass.held_at_exits[:end_call] = numbers }
   @frame = caller
   @line = line
-  @loop_depth = loop_depth
+  @pass.loop_depth = loop_depth
   @finish_call(body)
 }
 
@@ -222,19 +222,24 @@ fn Walker.note_return(edit self, value: Value) {
   edit activation = @calls.last() else panic("Python allows `return` only in a function")
   activation.result = activation.result.join(value)
   activation.assigned_at_return =
-    (activation.assigned_at_return else @assigned).intersection(@assigned)
+    (activation.assigned_at_return else @so_far.assigned).intersection(@so_far.assigned)
 }
 
 fn Walker.finish_call(edit self, take body: Arm) -> Value {
   activation = @calls.pop() else panic("the call was pushed")
   if activation.is_recursive {
-    @events.push(:repeat(:counted(:unknown), body.events, paths.unknown))
+    @so_far.events.push(:repeat(:counted(:unknown), body.events, paths.unknown))
   }
 
-  @events += take body.events
+  @so_far.events += take body.events
   if not body.flow.exits.is_empty() { @note(:come_back(@calls.size + 1), []) }
   if body.flow.exits.has(:raise) { @may_leave(:raise) }
-  if activation.assigned_at_return is some(assigned) { @assigned = assigned } else { @leave(:quit) }
+  if activation.assigned_at_return is some(assigned) {
+    @so_far.assigned = assigned
+  } else {
+    @leave(:quit)
+  }
+
   result = activation.result
   is_one_of_several = result.path == paths.unknown or result.may_be_none and result.refs.is_empty()
   Value {

@@ -12,7 +12,10 @@ fn Walker.generate(edit self, site: Site, body: [Statement]) -> Value {
 
   var walked = @arm(walker => _ = walker.build_into(made, body))
   failures = skip_after_failures(edit walked.events, _ => [])
-  if @heap.objects[made.id].reading is :started { @events += replace(edit walked.events, []) }
+  if @heap.objects[made.id].reading is :started {
+    @so_far.events += replace(edit walked.events, [])
+  }
+
   @fork(:unknown, walked, @arm(_ => {}))
   @pass_on(failures.filter(failure => failure != abandonment))
   Value { refs: [made] }
@@ -22,10 +25,11 @@ fn Walker.generate(edit self, site: Site, body: [Statement]) -> Value {
 fn Walker.make_lazily(edit self, site: Site, fill: fn(edit Walker, Ref)) -> Value {
   made = @make_collection(site, :list)
   @generators[made.id] = @stretch
-  start = @events.size
+  start = @so_far.events.size
   fill(edit self, made)
-  if @may_be_abandoned(made) and (@is_close or changes_old(@events[start..], [:remove, :reset])) {
-    @emit_branch(:unknown, @events.split_off(start), [])
+  if @may_be_abandoned(made)
+      and (@is_close or changes_old(@so_far.events[start..], [:remove, :reset])) {
+    @emit_branch(:unknown, @so_far.events.split_off(start), [])
   }
 
   Value { refs: [made] }
@@ -40,13 +44,13 @@ fn Walker.may_be_abandoned(self, ref: Ref) -> Bool {
 fn Walker.yield_item(edit self, item: Value) -> Value {
   generator = copy @building.last() else return Value {}
   @add_item([generator], item)
-  if @guards.any(guard => guard.junction.frame == @frame and guard.can_recover()) {
+  if @pass.guards.any(guard => guard.junction.frame == @frame and guard.can_recover()) {
     @store(generator.id, catches_field, fixed)
   }
 
   if @may_be_abandoned(generator) {
     @release((_, _) => true)
-    @events.push(:may_fail(abandonment))
+    @so_far.events.push(:may_fail(abandonment))
   }
 
   Value {}
@@ -86,7 +90,7 @@ fn Walker.has_yield(self, site: Site) -> Bool {
 // Remembers the loop that's about to be walked, if it's one of those.
 fn Walker.note_paused(edit self, site: Site, head: Head, body: [Statement]) {
   generator = @building.last() else return
-  if @is_in_pass or @loop_depth > 0 or not @has_yield(site) { return }
+  if @is_in_pass() or @pass.loop_depth > 0 or not @has_yield(site) { return }
   call = @calls.last() else panic("Python allows `yield` only in a function")
   at = FileSite { file: @line.file, site }
   @paused.push(Paused { generator: generator.id, call, at, line: @line, head, body })
@@ -102,7 +106,7 @@ fn Walker.paused_in(self, sequence: Value) -> List<Paused> {
 
 // Runs what it takes to get another item from a value.
 fn Walker.resume(edit self, sequence: Value) {
-  if not @is_in_pass { return }
+  if not @is_in_pass() { return }
   found = @paused_in(sequence)
   for paused in found {
     if @calls.any(call => call.frame == paused.call.frame) { continue }

@@ -41,7 +41,7 @@ fn Walker.both_arms(
 }
 
 fn Walker.note_taking(edit self, method: Str, callees: [Callee], call: Call) {
-  if not @is_in_pass
+  if not @is_in_pass()
       or @loops_around < 2
       or not call.arguments.all(each => each.scalar is :number(_)) {
     return
@@ -57,7 +57,7 @@ fn Walker.note_taking(edit self, method: Str, callees: [Callee], call: Call) {
   }
 
   dry = Risk { names: [queue_empty, "Empty", "IndexError", "KeyError"] }
-  carries_on = @guards[min(@habits.guards_outside, @guards.size)..].any(guard => {
+  carries_on = @pass.guards[min(@habits.guards_outside, @pass.guards.size)..].any(guard => {
     guard.catches.any(each => each.stays_in_loop and (each.expects(dry) or each.is_general()))
   })
 
@@ -74,16 +74,16 @@ fn Walker.inner_round(
 ) -> Arm {
   is_for_visitors = inner.rounds is :counted(:per_visitor)
     or inner.rounds is :while_holds(test) and test.needs_visitor()
-  outer = replace(edit @habits, Habits { guards_outside: @guards.size })
+  outer = replace(edit @habits, Habits { guards_outside: @pass.guards.size })
   round = @for_visitor_if(is_for_visitors, walk)
   Habits { is_sure_to_wait, takes, .. } = replace(edit @habits, outer)
   if is_sure_to_wait { @habits.is_sure_to_wait = true }
   only_drains = (takes + taken_until_empty(inner.rounds, round)).any(refs => empties(round, refs))
-  if not @is_in_pass or is_for_visitors or only_drains { return round }
+  if not @is_in_pass() or is_for_visitors or only_drains { return round }
 
   inner.is_endless = inner.is_endless and not @has_way_out(body)
-  ends_with_visit =
-    @is_for_visitor or round.flow.proceeds.needs_visitor() and not round.flow.exits.has(:next_round)
+  ends_with_visit = @pass.is_for_visitor
+    or round.flow.proceeds.needs_visitor() and not round.flow.exits.has(:next_round)
   is_paced = is_sure_to_wait or not feeders.is_empty()
   if not inner.is_endless and (ends_with_visit or not is_paced) { return round }
 

@@ -59,11 +59,11 @@ fn Walker.call_outside(edit self, name: Str, call: Call) -> Value {
   // Few of these results are collections, and keeping them apart for each caller is slow.
   is_collection = is_loaded_data(name) or makes_longer_array(name) or is_group_class(name)
   context = if is_collection { @frame } else { @frame_of(module_scope).id }
-  origin = Origin { context, site: call.site, detail: "outside {@is_in_pass}" }
+  origin = Origin { context, site: call.site, detail: "outside {@is_in_pass()}" }
   made = @intern(origin, :outside("{name}()", 0))
   if @is_close { @lend(name, call, made) }
-  if @is_in_pass and makes_longer_array(name) { @note_array_sources(made, call) }
-  if @is_in_pass and not keeps_few(name, call) { @note_made_from(made, call) }
+  if @is_in_pass() and makes_longer_array(name) { @note_array_sources(made, call) }
+  if @is_in_pass() and not keeps_few(name, call) { @note_made_from(made, call) }
   Value { refs: [made] }
 }
 

@@ -48,7 +48,7 @@ fn Walker.objects_behind(edit self, mapping: Expression) -> List<Ref> {
 
 // What a pass reads from a file or a folder, and all that's made from that.
 fn Walker.note_from_file(edit self, callee: Callee, call: Call, result: Value) {
-  if not @is_close or not @is_in_pass { return }
+  if not @is_close or not @is_in_pass() { return }
   (name, receivers) = match callee {
     :library(name) => (name.cut_last('.').1 else name, List<Ref>())
     :method(receiver, name) => (name[..], receiver.refs)

@@ -35,7 +35,7 @@ fn Walker.note_found(edit self, lookup: Expression) { _ = @was_found_before(look
 
 // A lookup that has worked once will work again.
 fn Walker.was_found_before(edit self, lookup: Expression) -> Bool {
-  if not @is_in_pass { return false }
+  if not @is_in_pass() { return false }
   fact = Fact.found(@label(lookup) else return false)
   if @facts.has(fact) { return true }
   @facts.push(fact)
@@ -153,7 +153,7 @@ fn Walker.check_position(edit self, lists: [Ref], position: Scalar) {
 
 // What a loop over a collection looks for in it has most likely come from it.
 fn Walker.check_unless_looping_over(edit self, refs: [Ref], exception: Str) {
-  is_from_loop = not refs.is_empty() and refs.all(ref => ref.is_among(@iterating))
+  is_from_loop = not refs.is_empty() and refs.all(ref => ref.is_among(@pass.iterating))
   if is_from_loop { @might_raise([exception]) } else { @may_raise([exception]) }
 }
 
@@ -190,7 +190,7 @@ fn Walker.describe_key(self, owner: Expression, position: Expression, key: Value
   if last_name(position) is some(name) {
     described.new_after.push(Rise { name, stretch: @stretch })
     if @loops_around == 1 {
-      described.new_after.push(Rise { name, stretch: @whole_pass })
+      described.new_after.push(Rise { name, stretch: @pass.stretch })
     }
   }
 

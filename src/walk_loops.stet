@@ -63,7 +63,7 @@ fn Walker.loop_over(
   }
 
   is_endless_generator = @loop_search.has_certain_since(before_source)
-  is_for_visitors = @is_in_pass
+  is_for_visitors = @is_in_pass()
     and clues.suggests_arrivals(target, source)
     and sequence.scalar is not :range(_)
     and sequence.length is none
@@ -92,8 +92,9 @@ fn Walker.loop_over(
 
   _ = @start.loops.pop()
   @note_reading(sequence, reading_by(round))
-  never_ends =
-    feeders.any(feeder => feeder.is_endless) and not @is_in_pass and reading_by(round) is :finished
+  never_ends = feeders.any(feeder => feeder.is_endless)
+    and not @is_in_pass()
+    and reading_by(round) is :finished
   evidence = if is_endless_generator or never_ends {
     some(Evidence.certain)
   } else {
@@ -121,7 +122,7 @@ fn Walker.visit_item(edit self, site: Site, target: Expression, item: Value, bod
 fn column(at: Int) -> Text { "#column {at}" }
 
 fn Walker.note_columns(edit self, rows: Value, sources: [Value]) {
-  if @is_in_pass { return }
+  if @is_in_pass() { return }
   for at, source in sources { @store(rows.refs[0].id, column(at), source) }
 }
 
@@ -190,10 +191,10 @@ fn Walker.round(
   is_limited: Bool,
   walk: fn(edit Walker),
 ) -> Arm {
-  @loop_depth += 1
+  @pass.loop_depth += 1
   @loops_around += 1
-  @iterating.extend(sources)
-  round = if @is_in_pass {
+  @pass.iterating.extend(sources)
+  round = if @is_in_pass() {
     @moving(
       @junction("depth {@loops_around}"),
       walker => walker.count_round(test, is_limited, walk),
@@ -204,9 +205,9 @@ fn Walker.round(
     @arm(walk)
   }
 
-  @iterating.truncate(@iterating.size - sources.size)
+  @pass.iterating.truncate(@pass.iterating.size - sources.size)
   @loops_around -= 1
-  @loop_depth -= 1
+  @pass.loop_depth -= 1
   round
 }
 
@@ -216,7 +217,7 @@ fn Walker.finish_loop(edit self, rounds: Rounds, take round: Arm, position: Path
   }
 
   if round.events.any(event => event is not :leave_loop) {
-    @events.push(:repeat(rounds, round.events, position))
+    @so_far.events.push(:repeat(rounds, round.events, position))
   }
 
   for exit in round.flow.exits {

@@ -14,7 +14,7 @@ fn Walker.note_pacing(edit self, name: Str, call: Call) {
 
   if name == "asyncio.sleep" { @loop_search.note_async_wait() }
   if function == "sleep" and call.arguments.first()?.scalar is some(:number(seconds)) {
-    @events.push(:sleep(seconds))
+    @so_far.events.push(:sleep(seconds))
   } else if (@is_in_thread or name == "asyncio.sleep")
       and longest_wait(name, function, call) is some(seconds) {
     @emit_branch(:unknown, [:sleep(seconds)], [])
@@ -46,9 +46,9 @@ fn Walker.is_main_loop(self, site: Site) -> Bool {
 fn Walker.evidence_for_while(self, test: Expression, is_endless: Bool, round: Signs) -> Evidence? {
   // A loop with no way out may still be ended by a failure that's caught, or be a generator's.
   never_ends = is_endless and (round.waits or not @is_guarded())
-  if @is_in_pass {
+  if @is_in_pass() {
     // The main loop may only be there to start the real one again.
-    is_rerun = @calls.size > @calls_before_pass
+    is_rerun = @calls.size > @pass.calls_before
       and (round.waits and clues.suggests_running(test) or @is_guarded() and round.draws)
     return if @building.is_empty() and (never_ends or is_rerun) { :certain } else { none }
   }
@@ -61,7 +61,7 @@ fn Walker.evidence_for_while(self, test: Expression, is_endless: Bool, round: Si
 }
 
 fn Walker.evidence_for_for(self, source: Expression, rounds: Rounds, round: Signs) -> Evidence? {
-  if @is_in_pass { return none }
+  if @is_in_pass() { return none }
   if clues.suggests_endless(source) { return :certain }
   if not round.waits { return none }
   is_from_outside = rounds is :each_of(refs, _) and refs.any(ref => @form(ref) is :outside(_, _))
@@ -96,7 +96,7 @@ fn Walker.main_loop(edit self, site: Site, walk: fn(edit Walker)) {
   var pass_with_exits: List<Event>? = none
   if @loops.size > loops_before {
     pass = [:branch(:unknown, pass, [])]
-  } else if @is_in_pass and generator is none {
+  } else if @is_in_pass() and generator is none {
     pass_with_exits = @walk_pass(walk, survives_exits: true)
   }
 
@@ -117,43 +117,28 @@ fn Walker.main_loop(edit self, site: Site, walk: fn(edit Walker)) {
 }
 
 fn Walker.walk_pass(edit self, walk: fn(edit Walker), survives_exits: Bool = false) -> List<Event> {
-  was_in_pass = replace(edit @is_in_pass, true)
-  survived_exits = replace(edit @survives_exits, survives_exits)
-  guards = @guards
-  if not survives_exits { @guards.clear() }
-  loop_depth = replace(edit @loop_depth, 0)
-  was_for_visitor = replace(edit @is_for_visitor, false)
-  assigned = replace(edit @assigned, Set())
-  iterating = replace(edit @iterating, [])
-  calls_before_pass = @calls_before_pass
-  @calls_before_pass = @calls.size
+  guards: List<Guard> = if survives_exits { @pass.guards } else { [] }
+  pass = Pass { is_under_way: true, survives_exits, calls_before: @calls.size, guards }
+  around = replace(edit @pass, pass)
+  assigned = replace(edit @so_far.assigned, Set())
   @loops_around += 1
   @release((_, _) => true)
-  held_at_exits = replace(edit @held_at_exits, Map())
-  whole_pass = @whole_pass
-  var pass = @moving(between_passes, outer => outer.arm(walker => {
-    walker.whole_pass = walker.stretch
+  var round = @moving(between_passes, outer => outer.arm(walker => {
+    walker.pass.stretch = walker.stretch
     walker.pass_began = walker.moment
     walker.first_reads.clear()
     walk(edit walker)
-    if walker.flow.can_proceed() {
+    if walker.so_far.flow.can_proceed() {
       walker.note_exit(:next_round)
       walker.carry_paths()
     }
   }))
 
-  @held = replace(edit @held_at_exits, held_at_exits).swap_remove(:next_round) else Map()
+  @so_far.held = @pass.held_at_exits.swap_remove(:next_round) else Map()
   @release((_, _) => true)
   @loops_around -= 1
-  @is_in_pass = was_in_pass
-  @survives_exits = survived_exits
-  @guards = guards
-  @whole_pass = whole_pass
-  @loop_depth = loop_depth
-  @is_for_visitor = was_for_visitor
-  @assigned = assigned
-  @iterating = iterating
-  @calls_before_pass = calls_before_pass
-  if survives_exits { _ = skip_after_failures(edit pass.events, _ => []) }
-  pass.events
+  @so_far.assigned = assigned
+  @pass = around
+  if survives_exits { _ = skip_after_failures(edit round.events, _ => []) }
+  round.events
 }

@@ -17,11 +17,11 @@ fn Walker.import_module(edit self, name: Str) -> Value? {
   if @imported.add(file) {
     importer = replace(edit @frame, frame)
     line = replace(edit @line, Line { file, number: 1 })
-    was_in_pass = replace(edit @is_in_pass, false)
-    @events += @arm(walker => walker.block(walker.sources[file].tree.body)).events
+    was_in_pass = replace(edit @pass.is_under_way, false)
+    @so_far.events += @arm(walker => walker.block(walker.sources[file].tree.body)).events
     @frame = importer
     @line = line
-    @is_in_pass = was_in_pass
+    @pass.is_under_way = was_in_pass
   }
 
   Value { refs: [Ref { id: frame, is_old: true }] }

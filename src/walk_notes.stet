@@ -15,7 +15,7 @@ pub fn follow_closely(sources: [Source], program: Program) -> Program {
 fn Walker.note(edit self, take act: Act, targets: [Ref]) {
   if not @is_close { return }
   @moment += 1
-  @events.push(:note(Note { act, targets: copy targets, line: @line, at: @moment }))
+  @so_far.events.push(:note(Note { act, targets: copy targets, line: @line, at: @moment }))
 }
 
 fn Walker.note_put(edit self, targets: [Ref], spot: Spot, value: Value, copied: Copied? = none) {
@@ -27,7 +27,7 @@ fn Walker.note_put(edit self, targets: [Ref], spot: Spot, value: Value, copied: 
 // Says more of the last put.
 fn Walker.note_old_key(edit self) {
   if not @is_close { return }
-  edit last = @events.last_where(event => event is :note(_)) else panic("a put was noted")
+  edit last = @so_far.events.last_where(event => event is :note(_)) else panic("a put was noted")
   if edit last is :note(Note { act: :put(_, item), .. }) { item.has_old_key = true }
 }
 
@@ -62,8 +62,8 @@ fn Walker.copied_from(self, source: Value) -> Copied? {
 
 // When the code after a way out is reached.
 fn Walker.unless_left(self) -> Condition {
-  if not @is_close or @flow.exits.has(:raise) { return @flow.proceeds }
-  :labeled(notes.rest_label(@calls.size), @flow.proceeds)
+  if not @is_close or @so_far.flow.exits.has(:raise) { return @so_far.flow.proceeds }
+  :labeled(notes.rest_label(@calls.size), @so_far.flow.proceeds)
 }
 
 // Notes the numbers that say how long a loop is, and returns its round.
@@ -239,7 +239,7 @@ fn Walker.annotate(edit self, take value: Value) -> Value {
 // The paths of the standard functions that read the clock or draw a number.
 fn Walker.close_path_of_call(edit self, name: Str, call: Call) -> Path? {
   if clocks.named(name)?.ticks_per_second is not none {
-    return @paths.of(:clock(name, @is_in_pass, @paths.fresh()))
+    return @paths.of(:clock(name, @is_in_pass(), @paths.fresh()))
   }
 
   if name == "datetime.timedelta" { return @path_of_span(call) }
@@ -341,7 +341,7 @@ fn Walker.unseen(self) -> List<Unseen> {
 
 // A main loop over `range`, `itertools.count` or `enumerate` counts its own passes.
 fn Walker.numbered(edit self, source: Expression, sequence: Value, take item: Value) -> Value {
-  if not @is_close or @survives_exits { return item }
+  if not @is_close or @pass.survives_exits { return item }
   number = @paths.of(:pass_number)
   match @paths.way(sequence.path) {
     :worked_out("range", [_] | [_, _]) | :worked_out("itertools.count", [] | [_]) =>

@@ -34,7 +34,7 @@ fn bounds_of_draw(name: Str, call: Call) -> Bounds? {
 
 // Learns from a test that has passed or failed.
 fn Walker.narrow(edit self, test: Expression, holds: Bool) {
-  if not @is_in_pass { return }
+  if not @is_in_pass() { return }
   match test {
     :negation(inner) => @narrow(inner, not holds)
     :both(left, right) if holds => for each in [left, right] { @narrow(each, holds) }
@@ -74,7 +74,7 @@ fn Walker.narrow_name(edit self, name: Expression, operator: Str, limit: Express
   var before = bounds.no_number
   for place in handle.places {
     before = before.join(@bounds_in(place))
-    if @held.get(place) is some(held) and held.via != handle.via {
+    if @so_far.held.get(place) is some(held) and held.via != handle.via {
       before = before.join(@heap.bounds_in(place))
     }
   }

@@ -78,7 +78,7 @@ fn Walker.read_slot(edit self, slot: Slot, take value: Value) -> Value {
     else => slot.path
   }
 
-  if @is_in_pass and @last_move(slot.places) == @pass_began {
+  if @is_in_pass() and @last_move(slot.places) == @pass_began {
     @first_reads[slot.path] = slot.places
   }
 
@@ -120,7 +120,7 @@ fn Walker.write_slot(edit self, slot: Slot, value: Value) {
     slot: @paths.since(slot.path, @moment),
     value: Value {
       scalar: value.scalar,
-      grain: if @is_in_pass { value.grain } else { value.grain.settled() },
+      grain: if @is_in_pass() { value.grain } else { value.grain.settled() },
       path: @path_of(value),
     },
     stretch: @stretch,
@@ -133,7 +133,7 @@ fn Walker.write_slot(edit self, slot: Slot, value: Value) {
 fn Walker.move(edit self, places: [Place]) {
   @moment += 1
   for place in places { @contents[place] = Content { since: @moment } }
-  if @is_in_pass or @is_close { @moved.extend(places) }
+  if @is_in_pass() or @is_close { @moved.extend(places) }
 }
 
 // The items of a list change their positions.
@@ -202,5 +202,9 @@ fn Walker.sequence_path(edit self, sequence: Value) -> Path {
 
 // A copy stands for its source only if it's just been made, and keeps all of the items.
 fn Walker.path_of_copy(edit self, made: Ref, take way: Way) -> Path {
-  if not @is_in_pass or @heap.objects[made.id].is_resized { paths.unknown } else { @paths.of(way) }
+  if not @is_in_pass() or @heap.objects[made.id].is_resized {
+    paths.unknown
+  } else {
+    @paths.of(way)
+  }
 }

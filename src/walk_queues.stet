@@ -32,7 +32,7 @@ fn Walker.call_queue_method(edit self, receiver: Value, name: Str, call: Call) -
     "get" | "get_nowait" => {
       if name != "get" or call.arguments.size + call.keywords.size > 0 {
         @needs_items(queues, 1, queue_empty)
-        for edit guard in @guards { guard.is_for_queue = true }
+        for edit guard in @pass.guards { guard.is_for_queue = true }
       }
 
       @change(:remove, queues)

@@ -89,7 +89,7 @@ fn Walker.assign(edit self, target: Expression, value: Value) {
 fn Walker.update(edit self, site: Site, target: Expression, operator: Str, operand: Value) {
   :index(_, owner, position) = target else {
     result = @operate_in_place(site, operator, @evaluate(target), operand) else return
-    if @is_in_pass
+    if @is_in_pass()
         and operator == "+"
         and operand.bounds.low > 0.0
         and last_name(target) is some(name) {
@@ -175,7 +175,7 @@ fn Walker.choose(edit self, test: Expression, yes: [Statement], no: [Statement])
   condition = @condition(test)
   if condition == :always { return @block(yes) }
   if condition == never_holds { return @block(no) }
-  label = if @is_in_pass and @is_settled(test) { @label(test) } else { none }
+  label = if @is_in_pass() and @is_settled(test) { @label(test) } else { none }
   (handovers, loops) = (@handovers.size, @loops.size)
   (first, second) = @both_arms(
     outer => outer.arm_where(condition, walker => walker.block_if(test, yes)),
@@ -184,10 +184,10 @@ fn Walker.choose(edit self, test: Expression, yes: [Statement], no: [Statement])
 
   is_branch = not first.flow.ends_program() and not second.flow.ends_program()
   if is_branch { @doubt_threads(handovers, loops) }
-  start = @events.size
+  start = @so_far.events.size
   @fork(@test_for_new_date(test, first, second) else condition, first, second)
-  if not is_branch or @events.size == start { return }
-  if label is some(text) and edit @events[start] is :branch(inner, _, _) {
+  if not is_branch or @so_far.events.size == start { return }
+  if label is some(text) and edit @so_far.events[start] is :branch(inner, _, _) {
     inner = :labeled(text, inner)
   }
 }

@@ -21,7 +21,7 @@ fn Walker.makers_of_sum(edit self, site: Site, left: Value, right: Value) -> Lis
   var makers = Set.of(left.makers + right.makers)
   if makers.is_empty() { return [] }
   is_new = makers.add(FileSite { file: @line.file, site })
-  if @is_in_pass and not is_new { @chosen_tuples.add_all(makers) }
+  if @is_in_pass() and not is_new { @chosen_tuples.add_all(makers) }
   makers.into_list()
 }
 

@@ -48,7 +48,7 @@ fn Walker.note_array_sources(edit self, made: Ref, call: Call) {
 }
 
 fn Walker.add_to_groups(edit self, refs: [Ref]) {
-  for ref in refs.filter(each => @is_in_pass and each.is_old and @is_group(each)) {
+  for ref in refs.filter(each => @is_in_pass() and each.is_old and @is_group(each)) {
     @group_additions.add((ref.id, @line))
   }
 }
