@@ -44,6 +44,7 @@ import ./grain { Grain }
 import ./heap {
   Code, Form, Heap, Junction, Line, Object, Origin, Place, Reading, bases_field, handed_over, items,
 }
+import ./lessons { Latest, Lessons }
 import ./loop_search { Candidate, Evidence, LoopSearch, Mark, Signs }
 import ./names
 import ./notes { Act, Copied, Item, Note, Order, Part, Spot }
@@ -52,6 +53,7 @@ import ./paths { Path, Paths, Sequence, Way }
 import ./schedulers { Delay, Scheduler }
 import ./shares
 import ./stamps { Stamp }
+import ./stretches { Stretches }
 import ./syntax {
   Action, Argument, Exit, Expression, FileSite, Function, Handler, Kind, Module, Parameter, Site,
   Statement, module_scope,
@@ -89,10 +91,6 @@ pub data Choices {
   rebuilt_tuples: Set<FileSite> = Set(),
 }
 
-// What a variable was last given, which holds until the end of that block. It doesn't hold inside a
-// deeper loop, whose later rounds may have changed it.
-data Latest { refs: List<Ref>, may_be_none: Bool, loops_around: Int }
-
 // A place that's been assigned. If it stands for several, the paths say which.
 data Assignment { place: Place, owner: Path = paths.unknown, key: Path = paths.unknown }
 
@@ -124,8 +122,7 @@ type Walker {
   loops: List<Loop> = [],
   imported: Set<Int> = Set.of([0]),
   reached: Set<Code> = Set(),
-  latest: Map<Place, Latest> = Map(),
-  written: List<Place> = [],  // the variables given a value in the blocks around this code
+  lessons: Lessons = Lessons.new(),
   loops_around: Int = 0,
   calls: List<Activation> = [],
   aliases: Map<Place, Text> = Map(),  // see `add_alias`
@@ -136,10 +133,7 @@ type Walker {
   building: List<Ref> = [],  // the displays and comprehensions under way
   group_additions: Set<(Id, Line)> = Set(),  // the lines that add to each sprite group
 
-  // A stretch is some code that runs all together or not at all, with the calls that it makes.
-  stretch: Int = 0,
-  stretches: Int = 0,
-  made_in: Map<Id, Int> = Map(),  // the stretch in which each object was made
+  stretches: Stretches = Stretches.new(),
 
   // Paths.
   paths: Paths = Paths.new(),
@@ -149,14 +143,11 @@ type Walker {
   moved: List<Place> = [],                      // in the loops around this code
   first_reads: Map<Path, List<Place>> = Map(),  // the slots that still held what the last pass left
   timed: Set<Path> = Set(),                     // the moments that the time has been measured from
-  open_stretches: List<Int> = [0],              // those around this code
 
   // Generators.
-  generators: Map<Id, Int> = Map(),  // the stretch in which each was made
   paused: List<Paused> = [],
 
   // What may fail, and what may have changed.
-  facts: List<Fact> = [],            // what the blocks around this code have shown
   versions: Map<Text, Int> = Map(),  // how often each name has been assigned in a pass
   trimmed: Set<Id> = Set(),          // the collections that a pass has taken items out of so far
 
@@ -291,7 +282,7 @@ fn Walker.is_in_pass(self) -> Bool { @pass.is_under_way }
 
 fn Walker.make(edit self, site: Site, form: Form, detail: Str = "") -> Ref {
   made = @intern(Origin { context: @frame, site, detail }, form)
-  if form is :instance(_) | :namespace | :collection(:dict) { @made_in[made.id] = @stretch }
+  if form is :instance(_) | :namespace | :collection(:dict) { @stretches.note_object(made.id) }
   made
 }
 
@@ -332,8 +323,7 @@ fn Walker.read_variable(edit self, scope: Site, name: Str) -> Value {
   frame = @variables_of(scope)
   field = copy (@aliases.get(Place { owner: frame.id, field: name }) else name)
   var value = @load(frame, field)
-  if @latest.get(Place { owner: frame.id, field }) is some(latest)
-      and latest.loops_around == @loops_around {
+  if @lessons.latest_in(Place { owner: frame.id, field }, @loops_around) is some(latest) {
     value.refs = latest.refs
     value.may_be_none = latest.may_be_none
   }
@@ -362,13 +352,8 @@ fn Walker.write_variable(edit self, scope: Site, name: Str, value: Value) {
 }
 
 fn Walker.note_latest(edit self, place: Place, value: Value) {
-  @latest[place] = Latest {
-    refs: value.refs,
-    may_be_none: value.may_be_none,
-    loops_around: @loops_around,
-  }
-
-  @written.push(place)
+  latest = Latest { refs: value.refs, may_be_none: value.may_be_none, loops_around: @loops_around }
+  @lessons.note_latest(place, latest)
 }
 
 // Gives a variable a field of its own for a stretch of code, apart from all else that it may hold.
@@ -437,7 +422,7 @@ fn Walker.store(edit self, owner: Id, field: Str, value: Value) {
     place,
     if @is_in_pass() { value.without_paths() } else { value.without_paths().frozen() },
   )
-  if @made_in.get(owner) == @stretch { @heap.mark_certain(place) }
+  if @stretches.has_just_made(owner) { @heap.mark_certain(place) }
   if not @is_in_pass() { return }
   @versions.increment(field)
   @note_rebuilt_tuple(place, value)

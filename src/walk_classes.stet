@@ -39,7 +39,7 @@ fn Walker.make_instance(edit self, class: Id, base: Text?, site: Site) -> Ref {
   name = base else return @make(site, :instance(class), detail: "instance {class}")
   made = @make_collection(site, kind_of_class(name) else panic("it's a standard class"), " {class}")
   @heap.set_class(made.id, class)
-  @made_in[made.id] = @stretch
+  @stretches.note_object(made.id)
   made
 }
 

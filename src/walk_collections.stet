@@ -94,7 +94,7 @@ fn Walker.change(edit self, change: Change, targets: [Ref], key: Key = Key {}) {
 
   @move_items(targets)
   if change is :remove | :reset {
-    @forget_stock(targets)
+    @lessons.forget_stock(targets)
     if @is_in_pass() { @trimmed.extend(targets.map(target => target.id)) }
     @lose_fields(targets.filter(target => @form(target) == :collection(:dict)))
   } else {
@@ -295,7 +295,8 @@ fn Walker.call_method(edit self, receiver: Value, name: Str, call: Call) -> Valu
       @move_items(targets)
       return @call_other_method(receiver, name, call)
     }
-    ("send", [_]) if targets.any(target => @generators.has(target.id)) => return @items_of(receiver)
+    ("send", [_]) if targets.any(target => @stretches.is_generator(target.id)) =>
+      return @items_of(receiver)
     ("clear", []) => {
       @note(:cut(0), targets)
       @change(:reset, targets)

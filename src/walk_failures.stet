@@ -48,7 +48,11 @@ fn Walker.catcher(self, risk: Risk) -> Int? {
 fn Walker.can_catch(self) -> Bool { @is_in_pass() and @is_guarded() }
 
 fn Walker.take_risk(edit self, risk: Risk) {
-  if not @is_in_pass() or risk.unless is some(stock) and @is_known_in_stock(stock) { return }
+  if not @is_in_pass()
+      or risk.unless is some(stock) and @lessons.has_in_stock(stock, @loops_around) {
+    return
+  }
+
   if @catcher(risk) is some(depth) {
     @go_to_guards(_ => true)
     @so_far.events.push(:may_fail(Failure { depth, unless: risk.unless }))
@@ -148,16 +152,9 @@ fn Walker.check_unpacking(edit self, value: Value, count: Int) {
   @take_risk(Risk { names: ["ValueError", "TypeError"], unless: stock })
 }
 
-// Something that's been shown to hold, which spares later code from a risk.
-type Fact =
-  // A later round of a deeper loop may have used the items up.
-  | in_stock(Stock, loops_around: Int)
-  | found(label: Text)  // The lookup has worked, or the value isn't None.
-  | outdated
-
 fn Walker.learn_stock(edit self, refs: [Ref], count: Int) {
   if @is_in_pass() {
-    @facts.push(:in_stock(Stock { refs: copy refs, count }, @loops_around))
+    @lessons.note_stock(Stock { refs: copy refs, count }, @loops_around)
   }
 }
 
@@ -172,21 +169,4 @@ fn Walker.learn_from(edit self, condition: Condition) {
     :negated(:compared(_, plain)) => @learn_from(plain.opposite())
     else => {}
   }
-}
-
-fn Walker.forget_stock(edit self, targets: [Ref]) {
-  for edit fact in @facts {
-    if fact is :in_stock(stock, _) and stock.refs.any(ref => ref.is_among(targets)) {
-      fact = :outdated
-    }
-  }
-}
-
-fn Walker.is_known_in_stock(self, needed: Stock) -> Bool {
-  not needed.is_exact and @facts.any(fact => {
-    fact is :in_stock(stock, loops_around)
-      and loops_around == @loops_around
-      and values.without_paths(stock.refs) == values.without_paths(needed.refs)
-      and stock.count >= needed.count
-  })
 }

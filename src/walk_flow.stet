@@ -83,16 +83,11 @@ fn Walker.ends_program(self, exit: Exit) -> Bool {
 // Walks code that may not run, and returns its effects in place of applying them.
 fn Walker.arm(edit self, walk: fn(edit Walker)) -> Arm {
   outer = replace(edit @so_far, Arm { assigned: @so_far.assigned, held: @so_far.held })
-  written = @written.size
-  facts = @facts.size
-  @stretches += 1
-  stretch = replace(edit @stretch, @stretches)
-  @open_stretches.push(@stretch)
+  learned = @lessons.mark()
+  outer_stretch = @stretches.begin()
   walk(edit self)
-  _ = @open_stretches.pop()
-  @stretch = stretch
-  @facts.truncate(facts)
-  for place in @written.split_off(written) { _ = @latest.swap_remove(place) }
+  @stretches.end(outer_stretch)
+  @lessons.forget_since(learned)
   replace(edit @so_far, outer)
 }
 

@@ -110,10 +110,10 @@ fn Walker.run_as(edit self, take call: Activation, start: Line, walk: fn(edit Wa
   caller = replace(edit @frame, frame)
   line = replace(edit @line, start)
   loop_depth = replace(edit @pass.loop_depth, 0)
-  stretch = @stretch
+  stretch = @stretches.current
   outer_returns = @pass.held_at_exits.swap_remove(:end_call)
   body = @arm(walker => {
-    walker.stretch = stretch
+    walker.stretches.rejoin(stretch)
     walk(edit walker)
     if walker.so_far.flow.can_proceed() {
       walker.note_return(values.nothing)
@@ -196,7 +196,7 @@ fn Walker.pack_positions(edit self, frame: Ref, parts: [Value], call: Call) -> V
 
 fn Walker.pack_names(edit self, frame: Ref, parameters: [Parameter], call: Call) -> Value {
   made = @intern(Origin { context: frame.id, site: 0, detail: "**" }, :collection(:dict))
-  @made_in[made.id] = @stretch
+  @stretches.note_object(made.id)
   @store(made.id, keys, fixed)
   var given = Map<Text, Value>()
   for name, value in call.keywords {

@@ -7,7 +7,7 @@ const abandonment = Failure { depth: -1, unless: none }
 
 fn Walker.generate(edit self, site: Site, body: [Statement]) -> Value {
   made = @make_collection(site, :list)
-  @generators[made.id] = @stretch
+  @stretches.note_generator(made.id)
   if not @may_be_abandoned(made) { return @build_into(made, body) }
 
   var walked = @arm(walker => _ = walker.build_into(made, body))
@@ -24,7 +24,7 @@ fn Walker.generate(edit self, site: Site, body: [Statement]) -> Value {
 // `map` and a generator expression run only as far as they're read, too.
 fn Walker.make_lazily(edit self, site: Site, fill: fn(edit Walker, Ref)) -> Value {
   made = @make_collection(site, :list)
-  @generators[made.id] = @stretch
+  @stretches.note_generator(made.id)
   start = @so_far.events.size
   fill(edit self, made)
   if @may_be_abandoned(made)
@@ -37,7 +37,7 @@ fn Walker.make_lazily(edit self, site: Site, fill: fn(edit Walker, Ref)) -> Valu
 
 fn Walker.may_be_abandoned(self, ref: Ref) -> Bool {
   object = @heap.objects[ref.id]
-  @generators.has(ref.id) and not object.is_from_setup and object.reading is not :finished
+  @stretches.is_generator(ref.id) and not object.is_from_setup and object.reading is not :finished
 }
 
 // Returns what the generator is sent.
@@ -59,7 +59,7 @@ fn Walker.yield_item(edit self, item: Value) -> Value {
 // Notes how far a value is read, if it's a generator and nothing can skip the code that reads it.
 fn Walker.note_reading(edit self, sequence: Value, reading: Reading) {
   for ref in @original_of(sequence) {
-    if @generators.get(ref.id) == @stretch { @heap.note_reading(ref.id, reading) }
+    if @stretches.has_just_made_generator(ref.id) { @heap.note_reading(ref.id, reading) }
   }
 }
 

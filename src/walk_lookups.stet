@@ -35,11 +35,7 @@ fn Walker.note_found(edit self, lookup: Expression) { _ = @was_found_before(look
 
 // A lookup that has worked once will work again.
 fn Walker.was_found_before(edit self, lookup: Expression) -> Bool {
-  if not @is_in_pass() { return false }
-  fact = Fact.found(@label(lookup) else return false)
-  if @facts.has(fact) { return true }
-  @facts.push(fact)
-  false
+  @is_in_pass() and @label(lookup) is some(label) and not @lessons.note_found(label)
 }
 
 // Whether it's an outside module, or something reached from one without a call.
@@ -184,11 +180,11 @@ fn Walker.check_method(edit self, receiver: Value, name: Str, call: Call) {
 // Tells whether the key in `owner[position] = …` is sure to be a new one.
 fn Walker.describe_key(self, owner: Expression, position: Expression, key: Value) -> Key {
   is_missing =
-    @label(:negation(:index(0, owner, position))) is some(label) and @facts.has(:found(label))
+    @label(:negation(:index(0, owner, position))) is some(label) and @lessons.has_found(label)
   is_instant = key.scalar is :clock or key.scalar == of_time(stamps.now)
   var described = Key { spelling: @label(position), may_be_old: not is_missing and not is_instant }
   if last_name(position) is some(name) {
-    described.new_after.push(Rise { name, stretch: @stretch })
+    described.new_after.push(Rise { name, stretch: @stretches.current })
     if @loops_around == 1 {
       described.new_after.push(Rise { name, stretch: @pass.stretch })
     }

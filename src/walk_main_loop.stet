@@ -124,7 +124,7 @@ fn Walker.walk_pass(edit self, walk: fn(edit Walker), survives_exits: Bool = fal
   @loops_around += 1
   @release((_, _) => true)
   var round = @moving(between_passes, outer => outer.arm(walker => {
-    walker.pass.stretch = walker.stretch
+    walker.pass.stretch = walker.stretches.current
     walker.pass_began = walker.moment
     walker.first_reads.clear()
     walk(edit walker)

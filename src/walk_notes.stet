@@ -87,7 +87,10 @@ fn Walker.order_of(self, sequence: Value) -> Order {
     return if @paths.way(sequence.path) is :copied(_) { :backward } else { :positions }
   }
 
-  if sequence.refs.any(ref => @generators.has(ref.id) or @heap.is_lasting(ref.id)) { return :live }
+  if sequence.refs.any(ref => @stretches.is_generator(ref.id) or @heap.is_lasting(ref.id)) {
+    return :live
+  }
+
   [only] = sequence.refs else return :other
   @orders.get(only.id) else :copied
 }

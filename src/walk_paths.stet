@@ -98,7 +98,7 @@ fn Walker.read_slot(edit self, slot: Slot, take value: Value) -> Value {
 
 fn Walker.given_to(self, slot: Slot) -> Value? {
   given = try (try @contents.get(try slot.places.first())).given
-  if given.slot == slot.path and @open_stretches.has(given.stretch) { given.value } else { none }
+  if given.slot == slot.path and @stretches.is_open(given.stretch) { given.value } else { none }
 }
 
 // A new collection or object that's put in an old one's field or item carries on in its place, as
@@ -123,7 +123,7 @@ fn Walker.write_slot(edit self, slot: Slot, value: Value) {
       grain: if @is_in_pass() { value.grain } else { value.grain.settled() },
       path: @path_of(value),
     },
-    stretch: @stretch,
+    stretch: @stretches.current,
   }
 
   @contents[first].given = given
