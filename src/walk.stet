@@ -52,6 +52,7 @@ import ./paces
 import ./paths { Path, Paths, Sequence, Way }
 import ./schedulers { Delay, Scheduler }
 import ./shares
+import ./slots { Given, Slot, Slots }
 import ./stamps { Stamp }
 import ./stretches { Stretches }
 import ./syntax {
@@ -62,6 +63,7 @@ import ./values {
   Comparison, Condition, Id, Key, Ref, Rise, Scalar, Stock, Value, computed_from, fixed, joined,
   never_holds, of_time, unset, whole_size,
 }
+import ./versions { Versions }
 
 pub data Source { path: Text, tree: Module }
 
@@ -137,22 +139,17 @@ type Walker {
 
   // Paths.
   paths: Paths = Paths.new(),
-  contents: Map<Place, Content> = Map(),
-  moment: Int = 0,
-  pass_began: Int = 0,
-  moved: List<Place> = [],                      // in the loops around this code
-  first_reads: Map<Path, List<Place>> = Map(),  // the slots that still held what the last pass left
-  timed: Set<Path> = Set(),                     // the moments that the time has been measured from
+  slots: Slots = Slots.new(),
+  timed: Set<Path> = Set(),  // the moments that the time has been measured from
 
   // Generators.
   paused: List<Paused> = [],
 
   // What may fail, and what may have changed.
-  versions: Map<Text, Int> = Map(),  // how often each name has been assigned in a pass
-  trimmed: Set<Id> = Set(),          // the collections that a pass has taken items out of so far
+  versions: Versions = Versions.new(),
+  trimmed: Set<Id> = Set(),  // the collections that a pass has taken items out of so far
 
   // Counters.
-  rises: List<Rise> = [],  // each `+=` of a positive number
 
   // Only in a close walk.
   loans: Map<Id, Loan> = Map(),
@@ -236,7 +233,7 @@ fn add_new(edit chosen: Set<FileSite>, found: Set<FileSite>) -> Bool {
 fn Walker.into_heap(take self) -> Heap { @heap }
 
 fn Walker.into_program(take self) -> Program {
-  rises = @steady_rises()
+  rises = @versions.steady_rises()
   additions = @unweighed_additions()
   unweighed = @unweighed(additions)
   resumed = @paused.map(each => each.generator).filter(id => @heap.objects[id].is_resized_later)
@@ -424,7 +421,7 @@ fn Walker.store(edit self, owner: Id, field: Str, value: Value) {
   )
   if @stretches.has_just_made(owner) { @heap.mark_certain(place) }
   if not @is_in_pass() { return }
-  @versions.increment(field)
+  @versions.note_assignment(field)
   @note_rebuilt_tuple(place, value)
 }
 

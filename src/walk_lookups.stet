@@ -1,16 +1,13 @@
 // Whether a key, a position or an attribute may be missing.
 part of walk
 
-// Counts among the `versions`, since a deletion may undo any lookup.
-const deletions = "#deletions"
-
 // Returns a text that's the same for two expressions only if they're written alike, and nothing in
 // them has been assigned in between.
 fn Walker.label(self, expression: Expression) -> Text? {
   match expression {
-    :variable(scope, name) => "{@frame_of(scope).id}/{@loops_around}:{name}@{@version(name)}"
-    :attribute(_, owner, name) => "{try @label(owner)}.{name}@{@version(name)}"
-    :index(_, owner, key) => "{try @label(owner)}[{try @label(key)}]@{@version(deletions)}"
+    :variable(scope, name) => "{@frame_of(scope).id}/{@loops_around}:{name}@{@versions.of(name)}"
+    :attribute(_, owner, name) => "{try @label(owner)}.{name}@{@versions.of(name)}"
+    :index(_, owner, key) => "{try @label(owner)}[{try @label(key)}]@{@versions.deletions}"
     :operation(_, operator, a, b) | :comparison(operator, a, b) => {
       "({try @label(a)} {operator} {try @label(b)})"
     }
@@ -24,11 +21,9 @@ fn Walker.label(self, expression: Expression) -> Text? {
   }
 }
 
-fn Walker.version(self, name: Str) -> Int { @versions.get(name) else 0 }
-
 fn Walker.lose_fields(edit self, owners: [Ref]) {
   for owner in owners { @heap.mark_losing_fields(owner.id) }
-  if not owners.is_empty() { @versions.increment(deletions) }
+  if not owners.is_empty() { @versions.note_deletion() }
 }
 
 fn Walker.note_found(edit self, lookup: Expression) { _ = @was_found_before(lookup) }
@@ -195,11 +190,4 @@ fn Walker.describe_key(self, owner: Expression, position: Expression, key: Value
 
 fn last_name(expression: Expression) -> Text? {
   if expression is :variable(_, name) | :attribute(_, _, name) { name } else { none }
-}
-
-// The rises of the counters that are assigned in no other way.
-fn Walker.steady_rises(self) -> Set<Rise> {
-  var counts = Map<Text, Int>()
-  for rise in @rises { counts.increment(rise.name) }
-  Set.of(@rises.filter(rise => counts.get(rise.name) == @version(rise.name)))
 }

@@ -125,8 +125,7 @@ fn Walker.walk_pass(edit self, walk: fn(edit Walker), survives_exits: Bool = fal
   @release((_, _) => true)
   var round = @moving(between_passes, outer => outer.arm(walker => {
     walker.pass.stretch = walker.stretches.current
-    walker.pass_began = walker.moment
-    walker.first_reads.clear()
+    walker.slots.begin_pass()
     walk(edit walker)
     if walker.so_far.flow.can_proceed() {
       walker.note_exit(:next_round)

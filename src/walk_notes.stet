@@ -14,8 +14,8 @@ pub fn follow_closely(sources: [Source], program: Program) -> Program {
 
 fn Walker.note(edit self, take act: Act, targets: [Ref]) {
   if not @is_close { return }
-  @moment += 1
-  @so_far.events.push(:note(Note { act, targets: copy targets, line: @line, at: @moment }))
+  at = @slots.next_moment()
+  @so_far.events.push(:note(Note { act, targets: copy targets, line: @line, at }))
 }
 
 fn Walker.note_put(edit self, targets: [Ref], spot: Spot, value: Value, copied: Copied? = none) {

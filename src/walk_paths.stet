@@ -1,15 +1,6 @@
 // Gives each value its path, and follows what's put in each variable, field and item.
 part of walk
 
-// A field or an item. It has a place in each object that its owner may be.
-data Slot { places: List<Place>, path: Path }
-
-// When a place last came to hold another value, and what that was.
-data Content { since: Int, given: Given? = none }
-
-// It's known only until the stretch that assigned it ends.
-data Given { slot: Path, value: Value, stretch: Int }
-
 // A pass may begin with what any other left.
 const between_passes = Junction { frame: 0, line: Line { file: 0, number: 0 }, purpose: "passes" }
 
@@ -57,17 +48,13 @@ fn Walker.slot(edit self, owners: [Ref], field: Str, key: Path? = none) -> Slot 
   places = owners.map(owner => Place { owner: owner.id, field })
   owner = @paths.or_fresh(values.path_to(owners))
   position = key
-    else return Slot { places, path: @paths.of(:field(owner, field, @last_move(places))) }
+    else return Slot { places, path: @paths.of(:field(owner, field, @slots.last_move(places))) }
 
   if not @paths.sequences.has(owner) {
     @paths.sequences[owner] = Sequence { refs: copy owners, length: none }
   }
 
-  Slot { places, path: @paths.item(owner, @paths.or_fresh(position), @last_move(places)) }
-}
-
-fn Walker.last_move(self, places: [Place]) -> Int {
-  places.filter_map(place => @contents.get(place)?.since).max() else 0
+  Slot { places, path: @paths.item(owner, @paths.or_fresh(position), @slots.last_move(places)) }
 }
 
 // Gives a value that was read from a slot its path, and the paths that the heap left out of it.
@@ -78,10 +65,7 @@ fn Walker.read_slot(edit self, slot: Slot, take value: Value) -> Value {
     else => slot.path
   }
 
-  if @is_in_pass() and @last_move(slot.places) == @pass_began {
-    @first_reads[slot.path] = slot.places
-  }
-
+  if @is_in_pass() { @slots.note_read_in_pass(slot) }
   if @given_to(slot) is some(given) {
     if given.path != paths.unknown { value.path = given.path }
     value.grain = given.grain
@@ -97,8 +81,8 @@ fn Walker.read_slot(edit self, slot: Slot, take value: Value) -> Value {
 }
 
 fn Walker.given_to(self, slot: Slot) -> Value? {
-  given = try (try @contents.get(try slot.places.first())).given
-  if given.slot == slot.path and @stretches.is_open(given.stretch) { given.value } else { none }
+  given = try @slots.given_to(slot)
+  if @stretches.is_open(given.stretch) { given.value } else { none }
 }
 
 // A new collection or object that's put in an old one's field or item carries on in its place, as
@@ -110,14 +94,11 @@ fn Walker.write_slot(edit self, slot: Slot, value: Value) {
     and not value.refs.is_empty()
     and (value.path == slot.path
       or value.refs.all(ref => not ref.is_old and @form(ref) is :collection(_) | :instance(_)))
-  if carries_on {
-    if edit @contents.get(first) is some(content) { content.given = none }
-    return
-  }
+  if carries_on { return @slots.forget_given(first) }
 
   @move(slot.places)
   given = Given {
-    slot: @paths.since(slot.path, @moment),
+    slot: @paths.since(slot.path, @slots.moment),
     value: Value {
       scalar: value.scalar,
       grain: if @is_in_pass() { value.grain } else { value.grain.settled() },
@@ -126,14 +107,12 @@ fn Walker.write_slot(edit self, slot: Slot, value: Value) {
     stretch: @stretches.current,
   }
 
-  @contents[first].given = given
+  @slots.give(first, given)
 }
 
 // From now on, these places may hold other values.
 fn Walker.move(edit self, places: [Place]) {
-  @moment += 1
-  for place in places { @contents[place] = Content { since: @moment } }
-  if @is_in_pass() or @is_close { @moved.extend(places) }
+  @slots.move(places, are_listed: @is_in_pass() or @is_close)
 }
 
 // The items of a list change their positions.
@@ -144,10 +123,10 @@ fn Walker.move_items(edit self, targets: [Ref]) {
 
 // Walks a round of a loop. What it assigns may differ before the loop, in each round and after it.
 fn Walker.moving(edit self, junction: Junction, walk: fn(edit Walker) -> Arm) -> Arm {
-  start = @moved.size
+  start = @slots.moves_listed()
   @move(@heap.moved_at(junction))
   round = walk(edit self)
-  moved = Set.of(@moved.split_off(start)).filter(place => not @has_returned(place.owner))
+  moved = @slots.moved_since(start).filter(place => not @has_returned(place.owner))
   @heap.note_moved(junction, moved)
   @move(moved.into_list())
   round
@@ -161,8 +140,11 @@ fn Walker.has_returned(self, id: Id) -> Bool {
 
 // Notes what the pass leaves in each slot that it began by reading.
 fn Walker.carry_paths(edit self) {
-  for first, places in copy @first_reads {
-    last = @read_slot(Slot { places, path: @paths.since(first, @last_move(places)) }, Value {}).path
+  for first, places in copy @slots.first_reads {
+    last = @read_slot(
+      Slot { places, path: @paths.since(first, @slots.last_move(places)) },
+      Value {},
+    ).path
     if last != first { @paths.carried[last] = first }
   }
 }

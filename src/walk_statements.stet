@@ -93,7 +93,7 @@ fn Walker.update(edit self, site: Site, target: Expression, operator: Str, opera
         and operator == "+"
         and operand.bounds.low > 0.0
         and last_name(target) is some(name) {
-      @rises.push(Rise { name, stretch: @stretches.current })
+      @versions.note_rise(Rise { name, stretch: @stretches.current })
     }
 
     return @assign(target, result)
