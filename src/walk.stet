@@ -112,65 +112,67 @@ data Pass {
   held_at_exits: Map<Exit, Numbers> = Map(),  // for the innermost loop and call
 }
 
+// What's around this code, even outside the call or the pass that it's in.
+data Around {
+  loops: Int = 0,             // A main loop counts too.
+  unloading: List<Ref> = [],  // what they go through, where a copy doesn't stand for its original
+  draining: List<Ref> = [],   // the collection in `while a:`
+  building: List<Ref> = [],   // the displays and comprehensions under way
+}
+
+// What holds in the body of an `if` or a `for`.
+data Assumed {
+  aliases: Map<Place, Text> = Map(),           // see `add_alias`
+  checked_for_item: List<(Ref, Scalar)> = [],  // from each `if a not in b:`
+}
+
+// What any pass has done, so far in the walk.
+data History {
+  recopied: Map<Place, Set<Id>> = Map(),     // the lists that each was last given a copy of
+  trimmed: Set<Id> = Set(),                  // the collections that items were taken out of
+  timed: Set<Path> = Set(),                  // the moments that the time was measured from
+  group_additions: Set<(Id, Line)> = Set(),  // the lines that add to each sprite group
+}
+
+// One walk through a program. Only its heap is handed on to the next.
 type Walker {
+  // What it's given.
   sources: [Source],
-  heap: Heap,
-  frame: Id,
-  line: Line,
   choices: Choices,
   is_close: Bool,
-  pass: Pass = Pass {},
-  so_far: Arm = Arm {},
+
+  // What it has found. These last for the whole walk.
+  heap: Heap,
+  paths: Paths = Paths.new(),
   loops: List<Loop> = [],
   imported: Set<Int> = Set.of([0]),
   reached: Set<Code> = Set(),
-  lessons: Lessons = Lessons.new(),
-  loops_around: Int = 0,
-  calls: List<Activation> = [],
-  aliases: Map<Place, Text> = Map(),  // see `add_alias`
-  recopied: Map<Place, Set<Id>> = Map(),  // the lists that each was last given a copy of
-  checked_for_item: List<(Ref, Scalar)> = [],  // from each `if a not in b:` around this code
-  unloading: List<Ref> = [],  // the same, where a copy doesn't stand for its original
-  draining: List<Ref> = [],  // the one in `while a:` around this code
-  building: List<Ref> = [],  // the displays and comprehensions under way
-  group_additions: Set<(Id, Line)> = Set(),  // the lines that add to each sprite group
-
-  stretches: Stretches = Stretches.new(),
-
-  // Paths.
-  paths: Paths = Paths.new(),
-  slots: Slots = Slots.new(),
-  timed: Set<Path> = Set(),  // the moments that the time has been measured from
-
-  // Generators.
   paused: List<Paused> = [],
-
-  // What may fail, and what may have changed.
+  stretches: Stretches = Stretches.new(),
+  slots: Slots = Slots.new(),
   versions: Versions = Versions.new(),
-  trimmed: Set<Id> = Set(),  // the collections that a pass has taken items out of so far
+  history: History = History {},
 
-  // Counters.
+  // This lasts for a pass. See `walk_pass`.
+  pass: Pass = Pass {},
 
-  // Only in a close walk.
-  loans: Map<Id, Loan> = Map(),
-  fills: List<Fill> = [],
-  from_files: Set<Id> = Set(),
-  displayed: Map<Id, Int> = Map(),  // how many items each display has so far
-  orders: Map<Id, Order> = Map(),   // of the copies and views
+  // These last for a call. See `run_as`.
+  frame: Id,
+  line: Line,
+  calls: List<Activation> = [],
 
-  // The search for tuples that are rebuilt from themselves.
-  chosen_tuples: Set<FileSite> = Set(),
+  // These last for an arm, a block or a round. See `arm`, `block_if` and `round`.
+  so_far: Arm = Arm {},
+  lessons: Lessons = Lessons.new(),
+  assumed: Assumed = Assumed {},
+  around: Around = Around {},
 
-  // The search for main loops.
-  loop_search: LoopSearch = LoopSearch.new(),
-  handovers: List<Handover> = [],
-  is_in_thread: Bool = false,
-  start: Start = Start {},
-  waits_at: Line? = none,  // a call such as `root.mainloop()`
-
-  // The search for inner loops that may be the real ones.
-  inner_loops: List<InnerLoop> = [],
-  habits: Habits = Habits {},
+  // The jobs that are done along the way.
+  chosen_tuples: Set<FileSite> = Set(),        // walk_tuples.stet
+  loop_search: LoopSearch = LoopSearch.new(),  // walk_main_loop.stet
+  inner_search: InnerSearch = InnerSearch {},  // walk_inner_loops.stet
+  handovers: Handovers = Handovers {},         // walk_callbacks.stet
+  close: CloseWalk = CloseWalk {},             // walk_notes.stet
 }
 
 // Callbacks alone aren't enough, since nothing was seen to keep the program running.
@@ -242,7 +244,9 @@ fn Walker.into_program(take self) -> Program {
     heap: @heap,
     setup: @so_far.events,
     loops: @loops,
-    inner_loops: @inner_loops.filter(each => each.generator is none and each.is_in_main_loop()),
+    inner_loops: @inner_search.found.filter(
+      each => each.generator is none and each.is_in_main_loop()
+    ),
     reached: @reached,
     rises,
     paths: @paths,
@@ -251,9 +255,9 @@ fn Walker.into_program(take self) -> Program {
     resumed: Set.of(resumed),
     choices: @choices,
     unseen,
-    loans: @loans,
-    fills: @fills,
-    from_files: @from_files,
+    loans: @close.loans,
+    fills: @close.fills,
+    from_files: @close.from_files,
   }
 }
 
@@ -288,7 +292,7 @@ fn Walker.intern(edit self, origin: Origin, form: Form) -> Ref {
     form,
     made_at: @line,
     is_from_setup: not @is_in_pass(),
-    is_one_of_many: @loops_around > 0,
+    is_one_of_many: @around.loops > 0,
   })
 
   Ref { id, is_old: false }
@@ -318,9 +322,9 @@ fn Walker.variables_of(edit self, scope: Site) -> Ref {
 
 fn Walker.read_variable(edit self, scope: Site, name: Str) -> Value {
   frame = @variables_of(scope)
-  field = copy (@aliases.get(Place { owner: frame.id, field: name }) else name)
+  field = copy (@assumed.aliases.get(Place { owner: frame.id, field: name }) else name)
   var value = @load(frame, field)
-  if @lessons.latest_in(Place { owner: frame.id, field }, @loops_around) is some(latest) {
+  if @lessons.latest_in(Place { owner: frame.id, field }, @around.loops) is some(latest) {
     value.refs = latest.refs
     value.may_be_none = latest.may_be_none
   }
@@ -340,7 +344,7 @@ fn Walker.write_variable(edit self, scope: Site, name: Str, value: Value) {
     value,
     (walker, rest) => walker.rebind(frame, name, rest),
   )
-  if @aliases.get(place) is some(alias) {
+  if @assumed.aliases.get(place) is some(alias) {
     place.field = alias
     @rebind(frame, place.field, value)
   }
@@ -349,14 +353,14 @@ fn Walker.write_variable(edit self, scope: Site, name: Str, value: Value) {
 }
 
 fn Walker.note_latest(edit self, place: Place, value: Value) {
-  latest = Latest { refs: value.refs, may_be_none: value.may_be_none, loops_around: @loops_around }
+  latest = Latest { refs: value.refs, may_be_none: value.may_be_none, loops_around: @around.loops }
   @lessons.note_latest(place, latest)
 }
 
 // Gives a variable a field of its own for a stretch of code, apart from all else that it may hold.
 fn Walker.add_alias(edit self, scope: Site, name: Str, stretch: Str) -> Text {
   alias = "{name}#{stretch}"
-  @aliases[Place { owner: @frame_of(scope).id, field: name }] = alias
+  @assumed.aliases[Place { owner: @frame_of(scope).id, field: name }] = alias
   alias
 }
 
@@ -369,7 +373,7 @@ fn Walker.load(edit self, owner: Ref, field: Str, key: Path? = none) -> Value {
   }
 
   // What a pass makes isn't there before the first main loop.
-  if not @is_in_pass() and not @is_in_thread and @loops.is_empty() {
+  if not @is_in_pass() and not @handovers.is_in_thread and @loops.is_empty() {
     value.refs.retain(
       ref => @heap.objects[ref.id].is_from_setup or @form(ref) is not :collection(_)
     )
@@ -441,7 +445,7 @@ fn Walker.rebind_one_of(edit self, owners: [Ref], field: Str, value: Value, key:
   if owners is [only] and @assignment(only, field, key) is some(assignment) {
     @so_far.assigned.add(assignment)
     is_new = not value.refs.any(ref => ref.is_old)
-    @recopied[assignment.place] = if is_new {
+    @history.recopied[assignment.place] = if is_new {
       @heap.ancestors(value.refs.map(ref => ref.id))
     } else {
       Set()
@@ -453,7 +457,7 @@ fn Walker.rebind_one_of(edit self, owners: [Ref], field: Str, value: Value, key:
 // Trimming it does nothing for that copy.
 fn Walker.is_superseded(self, refs: [Ref]) -> Bool {
   refs.all(ref => ref.is_old or @heap.objects[ref.id].is_from_setup) and refs.any(ref => {
-    @recopied.any(
+    @history.recopied.any(
       (place, sources) => sources.has(ref.id)
         and @so_far.assigned.has(Assignment { place })
         and @heap.route_to(ref.id)?.places.last() == place

@@ -1,6 +1,15 @@
 // The program's functions that outside code runs: threads, a framework's frames, and callbacks.
 part of walk
 
+data Handovers {
+  all: List<Handover> = [],
+  waits_at: Line? = none,  // a call such as `root.mainloop()`
+
+  // These are about the code that's being walked.
+  is_in_thread: Bool = false,
+  start: Start = Start {},
+}
+
 // `pace` is none for a thread, which runs once and may have a main loop of its own.
 data Handover { callee: Callee, call: Call, pace: Pace?, frame: Id, line: Line, start: Start }
 
@@ -13,7 +22,7 @@ fn Handover.goes_by_frames(self) -> Bool {
 
 // The threads that an `if` has started, after so many, may never run.
 fn Walker.doubt_threads(edit self, handovers: Int, loops: Int) {
-  for edit each in @handovers[handovers..] { each.start.is_in_doubt = true }
+  for edit each in @handovers.all[handovers..] { each.start.is_in_doubt = true }
   for edit each in @loops[loops..] {
     if edit each.pace is :background(beat) { beat.may_stop = true }
   }
@@ -24,15 +33,15 @@ fn Walker.hand_over(edit self, name: Str, call: Call) {
   outside = name.cut_last('.').1 else name
   if outside is "mainloop" | "run" | "run_forever" | "serve_forever" | "loop_forever" | "pause"
       | "exec" {
-    if not @is_in_pass() and not name.starts_with("subprocess.") { @waits_at = @line }
+    if not @is_in_pass() and not name.starts_with("subprocess.") { @handovers.waits_at = @line }
   }
 
   for at, argument in call.arguments + call.keywords.values() {
     callees = @callees_in(argument).filter(each => each.may_be_hook())
 
     // A loop over several functions starts each of them once.
-    start = copy @start
-    if callees.size > 1 { @start.loops.clear() }
+    start = copy @handovers.start
+    if callees.size > 1 { @handovers.start.loops.clear() }
     for callee in callees {
       scheduler = schedulers.named(name)
       later = @passed_along(scheduler, call, at, callee)
@@ -45,7 +54,7 @@ fn Walker.hand_over(edit self, name: Str, call: Call) {
       }
     }
 
-    @start = start
+    @handovers.start = start
   }
 }
 
@@ -124,7 +133,7 @@ fn Walker.run_later(edit self, callee: Callee, call: Call, pace: Pace?) {
 
 // A timer that `sets_itself` is one loop, whichever of its lines sets it.
 fn Walker.register(edit self, callee: Callee, call: Call, pace: Pace?, sets_itself: Bool = false) {
-  known = @handovers.find_where(each => match (each.callee, callee) {
+  known = @handovers.all.find_where(each => match (each.callee, callee) {
     (:function(a, a_receivers), :function(b, b_receivers)) => {
       @code_of(@unwrapped(a)) == @code_of(@unwrapped(b))
         and a_receivers.map(ref => ref.id) == b_receivers.map(ref => ref.id)
@@ -139,16 +148,16 @@ fn Walker.register(edit self, callee: Callee, call: Call, pace: Pace?, sets_itse
     else => false
   })
 
-  at = known else return @handovers.push(Handover {
+  at = known else return @handovers.all.push(Handover {
     callee,
     call,
     pace,
     frame: @frame,
     line: @line,
-    start: @start,
+    start: @handovers.start,
   })
 
-  if edit @handovers[at].pace is some(:background(beat)) and pace is some(:background(other)) {
+  if edit @handovers.all[at].pace is some(:background(beat)) and pace is some(:background(other)) {
     beat.shortest = [beat.shortest, other.shortest].filter_map(each => each).min()
     beat.longest_delay = max(beat.longest_delay, other.longest_delay)
   }
@@ -182,7 +191,7 @@ fn Walker.add_method_callbacks(edit self, instance: Ref, class: Id, site: Site) 
 fn Walker.add_sketch_callbacks(edit self) {
   globals = @heap.objects[@frame].fields
   has_own_loop = @loop_search.has_likely()
-  if has_own_loop or not @handovers.is_empty() and @waits_at is not none { return }
+  if has_own_loop or not @handovers.all.is_empty() and @handovers.waits_at is not none { return }
   if not globals.has("draw") and not globals.has("update") { return }
   for name, value in globals {
     for callee in @callees_in(value).filter(each => each is :function(_, _)) {
@@ -198,34 +207,36 @@ fn Walker.add_sketch_callbacks(edit self) {
 // Each of these may hand over more.
 fn Walker.run_handovers(edit self) {
   var next = 0
-  while @handovers.get(next) is some(found) {
+  while @handovers.all.get(next) is some(found) {
     handover = copy found
     next += 1
     @frame = handover.frame
     @line = handover.line
     @so_far.flow = Flow {}
-    @start = handover.start
+    @handovers.start = handover.start
     if handover.pace is some(pace) {
       (callee, call) = (@kept_callee(handover.callee), @kept_call(handover.call))
-      inner_loops = @inner_loops.size
+      inner_loops = @inner_search.found.size
       pass = @walk_pass(walker => _ = walker.run(callee, call))
       if pace is not :callback(_) {
-        for edit inner in @inner_loops[inner_loops..] { inner.handed_over_at = handover.line }
+        for edit inner in @inner_search.found[inner_loops..] {
+          inner.handed_over_at = handover.line
+        }
       }
 
       var each = Loop { line: handover.line, pace, pass }
       if edit each.pace is :background(beat) { beat.started_by = handover.start.loops }
       @loops.push(each)
     } else {
-      @is_in_thread = true
+      @handovers.is_in_thread = true
       _ = @run(handover.callee, handover.call)
-      @is_in_thread = false
+      @handovers.is_in_thread = false
       @choose_main_loops()
     }
   }
 
   // A program that only reacts has its main loop inside whatever it waits in.
-  if @waits_at is some(line)
+  if @handovers.waits_at is some(line)
       and not @loops.is_empty()
       and @loops.all(each => each.pace is :callback(_)) {
     @loops.push(Loop { line, pace: :main, pass: [] })
@@ -252,7 +263,7 @@ fn Walker.kept_call(edit self, take call: Call) -> Call {
 
 // All that it keeps in that way.
 fn Walker.handed(self) -> List<Ref> {
-  @handovers.filter(each => each.pace is not none).flat_map(each => {
+  @handovers.all.filter(each => each.pace is not none).flat_map(each => {
     given = each.call.arguments + each.call.keywords.values()
     receivers_of([each.callee])
       + given.flat_map(value => value.refs)

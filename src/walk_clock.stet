@@ -161,18 +161,18 @@ fn slice_end(bound: Expression, default: Int) -> Int? {
 
 fn Walker.elapsed_since(edit self, moment: Value) -> Scalar {
   since = @paths.inputs(moment.path).filter(path => path != paths.unknown)
-  @timed.extend(since)
+  @history.timed.extend(since)
   :elapsed(since)
 }
 
 // Notes that a value is put in a slot, in case the time is measured from it. A constant is no new
 // moment, and nor is `now if is_busy else last`. A new object may hold one.
 fn Walker.note_renewal(edit self, slot: Path, value: Value) {
-  if not @is_in_pass() or @timed.is_empty() { return }
+  if not @is_in_pass() or @history.timed.is_empty() { return }
   moment = @paths.since(slot, 0)
   is_old = value.scalar is :unset
     or value.scalar.is_fixed()
     or value.refs.any(ref => ref.is_old and @form(ref) is not :outside(_, _))
     or @paths.way(value.path) is :either(choices) and choices.has(slot)
-  if @timed.has(moment) and not is_old { @so_far.events.push(:renew(moment)) }
+  if @history.timed.has(moment) and not is_old { @so_far.events.push(:renew(moment)) }
 }

@@ -13,7 +13,7 @@ fn Walker.make_collection(edit self, site: Site, kind: Kind, detail: Str = "") -
 fn Walker.build(edit self, site: Site, kind: Kind, body: [Statement]) -> Value {
   made = @make_collection(site, kind)
   if body.all(statement => statement.action is :collect(_, _)) { @heap.mark_written_out(made.id) }
-  if @is_close { @displayed[made.id] = 0 }
+  if @is_close { @close.displayed[made.id] = 0 }
   built = @build_into(made, body)
   if body is [
     Statement { action: :loop_over(_, _, _, [Statement { action: :collect(_, _), .. }]), .. },
@@ -26,15 +26,16 @@ fn Walker.build(edit self, site: Site, kind: Kind, body: [Statement]) -> Value {
 
 fn Walker.build_into(edit self, made: Ref, body: [Statement]) -> Value {
   line = @line
-  @building.push(made)
+  @around.building.push(made)
   @block(body)
-  _ = @building.pop()
+  _ = @around.building.pop()
   @line = line
   Value { refs: [made] }
 }
 
 fn Walker.collect(edit self, key: Value?, item: Value) {
-  target = @building.last() else panic("only a display, a comprehension or a generator collects")
+  target =
+    @around.building.last() else panic("only a display, a comprehension or a generator collects")
   if key is some(given) {
     @set_item([target], given, item)
   } else {
@@ -86,16 +87,16 @@ fn Walker.is_set(self, ref: Ref) -> Bool { @form(ref) == :collection(:set) }
 fn Walker.change(edit self, change: Change, targets: [Ref], key: Key = Key {}) {
   if targets.is_empty() { return }
   for target in targets {
-    if @building.last() != target { @heap.mark_resized(target) }
+    if @around.building.last() != target { @heap.mark_resized(target) }
     if not @is_in_pass() or change is :remove | :reset { continue }
-    @heap.add_carriers(target.id, @unloading)
+    @heap.add_carriers(target.id, @around.unloading)
     if not target.is_old { @heap.add_sources(target.id, @pass.iterating) }
   }
 
   @move_items(targets)
   if change is :remove | :reset {
     @lessons.forget_stock(targets)
-    if @is_in_pass() { @trimmed.extend(targets.map(target => target.id)) }
+    if @is_in_pass() { @history.trimmed.extend(targets.map(target => target.id)) }
     @lose_fields(targets.filter(target => @form(target) == :collection(:dict)))
   } else {
     @learn_stock(targets, 1)
@@ -121,7 +122,7 @@ fn Walker.add_item(
 }
 
 fn Walker.is_known_to_lack(self, list: Ref, item: Value) -> Bool {
-  @checked_for_item.any(((checked, sought)) => {
+  @assumed.checked_for_item.any(((checked, sought)) => {
     list.is_among([checked])
       and (sought == item.as_key() or sought is :time(_) and item.scalar is :time(_))
   })
@@ -275,9 +276,9 @@ fn Walker.call_method(edit self, receiver: Value, name: Str, call: Call) -> Valu
   @check_method(receiver, name, call)
   match (name, call.arguments) {
     ("append" | "appendleft", [item]) => {
-      @pass.iterating += @draining
+      @pass.iterating += @around.draining
       @add_item(targets, item, if name == "append" { :last } else { :first })
-      @pass.iterating.truncate(@pass.iterating.size - @draining.size)
+      @pass.iterating.truncate(@pass.iterating.size - @around.draining.size)
     }
     ("insert", [at, item]) if at.scalar == :number(0.0) and not known.is_empty() =>
       @add_item(known, item, :first)

@@ -98,14 +98,14 @@ fn Walker.construct(edit self, name: Str, call: Call) -> Value? {
     }
     ("map", [function, inputs]) => @make_lazily(site, (outer, made) => {
       outer.note_reading(inputs, outer.heap.objects[made.id].reading)
-      outer.building.push(made)
+      outer.around.building.push(made)
       (round, position) = outer.round_with_item(inputs, (walker, item) => {
         each = Call { site, arguments: [item] }
         walker.add_item([made], walker.call_one_of(walker.callees_in(function), each))
       })
 
       outer.finish_loop(outer.rounds_over(inputs), round, position)
-      _ = outer.building.pop()
+      _ = outer.around.building.pop()
     })
     ("os.listdir" | "glob.glob", _) => @list_of_unknown_size(site)
     else => none

@@ -43,9 +43,9 @@ fn Walker.view_of_mapping(edit self, site: Site, mapping: Value, name: Str) -> V
 }
 
 fn Walker.fill(edit self, made: Ref, source: Value, add: fn(edit Walker)) {
-  @building.push(made)
+  @around.building.push(made)
   @for_each_in(source, add)
-  _ = @building.pop()
+  _ = @around.building.pop()
 }
 
 fn Walker.copy_of(self, source: Value) -> Scalar {
@@ -176,7 +176,10 @@ fn Walker.span_by_size(edit self, list: Value, dropped: Expression) -> Span? {
   if @is_size_of(list, sized) and not is_another_of_many { return none }
 
   // Once the other has been trimmed, its size says nothing of how many are too many.
-  if dropped is not :variable(_, _) and sized.any(ref => @trimmed.has(ref.id)) { return :unknown }
+  if dropped is not :variable(_, _) and sized.any(ref => @history.trimmed.has(ref.id)) {
+    return :unknown
+  }
+
   if @is_kept_collection(sized) { :measured_by(sized) } else { none }
 }
 

@@ -37,7 +37,7 @@ fn Walker.attempt(edit self, body: [Statement], handlers: [Handler], cleanup: [S
   arrivals = @heap.arrivals_at(junction)
   before = copy @so_far.held
   var catches = List<Catch>(), recoveries = List<Arm>()
-  habits = @habits
+  habits = @inner_search.habits
   for handler in handlers {
     names = Set.of(handler.caught.flat_map(each => @exception_names(@peek(each))))
     recovery = @arm(walker => {
@@ -51,7 +51,7 @@ fn Walker.attempt(edit self, body: [Statement], handlers: [Handler], cleanup: [S
     if recovers { recoveries.push(recovery) }
   }
 
-  @habits = habits
+  @inner_search.habits = habits
   start = @so_far.events.size
   @pass.guards.push(Guard { catches, has_cleanup: not cleanup.is_empty(), junction, start: before })
   if recoveries.is_empty() { @block(body) } else { @guarded_block(body, recoveries) }

@@ -49,7 +49,7 @@ fn Walker.can_catch(self) -> Bool { @is_in_pass() and @is_guarded() }
 
 fn Walker.take_risk(edit self, risk: Risk) {
   if not @is_in_pass()
-      or risk.unless is some(stock) and @lessons.has_in_stock(stock, @loops_around) {
+      or risk.unless is some(stock) and @lessons.has_in_stock(stock, @around.loops) {
     return
   }
 
@@ -154,7 +154,7 @@ fn Walker.check_unpacking(edit self, value: Value, count: Int) {
 
 fn Walker.learn_stock(edit self, refs: [Ref], count: Int) {
   if @is_in_pass() {
-    @lessons.note_stock(Stock { refs: copy refs, count }, @loops_around)
+    @lessons.note_stock(Stock { refs: copy refs, count }, @around.loops)
   }
 }
 

@@ -42,7 +42,7 @@ fn Walker.may_be_abandoned(self, ref: Ref) -> Bool {
 
 // Returns what the generator is sent.
 fn Walker.yield_item(edit self, item: Value) -> Value {
-  generator = copy @building.last() else return Value {}
+  generator = copy @around.building.last() else return Value {}
   @add_item([generator], item)
   if @pass.guards.any(guard => guard.junction.frame == @frame and guard.can_recover()) {
     @store(generator.id, catches_field, fixed)
@@ -89,7 +89,7 @@ fn Walker.has_yield(self, site: Site) -> Bool {
 
 // Remembers the loop that's about to be walked, if it's one of those.
 fn Walker.note_paused(edit self, site: Site, head: Head, body: [Statement]) {
-  generator = @building.last() else return
+  generator = @around.building.last() else return
   if @is_in_pass() or @pass.loop_depth > 0 or not @has_yield(site) { return }
   call = @calls.last() else panic("Python allows `yield` only in a function")
   at = FileSite { file: @line.file, site }
@@ -124,7 +124,7 @@ fn Walker.resume(edit self, sequence: Value) {
 }
 
 fn Walker.go_round(edit self, paused: Paused, is_only_one: Bool) {
-  @building.push(Ref { id: paused.generator, is_old: false })
+  @around.building.push(Ref { id: paused.generator, is_old: false })
   round = @round([], none, false, walker => match paused.head {
     :test(condition) => {
       _ = walker.condition(condition)
@@ -136,7 +136,7 @@ fn Walker.go_round(edit self, paused: Paused, is_only_one: Bool) {
     }
   })
 
-  _ = @building.pop()
+  _ = @around.building.pop()
 
   // A round that may yield nothing is followed by another, and one that yields twice is spread out.
   sure_yields = round.events.count(event => yields(event, paused))

@@ -13,6 +13,9 @@ pub data InnerLoop {
 
 fn InnerLoop.is_in_main_loop(self) -> Bool { not @outers.is_empty() or @handed_over_at is not none }
 
+// `found` lasts for the whole walk, and `habits` for a round.
+data InnerSearch { found: List<InnerLoop> = [], habits: Habits = Habits {} }
+
 // What this round of the innermost loop is sure to have done, if it gets this far.
 data Habits {
   is_sure_to_wait: Bool = false,
@@ -26,15 +29,16 @@ fn Walker.both_arms(
   walk_yes: fn(edit Walker) -> Arm,
   walk_no: fn(edit Walker) -> Arm,
 ) -> (Arm, Arm) {
-  before = @habits
+  before = @inner_search.habits
   yes = walk_yes(edit self)
-  if_yes = replace(edit @habits, before)
+  if_yes = replace(edit @inner_search.habits, before)
   no = walk_no(edit self)
   if yes.flow.can_proceed() and no.flow.can_proceed() {
-    @habits.is_sure_to_wait = @habits.is_sure_to_wait and if_yes.is_sure_to_wait
-    @habits.takes = if_yes.takes.filter(each => @habits.takes.has(each))
+    @inner_search.habits.is_sure_to_wait =
+      @inner_search.habits.is_sure_to_wait and if_yes.is_sure_to_wait
+    @inner_search.habits.takes = if_yes.takes.filter(each => @inner_search.habits.takes.has(each))
   } else if yes.flow.can_proceed() {
-    @habits = if_yes
+    @inner_search.habits = if_yes
   }
 
   (yes, no)
@@ -42,7 +46,7 @@ fn Walker.both_arms(
 
 fn Walker.note_taking(edit self, method: Str, callees: [Callee], call: Call) {
   if not @is_in_pass()
-      or @loops_around < 2
+      or @around.loops < 2
       or not call.arguments.all(each => each.scalar is :number(_)) {
     return
   }
@@ -57,11 +61,13 @@ fn Walker.note_taking(edit self, method: Str, callees: [Callee], call: Call) {
   }
 
   dry = Risk { names: [queue_empty, "Empty", "IndexError", "KeyError"] }
-  carries_on = @pass.guards[min(@habits.guards_outside, @pass.guards.size)..].any(guard => {
-    guard.catches.any(each => each.stays_in_loop and (each.expects(dry) or each.is_general()))
-  })
+  carries_on = @pass.guards[min(@inner_search.habits.guards_outside, @pass.guards.size)..].any(
+    guard => {
+      guard.catches.any(each => each.stays_in_loop and (each.expects(dry) or each.is_general()))
+    }
+  )
 
-  if takes and not carries_on { @habits.takes.push(refs) }
+  if takes and not carries_on { @inner_search.habits.takes.push(refs) }
 }
 
 // Walks a round, and notes the loop if it's one of these. `inner` says what its head shows.
@@ -74,10 +80,10 @@ fn Walker.inner_round(
 ) -> Arm {
   is_for_visitors = inner.rounds is :counted(:per_visitor)
     or inner.rounds is :while_holds(test) and test.needs_visitor()
-  outer = replace(edit @habits, Habits { guards_outside: @pass.guards.size })
+  outer = replace(edit @inner_search.habits, Habits { guards_outside: @pass.guards.size })
   round = @for_visitor_if(is_for_visitors, walk)
-  Habits { is_sure_to_wait, takes, .. } = replace(edit @habits, outer)
-  if is_sure_to_wait { @habits.is_sure_to_wait = true }
+  Habits { is_sure_to_wait, takes, .. } = replace(edit @inner_search.habits, outer)
+  if is_sure_to_wait { @inner_search.habits.is_sure_to_wait = true }
   only_drains = (takes + taken_until_empty(inner.rounds, round)).any(refs => empties(round, refs))
   if not @is_in_pass() or is_for_visitors or only_drains { return round }
 
@@ -87,12 +93,12 @@ fn Walker.inner_round(
   is_paced = is_sure_to_wait or not feeders.is_empty()
   if not inner.is_endless and (ends_with_visit or not is_paced) { return round }
 
-  if @has_yield(inner.at.site) { inner.generator = @building.last()?.id }
+  if @has_yield(inner.at.site) { inner.generator = @around.building.last()?.id }
   for feeder in feeders {
-    @inner_loops.push(InnerLoop { ..feeder, generator: inner.generator })
+    @inner_search.found.push(InnerLoop { ..feeder, generator: inner.generator })
   }
 
-  @inner_loops.push(inner)
+  @inner_search.found.push(inner)
   round
 }
 

@@ -27,7 +27,7 @@ fn Walker.outside_field(edit self, owner: Ref, field: Str, scalar: Scalar) -> Va
 
   id = @heap.intern(Origin { context: owner.id, site: 0, detail: field }, inner)
   @heap.store(Place { owner: owner.id, field }, Value { scalar, refs: [Ref { id, is_old: false }] })
-  if @from_files.has(owner.id) { @from_files.add(id) }
+  if @close.from_files.has(owner.id) { @close.from_files.add(id) }
   @load(owner, field)
 }
 

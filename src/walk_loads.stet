@@ -9,7 +9,7 @@ pub data Fill { owners: Set<Id>, name: Text?, refs: List<Ref> }
 fn Walker.note_fill(edit self, owners: [Ref], value: Value, name: Text? = none) {
   if not @is_close or owners.is_empty() { return }
   classes = owners.filter_map(owner => @class_of(owner)).flat_map(class => @lineage(class))
-  @fills.push(Fill {
+  @close.fills.push(Fill {
     owners: Set.of(owners.map(owner => owner.id) + classes),
     name,
     refs: value.refs,
@@ -58,7 +58,7 @@ fn Walker.note_from_file(edit self, callee: Callee, call: Call, result: Value) {
   given = receivers + call.arguments.flat_map(each => each.refs)
   reads = name is "open" | "load" | "loadtxt" | "read_text" | "read_csv"
     or name is "listdir" | "scandir" | "iterdir" | "glob" | "rglob"
-  if reads or given.any(ref => @from_files.has(ref.id)) {
-    @from_files.extend(result.refs.filter(ref => not ref.is_old).map(ref => ref.id))
+  if reads or given.any(ref => @close.from_files.has(ref.id)) {
+    @close.from_files.extend(result.refs.filter(ref => not ref.is_old).map(ref => ref.id))
   }
 }

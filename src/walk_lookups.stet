@@ -5,7 +5,7 @@ part of walk
 // them has been assigned in between.
 fn Walker.label(self, expression: Expression) -> Text? {
   match expression {
-    :variable(scope, name) => "{@frame_of(scope).id}/{@loops_around}:{name}@{@versions.of(name)}"
+    :variable(scope, name) => "{@frame_of(scope).id}/{@around.loops}:{name}@{@versions.of(name)}"
     :attribute(_, owner, name) => "{try @label(owner)}.{name}@{@versions.of(name)}"
     :index(_, owner, key) => "{try @label(owner)}[{try @label(key)}]@{@versions.deletions}"
     :operation(_, operator, a, b) | :comparison(operator, a, b) => {
@@ -180,7 +180,7 @@ fn Walker.describe_key(self, owner: Expression, position: Expression, key: Value
   var described = Key { spelling: @label(position), may_be_old: not is_missing and not is_instant }
   if last_name(position) is some(name) {
     described.new_after.push(Rise { name, stretch: @stretches.current })
-    if @loops_around == 1 {
+    if @around.loops == 1 {
       described.new_after.push(Rise { name, stretch: @pass.stretch })
     }
   }

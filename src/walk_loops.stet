@@ -22,15 +22,15 @@ fn Walker.loop_while(edit self, site: Site, condition: Expression, body: [Statem
   }
 
   round = @inner_round(inner, body, [], outer => outer.round([], condition, false, walker => {
-    if clues.suggests_draining(condition) { walker.habits.takes.push([]) }
+    if clues.suggests_draining(condition) { walker.inner_search.habits.takes.push([]) }
 
     // What it compares in the first round may have changed by the next.
     if walker.is_close { each_test = walker.condition(condition) }
     walker.learn_from(test)
-    draining = walker.draining
-    if test.plain() is :is_large(refs) { walker.draining = refs }
+    draining = walker.around.draining
+    if test.plain() is :is_large(refs) { walker.around.draining = refs }
     walker.block(body)
-    walker.draining = draining
+    walker.around.draining = draining
   }))
 
   is_endless = test == :always and round.flow.exits.all(exit => exit is :next_round | :raise)
@@ -71,7 +71,8 @@ fn Walker.loop_over(
   rounds: Rounds = if is_for_visitors { :counted(:per_visitor) } else { @rounds_over(sequence) }
 
   before = @loop_search.mark()
-  generators = @inner_loops.filter(each => sequence.refs.any(ref => ref.id == each.generator))
+  generators =
+    @inner_search.found.filter(each => sequence.refs.any(ref => ref.id == each.generator))
   inner = InnerLoop {
     at: FileSite { file: line.file, site },
     line,
@@ -82,7 +83,7 @@ fn Walker.loop_over(
   }
 
   var position = paths.unknown
-  @start.loops.push(rounds)
+  @handovers.start.loops.push(rounds)
   round = @inner_round(inner, body, generators, outer => {
     walked =
       outer.round_with_item(sequence, (walker, item) => walker.visit_item(site, target, item, body))
@@ -90,7 +91,7 @@ fn Walker.loop_over(
     walked.0
   })
 
-  _ = @start.loops.pop()
+  _ = @handovers.start.loops.pop()
   @note_reading(sequence, reading_by(round))
   never_ends = feeders.any(feeder => feeder.is_endless)
     and not @is_in_pass()
@@ -107,7 +108,7 @@ fn Walker.loop_over(
 
 // Programs use the same few names for their loops' variables, so each loop gets a copy of its own.
 fn Walker.visit_item(edit self, site: Site, target: Expression, item: Value, body: [Statement]) {
-  aliases = @aliases
+  aliases = @assumed.aliases
   parts: List<Expression> = if target is :tuple(_, each) { each } else { [target] }
   for each in parts {
     if each is :variable(scope, name) { _ = @add_alias(scope, name, "{site}") }
@@ -115,7 +116,7 @@ fn Walker.visit_item(edit self, site: Site, target: Expression, item: Value, bod
 
   @assign(target, item)
   @block(body)
-  @aliases = aliases
+  @assumed.aliases = aliases
 }
 
 // A hidden field of what `zip` or `enumerate` returns, which holds one of its sources.
@@ -165,10 +166,10 @@ fn rounds_up_to(length: Scalar) -> Rounds {
 }
 
 fn Walker.round_of(edit self, sequence: Value, walk: fn(edit Walker)) -> Arm {
-  outer = @unloading.size
-  @unloading += @containers(sequence)
+  outer = @around.unloading.size
+  @around.unloading += @containers(sequence)
   round = @round(@original_of(sequence), none, @is_limited(sequence), walk)
-  @unloading.truncate(outer)
+  @around.unloading.truncate(outer)
   round
 }
 
@@ -192,21 +193,21 @@ fn Walker.round(
   walk: fn(edit Walker),
 ) -> Arm {
   @pass.loop_depth += 1
-  @loops_around += 1
+  @around.loops += 1
   @pass.iterating.extend(sources)
   round = if @is_in_pass() {
     @moving(
-      @junction("depth {@loops_around}"),
+      @junction("depth {@around.loops}"),
       walker => walker.count_round(test, is_limited, walk),
     )
   } else if @is_close {
-    @moving(@junction("depth {@loops_around}"), walker => walker.arm(walk))
+    @moving(@junction("depth {@around.loops}"), walker => walker.arm(walk))
   } else {
     @arm(walk)
   }
 
   @pass.iterating.truncate(@pass.iterating.size - sources.size)
-  @loops_around -= 1
+  @around.loops -= 1
   @pass.loop_depth -= 1
   round
 }

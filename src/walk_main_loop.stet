@@ -9,13 +9,13 @@ fn Walker.note_pacing(edit self, name: Str, call: Call) {
   if is_frame { @loop_search.note_frame() }
   if is_frame or function is "sleep" | "wait" | "delay" {
     @loop_search.note_wait()
-    @habits.is_sure_to_wait = true
+    @inner_search.habits.is_sure_to_wait = true
   }
 
   if name == "asyncio.sleep" { @loop_search.note_async_wait() }
   if function == "sleep" and call.arguments.first()?.scalar is some(:number(seconds)) {
     @so_far.events.push(:sleep(seconds))
-  } else if (@is_in_thread or name == "asyncio.sleep")
+  } else if (@handovers.is_in_thread or name == "asyncio.sleep")
       and longest_wait(name, function, call) is some(seconds) {
     @emit_branch(:unknown, [:sleep(seconds)], [])
   }
@@ -50,7 +50,7 @@ fn Walker.evidence_for_while(self, test: Expression, is_endless: Bool, round: Si
     // The main loop may only be there to start the real one again.
     is_rerun = @calls.size > @pass.calls_before
       and (round.waits and clues.suggests_running(test) or @is_guarded() and round.draws)
-    return if @building.is_empty() and (never_ends or is_rerun) { :certain } else { none }
+    return if @around.building.is_empty() and (never_ends or is_rerun) { :certain } else { none }
   }
 
   if never_ends or round.waits and (test is :number(_) or clues.suggests_running(test)) {
@@ -80,16 +80,16 @@ fn Walker.add_candidate(edit self, site: Site, evidence: Evidence) {
 }
 
 fn Walker.choose_main_loops(edit self) {
-  @loop_search.choose(has_frames: @handovers.any(handover => handover.goes_by_frames()))
+  @loop_search.choose(has_frames: @handovers.all.any(handover => handover.goes_by_frames()))
 }
 
 fn Walker.main_loop(edit self, site: Site, walk: fn(edit Walker)) {
   line = @line
-  generator = if @has_yield(site) { @building.last()?.id } else { none }
+  generator = if @has_yield(site) { @around.building.last()?.id } else { none }
   @add_candidate(site, :certain)
   loops_before = @loops.size
   before = @loop_search.mark()
-  inner_loops = @inner_loops.size
+  inner_loops = @inner_search.found.size
   var pass = @walk_pass(walk)
 
   // A loop around another main loop goes round only when that one ends.
@@ -100,15 +100,15 @@ fn Walker.main_loop(edit self, site: Site, walk: fn(edit Walker)) {
     pass_with_exits = @walk_pass(walk, survives_exits: true)
   }
 
-  for edit inner in @inner_loops[inner_loops..] {
+  for edit inner in @inner_search.found[inner_loops..] {
     inner.outers.push(FileSite { file: line.file, site })
   }
 
   signs = @loop_search.signs_since(before)
-  is_beside_others = @is_in_thread or signs.waits_for_tasks
+  is_beside_others = @handovers.is_in_thread or signs.waits_for_tasks
   pace: Pace = if is_beside_others {
-    may_stop = @start.is_in_doubt or signs.has_way_out
-    :background(Beat { ..paces.of_thread(pass), may_stop, started_by: @start.loops })
+    may_stop = @handovers.start.is_in_doubt or signs.has_way_out
+    :background(Beat { ..paces.of_thread(pass), may_stop, started_by: @handovers.start.loops })
   } else {
     :main
   }
@@ -119,9 +119,9 @@ fn Walker.main_loop(edit self, site: Site, walk: fn(edit Walker)) {
 fn Walker.walk_pass(edit self, walk: fn(edit Walker), survives_exits: Bool = false) -> List<Event> {
   guards: List<Guard> = if survives_exits { @pass.guards } else { [] }
   pass = Pass { is_under_way: true, survives_exits, calls_before: @calls.size, guards }
-  around = replace(edit @pass, pass)
+  outer_pass = replace(edit @pass, pass)
   assigned = replace(edit @so_far.assigned, Set())
-  @loops_around += 1
+  @around.loops += 1
   @release((_, _) => true)
   var round = @moving(between_passes, outer => outer.arm(walker => {
     walker.pass.stretch = walker.stretches.current
@@ -135,9 +135,9 @@ fn Walker.walk_pass(edit self, walk: fn(edit Walker), survives_exits: Bool = fal
 
   @so_far.held = @pass.held_at_exits.swap_remove(:next_round) else Map()
   @release((_, _) => true)
-  @loops_around -= 1
+  @around.loops -= 1
   @so_far.assigned = assigned
-  @pass = around
+  @pass = outer_pass
   if survives_exits { _ = skip_after_failures(edit round.events, _ => []) }
   round.events
 }

@@ -2,6 +2,15 @@
 // where, and keeps what each condition compares. An ordinary walk does none of this.
 part of walk
 
+// What it keeps along the way. In an ordinary walk, these stay empty.
+data CloseWalk {
+  loans: Map<Id, Loan> = Map(),
+  fills: List<Fill> = [],
+  from_files: Set<Id> = Set(),
+  displayed: Map<Id, Int> = Map(),  // how many items each display has so far
+  orders: Map<Id, Order> = Map(),   // of the copies and views
+}
+
 pub fn follow_closely(sources: [Source], program: Program) -> Program {
   var heap = copy program.heap
   loop {
@@ -34,8 +43,8 @@ fn Walker.note_old_key(edit self) {
 // Where a display's next item goes.
 fn Walker.next_spot(edit self, target: Ref) -> Spot {
   if not @is_close or not @heap.objects[target.id].is_written_out { return :last }
-  position = @displayed[target.id]
-  @displayed[target.id] += 1
+  position = @close.displayed[target.id]
+  @close.displayed[target.id] += 1
   :key(@number_path(F64(position)))
 }
 
@@ -79,7 +88,7 @@ fn length_of(sequence: Value) -> List<Path> {
 }
 
 fn Walker.note_order(edit self, made: Ref, order: Order) {
-  if @is_close { @orders[made.id] = order }
+  if @is_close { @close.orders[made.id] = order }
 }
 
 fn Walker.order_of(self, sequence: Value) -> Order {
@@ -92,7 +101,7 @@ fn Walker.order_of(self, sequence: Value) -> Order {
   }
 
   [only] = sequence.refs else return :other
-  @orders.get(only.id) else :copied
+  @close.orders.get(only.id) else :copied
 }
 
 fn Walker.order_of_copy(self, source: Value) -> Order {
@@ -204,14 +213,14 @@ fn Walker.argument_or_default(edit self, argument: Expression, default: Expressi
 // `filter` keeps the items for which its function is true.
 fn Walker.filter_closely(edit self, made: Ref, site: Site, function: Value, candidates: Value) {
   @note_order(made, :live)
-  @building.push(made)
+  @around.building.push(made)
   (round, position) = @round_with_item(candidates, (walker, item) => {
     answer = walker.call_one_of(walker.callees_in(function), Call { site, arguments: [item] })
     walker.only_if(walker.truth_of(answer), inner => inner.add_item([made], item))
   })
 
   @finish_loop(@rounds_over(candidates), round, position)
-  _ = @building.pop()
+  _ = @around.building.pop()
 }
 
 fn Walker.sure_path(edit self, value: Value) -> Path { @paths.or_fresh(@path_of(value)) }
@@ -374,7 +383,7 @@ fn Walker.lend(edit self, name: Str, call: Call, result: Ref) {
   keeps = (name.cut_last('.').1 else name) is "add" | "insert" | "put" | "put_nowait" | "register"
   for ref in (call.arguments + call.keywords.values()).flat_map(each => each.refs) {
     is_callback = @form(ref) is :bound(_, _) | :method(_, _) | :function(_, _)
-    edit loan = @loans.get_or_insert(ref.id, Loan {})
+    edit loan = @close.loans.get_or_insert(ref.id, Loan {})
     if passes_on { loan.results.add(result.id) }
     loan.is_kept = loan.is_kept or keeps or is_callback
   }

@@ -176,7 +176,7 @@ fn Walker.choose(edit self, test: Expression, yes: [Statement], no: [Statement])
   if condition == :always { return @block(yes) }
   if condition == never_holds { return @block(no) }
   label = if @is_in_pass() and @is_settled(test) { @label(test) } else { none }
-  (handovers, loops) = (@handovers.size, @loops.size)
+  (handovers, loops) = (@handovers.all.size, @loops.size)
   (first, second) = @both_arms(
     outer => outer.arm_where(condition, walker => walker.block_if(test, yes)),
     outer => outer.arm_where(condition.opposite(), walker => walker.block_unless(test, no)),
@@ -194,12 +194,10 @@ fn Walker.choose(edit self, test: Expression, yes: [Statement], no: [Statement])
 
 fn Walker.block_if(edit self, test: Expression, body: [Statement]) {
   @narrow(test, holds: true)
-  aliases = @aliases
-  checked_for_item = @checked_for_item
+  outer = @assumed
   @assume(test)
   @block(body)
-  @aliases = aliases
-  @checked_for_item = checked_for_item
+  @assumed = outer
 }
 
 fn Walker.block_unless(edit self, test: Expression, body: [Statement]) {
@@ -259,7 +257,7 @@ fn Walker.assume(edit self, test: Expression) {
     :comparison("not in", item, container) => {
       key = @peek(item)
       if key.as_key().is_fixed() or key.dated_key() is not none {
-        @checked_for_item += @peek(container).refs.map(ref => (ref, key.as_key()))
+        @assumed.checked_for_item += @peek(container).refs.map(ref => (ref, key.as_key()))
       }
     }
     :comparison("in", :variable(scope, name), container) => {

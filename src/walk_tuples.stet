@@ -10,9 +10,9 @@ fn Walker.tuple_display(edit self, site: Site, parts: [Value]) -> Value {
 
   made = @make_collection(site, :tuple)
   @heap.mark_written_out(made.id)
-  @building.push(made)
+  @around.building.push(made)
   for each in parts { @add_item([made], each) }
-  _ = @building.pop()
+  _ = @around.building.pop()
   Value { refs: [made] }
 }
 

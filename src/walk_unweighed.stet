@@ -49,7 +49,7 @@ fn Walker.note_array_sources(edit self, made: Ref, call: Call) {
 
 fn Walker.add_to_groups(edit self, refs: [Ref]) {
   for ref in refs.filter(each => @is_in_pass() and each.is_old and @is_group(each)) {
-    @group_additions.add((ref.id, @line))
+    @history.group_additions.add((ref.id, @line))
   }
 }
 
@@ -65,7 +65,7 @@ fn is_sprite_class(name: Str) -> Bool {
 }
 
 fn Walker.unweighed_additions(self) -> List<(Id, Line)> {
-  var additions = @group_additions.keys()
+  var additions = @history.group_additions.keys()
   for id, array in @heap.objects {
     if not @is_longer_array(Ref { id, is_old: false }) { continue }
 
