@@ -6,29 +6,28 @@ None.
 ## Rules that must always hold
 1. A collection that's created and discarded within one pass is never reported.
 2. Writing again and again to a fixed set of keys counts as bounded.
-3. A removal that happens only sometimes never cancels an addition that happens every time.
-   That includes one that a caught failure can skip, with one exception: the three failures that
-   seldom happen (see Removals) count only where a handler names their exception. A removal by a
+3. A removal that happens only sometimes never cancels an addition that happens every time, and one
+   that can't keep up never bounds a collection. That includes one that a caught failure can skip,
+   apart from the three rare failures that README.md lists under `except Exception`. A removal by a
    schedule, a window or a lifetime is sure to come, so it isn't one of these.
-4. A check on another collection's size never hides one that really grows.
-5. The largest collection at closing comes first, and none that grows is left out of the ranking.
+4. What's done to one collection never hides another that really grows. That goes for checking its
+   size, for taking from it, even when the two share a name, and for giving one name a new list while
+   another still holds the old one.
+5. Every long-lived collection that's weighed is ranked, levels off or is bounded: exactly one of the
+   three. None that grows is left out of the ranking, and the largest at closing comes first.
 6. I'm never told that all is well when my program couldn't be read, or its main loop wasn't found.
 7. The artist's program is only read. It's never run or changed.
-8. Taking from one collection never cancels what's added to another, even when they share a name.
-9. A subclass, a queue or a tuple gets the count that a plain list or dictionary would get if used in
+8. A subclass, a queue or a tuple gets the count that a plain list or dictionary would get if used in
    the same way.
-10. The same shares give the same count, whether they're nested or joined.
-11. A collection that can keep growing is never said to level off.
-12. At the rates that I give, a collection never holds more between passes than its "up to" ceiling.
-13. Every long-lived collection that's weighed is ranked, levels off or is bounded: exactly one of
-    the three.
-14. Without `--restart`, restarts have no part in any answer.
-15. A restart never raises a ceiling, and what's bounded stays bounded.
-16. A restart never levels off what the program may load again.
-17. Giving one name a new list never trims the list that another still holds.
-18. A removal that can't keep up never bounds a collection.
+9. The same shares give the same count and wording, whether they're nested or joined, in any order.
+10. A collection that can keep growing is never said to level off. So a restart never levels off what
+    the program may load again.
+11. At the rates that I give, a collection never holds more between passes than its "up to" ceiling.
+12. A restart never raises a ceiling, and what's bounded stays bounded.
 
 ## Other rules that a user would notice
+These are the ones that neither SPEC.md nor README.md gives.
+
 **The season**
 - The program runs day and night, from the start of the opening day to the end of the closing day.
 - At most one visitor arrives in a frame.
@@ -42,39 +41,32 @@ None.
   by `next`, `send` or a `for`. If it's endless and no pass is seen to ask, it's a main loop.
 - If another loop starts it again, a way out of it is like a `continue` to a collection that was made
   before both of them.
-- An all-clear is refused if a loop inside the main loop may be the real one (see README.md). If
-  anything is ranked, the report is printed as usual. `--restart` doesn't lift a refusal.
-- Such a loop keeps growing a collection if that would be ranked with it as the main loop. A `break` in
-  a handler is a way out by a failure. Any `while` is of unknown length, even one that counts or
-  watches the clock.
+- `--restart` doesn't lift the refusal for an inner loop, and giving any `--loop` does.
+- An inner loop keeps growing a collection if that would be ranked with it as the main loop. A `break`
+  in a handler is a way out by a failure.
 - It's for each visitor if its head says so, or it breaks once the visitor has gone. So is one under a
   visitor condition, if it has a way out.
 - It only empties a queue if it takes from one in each round, puts nothing back, and ends when that's
   empty. A `get()` that waits for the next item doesn't end it.
 
 **Timers and threads**
-- The main thread's own loop goes at `--fps`. So does a framework's `draw` or `update`, and a
-  `schedule` with no delay. With none of those, the fastest timer or thread stands in for it, and so
-  does any that ties. That one goes at `--fps` too, unless it waits a second or more.
-- Every other goes at the pace of its wait, or at `--fps` if it shows none. Where that's not `--fps`,
-  its lines say "at intervals". A thread that shows no wait "adds only sometimes", so its count is
-  "up to".
+- A framework's `draw` or `update`, and a `schedule` with no delay, count as the main thread's own
+  loop. Timers or threads that tie for the fastest all stand in for a missing one.
+- A thread that shows no wait "adds only sometimes", so its count is "up to".
 - A round's sleeps are added up. What it adds goes by those that nothing skips, and what it removes
   goes by the longest that a round can wait once the collection is large. A timeout, as in
   `stop.wait(5)`, may end early, so it slows only the removals.
-- A removal that's sure to come in each round bounds a collection if it keeps up with all that's
-  added. Several loops may keep up between them. One that can't keep up happens only sometimes, and
-  takes nothing off the count. But the main loop's own removals are always taken off.
-- A thread isn't sure to keep up if it has a `break` or a `return`, is started under an `if`, or
-  sleeps for a time that isn't known.
+- Several loops may keep up between them. One that can't keep up takes nothing off the count, but the
+  main loop's own removals are always taken off.
+- A thread isn't sure to keep up if it has a `break` or a `return`, or is started under an `if`.
 - A removal has to keep up with the waits as they're written too, and with all the threads that a
   loop of known length starts. If it doesn't, it happens only sometimes, even in the main loop.
 - `len(a) == 100` isn't a size check in a loop that's slower than the one that adds.
 
 **Rates**
 - A condition, a loop or a callback is for each visitor if its names have a word such as visitor,
-  face, motion, touch or button (src/clues.stet has them all). So is a loop over events.
-- Such code is counted once for each visitor, even if it runs for as long as a visitor stays.
+  face, motion, touch or button (src/clues.stet has them all). So is a loop over events. Such code
+  is counted once for each visitor.
 - `frame % 60 == 0`, `random.random() < 0.1` and `time.time() - last > 5` have the rates they say.
 - But a check on elapsed time is a timer only for code that's sure to set that time again whenever it
   runs. For other code, such as an idle mode, it has no known rate.
@@ -84,14 +76,12 @@ None.
 - Under another rate, a visitor condition may never hold, so its `else` is counted in full. Where
   either arm might run, the one that adds more counts.
 - Under several remainders of the same counter, the count is the frames on which all of them hold.
-  `frame + 1` is the same counter as `frame`. Other shares multiply. Nested or joined, in any order,
-  the count and wording are the same. If the remainders take millions of frames to come round again,
-  the count may be a little off.
+  `frame + 1` is the same counter as `frame`. Other shares multiply. If the remainders take millions of
+  frames to come round again, the count may be a little off.
 - Any other rate that's joined to a condition by `and` keeps its rate, and its `else` is counted in
   full. A visitor or a timer isn't a share. Shares or timers that are joined by `or` have no known
   rate.
-- Of two arms that might each run, only one's bursts count. `n % 100 == 0` is 1 frame in 100, even if
-  `n` seldom changes. In these cases a count can be too low.
+- Of two arms that might each run, only one's bursts count, so a count can be too low.
 - Any other callback, and a `functools.partial`, is taken to run up to once in each frame.
 - What's passed along with a callback is weighed as if the callback used it directly. Where the
   function that's given it isn't a known one, the lists and objects that follow the callback are taken
@@ -111,43 +101,35 @@ None.
 - Any call to another package may raise anything. A division, a lookup of a key, a position or an
   attribute, a conversion to a number, an unpacking and an assertion may raise what Python's do,
   unless the source shows that they can't. So may `math.sqrt`, `max`, `remove` and their like.
-- Almost any line could fail under `except Exception`, and then no size check in such a block would
-  count. So three things that seldom fail count only where a handler names their exception:
-  arithmetic or a comparison on the wrong type, a constant that's missing from a package, and looking
-  in a collection from a loop over it. If one keeps failing under `except Exception`, its leak is
-  missed.
 - A removal that fails, as `del a[key]` may, takes nothing out. A size check stays good if nothing
   that can fail comes between it and the addition.
 - A generator may stop at any `yield`, or never start, unless a loop that can't be cut short, or
   `list` or its like, is sure to read it to its end. So may `map` and a generator expression.
 - A `with` catches failures if the program's own `__exit__` may return true, or its generator has a
   handler around the `yield`.
-- A removal in a callback happens only sometimes. A timer or a thread that empties a collection in
-  every round bounds it, however slow it is.
+- A removal in a callback happens only sometimes.
 - A check on one collection's size counts for another when the two are in step: they gain the same
   number of items under the same conditions, and lose them likewise. Otherwise the removal happens
   only sometimes. `del ys[:len(xs) - 300]` is such a check too.
+- Two calls aren't the same condition for that, even if they're written alike. Nor does a check count
+  for another if it's on a deque with a `maxlen`, or on a set or a dictionary whose keys may repeat.
 - Keeping a slice of limited length is a reset, unless the rest is kept too, as in `a = a + a[-3:]`.
   It isn't one either if the same new list takes in all of the old one on some other path.
 - Emptying a collection isn't a reset if a whole or filtered copy of it is then put back. What's done
   to that copy between its last filling and its return counts as done to the collection, so a copy
   that's cut to a limited length bounds it. If several copies may be put back, each must be cut.
-- `a = downsample(a)` is taken for a filter if that function can't be read, even behind a size check,
-  so `a` is reported. Trusting it would hide `a = drop_dead(a)`.
 - `len(a) == 100` is a size check only if items come one at a time, and it isn't known to start past
   that size. A `maxlen` that may be None is no limit. A limit from outside is taken to stay the same.
 
 **Levelling off**
-- A collection that would be ranked levels off if every item has a longest stay, by a schedule, a
-  window or a lifetime. The shortest stay counts. A stay in seconds is its frames, rounded up, plus one.
+- Only a collection that would be ranked levels off, and its shortest stay counts. A stay in seconds is
+  its frames, rounded up, plus one.
 - Without a restart, it's still ranked if the counting, the step or the removal can be skipped, if
   anything else can later set the counter, timer, stamp or lifetime, if it's added to from a loop over
   itself or over something that grows, or if the stay lasts the whole season.
-- Its ceiling is its starting size plus the most that can be added in one stay. Remainders and timers
-  add at their usual rates, rounded up. Dice and unknown conditions hold every time. A visitor may
-  arrive in every frame, up to a day's visitors for each day or part of one.
+- In a ceiling, remainders and timers add at their usual rates, rounded up. Dice and unknown conditions
+  hold every time. A visitor may arrive in every frame, up to a day's visitors for each day or part of one.
 - The line that a filter removes by is the one that copies the survivors, as in the ranking.
-- A starting size that isn't known makes the ceiling "perhaps more than".
 - Where items of several kinds have different lifetimes, the longest counts. A fixed key counts once.
 - A function that may be called from outside, and that sets the counter, timer, stamp or lifetime,
   keeps the collection ranked. A method that the program never names is taken not to be called.
@@ -156,21 +138,19 @@ None.
   or those items. Keeping just the points of a trail doesn't rank the trail.
 
 **Restarts**
-- `--restart DAYS` is one more stay: DAYS days' frames, rounded up, with no frame added. It needs no
-  line that removes. If it ties with a stay of the program's own, "by" gives the program's line.
+- A restart's stay is DAYS days' frames, rounded up, with no frame added. If it ties with a stay of
+  the program's own, "by" gives the program's line.
 - At a rate such as 23.976, a day's frames reach into a second day. So a daily restart allows for two
   days' visitors, as any other stay of that length does.
-- DAYS is a whole number, 1 or more. If it's the season's length or more, no restart comes, and the
-  report is as it is without the option.
-- A collection is still ranked, with its count for the whole season, if it's added to from a loop over
-  itself or over another that's ranked, or if its ceiling is too large to count. A loop over a
-  slice of it, or over what outside code makes from it, is a loop over itself, unless it only carries
-  each item across once. So is copying one collection into another of the same name.
+- A restart can turn a ceiling's "up to" into "perhaps more than".
+- A loop over a slice of a collection, or over what outside code makes from it, is a loop over itself,
+  unless it only carries each item across once. So is copying one collection into another of the
+  same name.
 - A loop whose length goes by a counter, the time since the program began, or an array or a sprite
   group that isn't weighed, starts short again after a restart. So it counts as a loop of unknown
   length, as does one that tops a collection up.
-- A restart is no stay for a collection that starts with an unknown number of items, saved or not.
-  It's reported as it is without `--restart`, even if its own stay is longer than the restart's.
+- A collection that starts with an unknown number of items is reported as it is without `--restart`,
+  even if its own stay is longer than the restart's.
 - Such a collection is one that's made or replaced, at any time, with an unknown number of items
   that don't come from the program's own collections. So is one that gets an unknown number before
   the main loop, from a file or a folder that a pass reads, or under a check that holds only at
@@ -229,19 +209,22 @@ None.
 - So are an enumeration's members, names and values, and a whole number that's kept between
   constants: by a clamp, by a check that nothing can skip, or by starting afresh in each pass. A
   counter that goes back only sometimes, or that can step over an `==` check, still grows.
-- A constant that can't be read from the source is taken to be a whole number.
+- A constant that can't be read from the source, or a number from code that isn't read, is taken to be
+  whole.
 - A fraction is shown by a constant, `/`, the clock, `random` or `math`. One that's only a starting
   value isn't a step. A format such as `.2f` rounds it, as `round` does.
+- A fraction's remainder is a fixed set once it's rounded or made whole, or if its steps and divisor
+  are multiples of an eighth.
 - A key that holds the date (the month and the day, or the day of the year) adds one item for each
   day, hour, minute or second, whichever is its finest part, and never more often than it's written.
   Where the clock sets the pace, its line says "adds at intervals". Without the date, those parts,
   the weekday and the year are a fixed set. Text and numbers are alike, and `int(time.time())` holds
   the date. Anything's `.hour` or `.day` is taken to come from the clock.
-- A key such as `(today, zone)` adds one item a day for each round of the loops around it. So it's
-  one a day if the zone is read once in each pass, which is too few.
 - A random number from more than a million choices is a new key each time.
 
 **What it can't see**
+
+These are in addition to the wrong answers that README.md lists.
 - The collections inside a list or a dictionary are reported when the objects that hold them are
   dropped one by one, unless that list or dictionary levels off. So are lists that are trimmed by
   `for each in (a, b)`.
@@ -250,8 +233,6 @@ None.
 - A constant that's changed only by a function that nothing was seen to call is taken to stay the same.
 - A fixed key is taken to stay in its dictionary, and so is a key that came from it. Growth is missed
   if `popitem` keeps taking the fixed key, or `pop(key, None)` is given one that has already gone.
-- A wide bit mask and a pair of random numbers pass for fixed keys.
-- Giving a collection a value that can't be traced to it is a reset, as `a = sum([a, [x]], [])` is.
 - Putting a copy back is missed if the collection was emptied an item at a time, or if the copy goes
   back by `while kept:` or by an assignment that follows `clear()`.
 - An object or a dictionary that's replaced in each pass is taken to be gone with its lists, even if
